@@ -1,0 +1,103 @@
+// Splits text into words and punctuation marks. It reads one character at a time, so where the
+// caller cuts the text can't matter.
+
+import unicode
+import ../places { Location, Span }
+
+// The whitespace before a token.
+pub type Gap = touching | space | line_break | blank_line | page_break
+
+pub type Kind = word | mark
+
+// A word keeps its periods and hyphens, so "F.3d", "495-96." and "Inc." are each one token.
+pub data Token { text: Text, kind: Kind, gap: Gap, span: Span }
+
+pub type Tokenizer {
+  next: Location = Location { offset: 0, page: 1, line: 1 },
+  gap: Gap = :touching,
+  // The last word, which the next character may continue.
+  word: Token? = none,
+}
+
+pub fn Tokenizer.new() -> Tokenizer { Tokenizer {} }
+
+// Returns the tokens that this piece of text completes.
+pub fn Tokenizer.push(edit self, text: Str) -> List<Token> {
+  var tokens = List<Token>()
+  for c in text.chars {
+    span = Span { start: @next, end_offset: @next.offset + c.utf8_size() }
+    @next.offset = span.end_offset
+    if c.is_space() {
+      @skip_space(c)
+    } else if not is_decoration(c) {
+      @read(if c == '’' { '\'' } else { c }, span, edit tokens)
+      @gap = :touching
+    }
+  }
+
+  tokens
+}
+
+// Returns the last word, once the text has ended.
+pub fn Tokenizer.finish(edit self) -> Token? { @word.take() }
+
+// Returns all the tokens of a complete text.
+pub fn tokenize(text: Str) -> List<Token> {
+  var tokenizer = Tokenizer()
+  var tokens = tokenizer.push(text)
+  if tokenizer.finish() is some(last) { tokens.push(last) }
+  tokens
+}
+
+pub fn Gap.starts_line(self) -> Bool { self is :line_break | :blank_line | :page_break }
+
+fn Tokenizer.skip_space(edit self, c: Char) {
+  if c == '\u{c}' {
+    @next.page += 1
+    @next.line = 1
+    @gap = :page_break
+  } else if c == '\n' {
+    @next.line += 1
+    @gap = match @gap {
+      :touching | :space => :line_break
+      :line_break | :blank_line => :blank_line
+      :page_break => :page_break
+    }
+  } else if @gap == :touching {
+    @gap = :space
+  }
+}
+
+fn Tokenizer.read(edit self, c: Char, span: Span, edit tokens: List<Token>) {
+  if edit @word is some(word) and continues(word.text, @gap, c) {
+    // "Educa-" and "tion" make one word, but "Slaughter-" and "House" keep their hyphen.
+    if @gap != :touching and unicode.is_lower(c) { _ = word.text.pop() }
+    word.text.push_char(c)
+    word.span.end_offset = span.end_offset
+    return
+  }
+
+  if @word.take() is some(word) { tokens.push(word) }
+  if is_mark(c) {
+    tokens.push(Token { text: "{c}", kind: :mark, gap: @gap, span })
+  } else {
+    @word = Token { text: "{c}", kind: :word, gap: @gap, span }
+  }
+}
+
+fn continues(word: Str, gap: Gap, c: Char) -> Bool {
+  if gap == :touching {
+    return if c == '\'' { not word.ends_with(".") } else { not is_mark(c) }
+  }
+
+  is_broken = word is not "-" | "–" and (word.ends_with("-") or word.ends_with("–"))
+  is_broken and gap.starts_line() and not is_mark(c)
+}
+
+fn is_mark(c: Char) -> Bool {
+  c is ',' | ';' | ':' | '(' | ')' | '[' | ']' | '?' | '!' | '§' | '¶' | '—'
+    or c is '"' | '“' | '”' | '\'' | '‘'
+}
+
+// Italics in plain text, as in *Id.* or _Id._, and invisible characters such as a soft hyphen.
+fn is_decoration(c: Char) -> Bool { c is '*' | '_' or unicode.is_default_ignorable(c) }
