@@ -1,0 +1,115 @@
+// Gathers tokens into passages, which are the units that citations are read from. A passage is
+// usually one sentence. No citation is split between two of them, and nor are its parentheticals.
+
+import unicode
+import ../places { Span }
+import ./tokens { Token }
+
+pub type Passage {
+  pub readonly tokens: List<Token>,
+  // The position of each "(" that's closed, with the position of its ")".
+  closers: Map<Size, Size>,
+}
+
+pub fn Passage.new(take tokens: List<Token>) -> Passage {
+  var closers = Map<Size, Size>(), open = List<Size>()
+  for at, token in tokens {
+    if token.text == "(" { open.push(at) }
+    if token.text == ")" and open.pop() is some(opener) { closers[opener] = at }
+  }
+
+  Passage { tokens, closers }
+}
+
+// Readers look ahead and behind freely, so every position outside the passage is blank.
+pub fn Passage.text(self, at: Int) -> Str {
+  if @tokens.get(at) is some(token) { token.text } else { "" }
+}
+
+pub fn Passage.is_word(self, at: Int) -> Bool { @tokens.get(at)?.kind == :word }
+
+// Returns the position after the ")" that closes a "(" at this position.
+pub fn Passage.after_parenthetical(self, at: Int) -> Int? { try @closers.get(try Size.of(at)) + 1 }
+
+pub fn Passage.starts_sentence(self, at: Int) -> Bool {
+  at == 0 or 0 < at < @tokens.size and is_sentence_break(@tokens[..at], @tokens[at])
+}
+
+// Returns some tokens as text, with one space for any whitespace between them.
+pub fn Passage.quote(self, from: Int, to: Int) -> Text {
+  var text = ""
+  for at, token in @tokens[from..to] {
+    if at > 0 and token.gap != :touching { text.add(" ") }
+    text.add(token.text)
+  }
+
+  text
+}
+
+// Returns where some tokens are, leaving out a period after a final number.
+pub fn Passage.span(self, from: Int, to: Int) -> Span {
+  last = @tokens[to - 1]
+  period = if last.text.strip_suffix(".") is some(stem) and ends_in_digit(stem) { 1 } else { 0 }
+  Span { start: @tokens[from].span.start, end_offset: last.span.end_offset - period }
+}
+
+pub type Splitter { held: List<Token> = [], open_parentheses: Size = 0 }
+
+pub fn Splitter.new() -> Splitter { Splitter {} }
+
+// Returns the passage before this token, if the token begins a new one.
+pub fn Splitter.push(edit self, take token: Token) -> Passage? {
+  // A parenthetical may hold several sentences, but one that's never closed ends with its
+  // paragraph.
+  may_split = @open_parentheses == 0 or token.gap == :blank_line
+  passage = if may_split and is_sentence_break(@held, token) { some(@finish()) } else { none }
+  if token.text == "(" { @open_parentheses += 1 }
+  if token.text == ")" and @open_parentheses > 0 { @open_parentheses -= 1 }
+  @held.push(token)
+  passage
+}
+
+// Returns the tokens that are still held, as a passage.
+pub fn Splitter.finish(edit self) -> Passage {
+  @open_parentheses = 0
+  Passage(replace(edit @held, []))
+}
+
+pub fn is_capitalized(word: Str) -> Bool {
+  var rest = word
+  rest.next_char() is some(first) and unicode.is_upper(first)
+}
+
+pub fn is_lower_case(word: Str) -> Bool {
+  var rest = word
+  rest.next_char() is some(first) and unicode.is_lower(first)
+}
+
+// The lower-case words whose period doesn't end a sentence.
+pub fn is_citation_abbreviation(word: Str) -> Bool {
+  word is "v." | "vs." | "rel." | "al." | "nom." | "cert." | "cf." | "e.g." | "i.e." | "etc."
+    or word is "p." | "pp." | "n." | "nn." | "no." | "ed." | "op." | "seq." | "app." | "cmt."
+    or word is "art." | "amend." | "cl." | "ch." | "pt." | "tit." | "sec." | "subd." | "para."
+}
+
+// Finds only the breaks that are certain. A period after a capitalized word may be an
+// abbreviation's, and splitting there could hide that two cases are cited together.
+fn is_sentence_break(before: [Token], next: Token) -> Bool {
+  if next.gap == :touching or is_lower_case(next.text) { return false }
+  if next.kind == :mark and next.text is not "(" | "[" | "\"" | "“" | "'" | "‘" { return false }
+  end = before.find_last_where(token => not is_closing(token)) else return false
+
+  // In `("It failed.") (citation omitted)`, the period belongs to the quotation.
+  if next.text == "(" and before[end..].any(token => token.text == ")") { return false }
+  word = before[end].text
+  if word is "Id." | "id." | "Ibid." | "ibid." { return is_capitalized(next.text) }
+  if word is "." | "?" | "!" { return true }
+  stem = word.strip_suffix(".") else return false
+  ends_in_digit(stem) or is_lower_case(word) and not is_citation_abbreviation(word)
+}
+
+fn is_closing(token: Token) -> Bool {
+  token.gap == :touching and token.text is ")" | "]" | "\"" | "”" | "'"
+}
+
+fn ends_in_digit(word: Str) -> Bool { word.bytes.last() is some(last) and last.is_digit() }
