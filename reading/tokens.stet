@@ -10,11 +10,19 @@ pub type Gap = touching | space | line_break | blank_line | page_break
 pub type Kind = word | mark
 
 // A word keeps its periods and hyphens, so "F.3d", "495-96." and "Inc." are each one token.
-pub data Token { text: Text, kind: Kind, gap: Gap, span: Span }
+pub data Token {
+  text: Text,
+  kind: Kind,
+  gap: Gap,
+  span: Span,
+  // Tells a database's page, as in "at *3", from a reporter's.
+  follows_star: Bool = false,
+}
 
 pub type Tokenizer {
   next: Location = Location { offset: 0, page: 1, line: 1 },
   gap: Gap = :touching,
+  follows_star: Bool = false,
   // The last word, which the next character may continue.
   word: Token? = none,
 }
@@ -33,6 +41,8 @@ pub fn Tokenizer.push(edit self, text: Str) -> List<Token> {
       @read(if c == '’' { '\'' } else { c }, span, edit tokens)
       @gap = :touching
     }
+
+    @follows_star = c == '*'
   }
 
   tokens
@@ -78,10 +88,10 @@ fn Tokenizer.read(edit self, c: Char, span: Span, edit tokens: List<Token>) {
   }
 
   if @word.take() is some(word) { tokens.push(word) }
-  if is_mark(c) {
+  if is_mark(c) or c == '.' {
     tokens.push(Token { text: "{c}", kind: :mark, gap: @gap, span })
   } else {
-    @word = Token { text: "{c}", kind: :word, gap: @gap, span }
+    @word = Token { text: "{c}", kind: :word, gap: @gap, span, follows_star: @follows_star }
   }
 }
 

@@ -1,0 +1,115 @@
+// Holds the caller's table of reporters, and reads references to their volumes.
+
+import ./passages { Passage, is_capitalized }
+import ./pins { Pin, number, page_number, read_pins, skip_pins }
+import ./tokens { tokenize }
+
+// A series of volumes in which cases appear.
+pub data Reporter {
+  // How the index writes it, such as "S. Ct.". A brief's spaces and periods needn't match.
+  abbreviation: Text,
+  // Other abbreviations for the same series, such as "Sup. Ct.".
+  variants: List<Text> = [],
+}
+
+// Why a table of reporters was refused. Each case holds the abbreviation.
+pub type TableError =
+  // It could never be found in a citation, as when it's blank or holds a comma.
+  | unreadable(Text)
+  // It would stand for two different reporters.
+  | conflicting(Text)
+
+TableError is Shown {
+  fn text(self) -> Text {
+    match self {
+      :unreadable(spelling) => "\"{spelling}\" can't be read as a reporter's abbreviation"
+      :conflicting(spelling) => "\"{spelling}\" stands for two different reporters"
+    }
+  }
+}
+
+// Each spelling, without its spaces and periods, has its reporter's abbreviation.
+pub type Table { abbreviations: Map<Text, Text> }
+
+pub fn Table.new(reporters: [Reporter]) -> Table fails TableError {
+  var abbreviations = Map<Text, Text>()
+  for reporter in reporters {
+    _ = abbreviations.get_or_insert(spelling_key(reporter.abbreviation), reporter.abbreviation)
+  }
+
+  for reporter in reporters {
+    abbreviation = abbreviations.get(spelling_key(reporter.abbreviation))
+      else panic("every abbreviation was added")
+    for variant in reporter.variants {
+      if abbreviations.get_or_insert(spelling_key(variant), abbreviation) != abbreviation {
+        fail :conflicting(variant)
+      }
+    }
+  }
+
+  Table { abbreviations }
+}
+
+// What follows the reporter: "483" in a full citation, "at 495" in a short one, or "___".
+pub type Page = first(Int) | within(Pin) | blank
+
+// A volume, a reporter and a page, with any pinpoints. The reporter may not be in the table.
+pub data Reference { volume: Int, reporter: Text, is_listed: Bool, page: Page, end: Int }
+
+pub fn Table.read_reference(self, passage: Passage, from: Int) -> Reference? {
+  volume = try number(passage.text(from))
+  reporter_end = try end_of_reporter(passage, from + 1)
+  spelling = passage.quote(from + 1, reporter_end)
+  listed = @abbreviations.get(key(spelling))
+  if listed is none and not looks_like_reporter(spelling) { return none }
+  (page, end) = try read_page(passage, reporter_end)
+  Reference { volume, reporter: listed else spelling, is_listed: listed is not none, page, end }
+}
+
+fn end_of_reporter(passage: Passage, from: Int) -> Int? {
+  var end = from
+  while passage.is_word(end)
+      and passage.text(end) != "at"
+      and page_number(passage.text(end)) is none {
+    end += 1
+  }
+
+  if end > from { end } else { none }
+}
+
+fn read_page(passage: Passage, from: Int) -> (Page, Int)? {
+  // An early volume also has its editor's name, as in "5 U.S. (1 Cranch) 137".
+  at = passage.after_parenthetical(from) else from
+  if page_number(passage.text(at)) is some(page) {
+    return (:first(page), skip_pins(passage, at + 1))
+  }
+
+  if read_pins(passage, at) is some(pins) and pins.first != :section {
+    return (:within(pins.first), pins.end)
+  }
+
+  if passage.text(from) == "at" and not passage.is_word(from + 1) {
+    return (:within(:unchecked), from + 1)
+  }
+
+  if passage.text(from) is "," | "(" { (:blank, from) } else { none }
+}
+
+fn looks_like_reporter(spelling: Str) -> Bool {
+  is_capitalized(spelling)
+    and (spelling.has('.') or spelling == spelling.upper_ascii())
+    and spelling.words()
+      .all(word => is_capitalized(word) or word == "&" or word.get(0)?.is_digit() == true)
+}
+
+fn key(spelling: Str) -> Text { spelling.replace(".", "").replace(" ", "") }
+
+// Reads a spelling as a brief's would be read, so that the table holds nothing that can't match.
+fn spelling_key(spelling: Str) -> Text fails TableError {
+  passage = Passage(tokenize(spelling))
+  end = end_of_reporter(passage, 0) else fail :unreadable(spelling)
+  found = key(passage.quote(0, end))
+  is_whole = (passage.after_parenthetical(end) else end) == passage.tokens.size
+  if found.is_empty() or not is_whole { fail :unreadable(spelling) }
+  found
+}
