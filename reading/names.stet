@@ -1,0 +1,161 @@
+// Reads the name of a case, backward from the place where it ends.
+
+import unicode
+import ./passages { Passage, is_capitalized, is_lower_case }
+import ./pins { number }
+import ./vocabulary { connectors, is_abbreviation, is_opener, is_signal, weak_connectors }
+
+// A name as it's written, with each party's words in lower case and without their periods.
+pub data Name { text: Text, parties: List<List<Text>> }
+
+pub data FoundName { name: Name, start: Int }
+
+// How many tokens are searched for each party. It keeps a long run of capitals from being searched
+// over and over, and a longer name is only cut short.
+const longest_party = 40
+
+// Whether it has the form "A v. B", "In re A" or "Ex parte A", and so can only be a case's.
+pub fn Name.is_caption(self) -> Bool {
+  @parties.size == 2 or @text.starts_with("In re ") or @text.starts_with("Ex parte ")
+}
+
+// Reads the name in a full citation, which lies within `floor..end`.
+pub fn full_name(passage: Passage, floor: Int, end: Int) -> FoundName? {
+  // Once "v." is found, all that follows it is the defendant, however it's abbreviated.
+  name_with(passage, floor, defendant_start(passage, floor, end), end)
+    else short_name(passage, floor, end)
+}
+
+// Reads a name that may be a single party's, so that it can't reach into the sentence before.
+pub fn short_name(passage: Passage, floor: Int, end: Int) -> FoundName? {
+  start = party_start(passage, floor, end)
+  if start == end { return none }
+  if name_with(passage, floor, start, end) is some(found) { return found }
+  FoundName {
+    name: Name { text: passage.quote(start, end), parties: [words(passage, start, end)] },
+    start,
+  }
+}
+
+// Completes a name if "v.", "In re" or "Ex parte" comes before the party at `from..end`.
+fn name_with(passage: Passage, floor: Int, from: Int, end: Int) -> FoundName? {
+  if from == end or from == floor { return none }
+  party = words(passage, from, end)
+  if is_versus(passage.text(from - 1)) {
+    start = plaintiff_start(passage, floor, from - 1)
+    if start == from - 1 { return none }
+    parties: List<List<Text>> = [words(passage, start, from - 1), party]
+    return FoundName { name: Name { text: passage.quote(start, end), parties }, start }
+  }
+
+  if from - 2 < floor or passage.quote(from - 2, from) is not "In re" | "Ex parte" { return none }
+  FoundName { name: Name { text: passage.quote(from - 2, end), parties: [party] }, start: from - 2 }
+}
+
+pub fn is_versus(word: Str) -> Bool { word is "v." | "v" | "vs." | "vs" }
+
+fn defendant_start(passage: Passage, floor: Int, end: Int) -> Int {
+  var start = end
+  while start > max(floor, end - longest_party) and not passage.starts_sentence(start) {
+    word = passage.text(start - 1)
+    is_inside = word == ","
+      or weak_connectors.has(word)
+      or connectors.has(word)
+      or passage.is_word(start - 1) and not is_lower_case(word)
+    if not is_inside and not is_brand(word) { break }
+    start -= 1
+  }
+
+  start
+}
+
+// Tells "See Parents Involved in Community Schools" from "It applied the Fourth Amendment in Katz",
+// by whether the longer name would be all of its clause.
+fn plaintiff_start(passage: Passage, floor: Int, end: Int) -> Int {
+  start = party_start(passage, floor, end)
+  link = passage.text(start - 1)
+  if start == end or start == floor or not weak_connectors.has(link) { return start }
+  wider = party_start(passage, floor, start - 1)
+  if wider == start - 1 or passage.text(wider) is "Chief" | "Justice" | "Judge" { return start }
+  before = passage.text(wider - 1)
+  if is_signal(before) and before != "with" or before == ";" { return wider }
+  opens_sentence = passage.starts_sentence(wider) or before == "In"
+  if opens_sentence and link != "and" and wider < start - 2 { wider } else { start }
+}
+
+// Returns `end` if no party's name ends there.
+fn party_start(passage: Passage, floor: Int, end: Int) -> Int {
+  var start = end, at = end
+  while at > max(floor, end - longest_party) {
+    if at < end and is_boundary(passage, at) { break }
+    at -= 1
+    word = passage.text(at)
+    if is_capitalized(word) and is_opener(word) and not is_party_word(passage, at) {
+      break
+    } else if is_name_word(word) {
+      if word != "The" { start = at }
+    } else if not is_joining(passage, at, end) {
+      break
+    }
+  }
+
+  start
+}
+
+// Whether a word that usually introduces a name is part of it, as in "Superior Court" or "See v.
+// Seattle".
+fn is_party_word(passage: Passage, at: Int) -> Bool {
+  before = passage.text(at - 1)
+  is_versus(passage.text(at + 1))
+    or is_name_word(before)
+      and not is_opener(before)
+      and before != "The"
+      and not is_boundary(passage, at)
+}
+
+// Whether a token that can't begin a name can stand inside one.
+fn is_joining(passage: Passage, at: Int, end: Int) -> Bool {
+  word = passage.text(at)
+  if number(word) is not none { return passage.text(at - 1) is "No." | "Local" }
+  if word == "," { return is_suffix(passage.text(at + 1)) }
+  word is "al." or at + 1 < end and connectors.has(word)
+}
+
+// Whether the token at this position and the one before it can't be in the same name.
+fn is_boundary(passage: Passage, at: Int) -> Bool {
+  before = passage.text(at - 1)
+  word = passage.text(at)
+  if passage.starts_sentence(at) { return true }
+  if before.ends_with(".")
+      and not is_abbreviation(before)
+      and not connectors.has(before)
+      and word != "," {
+    return true
+  }
+
+  if connectors.has(before) or connectors.has(word) or before == "," { return false }
+
+  // A heading has no period to end it.
+  gap = passage.tokens[at].gap
+  gap == :blank_line or gap.starts_line() and is_all_capitals(before) and not is_all_capitals(word)
+}
+
+fn is_all_capitals(word: Str) -> Bool {
+  is_capitalized(word) and not word.has('.') and word == word.upper_ascii()
+}
+
+fn is_name_word(word: Str) -> Bool { is_capitalized(word) or is_brand(word) }
+
+// Such as "eBay" or "3M".
+fn is_brand(word: Str) -> Bool { word.chars.any(c => unicode.is_upper(c)) }
+
+fn is_suffix(word: Str) -> Bool {
+  word.replace(".", "") is "Inc" | "Ltd" | "LLC" | "LLP" | "LP" | "NA" | "PC" | "SA" | "Jr" | "Sr"
+    | "Local" | "et"
+}
+
+fn words(passage: Passage, from: Int, to: Int) -> List<Text> {
+  passage.tokens[from..to].filter_map(token => {
+    if token.kind == :word { some(unicode.name_key(token.text.replace(".", ""))) } else { none }
+  })
+}

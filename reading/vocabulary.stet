@@ -1,0 +1,54 @@
+// The English and legal words that tell a citation from the prose around it. All are in lower case.
+
+// Words that introduce a citation.
+const signals = words("see also generally cf. accord compare with contra e.g. citing quoting")
+
+// Words that are capitalized in front of a case's name without being part of it.
+const openers = words("""
+  a according accordingly additionally after again against although an and applying as at because
+  before between both but by consider consequently considering construing court court's despite
+  discussing distinguishing during even finally following for from further furthermore given hence
+  here however if in indeed instead interpreting later like likewise moreover neither nevertheless
+  nonetheless nor notably of on once only or overruling per recently relying reading similarly since
+  so take that then there therefore this though through thus to under unlike until when where
+  whereas whether while within without yet id. ibid.
+  """)
+
+// The lower-case words that can stand inside a party's name.
+pub const connectors = words("& of the for ex rel. et al. de del der du la van von d/b/a")
+
+// These can too, but they more often join a name to the prose before it.
+pub const weak_connectors = words("against and in on to")
+
+// Abbreviations in case names, apart from those that `is_abbreviation` knows by their shape.
+const abbreviations = words("""
+  acad. acct. admin. adver. advert. aff. agric. all. alt. am. app. assoc. assocs. assur. atl. auth.
+  auto. ave. ben. bhd. broad. bros. bur. bus. cas. cent. chem. cir. civ. co. coal. coll. com. comm.
+  comp. cond. cong. consol. constr. coop. corp. corr. cos. cnty. cty. def. dep. dept. det. dev. dir.
+  disc. dist. distrib. div. econ. educ. elec. emp. emps. ent. enter. enters. env. envtl. equal.
+  equip. est. exam. exch. exec. exp. fam. fed. fid. fin. found. gen. gov. guar. hosp. hous. hum.
+  imp. inc. indem. indep. indus. info. ins. inst. int. intl. inv. invs. jud. just. lab. labs. liab.
+  litig. loc. mach. maint. mar. mech. med. mem. merch. metro. mortg. mun. mut. nat. natl. no. op.
+  org. pac. par. pers. pharm. pharms. pres. prob. prod. prods. prof. prop. props. prot. pub. rec.
+  ref. reg. regul. rehab. reprod. res. rest. ret. ry. sav. sch. sci. se. sec. serv. servs. soc. sol.
+  sols. subcomm. sur. sys. tech. techs. tel. telecomm. telecomms. temp. transcon. transp. twp. univ.
+  util. utils. vill.
+  ala. ariz. ark. cal. colo. conn. del. fla. ga. haw. ill. ind. kan. ky. la. me. mass. mich. minn.
+  miss. mo. mont. neb. nev. okla. or. pa. tenn. tex. va. wash. wis. wyo. balt. bos. chi. phila.
+  """)
+
+pub fn is_signal(word: Str) -> Bool { signals.has(word.lower_ascii()) }
+
+pub fn is_opener(word: Str) -> Bool { openers.has(word.lower_ascii()) or is_signal(word) }
+
+// Initials and words with no vowel, such as "L.A." and "Mfg.", need no list.
+pub fn is_abbreviation(word: Str) -> Bool {
+  lower = word.lower_ascii()
+  stem = lower.strip_suffix(".") else return false
+  stem.size == 1
+    or stem.has('.')
+    or not stem.bytes.any(c => "aeiouy".has(c))
+    or abbreviations.has(lower)
+}
+
+fn words(list: Str) -> Set<Text> { Set.of(list.words().map(word => copy word)) }
