@@ -1,0 +1,62 @@
+// What the library tells its caller about a brief.
+
+import ./places { Span }
+
+// Where a case is printed, such as 347 U.S. 483. The reporter is spelled as in the table.
+pub data Report { volume: Int, reporter: Text, first_page: Int }
+
+Report is Shown {
+  fn text(self) -> Text { "{@volume} {@reporter} {@first_page}" }
+}
+
+// How a citation is written.
+pub type Form =
+  // "Brown v. Board of Education, 347 U.S. 483 (1954)"
+  | full
+  // "Brown, 347 U.S. at 495", "347 U.S. at 495", "Brown, supra", "Brown at 495" or "See Brown."
+  | short
+  // "Id." or "Ibid."
+  | id
+  // A statute, the record, an article or any other source that isn't a case.
+  | other
+
+// How a citation stands to the ones before it, which decides what a later Id. means.
+pub type Role =
+  // It stands alone, or is the first of several that are cited together.
+  | opens
+  // It's cited together with the one before, as B is in "A; B".
+  | joins
+  // It only describes another, as B does in "A (quoting B)" and "A, aff'd, B".
+  | aside
+
+// What a citation means.
+pub type Target =
+  // The case whose entry in the index has this report.
+  | case(Report)
+  // A source that isn't a case, and so isn't indexed.
+  | other_source(Text)
+  // Nothing certain. There's a warning for it.
+  | unresolved(Problem)
+
+pub data Citation { span: Span, form: Form, role: Role, target: Target }
+
+pub type Problem =
+  // A case is cited in a reporter that isn't in the table.
+  | unknown_reporter(Text)
+  // A full citation has a blank in place of its first page.
+  | missing_page
+
+Problem is Shown {
+  fn text(self) -> Text {
+    match self {
+      :unknown_reporter(spelling) => "\"{spelling}\" isn't in the table of reporters"
+      :missing_page => "this citation doesn't give the case's first page"
+    }
+  }
+}
+
+// A problem with the citation at `span`.
+pub data Warning { span: Span, problem: Problem }
+
+// The citations in a stretch of the brief and the warnings about them, each in the brief's order.
+pub data Findings { citations: List<Citation> = [], warnings: List<Warning> = [] }

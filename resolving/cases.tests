@@ -1,0 +1,10 @@
+fn report(volume: Int) -> Report { Report { volume, reporter: "U.S.", first_page: 1 } }
+
+test "a parallel citation joins two cases that were cited apart" {
+  var cases = Cases()
+  expect cases.add([report(1)]) == report(1)
+  expect cases.add([report(2), report(3)]) == report(2)
+  expect cases.add([report(4)]) == report(4)
+  expect cases.add([report(5), report(1), report(3)]) == report(1)
+  expect cases.mains.values().map(main => main.volume) == [1, 1, 1, 4, 1]
+}
