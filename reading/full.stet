@@ -1,0 +1,133 @@
+// Reads a full citation of a case, outward from its first volume number.
+
+import ../findings { Report }
+import ./mentions { Found, FullCitation }
+import ./names { FoundName, Name, full_name, short_name }
+import ./passages { Passage, is_lower_case }
+import ./pins { number }
+import ./reporters { Reference, Table }
+
+// `first` is the reference at the position `at`. The name can't begin before `floor`.
+pub fn read_full(table: Table, passage: Passage, floor: Int, at: Int, first: Reference) -> Found? {
+  heading = read_heading(passage, floor, at)
+
+  // Without a report from the table, only a name such as "A v. B" shows that this is a case.
+  has_caption = heading.names.first()?.is_caption() == true
+  if report_of(first) is none and (not has_caption or is_journal(first.reporter)) { return none }
+  (reports, end) = read_parallels(table, passage, first)
+  date_end = after_date(passage, end)
+  to = date_end else end
+  if reports.is_empty() {
+    return Found {
+      from: heading.start,
+      to,
+      cited: :defective(
+        if first.is_listed { :missing_page } else { :unknown_reporter(first.reporter) }
+      ),
+    }
+  }
+
+  court_and_year = if date_end is none { heading.year } else { passage.quote(end + 1, to - 1) }
+  citation = FullCitation {
+    reports,
+    title: heading.names.first(),
+    names: heading.names,
+    court_and_year,
+  }
+
+  Found { from: heading.start, to, cited: :full(citation) }
+}
+
+// Returns the position after a parenthetical such as "(1954)" or "(9th Cir. 1990)".
+pub fn after_date(passage: Passage, at: Int) -> Int? {
+  end = try passage.after_parenthetical(at)
+  if not passage.is_word(at + 1) or is_lower_case(passage.text(at + 1)) { return none }
+  for inside in at + 1..end {
+    word = passage.text(inside)
+    if word is "(" | "v." { return none }
+    if is_year(word) and passage.text(inside + 1) is ")" | "," { return end }
+  }
+
+  none
+}
+
+fn is_year(word: Str) -> Bool { word.size == 4 and number(word) is not none }
+
+// An article's title may end with a case's name.
+fn is_journal(reporter: Str) -> Bool { reporter.contains("Rev.") or reporter.contains("L.J.") }
+
+fn report_of(reference: Reference) -> Report? {
+  :first(first_page) = reference.page else return none
+  if not reference.is_listed { return none }
+  Report { volume: reference.volume, reporter: reference.reporter, first_page }
+}
+
+// Reads "347 U.S. 483, 74 S. Ct. 686". Returns the reports that are usable, and where they end.
+fn read_parallels(table: Table, passage: Passage, first: Reference) -> (List<Report>, Int) {
+  var reports = List<Report>(), reporters = Set<Text>(), reference = first
+  loop {
+    if report_of(reference) is some(report) { reports.push(report) }
+    reporters.add(reference.reporter)
+
+    // A blank pinpoint leaves two commas together.
+    var at = reference.end
+    while passage.text(at) == "," { at += 1 }
+
+    // No case is printed twice in one reporter, so a repeated reporter begins another citation.
+    if at > reference.end
+        and table.read_reference(passage, at) is some(next)
+        and next.page is not :within(_)
+        and not reporters.has(next.reporter) {
+      reference = next
+    } else {
+      return (reports, reference.end)
+    }
+  }
+}
+
+// What comes before the volume number.
+type Heading { start: Int, names: List<Name> = [], year: Text? = none }
+
+fn read_heading(passage: Passage, floor: Int, volume: Int) -> Heading {
+  has_comma = volume > floor and passage.text(volume - 1) == ","
+  var end = if has_comma { before_docket_number(passage, floor, volume - 1) } else { volume }
+
+  // "Brown v. Board (Brown II), 349 U.S. 294" gives a second name, and California puts the year
+  // here.
+  var year: Text? = none, nickname: FoundName? = none
+  if start_of_note(passage, floor, end) is some(open) {
+    if after_date(passage, open) is none {
+      nickname = short_name(passage, open + 1, end - 1)
+    } else {
+      year = passage.quote(open + 1, end - 1)
+    }
+
+    end = open
+  }
+
+  found = full_name(passage, floor, end) else return Heading { start: volume }
+  if not found.name.is_caption() and not has_comma { return Heading { start: volume } }
+  var names: List<Name> = [found.name]
+  if nickname is some(second) { names.push(second.name) }
+  Heading { start: found.start, names, year }
+}
+
+// Returns the position of the comma before a ", No. 1:20-cv-123" that ends at `end`, or else `end`.
+fn before_docket_number(passage: Passage, floor: Int, end: Int) -> Int {
+  for at in reverse max(floor, end - 5)..end {
+    if passage.text(at) == "," {
+      return if passage.text(at + 1) is "No." | "Nos." { at } else { end }
+    }
+  }
+
+  end
+}
+
+// Finds the "(" of a parenthetical of a few words that ends at `end`.
+fn start_of_note(passage: Passage, floor: Int, end: Int) -> Int? {
+  for at in reverse max(floor, end - 6)..end {
+    if passage.after_parenthetical(at) == end { return at }
+  }
+
+  none
+}

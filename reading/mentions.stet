@@ -1,0 +1,25 @@
+// What a citation says by itself, before it's compared with the earlier ones.
+
+import ../findings { Problem, Report, Role }
+import ../places { Span }
+import ./names { Name }
+
+pub data FullCitation {
+  // There are several in a parallel citation.
+  reports: List<Report>,
+  // The name for the index.
+  title: Name? = none,
+  // The names that shorthand may use for the case.
+  names: List<Name> = [],
+  court_and_year: Text? = none,
+} where not reports.is_empty()
+
+pub type Cited =
+  | full(FullCitation)
+  // A full citation that doesn't say where its case is.
+  | defective(Problem)
+
+pub data Mention { span: Span, role: Role, cited: Cited }
+
+// A citation that takes up the tokens `from..to` of its passage.
+pub data Found { from: Int, to: Int, cited: Cited }

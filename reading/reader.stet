@@ -1,0 +1,71 @@
+// Turns the text of a brief, in pieces of any size, into the citations that it mentions.
+
+import ./full { read_full }
+import ./mentions { Found, Mention }
+import ./passages { Passage, Splitter }
+import ./reporters { Table }
+import ./tokens { Token, Tokenizer }
+
+// A large piece is read this many bytes at a time, so that its tokens aren't all in memory at once.
+const batch_size = 16_384
+
+pub type Reader { table: Table, tokenizer: Tokenizer, splitter: Splitter }
+
+pub fn Reader.new(take table: Table) -> Reader {
+  Reader { table, tokenizer: Tokenizer(), splitter: Splitter() }
+}
+
+// Returns the mentions in the passages that this text completes.
+pub fn Reader.push(edit self, text: Str) -> List<Mention> {
+  var mentions = List<Mention>(), rest = text
+  while not rest.is_empty() {
+    batch = rest.first_bytes(batch_size)
+    for token in take @tokenizer.push(batch) { @read_token(token, edit mentions) }
+    rest = rest[batch.size..]
+  }
+
+  mentions
+}
+
+// Returns the mentions that are left, once the text has ended.
+pub fn Reader.finish(edit self) -> List<Mention> {
+  var mentions = List<Mention>()
+  if @tokenizer.finish() is some(token) { @read_token(token, edit mentions) }
+  passage = @splitter.finish()
+  @read_passage(passage, edit mentions)
+  mentions
+}
+
+fn Reader.read_token(edit self, take token: Token, edit mentions: List<Mention>) {
+  if @splitter.push(token) is some(passage) { @read_passage(passage, edit mentions) }
+}
+
+fn Reader.read_passage(self, passage: Passage, edit mentions: List<Mention>) {
+  for found in take find_citations(@table, passage) {
+    mentions.push(Mention {
+      span: passage.span(found.from, found.to),
+      role: :opens,
+      cited: found.cited,
+    })
+  }
+}
+
+fn find_citations(table: Table, passage: Passage) -> List<Found> {
+  var citations = List<Found>(), floor = 0, at = 0
+  while at < passage.tokens.size {
+    if read_citation(table, passage, floor, at) is some(found) {
+      floor = found.to
+      at = found.to
+      citations.push(found)
+    } else {
+      at += 1
+    }
+  }
+
+  citations
+}
+
+fn read_citation(table: Table, passage: Passage, floor: Int, at: Int) -> Found? {
+  reference = try table.read_reference(passage, at)
+  if reference.page is :within(_) { none } else { read_full(table, passage, floor, at, reference) }
+}
