@@ -2,7 +2,55 @@
 
 pub module
 
+import ./findings
 import ./places
+import ./reading/reader { Reader }
+import ./reading/reporters { Table }
+import ./resolving/index { is_index_of }
+import ./resolving/ledger { Ledger, flags_unresolved }
 
+pub type Authority = findings.Authority
+pub type Citation = findings.Citation
+pub type Ending = findings.Ending
+pub type Findings = findings.Findings
+pub type Form = findings.Form
 pub type Location = places.Location
+pub type Problem = findings.Problem
+pub type Report = findings.Report
+pub type Reporter = reporters.Reporter
+pub type Role = findings.Role
 pub type Span = places.Span
+pub type TableError = reporters.TableError
+pub type Target = findings.Target
+pub type Warning = findings.Warning
+
+// Reads one brief. Push its text in order, and then call `finish`.
+pub type Resolver { reader: Reader, ledger: Ledger }
+
+// Begins a brief at page 1. Only cases in these reporters are resolved and indexed.
+export fn Resolver.new(table: [Reporter]) -> Resolver fails TableError {
+  claim if succeeds { result.returned().is_empty() }
+
+  Resolver { reader: Reader(Table(table)), ledger: Ledger() }
+}
+
+// Reads the next piece of the brief, which may be cut anywhere. A form feed is a page break.
+// A citation is returned once, after its sentence has ended, which may be in a later call.
+export fn Resolver.push(edit self, text: Str) -> Findings {
+  claim @returned() == (old self).returned() + result.citations
+  claim flags_unresolved(result)
+
+  @ledger.record_all(@reader.push(text))
+}
+
+// Ends the brief, and returns its last findings and its index of authorities.
+export fn Resolver.finish(take self) -> Ending {
+  claim is_index_of(result.index, (old self).returned() + result.findings.citations)
+  claim flags_unresolved(result.findings)
+
+  last = @ledger.record_all(@reader.finish())
+  Ending { findings: last, index: @ledger.index() }
+}
+
+// Every citation that `push` has returned so far.
+pub spec fn Resolver.returned(self) -> [Citation] { @ledger.citations }

@@ -60,3 +60,33 @@ pub data Warning { span: Span, problem: Problem }
 
 // The citations in a stretch of the brief and the warnings about them, each in the brief's order.
 pub data Findings { citations: List<Citation> = [], warnings: List<Warning> = [] }
+
+// One case in the index.
+pub data Authority {
+  // It's none if the brief never names the case.
+  name: Text?,
+  // Every report of the case that the brief cites in full.
+  reports: List<Report>,
+  // Such as "1954" or "9th Cir. 1990".
+  court_and_year: Text?,
+  // The pages of the brief on which its resolved citations begin, in order.
+  pages: List<Int>,
+}
+
+// Shows the case as a full citation would, without its pages.
+Authority is Shown {
+  fn text(self) -> Text {
+    var text = if @name is some(name) { "{name}, " } else { "" }
+    text.add(@reports.map(report => "{report}").join(", "))
+    if @court_and_year is some(date) { text.add(" ({date})") }
+    text
+  }
+}
+
+// What's known once a brief has ended.
+pub data Ending {
+  // The citations and warnings that hadn't been returned yet.
+  findings: Findings,
+  // The cases in order of name, with the nameless ones last.
+  index: List<Authority>,
+}

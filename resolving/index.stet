@@ -1,17 +1,110 @@
-// Works out which pages cite each case.
+// Builds the index of authorities.
 
-import ../findings { Citation, Report }
+import unicode
+import ../findings { Authority, Citation, Report }
 import ./cases { Cases }
+import ./directory { Directory }
 
 // One case, with its reports and the pages that cite it.
-pub data Entry { reports: List<Report>, pages: List<Int> }
+data Entry { reports: List<Report>, pages: List<Int> }
 
 pub spec fn cites(citation: Citation, reports: [Report]) -> Bool {
   citation.target is :case(report) and reports.has(report)
 }
 
+// Each case that a citation resolves to is in the index once, and it has the page on which that
+// citation begins. It has no other pages, and none twice.
+pub spec fn is_index_of(index: [Authority], citations: [Citation]) -> Bool {
+  (every citation in citations {
+    if citation.target is :case(_) {
+      any authority in index { cites(citation, authority.reports) }
+    }
+  })
+    and (every i in 0..index.size {
+      every j in 0..index.size {
+        if i != j {
+          every report in index[i].reports { not index[j].reports.has(report) }
+        }
+      }
+    })
+    and every authority in index {
+      has_exact_pages(authority.pages, authority.reports, citations)
+    }
+}
+
+pub spec fn has_exact_pages(pages: [Int], reports: [Report], citations: [Citation]) -> Bool {
+  (every at in 1..pages.size { pages[at - 1] < pages[at] }) and every page: Int {
+    pages.has(page) == any citation in citations {
+      cites(citation, reports) and citation.span.start.page == page
+    }
+  }
+}
+
+pub fn authorities(cases: Cases, directory: Directory, citations: [Citation]) -> List<Authority> {
+  proved require every citation in citations {
+    if citation.target is :case(report) { cases.mains.has(report) }
+  }
+
+  claim is_index_of(result, citations)
+
+  // An entry has all the reports of one case, and no others.
+  claim every authority in result {
+    any main in authority.reports {
+      every report: Report {
+        authority.reports.has(report) == (cases.mains.get(report) == main)
+      }
+    }
+  }
+
+  found = entries(cases, citations)
+  keys = found.map((_, entry) => sort_key(directory, entry.reports))
+  order = sorted_positions(keys)
+  index = order.map(at => to_authority(found.value_at(at), directory))
+  prove every _, entry in found {
+    any listed in index { listed.reports == entry.reports }
+  } by {
+    prove every at in 0..found.size {
+      any place in 0..order.size {
+        order[place] == at and index[place].reports == found.value_at(at).reports
+      }
+    }
+  }
+
+  prove every place in 0..index.size {
+    every report in index[place].reports { cases.mains.get(report) == found.key_at(order[place]) }
+  }
+
+  index
+}
+
+fn to_authority(entry: Entry, directory: Directory) -> Authority {
+  claim result.reports == entry.reports and result.pages == entry.pages
+
+  (name, court_and_year) = directory.describe(entry.reports)
+  Authority { name, reports: entry.reports, court_and_year, pages: entry.pages }
+}
+
+fn sorted_positions(keys: [Text]) -> List<Int> {
+  claim result.all_distinct(at => at)
+  claim every at in result { 0 <= at < keys.size }
+  claim every at in 0..keys.size { result.has(at) }
+
+  positions = List.filled_by(keys.size, at => at)
+  prove every at in 0..keys.size { positions[at] == at }
+  positions.sorted_by(at => keys[at][..])
+}
+
+// Cases that tie stay in the order in which they were first cited. No text sorts after U+10FFFF.
+fn sort_key(directory: Directory, reports: [Report]) -> Text {
+  name = directory.describe(reports).0 else return "\u{10ffff}"
+  unicode.nfd(unicode.name_key(name)).chars
+    .filter(c => c == ' ' or c.is_digit() or unicode.is_letter(c))
+    .map(c => "{c}")
+    .join("")
+}
+
 // Returns each case's entry, under its main report.
-pub fn entries(cases: Cases, citations: [Citation]) -> Map<Report, Entry> {
+fn entries(cases: Cases, citations: [Citation]) -> Map<Report, Entry> {
   proved require every citation in citations {
     if citation.target is :case(report) { cases.mains.has(report) }
   }
@@ -23,17 +116,7 @@ pub fn entries(cases: Cases, citations: [Citation]) -> Map<Report, Entry> {
     }
   }
 
-  claim every _, entry in result {
-    every page: Int {
-      entry.pages.has(page) == any citation in citations {
-        cites(citation, entry.reports) and citation.span.start.page == page
-      }
-    }
-  }
-
-  claim every _, entry in result {
-    every at in 1..entry.pages.size { entry.pages[at - 1] < entry.pages[at] }
-  }
+  claim every _, entry in result { has_exact_pages(entry.pages, entry.reports, citations) }
 
   pages = pages_by_case(cases, citations)
   var found = Map<Report, Entry>()

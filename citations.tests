@@ -1,0 +1,44 @@
+import ./samples
+
+fn check(brief: Str) -> Ending {
+  var resolver = Resolver(samples.reporters())
+  first = resolver.push(brief)
+  last = resolver.finish()
+  Ending {
+    findings: Findings {
+      citations: first.citations + last.findings.citations,
+      warnings: first.warnings + last.findings.warnings,
+    },
+    index: last.index,
+  }
+}
+
+fn indexed(brief: Str) -> List<Text> { check(brief).index.map(case => "{case} {case.pages}") }
+
+test "the index lists each case once, in order of name, with the pages where its citations begin" {
+  expect indexed(
+    "See 9 F.3d 9. Roe v. Wade, 410 U.S. 113 (1973). eBay v. Doe, 1 U.S. 1.\u{c}\u{c}Roe v.\u{c}Wade, 410 U. S. 113."
+  ) == ["eBay v. Doe, 1 U.S. 1 [1]", "Roe v. Wade, 410 U.S. 113 (1973) [1, 3]", "9 F.3d 9 [1]"]
+}
+
+test "a case that's cited in two reporters is one authority once they're cited together" {
+  expect indexed(
+    "Brown, 74 S. Ct. 686.\u{c}See 347 U.S. 483 (1954).\u{c}Brown v. Board, 347 U.S. 483, 74 S. Ct. 686."
+  ) == ["Brown v. Board, 74 S. Ct. 686, 347 U.S. 483 (1954) [1, 2, 3]"]
+}
+
+test "a case in an unknown reporter is flagged where it stands, and isn't indexed" {
+  ending = check("One.\u{c}\nSee Doe v. Roe, 1 F.9th 2 (1990).")
+  span = Span { start: Location { offset: 10, page: 2, line: 2 }, end_offset: 38 }
+  expect ending.findings.warnings == [Warning { span, problem: :unknown_reporter("F.9th") }]
+  expect ending.index.is_empty()
+}
+
+test "a citation is returned soon after its sentence ends" {
+  var resolver = Resolver(samples.reporters())
+  expect resolver.push("See Roe v. Wade, 410 U.S. 11").citations.is_empty()
+  expect resolver.push("3. It held").citations.size == 1
+  expect resolver.finish().findings.citations.is_empty()
+}
+
+expect check("") == Ending { findings: Findings {}, index: [] }
