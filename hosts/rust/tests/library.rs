@@ -1,0 +1,51 @@
+//! Calls the library as an instructor's tool would.
+use stet_citations::{stet, Problem, Report, Reporter, Resolver, TableError, Target};
+
+fn resolver() -> Resolver {
+    Resolver::new(&[Reporter {
+        abbreviation: "U.S.".into(),
+        variants: vec![],
+    }])
+    .unwrap()
+}
+
+#[test]
+fn a_citation_is_found_across_pieces_and_pages() {
+    let mut resolver = resolver();
+    for piece in ["\x0cRoe v. Wa", "de, 410\x0cU.", "S. 11", "3 (1973)."] {
+        assert!(resolver.push(piece).unwrap().citations.is_empty());
+    }
+    let ending = resolver.finish().unwrap();
+    let roe = Report {
+        volume: 410,
+        reporter: "U.S.".into(),
+        first_page: 113,
+    };
+    assert_eq!(ending.findings.citations[0].target, Target::Case(roe));
+    assert_eq!(
+        ending.index[0].to_string(),
+        "Roe v. Wade, 410 U.S. 113 (1973)"
+    );
+    assert_eq!(ending.index[0].pages, [2]);
+}
+
+#[test]
+fn a_warning_slices_the_callers_own_text() {
+    let brief = "“Déjà vu.” Peña v. Doe, 1 F.9th 2 (1990). It is so.";
+    let warning = &resolver().push(brief).unwrap().warnings[0];
+    let bytes = warning.span.start.offset as usize..warning.span.end_offset as usize;
+    assert_eq!(&brief[bytes], "Peña v. Doe, 1 F.9th 2 (1990)");
+    assert_eq!(warning.problem, Problem::UnknownReporter("F.9th".into()));
+}
+
+#[test]
+fn a_bad_table_is_refused_with_its_own_error() {
+    let result = Resolver::new(&[Reporter {
+        abbreviation: "".into(),
+        variants: vec![],
+    }]);
+    assert!(matches!(
+        result,
+        Err(stet::Error::Failed(TableError::Unreadable(_)))
+    ));
+}
