@@ -42,3 +42,6 @@ test "a citation is returned soon after its sentence ends" {
 }
 
 expect check("") == Ending { findings: Findings {}, index: [] }
+
+expect indexed("Doe v. Roe, 1 F.2d 1 (2d Cir. 1990), aff'd, 2 U.S. 2 (1991).")
+  == ["Doe v. Roe, 1 F.2d 1 (2d Cir. 1990) [1]", "Doe v. Roe, 2 U.S. 2 (1991) [1]"]

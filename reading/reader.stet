@@ -4,6 +4,7 @@ import ./full { read_full }
 import ./mentions { Found, Mention }
 import ./passages { Passage, Splitter }
 import ./reporters { Table }
+import ./roles { assign_roles }
 import ./tokens { Token, Tokenizer }
 
 // A large piece is read this many bytes at a time, so that its tokens aren't all in memory at once.
@@ -41,13 +42,7 @@ fn Reader.read_token(edit self, take token: Token, edit mentions: List<Mention>)
 }
 
 fn Reader.read_passage(self, passage: Passage, edit mentions: List<Mention>) {
-  for found in take find_citations(@table, passage) {
-    mentions.push(Mention {
-      span: passage.span(found.from, found.to),
-      role: :opens,
-      cited: found.cited,
-    })
-  }
+  mentions.append(assign_roles(passage, find_citations(@table, passage)))
 }
 
 fn find_citations(table: Table, passage: Passage) -> List<Found> {

@@ -53,3 +53,36 @@ expect described("Doe v. Roe, 600 U.S. ___ (2023).")
 
 expect found("See 1 U.S. 1, 2 U.S. 2.") == "1 U.S. 1 | 2 U.S. 2"
 expect found("On 5 Jan. 2020, 50 U.S. states (of the 50 U.S., that is) met.") == ""
+
+// A, B and C stand for full citations.
+fn roles(text: Str) -> Text {
+  brief = text
+    .replace("A", "Ames v. Orr, 1 U.S. 1 (1990)")
+    .replace("B", "Bell v. Orr, 2 U.S. 2, 5")
+    .replace("C", "Cole v. Orr, 3 U.S. 3 (1990)")
+  mentions(brief).map(mention => mention.role.name).join(" ")
+}
+
+test "citations in a list are cited together" {
+  text = each(
+    "A; B; see also C.",
+    "See A (holding so) (en banc); but see B [hereinafter X]; C.",
+    "See A, with B, and C.",
+    "In A, B, and the later case of C, it held so.",
+    "A (“It is so. It is not.”) (citation omitted); B (never closed; C.",
+    "It is so. (See A; B; C.)",
+  )
+  expect roles(text) == "opens joins joins"
+}
+
+test "citations that prose or a sentence's end separates stand alone" {
+  expect roles(each("A. See B. (See C.)", "In A, it ignored B, which led to C.", "A. So; B. (C)"))
+    == "opens opens opens"
+}
+
+expect roles("A (quoting B (citing C)); C.") == "opens aside aside joins"
+
+expect roles("A, rev'd on other grounds sub nom. B (quoting C), cert. denied, 4 U.S. 4; C.")
+  == "opens aside aside aside joins"
+
+expect roles("A, overruled a case like B.") == "opens opens"

@@ -14,6 +14,18 @@ const openers = words("""
   whereas whether while within without yet id. ibid.
   """)
 
+// Words that begin a step in a case's history, as in "cert. denied" or "rev'd on other grounds".
+pub const history_openers = words("""
+  abrogated abrogating aff'd aff'g affirmed amended appeal cert. cited enforced modified overruled
+  overruling quoted reh'g reprinted rev'd rev'g reversed review superseded vacated vacating
+  """)
+
+// The other words that such a step can have.
+pub const history_words = words("""
+  & , and as banc by curiam denied dismissed docketed en filed granted grounds in mem. moot nom. on
+  other part per recognized remanded stated statute sub
+  """)
+
 // The lower-case words that can stand inside a party's name.
 pub const connectors = words("& of the for ex rel. et al. de del der du la van von d/b/a")
 
