@@ -7,7 +7,7 @@ import ./places
 import ./reading/reader { Reader }
 import ./reading/reporters { Table }
 import ./resolving/index { is_index_of }
-import ./resolving/ledger { Ledger, flags_unresolved }
+import ./resolving/ledger { Ledger, flags_unresolved, follows_id_rule, resolves_backward }
 
 pub type Authority = findings.Authority
 pub type Citation = findings.Citation
@@ -38,6 +38,7 @@ export fn Resolver.new(table: [Reporter]) -> Resolver fails TableError {
 // A citation is returned once, after its sentence has ended, which may be in a later call.
 export fn Resolver.push(edit self, text: Str) -> Findings {
   claim @returned() == (old self).returned() + result.citations
+  claim resolves_backward(@returned()) and follows_id_rule(@returned())
   claim flags_unresolved(result)
 
   @ledger.record_all(@reader.push(text))
@@ -45,7 +46,10 @@ export fn Resolver.push(edit self, text: Str) -> Findings {
 
 // Ends the brief, and returns its last findings and its index of authorities.
 export fn Resolver.finish(take self) -> Ending {
-  claim is_index_of(result.index, (old self).returned() + result.findings.citations)
+  spec citations = (old self).returned() + result.findings.citations
+
+  claim is_index_of(result.index, citations)
+  claim resolves_backward(citations) and follows_id_rule(citations)
   claim flags_unresolved(result.findings)
 
   last = @ledger.record_all(@reader.finish())

@@ -45,3 +45,58 @@ expect check("") == Ending { findings: Findings {}, index: [] }
 
 expect indexed("Doe v. Roe, 1 F.2d 1 (2d Cir. 1990), aff'd, 2 U.S. 2 (1991).")
   == ["Doe v. Roe, 1 F.2d 1 (2d Cir. 1990) [1]", "Doe v. Roe, 2 U.S. 2 (1991) [1]"]
+
+const ames = "Ames v. Orr, 1 U.S. 100 (1990)"
+const bell = "Bell v. Orr, 2 U.S. 200 (1991)"
+
+// Returns what the last citation means.
+fn last_target(brief: Str) -> Target? { check(brief).findings.citations.last()?.target }
+
+fn us(volume: Int, first_page: Int) -> Target {
+  :case(Report { volume, reporter: "U.S.", first_page })
+}
+
+test "an Id. means the source just cited" {
+  id = each(
+    "Id.",
+    "*Id.* at 205.",
+    "See id.",
+    "See, e.g., id. at 205–06.",
+    "Ibid.",
+    "Id at 205.",
+    "(Id., at p. 205.)",
+  )
+  before = each(
+    "{ames}. {bell}.",
+    "{bell}. Id. It is so. Id. at 201.",
+    "{bell} (quoting {ames}).",
+    "{bell}, aff'd, 3 U.S. 300 (1992).",
+    "{bell}; see also id. at 203.",
+    "Bell v. Orr, 2 U.S. 200, 20 S. Ct. 20 (1991).",
+    "{ames}; 3 U.S. 300. {bell}.",
+  )
+  expect last_target("{before} It is so. {id}") == us(2, 200)
+}
+
+test "an Id. after several sources is ambiguous" {
+  before = each(
+    "{ames}; {bell}.",
+    "Compare {ames}, with {bell}.",
+    "{ames}. Id.; see also {bell}.",
+    "{ames}; {bell}; {ames}.",
+    "{ames}; {bell} (quoting 3 U.S. 300).",
+    "{ames}; Doe v. Roe, 1 F.9th 1.",
+    "{ames}; {bell};",
+    "{ames} (citing {bell};",
+  )
+  expect last_target("{before} Id.)") == :unresolved(:ambiguous_id)
+}
+
+expect last_target("It is so. Id. at 5.") == :unresolved(:id_follows_nothing)
+expect last_target("{ames}; {bell}. Id. Id.") == :unresolved(:id_follows_unresolved)
+expect last_target("{ames}. Doe v. Roe, 1 F.9th 1. Id.") == :unresolved(:id_follows_unresolved)
+expect last_target("He showed his ID. She had no photo id. The id is Freud's.") is none
+
+test "an Id. adds its page to the index only if it's resolved" {
+  expect indexed("{ames}.\u{c}Id.\u{c}Id.; {bell}.\u{c}Id.") == ["{ames} [1, 2, 3]", "{bell} [3]"]
+}

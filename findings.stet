@@ -41,6 +41,12 @@ pub type Target =
 pub data Citation { span: Span, form: Form, role: Role, target: Target }
 
 pub type Problem =
+  // An Id. comes before any citation.
+  | id_follows_nothing
+  // An Id. follows a citation of several sources.
+  | ambiguous_id
+  // An Id. follows a citation that wasn't resolved.
+  | id_follows_unresolved
   // A case is cited in a reporter that isn't in the table.
   | unknown_reporter(Text)
   // A full citation has a blank in place of its first page.
@@ -49,6 +55,9 @@ pub type Problem =
 Problem is Shown {
   fn text(self) -> Text {
     match self {
+      :id_follows_nothing => "Id. has no citation before it"
+      :ambiguous_id => "Id. is ambiguous, since the citation before it has several sources"
+      :id_follows_unresolved => "Id. follows a citation that couldn't be resolved"
       :unknown_reporter(spelling) => "\"{spelling}\" isn't in the table of reporters"
       :missing_page => "this citation doesn't give the case's first page"
     }

@@ -1,8 +1,9 @@
 // What a citation says by itself, before it's compared with the earlier ones.
 
-import ../findings { Problem, Report, Role }
+import ../findings { Form, Problem, Report, Role }
 import ../places { Span }
 import ./names { Name }
+import ./pins { Pin }
 
 pub data FullCitation {
   // There are several in a parallel citation.
@@ -18,6 +19,14 @@ pub type Cited =
   | full(FullCitation)
   // A full citation that doesn't say where its case is.
   | defective(Problem)
+  | id(Pin)
+
+pub fn Cited.form(self) -> Form {
+  match self {
+    :full(_) | :defective(_) => :full
+    :id(_) => :id
+  }
+}
 
 pub data Mention { span: Span, role: Role, cited: Cited }
 

@@ -5,6 +5,7 @@ import ./mentions { Found, Mention }
 import ./passages { Passage, Splitter }
 import ./reporters { Table }
 import ./roles { assign_roles }
+import ./shorthand { read_id }
 import ./tokens { Token, Tokenizer }
 
 // A large piece is read this many bytes at a time, so that its tokens aren't all in memory at once.
@@ -61,6 +62,7 @@ fn find_citations(table: Table, passage: Passage) -> List<Found> {
 }
 
 fn read_citation(table: Table, passage: Passage, floor: Int, at: Int) -> Found? {
+  if read_id(table, passage, at) is some(found) { return found }
   reference = try table.read_reference(passage, at)
   if reference.page is :within(_) { none } else { read_full(table, passage, floor, at, reference) }
 }

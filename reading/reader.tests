@@ -18,6 +18,7 @@ fn described(text: Str) -> Text {
   match mention.cited {
     :full(full) => "{full.names.map(name => name.text).join("/")} | {full.reports.map(report => "{report}").join(", ")} | {full.court_and_year else ""}"
     :defective(problem) => "{problem}"
+    else => "not a full citation"
   }
 }
 

@@ -1,20 +1,62 @@
 // Resolves each citation against the ones before it, and keeps them all for the index.
 
-import ../findings { Authority, Citation, Findings, Form, Problem, Report, Target, Warning }
+import ../findings { Authority, Citation, Findings, Report, Role, Target, Warning }
 import ../reading/mentions { Mention }
+import ./antecedent { Antecedent, are_several, just_cited }
 import ./cases { Cases }
 import ./directory { Directory }
 import ./index { authorities, is_index_of }
 
-pub type Ledger { pub readonly citations: List<Citation>, cases: Cases, directory: Directory }
+pub type Ledger {
+  pub readonly citations: List<Citation>,
+  cases: Cases,
+  directory: Directory,
+  antecedent: Antecedent,
+}
+  claim resolves_backward(@citations)
+  claim follows_id_rule(@citations)
   claim every citation in @citations {
     if citation.target is :case(report) { @cases.mains.has(report) }
   }
+  claim every _, main in @cases.mains { is_cited_in_full(@citations, main) }
+  claim @antecedent.summarizes(just_cited(@citations))
+  claim if @antecedent is :one(:case(report)) {
+    @cases.mains.has(report) and is_cited_in_full(@citations, report)
+  }
 
-pub fn Ledger.new() -> Ledger {
-  claim result.citations.is_empty()
+spec fn is_cited_in_full(citations: [Citation], report: Report) -> Bool {
+  any citation in citations { citation.form == :full and citation.target == :case(report) }
+}
 
-  Ledger { citations: [], cases: Cases(), directory: Directory() }
+// Shorthand only ever resolves to a case that an earlier citation gave in full.
+pub spec fn resolves_backward(citations: [Citation]) -> Bool {
+  every at in 0..citations.size {
+    if citations[at].form != :full and citations[at].target is :case(report) {
+      is_cited_in_full(citations[..at], report)
+    }
+  }
+}
+
+pub spec fn follows_id_rule(citations: [Citation]) -> Bool {
+  every at in 0..citations.size {
+    if citations[at].form == :id { is_right_id(citations[at], just_cited(citations[..at])) }
+  }
+}
+
+spec fn is_right_id(id: Citation, sources: [Target]) -> Bool {
+  // After several sources, an Id. is ambiguous.
+  (if are_several(sources) { id.target == :unresolved(:ambiguous_id) })
+    // After one, it means that one. An Id. in a parenthetical may be ambiguous even so.
+    and (if sources.size > 0
+        and not are_several(sources)
+        and sources[0] is not :unresolved(_)
+        and id.role != :aside {
+          id.target == sources[0]
+        })
+    // Nobody is ever sent to one source when another was just cited.
+    and if id.target is not :unresolved(_) {
+      sources.size > 0 and every source in sources { source == id.target }
+    }
 }
 
 // Every citation that isn't resolved has a warning at the same place, which says why.
@@ -24,6 +66,12 @@ pub spec fn flags_unresolved(findings: Findings) -> Bool {
       findings.warnings.has(Warning { span: citation.span, problem })
     }
   }
+}
+
+pub fn Ledger.new() -> Ledger {
+  claim result.citations.is_empty()
+
+  Ledger { citations: [], cases: Cases(), directory: Directory(), antecedent: :nothing }
 }
 
 pub fn Ledger.record_all(edit self, mentions: [Mention]) -> Findings {
@@ -63,9 +111,25 @@ fn Ledger.record(edit self, mention: Mention) -> Citation {
       :case(@cases.add(full.reports))
     }
     :defective(problem) => :unresolved(problem)
+    :id(_) => @meaning_of_id(mention.role)
   }
 
-  citation = Citation { span: mention.span, form: :full, role: mention.role, target }
+  citation = Citation { span: mention.span, form: mention.cited.form(), role: mention.role, target }
+  @antecedent = @antecedent.after(citation)
   @citations.push(citation)
   citation
+}
+
+fn Ledger.meaning_of_id(self, role: Role) -> Target {
+  meaning = @antecedent.meaning()
+
+  // In "A (citing B; id.)", it could be A or B.
+  if role == :aside
+      and @citations.last() is some(last)
+      and last.role == :aside
+      and last.target != meaning {
+    return :unresolved(:ambiguous_id)
+  }
+
+  meaning
 }

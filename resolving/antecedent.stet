@@ -1,0 +1,50 @@
+// Keeps track of what an Id. would mean.
+
+import ../findings { Citation, Target }
+
+pub type Antecedent = nothing | one(Target) | several
+
+// What the latest citation cites: the one that opened it, and each one that joined it.
+pub spec fn just_cited(citations: [Citation]) -> [Target] {
+  last = citations.last() else return []
+  earlier = just_cited(citations[..citations.size - 1])
+  match last.role {
+    :opens => [last.target]
+    :joins => earlier + [last.target]
+    :aside => earlier
+  }
+}
+
+// An unresolved citation could be of anything, so it counts as a source of its own.
+pub spec fn are_several(sources: [Target]) -> Bool {
+  any at in 1..sources.size { sources[at] != sources[0] or sources[at] is :unresolved(_) }
+}
+
+pub spec fn Antecedent.summarizes(self, sources: [Target]) -> Bool {
+  match self {
+    :nothing => sources.size == 0
+    :one(target) => sources.size > 0 and sources[0] == target and not are_several(sources)
+    :several => are_several(sources)
+  }
+}
+
+pub fn Antecedent.after(self, citation: Citation) -> Antecedent {
+  match citation.role {
+    :opens => :one(citation.target)
+    :aside => self
+    :joins => match self {
+      :nothing => :one(citation.target)
+      :one(target) if target == citation.target and target is not :unresolved(_) => self
+      :one(_) | :several => :several
+    }
+  }
+}
+
+pub fn Antecedent.meaning(self) -> Target {
+  match self {
+    :nothing => :unresolved(:id_follows_nothing)
+    :one(:unresolved(_)) => :unresolved(:id_follows_unresolved)
+    :one(target) => target
+    :several => :unresolved(:ambiguous_id)
+  }
+}
