@@ -100,3 +100,55 @@ expect last_target("He showed his ID. She had no photo id. The id is Freud's.") 
 test "an Id. adds its page to the index only if it's resolved" {
   expect indexed("{ames}.\u{c}Id.\u{c}Id.; {bell}.\u{c}Id.") == ["{ames} [1, 2, 3]", "{bell} [3]"]
 }
+
+test "a short citation resolves to the earlier case, and is stranded if it comes first" {
+  short = each(
+    "Brown, 347 U.S. at 495",
+    "347 U.S. at 495–96",
+    "Brown v. Board, 347 U.S., at 495, 74 S. Ct., at 690",
+    "Brown, 74 S. Ct. at 690",
+    "Brown I, 347 U.S. at 495",
+    "Brown, supra",
+    "Board of Education, supra note 3, at 495",
+    "Brown, supra, 347 U.S. at p. 495",
+    "Brown at 495",
+    "BROWN, at 495",
+  )
+  full = "Brown v. Board of Education, 347 U.S. 483, 74 S. Ct. 686 (1954)"
+  expect last_target("{full}. {ames}. See {short}.") == us(347, 483)
+  expect last_target("{full}. {ames}. {short}. Id.") == us(347, 483)
+
+  stranded = check("{ames}. {short}.\u{c}{full}.")
+  expect stranded.findings.warnings is [Warning { problem: :no_earlier_citation(_), .. }]
+  expect stranded.index.map(case => case.pages) == [[1], [2]]
+}
+
+test "a name that two cases share needs a volume" {
+  both = "{ames}. {bell}."
+  expect last_target("{both} Orr, supra.") is some(:unresolved(:ambiguous_short(_, _)))
+  expect last_target("{both} Orr, 1 U.S. at 101.") == us(1, 100)
+  expect last_target("{both} Bell v. Orr, supra.") == us(2, 200)
+}
+
+test "two cases in one volume are told apart by name, or else by page" {
+  both = "Cole v. Orr, 1 U.S. 300. {ames}."
+  expect last_target("{both} 1 U.S. at 299.") == us(1, 100)
+  expect last_target("{both} 1 U.S. at 300.") == us(1, 300)
+  expect last_target("{both} Ames, 1 U.S. at 301.") == us(1, 100)
+  expect last_target("{both} 1 U.S. at 99.") is some(:unresolved(:ambiguous_short(_, _)))
+}
+
+test "a name and a volume that disagree resolve to neither" {
+  expect last_target("{ames}. {bell}. Ames, 2 U.S. at 201.")
+    == :unresolved(:wrong_volume(Report { volume: 1, reporter: "U.S.", first_page: 100 }))
+  expect last_target("{ames}. Cole v. Orr, 1 U.S. at 101.")
+    == :unresolved(:no_earlier_citation("Cole v. Orr, 1 U.S."))
+  expect last_target("Acme Corp. v. Orr, 1 U.S. 1. Zed Corp., 1 U.S. at 2.") is some(:unresolved(_))
+}
+
+expect last_target("{ames}, aff'd, 3 U.S. 300. Ames, supra.") == us(1, 100)
+expect last_target("{ames}, aff'd, 3 U.S. 300. Ames, 3 U.S. at 301.") == us(3, 300)
+expect last_target("Ames, 1 F.9th at 5.") == :unresolved(:unknown_reporter("F.9th"))
+
+expect last_target("She met Ames at 5. Ames at 5 was shy. See supra Part II, as noted supra.")
+  is none

@@ -47,6 +47,12 @@ pub type Problem =
   | ambiguous_id
   // An Id. follows a citation that wasn't resolved.
   | id_follows_unresolved
+  // No earlier full citation matches this shorthand, which is quoted.
+  | no_earlier_citation(Text)
+  // A short citation fits more than one earlier case. These are two of them.
+  | ambiguous_short(Report, Report)
+  // A short citation has this earlier case's name, but another volume or reporter.
+  | wrong_volume(Report)
   // A case is cited in a reporter that isn't in the table.
   | unknown_reporter(Text)
   // A full citation has a blank in place of its first page.
@@ -58,6 +64,10 @@ Problem is Shown {
       :id_follows_nothing => "Id. has no citation before it"
       :ambiguous_id => "Id. is ambiguous, since the citation before it has several sources"
       :id_follows_unresolved => "Id. follows a citation that couldn't be resolved"
+      :no_earlier_citation(shorthand) => "no earlier full citation matches \"{shorthand}\""
+      :ambiguous_short(first, second) => "this could mean {first} or {second}"
+      :wrong_volume(report) =>
+        "the case of this name was cited as {report}, which is another volume"
       :unknown_reporter(spelling) => "\"{spelling}\" isn't in the table of reporters"
       :missing_page => "this citation doesn't give the case's first page"
     }

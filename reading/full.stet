@@ -21,7 +21,7 @@ pub fn read_full(table: Table, passage: Passage, floor: Int, at: Int, first: Ref
     return Found {
       from: heading.start,
       to,
-      cited: :defective(
+      cited: :defective_full(
         if first.is_listed { :missing_page } else { :unknown_reporter(first.reporter) }
       ),
     }
@@ -54,7 +54,7 @@ pub fn after_date(passage: Passage, at: Int) -> Int? {
 fn is_year(word: Str) -> Bool { word.size == 4 and number(word) is not none }
 
 // An article's title may end with a case's name.
-fn is_journal(reporter: Str) -> Bool { reporter.contains("Rev.") or reporter.contains("L.J.") }
+pub fn is_journal(reporter: Str) -> Bool { reporter.contains("Rev.") or reporter.contains("L.J.") }
 
 fn report_of(reference: Reference) -> Report? {
   :first(first_page) = reference.page else return none

@@ -15,15 +15,23 @@ pub data FullCitation {
   court_and_year: Text? = none,
 } where not reports.is_empty()
 
+pub data Volume { number: Int, reporter: Text }
+
+// It has a name, a volume or both. `text` is those parts as they're written.
+pub data ShortCitation { text: Text, name: Name?, volume: Volume?, pin: Pin }
+
 pub type Cited =
   | full(FullCitation)
-  // A full citation that doesn't say where its case is.
-  | defective(Problem)
+  | short(ShortCitation)
   | id(Pin)
+  // These two don't say where their case is.
+  | defective_full(Problem)
+  | defective_short(Problem)
 
 pub fn Cited.form(self) -> Form {
   match self {
-    :full(_) | :defective(_) => :full
+    :full(_) | :defective_full(_) => :full
+    :short(_) | :defective_short(_) => :short
     :id(_) => :id
   }
 }

@@ -19,6 +19,32 @@ pub fn Name.is_caption(self) -> Bool {
   @parties.size == 2 or @text.starts_with("In re ") or @text.starts_with("Ex parte ")
 }
 
+// Whether each party of this name appears, word for word, within a party of the other.
+pub fn Name.is_part_of(self, other: Name) -> Bool {
+  @parties.all(part => other.parties.any(party => has_run(party, part)))
+}
+
+// Whether each party of this name shares a telling word with the other. That allows for
+// abbreviations and nicknames, and is enough where the volume matches too.
+pub fn Name.resembles(self, other: Name) -> Bool {
+  @is_part_of(other)
+    or @parties.all(
+      part => part.any(word => is_telling(word) and other.parties.any(party => party.has(word)))
+    )
+}
+
+fn is_telling(word: Str) -> Bool {
+  not connectors.has(word) and word is not "inc" | "corp" | "co" | "llc" | "ltd"
+}
+
+fn has_run(party: [Text], run: [Text]) -> Bool {
+  for end in run.size..=party.size {
+    if party[end - run.size..end] == run { return true }
+  }
+
+  false
+}
+
 // Reads the name in a full citation, which lies within `floor..end`.
 pub fn full_name(passage: Passage, floor: Int, end: Int) -> FoundName? {
   // Once "v." is found, all that follows it is the defendant, however it's abbreviated.

@@ -5,7 +5,7 @@ import ./mentions { Found, Mention }
 import ./passages { Passage, Splitter }
 import ./reporters { Table }
 import ./roles { assign_roles }
-import ./shorthand { read_id }
+import ./shorthand { read_id, read_name_and_pin, read_short, read_supra }
 import ./tokens { Token, Tokenizer }
 
 // A large piece is read this many bytes at a time, so that its tokens aren't all in memory at once.
@@ -62,7 +62,15 @@ fn find_citations(table: Table, passage: Passage) -> List<Found> {
 }
 
 fn read_citation(table: Table, passage: Passage, floor: Int, at: Int) -> Found? {
-  if read_id(table, passage, at) is some(found) { return found }
-  reference = try table.read_reference(passage, at)
-  if reference.page is :within(_) { none } else { read_full(table, passage, floor, at, reference) }
+  if table.read_reference(passage, at) is some(reference) {
+    return if reference.page is :within(_) {
+      read_short(table, passage, floor, at, reference)
+    } else {
+      read_full(table, passage, floor, at, reference)
+    }
+  }
+
+  read_id(table, passage, at)
+    else read_supra(table, passage, floor, at)
+    else read_name_and_pin(passage, floor, at)
 }

@@ -17,7 +17,7 @@ fn described(text: Str) -> Text {
   [mention] = mentions(text) else return "not one citation"
   match mention.cited {
     :full(full) => "{full.names.map(name => name.text).join("/")} | {full.reports.map(report => "{report}").join(", ")} | {full.court_and_year else ""}"
-    :defective(problem) => "{problem}"
+    :defective_full(problem) => "{problem}"
     else => "not a full citation"
   }
 }

@@ -1,10 +1,12 @@
 // Reads the citations that depend on an earlier one.
 
-import ./mentions { Found }
+import ./full { is_journal }
+import ./mentions { Found, ShortCitation, Volume }
+import ./names { FoundName, short_name }
 import ./passages { Passage }
-import ./pins { read_pins }
-import ./reporters { Table }
-import ./vocabulary { is_signal }
+import ./pins { Pin, number, page_number, read_pins }
+import ./reporters { Reference, Table }
+import ./vocabulary { is_signal, is_source_word }
 
 pub fn read_id(table: Table, passage: Passage, at: Int) -> Found? {
   word = passage.text(at)
@@ -12,7 +14,7 @@ pub fn read_id(table: Table, passage: Passage, at: Int) -> Found? {
   if read_pins(passage, at + 1) is some(pins) {
     return Found {
       from: at,
-      to: skip_parallel_pins(table, passage, pins.end),
+      to: parallel_pins(table, passage, pins.end).last()?.end else pins.end,
       cited: :id(pins.first),
     }
   }
@@ -27,14 +29,111 @@ pub fn read_id(table: Table, passage: Passage, at: Int) -> Found? {
   Found { from: at, to: at + 1, cited: :id(:unchecked) }
 }
 
-// In "at 495, 74 S. Ct. at 690", the second part gives the same place in another reporter.
-fn skip_parallel_pins(table: Table, passage: Passage, from: Int) -> Int {
-  var end = from
-  while passage.text(end) == ","
-      and table.read_reference(passage, end + 1) is some(next)
-      and next.page is :within(_) {
-    end = next.end
+// Reads "Brown, 347 U.S. at 495" or "347 U.S. at 495". `first` is the reference at `at`.
+pub fn read_short(table: Table, passage: Passage, floor: Int, at: Int, first: Reference) -> Found? {
+  name = if passage.text(at - 1) == "," { name_before(passage, floor, at) } else { none }
+  if not first.is_listed and (name is none or is_journal(first.reporter)) { return none }
+  with_volume(table, passage, name, name?.start else at, first)
+}
+
+// Reads "Brown, supra", with any note number, volume or pinpoint that follows it.
+pub fn read_supra(table: Table, passage: Passage, floor: Int, at: Int) -> Found? {
+  if passage.text(at) is not "supra" | "supra." { return none }
+  name = try name_before(passage, floor, at)
+  var end = at + 1
+  if passage.text(end) == "note" and page_number(passage.text(end + 1)) is not none { end += 2 }
+  if passage.text(end) == ","
+      and table.read_reference(passage, end + 1) is some(reference)
+      and reference.page is not :blank {
+    return with_volume(table, passage, name, name.start, reference)
   }
 
-  end
+  pins = read_pins(passage, end)
+  by_name(name, pins?.first else :unchecked, pins?.end else end)
+}
+
+// Reads "Brown at 495". Prose says "Brown at 5" too, so it has to be all of its clause.
+pub fn read_name_and_pin(passage: Passage, floor: Int, at: Int) -> Found? {
+  if passage.text(at) != "at" { return none }
+  pins = try read_pins(passage, at)
+  if not ends_clause(passage, pins.end) { return none }
+  name = try name_before(passage, floor, at)
+  if not starts_clause(passage, name.start)
+      or name.name.text.words().any(word => is_source_word(word)) {
+    return none
+  }
+
+  by_name(name, pins.first, pins.end)
+}
+
+pub fn by_name(found: FoundName, pin: Pin, to: Int) -> Found {
+  citation = ShortCitation { text: found.name.text, name: found.name, volume: none, pin }
+  Found { from: found.start, to, cited: :short(citation) }
+}
+
+fn starts_clause(passage: Passage, at: Int) -> Bool {
+  before = passage.text(at - 1)
+  if before == "," { return is_signal(passage.text(at - 2)) }
+  passage.starts_sentence(at)
+    or before is ";" | "(" | "\"" | "”"
+    or before.ends_with(".")
+    or is_signal(before)
+}
+
+fn ends_clause(passage: Passage, end: Int) -> Bool {
+  passage.text(end) is "" | "." | ";" | "(" | ")"
+    or passage.text(end - 1).ends_with(".")
+    or passage.text(end) == "," and passage.text(end + 1) == "with"
+}
+
+// Reads the name that ends at `at`, or at a comma just before it.
+fn name_before(passage: Passage, floor: Int, at: Int) -> FoundName? {
+  short_name(passage, floor, if passage.text(at - 1) == "," { at - 1 } else { at })
+}
+
+fn with_volume(
+  table: Table,
+  passage: Passage,
+  name: FoundName?,
+  from: Int,
+  first: Reference,
+) -> Found {
+  var references: List<Reference> = [first]
+  references.append(parallel_pins(table, passage, first.end, first.reporter))
+  to = references.last()?.end else first.end
+  reference = references.first_where(cited => cited.is_listed)
+    else return Found { from, to, cited: :defective_short(:unknown_reporter(first.reporter)) }
+
+  volume = "{reference.volume} {reference.reporter}"
+  citation = ShortCitation {
+    text: if name is some(found) { "{found.name.text}, {volume}" } else { volume },
+    name: name?.name,
+    volume: Volume { number: reference.volume, reporter: reference.reporter },
+    pin: match reference.page {
+      :within(pin) => pin
+      :first(page) => :page(page)
+      :blank => :unchecked
+    },
+  }
+
+  Found { from, to, cited: :short(citation) }
+}
+
+// In "at 495, 74 S. Ct. at 690", the second part gives the same place in another reporter.
+fn parallel_pins(
+  table: Table,
+  passage: Passage,
+  from: Int,
+  first_reporter: Str = "",
+) -> List<Reference> {
+  var references = List<Reference>(), end = from
+  while passage.text(end) == ","
+      and table.read_reference(passage, end + 1) is some(next)
+      and next.page is :within(_)
+      and next.reporter != first_reporter {
+    end = next.end
+    references.push(next)
+  }
+
+  references
 }

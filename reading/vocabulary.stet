@@ -26,6 +26,14 @@ pub const history_words = words("""
   other part per recognized remanded stated statute sub
   """)
 
+// Words that name a part of the record, a filing, or a code or other source that isn't a case.
+const source_words = words("""
+  addendum aff. affidavit app. appendix br. brief c.f.r. cfr compl. complaint const. ct. decl.
+  declaration dep. deposition doc. dkt. ecf evid. ex. exhibit j.a. ja mem. mot. motion op. opinion
+  opp'n order p. pet. petition r r. rec. record reg. rep. reply stat. tr. transcript u.s.c. u.s.c.a.
+  usc
+  """)
+
 // The lower-case words that can stand inside a party's name.
 pub const connectors = words("& of the for ex rel. et al. de del der du la van von d/b/a")
 
@@ -50,6 +58,8 @@ const abbreviations = words("""
   """)
 
 pub fn is_signal(word: Str) -> Bool { signals.has(word.lower_ascii()) }
+
+pub fn is_source_word(word: Str) -> Bool { source_words.has(word.lower_ascii()) }
 
 pub fn is_opener(word: Str) -> Bool { openers.has(word.lower_ascii()) or is_signal(word) }
 

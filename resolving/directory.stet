@@ -1,43 +1,100 @@
-// Remembers what the brief has called each report.
+// Remembers what the brief has called each report, and finds the ones that a short citation fits.
 
 import ../findings { Report }
-import ../reading/mentions { FullCitation }
+import ../reading/mentions { FullCitation, ShortCitation, Volume }
 import ../reading/names { Name }
+import ../reading/pins { Pin }
 
-pub data Listing { title: Name? = none, court_and_year: Text? = none }
+pub data Listing { names: List<Name> = [], court_and_year: Text? = none }
 
-pub type Directory { pub readonly listings: Map<Report, Listing> }
+pub type Directory {
+  pub readonly listings: Map<Report, Listing>,
+  by_volume: Map<Volume, Set<Report>>,
+  // The reports whose names have each word.
+  by_word: Map<Text, Set<Report>>,
+}
+  claim every volume, reports in @by_volume {
+    every report in reports { @listings.has(report) and is_in(report, volume) }
+  }
+  claim every _, reports in @by_word {
+    every report in reports { @listings.has(report) }
+  }
+
+pub spec fn is_in(report: Report, volume: Volume) -> Bool {
+  report.volume == volume.number and report.reporter == volume.reporter
+}
 
 pub fn Directory.new() -> Directory {
   claim result.listings.is_empty()
 
-  Directory { listings: Map() }
+  Directory { listings: Map(), by_volume: Map(), by_word: Map() }
 }
 
 pub fn Directory.add(edit self, citation: FullCitation) {
   claim every report, _ in @listings { (old @listings).has(report) or citation.reports.has(report) }
 
-  for report in citation.reports {
-    edit listing = @listings.get_or_insert(report, Listing {})
-    if rank(citation.title) > rank(listing.title) { listing.title = citation.title }
-    if listing.court_and_year is none { listing.court_and_year = citation.court_and_year }
+  for report in citation.reports { @add_report(report, citation) }
+}
+
+fn Directory.add_report(edit self, report: Report, citation: FullCitation) {
+  claim every listed, _ in @listings { (old @listings).has(listed) or listed == report }
+
+  @listings.get_or_insert(report, Listing {}).update(citation)
+  @by_volume.get_or_insert(Volume { number: report.volume, reporter: report.reporter }, Set())
+    .add(report)
+  for word in citation.names.flat_map(name => name.parties.flat_map(party => party)) {
+    @by_word.get_or_insert(word, Set()).add(report)
   }
 }
 
-// Returns the name and the date that the index gives to the case with these reports.
+fn Listing.update(edit self, citation: FullCitation) {
+  if citation.title is some(title) { @names.push_unique(title) }
+  for name in citation.names { @names.push_unique(name) }
+  if @court_and_year is none { @court_and_year = citation.court_and_year }
+}
+
+// Returns the reports that a short citation could mean.
+pub fn Directory.matching(self, short: ShortCitation) -> List<Report> {
+  claim every report in result { @listings.has(report) }
+
+  // The name never overrules the volume.
+  claim if short.volume is some(volume) {
+    every report in result { is_in(report, volume) }
+  }
+
+  volume = short.volume else return @named(short.name)
+  in_volume = (@by_volume.get(volume) else return []).keys()
+  name = short.name else return nearest(in_volume, short.pin)
+  named = in_volume.filter(report => @listings[report].names.any(full => name.resembles(full)))
+  if not named.is_empty() { return nearest(named, short.pin) }
+  nearest(in_volume.filter(report => @listings[report].names.is_empty()), short.pin)
+}
+
+pub fn Directory.named(self, short_name: Name?) -> List<Report> {
+  claim every report in result { @listings.has(report) }
+
+  name = short_name else return []
+  word = name.parties.first()?.first() else return []
+  reports = (@by_word.get(word) else return []).keys()
+  reports.filter(report => @listings[report].names.any(full => name.is_part_of(full)))
+}
+
+// Of the cases in one volume, a page belongs to the last that begins at or before it.
+fn nearest(reports: [Report], pin: Pin) -> List<Report> {
+  claim every report in result { reports.has(report) }
+
+  :page(page) = pin else return reports
+  best = reports.filter(report => report.first_page <= page).max_by(report => report.first_page)
+    else return reports
+  [best]
+}
+
+// Returns the name and the date that the index gives to the case with these reports. A case keeps
+// its first name, unless that was only a short one.
 pub fn Directory.describe(self, reports: [Report]) -> (Text?, Text?) {
-  var title: Name? = none, court_and_year: Text? = none
-  for report in reports {
-    listing = @listings.get(report) else panic("every report of a case is listed")
-    if rank(listing.title) > rank(title) { title = listing.title }
-    if court_and_year is none { court_and_year = listing.court_and_year }
-  }
-
-  (title?.text, court_and_year)
-}
-
-// A case keeps its first name, unless that was only a short one.
-fn rank(title: Name?) -> Int {
-  name = title else return 0
-  if name.is_caption() { 2 } else { 1 }
+  listings =
+    reports.map(report => @listings.get(report) else panic("every report of a case is listed"))
+  names = listings.flat_map(listing => listing.names)
+  title = names.first_where(name => name.is_caption()) else names.first()
+  (title?.text, listings.filter_map(listing => listing.court_and_year).first())
 }

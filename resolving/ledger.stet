@@ -1,7 +1,7 @@
 // Resolves each citation against the ones before it, and keeps them all for the index.
 
 import ../findings { Authority, Citation, Findings, Report, Role, Target, Warning }
-import ../reading/mentions { Mention }
+import ../reading/mentions { Mention, ShortCitation }
 import ./antecedent { Antecedent, are_several, just_cited }
 import ./cases { Cases }
 import ./directory { Directory }
@@ -19,6 +19,7 @@ pub type Ledger {
     if citation.target is :case(report) { @cases.mains.has(report) }
   }
   claim every _, main in @cases.mains { is_cited_in_full(@citations, main) }
+  claim every report, _ in @directory.listings { @cases.mains.has(report) }
   claim @antecedent.summarizes(just_cited(@citations))
   claim if @antecedent is :one(:case(report)) {
     @cases.mains.has(report) and is_cited_in_full(@citations, report)
@@ -110,14 +111,32 @@ fn Ledger.record(edit self, mention: Mention) -> Citation {
       @directory.add(full)
       :case(@cases.add(full.reports))
     }
-    :defective(problem) => :unresolved(problem)
+    :short(short) => @meaning_of_short(short)
     :id(_) => @meaning_of_id(mention.role)
+    :defective_full(problem) | :defective_short(problem) => :unresolved(problem)
   }
 
   citation = Citation { span: mention.span, form: mention.cited.form(), role: mention.role, target }
   @antecedent = @antecedent.after(citation)
   @citations.push(citation)
   citation
+}
+
+fn Ledger.meaning_of_short(self, short: ShortCitation) -> Target {
+  claim if result is :case(report) { @cases.mains.get(report) == report }
+
+  mains = @directory.matching(short).map(report => @cases.mains[report])
+  first = mains.first() else {
+    namesake =
+      @directory.named(short.name).first() else return :unresolved(:no_earlier_citation(short.text))
+    return :unresolved(:wrong_volume(namesake))
+  }
+
+  if mains.first_where(main => main != first) is some(second) {
+    return :unresolved(:ambiguous_short(first, second))
+  }
+
+  :case(first)
 }
 
 fn Ledger.meaning_of_id(self, role: Role) -> Target {
