@@ -152,3 +152,51 @@ expect last_target("Ames, 1 F.9th at 5.") == :unresolved(:unknown_reporter("F.9t
 
 expect last_target("She met Ames at 5. Ames at 5 was shy. See supra Part II, as noted supra.")
   is none
+
+test "an Id. after another kind of source isn't tied to the case before it" {
+  source = each(
+    "42 U.S.C. § 1983",
+    "28 U.S.C. §§ 1331, 1343(a)(3) (2018)",
+    "Cal. Penal Code § 187",
+    "U.S. Const. amend. XIV, § 1",
+    "Fed. R. Civ. P. 12(b)(6)",
+    "Pub. L. No. 111-148, 124 Stat. 119 (2010)",
+    "H.R. Rep. No. 94-1476, at 5 (1976)",
+    "R. at 12–13",
+    "2 R. at 12",
+    "J.A. 45",
+    "Compl. ¶ 7",
+    "Pet'r's Br. at 3",
+    "Restatement (Second) of Torts § 402A (Am. L. Inst. 1965)",
+    "Jane Doe, Rethinking Roe v. Wade, 103 Harv. L. Rev. 1, 5 (1989)",
+    "Black's Law Dictionary 12 (11th ed. 2019)",
+    "https://example.org/a?b",
+  )
+  brief = "{ames}. It is so. See {source}. Id. at 5."
+  [_, other, id] = check(brief).findings.citations else panic("expected three citations")
+  expect brief[other.span.start.offset..other.span.end_offset].trim_suffix(".") == source
+  expect other.form == :other and other.target is :other_source(_) and id.target == other.target
+  expect last_target("{ames}; {source}. Id.") == :unresolved(:ambiguous_id)
+  expect last_target("{source}; {ames}. Id.") == :unresolved(:ambiguous_id)
+  expect last_target("{ames} (citing {source}). Id.") == us(1, 100)
+}
+
+test "prose about a statute isn't a citation" {
+  prose = each(
+    "Under § 1983, he may sue.",
+    "A § 1983 claim lies.",
+    "Executive Order 9066 was void.",
+    "Rule 12(b)(6) applies.",
+  )
+  expect last_target("{ames}. {prose} Id.") == us(1, 100)
+}
+
+expect last_target("(R. at 3; R. at 7.) Id.") == :other_source("R.")
+expect last_target("1 U.S.C. § 1; 1 U.S.C. § 2. Id.") == :unresolved(:ambiguous_id)
+expect last_target("Jo Doe, On Torts 5 (1984). {ames}. Doe, supra, at 6.") == :other_source("Doe")
+
+expect last_target("Jo Doe, On Brown 5 (1984). Brown, supra.")
+  == :unresolved(:no_earlier_citation("Brown"))
+
+expect last_target("{ames}. 1 F.9th at 5. Id.") == :unresolved(:id_follows_unresolved)
+expect last_target("{ames}.\n12 Id. at 101.") == us(1, 100)

@@ -6,6 +6,7 @@ import ./names { FoundName, Name, full_name, short_name }
 import ./passages { Passage, is_lower_case }
 import ./pins { number }
 import ./reporters { Reference, Table }
+import ./vocabulary { is_source_word }
 
 // `first` is the reference at the position `at`. The name can't begin before `floor`.
 pub fn read_full(table: Table, passage: Passage, floor: Int, at: Int, first: Reference) -> Found? {
@@ -13,7 +14,10 @@ pub fn read_full(table: Table, passage: Passage, floor: Int, at: Int, first: Ref
 
   // Without a report from the table, only a name such as "A v. B" shows that this is a case.
   has_caption = heading.names.first()?.is_caption() == true
-  if report_of(first) is none and (not has_caption or is_journal(first.reporter)) { return none }
+  if report_of(first) is none and (not has_caption or is_other_series(first.reporter)) {
+    return none
+  }
+
   (reports, end) = read_parallels(table, passage, first)
   date_end = after_date(passage, end)
   to = date_end else end
@@ -53,8 +57,10 @@ pub fn after_date(passage: Passage, at: Int) -> Int? {
 
 fn is_year(word: Str) -> Bool { word.size == 4 and number(word) is not none }
 
-// An article's title may end with a case's name.
-pub fn is_journal(reporter: Str) -> Bool { reporter.contains("Rev.") or reporter.contains("L.J.") }
+// Whether something that looks like a reporter is a journal, a code or a volume of the record.
+pub fn is_other_series(spelling: Str) -> Bool {
+  spelling.contains("Rev.") or spelling.contains("L.J.") or is_source_word(spelling)
+}
 
 fn report_of(reference: Reference) -> Report? {
   :first(first_page) = reference.page else return none

@@ -20,10 +20,14 @@ pub data Volume { number: Int, reporter: Text }
 // It has a name, a volume or both. `text` is those parts as they're written.
 pub data ShortCitation { text: Text, name: Name?, volume: Volume?, pin: Pin }
 
+// `author` is the words before its first comma, which a later "supra" may use.
+pub data OtherSource { label: Text, author: List<Text> }
+
 pub type Cited =
   | full(FullCitation)
   | short(ShortCitation)
   | id(Pin)
+  | other(OtherSource)
   // These two don't say where their case is.
   | defective_full(Problem)
   | defective_short(Problem)
@@ -33,6 +37,7 @@ pub fn Cited.form(self) -> Form {
     :full(_) | :defective_full(_) => :full
     :short(_) | :defective_short(_) => :short
     :id(_) => :id
+    :other(_) => :other
   }
 }
 

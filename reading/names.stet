@@ -58,7 +58,7 @@ pub fn short_name(passage: Passage, floor: Int, end: Int) -> FoundName? {
   if start == end { return none }
   if name_with(passage, floor, start, end) is some(found) { return found }
   FoundName {
-    name: Name { text: passage.quote(start, end), parties: [words(passage, start, end)] },
+    name: Name { text: passage.quote(start, end), parties: [party_words(passage, start, end)] },
     start,
   }
 }
@@ -66,11 +66,11 @@ pub fn short_name(passage: Passage, floor: Int, end: Int) -> FoundName? {
 // Completes a name if "v.", "In re" or "Ex parte" comes before the party at `from..end`.
 fn name_with(passage: Passage, floor: Int, from: Int, end: Int) -> FoundName? {
   if from == end or from == floor { return none }
-  party = words(passage, from, end)
+  party = party_words(passage, from, end)
   if is_versus(passage.text(from - 1)) {
     start = plaintiff_start(passage, floor, from - 1)
     if start == from - 1 { return none }
-    parties: List<List<Text>> = [words(passage, start, from - 1), party]
+    parties: List<List<Text>> = [party_words(passage, start, from - 1), party]
     return FoundName { name: Name { text: passage.quote(start, end), parties }, start }
   }
 
@@ -180,7 +180,7 @@ fn is_suffix(word: Str) -> Bool {
     | "Local" | "et"
 }
 
-fn words(passage: Passage, from: Int, to: Int) -> List<Text> {
+pub fn party_words(passage: Passage, from: Int, to: Int) -> List<Text> {
   passage.tokens[from..to].filter_map(token => {
     if token.kind == :word { some(unicode.name_key(token.text.replace(".", ""))) } else { none }
   })

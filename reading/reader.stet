@@ -2,6 +2,7 @@
 
 import ./full { read_full }
 import ./mentions { Found, Mention }
+import ./others { read_other }
 import ./passages { Passage, Splitter }
 import ./reporters { Table }
 import ./roles { assign_roles }
@@ -46,10 +47,39 @@ fn Reader.read_passage(self, passage: Passage, edit mentions: List<Mention>) {
   mentions.append(assign_roles(passage, find_citations(@table, passage)))
 }
 
+// Cases are found first, so that a vaguer kind of source can't take any of their words.
 fn find_citations(table: Table, passage: Passage) -> List<Found> {
-  var citations = List<Found>(), floor = 0, at = 0
-  while at < passage.tokens.size {
-    if read_citation(table, passage, floor, at) is some(found) {
+  cases = fill_gaps(passage, [], (floor, at, _) => read_citation(table, passage, floor, at))
+  fill_gaps(passage, cases, (floor, at, ceiling) => read_other(passage, floor, at, ceiling))
+}
+
+// Tries `try_at` at each token that isn't in a citation yet, giving it the free tokens around that
+// one.
+fn fill_gaps(
+  passage: Passage,
+  take known: List<Found>,
+  try_at: fn(Int, Int, Int) -> Found?,
+) -> List<Found> {
+  var citations = List<Found>(), floor = 0
+  for next in take known {
+    fill_gap(floor, next.from, try_at, edit citations)
+    floor = next.to
+    citations.push(next)
+  }
+
+  fill_gap(floor, passage.tokens.size, try_at, edit citations)
+  citations
+}
+
+fn fill_gap(
+  from: Int,
+  ceiling: Int,
+  try_at: fn(Int, Int, Int) -> Found?,
+  edit citations: List<Found>,
+) {
+  var floor = from, at = from
+  while at < ceiling {
+    if try_at(floor, at, ceiling) is some(found) {
       floor = found.to
       at = found.to
       citations.push(found)
@@ -57,8 +87,6 @@ fn find_citations(table: Table, passage: Passage) -> List<Found> {
       at += 1
     }
   }
-
-  citations
 }
 
 fn read_citation(table: Table, passage: Passage, floor: Int, at: Int) -> Found? {

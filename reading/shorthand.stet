@@ -1,6 +1,6 @@
 // Reads the citations that depend on an earlier one.
 
-import ./full { is_journal }
+import ./full { is_other_series }
 import ./mentions { Found, ShortCitation, Volume }
 import ./names { FoundName, short_name }
 import ./passages { Passage }
@@ -32,7 +32,12 @@ pub fn read_id(table: Table, passage: Passage, at: Int) -> Found? {
 // Reads "Brown, 347 U.S. at 495" or "347 U.S. at 495". `first` is the reference at `at`.
 pub fn read_short(table: Table, passage: Passage, floor: Int, at: Int, first: Reference) -> Found? {
   name = if passage.text(at - 1) == "," { name_before(passage, floor, at) } else { none }
-  if not first.is_listed and (name is none or is_journal(first.reporter)) { return none }
+  could_be_case =
+    not is_other_series(first.reporter) and (name is not none or starts_clause(passage, at))
+  if not first.is_listed and (not could_be_case or first.reporter is "Id." | "Ibid.") {
+    return none
+  }
+
   with_volume(table, passage, name, name?.start else at, first)
 }
 

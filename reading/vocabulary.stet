@@ -30,8 +30,8 @@ pub const history_words = words("""
 const source_words = words("""
   addendum aff. affidavit app. appendix br. brief c.f.r. cfr compl. complaint const. ct. decl.
   declaration dep. deposition doc. dkt. ecf evid. ex. exhibit j.a. ja mem. mot. motion op. opinion
-  opp'n order p. pet. petition r r. rec. record reg. rep. reply stat. tr. transcript u.s.c. u.s.c.a.
-  usc
+  l. l.j. opp'n order p. pet. petition r r. rec. record reg. rep. reply rev. stat. tr. transcript
+  u.s.c. u.s.c.a. usc
   """)
 
 // The lower-case words that can stand inside a party's name.
@@ -60,6 +60,13 @@ const abbreviations = words("""
 pub fn is_signal(word: Str) -> Bool { signals.has(word.lower_ascii()) }
 
 pub fn is_source_word(word: Str) -> Bool { source_words.has(word.lower_ascii()) }
+
+// The words that stay in lower case in a title.
+pub fn is_title_word(word: Str) -> Bool {
+  connectors.has(word)
+    or weak_connectors.has(word)
+    or word is "a" | "an" | "as" | "at" | "by" | "from" | "or" | "v." | "with"
+}
 
 pub fn is_opener(word: Str) -> Bool { openers.has(word.lower_ascii()) or is_signal(word) }
 

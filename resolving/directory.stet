@@ -1,7 +1,7 @@
 // Remembers what the brief has called each report, and finds the ones that a short citation fits.
 
 import ../findings { Report }
-import ../reading/mentions { FullCitation, ShortCitation, Volume }
+import ../reading/mentions { FullCitation, OtherSource, ShortCitation, Volume }
 import ../reading/names { Name }
 import ../reading/pins { Pin }
 
@@ -12,6 +12,8 @@ pub type Directory {
   by_volume: Map<Volume, Set<Report>>,
   // The reports whose names have each word.
   by_word: Map<Text, Set<Report>>,
+  // The words that name the authors of other sources.
+  authors: Set<Text>,
 }
   claim every volume, reports in @by_volume {
     every report in reports { @listings.has(report) and is_in(report, volume) }
@@ -27,7 +29,7 @@ pub spec fn is_in(report: Report, volume: Volume) -> Bool {
 pub fn Directory.new() -> Directory {
   claim result.listings.is_empty()
 
-  Directory { listings: Map(), by_volume: Map(), by_word: Map() }
+  Directory { listings: Map(), by_volume: Map(), by_word: Map(), authors: Set() }
 }
 
 pub fn Directory.add(edit self, citation: FullCitation) {
@@ -51,6 +53,16 @@ fn Listing.update(edit self, citation: FullCitation) {
   if citation.title is some(title) { @names.push_unique(title) }
   for name in citation.names { @names.push_unique(name) }
   if @court_and_year is none { @court_and_year = citation.court_and_year }
+}
+
+pub fn Directory.add_other(edit self, source: OtherSource) { @authors.extend(source.author) }
+
+// Whether it's like "Prosser, supra" after a book by Prosser.
+pub fn Directory.names_author(self, short: ShortCitation) -> Bool {
+  short.volume is none
+    and short.name is some(name)
+    and not name.is_caption()
+    and name.parties.all(party => party.all(word => @authors.has(word)))
 }
 
 // Returns the reports that a short citation could mean.

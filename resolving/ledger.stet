@@ -113,6 +113,10 @@ fn Ledger.record(edit self, mention: Mention) -> Citation {
     }
     :short(short) => @meaning_of_short(short)
     :id(_) => @meaning_of_id(mention.role)
+    :other(source) => {
+      @directory.add_other(source)
+      :other_source(source.label)
+    }
     :defective_full(problem) | :defective_short(problem) => :unresolved(problem)
   }
 
@@ -127,6 +131,7 @@ fn Ledger.meaning_of_short(self, short: ShortCitation) -> Target {
 
   mains = @directory.matching(short).map(report => @cases.mains[report])
   first = mains.first() else {
+    if @directory.names_author(short) { return :other_source(short.text) }
     namesake =
       @directory.named(short.name).first() else return :unresolved(:no_earlier_citation(short.text))
     return :unresolved(:wrong_volume(namesake))

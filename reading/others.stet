@@ -1,0 +1,135 @@
+// Notices sources that aren't cases, so that an Id. after one isn't tied to an earlier case. It
+// only looks at the tokens `floor..ceiling`, which no other citation has taken.
+
+import ./full { after_date }
+import ./mentions { Found, OtherSource }
+import ./names { party_words }
+import ./passages { Passage, is_capitalized, is_citation_abbreviation, is_lower_case }
+import ./pins { page_number, read_pins }
+import ./vocabulary {
+  connectors, is_abbreviation, is_opener, is_signal, is_source_word, is_title_word,
+}
+
+// Reads a source by its most telling token, such as the "U.S.C." of "42 U.S.C. § 1983".
+pub fn read_other(passage: Passage, floor: Int, at: Int, ceiling: Int) -> Found? {
+  word = passage.text(at)
+  if word is "http" | "https" and passage.text(at + 1) == ":" or word.starts_with("www.") {
+    var end = at + 1
+    while end < ceiling
+        and passage.tokens[end].gap == :touching
+        and passage.text(end) is not ";" | "," | ")" {
+      end += 1
+    }
+
+    return other_source(passage, at, end, end)
+  }
+
+  if not is_before_locator(passage, at) and not is_dated_page(passage, at) { return none }
+  locator_end = end_of_locator(passage, at + 1, ceiling)
+  date_end = after_date(passage, locator_end)
+  is_dated = date_end is some(end) and end <= ceiling
+  from = start_of_source(passage, floor, at, is_dated)
+
+  // Two pages of the record are one source, while two sections of a code aren't.
+  is_paged = passage.text(at + 1) is "at" | "¶"
+    or from == at and page_number(passage.text(at + 1)) is not none
+  to = if is_dated { date_end else locator_end } else { locator_end }
+  other_source(passage, from, if is_paged { at + 1 } else { locator_end }, to)
+}
+
+// The source takes up `from..to`, and `from..label_end` says which source it is.
+pub fn other_source(passage: Passage, from: Int, label_end: Int, to: Int) -> Found {
+  author_end = from
+    + (passage.tokens[from..label_end].find_where(token => token.text == ",") else label_end - from)
+  source = OtherSource {
+    label: passage.quote(from, label_end),
+    author: party_words(passage, from, author_end),
+  }
+
+  Found { from, to, cited: :other(source) }
+}
+
+// A bare "§ 1983" or "Executive Order 9066" is prose, and doesn't count.
+fn is_before_locator(passage: Passage, at: Int) -> Bool {
+  word = passage.text(at)
+  next = passage.text(at + 1)
+  if not is_capitalized(word) { return false }
+  if next is "§" | "¶" {
+    return not is_opener(word)
+      and (is_abbreviation(word) or not word.ends_with(".") or is_source_word(word))
+  }
+
+  if not is_source_word(word) { return false }
+  if word == "Const." or read_pins(passage, at + 1) is not none { return true }
+  is_abbreviated = word.ends_with(".") or word == word.upper_ascii()
+  is_abbreviated and (starts_with_digit(next) or next == "No.")
+}
+
+// The end of a book or an article, as in "Law of Torts 12 (5th ed. 1984)".
+fn is_dated_page(passage: Passage, at: Int) -> Bool {
+  page_number(passage.text(at)) is not none and after_date(passage, at + 1) is not none
+}
+
+// Returns the end of a run such as "amend. XIV, § 1" or "12(b)(6)".
+fn end_of_locator(passage: Passage, from: Int, ceiling: Int) -> Int {
+  var end = from
+  while end < ceiling and not passage.starts_sentence(end) {
+    if passage.tokens[end].gap == :touching
+        and passage.after_parenthetical(end) is some(next)
+        and next <= ceiling {
+      end = next
+    } else if is_locator(passage, end)
+        or passage.text(end) is "," | "&" | ":" | "et" and is_locator(passage, end + 1) {
+      end += 1
+    } else {
+      break
+    }
+  }
+
+  end
+}
+
+fn is_locator(passage: Passage, at: Int) -> Bool {
+  word = passage.text(at)
+  if word == "at" { return starts_with_digit(passage.text(at + 1)) }
+  word is "§" | "¶" | "No." | "Stat."
+    or starts_with_digit(word)
+    or is_citation_abbreviation(word)
+    or passage.is_word(at) and passage.text(at - 1) is "§" | "art." | "amend." | "No."
+}
+
+// A dated source may be a publication, whose author and title are part of it.
+fn start_of_source(passage: Passage, floor: Int, anchor: Int, is_dated: Bool) -> Int {
+  var start = anchor, at = anchor
+  while at > floor and not passage.starts_sentence(at) {
+    at -= 1
+    word = passage.text(at)
+    if word == ")" and at - 2 >= floor and passage.text(at - 2) == "(" {
+      at -= 2  // "Restatement (Second) of Torts"
+    } else if is_signal(word)
+        or is_capitalized(word)
+          and word.ends_with(".")
+          and not is_abbreviation(word)
+          and not is_source_word(word)
+          and not is_dated {
+      break
+    } else if is_capitalized(word) and not is_opener(word) or starts_with_digit(word) {
+      start = at
+    } else if not connectors.has(word) and not (is_dated and is_in_title(passage, at)) {
+      break
+    }
+  }
+
+  start
+}
+
+pub fn is_in_title(passage: Passage, at: Int) -> Bool {
+  word = passage.text(at)
+  if passage.is_word(at) {
+    not is_lower_case(word) or is_title_word(word)
+  } else {
+    word is not ";" | "(" | ")"
+  }
+}
+
+fn starts_with_digit(word: Str) -> Bool { word.get(0)?.is_digit() == true }
