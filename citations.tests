@@ -200,3 +200,29 @@ expect last_target("Jo Doe, On Brown 5 (1984). Brown, supra.")
 
 expect last_target("{ames}. 1 F.9th at 5. Id.") == :unresolved(:id_follows_unresolved)
 expect last_target("{ames}.\n12 Id. at 101.") == us(1, 100)
+
+test "a name alone is a citation where only a citation could stand" {
+  short = each(
+    "See Ames.",
+    "But see Ames (holding so).",
+    "See, e.g., Ames v. Orr.",
+    "It is so (see Ames).",
+    "Id.; Ames.",
+  )
+  expect last_target("{ames}. {bell}. {short}") == us(1, 100)
+  expect last_target("{bell}. {short}") is some(:unresolved(:no_earlier_citation(_)))
+}
+
+test "a name in prose or a cross-reference isn't a citation" {
+  prose = each(
+    "He went to see Ames.",
+    "In Ames, it held so.",
+    "See Part II.A.",
+    "See Ames run.",
+    "It held so; Ames.",
+  )
+  expect last_target("{ames}. {bell}. {prose} Id.") == us(2, 200)
+}
+
+expect last_target("{ames}. See Appendix A. Id.") == :other_source("Appendix A.")
+expect last_target("{ames}; Jo Doe, A Title with No Page. Id.") == :unresolved(:ambiguous_id)

@@ -100,14 +100,24 @@ fn defendant_start(passage: Passage, floor: Int, end: Int) -> Int {
 fn plaintiff_start(passage: Passage, floor: Int, end: Int) -> Int {
   start = party_start(passage, floor, end)
   link = passage.text(start - 1)
-  if start == end or start == floor or not weak_connectors.has(link) { return start }
+  if start == end or start == floor { return start }
+
+  // In "See Xyz. Corp. v. Doe", the period is an abbreviation's that isn't in the list.
+  is_dotted = is_capitalized(link) and link.ends_with(".") and not passage.starts_sentence(start)
+  if is_dotted and not is_opener(link) and introduces_citation(passage.text(start - 2)) {
+    return start - 1
+  }
+
+  if not weak_connectors.has(link) { return start }
   wider = party_start(passage, floor, start - 1)
   if wider == start - 1 or passage.text(wider) is "Chief" | "Justice" | "Judge" { return start }
   before = passage.text(wider - 1)
-  if is_signal(before) and before != "with" or before == ";" { return wider }
+  if introduces_citation(before) { return wider }
   opens_sentence = passage.starts_sentence(wider) or before == "In"
   if opens_sentence and link != "and" and wider < start - 2 { wider } else { start }
 }
+
+fn introduces_citation(word: Str) -> Bool { word == ";" or is_signal(word) and word != "with" }
 
 // Returns `end` if no party's name ends there.
 fn party_start(passage: Passage, floor: Int, end: Int) -> Int {

@@ -61,6 +61,7 @@ test "a name that begins its clause may hold words that usually introduce one" {
   expect full(each("", "See ", "In ", "; ") + name) == name
 }
 
+expect full("See Xyz. Corp. v. Doe") == "Xyz. Corp. v. Doe"
 expect short("as in Brown v. Board. Smith") == "Smith"
 expect short("See Brown v. Board") == "Brown v. Board"
 expect short("In Acme, Inc.") == "Acme, Inc."

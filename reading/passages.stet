@@ -105,7 +105,8 @@ fn is_sentence_break(before: [Token], next: Token) -> Bool {
   if word is "Id." | "id." | "Ibid." | "ibid." { return is_capitalized(next.text) }
   if word is "." | "?" | "!" { return true }
   stem = word.strip_suffix(".") else return false
-  ends_in_digit(stem) or is_lower_case(word) and not is_citation_abbreviation(word)
+  if is_lower_case(word) { return not is_citation_abbreviation(word) }
+  ends_in_digit(stem) or next.text is "Id." | "Ibid." | "See" and word is not "Cf." | "E.g."
 }
 
 fn is_closing(token: Token) -> Bool {

@@ -1,5 +1,6 @@
 // Turns the text of a brief, in pieces of any size, into the citations that it mentions.
 
+import ./clauses { read_clause }
 import ./full { read_full }
 import ./mentions { Found, Mention }
 import ./others { read_other }
@@ -50,7 +51,9 @@ fn Reader.read_passage(self, passage: Passage, edit mentions: List<Mention>) {
 // Cases are found first, so that a vaguer kind of source can't take any of their words.
 fn find_citations(table: Table, passage: Passage) -> List<Found> {
   cases = fill_gaps(passage, [], (floor, at, _) => read_citation(table, passage, floor, at))
-  fill_gaps(passage, cases, (floor, at, ceiling) => read_other(passage, floor, at, ceiling))
+  sources =
+    fill_gaps(passage, cases, (floor, at, ceiling) => read_other(passage, floor, at, ceiling))
+  fill_gaps(passage, sources, (floor, at, ceiling) => read_clause(passage, floor, at, ceiling))
 }
 
 // Tries `try_at` at each token that isn't in a citation yet, giving it the free tokens around that
