@@ -226,3 +226,27 @@ test "a name in prose or a cross-reference isn't a citation" {
 
 expect last_target("{ames}. See Appendix A. Id.") == :other_source("Appendix A.")
 expect last_target("{ames}; Jo Doe, A Title with No Page. Id.") == :unresolved(:ambiguous_id)
+
+fn problems(brief: Str) -> List<Text> {
+  check(brief).findings.warnings.map(warning => "{warning.problem}")
+}
+
+test "shorthand that points outside its case still resolves, and is flagged" {
+  brief = "{ames}. {bell}. {each("Id. at 199.", "Id. § 300.", "Bell, 2 U.S. at 199.", "Bell, supra, at 199.")}"
+  expect last_target(brief) == us(2, 200)
+  expect problems(brief)
+    == ["this refers to 2 U.S. 200, which doesn't have the page or section cited"]
+}
+
+test "a page is compared with the reporter that it could be in" {
+  full = "Bell v. Orr, 2 U.S. 200, 20 S. Ct. 20."
+  expect problems("{full} Id. at 20. Id. at *3. Id. ¶ 4. 20 S. Ct. at 20. 2 U.S. at 200.")
+    .is_empty()
+  expect problems("{full} Id. at 19. 2 U.S. at 20.").size == 2
+}
+
+test "two names for one report are flagged, since the index has only the first" {
+  expect problems("{ames}. Cole v. Orr, 1 U.S. 100.")
+    == ["1 U.S. 100 was cited earlier under a different name"]
+  expect problems("Ames, 1 U.S. 100. Ames Corp. v. Bd. of Orr, 1 U.S. 100. {ames}.").is_empty()
+}

@@ -57,6 +57,11 @@ pub type Problem =
   | unknown_reporter(Text)
   // A full citation has a blank in place of its first page.
   | missing_page
+  // Shorthand resolves to this case, but points to a section, or to a page before the case begins.
+  // That's the usual sign that another citation was put in front of an Id.
+  | pin_outside_case(Report)
+  // A full citation resolves to this case, which was cited earlier under an unrelated name.
+  | conflicting_name(Report)
 
 Problem is Shown {
   fn text(self) -> Text {
@@ -69,6 +74,9 @@ Problem is Shown {
       :wrong_volume(report) =>
         "the case of this name was cited as {report}, which is another volume"
       :unknown_reporter(spelling) => "\"{spelling}\" isn't in the table of reporters"
+      :pin_outside_case(report) =>
+        "this refers to {report}, which doesn't have the page or section cited"
+      :conflicting_name(report) => "{report} was cited earlier under a different name"
       :missing_page => "this citation doesn't give the case's first page"
     }
   }

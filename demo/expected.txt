@@ -1,5 +1,6 @@
 page 2, line 3: Id. is ambiguous, since the citation before it has several sources
 page 2, line 4: no earlier full citation matches "Hazelwood, 484 U.S."
+page 3, line 1: this refers to 141 S. Ct. 2038, which doesn't have the page or section cited
 page 3, line 3: "F3rd." isn't in the table of reporters
 
 Index of authorities

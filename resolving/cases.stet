@@ -4,13 +4,17 @@
 import ../findings { Report }
 
 // Each report that has been cited in full has its case's main report.
-pub type Cases { pub readonly mains: Map<Report, Report> }
+pub type Cases {
+  pub readonly mains: Map<Report, Report>,
+  // For each main report, the lowest page on which its case begins in any reporter.
+  lowest_pages: Map<Report, Int>,
+}
   claim every _, main in @mains { @mains.get(main) == main }
 
 pub fn Cases.new() -> Cases {
   claim result.mains.is_empty()
 
-  Cases { mains: Map() }
+  Cases { mains: Map(), lowest_pages: Map() }
 }
 
 // Records that these parallel reports are of one case, and returns its main report.
@@ -29,6 +33,10 @@ pub fn Cases.add(edit self, reports: [Report]) -> Report {
 
   known = reports.filter_map(report => @mains.get(report))
   main = known.first() else reports[0]
+  var lowest = main.first_page
+  for report in reports { lowest = min(lowest, report.first_page) }
+  for other in known { lowest = min(lowest, @lowest_page(other)) }
+  @lowest_pages[main] = lowest
   var mains = replace(edit @mains, Map())
 
   // This visits every report, but only when two cases that were cited apart turn out to be one.
@@ -41,4 +49,8 @@ pub fn Cases.add(edit self, reports: [Report]) -> Report {
   for report in reports { mains[report] = main }
   @mains = mains
   main
+}
+
+pub fn Cases.lowest_page(self, main: Report) -> Int {
+  @lowest_pages.get(main) else panic("every main report has a lowest page")
 }

@@ -65,6 +65,16 @@ pub fn Directory.names_author(self, short: ShortCitation) -> Bool {
     and name.parties.all(party => party.all(word => @authors.has(word)))
 }
 
+// Returns a report that this citation gives a name unlike every one that it has had.
+pub fn Directory.renamed(self, citation: FullCitation) -> Report? {
+  name = try citation.names.first_where(name => name.is_caption())
+  citation.reports.first_where(report => {
+    @listings.get(report) is some(listing)
+      and listing.names.any(earlier => earlier.is_caption())
+      and not listing.names.any(earlier => earlier.is_caption() and name.resembles(earlier))
+  })
+}
+
 // Returns the reports that a short citation could mean.
 pub fn Directory.matching(self, short: ShortCitation) -> List<Report> {
   claim every report in result { @listings.has(report) }

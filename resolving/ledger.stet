@@ -1,7 +1,7 @@
 // Resolves each citation against the ones before it, and keeps them all for the index.
 
-import ../findings { Authority, Citation, Findings, Report, Role, Target, Warning }
-import ../reading/mentions { Mention, ShortCitation }
+import ../findings { Authority, Citation, Findings, Problem, Report, Role, Target, Warning }
+import ../reading/mentions { Cited, Mention, ShortCitation }
 import ./antecedent { Antecedent, are_several, just_cited }
 import ./cases { Cases }
 import ./directory { Directory }
@@ -85,8 +85,19 @@ pub fn Ledger.record_all(edit self, mentions: [Mention]) -> Findings {
 
   var findings = Findings {}
   for mention in mentions {
+    renamed = if mention.cited is :full(full) { @directory.renamed(full) } else { none }
     citation = @record(mention)
-    if citation.target is :unresolved(problem) {
+    warning: Problem? = match citation.target {
+      :unresolved(problem) => problem
+      :other_source(_) => none
+      :case(report) => if renamed is some(listed) {
+        :conflicting_name(listed)
+      } else {
+        @pin_problem(mention.cited, report)
+      }
+    }
+
+    if warning is some(problem) {
       findings.warnings.push(Warning { span: mention.span, problem })
     }
 
@@ -156,4 +167,18 @@ fn Ledger.meaning_of_id(self, role: Role) -> Target {
   }
 
   meaning
+}
+
+// An Id. doesn't say which of its case's reporters its page is in.
+fn Ledger.pin_problem(self, cited: Cited, main: Report) -> Problem? {
+  is_outside = match cited {
+    :id(:section) | :short(ShortCitation { pin: :section, .. }) => true
+    :id(:page(page)) | :short(ShortCitation { pin: :page(page), volume: none, .. }) =>
+      page < @cases.lowest_page(main)
+    :short(short) => short.pin is :page(page)
+      and @directory.matching(short).all(report => page < report.first_page)
+    else => false
+  }
+
+  if is_outside { :pin_outside_case(main) } else { none }
 }
