@@ -250,3 +250,18 @@ test "two names for one report are flagged, since the index has only the first" 
     == ["1 U.S. 100 was cited earlier under a different name"]
   expect problems("Ames, 1 U.S. 100. Ames Corp. v. Bd. of Orr, 1 U.S. 100. {ames}.").is_empty()
 }
+
+test "a case may be named in one sentence and cited in the next" {
+  expect indexed(
+    "In Brown v. Board of Education, the Court held so. 347 U.S. 483 (1954).\u{c}Brown, supra."
+  ) == ["Brown v. Board of Education, 347 U.S. 483 (1954) [1, 2]"]
+  expect indexed("Roe v. Wade held that it is so, 410 U.S. 113.")
+    == ["Roe v. Wade, 410 U.S. 113 [1]"]
+  expect problems("In Doe v. Roe, it held so. 12 F.9th 34 (1990).")
+    == ["\"F.9th\" isn't in the table of reporters"]
+}
+
+test "a case gets no name from prose that leaves it in doubt" {
+  prose = each("Doe v. Roe overruled Poe v. Moe by name.", "Doe v. Roe held so. It was new.")
+  expect indexed("{prose} 3 U.S. 3.") == ["3 U.S. 3 [1]"]
+}

@@ -12,12 +12,7 @@ import ./vocabulary { is_source_word }
 pub fn read_full(table: Table, passage: Passage, floor: Int, at: Int, first: Reference) -> Found? {
   heading = read_heading(passage, floor, at)
 
-  // Without a report from the table, only a name such as "A v. B" shows that this is a case.
-  has_caption = heading.names.first()?.is_caption() == true
-  if report_of(first) is none and (not has_caption or is_other_series(first.reporter)) {
-    return none
-  }
-
+  if report_of(first) is none and not looks_like_case(passage, at, heading, first) { return none }
   (reports, end) = read_parallels(table, passage, first)
   date_end = after_date(passage, end)
   to = date_end else end
@@ -40,6 +35,14 @@ pub fn read_full(table: Table, passage: Passage, floor: Int, at: Int, first: Ref
   }
 
   Found { from: heading.start, to, cited: :full(citation) }
+}
+
+// Without a report from the table, it takes a name such as "A v. B", or a sentence that begins with
+// a volume and has a date. An article would begin with its author.
+fn looks_like_case(passage: Passage, at: Int, heading: Heading, first: Reference) -> Bool {
+  if is_other_series(first.reporter) { return false }
+  heading.names.first()?.is_caption() == true
+    or passage.starts_sentence(at) and after_date(passage, first.end) is not none
 }
 
 // Returns the position after a parenthetical such as "(1954)" or "(9th Cir. 1990)".

@@ -78,7 +78,33 @@ fn name_with(passage: Passage, floor: Int, from: Int, end: Int) -> FoundName? {
   FoundName { name: Name { text: passage.quote(from - 2, end), parties: [party] }, start: from - 2 }
 }
 
-pub fn is_versus(word: Str) -> Bool { word is "v." | "v" | "vs." | "vs" }
+// Returns the names of the form "A v. B" that the prose before `end` has.
+pub fn captions(passage: Passage, end: Int) -> List<Name> {
+  var names = List<Name>(), floor = 0
+  for at in 0..end {
+    if not is_versus(passage.text(at)) { continue }
+    if name_with(passage, floor, at + 1, defendant_end(passage, at + 1, end)) is some(found) {
+      names.push(found.name)
+    }
+
+    floor = at + 1
+  }
+
+  names
+}
+
+fn defendant_end(passage: Passage, from: Int, ceiling: Int) -> Int {
+  var end = from
+  for at in from..min(ceiling, from + longest_party) {
+    word = passage.text(at)
+    if at > from and is_boundary(passage, at) { break }
+    if is_name_word(word) { end = at + 1 } else if not is_joining(passage, at, ceiling) { break }
+  }
+
+  end
+}
+
+fn is_versus(word: Str) -> Bool { word is "v." | "v" | "vs." | "vs" }
 
 fn defendant_start(passage: Passage, floor: Int, end: Int) -> Int {
   var start = end

@@ -3,6 +3,7 @@
 import ./clauses { read_clause }
 import ./full { read_full }
 import ./mentions { Found, Mention }
+import ./names { Name, captions }
 import ./others { read_other }
 import ./passages { Passage, Splitter }
 import ./reporters { Table }
@@ -13,7 +14,13 @@ import ./tokens { Token, Tokenizer }
 // A large piece is read this many bytes at a time, so that its tokens aren't all in memory at once.
 const batch_size = 16_384
 
-pub type Reader { table: Table, tokenizer: Tokenizer, splitter: Splitter }
+pub type Reader {
+  table: Table,
+  tokenizer: Tokenizer,
+  splitter: Splitter,
+  // The cases that the last passage named, if it cited none.
+  named: List<Name> = [],
+}
 
 pub fn Reader.new(take table: Table) -> Reader {
   Reader { table, tokenizer: Tokenizer(), splitter: Splitter() }
@@ -44,8 +51,22 @@ fn Reader.read_token(edit self, take token: Token, edit mentions: List<Mention>)
   if @splitter.push(token) is some(passage) { @read_passage(passage, edit mentions) }
 }
 
-fn Reader.read_passage(self, passage: Passage, edit mentions: List<Mention>) {
-  mentions.append(assign_roles(passage, find_citations(@table, passage)))
+fn Reader.read_passage(edit self, passage: Passage, edit mentions: List<Mention>) {
+  var citations = find_citations(@table, passage)
+  named_before = replace(edit @named, [])
+  if edit citations.first_where(found => found.cited is not :other(_)) is some(first) {
+    // "In Brown v. Board, the Court held so. 347 U.S. 483." names a case before it cites it.
+    if edit first.cited is :full(full)
+        and full.title is none
+        and named_before + captions(passage, first.from) is [name] {
+      full.title = name
+      full.names = [name]
+    }
+  } else {
+    @named = captions(passage, passage.tokens.size)
+  }
+
+  mentions.append(assign_roles(passage, citations))
 }
 
 // Cases are found first, so that a vaguer kind of source can't take any of their words.
