@@ -192,6 +192,7 @@ test "prose about a statute isn't a citation" {
 }
 
 expect last_target("(R. at 3; R. at 7.) Id.") == :other_source("R.")
+expect last_target("1 U.S.C. § 1; 1 U.S.C. § 1. Id.") == :other_source("1 U.S.C. § 1")
 expect last_target("1 U.S.C. § 1; 1 U.S.C. § 2. Id.") == :unresolved(:ambiguous_id)
 expect last_target("Jo Doe, On Torts 5 (1984). {ames}. Doe, supra, at 6.") == :other_source("Doe")
 

@@ -4,7 +4,9 @@
 import ./full { after_date }
 import ./mentions { Found, OtherSource }
 import ./names { party_words }
-import ./passages { Passage, is_capitalized, is_citation_abbreviation, is_lower_case }
+import ./passages {
+  Passage, is_capitalized, is_citation_abbreviation, is_lower_case, without_final_period,
+}
 import ./pins { page_number, read_pins }
 import ./vocabulary {
   connectors, is_abbreviation, is_opener, is_signal, is_source_word, is_title_word,
@@ -42,7 +44,7 @@ pub fn other_source(passage: Passage, from: Int, label_end: Int, to: Int) -> Fou
   author_end = from
     + (passage.tokens[from..label_end].find_where(token => token.text == ",") else label_end - from)
   source = OtherSource {
-    label: passage.quote(from, label_end),
+    label: without_final_period(passage.quote(from, label_end)),
     author: party_words(passage, from, author_end),
   }
 

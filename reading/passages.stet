@@ -49,8 +49,13 @@ pub fn Passage.quote(self, from: Int, to: Int) -> Text {
 // Returns where some tokens are, leaving out a period after a final number.
 pub fn Passage.span(self, from: Int, to: Int) -> Span {
   last = @tokens[to - 1]
-  period = if last.text.strip_suffix(".") is some(stem) and ends_in_digit(stem) { 1 } else { 0 }
+  period = last.text.size - without_final_period(last.text).size
   Span { start: @tokens[from].span.start, end_offset: last.span.end_offset - period }
+}
+
+// A period after a number ends the sentence, and isn't part of the citation.
+pub fn without_final_period(text: Str) -> Str {
+  if text.strip_suffix(".") is some(stem) and ends_in_digit(stem) { stem } else { text }
 }
 
 pub type Splitter { held: List<Token> = [], open_parentheses: Size = 0 }
