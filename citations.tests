@@ -23,7 +23,7 @@ test "the index lists each case once, in order of name, with the pages where its
 
 test "a case that's cited in two reporters is one authority once they're cited together" {
   expect indexed(
-    "Brown, 74 S. Ct. 686.\u{c}See 347 U.S. 483 (1954).\u{c}Brown v. Board, 347 U.S. 483, 74 S. Ct. 686."
+    "Brown, 74 S. Ct. 686 (1954).\u{c}See 347 U.S. 483 (1954).\u{c}Brown v. Board, 347 U.S. 483, 74 S. Ct. 686."
   ) == ["Brown v. Board, 74 S. Ct. 686, 347 U.S. 483 (1954) [1, 2, 3]"]
 }
 
@@ -64,6 +64,9 @@ test "an Id. means the source just cited" {
     "See, e.g., id. at 205–06.",
     "Ibid.",
     "Id at 205.",
+    "Id.at 205.",
+    "ID. at 205.",
+    "Id., 20 S. Ct. at 25.",
     "(Id., at p. 205.)",
   )
   before = each(
@@ -112,6 +115,8 @@ test "a short citation resolves to the earlier case, and is stranded if it comes
     "Board of Education, supra note 3, at 495",
     "Brown, supra, 347 U.S. at p. 495",
     "Brown at 495",
+    "Brown, 347 U.S. 495",
+    "Brown, 347 U.S. at 495.3 And so on",
     "BROWN, at 495",
   )
   full = "Brown v. Board of Education, 347 U.S. 483, 74 S. Ct. 686 (1954)"
@@ -249,7 +254,8 @@ test "a page is compared with the reporter that it could be in" {
 test "two names for one report are flagged, since the index has only the first" {
   expect problems("{ames}. Cole v. Orr, 1 U.S. 100.")
     == ["1 U.S. 100 was cited earlier under a different name"]
-  expect problems("Ames, 1 U.S. 100. Ames Corp. v. Bd. of Orr, 1 U.S. 100. {ames}.").is_empty()
+  expect problems("Ames, 1 U.S. 100 (1990). Ames Corp. v. Bd. of Orr, 1 U.S. 100. {ames}.")
+    .is_empty()
 }
 
 test "a case may be named in one sentence and cited in the next" {

@@ -1,7 +1,7 @@
 // Reads a full citation of a case, outward from its first volume number.
 
 import ../findings { Report }
-import ./mentions { Found, FullCitation }
+import ./mentions { Found, FullCitation, ShortCitation, Volume }
 import ./names { FoundName, Name, full_name, short_name }
 import ./passages { Passage, is_lower_case }
 import ./pins { number }
@@ -27,6 +27,17 @@ pub fn read_full(table: Table, passage: Passage, floor: Int, at: Int, first: Ref
   }
 
   court_and_year = if date_end is none { heading.year } else { passage.quote(end + 1, to - 1) }
+
+  // "Terry, 392 U.S. 21" has left out its "at", and isn't a new case that begins on page 21.
+  if heading.names is [name] and not name.is_caption() and court_and_year is none {
+    volume = Volume { number: reports[0].volume, reporter: reports[0].reporter }
+    return Found {
+      from: heading.start,
+      to,
+      cited: :short(ShortCitation(name, volume, :page(reports[0].first_page))),
+    }
+  }
+
   citation = FullCitation {
     reports,
     title: heading.names.first(),

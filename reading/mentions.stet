@@ -20,6 +20,11 @@ pub data Volume { number: Int, reporter: Text }
 // It has a name, a volume or both. `text` is those parts as they're written.
 pub data ShortCitation { text: Text, name: Name?, volume: Volume?, pin: Pin }
 
+pub fn ShortCitation.new(take name: Name?, take volume: Volume, pin: Pin) -> ShortCitation {
+  prefix = if name is some(written) { "{written.text}, " } else { "" }
+  ShortCitation { text: "{prefix}{volume.number} {volume.reporter}", name, volume, pin }
+}
+
 // `author` is the words before its first comma, which a later "supra" may use.
 pub data OtherSource { label: Text, author: List<Text> }
 

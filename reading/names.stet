@@ -161,7 +161,15 @@ fn party_start(passage: Passage, floor: Int, end: Int) -> Int {
     }
   }
 
-  start
+  if floor < start < end and is_leading_number(passage, start - 1) { start - 1 } else { start }
+}
+
+// Tells the number in "303 Creative" from a footnote's, which begins a line.
+fn is_leading_number(passage: Passage, at: Int) -> Bool {
+  before = passage.text(at - 1)
+  number(passage.text(at)) is not none
+    and (introduces_citation(before)
+      or passage.starts_sentence(at) and passage.tokens[at].gap == :space)
 }
 
 // Whether a word that usually introduces a name is part of it, as in "Superior Court" or "See v.

@@ -62,6 +62,7 @@ test "a name that begins its clause may hold words that usually introduce one" {
 }
 
 expect full("See Xyz. Corp. v. Doe") == "Xyz. Corp. v. Doe"
+expect full(each("See ", " ") + "303 Creative LLC v. Elenis") == "303 Creative LLC v. Elenis"
 expect short("as in Brown v. Board. Smith") == "Smith"
 expect short("See Brown v. Board") == "Brown v. Board"
 expect short("In Acme, Inc.") == "Acme, Inc."

@@ -11,9 +11,11 @@ pub fn number(word: Str) -> Int? {
   if word.get(0)?.is_digit() == true { word.to_int() } else { none }
 }
 
-// Returns the first page of "495", "495." or "495-96".
+// Returns the first page of "495", "495." or "495-96". In "495.3", the 3 is a footnote's mark.
 pub fn page_number(word: Str) -> Int? {
-  (first, last) = word.trim_suffix(".").cut_text(if word.contains("–") { "–" } else { "-" })
+  (pages, footnote) = word.cut('.')
+  if footnote is some(mark) and not mark.is_empty() and number(mark) is none { return none }
+  (first, last) = pages.cut_text(if word.contains("–") { "–" } else { "-" })
   if last is some(digits) and number(digits) is none { none } else { number(first) }
 }
 

@@ -4,13 +4,17 @@ import ./full { is_other_series }
 import ./mentions { Found, ShortCitation, Volume }
 import ./names { FoundName, short_name }
 import ./passages { Passage }
-import ./pins { Pin, number, page_number, read_pins }
+import ./pins { Pin, page_number, read_pins, skip_pins }
 import ./reporters { Reference, Table }
 import ./vocabulary { is_signal, is_source_word }
 
 pub fn read_id(table: Table, passage: Passage, at: Int) -> Found? {
   word = passage.text(at)
-  if word is not "Id." | "id." | "Ibid." | "ibid." | "Id" | "id" | "Ibid" { return none }
+  if word is "Id.at" | "id.at" and page_number(passage.text(at + 1)) is some(page) {
+    return Found { from: at, to: skip_pins(passage, at + 2), cited: :id(:page(page)) }
+  }
+
+  if word is not "Id." | "id." | "Ibid." | "ibid." | "Id" | "id" | "Ibid" | "ID." { return none }
   if read_pins(passage, at + 1) is some(pins) {
     return Found {
       from: at,
@@ -25,8 +29,9 @@ pub fn read_id(table: Table, passage: Passage, at: Int) -> Found? {
     and not before.ends_with(".")
     and not is_signal(before)
     and before != "in"
-  if not word.ends_with(".") or word == "id." and is_in_prose { return none }
-  Found { from: at, to: at + 1, cited: :id(:unchecked) }
+  if not word.ends_with(".") or word == "ID." or word == "id." and is_in_prose { return none }
+  to = parallel_pins(table, passage, at + 1).last()?.end else (at + 1)
+  Found { from: at, to, cited: :id(:unchecked) }
 }
 
 // Reads "Brown, 347 U.S. at 495" or "347 U.S. at 495". `first` is the reference at `at`.
@@ -109,19 +114,14 @@ fn with_volume(
   reference = references.first_where(cited => cited.is_listed)
     else return Found { from, to, cited: :defective_short(:unknown_reporter(first.reporter)) }
 
-  volume = "{reference.volume} {reference.reporter}"
-  citation = ShortCitation {
-    text: if name is some(found) { "{found.name.text}, {volume}" } else { volume },
-    name: name?.name,
-    volume: Volume { number: reference.volume, reporter: reference.reporter },
-    pin: match reference.page {
-      :within(pin) => pin
-      :first(page) => :page(page)
-      :blank => :unchecked
-    },
+  pin: Pin = match reference.page {
+    :within(within) => within
+    :first(page) => :page(page)
+    :blank => :unchecked
   }
 
-  Found { from, to, cited: :short(citation) }
+  volume = Volume { number: reference.volume, reporter: reference.reporter }
+  Found { from, to, cited: :short(ShortCitation(name?.name, volume, pin)) }
 }
 
 // In "at 495, 74 S. Ct. at 690", the second part gives the same place in another reporter.
