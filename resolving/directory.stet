@@ -96,7 +96,10 @@ pub fn Directory.named(self, short_name: Name?) -> List<Report> {
   claim every report in result { @listings.has(report) }
 
   name = short_name else return []
-  word = name.parties.first()?.first() else return []
+
+  // A match has every word, so only the reports with the rarest need to be tried.
+  words = name.parties.flat_map(party => party)
+  word = words.min_by(candidate => @by_word.get(candidate)?.size else 0) else return []
   reports = (@by_word.get(word) else return []).keys()
   reports.filter(report => @listings[report].names.any(full => name.is_part_of(full)))
 }

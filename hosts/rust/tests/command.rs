@@ -28,3 +28,20 @@ fn a_brief_that_cant_be_read_is_named() {
         .starts_with("check-brief: missing.txt: "));
     assert_eq!(output.status.code(), Some(2));
 }
+
+#[test]
+fn ten_thousand_pages_are_indexed_exactly() {
+    let (mut brief, mut expected) = (String::new(), String::from("\nIndex of authorities\n"));
+    let prose = "The rule is settled, and the Court should apply it here.\n".repeat(15);
+    for case in 1..=5_000 {
+        let name = format!("United States v. Doe{case:04}");
+        let full = format!("{name}, {case} U.S. 100 (1990)");
+        brief += &format!("{full}. {prose}\x0cId. at 101. {prose} {name}, supra.\x0c");
+        expected += &format!("{full} ... {}, {}\n", 2 * case - 1, 2 * case);
+    }
+    let path = concat!(env!("CARGO_TARGET_TMPDIR"), "/long.txt");
+    std::fs::write(path, brief).unwrap();
+    let output = check("reporters.txt", path);
+    assert!(output.stdout == expected.as_bytes());
+    assert_eq!(output.status.code(), Some(0));
+}
