@@ -13,7 +13,7 @@ pub spec fn cites(citation: Citation, reports: [Report]) -> Bool {
 }
 
 // Each case that a citation resolves to is in the index once, and it has the page on which that
-// citation begins. It has no other pages, and none twice.
+// citation begins. It has no other pages, and none twice. No other case is listed.
 pub spec fn is_index_of(index: [Authority], citations: [Citation]) -> Bool {
   (every citation in citations {
     if citation.target is :case(_) {
@@ -29,6 +29,7 @@ pub spec fn is_index_of(index: [Authority], citations: [Citation]) -> Bool {
     })
     and every authority in index {
       has_exact_pages(authority.pages, authority.reports, citations)
+        and any citation in citations { cites(citation, authority.reports) }
     }
 }
 
@@ -45,6 +46,10 @@ pub fn authorities(cases: Cases, directory: Directory, citations: [Citation]) ->
     if citation.target is :case(report) { cases.mains.has(report) }
   }
 
+  proved require every _, main in cases.mains {
+    any citation in citations { citation.target == :case(main) }
+  }
+
   claim is_index_of(result, citations)
 
   // An entry has all the reports of one case, and no others.
@@ -57,6 +62,11 @@ pub fn authorities(cases: Cases, directory: Directory, citations: [Citation]) ->
   }
 
   found = entries(cases, citations)
+  prove every main, _ in found { cases.mains.get(main) == main }
+  prove every _, entry in found {
+    any citation in citations { cites(citation, entry.reports) }
+  }
+
   keys = found.map((_, entry) => sort_key(directory, entry.reports))
   order = sorted_positions(keys)
   index = order.map(at => to_authority(found.value_at(at), directory))
