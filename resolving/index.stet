@@ -8,32 +8,45 @@ import ./directory { Directory }
 // One case, with its reports and the pages that cite it.
 data Entry { reports: List<Report>, pages: List<Int> }
 
-pub spec fn cites(citation: Citation, reports: [Report]) -> Bool {
+spec fn cites(citation: Citation, reports: [Report]) -> Bool {
   citation.target is :case(report) and reports.has(report)
 }
 
-// Each case that a citation resolves to is in the index once, and it has the page on which that
-// citation begins. It has no other pages, and none twice. No other case is listed.
+// Each case that's cited is in the index once, with exactly the pages where its citations begin.
 pub spec fn is_index_of(index: [Authority], citations: [Citation]) -> Bool {
-  (every citation in citations {
-    if citation.target is :case(_) {
-      any authority in index { cites(citation, authority.reports) }
-    }
-  })
-    and (every i in 0..index.size {
-      every j in 0..index.size {
-        if i != j {
-          every report in index[i].reports { not index[j].reports.has(report) }
-        }
-      }
-    })
+  lists_every_case(index, citations)
+    and lists_only_cited(index, citations)
+    and lists_none_twice(index)
     and every authority in index {
       has_exact_pages(authority.pages, authority.reports, citations)
-        and any citation in citations { cites(citation, authority.reports) }
     }
 }
 
-pub spec fn has_exact_pages(pages: [Int], reports: [Report], citations: [Citation]) -> Bool {
+spec fn lists_every_case(index: [Authority], citations: [Citation]) -> Bool {
+  every citation in citations {
+    if citation.target is :case(_) {
+      any authority in index { cites(citation, authority.reports) }
+    }
+  }
+}
+
+spec fn lists_only_cited(index: [Authority], citations: [Citation]) -> Bool {
+  every authority in index {
+    any citation in citations { cites(citation, authority.reports) }
+  }
+}
+
+spec fn lists_none_twice(index: [Authority]) -> Bool {
+  every i in 0..index.size {
+    every j in 0..index.size {
+      if i != j {
+        every report in index[i].reports { not index[j].reports.has(report) }
+      }
+    }
+  }
+}
+
+spec fn has_exact_pages(pages: [Int], reports: [Report], citations: [Citation]) -> Bool {
   (every at in 1..pages.size { pages[at - 1] < pages[at] }) and every page: Int {
     pages.has(page) == any citation in citations {
       cites(citation, reports) and citation.span.start.page == page
@@ -50,7 +63,12 @@ pub fn authorities(cases: Cases, directory: Directory, citations: [Citation]) ->
     any citation in citations { citation.target == :case(main) }
   }
 
-  claim is_index_of(result, citations)
+  claim lists_every_case(result, citations)
+  claim lists_only_cited(result, citations)
+  claim lists_none_twice(result)
+  claim every authority in result {
+    has_exact_pages(authority.pages, authority.reports, citations)
+  }
 
   // An entry has all the reports of one case, and no others.
   claim every authority in result {
@@ -100,7 +118,6 @@ fn sorted_positions(keys: [Text]) -> List<Int> {
   claim every at in 0..keys.size { result.has(at) }
 
   positions = List.filled_by(keys.size, at => at)
-  prove every at in 0..keys.size { positions[at] == at }
   positions.sorted_by(at => keys[at][..])
 }
 
