@@ -3,7 +3,7 @@
 ## Open questions
 - **Should statutes be in the index?** SPEC.md speaks only of cases and their reporters, so the index lists cases. Statutes, the record and other sources are still noticed, so that an Id. after one isn't tied to an earlier case.
 - **Is `A (quoting B)` or `A, aff'd, B` a citation of several sources?** Here it isn't, and an Id. after it means A, as in Bluebook rule 4.1. B is still indexed.
-- **Is a name in running prose, as in "the Brown court", a citation?** Here it isn't, since plain text can't tell the case from the person. Its page isn't indexed.
+- **Is a name in running prose, as in "the Brown court", a citation?** Here it isn't, since plain text can't tell the case from the person. Its page isn't indexed. An Id. after it means the last real citation.
 
 ## Rules that must always hold
 1. Shorthand only ever resolves to a case that was cited in full earlier.
@@ -11,3 +11,21 @@
 3. Shorthand that can't be resolved always gets a warning, at the place where it stands.
 4. The index lists each authority once, with exactly the pages on which its resolved citations begin.
 5. The results are the same however the text is cut into pieces.
+
+## Other rules
+- Citations in one sentence are cited together if a semicolon lies between them, or if the first is followed directly by "and", "or", "but", "with", a signal or the next citation. Otherwise an Id. means the later one.
+- Parallel reports of one case are one source, and so is a list that cites the same case twice or two pages of the record. An unresolved citation counts as a source of its own.
+- An Id. after an unresolved citation is flagged too, and neither adds a page to the index.
+- An Id. inside a parenthetical is ambiguous if a different source was just cited in a parenthetical.
+- Shorthand that points to a section, or to a page before its case begins, still resolves and is indexed, and gets a warning.
+- A case is known by its volume, reporter and first page. Reports become one case once they're cited in parallel, so citations of one case may name different reports, all of which its entry has.
+- A report that's cited under two unrelated names is one case, with the first name, and the second gets a warning.
+- A later decision in a case's history is its own authority, with the same name. The name alone means the decision that it was written on.
+- A short citation with a volume needs a case in that volume whose name shares a word with it, or that has no name. If several fit, its page picks the last that begins at or before it.
+- A name with no volume has to appear word for word in exactly one earlier case's name. If it's in none, it may mean the author of an earlier book or article.
+- A short name with a volume and a page but no date, as in `Terry, 392 U.S. 21`, is shorthand that left out its "at".
+- A full citation with no name takes the name that its sentence or the one before gave in prose, if there's just one.
+- A case whose only reporter isn't in the table, or whose first page is blank, is flagged and isn't indexed. Such a report in a parallel citation is ignored.
+- Reporters match without regard to spaces and periods, but capitals count. A table is refused if a spelling could never match or stands for two reporters.
+- A citation begins at its name, and not at a signal such as "See". Pages count from 1, and lines from 1 on each page.
+- Asterisks and underscores are ignored as italics, and a word that's hyphenated across a line is joined.

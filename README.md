@@ -1,3 +1,78 @@
 # Running Citation Resolver
 
-A library for Rust programs that ties the shorthand citations in a legal brief to the cases they mean. SPEC.md describes it, and NOTES.md lists its rules.
+A library for Rust programs that checks the citations in a legal brief. You give it a table of reporter abbreviations and push the text in pieces, with a form feed at each page break. It ties each short citation and each *Id.* to the case it means, warns about those that editing has stranded, and ends with an index of authorities.
+
+## Try it
+Build the crate, and run the small caller in hosts/rust on the demo brief:
+
+```sh
+stet release citations.stet --lib rust -o dist/rust
+cargo run --quiet --manifest-path hosts/rust/Cargo.toml -- demo/reporters.txt demo/brief.txt
+```
+```text
+page 2, line 3: Id. is ambiguous, since the citation before it has several sources
+page 2, line 4: no earlier full citation matches "Hazelwood, 484 U.S."
+page 3, line 1: this refers to 141 S. Ct. 2038, which doesn't have the page or section cited
+page 3, line 3: "F3rd." isn't in the table of reporters
+
+Index of authorities
+Bethel Sch. Dist. No. 403 v. Fraser, 478 U.S. 675 (1986) ... 2
+…
+Tinker v. Des Moines Indep. Cmty. Sch. Dist., 393 U.S. 503 (1969) ... 1, 3
+```
+It exits with 1 if there were warnings, and with 2 if it couldn't check the brief.
+
+## Call it
+Add `stet_citations = { path = "dist/rust" }` to your dependencies.
+
+```rust
+use stet_citations::{Reporter, Resolver};
+
+fn main() -> Result<(), Box<dyn std::error::Error>> {
+    let table = [Reporter { abbreviation: "U.S.".into(), variants: vec![] }];
+    let mut resolver = Resolver::new(&table)?;
+    let mut warnings = Vec::new();
+    for piece in ["Roe, 410 U.S. at 153. Roe v. Wade, 410 U.", "S. 113 (1973).\x0cId. at 153."] {
+        warnings.extend(resolver.push(piece)?.warnings);
+    }
+    let ending = resolver.finish()?;
+    warnings.extend(ending.findings.warnings); // The last sentence's arrive here.
+
+    for warning in &warnings {
+        // page 1: no earlier full citation matches "Roe, 410 U.S."
+        println!("page {}: {}", warning.span.start.page, warning.problem);
+    }
+    for authority in &ending.index {
+        // Roe v. Wade, 410 U.S. 113 (1973) [1, 2]
+        println!("{authority} {:?}", authority.pages);
+    }
+    Ok(())
+}
+```
+Each call also returns the citations that it found, with what each means. A citation or a warning has its page, its line and its bytes in your text. findings.stet describes every field and warning.
+
+Push only the body of the brief. Leave out running headers and page numbers, and the student's own table of authorities, which would count as citing every case in full.
+
+## What it reads
+| Form | Examples |
+|-|-|
+| Full | `Brown v. Board, 347 U.S. 483, 495, 74 S. Ct. 686 (1954)`, `In re Gault, 387 U.S. 1` |
+| Short | `Brown, 347 U.S. at 495`, `347 U.S. at 495`, `Brown, supra`, `Brown at 495`, `See Brown.` |
+| Id. | `Id.`, `id. at 495`, `Ibid.` |
+| Other sources, which an Id. can mean but the index leaves out | `42 U.S.C. § 1983`, `R. at 12`, a book or an article |
+
+Plain text doesn't mark where a name or a sentence begins, so that's judged from capitals and the words in reading/vocabulary.stet. An unusual name may gain or lose a word. NOTES.md has the finer rules.
+
+## What's proved
+These hold for any text, of the citations that `push` and `finish` return:
+- Shorthand only ever resolves to a case that an earlier citation gave in full.
+- An Id. after a citation of several sources is flagged as ambiguous. An Id. that resolves means the source just cited, and one outside a parenthetical always does resolve if that source did.
+- Every citation that isn't resolved has a warning at the same place.
+- Every case that a citation resolves to is in exactly one entry of the index, and there are no other entries. An entry has exactly the pages on which its citations begin, in order.
+
+## What's only tested
+- Finding the citations, their places, and which of them are cited together or are parenthetical.
+- Which earlier case a short citation picks, that parallel reports end up as one case, the names and order in the index, and the warnings on citations that do resolve.
+- That the results don't depend on where the text is cut, and that no text makes a call abort. Positions and lookups are checked at run time.
+
+The tests use examples, a plain model, scrambled text, and a brief of 10,000 pages through the Rust caller, which a release checks in about half a second.
