@@ -272,3 +272,36 @@ test "a case gets no name from prose that leaves it in doubt" {
   prose = each("Doe v. Roe overruled Poe v. Moe by name.", "Doe v. Roe held so. It was new.")
   expect indexed("{prose} 3 U.S. 3.") == ["3 U.S. 3 [1]"]
 }
+
+const terry = "Terry v. Ohio, 392 U.S. 1, 21 (1968)"
+
+fn pages(ending: Ending) -> List<List<Int>> { ending.index.map(case => case.pages) }
+
+test "an Id. after a bare section means that section" {
+  section = each("§ 2703(d).", "See § 2703(d).", "§2703(d).", "§§ 2703-2705.", "(§ 2703.)")
+  ending = check(
+    "18 U.S.C. § 2703(d). {terry}. \u{c} The Act asks for less. {section} It needs no warrant. Id."
+  )
+  expect pages(ending) == [[1]] and ending.findings.warnings.is_empty()
+  [_, _, third, id] = ending.findings.citations else panic("expected four citations")
+  expect third.form == :other and third.target is :other_source(_) and id.target == third.target
+}
+
+test "an Id. after a case and a bare section is ambiguous" {
+  ending = check("See {each("{terry}; § 2703(d)", "§ 2703(d); {terry}")}. \u{c} Id.")
+  expect pages(ending) == [[1]]
+  expect ending.findings.warnings.map(warning => (warning.problem, warning.span.start.page))
+    == [(Problem.ambiguous_id, 2)]
+}
+
+test "a bare section in running prose isn't a citation" {
+  ending = check("{terry}. \u{c} She sued under § 1983. § 1983 gives a remedy. Id. at 22.")
+  expect ending.findings.citations.map(citation => citation.target) == [us(392, 1), us(392, 1)]
+  expect pages(ending) == [[1, 2]] and ending.findings.warnings.is_empty()
+}
+
+test "an Id. passes over a bare section in a case's parenthetical" {
+  ending = check("{terry} (citing § 2703(d)). \u{c} Id. at 22.")
+  expect ending.findings.citations.map(citation => citation.role) == [:opens, :aside, :opens]
+  expect pages(ending) == [[1, 2]] and ending.findings.warnings.is_empty()
+}
