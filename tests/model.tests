@@ -9,15 +9,54 @@ table Case | party: Str | volume: Int {
   cole     | "Cole"     | 3
 }
 
-type Cite = full(Case) | short(Case) | supra(Case) | id | statute
+type Cite = full(Case) | short(Case) | supra(Case) | id | other(Source)
+
+// A source that isn't a case.
+type Source = statute | section(Section, Spacing)
+
+table Spacing | space: Str {
+  spaced      | " "
+  tight       | ""
+}
+
+table Section | sign: Str | number: Str {
+  whole       | "§"       | "2703"
+  subsection  | "§"       | "2703(c)(1)(A)"
+  lettered    | "§"       | "1997b"
+  dotted      | "§"       | "1604.11(a)"
+  commented   | "§"       | "402A cmt. b"
+  onward      | "§"       | "2701 et seq."
+  range       | "§§"      | "2703-2705"
+  subsections | "§"       | "2703(a)–(b), (d)"
+  several     | "§§"      | "2703(d), 2704, and 2705"
+}
+
+// Sentences that cite nothing.
+table Prose            | sentences: Str {
+  plain                | "The Court's rule is settled.\nIt is so."
+  ends_in_capital      | "It violates the Act."
+  ends_in_quotation    | "It protects “the People.”"
+  ends_in_section      | "She sued under § 1983."
+  ends_in_sections     | "It conflicts with § 2703(c) and § 2000e."
+  begins_with_section  | "§ 1983 gives a remedy."
+  begins_with_sections | "§ 1981 and § 1983, however, apply; but § 1985 doesn't."
+  begins_like_signal   | "Generally, § 1983 applies. Citing § 1983, she sued."
+}
 
 // What stands between two citations.
-type Link = sentence | prose | semicolon
+type Link = sentence | prose(Prose) | semicolon | conjunction
 
 // `page_break` says which of the citation's spaces, if any, is a page break.
-type Step { link: Link, cite: Cite, quoting: Case?, page_break: u8 }
+type Step {
+  link: Link,
+  has_signal: Bool,
+  cite: Cite,
+  quoting: Case?,
+  citing: Source?,
+  page_break: u8,
+}
 
-type Meaning = case(Case) | statute | ambiguous | stranded
+type Meaning = case(Case) | other(Text) | ambiguous | stranded
 
 type Model {
   text: Text = "",
@@ -33,7 +72,14 @@ fn written(cite: Cite) -> Text {
     :short(case) => "{case.party}, {case.volume} U.S. at 105"
     :supra(case) => "{case.party}, supra, at 105"
     :id => "id. at 105"
+    :other(source) => source.written()
+  }
+}
+
+fn Source.written(self) -> Text {
+  match self {
     :statute => "42 U.S.C. § 1983"
+    :section(section, spacing) => "{section.sign}{spacing.space}{section.number}"
   }
 }
 
@@ -45,10 +91,10 @@ fn Model.meaning(self, cite: Cite) -> Meaning {
     } else {
       :stranded
     }
-    :statute => :statute
+    :other(source) => :other(source.written())
     :id => {
       first = @just_cited.first() else return :stranded
-      is_known = first is :case(_) | :statute
+      is_known = first is :case(_) | :other(_)
       if @just_cited.size == 1 {
         return if is_known { first } else { :stranded }
       }
@@ -60,15 +106,20 @@ fn Model.meaning(self, cite: Cite) -> Meaning {
 
 fn Model.write(edit self, step: Step) {
   meaning = @meaning(step.cite)
-  if step.link != :semicolon { @just_cited = [] }
+  if step.link is :sentence | :prose(_) { @just_cited = [] }
   @just_cited.push(meaning)
-  @text.add(match step.link {
-    :sentence => ". See"
-    :prose => ". The Court's rule is settled.\nIt is so. But see"
-    :semicolon => "; see also"
-  })
+  (link, signal) = match step.link {
+    :sentence => (copy ".", " See")
+    :prose(prose) => (". {prose.sentences}", " But see")
+    :semicolon => (copy ";", " see also")
+    :conjunction => (copy ", and", " also")
+  }
 
-  for at, word in written(step.cite).words().list() {
+  @text.add(if @text.ends_with(".") { link.trim_prefix(".") } else { link })
+  if step.has_signal { @text.add(signal) }
+  var citation = written(step.cite)
+  if not step.has_signal { citation = citation.replace("id.", "Id.") }
+  for at, word in citation.words().list() {
     breaks_page = at == Int(step.page_break % 12)
     if breaks_page { @page += 1 }
     @text.add(if breaks_page { "\n\u{c}{word}" } else { " {word}" })
@@ -79,6 +130,11 @@ fn Model.write(edit self, step: Step) {
     @text.add(" (quoting {written(:full(case))})")
     @citations.push((:case(case), @page))
   }
+
+  if step.citing is some(source) {
+    @text.add(" (citing {source.written()})")
+    @citations.push((@meaning(:other(source)), @page))
+  }
 }
 
 fn meaning_of(target: Target) -> Meaning {
@@ -86,7 +142,7 @@ fn meaning_of(target: Target) -> Meaning {
     :case(report) => :case(
       Case.all.first_where(case => case.volume == report.volume) else panic("an unknown case")
     )
-    :other_source(_) => :statute
+    :other_source(label) => :other(label)
     :unresolved(:ambiguous_id) => :ambiguous
     :unresolved(_) => :stranded
   }
@@ -97,7 +153,7 @@ test "the library agrees with a plain model" (steps: List<Step>) {
   for step in steps { model.write(step) }
 
   var resolver = Resolver(samples.reporters())
-  first = resolver.push(model.text + ".")
+  first = resolver.push(model.text.trim_suffix(".") + ".")
   ending = resolver.finish()
   citations: List<Citation> = first.citations + ending.findings.citations
   expect citations.map(citation => (meaning_of(citation.target), citation.span.start.page))
