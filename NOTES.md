@@ -1,9 +1,7 @@
 # Notes
 
 ## Open questions
-- **Should statutes be in the index?** SPEC.md speaks only of cases and their reporters, so the index lists cases. Statutes, the record and other sources are still noticed, so that an Id. after one isn't tied to an earlier case.
-- **Is `A (quoting B)` or `A, aff'd, B` a citation of several sources?** Here it isn't, and an Id. after it means A, as in Bluebook rule 4.1. B is still indexed.
-- **Is a name in running prose, as in "the Brown court", a citation?** Here it isn't, since plain text can't tell the case from the person. Its page isn't indexed. An Id. after it means the last real citation.
+- **Is `She relies on A and § 1983.` a list of citations, or running prose?** Here it's a list if A is a citation, as it is with `42 U.S.C. § 1983`. So an Id. after it is flagged as ambiguous, and isn't silently tied to A.
 
 ## Rules that must always hold
 1. Shorthand only ever resolves to a case that was cited in full earlier.
@@ -11,8 +9,14 @@
 3. Shorthand that can't be resolved always gets a warning, at the place where it stands.
 4. The index lists each authority once, with exactly the pages on which its resolved citations begin.
 5. The results are the same however the text is cut into pieces.
+6. An Id. never passes over a citation of a source that isn't a case to mean an earlier case, unless that citation is in another's parenthetical.
+7. An Id. after a case and such a source, cited together in either order, is flagged as ambiguous.
+8. Ordinary prose between a case and its Id. doesn't change what the Id. means.
 
 ## Other rules
+- An Id. after `A (quoting B)` or `A, aff'd, B` means A. B is still indexed.
+- A name in running prose, as in "the Brown court", isn't a citation.
+- A bare section is a citation as a whole sentence, alone in parentheses, after a signal or in a list of citations, and anywhere if its number is followed by a date, as in `§ 2703 (2018)`. It gets no warning, and isn't matched with an earlier statute, so `18 U.S.C. § 2703; § 2703` is two sources. Its number begins with a digit, since `See § II.A` points into the brief.
 - Citations in one sentence are cited together if a semicolon lies between them, or if the first is followed directly by "and", "or", "but", "with", a signal or the next citation. Otherwise an Id. means the later one.
 - Parallel reports of one case are one source, and so is a list that cites the same case twice or two pages of the record. An unresolved citation counts as a source of its own.
 - An Id. after an unresolved citation is flagged too, and neither adds a page to the index.

@@ -192,6 +192,12 @@ test "prose about a statute isn't a citation" {
     "A § 1983 claim lies.",
     "Executive Order 9066 was void.",
     "Rule 12(b)(6) applies.",
+    "§ 2701 et seq. gives a remedy.",
+    "§ 2703(d)'s text is clear.",
+    "It is so (§ 1983 gives a remedy).",
+    "As you can see, § 1983 applies.",
+    "She sued under § 1981; § 1983; and § 1985.",
+    "See § II.A.",
   )
   expect last_target("{ames}. {prose} Id.") == us(1, 100)
 }
@@ -305,3 +311,45 @@ test "an Id. passes over a bare section in a case's parenthetical" {
   expect ending.findings.citations.map(citation => citation.role) == [:opens, :aside, :opens]
   expect pages(ending) == [[1, 2]] and ending.findings.warnings.is_empty()
 }
+
+test "a bare section is a citation after a signal, in parentheses or as a sentence" {
+  section = each("§ 2703(d)", "§§2703–05", "§ 2703(d) (2018)")
+  sentence = each(
+    "See, e.g., {section}.",
+    "But cf. {section} (asking for less).",
+    "See {section} for the rule.",
+    "It is so, see {section}, and always was.",
+    "Compare {bell}, which held so, with {section}.",
+    "The Act ({section}) asks for less.",
+    "He said no. {section}.",
+    "See Ames. {section}.",
+    "Ames, supra. {section}.",
+    "Id. at 101. {section}.",
+  )
+  brief = "{ames}. {sentence} Id."
+  expect last_target(brief) == :other_source(section.trim_suffix(" (2018)"))
+  expect problems(brief).is_empty()
+}
+
+test "a bare section is cited together with a case however the list is joined" {
+  link = each("; ", ", ", " and ", ", with ", "; but see ")
+  list = each("{ames}{link}§ 2703(d)", "§ 2703(d){link}{ames}")
+  expect last_target("{each("", "Compare ")}{list}. Id.") == :unresolved(:ambiguous_id)
+}
+
+test "a section isn't parted from the name of its code" {
+  code = each("Tex. Penal Code Ann.", "Cal. Code Civ. Proc.", "Fla. Stat. Ann.")
+  expect last_target("{ames}. {code} § 19.02. Id.") == :other_source("{code} § 19.02")
+  expect last_target("{ames}; {code} § 19.02. Id.") == :unresolved(:ambiguous_id)
+}
+
+expect check("18 U.S.C. § 2703(d). Id. § 2703(c).").findings.citations
+    .map(citation => citation.form)
+  == [:other, :id]
+
+expect last_target("{ames}.\n12 § 2703(d). Id.") == :other_source("§ 2703(d)")
+expect last_target("{ames}. § 2703 (2018). Id.") == :other_source("§ 2703")
+expect last_target("{ames}, § 2703 (2018). Id.") == :unresolved(:ambiguous_id)
+
+// With a date, a word that ends in a period is more likely to be its code's than a sentence's.
+expect last_target("{ames}. Wis. Stats. § 1 (2018). Id.") == :other_source("Wis. Stats. § 1")

@@ -51,20 +51,34 @@ pub fn other_source(passage: Passage, from: Int, label_end: Int, to: Int) -> Fou
   Found { from, to, cited: :other(source) }
 }
 
-// A bare "§ 1983" or "Executive Order 9066" is prose, and doesn't count.
+// "Executive Order 9066" is prose, and a bare "§ 1983" is left to bare.stet.
 fn is_before_locator(passage: Passage, at: Int) -> Bool {
   word = passage.text(at)
   next = passage.text(at + 1)
   if not is_capitalized(word) { return false }
   if next is "§" | "¶" {
     return not is_opener(word)
-      and (is_abbreviation(word) or not word.ends_with(".") or is_source_word(word))
+      and (is_abbreviation(word)
+        or not word.ends_with(".")
+        or is_source_word(word)
+        or continues_code(passage, at))
   }
 
   if not is_source_word(word) { return false }
   if word == "Const." or read_pins(passage, at + 1) is not none { return true }
   is_abbreviated = word.ends_with(".") or word == word.upper_ascii()
   is_abbreviated and (starts_with_digit(next) or next == "No.")
+}
+
+// The last period of "Code Civ. Proc. § 425.16" doesn't end a sentence, so the section isn't bare.
+fn continues_code(passage: Passage, at: Int) -> Bool {
+  for before in reverse 0..at {
+    word = passage.text(before)
+    if word is "Code" | "Laws" | "Stat." { return true }
+    if word != "," and not word.ends_with(".") { break }
+  }
+
+  false
 }
 
 // The end of a book or an article, as in "Law of Torts 12 (5th ed. 1984)".
@@ -91,7 +105,7 @@ fn end_of_locator(passage: Passage, from: Int, ceiling: Int) -> Int {
   end
 }
 
-fn is_locator(passage: Passage, at: Int) -> Bool {
+pub fn is_locator(passage: Passage, at: Int) -> Bool {
   word = passage.text(at)
   if word == "at" { return starts_with_digit(passage.text(at + 1)) }
   word is "§" | "¶" | "No." | "Stat."
@@ -115,7 +129,9 @@ fn start_of_source(passage: Passage, floor: Int, anchor: Int, is_dated: Bool) ->
           and not is_source_word(word)
           and not is_dated {
       break
-    } else if is_capitalized(word) and not is_opener(word) or starts_with_digit(word) {
+    } else if is_capitalized(word) and not is_opener(word)
+        or starts_with_digit(word)
+        or word == "§" and is_dated {
       start = at
     } else if not connectors.has(word) and not (is_dated and is_in_title(passage, at)) {
       break
@@ -134,4 +150,4 @@ pub fn is_in_title(passage: Passage, at: Int) -> Bool {
   }
 }
 
-fn starts_with_digit(word: Str) -> Bool { word.get(0)?.is_digit() == true }
+pub fn starts_with_digit(word: Str) -> Bool { word.get(0)?.is_digit() == true }

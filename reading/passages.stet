@@ -31,8 +31,21 @@ pub fn Passage.is_word(self, at: Int) -> Bool { @tokens.get(at)?.kind == :word }
 // Returns the position after the ")" that closes a "(" at this position.
 pub fn Passage.after_parenthetical(self, at: Int) -> Int? { try @closers.get(try Size.of(at)) + 1 }
 
+// Returns the position after any parentheticals that begin here and belong to the same sentence.
+pub fn Passage.after_parentheticals(self, from: Int) -> Int {
+  var end = from
+  while not @starts_sentence(end) and @after_parenthetical(end) is some(next) { end = next }
+  end
+}
+
 pub fn Passage.starts_sentence(self, at: Int) -> Bool {
   at == 0 or 0 < at < @tokens.size and is_sentence_break(@tokens[..at], @tokens[at])
+}
+
+// Unlike `starts_sentence`, this allows a period that may be an abbreviation's, as in "the Act."
+pub fn Passage.follows_period(self, at: Int) -> Bool {
+  @tokens[at].gap != :touching
+    and @tokens[..at].last_where(token => not is_closing(token))?.text.ends_with(".") == true
 }
 
 // Returns some tokens as text, with one space for any whitespace between them.
@@ -101,7 +114,10 @@ pub fn is_citation_abbreviation(word: Str) -> Bool {
 // abbreviation's, and splitting there could hide that two cases are cited together.
 fn is_sentence_break(before: [Token], next: Token) -> Bool {
   if next.gap == :touching or is_lower_case(next.text) { return false }
-  if next.kind == :mark and next.text is not "(" | "[" | "\"" | "“" | "'" | "‘" { return false }
+  if next.kind == :mark and next.text is not "(" | "[" | "\"" | "“" | "'" | "‘" | "§" {
+    return false
+  }
+
   end = before.find_last_where(token => not is_closing(token)) else return false
 
   // In `("It failed.") (citation omitted)`, the period belongs to the quotation.
@@ -111,6 +127,7 @@ fn is_sentence_break(before: [Token], next: Token) -> Bool {
   if word is "." | "?" | "!" { return true }
   stem = word.strip_suffix(".") else return false
   if is_lower_case(word) { return not is_citation_abbreviation(word) }
+  if before.get(end - 1)?.text == "§" { return true }  // "§ 2000e."
   ends_in_digit(stem) or next.text is "Id." | "Ibid." | "See" and word is not "Cf." | "E.g."
 }
 

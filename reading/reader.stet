@@ -1,5 +1,6 @@
 // Turns the text of a brief, in pieces of any size, into the citations that it mentions.
 
+import ./bare { read_bare }
 import ./clauses { read_clause }
 import ./full { read_full }
 import ./mentions { Found, Mention }
@@ -74,7 +75,9 @@ fn find_citations(table: Table, passage: Passage) -> List<Found> {
   cases = fill_gaps(passage, [], (floor, at, _) => read_citation(table, passage, floor, at))
   sources =
     fill_gaps(passage, cases, (floor, at, ceiling) => read_other(passage, floor, at, ceiling))
-  fill_gaps(passage, sources, (floor, at, ceiling) => read_clause(passage, floor, at, ceiling))
+  fill_gaps(passage, sources, (floor, at, ceiling) => {
+    read_clause(passage, floor, at, ceiling) else read_bare(passage, floor, at, ceiling)
+  })
 }
 
 // Tries `try_at` at each token that isn't in a citation yet, giving it the free tokens around that

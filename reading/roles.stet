@@ -4,7 +4,7 @@ import ../findings { Role }
 import ./mentions { Found, Mention }
 import ./names { Name }
 import ./passages { Passage, is_capitalized }
-import ./vocabulary { history_openers, history_words, is_signal }
+import ./vocabulary { history_openers, history_words, is_conjunction, is_signal }
 
 pub fn assign_roles(passage: Passage, take citations: List<Found>) -> List<Mention> {
   var mentions = List<Mention>()
@@ -31,22 +31,13 @@ pub fn assign_roles(passage: Passage, take citations: List<Found>) -> List<Menti
         previous_title = none
       }
 
-      previous_end = after_parentheticals(passage, found.to)
+      previous_end = passage.after_parentheticals(found.to)
     }
 
     mentions.push(mention)
   }
 
   mentions
-}
-
-fn after_parentheticals(passage: Passage, from: Int) -> Int {
-  var end = from
-  while not passage.starts_sentence(end) and passage.after_parenthetical(end) is some(next) {
-    end = next
-  }
-
-  end
 }
 
 // Judges by the tokens `from..to`, which lie between a citation and the one before it.
@@ -65,7 +56,6 @@ fn role_after(passage: Passage, from: Int, to: Int) -> Role {
     return :aside
   }
 
-  is_linked =
-    link is "and" | "or" | "but" | "&" or is_signal(link) or has_comma and between.size == 1
+  is_linked = is_conjunction(link) or is_signal(link) or has_comma and between.size == 1
   if is_linked or between.any(token => token.text == ";") { :joins } else { :opens }
 }

@@ -59,6 +59,8 @@ const abbreviations = words("""
 
 pub fn is_signal(word: Str) -> Bool { signals.has(word.lower_ascii()) }
 
+pub fn is_conjunction(word: Str) -> Bool { word is "and" | "or" | "but" | "&" }
+
 pub fn is_source_word(word: Str) -> Bool { source_words.has(word.lower_ascii()) }
 
 // The words that stay in lower case in a title.

@@ -109,6 +109,7 @@ fn Model.write(edit self, step: Step) {
   if step.link is :sentence | :prose(_) { @just_cited = [] }
   @just_cited.push(meaning)
   (link, signal) = match step.link {
+    :semicolon | :conjunction if @text.is_empty() => (copy "", "See")
     :sentence => (copy ".", " See")
     :prose(prose) => (". {prose.sentences}", " But see")
     :semicolon => (copy ";", " see also")
