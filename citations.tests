@@ -353,3 +353,16 @@ expect last_target("{ames}, § 2703 (2018). Id.") == :unresolved(:ambiguous_id)
 
 // With a date, a word that ends in a period is more likely to be its code's than a sentence's.
 expect last_target("{ames}. Wis. Stats. § 1 (2018). Id.") == :other_source("Wis. Stats. § 1")
+
+test "an Id. after the record with no space means the record" {
+  ending = check("{terry}. \u{c} He ran. (R.4) He fell. Id. at 5.")
+  expect ending.findings.citations.last()?.target == :other_source("R.")
+  expect pages(ending) == [[1]] and ending.findings.warnings.is_empty()
+}
+
+test "the record is one source with and without its space" {
+  findings = check("He ran. R.4; R. at 9. He fell. Id.").findings
+  expect findings.citations.map(citation => citation.target)
+    == List.filled(3, Target.other_source("R."))
+  expect findings.warnings.is_empty()
+}
