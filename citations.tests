@@ -366,3 +366,35 @@ test "the record is one source with and without its space" {
     == List.filled(3, Target.other_source("R."))
   expect findings.warnings.is_empty()
 }
+
+// Returns each citation's text without its spaces, its role and what it means.
+fn readings(brief: Str) -> List<(Text, Role, Target)> {
+  check(brief).findings.citations.map(citation => {
+    text = brief[citation.span.start.offset..citation.span.end_offset]
+    target: Target = if citation.target is :other_source(label) {
+      :other_source(label.replace(" ", ""))
+    } else {
+      citation.target
+    }
+
+    (text.replace(" ", ""), citation.role, target)
+  })
+}
+
+test "the record reads the same with and without its space" {
+  part = each("R.", "J.A.", "JA", "Tr.", "Pet. App.", "2 R.")
+  page = each("4", "14-15, 19", "4a", "12:3–5")
+  brief = each(
+    "{ames}. RECORD. Id.",
+    "{ames}. He ran (RECORD), and fell. Id.",
+    "{ames}. (RECORD.) See Ames.",
+    "{ames}; RECORD. Id.",
+    "See RECORD, and {ames}. Id.",
+    "{ames} (citing RECORD). Id.",
+    "RECORD; {part} at 9. Id.",
+    "§ 2703(d) and RECORD. Id.",
+  )
+  spaced = readings(brief.replace("RECORD", "{part} {page}"))
+  expect spaced.any(reading => reading.2 is :other_source(_))
+  expect readings(brief.replace("RECORD", "{part}{page}")) == spaced
+}

@@ -12,7 +12,7 @@ table Case | party: Str | volume: Int {
 type Cite = full(Case) | short(Case) | supra(Case) | id | other(Source)
 
 // A source that isn't a case.
-type Source = statute | section(Section, Spacing)
+type Source = statute | section(Section, Spacing) | record(Spacing, u8)
 
 table Spacing | space: Str {
   spaced      | " "
@@ -80,7 +80,13 @@ fn Source.written(self) -> Text {
   match self {
     :statute => "42 U.S.C. § 1983"
     :section(section, spacing) => "{section.sign}{spacing.space}{section.number}"
+    :record(spacing, page) => "R.{spacing.space}{page}"
   }
+}
+
+// Two citations are of one source if they have the same label.
+fn Source.label(self) -> Text {
+  if self is :record(_, _) { "R." } else { @written() }
 }
 
 fn Model.meaning(self, cite: Cite) -> Meaning {
@@ -91,7 +97,7 @@ fn Model.meaning(self, cite: Cite) -> Meaning {
     } else {
       :stranded
     }
-    :other(source) => :other(source.written())
+    :other(source) => :other(source.label())
     :id => {
       first = @just_cited.first() else return :stranded
       is_known = first is :case(_) | :other(_)
