@@ -17,6 +17,7 @@
 - An Id. after `A (quoting B)` or `A, aff'd, B` means A. B is still indexed.
 - A name in running prose, as in "the Brown court", isn't a citation.
 - A bare section is a citation as a whole sentence, alone in parentheses, after a signal or in a list of citations, and anywhere if its number is followed by a date, as in `§ 2703 (2018)`. It gets no warning, and isn't matched with an earlier statute, so `18 U.S.C. § 2703; § 2703` is two sources. Its number begins with a digit, since `See § II.A` points into the brief.
+- The record reads the same with no space after its abbreviation, as in `R.4` or `JA15`. `R4` is prose.
 - Citations in one sentence are cited together if a semicolon lies between them, or if the first is followed directly by "and", "or", "but", "with", a signal or the next citation. Otherwise an Id. means the later one.
 - Parallel reports of one case are one source, and so is a list that cites the same case twice or two pages of the record. An unresolved citation counts as a source of its own.
 - An Id. after an unresolved citation is flagged too, and neither adds a page to the index.

@@ -59,7 +59,7 @@ Push only the body of the brief. Leave out running headers and page numbers, and
 | Full | `Brown v. Board, 347 U.S. 483, 495, 74 S. Ct. 686 (1954)`, `In re Gault, 387 U.S. 1` |
 | Short | `Brown, 347 U.S. at 495`, `347 U.S. at 495`, `Brown, supra`, `Brown at 495`, `See Brown.` |
 | Id. | `Id.`, `id. at 495`, `Ibid.` |
-| Other sources, which an Id. can mean but the index leaves out | `42 U.S.C. § 1983`, `§ 2703(d)` outside running prose, `R. at 12`, a book or an article |
+| Other sources, which an Id. can mean but the index leaves out | `42 U.S.C. § 1983`, `§ 2703(d)` outside running prose, `R. at 12`, `J.A.15`, a book or an article |
 
 Plain text doesn't mark where a name or a sentence begins, so that's judged from capitals and the words in reading/vocabulary.stet. An unusual name may gain or lose a word. NOTES.md has the finer rules.
 

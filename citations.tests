@@ -398,3 +398,9 @@ test "the record reads the same with and without its space" {
   expect spaced.any(reading => reading.2 is :other_source(_))
   expect readings(brief.replace("RECORD", "{part}{page}")) == spaced
 }
+
+test "a reporter that ends like the record is still found" {
+  var resolver = Resolver([Reporter { abbreviation: each("Ohio App. 3d", "Ohio App.3d") }])
+  _ = resolver.push("Doe v. Roe, 1 {each("Ohio App. 3d", "Ohio App.3d")} 2 (1990).")
+  expect pages(resolver.finish()) == [[1]]
+}

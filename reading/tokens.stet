@@ -3,6 +3,7 @@
 
 import unicode
 import ../places { Location, Span }
+import ./vocabulary { is_record_abbreviation }
 
 // The whitespace before a token.
 pub type Gap = touching | space | line_break | blank_line | page_break
@@ -97,6 +98,8 @@ fn Tokenizer.read(edit self, c: Char, span: Span, edit tokens: List<Token>) {
 
 fn continues(word: Str, gap: Gap, c: Char) -> Bool {
   if gap == :touching {
+    // "R.4" has the same tokens as "R. 4".
+    if c.is_digit() and is_record_abbreviation(word) { return false }
     return if c == '\'' { not word.ends_with(".") } else { not is_mark(c) }
   }
 

@@ -5,6 +5,7 @@ expect texts("Nat’l Ass'n said ‘no.’") == "Nat'l|Ass'n|said|‘|no.|'"
 expect texts("*Id.* at\u{a0}5; _Bro\u{ad}wn_") == "Id.|at|5|;|Brown"
 expect texts("Educa-\ntion Slaughter-\n\u{c}House 495-\n96") == "Education|Slaughter-House|495-96"
 expect texts("pre- and post -\nwar") == "pre-|and|post|-|war"
+expect texts("R.4-5 J.A.15 P.2d R4") == "R.|4-5|J.A.|15|P.2d|R4"
 
 test "a token knows its bytes, its page and its line on that page" {
   tokens = tokenize("§ 1\r\né\n\u{c}\u{c}\nend")

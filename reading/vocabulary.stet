@@ -26,13 +26,18 @@ pub const history_words = words("""
   other part per recognized remanded stated statute sub
   """)
 
-// Words that name a part of the record, a filing, or a code or other source that isn't a case.
-const source_words = words("""
-  addendum aff. affidavit app. appendix br. brief c.f.r. cfr compl. complaint const. ct. decl.
-  declaration dep. deposition doc. dkt. ecf evid. ex. exhibit j.a. ja mem. mot. motion op. opinion
-  l. l.j. opp'n order p. pet. petition r r. rec. record reg. rep. reply rev. stat. tr. transcript
-  u.s.c. u.s.c.a. usc
+// The abbreviations for a part of the record or a filing, whose page may follow with no space. "R"
+// isn't here, since "R4" may be a zone or a model.
+const record_abbreviations = words("""
+  aff. app. br. compl. decl. dep. dkt. doc. ecf ex. j.a. ja mem. mot. op. pet. r. rec. tr.
   """)
+
+// Words that name a part of the record, a filing, or a code or other source that isn't a case.
+const source_words = record_abbreviations.union(words("""
+  addendum affidavit appendix brief c.f.r. cfr complaint const. ct. declaration deposition evid.
+  exhibit l. l.j. motion opinion opp'n order p. petition r record reg. rep. reply rev. stat.
+  transcript u.s.c. u.s.c.a. usc
+  """))
 
 // The lower-case words that can stand inside a party's name.
 pub const connectors = words("& of the for ex rel. et al. de del der du la van von d/b/a")
@@ -60,6 +65,8 @@ const abbreviations = words("""
 pub fn is_signal(word: Str) -> Bool { signals.has(word.lower_ascii()) }
 
 pub fn is_conjunction(word: Str) -> Bool { word is "and" | "or" | "but" | "&" }
+
+pub fn is_record_abbreviation(word: Str) -> Bool { record_abbreviations.has(word.lower_ascii()) }
 
 pub fn is_source_word(word: Str) -> Bool { source_words.has(word.lower_ascii()) }
 
