@@ -404,3 +404,24 @@ test "a reporter that ends like the record is still found" {
   _ = resolver.push("Doe v. Roe, 1 {each("Ohio App. 3d", "Ohio App.3d")} 2 (1990).")
   expect pages(resolver.finish()) == [[1]]
 }
+
+test "an Id. after a book or an article with no signal or plain page means that source" {
+  source = each(
+    "Search, Black's Law Dictionary (11th ed. 2019).",
+    "Adam Liptak, Justices Rule, N.Y. Times, June 22, 2018, at A1.",
+    "The Federalist No. 78 (Alexander Hamilton).",
+  )
+  ending = check("{terry}. \u{c} It is so. {source} It is plain. Id.")
+  expect pages(ending) == [[1]] and ending.findings.warnings.is_empty()
+  [_, other, id] = ending.findings.citations else panic("expected three citations")
+  expect other.target is :other_source(label) and source.starts_with(label)
+  expect id.target == other.target
+}
+
+test "a date or a heading isn't a publication" {
+  ending = check(
+    "{terry}. \u{c} Officer McFadden testified on June 22, 1964, at noon. Congress Did Not Act. Id. at 22."
+  )
+  expect ending.findings.citations.map(citation => citation.target) == [us(392, 1), us(392, 1)]
+  expect pages(ending) == [[1, 2]] and ending.findings.warnings.is_empty()
+}
