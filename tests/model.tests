@@ -12,7 +12,7 @@ table Case | party: Str | volume: Int {
 type Cite = full(Case) | short(Case) | supra(Case) | id | other(Source)
 
 // A source that isn't a case.
-type Source = statute | section(Section, Spacing) | record(Spacing, u8)
+type Source = statute | section(Section, Spacing) | record(Spacing, u8) | publication(Publication)
 
 table Spacing | space: Str {
   spaced      | " "
@@ -31,6 +31,15 @@ table Section | sign: Str | number: Str {
   several     | "§§"      | "2703(d), 2704, and 2705"
 }
 
+table Publication | title: Str                        | note: Str {
+  entry           | "Search, Black's Law Dictionary"  | " (11th ed. 2019)"
+  dictionary      | "Black's Law Dictionary"          | " (11th ed. 2019)"
+  book            | "H.L.A. Hart, The Concept of Law" | " (1961)"
+  essay           | "The Federalist No. 78"           | " (Alexander Hamilton)"
+  article         | "Adam Liptak, Justices Rule, N.Y. Times, June 22, 2018, at A1" | ""
+  abbreviated     | "Jo Doe, “Is It a Search?,” Wash. Post, Jan. 2, 2018, at B7" | ""
+}
+
 // Sentences that cite nothing.
 table Prose            | sentences: Str {
   plain                | "The Court's rule is settled.\nIt is so."
@@ -41,6 +50,8 @@ table Prose            | sentences: Str {
   begins_with_section  | "§ 1983 gives a remedy."
   begins_with_sections | "§ 1981 and § 1983, however, apply; but § 1985 doesn't."
   begins_like_signal   | "Generally, § 1983 applies. Citing § 1983, she sued."
+  dated                | "He testified on June 22, 1964, at 5. He moved to St. Louis (1965)."
+  headings             | "Congress Did Not Act in 1968. The City Is Liable Under Section 1983 (Count II)."
 }
 
 // What stands between two citations.
@@ -81,12 +92,17 @@ fn Source.written(self) -> Text {
     :statute => "42 U.S.C. § 1983"
     :section(section, spacing) => "{section.sign}{spacing.space}{section.number}"
     :record(spacing, page) => "R.{spacing.space}{page}"
+    :publication(publication) => "{publication.title}{publication.note}"
   }
 }
 
 // Two citations are of one source if they have the same label.
 fn Source.label(self) -> Text {
-  if self is :record(_, _) { "R." } else { @written() }
+  match self {
+    :statute | :section(_, _) => @written()
+    :record(_, _) => "R."
+    :publication(publication) => publication.title
+  }
 }
 
 fn Model.meaning(self, cite: Cite) -> Meaning {
