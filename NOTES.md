@@ -18,6 +18,8 @@
 - A name in running prose, as in "the Brown court", isn't a citation.
 - A bare section is a citation as a whole sentence, alone in parentheses, after a signal or in a list of citations, and anywhere if its number is followed by a date, as in `§ 2703 (2018)`. It gets no warning, and isn't matched with an earlier statute, so `18 U.S.C. § 2703; § 2703` is two sources. Its number begins with a digit, since `See § II.A` points into the brief.
 - The record reads the same with no space after its abbreviation, as in `R.4` or `JA15`. `R4` is prose.
+- After a signal or a semicolon, a title that could be a case's name, as in `See Parents Involved (2007)`, is read as one unless its date gives an edition.
+- A title with only a comma between it and a web address or a statute isn't a second source.
 - Citations in one sentence are cited together if a semicolon lies between them, or if the first is followed directly by "and", "or", "but", "with", a signal or the next citation. Otherwise an Id. means the later one.
 - Parallel reports of one case are one source, and so is a list that cites the same case twice or two pages of the record. An unresolved citation counts as a source of its own.
 - An Id. after an unresolved citation is flagged too, and neither adds a page to the index.

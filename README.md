@@ -61,6 +61,13 @@ Push only the body of the brief. Leave out running headers and page numbers, and
 | Id. | `Id.`, `id. at 495`, `Ibid.` |
 | Other sources, which an Id. can mean but the index leaves out | `42 U.S.C. § 1983`, `§ 2703(d)` outside running prose, `R. at 12`, `J.A.15`, a book or an article |
 
+A book or an article with no signal before it and no plain page is noticed by one rule. It stands as a citation, is capitalized as a title, has a year or a "No.", and ends with a parenthesis or with "at" and a page:
+- `Search, Black's Law Dictionary (11th ed. 2019).`
+- `Adam Liptak, Justices Rule, N.Y. Times, June 22, 2018, at A1.`
+- `The Federalist No. 78 (Alexander Hamilton).`
+
+A heading of that form is taken for a source too. The rule misses a title that ends at its date, as `…, June 22, 2018.` does, has a lower-case word other than a small one such as "of", is only one word, or follows a sentence that ends in an abbreviation such as "U.S." **An Id. after a source that goes unnoticed means the citation before that source, with no warning.** If that's a case, the Id.'s page is indexed for it.
+
 Plain text doesn't mark where a name or a sentence begins, so that's judged from capitals and the words in reading/vocabulary.stet. An unusual name may gain or lose a word. NOTES.md has the finer rules.
 
 ## What's proved

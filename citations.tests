@@ -425,3 +425,49 @@ test "a date or a heading isn't a publication" {
   expect ending.findings.citations.map(citation => citation.target) == [us(392, 1), us(392, 1)]
   expect pages(ending) == [[1, 2]] and ending.findings.warnings.is_empty()
 }
+
+test "a publication is noticed alone, and in a list with a case" {
+  source = each(
+    "Adam Liptak, Justices Rule, N.Y. Times, Sept. 22, 2018, at A1, A5",
+    "Adam Liptak, Justices Rule, N.Y. Times (June 22, 2018)",
+    "The Federalist No. 78, at 465 (Alexander Hamilton) (Clinton Rossiter ed., 1961)",
+    "Jo Doe, Rethinking Roe v. Wade (1989)",
+  )
+  expect last_target("{ames}. {source}. Id.") is some(:other_source(label))
+    and source.starts_with(label)
+  link = each("; ", ", ", ", with ")
+  expect last_target("{ames}{link}{source}. Id.") == :unresolved(:ambiguous_id)
+  expect last_target("{source}{link}{ames}. Id.") == :unresolved(:ambiguous_id)
+}
+
+test "a title in prose, or a case's name with its year, isn't a publication" {
+  prose = each(
+    "In The Federalist No. 78 (Alexander Hamilton), he said so.",
+    "Congress passed the Stored Communications Act (1986).",
+    "On June 22, 1964, at 5 p.m., he ran.",
+    "Congress Did Not Act (Again).",
+    "Ames v. Orr (1990).",
+    "Ames (1990).",
+    "See Ames (1990).",
+  )
+  expect last_target("{ames}. {prose} Id.") == us(1, 100)
+}
+
+test "an Id. after a publication that goes unnoticed means the citation before it" {
+  unnoticed = each(
+    "Adam Liptak, Justices Rule, N.Y. Times, June 22, 2018.",
+    "Jo Doe, Liberty under Law (1990).",
+    "Leviathan (1651).",
+    "It is so in the U.S. Jo Doe, Torts (1990).",
+  )
+  expect last_target("{ames}. {unnoticed} Id.") == us(1, 100)
+}
+
+expect last_target("Jo Doe, Torts (2018), www.example.org/a (so). Id.")
+  == :other_source("www.example.org/a")
+
+expect last_target("{ames}. Jo Doe, Torts (2018) [hereinafter Torts]. Id.")
+  == :other_source("Jo Doe, Torts")
+
+expect last_target("Jo Doe, Torts (2018). {ames}. Doe, supra.") == :other_source("Doe")
+expect last_target("He ran. (R.4) § 2703(d). Id.") == :other_source("§ 2703(d)")

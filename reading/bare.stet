@@ -1,16 +1,17 @@
-// Reads a bare section, such as "§ 2703(d)". Prose has those too, so only its place in the sentence
-// makes it a citation.
+// Reads a bare section, such as "§ 2703(d)", and the title of a book or an article that has no
+// plain page. Prose has those too, so only its place in the sentence makes one a citation.
 
-import ./full { after_date }
-import ./mentions { Found, OtherSource }
-import ./others { is_locator, starts_with_digit }
-import ./passages { Passage, is_citation_abbreviation, is_lower_case }
+import ./full { after_date, is_year }
+import ./mentions { Found }
+import ./names { full_name }
+import ./others { is_in_title, is_locator, other_source, starts_with_digit }
+import ./passages { Passage, is_capitalized, is_citation_abbreviation, is_lower_case }
 import ./pins { number }
-import ./vocabulary { is_conjunction, is_signal }
+import ./vocabulary { is_abbreviation, is_conjunction, is_signal }
 
-// It only looks at the tokens `floor..ceiling`, which no other citation has taken.
-pub fn read_bare(passage: Passage, floor: Int, at: Int, ceiling: Int) -> Found? {
-  if passage.text(at) != "§" { return none }
+// It only looks at the tokens `floor..ceiling`, which none of the `known` citations has taken.
+pub fn read_bare(passage: Passage, known: [Found], floor: Int, at: Int, ceiling: Int) -> Found? {
+  if passage.text(at) != "§" and not may_start_title(passage, at) { return none }
   var link = at
   while link > floor and is_link(passage.text(link - 1)) { link -= 1 }
   is_signaled = has_signal(passage, link, at)
@@ -20,8 +21,13 @@ pub fn read_bare(passage: Passage, floor: Int, at: Int, ceiling: Int) -> Found? 
     return none
   }
 
-  found = try read_section(passage, at, ceiling)
-  if is_signaled or closes_clause(passage, found.to, ceiling) { found } else { none }
+  if read_section(passage, at, ceiling) is some(section) {
+    return if is_signaled or closes_clause(passage, section.to, ceiling) { section } else { none }
+  }
+
+  title = try read_title(passage, at, ceiling)
+  if known.any(source => is_part_of(passage, title, source)) { return none }
+  if closes_clause(passage, title.to, ceiling) { title } else { none }
 }
 
 // A number has to follow the sign, since "§ II.A" is a part of the brief itself.
@@ -36,13 +42,7 @@ fn read_section(passage: Passage, from: Int, ceiling: Int) -> Found? {
     end
   }
 
-  // "§ 2000e." is the same source as "§ 2000e", but "et seq." keeps its period.
-  var label = passage.quote(from, end)
-  if label.ends_with(".") and not is_citation_abbreviation(passage.text(end - 1)) {
-    _ = label.pop()
-  }
-
-  Found { from, to, cited: :other(OtherSource { label, author: [] }) }
+  bare_source(passage, from, end, to)
 }
 
 // Returns the end of what follows a section's number, such as "(a)-(c), 2704 and 2705" or "cmt. b".
@@ -68,6 +68,64 @@ fn end_of_section(passage: Passage, from: Int, ceiling: Int) -> Int {
   end
 }
 
+fn read_title(passage: Passage, from: Int, ceiling: Int) -> Found? {
+  if not may_start_title(passage, from) { return none }
+  end = try end_of_title(passage, from, ceiling)
+
+  // "Terry (1968)" and "Terry v. Ohio (1968)" name a case, unless an author comes first.
+  is_case = end == from + 1
+    or full_name(passage, from, end) is some(found)
+      and found.name.is_caption()
+      and not passage.tokens[from..found.start].any(token => token.text == ",")
+  if is_case { none } else { bare_source(passage, from, end, end) }
+}
+
+fn may_start_title(passage: Passage, at: Int) -> Bool {
+  word = passage.text(at)
+  (is_capitalized(word) or word is "\"" | "“") and not has_signal(passage, at, at + 1)
+}
+
+// Unlike a heading, a title has a year or a "No.", and ends at a parenthesis or with "at" and a
+// page.
+fn end_of_title(passage: Passage, from: Int, ceiling: Int) -> Int? {
+  var has_year_or_number = false
+  for at in from + 1..ceiling {
+    word = passage.text(at)
+    if opens_sentence(passage, at) { return none }
+    if word == "(" and (has_year_or_number or after_date(passage, at) is not none) { return at }
+    if not is_in_title(passage, at) { return none }
+    if not has_digit(word) { continue }
+    before = passage.text(at - 1)
+    if before == "at" and has_year_or_number { return end_of_pages(passage, at + 1, ceiling) }
+    if before == "No." or before == "," and is_year(word) { has_year_or_number = true }
+  }
+
+  none
+}
+
+// Returns the end of any further pages, such as the ", A5" of "at A1, A5".
+fn end_of_pages(passage: Passage, from: Int, ceiling: Int) -> Int {
+  var end = from
+  while end + 2 <= ceiling and passage.text(end) == "," and has_digit(passage.text(end + 1)) {
+    end += 2
+  }
+
+  end
+}
+
+fn has_digit(word: Str) -> Bool { word.bytes.any(c => c.is_digit()) }
+
+// "§ 2000e." is the same source as "§ 2000e", but "et seq." keeps its period.
+fn bare_source(passage: Passage, from: Int, label_end: Int, to: Int) -> Found {
+  var found = other_source(passage, from, label_end, to)
+  if edit found.cited is :other(source)
+      and not is_citation_abbreviation(passage.text(label_end - 1)) {
+    source.label = source.label.trim_suffix(".")
+  }
+
+  found
+}
+
 // Whether a token can stand between two citations of a list, as those of ", but see, e.g.," do.
 fn is_link(word: Str) -> Bool { word == "," or is_conjunction(word) or is_signal(word) }
 
@@ -90,12 +148,22 @@ fn has_signal(passage: Passage, from: Int, to: Int) -> Bool {
   false
 }
 
-// Whether a sentence or a parenthesis may begin here, after any footnote's number.
+// Whether a sentence or a parenthesis may begin here, after any footnote's or volume's number.
 fn opens_clause(passage: Passage, at: Int) -> Bool {
-  passage.starts_sentence(at)
-    or passage.follows_period(at)
+  opens_sentence(passage, at)
     or passage.text(at - 1) == "("
+    or passage.after_parenthetical(0) == at  // "He ran. (R. 4) § 5."
     or number(passage.text(at - 1)) is not none and passage.starts_sentence(at - 1)
+}
+
+// No sentence begins in "St. Louis" or "Jan. 2". One may begin in "no. § 5", since a section that
+// follows its code's abbreviation has been read with it already.
+fn opens_sentence(passage: Passage, at: Int) -> Bool {
+  if passage.starts_sentence(at) { return true }
+  if not passage.follows_period(at) { return false }
+  before = passage.text(at - 1)
+  is_in_name = before is "v." | "vs." or is_capitalized(before) and is_abbreviation(before)
+  passage.text(at) == "§" or may_start_title(passage, at) and not is_in_name
 }
 
 // Whether the link at `from..to` follows a semicolon among citations, or follows a citation
@@ -116,7 +184,7 @@ fn closes_clause(passage: Passage, from: Int, ceiling: Int) -> Bool {
   loop {
     end = passage.after_parentheticals(at)
     word = passage.text(end)
-    if word is "" | "." | ";" | ")" { return true }
+    if word is "" | "." | ";" | ")" | "[" { return true }
     if passage.follows_period(end) and not is_lower_case(word) { return true }
     at = end
     while at != ceiling and is_link(passage.text(at)) { at += 1 }
@@ -124,6 +192,16 @@ fn closes_clause(passage: Passage, from: Int, ceiling: Int) -> Bool {
 
     // The next citation was in a parenthetical, so only a linking word shows that more follow.
     if at > ceiling { return passage.is_word(at - 1) }
-    at = (read_section(passage, at, ceiling) else return false).to
+    at = (read_section(passage, at, ceiling)
+      else read_title(passage, at, ceiling)
+      else return false).to
   }
+}
+
+// A comma joins the parts of one citation, as in "A Title (2018), https://example.org".
+fn is_part_of(passage: Passage, title: Found, source: Found) -> Bool {
+  end = passage.after_parentheticals(title.to)
+  source.cited is :other(_)
+    and (source.to + 1 == title.from and passage.text(source.to) == ","
+      or end + 1 == source.from and passage.text(end) == ",")
 }

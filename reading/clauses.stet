@@ -1,6 +1,7 @@
 // Reads what stands where a citation belongs, after "See" or in a list of citations, but has no
 // volume, page or section to know it by.
 
+import ./full { after_date }
 import ./mentions { Found }
 import ./names { short_name }
 import ./others { is_in_title, other_source }
@@ -16,12 +17,18 @@ pub fn read_clause(passage: Passage, floor: Int, at: Int, ceiling: Int) -> Found
   if not is_capitalized(word) or is_signal(word) or is_cross_reference { return none }
   if not follows_signal(passage, at) and not continues_list(passage, floor, at) { return none }
   end = try end_of_title(passage, at, ceiling)
-  is_source = passage.tokens[at..end].any(token => is_source_word(token.text))
+  is_source =
+    passage.tokens[at..end].any(token => is_source_word(token.text)) or is_edition(passage, end)
   if not is_source and short_name(passage, floor, end) is some(name) and name.start == at {
     return by_name(name, :unchecked, end)
   }
 
   other_source(passage, at, end, end)
+}
+
+// Only a book has a parenthetical such as "(11th ed. 2019)".
+fn is_edition(passage: Passage, at: Int) -> Bool {
+  after_date(passage, at) is some(end) and passage.tokens[at..end].any(token => token.text == "ed.")
 }
 
 // The signal has to begin its clause, which it doesn't in "He went to see Brown."

@@ -69,7 +69,7 @@ pub fn after_date(passage: Passage, at: Int) -> Int? {
   none
 }
 
-fn is_year(word: Str) -> Bool { word.size == 4 and number(word) is not none }
+pub fn is_year(word: Str) -> Bool { word.size == 4 and number(word) is not none }
 
 // Whether something that looks like a reporter is a journal, a code or a volume of the record.
 pub fn is_other_series(spelling: Str) -> Bool {

@@ -9,7 +9,7 @@ const fragments: List<Text> = """
   1|2|100|105.|105-06|*3|9223372036854775807|99999999999999999999|U.S.|S. Ct.|F.9th|WL|at|p.|n.3|n.|&
   Id.|id.|supra|note|No.|R.|Const.|U.S.C.|Rev.|art.|https|www.|§|¶|,|,|;|:|.|(|)|(|)|(1990)|“|”|'|-|é|___
   Ames v. Orr,|1 U.S. 100|2 S. Ct. 5|1 U.S. at 105|Ames,|, supra|(Ames II)|(quoting|, No. 1,
-  R.4|§ 5|§§|(d)
+  R.4|§ 5|§§|(d)|, 2018, at A1|(2d ed. 1990)|Compare
   """.replace("\n", "|")
   .split('|')
   .map(fragment => copy fragment)
