@@ -471,3 +471,5 @@ expect last_target("{ames}. Jo Doe, Torts (2018) [hereinafter Torts]. Id.")
 
 expect last_target("Jo Doe, Torts (2018). {ames}. Doe, supra.") == :other_source("Doe")
 expect last_target("He ran. (R.4) § 2703(d). Id.") == :other_source("§ 2703(d)")
+
+expect last_target("{ames}. The § 1983 claim fails. Id.") == us(1, 100)
