@@ -41,17 +41,19 @@ table Publication | title: Str                        | note: Str {
 }
 
 // Sentences that cite nothing.
-table Prose            | sentences: Str {
-  plain                | "The Court's rule is settled.\nIt is so."
-  ends_in_capital      | "It violates the Act."
-  ends_in_quotation    | "It protects “the People.”"
-  ends_in_section      | "She sued under § 1983."
-  ends_in_sections     | "It conflicts with § 2703(c) and § 2000e."
-  begins_with_section  | "§ 1983 gives a remedy."
-  begins_with_sections | "§ 1981 and § 1983, however, apply; but § 1985 doesn't."
-  begins_like_signal   | "Generally, § 1983 applies. Citing § 1983, she sued."
-  dated                | "He testified on June 22, 1964, at 5. He moved to St. Louis (1965)."
-  headings             | "Congress Did Not Act in 1968. The City Is Liable Under Section 1983 (Count II)."
+table Prose              | sentences: Str {
+  plain                  | "The Court's rule is settled.\nIt is so."
+  ends_in_capital        | "It violates the Act."
+  ends_in_quotation      | "It protects “the People.”"
+  ends_in_section        | "She sued under § 1983."
+  ends_in_sections       | "It conflicts with § 2703(c) and § 2000e."
+  begins_with_section    | "§ 1983 gives a remedy."
+  begins_with_sections   | "§ 1981 and § 1983, however, apply; but § 1985 doesn't."
+  begins_like_signal     | "Generally, § 1983 applies. Citing § 1983, she sued."
+  capital_before_section | "Does § 1983 apply? Congress's § 1983 does. Her § 2703(d) point is weak."
+  describes_claim        | "Successful § 1983 claims are rare, like this Fourth Amendment § 1983 action."
+  dated                  | "He testified on June 22, 1964, at 5. He moved to St. Louis (1965)."
+  headings               | "Congress Did Not Act in 1968. The City Is Liable Under Section 1983 (Count II)."
 }
 
 // What stands between two citations.
