@@ -17,6 +17,7 @@
 - An Id. after `A (quoting B)` or `A, aff'd, B` means A. B is still indexed.
 - A name in running prose, as in "the Brown court", isn't a citation.
 - A bare section is a citation as a whole sentence, alone in parentheses, after a signal or in a list of citations, and anywhere if its number is followed by a date, as in `§ 2703 (2018)`. It gets no warning, and isn't matched with an earlier statute, so `18 U.S.C. § 2703; § 2703` is two sources. Its number begins with a digit, since `See § II.A` points into the brief.
+- A section after a capitalized name, as in `Restatement § 402A`, is a citation even in prose. "The", "Her" and the like, or a possessive, is no such name, and nor is a plain word before `§ 1983 claim`.
 - The record reads the same with no space after its abbreviation, as in `R.4` or `JA15`. `R4` is prose.
 - After a signal or a semicolon, a title that could be a case's name, as in `See Parents Involved (2007)`, is read as one unless its date gives an edition.
 - A title with only a comma between it and a web address or a statute isn't a second source.

@@ -473,3 +473,10 @@ expect last_target("Jo Doe, Torts (2018). {ames}. Doe, supra.") == :other_source
 expect last_target("He ran. (R.4) § 2703(d). Id.") == :other_source("§ 2703(d)")
 
 expect last_target("{ames}. The § 1983 claim fails. Id.") == us(1, 100)
+
+test "a section with the name of its code is a citation even in prose" {
+  source = each("42 U.S.C. § 1983", "ERISA § 502", "Civil Code § 51")
+  expect last_target("{ames}. She has no {source} claim. Id.") == :other_source(source)
+  expect last_target("{ames}. Restatement § 402A says so. Id.")
+    == :other_source("Restatement § 402A")
+}

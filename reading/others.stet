@@ -9,7 +9,8 @@ import ./passages {
 }
 import ./pins { page_number, read_pins }
 import ./vocabulary {
-  connectors, is_abbreviation, is_opener, is_signal, is_source_word, is_title_word,
+  connectors, is_abbreviation, is_function_word, is_opener, is_signal, is_source_word,
+  is_title_word,
 }
 
 // Reads a source by its most telling token, such as the "U.S.C." of "42 U.S.C. § 1983".
@@ -56,6 +57,7 @@ fn is_before_locator(passage: Passage, at: Int) -> Bool {
   word = passage.text(at)
   next = passage.text(at + 1)
   if not is_capitalized(word) { return false }
+  if next == "§" and is_prose_before_section(passage, at) { return false }
   if next is "§" | "¶" {
     return not is_opener(word)
       and (is_abbreviation(word)
@@ -68,6 +70,18 @@ fn is_before_locator(passage: Passage, at: Int) -> Bool {
   if word == "Const." or read_pins(passage, at + 1) is not none { return true }
   is_abbreviated = word.ends_with(".") or word == word.upper_ascii()
   is_abbreviated and (starts_with_digit(next) or next == "No.")
+}
+
+// No code is named in "The § 1983 issue", "Doe's § 1983 theory" or "a Fourth Amendment § 1983
+// claim".
+fn is_prose_before_section(passage: Passage, at: Int) -> Bool {
+  word = passage.text(at)
+  if word.ends_with(".") or word == word.upper_ascii() or word == "Code" { return false }
+  noun = passage.text(passage.after_parentheticals(at + 3)).trim_suffix(".").trim_suffix("s")
+  is_function_word(word)
+    or word.ends_with("'s")
+    or word.ends_with("s'")
+    or noun.lower_ascii() is "action" | "case" | "claim" | "liability" | "plaintiff" | "suit"
 }
 
 // The last period of "Code Civ. Proc. § 425.16" doesn't end a sentence, so the section isn't bare.

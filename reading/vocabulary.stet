@@ -14,6 +14,12 @@ const openers = words("""
   whereas whether while within without yet id. ibid.
   """)
 
+// Other words that are only capitalized because they begin a sentence, and so can't name a code.
+const function_words = words("""
+  all another any are can could did do does each every few has her his is its many may most must no
+  other our should some such the their these those was were what why will would
+  """)
+
 // Words that begin a step in a case's history, as in "cert. denied" or "rev'd on other grounds".
 pub const history_openers = words("""
   abrogated abrogating aff'd aff'g affirmed amended appeal cert. cited enforced modified overruled
@@ -63,6 +69,8 @@ const abbreviations = words("""
   """)
 
 pub fn is_signal(word: Str) -> Bool { signals.has(word.lower_ascii()) }
+
+pub fn is_function_word(word: Str) -> Bool { function_words.has(word.lower_ascii()) }
 
 pub fn is_conjunction(word: Str) -> Bool { word is "and" | "or" | "but" | "&" }
 
