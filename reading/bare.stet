@@ -9,8 +9,18 @@ import ./passages { Passage, is_capitalized, is_citation_abbreviation, is_lower_
 import ./pins { number }
 import ./vocabulary { is_abbreviation, is_conjunction, is_signal }
 
-// It only looks at the tokens `floor..ceiling`, which none of the `known` citations has taken.
-pub fn read_bare(passage: Passage, known: [Found], floor: Int, at: Int, ceiling: Int) -> Found? {
+// Reads one passage, from its start to its end.
+pub type BareReader {
+  // The passage's other citations, in order.
+  known: [Found],
+  // Where the later members of each list begin, so that the list isn't read again for each of them.
+  listed: Set<Int> = Set(),
+}
+
+pub fn BareReader.new(known: [Found]) -> BareReader { BareReader { known } }
+
+// It only looks at the tokens `floor..ceiling`, which no other citation has taken.
+pub fn BareReader.read(edit self, passage: Passage, floor: Int, at: Int, ceiling: Int) -> Found? {
   if passage.text(at) != "§" and not may_start_title(passage, at) { return none }
   var link = at
   while link > floor and is_link(passage.text(link - 1)) { link -= 1 }
@@ -21,13 +31,24 @@ pub fn read_bare(passage: Passage, known: [Found], floor: Int, at: Int, ceiling:
     return none
   }
 
-  if read_section(passage, at, ceiling) is some(section) {
-    return if is_signaled or closes_clause(passage, section.to, ceiling) { section } else { none }
-  }
+  section = read_section(passage, at, ceiling)
+  if is_signaled and section is not none { return section }
+  found = try (section else read_title(passage, at, ceiling))
+  if section is none and @is_part_of_known(passage, found) { return none }
+  if not @listed.has(at) { @listed.extend(try rest_of_list(passage, found.to, ceiling)) }
+  found
+}
 
-  title = try read_title(passage, at, ceiling)
-  if known.any(source => is_part_of(passage, title, source)) { return none }
-  if closes_clause(passage, title.to, ceiling) { title } else { none }
+// A comma joins the parts of one citation, as in "A Title (2018), https://example.org".
+fn BareReader.is_part_of_known(self, passage: Passage, title: Found) -> Bool {
+  end = passage.after_parentheticals(title.to)
+  next = @known.partition_point(source => source.from < title.from)
+  @known.get(next - 1) is some(Found { to, cited: :other(_), .. })
+      and to + 1 == title.from
+      and passage.text(to) == ","
+    or @known.get(next) is some(Found { from, cited: :other(_), .. })
+      and from == end + 1
+      and passage.text(end) == ","
 }
 
 // A number has to follow the sign, since "§ II.A" is a part of the brief itself.
@@ -178,30 +199,26 @@ fn is_in_list(passage: Passage, floor: Int, from: Int, to: Int, ceiling: Int) ->
   end == from
 }
 
-// Whether only citations follow the one that ends at `from`, unlike in "§ 1981 and § 1983 apply."
-fn closes_clause(passage: Passage, from: Int, ceiling: Int) -> Bool {
-  var at = from
+// Returns where each section or title begins that's listed after the one that ends at `from`, or
+// none if prose follows them, as in "§ 1981 and § 1983 apply."
+fn rest_of_list(passage: Passage, from: Int, ceiling: Int) -> List<Int>? {
+  var starts = List<Int>(), end = from
   loop {
-    end = passage.after_parentheticals(at)
+    end = passage.after_parentheticals(end)
     word = passage.text(end)
-    if word is "" | "." | ";" | ")" | "[" { return true }
-    if passage.follows_period(end) and not is_lower_case(word) { return true }
-    at = end
+    if word is "" | "." | ";" | ")" | "[" { return starts }
+    if passage.follows_period(end) and not is_lower_case(word) { return starts }
+    var at = end
     while at != ceiling and is_link(passage.text(at)) { at += 1 }
-    if at == ceiling { return true }
+    if at == ceiling { return starts }
 
     // The next citation was in a parenthetical, so only a linking word shows that more follow.
-    if at > ceiling { return passage.is_word(at - 1) }
-    at = (read_section(passage, at, ceiling)
-      else read_title(passage, at, ceiling)
-      else return false).to
-  }
-}
+    if at > ceiling {
+      return if passage.is_word(at - 1) { starts } else { none }
+    }
 
-// A comma joins the parts of one citation, as in "A Title (2018), https://example.org".
-fn is_part_of(passage: Passage, title: Found, source: Found) -> Bool {
-  end = passage.after_parentheticals(title.to)
-  source.cited is :other(_)
-    and (source.to + 1 == title.from and passage.text(source.to) == ","
-      or end + 1 == source.from and passage.text(end) == ",")
+    member = try (read_section(passage, at, ceiling) else read_title(passage, at, ceiling))
+    starts.push(at)
+    end = member.to
+  }
 }

@@ -1,6 +1,6 @@
 // Turns the text of a brief, in pieces of any size, into the citations that it mentions.
 
-import ./bare { read_bare }
+import ./bare { BareReader }
 import ./clauses { read_clause }
 import ./full { read_full }
 import ./mentions { Found, Mention }
@@ -75,18 +75,13 @@ fn find_citations(table: Table, passage: Passage) -> List<Found> {
   cases = fill_gaps(passage, [], (floor, at, _) => read_citation(table, passage, floor, at))
   sources =
     fill_gaps(passage, cases, (floor, at, ceiling) => read_other(passage, floor, at, ceiling))
-  fill_gaps(
-    passage,
-    sources,
-    (floor, at, ceiling) => read_by_place(passage, sources, floor, at, ceiling),
-  )
-}
-
-// "See Parents Involved (2007)" is a case's name, though it looks like a book's title too.
-fn read_by_place(passage: Passage, known: [Found], floor: Int, at: Int, ceiling: Int) -> Found? {
-  clause = read_clause(passage, floor, at, ceiling)
-  if clause?.cited is some(:short(_)) { return clause }
-  read_bare(passage, known, floor, at, ceiling) else clause
+  var bare = BareReader(sources)
+  fill_gaps(passage, sources, (floor, at, ceiling) => {
+    // "See Parents Involved (2007)" is a case's name, though it looks like a book's title too.
+    clause = read_clause(passage, floor, at, ceiling)
+    if clause?.cited is some(:short(_)) { return clause }
+    bare.read(passage, floor, at, ceiling) else clause
+  })
 }
 
 // Tries `try_at` at each token that isn't in a citation yet, giving it the free tokens around that

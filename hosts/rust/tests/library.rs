@@ -49,3 +49,9 @@ fn a_bad_table_is_refused_with_its_own_error() {
         Err(stet::Error::Failed(TableError::Unreadable(_)))
     ));
 }
+
+#[test]
+fn every_member_of_a_very_long_list_is_found() {
+    let brief = "§ 1 and ".repeat(100_000) + "§ 2. It is so.";
+    assert_eq!(resolver().push(&brief).unwrap().citations.len(), 100_001);
+}
