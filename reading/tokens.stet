@@ -99,7 +99,8 @@ fn Tokenizer.read(edit self, c: Char, span: Span, edit tokens: List<Token>) {
 fn continues(word: Str, gap: Gap, c: Char) -> Bool {
   if gap == :touching {
     // "R.4" has the same tokens as "R. 4".
-    if c.is_digit() and is_record_abbreviation(word) { return false }
+    is_first_digit = c.is_digit() and not word.bytes.any(byte => byte.is_digit())
+    if is_first_digit and is_record_abbreviation(word) { return false }
     return if c == '\'' { not word.ends_with(".") } else { not is_mark(c) }
   }
 
