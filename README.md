@@ -78,7 +78,7 @@ These hold for any text, of the citations that `push` and `finish` return:
 - Every case that a citation resolves to is in exactly one entry of the index, and there are no other entries. An entry has exactly the pages on which its citations begin, in order.
 
 ## What's only tested
-- Finding the citations, their places, and which of them are cited together or are parenthetical.
+- Finding the citations, including those of sources that aren't cases, their places, and which of them are cited together or are parenthetical.
 - Which earlier case a short citation picks, that parallel reports end up as one case, the names and order in the index, and the warnings on citations that do resolve.
 - That the results don't depend on where the text is cut, and that no text makes a call abort. Positions and lookups are checked at run time.
 

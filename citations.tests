@@ -197,6 +197,7 @@ test "prose about a statute isn't a citation" {
     "It is so (§ 1983 gives a remedy).",
     "As you can see, § 1983 applies.",
     "She sued under § 1981; § 1983; and § 1985.",
+    "She lost; citing § 1983, she appealed.",
     "See § II.A.",
   )
   expect last_target("{ames}. {prose} Id.") == us(1, 100)

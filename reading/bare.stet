@@ -158,7 +158,7 @@ fn has_signal(passage: Passage, from: Int, to: Int) -> Bool {
       "See" | "Cf." | "cf." | "E.g." | "e.g." | "Accord" | "Compare" | "Contra" => true
       "see" | "accord" | "compare" | "contra" =>
         before is "But" | "but" or not passage.is_word(at - 1)
-      "citing" | "quoting" => before is "(" | ";"
+      "citing" | "quoting" => before == "("
       "with" => before == "," and passage.text(0) == "Compare"
       else => false
     }
