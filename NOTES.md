@@ -9,7 +9,7 @@
 3. Shorthand that can't be resolved always gets a warning, at the place where it stands.
 4. The index lists each authority once, with exactly the pages on which its resolved citations begin.
 5. The results are the same however the text is cut into pieces.
-6. An Id. never passes over a citation of a source that isn't a case to mean an earlier case, unless that citation is in another's parenthetical.
+6. An Id. never passes over a citation of a source that isn't a case to mean an earlier case, unless that citation is in another's parenthetical. README.md says which sources are noticed.
 7. An Id. after a case and such a source, cited together in either order, is flagged as ambiguous.
 8. Ordinary prose between a case and its Id. doesn't change what the Id. means.
 

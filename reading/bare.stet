@@ -11,13 +11,15 @@ import ./vocabulary { is_abbreviation, is_conjunction, is_signal }
 
 // Reads one passage, from its start to its end.
 pub type BareReader {
-  // The passage's other citations, in order.
-  known: [Found],
+  // The sources that were found already and aren't cases, in order.
+  others: List<Found>,
   // Where the later members of each list begin, so that the list isn't read again for each of them.
   listed: Set<Int> = Set(),
 }
 
-pub fn BareReader.new(known: [Found]) -> BareReader { BareReader { known } }
+pub fn BareReader.new(known: [Found]) -> BareReader {
+  BareReader { others: known.filter(found => found.cited is :other(_)) }
+}
 
 // It only looks at the tokens `floor..ceiling`, which no other citation has taken.
 pub fn BareReader.read(edit self, passage: Passage, floor: Int, at: Int, ceiling: Int) -> Found? {
@@ -34,21 +36,17 @@ pub fn BareReader.read(edit self, passage: Passage, floor: Int, at: Int, ceiling
   section = read_section(passage, at, ceiling)
   if is_signaled and section is not none { return section }
   found = try (section else read_title(passage, at, ceiling))
-  if section is none and @is_part_of_known(passage, found) { return none }
+  if section is none and @is_part_of_other(passage, found) { return none }
   if not @listed.has(at) { @listed.extend(try rest_of_list(passage, found.to, ceiling)) }
   found
 }
 
 // A comma joins the parts of one citation, as in "A Title (2018), https://example.org".
-fn BareReader.is_part_of_known(self, passage: Passage, title: Found) -> Bool {
+fn BareReader.is_part_of_other(self, passage: Passage, title: Found) -> Bool {
   end = passage.after_parentheticals(title.to)
-  next = @known.partition_point(source => source.from < title.from)
-  @known.get(next - 1) is some(Found { to, cited: :other(_), .. })
-      and to + 1 == title.from
-      and passage.text(to) == ","
-    or @known.get(next) is some(Found { from, cited: :other(_), .. })
-      and from == end + 1
-      and passage.text(end) == ","
+  next = @others.partition_point(source => source.from < title.from)
+  passage.text(title.from - 1) == "," and @others.get(next - 1)?.to == title.from - 1
+    or passage.text(end) == "," and @others.get(next)?.from == end + 1
 }
 
 // A number has to follow the sign, since "§ II.A" is a part of the brief itself.

@@ -6,7 +6,7 @@ import ./full { read_full }
 import ./mentions { Found, Mention }
 import ./names { Name, captions }
 import ./others { read_other }
-import ./passages { Passage, Splitter, is_lower_case }
+import ./passages { Passage, Splitter }
 import ./reporters { Table }
 import ./roles { assign_roles }
 import ./shorthand { read_id, read_name_and_pin, read_short, read_supra }
@@ -78,7 +78,7 @@ fn find_citations(table: Table, passage: Passage) -> List<Found> {
   var bare = BareReader(sources)
   fill_gaps(passage, sources, (floor, at, ceiling) => {
     // Most words are in lower case, and neither reader begins at one.
-    if is_lower_case(passage.text(at)) { return none }
+    if passage.text(at).get(0) is some('a'..='z') { return none }
 
     // "See Parents Involved (2007)" is a case's name, though it looks like a book's title too.
     clause = read_clause(passage, floor, at, ceiling)
