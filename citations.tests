@@ -1,17 +1,4 @@
-import ./samples
-
-fn check(brief: Str) -> Ending {
-  var resolver = Resolver(samples.reporters())
-  first = resolver.push(brief)
-  last = resolver.finish()
-  Ending {
-    findings: Findings {
-      citations: first.citations + last.findings.citations,
-      warnings: first.warnings + last.findings.warnings,
-    },
-    index: last.index,
-  }
-}
+import ./samples { ames, bell, check, last_target, us }
 
 fn indexed(brief: Str) -> List<Text> { check(brief).index.map(case => "{case} {case.pages}") }
 
@@ -45,16 +32,6 @@ expect check("") == Ending { findings: Findings {}, index: [] }
 
 expect indexed("Doe v. Roe, 1 F.2d 1 (2d Cir. 1990), aff'd, 2 U.S. 2 (1991).")
   == ["Doe v. Roe, 1 F.2d 1 (2d Cir. 1990) [1]", "Doe v. Roe, 2 U.S. 2 (1991) [1]"]
-
-const ames = "Ames v. Orr, 1 U.S. 100 (1990)"
-const bell = "Bell v. Orr, 2 U.S. 200 (1991)"
-
-// Returns what the last citation means.
-fn last_target(brief: Str) -> Target? { check(brief).findings.citations.last()?.target }
-
-fn us(volume: Int, first_page: Int) -> Target {
-  :case(Report { volume, reporter: "U.S.", first_page })
-}
 
 test "an Id. means the source just cited" {
   id = each(

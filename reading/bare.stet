@@ -4,8 +4,10 @@
 import ./full { after_date, is_year }
 import ./mentions { Found }
 import ./names { full_name }
-import ./others { is_in_title, is_locator, other_source, starts_with_digit }
-import ./passages { Passage, is_capitalized, is_citation_abbreviation, is_lower_case }
+import ./others { is_in_title, is_locator, other_source }
+import ./passages {
+  Passage, is_capitalized, is_citation_abbreviation, is_lower_case, starts_with_digit,
+}
 import ./pins { number }
 import ./vocabulary { is_abbreviation, is_conjunction, is_signal }
 

@@ -6,7 +6,7 @@ import ./names { FoundName, Name, full_name, short_name }
 import ./passages { Passage, is_lower_case }
 import ./pins { number }
 import ./reporters { Reference, Table }
-import ./vocabulary { is_source_word }
+import ./vocabulary { is_code_word, is_source_word }
 
 // `first` is the reference at the position `at`. The name can't begin before `floor`.
 pub fn read_full(table: Table, passage: Passage, floor: Int, at: Int, first: Reference) -> Found? {
@@ -72,8 +72,12 @@ pub fn after_date(passage: Passage, at: Int) -> Int? {
 pub fn is_year(word: Str) -> Bool { word.size == 4 and number(word) is not none }
 
 // Whether something that looks like a reporter is a journal, a code or a volume of the record.
+// "Law" doesn't show that, since "Ohio Law Abs." is a reporter.
 pub fn is_other_series(spelling: Str) -> Bool {
-  spelling.contains("Rev.") or spelling.contains("L.J.") or is_source_word(spelling)
+  spelling.contains("Rev.")
+    or spelling.contains("L.J.")
+    or is_source_word(spelling)
+    or spelling.words().any(word => word == "Cong." or word != "Law" and is_code_word(word))
 }
 
 fn report_of(reference: Reference) -> Report? {

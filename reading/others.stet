@@ -5,12 +5,13 @@ import ./full { after_date }
 import ./mentions { Found, OtherSource }
 import ./names { party_words }
 import ./passages {
-  Passage, is_capitalized, is_citation_abbreviation, is_lower_case, without_final_period,
+  Passage, is_capitalized, is_citation_abbreviation, is_lower_case, starts_with_digit,
+  without_final_period,
 }
-import ./pins { page_number, read_pins }
+import ./pins { number, page_number, read_pins }
 import ./vocabulary {
-  connectors, is_abbreviation, is_function_word, is_opener, is_signal, is_source_word,
-  is_title_word,
+  connectors, is_abbreviation, is_code_abbreviation, is_code_word, is_conjunction, is_division,
+  is_function_word, is_opener, is_signal, is_source_word, is_title_word,
 }
 
 // Reads a source by its most telling token, such as the "U.S.C." of "42 U.S.C. § 1983".
@@ -63,13 +64,50 @@ fn is_before_locator(passage: Passage, at: Int) -> Bool {
       and (is_abbreviation(word)
         or not word.ends_with(".")
         or is_source_word(word)
+        or is_code_word(word)
         or continues_code(passage, at))
   }
 
+  if is_before_division(passage, at) { return true }
   if not is_source_word(word) { return false }
   if word == "Const." or read_pins(passage, at + 1) is not none { return true }
   is_abbreviated = word.ends_with(".") or word == word.upper_ascii()
   is_abbreviated and (starts_with_digit(next) or next == "No.")
+}
+
+// Whether a code's name ends here, as in "Del. Code Ann. tit. 8" or "40 C.F.R. pt. 60".
+fn is_before_division(passage: Passage, at: Int) -> Bool {
+  if not starts_division(passage, at + 1) { return false }
+  word = passage.text(at)
+  division = passage.text(at + 1)
+
+  // "42 U.S.C. Section 1983" is a citation, but "in the U.S.C. Section 1983 is" has two sentences.
+  if not division.ends_with(".") {
+    return is_code_word(word) and is_source_word(word) and number(passage.text(at - 1)) is not none
+  }
+
+  // The others are also found in prose, as in "American art. I think so" or "Rome c. 1500".
+  is_legal = division is "ch." | "pt." | "r." | "tit."
+  names_code(passage, at) or is_legal and not is_opener(word) and not is_determiner(word)
+}
+
+// Whether a part of a code and its number begin here, as in "ch. 93A", "art. IV" or "app. § 3".
+fn starts_division(passage: Passage, at: Int) -> Bool {
+  next = passage.text(at + 1).trim_suffix(".")
+  is_lettered = is_capitalized(next) and (next.size == 1 or next.bytes.all(c => "IVXL".has(c)))
+  (starts_with_digit(next) or is_lettered or next == "§") and is_division(passage.text(at))
+}
+
+// Whether a code's name could end here, as it does in "Penal Code Ann." or "N.J.S.A."
+fn names_code(passage: Passage, at: Int) -> Bool {
+  word = passage.text(at)
+  is_initials = word.ends_with(".") and word.count(".") > 1 and word == word.upper_ascii()
+  is_capitalized(word)
+    and (is_code_word(word) or is_initials or word.ends_with(".") and continues_code(passage, at))
+}
+
+fn is_determiner(word: Str) -> Bool {
+  is_function_word(word) or word.ends_with("'s") or word.ends_with("s'")
 }
 
 // No code is named in "The § 1983 issue", "Doe's § 1983 theory" or "a Fourth Amendment § 1983
@@ -78,9 +116,7 @@ fn is_prose_before_section(passage: Passage, at: Int) -> Bool {
   word = passage.text(at)
   if word.ends_with(".") or word == word.upper_ascii() or word == "Code" { return false }
   noun = passage.text(passage.after_parentheticals(at + 3)).trim_suffix(".").trim_suffix("s")
-  is_function_word(word)
-    or word.ends_with("'s")
-    or word.ends_with("s'")
+  is_determiner(word)
     or noun.lower_ascii() is "action" | "case" | "claim" | "liability" | "plaintiff" | "suit"
 }
 
@@ -122,10 +158,23 @@ fn end_of_locator(passage: Passage, from: Int, ceiling: Int) -> Int {
 pub fn is_locator(passage: Passage, at: Int) -> Bool {
   word = passage.text(at)
   if word == "at" { return starts_with_digit(passage.text(at + 1)) }
+  if starts_with_digit(word) { return not is_next_volume(passage, at) }
   word is "§" | "¶" | "No." | "Stat."
-    or starts_with_digit(word)
     or is_citation_abbreviation(word)
+    or starts_division(passage, at)
+    or starts_division(passage, at - 1)
     or passage.is_word(at) and passage.text(at - 1) is "§" | "art." | "amend." | "No."
+}
+
+// In "§ 1983, 28 U.S.C. § 1331", the 28 begins another source. "124 Stat." only says where the same
+// law is printed.
+fn is_next_volume(passage: Passage, at: Int) -> Bool {
+  before = passage.text(at - 1)
+  next = passage.text(at + 1)
+  (before == "," or is_conjunction(before))
+    and number(passage.text(at)) is not none
+    and is_capitalized(next)
+    and next != "Stat."
 }
 
 // A dated source may be a publication, whose author and title are part of it.
@@ -139,8 +188,7 @@ fn start_of_source(passage: Passage, floor: Int, anchor: Int, is_dated: Bool) ->
     } else if is_signal(word)
         or is_capitalized(word)
           and word.ends_with(".")
-          and not is_abbreviation(word)
-          and not is_source_word(word)
+          and not is_code_abbreviation(word)
           and not is_dated {
       break
     } else if is_capitalized(word) and not is_opener(word)
@@ -163,5 +211,3 @@ pub fn is_in_title(passage: Passage, at: Int) -> Bool {
     word is not ";" | "(" | ")"
   }
 }
-
-pub fn starts_with_digit(word: Str) -> Bool { word.get(0)?.is_digit() == true }

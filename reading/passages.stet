@@ -4,6 +4,7 @@
 import unicode
 import ../places { Span }
 import ./tokens { Token }
+import ./vocabulary { is_division }
 
 pub type Passage {
   pub readonly tokens: List<Token>,
@@ -103,6 +104,8 @@ pub fn is_lower_case(word: Str) -> Bool {
   rest.next_char() is some(first) and unicode.is_lower(first)
 }
 
+pub fn starts_with_digit(word: Str) -> Bool { word.get(0)?.is_digit() == true }
+
 // The lower-case words whose period doesn't end a sentence.
 pub fn is_citation_abbreviation(word: Str) -> Bool {
   word is "v." | "vs." | "rel." | "al." | "nom." | "cert." | "cf." | "e.g." | "i.e." | "etc."
@@ -126,7 +129,12 @@ fn is_sentence_break(before: [Token], next: Token) -> Bool {
   if word is "Id." | "id." | "Ibid." | "ibid." { return is_capitalized(next.text) }
   if word is "." | "?" | "!" { return true }
   stem = word.strip_suffix(".") else return false
-  if is_lower_case(word) { return not is_citation_abbreviation(word) }
+  if is_lower_case(word) {
+    // The sentence goes on in "G.L. c. 265", but not in "cmt. c. 42 U.S.C. § 1983".
+    is_numbered = starts_with_digit(next.text) and before.get(end - 1)?.text != "cmt."
+    return not is_citation_abbreviation(word) and not (is_numbered and is_division(word))
+  }
+
   if before.get(end - 1)?.text == "§" { return true }  // "§ 2000e."
   ends_in_digit(stem) or next.text is "Id." | "Ibid." | "See" and word is not "Cf." | "E.g."
 }

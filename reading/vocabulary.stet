@@ -45,6 +45,23 @@ const source_words = record_abbreviations.union(words("""
   transcript u.s.c. u.s.c.a. usc
   """))
 
+// Words that show a name to be that of a code, or of another series of laws.
+const code_words = words("""
+  act c.f.r. cfr charter code codes const. convention cplr ilcs krs law laws mcl nrs order ordinance
+  ors proclamation rcw reg. regs. res. restatement rsa rul. rules stat. stats. u.s.c. u.s.c.a. usc
+  """)
+
+// Abbreviations in the names of codes, apart from those that cases' names have too.
+const code_abbreviations = words("""
+  ann. bankr. cons. crim. jur. pen. prac. pro. proc. regs. rem. rul. stats. sup. treas. veh. welf.
+  """)
+
+// The parts that a code is divided into.
+const divisions = words("""
+  amdt. amend. app. art. article c. ch. chapter div. part pt. r. sec. section sections subch. subpt.
+  subtit. tit. title
+  """)
+
 // The lower-case words that can stand inside a party's name.
 pub const connectors = words("& of the for ex rel. et al. de del der du la van von d/b/a")
 
@@ -77,6 +94,14 @@ pub fn is_conjunction(word: Str) -> Bool { word is "and" | "or" | "but" | "&" }
 pub fn is_record_abbreviation(word: Str) -> Bool { record_abbreviations.has(word.lower_ascii()) }
 
 pub fn is_source_word(word: Str) -> Bool { source_words.has(word.lower_ascii()) }
+
+pub fn is_code_word(word: Str) -> Bool { code_words.has(word.lower_ascii()) }
+
+pub fn is_code_abbreviation(word: Str) -> Bool {
+  is_abbreviation(word) or is_source_word(word) or code_abbreviations.has(word.lower_ascii())
+}
+
+pub fn is_division(word: Str) -> Bool { divisions.has(word.lower_ascii()) }
 
 // The words that stay in lower case in a title.
 pub fn is_title_word(word: Str) -> Bool {

@@ -1,0 +1,164 @@
+// Tries rules 6 to 8 of NOTES.md on the ways in which statutes and rules are cited.
+
+import ../samples { ames, bell, check, last_target, us }
+
+// These are citations wherever they stand.
+const anywhere = """
+  Ariz. Rev. Stat. Ann. § 13-1105
+  Cal. Bus. & Prof. Code § 17200
+  Cal. Code Regs. tit. 22, § 51303
+  Cal. Gov't Code § 12940(a)
+  Conn. Gen. Stat. § 53a-54a
+  Conn. Agencies Regs. § 22a-174-1
+  Del. Code Ann. tit. 8, § 102(b)(7)
+  8 Del. C. § 102(b)(7)
+  D.C. Code § 22-2101
+  D.C. Mun. Regs. tit. 18, § 2200
+  Fla. Admin. Code Ann. r. 62-4.070
+  O.C.G.A. § 16-5-1
+  720 Ill. Comp. Stat. 5/9-1
+  Ill. Admin. Code tit. 35, § 201.102
+  La. Civ. Code Ann. art. 2315
+  La. Stat. Ann. § 14:30
+  Me. Stat. tit. 17-A, § 201
+  Me. Rev. Stat. Ann. tit. 17-A, § 201
+  Mass. Gen. Laws ch. 265, § 1
+  Mass. Gen. Laws Ann. ch. 93A, § 2
+  G.L. c. 265, § 1
+  Mich. Comp. Laws § 750.316
+  Minn. Stat. § 609.185, subd. 1
+  Minn. R. 7050.0220
+  N.J. Stat. Ann. § 2C:11-3
+  N.Y. Penal Law § 125.25
+  N.Y. Comp. Codes R. & Regs. tit. 22, § 1200.0
+  Ohio Rev. Code Ann. § 2903.01
+  Okla. Stat. tit. 21, § 701.7
+  18 Pa. Cons. Stat. § 2502
+  42 Pa.C.S. § 5524
+  Tex. Code Crim. Proc. Ann. art. 38.23
+  Tex. Civ. Prac. & Rem. Code Ann. § 16.003
+  Vt. Stat. Ann. tit. 13, § 2301
+  Wash. Rev. Code § 9A.32.030
+  W. Va. Code § 61-2-1
+  Wis. Stats. § 940.01
+  P.R. Laws Ann. tit. 31, § 5141
+  29 C.F.R. § 1604.11(a)
+  40 C.F.R. pt. 60
+  40 C.F.R. pt. 60, app. A
+  85 Fed. Reg. 12,345
+  5 U.S.C. app. § 3
+  18 U.S.C. app. 3, § 4
+  18 U.S.C. ch. 121
+  42 U.S.C. 1983
+  42 USC 1983
+  42 U.S.C. sec. 1983
+  42 U.S.C. section 1983
+  42 U.S.C. Section 1983
+  42 U. S. C. §1983
+  42 U.S.C.S. § 2000e-2(a)
+  42 U.S.C. § 2000e et seq.
+  I.R.C. § 501(c)(3)
+  Treas. Reg. § 1.61-1
+  U.C.C. § 2-207
+  U.C.C. art. 9
+  Model Penal Code § 2.02 cmt. 3
+  Model Rules of Pro. Conduct r. 1.6
+  U.S. Sent'g Guidelines Manual § 2D1.1
+  U.S.S.G. § 2D1.1
+  U.S. Const. art. I, § 8, cl. 3
+  U.S. Const. amend. IV
+  U.S. CONST. amend. IV
+  U.S. Const., Amdt. 14, § 1
+  Cal. Const., art. I, § 13
+  Fed. R. Evid. 403
+  Sup. Ct. R. 10
+  Fed. R. Crim. P. 11
+  9th Cir. R. 36-3
+  2019 Cal. Stat. ch. 296
+  123 Cong. Rec. 17,147
+  Restatement (Second) of Contracts § 90
+  88 C.J.S. Trial § 192
+  17 Am. Jur. 2d Contracts § 74
+  """
+
+fn statutes() -> List<Text> { anywhere.lines().map(line => copy line) }
+
+fn sentence(text: Str) -> Text { "{text.trim_suffix(".")}." }
+
+// Returns the text of each citation, without any final period.
+fn found(brief: Str) -> List<Text> {
+  check(brief).findings.citations.map(
+    citation => copy brief[citation.span.start.offset..citation.span.end_offset].trim_suffix(".")
+  )
+}
+
+test "an Id. after a statute means the statute, and adds no page to the case before it" {
+  date = each("", " (2020)", " (West 2020 & Supp. 2021)")
+  before = each("", "It is so. ", "See ", "But cf., e.g., ")
+  for statute in statutes() {
+    brief = "{ames}.\u{c}{before}{sentence(statute + date)} It is so. Id."
+    expect found(brief) == [ames, (statute + date).trim_suffix("."), "Id"]
+    ending = check(brief)
+    [_, other, id] = ending.findings.citations else panic("expected three citations")
+    expect other.form == :other and other.target is :other_source(_) and id.target == other.target
+    expect ending.findings.warnings.is_empty() and ending.index.map(case => case.pages) == [[1]]
+  }
+}
+
+test "an Id. after a statute and another source, in either order, is ambiguous" {
+  other =
+    each(ames, "Ames v. Orr, 1 U.S. 100", "Bell, 2 U.S. at 201", "28 U.S.C. § 1331", "R. at 4")
+  link = each("; ", ", and ", ", with ", "; see also ")
+  for statute in statutes() {
+    for list in ["{other}{link}{statute}", "{statute}{link}{other}"] {
+      expect (list, last_target("{bell}. {sentence(list)} Id."))
+        == (list, some(:unresolved(:ambiguous_id)))
+    }
+  }
+}
+
+test "an Id. passes over a statute in a case's parenthetical, and a case in a statute's" {
+  for statute in statutes() {
+    expect found("{ames} (citing {statute}).") == [ames, statute.trim_suffix(".")]
+    expect last_target("{ames} (citing {statute}). Id.") == us(1, 100)
+    expect last_target("{statute} (codifying {ames}). Id.") is some(:other_source(_))
+  }
+}
+
+test "a code with its section is a citation in running prose" {
+  for statute in anywhere.lines() {
+    expect found("She sued under {statute}, and lost.") == [statute.trim_suffix(".")]
+  }
+}
+
+test "a statute doesn't take the volume of the next source for one of its sections" {
+  first = each("42 U.S.C. § 1983", "R. at 4")
+  brief = "{first}{each(", ", " & ")}28 U.S.C. § 1331. Id."
+  expect found(brief) == [first, "28 U.S.C. § 1331", "Id"]
+  expect last_target(brief) == :unresolved(:ambiguous_id)
+}
+
+test "statutes that differ only in their code or their number are two sources" {
+  list = each(
+    "Fed. R. Crim. P. 11; Fed. R. Crim. P. 12",
+    "18 Pa. Cons. Stat. § 101; 42 Pa. Cons. Stat. § 101",
+    "Del. Code Ann. tit. 8, § 1 (2020); Vt. Stat. Ann. tit. 8, § 1 (2020)",
+  )
+  expect last_target("{list}. Id.") == :unresolved(:ambiguous_id)
+}
+
+test "prose that resembles a statute doesn't change what an Id. means" {
+  prose = each(
+    "It is so in the U.S. Section 1983 gives a remedy.",
+    "It is in the U.S.C. Chapter 11 says so.",
+    "It violates the Code. Article 9 says so.",
+    "The 1964 Act section 703 claim fails.",
+    "The ch. 11 trustee filed Acme's ch. 11 plan. Under ch. 7, he can't.",
+    "It is American art. I think so.",
+    "It was built in Rome c. 1500.",
+    "Title VII and Article III apply.",
+  )
+  expect found("{ames}. {prose} Id.") == [ames, "Id"]
+}
+
+expect found("§ 402A cmt. c. 42 U.S.C. § 1983.") == ["§ 402A cmt. c", "42 U.S.C. § 1983"]
