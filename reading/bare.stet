@@ -1,15 +1,22 @@
-// Reads a bare section, such as "§ 2703(d)", and the title of a book or an article that has no
-// plain page. Prose has those too, so only its place in the sentence makes one a citation.
+// Reads a bare section, such as "§ 2703(d)", a code that no sign follows, such as "MCL 750.316",
+// and the title of a book or an article that has no plain page. Prose has those too, so only its
+// place in the sentence makes one a citation.
 
 import ./full { after_date, is_year }
 import ./mentions { Found }
 import ./names { full_name }
-import ./others { is_in_title, is_locator, other_source }
+import ./others { is_in_title, is_locator, names_code, other_source }
 import ./passages {
   Passage, is_capitalized, is_citation_abbreviation, is_lower_case, starts_with_digit,
 }
 import ./pins { number }
-import ./vocabulary { is_abbreviation, is_conjunction, is_signal }
+import ./vocabulary {
+  connectors, is_abbreviation, is_conjunction, is_function_word, is_opener, is_signal,
+}
+
+// How many tokens are searched for the end of a code's name. It keeps a long run of capitals from
+// being searched over and over.
+const longest_code = 40
 
 // Reads one passage, from its start to its end.
 pub type BareReader {
@@ -25,7 +32,11 @@ pub fn BareReader.new(known: [Found]) -> BareReader {
 
 // It only looks at the tokens `floor..ceiling`, which no other citation has taken.
 pub fn BareReader.read(edit self, passage: Passage, floor: Int, at: Int, ceiling: Int) -> Found? {
-  if passage.text(at) != "§" and not may_start_title(passage, at) { return none }
+  word = passage.text(at)
+  if word != "§" and not starts_with_digit(word) and not may_start_title(passage, at) {
+    return none
+  }
+
   var link = at
   while link > floor and is_link(passage.text(link - 1)) { link -= 1 }
   is_signaled = has_signal(passage, link, at)
@@ -37,7 +48,7 @@ pub fn BareReader.read(edit self, passage: Passage, floor: Int, at: Int, ceiling
 
   section = read_section(passage, at, ceiling)
   if is_signaled and section is not none { return section }
-  found = try (section else read_title(passage, at, ceiling))
+  found = try (section else read_named(passage, at, ceiling))
   if section is none and @is_part_of_other(passage, found) { return none }
   if not @listed.has(at) { @listed.extend(try rest_of_list(passage, found.to, ceiling)) }
   found
@@ -51,10 +62,15 @@ fn BareReader.is_part_of_other(self, passage: Passage, title: Found) -> Bool {
     or passage.text(end) == "," and @others.get(next)?.from == end + 1
 }
 
-// A number has to follow the sign, since "§ II.A" is a part of the brief itself.
 fn read_section(passage: Passage, from: Int, ceiling: Int) -> Found? {
-  if passage.text(from) != "§" { return none }
-  first = if passage.text(from + 1) == "§" { from + 2 } else { from + 1 }
+  if passage.text(from) == "§" { read_number(passage, from, from, ceiling) } else { none }
+}
+
+// Reads the rest of a source that begins at `from`, and whose name, if any, ends at `name_end`. A
+// number has to follow, since "§ II.A" is a part of the brief itself.
+fn read_number(passage: Passage, from: Int, name_end: Int, ceiling: Int) -> Found? {
+  var first = name_end
+  while first < name_end + 2 and passage.text(first) is "§" | "No." { first += 1 }
   if first >= ceiling or not starts_with_digit(passage.text(first)) { return none }
   end = end_of_section(passage, first + 1, ceiling)
   to = if after_date(passage, end) is some(date_end) and date_end <= ceiling {
@@ -71,11 +87,11 @@ fn end_of_section(passage: Passage, from: Int, ceiling: Int) -> Int {
   var end = from, at = from
   while at < ceiling and passage.text(at) != "§" and not passage.starts_sentence(at) {
     word = passage.text(at)
-    is_attached = at > end or passage.tokens[at].gap == :touching
+    is_attached = at > end or passage.tokens[at].gap == :touching or passage.text(at - 1) == "subd."
     if is_attached and passage.after_parenthetical(at) == at + 3 and at + 3 <= ceiling {
       at += 3
       end = at
-    } else if word is "," | "&" | "and" | "or" | "et" | "to" | "through" | "-" | "–" | "—" {
+    } else if word is "," | ":" | "&" | "and" | "or" | "et" | "to" | "through" | "-" | "–" | "—" {
       at += 1
     } else if is_locator(passage, at)
         or passage.is_word(at) and at == end and (is_attached or passage.text(at - 1) == "cmt.") {
@@ -87,6 +103,31 @@ fn end_of_section(passage: Passage, from: Int, ceiling: Int) -> Int {
   }
 
   end
+}
+
+fn read_named(passage: Passage, from: Int, ceiling: Int) -> Found? {
+  read_code(passage, from, ceiling) else read_title(passage, from, ceiling)
+}
+
+// Reads "720 ILCS 5/9-1", "Pen. Code, § 187" or "Securities Act of 1933 § 5".
+pub fn read_code(passage: Passage, from: Int, ceiling: Int) -> Found? {
+  start = if number(passage.text(from)) is none { from } else { from + 1 }
+  var is_code = false
+  for at in start..min(ceiling, start + longest_code) {
+    if at > from and passage.starts_sentence(at) { return none }
+    word = passage.text(at)
+    if is_code and word is "§" | "No."
+        or at > start and starts_with_digit(word) and names_code(passage, at - 1) {
+      return read_number(passage, from, at, ceiling)
+    }
+
+    is_in_name = is_capitalized(word) and not is_opener(word) and not is_function_word(word)
+      or at > start and (word is "," | "(" | ")" or connectors.has(word) or is_year(word))
+    if not is_in_name { return none }
+    if names_code(passage, at) { is_code = true }
+  }
+
+  none
 }
 
 fn read_title(passage: Passage, from: Int, ceiling: Int) -> Found? {
@@ -175,6 +216,21 @@ fn opens_clause(passage: Passage, at: Int) -> Bool {
     or passage.text(at - 1) == "("
     or passage.after_parenthetical(0) == at  // "He ran. (R. 4) § 5."
     or number(passage.text(at - 1)) is not none and passage.starts_sentence(at - 1)
+    or follows_footnote_mark(passage, at)
+}
+
+// Whether a sentence ends just before this position, as in `so.3` or `“so.”3`.
+fn follows_footnote_mark(passage: Passage, at: Int) -> Bool {
+  (word, mark) = passage.text(at - 1).cut_last('.')
+  if mark is some(digits) {
+    return is_lower_case(word)
+      and number(digits) is not none
+      and not is_citation_abbreviation("{word}.")
+  }
+
+  number(word) is not none
+    and passage.has_period_before(at - 1)
+    and passage.tokens[at - 1].gap == :touching
 }
 
 // No sentence begins in "St. Louis" or "Jan. 2". One may begin in "no. § 5", since a section that
@@ -217,7 +273,7 @@ fn rest_of_list(passage: Passage, from: Int, ceiling: Int) -> List<Int>? {
       return if passage.is_word(at - 1) { starts } else { none }
     }
 
-    member = try (read_section(passage, at, ceiling) else read_title(passage, at, ceiling))
+    member = try (read_section(passage, at, ceiling) else read_named(passage, at, ceiling))
     starts.push(at)
     end = member.to
   }

@@ -1,13 +1,16 @@
 // Reads what stands where a citation belongs, after "See" or in a list of citations, but has no
 // volume, page or section to know it by.
 
+import ./bare { read_code }
 import ./full { after_date }
 import ./mentions { Found }
 import ./names { short_name }
 import ./others { is_in_title, other_source }
 import ./passages { Passage, is_capitalized }
 import ./shorthand { by_name }
-import ./vocabulary { is_abbreviation, is_signal, is_source_word }
+import ./vocabulary {
+  is_abbreviation, is_code_abbreviation, is_code_word, is_signal, is_source_word,
+}
 
 // "See Brown." is a short name, and any other title is a source that isn't a case. It only looks at
 // the tokens `floor..ceiling`, which no other citation has taken.
@@ -17,8 +20,9 @@ pub fn read_clause(passage: Passage, floor: Int, at: Int, ceiling: Int) -> Found
   if not is_capitalized(word) or is_signal(word) or is_cross_reference { return none }
   if not follows_signal(passage, at) and not continues_list(passage, floor, at) { return none }
   end = try end_of_title(passage, at, ceiling)
-  is_source =
-    passage.tokens[at..end].any(token => is_source_word(token.text)) or is_edition(passage, end)
+  is_source = passage.tokens[at..end].any(token => is_source_word(token.text))
+    or is_edition(passage, end)
+    or read_code(passage, at, ceiling) is not none
   if not is_source and short_name(passage, floor, end) is some(name) and name.start == at {
     return by_name(name, :unchecked, end)
   }
@@ -54,6 +58,7 @@ fn end_of_title(passage: Passage, from: Int, ceiling: Int) -> Int? {
     if word.ends_with(".")
         and word != "v."
         and not is_abbreviation(word)
+        and not (is_code_abbreviation(word) and is_code_word(passage.text(at + 1)))
         and passage.text(at + 1) is not "," | "v." {
       return at + 1
     }

@@ -152,7 +152,8 @@ fn party_start(passage: Passage, floor: Int, end: Int) -> Int {
     if at < end and is_boundary(passage, at) { break }
     at -= 1
     word = passage.text(at)
-    if is_capitalized(word) and is_opener(word) and not is_party_word(passage, at) {
+    is_section = passage.text(at - 1) == "§"  // "§ 402A" has a capital, but is no brand.
+    if is_section or is_capitalized(word) and is_opener(word) and not is_party_word(passage, at) {
       break
     } else if is_name_word(word) {
       if word != "The" { start = at }

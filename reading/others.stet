@@ -99,7 +99,7 @@ fn starts_division(passage: Passage, at: Int) -> Bool {
 }
 
 // Whether a code's name could end here, as it does in "Penal Code Ann." or "N.J.S.A."
-fn names_code(passage: Passage, at: Int) -> Bool {
+pub fn names_code(passage: Passage, at: Int) -> Bool {
   word = passage.text(at)
   is_initials = word.ends_with(".") and word.count(".") > 1 and word == word.upper_ascii()
   is_capitalized(word)
@@ -185,6 +185,8 @@ fn start_of_source(passage: Passage, floor: Int, anchor: Int, is_dated: Bool) ->
     word = passage.text(at)
     if word == ")" and at - 2 >= floor and passage.text(at - 2) == "(" {
       at -= 2  // "Restatement (Second) of Torts"
+    } else if word == ":" and passage.text(at - 3) == ")" and passage.text(at - 2) == "of" {
+      continue  // "Restatement (Third) of Torts: Prods. Liab."
     } else if is_signal(word)
         or is_capitalized(word)
           and word.ends_with(".")

@@ -45,8 +45,12 @@ pub fn Passage.starts_sentence(self, at: Int) -> Bool {
 
 // Unlike `starts_sentence`, this allows a period that may be an abbreviation's, as in "the Act."
 pub fn Passage.follows_period(self, at: Int) -> Bool {
-  @tokens[at].gap != :touching
-    and @tokens[..at].last_where(token => not is_closing(token))?.text.ends_with(".") == true
+  @tokens[at].gap != :touching and @has_period_before(at)
+}
+
+// Looks past any closing quotation marks and parentheses.
+pub fn Passage.has_period_before(self, at: Int) -> Bool {
+  @tokens[..at].last_where(token => not is_closing(token))?.text.ends_with(".") == true
 }
 
 // Returns some tokens as text, with one space for any whitespace between them.

@@ -81,7 +81,31 @@ const anywhere = """
   17 Am. Jur. 2d Contracts § 74
   """
 
-fn statutes() -> List<Text> { anywhere.lines().map(line => copy line) }
+// These are citations only where a bare section would be one.
+const outside_prose = """
+  Pen. Code, § 187, subd. (a)
+  Code Civ. Proc., § 425.16
+  Ga. Comp. R. & Regs. 391-3-1-.02
+  720 Ill. Comp. Stat. Ann. 5/9-1
+  720 ILCS 5/9-1
+  La. R.S. 14:30
+  310 Mass. Code Regs. 7.02
+  MCL 750.316
+  N.J.S.A. 2C:11-3
+  N.Y. C.P.L.R. 3211(a)(7)
+  Ohio Admin. Code 3745-1-04
+  R.C. 2903.01
+  RCW 9A.32.030
+  Rev. Rul. 83-137
+  Exec. Order No. 13,769
+  Proclamation No. 9645
+  Securities Act of 1933 § 5
+  Civil Rights Act of 1964, § 703
+  1994 N.Y. Laws 1234
+  Restatement (Second) § 90
+  """
+
+fn statutes() -> List<Text> { "{anywhere}\n{outside_prose}".lines().map(line => copy line) }
 
 fn sentence(text: Str) -> Text { "{text.trim_suffix(".")}." }
 
@@ -157,8 +181,40 @@ test "prose that resembles a statute doesn't change what an Id. means" {
     "It is American art. I think so.",
     "It was built in Rome c. 1500.",
     "Title VII and Article III apply.",
+    "Exec. Order No. 9066 was void.",
+    "Under the Act, § 703 applies.",
+    "Congress passed the Civil Rights Act of 1964, § 703 of which applies.",
+    "The Claim Fails Under the Act, § 703.",
+    "Civil Rights Act of 1964.",
+    "He drove south on U.S. 101.",
+    "COUNT 2.",
   )
   expect found("{ames}. {prose} Id.") == [ames, "Id"]
 }
 
 expect found("§ 402A cmt. c. 42 U.S.C. § 1983.") == ["§ 402A cmt. c", "42 U.S.C. § 1983"]
+
+test "a statute is noticed even if only a part of its name or its number is read" {
+  statute = each(
+    "Md. Code Ann., Cts. & Jud. Proc. § 5-101",
+    "Chi., Ill., Mun. Code § 8-4-010",
+    "Restatement (Third) of Torts: Prods. Liab. § 2",
+    "U.S. Const. amends. V, XIV",
+    "H.R. 1234, 116th Cong. § 2",
+    "Act of July 2, 1890, ch. 647, 26 Stat. 209",
+    "Civil Rights Act of 1964, Pub. L. No. 88-352, § 703, 78 Stat. 241, 255",
+    "Securities Act of 1933 § 5, 15 U.S.C. § 77e",
+  )
+  expect last_target("{ames}. {statute}. Id.") is some(:other_source(_))
+  expect last_target("{ames}; {statute}. Id.") == :unresolved(:ambiguous_id)
+}
+
+test "a statute is noticed after a footnote's mark" {
+  before = each("It is so.3", "It is “so.”3", "It is so (as here).3")
+  for statute in ["§ 2703(d)", "MCL 750.316", "42 U.S.C. § 1983"] {
+    expect last_target("{ames}. {before} {statute}. Id.") is some(:other_source(label))
+      and label.ends_with(statute)
+  }
+}
+
+expect found("§ 402A & {ames}.") == ["§ 402A", ames]
