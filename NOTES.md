@@ -15,6 +15,8 @@
 
 ## Other rules
 - An Id. after `A (quoting B)` or `A, aff'd, B` means A. B is still indexed.
+- A note in brackets counts as a parenthetical. A sentence in parentheses, as in `Id. (R. at 4.)`, doesn't.
+- A lower-case `id.` with no pinpoint is prose after any word but a signal or "in", as in "a photo id."
 - A name in running prose, as in "the Brown court", isn't a citation.
 - A bare section is a citation as a whole sentence, alone in parentheses, after a signal or in a list of citations, and anywhere if its number is followed by a date, as in `§ 2703 (2018)`. It gets no warning, and isn't matched with an earlier statute, so `18 U.S.C. § 2703; § 2703` is two sources. Its number begins with a digit, since `See § II.A` points into the brief.
 - A section after a capitalized name, as in `Restatement § 402A`, is a citation even in prose. "The", "Her" and the like, or a possessive, is no such name, and nor is a plain word before `§ 1983 claim`.
@@ -24,7 +26,7 @@
 - Citations in one sentence are cited together if a semicolon lies between them, or if the first is followed directly by "and", "or", "but", "with", a signal or the next citation. Otherwise an Id. means the later one.
 - Parallel reports of one case are one source, and so is a list that cites the same case twice or two pages of the record. An unresolved citation counts as a source of its own.
 - An Id. after an unresolved citation is flagged too, and neither adds a page to the index.
-- An Id. inside a parenthetical is ambiguous if a different source was just cited in a parenthetical.
+- An Id. inside a parenthetical means the citation that the parenthetical describes. It's ambiguous if that citation's parentheticals or history have already cited a different source.
 - Shorthand that points to a section, or to a page before its case begins, still resolves and is indexed, and gets a warning.
 - A case is known by its volume, reporter and first page. Reports become one case once they're cited in parallel, so citations of one case may name different reports, all of which its entry has.
 - A report that's cited under two unrelated names is one case, with the first name, and the second gets a warning.

@@ -458,3 +458,42 @@ test "a section with the name of its code is a citation even in prose" {
   expect last_target("{ames}. Restatement § 402A says so. Id.")
     == :other_source("Restatement § 402A")
 }
+
+test "a sentence in parentheses isn't a parenthetical of the citation before it" {
+  before = each("Id.", "See Ames.", "U.S. Const. amend. IV.")
+  expect last_target(
+    "{ames}. {before} {each("(R. at 4.)", "(R. 4) He ran.", "(See R. at 4.)")} Id."
+  ) == :other_source("R.")
+}
+
+test "a parenthetical may follow an abbreviation's period, or a note in brackets" {
+  citation = each(
+    "Id. (quoting {bell}).",
+    "Id. (Doe, J., dissenting) (quoting {bell}).",
+    "Id. (42 U.S.C. § 1983 applies).",
+    "Id. (“It follows {bell}.”)",
+    "{ames} [hereinafter Ames I] (quoting {bell}).",
+  )
+  expect last_target("{ames}. {citation} Id.") == us(1, 100)
+}
+
+test "an Id. passes over a case's later history, however that's worded" {
+  history = each(
+    ", aff'd in relevant part,",
+    ", aff'd without opinion,",
+    ", aff'd by an equally divided court,",
+    ", summarily aff'd,",
+    ", certiorari denied,",
+    ", cert. den.,",
+    " aff'd,",
+    ", aff'd, 4 U.S. 400, and cert. denied,",
+    ", superseded by statute, 42 U.S.C. § 1981, as recognized in Cole v. Orr,",
+  )
+  expect last_target("{ames}{history} 3 U.S. 300 (1992). Id.") == us(1, 100)
+}
+
+test "an Id. in a parenthetical is ambiguous after a list there, whichever source comes last" {
+  list = each("{bell}; Ames, 1 U.S. at 101", "Ames, 1 U.S. at 101; {bell}")
+  expect last_target("{ames} (citing {list}) (quoting id.).") == :unresolved(:ambiguous_id)
+  expect last_target("{ames} (citing {list}). {bell} (quoting id.).") == us(2, 200)
+}

@@ -10,8 +10,10 @@ import ./passages {
   Passage, is_capitalized, is_citation_abbreviation, is_lower_case, starts_with_digit,
 }
 import ./pins { number }
+import ./roles { is_history }
 import ./vocabulary {
-  connectors, is_abbreviation, is_conjunction, is_function_word, is_opener, is_signal,
+  connectors, is_abbreviation, is_conjunction, is_function_word, is_history_word, is_opener,
+  is_signal,
 }
 
 // How many tokens are searched for the end of a code's name. It keeps a long run of capitals from
@@ -47,10 +49,12 @@ pub fn BareReader.read(edit self, passage: Passage, floor: Int, at: Int, ceiling
   }
 
   section = read_section(passage, at, ceiling)
-  if is_signaled and section is not none { return section }
   found = try (section else read_named(passage, at, ceiling))
   if section is none and @is_part_of_other(passage, found) { return none }
-  if not @listed.has(at) { @listed.extend(try rest_of_list(passage, found.to, ceiling)) }
+  if not is_signaled and not @listed.has(at) {
+    @listed.extend(try rest_of_list(passage, found.to, ceiling))
+  }
+
   found
 }
 
@@ -216,6 +220,7 @@ fn opens_clause(passage: Passage, at: Int) -> Bool {
     or passage.text(at - 1) == "("
     or passage.after_parenthetical(0) == at  // "He ran. (R. 4) § 5."
     or number(passage.text(at - 1)) is not none and passage.starts_sentence(at - 1)
+    or number(passage.text(at)) is not none and passage.follows_period(at)  // "Id. 720 ILCS 5/9-1."
     or follows_footnote_mark(passage, at)
 }
 
@@ -264,6 +269,7 @@ fn rest_of_list(passage: Passage, from: Int, ceiling: Int) -> List<Int>? {
     word = passage.text(end)
     if word is "" | "." | ";" | ")" | "[" { return starts }
     if passage.follows_period(end) and not is_lower_case(word) { return starts }
+    if has_history(passage, end, ceiling) { return starts }
     var at = end
     while at != ceiling and is_link(passage.text(at)) { at += 1 }
     if at == ceiling { return starts }
@@ -277,4 +283,11 @@ fn rest_of_list(passage: Passage, from: Int, ceiling: Int) -> List<Int>? {
     starts.push(at)
     end = member.to
   }
+}
+
+// Whether words such as ", overruled by" lead from here to another citation.
+fn has_history(passage: Passage, from: Int, ceiling: Int) -> Bool {
+  var end = from
+  while is_history_word(passage.text(end)) { end += 1 }
+  ceiling <= end < passage.tokens.size and is_history(passage.tokens[from..end])
 }

@@ -160,7 +160,7 @@ pub fn is_locator(passage: Passage, at: Int) -> Bool {
   if word == "at" { return starts_with_digit(passage.text(at + 1)) }
   if starts_with_digit(word) { return not is_next_volume(passage, at) }
   word is "§" | "¶" | "No." | "Stat."
-    or is_citation_abbreviation(word)
+    or is_citation_abbreviation(word) and word is not "cert." | "cf." | "e.g."
     or starts_division(passage, at)
     or starts_division(passage, at - 1)
     or passage.is_word(at) and passage.text(at - 1) is "§" | "art." | "amend." | "No."

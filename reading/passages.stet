@@ -10,16 +10,23 @@ pub type Passage {
   pub readonly tokens: List<Token>,
   // The position of each "(" that's closed, with the position of its ")".
   closers: Map<Size, Size>,
+  // The same for "[" and "]".
+  bracket_closers: Map<Size, Size>,
 }
 
 pub fn Passage.new(take tokens: List<Token>) -> Passage {
+  Passage { closers: pairs(tokens, "(", ")"), bracket_closers: pairs(tokens, "[", "]"), tokens }
+}
+
+fn pairs(tokens: [Token], left: Str, right: Str) -> Map<Size, Size> {
   var closers = Map<Size, Size>(), open = List<Size>()
   for at, token in tokens {
-    if token.text == "(" { open.push(at) }
-    if token.text == ")" and open.pop() is some(opener) { closers[opener] = at }
+    if token.kind == :word { continue }
+    if token.text == left { open.push(at) }
+    if token.text == right and open.pop() is some(opener) { closers[opener] = at }
   }
 
-  Passage { tokens, closers }
+  closers
 }
 
 // Readers look ahead and behind freely, so every position outside the passage is blank.
@@ -32,11 +39,28 @@ pub fn Passage.is_word(self, at: Int) -> Bool { @tokens.get(at)?.kind == :word }
 // Returns the position after the ")" that closes a "(" at this position.
 pub fn Passage.after_parenthetical(self, at: Int) -> Int? { try @closers.get(try Size.of(at)) + 1 }
 
-// Returns the position after any parentheticals that begin here and belong to the same sentence.
+// Returns the position after any parentheticals and notes in brackets that begin here and belong to
+// the same sentence.
 pub fn Passage.after_parentheticals(self, from: Int) -> Int {
   var end = from
-  while not @starts_sentence(end) and @after_parenthetical(end) is some(next) { end = next }
+  while @after_note(end) is some(next) and not @is_own_sentence(end, next) { end = next }
   end
+}
+
+fn Passage.after_note(self, at: Int) -> Int? {
+  if @text(at) == "[" { try @bracket_closers.get(at) + 1 } else { @after_parenthetical(at) }
+}
+
+// Tells "Id. (R. at 4.) He ran." from "Id. (Doe, J., dissenting).", where the sentence goes on
+// after the parenthesis at `from..to`.
+fn Passage.is_own_sentence(self, from: Int, to: Int) -> Bool {
+  if @starts_sentence(from) { return true }
+  first = @text(from + 1)
+  @text(from - 1).ends_with(".")
+    and not is_lower_case(first)
+    and first is not "\"" | "“"
+    and (@text(to - 2).ends_with(".") and @text(to) == "("
+      or @text(to) is not "." | "," | ";" | "(" | ")" | "[" and not is_lower_case(@text(to)))
 }
 
 pub fn Passage.starts_sentence(self, at: Int) -> Bool {

@@ -4,7 +4,8 @@ import ../findings { Role }
 import ./mentions { Found, Mention }
 import ./names { Name }
 import ./passages { Passage, is_capitalized }
-import ./vocabulary { history_openers, history_words, is_conjunction, is_signal }
+import ./tokens { Token }
+import ./vocabulary { history_verbs, is_history_word, is_conjunction, is_signal }
 
 pub fn assign_roles(passage: Passage, take citations: List<Found>) -> List<Mention> {
   var mentions = List<Mention>()
@@ -48,14 +49,18 @@ fn role_after(passage: Passage, from: Int, to: Int) -> Role {
   }
 
   between = passage.tokens[from..to]
+  if is_history(between) { return :aside }
   has_comma = passage.text(from) == ","
   link = passage.text(if has_comma { from + 1 } else { from })
-  if has_comma
-      and history_openers.has(link)
-      and between.all(token => history_openers.has(token.text) or history_words.has(token.text)) {
-    return :aside
-  }
-
   is_linked = is_conjunction(link) or is_signal(link) or has_comma and between.size == 1
   if is_linked or between.any(token => token.text == ";") { :joins } else { :opens }
+}
+
+// Whether these words between two citations make the second a step in the first one's history.
+pub fn is_history(between: [Token]) -> Bool {
+  between.all(token => is_history_word(token.text))
+    and between.any(token => history_verbs.has(token.text))
+    // "A overruled B" and "It followed A, and overruled B" are prose.
+    and between.any(token => token.text == ",")
+    and (between.get(1)?.text != "and" or between.last()?.text is some("," | "by"))
 }

@@ -1,4 +1,4 @@
-// The English and legal words that tell a citation from the prose around it. All are in lower case.
+// The English and legal words that tell a citation from the prose around it.
 
 // Words that introduce a citation.
 const signals = words("see also generally cf. accord compare with contra e.g. citing quoting")
@@ -20,16 +20,18 @@ const function_words = words("""
   other our should some such the their these those was were what why will would
   """)
 
-// Words that begin a step in a case's history, as in "cert. denied" or "rev'd on other grounds".
-pub const history_openers = words("""
-  abrogated abrogating aff'd aff'g affirmed amended appeal cert. cited enforced modified overruled
-  overruling quoted reh'g reprinted rev'd rev'g reversed review superseded vacated vacating
+// Words that name a step in a case's history, as in "cert. denied" or "rev'd on other grounds".
+pub const history_verbs = words("""
+  abrogated abrogating aff'd aff'g affirmed amended appeal cert cert. certiorari cited enforced
+  modified overruled overruling quoted recognized reh'g rehearing reprinted rev'd rev'g reversed
+  review superseded vacated vacating
   """)
 
 // The other words that such a step can have.
-pub const history_words = words("""
-  & , and as banc by curiam denied dismissed docketed en filed granted grounds in mem. moot nom. on
-  other part per recognized remanded stated statute sub
+const history_words = words("""
+  & , Court an and as banc by court curiam den. denied dismissed divided docketed en equally filed
+  for granted grounds in mem. moot nom. on opinion other part per petition relevant remanded stated
+  statute sub summarily without
   """)
 
 // The abbreviations for a part of the record or a filing, whose page may follow with no space. "R"
@@ -90,6 +92,8 @@ pub fn is_signal(word: Str) -> Bool { signals.has(word.lower_ascii()) }
 pub fn is_function_word(word: Str) -> Bool { function_words.has(word.lower_ascii()) }
 
 pub fn is_conjunction(word: Str) -> Bool { word is "and" | "or" | "but" | "&" }
+
+pub fn is_history_word(word: Str) -> Bool { history_verbs.has(word) or history_words.has(word) }
 
 pub fn is_record_abbreviation(word: Str) -> Bool { record_abbreviations.has(word.lower_ascii()) }
 

@@ -32,11 +32,15 @@ pub fn Antecedent.after(self, citation: Citation) -> Antecedent {
   match citation.role {
     :opens => :one(citation.target)
     :aside => self
-    :joins => match self {
-      :nothing => :one(citation.target)
-      :one(target) if target == citation.target and target is not :unresolved(_) => self
-      :one(_) | :several => :several
-    }
+    :joins => @joined_by(citation.target)
+  }
+}
+
+pub fn Antecedent.joined_by(self, source: Target) -> Antecedent {
+  match self {
+    :nothing => :one(source)
+    :one(target) if target == source and target is not :unresolved(_) => self
+    :one(_) | :several => :several
   }
 }
 

@@ -12,6 +12,8 @@ pub type Ledger {
   cases: Cases,
   directory: Directory,
   antecedent: Antecedent,
+  // The same for an Id. in a parenthetical, which could also mean what an earlier one has cited.
+  aside_antecedent: Antecedent = :nothing,
 }
   claim resolves_backward(@citations)
   claim follows_id_rule(@citations)
@@ -133,6 +135,12 @@ fn Ledger.record(edit self, mention: Mention) -> Citation {
 
   citation = Citation { span: mention.span, form: mention.cited.form(), role: mention.role, target }
   @antecedent = @antecedent.after(citation)
+  @aside_antecedent = if mention.role == :aside {
+    @aside_antecedent.joined_by(target)
+  } else {
+    @antecedent
+  }
+
   @citations.push(citation)
   citation
 }
@@ -156,17 +164,8 @@ fn Ledger.meaning_of_short(self, short: ShortCitation) -> Target {
 }
 
 fn Ledger.meaning_of_id(self, role: Role) -> Target {
-  meaning = @antecedent.meaning()
-
   // In "A (citing B; id.)", it could be A or B.
-  if role == :aside
-      and @citations.last() is some(last)
-      and last.role == :aside
-      and last.target != meaning {
-    return :unresolved(:ambiguous_id)
-  }
-
-  meaning
+  if role == :aside { @aside_antecedent.meaning() } else { @antecedent.meaning() }
 }
 
 // An Id. doesn't say which of its case's reporters its page is in.

@@ -1,7 +1,7 @@
 // Writes briefs whose meaning is known, and compares the library with a plain reading of SPEC.md.
 
-import ../citations { Citation, Resolver, Target }
-import ../samples
+import ../citations { Form, Role, Target }
+import ../samples { check }
 
 table Case | party: Str | volume: Int {
   ames     | "Ames"     | 1
@@ -9,10 +9,30 @@ table Case | party: Str | volume: Int {
   cole     | "Cole"     | 3
 }
 
-type Cite = full(Case) | short(Case) | supra(Case) | id | other(Source)
+type Cite = full(Case) | short(Case) | supra(Case) | id(Pinpoint) | other(Source)
+
+table Pinpoint | words: Str {
+  pinned       | " at 105"
+  unpinned     | ""
+}
 
 // A source that isn't a case.
-type Source = statute | section(Section, Spacing) | record(Spacing, u8) | publication(Publication)
+type Source =
+  | statute(Statute)
+  | section(Section, Spacing)
+  | record(Spacing, u8)
+  | publication(Publication)
+
+// statutes.tests has many more.
+table Statute | words: Str {
+  federal     | "42 U.S.C. § 1983"
+  titled      | "Del. Code Ann. tit. 8, § 102(b)(7)"
+  chaptered   | "G.L. c. 265, § 1"
+  signless    | "720 ILCS 5/9-1"
+  with_comma  | "Code Civ. Proc., § 425.16"
+  regulation  | "40 C.F.R. pt. 60"
+  rule        | "Fed. R. Crim. P. 11"
+}
 
 table Spacing | space: Str {
   spaced      | " "
@@ -57,26 +77,64 @@ table Prose              | sentences: Str {
 }
 
 // What stands between two citations.
-type Link = sentence | prose(Prose) | semicolon | conjunction
+type Link =
+  | sentence
+  | prose(Prose)
+  // The next sentence is in parentheses.
+  | parenthesis
+  // The next sentence is "Compare A, with B".
+  | comparison(Cite)
+  // The next sentence has two citations that aren't cited together.
+  | clauses(Cite)
+  | semicolon
+  | conjunction
 
-// `page_break` says which of the citation's spaces, if any, is a page break.
+table History | words: Str {
+  affirmed    | ", aff'd,"
+  denied      | ", cert. denied,"
+  mixed       | ", aff'd in part and rev'd in part on other grounds,"
+  divided     | ", aff'd by an equally divided Court,"
+  summary     | ", summarily aff'd,"
+  petitioned  | ", petition for cert. filed,"
+  added       | ", and cert. denied,"
+}
+
+// Short lists keep the test quick.
+type Cites = List<Cite> where it.size <= 3
+
 type Step {
   link: Link,
   has_signal: Bool,
   cite: Cite,
+  has_brackets: Bool,
   quoting: Case?,
-  citing: Source?,
+  citing: Cites,
+  history: History?,
+  overruled_by: Case?,
+  // Says which of the step's spaces, if any, is a page break.
   page_break: u8,
 }
 
-type Meaning = case(Case) | other(Text) | ambiguous | stranded
+type Meaning = case(Case) | later_decision | other(Text) | ambiguous | stranded
+
+type Written { text: Text, page: Int, form: Form, role: Role, meaning: Meaning }
 
 type Model {
   text: Text = "",
   page: Int = 1,
+  words_left_on_page: Int = 0,
+  is_in_parentheses: Bool = false,
   just_cited: List<Meaning> = [],
-  // The meaning and the page of every citation.
-  citations: List<(Meaning, Int)> = [],
+  // What the last citation's parentheticals and history have cited.
+  asides: List<Meaning> = [],
+  citations: List<Written> = [],
+}
+
+table form(cite: Cite) -> Form {
+  :full(_)               => :full
+  :short(_) or :supra(_) => :short
+  :id(_)                 => :id
+  :other(_)              => :other
 }
 
 fn written(cite: Cite) -> Text {
@@ -84,86 +142,173 @@ fn written(cite: Cite) -> Text {
     :full(case) => "{case.party} v. Orr, {case.volume} U.S. 100 (1990)"
     :short(case) => "{case.party}, {case.volume} U.S. at 105"
     :supra(case) => "{case.party}, supra, at 105"
-    :id => "id. at 105"
+    :id(pinpoint) => "id.{pinpoint.words}"
     :other(source) => source.written()
   }
 }
 
 fn Source.written(self) -> Text {
   match self {
-    :statute => "42 U.S.C. § 1983"
+    :statute(statute) => statute.words
     :section(section, spacing) => "{section.sign}{spacing.space}{section.number}"
     :record(spacing, page) => "R.{spacing.space}{page}"
-    :publication(publication) => "{publication.title}{publication.note}"
+    :publication(publication) => publication.title
   }
 }
 
 // Two citations are of one source if they have the same label.
 fn Source.label(self) -> Text {
-  match self {
-    :statute | :section(_, _) => @written()
-    :record(_, _) => "R."
-    :publication(publication) => publication.title
-  }
+  if self is :record(_, _) { "R." } else { @written() }
 }
 
-fn Model.meaning(self, cite: Cite) -> Meaning {
+fn Model.meaning(self, cite: Cite, role: Role) -> Meaning {
   match cite {
     :full(case) => :case(case)
-    :short(case) | :supra(case) => if @citations.any(earlier => earlier.0 == :case(case)) {
+    :short(case) | :supra(case) => if @citations.any(earlier => earlier.meaning == :case(case)) {
       :case(case)
     } else {
       :stranded
     }
     :other(source) => :other(source.label())
-    :id => {
-      first = @just_cited.first() else return :stranded
-      is_known = first is :case(_) | :other(_)
-      if @just_cited.size == 1 {
-        return if is_known { first } else { :stranded }
-      }
-
-      if is_known and @just_cited.all(source => source == first) { first } else { :ambiguous }
-    }
+    :id(_) => meaning_of_id(if role == :aside { @just_cited + @asides } else { @just_cited })
   }
 }
 
+fn meaning_of_id(sources: [Meaning]) -> Meaning {
+  first = sources.first() else return :stranded
+  is_known = first is :case(_) | :other(_)
+  if sources.size == 1 {
+    return if is_known { first } else { :stranded }
+  }
+
+  if is_known and sources.all(source => source == first) { first } else { :ambiguous }
+}
+
 fn Model.write(edit self, step: Step) {
-  meaning = @meaning(step.cite)
-  if step.link is :sentence | :prose(_) { @just_cited = [] }
-  @just_cited.push(meaning)
-  (link, signal) = match step.link {
-    :semicolon | :conjunction if @text.is_empty() => (copy "", "See")
-    :sentence => (copy ".", " See")
-    :prose(prose) => (". {prose.sentences}", " But see")
-    :semicolon => (copy ";", " see also")
-    :conjunction => (copy ", and", " also")
+  @words_left_on_page = Int(step.page_break % 24)
+  link = if @text.is_empty() and step.link is :semicolon | :conjunction {
+    Link.sentence
+  } else {
+    step.link
   }
 
-  @text.add(if @text.ends_with(".") { link.trim_prefix(".") } else { link })
-  if step.has_signal { @text.add(signal) }
-  var citation = written(step.cite)
-  if not step.has_signal { citation = citation.replace("id.", "Id.") }
-  for at, word in citation.words().list() {
-    breaks_page = at == Int(step.page_break % 12)
-    if breaks_page { @page += 1 }
-    @text.add(if breaks_page { "\n\u{c}{word}" } else { " {word}" })
-    if at == 0 { @citations.push((meaning, @page)) }
-  }
-
+  @write_link(link)
+  if step.has_signal { @text.add(signal(link)) }
+  @cite(step.cite, if link is :comparison(_) | :semicolon | :conjunction { :joins } else { :opens })
+  if step.has_brackets { @text.add(" [hereinafter Main Source]") }
   if step.quoting is some(case) {
-    @text.add(" (quoting {written(:full(case))})")
-    @citations.push((:case(case), @page))
+    @text.add(" (quoting")
+    @cite(:full(case), :aside)
+    @text.add(")")
   }
 
-  if step.citing is some(source) {
-    @text.add(" (citing {source.written()})")
-    @citations.push((@meaning(:other(source)), @page))
+  for at, cite in step.citing {
+    @text.add(if at == 0 { " (citing" } else { ";" })
+    @cite(cite, :aside)
+    if at == step.citing.size - 1 { @text.add(")") }
+  }
+
+  if step.history is some(history) {
+    @text.add(history.words)
+    @put("9 U.S. 100 (1999)", :full, :aside, :later_decision)
+  }
+
+  if step.overruled_by is some(case) {
+    @text.add(", overruled by")
+    @cite(:full(case), :aside)
+  }
+}
+
+table signal(link: Link) -> Str {
+  :sentence                     => " See"
+  :parenthesis                  => "See"
+  :prose(_)                     => " But see"
+  :semicolon                    => " see also"
+  :conjunction                  => " also"
+  :comparison(_) or :clauses(_) => ", e.g.,"
+}
+
+fn Model.write_link(edit self, link: Link) {
+  match link {
+    :sentence => @end_sentence()
+    :prose(prose) => {
+      @end_sentence()
+      @part_from_id(prose.sentences)
+      @text.add(" {prose.sentences}")
+    }
+    :parenthesis => {
+      @end_sentence()
+      @text.add(" (")
+      @is_in_parentheses = true
+    }
+    :comparison(first) => {
+      @end_sentence()
+      @text.add(" Compare")
+      @cite(first, :opens)
+      @text.add(", with")
+    }
+    :clauses(first) => {
+      @end_sentence()
+      @text.add(" The rule is old, see")
+      @cite(first, :opens)
+      @text.add(", yet it still holds, see")
+    }
+    :semicolon => @text.add(";")
+    :conjunction => @text.add(", and")
+  }
+}
+
+fn Model.end_sentence(edit self) {
+  if not @text.ends_with(".") { @text.add(".") }
+  if @is_in_parentheses { @text.add(")") }
+  @is_in_parentheses = false
+}
+
+fn Model.cite(edit self, cite: Cite, role: Role) {
+  var words = written(cite)
+
+  // "and id." is left out, since it's prose in "his keys, and id."
+  follows_signal = @text.bytes.last() is some('a'..='z' | ',') and not @text.ends_with("and")
+  if role != :aside and not follows_signal { words = words.replace("id.", "Id.") }
+
+  @part_from_id(words)
+  @put(words, form(cite), role, @meaning(cite, role))
+  if cite is :other(:publication(publication)) { @text.add(publication.note) }
+}
+
+// "Id. § 5" is one citation, so a writer can't begin the sentence after an Id. with a section.
+fn Model.part_from_id(edit self, next: Str) {
+  if next.starts_with("§") and @text.last_bytes(3) is "Id." | "id." { @text.add(" It is so.") }
+}
+
+fn Model.put(edit self, words: Str, form: Form, role: Role, meaning: Meaning) {
+  if role == :opens { @just_cited = [] }
+  if role == :aside {
+    @asides.push(meaning)
+  } else {
+    @just_cited.push(meaning)
+    @asides = []
+  }
+
+  for at, word in words.words().list() {
+    if @words_left_on_page == 0 {
+      @page += 1
+      @text.add("\n\u{c}")
+    } else if not @text.ends_with("(") {
+      @text.add(" ")
+    }
+
+    @words_left_on_page -= 1
+    @text.add(word)
+    if at == 0 {
+      @citations.push(Written { text: words.trim_suffix("."), page: @page, form, role, meaning })
+    }
   }
 }
 
 fn meaning_of(target: Target) -> Meaning {
   match target {
+    :case(report) if report.volume == 9 => :later_decision
     :case(report) => :case(
       Case.all.first_where(case => case.volume == report.volume) else panic("an unknown case")
     )
@@ -173,27 +318,45 @@ fn meaning_of(target: Target) -> Meaning {
   }
 }
 
+fn Model.pages(self, meaning: Meaning) -> List<Int> {
+  var pages = @citations.filter(cited => cited.meaning == meaning).map(cited => cited.page)
+  pages.dedup()
+  pages
+}
+
 test "the library agrees with a plain model" (steps: List<Step>) {
   var model = Model {}
   for step in steps { model.write(step) }
+  model.end_sentence()
+  Log.line("{model.text}")  // It's shown if the test fails.
 
-  var resolver = Resolver(samples.reporters())
-  first = resolver.push(model.text.trim_suffix(".") + ".")
-  ending = resolver.finish()
-  citations: List<Citation> = first.citations + ending.findings.citations
-  expect citations.map(citation => (meaning_of(citation.target), citation.span.start.page))
-    == model.citations
+  ending = check(model.text)
+  citations = ending.findings.citations
+  found = citations.map(citation => {
+    text = model.text[citation.span.start.offset..citation.span.end_offset]
+    Written {
+      text: text.replace("\n\u{c}", " ").trim_suffix("."),
+      page: citation.span.start.page,
+      form: citation.form,
+      role: citation.role,
+      meaning: meaning_of(citation.target),
+    }
+  })
+
+  expect found == model.citations
 
   unresolved = citations.filter(citation => citation.target is :unresolved(_))
-  expect (first.warnings + ending.findings.warnings).map(warning => warning.span)
+  expect ending.findings.warnings.map(warning => warning.span)
     == unresolved.map(citation => citation.span)
 
   var index = List<(Text?, List<Int>)>()
   for case in Case.all {
-    var pages = model.citations.filter(cited => cited.0 == :case(case)).map(cited => cited.1)
-    pages.dedup()
+    pages = model.pages(:case(case))
     if not pages.is_empty() { index.push(("{case.party} v. Orr", pages)) }
   }
 
-  expect ending.index.map(authority => (authority.name, authority.pages)) == index
+  named = ending.index.filter(authority => authority.reports[0].volume != 9)
+  later = ending.index.filter(authority => authority.reports[0].volume == 9)
+  expect named.map(authority => (authority.name, authority.pages)) == index
+  expect later.flat_map(authority => authority.pages) == model.pages(:later_decision)
 }

@@ -188,6 +188,7 @@ test "prose that resembles a statute doesn't change what an Id. means" {
     "Civil Rights Act of 1964.",
     "He drove south on U.S. 101.",
     "COUNT 2.",
+    "§ 1983, amended by Congress, gives a remedy.",
   )
   expect found("{ames}. {prose} Id.") == [ames, "Id"]
 }
