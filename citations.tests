@@ -497,3 +497,32 @@ test "an Id. in a parenthetical is ambiguous after a list there, whichever sourc
   expect last_target("{ames} (citing {list}) (quoting id.).") == :unresolved(:ambiguous_id)
   expect last_target("{ames} (citing {list}). {bell} (quoting id.).") == us(2, 200)
 }
+
+test "a case's bare name is cited together with the rest of its list" {
+  list = each(
+    "Compare Ames, with Bell.",
+    "Compare Ames, with {bell}.",
+    "Compare Ames (holding so), with {bell}.",
+    "Compare {bell}, with Ames.",
+    "Compare Ames at 101 with Bell at 201.",
+    "See Ames at 101, and Bell at 201.",
+    "See Ames and § 2703(d).",
+    "See Ames, and 42 U.S.C. § 1983.",
+    "See Ames, but see {bell}.",
+  )
+  [_, _, first, second, id] =
+    check("{ames}. {bell}. {list} Id.").findings.citations else panic("expected five citations")
+  expect [first.target, second.target].has(us(1, 100)) and second.target is not :unresolved(_)
+  expect id.target == :unresolved(:ambiguous_id)
+}
+
+test "a comparison in prose isn't a citation" {
+  prose = each(
+    "Compare Congress with the President.",
+    "Compare Congress.",
+    "She left, with Bell.",
+    "She met Ames at 5 and Bell at 6.",
+    "Ames at 5 and Bell at 6 were shy.",
+  )
+  expect check("{ames}. {prose} Id.").findings.citations.size == 2
+}

@@ -193,7 +193,7 @@ fn bare_source(passage: Passage, from: Int, label_end: Int, to: Int) -> Found {
 }
 
 // Whether a token can stand between two citations of a list, as those of ", but see, e.g.," do.
-fn is_link(word: Str) -> Bool { word == "," or is_conjunction(word) or is_signal(word) }
+pub fn is_link(word: Str) -> Bool { word == "," or is_conjunction(word) or is_signal(word) }
 
 // Whether `from..to` has a signal that isn't prose, as "Generally," and "conflicts with" are.
 fn has_signal(passage: Passage, from: Int, to: Int) -> Bool {

@@ -1,7 +1,7 @@
 // Reads what stands where a citation belongs, after "See" or in a list of citations, but has no
 // volume, page or section to know it by.
 
-import ./bare { read_code }
+import ./bare { is_link, read_code }
 import ./full { after_date }
 import ./mentions { Found }
 import ./names { short_name }
@@ -12,14 +12,26 @@ import ./vocabulary {
   is_abbreviation, is_code_abbreviation, is_code_word, is_signal, is_source_word,
 }
 
+// The number of tokens in ", but see also, e.g.,".
+const longest_link = 7
+
 // "See Brown." is a short name, and any other title is a source that isn't a case. It only looks at
 // the tokens `floor..ceiling`, which no other citation has taken.
 pub fn read_clause(passage: Passage, floor: Int, at: Int, ceiling: Int) -> Found? {
   word = passage.text(at)
   is_cross_reference = word is "Part" | "Parts" | "Point" | "Section" | "Argument"
   if not is_capitalized(word) or is_signal(word) or is_cross_reference { return none }
-  if not follows_signal(passage, at) and not continues_list(passage, floor, at) { return none }
+  is_compared = passage.text(at - 1) == "Compare"
+  if not is_compared
+      and not follows_signal(passage, at)
+      and not continues_list(passage, floor, at) {
+    return none
+  }
+
   end = try end_of_title(passage, at, ceiling)
+
+  // "Compare Congress with the President" is prose, which has no comma.
+  if is_compared and not is_before_with(passage, passage.after_parentheticals(end)) { return none }
   is_source = passage.tokens[at..end].any(token => is_source_word(token.text))
     or is_edition(passage, end)
     or read_code(passage, at, ceiling) is not none
@@ -46,7 +58,23 @@ fn follows_signal(passage: Passage, at: Int) -> Bool {
 }
 
 fn continues_list(passage: Passage, floor: Int, at: Int) -> Bool {
-  floor > 0 and passage.text(at - 1) == ";" and (at - 1 == floor or passage.text(at - 2) == ")")
+  is_compared = is_before_with(passage, at - 2) and passage.text(0) == "Compare"
+  link = if is_compared { at - 2 } else { at - 1 }
+  floor > 0
+    and (is_compared or passage.text(link) == ";")
+    and (link == floor or passage.text(link - 1) == ")")
+}
+
+fn is_before_with(passage: Passage, at: Int) -> Bool {
+  passage.text(at) == "," and passage.text(at + 1) == "with"
+}
+
+// Whether words such as ", but see" lead from here straight to another citation.
+fn links_to_citation(passage: Passage, from: Int, ceiling: Int) -> Bool {
+  var at = from
+  while at < min(ceiling, from + longest_link) and is_link(passage.text(at)) { at += 1 }
+  passage.tokens[from..at].any(token => token.kind == :word)
+    and (at == ceiling and at < passage.tokens.size or passage.text(at) == "§")
 }
 
 // Returns none if the clause turns out to be prose, or runs into another citation.
@@ -54,6 +82,11 @@ fn end_of_title(passage: Passage, from: Int, ceiling: Int) -> Int? {
   for at in from..ceiling {
     word = passage.text(at)
     if word is ";" | "(" | ")" | "." or at > from and passage.starts_sentence(at) { return at }
+    if is_before_with(passage, at) and passage.text(from - 1) == "Compare"
+        or links_to_citation(passage, at, ceiling) {
+      return at
+    }
+
     if not is_in_title(passage, at) { return none }
     if word.ends_with(".")
         and word != "v."

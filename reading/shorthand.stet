@@ -66,15 +66,22 @@ pub fn read_supra(table: Table, passage: Passage, floor: Int, at: Int) -> Found?
 pub fn read_name_and_pin(passage: Passage, floor: Int, at: Int) -> Found? {
   if passage.text(at) != "at" { return none }
   pins = try read_pins(passage, at)
-  if not ends_clause(passage, pins.end) { return none }
+  is_linked =
+    is_list_word(passage.text(pins.end + if passage.text(pins.end) == "," { 1 } else { 0 }))
+  is_last = ends_clause(passage, pins.end)
+  if not is_last and not is_linked { return none }
   name = try name_before(passage, floor, at)
-  if not starts_clause(passage, name.start)
-      or name.name.text.words().any(word => is_source_word(word)) {
-    return none
-  }
+  if name.name.text.words().any(word => is_source_word(word)) { return none }
 
+  // A list takes a signal or an earlier citation, as "See Ames at 5 and Bell at 6" has.
+  before = passage.text(name.start - 1)
+  is_listed = before is "See" | "Cf." | "Compare"
+    or is_list_word(before) and floor > 0 and name.start <= floor + 2
+  if not is_listed and not (is_last and starts_clause(passage, name.start)) { return none }
   by_name(name, pins.first, pins.end)
 }
+
+fn is_list_word(word: Str) -> Bool { word is "and" | "with" }
 
 pub fn by_name(found: FoundName, pin: Pin, to: Int) -> Found {
   citation = ShortCitation { text: found.name.text, name: found.name, volume: none, pin }
