@@ -526,3 +526,31 @@ test "a comparison in prose isn't a citation" {
   )
   expect check("{ames}. {prose} Id.").findings.citations.size == 2
 }
+
+test "parallel reports are one authority, however they're punctuated" {
+  full = each(
+    "Ames v. Orr, 1 U.S. 100, 105 n.3, 10 S. Ct. 5, 7 n.3, 20 L. Ed. 9 (1990)",
+    "Ames v. Orr, 1 U.S. 100, 105, and n. 3, 10 S. Ct. 5, 20 L. Ed. 9 (1990)",
+    "Ames v. Orr, 1 U.S. 100 at 105, 10 S. Ct. 5 at 7, 20 L. Ed. 9 at 11 (1990)",
+    "Ames v. Orr, 1 U.S. 100, 10 S. Ct. 5, 20 L. Ed. 9 (1990), at 105",
+    "Ames v. Orr (1990) 1 U.S. 100, 105 [10 S. Ct. 5, 20 L. Ed. 9]",
+  )
+  expect indexed("{full} (quoting {bell}).\u{c}Id.\u{c}Ames v. Orr, 20 L. Ed. 9.")
+    == ["Ames v. Orr, 1 U.S. 100, 10 S. Ct. 5, 20 L. Ed. 9 (1990) [1, 2, 3]", "{bell} [1]"]
+}
+
+test "reports that a semicolon or a date parts aren't parallel" {
+  full = each("Ames v. Orr, 1 U.S. 100; 10 S. Ct. 5 (1990)", "{ames}, 10 S. Ct. 5")
+  expect pages(check("{full}.")) == [[1], [1]]
+  expect last_target("{full}. Id.") == :unresolved(:ambiguous_id)
+}
+
+test "a statute or the record after a comma isn't taken for a parallel report" {
+  list = each(
+    "Ames v. Orr, 1 U.S. 100, 42 U.S.C. 1983",
+    "Ames v. Orr, 1 U.S. 100, 124 Stat. 119",
+    "Ames, 1 U.S. at 101, 124 Stat. at 120",
+    "Id. at 101, 2 R. at 12",
+  )
+  expect last_target("{ames}. {list}. Id.") == :unresolved(:ambiguous_id)
+}

@@ -4,7 +4,7 @@ import ../findings { Report }
 import ./mentions { Found, FullCitation, ShortCitation, Volume }
 import ./names { FoundName, Name, full_name, short_name }
 import ./passages { Passage, is_lower_case }
-import ./pins { number }
+import ./pins { number, skip_labeled_pins }
 import ./reporters { Reference, Table }
 import ./vocabulary { is_code_word, is_source_word }
 
@@ -15,7 +15,7 @@ pub fn read_full(table: Table, passage: Passage, floor: Int, at: Int, first: Ref
   if report_of(first) is none and not looks_like_case(passage, at, heading, first) { return none }
   (reports, end) = read_parallels(table, passage, first)
   date_end = after_date(passage, end)
-  to = date_end else end
+  to = if date_end is some(after) { skip_labeled_pins(passage, after) } else { end }
   if reports.is_empty() {
     return Found {
       from: heading.start,
@@ -26,7 +26,11 @@ pub fn read_full(table: Table, passage: Passage, floor: Int, at: Int, first: Ref
     }
   }
 
-  court_and_year = if date_end is none { heading.year } else { passage.quote(end + 1, to - 1) }
+  court_and_year = if date_end is some(after) {
+    some(passage.quote(end + 1, after - 1))
+  } else {
+    heading.year
+  }
 
   // "Terry, 392 U.S. 21" has left out its "at", and isn't a new case that begins on page 21.
   if heading.names is [name] and not name.is_caption() and court_and_year is none {
@@ -80,6 +84,10 @@ pub fn is_other_series(spelling: Str) -> Bool {
     or spelling.words().any(word => word == "Cong." or word != "Law" and is_code_word(word))
 }
 
+pub fn may_be_report(reference: Reference) -> Bool {
+  reference.is_listed or not is_other_series(reference.reporter)
+}
+
 fn report_of(reference: Reference) -> Report? {
   :first(first_page) = reference.page else return none
   if not reference.is_listed { return none }
@@ -89,6 +97,7 @@ fn report_of(reference: Reference) -> Report? {
 // Reads "347 U.S. 483, 74 S. Ct. 686". Returns the reports that are usable, and where they end.
 fn read_parallels(table: Table, passage: Passage, first: Reference) -> (List<Report>, Int) {
   var reports = List<Report>(), reporters = Set<Text>(), reference = first
+  var is_in_brackets = false
   loop {
     if report_of(reference) is some(report) { reports.push(report) }
     reporters.add(reference.reporter)
@@ -97,14 +106,21 @@ fn read_parallels(table: Table, passage: Passage, first: Reference) -> (List<Rep
     var at = reference.end
     while passage.text(at) == "," { at += 1 }
 
+    // California puts the later reports in brackets.
+    opens_brackets = passage.text(at) == "["
+    if opens_brackets { at += 1 }
+
     // No case is printed twice in one reporter, so a repeated reporter begins another citation.
     if at > reference.end
         and table.read_reference(passage, at) is some(next)
         and next.page is not :within(_)
+        and may_be_report(next)
         and not reporters.has(next.reporter) {
       reference = next
+      if opens_brackets { is_in_brackets = true }
     } else {
-      return (reports, reference.end)
+      is_closed = is_in_brackets and passage.text(reference.end) == "]"
+      return (reports, if is_closed { reference.end + 1 } else { reference.end })
     }
   }
 }

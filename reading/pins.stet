@@ -48,9 +48,16 @@ pub fn skip_pins(passage: Passage, from: Int) -> Int {
   end
 }
 
+// Returns the position after a stray "at 495", which students put after a first page or a date.
+pub fn skip_labeled_pins(passage: Passage, from: Int) -> Int {
+  label = passage.text(if passage.text(from) == "," { from + 1 } else { from })
+  if label == "at" { read_pins(passage, from)?.end else from } else { from }
+}
+
 fn after_pin(passage: Passage, from: Int) -> Int? {
   is_separated = passage.text(from) is "," | "&"
   var at = if is_separated { from + 1 } else { from }
+  if passage.text(at) == "and" and passage.text(at + 1).starts_with("n.") { at += 1 }
   word = passage.text(at)
   if (word.strip_prefix("n.") else word.strip_prefix("nn.")) is some(note) {
     if page_number(note) is not none { return at + 1 }

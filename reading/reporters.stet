@@ -1,7 +1,7 @@
 // Holds the caller's table of reporters, and reads references to their volumes.
 
 import ./passages { Passage, is_capitalized }
-import ./pins { Pin, number, page_number, read_pins, skip_pins }
+import ./pins { Pin, number, page_number, read_pins, skip_labeled_pins, skip_pins }
 import ./tokens { tokenize }
 
 // A series of volumes in which cases appear.
@@ -81,7 +81,7 @@ fn read_page(passage: Passage, from: Int) -> (Page, Int)? {
   // An early volume also has its editor's name, as in "5 U.S. (1 Cranch) 137".
   at = passage.after_parenthetical(from) else from
   if page_number(passage.text(at)) is some(page) {
-    return (:first(page), skip_pins(passage, at + 1))
+    return (:first(page), skip_pins(passage, skip_labeled_pins(passage, at + 1)))
   }
 
   if read_pins(passage, at) is some(pins) and pins.first != :section {

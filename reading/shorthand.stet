@@ -1,6 +1,6 @@
 // Reads the citations that depend on an earlier one.
 
-import ./full { is_other_series }
+import ./full { is_other_series, may_be_report }
 import ./mentions { Found, ShortCitation, Volume }
 import ./names { FoundName, short_name }
 import ./passages { Passage }
@@ -142,6 +142,7 @@ fn parallel_pins(
   while passage.text(end) == ","
       and table.read_reference(passage, end + 1) is some(next)
       and next.page is :within(_)
+      and may_be_report(next)
       and next.reporter != first_reporter {
     end = next.end
     references.push(next)
