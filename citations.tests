@@ -554,3 +554,20 @@ test "a statute or the record after a comma isn't taken for a parallel report" {
   )
   expect last_target("{ames}. {list}. Id.") == :unresolved(:ambiguous_id)
 }
+
+test "a case goes by its name in a report that was cited without it" {
+  earlier = "{ames}. It is so. 1 U.S. 100, 10 S. Ct. 5 (1990). 10 S. Ct. 50."
+  expect last_target("{earlier} Ames, 10 S. Ct. at 60.") == us(1, 100)
+  expect last_target("{earlier} Zed, 10 S. Ct. at 6.")
+    == :case(Report { volume: 10, reporter: "S. Ct.", first_page: 50 })
+}
+
+test "a case keeps its first name, whichever of its reports was cited first" {
+  expect indexed("10 S. Ct. 5. {ames}. Cole v. Orr, 1 U.S. 100, 10 S. Ct. 5.")
+    == ["Ames v. Orr, 10 S. Ct. 5, 1 U.S. 100 (1990) [1]"]
+}
+
+test "a name alone doesn't mean a later decision that only took that name" {
+  brief = "{ames}, aff'd, 3 U.S. 300. Cole v. Orr, 3 U.S. 300. Ames v. Doe, 4 U.S. 4. Ames v. Poe, 5 U.S. 5."
+  expect last_target("{brief} Ames v. Orr, supra.") == us(1, 100)
+}

@@ -6,15 +6,19 @@ import ../findings { Report }
 // Each report that has been cited in full has its case's main report.
 pub type Cases {
   pub readonly mains: Map<Report, Report>,
-  // For each main report, the lowest page on which its case begins in any reporter.
-  lowest_pages: Map<Report, Int>,
+  // Each main report has all the reports of its case.
+  members: Map<Report, List<Report>>,
 }
   claim every _, main in @mains { @mains.get(main) == main }
+  claim every report, main in @mains { @members.has(main) and @members[main].has(report) }
+  claim every main, reports in @members {
+    every report in reports { @mains.get(report) == main }
+  }
 
 pub fn Cases.new() -> Cases {
   claim result.mains.is_empty()
 
-  Cases { mains: Map(), lowest_pages: Map() }
+  Cases { mains: Map(), members: Map() }
 }
 
 // Records that these parallel reports are of one case, and returns its main report.
@@ -31,26 +35,65 @@ pub fn Cases.add(edit self, reports: [Report]) -> Report {
 
   claim every report, _ in @mains { before.has(report) or reports.has(report) }
 
-  known = reports.filter_map(report => @mains.get(report))
-  main = known.first() else reports[0]
-  var lowest = main.first_page
-  for report in reports { lowest = min(lowest, report.first_page) }
-  for other in known { lowest = min(lowest, @lowest_page(other)) }
-  @lowest_pages[main] = lowest
-  var mains = replace(edit @mains, Map())
-
-  // This visits every report, but only when two cases that were cited apart turn out to be one.
-  if known.any(other => other != main) {
-    for _, edit other in mains {
-      if known.has(other) { other = main }
+  first = reports.first_where(report => @mains.has(report)) else reports[0]
+  main = @main_or_add(first)
+  for at, report in reports {
+    invariant @mains.get(main) == main
+    invariant every done in reports[..at] { @mains.get(done) == main }
+    invariant every known, _ in @mains {
+      before.has(known) or reports.has(known) and @mains[known] == main
     }
+
+    invariant every known, its_main in before {
+      @mains.get(known)
+        == if reports[..at].any(done => before.get(done) == its_main) { main } else { its_main }
+    }
+
+    other = @main_or_add(report)
+    if other != main { @merge(other, main) }
   }
 
-  for report in reports { mains[report] = main }
-  @mains = mains
   main
 }
 
-pub fn Cases.lowest_page(self, main: Report) -> Int {
-  @lowest_pages.get(main) else panic("every main report has a lowest page")
+// Returns a report's main report. A new report begins as a case of its own.
+fn Cases.main_or_add(edit self, report: Report) -> Report {
+  claim result == ((old @mains).get(report) else report)
+  claim every other: Report {
+    @mains.get(other) == if other == report { some(result) } else { (old @mains).get(other) }
+  }
+
+  if @mains.get(report) is some(main) { return main }
+  @mains[report] = report
+  @members[report] = [report]
+  report
+}
+
+// Moves every report of one case into another. Each is given by its main report.
+fn Cases.merge(edit self, from: Report, into: Report) {
+  proved require from != into and @mains.get(from) == from and @mains.get(into) == into
+  claim every report: Report {
+    @mains.get(report)
+      == if (old @mains).get(report) == from { some(into) } else { (old @mains).get(report) }
+  }
+
+  moved = @members.swap_remove(from) else panic("every main report has its members")
+  assign(edit @mains, moved, into)
+  @members[into].append(moved)
+}
+
+fn assign(edit mains: Map<Report, Report>, reports: [Report], main: Report) {
+  claim every report: Report {
+    mains.get(report) == if reports.has(report) { some(main) } else { (old mains).get(report) }
+  }
+
+  for report in reports { mains[report] = main }
+}
+
+// Returns every report of the case that has this one.
+pub fn Cases.reports_of(self, report: Report) -> [Report] {
+  proved require @mains.has(report)
+  claim every other: Report { result.has(other) == (@mains.get(other) == @mains[report]) }
+
+  @members[@mains[report]]
 }

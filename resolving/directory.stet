@@ -4,8 +4,16 @@ import ../findings { Report }
 import ../reading/mentions { FullCitation, OtherSource, ShortCitation, Volume }
 import ../reading/names { Name }
 import ../reading/pins { Pin }
+import ./cases { Cases }
 
-pub data Listing { names: List<Name> = [], court_and_year: Text? = none }
+pub data Listing {
+  names: List<Name> = [],
+  // The same, without a name that a later decision only took from the case that it follows.
+  own_names: List<Name> = [],
+  court_and_year: Text? = none,
+  // The number of the full citation that first gave it a name such as "A v. B".
+  captioned_by: Int? = none,
+}
 
 pub type Directory {
   pub readonly listings: Map<Report, Listing>,
@@ -14,6 +22,7 @@ pub type Directory {
   by_word: Map<Text, Set<Report>>,
   // The words that name the authors of other sources.
   authors: Set<Text>,
+  full_citations: Int = 0,
 }
   claim every volume, reports in @by_volume {
     every report in reports { @listings.has(report) and is_in(report, volume) }
@@ -35,13 +44,14 @@ pub fn Directory.new() -> Directory {
 pub fn Directory.add(edit self, citation: FullCitation) {
   claim every report, _ in @listings { (old @listings).has(report) or citation.reports.has(report) }
 
+  @full_citations += 1
   for report in citation.reports { @add_report(report, citation) }
 }
 
 fn Directory.add_report(edit self, report: Report, citation: FullCitation) {
   claim every listed, _ in @listings { (old @listings).has(listed) or listed == report }
 
-  @listings.get_or_insert(report, Listing {}).update(citation)
+  @listings.get_or_insert(report, Listing {}).update(citation, @full_citations)
   @by_volume.get_or_insert(Volume { number: report.volume, reporter: report.reporter }, Set())
     .add(report)
   for word in citation.names.flat_map(name => name.parties.flat_map(party => party)) {
@@ -49,9 +59,14 @@ fn Directory.add_report(edit self, report: Report, citation: FullCitation) {
   }
 }
 
-fn Listing.update(edit self, citation: FullCitation) {
+fn Listing.update(edit self, citation: FullCitation, number: Int) {
   if citation.title is some(title) { @names.push_unique(title) }
-  for name in citation.names { @names.push_unique(name) }
+  for name in citation.names {
+    @names.push_unique(name)
+    @own_names.push_unique(name)
+  }
+
+  if @captioned_by is none and @names.any(name => name.is_caption()) { @captioned_by = number }
   if @court_and_year is none { @court_and_year = citation.court_and_year }
 }
 
@@ -76,7 +91,8 @@ pub fn Directory.renamed(self, citation: FullCitation) -> Report? {
 }
 
 // Returns the reports that a short citation could mean.
-pub fn Directory.matching(self, short: ShortCitation) -> List<Report> {
+pub fn Directory.matching(self, short: ShortCitation, cases: Cases) -> List<Report> {
+  proved require every report, _ in @listings { cases.mains.has(report) }
   claim every report in result { @listings.has(report) }
 
   // The name never overrules the volume.
@@ -85,12 +101,27 @@ pub fn Directory.matching(self, short: ShortCitation) -> List<Report> {
   }
 
   volume = short.volume else return @named(short.name)
-  in_volume = (@by_volume.get(volume) else return []).keys()
+  in_volume = @in_volume(volume)
   name = short.name else return nearest(in_volume, short.pin)
-  named = in_volume.filter(report => @listings[report].names.any(full => name.resembles(full)))
+
+  // A case goes by the names of all its reports.
+  named = in_volume.filter(report => {
+    cases.reports_of(report).any(other => @names(other).any(full => name.resembles(full)))
+  })
+
   if not named.is_empty() { return nearest(named, short.pin) }
-  nearest(in_volume.filter(report => @listings[report].names.is_empty()), short.pin)
+  nameless =
+    in_volume.filter(report => cases.reports_of(report).all(other => @names(other).is_empty()))
+  nearest(nameless, short.pin)
 }
+
+fn Directory.in_volume(self, volume: Volume) -> List<Report> {
+  claim every report in result { @listings.has(report) and is_in(report, volume) }
+
+  (@by_volume.get(volume) else return []).keys()
+}
+
+fn Directory.names(self, report: Report) -> [Name] { @listings[report].names }
 
 pub fn Directory.named(self, short_name: Name?) -> List<Report> {
   claim every report in result { @listings.has(report) }
@@ -101,7 +132,7 @@ pub fn Directory.named(self, short_name: Name?) -> List<Report> {
   words = name.parties.flat_map(party => party)
   word = words.min_by(candidate => @by_word.get(candidate)?.size else 0) else return []
   reports = (@by_word.get(word) else return []).keys()
-  reports.filter(report => @listings[report].names.any(full => name.is_part_of(full)))
+  reports.filter(report => @listings[report].own_names.any(full => name.is_part_of(full)))
 }
 
 // Of the cases in one volume, a page belongs to the last that begins at or before it.
@@ -119,7 +150,9 @@ fn nearest(reports: [Report], pin: Pin) -> List<Report> {
 pub fn Directory.describe(self, reports: [Report]) -> (Text?, Text?) {
   listings =
     reports.map(report => @listings.get(report) else panic("every report of a case is listed"))
-  names = listings.flat_map(listing => listing.names)
+  names = listings
+    .sorted_by(listing => listing.captioned_by else Int.max_value())
+    .flat_map(listing => listing.names)
   title = names.first_where(name => name.is_caption()) else names.first()
   (title?.text, listings.filter_map(listing => listing.court_and_year).first())
 }

@@ -148,7 +148,7 @@ fn Ledger.record(edit self, mention: Mention) -> Citation {
 fn Ledger.meaning_of_short(self, short: ShortCitation) -> Target {
   claim if result is :case(report) { @cases.mains.get(report) == report }
 
-  mains = @directory.matching(short).map(report => @cases.mains[report])
+  mains = @directory.matching(short, @cases).map(report => @cases.mains[report])
   first = mains.first() else {
     if @directory.names_author(short) { return :other_source(short.text) }
     namesake =
@@ -165,17 +165,23 @@ fn Ledger.meaning_of_short(self, short: ShortCitation) -> Target {
 
 fn Ledger.meaning_of_id(self, role: Role) -> Target {
   // In "A (citing B; id.)", it could be A or B.
-  if role == :aside { @aside_antecedent.meaning() } else { @antecedent.meaning() }
+  if role == :aside and @aside_antecedent == :several {
+    :unresolved(:ambiguous_id)
+  } else {
+    @antecedent.meaning()
+  }
 }
 
 // An Id. doesn't say which of its case's reporters its page is in.
 fn Ledger.pin_problem(self, cited: Cited, main: Report) -> Problem? {
+  proved require @cases.mains.has(main)
+
   is_outside = match cited {
     :id(:section) | :short(ShortCitation { pin: :section, .. }) => true
     :id(:page(page)) | :short(ShortCitation { pin: :page(page), volume: none, .. }) =>
-      page < @cases.lowest_page(main)
+      @cases.reports_of(main).all(report => page < report.first_page)
     :short(short) => short.pin is :page(page)
-      and @directory.matching(short).all(report => page < report.first_page)
+      and @directory.matching(short, @cases).all(report => page < report.first_page)
     else => false
   }
 
