@@ -4,10 +4,14 @@ pub module
 
 import ./findings
 import ./places
+import ./reading/mentions { Mention }
 import ./reading/reader { Reader }
 import ./reading/reporters { Table }
 import ./resolving/index { is_index_of }
-import ./resolving/ledger { Ledger, flags_unresolved, follows_id_rule, resolves_backward }
+import ./resolving/ledger {
+  Ledger, flags_unresolved, follows_id_rule, keeps_mentions, resolves_backward,
+}
+import ./resolving/parallels { full_citations, has_entry_per_case, indexes_full_citations }
 
 pub type Authority = findings.Authority
 pub type Citation = findings.Citation
@@ -39,6 +43,7 @@ export fn Resolver.new(table: [Reporter]) -> Resolver fails TableError {
 export fn Resolver.push(edit self, text: Str) -> Findings {
   claim @returned() == (old self).returned() + result.citations
   claim resolves_backward(@returned()) and follows_id_rule(@returned())
+  claim keeps_mentions(@returned(), @mentions())
   claim flags_unresolved(result)
 
   @ledger.record_all(@reader.push(text))
@@ -52,9 +57,24 @@ export fn Resolver.finish(take self) -> Ending {
   claim resolves_backward(citations) and follows_id_rule(citations)
   claim flags_unresolved(result.findings)
 
+  @end()
+}
+
+// This is all of `finish`, whose own claims can't see the mentions in the last sentence.
+fn Resolver.end(edit self) -> Ending {
+  claim @returned() == (old self).returned() + result.findings.citations
+  claim flags_unresolved(result.findings)
+  claim is_index_of(result.index, @returned())
+  claim has_entry_per_case(result.index, full_citations(@mentions()))
+  claim indexes_full_citations(result.index, @mentions(), @returned())
+  claim keeps_mentions(@returned(), @mentions())
+
   last = @ledger.record_all(@reader.finish())
   Ending { findings: last, index: @ledger.index() }
 }
 
 // Every citation that `push` has returned so far.
 pub spec fn Resolver.returned(self) -> [Citation] { @ledger.citations }
+
+// What the reader made of each of those.
+spec fn Resolver.mentions(self) -> [Mention] { @ledger.mentions }

@@ -2,6 +2,8 @@
 // report, which stands for all of them.
 
 import ../findings { Report }
+import ../reading/mentions { FullCitation }
+import ./parallels { are_one_case, is_joined_by }
 
 // Each report that has been cited in full has its case's main report.
 pub type Cases {
@@ -15,14 +17,62 @@ pub type Cases {
     every report in reports { @mains.get(report) == main }
   }
 
+pub spec fn Cases.joins(self, first: Report, second: Report) -> Bool {
+  @mains.has(first) and @mains.get(first) == @mains.get(second)
+}
+
+// Whether it joins just the reports that these citations do.
+pub spec fn Cases.summarizes(self, fulls: [FullCitation]) -> Bool {
+  every first: Report, second: Report {
+    are_one_case(fulls, first, second) == @joins(first, second)
+  }
+}
+
 pub fn Cases.new() -> Cases {
   claim result.mains.is_empty()
 
   Cases { mains: Map(), members: Map() }
 }
 
+// Adds the full citation that comes after `earlier`, and returns its main report.
+pub fn Cases.add_citation(
+  edit self,
+  full: FullCitation,
+  earlier: ProofOnly<List<FullCitation>>,
+) -> Report {
+  proved require @summarizes(earlier)
+  claim @summarizes(earlier + [full])
+  claim every report in full.reports { @mains.get(report) == result }
+  claim every first: Report, second: Report {
+    if (old self).joins(first, second) { @joins(first, second) }
+  }
+
+  claim every report, _ in old @mains { @mains.has(report) }
+  claim every report, main in @mains { main == result or (old @mains).get(report) == main }
+
+  spec before = self
+  main = @add(full.reports)
+  prove every other: Report {
+    (@mains.get(other) == main) == is_joined_by(full, earlier, other)
+  } by {
+    prove is_joined_by(full, earlier, other)
+      == any report in full.reports { report == other or before.joins(report, other) }
+  }
+
+  prove every other: Report {
+    @mains.get(other) == main or @mains.get(other) == before.mains.get(other)
+  }
+
+  prove every first: Report, second: Report {
+    @joins(first, second)
+      == (before.joins(first, second) or @mains.get(first) == main and @mains.get(second) == main)
+  }
+
+  main
+}
+
 // Records that these parallel reports are of one case, and returns its main report.
-pub fn Cases.add(edit self, reports: [Report]) -> Report {
+fn Cases.add(edit self, reports: [Report]) -> Report {
   require not reports.is_empty()
   spec before = old @mains
 
@@ -34,6 +84,7 @@ pub fn Cases.add(edit self, reports: [Report]) -> Report {
   }
 
   claim every report, _ in @mains { before.has(report) or reports.has(report) }
+  claim any report in reports { result == (before.get(report) else report) }
 
   first = reports.first_where(report => @mains.has(report)) else reports[0]
   main = @main_or_add(first)

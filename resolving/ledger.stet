@@ -6,15 +6,21 @@ import ./antecedent { Antecedent, are_several, just_cited }
 import ./cases { Cases }
 import ./directory { Directory }
 import ./index { authorities, is_index_of }
+import ./parallels { full_citations, has_entry_per_case, indexes_full_citations }
 
 pub type Ledger {
   pub readonly citations: List<Citation>,
+  // What the reader made of each citation.
+  pub readonly mentions: ProofOnly<List<Mention>> = proof_only([]),
   cases: Cases,
   directory: Directory,
   antecedent: Antecedent,
   // The same for an Id. in a parenthetical, which could also mean what an earlier one has cited.
   aside_antecedent: Antecedent = :nothing,
 }
+  claim keeps_mentions(@citations, @mentions)
+  claim @cases.summarizes(full_citations(@mentions))
+  claim joins_parallels(@cases, @citations, @mentions)
   claim resolves_backward(@citations)
   claim follows_id_rule(@citations)
   claim every citation in @citations {
@@ -26,6 +32,32 @@ pub type Ledger {
   claim if @antecedent is :one(:case(report)) {
     @cases.mains.has(report) and is_cited_in_full(@citations, report)
   }
+
+// No mention is dropped or moved, and each keeps the form and the role that it was read with.
+pub spec fn keeps_mentions(citations: [Citation], mentions: [Mention]) -> Bool {
+  citations.size == mentions.size
+    and every at in 0..mentions.size { is_made_from(citations[at], mentions[at]) }
+}
+
+spec fn is_made_from(citation: Citation, mention: Mention) -> Bool {
+  citation.span == mention.span and citation.role == mention.role and match mention.cited {
+    :full(_) => citation.form == :full and citation.target is :case(_)
+    :short(_) => citation.form == :short
+    :id(_) => citation.form == :id
+    :other(source) => citation.form == :other and citation.target == :other_source(source.label)
+    :defective_full(problem) => citation.form == :full and citation.target == :unresolved(problem)
+    :defective_short(problem) => citation.form == :short and citation.target == :unresolved(problem)
+  }
+}
+
+spec fn joins_parallels(cases: Cases, citations: [Citation], mentions: [Mention]) -> Bool {
+  citations.size == mentions.size and every at in 0..mentions.size {
+    if mentions[at].cited is :full(full) {
+      citations[at].target is :case(main)
+        and every report in full.reports { cases.joins(main, report) }
+    }
+  }
+}
 
 spec fn is_cited_in_full(citations: [Citation], report: Report) -> Bool {
   any citation in citations { citation.form == :full and citation.target == :case(report) }
@@ -79,6 +111,7 @@ pub fn Ledger.new() -> Ledger {
 
 pub fn Ledger.record_all(edit self, mentions: [Mention]) -> Findings {
   claim @citations == old @citations + result.citations
+  claim @mentions == old @mentions + mentions
   claim flags_unresolved(result)
 
   // No mention is dropped or moved.
@@ -111,18 +144,21 @@ pub fn Ledger.record_all(edit self, mentions: [Mention]) -> Findings {
 
 pub fn Ledger.index(self) -> List<Authority> {
   claim is_index_of(result, @citations)
+  claim has_entry_per_case(result, full_citations(@mentions))
+  claim indexes_full_citations(result, @mentions, @citations)
 
   authorities(@cases, @directory, @citations)
 }
 
 fn Ledger.record(edit self, mention: Mention) -> Citation {
   claim @citations == old @citations + [result]
+  claim @mentions == old @mentions + [mention]
   claim result.span == mention.span and result.role == mention.role
 
   target: Target = match mention.cited {
     :full(full) => {
       @directory.add(full)
-      :case(@cases.add(full.reports))
+      :case(@cases.add_citation(full, proof_only(full_citations(@mentions))))
     }
     :short(short) => @meaning_of_short(short)
     :id(_) => @meaning_of_id(mention.role)
@@ -142,6 +178,7 @@ fn Ledger.record(edit self, mention: Mention) -> Citation {
   }
 
   @citations.push(citation)
+  @mentions = proof_only(@mentions + [mention])
   citation
 }
 

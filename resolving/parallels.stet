@@ -1,0 +1,53 @@
+// Says, for the claims, which reports are of one case. It goes by the brief's full citations alone.
+
+import ../findings { Authority, Citation, Report }
+import ../reading/mentions { FullCitation, Mention }
+
+pub spec fn full_citations(mentions: [Mention]) -> [FullCitation] {
+  last = mentions.last() else return []
+  earlier = full_citations(mentions[..mentions.size - 1])
+  if last.cited is :full(full) { earlier + [full] } else { earlier }
+}
+
+// Whether a chain of parallel citations joins two reports. A report is joined to itself once it has
+// been cited.
+pub spec fn are_one_case(fulls: [FullCitation], first: Report, second: Report) -> Bool {
+  decreases (fulls.size, 0)
+
+  last = fulls.last() else return false
+  earlier = fulls[..fulls.size - 1]
+  are_one_case(earlier, first, second)
+    or is_joined_by(last, earlier, first) and is_joined_by(last, earlier, second)
+}
+
+// Whether a citation gives this report, or one that's already known to be of the same case.
+pub spec fn is_joined_by(full: FullCitation, earlier: [FullCitation], report: Report) -> Bool {
+  decreases (earlier.size, 1)
+
+  any cited in full.reports { cited == report or are_one_case(earlier, cited, report) }
+}
+
+// No case is split over two entries, and no entry has two cases.
+pub spec fn has_entry_per_case(index: [Authority], fulls: [FullCitation]) -> Bool {
+  every first: Report, second: Report {
+    are_one_case(fulls, first, second) == any authority in index {
+      authority.reports.has(first) and authority.reports.has(second)
+    }
+  }
+}
+
+// Each full citation resolves, to an entry that has all of its reports.
+pub spec fn indexes_full_citations(
+  index: [Authority],
+  mentions: [Mention],
+  citations: [Citation],
+) -> Bool {
+  mentions.size == citations.size and every at in 0..mentions.size {
+    if mentions[at].cited is :full(full) {
+      citations[at].target is :case(main) and any authority in index {
+        authority.reports.has(main)
+          and every report in full.reports { authority.reports.has(report) }
+      }
+    }
+  }
+}
