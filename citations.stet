@@ -7,6 +7,7 @@ import ./places
 import ./reading/mentions { Mention }
 import ./reading/reader { Reader }
 import ./reading/reporters { Table }
+import ./resolving/fitting { follows_short_rule }
 import ./resolving/index { is_index_of }
 import ./resolving/ledger {
   Ledger, flags_unresolved, follows_id_rule, keeps_mentions, resolves_backward,
@@ -44,6 +45,7 @@ export fn Resolver.push(edit self, text: Str) -> Findings {
   claim @returned() == (old self).returned() + result.citations
   claim resolves_backward(@returned()) and follows_id_rule(@returned())
   claim keeps_mentions(@returned(), @mentions())
+  claim follows_short_rule(@returned(), @mentions())
   claim flags_unresolved(result)
 
   @ledger.record_all(@reader.push(text))
@@ -68,6 +70,7 @@ fn Resolver.end(edit self) -> Ending {
   claim has_entry_per_case(result.index, full_citations(@mentions()))
   claim indexes_full_citations(result.index, @mentions(), @returned())
   claim keeps_mentions(@returned(), @mentions())
+  claim follows_short_rule(@returned(), @mentions())
 
   last = @ledger.record_all(@reader.finish())
   Ending { findings: last, index: @ledger.index() }

@@ -19,14 +19,49 @@ pub fn Name.is_caption(self) -> Bool {
   @parties.size == 2 or @text.starts_with("In re ") or @text.starts_with("Ex parte ")
 }
 
+pub spec fn Name.has_word(self, word: Text) -> Bool {
+  any party in @parties { party.has(word) }
+}
+
+pub spec fn Name.has_words(self) -> Bool {
+  any party in @parties { party.size > 0 }
+}
+
 // Whether each party of this name appears, word for word, within a party of the other.
+pub spec fn Name.appears_in(self, other: Name) -> Bool {
+  every part in @parties {
+    any party in other.parties { is_run_of(part, party) }
+  }
+}
+
+spec fn is_run_of(run: [Text], party: [Text]) -> Bool {
+  any end in run.size..party.size + 1 { party[end - run.size..end] == run }
+}
+
+// Whether it appears in the other, or each of its parties shares a telling word with the other.
+pub spec fn Name.is_like(self, other: Name) -> Bool {
+  @appears_in(other) or every part in @parties {
+    any word in part { is_telling(word) and other.has_word(word) }
+  }
+}
+
+pub fn Name.words(self) -> List<Text> {
+  claim every word: Text { result.has(word) == @has_word(word) }
+  claim result.is_empty() == not @has_words()
+
+  @parties.flat_map(party => party)
+}
+
 pub fn Name.is_part_of(self, other: Name) -> Bool {
+  claim result == @appears_in(other)
+
   @parties.all(part => other.parties.any(party => has_run(party, part)))
 }
 
-// Whether each party of this name shares a telling word with the other. That allows for
-// abbreviations and nicknames, and is enough where the volume matches too.
+// This allows for abbreviations and nicknames, and is enough where the volume matches too.
 pub fn Name.resembles(self, other: Name) -> Bool {
+  claim result == @is_like(other)
+
   @is_part_of(other)
     or @parties.all(
       part => part.any(word => is_telling(word) and other.parties.any(party => party.has(word)))
@@ -38,11 +73,18 @@ fn is_telling(word: Str) -> Bool {
 }
 
 fn has_run(party: [Text], run: [Text]) -> Bool {
+  claim result == is_run_of(run, party)
+
   for end in run.size..=party.size {
     if party[end - run.size..end] == run { return true }
   }
 
   false
+}
+
+// So a search for a name only has to try the names that have any one of its words.
+pub proof fn has_words_of_part(part: Name, whole: Name, word: Text) {
+  claim if part.appears_in(whole) and part.has_word(word) { whole.has_word(word) }
 }
 
 // Reads the name in a full citation, which lies within `floor..end`.

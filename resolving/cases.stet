@@ -3,7 +3,7 @@
 
 import ../findings { Report }
 import ../reading/mentions { FullCitation }
-import ./parallels { are_one_case, is_joined_by }
+import ./parallels { Earlier, are_one_case, is_joined_by }
 
 // Each report that has been cited in full has its case's main report.
 pub type Cases {
@@ -35,11 +35,7 @@ pub fn Cases.new() -> Cases {
 }
 
 // Adds the full citation that comes after `earlier`, and returns its main report.
-pub fn Cases.add_citation(
-  edit self,
-  full: FullCitation,
-  earlier: ProofOnly<List<FullCitation>>,
-) -> Report {
+pub fn Cases.add_citation(edit self, full: FullCitation, earlier: Earlier) -> Report {
   proved require @summarizes(earlier)
   claim @summarizes(earlier + [full])
   claim every report in full.reports { @mains.get(report) == result }

@@ -2,9 +2,13 @@
 
 import ../findings { Report }
 import ../reading/mentions { FullCitation, OtherSource, ShortCitation, Volume }
-import ../reading/names { Name }
-import ../reading/pins { Pin }
+import ../reading/names { Name, has_words_of_part }
 import ./cases { Cases }
+import ./fitting {
+  could_mean, fits, has_name_like, is_cited, is_cited_as, is_cited_in, is_in, is_nameless,
+  was_given, was_written,
+}
+import ./parallels { Earlier }
 
 pub data Listing {
   names: List<Name> = [],
@@ -30,9 +34,45 @@ pub type Directory {
   claim every _, reports in @by_word {
     every report in reports { @listings.has(report) }
   }
+  claim every report, _ in @listings {
+    @by_volume.has(volume_of(report)) and @by_volume[volume_of(report)].has(report)
+  }
+  claim every report: Report, name: Name, word: Text {
+    if @has_own_name(report, name) and name.has_word(word) { is_filed(@by_word, word, report) }
+  }
 
-pub spec fn is_in(report: Report, volume: Volume) -> Bool {
-  report.volume == volume.number and report.reporter == volume.reporter
+spec fn is_filed(by_word: Map<Text, Set<Report>>, word: Text, report: Report) -> Bool {
+  by_word.has(word) and by_word[word].has(report)
+}
+
+spec fn Directory.has_name(self, report: Report, name: Name) -> Bool {
+  @listings.has(report) and @listings[report].names.has(name)
+}
+
+spec fn Directory.has_own_name(self, report: Report, name: Name) -> Bool {
+  @listings.has(report) and @listings[report].own_names.has(name)
+}
+
+// Whether it has just the reports and the names that these citations gave.
+pub spec fn Directory.summarizes(self, earlier: [FullCitation]) -> Bool {
+  (every report: Report { @listings.has(report) == is_cited(report, earlier) })
+    and (every report: Report, name: Name {
+      @has_name(report, name) == was_given(report, name, earlier)
+    })
+    and every report: Report, name: Name {
+      @has_own_name(report, name) == was_written(report, name, earlier)
+    }
+}
+
+// Whether it and `cases` are both up to date with these citations.
+pub spec fn Directory.is_current(self, cases: Cases, earlier: [FullCitation]) -> Bool {
+  @summarizes(earlier)
+    and cases.summarizes(earlier)
+    and every report: Report { @listings.has(report) == cases.mains.has(report) }
+}
+
+fn volume_of(report: Report) -> Volume {
+  Volume { number: report.volume, reporter: report.reporter }
 }
 
 pub fn Directory.new() -> Directory {
@@ -41,25 +81,88 @@ pub fn Directory.new() -> Directory {
   Directory { listings: Map(), by_volume: Map(), by_word: Map(), authors: Set() }
 }
 
-pub fn Directory.add(edit self, citation: FullCitation) {
-  claim every report, _ in @listings { (old @listings).has(report) or citation.reports.has(report) }
+pub fn Directory.add(edit self, citation: FullCitation, earlier: Earlier) {
+  proved require @summarizes(earlier)
+  claim @summarizes(earlier + [citation])
+  claim every report: Report {
+    @listings.has(report) == ((old @listings).has(report) or citation.reports.has(report))
+  }
 
   @full_citations += 1
-  for report in citation.reports { @add_report(report, citation) }
-}
+  for at, report in citation.reports {
+    invariant @has_added(old self, citation.reports[..at], citation)
 
-fn Directory.add_report(edit self, report: Report, citation: FullCitation) {
-  claim every listed, _ in @listings { (old @listings).has(listed) or listed == report }
-
-  @listings.get_or_insert(report, Listing {}).update(citation, @full_citations)
-  @by_volume.get_or_insert(Volume { number: report.volume, reporter: report.reporter }, Set())
-    .add(report)
-  for word in citation.names.flat_map(name => name.parties.flat_map(party => party)) {
-    @by_word.get_or_insert(word, Set()).add(report)
+    @add_report(report, citation)
   }
 }
 
+// Whether it's as it was `before`, apart from these reports and the names that a citation gives
+// them.
+spec fn Directory.has_added(
+  self,
+  before: Directory,
+  reports: [Report],
+  citation: FullCitation,
+) -> Bool {
+  (every report: Report {
+    @listings.has(report) == (before.listings.has(report) or reports.has(report))
+  })
+    and (every report: Report, name: Name {
+      @has_name(report, name)
+        == (before.has_name(report, name)
+          or reports.has(report) and (citation.title == name or citation.names.has(name)))
+    })
+    and every report: Report, name: Name {
+      @has_own_name(report, name)
+        == (before.has_own_name(report, name) or reports.has(report) and citation.names.has(name))
+    }
+}
+
+fn Directory.add_report(edit self, report: Report, citation: FullCitation) {
+  claim @has_added(old self, [report], citation)
+
+  @listings.get_or_insert(report, Listing {}).update(citation, @full_citations)
+  @by_volume.get_or_insert(volume_of(report), Set()).add(report)
+  file_by_words(edit @by_word, citation.names, report)
+}
+
+fn file_by_words(edit by_word: Map<Text, Set<Report>>, names: [Name], report: Report) {
+  claim every word: Text, other: Report {
+    is_filed(by_word, word, other)
+      == (is_filed(old by_word, word, other)
+        or other == report and any name in names { name.has_word(word) })
+  }
+
+  for at, name in names {
+    invariant every word: Text, other: Report {
+      is_filed(by_word, word, other)
+        == (is_filed(old by_word, word, other)
+          or other == report and any done in names[..at] { done.has_word(word) })
+    }
+
+    file_under(edit by_word, name.words(), report)
+  }
+}
+
+fn file_under(edit by_word: Map<Text, Set<Report>>, words: [Text], report: Report) {
+  claim every word: Text, other: Report {
+    is_filed(by_word, word, other)
+      == (is_filed(old by_word, word, other) or other == report and words.has(word))
+  }
+
+  for word in words { by_word.get_or_insert(word, Set()).add(report) }
+}
+
 fn Listing.update(edit self, citation: FullCitation, number: Int) {
+  claim every name: Name {
+    @names.has(name)
+      == ((old @names).has(name) or citation.title == name or citation.names.has(name))
+  }
+
+  claim every name: Name {
+    @own_names.has(name) == ((old @own_names).has(name) or citation.names.has(name))
+  }
+
   if citation.title is some(title) { @names.push_unique(title) }
   for name in citation.names {
     @names.push_unique(name)
@@ -91,8 +194,14 @@ pub fn Directory.renamed(self, citation: FullCitation) -> Report? {
 }
 
 // Returns the reports that a short citation could mean.
-pub fn Directory.matching(self, short: ShortCitation, cases: Cases) -> List<Report> {
-  proved require every report, _ in @listings { cases.mains.has(report) }
+pub fn Directory.matching(
+  self,
+  short: ShortCitation,
+  cases: Cases,
+  earlier: Earlier,
+) -> List<Report> {
+  proved require @is_current(cases, earlier)
+  claim every report: Report { result.has(report) == could_mean(short, report, earlier) }
   claim every report in result { @listings.has(report) }
 
   // The name never overrules the volume.
@@ -100,46 +209,110 @@ pub fn Directory.matching(self, short: ShortCitation, cases: Cases) -> List<Repo
     every report in result { is_in(report, volume) }
   }
 
-  volume = short.volume else return @named(short.name)
-  in_volume = @in_volume(volume)
-  name = short.name else return nearest(in_volume, short.pin)
+  // Its page only chooses among the reports that fit, and never rules them all out.
+  claim if result.is_empty() {
+    every report: Report { not fits(short, report, earlier) }
+  }
 
-  // A case goes by the names of all its reports.
-  named = in_volume.filter(report => {
-    cases.reports_of(report).any(other => @names(other).any(full => name.resembles(full)))
-  })
-
-  if not named.is_empty() { return nearest(named, short.pin) }
-  nameless =
-    in_volume.filter(report => cases.reports_of(report).all(other => @names(other).is_empty()))
-  nearest(nameless, short.pin)
+  reports = @fitting(short, cases, earlier)
+  if short.volume is not none and short.pin is :page(page) {
+    nearest(reports, page)
+  } else {
+    reports
+  }
 }
 
-fn Directory.in_volume(self, volume: Volume) -> List<Report> {
-  claim every report in result { @listings.has(report) and is_in(report, volume) }
+fn Directory.fitting(self, short: ShortCitation, cases: Cases, earlier: Earlier) -> List<Report> {
+  proved require @is_current(cases, earlier)
+  claim every report: Report { result.has(report) == fits(short, report, earlier) }
+
+  volume = short.volume else return @named(short.name, earlier)
+  in_volume = @in_volume(volume, earlier)
+  name = short.name else return in_volume
+  var named = List<Report>(), nameless = List<Report>()
+  for at, report in in_volume {
+    invariant every other: Report {
+      named.has(other) == (in_volume[..at].has(other) and has_name_like(other, name, earlier))
+    }
+
+    invariant every other: Report {
+      nameless.has(other) == (in_volume[..at].has(other) and is_nameless(other, earlier))
+    }
+
+    if @resembles(report, name, cases, earlier) { named.push(report) }
+    if @lacks_name(report, cases, earlier) { nameless.push(report) }
+  }
+
+  if named.is_empty() { return nameless }
+  prove is_cited_in(named[0], volume, earlier) and has_name_like(named[0], name, earlier)
+  named
+}
+
+fn Directory.in_volume(self, volume: Volume, earlier: Earlier) -> List<Report> {
+  proved require @summarizes(earlier)
+  claim every report: Report { result.has(report) == is_cited_in(report, volume, earlier) }
 
   (@by_volume.get(volume) else return []).keys()
 }
 
-fn Directory.names(self, report: Report) -> [Name] { @listings[report].names }
+// A case goes by the names of all its reports.
+fn Directory.resembles(self, report: Report, name: Name, cases: Cases, earlier: Earlier) -> Bool {
+  proved require @is_current(cases, earlier) and @listings.has(report)
+  claim result == has_name_like(report, name, earlier)
 
-pub fn Directory.named(self, short_name: Name?) -> List<Report> {
+  cases.reports_of(report).any(other => @listings[other].names.any(full => name.resembles(full)))
+}
+
+fn Directory.lacks_name(self, report: Report, cases: Cases, earlier: Earlier) -> Bool {
+  proved require @is_current(cases, earlier) and @listings.has(report)
+  claim result == is_nameless(report, earlier)
+
+  prove every other, listing in @listings {
+    if not listing.names.is_empty() {
+      @has_name(other, listing.names[0]) and was_given(other, listing.names[0], earlier)
+    }
+  }
+
+  cases.reports_of(report).all(other => @listings[other].names.is_empty())
+}
+
+pub fn Directory.named(self, short_name: Name?, earlier: Earlier) -> List<Report> {
+  proved require @summarizes(earlier)
   claim every report in result { @listings.has(report) }
+  claim every report: Report {
+    result.has(report) == (short_name is some(name) and is_cited_as(report, name, earlier))
+  }
 
   name = short_name else return []
 
   // A match has every word, so only the reports with the rarest need to be tried.
-  words = name.parties.flat_map(party => party)
+  words = name.words()
   word = words.min_by(candidate => @by_word.get(candidate)?.size else 0) else return []
+  prove every full: Name {
+    if name.appears_in(full) { full.has_word(word) }
+  } by {
+    has_words_of_part(name, full, word)
+  }
+
+  prove every report: Report {
+    if is_cited_as(report, name, earlier) { is_filed(@by_word, word, report) }
+  }
+
   reports = (@by_word.get(word) else return []).keys()
-  reports.filter(report => @listings[report].own_names.any(full => name.is_part_of(full)))
+  reports.filter(report => @is_named(report, name, earlier))
+}
+
+fn Directory.is_named(self, report: Report, name: Name, earlier: Earlier) -> Bool {
+  proved require @summarizes(earlier) and @listings.has(report) and name.has_words()
+  claim result == is_cited_as(report, name, earlier)
+
+  @listings[report].own_names.any(full => name.is_part_of(full))
 }
 
 // Of the cases in one volume, a page belongs to the last that begins at or before it.
-fn nearest(reports: [Report], pin: Pin) -> List<Report> {
+fn nearest(take reports: List<Report>, page: Int) -> List<Report> {
   claim every report in result { reports.has(report) }
 
-  :page(page) = pin else return reports
   best = reports.filter(report => report.first_page <= page).max_by(report => report.first_page)
     else return reports
   [best]

@@ -5,8 +5,9 @@ import ../reading/mentions { Cited, Mention, ShortCitation }
 import ./antecedent { Antecedent, are_several, just_cited }
 import ./cases { Cases }
 import ./directory { Directory }
+import ./fitting { follows_short_rule, is_right_short }
 import ./index { authorities, is_index_of }
-import ./parallels { full_citations, has_entry_per_case, indexes_full_citations }
+import ./parallels { Earlier, full_citations, has_entry_per_case, indexes_full_citations }
 
 pub type Ledger {
   pub readonly citations: List<Citation>,
@@ -19,7 +20,8 @@ pub type Ledger {
   aside_antecedent: Antecedent = :nothing,
 }
   claim keeps_mentions(@citations, @mentions)
-  claim @cases.summarizes(full_citations(@mentions))
+  claim @directory.is_current(@cases, full_citations(@mentions))
+  claim follows_short_rule(@citations, @mentions)
   claim joins_parallels(@cases, @citations, @mentions)
   claim resolves_backward(@citations)
   claim follows_id_rule(@citations)
@@ -157,8 +159,9 @@ fn Ledger.record(edit self, mention: Mention) -> Citation {
 
   target: Target = match mention.cited {
     :full(full) => {
-      @directory.add(full)
-      :case(@cases.add_citation(full, proof_only(full_citations(@mentions))))
+      earlier: Earlier = proof_only(full_citations(@mentions))
+      @directory.add(full, earlier)
+      :case(@cases.add_citation(full, earlier))
     }
     :short(short) => @meaning_of_short(short)
     :id(_) => @meaning_of_id(mention.role)
@@ -184,12 +187,14 @@ fn Ledger.record(edit self, mention: Mention) -> Citation {
 
 fn Ledger.meaning_of_short(self, short: ShortCitation) -> Target {
   claim if result is :case(report) { @cases.mains.get(report) == report }
+  claim is_right_short(short, result, full_citations(@mentions))
 
-  mains = @directory.matching(short, @cases).map(report => @cases.mains[report])
+  earlier: Earlier = proof_only(full_citations(@mentions))
+  mains = @directory.matching(short, @cases, earlier).map(report => @cases.mains[report])
   first = mains.first() else {
     if @directory.names_author(short) { return :other_source(short.text) }
-    namesake =
-      @directory.named(short.name).first() else return :unresolved(:no_earlier_citation(short.text))
+    namesake = @directory.named(short.name, earlier).first()
+      else return :unresolved(:no_earlier_citation(short.text))
     return :unresolved(:wrong_volume(namesake))
   }
 
@@ -213,12 +218,13 @@ fn Ledger.meaning_of_id(self, role: Role) -> Target {
 fn Ledger.pin_problem(self, cited: Cited, main: Report) -> Problem? {
   proved require @cases.mains.has(main)
 
+  earlier: Earlier = proof_only(full_citations(@mentions))
   is_outside = match cited {
     :id(:section) | :short(ShortCitation { pin: :section, .. }) => true
     :id(:page(page)) | :short(ShortCitation { pin: :page(page), volume: none, .. }) =>
       @cases.reports_of(main).all(report => page < report.first_page)
     :short(short) => short.pin is :page(page)
-      and @directory.matching(short, @cases).all(report => page < report.first_page)
+      and @directory.matching(short, @cases, earlier).all(report => page < report.first_page)
     else => false
   }
 

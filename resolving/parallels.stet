@@ -3,6 +3,9 @@
 import ../findings { Authority, Citation, Report }
 import ../reading/mentions { FullCitation, Mention }
 
+// The full citations so far. Only proofs can read it, so it costs nothing to pass.
+pub type Earlier = ProofOnly<List<FullCitation>>
+
 pub spec fn full_citations(mentions: [Mention]) -> [FullCitation] {
   last = mentions.last() else return []
   earlier = full_citations(mentions[..mentions.size - 1])

@@ -1,0 +1,106 @@
+// Says, for the claims, which case a short citation means. It goes by the full citations that came
+// `earlier`, and not by the tables that the code keeps.
+
+import ../findings { Citation, Report, Target }
+import ../reading/mentions { FullCitation, Mention, ShortCitation, Volume }
+import ../reading/names { Name }
+import ./parallels { are_one_case, full_citations }
+
+pub spec fn follows_short_rule(citations: [Citation], mentions: [Mention]) -> Bool {
+  citations.size == mentions.size and every at in 0..mentions.size {
+    if mentions[at].cited is :short(short) {
+      is_right_short(short, citations[at].target, full_citations(mentions[..at]))
+    }
+  }
+}
+
+// It resolves if it could mean just one case, and is flagged as ambiguous if it could mean several.
+pub spec fn is_right_short(short: ShortCitation, target: Target, earlier: [FullCitation]) -> Bool {
+  opaque
+  match target {
+    :case(main) => (any report: Report { could_mean(short, report, earlier) })
+      and every report: Report {
+        if could_mean(short, report, earlier) { are_one_case(earlier, report, main) }
+      }
+    :unresolved(:ambiguous_short(first, second)) => not are_one_case(earlier, first, second)
+      and could_mean_case(short, first, earlier)
+      and could_mean_case(short, second, earlier)
+    else => every report: Report { not fits(short, report, earlier) }
+  }
+}
+
+spec fn could_mean_case(short: ShortCitation, main: Report, earlier: [FullCitation]) -> Bool {
+  any report: Report {
+    could_mean(short, report, earlier) and are_one_case(earlier, report, main)
+  }
+}
+
+// If several reports in a volume fit, the page picks the last that begins at or before it.
+pub spec fn could_mean(short: ShortCitation, report: Report, earlier: [FullCitation]) -> Bool {
+  fits(short, report, earlier)
+    and if short.volume is not none and short.pin is :page(page) {
+      every other: Report {
+        if fits(short, other, earlier) and other.first_page <= page {
+          other.first_page <= report.first_page <= page
+        }
+      }
+    }
+}
+
+// Whether a report has the short citation's name and volume, as far as it gives them.
+pub spec fn fits(short: ShortCitation, report: Report, earlier: [FullCitation]) -> Bool {
+  volume = short.volume else return short.name is some(name) and is_cited_as(report, name, earlier)
+  is_cited_in(report, volume, earlier)
+    and if short.name is some(name) {
+      has_name_like(report, name, earlier)
+        or is_nameless(report, earlier) and every other: Report {
+          if is_cited_in(other, volume, earlier) { not has_name_like(other, name, earlier) }
+        }
+    }
+}
+
+pub spec fn is_in(report: Report, volume: Volume) -> Bool {
+  report.volume == volume.number and report.reporter == volume.reporter
+}
+
+pub spec fn is_cited(report: Report, earlier: [FullCitation]) -> Bool {
+  any full in earlier { full.reports.has(report) }
+}
+
+pub spec fn is_cited_in(report: Report, volume: Volume, earlier: [FullCitation]) -> Bool {
+  is_cited(report, earlier) and is_in(report, volume)
+}
+
+// Whether a report was cited under a name that has this one, word for word.
+pub spec fn is_cited_as(report: Report, name: Name, earlier: [FullCitation]) -> Bool {
+  name.has_words() and any given: Name {
+    was_written(report, given, earlier) and name.appears_in(given)
+  }
+}
+
+pub spec fn has_name_like(report: Report, name: Name, earlier: [FullCitation]) -> Bool {
+  opaque
+  any other: Report, given: Name {
+    are_one_case(earlier, report, other)
+      and was_given(other, given, earlier)
+      and name.is_like(given)
+  }
+}
+
+pub spec fn is_nameless(report: Report, earlier: [FullCitation]) -> Bool {
+  opaque
+  every other: Report, given: Name {
+    if are_one_case(earlier, report, other) { not was_given(other, given, earlier) }
+  }
+}
+
+pub spec fn was_written(report: Report, name: Name, earlier: [FullCitation]) -> Bool {
+  any full in earlier { full.reports.has(report) and full.names.has(name) }
+}
+
+// This also counts a name that a later decision takes from the case that it follows.
+pub spec fn was_given(report: Report, name: Name, earlier: [FullCitation]) -> Bool {
+  any full in earlier {
+    full.reports.has(report) and (full.title == name or full.names.has(name))
+  }
+}
