@@ -10,7 +10,7 @@ import ./reading/reporters { Table }
 import ./resolving/fitting { follows_short_rule }
 import ./resolving/index { is_index_of }
 import ./resolving/ledger {
-  Ledger, flags_unresolved, follows_id_rule, keeps_mentions, resolves_backward,
+  Ledger, flags_unresolved, follows_aside_rule, follows_id_rule, keeps_mentions, resolves_backward,
 }
 import ./resolving/parallels { full_citations, has_entry_per_case, indexes_full_citations }
 
@@ -44,6 +44,7 @@ export fn Resolver.new(table: [Reporter]) -> Resolver fails TableError {
 export fn Resolver.push(edit self, text: Str) -> Findings {
   claim @returned() == (old self).returned() + result.citations
   claim resolves_backward(@returned()) and follows_id_rule(@returned())
+  claim follows_aside_rule(@returned())
   claim keeps_mentions(@returned(), @mentions())
   claim follows_short_rule(@returned(), @mentions())
   claim flags_unresolved(result)
@@ -57,6 +58,7 @@ export fn Resolver.finish(take self) -> Ending {
 
   claim is_index_of(result.index, citations)
   claim resolves_backward(citations) and follows_id_rule(citations)
+  claim follows_aside_rule(citations)
   claim flags_unresolved(result.findings)
 
   @end()

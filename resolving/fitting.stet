@@ -22,17 +22,65 @@ pub spec fn is_right_short(short: ShortCitation, target: Target, earlier: [FullC
       and every report: Report {
         if could_mean(short, report, earlier) { are_one_case(earlier, report, main) }
       }
-    :unresolved(:ambiguous_short(first, second)) => not are_one_case(earlier, first, second)
-      and could_mean_case(short, first, earlier)
-      and could_mean_case(short, second, earlier)
+    :unresolved(:ambiguous_short(first, second)) => any one: Report, other: Report {
+      could_mean(short, one, earlier)
+        and are_one_case(earlier, one, first)
+        and could_mean(short, other, earlier)
+        and are_one_case(earlier, other, second)
+        and not are_one_case(earlier, one, other)
+    }
     else => every report: Report { not fits(short, report, earlier) }
   }
 }
 
-spec fn could_mean_case(short: ShortCitation, main: Report, earlier: [FullCitation]) -> Bool {
-  any report: Report {
-    could_mean(short, report, earlier) and are_one_case(earlier, report, main)
+// A reader is never sent to a case that wasn't cited in the volume given, or that has only unlike
+// names.
+pub proof fn never_misdirects(short: ShortCitation, main: Report, earlier: [FullCitation]) {
+  require is_right_short(short, :case(main), earlier)
+  claim any report: Report {
+    is_cited(report, earlier)
+      and are_one_case(earlier, report, main)
+      and (if short.volume is some(volume) { is_in(report, volume) })
+      and if short.name is some(name) {
+        is_cited_as(report, name, earlier)
+          or has_name_like(report, name, earlier)
+          or is_nameless(report, earlier)
+      }
   }
+}
+
+// A student who gives a case's name, its volume and one of its pages always gets that case,
+// whatever else the brief has cited.
+pub proof fn accepts_correct_citation(
+  short: ShortCitation,
+  report: Report,
+  given: Name,
+  target: Target,
+  earlier: [FullCitation],
+) {
+  require is_right_short(short, target, earlier)
+  require was_given(report, given, earlier)
+  require short.name is some(name) and name.appears_in(given)
+  require short.volume is some(volume)
+    and is_in(report, volume)
+    and short.pin is :page(page)
+    and report.first_page <= page
+    and every other: Report {
+      if is_cited_in(other, volume, earlier) { not (report.first_page < other.first_page <= page) }
+    }
+
+  claim target is :case(main) and are_one_case(earlier, report, main)
+
+  is_own_case(earlier, report)
+  prove short.name is some(name) and has_name_like(report, name, earlier)
+  prove could_mean(short, report, earlier)
+  prove every other: Report {
+    if could_mean(short, other, earlier) { other == report }
+  }
+}
+
+proof fn is_own_case(earlier: [FullCitation], report: Report) {
+  claim if is_cited(report, earlier) { are_one_case(earlier, report, report) }
 }
 
 // If several reports in a volume fit, the page picks the last that begins at or before it.

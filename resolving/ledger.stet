@@ -2,7 +2,9 @@
 
 import ../findings { Authority, Citation, Findings, Problem, Report, Role, Target, Warning }
 import ../reading/mentions { Cited, Mention, ShortCitation }
-import ./antecedent { Antecedent, are_several, just_cited }
+import ./antecedent {
+  Antecedent, are_several, just_cited, just_cited_with_asides, stays_just_cited,
+}
 import ./cases { Cases }
 import ./directory { Directory }
 import ./fitting { follows_short_rule, is_right_short }
@@ -25,12 +27,15 @@ pub type Ledger {
   claim joins_parallels(@cases, @citations, @mentions)
   claim resolves_backward(@citations)
   claim follows_id_rule(@citations)
+  claim follows_aside_rule(@citations)
   claim every citation in @citations {
     if citation.target is :case(report) { @cases.mains.has(report) }
   }
   claim every _, main in @cases.mains { is_cited_in_full(@citations, main) }
   claim every report, _ in @directory.listings { @cases.mains.has(report) }
   claim @antecedent.summarizes(just_cited(@citations))
+  claim @aside_antecedent.summarizes(just_cited_with_asides(@citations))
+  claim if @antecedent == :several { @aside_antecedent == :several }
   claim if @antecedent is :one(:case(report)) {
     @cases.mains.has(report) and is_cited_in_full(@citations, report)
   }
@@ -94,6 +99,42 @@ spec fn is_right_id(id: Citation, sources: [Target]) -> Bool {
     and if id.target is not :unresolved(_) {
       sources.size > 0 and every source in sources { source == id.target }
     }
+}
+
+// An Id. in a parenthetical means the citation that it describes, unless another source has come
+// between them.
+pub spec fn follows_aside_rule(citations: [Citation]) -> Bool {
+  every at in 0..citations.size {
+    if citations[at].form == :id and citations[at].role == :aside {
+      is_right_aside(citations[at].target, citations[..at])
+    }
+  }
+}
+
+spec fn is_right_aside(target: Target, earlier: [Citation]) -> Bool {
+  if are_several(just_cited_with_asides(earlier)) { return target == :unresolved(:ambiguous_id) }
+  if just_cited(earlier).first() is some(source) and source is not :unresolved(_) {
+    target == source
+  } else {
+    target is :unresolved(_)
+  }
+}
+
+// An Id. never means a case if a statute or the like was just cited, alone or anywhere in a list.
+pub proof fn never_skips_other_source(
+  citations: [Citation],
+  mentions: [Mention],
+  other: Int,
+  id: Int,
+) {
+  require follows_id_rule(citations) and keeps_mentions(citations, mentions)
+  require 0 <= other < id < citations.size
+  require citations[other].form == :other and citations[other].role != :aside
+  require citations[id].form == :id
+  require every between in other + 1..id { citations[between].role != :opens }
+  claim citations[id].target is not :case(_)
+
+  stays_just_cited(citations[..id], other)
 }
 
 // Every citation that isn't resolved has a warning at the same place, which says why.
