@@ -7,12 +7,70 @@ import ./passages { Passage, is_capitalized }
 import ./tokens { Token }
 import ./vocabulary { history_verbs, is_history_word, is_conjunction, is_signal }
 
+// Where the last citation that's outside any parenthetical ends, with its own parentheticals.
+spec fn outer_end(passage: Passage, citations: [Found]) -> Int? {
+  last = try citations.last()
+  if outer_end(passage, citations[..citations.size - 1]) is some(end) and last.from < end {
+    return end
+  }
+
+  passage.after_parentheticals(last.to)
+}
+
+// The role of a citation that begins at `start`.
+spec fn is_right_role(role: Role, passage: Passage, previous_end: Int?, start: Int) -> Bool {
+  opaque
+  end = previous_end else return role == :opens
+  if start < end { return role == :aside }
+  if not (0 <= end <= start <= passage.tokens.size) { return true }
+  if are_apart(passage, end, start) { return role == :opens }
+  between = passage.tokens[end..start]
+  if is_history(between) { return role == :aside }
+  role == if is_linked(passage, end, start) { :joins } else { :opens }
+}
+
+spec fn are_apart(passage: Passage, end: Int, start: Int) -> Bool {
+  passage.text(end - 1).ends_with(".") and is_capitalized(passage.text(end))
+    or any at in end..start + 1 { passage.starts_sentence(at) }
+}
+
+spec fn is_linked(passage: Passage, end: Int, start: Int) -> Bool {
+  after_comma = if passage.text(end) == "," { end + 1 } else { end }
+  (any token in passage.tokens[end..start] { token.text == ";" })
+    or passage.text(after_comma) is "and" | "or" | "but" | "&" | "with"
+    or is_signal(passage.text(after_comma))
+    or end < after_comma and after_comma == start
+}
+
 pub fn assign_roles(passage: Passage, take citations: List<Found>) -> List<Mention> {
+  claim result.size == (old citations).size
+  claim every at in 0..result.size {
+    result[at].cited.form() == (old citations)[at].cited.form()
+      and is_right_role(
+        result[at].role,
+        passage,
+        outer_end(passage, (old citations)[..at]),
+        (old citations)[at].from,
+      )
+  }
+
   var mentions = List<Mention>()
 
   // Where the last citation outside any parenthetical ends, with its parentheticals, and its name.
   var previous_end: Int? = none, previous_title: Name? = none
-  for found in take citations {
+  for done, found in take citations {
+    invariant mentions.size == done
+    invariant previous_end == outer_end(passage, (old citations)[..done])
+    invariant every at in 0..done {
+      mentions[at].cited.form() == (old citations)[at].cited.form()
+        and is_right_role(
+          mentions[at].role,
+          passage,
+          outer_end(passage, (old citations)[..at]),
+          (old citations)[at].from,
+        )
+    }
+
     var mention = Mention {
       span: passage.span(found.from, found.to),
       role: :opens,
@@ -43,6 +101,9 @@ pub fn assign_roles(passage: Passage, take citations: List<Found>) -> List<Menti
 
 // Judges by the tokens `from..to`, which lie between a citation and the one before it.
 fn role_after(passage: Passage, from: Int, to: Int) -> Role {
+  proved require from <= to
+  claim is_right_role(result, passage, from, to)
+
   if passage.text(from - 1).ends_with(".") and is_capitalized(passage.text(from)) { return :opens }
   for at in from..=to {
     if passage.starts_sentence(at) { return :opens }

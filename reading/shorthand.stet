@@ -9,6 +9,15 @@ import ./reporters { Reference, Table }
 import ./vocabulary { is_signal, is_source_word }
 
 pub fn read_id(table: Table, passage: Passage, at: Int) -> Found? {
+  // No Id. is missed, and no other word is taken for one.
+  claim if passage.text(at) is "Id." | "Ibid." | "ibid." { result is not none }
+  claim if result is some(found) {
+    found.from == at
+      and found.cited is :id(_)
+      and passage.text(at) is "Id." | "id." | "ID." | "Id" | "id" | "Id.at" | "id.at" | "Ibid."
+        | "ibid." | "Ibid"
+  }
+
   word = passage.text(at)
   if word is "Id.at" | "id.at" and page_number(passage.text(at + 1)) is some(page) {
     return Found { from: at, to: skip_pins(passage, at + 2), cited: :id(:page(page)) }
