@@ -571,3 +571,8 @@ test "a name alone doesn't mean a later decision that only took that name" {
   brief = "{ames}, aff'd, 3 U.S. 300. Cole v. Orr, 3 U.S. 300. Ames v. Doe, 4 U.S. 4. Ames v. Poe, 5 U.S. 5."
   expect last_target("{brief} Ames v. Orr, supra.") == us(1, 100)
 }
+
+test "an Id. isn't taken for a reporter, or for a section that was left blank" {
+  expect last_target("{ames}. 12 Id. (Doe, J., 1990).") == us(1, 100)
+  expect pages(check("{ames}. Id. § ___\u{c}Id.")) == [[1, 2]]
+}

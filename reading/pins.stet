@@ -1,6 +1,7 @@
 // Reads page numbers, and the pinpoints that say which part of a source is cited.
 
 import ./passages { Passage, is_capitalized }
+import ./vocabulary { is_id }
 
 // A pinpoint that can't be compared with a reporter's pages, such as "at *3", is unchecked.
 pub type Pin = page(Int) | section | unchecked
@@ -27,7 +28,7 @@ pub fn read_pins(passage: Passage, from: Int) -> Pins? {
   mark = passage.text(at)
   if mark is "§" | "¶" {
     while passage.text(at) == mark { at += 1 }
-    if not passage.is_word(at) { return none }
+    if not passage.is_word(at) or is_id(passage.text(at)) { return none }
     return Pins {
       first: if mark == "§" { :section } else { :unchecked },
       end: skip_pins(passage, at + 1),

@@ -3,6 +3,7 @@
 import ./passages { Passage, is_capitalized }
 import ./pins { Pin, number, page_number, read_pins, skip_labeled_pins, skip_pins }
 import ./tokens { tokenize }
+import ./vocabulary { is_id }
 
 // A series of volumes in which cases appear.
 pub data Reporter {
@@ -70,6 +71,7 @@ fn end_of_reporter(passage: Passage, from: Int) -> Int? {
   var end = from
   while passage.is_word(end)
       and passage.text(end) != "at"
+      and not is_id(passage.text(end))
       and page_number(passage.text(end)) is none {
     end += 1
   }

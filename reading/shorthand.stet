@@ -48,9 +48,7 @@ pub fn read_short(table: Table, passage: Passage, floor: Int, at: Int, first: Re
   name = if passage.text(at - 1) == "," { name_before(passage, floor, at) } else { none }
   could_be_case =
     not is_other_series(first.reporter) and (name is not none or starts_clause(passage, at))
-  if not first.is_listed and (not could_be_case or first.reporter is "Id." | "Ibid.") {
-    return none
-  }
+  if not first.is_listed and not could_be_case { return none }
 
   with_volume(table, passage, name, name?.start else at, first)
 }

@@ -91,6 +91,8 @@ pub fn is_signal(word: Str) -> Bool { signals.has(word.lower_ascii()) }
 
 pub fn is_function_word(word: Str) -> Bool { function_words.has(word.lower_ascii()) }
 
+pub fn is_id(word: Str) -> Bool { word is "Id." | "Ibid." }
+
 pub fn is_conjunction(word: Str) -> Bool { word is "and" | "or" | "but" | "&" }
 
 pub fn is_history_word(word: Str) -> Bool { history_verbs.has(word) or history_words.has(word) }

@@ -2,6 +2,7 @@
 
 import random
 import ../citations { Authority, Findings, Resolver }
+import ../reading/tokens { tokenize }
 import ../samples
 
 const fragments: List<Text> = """
@@ -9,7 +10,8 @@ const fragments: List<Text> = """
   1|2|100|105.|105-06|*3|9223372036854775807|99999999999999999999|U.S.|S. Ct.|F.9th|WL|at|p.|n.3|n.|&
   Id.|id.|supra|note|No.|R.|Const.|U.S.C.|Rev.|art.|https|www.|§|¶|,|,|;|:|.|(|)|(|)|(1990)|“|”|'|-|é|___
   Ames v. Orr,|1 U.S. 100|2 S. Ct. 5|1 U.S. at 105|Ames,|, supra|(Ames II)|(quoting|, No. 1,
-  R.4|§ 5|§§|(d)|, 2018, at A1|(2d ed. 1990)|Compare
+  R.4|§ 5|§§|(d)|, 2018, at A1|(2d ed. 1990)|Compare|, with|[|]|Code|tit.|c.|ILCS|N.J.S.A.|subd.|so.3|IV
+  , cert. denied,|, overruled by|Stat.|Restatement (Third) of Torts:|Ibid.
   """.replace("\n", "|")
   .split('|')
   .map(fragment => copy fragment)
@@ -40,6 +42,8 @@ fn add(edit all: Findings, more: Findings) {
 }
 
 fn expect_sound(text: Text) {
+  Log.line("{text}")  // It's shown if the test fails.
+  tokens = tokenize(text)
   (findings, index) = read([text])
   expect read(text.chars.map(c => "{c}")) == (findings, index)
 
@@ -52,6 +56,22 @@ fn expect_sound(text: Text) {
     pages = text[..start.offset].split('\u{c}').list()
     expect start.page == pages.size and start.line == pages[pages.size - 1].count("\n") + 1
     previous_end = citation.span.end_offset
+    if citation.form == :id {
+      first = tokens.first_where(token => token.span.start == start)
+        else panic("a citation begins at a token")
+      expect first.text.lower_ascii().trim_prefix("ib").starts_with("id")
+    }
+  }
+
+  // No Id. is passed over, unless it's in a citation's own parentheses, as Idaho is in "(Id.
+  // 1990)".
+  for token in tokens.filter(token => token.text is "Id." | "Ibid.") {
+    offset = token.span.start.offset
+    citation = findings.citations.first_where(
+      found => found.span.start.offset <= offset < found.span.end_offset
+    ) else panic("an Id. is in no citation")
+    before = text[citation.span.start.offset..offset]
+    expect if before.is_empty() { citation.form == :id } else { before.has('(') }
   }
 }
 
