@@ -5,7 +5,7 @@
 import ./full { after_date, is_year }
 import ./mentions { Found }
 import ./names { full_name }
-import ./others { is_in_title, is_locator, names_code, other_source }
+import ./others { is_in_title, is_locator, longest_code, names_code, other_source }
 import ./passages {
   Passage, is_capitalized, is_citation_abbreviation, is_lower_case, starts_with_digit,
 }
@@ -15,10 +15,6 @@ import ./vocabulary {
   connectors, is_abbreviation, is_conjunction, is_function_word, is_history_word, is_opener,
   is_signal,
 }
-
-// How many tokens are searched for the end of a code's name. It keeps a long run of capitals from
-// being searched over and over.
-const longest_code = 40
 
 // Reads one passage, from its start to its end.
 pub type BareReader {
@@ -116,6 +112,10 @@ fn read_named(passage: Passage, from: Int, ceiling: Int) -> Found? {
 // Reads "720 ILCS 5/9-1", "Pen. Code, § 187" or "Securities Act of 1933 § 5".
 pub fn read_code(passage: Passage, from: Int, ceiling: Int) -> Found? {
   start = if number(passage.text(from)) is none { from } else { from + 1 }
+
+  // Most sentences end the search here.
+  second = passage.text(start + 1)
+  if is_lower_case(second) and second != "of" { return none }
   var is_code = false
   for at in start..min(ceiling, start + longest_code) {
     if at > from and passage.starts_sentence(at) { return none }

@@ -14,6 +14,10 @@ import ./vocabulary {
   is_function_word, is_opener, is_signal, is_source_word, is_title_word,
 }
 
+// How many tokens are searched for a code's name. It keeps a long run of capitals from
+// being searched over and over.
+pub const longest_code = 20
+
 // Reads a source by its most telling token, such as the "U.S.C." of "42 U.S.C. § 1983".
 pub fn read_other(passage: Passage, floor: Int, at: Int, ceiling: Int) -> Found? {
   word = passage.text(at)
@@ -122,7 +126,7 @@ fn is_prose_before_section(passage: Passage, at: Int) -> Bool {
 
 // The last period of "Code Civ. Proc. § 425.16" doesn't end a sentence, so the section isn't bare.
 fn continues_code(passage: Passage, at: Int) -> Bool {
-  for before in reverse 0..at {
+  for before in reverse max(0, at - longest_code)..at {
     word = passage.text(before)
     if word is "Code" | "Laws" | "Stat." { return true }
     if word != "," and not word.ends_with(".") { break }

@@ -15,18 +15,17 @@ pub type Passage {
 }
 
 pub fn Passage.new(take tokens: List<Token>) -> Passage {
-  Passage { closers: pairs(tokens, "(", ")"), bracket_closers: pairs(tokens, "[", "]"), tokens }
-}
-
-fn pairs(tokens: [Token], left: Str, right: Str) -> Map<Size, Size> {
-  var closers = Map<Size, Size>(), open = List<Size>()
+  var closers = Map<Size, Size>(), bracket_closers = Map<Size, Size>()
+  var open = List<Size>(), open_brackets = List<Size>()
   for at, token in tokens {
     if token.kind == :word { continue }
-    if token.text == left { open.push(at) }
-    if token.text == right and open.pop() is some(opener) { closers[opener] = at }
+    if token.text == "(" { open.push(at) }
+    if token.text == ")" and open.pop() is some(opener) { closers[opener] = at }
+    if token.text == "[" { open_brackets.push(at) }
+    if token.text == "]" and open_brackets.pop() is some(opener) { bracket_closers[opener] = at }
   }
 
-  closers
+  Passage { tokens, closers, bracket_closers }
 }
 
 // Readers look ahead and behind freely, so every position outside the passage is blank.

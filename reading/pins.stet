@@ -1,6 +1,6 @@
 // Reads page numbers, and the pinpoints that say which part of a source is cited.
 
-import ./passages { Passage, is_capitalized }
+import ./passages { Passage, is_capitalized, starts_with_digit }
 import ./vocabulary { is_id }
 
 // A pinpoint that can't be compared with a reporter's pages, such as "at *3", is unchecked.
@@ -14,6 +14,7 @@ pub fn number(word: Str) -> Int? {
 
 // Returns the first page of "495", "495." or "495-96". In "495.3", the 3 is a footnote's mark.
 pub fn page_number(word: Str) -> Int? {
+  if not starts_with_digit(word) { return none }  // Most words end here.
   (pages, footnote) = word.cut('.')
   if footnote is some(mark) and not mark.is_empty() and number(mark) is none { return none }
   (first, last) = pages.cut_text(if word.contains("–") { "–" } else { "-" })

@@ -55,3 +55,9 @@ fn every_member_of_a_very_long_list_is_found() {
     let brief = "§ 1 and ".repeat(100_000) + "§ 2. It is so.";
     assert_eq!(resolver().push(&brief).unwrap().citations.len(), 100_001);
 }
+
+#[test]
+fn a_very_long_run_of_abbreviations_is_passed_over() {
+    let brief = "Xyz. ".repeat(100_000) + "See 1 U.S. 1. It is so.";
+    assert_eq!(resolver().push(&brief).unwrap().citations.len(), 1);
+}
