@@ -576,3 +576,15 @@ test "an Id. isn't taken for a reporter, or for a section that was left blank" {
   expect last_target("{ames}. 12 Id. (Doe, J., 1990).") == us(1, 100)
   expect pages(check("{ames}. Id. § ___\u{c}Id.")) == [[1, 2]]
 }
+
+test "prose about what became of a case isn't its later history" {
+  prose = each(" overruled", " overruled, in part,", ", recognized")
+  expect last_target("{ames}{prose} {bell}. Id.") == us(2, 200)
+  list = each(", and overruled", ", and on appeal,")
+  expect last_target("{ames}{list} {bell}. Id.") == :unresolved(:ambiguous_id)
+}
+
+expect problems("Doe and Sons v. Roe, 3 U.S. 300. See Doe and Sons, 3 U.S. at 301. Id.").is_empty()
+
+expect last_target("Doe v. Roe, 5 Trade Reg. Rep. 6 (1990).")
+  == :unresolved(:unknown_reporter("Trade Reg. Rep."))

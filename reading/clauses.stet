@@ -69,12 +69,19 @@ fn is_before_with(passage: Passage, at: Int) -> Bool {
   passage.text(at) == "," and passage.text(at + 1) == "with"
 }
 
-// Whether words such as ", but see" lead from here straight to another citation.
-fn links_to_citation(passage: Passage, from: Int, ceiling: Int) -> Bool {
-  var at = from
-  while at < min(ceiling, from + longest_link) and is_link(passage.text(at)) { at += 1 }
-  passage.tokens[from..at].any(token => token.kind == :word)
-    and (at == ceiling and at < passage.tokens.size or passage.text(at) == "§")
+// Whether words such as ", but see" lead from the end of the name at `start..end` straight to
+// another citation.
+fn links_to_citation(passage: Passage, start: Int, end: Int, ceiling: Int) -> Bool {
+  var at = end
+  while at < min(ceiling, end + longest_link) and is_link(passage.text(at)) { at += 1 }
+  next = passage.text(at)
+  if not passage.tokens[end..at].any(token => token.kind == :word) { return false }
+  if next == "§" { return true }
+  if at != ceiling or next.is_empty() { return false }
+
+  // "Health and Safety Code § 5" and "Food, Drug, and Cosmetic Act § 5" are each one citation.
+  not is_capitalized(next)
+    or passage.tokens[start..at].find_where(token => token.text == ",") == end - start
 }
 
 // Returns none if the clause turns out to be prose, or runs into another citation.
@@ -83,7 +90,7 @@ fn end_of_title(passage: Passage, from: Int, ceiling: Int) -> Int? {
     word = passage.text(at)
     if word is ";" | "(" | ")" | "." or at > from and passage.starts_sentence(at) { return at }
     if is_before_with(passage, at) and passage.text(from - 1) == "Compare"
-        or links_to_citation(passage, at, ceiling) {
+        or links_to_citation(passage, from, at, ceiling) {
       return at
     }
 

@@ -76,12 +76,13 @@ pub fn after_date(passage: Passage, at: Int) -> Int? {
 pub fn is_year(word: Str) -> Bool { word.size == 4 and number(word) is not none }
 
 // Whether something that looks like a reporter is a journal, a code or a volume of the record.
-// "Law" doesn't show that, since "Ohio Law Abs." is a reporter.
+// "Ohio Law Abs." and "Trade Reg. Rep." are reporters.
 pub fn is_other_series(spelling: Str) -> Bool {
   spelling.contains("Rev.")
     or spelling.contains("L.J.")
     or is_source_word(spelling)
-    or spelling.words().any(word => word == "Cong." or word != "Law" and is_code_word(word))
+    or not spelling.contains("Rep.")
+      and spelling.words().any(word => word == "Cong." or word != "Law" and is_code_word(word))
 }
 
 pub fn may_be_report(reference: Reference) -> Bool {

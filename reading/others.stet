@@ -98,6 +98,10 @@ fn is_before_division(passage: Passage, at: Int) -> Bool {
 // Whether a part of a code and its number begin here, as in "ch. 93A", "art. IV" or "app. § 3".
 fn starts_division(passage: Passage, at: Int) -> Bool {
   next = passage.text(at + 1).trim_suffix(".")
+  begins_sentence = next is "A" | "I"
+    and passage.text(at) is "app." | "art."
+    and is_lower_case(passage.text(at + 2))
+  if begins_sentence { return false }
   is_lettered = is_capitalized(next) and (next.size == 1 or next.bytes.all(c => "IVXL".has(c)))
   (starts_with_digit(next) or is_lettered or next == "§") and is_division(passage.text(at))
 }
@@ -105,7 +109,10 @@ fn starts_division(passage: Passage, at: Int) -> Bool {
 // Whether a code's name could end here, as it does in "Penal Code Ann." or "N.J.S.A."
 pub fn names_code(passage: Passage, at: Int) -> Bool {
   word = passage.text(at)
-  is_initials = word.ends_with(".") and word.count(".") > 1 and word == word.upper_ascii()
+  is_initials = word.ends_with(".")
+    and word.count(".") > 1
+    and word == word.upper_ascii()
+    and word is not "U.S." | "D.C."
   is_capitalized(word)
     and (is_code_word(word) or is_initials or word.ends_with(".") and continues_code(passage, at))
 }

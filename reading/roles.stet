@@ -119,9 +119,15 @@ fn role_after(passage: Passage, from: Int, to: Int) -> Role {
 
 // Whether these words between two citations make the second a step in the first one's history.
 pub fn is_history(between: [Token]) -> Bool {
-  between.all(token => is_history_word(token.text))
-    and between.any(token => history_verbs.has(token.text))
-    // "A overruled B" and "It followed A, and overruled B" are prose.
-    and between.any(token => token.text == ",")
-    and (between.get(1)?.text != "and" or between.last()?.text is some("," | "by"))
+  if not between.all(token => is_history_word(token.text)) { return false }
+  words = between.map(token => token.text[..])
+  match words {
+    // "It followed A, and overruled B" is prose.
+    [",", "and", verb, ..] => history_verbs.has(verb) and words.last() is some("," | "by")
+    [",", "as", "recognized", ..] | [",", "petition", "for", ..] => true
+    [",", "as" | "summarily", verb, ..] | [",", verb, ..] => history_verbs.has(verb)
+    // So is "A overruled B", but not "A aff'd, B".
+    [verb, ..] => history_verbs.has(verb) and (verb.has('\'') or verb.has('.'))
+    [] => false
+  }
 }

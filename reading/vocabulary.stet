@@ -20,18 +20,18 @@ const function_words = words("""
   other our should some such the their these those was were what why will would
   """)
 
-// Words that name a step in a case's history, as in "cert. denied" or "rev'd on other grounds".
+// Words that begin a step in a case's history, as in "cert. denied" or "rev'd on other grounds".
 pub const history_verbs = words("""
   abrogated abrogating aff'd aff'g affirmed amended appeal cert cert. certiorari cited enforced
-  modified overruled overruling quoted recognized reh'g rehearing reprinted rev'd rev'g reversed
+  modified overruled overruling quoted reh'g rehearing reprinted rev'd rev'g reversed
   review superseded vacated vacating
   """)
 
 // The other words that such a step can have.
 const history_words = words("""
   & , Court an and as banc by court curiam den. denied dismissed divided docketed en equally filed
-  for granted grounds in mem. moot nom. on opinion other part per petition relevant remanded stated
-  statute sub summarily without
+  for granted grounds in mem. moot nom. on opinion other part per petition recognized relevant
+  remanded stated statute sub summarily without
   """)
 
 // The abbreviations for a part of the record or a filing, whose page may follow with no space. "R"

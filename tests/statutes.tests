@@ -188,6 +188,8 @@ test "prose that resembles a statute doesn't change what an Id. means" {
     "Civil Rights Act of 1964.",
     "He drove south on U.S. 101.",
     "COUNT 2.",
+    "She loves N.Y.C. art. A jury agreed.",
+    "It is a U.S. app. 12 users agreed.",
     "§ 1983, amended by Congress, gives a remedy.",
   )
   expect found("{ames}. {prose} Id.") == [ames, "Id"]
@@ -201,12 +203,15 @@ test "a statute is noticed even if only a part of its name or its number is read
     "Chi., Ill., Mun. Code § 8-4-010",
     "Restatement (Third) of Torts: Prods. Liab. § 2",
     "U.S. Const. amends. V, XIV",
+    "Health and Safety Code § 11350",
+    "Food, Drug, and Cosmetic Act § 505",
+    "Americans with Disabilities Act § 102",
     "H.R. 1234, 116th Cong. § 2",
     "Act of July 2, 1890, ch. 647, 26 Stat. 209",
     "Civil Rights Act of 1964, Pub. L. No. 88-352, § 703, 78 Stat. 241, 255",
     "Securities Act of 1933 § 5, 15 U.S.C. § 77e",
   )
-  expect last_target("{ames}. {statute}. Id.") is some(:other_source(_))
+  expect last_target("{ames}. {each("", "See ")}{statute}. Id.") is some(:other_source(_))
   expect last_target("{ames}; {statute}. Id.") == :unresolved(:ambiguous_id)
 }
 
