@@ -61,15 +61,6 @@ pub fn assign_roles(passage: Passage, take citations: List<Found>) -> List<Menti
   for done, found in take citations {
     invariant mentions.size == done
     invariant previous_end == outer_end(passage, (old citations)[..done])
-    invariant every at in 0..done {
-      mentions[at].cited.form() == (old citations)[at].cited.form()
-        and is_right_role(
-          mentions[at].role,
-          passage,
-          outer_end(passage, (old citations)[..at]),
-          (old citations)[at].from,
-        )
-    }
 
     var mention = Mention {
       span: passage.span(found.from, found.to),

@@ -133,15 +133,7 @@ fn file_by_words(edit by_word: Map<Text, Set<Report>>, names: [Name], report: Re
         or other == report and any name in names { name.has_word(word) })
   }
 
-  for at, name in names {
-    invariant every word: Text, other: Report {
-      is_filed(by_word, word, other)
-        == (is_filed(old by_word, word, other)
-          or other == report and any done in names[..at] { done.has_word(word) })
-    }
-
-    file_under(edit by_word, name.words(), report)
-  }
+  for name in names { file_under(edit by_word, name.words(), report) }
 }
 
 fn file_under(edit by_word: Map<Text, Set<Report>>, words: [Text], report: Report) {

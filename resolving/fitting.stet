@@ -72,11 +72,6 @@ pub proof fn accepts_correct_citation(
   claim target is :case(main) and are_one_case(earlier, report, main)
 
   is_own_case(earlier, report)
-  prove short.name is some(name) and has_name_like(report, name, earlier)
-  prove could_mean(short, report, earlier)
-  prove every other: Report {
-    if could_mean(short, other, earlier) { other == report }
-  }
 }
 
 proof fn is_own_case(earlier: [FullCitation], report: Report) {

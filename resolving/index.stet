@@ -80,7 +80,6 @@ pub fn authorities(cases: Cases, directory: Directory, citations: [Citation]) ->
   }
 
   found = entries(cases, citations)
-  prove every main, _ in found { cases.mains.get(main) == main }
   prove every _, entry in found {
     any citation in citations { cites(citation, entry.reports) }
   }

@@ -134,6 +134,7 @@ pub proof fn never_skips_other_source(
   require every between in other + 1..id { citations[between].role != :opens }
   claim citations[id].target is not :case(_)
 
+  // The other source is among those just cited, and an Id. that resolves means every one of them.
   stays_just_cited(citations[..id], other)
 }
 
