@@ -588,3 +588,13 @@ expect problems("Doe and Sons v. Roe, 3 U.S. 300. See Doe and Sons, 3 U.S. at 30
 
 expect last_target("Doe v. Roe, 5 Trade Reg. Rep. 6 (1990).")
   == :unresolved(:unknown_reporter("Trade Reg. Rep."))
+
+test "a bare name goes unnoticed where it could be prose, or part of another name" {
+  list = each("Ames; {bell}.", "See {bell} and Ames.", "See Ames and {bell}.")
+  expect last_target("{ames}. {list} Id.") == us(2, 200)
+}
+
+test "of two cases in a volume that share a word with a short name, the page decides" {
+  both = "Ames Oil Co. v. Orr, 1 U.S. 100. Bell Oil Co. v. Orr, 1 U.S. 200."
+  expect last_target("{both} Ames Oil, 1 U.S. at 205.") == us(1, 200)
+}

@@ -29,7 +29,10 @@ pub spec fn is_right_short(short: ShortCitation, target: Target, earlier: [FullC
         and are_one_case(earlier, other, second)
         and not are_one_case(earlier, one, other)
     }
-    else => every report: Report { not fits(short, report, earlier) }
+    // A name alone may be an author's.
+    :other_source(_) => short.volume is none
+      and every report: Report { not fits(short, report, earlier) }
+    :unresolved(_) => every report: Report { not fits(short, report, earlier) }
   }
 }
 

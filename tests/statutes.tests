@@ -224,3 +224,14 @@ test "a statute is noticed after a footnote's mark" {
 }
 
 expect found("§ 402A & {ames}.") == ["§ 402A", ames]
+
+test "an Id. after a law that goes unnoticed means the citation before it" {
+  unnoticed = each(
+    "She sued under MCL 750.316.",
+    "Penal Code section 187.",
+    "S. 516, 105th Cong.",
+    "tit. 8, § 102.",
+    "HRS 707-701.",
+  )
+  expect last_target("{ames}. It is so. {unnoticed} Id.") == us(1, 100)
+}
