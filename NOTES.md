@@ -2,6 +2,8 @@
 
 ## Open questions
 - **Is `She relies on A and § 1983.` a list of citations, or running prose?** Here it's a list if A is a citation, as it is with `42 U.S.C. § 1983`. So an Id. after it is flagged as ambiguous, and isn't silently tied to A.
+- **Is `Compare A, which held so, with B.` a citation of several sources?** Here it isn't, since prose comes between them. So an Id. after it means B, with no warning.
+- **Should an exact name outweigh a page?** If Ames Oil begins at 1 U.S. 100 and Bell Oil at 1 U.S. 200, then `Ames Oil, 1 U.S. at 205` shares a word with both. Here its page decides, so it means Bell Oil, with no warning.
 
 ## Rules that must always hold
 1. Shorthand only ever resolves to a case that was cited in full earlier.
@@ -20,6 +22,8 @@
 - A name in running prose, as in "the Brown court", isn't a citation.
 - A bare section is a citation as a whole sentence, alone in parentheses, after a signal or in a list of citations, and anywhere if its number is followed by a date, as in `§ 2703 (2018)`. It gets no warning, and isn't matched with an earlier statute, so `18 U.S.C. § 2703; § 2703` is two sources. Its number begins with a digit, since `See § II.A` points into the brief.
 - A section after a capitalized name, as in `Restatement § 402A`, is a citation even in prose. "The", "Her" and the like, or a possessive, is no such name, and nor is a plain word before `§ 1983 claim`.
+- A code that's noticed only outside running prose, as `MCL 750.316` is, is a citation where a bare section would be.
+- A case's bare name after "Compare" is a citation only if ", with" follows it.
 - The record reads the same with no space after its abbreviation, as in `R.4` or `JA15`. `R4` is prose.
 - After a signal or a semicolon, a title that could be a case's name, as in `See Parents Involved (2007)`, is read as one unless its date gives an edition.
 - A title with only a comma between it and a web address or a statute isn't a second source.
@@ -28,7 +32,7 @@
 - An Id. after an unresolved citation is flagged too, and neither adds a page to the index.
 - An Id. inside a parenthetical means the citation that the parenthetical describes. It's ambiguous if that citation's parentheticals or history have already cited a different source.
 - Shorthand that points to a section, or to a page before its case begins, still resolves and is indexed, and gets a warning.
-- A case is known by its volume, reporter and first page. Reports become one case once they're cited in parallel, so citations of one case may name different reports, all of which its entry has.
+- A case is known by its volume, reporter and first page. Reports become one case once they're cited in parallel, so citations of one case may name different reports, all of which its entry has. If that first happens partway through a list, the list may still count as several sources.
 - Parallel reports are parted by commas, or the later ones are in brackets. A semicolon or a date between two reports makes them two cases.
 - A report that's cited under two unrelated names is one case, with the first name, and the second gets a warning.
 - A later decision in a case's history is its own authority, with the same name. The name alone means the decision that it was written on.

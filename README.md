@@ -57,9 +57,11 @@ Push only the body of the brief. Leave out running headers and page numbers, and
 | Form | Examples |
 |-|-|
 | Full | `Brown v. Board, 347 U.S. 483, 495, 74 S. Ct. 686 (1954)`, `In re Gault, 387 U.S. 1` |
-| Short | `Brown, 347 U.S. at 495`, `347 U.S. at 495`, `Brown, supra`, `Brown at 495`, `See Brown.` |
+| Short | `Brown, 347 U.S. at 495`, `347 U.S. at 495`, `Brown, supra`, `Brown at 495`, `See Brown.`, `Compare Brown, with Gault.` |
 | Id. | `Id.`, `id. at 495`, `Ibid.` |
-| Other sources, which an Id. can mean but the index leaves out | `42 U.S.C. § 1983`, `§ 2703(d)` outside running prose, `R. at 12`, `J.A.15`, a book or an article |
+| Other sources, which an Id. can mean but the index leaves out | `42 U.S.C. § 1983`, `Del. Code Ann. tit. 8, § 102`, `§ 2703(d)` outside running prose, `R. at 12`, `J.A.15`, a book or an article |
+
+A statute is noticed anywhere if its code's name is followed by `§`, or by an abbreviation such as `tit.`, `ch.` or `art.` and a number. Other forms, such as `MCL 750.316` and `Pen. Code, § 187`, are noticed outside running prose, if the name has dotted initials or one of the code words in reading/vocabulary.stet. That misses `Penal Code section 187`, `HRS 707-701`, a bill with no section or date, and `tit. 8, § 102` with no code.
 
 A book or an article with no signal before it and no plain page is noticed by one rule. It stands as a citation, is capitalized as a title, has a year or a "No.", and ends with a parenthesis or with "at" and a page:
 - `Search, Black's Law Dictionary (11th ed. 2019).`
@@ -68,18 +70,45 @@ A book or an article with no signal before it and no plain page is noticed by on
 
 A heading of that form is taken for a source too. The rule misses a title that ends at its date, as `…, June 22, 2018.` does, has a lower-case word other than a small one such as "of", is only one word, or follows a sentence that ends in an abbreviation such as "U.S." **An Id. after a source that goes unnoticed means the citation before that source, with no warning.** If that's a case, the Id.'s page is indexed for it.
 
+A case's bare name goes unnoticed where it could be prose or part of another name, as in `Brown; B.`, `See B and Brown.` or `See Brown and B.` An Id. after those means B.
+
 Plain text doesn't mark where a name or a sentence begins, so that's judged from capitals and the words in reading/vocabulary.stet. An unusual name may gain or lose a word. NOTES.md has the finer rules.
 
 ## What's proved
-These hold for any text, of the citations that `push` and `finish` return:
+These hold for any text, of the citations that `push` and `finish` return. They begin from what was read: each citation's form, name, volume, pages and parallel reports. They say nothing about a citation that goes unnoticed.
+
+**Shorthand and warnings**
 - Shorthand only ever resolves to a case that an earlier citation gave in full.
-- An Id. after a citation of several sources is flagged as ambiguous. An Id. that resolves means the source just cited, and one outside a parenthetical always does resolve if that source did.
 - Every citation that isn't resolved has a warning at the same place.
-- Every case that a citation resolves to is in exactly one entry of the index, and there are no other entries. An entry has exactly the pages on which its citations begin, in order.
+
+**Id.**
+- An Id. after a citation of several sources is flagged as ambiguous. An Id. that resolves means the source just cited, so it never means a case if a statute or the like was just cited.
+- An Id. after one source always resolves if that source did. The exception is an Id. in a parenthetical, which is flagged as ambiguous if that citation's parentheticals or history have cited another source.
+- Within a sentence, whether a citation stands alone, is cited together with the last or only describes it follows the rules in NOTES.md. That takes on trust where a sentence or a parenthetical ends, and which words are signals or later history.
+
+**Short citations**
+- One that resolves to a case means a case that was cited in its volume, if it gives one. If it gives a name, the case has a like name or none.
+- One that fits just one earlier case, by the rules in NOTES.md, resolves to it. One that fits several is flagged as ambiguous, unless its page picks one. One that fits none is flagged, unless it's a name alone that's taken for an author's.
+- One that gives a case's name, its volume and a page always means that case, if the page is at or after the case's first, and before that of the next case cited in the volume.
+
+**The index**
+- Every case that a citation resolves to is in exactly one entry, and there are no other entries. An entry has exactly the pages on which its citations begin, in order.
+- Two reports are in one entry exactly when they were cited in parallel, directly or through other reports.
 
 ## What's only tested
-- Finding the citations, including those of sources that aren't cases, their places, and which of them are cited together or are parenthetical.
-- Which earlier case a short citation picks, that parallel reports end up as one case, the names and order in the index, and the warnings on citations that do resolve.
+- Finding the citations, including those of sources that aren't cases, with their forms, names, numbers and places, and which reports are written in parallel.
+- Where sentences and parentheticals end, which words are later history, and that prose isn't taken for a citation.
+- Which words are too common to make two names alike, and when a name is an author's.
+- The names and order in the index, which warning a stranded short citation gets, and the warnings on citations that do resolve.
 - That the results don't depend on where the text is cut, and that no text makes a call abort. Positions and lookups are checked at run time.
 
-The tests use examples, a plain model, scrambled text, and a brief of 10,000 pages through the Rust caller, which a release checks in about half a second.
+| Tests | What they try |
+|-|-|
+| citations.tests | Examples of each rule, and of the limits above |
+| tests/model.tests | Generated briefs with lists, comparisons, parentheticals, history and prose, against a plain model of each citation's text, form, role, meaning and page |
+| tests/lookup.tests | Generated parallel reports and short citations that share names and volumes, against a plain search |
+| tests/statutes.tests | About 100 shapes of statute and rule, alone, in lists and in parentheticals |
+| tests/scrambled.tests | Scrambled text, cut anywhere |
+| test/hosts.sh | The Rust caller, with a brief of 10,000 pages, which a release checks in about half a second |
+
+All of their text was written for the tests. None is from a real brief.
