@@ -598,3 +598,13 @@ test "of two cases in a volume that share a word with a short name, the page dec
   both = "Ames Oil Co. v. Orr, 1 U.S. 100. Bell Oil Co. v. Orr, 1 U.S. 200."
   expect last_target("{both} Ames Oil, 1 U.S. at 205.") == us(1, 200)
 }
+
+test "a short citation is found before a footnote's mark, or with a non-breaking hyphen" {
+  pinpoint = each("105.¹", "105‑06.")
+  expect last_target("{ames}. {bell}. Ames, 1 U.S. at {pinpoint} Id.") == us(1, 100)
+}
+
+test "a citation keeps its parenthetical after a blank pinpoint, or one to a footnote" {
+  citation = each("Id. at ___", "Ames v. Orr, 1 U.S. 100, 105 fn. 3 (1990)")
+  expect last_target("{ames}. {citation} (quoting {bell}). Id.") == us(1, 100)
+}
