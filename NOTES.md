@@ -43,4 +43,5 @@
 - A case whose only reporter isn't in the table, or whose first page is blank, is flagged and isn't indexed. Such a report in a parallel citation is ignored.
 - Reporters match without regard to spaces and periods, but capitals count. A table is refused if a spelling could never match or stands for two reporters.
 - A citation begins at its name, and not at a signal such as "See". Pages count from 1, and lines from 1 on each page.
-- Asterisks and underscores are ignored as italics, and a word that's hyphenated across a line is joined.
+- A pinpoint may be blank or point to a footnote. One that follows "At", or follows Id. or supra with no "at", has to end its citation, since `Id. At 17, she left.` is prose.
+- Asterisks and underscores are ignored as italics, and so is a footnote's raised number. A word that's hyphenated across a line is joined.

@@ -107,6 +107,7 @@ These hold for any text, of the citations that `push` and `finish` return. They 
 | citations.tests | Examples of each rule, and of the limits above |
 | tests/model.tests | Generated briefs with lists, comparisons, parentheticals, history and prose, against a plain model of each citation's text, form, role, meaning and page |
 | tests/lookup.tests | Generated parallel reports and short citations that share names and volumes, against a plain search |
+| tests/pinpoints.tests | Generated pinpoints, with ranges, footnotes and blanks, in each form of citation |
 | tests/statutes.tests | About 100 shapes of statute and rule, alone, in lists and in parentheticals |
 | tests/scrambled.tests | Scrambled text, cut anywhere |
 | test/hosts.sh | The Rust caller, with a brief of 10,000 pages, which a release checks in about half a second |

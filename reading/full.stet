@@ -14,7 +14,10 @@ pub fn read_full(table: Table, passage: Passage, floor: Int, at: Int, first: Ref
 
   if report_of(first) is none and not looks_like_case(passage, at, heading, first) { return none }
   (reports, end) = read_parallels(table, passage, first)
-  date_end = after_date(passage, end)
+
+  // A blank pinpoint leaves a comma before the date.
+  date_start = if passage.text(end) == "," { end + 1 } else { end }
+  date_end = after_date(passage, date_start)
   to = if date_end is some(after) { skip_labeled_pins(passage, after) } else { end }
   if reports.is_empty() {
     return Found {
@@ -27,7 +30,7 @@ pub fn read_full(table: Table, passage: Passage, floor: Int, at: Int, first: Ref
   }
 
   court_and_year = if date_end is some(after) {
-    some(passage.quote(end + 1, after - 1))
+    some(passage.quote(date_start + 1, after - 1))
   } else {
     heading.year
   }

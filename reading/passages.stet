@@ -35,6 +35,8 @@ pub fn Passage.text(self, at: Int) -> Str {
 
 pub fn Passage.is_word(self, at: Int) -> Bool { @tokens.get(at)?.kind == :word }
 
+pub fn Passage.follows_blank(self, at: Int) -> Bool { @tokens.get(at)?.follows_blank == true }
+
 // Returns the position after the ")" that closes a "(" at this position.
 pub fn Passage.after_parenthetical(self, at: Int) -> Int? { try @closers.get(try Size.of(at)) + 1 }
 
@@ -47,12 +49,14 @@ pub fn Passage.after_parentheticals(self, from: Int) -> Int {
 }
 
 fn Passage.after_note(self, at: Int) -> Int? {
+  if @text(at) == "," { return @after_parenthetical(at + 1) }  // "A, (quoting B)"
   if @text(at) == "[" { try @bracket_closers.get(at) + 1 } else { @after_parenthetical(at) }
 }
 
 // Tells "Id. (R. at 4.) He ran." from "Id. (Doe, J., dissenting).", where the sentence goes on
 // after the parenthesis at `from..to`.
 fn Passage.is_own_sentence(self, from: Int, to: Int) -> Bool {
+  if @text(from) == "," { return false }
   if @starts_sentence(from) { return true }
   first = @text(from + 1)
   @text(from - 1).ends_with(".")
@@ -136,7 +140,8 @@ pub fn starts_with_digit(word: Str) -> Bool { word.get(0)?.is_digit() == true }
 // The lower-case words whose period doesn't end a sentence.
 pub fn is_citation_abbreviation(word: Str) -> Bool {
   word is "v." | "vs." | "rel." | "al." | "nom." | "cert." | "cf." | "e.g." | "i.e." | "etc."
-    or word is "p." | "pp." | "n." | "nn." | "no." | "ed." | "op." | "seq." | "app." | "cmt."
+    or word is "p." | "pp." | "n." | "nn." | "fn." | "no." | "ed." | "op." | "seq." | "app."
+      | "cmt."
     or word is "art." | "amend." | "cl." | "ch." | "pt." | "tit." | "sec." | "subd." | "para."
 }
 
@@ -153,7 +158,11 @@ fn is_sentence_break(before: [Token], next: Token) -> Bool {
   // In `("It failed.") (citation omitted)`, the period belongs to the quotation.
   if next.text == "(" and before[end..].any(token => token.text == ")") { return false }
   word = before[end].text
-  if word is "Id." | "id." | "Ibid." | "ibid." { return is_capitalized(next.text) }
+  if word is "Id." | "id." | "Ibid." | "ibid." {
+    // A word processor turns "Id. at 5" into "Id. At 5".
+    return is_capitalized(next.text) and next.text != "At"
+  }
+
   if word is "." | "?" | "!" { return true }
   stem = word.strip_suffix(".") else return false
   if is_lower_case(word) {

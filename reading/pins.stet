@@ -1,6 +1,6 @@
 // Reads page numbers, and the pinpoints that say which part of a source is cited.
 
-import ./passages { Passage, is_capitalized, starts_with_digit }
+import ./passages { Passage, is_capitalized, is_lower_case, starts_with_digit }
 import ./vocabulary { is_id }
 
 // A pinpoint that can't be compared with a reporter's pages, such as "at *3", is unchecked.
@@ -12,19 +12,26 @@ pub fn number(word: Str) -> Int? {
   if word.get(0)?.is_digit() == true { word.to_int() } else { none }
 }
 
-// Returns the first page of "495", "495." or "495-96". In "495.3", the 3 is a footnote's mark.
+// Returns the first page of "495", "495.", "495-96" or "495n.3". In "495.3", the 3 is a footnote's
+// mark.
 pub fn page_number(word: Str) -> Int? {
   if not starts_with_digit(word) { return none }  // Most words end here.
-  (pages, footnote) = word.cut('.')
+  (page, note) = word.cut_text("n.")
+  (pages, footnote) = (if starts_with_digit(note else "") { page } else { word }).cut('.')
   if footnote is some(mark) and not mark.is_empty() and number(mark) is none { return none }
   (first, last) = pages.cut_text(if word.contains("–") { "–" } else { "-" })
-  if last is some(digits) and number(digits) is none { none } else { number(first) }
+  if last is some(digits) and number(digits.trim_prefix("-")) is none {
+    none
+  } else {
+    number(first)
+  }
 }
 
 // Reads "at 495", ", at p. 495", "§ 5" or "¶ 5", and any pinpoints that follow it.
 pub fn read_pins(passage: Passage, from: Int) -> Pins? {
   var at = if passage.text(from) == "," { from + 1 } else { from }
-  is_labeled = passage.text(at) == "at"
+  label = passage.text(at)
+  is_labeled = label is "at" | "At"
   if is_labeled { at += 1 }
   mark = passage.text(at)
   if mark is "§" | "¶" {
@@ -37,16 +44,77 @@ pub fn read_pins(passage: Passage, from: Int) -> Pins? {
   }
 
   if not is_labeled { return none }
-  if mark is "p." | "pp." { at += 1 }
-  page = try page_number(passage.text(at))
-  is_starred = passage.tokens.get(at)?.follows_star == true
-  Pins { first: if is_starred { :unchecked } else { :page(page) }, end: skip_pins(passage, at + 1) }
+  pins = try read_pages(passage, at)
+
+  // "At 5" may begin the next sentence.
+  if label == "at" or ends_citation(passage, pins.end) { pins } else { none }
+}
+
+// Also reads pinpoints that have left out their "at", as in "Id. 495" or "supra, p. 495". Those
+// aren't checked, since the number could be a footnote's.
+pub fn read_loose_pins(passage: Passage, from: Int) -> Pins? {
+  if read_pins(passage, from) is some(pins) { return pins }
+  at = if passage.text(from) == "," { from + 1 } else { from }
+  end = (try read_pages(passage, at)).end
+  begins_paragraph = passage.tokens.get(at)?.gap == :blank_line
+  if begins_paragraph or not ends_citation(passage, end) { return none }
+  Pins { first: :unchecked, end }
+}
+
+fn read_pages(passage: Passage, from: Int) -> Pins? {
+  at = if passage.text(from) is "p." | "pp." { from + 1 } else { from }
+  if page_number(passage.text(at)) is some(page) {
+    is_starred = passage.tokens.get(at)?.follows_star == true
+    return Pins {
+      first: if is_starred { :unchecked } else { :page(page) },
+      end: skip_pins(passage, at + 1),
+    }
+  }
+
+  end = try (after_blank(passage, at) else after_footnote(passage, at))
+  Pins { first: :unchecked, end: skip_pins(passage, end) }
+}
+
+// Returns the position after a number that's left blank, as "___", "___–___" or "----". Underscores
+// take up no token.
+pub fn after_blank(passage: Passage, at: Int) -> Int? {
+  if is_dash(passage.text(at).trim_suffix(".")) { return at + 1 }
+  if passage.follows_blank(at) { at } else { none }
+}
+
+fn is_dash(word: Str) -> Bool {
+  not word.is_empty() and word.chars.all(c => c is '-' | '–' | '—')
+}
+
+// Reads "n.3", "fn. 3" or "note 3".
+pub fn after_footnote(passage: Passage, at: Int) -> Int? {
+  (label, mark) = passage.text(at).cut('.')
+  if not (if mark is none { label == "note" } else { label is "n" | "nn" | "fn" }) { return none }
+  if page_number(mark else "") is not none { return at + 1 }
+  if page_number(passage.text(at + 1)) is none { none } else { at + 2 }
+}
+
+// Whether no prose goes on from the number before this position.
+fn ends_citation(passage: Passage, end: Int) -> Bool {
+  next = passage.text(end + 1)
+  passage.text(end - 1).ends_with(".")
+    or passage.text(end) is "" | "." | ";" | "(" | ")" | "["
+    or passage.text(end) == "," and (next == "(" or starts_with_digit(next))
 }
 
 // Returns the position after a run of further pinpoints, such as ", 497 & n.3".
 pub fn skip_pins(passage: Passage, from: Int) -> Int {
   var end = from
-  while after_pin(passage, end) is some(next) { end = next }
+  while after_pin(passage, end) is some(next) {
+    // The number is prose in "at 5, and 12 students agreed".
+    is_counted = (passage.text(next - 2) == "and" or is_dash(passage.text(next - 2)))
+      and number(passage.text(next - 1)) is not none
+      and is_lower_case(passage.text(next))
+      and passage.text(next) is not "and" | "or" | "but" | "with"
+    if is_counted and after_pin(passage, next) is none { break }
+    end = next
+  }
+
   end
 }
 
@@ -59,17 +127,18 @@ pub fn skip_labeled_pins(passage: Passage, from: Int) -> Int {
 fn after_pin(passage: Passage, from: Int) -> Int? {
   is_separated = passage.text(from) is "," | "&"
   var at = if is_separated { from + 1 } else { from }
-  if passage.text(at) == "and" and passage.text(at + 1).starts_with("n.") { at += 1 }
   word = passage.text(at)
-  if (word.strip_prefix("n.") else word.strip_prefix("nn.")) is some(note) {
-    if page_number(note) is not none { return at + 1 }
-    return if page_number(passage.text(at + 1)) is none { none } else { at + 2 }
-  }
-
-  if not is_separated { return none }
+  if word is "passim" | "passim." { return at + 1 }
+  if word == "et" and passage.text(at + 1) == "seq." { return at + 2 }
+  is_linked = word == "and" or is_dash(word)
+  if is_linked { at += 1 }
+  if after_footnote(passage, at) is some(end) { return end }
+  if not is_separated and not is_linked { return none }
   if word == "at" { at += 1 }
   while passage.text(at) == "¶" { at += 1 }
-  _ = try page_number(passage.text(at))
+  if page_number(passage.text(at)) is none {
+    return if is_separated and is_dash(word) and not passage.is_word(at) { at } else { none }
+  }
 
   // In "483, 74 S. Ct. 686", the 74 is another reporter's volume.
   is_volume = number(passage.text(at)) is not none and is_capitalized(passage.text(at + 1))

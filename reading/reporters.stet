@@ -70,7 +70,7 @@ pub fn Table.read_reference(self, passage: Passage, from: Int) -> Reference? {
 fn end_of_reporter(passage: Passage, from: Int) -> Int? {
   var end = from
   while passage.is_word(end)
-      and passage.text(end) != "at"
+      and passage.text(end) is not "at" | "At"
       and not is_id(passage.text(end))
       and page_number(passage.text(end)) is none {
     end += 1

@@ -4,7 +4,7 @@ import ./full { is_other_series, may_be_report }
 import ./mentions { Found, ShortCitation, Volume }
 import ./names { FoundName, short_name }
 import ./passages { Passage }
-import ./pins { Pin, page_number, read_pins, skip_pins }
+import ./pins { Pin, after_footnote, page_number, read_loose_pins, read_pins, skip_pins }
 import ./reporters { Reference, Table }
 import ./vocabulary { is_signal, is_source_word }
 
@@ -39,7 +39,8 @@ pub fn read_id(table: Table, passage: Passage, at: Int) -> Found? {
     and not is_signal(before)
     and before != "in"
   if not word.ends_with(".") or word == "ID." or word == "id." and is_in_prose { return none }
-  to = parallel_pins(table, passage, at + 1).last()?.end else (at + 1)
+  end = read_loose_pins(passage, at + 1)?.end else (at + 1)
+  to = parallel_pins(table, passage, end).last()?.end else end
   Found { from: at, to, cited: :id(:unchecked) }
 }
 
@@ -57,15 +58,19 @@ pub fn read_short(table: Table, passage: Passage, floor: Int, at: Int, first: Re
 pub fn read_supra(table: Table, passage: Passage, floor: Int, at: Int) -> Found? {
   if passage.text(at) is not "supra" | "supra." { return none }
   name = try name_before(passage, floor, at)
-  var end = at + 1
-  if passage.text(end) == "note" and page_number(passage.text(end + 1)) is not none { end += 2 }
+  end = after_footnote(passage, at + 1) else (at + 1)
   if passage.text(end) == ","
       and table.read_reference(passage, end + 1) is some(reference)
       and reference.page is not :blank {
     return with_volume(table, passage, name, name.start, reference)
   }
 
-  pins = read_pins(passage, end)
+  pins = if passage.text(at) == "supra" {
+    read_loose_pins(passage, end)
+  } else {
+    read_pins(passage, end)
+  }
+
   by_name(name, pins?.first else :unchecked, pins?.end else end)
 }
 

@@ -18,12 +18,16 @@ pub data Token {
   span: Span,
   // Tells a database's page, as in "at *3", from a reporter's.
   follows_star: Bool = false,
+  // Whether a number was left blank just before it, as in "at ___."
+  follows_blank: Bool = false,
 }
 
 pub type Tokenizer {
   next: Location = Location { offset: 0, page: 1, line: 1 },
   gap: Gap = :touching,
   follows_star: Bool = false,
+  // How many have come since the last token's last character.
+  underscores: Size = 0,
   // The last word, which the next character may continue.
   word: Token? = none,
 }
@@ -38,9 +42,14 @@ pub fn Tokenizer.push(edit self, text: Str) -> List<Token> {
     @next.offset = span.end_offset
     if c.is_space() {
       @skip_space(c)
+    } else if c == '_' {
+      // They're italics, as in _Id._, or a blank, as in "at ___" or "at___".
+      @underscores += 1
+      if @gap == :touching and @word?.text == "at" { @gap = :space }
     } else if not is_decoration(c) {
-      @read(if c == '’' { '\'' } else { c }, span, edit tokens)
+      @read(plain_form(c), span, edit tokens)
       @gap = :touching
+      @underscores = 0
     }
 
     @follows_star = c == '*'
@@ -89,18 +98,26 @@ fn Tokenizer.read(edit self, c: Char, span: Span, edit tokens: List<Token>) {
   }
 
   if @word.take() is some(word) { tokens.push(word) }
-  if is_mark(c) or c == '.' {
-    tokens.push(Token { text: "{c}", kind: :mark, gap: @gap, span })
-  } else {
-    @word = Token { text: "{c}", kind: :word, gap: @gap, span, follows_star: @follows_star }
+  token = Token {
+    text: "{c}",
+    kind: if is_mark(c) or c == '.' { :mark } else { :word },
+    gap: @gap,
+    span,
+    follows_star: @follows_star,
+    follows_blank: @gap != :touching and @underscores > 1,
   }
+
+  if token.kind == :mark { tokens.push(token) } else { @word = token }
 }
 
 fn continues(word: Str, gap: Gap, c: Char) -> Bool {
   if gap == :touching {
-    // "R.4" has the same tokens as "R. 4".
+    // "R.4" has the same tokens as "R. 4", and "at5" as "at 5".
     is_first_digit = c.is_digit() and not word.bytes.any(byte => byte.is_digit())
-    if is_first_digit and is_record_abbreviation(word) { return false }
+    if is_first_digit and (is_record_abbreviation(word) or word is "at" | "Id.at" | "id.at") {
+      return false
+    }
+
     return if c == '\'' { not word.ends_with(".") } else { not is_mark(c) }
   }
 
@@ -113,5 +130,17 @@ fn is_mark(c: Char) -> Bool {
     or c is '"' | '“' | '”' | '\'' | '‘'
 }
 
-// Italics in plain text, as in *Id.* or _Id._, and invisible characters such as a soft hyphen.
-fn is_decoration(c: Char) -> Bool { c is '*' | '_' or unicode.is_default_ignorable(c) }
+// Italics in plain text, a footnote's raised number, and invisible characters such as a soft
+// hyphen.
+fn is_decoration(c: Char) -> Bool {
+  c is '*' | '¹' | '²' | '³' | '⁰' | '⁴'..='⁹' or unicode.is_default_ignorable(c)
+}
+
+// A word processor has its own apostrophe, and several hyphens.
+fn plain_form(c: Char) -> Char {
+  match c {
+    '’' => '\''
+    '\u{2010}'..='\u{2012}' | '\u{2212}' => '-'
+    else => c
+  }
+}

@@ -103,6 +103,8 @@ test "a pinpoint never hides its citation, or parts it from its parenthetical" (
 test "prose after a citation isn't taken for its pinpoint" {
   prose = each(
     "Id. At 5 p.m., he ran.",
+    "Id. At 17, she was a minor.",
+    "Id. At 5:30 he ran.",
     "Id. 12 students agreed.",
     "Id.\n\n2. It is so.",
     "Id. at 105, and 12 students agreed.",
