@@ -608,3 +608,14 @@ test "a citation keeps its parenthetical after a blank pinpoint, or one to a foo
   citation = each("Id. at ___", "Ames v. Orr, 1 U.S. 100, 105 fn. 3 (1990)")
   expect last_target("{ames}. {citation} (quoting {bell}). Id.") == us(1, 100)
 }
+
+test "a case with no volume yet, or with a court's own number, is flagged and not passed over" {
+  report = each("___ U.S. ___ (2023)", "2020-Ohio-1234, ¶ 5")
+  expect last_target("{ames}. Doe v. Roe, {report}. Id.") == :unresolved(:id_follows_unresolved)
+}
+
+test "a docket number or a blank report isn't a source, or a part of the case's name" {
+  brief = "Doe v. Roe, {each("No. 20 Civ. 123 (JSR)", "___ F.3d ___")}, 2020 WL 5 (2020). Id."
+  expect problems(brief).is_empty()
+  expect indexed(brief) == ["Doe v. Roe, 2020 WL 5 (2020) [1]"]
+}
