@@ -4,6 +4,7 @@
 - **Is `She relies on A and § 1983.` a list of citations, or running prose?** Here it's a list if A is a citation, as it is with `42 U.S.C. § 1983`. So an Id. after it is flagged as ambiguous, and isn't silently tied to A.
 - **Is `Compare A, which held so, with B.` a citation of several sources?** Here it isn't, since prose comes between them. So an Id. after it means B, with no warning.
 - **Should an exact name outweigh a page?** If Ames Oil begins at 1 U.S. 100 and Bell Oil at 1 U.S. 200, then `Ames Oil, 1 U.S. at 205` shares a word with both. Here its page decides, so it means Bell Oil, with no warning.
+- **Should a case with only a docket number be indexed?** Here `Doe v. Roe, No. 20-123 (D. Mass. 2020)` has no report to be known by, so it counts as a source that isn't a case. An Id. can mean it, but the index leaves it out, with no warning.
 
 ## Rules that must always hold
 1. Shorthand only ever resolves to a case that was cited in full earlier.
@@ -40,7 +41,7 @@
 - A name with no volume has to appear word for word in exactly one earlier case's name. If it's in none, it may mean the author of an earlier book or article.
 - A short name with a volume and a page but no date, as in `Terry, 392 U.S. 21`, is shorthand that left out its "at".
 - A full citation with no name takes the name that its sentence or the one before gave in prose, if there's just one.
-- A case whose only reporter isn't in the table, or whose first page is blank, is flagged and isn't indexed. Such a report in a parallel citation is ignored.
+- A case whose only reporter isn't in the table, or whose volume or first page is blank, is flagged and isn't indexed. Such a report in a parallel citation is ignored, and so is a docket number. `2020-Ohio-1234` is read as volume 2020 of "Ohio".
 - Reporters match without regard to spaces and periods, but capitals count. A table is refused if a spelling could never match or stands for two reporters.
 - A citation begins at its name, and not at a signal such as "See". Pages count from 1, and lines from 1 on each page.
 - A pinpoint may be blank or point to a footnote. One that follows "At", or follows Id. or supra with no "at", has to end its citation, since `Id. At 17, she left.` is prose.

@@ -57,7 +57,7 @@ Push only the body of the brief. Leave out running headers and page numbers, and
 | Form | Examples |
 |-|-|
 | Full | `Brown v. Board, 347 U.S. 483, 495, 74 S. Ct. 686 (1954)`, `In re Gault, 387 U.S. 1` |
-| Short | `Brown, 347 U.S. at 495`, `347 U.S. at 495`, `Brown, supra`, `Brown at 495`, `See Brown.`, `Compare Brown, with Gault.` |
+| Short | `Brown, 347 U.S. at 495`, `347 U.S. at 495`, `Brown, supra`, `Brown at 495`, `Brown, slip op. at 5`, `See Brown.`, `Compare Brown, with Gault.` |
 | Id. | `Id.`, `id. at 495`, `Ibid.` |
 | Other sources, which an Id. can mean but the index leaves out | `42 U.S.C. § 1983`, `Del. Code Ann. tit. 8, § 102`, `§ 2703(d)` outside running prose, `R. at 12`, `J.A.15`, a book or an article |
 
@@ -108,6 +108,7 @@ These hold for any text, of the citations that `push` and `finish` return. They 
 | tests/model.tests | Generated briefs with lists, comparisons, parentheticals, history and prose, against a plain model of each citation's text, form, role, meaning and page |
 | tests/lookup.tests | Generated parallel reports and short citations that share names and volumes, against a plain search |
 | tests/pinpoints.tests | Generated pinpoints, with ranges, footnotes and blanks, in each form of citation |
+| tests/unreported.tests | Generated citations with docket numbers, blank reports and courts' own numbers |
 | tests/statutes.tests | About 100 shapes of statute and rule, alone, in lists and in parentheticals |
 | tests/scrambled.tests | Scrambled text, cut anywhere |
 | test/hosts.sh | The Rust caller, with a brief of 10,000 pages, which a release checks in about half a second |

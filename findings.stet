@@ -55,7 +55,7 @@ pub type Problem =
   | wrong_volume(Report)
   // A case is cited in a reporter that isn't in the table.
   | unknown_reporter(Text)
-  // A full citation has a blank in place of its first page.
+  // A full citation has a blank in place of its volume or its first page.
   | missing_page
   // Shorthand resolves to this case, but points to a section, or to a page before the case begins.
   // That's the usual sign that another citation was put in front of an Id.

@@ -7,7 +7,7 @@ import ./mentions { Found }
 import ./names { full_name }
 import ./others { is_in_title, is_locator, longest_code, names_code, other_source }
 import ./passages {
-  Passage, is_capitalized, is_citation_abbreviation, is_lower_case, starts_with_digit,
+  Passage, has_digit, is_capitalized, is_citation_abbreviation, is_lower_case, starts_with_digit,
 }
 import ./pins { number }
 import ./roles { is_history }
@@ -178,8 +178,6 @@ fn end_of_pages(passage: Passage, from: Int, ceiling: Int) -> Int {
 
   end
 }
-
-fn has_digit(word: Str) -> Bool { word.bytes.any(c => c.is_digit()) }
 
 // "§ 2000e." is the same source as "§ 2000e", but "et seq." keeps its period.
 fn bare_source(passage: Passage, from: Int, label_end: Int, to: Int) -> Found {

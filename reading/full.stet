@@ -3,23 +3,36 @@
 import ../findings { Report }
 import ./mentions { Found, FullCitation, ShortCitation, Volume }
 import ./names { FoundName, Name, full_name, short_name }
-import ./passages { Passage, is_lower_case }
+import ./passages { Passage, has_digit, is_lower_case }
 import ./pins { number, skip_labeled_pins }
-import ./reporters { Reference, Table }
+import ./reporters { Reference, Table, has_paragraph }
+import ./shorthand { with_volume }
 import ./vocabulary { is_code_word, is_source_word }
+
+// How many tokens are searched for the start of a docket number.
+const longest_docket = 12
 
 // `first` is the reference at the position `at`. The name can't begin before `floor`.
 pub fn read_full(table: Table, passage: Passage, floor: Int, at: Int, first: Reference) -> Found? {
   heading = read_heading(passage, floor, at)
 
-  if report_of(first) is none and not looks_like_case(passage, at, heading, first) { return none }
   (reports, end) = read_parallels(table, passage, first)
+  if report_of(first) is none and not looks_like_case(passage, at, heading, first, reports) {
+    return none
+  }
 
   // A blank pinpoint leaves a comma before the date.
   date_start = if passage.text(end) == "," { end + 1 } else { end }
   date_end = after_date(passage, date_start)
   to = if date_end is some(after) { skip_labeled_pins(passage, after) } else { end }
   if reports.is_empty() {
+    // "Dobbs, 597 U.S. ___" is shorthand whose page isn't known yet.
+    if heading.names is [name] and not name.is_caption() {
+      short =
+        with_volume(table, passage, FoundName { name, start: heading.start }, heading.start, first)
+      return Found { ..short, to: max(to, short.to) }
+    }
+
     return Found {
       from: heading.start,
       to,
@@ -55,12 +68,24 @@ pub fn read_full(table: Table, passage: Passage, floor: Int, at: Int, first: Ref
   Found { from: heading.start, to, cited: :full(citation) }
 }
 
-// Without a report from the table, it takes a name such as "A v. B", or a sentence that begins with
-// a volume and has a date. An article would begin with its author.
-fn looks_like_case(passage: Passage, at: Int, heading: Heading, first: Reference) -> Bool {
+// Judges a citation whose first reference is no usable report. `reports` are its parallel ones.
+fn looks_like_case(
+  passage: Passage,
+  at: Int,
+  heading: Heading,
+  first: Reference,
+  reports: [Report],
+) -> Bool {
   if is_other_series(first.reporter) { return false }
-  heading.names.first()?.is_caption() == true
-    or passage.starts_sentence(at) and after_date(passage, first.end) is not none
+  has_name = not heading.names.is_empty()
+  is_dated = after_date(passage, first.end) is not none
+  if has_name and heading.names[0].is_caption() { return true }
+  if first.is_listed or first.volume is none {
+    return has_name or is_dated or not reports.is_empty()
+  }
+
+  // An article would begin with its author, and has no numbered paragraphs.
+  passage.starts_sentence(at) and is_dated or has_name and has_paragraph(passage, at, first.end)
 }
 
 // Returns the position after a parenthetical such as "(1954)" or "(9th Cir. 1990)".
@@ -70,7 +95,11 @@ pub fn after_date(passage: Passage, at: Int) -> Int? {
   for inside in at + 1..end {
     word = passage.text(inside)
     if word is "(" | "v." { return none }
-    if is_year(word) and passage.text(inside + 1) is ")" | "," { return end }
+
+    // Westlaw prints "(9th Cir.1990)".
+    if is_year(word.cut_last('.').1 else word) and passage.text(inside + 1) is ")" | "," {
+      return end
+    }
   }
 
   none
@@ -95,7 +124,7 @@ pub fn may_be_report(reference: Reference) -> Bool {
 fn report_of(reference: Reference) -> Report? {
   :first(first_page) = reference.page else return none
   if not reference.is_listed { return none }
-  Report { volume: reference.volume, reporter: reference.reporter, first_page }
+  Report { volume: try reference.volume, reporter: reference.reporter, first_page }
 }
 
 // Reads "347 U.S. 483, 74 S. Ct. 686". Returns the reports that are usable, and where they end.
@@ -156,15 +185,32 @@ fn read_heading(passage: Passage, floor: Int, volume: Int) -> Heading {
   Heading { start: found.start, names, year }
 }
 
-// Returns the position of the comma before a ", No. 1:20-cv-123" that ends at `end`, or else `end`.
-fn before_docket_number(passage: Passage, floor: Int, end: Int) -> Int {
-  for at in reverse max(floor, end - 5)..end {
-    if passage.text(at) == "," {
-      return if passage.text(at + 1) is "No." | "Nos." { at } else { end }
+// Returns the position of the comma before a ", No. 1:20-cv-123 (JSR)" that ends at `end`, or else
+// `end`.
+pub fn before_docket_number(passage: Passage, floor: Int, end: Int) -> Int {
+  var has_number = false
+  for at in reverse max(floor, end - longest_docket)..end {
+    word = passage.text(at)
+    if word is "No." | "Nos." { return comma_before_docket(passage, floor, at) else end }
+    if has_digit(word) {
+      has_number = true
+    } else if is_lower_case(word) or word == ";" or word == "," and not has_number {
+      break
     }
   }
 
   end
+}
+
+// Looks back from a "No.", past any words such as "Civil Action".
+pub fn comma_before_docket(passage: Passage, floor: Int, from: Int) -> Int? {
+  var at = from - 1
+  while at >= floor and is_docket_label(passage.text(at)) { at -= 1 }
+  if at >= floor and passage.text(at) == "," { at } else { none }
+}
+
+fn is_docket_label(word: Str) -> Bool {
+  word is "Case" | "Docket" | "Civ." | "Civil" | "Crim." | "Criminal" | "A." | "Action" | "C.A."
 }
 
 // Finds the "(" of a parenthetical of a few words that ends at `end`.

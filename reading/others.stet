@@ -1,14 +1,14 @@
 // Notices sources that aren't cases, so that an Id. after one isn't tied to an earlier case. It
 // only looks at the tokens `floor..ceiling`, which no other citation has taken.
 
-import ./full { after_date }
+import ./full { after_date, comma_before_docket }
 import ./mentions { Found, OtherSource }
-import ./names { party_words }
+import ./names { full_name, party_words }
 import ./passages {
-  Passage, is_capitalized, is_citation_abbreviation, is_lower_case, starts_with_digit,
+  Passage, has_digit, is_capitalized, is_citation_abbreviation, is_lower_case, starts_with_digit,
   without_final_period,
 }
-import ./pins { number, page_number, read_pins }
+import ./pins { number, page_number, read_loose_pins, read_pins }
 import ./vocabulary {
   connectors, is_abbreviation, is_code_abbreviation, is_code_word, is_conjunction, is_division,
   is_function_word, is_opener, is_signal, is_source_word, is_title_word,
@@ -32,6 +32,10 @@ pub fn read_other(passage: Passage, floor: Int, at: Int, ceiling: Int) -> Found?
     return other_source(passage, at, end, end)
   }
 
+  if word is "No." | "Nos." and read_unreported(passage, floor, at, ceiling) is some(found) {
+    return found
+  }
+
   if not is_before_locator(passage, at) and not is_dated_page(passage, at) { return none }
   locator_end = end_of_locator(passage, at + 1, ceiling)
   date_end = after_date(passage, locator_end)
@@ -43,6 +47,27 @@ pub fn read_other(passage: Passage, floor: Int, at: Int, ceiling: Int) -> Found?
     or from == at and page_number(passage.text(at + 1)) is not none
   to = if is_dated { date_end else locator_end } else { locator_end }
   other_source(passage, from, if is_paged { at + 1 } else { locator_end }, to)
+}
+
+// Reads "Doe v. Roe, No. 20-123, slip op. at 5 (D. Mass. 2020)" by its "No.". With no report, it
+// can't be indexed as a case.
+fn read_unreported(passage: Passage, floor: Int, at: Int, ceiling: Int) -> Found? {
+  name = try full_name(passage, floor, try comma_before_docket(passage, floor, at))
+  if not name.name.is_caption() { return none }
+  var number_end = at + 1
+  while number_end < ceiling and not passage.starts_sentence(number_end) {
+    word = passage.text(number_end)
+    is_inside = word is "," | ":" and starts_with_digit(passage.text(number_end + 1))
+    if not is_inside and not has_digit(word) and not is_capitalized(word) { break }
+    number_end += 1
+  }
+
+  // A judge's initials may follow, as in "(JSR)".
+  var end = number_end
+  if passage.after_parenthetical(end) == end + 3 and after_date(passage, end) is none { end += 3 }
+  if passage.text(end + 1) == "slip" { end = read_loose_pins(passage, end + 3)?.end else end }
+  end = after_date(passage, end) else end
+  other_source(passage, name.start, number_end, if end <= ceiling { end } else { number_end })
 }
 
 // The source takes up `from..to`, and `from..label_end` says which source it is.

@@ -137,6 +137,8 @@ pub fn is_lower_case(word: Str) -> Bool {
 
 pub fn starts_with_digit(word: Str) -> Bool { word.get(0)?.is_digit() == true }
 
+pub fn has_digit(word: Str) -> Bool { word.bytes.any(c => c.is_digit()) }
+
 // The lower-case words whose period doesn't end a sentence.
 pub fn is_citation_abbreviation(word: Str) -> Bool {
   word is "v." | "vs." | "rel." | "al." | "nom." | "cert." | "cf." | "e.g." | "i.e." | "etc."

@@ -9,7 +9,7 @@ import ./others { read_other }
 import ./passages { Passage, Splitter }
 import ./reporters { Table }
 import ./roles { assign_roles }
-import ./shorthand { read_id, read_name_and_pin, read_short, read_supra }
+import ./shorthand { read_id, read_name_and_pin, read_short, read_slip_opinion, read_supra }
 import ./tokens { Token, Tokenizer }
 
 // A large piece is read this many bytes at a time, so that its tokens aren't all in memory at once.
@@ -134,5 +134,6 @@ fn read_citation(table: Table, passage: Passage, floor: Int, at: Int) -> Found? 
 
   read_id(table, passage, at)
     else read_supra(table, passage, floor, at)
+    else read_slip_opinion(passage, floor, at)
     else read_name_and_pin(passage, floor, at)
 }

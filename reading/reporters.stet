@@ -1,7 +1,8 @@
 // Holds the caller's table of reporters, and reads references to their volumes.
 
-import ./passages { Passage, is_capitalized }
-import ./pins { Pin, number, page_number, read_pins, skip_labeled_pins, skip_pins }
+import ./full { after_date, is_year }
+import ./passages { Passage, is_capitalized, starts_with_digit }
+import ./pins { Pin, after_blank, number, page_number, read_pins, skip_labeled_pins, skip_pins }
 import ./tokens { tokenize }
 import ./vocabulary { is_id }
 
@@ -54,17 +55,63 @@ pub fn Table.new(reporters: [Reporter]) -> Table fails TableError {
 // What follows the reporter: "483" in a full citation, "at 495" in a short one, or "___".
 pub type Page = first(Int) | within(Pin) | blank
 
-// A volume, a reporter and a page, with any pinpoints. The reporter may not be in the table.
-pub data Reference { volume: Int, reporter: Text, is_listed: Bool, page: Page, end: Int }
+// A volume, a reporter and a page, with any pinpoints. The volume may be blank, and the reporter
+// may not be in the table.
+pub data Reference { volume: Int?, reporter: Text, is_listed: Bool, page: Page, end: Int }
 
 pub fn Table.read_reference(self, passage: Passage, from: Int) -> Reference? {
-  volume = try number(passage.text(from))
-  reporter_end = try end_of_reporter(passage, from + 1)
-  spelling = passage.quote(from + 1, reporter_end)
+  volume = number(passage.text(from))
+  if volume is none and starts_with_digit(passage.text(from)) {
+    return @read_hyphenated(passage, from)
+  }
+
+  start = if volume is none { try after_blank(passage, from) } else { from + 1 }
+  reporter_end = try end_of_reporter(passage, start)
+  if volume is none and not has_blank_page(passage, reporter_end) { return none }
+  spelling = passage.quote(start, reporter_end)
   listed = @abbreviations.get(key(spelling))
-  if listed is none and not looks_like_reporter(spelling) { return none }
+
+  // "No. 20 Civ. 123" is a docket number.
+  if listed is none and (not has_capitals(spelling) or is_numbered(passage, from)) { return none }
   (page, end) = try read_page(passage, reporter_end)
+
+  // Only its place tells "A v. B, 5 Cal App 4th 12 (1990)" from "on 22 January 1973".
+  is_sure = listed is not none
+    or spelling.has('.')
+    or spelling == spelling.upper_ascii()
+    or passage.text(from - 1) == ","
+      and page is :first(_)
+      and (after_date(passage, end) is not none
+        or has_paragraph(passage, from, end)
+        or passage.text(end) == "," and number(passage.text(end + 1)) is not none)
+  if not is_sure { return none }
   Reference { volume, reporter: listed else spelling, is_listed: listed is not none, page, end }
+}
+
+// Some courts number their own decisions as "2020-Ohio-1234".
+fn Table.read_hyphenated(self, passage: Passage, at: Int) -> Reference? {
+  [year, spelling, serial] = passage.text(at).split('-').list() else return none
+  if not is_year(year) or not is_capitalized(spelling) or is_numbered(passage, at) { return none }
+  listed = @abbreviations.get(key(spelling))
+  Reference {
+    volume: number(year),
+    reporter: listed else spelling,
+    is_listed: listed is not none,
+    page: :first(try page_number(serial)),
+    end: skip_pins(passage, skip_labeled_pins(passage, at + 1)),
+  }
+}
+
+fn is_numbered(passage: Passage, at: Int) -> Bool { passage.text(at - 1) is "No." | "Nos." }
+
+fn has_blank_page(passage: Passage, from: Int) -> Bool {
+  after_blank(passage, from) is not none
+    or read_pins(passage, from) is some(pins) and pins.first == :unchecked
+}
+
+// A pinpoint to a paragraph is the sign of a court's own numbering.
+pub fn has_paragraph(passage: Passage, from: Int, to: Int) -> Bool {
+  passage.tokens[from..to].any(token => token.text == "¶")
 }
 
 fn end_of_reporter(passage: Passage, from: Int) -> Int? {
@@ -72,6 +119,7 @@ fn end_of_reporter(passage: Passage, from: Int) -> Int? {
   while passage.is_word(end)
       and passage.text(end) is not "at" | "At"
       and not is_id(passage.text(end))
+      and (end == from or after_blank(passage, end) is none)
       and page_number(passage.text(end)) is none {
     end += 1
   }
@@ -94,12 +142,13 @@ fn read_page(passage: Passage, from: Int) -> (Page, Int)? {
     return (:within(:unchecked), from + 1)
   }
 
-  if passage.text(from) is "," | "(" { (:blank, from) } else { none }
+  end = after_blank(passage, from)
+  if end is none and passage.text(from) is not "," | "(" { return none }
+  (:blank, skip_pins(passage, end else from))
 }
 
-fn looks_like_reporter(spelling: Str) -> Bool {
+fn has_capitals(spelling: Str) -> Bool {
   is_capitalized(spelling)
-    and (spelling.has('.') or spelling == spelling.upper_ascii())
     and spelling.words()
       .all(word => is_capitalized(word) or word == "&" or word.get(0)?.is_digit() == true)
 }

@@ -8,7 +8,7 @@ fn read(text: Str) -> Text {
     Reporter { abbreviation: "L.R.R.M. (BNA)" },
   ])
   found = table.read_reference(Passage(tokenize(text)), 0) else return "nothing"
-  "{found.volume} {found.reporter}{if found.is_listed { "" } else { "?" }} {found.page}"
+  "{found.volume else panic("these have volumes")} {found.reporter}{if found.is_listed { "" } else { "?" }} {found.page}"
 }
 
 expect read(each("74 S. Ct. 686", "74 S.Ct. 686.", "74 S Ct 686", "74 Sup.\nCt. 686"))

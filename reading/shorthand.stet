@@ -1,6 +1,6 @@
 // Reads the citations that depend on an earlier one.
 
-import ./full { is_other_series, may_be_report }
+import ./full { after_date, before_docket_number, is_other_series, may_be_report }
 import ./mentions { Found, ShortCitation, Volume }
 import ./names { FoundName, short_name }
 import ./passages { Passage }
@@ -74,6 +74,21 @@ pub fn read_supra(table: Table, passage: Passage, floor: Int, at: Int) -> Found?
   by_name(name, pins?.first else :unchecked, pins?.end else end)
 }
 
+// Reads "Brown, slip op. at 5", whose page isn't a reporter's. With a date, it's not shorthand.
+pub fn read_slip_opinion(passage: Passage, floor: Int, at: Int) -> Found? {
+  if passage.text(at) != "slip" or passage.text(at + 1) != "op." or passage.text(at - 1) != "," {
+    return none
+  }
+
+  end = (try read_loose_pins(passage, at + 2)).end
+  if after_date(passage, end) is not none { return none }
+  by_name(
+    try short_name(passage, floor, before_docket_number(passage, floor, at - 1)),
+    :unchecked,
+    end,
+  )
+}
+
 // Reads "Brown at 495". Prose says "Brown at 5" too, so it has to be all of its clause.
 pub fn read_name_and_pin(passage: Passage, floor: Int, at: Int) -> Found? {
   if passage.text(at) != "at" { return none }
@@ -120,7 +135,7 @@ fn name_before(passage: Passage, floor: Int, at: Int) -> FoundName? {
   short_name(passage, floor, if passage.text(at - 1) == "," { at - 1 } else { at })
 }
 
-fn with_volume(
+pub fn with_volume(
   table: Table,
   passage: Passage,
   name: FoundName?,
@@ -139,7 +154,12 @@ fn with_volume(
     :blank => :unchecked
   }
 
-  volume = Volume { number: reference.volume, reporter: reference.reporter }
+  number = reference.volume else {
+    if name is some(found) { return by_name(found, pin, to) }
+    return Found { from, to, cited: :defective_short(:missing_page) }
+  }
+
+  volume = Volume { number, reporter: reference.reporter }
   Found { from, to, cited: :short(ShortCitation(name?.name, volume, pin)) }
 }
 
