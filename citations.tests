@@ -619,3 +619,11 @@ test "a docket number or a blank report isn't a source, or a part of the case's 
   expect problems(brief).is_empty()
   expect indexed(brief) == ["Doe v. Roe, 2020 WL 5 (2020) [1]"]
 }
+
+test "an Id. after a lettered page, an exhibit or a brief means that part of the record" {
+  record = each("Pet. App. at 4a", "R. p. 4", "Ex. A at 4", "Brief for Petitioner at 12", "ER 4")
+  expect last_target("{ames}. He ran. ({record}.) Id.") is some(:other_source(_))
+}
+
+expect last_target("Ex. 4; Ex. 5. Id.") == :unresolved(:ambiguous_id)
+expect last_target("{ames}. He filed the Complaint at 5 p.m. Id.") == us(1, 100)
