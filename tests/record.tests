@@ -1,0 +1,95 @@
+// Tries rules 6 to 8 of NOTES.md on the ways in which the record and filings are cited.
+
+import ../samples { ames, check, last_target, us }
+
+// Each is a source of its own.
+table Part   | text: Str {
+  record     | "R."
+  spelled    | "Record"
+  joint      | "J.A."
+  appendix   | "Pet. App."
+  transcript | "Tr."
+  volume     | "Tr. vol. 2"
+  roman      | "Trial Tr. Vol. II"
+  deposition | "Smith Dep."
+  exhibit_a  | "Ex. A"
+  exhibit_b  | "Ex. B"
+  exhibit_4  | "Ex. 4"
+  exhibit_5  | "Ex. 5"
+  docket_4   | "Dkt. 4"
+  docket_5   | "Dkt. 5"
+  brief      | "Brief for Petitioner"
+  amicus     | "Br. for the United States as Amicus Curiae"
+  motion     | "Mot. to Dismiss"
+  argument   | "Transcript of Oral Argument"
+  excerpts   | "ER"
+  clerk      | "CT"
+}
+
+table Page | text: Str {
+  plain    | " at 4"
+  comma    | ", at 4"
+  range    | " at 14–15, 19"
+  lettered | " at 4a"
+  prefixed | " at A-4"
+  roman    | " at iv"
+  lines    | " at 12:3-5"
+  paged    | " p. 4"
+  pages    | ", pp. 4-5"
+  blank    | " at ___"
+}
+
+type Cite { part: Part, page: Page }
+
+fn Cite.written(self) -> Text { "{@part.text}{@page.text}" }
+
+fn expect_means_record(record: Str) {
+  for sentence in ["{record}.", "({record}.)", "See {record}.", "He ran ({record}), and fell."] {
+    brief = "{ames}.\u{c}It is so. {sentence} Id."
+    ending = check(brief)
+    citations = ending.findings.citations
+    expect (brief, citations.map(citation => citation.form)) == (brief, [:full, :other, :id])
+    expect citations[2].target == citations[1].target
+    expect ending.findings.warnings.is_empty() and ending.index.map(case => case.pages) == [[1]]
+  }
+
+  for list in ["{ames}; {record}", "{record}; {ames}", "See {ames}, and {record}"] {
+    expect (list, last_target("{list}. Id.")) == (list, some(:unresolved(:ambiguous_id)))
+  }
+
+  expect last_target("{ames} (citing {record}). Id.") == us(1, 100)
+}
+
+test "an Id. after the record means the record, and adds no page to a case" (cite: Cite) {
+  expect_means_record(cite.written())
+}
+
+test "the same holds where no word marks a page" {
+  expect_means_record(each("Ex. A", "Record 4", "ER 4", "2 RT 55-56", "2-ER-104", "ROA.104"))
+}
+
+test "pages of one part of the record are one source, and two parts are two" (
+  first: Cite,
+  second: Cite,
+) {
+  for part in [first.part, second.part] {
+    brief = "{first.written()}; {Cite { part, page: second.page }.written()}. Id."
+    is_ambiguous = last_target(brief) == :unresolved(:ambiguous_id)
+    expect (brief, is_ambiguous) == (brief, part != first.part)
+  }
+}
+
+test "prose about the record isn't a citation" {
+  prose = each(
+    "He filed the Complaint at 5 p.m. on Monday.",
+    "She signed the Order at 10:30 a.m. and left.",
+    "The Motion to Dismiss at 12 pages was short.",
+    "He met John R. Smith at 5.",
+    "She went to the ER 4 times.",
+    "CT 2 was clear.",
+    "It is Exhibit A.",
+    "Ex. A shows it.",
+    "Record 4 was sealed.",
+  )
+  expect check("{ames}. {prose}").findings.citations.size == 1
+}
