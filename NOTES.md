@@ -29,7 +29,7 @@
 - After a signal or a semicolon, a title that could be a case's name, as in `See Parents Involved (2007)`, is read as one unless its date gives an edition.
 - A title with only a comma between it and a web address or a statute isn't a second source.
 - Citations in one sentence are cited together if a semicolon lies between them, or if the first is followed directly by "and", "or", "but", "with", a signal or the next citation. Otherwise an Id. means the later one.
-- Parallel reports of one case are one source, and so is a list that cites the same case twice or two pages of the record. An unresolved citation counts as a source of its own.
+- Parallel reports of one case are one source, and so is a list that cites the same case twice or two pages of one part of the record. Two exhibits are two sources. An unresolved citation counts as a source of its own.
 - An Id. after an unresolved citation is flagged too, and neither adds a page to the index.
 - An Id. inside a parenthetical means the citation that the parenthetical describes. It's ambiguous if that citation's parentheticals or history have already cited a different source.
 - Shorthand that points to a section, or to a page before its case begins, still resolves and is indexed, and gets a warning.

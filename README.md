@@ -63,6 +63,8 @@ Push only the body of the brief. Leave out running headers and page numbers, and
 
 A statute is noticed anywhere if its code's name is followed by `§`, or by an abbreviation such as `tit.`, `ch.` or `art.` and a number. Other forms, such as `MCL 750.316` and `Pen. Code, § 187`, are noticed outside running prose, if the name has dotted initials or one of the code words in reading/vocabulary.stet. That misses `Penal Code section 187`, `HRS 707-701`, a bill with no section or date, and `tit. 8, § 102` with no code.
 
+The record is noticed anywhere in its plain forms, such as `R. at 12`. Others, such as `Pet. App. at 4a`, `Ex. A`, `2-ER-104` and `Brief for Petitioner at 12`, are noticed outside running prose, if they have one of the record's words in reading/vocabulary.stet.
+
 A book or an article with no signal before it and no plain page is noticed by one rule. It stands as a citation, is capitalized as a title, has a year or a "No.", and ends with a parenthesis or with "at" and a page:
 - `Search, Black's Law Dictionary (11th ed. 2019).`
 - `Adam Liptak, Justices Rule, N.Y. Times, June 22, 2018, at A1.`
@@ -109,6 +111,7 @@ These hold for any text, of the citations that `push` and `finish` return. They 
 | tests/lookup.tests | Generated parallel reports and short citations that share names and volumes, against a plain search |
 | tests/pinpoints.tests | Generated pinpoints, with ranges, footnotes and blanks, in each form of citation |
 | tests/unreported.tests | Generated citations with docket numbers, blank reports and courts' own numbers |
+| tests/record.tests | Generated citations of the record and of filings, alone, in lists and in parentheticals |
 | tests/statutes.tests | About 100 shapes of statute and rule, alone, in lists and in parentheticals |
 | tests/scrambled.tests | Scrambled text, cut anywhere |
 | test/hosts.sh | The Rust caller, with a brief of 10,000 pages, which a release checks in about half a second |

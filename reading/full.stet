@@ -7,7 +7,7 @@ import ./passages { Passage, has_digit, is_lower_case }
 import ./pins { number, skip_labeled_pins }
 import ./reporters { Reference, Table, has_paragraph }
 import ./shorthand { with_volume }
-import ./vocabulary { is_code_word, is_source_word }
+import ./vocabulary { is_code_word, is_record_initials, is_source_word }
 
 // How many tokens are searched for the start of a docket number.
 const longest_docket = 12
@@ -113,6 +113,7 @@ pub fn is_other_series(spelling: Str) -> Bool {
   spelling.contains("Rev.")
     or spelling.contains("L.J.")
     or is_source_word(spelling)
+    or is_record_initials(spelling)
     or not spelling.contains("Rep.")
       and spelling.words().any(word => word == "Cong." or word != "Law" and is_code_word(word))
 }

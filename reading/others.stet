@@ -9,6 +9,7 @@ import ./passages {
   without_final_period,
 }
 import ./pins { number, page_number, read_loose_pins, read_pins }
+import ./record { read_record }
 import ./vocabulary {
   connectors, is_abbreviation, is_code_abbreviation, is_code_word, is_conjunction, is_division,
   is_function_word, is_opener, is_signal, is_source_word, is_title_word,
@@ -36,6 +37,7 @@ pub fn read_other(passage: Passage, floor: Int, at: Int, ceiling: Int) -> Found?
     return found
   }
 
+  if read_record(passage, floor, at, ceiling) is some(found) { return found }
   if not is_before_locator(passage, at) and not is_dated_page(passage, at) { return none }
   locator_end = end_of_locator(passage, at + 1, ceiling)
   date_end = after_date(passage, locator_end)
@@ -99,9 +101,16 @@ fn is_before_locator(passage: Passage, at: Int) -> Bool {
 
   if is_before_division(passage, at) { return true }
   if not is_source_word(word) { return false }
-  if word == "Const." or read_pins(passage, at + 1) is not none { return true }
+  if word == "Const." { return true }
+  if read_pins(passage, at + 1) is some(pins) { return not is_time_of_day(passage, pins.end) }
   is_abbreviated = word.ends_with(".") or word == word.upper_ascii()
   is_abbreviated and (starts_with_digit(next) or next == "No.")
+}
+
+// Whether the number before this position is an hour, as in "filed the Complaint at 5:30 p.m."
+fn is_time_of_day(passage: Passage, at: Int) -> Bool {
+  unit = passage.text(if passage.text(at) == ":" { at + 2 } else { at })
+  unit.replace(".", "").lower_ascii() is "am" | "pm" | "o'clock"
 }
 
 // Whether a code's name ends here, as in "Del. Code Ann. tit. 8" or "40 C.F.R. pt. 60".
@@ -173,7 +182,7 @@ fn is_dated_page(passage: Passage, at: Int) -> Bool {
 }
 
 // Returns the end of a run such as "amend. XIV, § 1" or "12(b)(6)".
-fn end_of_locator(passage: Passage, from: Int, ceiling: Int) -> Int {
+pub fn end_of_locator(passage: Passage, from: Int, ceiling: Int) -> Int {
   var end = from
   while end < ceiling and not passage.starts_sentence(end) {
     if passage.tokens[end].gap == :touching
@@ -214,7 +223,7 @@ fn is_next_volume(passage: Passage, at: Int) -> Bool {
 }
 
 // A dated source may be a publication, whose author and title are part of it.
-fn start_of_source(passage: Passage, floor: Int, anchor: Int, is_dated: Bool) -> Int {
+pub fn start_of_source(passage: Passage, floor: Int, anchor: Int, is_dated: Bool) -> Int {
   var start = anchor, at = anchor
   while at > floor and not passage.starts_sentence(at) {
     at -= 1

@@ -145,6 +145,7 @@ pub fn is_citation_abbreviation(word: Str) -> Bool {
     or word is "p." | "pp." | "n." | "nn." | "fn." | "no." | "ed." | "op." | "seq." | "app."
       | "cmt."
     or word is "art." | "amend." | "cl." | "ch." | "pt." | "tit." | "sec." | "subd." | "para."
+      | "vol."
 }
 
 // Finds only the breaks that are certain. A period after a capitalized word may be an

@@ -6,7 +6,7 @@ import ./names { FoundName, short_name }
 import ./passages { Passage }
 import ./pins { Pin, after_footnote, page_number, read_loose_pins, read_pins, skip_pins }
 import ./reporters { Reference, Table }
-import ./vocabulary { is_signal, is_source_word }
+import ./vocabulary { is_record_initials, is_signal, is_source_word }
 
 pub fn read_id(table: Table, passage: Passage, at: Int) -> Found? {
   // No Id. is missed, and no other word is taken for one.
@@ -98,10 +98,16 @@ pub fn read_name_and_pin(passage: Passage, floor: Int, at: Int) -> Found? {
   is_last = ends_clause(passage, pins.end)
   if not is_last and not is_linked { return none }
   name = try name_before(passage, floor, at)
+  before = passage.text(name.start - 1)
+
+  // "Ex. B at 4" and "Tr. Vol. II at 4" are the record.
+  if before is "Ex." | "Exh." | "Vol." | "vol." or is_record_initials(name.name.text) {
+    return none
+  }
+
   if name.name.text.words().any(word => is_source_word(word)) { return none }
 
   // A list takes a signal or an earlier citation, as "See Ames at 5 and Bell at 6" has.
-  before = passage.text(name.start - 1)
   is_listed = before is "See" | "Cf." | "Compare"
     or is_list_word(before) and floor > 0 and name.start <= floor + 2
   if not is_listed and not (is_last and starts_clause(passage, name.start)) { return none }

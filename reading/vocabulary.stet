@@ -37,14 +37,18 @@ const history_words = words("""
 // The abbreviations for a part of the record or a filing, whose page may follow with no space. "R"
 // isn't here, since "R4" may be a zone or a model.
 const record_abbreviations = words("""
-  aff. app. br. compl. decl. dep. dkt. doc. ecf ex. j.a. ja mem. mot. op. pet. r. rec. tr.
+  aff. app. br. compl. decl. dep. dkt. doc. ecf ex. exh. j.a. ja mem. mot. op. pet. r. rec. tr.
   """)
 
-// Words that name a part of the record, a filing, or a code or other source that isn't a case.
-const source_words = record_abbreviations.union(words("""
-  addendum affidavit appendix brief c.f.r. cfr complaint const. ct. declaration deposition evid.
-  exhibit l. l.j. motion opinion opp'n order p. petition r record reg. rep. reply rev. stat.
-  transcript u.s.c. u.s.c.a. usc
+// Words that name a part of the record or a filing.
+const record_words = record_abbreviations.union(words("""
+  addendum affidavit appendix brief complaint declaration deposition exhibit motion opinion opp'n
+  order petition r record reply transcript
+  """))
+
+// Those, and words that name a code or another source that isn't a case.
+const source_words = record_words.union(words("""
+  c.f.r. cfr const. ct. evid. l. l.j. p. reg. rep. rev. stat. u.s.c. u.s.c.a. usc
   """))
 
 // Words that show a name to be that of a code, or of another series of laws.
@@ -98,6 +102,13 @@ pub fn is_conjunction(word: Str) -> Bool { word is "and" | "or" | "but" | "&" }
 pub fn is_history_word(word: Str) -> Bool { history_verbs.has(word) or history_words.has(word) }
 
 pub fn is_record_abbreviation(word: Str) -> Bool { record_abbreviations.has(word.lower_ascii()) }
+
+// What some courts call the record. Prose has these too, as in "went to the ER 4 times".
+pub fn is_record_initials(word: Str) -> Bool { word is "CT" | "ER" | "ROA" | "RT" | "SER" }
+
+pub fn is_record_word(word: Str) -> Bool {
+  record_words.has(word.lower_ascii()) or is_record_initials(word)
+}
 
 pub fn is_source_word(word: Str) -> Bool { source_words.has(word.lower_ascii()) }
 

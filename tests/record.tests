@@ -65,7 +65,9 @@ test "an Id. after the record means the record, and adds no page to a case" (cit
 }
 
 test "the same holds where no word marks a page" {
-  expect_means_record(each("Ex. A", "Record 4", "ER 4", "2 RT 55-56", "2-ER-104", "ROA.104"))
+  expect_means_record(
+    each("Ex. A", "Tr. vol. 2, 12", "Record 4", "ER 4", "2 RT 55-56", "2-ER-104", "ROA.104")
+  )
 }
 
 test "pages of one part of the record are one source, and two parts are two" (
@@ -79,6 +81,8 @@ test "pages of one part of the record are one source, and two parts are two" (
   }
 }
 
+expect last_target("{ames}. R. at 4a. 12 students agreed. Id.") == :other_source("R.")
+
 test "prose about the record isn't a citation" {
   prose = each(
     "He filed the Complaint at 5 p.m. on Monday.",
@@ -86,6 +90,7 @@ test "prose about the record isn't a citation" {
     "The Motion to Dismiss at 12 pages was short.",
     "He met John R. Smith at 5.",
     "She went to the ER 4 times.",
+    "The AR-15, a rifle, was hers.",
     "CT 2 was clear.",
     "It is Exhibit A.",
     "Ex. A shows it.",

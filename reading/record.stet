@@ -1,0 +1,82 @@
+// Reads a part of the record or a filing that stands as a citation, such as "Ex. A at 4a" or "Brief
+// for Petitioner, p. 12". others.stet reads the plain "R. at 4", even in running prose.
+
+import ./full { after_date }
+import ./mentions { Found }
+import ./others { end_of_locator, other_source, start_of_source }
+import ./passages { Passage, has_digit, is_capitalized, is_lower_case, starts_with_digit }
+import ./pins { after_blank }
+import ./vocabulary {
+  is_code_abbreviation, is_conjunction, is_record_initials, is_record_word, is_signal,
+  is_title_word,
+}
+
+// How many tokens are searched for the end of a filing's title.
+const longest_title = 16
+
+// It only looks at the tokens `floor..ceiling`, which no other citation has taken.
+pub fn read_record(passage: Passage, floor: Int, at: Int, ceiling: Int) -> Found? {
+  (title_end, page_end) = try read_title_and_page(passage, at, ceiling)
+  is_last = passage.text(page_end - 1).ends_with(".")
+  end = if is_last { page_end } else { end_of_locator(passage, page_end, ceiling) }
+  from = start_of_source(passage, floor, at, false)
+  is_in_prose = is_prose(passage.text(from - 1)) and not passage.text(from - 1).ends_with(".")
+    or is_prose(passage.text(end)) and not passage.text(end - 1).ends_with(".")
+
+  // With a date, it's read as a publication.
+  if end > ceiling or is_in_prose or after_date(passage, end) is not none { return none }
+  other_source(passage, from, title_end, end)
+}
+
+fn is_prose(word: Str) -> Bool {
+  is_lower_case(word) and not is_signal(word) and not is_conjunction(word)
+}
+
+// Returns where each of them ends.
+fn read_title_and_page(passage: Passage, at: Int, ceiling: Int) -> (Int, Int)? {
+  word = passage.text(at)
+  if is_joined_to_page(word) { return (at + 1, at + 1) }
+  if not is_capitalized(word) or not is_record_word(word) { return none }
+  if (word == "Record" or is_record_initials(word)) and starts_with_digit(passage.text(at + 1)) {
+    return (at + 1, at + 2)
+  }
+
+  var end = at + 1
+  while end < min(ceiling, at + longest_title) and continues_title(passage, end) { end += 1 }
+  if after_page(passage, end) is some(page_end) { return (end, page_end) }
+  before_last = passage.text(end - 2)
+  if end > at + 1 and (is_numbered(before_last) or before_last is "vol." | "Vol.") {
+    (end, end)
+  } else {
+    none
+  }
+}
+
+// Such as "2-ER-104" or "ROA.104".
+fn is_joined_to_page(word: Str) -> Bool {
+  has_digit(word) and is_record_initials(word.trim_chars(page_characters))
+}
+
+const page_characters = ascii_set("0123456789-.")
+
+fn continues_title(passage: Passage, at: Int) -> Bool {
+  word = passage.text(at)
+  before = passage.text(at - 1)
+  is_volume = before is "vol." | "Vol." | "No."
+  if passage.starts_sentence(at) { return false }
+  if is_volume or is_numbered(before) { return starts_with_digit(word) or is_capitalized(word) }
+  if before.ends_with(".") and not is_code_abbreviation(before) { return false }
+  is_capitalized(word) or word == "vol." or is_title_word(word) and word != "at"
+}
+
+// The number after one of these says which document it is, and isn't a page.
+fn is_numbered(word: Str) -> Bool { word is "Ex." | "Exh." | "Dkt." | "Doc." | "ECF" }
+
+// Reads "at 4a", ", p. A-4", "at iv" or "at ___".
+fn after_page(passage: Passage, from: Int) -> Int? {
+  label = if passage.text(from) == "," { from + 1 } else { from }
+  if passage.text(label) is not "at" | "p." | "pp." { return none }
+  page = passage.text(label + 1).trim_suffix(".")
+  is_roman = not page.is_empty() and page.bytes.all(c => "ivx".has(c))
+  if has_digit(page) or is_roman { label + 2 } else { after_blank(passage, label + 1) }
+}
