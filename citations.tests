@@ -627,3 +627,11 @@ test "an Id. after a lettered page, an exhibit or a brief means that part of the
 
 expect last_target("Ex. 4; Ex. 5. Id.") == :unresolved(:ambiguous_id)
 expect last_target("{ames}. He filed the Complaint at 5 p.m. Id.") == us(1, 100)
+
+test "an Id. passes over history that's worded as state and trial courts word it" {
+  history = each(", disapproved on another ground in", ", report and recommendation adopted,")
+  expect last_target("{ames}{history} {bell}. Id.") == us(1, 100)
+}
+
+expect indexed("{bell} (citing {ames}, aff'd, 3 U.S. 300).")
+  == ["{ames} [1]", "Ames v. Orr, 3 U.S. 300 [1]", "{bell} [1]"]
