@@ -1,0 +1,90 @@
+// A case's later history never takes its Id., and a later decision always has the case's name.
+
+import ../samples { ames, bell, check, us }
+
+// model.tests has the commonest ones.
+const phrases = """
+  abrogation recognized by
+  adopted by
+  aff'd on reh'g,
+  aff'd per curiam,
+  Aff'd,
+  amended on denial of reh'g,
+  appeal docketed,
+  appeal filed,
+  argued,
+  Cert. denied,
+  cert. dismissed as improvidently granted,
+  cert. granted, vacated, and remanded,
+  clarified by
+  corrected,
+  disapproved of on other grounds by
+  disapproved on another ground in
+  enforcement denied,
+  enforcing
+  invalidated by
+  judgment vacated,
+  leave to appeal denied,
+  mandamus denied,
+  modifying
+  opinion withdrawn and superseded on denial of reh'g,
+  Overruled by
+  overruled on another point in
+  perm. app. denied,
+  prob. juris. noted,
+  reconsideration denied,
+  reh'g en banc granted, opinion vacated,
+  report and recommendation adopted,
+  rev. denied,
+  Rev'd,
+  stay granted,
+  withdrawn,
+  writ denied,
+  """
+
+table Later | text: Str {
+  reported  | "3 U.S. 300 (1992)"
+  docketed  | "No. 20-123, 3 U.S. 300 (1992)"
+  blank     | "___ F.3d ___, 3 U.S. 300 (1992)"
+}
+
+// Each is written as `before`, the case with its history, and `after`.
+table Place | before: Str                                | after: Str   | is_cited: Bool {
+  alone     | ""                                         | ""           | true
+  quoted    | "Bell v. Orr, 2 U.S. 200 (1991) (quoting " | ")"          | false
+  listed    | "Bell v. Orr, 2 U.S. 200 (1991) (citing 4 U.S. 4; " | ")" | false
+}
+
+test "a later decision has its case's name, and an Id. passes over it" {
+  later = each(Later.all)
+  place = each(Place.all)
+  note = each("", " (quoting Cole v. Orr, 5 U.S. 5 (1989))")
+  for phrase in phrases.lines() {
+    brief = "{place.before}{ames}{note}, {phrase} {later.text}{place.after}.\u{c}Id."
+    ending = check(brief)
+    meant = if place.is_cited { us(1, 100) } else { us(2, 200) }
+    expect (brief, ending.findings.citations.last()?.target) == (brief, some(meant))
+    expect ending.findings.warnings.is_empty()
+    entries = ending.index.filter(case => case.reports[0].volume == 3)
+    expect (brief, entries.map(case => "{case} {case.pages}"))
+      == (brief, ["Ames v. Orr, 3 U.S. 300 (1992) [1]"])
+  }
+}
+
+test "a later decision with a name of its own keeps it" {
+  for phrase in phrases.lines() {
+    ending = check("{ames}, {phrase} {bell}. Id.")
+    expect (phrase, ending.findings.citations.last()?.target) == (phrase, some(us(1, 100)))
+    expect ending.index.map(case => "{case}") == [ames, bell]
+  }
+}
+
+test "prose with the same words isn't history" {
+  prose = each(
+    ", adopted the rule of",
+    ", clarified",
+    ", argued in part for",
+    ", corrected an opinion in",
+  )
+  expect check("{ames}{prose} {bell}. Id.").findings.citations.last()?.target == us(2, 200)
+}
