@@ -72,6 +72,8 @@ A book or an article with no signal before it and no plain page is noticed by on
 
 A heading of that form is taken for a source too. The rule misses a title that ends at its date, as `…, June 22, 2018.` does, has a lower-case word other than a small one such as "of", is only one word, or follows a sentence that ends in an abbreviation such as "U.S." **An Id. after a source that goes unnoticed means the citation before that source, with no warning.** If that's a case, the Id.'s page is indexed for it.
 
+Later history is known by the words in reading/vocabulary.stet. After another wording, an Id. means the later decision.
+
 A case's bare name goes unnoticed where it could be prose or part of another name, as in `Brown; B.`, `See B and Brown.` or `See Brown and B.` An Id. after those means B.
 
 Plain text doesn't mark where a name or a sentence begins, so that's judged from capitals and the words in reading/vocabulary.stet. An unusual name may gain or lose a word. NOTES.md has the finer rules.
@@ -112,6 +114,7 @@ These hold for any text, of the citations that `push` and `finish` return. They 
 | tests/pinpoints.tests | Generated pinpoints, with ranges, footnotes and blanks, in each form of citation |
 | tests/unreported.tests | Generated citations with docket numbers, blank reports and courts' own numbers |
 | tests/record.tests | Generated citations of the record and of filings, alone, in lists and in parentheticals |
+| tests/history.tests | 36 wordings of later history, in and out of parentheticals |
 | tests/statutes.tests | About 100 shapes of statute and rule, alone, in lists and in parentheticals |
 | tests/scrambled.tests | Scrambled text, cut anywhere |
 | test/hosts.sh | The Rust caller, with a brief of 10,000 pages, which a release checks in about half a second |

@@ -7,7 +7,9 @@ import ./passages { Passage, has_digit, is_lower_case }
 import ./pins { number, skip_labeled_pins }
 import ./reporters { Reference, Table, has_paragraph }
 import ./shorthand { with_volume }
-import ./vocabulary { is_code_word, is_record_initials, is_source_word }
+import ./vocabulary {
+  history_verbs, is_code_word, is_history_word, is_record_initials, is_source_word,
+}
 
 // How many tokens are searched for the start of a docket number.
 const longest_docket = 12
@@ -165,6 +167,7 @@ type Heading { start: Int, names: List<Name> = [], year: Text? = none }
 fn read_heading(passage: Passage, floor: Int, volume: Int) -> Heading {
   has_comma = volume > floor and passage.text(volume - 1) == ","
   var end = if has_comma { before_docket_number(passage, floor, volume - 1) } else { volume }
+  unnamed = Heading { start: if has_comma { end + 1 } else { volume } }
 
   // "Brown v. Board (Brown II), 349 U.S. 294" gives a second name, and California puts the year
   // here.
@@ -179,8 +182,9 @@ fn read_heading(passage: Passage, floor: Int, volume: Int) -> Heading {
     end = open
   }
 
-  found = full_name(passage, floor, end) else return Heading { start: volume }
-  if not found.name.is_caption() and not has_comma { return Heading { start: volume } }
+  found = full_name(passage, floor, end) else return unnamed
+  if not found.name.is_caption() and not has_comma { return unnamed }
+  if history_verbs.has(found.name.text.lower_ascii()) { return unnamed }  // "Aff'd, 2 U.S. 2"
   var names: List<Name> = [found.name]
   if nickname is some(second) { names.push(second.name) }
   Heading { start: found.start, names, year }
@@ -192,7 +196,7 @@ pub fn before_docket_number(passage: Passage, floor: Int, end: Int) -> Int {
   var has_number = false
   for at in reverse max(floor, end - longest_docket)..end {
     word = passage.text(at)
-    if word is "No." | "Nos." { return comma_before_docket(passage, floor, at) else end }
+    if word is "No." | "Nos." { return link_before_docket(passage, floor, at) else end }
     if has_digit(word) {
       has_number = true
     } else if is_lower_case(word) or word == ";" or word == "," and not has_number {
@@ -203,11 +207,17 @@ pub fn before_docket_number(passage: Passage, floor: Int, end: Int) -> Int {
   end
 }
 
-// Looks back from a "No.", past any words such as "Civil Action".
-pub fn comma_before_docket(passage: Passage, floor: Int, from: Int) -> Int? {
+// Looks back from a "No.", past any words such as "Civil Action", for a comma or the last word of a
+// phrase such as "adopted by".
+pub fn link_before_docket(passage: Passage, floor: Int, from: Int) -> Int? {
   var at = from - 1
   while at >= floor and is_docket_label(passage.text(at)) { at -= 1 }
-  if at >= floor and passage.text(at) == "," { at } else { none }
+  word = passage.text(at)
+  if at >= floor and (word == "," or is_lower_case(word) and is_history_word(word)) {
+    at
+  } else {
+    none
+  }
 }
 
 fn is_docket_label(word: Str) -> Bool {

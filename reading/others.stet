@@ -1,7 +1,7 @@
 // Notices sources that aren't cases, so that an Id. after one isn't tied to an earlier case. It
 // only looks at the tokens `floor..ceiling`, which no other citation has taken.
 
-import ./full { after_date, comma_before_docket }
+import ./full { after_date, link_before_docket }
 import ./mentions { Found, OtherSource }
 import ./names { full_name, party_words }
 import ./passages {
@@ -54,7 +54,7 @@ pub fn read_other(passage: Passage, floor: Int, at: Int, ceiling: Int) -> Found?
 // Reads "Doe v. Roe, No. 20-123, slip op. at 5 (D. Mass. 2020)" by its "No.". With no report, it
 // can't be indexed as a case.
 fn read_unreported(passage: Passage, floor: Int, at: Int, ceiling: Int) -> Found? {
-  name = try full_name(passage, floor, try comma_before_docket(passage, floor, at))
+  name = try full_name(passage, floor, try link_before_docket(passage, floor, at))
   if not name.name.is_caption() { return none }
   var number_end = at + 1
   while number_end < ceiling and not passage.starts_sentence(number_end) {

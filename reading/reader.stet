@@ -8,9 +8,10 @@ import ./names { Name, captions }
 import ./others { read_other }
 import ./passages { Passage, Splitter }
 import ./reporters { Table }
-import ./roles { assign_roles }
+import ./roles { assign_roles, is_history }
 import ./shorthand { read_id, read_name_and_pin, read_short, read_slip_opinion, read_supra }
 import ./tokens { Token, Tokenizer }
+import ./vocabulary { is_history_word }
 
 // A large piece is read this many bytes at a time, so that its tokens aren't all in memory at once.
 const batch_size = 16_384
@@ -67,7 +68,27 @@ fn Reader.read_passage(edit self, passage: Passage, edit mentions: List<Mention>
     @named = captions(passage, passage.tokens.size)
   }
 
+  name_later_decisions(passage, edit citations)
   mentions.append(assign_roles(passage, citations))
+}
+
+// In "A v. B, 1 F.2d 1, aff'd, 2 U.S. 2", the second decision has the first one's name.
+fn name_later_decisions(passage: Passage, edit citations: List<Found>) {
+  // The name of each full citation so far, by where its parentheticals end.
+  var titles = Map<Int, Name>()
+  for edit found in citations {
+    if edit found.cited is :full(full) {
+      var start = found.from
+      while full.title is none and is_history_word(passage.text(start - 1)) {
+        start -= 1
+        if titles.get(start) is some(title) and is_history(passage.tokens[start..found.from]) {
+          full.title = title
+        }
+      }
+
+      if full.title is some(title) { titles[passage.after_parentheticals(found.to)] = title }
+    }
+  }
 }
 
 // Cases are found first, so that a vaguer kind of source can't take any of their words.

@@ -2,10 +2,11 @@
 
 import ../findings { Role }
 import ./mentions { Found, Mention }
-import ./names { Name }
 import ./passages { Passage, is_capitalized }
 import ./tokens { Token }
-import ./vocabulary { history_verbs, is_history_word, is_conjunction, is_signal }
+import ./vocabulary {
+  history_verbs, is_history_word, is_conjunction, is_signal, weak_history_verbs,
+}
 
 // Where the last citation that's outside any parenthetical ends, with its own parentheticals.
 spec fn outer_end(passage: Passage, citations: [Found]) -> Int? {
@@ -56,8 +57,8 @@ pub fn assign_roles(passage: Passage, take citations: List<Found>) -> List<Menti
 
   var mentions = List<Mention>()
 
-  // Where the last citation outside any parenthetical ends, with its parentheticals, and its name.
-  var previous_end: Int? = none, previous_title: Name? = none
+  // Where the last citation outside any parenthetical ends, with its parentheticals.
+  var previous_end: Int? = none
   for done, found in take citations {
     invariant mentions.size == done
     invariant previous_end == outer_end(passage, (old citations)[..done])
@@ -72,15 +73,6 @@ pub fn assign_roles(passage: Passage, take citations: List<Found>) -> List<Menti
       mention.role = :aside
     } else {
       if previous_end is some(end) { mention.role = role_after(passage, end, found.from) }
-
-      // In "A v. B, 1 F.2d 1, aff'd, 2 U.S. 2", the second decision has the first one's name.
-      if edit mention.cited is :full(full) {
-        if mention.role == :aside and full.title is none { full.title = previous_title }
-        previous_title = full.title
-      } else {
-        previous_title = none
-      }
-
       previous_end = passage.after_parentheticals(found.to)
     }
 
@@ -111,12 +103,14 @@ fn role_after(passage: Passage, from: Int, to: Int) -> Role {
 // Whether these words between two citations make the second a step in the first one's history.
 pub fn is_history(between: [Token]) -> Bool {
   if not between.all(token => is_history_word(token.text)) { return false }
-  words = between.map(token => token.text[..])
+  words = between.map(token => token.text.lower_ascii())
+  is_closed = words.last() is some("," | "by")
   match words {
     // "It followed A, and overruled B" is prose.
-    [",", "and", verb, ..] => history_verbs.has(verb) and words.last() is some("," | "by")
+    [",", "and", verb, ..] => history_verbs.has(verb) and is_closed
     [",", "as", "recognized", ..] | [",", "petition", "for", ..] => true
-    [",", "as" | "summarily", verb, ..] | [",", verb, ..] => history_verbs.has(verb)
+    [",", "as" | "summarily", verb, ..] | [",", verb, ..] =>
+      history_verbs.has(verb) or weak_history_verbs.has(verb) and is_closed
     // So is "A overruled B", but not "A aff'd, B".
     [verb, ..] => history_verbs.has(verb) and (verb.has('\'') or verb.has('.'))
     [] => false

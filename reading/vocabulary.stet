@@ -22,16 +22,23 @@ const function_words = words("""
 
 // Words that begin a step in a case's history, as in "cert. denied" or "rev'd on other grounds".
 pub const history_verbs = words("""
-  abrogated abrogating aff'd aff'g affirmed amended appeal cert cert. certiorari cited enforced
-  modified overruled overruling quoted reh'g rehearing reprinted rev'd rev'g reversed
-  review superseded vacated vacating
+  abrogated abrogating aff'd aff'g affirmed amended appeal cert cert. certiorari cited disapproved
+  enforced enforcing modified modifying overruled overruling perm. prob. quoted reh'g rehearing
+  reprinted rev. rev'd rev'g reversed review superseded vacated vacating
+  """)
+
+// These begin prose too, so their step has to end with a comma or "by".
+pub const weak_history_verbs = words("""
+  abrogation adopted argued clarified corrected enforcement invalidated judgment leave mandamus
+  opinion reconsideration report stay withdrawn writ
   """)
 
 // The other words that such a step can have.
 const history_words = words("""
-  & , Court an and as banc by court curiam den. denied dismissed divided docketed en equally filed
-  for granted grounds in mem. moot nom. on opinion other part per petition recognized relevant
-  remanded stated statute sub summarily without
+  & , an and another app. as banc by court curiam den. denial denied dismissed divided docketed en
+  equally filed for granted ground grounds improvidently in juris. mem. moot nom. noted of on other
+  part per petition point recognized recommendation relevant remanded stated statute sub summarily
+  to without
   """)
 
 // The abbreviations for a part of the record or a filing, whose page may follow with no space. "R"
@@ -99,7 +106,10 @@ pub fn is_id(word: Str) -> Bool { word is "Id." | "Ibid." }
 
 pub fn is_conjunction(word: Str) -> Bool { word is "and" | "or" | "but" | "&" }
 
-pub fn is_history_word(word: Str) -> Bool { history_verbs.has(word) or history_words.has(word) }
+pub fn is_history_word(word: Str) -> Bool {
+  lower = word.lower_ascii()
+  history_verbs.has(lower) or weak_history_verbs.has(lower) or history_words.has(lower)
+}
 
 pub fn is_record_abbreviation(word: Str) -> Bool { record_abbreviations.has(word.lower_ascii()) }
 
