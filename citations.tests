@@ -635,3 +635,12 @@ test "an Id. passes over history that's worded as state and trial courts word it
 
 expect indexed("{bell} (citing {ames}, aff'd, 3 U.S. 300).")
   == ["{ames} [1]", "Ames v. Orr, 3 U.S. 300 [1]", "{bell} [1]"]
+
+test "a name with its parties the other way round is another case's" {
+  jones = "United States v. Jones, 565 U.S. 400 (2012)."
+  expect last_target("{jones} Jones v. United States, supra, at 405.")
+    == :unresolved(:no_earlier_citation("Jones v. United States"))
+  expect last_target(
+    "{jones} Jones v. United States, 362 U.S. 257 (1960). United States v. Jones, supra."
+  ) == us(565, 400)
+}
