@@ -52,6 +52,24 @@ pub proof fn never_misdirects(short: ShortCitation, main: Report, earlier: [Full
   }
 }
 
+// "A v. B" with no volume only ever means a case that A brought against B.
+pub proof fn keeps_parties_apart(
+  short: ShortCitation,
+  name: Name,
+  main: Report,
+  earlier: [FullCitation],
+) {
+  require is_right_short(short, :case(main), earlier)
+  require short.volume is none and short.name == name and name.parties.size == 2
+  claim any report: Report, given: Name {
+    was_written(report, given, earlier)
+      and are_one_case(earlier, report, main)
+      and given.parties.size == 2
+      and (every word in name.parties[0] { given.parties[0].has(word) })
+      and every word in name.parties[1] { given.parties[1].has(word) }
+  }
+}
+
 // A student who gives a case's name, its volume and one of its pages always gets that case,
 // whatever else the brief has cited.
 pub proof fn accepts_correct_citation(

@@ -8,6 +8,7 @@ import ../samples { check }
 table Caption | text: Str                      | parties: Str {
   ames        | "Ames v. Orr"                  | "ames/orr"
   ames_oil    | "Ames Oil Co. v. City of Erie" | "ames oil co/city of erie"
+  reversed    | "Orr v. Ames"                  | "orr/ames"
   bell_oil    | "Bell Oil Co. v. Orr"          | "bell oil co/orr"
   cole        | "In re Estate of Cole"         | "estate of cole"
 }
@@ -18,6 +19,8 @@ table ShortName | text: Str         | parties: Str {
   bell_oil      | "Bell Oil"        | "bell oil"
   bell_co       | "Bell Co."        | "bell co"
   both          | "Ames v. Orr"     | "ames/orr"
+  reversed      | "Orr v. Ames"     | "orr/ames"
+  one_side      | "Bell v. Oil"     | "bell/oil"
   estate        | "Estate of Cole"  | "estate of cole"
   stranger      | "Bank of Zed Co." | "bank of zed co"
 }
@@ -88,7 +91,13 @@ fn Short.page(self) -> Int? {
 }
 
 fn ShortName.appears_in(self, caption: Caption) -> Bool {
-  @parties.split('/').all(party => caption.parties.contains(party))
+  (plaintiff, defendant) = @parties.cut('/')
+  (first, second) = caption.parties.cut('/')
+  if defendant is some(party) {
+    first.contains(plaintiff) and (second else "").contains(party)
+  } else {
+    caption.parties.contains(plaintiff)
+  }
 }
 
 fn ShortName.shares_words(self, caption: Caption) -> Bool {
