@@ -91,7 +91,7 @@ These hold for any text, of the citations that `push` and `finish` return. They 
 - Within a sentence, whether a citation stands alone, is cited together with the last or only describes it follows the rules in NOTES.md. That takes on trust where a sentence or a parenthetical ends, and which words are signals or later history.
 
 **Short citations**
-- One that resolves to a case means a case that was cited in its volume, if it gives one. If it gives a name, the case has a like name or none.
+- One that resolves to a case means a case that was cited in its volume, if it gives one. If it gives a name, the case has a like name or none. `A v. B` with no volume never means B v. A.
 - One that fits just one earlier case, by the rules in NOTES.md, resolves to it. One that fits several is flagged as ambiguous, unless its page picks one. One that fits none is flagged, unless it's a name alone that's taken for an author's.
 - One that gives a case's name, its volume and a page always means that case, if the page is at or after the case's first, and before that of the next case cited in the volume.
 

@@ -27,8 +27,15 @@ pub spec fn Name.has_words(self) -> Bool {
   any party in @parties { party.size > 0 }
 }
 
-// Whether each party of this name appears, word for word, within a party of the other.
+// Whether each party of this name appears, word for word, within a party of the other. If it has
+// two, each has to be on its own side.
 pub spec fn Name.appears_in(self, other: Name) -> Bool {
+  if @parties.size == 2 {
+    return other.parties.size == 2
+      and is_run_of(@parties[0], other.parties[0])
+      and is_run_of(@parties[1], other.parties[1])
+  }
+
   every part in @parties {
     any party in other.parties { is_run_of(part, party) }
   }
@@ -54,6 +61,12 @@ pub fn Name.words(self) -> List<Text> {
 
 pub fn Name.is_part_of(self, other: Name) -> Bool {
   claim result == @appears_in(other)
+
+  if @parties is [plaintiff, defendant] {
+    return other.parties is [first, second]
+      and has_run(first, plaintiff)
+      and has_run(second, defendant)
+  }
 
   @parties.all(part => other.parties.any(party => has_run(party, part)))
 }
