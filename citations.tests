@@ -644,3 +644,12 @@ test "a name with its parties the other way round is another case's" {
     "{jones} Jones v. United States, 362 U.S. 257 (1960). United States v. Jones, supra."
   ) == us(565, 400)
 }
+
+test "a correct short citation isn't flagged because its case's name was cut short" {
+  (full, short) = each(
+    ("Meritor Sav. Bank, FSB v. Vinson, 477 U.S. 57 (1986)", "Meritor, 477 U.S. at 60"),
+    ("AT&T\nMobility LLC v. Concepcion, 563 U.S. 333 (2011)", "AT&T, 563 U.S. at 340"),
+    ("Nat'l Fed'n v. Sebelius, 567 U.S. 519 (2012) [hereinafter NFIB]", "NFIB, 567 U.S. at 530"),
+  )
+  expect problems("It is so. {full}. {short}.").is_empty()
+}
