@@ -1,0 +1,86 @@
+// A case is indexed under its whole name, and answers to its short one, wherever a line ends.
+
+import ../samples { ames, check, us }
+
+// `fits_prose` is false if only a citation sentence shows where the name begins.
+table Case | name: Str                                  | short: Str                  | fits_prose: Bool {
+  plain    | "Terry v. Ohio"                            | "Terry"                     | true
+  initials | "AT&T Mobility LLC v. Concepcion"          | "AT&T"                      | true
+  acronym  | "NAACP Legal Def. Fund v. Horner"          | "NAACP"                     | true
+  bank     | "Meritor Sav. Bank, FSB v. Vinson"         | "Meritor"                   | true
+  country  | "Chevron, U.S.A., Inc. v. NRDC"            | "Chevron"                   | true
+  numbered | "Forever 21, Inc. v. Doe"                  | "Forever 21, Inc."          | true
+  district | "Safford Unified Sch. Dist. #1 v. Redding" | "Safford"                   | true
+  in_re    | "In Re Gault"                              | "Gault"                     | true
+  ex_parte | "Ex Parte Young"                           | "Young"                     | true
+  firm     | "Merrill Lynch, Pierce, Fenner & Smith, Inc. v. Dabit" | "Merrill Lynch" | false
+  city     | "City of Ontario, Cal. v. Quon"            | "Ontario"                   | false
+  county   | "Maricopa County, Arizona v. Doe"          | "Maricopa County"           | false
+}
+
+table Setting | before: Str                                | after: Str       | is_prose: Bool {
+  sentence    | "It is so. "                               | "."              | false
+  capital     | "It violates the Act. "                    | " (holding so)." | false
+  signal      | "See, e.g., "                              | "."              | false
+  list        | "See Ames v. Orr, 1 U.S. 100 (1990); "     | "."              | false
+  quoted      | "Ames v. Orr, 1 U.S. 100 (1990) (quoting " | ")."             | false
+  heading     | "It is so.\n1. THE SEARCH WAS UNLAWFUL\n"  | "."              | false
+  in_prose    | "It is so. In "                            | ", it held so."  | true
+}
+
+test "a case keeps its whole name, wherever a line or a page ends in it" {
+  case = each(Case.all)
+  setting = each(Setting.all)
+  if setting.is_prose and not case.fits_prose { return }
+  words = case.name.words().list()
+  for at in 1..=words.size {
+    for gap in ["\n", "\n\u{c}"] {
+      // A name's first word that's alone on its line, in capitals, is a heading.
+      if at == 1 and setting == :heading { continue }
+      broken = if at == words.size {
+        copy case.name
+      } else {
+        "{words[..at].join(" ")}{gap}{words[at..].join(" ")}"
+      }
+
+      brief =
+        "{setting.before}{broken}, 5 U.S. 500 (1995){setting.after} {case.short}, 5 U.S. at 505."
+      ending = check(brief)
+      expect (brief, ending.findings.warnings) == (brief, [])
+      entries = ending.index.filter(authority => authority.reports[0].volume == 5)
+      expect (brief, entries.map(authority => (authority.name else "", authority.pages[0])))
+        == (brief, [(copy case.name, 1)])
+    }
+  }
+}
+
+test "words before a comma that introduce a case aren't part of its name" {
+  (before, after) = each(
+    ("Unfortunately, ", ", held so."),
+    ("Last Term, ", " held so."),
+    ("It is so under Title VII, ", "."),
+    ("U.S. Const. amend. IV, ", "."),
+    ("Brief for Petitioner, ", "."),
+  )
+  expect check("{before}{ames}{after}").index.map(case => "{case}") == [ames]
+}
+
+test "a case answers to the short name that its citation declares" {
+  note = each(
+    "(Big Oil)",
+    "(“Big Oil”)",
+    "(\"Big Oil\")",
+    "[hereinafter Big Oil]",
+    "(hereinafter “Big Oil”)",
+  )
+  full = each("Ames v. Orr {note}, 1 U.S. 100 (1990)", "{ames} {note}", "{ames} (en banc) {note}")
+  short = each("Big Oil, 1 U.S. at 105", "Big Oil, supra")
+  ending = check("{full}.\u{c}{short}.")
+  expect ending.findings.citations.map(citation => citation.target) == [us(1, 100), us(1, 100)]
+  expect ending.index.map(case => "{case} {case.pages}") == ["{ames} [1, 2]"]
+}
+
+test "a judge, or a name in an explanation, isn't a short name" {
+  note = each("(Doe, J.)", "(Doe, J., dissenting)", "(following Doe)")
+  expect check("{ames} {note}. Doe, supra.").findings.warnings.size == 1
+}
