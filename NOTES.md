@@ -38,6 +38,7 @@
 - A report that's cited under two unrelated names is one case, with the first name, and the second gets a warning.
 - A later decision in a case's history is its own authority, with the same name. The name alone means the decision that it was written on.
 - A short citation with a volume needs a case in that volume whose name shares a word with it, or that has no name. A case goes by the names of all its parallel reports. If several fit, its page picks the last that begins at or before it.
+- A case also goes by a name that's all of a note in its full citation, as in `(Brown II)`. After the date, that takes "hereinafter" or quotation marks, since `(Title VII)` there is an explanation.
 - A name with no volume has to appear word for word in exactly one earlier case's name, with each party on its own side. If it's in none, it may mean the author of an earlier book or article.
 - A short name with a volume and a page but no date, as in `Terry, 392 U.S. 21`, is shorthand that left out its "at".
 - A full citation with no name takes the name that its sentence or the one before gave in prose, if there's just one.

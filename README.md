@@ -76,7 +76,7 @@ Later history is known by the words in reading/vocabulary.stet. After another wo
 
 A case's bare name goes unnoticed where it could be prose or part of another name, as in `Brown; B.`, `See B and Brown.` or `See Brown and B.` An Id. after those means B.
 
-Plain text doesn't mark where a name or a sentence begins, so that's judged from capitals and the words in reading/vocabulary.stet. An unusual name may gain or lose a word. NOTES.md has the finer rules.
+Plain text doesn't mark where a name or a sentence begins, so that's judged from capitals and the words in reading/vocabulary.stet. An unusual name may gain a word, as after a heading that isn't in capitals, or lose some, as `In City of Ontario, Cal. v. Quon` does in prose. A short citation by the lost words is then flagged. NOTES.md has the finer rules.
 
 ## What's proved
 These hold for any text, of the citations that `push` and `finish` return. They begin from what was read: each citation's form, name, volume, pages and parallel reports. They say nothing about a citation that goes unnoticed.
@@ -115,6 +115,7 @@ These hold for any text, of the citations that `push` and `finish` return. They 
 | tests/unreported.tests | Generated citations with docket numbers, blank reports and courts' own numbers |
 | tests/record.tests | Generated citations of the record and of filings, alone, in lists and in parentheticals |
 | tests/history.tests | 36 wordings of later history, in and out of parentheticals |
+| tests/naming.tests | Names with commas, numbers and declared short names, broken across a line at each word |
 | tests/statutes.tests | About 100 shapes of statute and rule, alone, in lists and in parentheticals |
 | tests/scrambled.tests | Scrambled text, cut anywhere |
 | test/hosts.sh | The Rust caller, with a brief of 10,000 pages, which a release checks in about half a second |

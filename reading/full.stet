@@ -2,7 +2,7 @@
 
 import ../findings { Report }
 import ./mentions { Found, FullCitation, ShortCitation, Volume }
-import ./names { FoundName, Name, full_name, short_name }
+import ./names { FoundName, Name, declared_name, full_name, whole_name }
 import ./passages { Passage, has_digit, is_lower_case }
 import ./pins { number, skip_labeled_pins }
 import ./reporters { Reference, Table, has_paragraph }
@@ -16,17 +16,17 @@ const longest_docket = 12
 
 // `first` is the reference at the position `at`. The name can't begin before `floor`.
 pub fn read_full(table: Table, passage: Passage, floor: Int, at: Int, first: Reference) -> Found? {
-  heading = read_heading(passage, floor, at)
-
   (reports, end) = read_parallels(table, passage, first)
-  if report_of(first) is none and not looks_like_case(passage, at, heading, first, reports) {
-    return none
-  }
 
   // A blank pinpoint leaves a comma before the date.
   date_start = if passage.text(end) == "," { end + 1 } else { end }
   date_end = after_date(passage, date_start)
   to = if date_end is some(after) { skip_labeled_pins(passage, after) } else { end }
+  heading = read_heading(passage, floor, at, not is_before_prose(passage, to))
+  if report_of(first) is none and not looks_like_case(passage, at, heading, first, reports) {
+    return none
+  }
+
   if reports.is_empty() {
     // "Dobbs, 597 U.S. ___" is shorthand whose page isn't known yet.
     if heading.names is [name] and not name.is_caption() {
@@ -63,11 +63,32 @@ pub fn read_full(table: Table, passage: Passage, floor: Int, at: Int, first: Ref
   citation = FullCitation {
     reports,
     title: heading.names.first(),
-    names: heading.names,
+    names: heading.names + declared_names(passage, to),
     court_and_year,
   }
 
   Found { from: heading.start, to, cited: :full(citation) }
+}
+
+fn is_before_prose(passage: Passage, from: Int) -> Bool {
+  if passage.text(from - 1).ends_with(".") { return false }
+  end = passage.after_parentheticals(from)
+  next = passage.text(if passage.text(end) == "," { end + 1 } else { end })
+  next is not "" | "." | ";" | ")" and not history_verbs.has(next)
+}
+
+// Returns the short names that the notes after a citation give its case.
+fn declared_names(passage: Passage, from: Int) -> List<Name> {
+  var names = List<Name>(), at = from
+  end = passage.after_parentheticals(from)
+  while at < end and passage.after_note(at) is some(next) {
+    // After the date, a plain "(Title VII)" explains the case and doesn't name it.
+    is_marked = passage.text(at + 1) is "hereinafter" | "“" | "\""
+    if is_marked and declared_name(passage, at, next) is some(name) { names.push(name) }
+    at = next
+  }
+
+  names
 }
 
 // Judges a citation whose first reference is no usable report. `reports` are its parallel ones.
@@ -164,17 +185,17 @@ fn read_parallels(table: Table, passage: Passage, first: Reference) -> (List<Rep
 // What comes before the volume number.
 type Heading { start: Int, names: List<Name> = [], year: Text? = none }
 
-fn read_heading(passage: Passage, floor: Int, volume: Int) -> Heading {
+fn read_heading(passage: Passage, floor: Int, volume: Int, is_alone: Bool) -> Heading {
   has_comma = volume > floor and passage.text(volume - 1) == ","
   var end = if has_comma { before_docket_number(passage, floor, volume - 1) } else { volume }
   unnamed = Heading { start: if has_comma { end + 1 } else { volume } }
 
   // "Brown v. Board (Brown II), 349 U.S. 294" gives a second name, and California puts the year
   // here.
-  var year: Text? = none, nickname: FoundName? = none
+  var year: Text? = none, nickname: Name? = none
   if start_of_note(passage, floor, end) is some(open) {
     if after_date(passage, open) is none {
-      nickname = short_name(passage, open + 1, end - 1)
+      nickname = declared_name(passage, open, end)
     } else {
       year = passage.quote(open + 1, end - 1)
     }
@@ -182,11 +203,12 @@ fn read_heading(passage: Passage, floor: Int, volume: Int) -> Heading {
     end = open
   }
 
-  found = full_name(passage, floor, end) else return unnamed
+  found = (if is_alone { whole_name(passage, floor, end) } else { full_name(passage, floor, end) })
+    else return unnamed
   if not found.name.is_caption() and not has_comma { return unnamed }
   if history_verbs.has(found.name.text.lower_ascii()) { return unnamed }  // "Aff'd, 2 U.S. 2"
   var names: List<Name> = [found.name]
-  if nickname is some(second) { names.push(second.name) }
+  if nickname is some(second) { names.push(second) }
   Heading { start: found.start, names, year }
 }
 
@@ -224,10 +246,10 @@ fn is_docket_label(word: Str) -> Bool {
   word is "Case" | "Docket" | "Civ." | "Civil" | "Crim." | "Criminal" | "A." | "Action" | "C.A."
 }
 
-// Finds the "(" of a parenthetical of a few words that ends at `end`.
+// Finds the start of a parenthetical or a note of a few words that ends at `end`.
 fn start_of_note(passage: Passage, floor: Int, end: Int) -> Int? {
-  for at in reverse max(floor, end - 6)..end {
-    if passage.after_parenthetical(at) == end { return at }
+  for at in reverse max(floor, end - 8)..end {
+    if passage.text(at) != "," and passage.after_note(at) == end { return at }
   }
 
   none

@@ -1,9 +1,11 @@
 // Reads the name of a case, backward from the place where it ends.
 
 import unicode
-import ./passages { Passage, is_capitalized, is_lower_case }
+import ./passages { Passage, is_capitalized, is_citation_abbreviation, is_lower_case }
 import ./pins { number }
-import ./vocabulary { connectors, is_abbreviation, is_opener, is_signal, weak_connectors }
+import ./vocabulary {
+  connectors, is_abbreviation, is_opener, is_signal, is_source_word, weak_connectors,
+}
 
 // A name as it's written, with each party's words in lower case and without their periods.
 pub data Name { text: Text, parties: List<List<Text>> }
@@ -16,7 +18,13 @@ const longest_party = 40
 
 // Whether it has the form "A v. B", "In re A" or "Ex parte A", and so can only be a case's.
 pub fn Name.is_caption(self) -> Bool {
-  @parties.size == 2 or @text.starts_with("In re ") or @text.starts_with("Ex parte ")
+  if @parties.size == 2 { return true }
+  [first, second, _, ..] = @text.words().list() else return false
+  is_procedural(first, second)
+}
+
+fn is_procedural(first: Str, second: Str) -> Bool {
+  first == "In" and second is "re" | "Re" or first == "Ex" and second is "parte" | "Parte"
 }
 
 pub spec fn Name.has_word(self, word: Text) -> Bool {
@@ -107,6 +115,44 @@ pub fn full_name(passage: Passage, floor: Int, end: Int) -> FoundName? {
     else short_name(passage, floor, end)
 }
 
+// Reads the name in a citation that no prose follows. If its clause begins with capitalized words
+// and commas, they can't be prose either, as in "Merrill Lynch, Pierce, Fenner & Smith v. Dabit".
+pub fn whole_name(passage: Passage, floor: Int, end: Int) -> FoundName? {
+  var found = try full_name(passage, floor, end)
+  if found.name.parties.size != 2 { return found }
+  var start = found.start
+  while start > max(floor, found.start - longest_party) and passage.text(start - 1) == "," {
+    wider = party_start(passage, floor, start - 1)
+    if wider == start - 1 { break }
+    start = wider
+  }
+
+  if start == found.start or not opens_citation(passage, start) { return found }
+  if passage.tokens[start..found.start].any(token => is_source_word(token.text)) { return found }
+  found.name.text = passage.quote(start, end)
+  found.name.parties[0] = party_words(passage, start, found.start) + found.name.parties[0]
+  FoundName { name: found.name, start }
+}
+
+fn opens_citation(passage: Passage, at: Int) -> Bool {
+  before = passage.text(at - 1)
+  introduces_citation(if before == "," { passage.text(at - 2) } else { before })
+    or is_boundary(passage, at) and not is_citation_abbreviation(before)
+}
+
+// Reads a name that's all of the note at `open..end`, as in "(Brown II)" or "[hereinafter “NFIB”]".
+pub fn declared_name(passage: Passage, open: Int, end: Int) -> Name? {
+  var from = open + 1, to = end - 1
+  if passage.text(from) == "hereinafter" { from += 1 }
+  if passage.text(from) is "“" | "\"" {
+    from += 1
+    to -= 1
+  }
+
+  found = try short_name(passage, from, max(from, to))
+  if found.start == from or passage.text(from) == "The" { found.name } else { none }
+}
+
 // Reads a name that may be a single party's, so that it can't reach into the sentence before.
 pub fn short_name(passage: Passage, floor: Int, end: Int) -> FoundName? {
   start = party_start(passage, floor, end)
@@ -129,7 +175,10 @@ fn name_with(passage: Passage, floor: Int, from: Int, end: Int) -> FoundName? {
     return FoundName { name: Name { text: passage.quote(start, end), parties }, start }
   }
 
-  if from - 2 < floor or passage.quote(from - 2, from) is not "In re" | "Ex parte" { return none }
+  if from - 2 < floor or not is_procedural(passage.text(from - 2), passage.text(from - 1)) {
+    return none
+  }
+
   FoundName { name: Name { text: passage.quote(from - 2, end), parties: [party] }, start: from - 2 }
 }
 
@@ -208,7 +257,9 @@ fn party_start(passage: Passage, floor: Int, end: Int) -> Int {
     at -= 1
     word = passage.text(at)
     is_section = passage.text(at - 1) == "§"  // "§ 402A" has a capital, but is no brand.
-    if is_section or is_capitalized(word) and is_opener(word) and not is_party_word(passage, at) {
+    if is_section
+        or is_procedural(passage.text(at - 1), word)
+        or is_capitalized(word) and is_opener(word) and not is_party_word(passage, at) {
       break
     } else if is_name_word(word) {
       if word != "The" { start = at }
@@ -242,7 +293,12 @@ fn is_party_word(passage: Passage, at: Int) -> Bool {
 // Whether a token that can't begin a name can stand inside one.
 fn is_joining(passage: Passage, at: Int, end: Int) -> Bool {
   word = passage.text(at)
-  if number(word) is not none { return passage.text(at - 1) is "No." | "Local" }
+  if number(word) is not none {
+    return passage.text(at - 1) is "No." | "Local"
+      or passage.text(at + 1) == "," and is_suffix(passage.text(at + 2))
+  }
+
+  if word.starts_with("#") { return true }
   if word == "," { return is_suffix(passage.text(at + 1)) }
   word is "al." or at + 1 < end and connectors.has(word)
 }
@@ -263,7 +319,23 @@ fn is_boundary(passage: Passage, at: Int) -> Bool {
 
   // A heading has no period to end it.
   gap = passage.tokens[at].gap
-  gap == :blank_line or gap.starts_line() and is_all_capitals(before) and not is_all_capitals(word)
+  if gap == :blank_line { return true }
+  if not gap.starts_line() or not ends_heading(passage, at - 1) { return false }
+  next = passage.text(at + 1)
+  not is_all_capitals(word) or next != next.upper_ascii()
+}
+
+// Whether this word ends a line that's all in capitals. "AT&T" may only happen to end its line.
+fn ends_heading(passage: Passage, last: Int) -> Bool {
+  if not is_all_capitals(passage.text(last)) { return false }
+  for at in reverse max(0, last - longest_party)..=last {
+    token = passage.tokens[at]
+    if token.text == ";" or token.text != token.text.upper_ascii() { return false }
+    if token.gap != :space and (at == 0 or token.gap.starts_line()) { return true }
+    if passage.starts_sentence(at) { return at < last }
+  }
+
+  true
 }
 
 fn is_all_capitals(word: Str) -> Bool {
@@ -277,7 +349,7 @@ fn is_brand(word: Str) -> Bool { word.chars.any(c => unicode.is_upper(c)) }
 
 fn is_suffix(word: Str) -> Bool {
   word.replace(".", "") is "Inc" | "Ltd" | "LLC" | "LLP" | "LP" | "NA" | "PC" | "SA" | "Jr" | "Sr"
-    | "Local" | "et"
+    | "FSB" | "PA" | "PLC" | "PLLC" | "USA" | "Local" | "et"
 }
 
 pub fn party_words(passage: Passage, from: Int, to: Int) -> List<Text> {

@@ -48,7 +48,7 @@ pub fn Passage.after_parentheticals(self, from: Int) -> Int {
   end
 }
 
-fn Passage.after_note(self, at: Int) -> Int? {
+pub fn Passage.after_note(self, at: Int) -> Int? {
   if @text(at) == "," { return @after_parenthetical(at + 1) }  // "A, (quoting B)"
   if @text(at) == "[" { try @bracket_closers.get(at) + 1 } else { @after_parenthetical(at) }
 }

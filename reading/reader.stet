@@ -62,7 +62,7 @@ fn Reader.read_passage(edit self, passage: Passage, edit mentions: List<Mention>
         and full.title is none
         and named_before + captions(passage, first.from) is [name] {
       full.title = name
-      full.names = [name]
+      full.names.insert(0, name)
     }
   } else {
     @named = captions(passage, passage.tokens.size)

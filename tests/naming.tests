@@ -36,7 +36,7 @@ test "a case keeps its whole name, wherever a line or a page ends in it" {
   for at in 1..=words.size {
     for gap in ["\n", "\n\u{c}"] {
       // A name's first word that's alone on its line, in capitals, is a heading.
-      if at == 1 and setting == :heading { continue }
+      if at == 1 and setting == :heading and case is :initials | :acronym { continue }
       broken = if at == words.size {
         copy case.name
       } else {
@@ -74,6 +74,7 @@ test "a case answers to the short name that its citation declares" {
     "(hereinafter “Big Oil”)",
   )
   full = each("Ames v. Orr {note}, 1 U.S. 100 (1990)", "{ames} {note}", "{ames} (en banc) {note}")
+  if note == "(Big Oil)" and full.starts_with(ames) { return }  // That's an explanation.
   short = each("Big Oil, 1 U.S. at 105", "Big Oil, supra")
   ending = check("{full}.\u{c}{short}.")
   expect ending.findings.citations.map(citation => citation.target) == [us(1, 100), us(1, 100)]
@@ -81,6 +82,6 @@ test "a case answers to the short name that its citation declares" {
 }
 
 test "a judge, or a name in an explanation, isn't a short name" {
-  note = each("(Doe, J.)", "(Doe, J., dissenting)", "(following Doe)")
+  note = each("(Doe)", "(Doe, J.)", "(Doe, J., dissenting)", "(following Doe)")
   expect check("{ames} {note}. Doe, supra.").findings.warnings.size == 1
 }
