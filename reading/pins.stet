@@ -57,7 +57,10 @@ pub fn read_loose_pins(passage: Passage, from: Int) -> Pins? {
   at = if passage.text(from) == "," { from + 1 } else { from }
   end = (try read_pages(passage, at)).end
   begins_paragraph = passage.tokens.get(at)?.gap == :blank_line
-  if begins_paragraph or not ends_citation(passage, end) { return none }
+  is_before_sentence = passage.after_parenthetical(end) is some(close)
+    and passage.text(close - 2).ends_with(".")
+    and passage.text(close) is not "." | ";"
+  if begins_paragraph or is_before_sentence or not ends_citation(passage, end) { return none }
   Pins { first: :unchecked, end }
 }
 

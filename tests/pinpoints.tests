@@ -100,6 +100,10 @@ test "a pinpoint never hides its citation, or parts it from its parenthetical" (
   }
 }
 
+// The 12 is a footnote's number, and the record is a sentence of its own.
+expect check("{ames}. Id. 12 (R. at 4.) Id.").findings.citations.last()?.target
+  == :other_source("R.")
+
 test "prose after a citation isn't taken for its pinpoint" {
   prose = each(
     "Id. At 5 p.m., he ran.",
