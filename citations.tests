@@ -509,6 +509,9 @@ test "a case's bare name is cited together with the rest of its list" {
     "See Ames and § 2703(d).",
     "See Ames, and 42 U.S.C. § 1983.",
     "See Ames, but see {bell}.",
+    "See {bell} and Ames.",
+    "See {bell} (holding so), and Ames (same).",
+    "Cf. Bell, 2 U.S. at 201, and Ames.",
   )
   [_, _, first, second, id] =
     check("{ames}. {bell}. {list} Id.").findings.citations else panic("expected five citations")
@@ -521,6 +524,7 @@ test "a comparison in prose isn't a citation" {
     "Compare Congress with the President.",
     "Compare Congress.",
     "She left, with Bell.",
+    "She sued Doe and Ames.",
     "She met Ames at 5 and Bell at 6.",
     "Ames at 5 and Bell at 6 were shy.",
   )
@@ -590,7 +594,7 @@ expect last_target("Doe v. Roe, 5 Trade Reg. Rep. 6 (1990).")
   == :unresolved(:unknown_reporter("Trade Reg. Rep."))
 
 test "a bare name goes unnoticed where it could be prose, or part of another name" {
-  list = each("Ames; {bell}.", "See {bell} and Ames.", "See Ames and {bell}.")
+  list = each("Ames; {bell}.", "See Ames and {bell}.")
   expect last_target("{ames}. {list} Id.") == us(2, 200)
 }
 

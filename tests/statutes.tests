@@ -91,6 +91,10 @@ const outside_prose = """
   La. R.S. 14:30
   310 Mass. Code Regs. 7.02
   MCL 750.316
+  HRS 707-701
+  Penal Code section 187
+  Code of Civil Procedure section 425.16
+  Evidence Code sections 350 and 352
   N.J.S.A. 2C:11-3
   N.Y. C.P.L.R. 3211(a)(7)
   Ohio Admin. Code 3745-1-04
@@ -188,6 +192,10 @@ test "prose that resembles a statute doesn't change what an Id. means" {
     "Civil Rights Act of 1964.",
     "He drove south on U.S. 101.",
     "COUNT 2.",
+    "Penal Code section 187 defines murder.",
+    "She sued Acme Inc. § 1983 gives a remedy.",
+    "She sued Acme Co. § 1983 gives a remedy.",
+    "She sued Acme, Ltd. § 1983 gives a remedy.",
     "She loves N.Y.C. art. A jury agreed.",
     "It is a U.S. app. 12 users agreed.",
     "§ 1983, amended by Congress, gives a remedy.",
@@ -226,12 +234,6 @@ test "a statute is noticed after a footnote's mark" {
 expect found("§ 402A & {ames}.") == ["§ 402A", ames]
 
 test "an Id. after a law that goes unnoticed means the citation before it" {
-  unnoticed = each(
-    "She sued under MCL 750.316.",
-    "Penal Code section 187.",
-    "S. 516, 105th Cong.",
-    "tit. 8, § 102.",
-    "HRS 707-701.",
-  )
+  unnoticed = each("She sued under MCL 750.316.", "S. 516, 105th Cong.", "tit. 8, § 102.")
   expect last_target("{ames}. It is so. {unnoticed} Id.") == us(1, 100)
 }
