@@ -61,7 +61,7 @@ Push only the body of the brief. Leave out running headers and page numbers, and
 | Id. | `Id.`, `id. at 495`, `Ibid.` |
 | Other sources, which an Id. can mean but the index leaves out | `42 U.S.C. § 1983`, `Del. Code Ann. tit. 8, § 102`, `§ 2703(d)` outside running prose, `R. at 12`, `J.A.15`, a book or an article |
 
-A statute is noticed anywhere if its code's name is followed by `§`, or by an abbreviation such as `tit.`, `ch.` or `art.` and a number. Other forms, such as `MCL 750.316` and `Pen. Code, § 187`, are noticed outside running prose, if the name has dotted initials or one of the code words in reading/vocabulary.stet. That misses `Penal Code section 187`, `HRS 707-701`, a bill with no section or date, and `tit. 8, § 102` with no code.
+A statute is noticed anywhere if its code's name is followed by `§`, or by an abbreviation such as `tit.`, `ch.` or `art.` and a number. Other forms, such as `MCL 750.316`, `Pen. Code, § 187` and `Penal Code section 187`, are noticed outside running prose, if the name has dotted initials or one of the code words in reading/vocabulary.stet. That misses any other initials with no periods, a bill with no section or date, and `tit. 8, § 102` with no code.
 
 The record is noticed anywhere in its plain forms, such as `R. at 12`. Others, such as `Pet. App. at 4a`, `Ex. A`, `2-ER-104` and `Brief for Petitioner at 12`, are noticed outside running prose, if they have one of the record's words in reading/vocabulary.stet.
 
@@ -74,7 +74,7 @@ A heading of that form is taken for a source too. The rule misses a title that e
 
 Later history is known by the words in reading/vocabulary.stet. After another wording, an Id. means the later decision.
 
-A case's bare name goes unnoticed where it could be prose or part of another name, as in `Brown; B.`, `See B and Brown.` or `See Brown and B.` An Id. after those means B.
+A case's bare name goes unnoticed where it could be prose or part of another name, as in `Brown; B.` or `See Brown and B.` An Id. after those means B.
 
 Plain text doesn't mark where a name or a sentence begins, so that's judged from capitals and the words in reading/vocabulary.stet. An unusual name may gain a word, as after a heading that isn't in capitals, or lose some, as `In City of Ontario, Cal. v. Quon` does in prose. A short citation by the lost words is then flagged. NOTES.md has the finer rules.
 

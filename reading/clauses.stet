@@ -59,9 +59,10 @@ fn follows_signal(passage: Passage, at: Int) -> Bool {
 
 fn continues_list(passage: Passage, floor: Int, at: Int) -> Bool {
   is_compared = is_before_with(passage, at - 2) and passage.text(0) == "Compare"
-  link = if is_compared { at - 2 } else { at - 1 }
+  is_added = passage.text(at - 1) == "and" and passage.text(0) is "See" | "Cf."
+  link = if is_compared or is_added and passage.text(at - 2) == "," { at - 2 } else { at - 1 }
   floor > 0
-    and (is_compared or passage.text(link) == ";")
+    and (is_compared or is_added or passage.text(link) == ";")
     and (link == floor or passage.text(link - 1) == ")")
 }
 

@@ -155,10 +155,11 @@ fn is_determiner(word: Str) -> Bool {
   is_function_word(word) or word.ends_with("'s") or word.ends_with("s'")
 }
 
-// No code is named in "The § 1983 issue", "Doe's § 1983 theory" or "a Fourth Amendment § 1983
-// claim".
+// No code is named in "The § 1983 issue", "Doe's § 1983 theory", "a Fourth Amendment § 1983 claim"
+// or "She sued Acme Inc. § 1983 gives a remedy."
 fn is_prose_before_section(passage: Passage, at: Int) -> Bool {
   word = passage.text(at)
+  if word is "Inc." | "Co." | "Ltd." { return not continues_code(passage, at) }
   if word.ends_with(".") or word == word.upper_ascii() or word == "Code" { return false }
   noun = passage.text(passage.after_parentheticals(at + 3)).trim_suffix(".").trim_suffix("s")
   is_determiner(word)
@@ -242,7 +243,8 @@ pub fn start_of_source(passage: Passage, floor: Int, anchor: Int, is_dated: Bool
         or starts_with_digit(word)
         or word == "§" and is_dated {
       start = at
-    } else if not connectors.has(word) and not (is_dated and is_in_title(passage, at)) {
+    } else if not connectors.has(word)
+        and not (is_dated and (is_in_title(passage, at) or word is "section" | "sections")) {
       break
     }
   }

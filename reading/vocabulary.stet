@@ -60,7 +60,7 @@ const source_words = record_words.union(words("""
 
 // Words that show a name to be that of a code, or of another series of laws.
 const code_words = words("""
-  act c.f.r. cfr charter code codes const. convention cplr ilcs krs law laws mcl nrs order ordinance
+  act c.f.r. cfr charter code codes const. convention cplr hrs ilcs krs law laws mcl nrs order ordinance
   ors proclamation rcw reg. regs. res. restatement rsa rul. rules stat. stats. u.s.c. u.s.c.a. usc
   """)
 
