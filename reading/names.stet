@@ -118,8 +118,8 @@ pub fn full_name(passage: Passage, floor: Int, end: Int) -> FoundName? {
 // Reads the name in a citation that no prose follows. If its clause begins with capitalized words
 // and commas, they can't be prose either, as in "Merrill Lynch, Pierce, Fenner & Smith v. Dabit".
 pub fn whole_name(passage: Passage, floor: Int, end: Int) -> FoundName? {
-  var found = try full_name(passage, floor, end)
-  if found.name.parties.size != 2 { return found }
+  found = try full_name(passage, floor, end)
+  [plaintiff, defendant] = found.name.parties else return found
   var start = found.start
   while start > max(floor, found.start - longest_party) and passage.text(start - 1) == "," {
     wider = party_start(passage, floor, start - 1)
@@ -129,9 +129,8 @@ pub fn whole_name(passage: Passage, floor: Int, end: Int) -> FoundName? {
 
   if start == found.start or not opens_citation(passage, start) { return found }
   if passage.tokens[start..found.start].any(token => is_source_word(token.text)) { return found }
-  found.name.text = passage.quote(start, end)
-  found.name.parties[0] = party_words(passage, start, found.start) + found.name.parties[0]
-  FoundName { name: found.name, start }
+  parties: List<List<Text>> = [party_words(passage, start, found.start) + plaintiff, defendant]
+  FoundName { name: Name { text: passage.quote(start, end), parties }, start }
 }
 
 fn opens_citation(passage: Passage, at: Int) -> Bool {
@@ -330,7 +329,13 @@ fn ends_heading(passage: Passage, last: Int) -> Bool {
   if not is_all_capitals(passage.text(last)) { return false }
   for at in reverse max(0, last - longest_party)..=last {
     token = passage.tokens[at]
-    if token.text == ";" or token.text != token.text.upper_ascii() { return false }
+
+    // A heading keeps the lower case of "TERRY v. OHIO" and "§ 2703(d)".
+    may_be_lower = is_versus(token.text) or passage.text(at - 1) == "(" and token.text.size == 1
+    if token.text == ";" or not may_be_lower and token.text != token.text.upper_ascii() {
+      return false
+    }
+
     if token.gap != :space and (at == 0 or token.gap.starts_line()) { return true }
     if passage.starts_sentence(at) { return at < last }
   }

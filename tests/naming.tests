@@ -24,7 +24,7 @@ table Setting | before: Str                                | after: Str       | 
   signal      | "See, e.g., "                              | "."              | false
   list        | "See Ames v. Orr, 1 U.S. 100 (1990); "     | "."              | false
   quoted      | "Ames v. Orr, 1 U.S. 100 (1990) (quoting " | ")."             | false
-  heading     | "It is so.\n1. THE SEARCH WAS UNLAWFUL\n"  | "."              | false
+  heading     | "It is so.\n1. KATZ v. OHIO BARS A § 2703(d) ORDER\n" | "."   | false
   in_prose    | "It is so. In "                            | ", it held so."  | true
 }
 
