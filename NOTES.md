@@ -2,8 +2,11 @@
 
 ## Open questions
 - **Is `She relies on A and § 1983.` a list of citations, or running prose?** Here it's a list if A is a citation, as it is with `42 U.S.C. § 1983`. So an Id. after it is flagged as ambiguous, and isn't silently tied to A.
-- **Is `Compare A, which held so, with B.` a citation of several sources?** Here it isn't, since prose comes between them. So an Id. after it means B, with no warning.
+- **Is `Compare A, which held so, with B.` a citation of several sources?** Here it isn't, since prose comes between them. So an Id. after it means B, with no warning. The same goes for `See A, as well as B.`
 - **Should an exact name outweigh a page?** If Ames Oil begins at 1 U.S. 100 and Bell Oil at 1 U.S. 200, then `Ames Oil, 1 U.S. at 205` shares a word with both. Here its page decides, so it means Bell Oil, with no warning.
+- **Is one common word enough to match a name?** Here a stranded `City of Chicago, 529 U.S. at 600` means City of Erie, 529 U.S. 277, with no warning. Asking for more would flag some loosely abbreviated names.
+- **Is `Ames v. Orr, 1 U.S. 105` a new decision, after Ames v. Orr, 1 U.S. 100?** Here it is, so the index has both, with no warning. It could be a short citation that left out its "at".
+- **Should a name that's both a case's and a source's be flagged?** Here `Brown, supra` means the case, if there is one. If there's none, it means any earlier source with "Brown" before its first comma, even `Brown Decl. ¶ 4`, and so isn't flagged as stranded.
 - **Should a case with only a docket number be indexed?** Here `Doe v. Roe, No. 20-123 (D. Mass. 2020)` has no report to be known by, so it counts as a source that isn't a case. An Id. can mean it, but the index leaves it out, with no warning.
 
 ## Rules that must always hold

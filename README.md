@@ -76,6 +76,10 @@ Later history is known by the words in reading/vocabulary.stet. After another wo
 
 A case's bare name goes unnoticed where it could be prose or part of another name, as in `Brown; B.` or `See Brown and B.` An Id. after those means B.
 
+Some prose is taken for a source, and so takes the next Id. from its case, with no warning: a number before a year, as in `rose to 12 (2019)`, a web address, `The Complaint, at 12 pages`, `Act 2.` as a sentence, and `See T.L.O. 12 students agreed.`
+
+Some typing slips go unnoticed too: an `Id` with neither a period nor a page, `so.Id.` with no space, and a period before a parenthetical, as in `A. (quoting B).`, after which an Id. means B.
+
 Plain text doesn't mark where a name or a sentence begins, so that's judged from capitals and the words in reading/vocabulary.stet. An unusual name may gain a word, as after a heading that isn't in capitals, or lose some, as `In City of Ontario, Cal. v. Quon` does in prose. A short citation by the lost words is then flagged. NOTES.md has the finer rules.
 
 ## What's proved
