@@ -657,3 +657,21 @@ test "a correct short citation isn't flagged because its case's name was cut sho
   )
   expect problems("It is so. {full}. {short}.").is_empty()
 }
+
+const katz = "Katz v. United States, 389 U.S. 347, 351 (1967)"
+
+test "an Id. after a comparison with prose in it is ambiguous" {
+  sentence = each(
+    "Compare {terry}, which upheld a frisk, with {katz}.",
+    "Compare {terry}, which upheld a frisk, with the rule of {katz}.",
+    "See {terry}, as well as {katz}.",
+  )
+  ending = check("{sentence} \u{c} Id. at 352.")
+  expect ending.findings.warnings.map(warning => warning.problem) == [:ambiguous_id]
+  expect pages(ending) == [[1], [1]]
+}
+
+test "prose still parts two citations that aren't compared" {
+  ending = check("The Court decided {terry}, a year after {katz}. \u{c} Id. at 352.")
+  expect pages(ending) == [[1, 2], [1]] and ending.findings.warnings.is_empty()
+}
