@@ -65,6 +65,7 @@ fn continues_title(passage: Passage, at: Int) -> Bool {
   is_volume = before is "vol." | "Vol." | "No."
   if passage.starts_sentence(at) { return false }
   if is_volume or is_numbered(before) { return starts_with_digit(word) or is_capitalized(word) }
+  if word == "and" and is_numbered(passage.text(at - 2)) { return false }  // "Ex. A and Ex. B"
   if before.ends_with(".") and not is_code_abbreviation(before) { return false }
   is_capitalized(word) or word == "vol." or is_title_word(word) and word != "at"
 }

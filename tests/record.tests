@@ -81,6 +81,10 @@ test "pages of one part of the record are one source, and two parts are two" (
   }
 }
 
+test "an \"and\" after an exhibit's letter begins another source" {
+  expect last_target("See Ex. A and {each(ames, "Ex. B")}. Id.") == :unresolved(:ambiguous_id)
+}
+
 expect last_target("{ames}. R. at 4a. 12 students agreed. Id.") == :other_source("R.")
 
 test "prose about the record isn't a citation" {
