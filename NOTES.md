@@ -2,7 +2,6 @@
 
 ## Open questions
 - **Is `She relies on A and § 1983.` a list of citations, or running prose?** Here it's a list if A is a citation, as it is with `42 U.S.C. § 1983`. So an Id. after it is flagged as ambiguous, and isn't silently tied to A.
-- **Is `Compare A, which held so, with B.` a citation of several sources?** Here it isn't, since prose comes between them. So an Id. after it means B, with no warning. The same goes for `See A, as well as B.`
 - **Should an exact name outweigh a page?** If Ames Oil begins at 1 U.S. 100 and Bell Oil at 1 U.S. 200, then `Ames Oil, 1 U.S. at 205` shares a word with both. Here its page decides, so it means Bell Oil, with no warning.
 - **Is one common word enough to match a name?** Here a stranded `City of Chicago, 529 U.S. at 600` means City of Erie, 529 U.S. 277, with no warning. Asking for more would flag some loosely abbreviated names.
 - **Is `Ames v. Orr, 1 U.S. 105` a new decision, after Ames v. Orr, 1 U.S. 100?** Here it is, so the index has both, with no warning. It could be a short citation that left out its "at".
@@ -31,7 +30,8 @@
 - The record reads the same with no space after its abbreviation, as in `R.4` or `JA15`. `R4` is prose.
 - After a signal or a semicolon, a title that could be a case's name, as in `See Parents Involved (2007)`, is read as one unless its date gives an edition.
 - A title with only a comma between it and a web address or a statute isn't a second source.
-- Citations in one sentence are cited together if a semicolon lies between them, or if the first is followed directly by "and", "or", "but", "with", a signal or the next citation. Otherwise an Id. means the later one.
+- Citations in one sentence are cited together if a semicolon lies between them, or if the first is followed directly by "and", "as well as", "or", "but", "with", a signal or the next citation. Outside a comparison, an Id. otherwise means the later one.
+- Where "Compare" or "compare" comes directly before a citation, with or without ", e.g.,", every later citation in that sentence is cited together with it, whatever prose lies between, except those in parentheticals or later history. Parentheses in that prose are a parenthetical only if they open with "quoting" or "citing", so `Compare A with the facts here (R. at 4).` has two sources.
 - Parallel reports of one case are one source, and so is a list that cites the same case twice or two pages of one part of the record. Two exhibits are two sources. An unresolved citation counts as a source of its own.
 - An Id. after an unresolved citation is flagged too, and neither adds a page to the index.
 - An Id. inside a parenthetical means the citation that the parenthetical describes. It's ambiguous if that citation's parentheticals or history have already cited a different source.

@@ -74,7 +74,9 @@ A heading of that form is taken for a source too. The rule misses a title that e
 
 Later history is known by the words in reading/vocabulary.stet. After another wording, an Id. means the later decision.
 
-A case's bare name goes unnoticed where it could be prose or part of another name, as in `Brown; B.` or `See Brown and B.` An Id. after those means B.
+A case's bare name goes unnoticed where it could be prose or part of another name, as in `Brown; B.` or `See Brown and B.` An Id. after those means B. So it does after `Compare Brown, which held so, with B.`, where `Brown at 5` would go unnoticed too, and after `Compare A, which held so, with Brown.` it means A.
+
+A comparison is cut short where its prose seems to end a sentence, as inside a quotation of two sentences or after an unusual abbreviation. An Id. then means the last source, with no warning.
 
 Some prose is taken for a source, and so takes the next Id. from its case, with no warning: a number before a year, as in `rose to 12 (2019)`, a web address, `The Complaint, at 12 pages`, `Act 2.` as a sentence, and `See T.L.O. 12 students agreed.`
 
@@ -115,6 +117,7 @@ These hold for any text, of the citations that `push` and `finish` return. They 
 | citations.tests | Examples of each rule, and of the limits above |
 | tests/model.tests | Generated briefs with lists, comparisons, parentheticals, history and prose, against a plain model of each citation's text, form, role, meaning and page |
 | tests/lookup.tests | Generated parallel reports and short citations that share names and volumes, against a plain search |
+| tests/comparisons.tests | Generated comparisons with prose, parentheticals and history, and the ways in which their sentences end |
 | tests/pinpoints.tests | Generated pinpoints, with ranges, footnotes and blanks, in each form of citation |
 | tests/unreported.tests | Generated citations with docket numbers, blank reports and courts' own numbers |
 | tests/record.tests | Generated citations of the record and of filings, alone, in lists and in parentheticals |

@@ -297,7 +297,6 @@ test "a bare section is a citation after a signal, in parentheses or as a senten
     "But cf. {section} (asking for less).",
     "See {section} for the rule.",
     "It is so, see {section}, and always was.",
-    "Compare {bell}, which held so, with {section}.",
     "The Act ({section}) asks for less.",
     "He said no. {section}.",
     "See Ames. {section}.",
@@ -307,6 +306,15 @@ test "a bare section is a citation after a signal, in parentheses or as a senten
   brief = "{ames}. {sentence} Id."
   expect last_target(brief) == :other_source(section.trim_suffix(" (2018)"))
   expect problems(brief).is_empty()
+}
+
+test "a bare section is a citation after the prose of a comparison" {
+  section = each("§ 2703(d)", "§§2703–05", "§ 2703(d) (2018)")
+  [_, _, third, id] = check(
+    "{ames}. Compare {bell}, which held so, with {section}. Id."
+  ).findings.citations else panic("expected four citations")
+  expect third.target == :other_source(section.trim_suffix(" (2018)"))
+  expect id.target == :unresolved(:ambiguous_id)
 }
 
 test "a bare section is cited together with a case however the list is joined" {

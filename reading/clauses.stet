@@ -9,7 +9,7 @@ import ./others { is_in_title, other_source }
 import ./passages { Passage, is_capitalized }
 import ./shorthand { by_name }
 import ./vocabulary {
-  is_abbreviation, is_code_abbreviation, is_code_word, is_signal, is_source_word,
+  is_abbreviation, is_and, is_code_abbreviation, is_code_word, is_signal, is_source_word,
 }
 
 // The number of tokens in ", but see also, e.g.,".
@@ -59,7 +59,7 @@ fn follows_signal(passage: Passage, at: Int) -> Bool {
 
 fn continues_list(passage: Passage, floor: Int, at: Int) -> Bool {
   is_compared = is_before_with(passage, at - 2) and passage.text(0) == "Compare"
-  is_added = passage.text(at - 1) == "and" and passage.text(0) is "See" | "Cf."
+  is_added = is_and(passage.text(at - 1)) and passage.text(0) is "See" | "Cf."
   link = if is_compared or is_added and passage.text(at - 2) == "," { at - 2 } else { at - 1 }
   floor > 0
     and (is_compared or is_added or passage.text(link) == ";")

@@ -133,6 +133,23 @@ pub fn whole_name(passage: Passage, floor: Int, end: Int) -> FoundName? {
   FoundName { name: Name { text: passage.quote(start, end), parties }, start }
 }
 
+// Returns where a name that was read from `from` could really begin, since it may have lost words
+// such as "The" or "Merrill Lynch, Pierce,".
+pub fn widest_start(passage: Passage, floor: Int, from: Int) -> Int {
+  var start = from
+  for at in reverse max(floor, from - longest_party)..from {
+    word = passage.text(at)
+    if is_boundary(passage, at + 1) { break }
+    if is_name_word(word) and not is_opener(word) {
+      start = at
+    } else if word != "," and not connectors.has(word) and not weak_connectors.has(word) {
+      break
+    }
+  }
+
+  start
+}
+
 fn opens_citation(passage: Passage, at: Int) -> Bool {
   before = passage.text(at - 1)
   introduces_citation(if before == "," { passage.text(at - 2) } else { before })

@@ -4,7 +4,7 @@
 import unicode
 import ../places { Span }
 import ./tokens { Token }
-import ./vocabulary { is_division }
+import ./vocabulary { is_attribution, is_division }
 
 pub type Passage {
   pub readonly tokens: List<Token>,
@@ -12,20 +12,32 @@ pub type Passage {
   closers: Map<Size, Size>,
   // The same for "[" and "]".
   bracket_closers: Map<Size, Size>,
+  // The two ends of each "(quoting …)" or "(citing …)" that isn't in another, in order.
+  attributions: List<(Size, Size)>,
 }
 
 pub fn Passage.new(take tokens: List<Token>) -> Passage {
   var closers = Map<Size, Size>(), bracket_closers = Map<Size, Size>()
   var open = List<Size>(), open_brackets = List<Size>()
+  var attributions = List<(Size, Size)>()
   for at, token in tokens {
     if token.kind == :word { continue }
     if token.text == "(" { open.push(at) }
-    if token.text == ")" and open.pop() is some(opener) { closers[opener] = at }
     if token.text == "[" { open_brackets.push(at) }
-    if token.text == "]" and open_brackets.pop() is some(opener) { bracket_closers[opener] = at }
+    opener = match token.text {
+      ")" => open.pop() else continue
+      "]" => open_brackets.pop() else continue
+      else => continue
+    }
+
+    if token.text == ")" { closers[opener] = at } else { bracket_closers[opener] = at }
+    if is_attribution(tokens[opener + 1].text) {
+      attributions.truncate(attributions.partition_point(earlier => earlier.0 < opener))
+      attributions.push((opener, at))
+    }
   }
 
-  Passage { tokens, closers, bracket_closers }
+  Passage { tokens, closers, bracket_closers, attributions }
 }
 
 // Readers look ahead and behind freely, so every position outside the passage is blank.
@@ -53,6 +65,11 @@ pub fn Passage.after_note(self, at: Int) -> Int? {
   if @text(at) == "[" { try @bracket_closers.get(at) + 1 } else { @after_parenthetical(at) }
 }
 
+pub fn Passage.is_in_attribution(self, at: Int) -> Bool {
+  last_opened = @attributions.partition_point(ends => ends.0 < at) - 1
+  @attributions.get(last_opened) is some(ends) and at < ends.1
+}
+
 // Tells "Id. (R. at 4.) He ran." from "Id. (Doe, J., dissenting).", where the sentence goes on
 // after the parenthesis at `from..to`.
 fn Passage.is_own_sentence(self, from: Int, to: Int) -> Bool {
@@ -75,9 +92,11 @@ pub fn Passage.follows_period(self, at: Int) -> Bool {
   @tokens[at].gap != :touching and @has_period_before(at)
 }
 
+pub fn Passage.has_period_before(self, at: Int) -> Bool { @word_before(at).ends_with(".") }
+
 // Looks past any closing quotation marks and parentheses.
-pub fn Passage.has_period_before(self, at: Int) -> Bool {
-  @tokens[..at].last_where(token => not is_closing(token))?.text.ends_with(".") == true
+pub fn Passage.word_before(self, at: Int) -> Str {
+  @text(@tokens[..at].find_last_where(token => not is_closing(token)) else return "")
 }
 
 // Returns some tokens as text, with one space for any whitespace between them.
@@ -115,8 +134,23 @@ pub fn Splitter.push(edit self, take token: Token) -> Passage? {
   passage = if may_split and is_sentence_break(@held, token) { some(@finish()) } else { none }
   if token.text == "(" { @open_parentheses += 1 }
   if token.text == ")" and @open_parentheses > 0 { @open_parentheses -= 1 }
-  @held.push(token)
+  @hold(token)
   passage
+}
+
+// "as well as" becomes one token, so that it's read wherever "and" is.
+fn Splitter.hold(edit self, take token: Token) {
+  if token.text == "as"
+      and @held is [.., first, last]
+      and first.text == "as"
+      and last.text == "well" {
+    @held.truncate(@held.size - 1)
+    edit phrase = @held[@held.size - 1]
+    phrase.text = "as well as"
+    phrase.span.end_offset = token.span.end_offset
+  } else {
+    @held.push(token)
+  }
 }
 
 // Returns the tokens that are still held, as a passage.
@@ -152,9 +186,7 @@ pub fn is_citation_abbreviation(word: Str) -> Bool {
 // abbreviation's, and splitting there could hide that two cases are cited together.
 fn is_sentence_break(before: [Token], next: Token) -> Bool {
   if next.gap == :touching or is_lower_case(next.text) { return false }
-  if next.kind == :mark and next.text is not "(" | "[" | "\"" | "“" | "'" | "‘" | "§" {
-    return false
-  }
+  if next.kind == :mark and not is_opening_mark(next.text) { return false }
 
   end = before.find_last_where(token => not is_closing(token)) else return false
 
@@ -177,6 +209,8 @@ fn is_sentence_break(before: [Token], next: Token) -> Bool {
   if before.get(end - 1)?.text == "§" { return true }  // "§ 2000e."
   ends_in_digit(stem) or next.text is "Id." | "Ibid." | "See" and word is not "Cf." | "E.g."
 }
+
+pub fn is_opening_mark(mark: Str) -> Bool { mark is "(" | "[" | "\"" | "“" | "'" | "‘" | "§" }
 
 fn is_closing(token: Token) -> Bool {
   token.gap == :touching and token.text is ")" | "]" | "\"" | "”" | "'"

@@ -1,7 +1,7 @@
 // Reads page numbers, and the pinpoints that say which part of a source is cited.
 
 import ./passages { Passage, is_capitalized, is_lower_case, starts_with_digit }
-import ./vocabulary { is_id }
+import ./vocabulary { is_conjunction, is_id }
 
 // A pinpoint that can't be compared with a reporter's pages, such as "at *3", is unchecked.
 pub type Pin = page(Int) | section | unchecked
@@ -113,7 +113,8 @@ pub fn skip_pins(passage: Passage, from: Int) -> Int {
     is_counted = (passage.text(next - 2) == "and" or is_dash(passage.text(next - 2)))
       and number(passage.text(next - 1)) is not none
       and is_lower_case(passage.text(next))
-      and passage.text(next) is not "and" | "or" | "but" | "with"
+      and not is_conjunction(passage.text(next))
+      and passage.text(next) != "with"
     if is_counted and after_pin(passage, next) is none { break }
     end = next
   }

@@ -6,7 +6,7 @@ import ./names { FoundName, short_name }
 import ./passages { Passage }
 import ./pins { Pin, after_footnote, page_number, read_loose_pins, read_pins, skip_pins }
 import ./reporters { Reference, Table }
-import ./vocabulary { is_record_initials, is_signal, is_source_word }
+import ./vocabulary { is_and, is_record_initials, is_signal, is_source_word }
 
 pub fn read_id(table: Table, passage: Passage, at: Int) -> Found? {
   // No Id. is missed, and no other word is taken for one.
@@ -114,7 +114,7 @@ pub fn read_name_and_pin(passage: Passage, floor: Int, at: Int) -> Found? {
   by_name(name, pins.first, pins.end)
 }
 
-fn is_list_word(word: Str) -> Bool { word is "and" | "with" }
+fn is_list_word(word: Str) -> Bool { is_and(word) or word == "with" }
 
 pub fn by_name(found: FoundName, pin: Pin, to: Int) -> Found {
   citation = ShortCitation { text: found.name.text, name: found.name, volume: none, pin }

@@ -98,13 +98,23 @@ const abbreviations = words("""
   miss. mo. mont. neb. nev. okla. or. pa. tenn. tex. va. wash. wis. wyo. balt. bos. chi. phila.
   """)
 
+// Abbreviations that only prose has.
+const prose_abbreviations = words("""
+  apr. aug. capt. dec. feb. hon. jan. maj. nov. oct. sen. sept. supt.
+  """)
+
 pub fn is_signal(word: Str) -> Bool { signals.has(word.lower_ascii()) }
+
+// Whether a parenthetical that opens with this word gives the sources of what came before it.
+pub fn is_attribution(word: Str) -> Bool { word is "citing" | "quoting" }
 
 pub fn is_function_word(word: Str) -> Bool { function_words.has(word.lower_ascii()) }
 
 pub fn is_id(word: Str) -> Bool { word is "Id." | "Ibid." }
 
-pub fn is_conjunction(word: Str) -> Bool { word is "and" | "or" | "but" | "&" }
+pub fn is_and(word: Str) -> Bool { word is "and" | "as well as" }
+
+pub fn is_conjunction(word: Str) -> Bool { is_and(word) or word is "or" | "but" | "&" }
 
 pub fn is_history_word(word: Str) -> Bool {
   lower = word.lower_ascii()
@@ -127,6 +137,8 @@ pub fn is_code_word(word: Str) -> Bool { code_words.has(word.lower_ascii()) }
 pub fn is_code_abbreviation(word: Str) -> Bool {
   is_abbreviation(word) or is_source_word(word) or code_abbreviations.has(word.lower_ascii())
 }
+
+pub fn is_prose_abbreviation(word: Str) -> Bool { prose_abbreviations.has(word.lower_ascii()) }
 
 pub fn is_division(word: Str) -> Bool { divisions.has(word.lower_ascii()) }
 

@@ -7,6 +7,8 @@ import ../samples { ames, bell, check }
 table Cite | text: Str {
   full     | "Cole v. Orr, 3 U.S. 300 (1992)"
   undated  | "Dunn v. Orr, 4 U.S. 400, 405"
+  article  | "The Star v. Orr, 9 U.S. 900 (1992)"
+  partners | "Fox, Gray, Hale & Co. v. Orr, 10 U.S. 10 (1992)"
   short    | "Ames, 1 U.S. at 105"
   supra    | "Bell, supra"
   statute  | "42 U.S.C. § 1983"
@@ -28,15 +30,17 @@ table Note | text: Str                     | asides: Int {
   quoted   | " (“It failed. We reverse.”)" | 0
 }
 
-table Prose   | text: Str                                    | asides: Int {
-  no_prose    | ", with"                                     | 0
-  clause      | ", which held so, with"                      | 0
-  both_sides  | ", which held so, with the later rule of"    | 0
-  no_with     | ", an old authority, to"                     | 0
-  initials    | ", which bound the U.S. Government, with"    | 0
-  company     | ", where Acme Inc. lost to Mr. J. Doe, with" | 0
-  senator     | ", which Sen. Doe praised, with"             | 0
-  dated       | ", decided Jan. 2, 1990, with"               | 0
+table Prose   | text: Str                                     | asides: Int {
+  no_prose    | ", with"                                      | 0
+  clause      | ", which held so, with"                       | 0
+  both_sides  | ", which held so, with the later rule of"     | 0
+  no_with     | ", an old authority, to"                      | 0
+  initials    | ", which bound the U.S. Government, with"     | 0
+  company     | ", where Acme Inc. lost to Mr. J. Doe, with"  | 0
+  senator     | ", which Sen. Doe praised, with"              | 0
+  dated       | ", decided Jan. 2, 1990, with"                | 0
+  decimals    | ", which found a .45 in a 2.5 acre lot, with" | 0
+  ellipsis    | ", which held that “a frisk . . . is a search,” with" | 0
   quotation   | ", which held so (“It failed. We reverse.”), with" | 0
   attribution | ", which held so (citing 7 U.S. 700; 8 U.S. 800), with" | 2
 }
@@ -80,7 +84,7 @@ test "a comparison ends with its sentence" {
     ", which read the Act.",
     ", which read the Act. Congress then acted, with",
     ", which protects “the People.”",
-    ", which arose in D.C. The Court later decided",
+    ", which arose in D.C. The Court later agreed, see",
   )
   next = each("Cole v. Orr, 3 U.S. 300.", "42 U.S.C. § 1983.", "§ 2703(d).", "(R. at 4.)")
   expect roles("Compare {ames}, which held so, with {bell}{ending} {next}").last() == :opens

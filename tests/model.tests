@@ -84,10 +84,13 @@ type Link =
   | parenthesis
   // The next sentence is "Compare A, with B".
   | comparison(Cite)
+  // The same, with prose between them.
+  | long_comparison(Cite)
   // The next sentence has two citations that aren't cited together.
   | clauses(Cite)
   | semicolon
   | conjunction
+  | as_well_as
 
 table History | words: Str {
   affirmed    | ", aff'd,"
@@ -186,7 +189,7 @@ fn meaning_of_id(sources: [Meaning]) -> Meaning {
 
 fn Model.write(edit self, step: Step) {
   @words_left_on_page = Int(step.page_break % 24)
-  link = if @text.is_empty() and step.link is :semicolon | :conjunction {
+  link = if @text.is_empty() and step.link is :semicolon | :conjunction | :as_well_as {
     Link.sentence
   } else {
     step.link
@@ -194,7 +197,10 @@ fn Model.write(edit self, step: Step) {
 
   @write_link(link)
   if step.has_signal { @text.add(signal(link)) }
-  @cite(step.cite, if link is :comparison(_) | :semicolon | :conjunction { :joins } else { :opens })
+  @cite(
+    step.cite,
+    if link is :sentence | :prose(_) | :parenthesis | :clauses(_) { :opens } else { :joins },
+  )
   if step.has_brackets { @text.add(" [hereinafter Main Source]") }
   if step.quoting is some(case) {
     @text.add(" (quoting")
@@ -220,12 +226,12 @@ fn Model.write(edit self, step: Step) {
 }
 
 table signal(link: Link) -> Str {
-  :sentence                     => " See"
-  :parenthesis                  => "See"
-  :prose(_)                     => " But see"
-  :semicolon                    => " see also"
-  :conjunction                  => " also"
-  :comparison(_) or :clauses(_) => ", e.g.,"
+  :sentence                   => " See"
+  :parenthesis                => "See"
+  :prose(_)                   => " But see"
+  :semicolon                  => " see also"
+  :conjunction or :as_well_as => " also"
+  :comparison(_) or :long_comparison(_) or :clauses(_) => ", e.g.,"
 }
 
 fn Model.write_link(edit self, link: Link) {
@@ -241,11 +247,11 @@ fn Model.write_link(edit self, link: Link) {
       @text.add(" (")
       @is_in_parentheses = true
     }
-    :comparison(first) => {
+    :comparison(first) | :long_comparison(first) => {
       @end_sentence()
       @text.add(" Compare")
       @cite(first, :opens)
-      @text.add(", with")
+      @text.add(if link is :comparison(_) { ", with" } else { ", which held so, with" })
     }
     :clauses(first) => {
       @end_sentence()
@@ -255,6 +261,7 @@ fn Model.write_link(edit self, link: Link) {
     }
     :semicolon => @text.add(";")
     :conjunction => @text.add(", and")
+    :as_well_as => @text.add(", as well as")
   }
 }
 
@@ -268,7 +275,9 @@ fn Model.cite(edit self, cite: Cite, role: Role) {
   var words = written(cite)
 
   // "and id." is left out, since it's prose in "his keys, and id."
-  follows_signal = @text.bytes.last() is some('a'..='z' | ',') and not @text.ends_with("and")
+  follows_signal = @text.bytes.last() is some('a'..='z' | ',')
+    and not @text.ends_with("and")
+    and not @text.ends_with("well as")
   if role != :aside and not follows_signal { words = words.replace("id.", "Id.") }
 
   @part_from_id(words)

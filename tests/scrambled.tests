@@ -13,6 +13,7 @@ const fragments: List<Text> = """
   R.4|§ 5|§§|(d)|, 2018, at A1|(2d ed. 1990)|Compare|, with|[|]|Code|tit.|c.|ILCS|N.J.S.A.|subd.|so.3|IV
   , cert. denied,|, overruled by|Stat.|Restatement (Third) of Torts:|Ibid.
   ---|—|At|fn.|¹|, slip op.|2020-Ohio-12|Case No.|Ex.|Brief for|ER|vol.|4a|hereinafter|AT&T|section|by
+  compare|as well as|well|citing|Act.|Jan.
   """.replace("\n", "|")
   .split('|')
   .map(fragment => copy fragment)
