@@ -683,3 +683,15 @@ test "prose still parts two citations that aren't compared" {
   ending = check("The Court decided {terry}, a year after {katz}. \u{c} Id. at 352.")
   expect pages(ending) == [[1, 2], [1]] and ending.findings.warnings.is_empty()
 }
+
+test "an Id. passes over a parenthetical that a period parts from its citation" {
+  quoting = check("{terry}. (quoting {katz}). \u{c} Id. at 22.")
+  expect pages(quoting) == [[1], [1, 2]] and quoting.findings.warnings.is_empty()
+  citing = check("{terry}. \u{c} Id. at 9. (citing {katz}). \u{c} Id. at 22.")
+  expect pages(citing) == [[2], [1, 2, 3]] and citing.findings.warnings.is_empty()
+}
+
+test "a sentence in parentheses after a period still takes the Id." {
+  ending = check("{terry}. (See {katz}.) \u{c} Id. at 352.")
+  expect pages(ending) == [[1, 2], [1]] and ending.findings.warnings.is_empty()
+}
