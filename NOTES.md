@@ -21,6 +21,7 @@
 ## Other rules
 - An Id. after `A (quoting B)` or `A, aff'd, B` means A. B is still indexed.
 - A note in brackets counts as a parenthetical. A sentence in parentheses, as in `Id. (R. at 4.)`, doesn't.
+- A parenthetical that opens with a lower-case "quoting" or "citing" describes the citation before it, even if a period lies between them, as in `A. (quoting B).` or `A. (emphasis added) (quoting B).`
 - A lower-case `id.` with no pinpoint is prose after any word but a signal or "in", as in "a photo id."
 - A name in running prose, as in "the Brown court", isn't a citation.
 - A bare section is a citation as a whole sentence, alone in parentheses, after a signal or in a list of citations, and anywhere if its number is followed by a date, as in `§ 2703 (2018)`. It gets no warning, and isn't matched with an earlier statute, so `18 U.S.C. § 2703; § 2703` is two sources. Its number begins with a digit, since `See § II.A` points into the brief.

@@ -80,7 +80,7 @@ A comparison is cut short where its prose seems to end a sentence, as inside a q
 
 Some prose is taken for a source, and so takes the next Id. from its case, with no warning: a number before a year, as in `rose to 12 (2019)`, a web address, `The Complaint, at 12 pages`, `Act 2.` as a sentence, and `See T.L.O. 12 students agreed.`
 
-Some typing slips go unnoticed too: an `Id` with neither a period nor a page, `so.Id.` with no space, and a period before a parenthetical, as in `A. (quoting B).`, after which an Id. means B.
+Some typing slips go unnoticed too: an `Id` with neither a period nor a page, `so.Id.` with no space, and a period before a parenthetical that doesn't open with "quoting" or "citing", as in `A. (discussing B).`, after which an Id. means B.
 
 Plain text doesn't mark where a name or a sentence begins, so that's judged from capitals and the words in reading/vocabulary.stet. An unusual name may gain a word, as after a heading that isn't in capitals, or lose some, as `In City of Ontario, Cal. v. Quon` does in prose. A short citation by the lost words is then flagged. NOTES.md has the finer rules.
 
@@ -118,6 +118,7 @@ These hold for any text, of the citations that `push` and `finish` return. They 
 | tests/model.tests | Generated briefs with lists, comparisons, parentheticals, history and prose, against a plain model of each citation's text, form, role, meaning and page |
 | tests/lookup.tests | Generated parallel reports and short citations that share names and volumes, against a plain search |
 | tests/comparisons.tests | Generated comparisons with prose, parentheticals and history, and the ways in which their sentences end |
+| tests/parentheticals.tests | Generated parentheticals after a stray period, against the same text without it |
 | tests/pinpoints.tests | Generated pinpoints, with ranges, footnotes and blanks, in each form of citation |
 | tests/unreported.tests | Generated citations with docket numbers, blank reports and courts' own numbers |
 | tests/record.tests | Generated citations of the record and of filings, alone, in lists and in parentheticals |

@@ -9,7 +9,8 @@ import ./others { is_in_title, other_source }
 import ./passages { Passage, is_capitalized }
 import ./shorthand { by_name }
 import ./vocabulary {
-  is_abbreviation, is_and, is_code_abbreviation, is_code_word, is_signal, is_source_word,
+  is_abbreviation, is_and, is_attribution, is_code_abbreviation, is_code_word, is_signal,
+  is_source_word,
 }
 
 // The number of tokens in ", but see also, e.g.,".
@@ -90,6 +91,7 @@ fn end_of_title(passage: Passage, from: Int, ceiling: Int) -> Int? {
   for at in from..ceiling {
     word = passage.text(at)
     if word is ";" | "(" | ")" | "." or at > from and passage.starts_sentence(at) { return at }
+    if word == "[" and is_attribution(passage.text(at + 1)) { return at }
     if is_before_with(passage, at) and passage.text(from - 1) == "Compare"
         or links_to_citation(passage, from, at, ceiling) {
       return at

@@ -186,9 +186,11 @@ fn is_dated_page(passage: Passage, at: Int) -> Bool {
 pub fn end_of_locator(passage: Passage, from: Int, ceiling: Int) -> Int {
   var end = from
   while end < ceiling and not passage.starts_sentence(end) {
+    // After a period, "(a)" is still a subsection, but "(emphasis added)" isn't.
     if passage.tokens[end].gap == :touching
         and passage.after_parenthetical(end) is some(next)
-        and next <= ceiling {
+        and next <= ceiling
+        and (next == end + 3 or not passage.text(end - 1).ends_with(".")) {
       end = next
     } else if is_locator(passage, end)
         or passage.text(end) is "," | "&" | ":" | "et" and is_locator(passage, end + 1) {

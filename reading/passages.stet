@@ -4,7 +4,7 @@
 import unicode
 import ../places { Span }
 import ./tokens { Token }
-import ./vocabulary { is_attribution, is_division }
+import ./vocabulary { is_attribution, is_division, is_signal }
 
 pub type Passage {
   pub readonly tokens: List<Token>,
@@ -56,8 +56,28 @@ pub fn Passage.after_parenthetical(self, at: Int) -> Int? { try @closers.get(try
 // the same sentence.
 pub fn Passage.after_parentheticals(self, from: Int) -> Int {
   var end = from
-  while @after_note(end) is some(next) and not @is_own_sentence(end, next) { end = next }
-  end
+  loop {
+    if @after_attribution(end) is some(next) {
+      end = next
+    } else if @after_note(end) is some(next) and not @is_own_sentence(end, next) {
+      end = next
+    } else {
+      return end
+    }
+  }
+}
+
+// Reads "(quoting B)" or "(emphasis added) (citing B)" after a period, which is then a slip and
+// doesn't end the sentence.
+fn Passage.after_attribution(self, from: Int) -> Int? {
+  if @text(from) != "." and not @text(from - 1).ends_with(".") { return none }
+  var at = if @text(from) == "." { from + 1 } else { from }
+  loop {
+    first = @text(at + 1)
+    at = try @after_note(at)
+    if is_attribution(first) { return at }
+    if not is_lower_case(first) or is_signal(first) { return none }
+  }
 }
 
 pub fn Passage.after_note(self, at: Int) -> Int? {
@@ -122,16 +142,31 @@ pub fn without_final_period(text: Str) -> Str {
   if text.strip_suffix(".") is some(stem) and ends_in_digit(stem) { stem } else { text }
 }
 
-pub type Splitter { held: List<Token> = [], open_parentheses: Size = 0 }
+pub type Splitter {
+  held: List<Token> = [],
+  open_parentheses: Size = 0,
+  // Whether the last token is a "(" or a "[" after a sentence's end. Before a word in lower case,
+  // it may open a parenthetical of that sentence, as in "A. (quoting B)."
+  is_at_opener: Bool = false,
+}
 
 pub fn Splitter.new() -> Splitter { Splitter {} }
 
-// Returns the passage before this token, if the token begins a new one.
+// Returns a passage, if this token shows that one has ended.
 pub fn Splitter.push(edit self, take token: Token) -> Passage? {
   // A parenthetical may hold several sentences, but one that's never closed ends with its
   // paragraph.
   may_split = @open_parentheses == 0 or token.gap == :blank_line
-  passage = if may_split and is_sentence_break(@held, token) { some(@finish()) } else { none }
+  is_break = may_split and is_sentence_break(@held, token)
+  var passage: Passage? = none
+  if @is_at_opener and not is_lower_case(token.text) {
+    opener = @held.split_off(@held.size - 1)
+    passage = Passage(replace(edit @held, opener))
+  }
+
+  @is_at_opener = is_break and token.text is "(" | "["
+  if is_break { @open_parentheses = 0 }
+  if is_break and not @is_at_opener { passage = @finish() }
   if token.text == "(" { @open_parentheses += 1 }
   if token.text == ")" and @open_parentheses > 0 { @open_parentheses -= 1 }
   @hold(token)

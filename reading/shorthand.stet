@@ -131,7 +131,7 @@ fn starts_clause(passage: Passage, at: Int) -> Bool {
 }
 
 fn ends_clause(passage: Passage, end: Int) -> Bool {
-  passage.text(end) is "" | "." | ";" | "(" | ")"
+  passage.text(end) is "" | "." | ";" | "(" | ")" | "["
     or passage.text(end - 1).ends_with(".")
     or passage.text(end) == "," and passage.text(end + 1) == "with"
 }
