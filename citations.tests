@@ -695,3 +695,18 @@ test "a sentence in parentheses after a period still takes the Id." {
   ending = check("{terry}. (See {katz}.) \u{c} Id. at 352.")
   expect pages(ending) == [[1, 2], [1]] and ending.findings.warnings.is_empty()
 }
+
+test "a second first page for a case's name and volume is indexed, and flagged" {
+  ending = check("{terry}. \u{c} Terry v. Ohio, 392 U.S. 21{each("", " (1968)")}.")
+  expect pages(ending) == [[1], [2]]
+  expect ending.findings.warnings.map(warning => (warning.span.start.page, "{warning.problem}"))
+    == [(2, "the case of this name was cited as 392 U.S. 1, which has another first page")]
+}
+
+test "a later decision may be in its case's own volume" {
+  later = "1 F.3d 300 (9th Cir. 1990)"
+  brief =
+    "Ames v. Orr, 1 F.3d 100, modified, {later}. \u{c} Ames v. Orr, {later}. Ames, 1 F.3d at 305."
+  expect problems(brief).is_empty()
+  expect last_target(brief) == :case(Report { volume: 1, reporter: "F.3d", first_page: 300 })
+}
