@@ -62,6 +62,9 @@ pub type Problem =
   | pin_outside_case(Report)
   // A full citation resolves to this case, which was cited earlier under an unrelated name.
   | conflicting_name(Report)
+  // A full citation gives a new report, with this earlier one's name, volume and reporter. It may
+  // be another decision, or a slip, so the index has both.
+  | second_first_page(Report)
 
 Problem is Shown {
   fn text(self) -> Text {
@@ -77,6 +80,8 @@ Problem is Shown {
       :pin_outside_case(report) =>
         "this refers to {report}, which doesn't have the page or section cited"
       :conflicting_name(report) => "{report} was cited earlier under a different name"
+      :second_first_page(report) =>
+        "the case of this name was cited as {report}, which has another first page"
       :missing_page => "this citation doesn't give the case's first page"
     }
   }

@@ -1,5 +1,6 @@
 // A case's later history never takes its Id., and a later decision always has the case's name.
 
+import ../citations { Report, Warning }
 import ../samples { ames, bell, check, us }
 
 // model.tests has the commonest ones.
@@ -77,6 +78,23 @@ test "a later decision with a name of its own keeps it" {
     expect (phrase, ending.findings.citations.last()?.target) == (phrase, some(us(1, 100)))
     expect ending.index.map(case => "{case}") == [ames, bell]
   }
+}
+
+test "a later decision in its case's own volume isn't taken for a slip" {
+  place = each(Place.all)
+  case = each(ames, "Ames, 1 U.S. at 105")
+  name = each("", "Ames v. Orr, ")
+  for phrase in phrases.lines() {
+    brief = "{ames}. {place.before}{case}, {phrase} {name}1 U.S. 300 (1992){place.after}."
+    expect (brief, check("{brief} Ames v. Orr, 1 U.S. 300.").findings.warnings) == (brief, [])
+  }
+}
+
+test "outside history it is, even in a parenthetical" {
+  place = each(Place.all)
+  name = each("Ames v. Orr", "AMES v. ORR", "Ames vs. Orr")
+  warnings = check("{ames}. {place.before}{name}, 1 U.S. 300{place.after}.").findings.warnings
+  expect warnings is [Warning { problem: :second_first_page(Report { first_page: 100, .. }), .. }]
 }
 
 test "prose with the same words isn't history" {

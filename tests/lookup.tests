@@ -1,7 +1,7 @@
 // Compares the library with a plain model of which reports are one case, and which case a short
 // citation picks. The model searches every earlier citation, and keeps no tables.
 
-import ../citations { Report, Target }
+import ../citations { Problem, Report, Target }
 import ../samples { check }
 
 // The names share parties and words. `parties` is in lower case, with a slash between two parties.
@@ -25,7 +25,7 @@ table ShortName | text: Str         | parties: Str {
   stranger      | "Bank of Zed Co." | "bank of zed co"
 }
 
-// Each volume has two cases, which begin on pages 100 and 200.
+// Each volume has three cases, which begin on pages 100, 200 and 300.
 table Volume | number: Int {
   first      | 1
   second     | 2
@@ -34,6 +34,7 @@ table Volume | number: Int {
 table Start | page: Int {
   early     | 100
   late      | 200
+  last      | 300
 }
 
 table Pinpoint | page: Int {
@@ -161,6 +162,20 @@ fn Model.points_outside(self, short: Short) -> Bool {
   reports.all(report => page < report.first_page)
 }
 
+// Returns the earlier report that a full citation seems to give a second first page.
+fn Model.namesake(self, full: Full) -> Report? {
+  caption = try full.caption
+  cited = @earlier.flat_map(earlier => earlier.reports())
+  for report in full.reports().filter(report => not cited.has(report)) {
+    for other in cited {
+      is_beside = other.volume == report.volume and other.reporter == report.reporter
+      if is_beside and @captions(other).has(caption) { return other }
+    }
+  }
+
+  none
+}
+
 // Returns a step's text, and what each of its citations means.
 fn Model.write(edit self, step: Step) -> (Text, List<Meaning>) {
   match step {
@@ -212,12 +227,17 @@ test "short citations and parallel reports agree with a plain model" (
   var model = Model {}, cited = List<(Set<Report>, Int)>()
   for at, step in steps {
     page = at + 1
+    namesake = if step is :full(full) { model.namesake(full) } else { none }
     (_, meanings) = model.write(step)
     citations = ending.findings.citations.filter(citation => citation.span.start.page == page)
     expect citations.map(citation => model.meaning_of(citation.target)) == meanings
     warnings = ending.findings.warnings.filter(warning => warning.span.start.page == page)
     expect warnings.count(warning => warning.problem is :pin_outside_case(_))
       == step.shorts().count(short => model.points_outside(short))
+    expect warnings
+        .map(warning => warning.problem)
+        .filter(problem => problem is :second_first_page(_))
+      == if namesake is some(report) { [Problem.second_first_page(report)] } else { [] }
     for meaning in meanings {
       if meaning is :case(case) { cited.push((writer.case_of(case.keys()[0]), page)) }
     }
