@@ -4,7 +4,6 @@
 - **Is `She relies on A and § 1983.` a list of citations, or running prose?** Here it's a list if A is a citation, as it is with `42 U.S.C. § 1983`. So an Id. after it is flagged as ambiguous, and isn't silently tied to A.
 - **Should an exact name outweigh a page?** If Ames Oil begins at 1 U.S. 100 and Bell Oil at 1 U.S. 200, then `Ames Oil, 1 U.S. at 205` shares a word with both. Here its page decides, so it means Bell Oil, with no warning.
 - **Is one common word enough to match a name?** Here a stranded `City of Chicago, 529 U.S. at 600` means City of Erie, 529 U.S. 277, with no warning. Asking for more would flag some loosely abbreviated names.
-- **Is `Ames v. Orr, 1 U.S. 105` a new decision, after Ames v. Orr, 1 U.S. 100?** Here it is, so the index has both, with no warning. It could be a short citation that left out its "at".
 - **Should a name that's both a case's and a source's be flagged?** Here `Brown, supra` means the case, if there is one. If there's none, it means any earlier source with "Brown" before its first comma, even `Brown Decl. ¶ 4`, and so isn't flagged as stranded.
 - **Should a case with only a docket number be indexed?** Here `Doe v. Roe, No. 20-123 (D. Mass. 2020)` has no report to be known by, so it counts as a source that isn't a case. An Id. can mean it, but the index leaves it out, with no warning.
 
@@ -40,6 +39,7 @@
 - A case is known by its volume, reporter and first page. Reports become one case once they're cited in parallel, so citations of one case may name different reports, all of which its entry has. If that first happens partway through a list, the list may still count as several sources.
 - Parallel reports are parted by commas, or the later ones are in brackets. A semicolon or a date between two reports makes them two cases.
 - A report that's cited under two unrelated names is one case, with the first name, and the second gets a warning.
+- When a report is first cited, other than as later history, it gets a warning if an earlier case has the same name, volume and reporter and another first page. The index has both. The warning gives the first such report that was cited, and a parallel citation gets just one. Two names are the same if their parties have the same words, whatever their capitals and periods.
 - A later decision in a case's history is its own authority, with the same name. The name alone means the decision that it was written on.
 - A short citation with a volume needs a case in that volume whose name shares a word with it, or that has no name. A case goes by the names of all its parallel reports. If several fit, its page picks the last that begins at or before it.
 - A case also goes by a name that's all of a note in its full citation, as in `(Brown II)`. After the date, that takes "hereinafter" or quotation marks, since `(Title VII)` there is an explanation.

@@ -78,6 +78,8 @@ A case's bare name goes unnoticed where it could be prose or part of another nam
 
 A comparison is cut short where its prose seems to end a sentence, as inside a quotation of two sentences or after an unusual abbreviation. An Id. then means the last source, with no warning.
 
+A second first page is flagged only under the same name. After Terry v. Ohio, 392 U.S. 1, `Terry, 392 U.S. 21 (1968)` is a second entry in the index, with no warning.
+
 Some prose is taken for a source, and so takes the next Id. from its case, with no warning: a number before a year, as in `rose to 12 (2019)`, a web address, `The Complaint, at 12 pages`, `Act 2.` as a sentence, and `See T.L.O. 12 students agreed.`
 
 Some typing slips go unnoticed too: an `Id` with neither a period nor a page, `so.Id.` with no space, and a period before a parenthetical that doesn't open with "quoting" or "citing", as in `A. (discussing B).`, after which an Id. means B.
@@ -116,7 +118,7 @@ These hold for any text, of the citations that `push` and `finish` return. They 
 |-|-|
 | citations.tests | Examples of each rule, and of the limits above |
 | tests/model.tests | Generated briefs with lists, comparisons, parentheticals, history and prose, against a plain model of each citation's text, form, role, meaning and page |
-| tests/lookup.tests | Generated parallel reports and short citations that share names and volumes, against a plain search |
+| tests/lookup.tests | Generated parallel reports and short citations that share names and volumes, against a plain search for each one's meaning and warnings |
 | tests/comparisons.tests | Generated comparisons with prose, parentheticals and history, and the ways in which their sentences end |
 | tests/parentheticals.tests | Generated parentheticals after a stray period, against the same text without it |
 | tests/pinpoints.tests | Generated pinpoints, with ranges, footnotes and blanks, in each form of citation |

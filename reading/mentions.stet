@@ -13,6 +13,8 @@ pub data FullCitation {
   // The names that shorthand may use for the case.
   names: List<Name> = [],
   court_and_year: Text? = none,
+  // Whether it's a step in the history of the citation before it.
+  is_history: Bool = false,
 } where not reports.is_empty()
 
 pub data Volume { number: Int, reporter: Text }

@@ -68,26 +68,31 @@ fn Reader.read_passage(edit self, passage: Passage, edit mentions: List<Mention>
     @named = captions(passage, passage.tokens.size)
   }
 
-  name_later_decisions(passage, edit citations)
+  mark_later_decisions(passage, edit citations)
   mentions.append(assign_roles(passage, citations))
 }
 
-// In "A v. B, 1 F.2d 1, aff'd, 2 U.S. 2", the second decision has the first one's name.
-fn name_later_decisions(passage: Passage, edit citations: List<Found>) {
-  // The name of each full citation so far, by where its parentheticals end.
-  var titles = Map<Int, Name>()
+// In "A v. B, 1 F.2d 1, aff'd, 2 U.S. 2", the second decision is history, and has the first one's
+// name.
+fn mark_later_decisions(passage: Passage, edit citations: List<Found>) {
+  // Each citation so far, by where its parentheticals end, with its name if it's a full one.
+  var titles = Map<Int, Name?>()
   for edit found in citations {
+    var title: Name? = none
     if edit found.cited is :full(full) {
       var start = found.from
-      while full.title is none and is_history_word(passage.text(start - 1)) {
+      while not full.is_history and is_history_word(passage.text(start - 1)) {
         start -= 1
-        if titles.get(start) is some(title) and is_history(passage.tokens[start..found.from]) {
-          full.title = title
+        if titles.has(start) and is_history(passage.tokens[start..found.from]) {
+          full.is_history = true
+          if full.title is none { full.title = titles[start] }
         }
       }
 
-      if full.title is some(title) { titles[passage.after_parentheticals(found.to)] = title }
+      title = full.title
     }
+
+    titles[passage.after_parentheticals(found.to)] = title
   }
 }
 

@@ -24,6 +24,8 @@ pub type Directory {
   by_volume: Map<Volume, Set<Report>>,
   // The reports whose names have each word.
   by_word: Map<Text, Set<Report>>,
+  // The parties of every name so far, which spare a new name the search of its volume.
+  known_parties: Set<List<List<Text>>> = Set(),
   // The words that name the authors of other sources.
   authors: Set<Text>,
   full_citations: Int = 0,
@@ -89,6 +91,7 @@ pub fn Directory.add(edit self, citation: FullCitation, earlier: Earlier) {
   }
 
   @full_citations += 1
+  for name in citation.names { @known_parties.add(name.parties) }
   for at, report in citation.reports {
     invariant @has_added(old self, citation.reports[..at], citation)
 
@@ -183,6 +186,24 @@ pub fn Directory.renamed(self, citation: FullCitation) -> Report? {
       and listing.names.any(earlier => earlier.is_caption())
       and not listing.names.any(earlier => earlier.is_caption() and name.resembles(earlier))
   })
+}
+
+// Returns the first report that has this citation's name, and the volume of one of its new reports.
+pub fn Directory.with_other_first_page(self, citation: FullCitation, cases: Cases) -> Report? {
+  proved require every report, _ in @listings { cases.mains.has(report) }
+
+  name = try citation.title
+  if citation.is_history or not @known_parties.has(name.parties) { return none }
+  for report in citation.reports {
+    if @listings.has(report) { continue }
+    for earlier in @by_volume.get(volume_of(report)) else continue {
+      is_namesake = cases.reports_of(earlier)
+        .any(other => @listings[other].names.any(given => given.parties == name.parties))
+      if is_namesake { return earlier }
+    }
+  }
+
+  none
 }
 
 // Returns the reports that a short citation could mean.

@@ -1,7 +1,7 @@
 // Resolves each citation against the ones before it, and keeps them all for the index.
 
 import ../findings { Authority, Citation, Findings, Problem, Report, Role, Target, Warning }
-import ../reading/mentions { Cited, Mention, ShortCitation }
+import ../reading/mentions { Cited, FullCitation, Mention, ShortCitation }
 import ./antecedent {
   Antecedent, are_several, just_cited, just_cited_with_asides, stays_just_cited,
 }
@@ -164,22 +164,14 @@ pub fn Ledger.record_all(edit self, mentions: [Mention]) -> Findings {
 
   var findings = Findings {}
   for mention in mentions {
-    renamed = if mention.cited is :full(full) { @directory.renamed(full) } else { none }
+    var problems = if mention.cited is :full(full) { @conflicts(full) } else { List<Problem>() }
     citation = @record(mention)
-    warning: Problem? = match citation.target {
-      :unresolved(problem) => problem
-      :other_source(_) => none
-      :case(report) => if renamed is some(listed) {
-        :conflicting_name(listed)
-      } else {
-        @pin_problem(mention.cited, report)
-      }
+    if citation.target is :unresolved(problem) { problems.push(problem) }
+    if citation.target is :case(report) and @pin_problem(mention.cited, report) is some(problem) {
+      problems.push(problem)
     }
 
-    if warning is some(problem) {
-      findings.warnings.push(Warning { span: mention.span, problem })
-    }
-
+    findings.warnings.append(problems.map(problem => Warning { span: mention.span, problem }))
     findings.citations.push(citation)
   }
 
@@ -254,6 +246,17 @@ fn Ledger.meaning_of_id(self, role: Role) -> Target {
   } else {
     @antecedent.meaning()
   }
+}
+
+// How a full citation disagrees with the earlier ones, before it's recorded.
+fn Ledger.conflicts(self, full: FullCitation) -> List<Problem> {
+  var problems = List<Problem>()
+  if @directory.renamed(full) is some(report) { problems.push(:conflicting_name(report)) }
+  if @directory.with_other_first_page(full, @cases) is some(report) {
+    problems.push(:second_first_page(report))
+  }
+
+  problems
 }
 
 // An Id. doesn't say which of its case's reporters its page is in.
