@@ -606,9 +606,27 @@ test "a bare name goes unnoticed where it could be prose, or part of another nam
   expect last_target("{ames}. {list} Id.") == us(2, 200)
 }
 
-test "of two cases in a volume that share a word with a short name, the page decides" {
-  both = "Ames Oil Co. v. Orr, 1 U.S. 100. Bell Oil Co. v. Orr, 1 U.S. 200."
-  expect last_target("{both} Ames Oil, 1 U.S. at 205.") == us(1, 200)
+const oil_cases = "Ames Oil Co. v. Orr, 1 U.S. 100 (1900). Bell Oil Co. v. Day, 1 U.S. 200 (1900)."
+
+test "a name outweighs a page, and a page past the next case's first is flagged" {
+  name = each("Ames Oil", "Ames")
+  page = each(150, 200, 205)
+  brief = "{oil_cases} \u{c} {name}, 1 U.S. at {page}."
+  expect last_target(brief) == us(1, 100) and pages(check(brief)) == [[1, 2], [1]]
+  outside = "this refers to 1 U.S. 100, which doesn't have the page or section cited"
+  expect problems(brief) == if page == 205 { [copy outside] } else { [] }
+}
+
+test "a name outweighs a page before its case too" {
+  brief = "{oil_cases} Bell Oil, 1 U.S. at 150."
+  expect last_target(brief) == us(1, 200)
+  expect problems(brief)
+    == ["this refers to 1 U.S. 200, which doesn't have the page or section cited"]
+}
+
+test "the page decides where no case has the short name word for word" {
+  brief = "{oil_cases} {each("", "Zed Oil, ")}1 U.S. at 205."
+  expect last_target(brief) == us(1, 200) and problems(brief).is_empty()
 }
 
 test "a short citation is found before a footnote's mark, or with a non-breaking hyphen" {
