@@ -70,6 +70,22 @@ pub proof fn keeps_parties_apart(
   }
 }
 
+// No page sends a reader to a case of another name, when a case in the volume has the name given.
+pub proof fn prefers_name_to_page(
+  short: ShortCitation,
+  name: Name,
+  namesake: Report,
+  main: Report,
+  earlier: [FullCitation],
+) {
+  require is_right_short(short, :case(main), earlier) and short.name == name
+  require short.volume is some(volume) and is_cited_in(namesake, volume, earlier)
+  require goes_by(namesake, name, earlier)
+  claim any report: Report {
+    are_one_case(earlier, report, main) and goes_by(report, name, earlier)
+  }
+}
+
 // A student who gives a case's name, its volume and one of its pages always gets that case,
 // whatever else the brief has cited.
 pub proof fn accepts_correct_citation(
@@ -139,6 +155,16 @@ pub spec fn is_cited_in(report: Report, volume: Volume, earlier: [FullCitation])
 pub spec fn is_cited_as(report: Report, name: Name, earlier: [FullCitation]) -> Bool {
   name.has_words() and any given: Name {
     was_written(report, given, earlier) and name.appears_in(given)
+  }
+}
+
+// Whether a report's case has been given a name that has this one, word for word.
+pub spec fn goes_by(report: Report, name: Name, earlier: [FullCitation]) -> Bool {
+  opaque
+  any other: Report, given: Name {
+    are_one_case(earlier, report, other)
+      and was_given(other, given, earlier)
+      and name.appears_in(given)
   }
 }
 

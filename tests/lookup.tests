@@ -42,6 +42,8 @@ table Pinpoint | page: Int {
   at_early     | 100
   between      | 199
   at_late      | 200
+  past_late    | 201
+  past_last    | 301
 }
 
 table Series | reporter: Str {
@@ -107,6 +109,10 @@ fn ShortName.shares_words(self, caption: Caption) -> Bool {
   })
 }
 
+fn are_in_one_volume(first: Report, second: Report) -> Bool {
+  first.volume == second.volume and first.reporter == second.reporter
+}
+
 type Model { earlier: List<Full> = [] }
 
 fn Model.case_of(self, report: Report) -> Set<Report> {
@@ -138,9 +144,16 @@ fn Model.candidates(self, short: Short) -> List<Report> {
         report => report.volume == volume.number and report.reporter == series.reporter
       )
       if name is some(given) {
+        exact = reports.filter(report => @captions(report).any(full => given.appears_in(full)))
         named = reports.filter(report => @captions(report).any(full => given.shares_words(full)))
         nameless = reports.filter(report => @captions(report).is_empty())
-        reports = if named.is_empty() { nameless } else { named }
+        reports = if not exact.is_empty() {
+          exact
+        } else if not named.is_empty() {
+          named
+        } else {
+          nameless
+        }
       }
 
       begun = reports.filter(report => short.page() is some(page) and report.first_page <= page)
@@ -158,8 +171,15 @@ fn Model.meaning(self, short: Short) -> Meaning {
 fn Model.points_outside(self, short: Short) -> Bool {
   :case(case) = @meaning(short) else return false
   page = short.page() else return false
-  reports = if short is :by_name(_, _) { case.keys() } else { @candidates(short) }
-  reports.all(report => page < report.first_page)
+  if short is :by_name(_, _) { return case.keys().all(report => page < report.first_page) }
+  cited = @earlier.flat_map(full => full.reports())
+  @candidates(short).all(report => {
+    page < report.first_page or cited.any(later => {
+      are_in_one_volume(later, report)
+        and report.first_page < later.first_page < page
+        and not @captions(later).is_empty()
+    })
+  })
 }
 
 // Returns the earlier report that a full citation seems to give a second first page.
@@ -168,8 +188,7 @@ fn Model.namesake(self, full: Full) -> Report? {
   cited = @earlier.flat_map(earlier => earlier.reports())
   for report in full.reports().filter(report => not cited.has(report)) {
     for other in cited {
-      is_beside = other.volume == report.volume and other.reporter == report.reporter
-      if is_beside and @captions(other).has(caption) { return other }
+      if are_in_one_volume(other, report) and @captions(other).has(caption) { return other }
     }
   }
 
