@@ -2,7 +2,6 @@
 
 ## Open questions
 - **Is `She relies on A and § 1983.` a list of citations, or running prose?** Here it's a list if A is a citation, as it is with `42 U.S.C. § 1983`. So an Id. after it is flagged as ambiguous, and isn't silently tied to A.
-- **Should an exact name outweigh a page?** If Ames Oil begins at 1 U.S. 100 and Bell Oil at 1 U.S. 200, then `Ames Oil, 1 U.S. at 205` shares a word with both. Here its page decides, so it means Bell Oil, with no warning.
 - **Is one common word enough to match a name?** Here a stranded `City of Chicago, 529 U.S. at 600` means City of Erie, 529 U.S. 277, with no warning. Asking for more would flag some loosely abbreviated names.
 - **Should a name that's both a case's and a source's be flagged?** Here `Brown, supra` means the case, if there is one. If there's none, it means any earlier source with "Brown" before its first comma, even `Brown Decl. ¶ 4`, and so isn't flagged as stranded.
 - **Should a case with only a docket number be indexed?** Here `Doe v. Roe, No. 20-123 (D. Mass. 2020)` has no report to be known by, so it counts as a source that isn't a case. An Id. can mean it, but the index leaves it out, with no warning.
@@ -16,6 +15,7 @@
 6. An Id. never passes over a citation of a source that isn't a case to mean an earlier case, unless that citation is in another's parenthetical. README.md says which sources are noticed.
 7. An Id. after a case and such a source, cited together in either order, is flagged as ambiguous.
 8. Ordinary prose between a case and its Id. doesn't change what the Id. means.
+9. A short citation with its case's name, volume and one of its pages means that case, with no warning.
 
 ## Other rules
 - An Id. after `A (quoting B)` or `A, aff'd, B` means A. B is still indexed.
@@ -35,13 +35,13 @@
 - Parallel reports of one case are one source, and so is a list that cites the same case twice or two pages of one part of the record. Two exhibits are two sources. An unresolved citation counts as a source of its own.
 - An Id. after an unresolved citation is flagged too, and neither adds a page to the index.
 - An Id. inside a parenthetical means the citation that the parenthetical describes. It's ambiguous if that citation's parentheticals or history have already cited a different source.
-- Shorthand that points to a section, or to a page before its case begins, still resolves and is indexed, and gets a warning.
+- Shorthand that points to a section, or to a page before its case begins, still resolves and is indexed, and gets a warning. So does a short citation with a volume, if its page is past the first page of a later, named case already cited in that volume.
 - A case is known by its volume, reporter and first page. Reports become one case once they're cited in parallel, so citations of one case may name different reports, all of which its entry has. If that first happens partway through a list, the list may still count as several sources.
 - Parallel reports are parted by commas, or the later ones are in brackets. A semicolon or a date between two reports makes them two cases.
 - A report that's cited under two unrelated names is one case, with the first name, and the second gets a warning.
 - When a report is first cited, other than as later history, it gets a warning if an earlier case has the same name, volume and reporter and another first page. The index has both. The warning gives the first such report that was cited, and a parallel citation gets just one. Two names are the same if their parties have the same words, whatever their capitals and periods.
 - A later decision in a case's history is its own authority, with the same name. The name alone means the decision that it was written on.
-- A short citation with a volume needs a case in that volume whose name shares a word with it, or that has no name. A case goes by the names of all its parallel reports. If several fit, its page picks the last that begins at or before it.
+- A short citation with a volume needs a case in that volume whose name shares a word with it, or that has no name. A case goes by the names of all its parallel reports. If its name appears word for word in the name of any of those cases, only those fit. If several fit, its page picks the last that begins at or before it.
 - A case also goes by a name that's all of a note in its full citation, as in `(Brown II)`. After the date, that takes "hereinafter" or quotation marks, since `(Title VII)` there is an explanation.
 - A name with no volume has to appear word for word in exactly one earlier case's name, with each party on its own side. If it's in none, it may mean the author of an earlier book or article.
 - A short name with a volume and a page but no date, as in `Terry, 392 U.S. 21`, is shorthand that left out its "at".

@@ -101,7 +101,8 @@ These hold for any text, of the citations that `push` and `finish` return. They 
 **Short citations**
 - One that resolves to a case means a case that was cited in its volume, if it gives one. If it gives a name, the case has a like name or none. `A v. B` with no volume never means B v. A.
 - One that fits just one earlier case, by the rules in NOTES.md, resolves to it. One that fits several is flagged as ambiguous, unless its page picks one. One that fits none is flagged, unless it's a name alone that's taken for an author's.
-- One that gives a case's name, its volume and a page always means that case, if the page is at or after the case's first, and before that of the next case cited in the volume.
+- If its name appears word for word in that of a case in its volume, it never means a case without that name, whatever its page.
+- One that gives a case's name, its volume and a page always means that case, if the page is at or after the case's first, and before that of the next case cited in the volume. It may be that next case's first page, if that case doesn't have the name too. The check of its page then finds nothing wrong. That it gets no warning at all is only tested.
 
 **The index**
 - Every case that a citation resolves to is in exactly one entry, and there are no other entries. An entry has exactly the pages on which its citations begin, in order.

@@ -58,7 +58,8 @@ pub type Problem =
   // A full citation has a blank in place of its volume or its first page.
   | missing_page
   // Shorthand resolves to this case, but points to a section, or to a page before the case begins.
-  // That's the usual sign that another citation was put in front of an Id.
+  // That's the usual sign that another citation was put in front of an Id. A short citation with a
+  // volume also gets it for a page past the first of a later, named case in that volume.
   | pin_outside_case(Report)
   // A full citation resolves to this case, which was cited earlier under an unrelated name.
   | conflicting_name(Report)

@@ -5,8 +5,8 @@ import ../reading/mentions { FullCitation, OtherSource, ShortCitation, Volume }
 import ../reading/names { Name, has_words_of_part }
 import ./cases { Cases }
 import ./fitting {
-  could_mean, fits, has_name_like, is_cited, is_cited_as, is_cited_in, is_in, is_nameless,
-  was_given, was_written,
+  could_mean, fits, goes_by, has_name_like, is_cited, is_cited_as, is_cited_in, is_in, is_nameless,
+  is_outside, was_given, was_written,
 }
 import ./parallels { Earlier }
 
@@ -242,8 +242,12 @@ fn Directory.fitting(self, short: ShortCitation, cases: Cases, earlier: Earlier)
   volume = short.volume else return @named(short.name, earlier)
   in_volume = @in_volume(volume, earlier)
   name = short.name else return in_volume
-  var named = List<Report>(), nameless = List<Report>()
+  var exact = List<Report>(), named = List<Report>(), nameless = List<Report>()
   for at, report in in_volume {
+    invariant every other: Report {
+      exact.has(other) == (named.has(other) and goes_by(other, name, earlier))
+    }
+
     invariant every other: Report {
       named.has(other) == (in_volume[..at].has(other) and has_name_like(other, name, earlier))
     }
@@ -252,13 +256,19 @@ fn Directory.fitting(self, short: ShortCitation, cases: Cases, earlier: Earlier)
       nameless.has(other) == (in_volume[..at].has(other) and is_nameless(other, earlier))
     }
 
-    if @resembles(report, name, cases, earlier) { named.push(report) }
+    if @resembles(report, name, cases, earlier) {
+      named.push(report)
+      if @answers_to(report, name, cases, earlier) { exact.push(report) }
+    }
+
     if @lacks_name(report, cases, earlier) { nameless.push(report) }
   }
 
   if named.is_empty() { return nameless }
   prove is_cited_in(named[0], volume, earlier) and has_name_like(named[0], name, earlier)
-  named
+  if exact.is_empty() { return named }
+  prove is_cited_in(exact[0], volume, earlier) and goes_by(exact[0], name, earlier)
+  exact
 }
 
 fn Directory.in_volume(self, volume: Volume, earlier: Earlier) -> List<Report> {
@@ -274,6 +284,32 @@ fn Directory.resembles(self, report: Report, name: Name, cases: Cases, earlier: 
   claim result == has_name_like(report, name, earlier)
 
   cases.reports_of(report).any(other => @listings[other].names.any(full => name.resembles(full)))
+}
+
+fn Directory.answers_to(self, report: Report, name: Name, cases: Cases, earlier: Earlier) -> Bool {
+  proved require @is_current(cases, earlier) and @listings.has(report)
+  claim result == goes_by(report, name, earlier)
+
+  cases.reports_of(report).any(other => @listings[other].names.any(full => name.is_part_of(full)))
+}
+
+// A report with no name may be a slip for a page of the case before it, so it doesn't end that
+// case.
+pub fn Directory.lacks_page(
+  self,
+  report: Report,
+  page: Int,
+  cases: Cases,
+  earlier: Earlier,
+) -> Bool {
+  proved require @is_current(cases, earlier)
+  claim result == is_outside(page, report, earlier)
+
+  page < report.first_page
+    or @in_volume(volume_of(report), earlier).any(
+      later => report.first_page < later.first_page < page
+        and not @lacks_name(later, cases, earlier)
+    )
 }
 
 fn Directory.lacks_name(self, report: Report, cases: Cases, earlier: Earlier) -> Bool {

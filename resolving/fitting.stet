@@ -86,27 +86,31 @@ pub proof fn prefers_name_to_page(
   }
 }
 
-// A student who gives a case's name, its volume and one of its pages always gets that case,
-// whatever else the brief has cited.
+// A student who gives a case's name, its volume and one of its pages always gets that case, and
+// the page isn't outside it, whatever else the brief has cited. A case may end on the page where
+// one of another name begins.
 pub proof fn accepts_correct_citation(
   short: ShortCitation,
+  name: Name,
+  page: Int,
   report: Report,
   given: Name,
   target: Target,
   earlier: [FullCitation],
 ) {
-  require is_right_short(short, target, earlier)
-  require was_given(report, given, earlier)
-  require short.name is some(name) and name.appears_in(given)
+  require is_right_short(short, target, earlier) and short.name == name and short.pin == :page(page)
+  require was_given(report, given, earlier) and name.appears_in(given)
   require short.volume is some(volume)
     and is_in(report, volume)
-    and short.pin is :page(page)
     and report.first_page <= page
     and every other: Report {
-      if is_cited_in(other, volume, earlier) { not (report.first_page < other.first_page <= page) }
+      if is_cited_in(other, volume, earlier) and report.first_page < other.first_page {
+        page < other.first_page or page == other.first_page and not goes_by(other, name, earlier)
+      }
     }
 
   claim target is :case(main) and are_one_case(earlier, report, main)
+  claim could_mean(short, report, earlier) and not is_outside(page, report, earlier)
 
   is_own_case(earlier, report)
 }
@@ -127,12 +131,27 @@ pub spec fn could_mean(short: ShortCitation, report: Report, earlier: [FullCitat
     }
 }
 
-// Whether a report has the short citation's name and volume, as far as it gives them.
+// Whether a page is before a report, or past the first page of a later case that has a name.
+pub spec fn is_outside(page: Int, report: Report, earlier: [FullCitation]) -> Bool {
+  page < report.first_page or any later: Report {
+    is_cited(later, earlier)
+      and later.volume == report.volume
+      and later.reporter == report.reporter
+      and report.first_page < later.first_page < page
+      and not is_nameless(later, earlier)
+  }
+}
+
+// Whether a report has the short citation's name and volume, as far as it gives them. In a volume,
+// the very name beats a like one, which beats no name.
 pub spec fn fits(short: ShortCitation, report: Report, earlier: [FullCitation]) -> Bool {
   volume = short.volume else return short.name is some(name) and is_cited_as(report, name, earlier)
   is_cited_in(report, volume, earlier)
     and if short.name is some(name) {
       has_name_like(report, name, earlier)
+          and (goes_by(report, name, earlier) or every other: Report {
+            if is_cited_in(other, volume, earlier) { not goes_by(other, name, earlier) }
+          })
         or is_nameless(report, earlier) and every other: Report {
           if is_cited_in(other, volume, earlier) { not has_name_like(other, name, earlier) }
         }

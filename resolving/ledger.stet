@@ -7,7 +7,7 @@ import ./antecedent {
 }
 import ./cases { Cases }
 import ./directory { Directory }
-import ./fitting { follows_short_rule, is_right_short }
+import ./fitting { could_mean, follows_short_rule, is_outside, is_right_short }
 import ./index { authorities, is_index_of }
 import ./parallels { Earlier, full_citations, has_entry_per_case, indexes_full_citations }
 
@@ -262,16 +262,23 @@ fn Ledger.conflicts(self, full: FullCitation) -> List<Problem> {
 // An Id. doesn't say which of its case's reporters its page is in.
 fn Ledger.pin_problem(self, cited: Cited, main: Report) -> Problem? {
   proved require @cases.mains.has(main)
+  claim if cited is :short(short) and short.volume is not none and short.pin is :page(page) {
+    (result is none) == any report: Report {
+      could_mean(short, report, full_citations(@mentions))
+        and not is_outside(page, report, full_citations(@mentions))
+    }
+  }
 
   earlier: Earlier = proof_only(full_citations(@mentions))
-  is_outside = match cited {
+  is_flagged = match cited {
     :id(:section) | :short(ShortCitation { pin: :section, .. }) => true
     :id(:page(page)) | :short(ShortCitation { pin: :page(page), volume: none, .. }) =>
       @cases.reports_of(main).all(report => page < report.first_page)
     :short(short) => short.pin is :page(page)
-      and @directory.matching(short, @cases, earlier).all(report => page < report.first_page)
+      and @directory.matching(short, @cases, earlier)
+        .all(report => @directory.lacks_page(report, page, @cases, earlier))
     else => false
   }
 
-  if is_outside { :pin_outside_case(main) } else { none }
+  if is_flagged { :pin_outside_case(main) } else { none }
 }
