@@ -728,3 +728,14 @@ test "a later decision may be in its case's own volume" {
   expect problems(brief).is_empty()
   expect last_target(brief) == :case(Report { volume: 1, reporter: "F.3d", first_page: 300 })
 }
+
+test "a witness's name doesn't hide a stranded case" {
+  ending = check("Brown Decl. ¶ 4. It is so. \u{c} Brown, supra, at 495.")
+  expect ending.findings.warnings.map(warning => warning.problem) == [:no_earlier_citation("Brown")]
+}
+
+test "a name alone still means an article's author" {
+  brief =
+    "Orin S. Kerr, The Mosaic Theory, 111 Mich. L. Rev. 311, 320 (2012). \u{c} Kerr, supra, at 322."
+  expect last_target(brief) == :other_source("Kerr") and problems(brief).is_empty()
+}
