@@ -87,6 +87,45 @@ test "an \"and\" after an exhibit's letter begins another source" {
 
 expect last_target("{ames}. R. at 4a. 12 students agreed. Id.") == :other_source("R.")
 
+test "a name alone never means the record or a filing, and still means a case or an author" {
+  record = each(
+    "Brown Decl. ¶ 4",
+    "Brown Decl. ¶ 4 (Jan. 2, 2020)",
+    "Jo R. Brown Aff. at 2",
+    "Decl. of Jo Brown ¶ 4",
+    "Declaration of Jo Brown (Jan. 2, 2020)",
+    "See Brown Declaration",
+    "Brown Dep. 12:3",
+    "Brown Dep. Vol. II at 4",
+    "Brown R. at 4",
+    "Brown Ex. A",
+    "Brown Mot. Summ. J. at 3",
+    "Brief for Brown at 12",
+    "Brief for Brown, at 12 (2020)",
+  )
+  short = each("Brown, supra, at 495", "Brown at 495", "See Brown")
+  brief = "{record}. It is so. {short}."
+  expect check(brief).findings.citations.map(citation => citation.form) == [:other, :short]
+  expect last_target(brief) == :unresolved(:no_earlier_citation("Brown"))
+  expect last_target("Brown v. Orr, 3 U.S. 300. {brief}") == us(3, 300)
+  expect last_target("Jo Brown, On Torts 5 (1984). {brief}") == :other_source("Brown")
+}
+
+test "an author's initial or title isn't taken for the record" {
+  book = each(
+    "Wayne R. Brown, Search and Seizure § 2.1 (5th ed. 2012)",
+    "R. Kent Brown, On Torts 5 (1984)",
+    "J.A. Brown & Jo Doe, On Torts 5 (1984)",
+    "Jo Brown, A Brief History of the Record, 103 Harv. L. Rev. 1, 5 (1989)",
+  )
+  expect last_target("{book}. It is so. Brown, supra.") == :other_source("Brown")
+}
+
+test "shorthand that says which filing it means isn't a name alone" {
+  title = each("Brown Decl.", "Brief for Petitioner", "Transcript of Oral Argument")
+  expect last_target("{title} at 4. It is so. {title}, supra, at 5.") == :other_source(title)
+}
+
 test "prose about the record isn't a citation" {
   prose = each(
     "He filed the Complaint at 5 p.m. on Monday.",
