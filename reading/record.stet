@@ -65,7 +65,9 @@ fn continues_title(passage: Passage, at: Int) -> Bool {
   is_volume = before is "vol." | "Vol." | "No."
   if passage.starts_sentence(at) { return false }
   if is_volume or is_numbered(before) { return starts_with_digit(word) or is_capitalized(word) }
-  if word == "and" and is_numbered(passage.text(at - 2)) { return false }  // "Ex. A and Ex. B"
+
+  // An exhibit's letter ends its title in "Ex. A and Ex. B", and in "Ex. A. It is so."
+  if is_numbered(passage.text(at - 2)) and (word == "and" or before.ends_with(".")) { return false }
   if before.ends_with(".") and not is_code_abbreviation(before) { return false }
   is_capitalized(word) or word == "vol." or is_title_word(word) and word != "at"
 }

@@ -85,6 +85,7 @@ test "an \"and\" after an exhibit's letter begins another source" {
   expect last_target("See Ex. A and {each(ames, "Ex. B")}. Id.") == :unresolved(:ambiguous_id)
 }
 
+expect last_target("{ames}. Ex. A. It is so. Id.") == :other_source("Ex. A.")
 expect last_target("{ames}. R. at 4a. 12 students agreed. Id.") == :other_source("R.")
 
 test "a name alone never means the record or a filing, and still means a case or an author" {
