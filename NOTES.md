@@ -3,7 +3,6 @@
 ## Open questions
 - **Is `She relies on A and § 1983.` a list of citations, or running prose?** Here it's a list if A is a citation, as it is with `42 U.S.C. § 1983`. So an Id. after it is flagged as ambiguous, and isn't silently tied to A.
 - **Is one common word enough to match a name?** Here a stranded `City of Chicago, 529 U.S. at 600` means City of Erie, 529 U.S. 277, with no warning. Asking for more would flag some loosely abbreviated names.
-- **Should a name that's both a case's and a source's be flagged?** Here `Brown, supra` means the case, if there is one. If there's none, it means any earlier source with "Brown" before its first comma, even `Brown Decl. ¶ 4`, and so isn't flagged as stranded.
 - **Should a case with only a docket number be indexed?** Here `Doe v. Roe, No. 20-123 (D. Mass. 2020)` has no report to be known by, so it counts as a source that isn't a case. An Id. can mean it, but the index leaves it out, with no warning.
 
 ## Rules that must always hold
@@ -43,7 +42,8 @@
 - A later decision in a case's history is its own authority, with the same name. The name alone means the decision that it was written on.
 - A short citation with a volume needs a case in that volume whose name shares a word with it, or that has no name. A case goes by the names of all its parallel reports. If its name appears word for word in the name of any of those cases, only those fit. If several fit, its page picks the last that begins at or before it.
 - A case also goes by a name that's all of a note in its full citation, as in `(Brown II)`. After the date, that takes "hereinafter" or quotation marks, since `(Title VII)` there is an explanation.
-- A name with no volume has to appear word for word in exactly one earlier case's name, with each party on its own side. If it's in none, it may mean the author of an earlier book or article.
+- A name with no volume has to appear word for word in exactly one earlier case's name, with each party on its own side. If it's in none, it may mean an earlier book, article, code or unreported case that has its words before the first comma.
+- A name alone never means the record or a filing, which is a source with one of the record's words before its first comma. `Brown Decl., supra` has such a word itself, and may.
 - A short name with a volume and a page but no date, as in `Terry, 392 U.S. 21`, is shorthand that left out its "at".
 - A full citation with no name takes the name that its sentence or the one before gave in prose, if there's just one.
 - A case whose only reporter isn't in the table, or whose volume or first page is blank, is flagged and isn't indexed. Such a report in a parallel citation is ignored, and so is a docket number. `2020-Ohio-1234` is read as volume 2020 of "Ohio".

@@ -27,8 +27,11 @@ pub fn ShortCitation.new(take name: Name?, take volume: Volume, pin: Pin) -> Sho
   ShortCitation { text: "{prefix}{volume.number} {volume.reporter}", name, volume, pin }
 }
 
+// The record includes filings, and publications include statutes and rules.
+pub type SourceKind = record | unreported_case | publication
+
 // `author` is the words before its first comma, which a later "supra" may use.
-pub data OtherSource { label: Text, author: List<Text> }
+pub data OtherSource { label: Text, author: List<Text>, kind: SourceKind }
 
 pub type Cited =
   | full(FullCitation)

@@ -9,7 +9,7 @@ import ./passages {
   without_final_period,
 }
 import ./pins { number, page_number, read_loose_pins, read_pins }
-import ./record { read_record }
+import ./record { names_record, read_record }
 import ./vocabulary {
   connectors, is_abbreviation, is_code_abbreviation, is_code_word, is_conjunction, is_division,
   is_function_word, is_opener, is_signal, is_source_word, is_title_word,
@@ -69,7 +69,10 @@ fn read_unreported(passage: Passage, floor: Int, at: Int, ceiling: Int) -> Found
   if passage.after_parenthetical(end) == end + 3 and after_date(passage, end) is none { end += 3 }
   if passage.text(end + 1) == "slip" { end = read_loose_pins(passage, end + 3)?.end else end }
   end = after_date(passage, end) else end
-  other_source(passage, name.start, number_end, if end <= ceiling { end } else { number_end })
+  var found =
+    other_source(passage, name.start, number_end, if end <= ceiling { end } else { number_end })
+  if edit found.cited is :other(source) { source.kind = :unreported_case }
+  found
 }
 
 // The source takes up `from..to`, and `from..label_end` says which source it is.
@@ -79,6 +82,7 @@ pub fn other_source(passage: Passage, from: Int, label_end: Int, to: Int) -> Fou
   source = OtherSource {
     label: without_final_period(passage.quote(from, label_end)),
     author: party_words(passage, from, author_end),
+    kind: if names_record(passage.quote(from, author_end)) { :record } else { :publication },
   }
 
   Found { from, to, cited: :other(source) }

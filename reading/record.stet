@@ -8,7 +8,7 @@ import ./passages { Passage, has_digit, is_capitalized, is_lower_case, starts_wi
 import ./pins { after_blank }
 import ./vocabulary {
   is_code_abbreviation, is_conjunction, is_record_initials, is_record_word, is_signal,
-  is_title_word,
+  is_title_word, is_weak_record_word,
 }
 
 // How many tokens are searched for the end of a filing's title.
@@ -26,6 +26,20 @@ pub fn read_record(passage: Passage, floor: Int, at: Int, ceiling: Int) -> Found
   // With a date, it's read as a publication.
   if end > ceiling or is_in_prose or after_date(passage, end) is not none { return none }
   other_source(passage, from, title_end, end)
+}
+
+// Whether a title has one of the record's words. In "Wayne R. LaFave", the "R." is an initial.
+pub fn names_record(title: Str) -> Bool {
+  words = title.words().list()
+  for at, word in words {
+    is_initial = word is "R" | "R." | "J.A." and is_capitalized(words.get(at + 1) else "")
+    forms = [word, word.trim_suffix(".")]  // It may end its sentence.
+    if not is_initial and forms.any(form => is_record_word(form) or is_weak_record_word(form)) {
+      return true
+    }
+  }
+
+  false
 }
 
 fn is_prose(word: Str) -> Bool {

@@ -53,7 +53,13 @@ const record_words = record_abbreviations.union(words("""
   order petition r record reply transcript
   """))
 
-// Those, and words that name a code or another source that isn't a case.
+// These do too, but are too common in prose to find a citation by.
+const weak_record_words = words("""
+  answer counterclaim indictment interrog. interrogatories memorandum opposition report resp. response
+  statement stip. stipulation test. testimony
+  """)
+
+// The record's words, and those that name a code or another source that isn't a case.
 const source_words = record_words.union(words("""
   c.f.r. cfr const. ct. evid. l. l.j. p. reg. rep. rev. stat. u.s.c. u.s.c.a. usc
   """))
@@ -129,6 +135,8 @@ pub fn is_record_initials(word: Str) -> Bool { word is "CT" | "ER" | "ROA" | "RT
 pub fn is_record_word(word: Str) -> Bool {
   record_words.has(word.lower_ascii()) or is_record_initials(word)
 }
+
+pub fn is_weak_record_word(word: Str) -> Bool { weak_record_words.has(word.lower_ascii()) }
 
 pub fn is_source_word(word: Str) -> Bool { source_words.has(word.lower_ascii()) }
 

@@ -3,6 +3,7 @@
 import ../findings { Report }
 import ../reading/mentions { FullCitation, OtherSource, ShortCitation, Volume }
 import ../reading/names { Name, has_words_of_part }
+import ../reading/record { names_record }
 import ./cases { Cases }
 import ./fitting {
   could_mean, fits, goes_by, has_name_like, is_cited, is_cited_as, is_cited_in, is_in, is_nameless,
@@ -28,6 +29,8 @@ pub type Directory {
   known_parties: Set<List<List<Text>>> = Set(),
   // The words that name the authors of other sources.
   authors: Set<Text>,
+  // The same for the record and filings, which a name alone never means.
+  record_titles: Set<Text> = Set(),
   full_citations: Int = 0,
 }
   claim every volume, reports in @by_volume {
@@ -168,14 +171,22 @@ fn Listing.update(edit self, citation: FullCitation, number: Int) {
   if @court_and_year is none { @court_and_year = citation.court_and_year }
 }
 
-pub fn Directory.add_other(edit self, source: OtherSource) { @authors.extend(source.author) }
+pub fn Directory.add_other(edit self, source: OtherSource) {
+  edit words = if source.kind == :record { @record_titles } else { @authors }
+  words.extend(source.author)
+}
 
-// Whether it's like "Prosser, supra" after a book by Prosser.
+// Whether it's like "Prosser, supra" after a book by Prosser, or "Brown Decl., supra" after that
+// filing.
 pub fn Directory.names_author(self, short: ShortCitation) -> Bool {
   short.volume is none
     and short.name is some(name)
     and not name.is_caption()
-    and name.parties.all(party => party.all(word => @authors.has(word)))
+    and name.parties.all(
+      party => party.all(
+        word => @authors.has(word) or @record_titles.has(word) and names_record(name.text)
+      )
+    )
 }
 
 // Returns a report that this citation gives a name unlike every one that it has had.

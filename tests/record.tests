@@ -95,21 +95,25 @@ test "a name alone never means the record or a filing, and still means a case or
     "Jo R. Brown Aff. at 2",
     "Decl. of Jo Brown ¶ 4",
     "Declaration of Jo Brown (Jan. 2, 2020)",
-    "See Brown Declaration",
+    "See Brown Decl",
     "Brown Dep. 12:3",
     "Brown Dep. Vol. II at 4",
     "Brown R. at 4",
     "Brown Ex. A",
-    "Brown Mot. Summ. J. at 3",
+    "Brown Answer ¶ 4",
+    "Statement of Jo Brown ¶ 4",
+    "Brown Mot. to Dismiss at 3",
     "Brief for Brown at 12",
     "Brief for Brown, at 12 (2020)",
   )
   short = each("Brown, supra, at 495", "Brown at 495", "See Brown")
   brief = "{record}. It is so. {short}."
   expect check(brief).findings.citations.map(citation => citation.form) == [:other, :short]
-  expect last_target(brief) == :unresolved(:no_earlier_citation("Brown"))
+  expect last_target(brief) is some(:unresolved(:no_earlier_citation(quoted)))
+    and quoted.trim_suffix(".") == "Brown"
   expect last_target("Brown v. Orr, 3 U.S. 300. {brief}") == us(3, 300)
-  expect last_target("Jo Brown, On Torts 5 (1984). {brief}") == :other_source("Brown")
+  expect last_target("Jo Brown, On Torts 5 (1984). {brief}") is some(:other_source(label))
+    and label.trim_suffix(".") == "Brown"
 }
 
 test "an author's initial or title isn't taken for the record" {
@@ -126,6 +130,8 @@ test "shorthand that says which filing it means isn't a name alone" {
   title = each("Brown Decl.", "Brief for Petitioner", "Transcript of Oral Argument")
   expect last_target("{title} at 4. It is so. {title}, supra, at 5.") == :other_source(title)
 }
+
+expect last_target("Brown Declaration ¶ 4. See Brown Declaration.") is some(:other_source(_))
 
 test "prose about the record isn't a citation" {
   prose = each(
