@@ -739,3 +739,21 @@ test "a name alone still means an article's author" {
     "Orin S. Kerr, The Mosaic Theory, 111 Mich. L. Rev. 311, 320 (2012). \u{c} Kerr, supra, at 322."
   expect last_target(brief) == :other_source("Kerr") and problems(brief).is_empty()
 }
+
+test "an Id. after a filing in another case means the filing" {
+  filing = each("Brief for Petitioner", "Transcript of Oral Argument")
+  ending =
+    check("{filing} at 12, Katz v. United States, 389 U.S. 347 (1967) (No. 35). \u{c} Id. at 13.")
+  [first, _, id] = ending.findings.citations else panic("expected three citations")
+  expect first.target is :other_source(_) and id.target == first.target
+  expect pages(ending) == [[1]] and ending.findings.warnings.is_empty()
+}
+
+test "a case is still listed with a filing that it doesn't describe" {
+  list = each(
+    "Brief for Petitioner at 12; {katz}",
+    "R. at 12, {katz}",
+    "See Brief for Petitioner at 12, {katz}; Brief for Petitioner at 3, {terry}",
+  )
+  expect last_target("{list}. Id.") == :unresolved(:ambiguous_id)
+}
