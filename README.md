@@ -65,6 +65,8 @@ A statute is noticed anywhere if its code's name is followed by `§`, or by an a
 
 The record is noticed anywhere in its plain forms, such as `R. at 12`. Others, such as `Pet. App. at 4a`, `Ex. A`, `2-ER-104` and `Brief for Petitioner at 12`, are noticed outside running prose, if they have one of the record's words in reading/vocabulary.stet. A title with an unusual abbreviation, as in `Mot. Summ. J. at 3`, is flagged as a stranded case.
 
+A filing's own Westlaw number, as in `Brief for Petitioner at 12, A v. B, … (No. 35), 1967 WL 113605`, is read as another case, so an Id. after it is flagged.
+
 A witness's or a party's name is taken for an author's if none of the record's words comes before the source's first comma, as in `Brown Letter ¶ 4` or `Jo Brown, Decl. ¶ 4 (2020)`. So is a word of a code's name, as in `Brown Act § 5`. A stranded `Brown, supra` then gets no warning.
 
 A book or an article with no signal before it and no plain page is noticed by one rule. It stands as a citation, is capitalized as a title, has a year or a "No.", and ends with a parenthesis or with "at" and a page:
@@ -127,6 +129,7 @@ These hold for any text, of the citations that `push` and `finish` return. They 
 | tests/pinpoints.tests | Generated pinpoints, with ranges, footnotes and blanks, in each form of citation |
 | tests/unreported.tests | Generated citations with docket numbers, blank reports and courts' own numbers |
 | tests/record.tests | Generated citations of the record and of filings, alone, in lists and in parentheticals, and names that they share with cases and authors |
+| tests/filings.tests | Generated filings in other cases, with each kind of title, page and case |
 | tests/history.tests | 36 wordings of later history, in and out of parentheticals |
 | tests/naming.tests | Names with commas, numbers and declared short names, broken across a line at each word |
 | tests/statutes.tests | About 100 shapes of statute and rule, alone, in lists and in parentheticals |

@@ -26,14 +26,15 @@ pub type Role =
   | opens
   // It's cited together with the one before, as B is in "A; B".
   | joins
-  // It only describes another, as B does in "A (quoting B)" and "A, aff'd, B".
+  // It only describes another, as B does in "A (quoting B)", "A, aff'd, B" and "Brief at 12, B".
   | aside
 
 // What a citation means.
 pub type Target =
   // The case whose entry in the index has this report.
   | case(Report)
-  // A source that isn't a case, and so isn't indexed.
+  // A source that isn't a case, and so isn't indexed. A filing's text ends with the case that it
+  // was filed in, if that's cited with it.
   | other_source(Text)
   // Nothing certain. There's a warning for it.
   | unresolved(Problem)

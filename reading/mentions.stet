@@ -54,4 +54,10 @@ pub fn Cited.form(self) -> Form {
 pub data Mention { span: Span, role: Role, cited: Cited }
 
 // A citation that takes up the tokens `from..to` of its passage.
-pub data Found { from: Int, to: Int, cited: Cited }
+pub data Found {
+  from: Int,
+  to: Int,
+  cited: Cited,
+  // Whether it's the case in which the citation before it was filed.
+  describes_filing: Bool = false,
+}

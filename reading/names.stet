@@ -134,13 +134,14 @@ pub fn whole_name(passage: Passage, floor: Int, end: Int) -> FoundName? {
 }
 
 // Returns where a name that was read from `from` could really begin, since it may have lost words
-// such as "The" or "Merrill Lynch, Pierce,".
+// such as "The", "303" or "Merrill Lynch, Pierce,".
 pub fn widest_start(passage: Passage, floor: Int, from: Int) -> Int {
   var start = from
   for at in reverse max(floor, from - longest_party)..from {
     word = passage.text(at)
     if is_boundary(passage, at + 1) { break }
-    if is_name_word(word) and not is_opener(word) {
+    is_number = number(word) is not none and passage.text(at - 1) == ","
+    if is_number or is_name_word(word) and not is_opener(word) {
       start = at
     } else if word != "," and not connectors.has(word) and not weak_connectors.has(word) {
       break
@@ -369,7 +370,7 @@ fn is_name_word(word: Str) -> Bool { is_capitalized(word) or is_brand(word) }
 // Such as "eBay" or "3M".
 fn is_brand(word: Str) -> Bool { word.chars.any(c => unicode.is_upper(c)) }
 
-fn is_suffix(word: Str) -> Bool {
+pub fn is_suffix(word: Str) -> Bool {
   word.replace(".", "") is "Inc" | "Ltd" | "LLC" | "LLP" | "LP" | "NA" | "PC" | "SA" | "Jr" | "Sr"
     | "FSB" | "PA" | "PLC" | "PLLC" | "USA" | "Local" | "et"
 }

@@ -8,7 +8,7 @@ import ./passages {
   Passage, has_digit, is_capitalized, is_citation_abbreviation, is_lower_case, starts_with_digit,
   without_final_period,
 }
-import ./pins { number, page_number, read_loose_pins, read_pins }
+import ./pins { after_footnote, number, page_number, read_loose_pins, read_pins }
 import ./record { names_record, read_record }
 import ./vocabulary {
   connectors, is_abbreviation, is_code_abbreviation, is_code_word, is_conjunction, is_division,
@@ -197,6 +197,7 @@ pub fn end_of_locator(passage: Passage, from: Int, ceiling: Int) -> Int {
         and (next == end + 3 or not passage.text(end - 1).ends_with(".")) {
       end = next
     } else if is_locator(passage, end)
+        or after_footnote(passage, end) == end + 1
         or passage.text(end) is "," | "&" | ":" | "et" and is_locator(passage, end + 1) {
       end += 1
     } else {

@@ -2,6 +2,7 @@
 
 import ./bare { BareReader }
 import ./clauses { read_clause }
+import ./filings { mark_filings }
 import ./full { read_full }
 import ./mentions { Found, Mention }
 import ./names { Name, captions }
@@ -69,6 +70,7 @@ fn Reader.read_passage(edit self, passage: Passage, edit mentions: List<Mention>
   }
 
   mark_later_decisions(passage, edit citations)
+  mark_filings(passage, edit citations)
   mentions.append(assign_roles(passage, citations))
 }
 

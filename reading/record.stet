@@ -3,16 +3,17 @@
 
 import ./full { after_date }
 import ./mentions { Found }
+import ./names { is_suffix }
 import ./others { end_of_locator, other_source, start_of_source }
 import ./passages { Passage, has_digit, is_capitalized, is_lower_case, starts_with_digit }
-import ./pins { after_blank }
+import ./pins { after_blank, page_number }
 import ./vocabulary {
-  is_code_abbreviation, is_conjunction, is_record_initials, is_record_word, is_signal,
-  is_title_word, is_weak_record_word,
+  is_code_abbreviation, is_conjunction, is_filing_word, is_record_initials, is_record_word,
+  is_signal, is_title_word, is_weak_record_word,
 }
 
 // How many tokens are searched for the end of a filing's title.
-const longest_title = 16
+const longest_title = 40
 
 // It only looks at the tokens `floor..ceiling`, which no other citation has taken.
 pub fn read_record(passage: Passage, floor: Int, at: Int, ceiling: Int) -> Found? {
@@ -58,6 +59,16 @@ fn read_title_and_page(passage: Passage, at: Int, ceiling: Int) -> (Int, Int)? {
   var end = at + 1
   while end < min(ceiling, at + longest_title) and continues_title(passage, end) { end += 1 }
   if after_page(passage, end) is some(page_end) { return (end, page_end) }
+
+  // The Supreme Court leaves out the "at", as in "Brief for Petitioner 12, A v. B".
+  is_before_name = passage.text(end + 1) == "," and not is_lower_case(passage.text(end + 2))
+  if is_before_name
+      and end > at + 1
+      and is_filing_word(word)
+      and page_number(passage.text(end)) is not none {
+    return (end, end + 1)
+  }
+
   before_last = passage.text(end - 2)
   if end > at + 1 and (is_numbered(before_last) or before_last is "vol." | "Vol.") {
     (end, end)
@@ -82,7 +93,8 @@ fn continues_title(passage: Passage, at: Int) -> Bool {
 
   // An exhibit's letter ends its title in "Ex. A and Ex. B", and in "Ex. A. It is so."
   if is_numbered(passage.text(at - 2)) and (word == "and" or before.ends_with(".")) { return false }
-  if before.ends_with(".") and not is_code_abbreviation(before) { return false }
+  if word == "," { return is_suffix(passage.text(at + 1)) }
+  if before.ends_with(".") and not is_code_abbreviation(before) and before != "al." { return false }
   is_capitalized(word) or word == "vol." or is_title_word(word) and word != "at"
 }
 

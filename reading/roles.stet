@@ -70,13 +70,17 @@ pub fn assign_roles(passage: Passage, take citations: List<Found>) -> List<Menti
   claim result.size == (old citations).size
   claim every at in 0..result.size {
     result[at].cited.form() == (old citations)[at].cited.form()
-      and is_right_role(
-        result[at].role,
-        passage,
-        outer_end(passage, (old citations)[..at]),
-        ends_in_comparison(passage, (old citations)[..at]),
-        (old citations)[at].from,
-      )
+      and if (old citations)[at].describes_filing {
+        result[at].role == :aside
+      } else {
+        is_right_role(
+          result[at].role,
+          passage,
+          outer_end(passage, (old citations)[..at]),
+          ends_in_comparison(passage, (old citations)[..at]),
+          (old citations)[at].from,
+        )
+      }
   }
 
   var mentions = List<Mention>()
@@ -110,6 +114,7 @@ pub fn assign_roles(passage: Passage, take citations: List<Found>) -> List<Menti
       previous_end = passage.after_parentheticals(found.to)
     }
 
+    if found.describes_filing { mention.role = :aside }
     mentions.push(mention)
   }
 

@@ -136,6 +136,10 @@ pub fn is_record_word(word: Str) -> Bool {
   record_words.has(word.lower_ascii()) or is_record_initials(word)
 }
 
+pub fn is_filing_word(word: Str) -> Bool {
+  word.lower_ascii() is "br." | "brief" | "pet." | "petition" | "tr." | "transcript"
+}
+
 pub fn is_weak_record_word(word: Str) -> Bool { weak_record_words.has(word.lower_ascii()) }
 
 pub fn is_source_word(word: Str) -> Bool { source_words.has(word.lower_ascii()) }

@@ -8,7 +8,7 @@ table Filing | text: Str {
   reply      | "Reply Br."
   possessive | "Pet'r's Br."
   amicus     | "Br. for the United States as Amicus Curiae"
-  amici      | "Brief for the ACLU et al. as Amici Curiae Supporting Petitioner"
+  amici      | "Brief for the Association of Criminal Defense Lawyers et al. as Amici Curiae in Support of Petitioner"
   company    | "Brief for Acme, Inc. as Amicus Curiae"
   support    | "Brief in Support of Motion to Dismiss"
   petition   | "Petition for Writ of Certiorari"
@@ -35,6 +35,7 @@ table Case  | text: Str                                     | entries: Int      
   namesake  | "Katz v. Orr, 4 U.S. 400 (1968)"              | 1                     | 0
   parallel  | "In re Gault, 5 U.S. 500, 50 S. Ct. 5 (1967)" | 1                     | 0
   article   | "The Star v. Orr, 6 U.S. 600 (1989)"          | 1                     | 0
+  numbered  | "303 Creative LLC v. Orr, 9 U.S. 900 (2023)"  | 1                     | 0
   long_name | "Parents Involved in Community Schools v. Orr, 7 U.S. 700 (2007)" | 1 | 0
   affirmed  | "Doe v. Roe, 8 F.3d 800 (9th Cir. 1990), aff'd, 8 U.S. 800" | 2       | 0
   pending   | "Doe v. Roe, No. 20-123 (U.S. Jan. 2, 2020)"  | 0                     | 0
@@ -61,6 +62,12 @@ test "an Id. means the filing, and its case is indexed where it's cited" (cite: 
   expect last_target("{ames} (citing {filed}). Id.") == us(1, 100)
   expect last_target("{ames}; {filed}. Id.") == :unresolved(:ambiguous_id)
   expect last_target("{filed}; {ames}. Id.") == :unresolved(:ambiguous_id)
+}
+
+test "every title and page is read as a filing" {
+  filed = Cite { filing: each(Filing.all), page: each(Page.all), case: :reported }.written()
+  expect (filed, check("{filed}.").findings.citations.map(citation => citation.role))
+    == (filed, [Role.opens, :aside])
 }
 
 test "two filings of one title are one source just when they're in one case" {
