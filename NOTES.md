@@ -1,10 +1,5 @@
 # Notes
 
-## Open questions
-- **Is `She relies on A and § 1983.` a list of citations, or running prose?** Here it's a list if A is a citation, as it is with `42 U.S.C. § 1983`. So an Id. after it is flagged as ambiguous, and isn't silently tied to A.
-- **Is one common word enough to match a name?** Here a stranded `City of Chicago, 529 U.S. at 600` means City of Erie, 529 U.S. 277, with no warning. Asking for more would flag some loosely abbreviated names.
-- **Should a case with only a docket number be indexed?** Here `Doe v. Roe, No. 20-123 (D. Mass. 2020)` has no report to be known by, so it counts as a source that isn't a case. An Id. can mean it, but the index leaves it out, with no warning.
-
 ## Rules that must always hold
 1. Shorthand only ever resolves to a case that was cited in full earlier.
 2. An Id. means the source just cited. After a citation of several sources, it's flagged as ambiguous.
@@ -24,6 +19,7 @@
 - A lower-case `id.` with no pinpoint is prose after any word but a signal or "in", as in "a photo id."
 - A name in running prose, as in "the Brown court", isn't a citation.
 - A bare section is a citation as a whole sentence, alone in parentheses, after a signal or in a list of citations, and anywhere if its number is followed by a date, as in `§ 2703 (2018)`. It gets no warning, and isn't matched with an earlier statute, so `18 U.S.C. § 2703; § 2703` is two sources. Its number begins with a digit, since `See § II.A` points into the brief.
+- `She relies on A and § 1983.` is a list if A is a citation, so an Id. after it is flagged as ambiguous.
 - A section after a capitalized name, as in `Restatement § 402A`, is a citation even in prose. "The", "Her" and the like, or a possessive, is no such name, and nor is a plain word before `§ 1983 claim`.
 - A code that's noticed only outside running prose, as `MCL 750.316` is, is a citation where a bare section would be.
 - A case's bare name after "Compare" is a citation only if ", with" follows it.

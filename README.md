@@ -82,6 +82,10 @@ A case's bare name goes unnoticed where it could be prose or part of another nam
 
 A comparison is cut short where its prose seems to end a sentence, as inside a quotation of two sentences or after an unusual abbreviation. An Id. then means the last source, with no warning.
 
+One common word is enough to match a name in the same volume, so a stranded `City of Chicago, 529 U.S. at 600` means City of Erie, 529 U.S. 277, with no warning.
+
+A case with only a docket number, as in `Doe v. Roe, No. 20-123 (D. Mass. 2020)`, counts as a source that isn't a case. An Id. can mean it, but it stays out of the index, with no warning.
+
 A second first page is flagged only under the same name. After Terry v. Ohio, 392 U.S. 1, `Terry, 392 U.S. 21 (1968)` is a second entry in the index, with no warning.
 
 Some prose is taken for a source, and so takes the next Id. from its case, with no warning: a number before a year, as in `rose to 12 (2019)`, a web address, `The Complaint, at 12 pages`, `Act 2.` as a sentence, and `See T.L.O. 12 students agreed.`
@@ -100,7 +104,7 @@ These hold for any text, of the citations that `push` and `finish` return. They 
 **Id.**
 - An Id. after a citation of several sources is flagged as ambiguous. An Id. that resolves means the source just cited, so it never means a case if a statute or the like was just cited.
 - An Id. after one source always resolves if that source did. The exception is an Id. in a parenthetical, which is flagged as ambiguous if that citation's parentheticals or history have cited another source.
-- Within a sentence, whether a citation stands alone, is cited together with the last or only describes it follows the rules in NOTES.md. That takes on trust where a sentence or a parenthetical ends, and which words are signals or later history.
+- Within a sentence, whether a citation stands alone, is cited together with the last or only describes it follows the rules in NOTES.md. That takes on trust where a sentence or a parenthetical ends, which words are signals or later history, and which case a filing was filed in.
 
 **Short citations**
 - One that resolves to a case means a case that was cited in its volume, if it gives one. If it gives a name, the case has a like name or none. `A v. B` with no volume never means B v. A.
@@ -114,9 +118,9 @@ These hold for any text, of the citations that `push` and `finish` return. They 
 
 ## What's only tested
 - Finding the citations, including those of sources that aren't cases, with their forms, names, numbers and places, and which reports are written in parallel.
-- Where sentences and parentheticals end, which words are later history, and that prose isn't taken for a citation.
-- Which words are too common to make two names alike, and when a name is an author's.
-- The names and order in the index, which warning a stranded short citation gets, and the warnings on citations that do resolve.
+- Where sentences and parentheticals end, which words are later history, which citations are comparisons or filings in another case, and that prose isn't taken for a citation.
+- Which words are too common to make two names alike, and when a name is an author's and not a witness's.
+- The names and order in the index, which warning a stranded short citation gets, and the warnings on citations that do resolve, such as the one for a second first page.
 - That the results don't depend on where the text is cut, and that no text makes a call abort. Positions and lookups are checked at run time.
 
 | Tests | What they try |

@@ -757,3 +757,22 @@ test "a case is still listed with a filing that it doesn't describe" {
   )
   expect last_target("{list}. Id.") == :unresolved(:ambiguous_id)
 }
+
+expect last_target("She relies on {ames} and § 1983. Id.") == :unresolved(:ambiguous_id)
+
+test "one common word is enough to match a name in the same volume" {
+  brief = "City of Erie v. Pap's A.M., 529 U.S. 277 (2000). City of Chicago, 529 U.S. at 600."
+  expect last_target(brief) == us(529, 277) and problems(brief).is_empty()
+}
+
+test "a case with only a docket number stays out of the index" {
+  ending = check("Doe v. Roe, No. 20-123 (D. Mass. 2020). Id. Doe, supra.")
+  expect ending.index.is_empty() and ending.findings.warnings.is_empty()
+}
+
+test "some names go unnoticed in a comparison, or are taken for an author's" {
+  expect last_target("{ames}. Compare Ames, which held so, with {bell}. Id.") == us(2, 200)
+  expect last_target("{bell}. Compare {ames}, which held so, with Bell. Id.") == us(1, 100)
+  source = each("Brown Letter ¶ 4", "Jo Brown, Decl. ¶ 4 (2020)", "Brown Act § 5")
+  expect last_target("{source}. Brown, supra.") == :other_source("Brown")
+}
