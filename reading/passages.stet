@@ -76,8 +76,13 @@ fn Passage.after_attribution(self, from: Int) -> Int? {
     first = @text(at + 1)
     at = try @after_note(at)
     if is_attribution(first) { return at }
-    if not is_lower_case(first) or is_signal(first) { return none }
+    if not opens_parenthetical(first) { return none }
   }
+}
+
+// Whether parentheses that open with this word are no sentence of their own, as "(see B)" may be.
+fn opens_parenthetical(word: Str) -> Bool {
+  is_attribution(word) or is_lower_case(word) and not is_signal(word) and word != "id."
 }
 
 pub fn Passage.after_note(self, at: Int) -> Int? {
@@ -145,8 +150,8 @@ pub fn without_final_period(text: Str) -> Str {
 pub type Splitter {
   held: List<Token> = [],
   open_parentheses: Size = 0,
-  // Whether the last token is a "(" or a "[" after a sentence's end. Before a word in lower case,
-  // it may open a parenthetical of that sentence, as in "A. (quoting B)."
+  // Whether the last token is a "(" or a "[" after a sentence's end. The next word tells whether it
+  // opens a parenthetical of that sentence, as in "A. (quoting B)."
   is_at_opener: Bool = false,
 }
 
@@ -159,7 +164,7 @@ pub fn Splitter.push(edit self, take token: Token) -> Passage? {
   may_split = @open_parentheses == 0 or token.gap == :blank_line
   is_break = may_split and is_sentence_break(@held, token)
   var passage: Passage? = none
-  if @is_at_opener and not is_lower_case(token.text) {
+  if @is_at_opener and not opens_parenthetical(token.text) {
     opener = @held.split_off(@held.size - 1)
     passage = Passage(replace(edit @held, opener))
   }

@@ -15,6 +15,9 @@ expect split("It failed.\nRoe v. Wade, 410 U.S. 113 (1973). Id. at 5. Id. Why? S
 
 expect split("He said “stop.” (R. at 3.) She did.") == "He said “stop.” | (R. at 3.) | She did."
 
+expect split("It held so. (quoting B). It is so. (see B). It is. (id.)")
+  == "It held so. (quoting B). | It is so. | (see B). | It is. | (id.)"
+
 test "abbreviations and parentheticals don't end a passage" {
   text = each(
     "See, e.g., Gen. Motors Corp. v. Bd. of Educ., 1 F. Supp. 2d 1, cert. denied, 2 U.S. 2.",
