@@ -61,3 +61,18 @@ fn a_very_long_run_of_abbreviations_is_passed_over() {
     let brief = "Xyz. ".repeat(100_000) + "See 1 U.S. 1. It is so.";
     assert_eq!(resolver().push(&brief).unwrap().citations.len(), 1);
 }
+
+#[test]
+fn each_second_first_page_gives_the_first_report() {
+    let brief: String = (1..=20_000)
+        .map(|page| format!("Doe v. Roe, 1 U.S. {page} (1990). "))
+        .collect();
+    let warnings = resolver().push(&(brief + "It is so.")).unwrap().warnings;
+    let first = Problem::SecondFirstPage(Report {
+        volume: 1,
+        reporter: "U.S.".into(),
+        first_page: 1,
+    });
+    assert_eq!(warnings.len(), 19_999);
+    assert!(warnings.iter().all(|warning| warning.problem == first));
+}
