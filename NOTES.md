@@ -1,15 +1,16 @@
 # Notes
 
 ## Rules that must always hold
-1. Shorthand only ever resolves to a case that was cited in full earlier.
-2. An Id. means the source just cited. After a citation of several sources, it's flagged as ambiguous.
+1. Shorthand only ever resolves to a case, a book or an article that was cited in full earlier.
+2. An Id. means the source just cited, or the section that it gives of that source's code. After a citation of several sources, it's flagged as ambiguous.
 3. Shorthand that can't be resolved always gets a warning, at the place where it stands.
-4. The index lists each authority once, with exactly the pages on which its resolved citations begin.
+4. The index lists each authority of every group once, with exactly the pages on which its resolved citations begin.
 5. The results are the same however the text is cut into pieces.
 6. An Id. never passes over a citation of a source that isn't a case to mean an earlier case, unless that citation is in another's parenthetical. README.md says which sources are noticed.
 7. An Id. after a case and such a source, cited together in either order, is flagged as ambiguous.
 8. Ordinary prose between a case and its Id. doesn't change what the Id. means.
 9. A short citation with its case's name, volume and one of its pages means that case, with no warning.
+10. A section given without its code only ever takes the code of an earlier citation. If none could give it, or several codes could, it's flagged and adds no page.
 
 ## Other rules
 - An Id. after `A (quoting B)` or `A, aff'd, B` means A. B is still indexed.
@@ -18,7 +19,7 @@
 - A parenthetical that opens with a lower-case "quoting" or "citing" describes the citation before it, even if a period lies between them, as in `A. (quoting B).` or `A. (emphasis added) (quoting B).`
 - A lower-case `id.` with no pinpoint is prose after any word but a signal or "in", as in "a photo id."
 - A name in running prose, as in "the Brown court", isn't a citation.
-- A bare section is a citation as a whole sentence, alone in parentheses, after a signal or in a list of citations, and anywhere if its number is followed by a date, as in `§ 2703 (2018)`. It gets no warning, and isn't matched with an earlier statute, so `18 U.S.C. § 2703; § 2703` is two sources. Its number begins with a digit, since `See § II.A` points into the brief.
+- A bare section is a citation as a whole sentence, alone in parentheses, after a signal or in a list of citations, and anywhere if its number is followed by a date, as in `§ 2703 (2018)`. Its number begins with a digit, since `See § II.A` points into the brief. A bare `Rule 403` is a citation in the same places.
 - `She relies on A and § 1983.` is a list if A is a citation, so an Id. after it is flagged as ambiguous.
 - A section after a capitalized name, as in `Restatement § 402A`, is a citation even in prose. "The", "Her" and the like, or a possessive, is no such name, and nor is a plain word before `§ 1983 claim`.
 - A code that's noticed only outside running prose, as `MCL 750.316` is, is a citation where a bare section would be.
@@ -28,7 +29,7 @@
 - A title with only a comma between it and a web address or a statute isn't a second source.
 - Citations in one sentence are cited together if a semicolon lies between them, or if the first is followed directly by "and", "as well as", "or", "but", "with", a signal or the next citation. Outside a comparison, an Id. otherwise means the later one.
 - Where "Compare" or "compare" comes directly before a citation, with or without ", e.g.,", every later citation in that sentence is cited together with it, whatever prose lies between, except those in parentheticals or later history. Parentheses in that prose are a parenthetical only if they open with "quoting" or "citing", so `Compare A with the facts here (R. at 4).` has two sources.
-- Parallel reports of one case are one source, and so is a list that cites the same case twice or two pages of one part of the record. Two exhibits are two sources. An unresolved citation counts as a source of its own.
+- Parallel reports of one case are one source, and so is a list that cites the same entry twice or two pages of one part of the record. Two exhibits are two sources. An unresolved citation counts as a source of its own.
 - An Id. after an unresolved citation is flagged too, and neither adds a page to the index.
 - An Id. inside a parenthetical means the citation that the parenthetical describes. It's ambiguous if that citation's parentheticals or history have already cited a different source.
 - Shorthand that points to a section, or to a page before its case begins, still resolves and is indexed, and gets a warning. So does a short citation with a volume, if its page is past the first page of a later, named case already cited in that volume.
@@ -48,3 +49,20 @@
 - A citation begins at its name, and not at a signal such as "See". Pages count from 1, and lines from 1 on each page.
 - A pinpoint may be blank or point to a footnote. One that follows "At", or follows Id. or supra with no "at", has to end its citation, since `Id. At 17, she left.` is prose.
 - Asterisks and underscores are ignored as italics, and so is a footnote's raised number. A word that's hyphenated across a line is joined.
+
+### The index's groups
+- The groups are cases, constitutions, statutes, rules and regulations, and other authorities, in that order. The last takes books, articles, Restatements and any other noticed source. The record, filings and cases with only a docket number stay out.
+- Outside the cases, entries go by name and then by number, with a range at its first. Numbers compare as numbers, and come before letters. A constitution's articles come before its amendments, each in the order of their numerals.
+
+### Provisions
+- A statute, a regulation, a rule or a Restatement has an entry for each section or rule number, and a constitution for each article or amendment.
+- The entry is the code's name, with any title or chapter, and that number, spelled as first cited. It leaves out subsections, the date, an act's name before the code, and the sentence's period.
+- Spaces, periods and a missing § don't make another entry. U.S.C.A. and U.S.C.S. are U.S.C.
+- A list, as in `§§ 2703(d), 2705`, cites each section, as if semicolons parted them. A range after `§§` is one entry of its own.
+- After a provision, an Id. with a section means that section of the same code, which gets an entry if it's new. After a constitution, it takes an article or an amendment to change the entry. After a book or an article, the section is only a pinpoint. The Id.'s place in the text takes in its subsections.
+- A bare section means the earlier entry with that section number. If there's none, an earlier range of whole numbers that takes it in gives its code. It's flagged as having no earlier citation if nothing fits, and as ambiguous if several codes do. A bare `Rule 403` does the same among rules.
+
+### Books and articles
+- An article is known by its volume, journal and first page, and a book by its author, title and edition. The entry is the first citation with its date, and without its pinpoint or a book's volume.
+- `Kerr, supra` means that author's earlier work, if no case has the name. With several works it's flagged as ambiguous, unless words of a title pick one, as in `Kerr, Mosaic Theory, supra`.
+- `Kerr, 111 Mich. L. Rev. at 325` means that author's earlier article in that volume, and is flagged if there's none.
