@@ -16,6 +16,8 @@ page 3, line 1: this refers to 141 S. Ct. 2038, which doesn't have the page or s
 page 3, line 3: "F3rd." isn't in the table of reporters
 
 Index of authorities
+
+Cases
 Bethel Sch. Dist. No. 403 v. Fraser, 478 U.S. 675 (1986) ... 2
 …
 Tinker v. Des Moines Indep. Cmty. Sch. Dist., 393 U.S. 503 (1969) ... 1, 3

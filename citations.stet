@@ -19,6 +19,7 @@ pub type Citation = findings.Citation
 pub type Ending = findings.Ending
 pub type Findings = findings.Findings
 pub type Form = findings.Form
+pub type Group = findings.Group
 pub type Location = places.Location
 pub type Problem = findings.Problem
 pub type Report = findings.Report

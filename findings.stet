@@ -95,8 +95,22 @@ pub data Warning { span: Span, problem: Problem }
 // The citations in a stretch of the brief and the warnings about them, each in the brief's order.
 pub data Findings { citations: List<Citation> = [], warnings: List<Warning> = [] }
 
+// The parts of the index, in order.
+pub table Group         | heading: Str {
+  cases                 | "Cases"
+  constitutions         | "Constitutions"
+  statutes              | "Statutes"
+  rules_and_regulations | "Rules and regulations"
+  other_authorities     | "Other authorities"
+}
+
+Group is Shown {
+  fn text(self) -> Text { @heading }
+}
+
 // One case in the index.
 pub data Authority {
+  group: Group,
   // It's none if the brief never names the case.
   name: Text?,
   // Every report of the case that the brief cites in full.

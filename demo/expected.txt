@@ -4,6 +4,8 @@ page 3, line 1: this refers to 141 S. Ct. 2038, which doesn't have the page or s
 page 3, line 3: "F3rd." isn't in the table of reporters
 
 Index of authorities
+
+Cases
 Bethel Sch. Dist. No. 403 v. Fraser, 478 U.S. 675 (1986) ... 2
 Burnside v. Byars, 363 F.2d 744 (5th Cir. 1966) ... 1
 Hazelwood Sch. Dist. v. Kuhlmeier, 484 U.S. 260 (1988) ... 4

@@ -108,7 +108,7 @@ fn to_authority(entry: Entry, directory: Directory) -> Authority {
   claim result.reports == entry.reports and result.pages == entry.pages
 
   (name, court_and_year) = directory.describe(entry.reports)
-  Authority { name, reports: entry.reports, court_and_year, pages: entry.pages }
+  Authority { group: :cases, name, reports: entry.reports, court_and_year, pages: entry.pages }
 }
 
 fn sorted_positions(keys: [Text]) -> List<Int> {

@@ -48,7 +48,11 @@ fn check(
     warnings += print_warnings(&ending.findings.warnings, out)?;
 
     writeln!(out, "\nIndex of authorities")?;
+    let mut group = None;
     for authority in &ending.index {
+        if group.replace(&authority.group) != Some(&authority.group) {
+            writeln!(out, "\n{}", authority.group)?;
+        }
         let pages: Vec<String> = authority.pages.iter().map(i64::to_string).collect();
         writeln!(out, "{authority} ... {}", pages.join(", "))?;
     }

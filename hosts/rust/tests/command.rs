@@ -31,7 +31,8 @@ fn a_brief_that_cant_be_read_is_named() {
 
 #[test]
 fn ten_thousand_pages_are_indexed_exactly() {
-    let (mut brief, mut expected) = (String::new(), String::from("\nIndex of authorities\n"));
+    let mut brief = String::new();
+    let mut expected = String::from("\nIndex of authorities\n\nCases\n");
     let prose = "The rule is settled, and the Court should apply it here.\n".repeat(15);
     for case in 1..=5_000 {
         let name = format!("United States v. Doe{case:04}");
