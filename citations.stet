@@ -1,4 +1,4 @@
-// Finds the citations in a legal brief, and ties each shorthand to the case that it means.
+// Finds the citations in a legal brief, and ties each shorthand to the authority that it means.
 
 pub module
 
@@ -16,15 +16,19 @@ import ./resolving/parallels { full_citations, has_entry_per_case, indexes_full_
 
 pub type Authority = findings.Authority
 pub type Citation = findings.Citation
+pub type Code = findings.Code
+pub type CodeKind = findings.CodeKind
 pub type Ending = findings.Ending
 pub type Findings = findings.Findings
 pub type Form = findings.Form
 pub type Group = findings.Group
 pub type Location = places.Location
 pub type Problem = findings.Problem
+pub type Provision = findings.Provision
 pub type Report = findings.Report
 pub type Reporter = reporters.Reporter
 pub type Role = findings.Role
+pub type Source = findings.Source
 pub type Span = places.Span
 pub type TableError = reporters.TableError
 pub type Target = findings.Target
@@ -33,7 +37,7 @@ pub type Warning = findings.Warning
 // Reads one brief. Push its text in order, and then call `finish`.
 pub type Resolver { reader: Reader, ledger: Ledger }
 
-// Begins a brief at page 1. Only cases in these reporters are resolved and indexed.
+// Begins a brief at page 1. A case is only resolved and indexed if it's in one of these reporters.
 export fn Resolver.new(table: [Reporter]) -> Resolver fails TableError {
   claim if succeeds { result.returned().is_empty() }
 

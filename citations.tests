@@ -1,4 +1,4 @@
-import ./samples { ames, bell, check, last_target, us }
+import ./samples { ames, bell, check, entry_of, last_entry, last_target, terry, us }
 
 fn indexed(brief: Str) -> List<Text> { check(brief).index.map(case => "{case} {case.pages}") }
 
@@ -157,7 +157,8 @@ test "an Id. after another kind of source isn't tied to the case before it" {
   brief = "{ames}. It is so. See {source}. Id. at 5."
   [_, other, id] = check(brief).findings.citations else panic("expected three citations")
   expect brief[other.span.start.offset..other.span.end_offset].trim_suffix(".") == source
-  expect other.form == :other and other.target is :other_source(_) and id.target == other.target
+  expect other.form == :other and id.target == other.target
+  expect other.target is :indexed(_) | :other_source(_)
   expect last_target("{ames}; {source}. Id.") == :unresolved(:ambiguous_id)
   expect last_target("{source}; {ames}. Id.") == :unresolved(:ambiguous_id)
   expect last_target("{ames} (citing {source}). Id.") == us(1, 100)
@@ -181,7 +182,7 @@ test "prose about a statute isn't a citation" {
 }
 
 expect last_target("(R. at 3; R. at 7.) Id.") == :other_source("R.")
-expect last_target("1 U.S.C. § 1; 1 U.S.C. § 1. Id.") == :other_source("1 U.S.C. § 1")
+expect last_entry("1 U.S.C. § 1; 1 U.S.C. § 1. Id.") == "1 U.S.C. § 1"
 expect last_target("1 U.S.C. § 1; 1 U.S.C. § 2. Id.") == :unresolved(:ambiguous_id)
 expect last_target("Jo Doe, On Torts 5 (1984). {ames}. Doe, supra, at 6.") == :other_source("Doe")
 
@@ -257,8 +258,6 @@ test "a case gets no name from prose that leaves it in doubt" {
   expect indexed("{prose} 3 U.S. 3.") == ["3 U.S. 3 [1]"]
 }
 
-const terry = "Terry v. Ohio, 392 U.S. 1, 21 (1968)"
-
 fn pages(ending: Ending) -> List<List<Int>> { ending.index.map(case => case.pages) }
 
 test "an Id. after a bare section means that section" {
@@ -266,7 +265,7 @@ test "an Id. after a bare section means that section" {
   ending = check(
     "18 U.S.C. § 2703(d). {terry}. \u{c} The Act asks for less. {section} It needs no warrant. Id."
   )
-  expect pages(ending) == [[1]] and ending.findings.warnings.is_empty()
+  expect pages(ending) == [[1], [1]] and ending.findings.warnings.is_empty()
   [_, _, third, id] = ending.findings.citations else panic("expected four citations")
   expect third.form == :other and third.target is :other_source(_) and id.target == third.target
 }
@@ -325,7 +324,7 @@ test "a bare section is cited together with a case however the list is joined" {
 
 test "a section isn't parted from the name of its code" {
   code = each("Tex. Penal Code Ann.", "Cal. Code Civ. Proc.", "Fla. Stat. Ann.")
-  expect last_target("{ames}. {code} § 19.02. Id.") == :other_source("{code} § 19.02")
+  expect last_entry("{ames}. {code} § 19.02. Id.") == "{code} § 19.02"
   expect last_target("{ames}; {code} § 19.02. Id.") == :unresolved(:ambiguous_id)
 }
 
@@ -338,7 +337,7 @@ expect last_target("{ames}. § 2703 (2018). Id.") == :other_source("§ 2703")
 expect last_target("{ames}, § 2703 (2018). Id.") == :unresolved(:ambiguous_id)
 
 // With a date, a word that ends in a period is more likely to be its code's than a sentence's.
-expect last_target("{ames}. Wis. Stats. § 1 (2018). Id.") == :other_source("Wis. Stats. § 1")
+expect last_entry("{ames}. Wis. Stats. § 1 (2018). Id.") == "Wis. Stats. § 1"
 
 test "an Id. after the record with no space means the record" {
   ending = check("{terry}. \u{c} He ran. (R.4) He fell. Id. at 5.")
@@ -462,9 +461,8 @@ expect last_target("{ames}. The § 1983 claim fails. Id.") == us(1, 100)
 
 test "a section with the name of its code is a citation even in prose" {
   source = each("42 U.S.C. § 1983", "ERISA § 502", "Civil Code § 51")
-  expect last_target("{ames}. She has no {source} claim. Id.") == :other_source(source)
-  expect last_target("{ames}. Restatement § 402A says so. Id.")
-    == :other_source("Restatement § 402A")
+  expect last_entry("{ames}. She has no {source} claim. Id.") == source
+  expect last_entry("{ames}. Restatement § 402A says so. Id.") == "Restatement § 402A"
 }
 
 test "a sentence in parentheses isn't a parenthetical of the citation before it" {

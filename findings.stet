@@ -9,6 +9,25 @@ Report is Shown {
   fn text(self) -> Text { "{@volume} {@reporter} {@first_page}" }
 }
 
+// What a code holds, which decides the group of its entries.
+pub table CodeKind | group: Group {
+  constitution     | :constitutions
+  statutes         | :statutes
+  regulations      | :rules_and_regulations
+  rules            | :rules_and_regulations
+  restatement      | :other_authorities
+}
+
+// A code with its title or chapter. `key` is the same however the brief spaces and dots its name.
+pub data Code { kind: CodeKind, key: Text }
+
+// One section, rule, article or amendment of a code, or one range of them.
+pub data Provision { code: Code, number: Text }
+
+// What an authority that isn't a case is known by. Its texts are for comparing, and its entry in
+// the index has the name to show.
+pub type Source = provision(Provision)
+
 // How a citation is written.
 pub type Form =
   // "Brown v. Board of Education, 347 U.S. 483 (1954)"
@@ -33,7 +52,9 @@ pub type Role =
 pub type Target =
   // The case whose entry in the index has this report.
   | case(Report)
-  // A source that isn't a case, and so isn't indexed. A filing's text ends with the case that it
+  // Any other authority, whose entry in the index has this source.
+  | indexed(Source)
+  // A source that isn't indexed, such as the record. A filing's text ends with the case that it
   // was filed in, if that's cited with it.
   | other_source(Text)
   // Nothing certain. There's a warning for it.
@@ -108,23 +129,26 @@ Group is Shown {
   fn text(self) -> Text { @heading }
 }
 
-// One case in the index.
+// One entry in the index.
 pub data Authority {
   group: Group,
-  // It's none if the brief never names the case.
+  // A case's name, or all of any other entry. It's none if the brief never names the case.
   name: Text?,
-  // Every report of the case that the brief cites in full.
+  // Every report of a case that the brief cites in full. Other entries have none.
   reports: List<Report>,
-  // Such as "1954" or "9th Cir. 1990".
+  // What an entry that isn't a case is known by.
+  source: Source?,
+  // A case's, such as "1954" or "9th Cir. 1990".
   court_and_year: Text?,
   // The pages of the brief on which its resolved citations begin, in order.
   pages: List<Int>,
 }
 
-// Shows the case as a full citation would, without its pages.
+// Shows the entry as a full citation would, without its pages.
 Authority is Shown {
   fn text(self) -> Text {
-    var text = if @name is some(name) { "{name}, " } else { "" }
+    var text: Text = @name else ""
+    if @name is not none and not @reports.is_empty() { text.add(", ") }
     text.add(@reports.map(report => "{report}").join(", "))
     if @court_and_year is some(date) { text.add(" ({date})") }
     text
@@ -135,6 +159,7 @@ Authority is Shown {
 pub data Ending {
   // The citations and warnings that hadn't been returned yet.
   findings: Findings,
-  // The cases in order of name, with the nameless ones last.
+  // The groups in order. The cases go by name, with the nameless ones last, and the other entries
+  // by name and then by number.
   index: List<Authority>,
 }

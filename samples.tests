@@ -12,6 +12,8 @@ pub fn reporters() -> List<Reporter> {
 pub const ames = "Ames v. Orr, 1 U.S. 100 (1990)"
 pub const bell = "Bell v. Orr, 2 U.S. 200 (1991)"
 
+pub const terry = "Terry v. Ohio, 392 U.S. 1, 21 (1968)"
+
 pub fn check(brief: Str) -> Ending {
   var resolver = Resolver(reporters())
   first = resolver.push(brief)
@@ -27,6 +29,24 @@ pub fn check(brief: Str) -> Ending {
 
 // Returns what the last citation means.
 pub fn last_target(brief: Str) -> Target? { check(brief).findings.citations.last()?.target }
+
+// Returns the name of the entry that isn't a case, if that's what a citation means.
+pub fn entry_of(ending: Ending, target: Target) -> Text? {
+  :indexed(source) = target else return none
+  ending.index.first_where(authority => authority.source == source)?.name
+}
+
+pub fn last_entry(brief: Str) -> Text? {
+  ending = check(brief)
+  entry_of(ending, try ending.findings.citations.last()?.target)
+}
+
+// Returns each entry with its pages, and then each warning with its page. A ⏎ is a page break.
+pub fn report(brief: Str) -> List<Text> {
+  ending = check(brief.replace("⏎", "\u{c}"))
+  ending.index.map(authority => "{authority} {authority.pages}")
+    + ending.findings.warnings.map(warning => "{warning.span.start.page}: {warning.problem}")
+}
 
 pub fn us(volume: Int, first_page: Int) -> Target {
   :case(Report { volume, reporter: "U.S.", first_page })

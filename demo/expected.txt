@@ -12,3 +12,6 @@ Hazelwood Sch. Dist. v. Kuhlmeier, 484 U.S. 260 (1988) ... 4
 Mahanoy Area Sch. Dist. v. B.L., 141 S. Ct. 2038 (2021) ... 2, 3
 Morse v. Frederick, 551 U.S. 393, 127 S. Ct. 2618 (2007) ... 2, 3
 Tinker v. Des Moines Indep. Cmty. Sch. Dist., 393 U.S. 503 (1969) ... 1, 3
+
+Statutes
+42 U.S.C. § 1983 ... 1

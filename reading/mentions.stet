@@ -1,9 +1,10 @@
 // What a citation says by itself, before it's compared with the earlier ones.
 
-import ../findings { Form, Problem, Report, Role }
+import ../findings { Code, Form, Problem, Report, Role }
 import ../places { Span }
 import ./names { Name }
 import ./pins { Pin }
+import ./sections { Number }
 
 pub data FullCitation {
   // There are several in a parallel citation.
@@ -33,10 +34,14 @@ pub type SourceKind = record | unreported_case | publication
 // `author` is the words before its first comma, which a later "supra" may use.
 pub data OtherSource { label: Text, author: List<Text>, kind: SourceKind }
 
+// `code_name` is all that's written before the number, and `author` is as in an OtherSource.
+pub data ProvisionCitation { code: Code, code_name: Text, number: Number, author: List<Text> }
+
 pub type Cited =
   | full(FullCitation)
   | short(ShortCitation)
   | id(Pin)
+  | provision(ProvisionCitation)
   | other(OtherSource)
   // These two don't say where their case is.
   | defective_full(Problem)
@@ -47,7 +52,7 @@ pub fn Cited.form(self) -> Form {
     :full(_) | :defective_full(_) => :full
     :short(_) | :defective_short(_) => :short
     :id(_) => :id
-    :other(_) => :other
+    :provision(_) | :other(_) => :other
   }
 }
 

@@ -10,9 +10,10 @@ import ./passages {
 }
 import ./pins { after_footnote, number, page_number, read_loose_pins, read_pins }
 import ./record { names_record, read_record }
+import ./sections { read_number, read_sign }
 import ./vocabulary {
   connectors, is_abbreviation, is_code_abbreviation, is_code_word, is_conjunction, is_division,
-  is_function_word, is_opener, is_signal, is_source_word, is_title_word,
+  is_function_word, is_jurisdiction, is_opener, is_signal, is_source_word, is_title_word,
 }
 
 // How many tokens are searched for a code's name. It keeps a long run of capitals from
@@ -39,7 +40,7 @@ pub fn read_other(passage: Passage, floor: Int, at: Int, ceiling: Int) -> Found?
 
   if read_record(passage, floor, at, ceiling) is some(found) { return found }
   if not is_before_locator(passage, at) and not is_dated_page(passage, at) { return none }
-  locator_end = end_of_locator(passage, at + 1, ceiling)
+  locator_end = end_of_numbers(passage, at + 1, ceiling)
   date_end = after_date(passage, locator_end)
   is_dated = date_end is some(end) and end <= ceiling
   from = start_of_source(passage, floor, at, is_dated)
@@ -155,7 +156,7 @@ pub fn names_code(passage: Passage, at: Int) -> Bool {
     and (is_code_word(word) or is_initials or word.ends_with(".") and continues_code(passage, at))
 }
 
-fn is_determiner(word: Str) -> Bool {
+pub fn is_determiner(word: Str) -> Bool {
   is_function_word(word) or word.ends_with("'s") or word.ends_with("s'")
 }
 
@@ -171,7 +172,7 @@ fn is_prose_before_section(passage: Passage, at: Int) -> Bool {
 }
 
 // The last period of "Code Civ. Proc. § 425.16" doesn't end a sentence, so the section isn't bare.
-fn continues_code(passage: Passage, at: Int) -> Bool {
+pub fn continues_code(passage: Passage, at: Int) -> Bool {
   for before in reverse max(0, at - longest_code)..at {
     word = passage.text(before)
     if word is "Code" | "Laws" | "Stat." { return true }
@@ -184,6 +185,18 @@ fn continues_code(passage: Passage, at: Int) -> Bool {
 // The end of a book or an article, as in "Law of Torts 12 (5th ed. 1984)".
 fn is_dated_page(passage: Passage, at: Int) -> Bool {
   page_number(passage.text(at)) is not none and after_date(passage, at + 1) is not none
+}
+
+// Returns the end of a locator, with all of any section's number in it.
+fn end_of_numbers(passage: Passage, from: Int, ceiling: Int) -> Int {
+  end = end_of_locator(passage, from, ceiling)
+  for at in from..end {
+    sign = read_sign(passage, at) else continue
+    last = read_number(passage, sign, ceiling) else continue
+    return if last.to > end { end_of_locator(passage, last.to, ceiling) } else { end }
+  }
+
+  end
 }
 
 // Returns the end of a run such as "amend. XIV, § 1" or "12(b)(6)".
@@ -240,11 +253,7 @@ pub fn start_of_source(passage: Passage, floor: Int, anchor: Int, is_dated: Bool
       at -= 2  // "Restatement (Second) of Torts"
     } else if word == ":" and passage.text(at - 3) == ")" and passage.text(at - 2) == "of" {
       continue  // "Restatement (Third) of Torts: Prods. Liab."
-    } else if is_signal(word)
-        or is_capitalized(word)
-          and word.ends_with(".")
-          and not is_code_abbreviation(word)
-          and not is_dated {
+    } else if is_signal(word) or not is_dated and ends_sentence(passage, at) {
       break
     } else if is_capitalized(word) and not is_opener(word)
         or starts_with_digit(word)
@@ -257,6 +266,30 @@ pub fn start_of_source(passage: Passage, floor: Int, anchor: Int, is_dated: Bool
   }
 
   start
+}
+
+// Whether a capitalized word has a period that's no abbreviation's. One that isn't in the lists is
+// still an abbreviation after another, as in "N.Y. Gen. Oblig. Law".
+pub fn ends_sentence(passage: Passage, at: Int) -> Bool {
+  word = passage.text(at)
+  if not is_capitalized(word) or not word.ends_with(".") or is_code_abbreviation(word) {
+    return false
+  }
+
+  before = passage.text(at - 1)
+  not (is_jurisdiction(before) or is_jurisdiction(passage.text(at - 2)) and before.ends_with("."))
+    or is_code_word(word.trim_suffix("."))
+}
+
+// Returns the start of the last sentence in `from..to`. A dated source may have been read with the
+// end of the one before.
+pub fn start_of_sentence(passage: Passage, from: Int, to: Int) -> Int {
+  for at in reverse from + 1..to {
+    if not passage.follows_period(at) or not passage.is_word(at) { continue }
+    if not passage.is_word(at - 1) or ends_sentence(passage, at - 1) { return at }
+  }
+
+  from
 }
 
 pub fn is_in_title(passage: Passage, at: Int) -> Bool {

@@ -11,6 +11,7 @@ import ./passages { Passage, Splitter }
 import ./reporters { Table }
 import ./roles { assign_roles, is_history }
 import ./shorthand { read_id, read_name_and_pin, read_short, read_slip_opinion, read_supra }
+import ./sources { identify_sources }
 import ./tokens { Token, Tokenizer }
 import ./vocabulary { is_history_word }
 
@@ -71,7 +72,8 @@ fn Reader.read_passage(edit self, passage: Passage, edit mentions: List<Mention>
 
   mark_later_decisions(passage, edit citations)
   mark_filings(passage, edit citations)
-  mentions.append(assign_roles(passage, citations))
+  places = citations.map(found => (found.from, found.to))
+  mentions.append(identify_sources(passage, assign_roles(passage, citations), places))
 }
 
 // In "A v. B, 1 F.2d 1, aff'd, 2 U.S. 2", the second decision is history, and has the first one's

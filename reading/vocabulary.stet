@@ -1,5 +1,7 @@
 // The English and legal words that tell a citation from the prose around it.
 
+import ./passages { is_capitalized }
+
 // Words that introduce a citation.
 const signals = words("see also generally cf. accord compare with contra e.g. citing quoting")
 
@@ -88,7 +90,7 @@ pub const connectors = words("& of the for ex rel. et al. de del der du la van v
 pub const weak_connectors = words("against and in on to")
 
 // Abbreviations in case names, apart from those that `is_abbreviation` knows by their shape.
-const abbreviations = words("""
+const abbreviations = states.union(words("""
   acad. acct. admin. adver. advert. aff. agric. all. alt. am. app. assoc. assocs. assur. atl. auth.
   auto. ave. ben. bhd. broad. bros. bur. bus. cas. cent. chem. cir. civ. co. coal. coll. com. comm.
   comp. cond. cong. consol. constr. coop. corp. corr. cos. cnty. cty. def. dep. dept. det. dev. dir.
@@ -100,8 +102,23 @@ const abbreviations = words("""
   ref. reg. regul. rehab. reprod. res. rest. ret. ry. sav. sch. sci. se. sec. serv. servs. soc. sol.
   sols. subcomm. sur. sys. tech. techs. tel. telecomm. telecomms. temp. transcon. transp. twp. univ.
   util. utils. vill.
+  """))
+
+// The abbreviations of states, and of a few cities.
+const states = words("""
   ala. ariz. ark. cal. colo. conn. del. fla. ga. haw. ill. ind. kan. ky. la. me. mass. mich. minn.
   miss. mo. mont. neb. nev. okla. or. pa. tenn. tex. va. wash. wis. wyo. balt. bos. chi. phila.
+  """)
+
+// The words that say whose code it is.
+const jurisdictions = states.union(words("""
+  alaska d.c. fed. idaho iowa md. n.c. n.d. n.h. n.j. n.m. n.y. ohio p.r. r.i. s.c. s.d. utah vt.
+  """))
+
+// Words, without their periods, that show a code to be one of regulations.
+const regulation_words = words("""
+  admin ccr cfr cmr comar dcmr guidelines nycrr order proclamation reg regs regulation regulations
+  rul ussg wac
   """)
 
 // Abbreviations that only prose has.
@@ -145,6 +162,12 @@ pub fn is_weak_record_word(word: Str) -> Bool { weak_record_words.has(word.lower
 pub fn is_source_word(word: Str) -> Bool { source_words.has(word.lower_ascii()) }
 
 pub fn is_code_word(word: Str) -> Bool { code_words.has(word.lower_ascii()) }
+
+pub fn is_jurisdiction(word: Str) -> Bool {
+  is_capitalized(word) and jurisdictions.has(word.lower_ascii())
+}
+
+pub fn is_regulation_word(word: Str) -> Bool { regulation_words.has(word) }
 
 pub fn is_code_abbreviation(word: Str) -> Bool {
   is_abbreviation(word) or is_source_word(word) or code_abbreviations.has(word.lower_ascii())

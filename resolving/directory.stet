@@ -176,6 +176,8 @@ pub fn Directory.add_other(edit self, source: OtherSource) {
   words.extend(source.author)
 }
 
+pub fn Directory.add_author(edit self, words: [Text]) { @authors.extend(words) }
+
 // Whether it's like "Prosser, supra" after a book by Prosser, or "Brown Decl., supra" after that
 // filing.
 pub fn Directory.names_author(self, short: ShortCitation) -> Bool {

@@ -30,7 +30,7 @@ pub spec fn is_right_short(short: ShortCitation, target: Target, earlier: [FullC
         and not are_one_case(earlier, one, other)
     }
     // A name alone may be an author's.
-    :other_source(_) => short.volume is none
+    :indexed(_) | :other_source(_) => short.volume is none
       and every report: Report { not fits(short, report, earlier) }
     :unresolved(_) => every report: Report { not fits(short, report, earlier) }
   }

@@ -1,8 +1,9 @@
 // Builds the index of authorities.
 
 import unicode
-import ../findings { Authority, Citation, Report }
+import ../findings { Authority, Citation, Report, Source }
 import ./cases { Cases }
+import ./catalog { Catalog }
 import ./directory { Directory }
 
 // One case, with its reports and the pages that cite it.
@@ -108,7 +109,43 @@ fn to_authority(entry: Entry, directory: Directory) -> Authority {
   claim result.reports == entry.reports and result.pages == entry.pages
 
   (name, court_and_year) = directory.describe(entry.reports)
-  Authority { group: :cases, name, reports: entry.reports, court_and_year, pages: entry.pages }
+  Authority {
+    group: :cases,
+    name,
+    reports: entry.reports,
+    source: none,
+    court_and_year,
+    pages: entry.pages,
+  }
+}
+
+// Returns the entries that follow the cases. Those that tie stay in the order of their first
+// citations.
+pub fn other_authorities(catalog: Catalog, citations: [Citation]) -> List<Authority> {
+  pages = pages_by_source(citations)
+  keys = pages.map((source, _) => catalog.sort_key(source))
+  sorted_positions(keys).map(at => {
+    description = catalog.describe(pages.key_at(at))
+    Authority {
+      group: description.group,
+      name: description.name,
+      reports: [],
+      source: pages.key_at(at),
+      court_and_year: none,
+      pages: ascending(pages.value_at(at)),
+    }
+  })
+}
+
+fn pages_by_source(citations: [Citation]) -> Map<Source, Set<Int>> {
+  var pages = Map<Source, Set<Int>>()
+  for citation in citations {
+    if citation.target is :indexed(source) {
+      pages.get_or_insert(source, Set()).add(citation.span.start.page)
+    }
+  }
+
+  pages
 }
 
 fn sorted_positions(keys: [Text]) -> List<Int> {

@@ -1,14 +1,17 @@
 // Resolves each citation against the ones before it, and keeps them all for the index.
 
-import ../findings { Authority, Citation, Findings, Problem, Report, Role, Target, Warning }
+import ../findings {
+  Authority, Citation, Findings, Problem, Provision, Report, Role, Target, Warning,
+}
 import ../reading/mentions { Cited, FullCitation, Mention, ShortCitation }
 import ./antecedent {
   Antecedent, are_several, just_cited, just_cited_with_asides, stays_just_cited,
 }
 import ./cases { Cases }
+import ./catalog { Catalog }
 import ./directory { Directory }
 import ./fitting { could_mean, follows_short_rule, is_outside, is_right_short }
-import ./index { authorities, is_index_of }
+import ./index { authorities, is_index_of, other_authorities }
 import ./parallels { Earlier, full_citations, has_entry_per_case, indexes_full_citations }
 
 pub type Ledger {
@@ -17,6 +20,7 @@ pub type Ledger {
   pub readonly mentions: ProofOnly<List<Mention>> = proof_only([]),
   cases: Cases,
   directory: Directory,
+  catalog: Catalog = Catalog(),
   antecedent: Antecedent,
   // The same for an Id. in a parenthetical, which could also mean what an earlier one has cited.
   aside_antecedent: Antecedent = :nothing,
@@ -51,6 +55,9 @@ spec fn is_made_from(citation: Citation, mention: Mention) -> Bool {
     :full(_) => citation.form == :full and citation.target is :case(_)
     :short(_) => citation.form == :short
     :id(_) => citation.form == :id
+    :provision(cited) => citation.form == :other
+      and citation.target
+        == :indexed(:provision(Provision { code: cited.code, number: cited.number.key }))
     :other(source) => citation.form == :other and citation.target == :other_source(source.label)
     :defective_full(problem) => citation.form == :full and citation.target == :unresolved(problem)
     :defective_short(problem) => citation.form == :short and citation.target == :unresolved(problem)
@@ -183,7 +190,7 @@ pub fn Ledger.index(self) -> List<Authority> {
   claim has_entry_per_case(result, full_citations(@mentions))
   claim indexes_full_citations(result, @mentions, @citations)
 
-  authorities(@cases, @directory, @citations)
+  authorities(@cases, @directory, @citations) + other_authorities(@catalog, @citations)
 }
 
 fn Ledger.record(edit self, mention: Mention) -> Citation {
@@ -199,6 +206,12 @@ fn Ledger.record(edit self, mention: Mention) -> Citation {
     }
     :short(short) => @meaning_of_short(short)
     :id(_) => @meaning_of_id(mention.role)
+    :provision(cited) => {
+      provision = Provision { code: cited.code, number: cited.number.key }
+      @catalog.add_provision(provision, cited.code_name, cited.number)
+      @directory.add_author(cited.author)
+      :indexed(:provision(provision))
+    }
     :other(source) => {
       @directory.add_other(source)
       :other_source(source.label)

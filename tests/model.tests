@@ -1,7 +1,7 @@
 // Writes briefs whose meaning is known, and compares the library with a plain reading of SPEC.md.
 
-import ../citations { Form, Role, Target }
-import ../samples { check }
+import ../citations { Ending, Form, Role, Target }
+import ../samples { check, entry_of }
 
 table Case | party: Str | volume: Int {
   ames     | "Ames"     | 1
@@ -315,12 +315,13 @@ fn Model.put(edit self, words: Str, form: Form, role: Role, meaning: Meaning) {
   }
 }
 
-fn meaning_of(target: Target) -> Meaning {
+fn meaning_of(ending: Ending, target: Target) -> Meaning {
   match target {
     :case(report) if report.volume == 9 => :later_decision
     :case(report) => :case(
       Case.all.first_where(case => case.volume == report.volume) else panic("an unknown case")
     )
+    :indexed(_) => :other(entry_of(ending, target) else panic("a source has no entry"))
     :other_source(label) => :other(label)
     :unresolved(:ambiguous_id) => :ambiguous
     :unresolved(_) => :stranded
@@ -348,7 +349,7 @@ test "the library agrees with a plain model" (steps: List<Step>) {
       page: citation.span.start.page,
       form: citation.form,
       role: citation.role,
-      meaning: meaning_of(citation.target),
+      meaning: meaning_of(ending, citation.target),
     }
   })
 
@@ -364,8 +365,10 @@ test "the library agrees with a plain model" (steps: List<Step>) {
     if not pages.is_empty() { index.push(("{case.party} v. Orr", pages)) }
   }
 
-  named = ending.index.filter(authority => authority.reports[0].volume != 9)
-  later = ending.index.filter(authority => authority.reports[0].volume == 9)
+  cases = ending.index.filter(authority => authority.group == :cases)
+  named = cases.filter(authority => authority.reports[0].volume != 9)
+  later = cases.filter(authority => authority.reports[0].volume == 9)
   expect named.map(authority => (authority.name, authority.pages)) == index
   expect later.flat_map(authority => authority.pages) == model.pages(:later_decision)
+  for entry in ending.index[cases.size..] { expect entry.pages == model.pages(:other("{entry}")) }
 }

@@ -1,6 +1,6 @@
 // Tries rules 6 to 8 of NOTES.md on the ways in which statutes and rules are cited.
 
-import ../samples { ames, bell, check, last_target, us }
+import ../samples { ames, bell, check, last_entry, last_target, us }
 
 // These are citations wherever they stand.
 const anywhere = """
@@ -128,8 +128,11 @@ test "an Id. after a statute means the statute, and adds no page to the case bef
     expect found(brief) == [ames, (statute + date).trim_suffix("."), "Id"]
     ending = check(brief)
     [_, other, id] = ending.findings.citations else panic("expected three citations")
-    expect other.form == :other and other.target is :other_source(_) and id.target == other.target
-    expect ending.findings.warnings.is_empty() and ending.index.map(case => case.pages) == [[1]]
+    expect other.form == :other and id.target == other.target
+    expect other.target is :indexed(_) | :other_source(_)
+    expect ending.findings.warnings.is_empty()
+    expect ending.index.map(entry => entry.pages)
+      == if other.target is :indexed(_) { [[1], [2]] } else { [[1]] }
   }
 }
 
@@ -149,7 +152,7 @@ test "an Id. passes over a statute in a case's parenthetical, and a case in a st
   for statute in statutes() {
     expect found("{ames} (citing {statute}).") == [ames, statute.trim_suffix(".")]
     expect last_target("{ames} (citing {statute}). Id.") == us(1, 100)
-    expect last_target("{statute} (codifying {ames}). Id.") is some(:other_source(_))
+    expect last_target("{statute} (codifying {ames}). Id.") is some(:indexed(_) | :other_source(_))
   }
 }
 
@@ -219,13 +222,15 @@ test "a statute is noticed even if only a part of its name or its number is read
     "Civil Rights Act of 1964, Pub. L. No. 88-352, § 703, 78 Stat. 241, 255",
     "Securities Act of 1933 § 5, 15 U.S.C. § 77e",
   )
-  expect last_target("{ames}. {each("", "See ")}{statute}. Id.") is some(:other_source(_))
+  expect last_target("{ames}. {each("", "See ")}{statute}. Id.")
+    is some(:indexed(_) | :other_source(_))
   expect last_target("{ames}; {statute}. Id.") == :unresolved(:ambiguous_id)
 }
 
 test "a statute is noticed after a footnote's mark" {
   before = each("It is so.3", "It is “so.”3", "It is so (as here).3")
-  for statute in ["§ 2703(d)", "MCL 750.316", "42 U.S.C. § 1983"] {
+  expect last_entry("{ames}. {before} 42 U.S.C. § 1983. Id.") == "42 U.S.C. § 1983"
+  for statute in ["§ 2703(d)", "MCL 750.316"] {
     expect last_target("{ames}. {before} {statute}. Id.") is some(:other_source(label))
       and label.ends_with(statute)
   }

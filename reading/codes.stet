@@ -1,0 +1,117 @@
+// Reads the name of a code, backward from the sign or the number that follows it.
+
+import ../findings { Code, CodeKind }
+import ./others { continues_code, ends_sentence, is_determiner, longest_code }
+import ./passages { Passage, is_capitalized }
+import ./pins { number }
+import ./sections { touches }
+import ./vocabulary {
+  connectors, is_code_abbreviation, is_code_word, is_jurisdiction, is_opener, is_regulation_word,
+}
+
+// Returns where a name begins that lies within `floor..end`, or `end` if there's none. It begins at
+// its title's number, or else at a word such as "Cal.", or else where its capitals do.
+pub fn start_of_code(passage: Passage, floor: Int, end: Int) -> Int {
+  var start = end, at = end
+  while at > max(floor, end - longest_code) and not passage.starts_sentence(at) {
+    at -= 1
+    word = passage.text(at)
+    if start < end and start == at + 1 and is_title_number(passage, at) { return at }
+    if start < end and is_first_word(passage.text(start)) and not is_part_of_place(passage, at) {
+      break
+    }
+
+    if word == ")" and at - 2 > floor and passage.text(at - 3) == "Restatement" {
+      at -= 2
+    } else if is_capitalized(word) {
+      if is_opener(word) and word != "Court" or is_determiner(word) { break }
+      if ends_sentence(passage, at) and not continues_code(passage, at) { break }
+      if passage.text(at - 1) is "amend." | "art." | "ch." | "pt." | "tit." { break }
+      start = at
+    } else if not is_inside_name(passage, at) {
+      break
+    }
+  }
+
+  start
+}
+
+// A footnote's number touches the end of its sentence.
+fn is_title_number(passage: Passage, at: Int) -> Bool {
+  number(passage.text(at).trim_end_chars(capitals)) is not none
+    and not (touches(passage, at) and at > 0 and passage.has_period_before(at))
+    and passage.text(at - 1) is not "of" | "Restatement"
+}
+
+const capitals = ascii_set("ABCD")
+
+fn is_first_word(word: Str) -> Bool {
+  is_jurisdiction(word) or word is "Restatement" | "Model" or is_initials(word)
+}
+
+// Such as "U.C.C." or "ERISA".
+pub fn is_initials(word: Str) -> Bool {
+  word.replace(".", "").size > 1
+    and word.bytes.all(c => c is 'A'..='Z' | '.')
+    and (word.count(".") > 1 or not word.has('.') and word is not "CODE" | "LAW" | "LAWS")
+}
+
+// Whether a name goes on before a word that could begin it, as "W. Va.", "La. R.S." and "Chi.,
+// Ill." do.
+fn is_part_of_place(passage: Passage, at: Int) -> Bool {
+  word = passage.text(at)
+  if word == "," { return is_inside_name(passage, at) }
+  is_jurisdiction(word)
+    or is_capitalized(word) and word.size == 2 and word.ends_with(".")
+    or is_initials(word) and word.has('.') and word != "U.S."
+}
+
+// Whether a token that has no capital can stand inside a name.
+fn is_inside_name(passage: Passage, at: Int) -> Bool {
+  before = passage.text(at - 1)
+  match passage.text(at) {
+    // "Md. Code Ann., Crim. Law", but not "Brown Act, Gov't Code".
+    "," => before == "Code"
+      or is_capitalized(before) and before.ends_with(".") and is_code_abbreviation(before)
+    ":" => passage.text(at - 3) == ")"              // "Restatement (Third) of Torts: Prods. Liab."
+    "and" => is_jurisdiction(passage.text(at - 2))  // "Cal. Health and Safety Code"
+    "2d" | "3d" => true
+    word => connectors.has(word) or before == "of" and number(word) is not none  // "Act of 1933"
+  }
+}
+
+const separators = ascii_set(" .,:()")
+
+// Returns a name's words in lower case, the same however it's spaced. Initials are one word.
+pub fn code_words(name: Str) -> List<Text> {
+  var words = List<Text>(), follows_initial = false
+  for part in name.lower_ascii().split_in(separators) {
+    if part.is_empty() { continue }
+    is_initial = part.size == 1 and part[0].is_letter()
+    if is_initial and follows_initial { words[words.size - 1].add(part) } else { words.push(part) }
+    follows_initial = is_initial
+  }
+
+  words.map(word => if word is "usca" | "uscs" { "usc" } else { word })
+}
+
+// Whether any of a name's words shows that it's a code's.
+pub fn has_code_word(words: [Text]) -> Bool {
+  words.any(word => is_code_word(word) or is_code_word("{word}.") or is_regulation_word(word))
+}
+
+pub fn identify_code(name: Str) -> Code {
+  words = code_words(name)
+  var key = ""
+  for word in words {
+    if key.bytes.last()?.is_digit() == true and word[0].is_digit() { key.add(".") }
+    key.add(word)
+  }
+
+  Code { kind: kind_of(words), key }
+}
+
+fn kind_of(words: [Text]) -> CodeKind {
+  if words.has("restatement") { return :restatement }
+  if words.any(word => is_regulation_word(word)) { :regulations } else { :statutes }
+}

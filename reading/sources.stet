@@ -1,0 +1,33 @@
+// Says which authorities the sources that aren't cases are. It comes after the roles are assigned,
+// so that it can't change what an Id. after a case means.
+
+import ./mentions { Found, Mention }
+import ./passages { Passage }
+import ./provisions { read_provisions }
+
+// `places` has the tokens that each mention takes up.
+pub fn identify_sources(
+  passage: Passage,
+  take mentions: List<Mention>,
+  places: [(Int, Int)],
+) -> List<Mention> {
+  var identified = List<Mention>(), floor = 0
+  for at, mention in take mentions {
+    (from, to) = places[at]
+    parts: List<Found> = match mention.cited {
+      :other(source) if source.kind != :unreported_case =>
+        read_provisions(passage, floor, from, to, source)
+      else => []
+    }
+
+    role = mention.role
+    if parts.is_empty() { identified.push(mention) }
+    for part in take parts {
+      identified.push(Mention { span: passage.span(part.from, part.to), role, cited: part.cited })
+    }
+
+    floor = to
+  }
+
+  identified
+}

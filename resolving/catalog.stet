@@ -1,0 +1,69 @@
+// Remembers how the index names and sorts each authority that isn't a case.
+
+import unicode
+import ../findings { Code, Group, Provision, Source }
+import ../reading/sections { Number }
+
+pub data Description {
+  group: Group,
+  name: Text,
+  // What its name and then its number are sorted by.
+  order: (Text, Text),
+}
+
+pub type Catalog {
+  descriptions: Map<Source, Description> = Map(),
+  // What each code's entries are sorted by, so that they stay together however it's spelled.
+  orders: Map<Code, Text> = Map(),
+}
+
+pub fn Catalog.new() -> Catalog { Catalog {} }
+
+// An entry keeps its first spelling.
+pub fn Catalog.add_provision(edit self, provision: Provision, code_name: Str, number: Number) {
+  source: Source = :provision(provision)
+  if @descriptions.has(source) { return }
+  order =
+    copy @orders.get_or_insert_by(provision.code, () => natural_order(code_name.replace(".", "")))
+  @descriptions[source] = Description {
+    group: provision.code.kind.group,
+    name: "{code_name} {number.text}",
+    order: (order, natural_order(number.order)),
+  }
+}
+
+pub fn Catalog.describe(self, source: Source) -> read Description {
+  @descriptions.get(source) else panic("every source that's cited is described")
+}
+
+// A line feed sorts before anything that a name's order can go on with.
+pub fn Catalog.sort_key(self, source: Source) -> Text {
+  description = @describe(source)
+  "{Int(description.group)}{description.order.0}\n{description.order.1}"
+}
+
+// Returns a text that sorts word by word, with numbers in order and before letters. Each number is
+// put after its length.
+fn natural_order(text: Str) -> Text {
+  var order = "", digits = ""
+  for c in "{unicode.nfd(unicode.name_key(text))} ".chars {
+    if c.is_digit() {
+      digits.push_char(c)
+      continue
+    }
+
+    if not digits.is_empty() {
+      value = digits.trim_start_chars("0")
+      order.add("{value.size.zero_pad(20)}{value} ")
+      digits.clear()
+    }
+
+    if unicode.is_letter(c) {
+      order.push_char(c)
+    } else if c == ' ' and not order.is_empty() and not order.ends_with(" ") {
+      order.add(" ")
+    }
+  }
+
+  order
+}
