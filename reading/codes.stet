@@ -2,9 +2,9 @@
 
 import ../findings { Code, CodeKind }
 import ./others { continues_code, ends_sentence, is_determiner, longest_code }
-import ./passages { Passage, is_capitalized }
+import ./passages { Passage, is_capitalized, starts_with_digit }
 import ./pins { number }
-import ./sections { touches }
+import ./sections { Unit, touches }
 import ./vocabulary {
   connectors, is_code_abbreviation, is_code_word, is_jurisdiction, is_opener, is_regulation_word,
 }
@@ -13,7 +13,7 @@ import ./vocabulary {
 // its title's number, or else at a word such as "Cal.", or else where its capitals do.
 pub fn start_of_code(passage: Passage, floor: Int, end: Int) -> Int {
   var start = end, at = end
-  while at > max(floor, end - longest_code) and not passage.starts_sentence(at) {
+  while at > max(floor, end - longest_code) and (at == end or not passage.starts_sentence(at)) {
     at -= 1
     word = passage.text(at)
     if start < end and start == at + 1 and is_title_number(passage, at) { return at }
@@ -26,7 +26,6 @@ pub fn start_of_code(passage: Passage, floor: Int, end: Int) -> Int {
     } else if is_capitalized(word) {
       if is_opener(word) and word != "Court" or is_determiner(word) { break }
       if ends_sentence(passage, at) and not continues_code(passage, at) { break }
-      if passage.text(at - 1) is "amend." | "art." | "ch." | "pt." | "tit." { break }
       start = at
     } else if not is_inside_name(passage, at) {
       break
@@ -38,6 +37,7 @@ pub fn start_of_code(passage: Passage, floor: Int, end: Int) -> Int {
 
 // A footnote's number touches the end of its sentence.
 fn is_title_number(passage: Passage, at: Int) -> Bool {
+  if passage.text(at + 1) == "Cir." { return starts_with_digit(passage.text(at)) }
   number(passage.text(at).trim_end_chars(capitals)) is not none
     and not (touches(passage, at) and at > 0 and passage.has_period_before(at))
     and passage.text(at - 1) is not "of" | "Restatement"
@@ -100,18 +100,27 @@ pub fn has_code_word(words: [Text]) -> Bool {
   words.any(word => is_code_word(word) or is_code_word("{word}.") or is_regulation_word(word))
 }
 
-pub fn identify_code(name: Str) -> Code {
+// `unit` is what the code's numbers count. "Sup. Ct. R." and "Pub. L. No." are the same without
+// their signs.
+pub fn identify_code(name: Str, unit: Unit) -> Code {
   words = code_words(name)
   var key = ""
-  for word in words {
+  for at, word in words {
+    if word == "no" or word == "r" and at == words.size - 1 { continue }
     if key.bytes.last()?.is_digit() == true and word[0].is_digit() { key.add(".") }
     key.add(word)
   }
 
-  Code { kind: kind_of(words), key }
+  Code { kind: if unit == :rule { :rules } else { kind_of(words) }, key }
 }
 
-fn kind_of(words: [Text]) -> CodeKind {
+pub fn kind_of(words: [Text]) -> CodeKind {
+  if words.last() is some("const" | "constitution") { return :constitution }
   if words.has("restatement") { return :restatement }
-  if words.any(word => is_regulation_word(word)) { :regulations } else { :statutes }
+  if words.any(word => is_regulation_word(word)) { return :regulations }
+
+  // "Cal. Evid. Code" and "Cal. Code Civ. P." are statutes.
+  is_rules = words.any(word => word is "r" | "lr" | "rule" | "rules")
+    or words.last() is some("evid" | "p") and words.size > 1 and not words.has("code")
+  if is_rules { :rules } else { :statutes }
 }

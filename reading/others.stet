@@ -10,7 +10,7 @@ import ./passages {
 }
 import ./pins { after_footnote, number, page_number, read_loose_pins, read_pins }
 import ./record { names_record, read_record }
-import ./sections { read_number, read_sign }
+import ./sections { is_lettered, read_number, read_sign }
 import ./vocabulary {
   connectors, is_abbreviation, is_code_abbreviation, is_code_word, is_conjunction, is_division,
   is_function_word, is_jurisdiction, is_opener, is_signal, is_source_word, is_title_word,
@@ -105,11 +105,19 @@ fn is_before_locator(passage: Passage, at: Int) -> Bool {
   }
 
   if is_before_division(passage, at) { return true }
+  if word == "U.S.Const." { return true }
+  if is_rules_without_spaces(word) { return starts_with_digit(next) }
   if not is_source_word(word) { return false }
   if word == "Const." { return true }
   if read_pins(passage, at + 1) is some(pins) { return not is_time_of_day(passage, pins.end) }
   is_abbreviated = word.ends_with(".") or word == word.upper_ascii()
   is_abbreviated and (starts_with_digit(next) or next == "No.")
+}
+
+// Westlaw prints "Fed.R.Evid." and "Fed.R.Civ.P."
+fn is_rules_without_spaces(word: Str) -> Bool {
+  word.starts_with("Fed.R.")
+    or word is "R.Evid." | "R.Civ.P." | "R.Crim.P." | "Civ.P." | "Crim.P." | "App.P."
 }
 
 // Whether the number before this position is an hour, as in "filed the Complaint at 5:30 p.m."
@@ -141,8 +149,7 @@ fn starts_division(passage: Passage, at: Int) -> Bool {
     and passage.text(at) is "app." | "art."
     and is_lower_case(passage.text(at + 2))
   if begins_sentence { return false }
-  is_lettered = is_capitalized(next) and (next.size == 1 or next.bytes.all(c => "IVXL".has(c)))
-  (starts_with_digit(next) or is_lettered or next == "§") and is_division(passage.text(at))
+  (starts_with_digit(next) or is_lettered(next) or next == "§") and is_division(passage.text(at))
 }
 
 // Whether a code's name could end here, as it does in "Penal Code Ann." or "N.J.S.A."
@@ -192,6 +199,7 @@ fn end_of_numbers(passage: Passage, from: Int, ceiling: Int) -> Int {
   end = end_of_locator(passage, from, ceiling)
   for at in from..end {
     sign = read_sign(passage, at) else continue
+    if sign.unit != :section { continue }
     last = read_number(passage, sign, ceiling) else continue
     return if last.to > end { end_of_locator(passage, last.to, ceiling) } else { end }
   }

@@ -3,6 +3,7 @@
 
 import unicode
 import ../places { Span }
+import ./sections { roman_value }
 import ./tokens { Token }
 import ./vocabulary { is_attribution, is_division, is_signal }
 
@@ -246,7 +247,12 @@ fn is_sentence_break(before: [Token], next: Token) -> Bool {
     return not is_citation_abbreviation(word) and not (is_numbered and is_division(word))
   }
 
-  if before.get(end - 1)?.text == "§" { return true }  // "§ 2000e."
+  marker = before.get(end - 1)?.text else ""
+  if marker == "§" { return true }  // "§ 2000e."
+
+  // The numeral in "amend. V." is no initial of the next name.
+  is_article = marker.lower_ascii() is "amdt." | "amend." | "art."
+  if is_article and next.text != "§" and roman_value(stem) is not none { return true }
   ends_in_digit(stem) or next.text is "Id." | "Ibid." | "See" and word is not "Cf." | "E.g."
 }
 

@@ -1,11 +1,15 @@
 // Says which provision of which code a source cites, once its place in the passage is known.
 
-import ./codes { code_words, has_code_word, identify_code, is_initials, start_of_code }
-import ./full { after_date }
+import ./codes { code_words, has_code_word, identify_code, is_initials, kind_of, start_of_code }
 import ./mentions { Found, OtherSource, ProvisionCitation }
-import ./others { ends_sentence, start_of_sentence }
-import ./passages { Passage, starts_with_digit }
-import ./sections { read_number, read_sign }
+import ./others { ends_sentence, names_code, start_of_sentence }
+import ./passages { Passage, is_capitalized, starts_with_digit }
+import ./pins { number }
+import ./sections { Number, Numbered, Sign, read_number, read_sign }
+import ./vocabulary { is_jurisdiction, is_record_word }
+
+// A code's name, which runs with any title or chapter from `start` up to its number's sign.
+type Heading { start: Int, sign: Sign, numbered: Numbered }
 
 // Reads the source at `from..to`, whose name may begin as early as `floor`. Returns nothing unless
 // it cites a code.
@@ -16,37 +20,147 @@ pub fn read_provisions(
   to: Int,
   source: OtherSource,
 ) -> List<Found> {
-  if source.kind == :record { return [] }
-  for at in from + 1..to {
-    sign = read_sign(passage, at) else continue
-    name_end = if passage.text(at - 1) == "," { at - 1 } else { at }
-    start = start_of_code(passage, floor, name_end)
-    if start == name_end or not is_code(passage, from, start, name_end, to) { continue }
-    numbered = read_number(passage, sign, to) else continue
-    code_name = passage.quote(start, at)
-    citation = ProvisionCitation {
-      code: identify_code(code_name),
-      code_name,
-      number: numbered.number,
-      author: source.author,
+  // The last code counts, since "Sherman Act Section 2, 15 U.S.C. § 2" names its act first.
+  var last: Heading? = none, at = from + 1
+  while at < to {
+    if read_heading(passage, last?.numbered.to else floor, from, at, to, source) is some(found) {
+      at = found.numbered.to
+      last = found
+    } else {
+      at += 1
     }
-
-    // An act's name is a part of the citation, but the end of the sentence before isn't.
-    has_act = from < start and passage.text(start - 1) == ","
-    first = if has_act { start_of_sentence(passage, from, start) } else { start }
-    return [Found { from: first, to, cited: :provision(citation) }]
   }
 
-  []
+  if last is none { last = read_whole_constitution(passage, floor, to) }
+  Heading { start, sign, numbered } = last else return []
+  var code_name = passage.quote(start, sign.from), cited = numbered.number
+
+  // An "Id. § 2" after "Mass. Gen. Laws ch. 93A" is a section of that chapter.
+  if sign.unit == :title and not starts_with_digit(code_name) {
+    code_name = "{code_name} {cited.text},"
+    cited = Number { text: "", key: "", order: "" }
+  }
+
+  citation = ProvisionCitation {
+    code: identify_code(code_name, sign.unit),
+    code_name,
+    number: cited,
+    author: source.author,
+  }
+
+  // An act's name is a part of the citation, but the end of the sentence before isn't.
+  has_act = from < start and passage.text(start - 1) == ","
+  first = if has_act { start_of_sentence(passage, from, start) } else { start }
+  [Found { from: first, to, cited: :provision(citation) }]
 }
 
-// Tells a code from a book that has sections, by its name at `start..end`.
-fn is_code(passage: Passage, from: Int, start: Int, end: Int, to: Int) -> Bool {
+// Reads the code whose name ends before `at`, if a sign or a number of the source at `from..to` is
+// there.
+fn read_heading(
+  passage: Passage,
+  floor: Int,
+  from: Int,
+  at: Int,
+  to: Int,
+  source: OtherSource,
+) -> Heading? {
+  written = read_sign(passage, at)
+  is_signless = starts_with_digit(passage.text(at)) and read_sign(passage, at - 1) is none
+  if written is none and not is_signless { return none }
+  end = if written is not none and passage.text(at - 1) == "," { at - 1 } else { at }
+  start = start_of_code(passage, floor, end)
+  if start == end or is_in_record(passage, start, end) { return none }
+  words = code_words(passage.quote(start, end))
+  var sign = written else Sign {
+    unit: if is_numbered_law(words) { :title } else { :section },
+    label: "",
+    from: at,
+    to: at,
+  }
+
+  if not is_code(passage, from, start, end, sign, to) { return none }
+  if source.kind == :record and sign.unit == :part and not has_code_word(words) { return none }
+
+  // A title or a chapter belongs to the code's name if another sign follows it.
+  loop {
+    numbered = read_number(passage, sign, to)
+    var next = numbered?.to else sign.to
+    if passage.text(next) == "," { next += 1 }
+    may_nest = sign.unit is not :section | :rule and kind_of(words) != :constitution
+    if may_nest and next < to and read_sign(passage, next) is some(inner) {
+      sign = inner
+    } else if is_capitalized(passage.text(next)) and next < to and next == sign.to + 1
+        or passage.text(sign.to) == "P." {
+      return none  // "Communications Act 18 U.S.C." and "Fed. R. App. P." go on.
+    } else {
+      return Heading { start, sign, numbered: try numbered }
+    }
+  }
+}
+
+// Reads a "U.S. Const." that ends at `end`, with no article or amendment.
+fn read_whole_constitution(passage: Passage, floor: Int, end: Int) -> Heading? {
+  if passage.text(end - 1).lower_ascii() != "const." { return none }
+  start = start_of_code(passage, floor, end)
+  if start == end { return none }
+  is_preamble = passage.text(end) is "pmbl." | "preamble" | "preamble."
+  text: Text = if is_preamble { "pmbl." } else { "" }
+  Heading {
+    start,
+    sign: Sign { unit: :part, label: "", from: end, to: end },
+    numbered: Numbered { number: Number { text, key: text, order: "" }, from: end, to: end },
+  }
+}
+
+// "Fed. R. App. P." and "Exec. Order" have the record's words too.
+fn is_in_record(passage: Passage, start: Int, end: Int) -> Bool {
+  last = passage.text(end - 1)
+  is_record_word(last) and not (last == "Order" and passage.text(end - 2).starts_with("Exec"))
+    or passage.tokens[start..end].any(
+      token => is_record_word(token.text) and token.text is not "R." | "App." | "Order"
+    )
+}
+
+// Whether each number in this series is a law of its own, which may have sections.
+fn is_numbered_law(words: [Text]) -> Bool {
+  words is [.., "pub", "l"] | [.., "public", "law"] | [.., "order" | "ordinance" | "proclamation"]
+}
+
+// Tells a code from a book, a journal or the record, by its name and the sign after it.
+fn is_code(passage: Passage, from: Int, start: Int, end: Int, sign: Sign, to: Int) -> Bool {
   words = code_words(passage.quote(start, end))
   last = passage.text(end - 1)
-  if words.has("restatement") { return true }
+  if kind_of(words) == :constitution {
+    return not sign.label.is_empty()
+      and not (last == "Constitution" and has_author(passage, from, start))
+  }
+
+  if words.has("restatement") {
+    return sign.unit == :section
+      and passage.text(end) is not "2d" | "3d"
+      and not (sign.label.is_empty() and has_author(passage, from, start))
+  }
+
+  if words.last() is some("usc" | "cfr") or is_numbered_law(words) and sign.unit == :title {
+    return true
+  }
+
   is_encyclopedia = passage.tokens[from..end].any(token => token.text is "Jur." | "C.J.S.")
-  if is_encyclopedia or edition(passage, end, to) is not none { return false }
+  if is_encyclopedia or sign.label == "No. " or edition(passage, end, to) is not none {
+    return false
+  }
+
+  if sign.label.is_empty() {
+    return is_code_before_number(passage, from, start, end, words)
+  }
+
+  if sign.label == "R. " {
+    return is_jurisdiction(passage.text(start))
+      or words.any(
+        word => word is "cir" | "civ" | "code" | "crim" | "ct" | "evid" | "local" | "rules"
+      )
+  }
+
   if is_initials(last) or has_code_word(words.filter(word => word is not "law" | "laws")) {
     return true
   }
@@ -54,7 +168,40 @@ fn is_code(passage: Passage, from: Int, start: Int, end: Int, to: Int) -> Bool {
   // "N.Y. Penal Law" is a code, but "Jo Doe, Criminal Law" isn't.
   not has_author(passage, from, start)
     and (has_code_word(words)
+      or sign.unit == :rule
       or last.ends_with(".") and not ends_sentence(passage, end - 1) and last != "Cong.")
+}
+
+// With no sign, the number could be a page, as it is in "The Common Law 1" and "A.R. 12".
+fn is_code_before_number(passage: Passage, from: Int, start: Int, end: Int, words: [Text]) -> Bool {
+  first = passage.text(start)
+  last = passage.text(end - 1)
+  is_placed = is_jurisdiction(first) or starts_with_digit(first)
+  if is_periodical(passage, end) { return false }
+  if kind_of(words) == :rules {
+    return is_jurisdiction(first) or not has_author(passage, from, start)
+  }
+
+  names_code(passage, end - 1)
+    and not has_author(passage, from, start)
+    and (is_placed
+      or last is "Code" | "Rul."
+      or is_initials(last)
+        and last.replace(".", "").size > 2
+        and not is_record_word(last.replace(".", ""))
+      or passage.text(end).trim_suffix(".").has('.'))
+}
+
+// Whether the name of a series of numbered pages ends before this position.
+pub fn is_periodical(passage: Passage, end: Int) -> Bool {
+  last = passage.text(end - 1)
+  before = passage.text(end - 2)
+  last is "L." | "J." | "Q." | "A.L.R."
+    or ["Rev.", ".J.", ".L.", ".Q.", "T.S."].any(ending => last.ends_with(ending))
+      and last != "G.L."
+    or last == "Stat." and number(before) is not none
+    or before == "Fed." and last == "Reg."
+    or before == "Cong." and last == "Rec."
 }
 
 fn has_author(passage: Passage, from: Int, start: Int) -> Bool {

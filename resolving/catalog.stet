@@ -27,9 +27,14 @@ pub fn Catalog.add_provision(edit self, provision: Provision, code_name: Str, nu
     copy @orders.get_or_insert_by(provision.code, () => natural_order(code_name.replace(".", "")))
   @descriptions[source] = Description {
     group: provision.code.kind.group,
-    name: "{code_name} {number.text}",
+    name: provision_name(code_name, number),
     order: (order, natural_order(number.order)),
   }
+}
+
+// A whole chapter or law has no number of its own.
+fn provision_name(code_name: Str, number: Number) -> Text {
+  if number.text.is_empty() { code_name.trim_suffix(",") } else { "{code_name} {number.text}" }
 }
 
 pub fn Catalog.describe(self, source: Source) -> read Description {

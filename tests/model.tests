@@ -24,14 +24,14 @@ type Source =
   | publication(Publication)
 
 // statutes.tests has many more.
-table Statute | words: Str {
-  federal     | "42 U.S.C. § 1983"
-  titled      | "Del. Code Ann. tit. 8, § 102(b)(7)"
-  chaptered   | "G.L. c. 265, § 1"
-  signless    | "720 ILCS 5/9-1"
-  with_comma  | "Code Civ. Proc., § 425.16"
-  regulation  | "40 C.F.R. pt. 60"
-  rule        | "Fed. R. Crim. P. 11"
+table Statute | words: Str                     | subsections: Str {
+  federal     | "42 U.S.C. § 1983"             | ""
+  titled      | "Del. Code Ann. tit. 8, § 102" | "(b)(7)"
+  chaptered   | "G.L. c. 265, § 1"             | ""
+  signless    | "720 ILCS 5/9-1"               | ""
+  with_comma  | "Code Civ. Proc., § 425.16"    | ""
+  regulation  | "40 C.F.R. pt. 60"             | ""
+  rule        | "Fed. R. Crim. P. 11"          | ""
 }
 
 table Spacing | space: Str {
@@ -152,7 +152,7 @@ fn written(cite: Cite) -> Text {
 
 fn Source.written(self) -> Text {
   match self {
-    :statute(statute) => statute.words
+    :statute(statute) => "{statute.words}{statute.subsections}"
     :section(section, spacing) => "{section.sign}{spacing.space}{section.number}"
     :record(spacing, page) => "R.{spacing.space}{page}"
     :publication(publication) => publication.title
@@ -161,7 +161,11 @@ fn Source.written(self) -> Text {
 
 // Two citations are of one source if they have the same label.
 fn Source.label(self) -> Text {
-  if self is :record(_, _) { "R." } else { @written() }
+  match self {
+    :record(_, _) => "R."
+    :statute(statute) => statute.words
+    else => @written()
+  }
 }
 
 fn Model.meaning(self, cite: Cite, role: Role) -> Meaning {

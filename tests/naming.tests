@@ -62,7 +62,10 @@ test "words before a comma that introduce a case aren't part of its name" {
     ("U.S. Const. amend. IV, ", "."),
     ("Brief for Petitioner, ", "."),
   )
-  expect check("{before}{ames}{after}").index.map(case => "{case}") == [ames]
+  expect check("{before}{ames}{after}").index
+      .filter(entry => entry.group == :cases)
+      .map(case => "{case}")
+    == [ames]
 }
 
 test "a case answers to the short name that its citation declares" {

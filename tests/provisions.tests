@@ -80,3 +80,103 @@ test "entries go by group, by name and by number, with numbers before letters" {
   expect report("{sorted.reversed().join(". ")}. {ames}.")
     == ["{ames} [1]"] + sorted.map(entry => "{entry} [1]")
 }
+
+test "a title or a chapter is a part of the code's name, and a rule or a code may have no sign" {
+  (written, entry, group) = each(
+    ("Del. Code Ann. tit. 8, § 102(b)(7)", "Del. Code Ann. tit. 8, § 102", Group.statutes),
+    ("Mass. Gen. Laws ch. 93A, § 2", "Mass. Gen. Laws ch. 93A, § 2", :statutes),
+    ("Mass. Gen. Laws ch. 93A", "Mass. Gen. Laws ch. 93A", :statutes),
+    ("5 U.S.C. app. § 3", "5 U.S.C. app. § 3", :statutes),
+    ("Pub. L. No. 88-352, § 703, 78 Stat. 241", "Pub. L. No. 88-352, § 703", :statutes),
+    ("Pub. L. No. 111-148, 124 Stat. 119", "Pub. L. No. 111-148", :statutes),
+    ("La. Civ. Code Ann. art. 2315", "La. Civ. Code Ann. art. 2315", :statutes),
+    ("720 ILCS 5/9-1(a)", "720 ILCS 5/9-1", :statutes),
+    ("Cal. Evid. Code § 352", "Cal. Evid. Code § 352", :statutes),
+    ("40 C.F.R. pt. 60", "40 C.F.R. pt. 60", :rules_and_regulations),
+    ("Exec. Order No. 13,769", "Exec. Order No. 13,769", :rules_and_regulations),
+    ("Fed. R. Civ. P. 12(b)(6)", "Fed. R. Civ. P. 12", :rules_and_regulations),
+    ("Fed. R. App. P. 4(a)", "Fed. R. App. P. 4", :rules_and_regulations),
+    ("Sup. Ct. R. 10", "Sup. Ct. R. 10", :rules_and_regulations),
+    ("9th Cir. R. 36-3", "9th Cir. R. 36-3", :rules_and_regulations),
+    (
+      "Model Rules of Pro. Conduct r. 1.6",
+      "Model Rules of Pro. Conduct r. 1.6",
+      :rules_and_regulations,
+    ),
+  )
+  brief = "{each("", "See ")}{written}{each("", " (2020)")}."
+  expect report(brief) == ["{entry} [1]"] and groups(brief) == [group]
+}
+
+test "a missing sign doesn't make another entry" {
+  (first, second) = each(
+    ("18 U.S.C. § 2703", "18 USC 2703"),
+    ("29 C.F.R. § 1604.11", "29 CFR 1604.11(a)"),
+    ("Cal. Penal Code § 187", "Cal. Penal Code 187"),
+    ("42 Pa.C.S. § 5524", "42 Pa. C.S. 5524"),
+    ("Fed. R. Evid. 403", "Fed.R.Evid. 403"),
+    ("Fed. R. Civ. P. 12", "Fed. R. Civ. P. § 12(b)"),
+    ("Pub. L. No. 111-148", "Pub. L. 111-148"),
+  )
+  expect report("{first}. ⏎ {second}.") == ["{first} [1, 2]"]
+}
+
+test "one number in two titles, chapters or codes makes two entries" {
+  (first, second) = each(
+    ("9 U.S.C. § 2", "15 U.S.C. § 2"),
+    ("Del. Code Ann. tit. 8, § 1", "Del. Code Ann. tit. 10, § 1"),
+    ("Fed. R. Civ. P. 11", "Fed. R. Crim. P. 11"),
+    ("29 C.F.R. § 1.11", "29 C.F.R. § 11.1"),
+  )
+  expect report("{second}. ⏎ {first}.") == ["{first} [2]", "{second} [1]"]
+}
+
+test "the record stays out, though it may look like a code" {
+  record = each(
+    "R. 4",
+    "Brown R. 4",
+    "Admin. R. 4",
+    "A.R. 12",
+    "C.A. App. 4",
+    "Cal. Br. 12",
+    "Compl. § 5",
+    "Consent Order § 4",
+    "ECF No. 12",
+  )
+  expect report("It is so. {record}.").is_empty()
+}
+
+test "a constitution has an entry for each article and then each amendment, in order of numerals" {
+  sorted: List<Text> = [
+    "Cal. Const. art. I",
+    "U.S. Const. pmbl.",
+    "U.S. Const. art. I",
+    "U.S. Const. art. III",
+    "U.S. Const. amend. I",
+    "U.S. Const. amend. IV",
+    "U.S. Const. amend. V",
+    "U.S. Const. amend. IX",
+    "U.S. Const. amend. XIV",
+  ]
+  brief = "{sorted.reversed().join(each(". ", "; ", ", § 8, cl. 3. ")).replace("..", ".")}."
+  expect report(brief) == sorted.map(entry => "{entry} [1]")
+  expect groups(brief).all(group => group == :constitutions)
+}
+
+test "an amendment is one entry, however it's spelled" {
+  spelling = each(
+    "U.S. CONST. amend. XIV",
+    "U.S. Const., Amdt. 14, § 1",
+    "U. S. Const. Amend. XIV, §1",
+    "U.S.Const. amend. XIV",
+  )
+  expect report("U.S. Const. amend. XIV, § 5. ⏎ {spelling}.") == ["U.S. Const. amend. XIV [1, 2]"]
+}
+
+test "a numeral and its period take nothing from the next citation" {
+  first = each("U.S. Const. amend. IV", "U.S. Const. amend. V", "U.S. Const. art. I")
+  expect report("{first}. ⏎ 42 U.S.C. § 1983.") == ["{first} [1]", "42 U.S.C. § 1983 [2]"]
+  expect report("{first}. ⏎ {ames}. Id.") == ["{ames} [2]", "{first} [1]"]
+}
+
+expect report("U.S. Const. ⏎ Id.") == ["U.S. Const. [1, 2]"]

@@ -229,10 +229,9 @@ test "a statute is noticed even if only a part of its name or its number is read
 
 test "a statute is noticed after a footnote's mark" {
   before = each("It is so.3", "It is “so.”3", "It is so (as here).3")
-  expect last_entry("{ames}. {before} 42 U.S.C. § 1983. Id.") == "42 U.S.C. § 1983"
-  for statute in ["§ 2703(d)", "MCL 750.316"] {
-    expect last_target("{ames}. {before} {statute}. Id.") is some(:other_source(label))
-      and label.ends_with(statute)
+  expect last_target("{ames}. {before} § 2703(d). Id.") == :other_source("§ 2703(d)")
+  for statute in ["MCL 750.316", "42 U.S.C. § 1983"] {
+    expect last_entry("{ames}. {before} {statute}. Id.") == statute
   }
 }
 
