@@ -138,7 +138,7 @@ expect last_target("She met Ames at 5. Ames at 5 was shy. See supra Part II, as 
 test "an Id. after another kind of source isn't tied to the case before it" {
   source = each(
     "42 U.S.C. § 1983",
-    "28 U.S.C. §§ 1331, 1343(a)(3) (2018)",
+    "28 U.S.C. §§ 1331–1343(a)(3) (2018)",
     "Cal. Penal Code § 187",
     "U.S. Const. amend. XIV, § 1",
     "Fed. R. Civ. P. 12(b)(6)",

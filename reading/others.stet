@@ -10,7 +10,7 @@ import ./passages {
 }
 import ./pins { after_footnote, number, page_number, read_loose_pins, read_pins }
 import ./record { names_record, read_record }
-import ./sections { is_lettered, read_number, read_sign }
+import ./sections { Sign, is_lettered, no_sign, read_numbers, read_sign }
 import ./vocabulary {
   connectors, is_abbreviation, is_code_abbreviation, is_code_word, is_conjunction, is_division,
   is_function_word, is_jurisdiction, is_opener, is_signal, is_source_word, is_title_word,
@@ -194,17 +194,25 @@ fn is_dated_page(passage: Passage, at: Int) -> Bool {
   page_number(passage.text(at)) is not none and after_date(passage, at + 1) is not none
 }
 
-// Returns the end of a locator, with all of any section's number in it.
+// Returns the end of a locator, with all of any list or range of provisions in it.
 fn end_of_numbers(passage: Passage, from: Int, ceiling: Int) -> Int {
   end = end_of_locator(passage, from, ceiling)
-  for at in from..end {
-    sign = read_sign(passage, at) else continue
-    if sign.unit != :section { continue }
-    last = read_number(passage, sign, ceiling) else continue
-    return if last.to > end { end_of_locator(passage, last.to, ceiling) } else { end }
+  sign = first_sign(passage, from, end) else return end
+  last = read_numbers(passage, sign, ceiling).last() else return end
+  if last.to > end { end_of_locator(passage, last.to, ceiling) } else { end }
+}
+
+fn first_sign(passage: Passage, from: Int, to: Int) -> Sign? {
+  name = passage.text(from - 1)
+  if name.lower_ascii() == "const." {
+    return read_sign(passage, if passage.text(from) == "," { from + 1 } else { from })
   }
 
-  end
+  if name is "Evid." | "P." | "U.S.C." | "C.F.R." and starts_with_digit(passage.text(from)) {
+    return no_sign(:section, from)
+  }
+
+  read_sign(passage, from + try passage.tokens[from..to].find_where(token => token.text == "§"))
 }
 
 // Returns the end of a run such as "amend. XIV, § 1" or "12(b)(6)".
@@ -268,7 +276,8 @@ pub fn start_of_source(passage: Passage, floor: Int, anchor: Int, is_dated: Bool
         or word == "§" and is_dated {
       start = at
     } else if not connectors.has(word)
-        and not (is_dated and (is_in_title(passage, at) or word is "section" | "sections")) {
+        and not (is_dated
+          and (is_in_title(passage, at) or word is "section" | "sections" | "through")) {
       break
     }
   }

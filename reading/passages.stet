@@ -241,19 +241,30 @@ fn is_sentence_break(before: [Token], next: Token) -> Bool {
 
   if word is "." | "?" | "!" { return true }
   stem = word.strip_suffix(".") else return false
+  marker = before.get(end - 1)?.text else ""
+  if word is "amends." | "arts." and marker is "Const." | "Id." | "id." { return false }
   if is_lower_case(word) {
     // The sentence goes on in "G.L. c. 265", but not in "cmt. c. 42 U.S.C. § 1983".
-    is_numbered = starts_with_digit(next.text) and before.get(end - 1)?.text != "cmt."
+    is_numbered = starts_with_digit(next.text) and marker != "cmt."
     return not is_citation_abbreviation(word) and not (is_numbered and is_division(word))
   }
 
-  marker = before.get(end - 1)?.text else ""
   if marker == "§" { return true }  // "§ 2000e."
 
   // The numeral in "amend. V." is no initial of the next name.
-  is_article = marker.lower_ascii() is "amdt." | "amend." | "art."
-  if is_article and next.text != "§" and roman_value(stem) is not none { return true }
+  if next.text != "§" and roman_value(stem) is not none and ends_in_articles(before[..end]) {
+    return true
+  }
+
   ends_in_digit(stem) or next.text is "Id." | "Ibid." | "See" and word is not "Cf." | "E.g."
+}
+
+// Whether a numeral after these tokens is an article's or an amendment's, as in "amends. IV, V".
+fn ends_in_articles(tokens: [Token]) -> Bool {
+  sign = tokens.last_where(
+    token => token.text is not "," | "and" | "&" and roman_value(token.text) is none
+  )
+  sign?.text.lower_ascii() is some("amdt." | "amend." | "amends." | "art." | "arts.")
 }
 
 pub fn is_opening_mark(mark: Str) -> Bool { mark is "(" | "[" | "\"" | "“" | "'" | "‘" | "§" }

@@ -5,14 +5,16 @@ import ./mentions { Found, OtherSource, ProvisionCitation }
 import ./others { ends_sentence, names_code, start_of_sentence }
 import ./passages { Passage, is_capitalized, starts_with_digit }
 import ./pins { number }
-import ./sections { Number, Numbered, Sign, read_number, read_sign }
+import ./sections { Number, Numbered, Sign, Unit, no_sign, read_numbers, read_sign }
 import ./vocabulary { is_jurisdiction, is_record_word }
 
 // A code's name, which runs with any title or chapter from `start` up to its number's sign.
-type Heading { start: Int, sign: Sign, numbered: Numbered }
+type Heading { start: Int, sign: Sign, numbers: List<Numbered> } where not numbers.is_empty()
 
-// Reads the source at `from..to`, whose name may begin as early as `floor`. Returns nothing unless
-// it cites a code.
+fn Heading.end(self) -> Int { @numbers[@numbers.size - 1].to }
+
+// Reads the source at `from..to`, whose name may begin as early as `floor`. Returns a citation
+// for each section that it lists, and none unless it cites a code.
 pub fn read_provisions(
   passage: Passage,
   floor: Int,
@@ -23,8 +25,8 @@ pub fn read_provisions(
   // The last code counts, since "Sherman Act Section 2, 15 U.S.C. § 2" names its act first.
   var last: Heading? = none, at = from + 1
   while at < to {
-    if read_heading(passage, last?.numbered.to else floor, from, at, to, source) is some(found) {
-      at = found.numbered.to
+    if read_heading(passage, last?.end() else floor, from, at, to, source) is some(found) {
+      at = found.end()
       last = found
     } else {
       at += 1
@@ -32,26 +34,53 @@ pub fn read_provisions(
   }
 
   if last is none { last = read_whole_constitution(passage, floor, to) }
-  Heading { start, sign, numbered } = last else return []
-  var code_name = passage.quote(start, sign.from), cited = numbered.number
+  heading = last else return []
+  var code_name = passage.quote(heading.start, heading.sign.from), numbers = copy heading.numbers
 
   // An "Id. § 2" after "Mass. Gen. Laws ch. 93A" is a section of that chapter.
-  if sign.unit == :title and not starts_with_digit(code_name) {
-    code_name = "{code_name} {cited.text},"
-    cited = Number { text: "", key: "", order: "" }
+  if heading.sign.unit == :title and not starts_with_digit(code_name) {
+    code_name = "{code_name} {numbers[0].number.text},"
+    numbers[0].number = Number { text: "", key: "", order: "" }
   }
 
-  citation = ProvisionCitation {
-    code: identify_code(code_name, sign.unit),
-    code_name,
-    number: cited,
-    author: source.author,
-  }
+  numbers.append(repeated_signs(passage, heading.sign.unit, heading.end(), to))
 
   // An act's name is a part of the citation, but the end of the sentence before isn't.
-  has_act = from < start and passage.text(start - 1) == ","
-  first = if has_act { start_of_sentence(passage, from, start) } else { start }
-  [Found { from: first, to, cited: :provision(citation) }]
+  has_act = from < heading.start and passage.text(heading.start - 1) == ","
+  numbers[0].from = if has_act {
+    start_of_sentence(passage, from, heading.start)
+  } else {
+    heading.start
+  }
+
+  numbers[numbers.size - 1].to = to
+  code = identify_code(code_name, heading.sign.unit)
+  var author = source.author
+  numbers.map(numbered => {
+    citation = ProvisionCitation {
+      code,
+      code_name,
+      number: numbered.number,
+      author: replace(edit author, []),
+    }
+
+    Found { from: numbered.from, to: numbered.to, cited: :provision(citation) }
+  })
+}
+
+// Reads the rest of "§ 1, § 2" or of "art. I, § 8, amend. IV".
+fn repeated_signs(passage: Passage, unit: Unit, from: Int, to: Int) -> List<Numbered> {
+  var numbers = List<Numbered>(), at = from
+  while at < to {
+    if read_sign(passage, at) is some(sign) and (sign.unit == unit or sign.unit == :amendment) {
+      if unit is not :title | :part { numbers.append(read_numbers(passage, sign, to)) }
+      at = max(sign.to, numbers.last()?.to else 0)
+    } else {
+      at += 1
+    }
+  }
+
+  numbers
 }
 
 // Reads the code whose name ends before `at`, if a sign or a number of the source at `from..to` is
@@ -71,29 +100,25 @@ fn read_heading(
   start = start_of_code(passage, floor, end)
   if start == end or is_in_record(passage, start, end) { return none }
   words = code_words(passage.quote(start, end))
-  var sign = written else Sign {
-    unit: if is_numbered_law(words) { :title } else { :section },
-    label: "",
-    from: at,
-    to: at,
-  }
-
+  var sign = written else no_sign(if is_numbered_law(words) { :title } else { :section }, at)
   if not is_code(passage, from, start, end, sign, to) { return none }
   if source.kind == :record and sign.unit == :part and not has_code_word(words) { return none }
 
   // A title or a chapter belongs to the code's name if another sign follows it.
   loop {
-    numbered = read_number(passage, sign, to)
-    var next = numbered?.to else sign.to
+    numbers = read_numbers(passage, sign, to)
+    var next = numbers.last()?.to else sign.to
     if passage.text(next) == "," { next += 1 }
     may_nest = sign.unit is not :section | :rule and kind_of(words) != :constitution
     if may_nest and next < to and read_sign(passage, next) is some(inner) {
       sign = inner
+    } else if numbers.is_empty() {
+      return none
     } else if is_capitalized(passage.text(next)) and next < to and next == sign.to + 1
         or passage.text(sign.to) == "P." {
       return none  // "Communications Act 18 U.S.C." and "Fed. R. App. P." go on.
     } else {
-      return Heading { start, sign, numbered: try numbered }
+      return Heading { start, sign, numbers }
     }
   }
 }
@@ -107,8 +132,8 @@ fn read_whole_constitution(passage: Passage, floor: Int, end: Int) -> Heading? {
   text: Text = if is_preamble { "pmbl." } else { "" }
   Heading {
     start,
-    sign: Sign { unit: :part, label: "", from: end, to: end },
-    numbered: Numbered { number: Number { text, key: text, order: "" }, from: end, to: end },
+    sign: no_sign(:part, end),
+    numbers: [Numbered { number: Number { text, key: text, order: "" }, from: end, to: end }],
   }
 }
 

@@ -1,8 +1,8 @@
-// Reads the number of a provision, with its sign and its subsections, as in "§ 2703(c)(1)".
+// Reads the numbers of provisions, with their sign and subsections, as in "§§ 2703(d), 2705".
 
-import ./passages { Passage, has_digit, is_capitalized, starts_with_digit }
+import ./passages { Passage, has_digit, is_capitalized, is_lower_case, starts_with_digit }
 import ./pins { number }
-import ./vocabulary { is_division }
+import ./vocabulary { is_conjunction, is_division }
 
 pub data Number {
   // As the index spells it, such as "§ 2703".
@@ -11,6 +11,8 @@ pub data Number {
   key: Text,
   // What the index sorts it by.
   order: Text,
+  // The first and last of the whole numbers that it takes in, if it's one or a range of them.
+  bounds: (Int, Int)? = none,
 }
 
 // A number that takes up the tokens `from..to`, with its subsections.
@@ -20,11 +22,27 @@ pub data Numbered { number: Number, from: Int, to: Int }
 // division.
 pub type Unit = section | rule | article | amendment | title | part
 
-// What marks a number. `label` is how it's written, with any space after it.
-pub data Sign { unit: Unit, label: Text, from: Int, to: Int }
+// What marks a number. `label` is how it's written for one, with any space after it, and `plural`
+// is how it's written here, if that's for several.
+pub data Sign { unit: Unit, label: Text, plural: Text? = none, from: Int, to: Int }
+
+table singular(word: Str) -> Str? {
+  "amdts."   => "amdt."
+  "Amdts."   => "Amdt."
+  "amends."  => "amend."
+  "Amends."  => "Amend."
+  "arts."    => "art."
+  "Arts."    => "Art."
+  "Rules"    => "Rule"
+  "secs."    => "sec."
+  "sections" => "section"
+  "Sections" => "Section"
+  else       => none
+}
 
 pub fn read_sign(passage: Passage, from: Int) -> Sign? {
-  word = passage.text(from)
+  written = passage.text(from)
+  word = singular(written) else written
   unit: Unit = match word.lower_ascii() {
     "§" | "sec." | "section" => :section
     "r." | "rule" => :rule
@@ -36,24 +54,140 @@ pub fn read_sign(passage: Passage, from: Int) -> Sign? {
   }
 
   to = if word == "§" and passage.text(from + 1) == "§" { from + 2 } else { from + 1 }
-  Sign { unit, label: if touches(passage, to) { word } else { "{word} " }, from, to }
+  space = if touches(passage, to) { "" } else { " " }
+  is_plural = word != written or to > from + 1
+  plural = if is_plural { some("{written.repeat(to - from)}{space}") } else { none }
+  Sign { unit, label: "{word}{space}", plural, from, to }
 }
 
-// Reads the number after a sign. It only looks at the tokens before `ceiling`.
-pub fn read_number(passage: Passage, sign: Sign, ceiling: Int) -> Numbered? {
-  is_part = sign.unit is not :section | :rule
-  word = passage.text(sign.to)
-  if sign.to >= ceiling or not has_digit(word) and not (is_part and is_lettered(word)) {
+// Stands for the sign that's left out before a number, as in "18 USC 2703".
+pub fn no_sign(unit: Unit, at: Int) -> Sign { Sign { unit, label: "", from: at, to: at } }
+
+// A number as it's written. A range that's spelled out, as "2701 to 2712" is, has a link and a
+// last.
+type Member { first: Text, link: Text = "", last: Text = "", from: Int, to: Int }
+
+// Reads each number of the list after a sign. It only looks at the tokens before `ceiling`.
+pub fn read_numbers(passage: Passage, sign: Sign, ceiling: Int) -> List<Numbered> {
+  var members: List<Member> = [read_member(passage, sign, sign.to, ceiling) else return []]
+  members[0].from = sign.from
+  while sign.unit is not :title | :part {
+    previous = members[members.size - 1]
+    var at = if passage.text(previous.to) == "," { previous.to + 1 } else { previous.to }
+    is_last = is_conjunction(passage.text(at)) and passage.text(at) != "but"
+    if is_last { at += 1 }
+    if at == previous.to
+        or sign.unit is :section | :rule and not starts_with_digit(passage.text(at)) {
+      break
+    }
+
+    member = read_member(passage, sign, at, ceiling) else break
+    is_expected = sign.plural is not none and (is_last or not previous.first.contains("–"))
+    if is_outside_list(passage, member, is_expected) { break }
+    members.push(member)
+    if is_last { break }
+  }
+
+  // "§§ 2-207, 2-208" has two sections, but "§§ 1-7, 12-27" has two ranges.
+  var beginnings = Map<Text, Int>()
+  for member in members { beginnings.increment(cut_at_dash(member.first).0) }
+  members.map(member => {
+    may_be_range = beginnings[cut_at_dash(member.first).0] == 1
+      and (sign.plural is not none or sign.label.is_empty() and member.first.contains("–"))
+    range = if may_be_range or not member.link.is_empty() {
+      identify_range(sign, member)
+    } else {
+      none
+    }
+
+    Numbered {
+      number: range else identify_number(sign, member.first),
+      from: member.from,
+      to: member.to,
+    }
+  })
+}
+
+// The last number is a volume in "§ 1983, 28 U.S.C. § 1331", and prose in "§ 1983, 12 inmates
+// sued".
+fn is_outside_list(passage: Passage, member: Member, is_expected: Bool) -> Bool {
+  next = passage.text(member.to)
+  if passage.text(member.to - 1).ends_with(".") or passage.text(member.to - 1) == ")" {
+    return false
+  }
+
+  is_capitalized(next)
+    or is_lower_case(next)
+      and not is_expected
+      and not is_conjunction(next)
+      and next is not "et" | "with"
+}
+
+fn read_member(passage: Passage, sign: Sign, from: Int, ceiling: Int) -> Member? {
+  word = passage.text(from)
+  if from >= ceiling
+      or not has_digit(word) and not (sign.unit is not :section | :rule and is_lettered(word)) {
     return none
   }
 
-  end = end_of_numeral(passage, sign.to, ceiling)
-  numeral = copy passage.quote(sign.to, end).trim_suffix(".").trim_suffix("'s")
-  Numbered {
-    number: identify_number(sign, numeral),
-    from: sign.from,
-    to: after_subsections(passage, end, ceiling),
+  (first, to) = read_numeral(passage, from, ceiling, sign)
+  next = passage.text(to)
+
+  // The link is a part of the last number's token in "§§ 2703(d)–2705" and "§§ 16-5-1 to -5".
+  is_linked = next is "to" | "through" | "-" | "–" | "—"
+  at = if is_linked { to + 1 } else { to }
+  has_last = at < ceiling
+    and not passage.text(to - 1).ends_with(".")
+    and (is_linked and starts_with_digit(passage.text(at))
+      or passage.text(at).chars.first() is some('-' | '–') and has_digit(passage.text(at)))
+  if sign.plural is none or not has_last { return Member { first, from, to } }
+  (last, end) = read_numeral(passage, at, ceiling, sign)
+  if is_linked {
+    Member { first, link: if is_lower_case(next) { " {next} " } else { next }, last, from, to: end }
+  } else {
+    Member { first, link: "–", last: last.trim_prefix("-").trim_prefix("–"), from, to: end }
   }
+}
+
+// Returns a number without its subsections, and the position after them.
+fn read_numeral(passage: Passage, from: Int, ceiling: Int, sign: Sign) -> (Text, Int) {
+  end = end_of_numeral(passage, from, ceiling, sign)
+  numeral = copy passage.quote(from, end).trim_suffix(".").trim_suffix("'s")
+  (numeral, after_subsections(passage, end, ceiling))
+}
+
+fn cut_at_dash(numeral: Str) -> (Str, Str?) {
+  numeral.cut_text(
+    if numeral.contains("–") { "–" } else if numeral.contains("--") { "--" } else { "-" }
+  )
+}
+
+// Returns none if it doesn't go upward, as "2000e-2" doesn't. "2701–12" ends at 2712.
+fn identify_range(sign: Sign, member: Member) -> Number? {
+  (first, rest) = if member.link.is_empty() {
+    cut_at_dash(member.first)
+  } else {
+    (member.first[..], some(member.last[..]))
+  }
+
+  last = try rest
+  text = "{sign.plural else ""}{member.first}{member.link}{member.last}"
+  start = identify_number(sign, first)
+  if start.bounds is some((low, _)) and number(last) is not none {
+    high = try number("{first[..max(first.size - last.size, 0)]}{last}")
+    if high <= low { return none }
+    return Number { text, key: "{low}-{high}", order: start.order, bounds: (low, high) }
+  }
+
+  is_upward = last.starts_with(".") or leading_number(first) <= leading_number(last)
+  if member.link.is_empty() and not is_upward { return none }
+  Number { text, key: "{start.key}-{identify_number(sign, last).key}", order: start.order }
+}
+
+fn leading_number(numeral: Str) -> Int {
+  number(numeral[..numeral.bytes.find_where(c => not c.is_digit()) else numeral.size])
+    else roman_value(numeral)
+    else 0
 }
 
 // "amend. XIV" and "Amdt. 14" are one number, which sorts after every article's.
@@ -74,6 +208,7 @@ fn identify_number(sign: Sign, numeral: Str) -> Number {
     text: "{sign.label}{numeral}",
     key,
     order: if sign.unit == :amendment { key } else { plain },
+    bounds: number(key).map(whole => (whole, whole)),
   }
 }
 
@@ -102,14 +237,18 @@ pub fn is_lettered(word: Str) -> Bool {
 }
 
 // A number may have several tokens, as "14:30", "25-21,185" and "1.401(k)-1" do.
-fn end_of_numeral(passage: Passage, from: Int, ceiling: Int) -> Int {
+fn end_of_numeral(passage: Passage, from: Int, ceiling: Int, sign: Sign) -> Int {
   var end = from + 1
   while end + 1 < ceiling and touches(passage, end) and touches(passage, end + 1) {
     next = passage.text(end + 1).trim_suffix(".")
     if passage.text(end) == ":" and starts_with_digit(next)
-        or passage.text(end) == "," and next.size == 3 and number(next) is not none {
+        or passage.text(end) == ","
+          and sign.plural is none
+          and next.size == 3
+          and number(next) is not none {
       end += 2
-    } else if is_subsection(passage, end, ceiling - 1)
+    } else if sign.plural is none
+        and is_subsection(passage, end, ceiling - 1)
         and touches(passage, end + 3)
         and starts_with_digit(passage.text(end + 3).strip_prefix("-") else "") {
       end += 4

@@ -20,10 +20,11 @@ pub fn identify_sources(
       else => []
     }
 
-    role = mention.role
+    var role = mention.role
     if parts.is_empty() { identified.push(mention) }
     for part in take parts {
       identified.push(Mention { span: passage.span(part.from, part.to), role, cited: part.cited })
+      if role == :opens { role = :joins }
     }
 
     floor = to

@@ -7,7 +7,7 @@ import ../reading/sections { Number }
 pub data Description {
   group: Group,
   name: Text,
-  // What its name and then its number are sorted by.
+  // What its name and then its number are sorted by. A range follows its first section.
   order: (Text, Text),
 }
 
@@ -28,7 +28,7 @@ pub fn Catalog.add_provision(edit self, provision: Provision, code_name: Str, nu
   @descriptions[source] = Description {
     group: provision.code.kind.group,
     name: provision_name(code_name, number),
-    order: (order, natural_order(number.order)),
+    order: (order, "{natural_order(number.order)}\n{natural_order(number.key)}"),
   }
 }
 

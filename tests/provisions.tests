@@ -1,6 +1,6 @@
 // How statutes, regulations, rules, constitutions and Restatements are indexed.
 
-import ../citations { Group }
+import ../citations { Group, Problem }
 import ../samples { ames, check, last_entry, report }
 
 fn groups(brief: Str) -> List<Group> { check(brief).index.map(authority => authority.group) }
@@ -180,3 +180,56 @@ test "a numeral and its period take nothing from the next citation" {
 }
 
 expect report("U.S. Const. ⏎ Id.") == ["U.S. Const. [1, 2]"]
+
+test "a list cites each section, as if semicolons parted them" {
+  (code, list, first, second) = each(
+    ("18 U.S.C.", "§§ 2703(d), ⏎ 2705", "§ 2703", "§ 2705"),
+    ("18 U.S.C.", "§§ 2703(a)–(b), (d), and ⏎ 2705(a)", "§ 2703", "§ 2705"),
+    ("18 U.S.C.", "§§ 2703 & ⏎ 2705", "§ 2703", "§ 2705"),
+    ("18 U.S.C.", "§ 2703, ⏎ § 2705", "§ 2703", "§ 2705"),
+    ("18 U.S.C.", "§§ 1-7, ⏎ 12-27", "§§ 1-7", "§§ 12-27"),
+    ("42 U.S.C.", "§§ 2000e-2, ⏎ 2000e-3", "§ 2000e-2", "§ 2000e-3"),
+    ("U.C.C.", "§§ 2-207, ⏎ 2-208", "§ 2-207", "§ 2-208"),
+    ("Evidence Code", "sections 350 and ⏎ 352", "section 350", "section 352"),
+    ("Fed. R. Evid.", "401 and ⏎ 403", "401", "403"),
+    ("U.S. Const.", "amends. IV, ⏎ V", "amend. IV", "amend. V"),
+    ("U.S. Const.", "art. I, § 8, ⏎ amend. IV", "art. I", "amend. IV"),
+  )
+  cited = "{code} {list}{each("", " (2018)")}"
+  entries: List<Text> = ["{code} {first} [1]", "{code} {second} [2]"]
+  expect report("{cited}. Id.") == entries + ["2: {Problem.ambiguous_id}"]
+  expect report("{ames} (citing {cited}). Id.") == ["{ames} [1, 2]"] + entries
+  expect report("{cited}. {ames}. Id.") == ["{ames} [2]"] + entries
+}
+
+test "a list of statutes in a case's history doesn't take its Id." {
+  expect report("{ames}, superseded by statute, 42 U.S.C. §§ 1981, 1982. ⏎ Id.")
+    == ["{ames} [1, 2]", "42 U.S.C. § 1981 [1]", "42 U.S.C. § 1982 [1]"]
+}
+
+test "subsections and a number in prose don't make a list" {
+  rest = each(
+    "§ 1983, 12 inmates sued",
+    "§ 1983 and 12 other laws, she sued",
+    "§§ 1983(a), (b), she sued",
+    "§ 1983's text, she won",
+  )
+  expect report("Under 42 U.S.C. {rest}. ⏎ Id.") == ["42 U.S.C. § 1983 [1, 2]"]
+}
+
+test "a range is one entry of its own, at its first number" {
+  range = each("§§ 2701–2712", "§§ 2701-2712", "§§ 2701–12", "§§ 2701 to 2712", "§§2701—2712")
+  expect report(
+    "18 U.S.C. § 2702. 18 U.S.C. {range}. ⏎ Id. 18 U.S.C. § 2701. ⏎ 18 U.S.C. §§ 2701(a)–2712."
+  ) == ["18 U.S.C. § 2701 [2]", "18 U.S.C. {range} [1, 2, 3]", "18 U.S.C. § 2702 [1]"]
+}
+
+test "a range needn't be of whole numbers" {
+  range = each(
+    "42 U.S.C. §§ 2000e to 2000e-17",
+    "29 C.F.R. §§ 1604.1–1604.11",
+    "15 U.S.C. §§ 78a-78pp",
+    "O.C.G.A. §§ 16-5-1 to -5",
+  )
+  expect report("{range}. ⏎ Id.") == ["{range} [1, 2]"]
+}

@@ -94,7 +94,7 @@ const outside_prose = """
   HRS 707-701
   Penal Code section 187
   Code of Civil Procedure section 425.16
-  Evidence Code sections 350 and 352
+  Evidence Code sections 350 through 352
   N.J.S.A. 2C:11-3
   N.Y. C.P.L.R. 3211(a)(7)
   Ohio Admin. Code 3745-1-04
@@ -213,7 +213,7 @@ test "a statute is noticed even if only a part of its name or its number is read
     "Md. Code Ann., Cts. & Jud. Proc. § 5-101",
     "Chi., Ill., Mun. Code § 8-4-010",
     "Restatement (Third) of Torts: Prods. Liab. § 2",
-    "U.S. Const. amends. V, XIV",
+    "U.S. Const. pmbl",
     "Health and Safety Code § 11350",
     "Food, Drug, and Cosmetic Act § 505",
     "Americans with Disabilities Act § 102",
