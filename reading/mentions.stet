@@ -40,7 +40,10 @@ pub data ProvisionCitation { code: Code, code_name: Text, number: Number, author
 pub type Cited =
   | full(FullCitation)
   | short(ShortCitation)
-  | id(Pin)
+  // It may give a section, a rule, an article or an amendment.
+  | id(Pin, Number?)
+  // The 2705 of "Id. §§ 2703, 2705", which is in the same source as the citation before it.
+  | next_section(Number)
   | provision(ProvisionCitation)
   | other(OtherSource)
   // These two don't say where their case is.
@@ -50,9 +53,19 @@ pub type Cited =
 pub fn Cited.form(self) -> Form {
   match self {
     :full(_) | :defective_full(_) => :full
-    :short(_) | :defective_short(_) => :short
-    :id(_) => :id
+    :short(_) | :next_section(_) | :defective_short(_) => :short
+    :id(_, _) => :id
     :provision(_) | :other(_) => :other
+  }
+}
+
+// The provision that it gives, if any.
+pub fn Cited.number(self) -> Number? {
+  match self {
+    :id(_, given) => given
+    :next_section(given) => given
+    :provision(citation) => citation.number
+    else => none
   }
 }
 

@@ -236,7 +236,7 @@ fn is_sentence_break(before: [Token], next: Token) -> Bool {
   word = before[end].text
   if word is "Id." | "id." | "Ibid." | "ibid." {
     // A word processor turns "Id. at 5" into "Id. At 5".
-    return is_capitalized(next.text) and next.text != "At"
+    return is_capitalized(next.text) and next.text is not "At" | "Amdt." | "Amend." | "Art."
   }
 
   if word is "." | "?" | "!" { return true }

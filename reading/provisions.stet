@@ -4,8 +4,9 @@ import ./codes { code_words, has_code_word, identify_code, is_initials, kind_of,
 import ./mentions { Found, OtherSource, ProvisionCitation }
 import ./others { ends_sentence, names_code, start_of_sentence }
 import ./passages { Passage, is_capitalized, starts_with_digit }
-import ./pins { number }
+import ./pins { Pin, number }
 import ./sections { Number, Numbered, Sign, Unit, no_sign, read_numbers, read_sign }
+import ./shorthand { numbers_after_id }
 import ./vocabulary { is_jurisdiction, is_record_word }
 
 // A code's name, which runs with any title or chapter from `start` up to its number's sign.
@@ -40,7 +41,7 @@ pub fn read_provisions(
   // An "Id. § 2" after "Mass. Gen. Laws ch. 93A" is a section of that chapter.
   if heading.sign.unit == :title and not starts_with_digit(code_name) {
     code_name = "{code_name} {numbers[0].number.text},"
-    numbers[0].number = Number { text: "", key: "", order: "" }
+    numbers[0].number = Number { unit: :title, text: "", key: "", order: "" }
   }
 
   numbers.append(repeated_signs(passage, heading.sign.unit, heading.end(), to))
@@ -66,6 +67,20 @@ pub fn read_provisions(
 
     Found { from: numbered.from, to: numbered.to, cited: :provision(citation) }
   })
+}
+
+// Reads the Id. at `from..to` again, as a citation for each section that it gives.
+pub fn read_id_sections(passage: Passage, from: Int, to: Int, pin: Pin) -> List<Found> {
+  var parts = numbers_after_id(passage, from + 1).map(numbered => Found {
+    from: numbered.from,
+    to: numbered.to,
+    cited: :next_section(numbered.number),
+  })
+
+  some(:next_section(first)) = parts.first()?.cited else return []
+  parts[0] = Found { from, to: parts[0].to, cited: :id(pin, first) }
+  parts[parts.size - 1].to = to
+  parts
 }
 
 // Reads the rest of "§ 1, § 2" or of "art. I, § 8, amend. IV".
@@ -133,7 +148,9 @@ fn read_whole_constitution(passage: Passage, floor: Int, end: Int) -> Heading? {
   Heading {
     start,
     sign: no_sign(:part, end),
-    numbers: [Numbered { number: Number { text, key: text, order: "" }, from: end, to: end }],
+    numbers: [
+      Numbered { number: Number { unit: :part, text, key: text, order: "" }, from: end, to: end },
+    ],
   }
 }
 

@@ -5,6 +5,7 @@ import ./pins { number }
 import ./vocabulary { is_conjunction, is_division }
 
 pub data Number {
+  unit: Unit,
   // As the index spells it, such as "§ 2703".
   text: Text,
   // The same for every spelling.
@@ -176,12 +177,23 @@ fn identify_range(sign: Sign, member: Member) -> Number? {
   if start.bounds is some((low, _)) and number(last) is not none {
     high = try number("{first[..max(first.size - last.size, 0)]}{last}")
     if high <= low { return none }
-    return Number { text, key: "{low}-{high}", order: start.order, bounds: (low, high) }
+    return Number {
+      unit: sign.unit,
+      text,
+      key: "{low}-{high}",
+      order: start.order,
+      bounds: (low, high),
+    }
   }
 
   is_upward = last.starts_with(".") or leading_number(first) <= leading_number(last)
   if member.link.is_empty() and not is_upward { return none }
-  Number { text, key: "{start.key}-{identify_number(sign, last).key}", order: start.order }
+  Number {
+    unit: sign.unit,
+    text,
+    key: "{start.key}-{identify_number(sign, last).key}",
+    order: start.order,
+  }
 }
 
 fn leading_number(numeral: Str) -> Int {
@@ -205,6 +217,7 @@ fn identify_number(sign: Sign, numeral: Str) -> Number {
   }
 
   Number {
+    unit: sign.unit,
     text: "{sign.label}{numeral}",
     key,
     order: if sign.unit == :amendment { key } else { plain },

@@ -3,9 +3,10 @@
 import ./full { after_date, before_docket_number, is_other_series, may_be_report }
 import ./mentions { Found, ShortCitation, Volume }
 import ./names { FoundName, short_name }
-import ./passages { Passage }
+import ./passages { Passage, is_capitalized, is_lower_case }
 import ./pins { Pin, after_footnote, page_number, read_loose_pins, read_pins, skip_pins }
 import ./reporters { Reference, Table }
+import ./sections { Numbered, read_numbers, read_sign }
 import ./vocabulary { is_and, is_record_initials, is_signal, is_source_word }
 
 pub fn read_id(table: Table, passage: Passage, at: Int) -> Found? {
@@ -13,22 +14,25 @@ pub fn read_id(table: Table, passage: Passage, at: Int) -> Found? {
   claim if passage.text(at) is "Id." | "Ibid." | "ibid." { result is not none }
   claim if result is some(found) {
     found.from == at
-      and found.cited is :id(_)
+      and found.cited is :id(_, _)
       and passage.text(at) is "Id." | "id." | "ID." | "Id" | "id" | "Id.at" | "id.at" | "Ibid."
         | "ibid." | "Ibid"
   }
 
   word = passage.text(at)
   if word is "Id.at" | "id.at" and page_number(passage.text(at + 1)) is some(page) {
-    return Found { from: at, to: skip_pins(passage, at + 2), cited: :id(:page(page)) }
+    return Found { from: at, to: skip_pins(passage, at + 2), cited: :id(:page(page), none) }
   }
 
   if word is not "Id." | "id." | "Ibid." | "ibid." | "Id" | "id" | "Ibid" | "ID." { return none }
   if read_pins(passage, at + 1) is some(pins) {
     return Found {
       from: at,
-      to: parallel_pins(table, passage, pins.end).last()?.end else pins.end,
-      cited: :id(pins.first),
+      to: max(
+        parallel_pins(table, passage, pins.end).last()?.end else pins.end,
+        end_of_sections(passage, at + 1),
+      ),
+      cited: :id(pins.first, none),
     }
   }
 
@@ -41,7 +45,36 @@ pub fn read_id(table: Table, passage: Passage, at: Int) -> Found? {
   if not word.ends_with(".") or word == "ID." or word == "id." and is_in_prose { return none }
   end = read_loose_pins(passage, at + 1)?.end else (at + 1)
   to = parallel_pins(table, passage, end).last()?.end else end
-  Found { from: at, to, cited: :id(:unchecked) }
+  Found { from: at, to: max(to, end_of_sections(passage, at + 1)), cited: :id(:unchecked, none) }
+}
+
+// Reads the "§ 2703(c)(1)" or the "art. III" that follows an Id. here.
+pub fn numbers_after_id(passage: Passage, from: Int) -> List<Numbered> {
+  var at = if passage.text(from) == "," { from + 1 } else { from }
+  if passage.text(at) == "at" { at += 1 }
+  sign = read_sign(passage, at) else return []
+  if sign.unit == :part or passage.starts_sentence(at) or sign.label == "no. " { return [] }
+  numbers = read_numbers(passage, sign, passage.tokens.size)
+
+  // "Id. Art. III says so" has two sentences.
+  is_prose = is_capitalized(sign.label)
+    and numbers.last() is some(last)
+    and is_lower_case(passage.text(last.to))
+    and not passage.text(last.to - 1).ends_with(".")
+  if is_prose { [] } else { numbers }
+}
+
+// Returns the end of those, and of any ", § 2, cl. 1" after them.
+fn end_of_sections(passage: Passage, from: Int) -> Int {
+  last = numbers_after_id(passage, from).last() else return from
+  var end = last.to
+  if last.number.unit == :section { return end }
+  if passage.text(end) == "," and passage.text(end + 1) == "§" {
+    end = numbers_after_id(passage, end).last()?.to else end
+  }
+
+  is_clause = passage.text(end) == "," and passage.text(end + 1) == "cl."
+  if is_clause and page_number(passage.text(end + 2)) is not none { end + 3 } else { end }
 }
 
 // Reads "Brown, 347 U.S. at 495" or "347 U.S. at 495". `first` is the reference at `at`.

@@ -3,7 +3,7 @@
 
 import ./mentions { Found, Mention }
 import ./passages { Passage }
-import ./provisions { read_provisions }
+import ./provisions { read_id_sections, read_provisions }
 
 // `places` has the tokens that each mention takes up.
 pub fn identify_sources(
@@ -17,6 +17,7 @@ pub fn identify_sources(
     parts: List<Found> = match mention.cited {
       :other(source) if source.kind != :unreported_case =>
         read_provisions(passage, floor, from, to, source)
+      :id(pin, _) => read_id_sections(passage, from, to, pin)
       else => []
     }
 

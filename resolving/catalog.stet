@@ -1,12 +1,14 @@
 // Remembers how the index names and sorts each authority that isn't a case.
 
 import unicode
-import ../findings { Code, Group, Provision, Source }
+import ../findings { Code, Group, Provision, Source, Target }
 import ../reading/sections { Number }
 
 pub data Description {
   group: Group,
   name: Text,
+  // What comes before a provision's number.
+  code_name: Text,
   // What its name and then its number are sorted by. A range follows its first section.
   order: (Text, Text),
 }
@@ -15,6 +17,8 @@ pub type Catalog {
   descriptions: Map<Source, Description> = Map(),
   // What each code's entries are sorted by, so that they stay together however it's spelled.
   orders: Map<Code, Text> = Map(),
+  // Each code's entry that was last cited, whose spelling is lent to a section given without it.
+  latest: Map<Code, Source> = Map(),
 }
 
 pub fn Catalog.new() -> Catalog { Catalog {} }
@@ -22,14 +26,24 @@ pub fn Catalog.new() -> Catalog { Catalog {} }
 // An entry keeps its first spelling.
 pub fn Catalog.add_provision(edit self, provision: Provision, code_name: Str, number: Number) {
   source: Source = :provision(provision)
+  @latest[provision.code] = source
   if @descriptions.has(source) { return }
   order =
     copy @orders.get_or_insert_by(provision.code, () => natural_order(code_name.replace(".", "")))
   @descriptions[source] = Description {
     group: provision.code.kind.group,
     name: provision_name(code_name, number),
+    code_name,
     order: (order, "{natural_order(number.order)}\n{natural_order(number.key)}"),
   }
+}
+
+// Adds what shorthand has been found to mean, if that's a provision.
+pub fn Catalog.add_section(edit self, target: Target, given: Number?) {
+  :indexed(:provision(provision)) = target else return
+  number = given else return
+  latest = @latest.get(provision.code) else panic("shorthand only takes the code of a citation")
+  @add_provision(provision, copy @describe(latest).code_name, number)
 }
 
 // A whole chapter or law has no number of its own.

@@ -13,6 +13,7 @@ import ./directory { Directory }
 import ./fitting { could_mean, follows_short_rule, is_outside, is_right_short }
 import ./index { authorities, is_index_of, other_authorities }
 import ./parallels { Earlier, full_citations, has_entry_per_case, indexes_full_citations }
+import ./sections { part_of }
 
 pub type Ledger {
   pub readonly citations: List<Citation>,
@@ -54,7 +55,8 @@ spec fn is_made_from(citation: Citation, mention: Mention) -> Bool {
   citation.span == mention.span and citation.role == mention.role and match mention.cited {
     :full(_) => citation.form == :full and citation.target is :case(_)
     :short(_) => citation.form == :short
-    :id(_) => citation.form == :id
+    :id(_, _) => citation.form == :id
+    :next_section(_) => citation.form == :short
     :provision(cited) => citation.form == :other
       and citation.target
         == :indexed(:provision(Provision { code: cited.code, number: cited.number.key }))
@@ -205,7 +207,11 @@ fn Ledger.record(edit self, mention: Mention) -> Citation {
       :case(@cases.add_citation(full, earlier))
     }
     :short(short) => @meaning_of_short(short)
-    :id(_) => @meaning_of_id(mention.role)
+    :id(_, number) => part_of(@meaning_of_id(mention.role), number)
+    :next_section(number) => {
+      previous = @citations.last() else panic("a list of sections begins with its Id.")
+      part_of(previous.target, number)
+    }
     :provision(cited) => {
       provision = Provision { code: cited.code, number: cited.number.key }
       @catalog.add_provision(provision, cited.code_name, cited.number)
@@ -219,6 +225,7 @@ fn Ledger.record(edit self, mention: Mention) -> Citation {
     :defective_full(problem) | :defective_short(problem) => :unresolved(problem)
   }
 
+  @catalog.add_section(target, mention.cited.number())
   citation = Citation { span: mention.span, form: mention.cited.form(), role: mention.role, target }
   @antecedent = @antecedent.after(citation)
   @aside_antecedent = if mention.role == :aside {
@@ -284,8 +291,8 @@ fn Ledger.pin_problem(self, cited: Cited, main: Report) -> Problem? {
 
   earlier: Earlier = proof_only(full_citations(@mentions))
   is_flagged = match cited {
-    :id(:section) | :short(ShortCitation { pin: :section, .. }) => true
-    :id(:page(page)) | :short(ShortCitation { pin: :page(page), volume: none, .. }) =>
+    :id(:section, _) | :short(ShortCitation { pin: :section, .. }) => true
+    :id(:page(page), _) | :short(ShortCitation { pin: :page(page), volume: none, .. }) =>
       @cases.reports_of(main).all(report => page < report.first_page)
     :short(short) => short.pin is :page(page)
       and @directory.matching(short, @cases, earlier)

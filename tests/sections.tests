@@ -1,0 +1,76 @@
+// How a section that's given without its code is resolved.
+
+import ../citations { Problem }
+import ../samples { ames, check, report }
+
+fn texts(brief: Str) -> List<Text> {
+  check(brief).findings.citations
+    .map(citation => copy brief[citation.span.start.offset..citation.span.end_offset])
+}
+
+fn stranded(page: Int, text: Str) -> Text { "{page}: {Problem.no_earlier_citation(text)}" }
+
+test "an Id. with a section means that section of the same code" {
+  expect report("18 U.S.C. § 2703(d). ⏎ Id. § 2703(c)(1). ⏎ Id. § 2708. ⏎ Id.")
+    == ["18 U.S.C. § 2703 [1, 2]", "18 U.S.C. § 2708 [3, 4]"]
+
+  (first, id, second) = each(
+    ("18 U.S.C. § 2703", "Id., at § 2705(a)", "18 U.S.C. § 2705"),
+    ("18 U.S.C. §§ 2701–2712", "See id. § 2707", "18 U.S.C. § 2707"),
+    ("18 U.S.C. § 2510", "Id. §§ 2701–2712", "18 U.S.C. §§ 2701–2712"),
+    ("Del. Code Ann. tit. 8, § 102", "Id. § 141(a)", "Del. Code Ann. tit. 8, § 141"),
+    ("Mass. Gen. Laws ch. 93A", "Id. § 2", "Mass. Gen. Laws ch. 93A, § 2"),
+    ("40 C.F.R. pt. 60", "Id. § 60.1", "40 C.F.R. § 60.1"),
+    ("La. Civ. Code art. 2315", "Id. art. 2316", "La. Civ. Code art. 2316"),
+    ("Model Rules of Pro. Conduct r. 1.6", "Id. r. 1.7", "Model Rules of Pro. Conduct r. 1.7"),
+    ("Restatement of Torts § 652A", "Id. § 652B cmt. b", "Restatement of Torts § 652B"),
+  )
+  expect report("{first}. ⏎ {id}. ⏎ Id.") == ["{first} [1]", "{second} [2, 3]"]
+}
+
+test "a new entry spells its code as the entry just cited does" {
+  expect report("18 U.S.C.A. § 2510. 18 U.S.C. § 2703. Id. § 2708.")
+    == ["18 U.S.C.A. § 2510 [1]", "18 U.S.C. § 2703 [1]", "18 U.S.C. § 2708 [1]"]
+}
+
+test "an Id.'s place takes in its subsections" {
+  id = each("Id. § 2703(c)(1)", "Id. § 2703(a)–(b), (d)", "Id. art. III, § 2, cl. 1")
+  expect texts("{each("18 U.S.C. § 2703(d)", ames)}. {id} (emphasis added).")[1..] == [id]
+}
+
+test "after a constitution, it takes an article or an amendment to change the entry" {
+  expect report(
+    "U.S. Const. amend. XIV, § 1. ⏎ Id. § 5. ⏎ Id. amend. IX. It is so. Id. art. III, § 2. ⏎ Id. {each("amend.", "Amend.")} V."
+  ).map(entry => entry.replace("Amend.", "amend."))
+    == [
+      "U.S. Const. art. III [3]",
+      "U.S. Const. amend. V [4]",
+      "U.S. Const. amend. IX [3]",
+      "U.S. Const. amend. XIV [1, 2]",
+    ]
+  expect report("U.S. Const. amend. IV. ⏎ Id. Art. III says so.")
+    == ["U.S. Const. amend. IV [1, 2]"]
+}
+
+test "an Id. with a list cites each section of the same code" {
+  expect report("18 U.S.C. § 2703. Id. §§ 2704(a), 2705, and ⏎ 2706. Id.") == [
+    "18 U.S.C. § 2703 [1]",
+    "18 U.S.C. § 2704 [1]",
+    "18 U.S.C. § 2705 [1]",
+    "18 U.S.C. § 2706 [2]",
+    "2: {Problem.ambiguous_id}",
+  ]
+  expect report("{ames}. Id. §§ 1, 2. ⏎ Id.") == report("{ames}. Id. § 1. ⏎ Id.")
+}
+
+test "an Id. with a section takes no code from several sources, or from an unresolved one" {
+  expect report("18 U.S.C. §§ 2703, 2705. ⏎ Id. § 2707.")
+    == ["18 U.S.C. § 2703 [1]", "18 U.S.C. § 2705 [1]", "2: {Problem.ambiguous_id}"]
+  expect report("Id. § 2707.") == ["1: {Problem.id_follows_nothing}"]
+  expect report("18 U.S.C. § 2703. R. at 4. ⏎ Id. § 2707.") == ["18 U.S.C. § 2703 [1]"]
+}
+
+test "an Id. is flagged if it gives what the code just cited can't have" {
+  part = each("amend. IX", "art. III", "r. 56", "tit. 10")
+  expect report("18 U.S.C. § 2703. ⏎ Id. {part}.") == ["18 U.S.C. § 2703 [1]", stranded(2, part)]
+}
