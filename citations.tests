@@ -260,19 +260,21 @@ test "a case gets no name from prose that leaves it in doubt" {
 
 fn pages(ending: Ending) -> List<List<Int>> { ending.index.map(case => case.pages) }
 
+// It gives a code to each bare section below.
+const chapter = "18 U.S.C. §§ 2701–2712"
+
 test "an Id. after a bare section means that section" {
   section = each("§ 2703(d).", "See § 2703(d).", "§2703(d).", "§§ 2703-2705.", "(§ 2703.)")
-  ending = check(
-    "18 U.S.C. § 2703(d). {terry}. \u{c} The Act asks for less. {section} It needs no warrant. Id."
-  )
-  expect pages(ending) == [[1], [1]] and ending.findings.warnings.is_empty()
+  ending =
+    check("{chapter}. {terry}. \u{c} The Act asks for less. {section} It needs no warrant. Id.")
+  expect pages(ending) == [[1], [1], [2]] and ending.findings.warnings.is_empty()
   [_, _, third, id] = ending.findings.citations else panic("expected four citations")
-  expect third.form == :other and third.target is :other_source(_) and id.target == third.target
+  expect third.form == :other and third.target is :indexed(_) and id.target == third.target
 }
 
 test "an Id. after a case and a bare section is ambiguous" {
-  ending = check("See {each("{terry}; § 2703(d)", "§ 2703(d); {terry}")}. \u{c} Id.")
-  expect pages(ending) == [[1]]
+  ending = check("{chapter}. See {each("{terry}; § 2703(d)", "§ 2703(d); {terry}")}. \u{c} Id.")
+  expect pages(ending) == [[1], [1], [1]]
   expect ending.findings.warnings.map(warning => (warning.problem, warning.span.start.page))
     == [(Problem.ambiguous_id, 2)]
 }
@@ -284,9 +286,9 @@ test "a bare section in running prose isn't a citation" {
 }
 
 test "an Id. passes over a bare section in a case's parenthetical" {
-  ending = check("{terry} (citing § 2703(d)). \u{c} Id. at 22.")
-  expect ending.findings.citations.map(citation => citation.role) == [:opens, :aside, :opens]
-  expect pages(ending) == [[1, 2]] and ending.findings.warnings.is_empty()
+  ending = check("{chapter}. {terry} (citing § 2703(d)). \u{c} Id. at 22.")
+  expect ending.findings.citations[1..].map(citation => citation.role) == [:opens, :aside, :opens]
+  expect pages(ending) == [[1, 2], [1], [1]] and ending.findings.warnings.is_empty()
 }
 
 test "a bare section is a citation after a signal, in parentheses or as a sentence" {
@@ -302,17 +304,16 @@ test "a bare section is a citation after a signal, in parentheses or as a senten
     "Ames, supra. {section}.",
     "Id. at 101. {section}.",
   )
-  brief = "{ames}. {sentence} Id."
-  expect last_target(brief) == :other_source(section.trim_suffix(" (2018)"))
+  brief = "{chapter}. {ames}. {sentence} Id."
+  expect last_entry(brief) == "18 U.S.C. {section.cut('(').0}"
   expect problems(brief).is_empty()
 }
 
 test "a bare section is a citation after the prose of a comparison" {
   section = each("§ 2703(d)", "§§2703–05", "§ 2703(d) (2018)")
-  [_, _, third, id] = check(
-    "{ames}. Compare {bell}, which held so, with {section}. Id."
-  ).findings.citations else panic("expected four citations")
-  expect third.target == :other_source(section.trim_suffix(" (2018)"))
+  ending = check("{chapter}. Compare {bell}, which held so, with {section}. Id.")
+  [_, _, third, id] = ending.findings.citations else panic("expected four citations")
+  expect entry_of(ending, third.target) == "18 U.S.C. {section.cut('(').0}"
   expect id.target == :unresolved(:ambiguous_id)
 }
 
@@ -332,8 +333,8 @@ expect check("18 U.S.C. § 2703(d). Id. § 2703(c).").findings.citations
     .map(citation => citation.form)
   == [:other, :id]
 
-expect last_target("{ames}.\n12 § 2703(d). Id.") == :other_source("§ 2703(d)")
-expect last_target("{ames}. § 2703 (2018). Id.") == :other_source("§ 2703")
+expect last_entry("{chapter}. {ames}.\n12 § 2703(d). Id.") == "18 U.S.C. § 2703"
+expect last_entry("{chapter}. {ames}. § 2703 (2018). Id.") == "18 U.S.C. § 2703"
 expect last_target("{ames}, § 2703 (2018). Id.") == :unresolved(:ambiguous_id)
 
 // With a date, a word that ends in a period is more likely to be its code's than a sentence's.
@@ -455,7 +456,7 @@ expect last_target("{ames}. Jo Doe, Torts (2018) [hereinafter Torts]. Id.")
   == :other_source("Jo Doe, Torts")
 
 expect last_target("Jo Doe, Torts (2018). {ames}. Doe, supra.") == :other_source("Doe")
-expect last_target("He ran. (R.4) § 2703(d). Id.") == :other_source("§ 2703(d)")
+expect last_entry("{chapter}. He ran. (R.4) § 2703(d). Id.") == "18 U.S.C. § 2703"
 
 expect last_target("{ames}. The § 1983 claim fails. Id.") == us(1, 100)
 
@@ -519,8 +520,8 @@ test "a case's bare name is cited together with the rest of its list" {
     "See {bell} (holding so), and Ames (same).",
     "Cf. Bell, 2 U.S. at 201, and Ames.",
   )
-  [_, _, first, second, id] =
-    check("{ames}. {bell}. {list} Id.").findings.citations else panic("expected five citations")
+  [_, _, _, first, second, id] = check("{chapter}. {ames}. {bell}. {list} Id.").findings.citations
+    else panic("expected six citations")
   expect [first.target, second.target].has(us(1, 100)) and second.target is not :unresolved(_)
   expect id.target == :unresolved(:ambiguous_id)
 }

@@ -73,6 +73,9 @@ pub type Problem =
   | no_earlier_citation(Text)
   // A short citation fits more than one earlier case. These are two of them.
   | ambiguous_short(Report, Report)
+  // Shorthand fits more than one entry that isn't a case, or more than one code. These are two of
+  // the things that it could mean.
+  | ambiguous_source(Text, Text)
   // A short citation has this earlier case's name, but another volume or reporter.
   | wrong_volume(Report)
   // A case is cited in a reporter that isn't in the table.
@@ -97,6 +100,7 @@ Problem is Shown {
       :id_follows_unresolved => "Id. follows a citation that couldn't be resolved"
       :no_earlier_citation(shorthand) => "no earlier full citation matches \"{shorthand}\""
       :ambiguous_short(first, second) => "this could mean {first} or {second}"
+      :ambiguous_source(first, second) => "this could mean {first} or {second}"
       :wrong_volume(report) =>
         "the case of this name was cited as {report}, which is another volume"
       :unknown_reporter(spelling) => "\"{spelling}\" isn't in the table of reporters"

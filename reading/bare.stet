@@ -1,6 +1,6 @@
-// Reads a bare section, such as "§ 2703(d)", a code that no sign follows, such as "MCL 750.316",
-// and the title of a book or an article that has no plain page. Prose has those too, so only its
-// place in the sentence makes one a citation.
+// Reads a bare section, such as "§ 2703(d)" or "Rule 403", a code that no sign follows, such as
+// "MCL 750.316", and the title of a book or an article that has no plain page. Prose has those too,
+// so only its place in the sentence makes one a citation.
 
 import ./full { after_date, is_year }
 import ./mentions { Found }
@@ -63,7 +63,18 @@ fn BareReader.is_part_of_other(self, passage: Passage, title: Found) -> Bool {
 }
 
 fn read_section(passage: Passage, from: Int, ceiling: Int) -> Found? {
+  if starts_bare_rule(passage, from) { return read_number(passage, from, from + 1, ceiling) }
   if passage.text(from) == "§" { read_number(passage, from, from, ceiling) } else { none }
+}
+
+// "Rule 11 Sanctions" is a title, and "Rule 11 of the Federal Rules" gives its code.
+pub fn starts_bare_rule(passage: Passage, at: Int) -> Bool {
+  if passage.text(at) is not "Rule" | "Rules" or not starts_with_digit(passage.text(at + 1)) {
+    return false
+  }
+
+  next = passage.text(passage.after_parentheticals(at + 2))
+  passage.text(at + 1).ends_with(".") or not is_capitalized(next) and next != "of"
 }
 
 // Reads the rest of a source that begins at `from`, and whose name, if any, ends at `name_end`. A

@@ -40,7 +40,6 @@ fn is_title_number(passage: Passage, at: Int) -> Bool {
   if passage.text(at + 1) == "Cir." { return starts_with_digit(passage.text(at)) }
   number(passage.text(at).trim_end_chars(capitals)) is not none
     and not (touches(passage, at) and at > 0 and passage.has_period_before(at))
-    and passage.text(at - 1) is not "of" | "Restatement"
 }
 
 const capitals = ascii_set("ABCD")

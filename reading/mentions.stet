@@ -45,6 +45,8 @@ pub type Cited =
   // The 2705 of "Id. §§ 2703, 2705", which is in the same source as the citation before it.
   | next_section(Number)
   | provision(ProvisionCitation)
+  // A section or a rule with no code, as in "See § 1983".
+  | bare_section(Number)
   | other(OtherSource)
   // These two don't say where their case is.
   | defective_full(Problem)
@@ -55,7 +57,7 @@ pub fn Cited.form(self) -> Form {
     :full(_) | :defective_full(_) => :full
     :short(_) | :next_section(_) | :defective_short(_) => :short
     :id(_, _) => :id
-    :provision(_) | :other(_) => :other
+    :provision(_) | :bare_section(_) | :other(_) => :other
   }
 }
 
@@ -63,7 +65,7 @@ pub fn Cited.form(self) -> Form {
 pub fn Cited.number(self) -> Number? {
   match self {
     :id(_, given) => given
-    :next_section(given) => given
+    :next_section(given) | :bare_section(given) => given
     :provision(citation) => citation.number
     else => none
   }

@@ -1,5 +1,6 @@
 // Says which provision of which code a source cites, once its place in the passage is known.
 
+import ./bare { starts_bare_rule }
 import ./codes { code_words, has_code_word, identify_code, is_initials, kind_of, start_of_code }
 import ./mentions { Found, OtherSource, ProvisionCitation }
 import ./others { ends_sentence, names_code, start_of_sentence }
@@ -15,7 +16,7 @@ type Heading { start: Int, sign: Sign, numbers: List<Numbered> } where not numbe
 fn Heading.end(self) -> Int { @numbers[@numbers.size - 1].to }
 
 // Reads the source at `from..to`, whose name may begin as early as `floor`. Returns a citation
-// for each section that it lists, and none unless it cites a code.
+// for each section that it lists, and none if it's another kind of source.
 pub fn read_provisions(
   passage: Passage,
   floor: Int,
@@ -35,7 +36,7 @@ pub fn read_provisions(
   }
 
   if last is none { last = read_whole_constitution(passage, floor, to) }
-  heading = last else return []
+  heading = last else return read_bare_sections(passage, from, to)
   var code_name = passage.quote(heading.start, heading.sign.from), numbers = copy heading.numbers
 
   // An "Id. § 2" after "Mass. Gen. Laws ch. 93A" is a section of that chapter.
@@ -66,6 +67,33 @@ pub fn read_provisions(
     }
 
     Found { from: numbered.from, to: numbered.to, cited: :provision(citation) }
+  })
+}
+
+// With a date, a section may have been read with a word of prose, as in "Her § 2703 (2018) claim".
+fn read_bare_sections(passage: Passage, from: Int, to: Int) -> List<Found> {
+  at = if starts_bare_rule(passage, from) {
+    from
+  } else {
+    from + (passage.tokens[from..to].find_where(token => token.text == "§") else return [])
+  }
+
+  if at > from {
+    end = if passage.text(at - 1) == "," { at - 1 } else { at }
+    has_name = end == at and start_of_code(passage, from, end) < end
+    is_book = has_author(passage, from, end) or edition(passage, at, to) is not none
+    if has_name or is_book or passage.text(to - 1) != ")" { return [] }
+  }
+
+  sign = read_sign(passage, at) else return []
+  var numbers = read_numbers(passage, sign, to)
+  if numbers.is_empty() or not starts_with_digit(passage.text(sign.to)) { return [] }
+  numbers.append(repeated_signs(passage, sign.unit, numbers[numbers.size - 1].to, to))
+  numbers[numbers.size - 1].to = to
+  numbers.map(numbered => Found {
+    from: numbered.from,
+    to: numbered.to,
+    cited: :bare_section(numbered.number),
   })
 }
 

@@ -1,7 +1,8 @@
 // Remembers how the index names and sorts each authority that isn't a case.
 
 import unicode
-import ../findings { Code, Group, Provision, Source, Target }
+import ../findings { Code, Group, Provision, Source }
+import ../reading/codes { code_words, kind_of }
 import ../reading/sections { Number }
 
 pub data Description {
@@ -23,32 +24,42 @@ pub type Catalog {
 
 pub fn Catalog.new() -> Catalog { Catalog {} }
 
-// An entry keeps its first spelling.
-pub fn Catalog.add_provision(edit self, provision: Provision, code_name: Str, number: Number) {
+// An entry keeps its first spelling. `written` is its code's name, if the citation gives that.
+pub fn Catalog.add_provision(edit self, provision: Provision, written: Str?, number: Number) {
+  code = provision.code
   source: Source = :provision(provision)
-  @latest[provision.code] = source
-  if @descriptions.has(source) { return }
-  order =
-    copy @orders.get_or_insert_by(provision.code, () => natural_order(code_name.replace(".", "")))
-  @descriptions[source] = Description {
-    group: provision.code.kind.group,
-    name: provision_name(code_name, number),
-    code_name,
-    order: (order, "{natural_order(number.order)}\n{natural_order(number.key)}"),
+  if not @descriptions.has(source) {
+    code_name: Text = written else @code_name(code)
+    order = copy @orders.get_or_insert_by(code, () => natural_order(code_name.replace(".", "")))
+    @descriptions[source] = Description {
+      group: code.kind.group,
+      name: if written is none {
+        @name_in(code, number)
+      } else {
+        provision_name(code_name, number.text)
+      },
+      code_name,
+      order: (order, "{natural_order(number.order)}\n{natural_order(number.key)}"),
+    }
   }
+
+  @latest[code] = source
 }
 
-// Adds what shorthand has been found to mean, if that's a provision.
-pub fn Catalog.add_section(edit self, target: Target, given: Number?) {
-  :indexed(:provision(provision)) = target else return
-  number = given else return
-  latest = @latest.get(provision.code) else panic("shorthand only takes the code of a citation")
-  @add_provision(provision, copy @describe(latest).code_name, number)
+// Returns the name for a number that was given without its code. "Fed. R. Evid." needs no "Rule".
+pub fn Catalog.name_in(self, code: Code, number: Number) -> Text {
+  code_name = @code_name(code)
+  has_sign = kind_of(code_words(code_name)) == :rules
+  provision_name(code_name, if has_sign { number.text.trim_prefix("Rule ") } else { number.text })
+}
+
+fn Catalog.code_name(self, code: Code) -> Text {
+  @describe(@latest.get(code) else panic("shorthand only takes the code of a citation")).code_name
 }
 
 // A whole chapter or law has no number of its own.
-fn provision_name(code_name: Str, number: Number) -> Text {
-  if number.text.is_empty() { code_name.trim_suffix(",") } else { "{code_name} {number.text}" }
+fn provision_name(code_name: Str, number: Str) -> Text {
+  if number.is_empty() { code_name.trim_suffix(",") } else { "{code_name} {number}" }
 }
 
 pub fn Catalog.describe(self, source: Source) -> read Description {

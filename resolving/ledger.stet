@@ -4,6 +4,7 @@ import ../findings {
   Authority, Citation, Findings, Problem, Provision, Report, Role, Target, Warning,
 }
 import ../reading/mentions { Cited, FullCitation, Mention, ShortCitation }
+import ../reading/sections { Number }
 import ./antecedent {
   Antecedent, are_several, just_cited, just_cited_with_asides, stays_just_cited,
 }
@@ -13,7 +14,7 @@ import ./directory { Directory }
 import ./fitting { could_mean, follows_short_rule, is_outside, is_right_short }
 import ./index { authorities, is_index_of, other_authorities }
 import ./parallels { Earlier, full_citations, has_entry_per_case, indexes_full_citations }
-import ./sections { part_of }
+import ./section_lookup { Sections, part_of }
 
 pub type Ledger {
   pub readonly citations: List<Citation>,
@@ -22,6 +23,7 @@ pub type Ledger {
   cases: Cases,
   directory: Directory,
   catalog: Catalog = Catalog(),
+  sections: Sections = Sections(),
   antecedent: Antecedent,
   // The same for an Id. in a parenthetical, which could also mean what an earlier one has cited.
   aside_antecedent: Antecedent = :nothing,
@@ -60,6 +62,7 @@ spec fn is_made_from(citation: Citation, mention: Mention) -> Bool {
     :provision(cited) => citation.form == :other
       and citation.target
         == :indexed(:provision(Provision { code: cited.code, number: cited.number.key }))
+    :bare_section(_) => citation.form == :other and citation.target is not :case(_)
     :other(source) => citation.form == :other and citation.target == :other_source(source.label)
     :defective_full(problem) => citation.form == :full and citation.target == :unresolved(problem)
     :defective_short(problem) => citation.form == :short and citation.target == :unresolved(problem)
@@ -213,11 +216,10 @@ fn Ledger.record(edit self, mention: Mention) -> Citation {
       part_of(previous.target, number)
     }
     :provision(cited) => {
-      provision = Provision { code: cited.code, number: cited.number.key }
-      @catalog.add_provision(provision, cited.code_name, cited.number)
       @directory.add_author(cited.author)
-      :indexed(:provision(provision))
+      :indexed(:provision(Provision { code: cited.code, number: cited.number.key }))
     }
+    :bare_section(number) => @meaning_of_section(number)
     :other(source) => {
       @directory.add_other(source)
       :other_source(source.label)
@@ -225,7 +227,15 @@ fn Ledger.record(edit self, mention: Mention) -> Citation {
     :defective_full(problem) | :defective_short(problem) => :unresolved(problem)
   }
 
-  @catalog.add_section(target, mention.cited.number())
+  // A constitution's section is only a pinpoint, and isn't its entry's number.
+  if target is :indexed(:provision(provision))
+      and mention.cited.number() is some(number)
+      and number.key == provision.number {
+    code_name = if mention.cited is :provision(cited) { some(cited.code_name[..]) } else { none }
+    @catalog.add_provision(provision, code_name, number)
+    @sections.add(provision.code, number)
+  }
+
   citation = Citation { span: mention.span, form: mention.cited.form(), role: mention.role, target }
   @antecedent = @antecedent.after(citation)
   @aside_antecedent = if mention.role == :aside {
@@ -257,6 +267,16 @@ fn Ledger.meaning_of_short(self, short: ShortCitation) -> Target {
   }
 
   :case(first)
+}
+
+fn Ledger.meaning_of_section(self, number: Number) -> Target {
+  match @sections.codes_for(number) {
+    [] => :unresolved(:no_earlier_citation(number.text))
+    [code] => :indexed(:provision(Provision { code, number: number.key }))
+    [first, second, ..] => :unresolved(
+      :ambiguous_source(@catalog.name_in(first, number), @catalog.name_in(second, number))
+    )
+  }
 }
 
 fn Ledger.meaning_of_id(self, role: Role) -> Target {

@@ -30,6 +30,7 @@ table Statute | words: Str                     | subsections: Str {
   chaptered   | "G.L. c. 265, § 1"             | ""
   signless    | "720 ILCS 5/9-1"               | ""
   with_comma  | "Code Civ. Proc., § 425.16"    | ""
+  range       | "18 U.S.C. §§ 2701–2712"       | ""
   regulation  | "40 C.F.R. pt. 60"             | ""
   rule        | "Fed. R. Crim. P. 11"          | ""
 }
@@ -39,16 +40,18 @@ table Spacing | space: Str {
   tight       | ""
 }
 
-table Section | sign: Str | number: Str {
-  whole       | "§"       | "2703"
-  subsection  | "§"       | "2703(c)(1)(A)"
-  lettered    | "§"       | "1997b"
-  dotted      | "§"       | "1604.11(a)"
-  commented   | "§"       | "402A cmt. b"
-  onward      | "§"       | "2701 et seq."
-  range       | "§§"      | "2703-2705"
-  subsections | "§"       | "2703(a)–(b), (d)"
-  several     | "§§"      | "2703(d), 2704, and 2705"
+// `entry` is what a section is indexed as, once the range that takes it in has been cited.
+table Section | sign: Str | number: Str        | entry: Str? {
+  whole       | "§"       | "2703"             | "18 U.S.C. §2703"
+  subsection  | "§"       | "2703(c)(1)(A)"    | "18 U.S.C. §2703"
+  lettered    | "§"       | "1997b"            | none
+  dotted      | "§"       | "1604.11(a)"       | none
+  commented   | "§"       | "402A cmt. b"      | none
+  onward      | "§"       | "2701 et seq."     | "18 U.S.C. §2701"
+  range       | "§§"      | "2703-2705"        | "18 U.S.C. §§2703-2705"
+  subsections | "§"       | "2703(a)–(b), (d)" | "18 U.S.C. §2703"
+  // Two more sections follow this one.
+  several     | "§§"      | "2703(d)"          | "18 U.S.C. §2703"
 }
 
 table Publication | title: Str                        | note: Str {
@@ -176,10 +179,19 @@ fn Model.meaning(self, cite: Cite, role: Role) -> Meaning {
     } else {
       :stranded
     }
-    :other(source) => :other(source.label())
+    :other(:section(section, _)) => @meaning_of_section(section.entry)
+    :other(source) => other(source.label())
     :id(_) => meaning_of_id(if role == :aside { @just_cited + @asides } else { @just_cited })
   }
 }
+
+fn Model.meaning_of_section(self, entry: Str?) -> Meaning {
+  has_range = @citations.any(earlier => earlier.meaning == other(Statute.range.words))
+  if has_range and entry is some(name) { other(name) } else { :stranded }
+}
+
+// An entry is spaced as it was first cited.
+fn other(label: Str) -> Meaning { :other(label.replace("§ ", "§")) }
 
 fn meaning_of_id(sources: [Meaning]) -> Meaning {
   first = sources.first() else return :stranded
@@ -287,6 +299,13 @@ fn Model.cite(edit self, cite: Cite, role: Role) {
   @part_from_id(words)
   @put(words, form(cite), role, @meaning(cite, role))
   if cite is :other(:publication(publication)) { @text.add(publication.note) }
+  if cite is :other(:section(:several, _)) {
+    for (link, number) in [(",", "2704"), (", and", "2705")] {
+      @text.add(link)
+      meaning = @meaning_of_section("18 U.S.C. §{number}")
+      @put(number, :other, if role == :aside { :aside } else { :joins }, meaning)
+    }
+  }
 }
 
 // "Id. § 5" is one citation, so a writer can't begin the sentence after an Id. with a section.
@@ -325,7 +344,7 @@ fn meaning_of(ending: Ending, target: Target) -> Meaning {
     :case(report) => :case(
       Case.all.first_where(case => case.volume == report.volume) else panic("an unknown case")
     )
-    :indexed(_) => :other(entry_of(ending, target) else panic("a source has no entry"))
+    :indexed(_) => other(entry_of(ending, target) else panic("a source has no entry"))
     :other_source(label) => :other(label)
     :unresolved(:ambiguous_id) => :ambiguous
     :unresolved(_) => :stranded
@@ -374,5 +393,5 @@ test "the library agrees with a plain model" (steps: List<Step>) {
   later = cases.filter(authority => authority.reports[0].volume == 9)
   expect named.map(authority => (authority.name, authority.pages)) == index
   expect later.flat_map(authority => authority.pages) == model.pages(:later_decision)
-  for entry in ending.index[cases.size..] { expect entry.pages == model.pages(:other("{entry}")) }
+  for entry in ending.index[cases.size..] { expect entry.pages == model.pages(other("{entry}")) }
 }

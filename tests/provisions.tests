@@ -39,7 +39,17 @@ test "an entry is its code and its number, without subsections, date, act or per
 
 test "a code's name takes no word from the prose before it" {
   entry = each("18 U.S.C. § 2703", "Cal. Penal Code § 187", "U.C.C. § 2-207", "ERISA § 502")
-  before = each("Invoking", "The", "She lost in Title VII.", "It is so in the U.S.", "It is “so.”3")
+  before = each(
+    "Invoking",
+    "The",
+    "A violation of",
+    "Title VII and",
+    "Section 2 of the",
+    "Congress's",
+    "She lost in Title VII.",
+    "It is so in the U.S.",
+    "It is “so.”3",
+  )
   expect report("{before} ⏎ {entry}{each("", " (2018)")} applies.") == ["{entry} [2]"]
 }
 

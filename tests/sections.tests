@@ -1,7 +1,7 @@
 // How a section that's given without its code is resolved.
 
 import ../citations { Problem }
-import ../samples { ames, check, report }
+import ../samples { ames, check, report, terry }
 
 fn texts(brief: Str) -> List<Text> {
   check(brief).findings.citations
@@ -73,4 +73,68 @@ test "an Id. with a section takes no code from several sources, or from an unres
 test "an Id. is flagged if it gives what the code just cited can't have" {
   part = each("amend. IX", "art. III", "r. 56", "tit. 10")
   expect report("18 U.S.C. § 2703. ⏎ Id. {part}.") == ["18 U.S.C. § 2703 [1]", stranded(2, part)]
+}
+
+test "a bare section means the earlier entry with its number, and is flagged before there's one" {
+  expect report("See § 1983. It is so. ⏎ 42 U.S.C. § 1983. It is so. ⏎ See § 1983.")
+    == ["42 U.S.C. § 1983 [2, 3]", stranded(1, "§ 1983")]
+
+  entry = each("42 U.S.C. § 90", "29 C.F.R. § 90", "Restatement (Second) of Contracts § 90")
+  bare = each(
+    "§ 90(a).",
+    "It is so (§90).",
+    "Her § 90 (2018) claim fails.",
+    "Second, § 90 (2018) applies.",
+  )
+  expect report("{entry}. ⏎ {bare} ⏎ Id.") == ["{entry} [1, 2, 3]"]
+}
+
+test "a bare section that several codes have is ambiguous" {
+  expect report("15 U.S.C. § 2; 9 U.S.C. § 2. ⏎ See § 2.")
+    == ["9 U.S.C. § 2 [1]", "15 U.S.C. § 2 [1]", "2: this could mean 15 U.S.C. § 2 or 9 U.S.C. § 2"]
+  expect report("15 U.S.C. §§ 1–7; 9 U.S.C. §§ 1–16. ⏎ See § 2. See § 8.") == [
+    "9 U.S.C. §§ 1–16 [1]",
+    "9 U.S.C. § 8 [2]",
+    "15 U.S.C. §§ 1–7 [1]",
+    "2: this could mean 15 U.S.C. § 2 or 9 U.S.C. § 2",
+  ]
+}
+
+test "a range gives its code to a section that has no entry" {
+  expect report("18 U.S.C. §§ 2701–2712. ⏎ See § 2707(a). ⏎ See § 2713.")
+    == ["18 U.S.C. §§ 2701–2712 [1]", "18 U.S.C. § 2707 [2]", stranded(3, "§ 2713")]
+  expect report("18 U.S.C. §§ 2701–12. ⏎ See §§ 2701, 2712.")
+    == ["18 U.S.C. § 2701 [2]", "18 U.S.C. §§ 2701–12 [1]", "18 U.S.C. § 2712 [2]"]
+  expect report("15 U.S.C. §§ 1–7. 9 U.S.C. § 2. ⏎ See § 2.")
+    == ["9 U.S.C. § 2 [1, 2]", "15 U.S.C. §§ 1–7 [1]"]
+}
+
+test "a bare rule does the same among rules" {
+  both = "Fed. R. Evid. 403. 18 U.S.C. § 403."
+  expect report(
+    "{both} ⏎ {each("See Rule 403.", "Rule 403.", "It is so (Rule 403(b)).")} ⏎ See § 403."
+  ) == ["18 U.S.C. § 403 [1, 3]", "Fed. R. Evid. 403 [1, 2]"]
+  expect report("Fed. R. Evid. 401–403. ⏎ See Rules 402 and 404.")
+    == ["Fed. R. Evid. 401–403 [1]", "Fed. R. Evid. 402 [2]", stranded(2, "Rule 404")]
+  expect report("Fed. R. Civ. P. 11; Fed. R. Crim. P. 11. ⏎ See Rule 11.").last()
+    == "2: this could mean Fed. R. Civ. P. 11 or Fed. R. Crim. P. 11"
+}
+
+test "a pinpoint gives no code to a bare section" {
+  earlier = each("U.S. Const. amend. XIV, § 5", "U.S. Const. amend. V. Id. § 5", "{ames}. Id. § 5")
+  expect report("{earlier}. It is so. ⏎ See § 5.").last() == stranded(2, "§ 5")
+}
+
+test "in running prose, a bare section or rule adds no page" {
+  expect report(
+    "Fed. R. Evid. 403. 42 U.S.C. § 1983. ⏎ Rule 403 bars her § 1983 claim, under Rule 403."
+  ) == ["42 U.S.C. § 1983 [1]", "Fed. R. Evid. 403 [1]"]
+}
+
+test "an Id. after a stranded section is flagged too" {
+  expect report("{terry}. ⏎ See § 1983. Id.") == [
+    "Terry v. Ohio, 392 U.S. 1 (1968) [1]",
+    stranded(2, "§ 1983"),
+    "2: {Problem.id_follows_unresolved}",
+  ]
 }

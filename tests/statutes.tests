@@ -229,7 +229,7 @@ test "a statute is noticed even if only a part of its name or its number is read
 
 test "a statute is noticed after a footnote's mark" {
   before = each("It is so.3", "It is “so.”3", "It is so (as here).3")
-  expect last_target("{ames}. {before} § 2703(d). Id.") == :other_source("§ 2703(d)")
+  expect last_entry("18 U.S.C. § 2703. {ames}. {before} § 2703(d). Id.") == "18 U.S.C. § 2703"
   for statute in ["MCL 750.316", "42 U.S.C. § 1983"] {
     expect last_entry("{ames}. {before} {statute}. Id.") == statute
   }
