@@ -158,7 +158,9 @@ test "an Id. after another kind of source isn't tied to the case before it" {
   [_, other, id] = check(brief).findings.citations else panic("expected three citations")
   expect brief[other.span.start.offset..other.span.end_offset].trim_suffix(".") == source
   expect other.form == :other and id.target == other.target
-  expect other.target is :indexed(_) | :other_source(_)
+  is_record = source.starts_with("R.")
+    or source is "2 R. at 12" | "J.A. 45" | "Compl. ¶ 7" | "Pet'r's Br. at 3"
+  expect if is_record { other.target is :other_source(_) } else { other.target is :indexed(_) }
   expect last_target("{ames}; {source}. Id.") == :unresolved(:ambiguous_id)
   expect last_target("{source}; {ames}. Id.") == :unresolved(:ambiguous_id)
   expect last_target("{ames} (citing {source}). Id.") == us(1, 100)
@@ -398,9 +400,9 @@ test "an Id. after a book or an article with no signal or plain page means that 
     "The Federalist No. 78 (Alexander Hamilton).",
   )
   ending = check("{terry}. \u{c} It is so. {source} It is plain. Id.")
-  expect pages(ending) == [[1]] and ending.findings.warnings.is_empty()
+  expect pages(ending) == [[1], [2]] and ending.findings.warnings.is_empty()
   [_, other, id] = ending.findings.citations else panic("expected three citations")
-  expect other.target is :other_source(label) and source.starts_with(label)
+  expect entry_of(ending, other.target) == source.trim_suffix(".").trim_suffix(", at A1")
   expect id.target == other.target
 }
 
@@ -419,8 +421,8 @@ test "a publication is noticed alone, and in a list with a case" {
     "The Federalist No. 78, at 465 (Alexander Hamilton) (Clinton Rossiter ed., 1961)",
     "Jo Doe, Rethinking Roe v. Wade (1989)",
   )
-  expect last_target("{ames}. {source}. Id.") is some(:other_source(label))
-    and source.starts_with(label)
+  expect last_entry("{ames}. {source}. Id.")
+    == source.replace(", at A1, A5", "").replace(", at 465", "")
   link = each("; ", ", ", ", with ")
   expect last_target("{ames}{link}{source}. Id.") == :unresolved(:ambiguous_id)
   expect last_target("{source}{link}{ames}. Id.") == :unresolved(:ambiguous_id)
@@ -449,11 +451,9 @@ test "an Id. after a publication that goes unnoticed means the citation before i
   expect last_target("{ames}. {unnoticed} Id.") == us(1, 100)
 }
 
-expect last_target("Jo Doe, Torts (2018), www.example.org/a (so). Id.")
-  == :other_source("www.example.org/a")
+expect last_entry("Jo Doe, Torts (2018), www.example.org/a (so). Id.") == "Jo Doe, Torts (2018)"
 
-expect last_target("{ames}. Jo Doe, Torts (2018) [hereinafter Torts]. Id.")
-  == :other_source("Jo Doe, Torts")
+expect last_entry("{ames}. Jo Doe, Torts (2018) [hereinafter Torts]. Id.") == "Jo Doe, Torts (2018)"
 
 expect last_target("Jo Doe, Torts (2018). {ames}. Doe, supra.") == :other_source("Doe")
 expect last_entry("{chapter}. He ran. (R.4) § 2703(d). Id.") == "18 U.S.C. § 2703"

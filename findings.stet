@@ -26,7 +26,10 @@ pub data Provision { code: Code, number: Text }
 
 // What an authority that isn't a case is known by. Its texts are for comparing, and its entry in
 // the index has the name to show.
-pub type Source = provision(Provision)
+pub type Source =
+  | provision(Provision)
+  // A book, an article or any other source that isn't a part of a code.
+  | work(Text)
 
 // How a citation is written.
 pub type Form =

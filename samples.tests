@@ -14,9 +14,12 @@ pub const bell = "Bell v. Orr, 2 U.S. 200 (1991)"
 
 pub const terry = "Terry v. Ohio, 392 U.S. 1, 21 (1968)"
 
+pub const kerr = "Orin S. Kerr, The Mosaic Theory, 111 Mich. L. Rev. 311, 320 (2012)"
+
+// A ⏎ is a page break.
 pub fn check(brief: Str) -> Ending {
   var resolver = Resolver(reporters())
-  first = resolver.push(brief)
+  first = resolver.push(brief.replace("⏎", "\u{c}"))
   last = resolver.finish()
   Ending {
     findings: Findings {
@@ -41,9 +44,9 @@ pub fn last_entry(brief: Str) -> Text? {
   entry_of(ending, try ending.findings.citations.last()?.target)
 }
 
-// Returns each entry with its pages, and then each warning with its page. A ⏎ is a page break.
+// Returns each entry with its pages, and then each warning with its page.
 pub fn report(brief: Str) -> List<Text> {
-  ending = check(brief.replace("⏎", "\u{c}"))
+  ending = check(brief)
   ending.index.map(authority => "{authority} {authority.pages}")
     + ending.findings.warnings.map(warning => "{warning.span.start.page}: {warning.problem}")
 }

@@ -1,6 +1,6 @@
 // What a citation says by itself, before it's compared with the earlier ones.
 
-import ../findings { Code, Form, Problem, Report, Role }
+import ../findings { Code, Form, Group, Problem, Report, Role }
 import ../places { Span }
 import ./names { Name }
 import ./pins { Pin }
@@ -37,6 +37,20 @@ pub data OtherSource { label: Text, author: List<Text>, kind: SourceKind }
 // `code_name` is all that's written before the number, and `author` is as in an OtherSource.
 pub data ProvisionCitation { code: Code, code_name: Text, number: Number, author: List<Text> }
 
+pub data WorkCitation {
+  // The same for each citation of one work.
+  key: Text,
+  group: Group,
+  // As the index spells it.
+  name: Text,
+  is_dated: Bool,
+  // The words before its first comma, and those of its title after that.
+  author: List<Text>,
+  title: List<Text>,
+  // Where an article is printed. The journal is spelled without spaces or periods.
+  report: Report? = none,
+}
+
 pub type Cited =
   | full(FullCitation)
   | short(ShortCitation)
@@ -47,6 +61,7 @@ pub type Cited =
   | provision(ProvisionCitation)
   // A section or a rule with no code, as in "See § 1983".
   | bare_section(Number)
+  | work(WorkCitation)
   | other(OtherSource)
   // These two don't say where their case is.
   | defective_full(Problem)
@@ -57,7 +72,7 @@ pub fn Cited.form(self) -> Form {
     :full(_) | :defective_full(_) => :full
     :short(_) | :next_section(_) | :defective_short(_) => :short
     :id(_, _) => :id
-    :provision(_) | :bare_section(_) | :other(_) => :other
+    :provision(_) | :bare_section(_) | :work(_) | :other(_) => :other
   }
 }
 

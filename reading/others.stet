@@ -13,7 +13,8 @@ import ./record { names_record, read_record }
 import ./sections { Sign, is_lettered, no_sign, read_numbers, read_sign }
 import ./vocabulary {
   connectors, is_abbreviation, is_code_abbreviation, is_code_word, is_conjunction, is_division,
-  is_function_word, is_jurisdiction, is_opener, is_signal, is_source_word, is_title_word,
+  is_function_word, is_jurisdiction, is_opener, is_prose_abbreviation, is_signal, is_source_word,
+  is_title_word,
 }
 
 // How many tokens are searched for a code's name. It keeps a long run of capitals from
@@ -23,7 +24,7 @@ pub const longest_code = 20
 // Reads a source by its most telling token, such as the "U.S.C." of "42 U.S.C. § 1983".
 pub fn read_other(passage: Passage, floor: Int, at: Int, ceiling: Int) -> Found? {
   word = passage.text(at)
-  if word is "http" | "https" and passage.text(at + 1) == ":" or word.starts_with("www.") {
+  if is_web_address(passage, at) {
     var end = at + 1
     while end < ceiling
         and passage.tokens[end].gap == :touching
@@ -43,13 +44,32 @@ pub fn read_other(passage: Passage, floor: Int, at: Int, ceiling: Int) -> Found?
   locator_end = end_of_numbers(passage, at + 1, ceiling)
   date_end = after_date(passage, locator_end)
   is_dated = date_end is some(end) and end <= ceiling
-  from = start_of_source(passage, floor, at, is_dated)
+  from =
+    min(start_of_source(passage, floor, at, is_dated), journal_volume(passage, floor, at) else at)
 
   // Two pages of the record are one source, while two sections of a code aren't.
   is_paged = passage.text(at + 1) is "at" | "¶"
     or from == at and page_number(passage.text(at + 1)) is not none
   to = if is_dated { date_end else locator_end } else { locator_end }
   other_source(passage, from, if is_paged { at + 1 } else { locator_end }, to)
+}
+
+pub fn is_web_address(passage: Passage, at: Int) -> Bool {
+  word = passage.text(at)
+  word is "http" | "https" and passage.text(at + 1) == ":" or word.starts_with("www.")
+}
+
+// Finds the volume of a journal whose name ends here, whatever abbreviations that name has.
+fn journal_volume(passage: Passage, floor: Int, last: Int) -> Int? {
+  if passage.text(last) is not "L." | "L.J." | "Reg." | "Rev." { return none }
+  for at in reverse max(floor, last - longest_code)..last {
+    word = passage.text(at)
+    if passage.starts_sentence(at + 1) { break }
+    if number(word) is not none { return at }
+    if not is_capitalized(word) and word is not "&" | "on" { break }
+  }
+
+  none
 }
 
 // Reads "Doe v. Roe, No. 20-123, slip op. at 5 (D. Mass. 2020)" by its "No.". With no report, it
@@ -108,7 +128,9 @@ fn is_before_locator(passage: Passage, at: Int) -> Bool {
   if word == "U.S.Const." { return true }
   if is_rules_without_spaces(word) { return starts_with_digit(next) }
   if not is_source_word(word) { return false }
-  if word == "Const." { return true }
+
+  // Those are journals.
+  if word == "Const." { return next is not "L." | "L.J." | "L.Q." | "Comment." }
   if read_pins(passage, at + 1) is some(pins) { return not is_time_of_day(passage, pins.end) }
   is_abbreviated = word.ends_with(".") or word == word.upper_ascii()
   is_abbreviated and (starts_with_digit(next) or next == "No.")
@@ -227,6 +249,7 @@ pub fn end_of_locator(passage: Passage, from: Int, ceiling: Int) -> Int {
       end = next
     } else if is_locator(passage, end)
         or after_footnote(passage, end) == end + 1
+        or passage.text(end) == "&" and after_footnote(passage, end + 1) is not none
         or passage.text(end) is "," | "&" | ":" | "et" and is_locator(passage, end + 1) {
       end += 1
     } else {
@@ -303,6 +326,7 @@ pub fn ends_sentence(passage: Passage, at: Int) -> Bool {
 pub fn start_of_sentence(passage: Passage, from: Int, to: Int) -> Int {
   for at in reverse from + 1..to {
     if not passage.follows_period(at) or not passage.is_word(at) { continue }
+    if is_lower_case(passage.text(at)) or is_prose_abbreviation(passage.text(at - 1)) { continue }
     if not passage.is_word(at - 1) or ends_sentence(passage, at - 1) { return at }
   }
 

@@ -9,6 +9,7 @@ import ./pins { Pin, number }
 import ./sections { Number, Numbered, Sign, Unit, no_sign, read_numbers, read_sign }
 import ./shorthand { numbers_after_id }
 import ./vocabulary { is_jurisdiction, is_record_word }
+import ./works { find_printing }
 
 // A code's name, which runs with any title or chapter from `start` up to its number's sign.
 type Heading { start: Int, sign: Sign, numbers: List<Numbered> } where not numbers.is_empty()
@@ -37,6 +38,9 @@ pub fn read_provisions(
 
   if last is none { last = read_whole_constitution(passage, floor, to) }
   heading = last else return read_bare_sections(passage, from, to)
+
+  // An article's title may name a provision.
+  if find_printing(passage, heading.end(), to)?.group == :other_authorities { return [] }
   var code_name = passage.quote(heading.start, heading.sign.from), numbers = copy heading.numbers
 
   // An "Id. § 2" after "Mass. Gen. Laws ch. 93A" is a section of that chapter.
@@ -238,7 +242,7 @@ fn is_code(passage: Passage, from: Int, start: Int, end: Int, sign: Sign, to: In
   // "N.Y. Penal Law" is a code, but "Jo Doe, Criminal Law" isn't.
   not has_author(passage, from, start)
     and (has_code_word(words)
-      or sign.unit == :rule
+      or sign.unit == :rule and sign.from == end
       or last.ends_with(".") and not ends_sentence(passage, end - 1) and last != "Cong.")
 }
 
@@ -263,7 +267,7 @@ fn is_code_before_number(passage: Passage, from: Int, start: Int, end: Int, word
 }
 
 // Whether the name of a series of numbered pages ends before this position.
-pub fn is_periodical(passage: Passage, end: Int) -> Bool {
+fn is_periodical(passage: Passage, end: Int) -> Bool {
   last = passage.text(end - 1)
   before = passage.text(end - 2)
   last is "L." | "J." | "Q." | "A.L.R."

@@ -78,7 +78,7 @@ fn read_title_and_page(passage: Passage, at: Int, ceiling: Int) -> (Int, Int)? {
 }
 
 // Such as "2-ER-104" or "ROA.104".
-fn is_joined_to_page(word: Str) -> Bool {
+pub fn is_joined_to_page(word: Str) -> Bool {
   has_digit(word) and is_record_initials(word.trim_chars(page_characters))
 }
 

@@ -154,7 +154,7 @@ pub fn by_name(found: FoundName, pin: Pin, to: Int) -> Found {
   Found { from: found.start, to, cited: :short(citation) }
 }
 
-fn starts_clause(passage: Passage, at: Int) -> Bool {
+pub fn starts_clause(passage: Passage, at: Int) -> Bool {
   before = passage.text(at - 1)
   if before == "," { return is_signal(passage.text(at - 2)) }
   passage.starts_sentence(at)

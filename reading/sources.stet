@@ -1,9 +1,10 @@
 // Says which authorities the sources that aren't cases are. It comes after the roles are assigned,
 // so that it can't change what an Id. after a case means.
 
-import ./mentions { Found, Mention }
+import ./mentions { Found, Mention, OtherSource }
 import ./passages { Passage }
 import ./provisions { read_id_sections, read_provisions }
+import ./works { read_work }
 
 // `places` has the tokens that each mention takes up.
 pub fn identify_sources(
@@ -16,7 +17,7 @@ pub fn identify_sources(
     (from, to) = places[at]
     parts: List<Found> = match mention.cited {
       :other(source) if source.kind != :unreported_case =>
-        read_provisions(passage, floor, from, to, source)
+        read_source(passage, floor, from, to, source)
       :id(pin, _) => read_id_sections(passage, from, to, pin)
       else => []
     }
@@ -32,4 +33,16 @@ pub fn identify_sources(
   }
 
   identified
+}
+
+fn read_source(
+  passage: Passage,
+  floor: Int,
+  from: Int,
+  to: Int,
+  source: OtherSource,
+) -> List<Found> {
+  provisions = read_provisions(passage, floor, from, to, source)
+  if not provisions.is_empty() { return provisions }
+  if read_work(passage, floor, from, to, source) is some(work) { [work] } else { [] }
 }

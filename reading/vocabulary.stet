@@ -22,6 +22,12 @@ const function_words = words("""
   other our should some such the their these those was were what why will would
   """)
 
+// Longer words that some writers leave in lower case in a title.
+const prepositions = words("""
+  about across after among before behind between beyond but during into nor off over than through
+  toward towards under up upon via within without
+  """)
+
 // Words that begin a step in a case's history, as in "cert. denied" or "rev'd on other grounds".
 pub const history_verbs = words("""
   abrogated abrogating aff'd aff'g affirmed amended appeal cert cert. certiorari cited disapproved
@@ -183,6 +189,8 @@ pub fn is_title_word(word: Str) -> Bool {
     or weak_connectors.has(word)
     or word is "a" | "an" | "as" | "at" | "by" | "from" | "or" | "v." | "with"
 }
+
+pub fn is_preposition(word: Str) -> Bool { prepositions.has(word) }
 
 pub fn is_opener(word: Str) -> Bool { openers.has(word.lower_ascii()) or is_signal(word) }
 

@@ -3,13 +3,15 @@
 import unicode
 import ../findings { Code, Group, Provision, Source }
 import ../reading/codes { code_words, kind_of }
+import ../reading/mentions { WorkCitation }
 import ../reading/sections { Number }
 
 pub data Description {
   group: Group,
   name: Text,
   // What comes before a provision's number.
-  code_name: Text,
+  code_name: Text = "",
+  is_dated: Bool = false,
   // What its name and then its number are sorted by. A range follows its first section.
   order: (Text, Text),
 }
@@ -44,6 +46,21 @@ pub fn Catalog.add_provision(edit self, provision: Provision, written: Str?, num
   }
 
   @latest[code] = source
+}
+
+// An entry is named by its first citation that has a date, or else by its first.
+pub fn Catalog.add_work(edit self, work: WorkCitation) {
+  source: Source = :work(work.key)
+  if @descriptions.get(source) is some(earlier) and (earlier.is_dated or not work.is_dated) {
+    return
+  }
+
+  @descriptions[source] = Description {
+    group: work.group,
+    name: work.name,
+    is_dated: work.is_dated,
+    order: (natural_order(work.name), ""),
+  }
 }
 
 // Returns the name for a number that was given without its code. "Fed. R. Evid." needs no "Rule".

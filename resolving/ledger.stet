@@ -63,6 +63,7 @@ spec fn is_made_from(citation: Citation, mention: Mention) -> Bool {
       and citation.target
         == :indexed(:provision(Provision { code: cited.code, number: cited.number.key }))
     :bare_section(_) => citation.form == :other and citation.target is not :case(_)
+    :work(work) => citation.form == :other and citation.target == :indexed(:work(work.key))
     :other(source) => citation.form == :other and citation.target == :other_source(source.label)
     :defective_full(problem) => citation.form == :full and citation.target == :unresolved(problem)
     :defective_short(problem) => citation.form == :short and citation.target == :unresolved(problem)
@@ -220,6 +221,11 @@ fn Ledger.record(edit self, mention: Mention) -> Citation {
       :indexed(:provision(Provision { code: cited.code, number: cited.number.key }))
     }
     :bare_section(number) => @meaning_of_section(number)
+    :work(work) => {
+      @catalog.add_work(work)
+      @directory.add_author(work.author)
+      :indexed(:work(work.key))
+    }
     :other(source) => {
       @directory.add_other(source)
       :other_source(source.label)

@@ -167,7 +167,8 @@ fn Source.label(self) -> Text {
   match self {
     :record(_, _) => "R."
     :statute(statute) => statute.words
-    else => @written()
+    :publication(publication) => "{publication.title.cut_text(", at ").0}{publication.note}"
+    :section(_, _) => @written()
   }
 }
 

@@ -129,10 +129,9 @@ test "an Id. after a statute means the statute, and adds no page to the case bef
     ending = check(brief)
     [_, other, id] = ending.findings.citations else panic("expected three citations")
     expect other.form == :other and id.target == other.target
-    expect other.target is :indexed(_) | :other_source(_)
+    expect other.target is :indexed(_)
     expect ending.findings.warnings.is_empty()
-    expect ending.index.map(entry => entry.pages)
-      == if other.target is :indexed(_) { [[1], [2]] } else { [[1]] }
+    expect ending.index.map(entry => entry.pages) == [[1], [2]]
   }
 }
 
@@ -152,7 +151,7 @@ test "an Id. passes over a statute in a case's parenthetical, and a case in a st
   for statute in statutes() {
     expect found("{ames} (citing {statute}).") == [ames, statute.trim_suffix(".")]
     expect last_target("{ames} (citing {statute}). Id.") == us(1, 100)
-    expect last_target("{statute} (codifying {ames}). Id.") is some(:indexed(_) | :other_source(_))
+    expect last_target("{statute} (codifying {ames}). Id.") is some(:indexed(_))
   }
 }
 
@@ -222,8 +221,7 @@ test "a statute is noticed even if only a part of its name or its number is read
     "Civil Rights Act of 1964, Pub. L. No. 88-352, § 703, 78 Stat. 241, 255",
     "Securities Act of 1933 § 5, 15 U.S.C. § 77e",
   )
-  expect last_target("{ames}. {each("", "See ")}{statute}. Id.")
-    is some(:indexed(_) | :other_source(_))
+  expect last_target("{ames}. {each("", "See ")}{statute}. Id.") is some(:indexed(_))
   expect last_target("{ames}; {statute}. Id.") == :unresolved(:ambiguous_id)
 }
 
