@@ -186,7 +186,9 @@ test "prose about a statute isn't a citation" {
 expect last_target("(R. at 3; R. at 7.) Id.") == :other_source("R.")
 expect last_entry("1 U.S.C. § 1; 1 U.S.C. § 1. Id.") == "1 U.S.C. § 1"
 expect last_target("1 U.S.C. § 1; 1 U.S.C. § 2. Id.") == :unresolved(:ambiguous_id)
-expect last_target("Jo Doe, On Torts 5 (1984). {ames}. Doe, supra, at 6.") == :other_source("Doe")
+
+expect last_entry("Jo Doe, On Torts 5 (1984). {ames}. Doe, supra, at 6.")
+  == "Jo Doe, On Torts (1984)"
 
 expect last_target("Jo Doe, On Brown 5 (1984). Brown, supra.")
   == :unresolved(:no_earlier_citation("Brown"))
@@ -455,7 +457,7 @@ expect last_entry("Jo Doe, Torts (2018), www.example.org/a (so). Id.") == "Jo Do
 
 expect last_entry("{ames}. Jo Doe, Torts (2018) [hereinafter Torts]. Id.") == "Jo Doe, Torts (2018)"
 
-expect last_target("Jo Doe, Torts (2018). {ames}. Doe, supra.") == :other_source("Doe")
+expect last_entry("Jo Doe, Torts (2018). {ames}. Doe, supra.") == "Jo Doe, Torts (2018)"
 expect last_entry("{chapter}. He ran. (R.4) § 2703(d). Id.") == "18 U.S.C. § 2703"
 
 expect last_target("{ames}. The § 1983 claim fails. Id.") == us(1, 100)
@@ -736,7 +738,8 @@ test "a witness's name doesn't hide a stranded case" {
 test "a name alone still means an article's author" {
   brief =
     "Orin S. Kerr, The Mosaic Theory, 111 Mich. L. Rev. 311, 320 (2012). \u{c} Kerr, supra, at 322."
-  expect last_target(brief) == :other_source("Kerr") and problems(brief).is_empty()
+  expect last_entry(brief) == "Orin S. Kerr, The Mosaic Theory, 111 Mich. L. Rev. 311 (2012)"
+    and problems(brief).is_empty()
 }
 
 test "an Id. after a filing in another case means the filing" {
@@ -772,6 +775,7 @@ test "a case with only a docket number stays out of the index" {
 test "some names go unnoticed in a comparison, or are taken for an author's" {
   expect last_target("{ames}. Compare Ames, which held so, with {bell}. Id.") == us(2, 200)
   expect last_target("{bell}. Compare {ames}, which held so, with Bell. Id.") == us(1, 100)
-  source = each("Brown Letter ¶ 4", "Jo Brown, Decl. ¶ 4 (2020)", "Brown Act § 5")
-  expect last_target("{source}. Brown, supra.") == :other_source("Brown")
+  expect last_entry("Brown Letter ¶ 4. Brown, supra.") == "Brown Letter"
+  expect last_entry("Jo Brown, Decl. ¶ 4 (2020). Brown, supra.") == "Jo Brown, Decl. (2020)"
+  expect last_target("Brown Act § 5. Brown, supra.") == :other_source("Brown")
 }

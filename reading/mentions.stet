@@ -51,6 +51,14 @@ pub data WorkCitation {
   report: Report? = none,
 }
 
+// Shorthand for a work, which gives its author's words, its volume or both.
+pub data ShortWork {
+  author: List<Text>,
+  title: List<Text> = [],
+  volume: Volume? = none,
+  page: Int? = none,
+}
+
 pub type Cited =
   | full(FullCitation)
   | short(ShortCitation)
@@ -62,6 +70,8 @@ pub type Cited =
   // A section or a rule with no code, as in "See § 1983".
   | bare_section(Number)
   | work(WorkCitation)
+  // It has this problem if no work fits.
+  | short_work(ShortWork, Problem)
   | other(OtherSource)
   // These two don't say where their case is.
   | defective_full(Problem)
@@ -70,7 +80,7 @@ pub type Cited =
 pub fn Cited.form(self) -> Form {
   match self {
     :full(_) | :defective_full(_) => :full
-    :short(_) | :next_section(_) | :defective_short(_) => :short
+    :short(_) | :next_section(_) | :short_work(_, _) | :defective_short(_) => :short
     :id(_, _) => :id
     :provision(_) | :bare_section(_) | :work(_) | :other(_) => :other
   }

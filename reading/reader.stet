@@ -10,6 +10,7 @@ import ./others { read_other }
 import ./passages { Passage, Splitter }
 import ./reporters { Table }
 import ./roles { assign_roles, is_history }
+import ./shelf { Shelf }
 import ./shorthand { read_id, read_name_and_pin, read_short, read_slip_opinion, read_supra }
 import ./sources { identify_sources }
 import ./tokens { Token, Tokenizer }
@@ -24,6 +25,7 @@ pub type Reader {
   splitter: Splitter,
   // The cases that the last passage named, if it cited none.
   named: List<Name> = [],
+  shelf: Shelf = Shelf(),
 }
 
 pub fn Reader.new(take table: Table) -> Reader {
@@ -73,7 +75,7 @@ fn Reader.read_passage(edit self, passage: Passage, edit mentions: List<Mention>
   mark_later_decisions(passage, edit citations)
   mark_filings(passage, edit citations)
   places = citations.map(found => (found.from, found.to))
-  mentions.append(identify_sources(passage, assign_roles(passage, citations), places))
+  mentions.append(identify_sources(passage, assign_roles(passage, citations), places, edit @shelf))
 }
 
 // In "A v. B, 1 F.2d 1, aff'd, 2 U.S. 2", the second decision is history, and has the first one's

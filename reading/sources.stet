@@ -4,24 +4,35 @@
 import ./mentions { Found, Mention, OtherSource }
 import ./passages { Passage }
 import ./provisions { read_id_sections, read_provisions }
+import ./shelf { Shelf }
+import ./short_works { read_short_work }
 import ./works { read_work }
 
-// `places` has the tokens that each mention takes up.
+// `places` has the tokens that each mention takes up, and `shelf` the works that came before.
 pub fn identify_sources(
   passage: Passage,
   take mentions: List<Mention>,
   places: [(Int, Int)],
+  edit shelf: Shelf,
 ) -> List<Mention> {
   var identified = List<Mention>(), floor = 0
   for at, mention in take mentions {
     (from, to) = places[at]
-    parts: List<Found> = match mention.cited {
+    var parts: List<Found> = match mention.cited {
       :other(source) if source.kind != :unreported_case =>
         read_source(passage, floor, from, to, source)
       :id(pin, _) => read_id_sections(passage, from, to, pin)
       else => []
     }
 
+    short = if parts is [part] {
+      read_short_work(passage, shelf, floor, part.from, part.to, part.cited)
+    } else {
+      read_short_work(passage, shelf, floor, from, to, mention.cited)
+    }
+
+    if short is some(found) { parts = [found] }
+    if parts is [Found { cited: :work(work), .. }] { shelf.add(work) }
     var role = mention.role
     if parts.is_empty() { identified.push(mention) }
     for part in take parts {

@@ -17,7 +17,7 @@ import ./vocabulary { is_preposition, is_record_word, is_title_word }
 
 // How many tokens are searched for a journal's name, and for the rest of a title.
 const longest_journal = 12
-const longest_title = 60
+pub const longest_title = 60
 
 // An article's volume at `from`, its journal up to `journal_end`, and its page up to `to`.
 // In a short citation, the page follows "at" and isn't its first.

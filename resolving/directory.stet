@@ -27,8 +27,11 @@ pub type Directory {
   by_word: Map<Text, Set<Report>>,
   // The parties of every name so far, which spare a new name the search of its volume.
   known_parties: Set<List<List<Text>>> = Set(),
-  // The words that name the authors of other sources.
+  // The words that name codes, unreported cases and other sources that aren't on the shelf of
+  // works.
   authors: Set<Text>,
+  // Those of them that name unreported cases.
+  unreported: Set<Text> = Set(),
   // The same for the record and filings, which a name alone never means.
   record_titles: Set<Text> = Set(),
   full_citations: Int = 0,
@@ -174,11 +177,16 @@ fn Listing.update(edit self, citation: FullCitation, number: Int) {
 pub fn Directory.add_other(edit self, source: OtherSource) {
   edit words = if source.kind == :record { @record_titles } else { @authors }
   words.extend(source.author)
+  if source.kind == :unreported_case { @unreported.extend(source.author) }
 }
 
 pub fn Directory.add_author(edit self, words: [Text]) { @authors.extend(words) }
 
-// Whether it's like "Prosser, supra" after a book by Prosser, or "Brown Decl., supra" after that
+pub fn Directory.names_unreported_case(self, name: Name) -> Bool {
+  name.parties.all(party => party.all(word => @unreported.has(word)))
+}
+
+// Whether it's like "Restatement, supra" after that code, or "Brown Decl., supra" after that
 // filing.
 pub fn Directory.names_author(self, short: ShortCitation) -> Bool {
   short.volume is none

@@ -3,8 +3,9 @@
 import ../findings {
   Authority, Citation, Findings, Problem, Provision, Report, Role, Target, Warning,
 }
-import ../reading/mentions { Cited, FullCitation, Mention, ShortCitation }
+import ../reading/mentions { Cited, FullCitation, Mention, ShortCitation, ShortWork }
 import ../reading/sections { Number }
+import ../reading/shelf { Shelf }
 import ./antecedent {
   Antecedent, are_several, just_cited, just_cited_with_asides, stays_just_cited,
 }
@@ -24,6 +25,7 @@ pub type Ledger {
   directory: Directory,
   catalog: Catalog = Catalog(),
   sections: Sections = Sections(),
+  shelf: Shelf = Shelf(),
   antecedent: Antecedent,
   // The same for an Id. in a parenthetical, which could also mean what an earlier one has cited.
   aside_antecedent: Antecedent = :nothing,
@@ -64,6 +66,7 @@ spec fn is_made_from(citation: Citation, mention: Mention) -> Bool {
         == :indexed(:provision(Provision { code: cited.code, number: cited.number.key }))
     :bare_section(_) => citation.form == :other and citation.target is not :case(_)
     :work(work) => citation.form == :other and citation.target == :indexed(:work(work.key))
+    :short_work(_, _) => citation.form == :short and citation.target is not :case(_)
     :other(source) => citation.form == :other and citation.target == :other_source(source.label)
     :defective_full(problem) => citation.form == :full and citation.target == :unresolved(problem)
     :defective_short(problem) => citation.form == :short and citation.target == :unresolved(problem)
@@ -223,9 +226,10 @@ fn Ledger.record(edit self, mention: Mention) -> Citation {
     :bare_section(number) => @meaning_of_section(number)
     :work(work) => {
       @catalog.add_work(work)
-      @directory.add_author(work.author)
+      @shelf.add(work)
       :indexed(:work(work.key))
     }
+    :short_work(short, problem) => @meaning_of_work(short) else :unresolved(problem)
     :other(source) => {
       @directory.add_other(source)
       :other_source(source.label)
@@ -262,6 +266,14 @@ fn Ledger.meaning_of_short(self, short: ShortCitation) -> Target {
   earlier: Earlier = proof_only(full_citations(@mentions))
   mains = @directory.matching(short, @cases, earlier).map(report => @cases.mains[report])
   first = mains.first() else {
+    if short.volume is none
+        and short.name is some(name)
+        and not name.is_caption()
+        and not @directory.names_unreported_case(name)
+        and @meaning_of_work(ShortWork { author: name.words() }) is some(target) {
+      return target
+    }
+
     if @directory.names_author(short) { return :other_source(short.text) }
     namesake = @directory.named(short.name, earlier).first()
       else return :unresolved(:no_earlier_citation(short.text))
@@ -273,6 +285,17 @@ fn Ledger.meaning_of_short(self, short: ShortCitation) -> Target {
   }
 
   :case(first)
+}
+
+// Returns none if no work fits.
+fn Ledger.meaning_of_work(self, short: ShortWork) -> Target? {
+  match @shelf.fitting(short) {
+    [] => none
+    [key] => :indexed(:work(key))
+    [first, second, ..] => :unresolved(
+      :ambiguous_source(@catalog.describe(:work(first)).name, @catalog.describe(:work(second)).name)
+    )
+  }
 }
 
 fn Ledger.meaning_of_section(self, number: Number) -> Target {

@@ -1,6 +1,6 @@
 // Tries rules 6 to 8 of NOTES.md on the ways in which the record and filings are cited.
 
-import ../samples { ames, check, last_target, us }
+import ../samples { ames, check, last_entry, last_target, report, us }
 
 // Each is a source of its own.
 table Part   | text: Str {
@@ -112,8 +112,7 @@ test "a name alone never means the record or a filing, and still means a case or
   expect last_target(brief) is some(:unresolved(:no_earlier_citation(quoted)))
     and quoted.trim_suffix(".") == "Brown"
   expect last_target("Brown v. Orr, 3 U.S. 300. {brief}") == us(3, 300)
-  expect last_target("Jo Brown, On Torts 5 (1984). {brief}") is some(:other_source(label))
-    and label.trim_suffix(".") == "Brown"
+  expect last_entry("Jo Brown, On Torts 5 (1984). {brief}") == "Jo Brown, On Torts (1984)"
 }
 
 test "an author's initial or title isn't taken for the record" {
@@ -123,7 +122,7 @@ test "an author's initial or title isn't taken for the record" {
     "J.A. Brown & Jo Doe, On Torts 5 (1984)",
     "Jo Brown, A Brief History of the Record, 103 Harv. L. Rev. 1, 5 (1989)",
   )
-  expect last_target("{book}. It is so. Brown, supra.") == :other_source("Brown")
+  expect report("{book}. It is so. ⏎ Brown, supra.") is [entry] and entry.ends_with("[1, 2]")
 }
 
 test "shorthand that says which filing it means isn't a name alone" {

@@ -1,7 +1,7 @@
-// How books, articles and other works are indexed.
+// How books, articles and other works are indexed, and how their shorthand is resolved.
 
-import ../citations { Group }
-import ../samples { ames, check, kerr, report }
+import ../citations { Group, Problem }
+import ../samples { ames, check, kerr, report, terry }
 
 const mosaic = "Orin S. Kerr, The Mosaic Theory, 111 Mich. L. Rev. 311 (2012)"
 
@@ -78,4 +78,80 @@ test "the record, filings, docket numbers and stray numbers stay out" {
     "It rose to 12 (2019)",
   )
   expect report("{ames}. {source}. ⏎ Id.") == ["{ames} [1]"]
+}
+
+const third_party =
+  "Orin S. Kerr, The Case for the Third-Party Doctrine, 107 Mich. L. Rev. 561 (2009)"
+
+fn stranded(page: Int, text: Str) -> Text { "{page}: {Problem.no_earlier_citation(text)}" }
+
+test "an author's name means the earlier work, and is flagged before there's one" {
+  (short, quoted) = each(
+    ("Kerr, ⏎ supra, at 330", "Kerr"),
+    ("See Orin Kerr, ⏎ supra note 3", "Orin Kerr"),
+    ("Kerr, ⏎ 111 Mich. L. Rev. at 325", "Kerr, 111 Mich. L. Rev."),
+    ("See 111 ⏎ Mich. L. Rev. at 325", "111 Mich. L. Rev."),
+  )
+  expect report("{kerr}. {ames}. ⏎ {short}. ⏎ Id.") == ["{ames} [1]", "{mosaic} [1, 2, 4]"]
+  expect report("{short}. {kerr}.") == ["{mosaic} [2]", stranded(1, quoted)]
+}
+
+test "a case that has the name outweighs an author" {
+  expect report("{kerr}. Kerr v. Orr, 1 U.S. 5. ⏎ Kerr, supra.")
+    == ["Kerr v. Orr, 1 U.S. 5 [1, 2]", "{mosaic} [1]"]
+  expect report("{kerr}. Kerr v. Orr, No. 20-123 (D. Mass. 2020). ⏎ Kerr, supra.")
+    == ["{mosaic} [1]"]
+}
+
+test "with several works, it takes words of a title to pick one" {
+  both = "{kerr}. {third_party}."
+  expect report("{both} ⏎ Kerr, supra, at 322. ⏎ Kerr, ⏎ Mosaic Theory, supra, at 330.")
+    == ["{third_party} [1]", "{mosaic} [1, 3]", "2: this could mean {mosaic} or {third_party}"]
+
+  short = each(
+    "Kerr, The Case for the Third-Party Doctrine, supra",
+    "Kerr, Doctrine, 107 Mich. L. Rev. at 565",
+  )
+  expect report("{both} ⏎ See {short}.") == ["{third_party} [1, 2]", "{mosaic} [1]"]
+  expect report("{both} ⏎ Kerr, Arrest, supra.").last() == stranded(2, "Arrest")
+}
+
+test "an author before a case's name doesn't take its citation" {
+  expect report("{kerr}. {terry}. ⏎ According to Kerr, Terry, supra, was wrong.")
+    == ["Terry v. Ohio, 392 U.S. 1 (1968) [1, 2]", "{mosaic} [1]"]
+}
+
+test "a volume needs that author's article in it" {
+  short = each("Kerr, 107 Mich. L. Rev.", "Kerr, 111 Harv. L. Rev.", "Doe, 111 Mich. L. Rev.")
+  expect report("{kerr}. ⏎ {short} at 325.") == ["{mosaic} [1]", stranded(2, short)]
+}
+
+test "a page picks among an author's articles in one volume" {
+  reply = "Orin S. Kerr, A Reply, 111 Mich. L. Rev. 900 (2013)"
+  expect report(
+    "{kerr}. {reply}. ⏎ Kerr, 111 Mich. L. Rev. at 325. ⏎ Kerr, 111 Mich. L. Rev. at 900."
+  ) == ["{reply} [1, 3]", "{mosaic} [1, 2]"]
+}
+
+test "a journal of any name has short citations" {
+  journal = each("Harv. L. Rev.", "Yale L.J.", "J.L. & Econ.", "U. Pa. J. Const. L.")
+  full = "Jo Doe & Al Roe, Costs, 3 {journal} 1 (1960)"
+  short = each(
+    "Doe & Roe, 3 {journal} at 6",
+    "See Doe et al., 3 {journal} at 6",
+    "Doe, supra, 3 {journal} at 6",
+  )
+  expect report("{full}. {ames}. ⏎ {short}.") == ["{ames} [1]", "{full} [1, 2]"]
+  expect check("{short}.").findings.warnings.size == 1
+}
+
+test "a work that's cited again with no date is the same work" {
+  book = "Wayne R. LaFave, Search and Seizure"
+  short = each(
+    "LaFave § 4.2",
+    "See LaFave, Search and Seizure § 4.2",
+    "LaFave, Search and Seizure, supra",
+  )
+  expect report("1 {book} § 2.1 (6th ed. 2020). ⏎ {short}.") == ["{book} (6th ed. 2020) [1, 2]"]
+  expect report("{kerr}. ⏎ Kerr, 111 Mich. L. Rev. 325.") == ["{mosaic} [1, 2]"]
 }
