@@ -243,3 +243,15 @@ test "a range needn't be of whole numbers" {
   )
   expect report("{range}. ⏎ Id.") == ["{range} [1, 2]"]
 }
+
+test "an act's own section before its place in the U.S.C. makes no second entry" {
+  act = each(
+    "Sherman Act § 2",
+    "Sherman Act §§ 1, 2",
+    "ERISA § 502(a)",
+    "Securities Act of 1933 § 5",
+  )
+  expect report("{act}, 15 U.S.C. § 2 (2018). ⏎ Id.") == ["15 U.S.C. § 2 [1, 2]"]
+}
+
+expect report("Sherman Act § 2; 15 U.S.C. § 18.") == ["15 U.S.C. § 18 [1]", "Sherman Act § 2 [1]"]

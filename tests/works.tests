@@ -155,3 +155,14 @@ test "a work that's cited again with no date is the same work" {
   expect report("1 {book} § 2.1 (6th ed. 2020). ⏎ {short}.") == ["{book} (6th ed. 2020) [1, 2]"]
   expect report("{kerr}. ⏎ Kerr, 111 Mich. L. Rev. 325.") == ["{mosaic} [1, 2]"]
 }
+
+test "a web address after a work makes no second entry" {
+  address = each(
+    ", https://a.org/b",
+    ", available at www.a.org",
+    " (so), https://a.org [https://perma.cc/AB]",
+  )
+  expect report("Jo Doe, Torts 5 (2018){address}. ⏎ Id.") == ["Jo Doe, Torts (2018) [1, 2]"]
+}
+
+expect report("See https://a.org, https://b.org.") == ["https://a.org [1]", "https://b.org [1]"]
