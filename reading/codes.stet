@@ -1,7 +1,7 @@
 // Reads the name of a code, backward from the sign or the number that follows it.
 
 import ../findings { Code, CodeKind }
-import ./others { continues_code, ends_sentence, is_determiner, longest_code }
+import ./others { continues_code, ends_sentence, is_determiner, is_in_title, longest_code }
 import ./passages { Passage, is_capitalized, starts_with_digit }
 import ./pins { number }
 import ./sections { Unit, touches }
@@ -17,7 +17,9 @@ pub fn start_of_code(passage: Passage, floor: Int, end: Int) -> Int {
     at -= 1
     word = passage.text(at)
     if start < end and start == at + 1 and is_title_number(passage, at) { return at }
-    if start < end and is_first_word(passage.text(start)) and not is_part_of_place(passage, at) {
+    if start < end
+        and is_first_word(passage.text(start))
+        and not is_part_of_place(passage, at, start) {
       break
     }
 
@@ -32,7 +34,26 @@ pub fn start_of_code(passage: Passage, floor: Int, end: Int) -> Int {
     }
   }
 
-  start
+  start_of_restatement(passage, floor, start, end) else start
+}
+
+// A Restatement's subject may have any of a title's words, so `start..end` may be only its end.
+pub fn start_of_restatement(passage: Passage, floor: Int, start: Int, end: Int) -> Int? {
+  if start == end or is_first_word(passage.text(start)) or not is_capitalized(passage.text(start)) {
+    return none
+  }
+
+  for at in reverse max(floor, end - longest_code)..start {
+    word = passage.text(at)
+    if passage.starts_sentence(at + 1) or ends_sentence(passage, at) { break }
+    if word == "Restatement" and passage.text(at + 1) is "(" | "of" | "2d" | "3d" {
+      return if passage.text(end - 1) is "Act" | "Code" { none } else { at }
+    }
+
+    if word is not "(" | ")" and not is_in_title(passage, at) or number(word) is not none { break }
+  }
+
+  none
 }
 
 // A footnote's number touches the end of its sentence.
@@ -45,7 +66,7 @@ fn is_title_number(passage: Passage, at: Int) -> Bool {
 const capitals = ascii_set("ABCD")
 
 fn is_first_word(word: Str) -> Bool {
-  is_jurisdiction(word) or word is "Restatement" | "Model" or is_initials(word)
+  is_jurisdiction(word) or word is "Restatement" | "Model" or is_initials(word) and word != "L.R."
 }
 
 // Such as "U.C.C." or "ERISA".
@@ -57,7 +78,8 @@ pub fn is_initials(word: Str) -> Bool {
 
 // Whether a name goes on before a word that could begin it, as "W. Va.", "La. R.S." and "Chi.,
 // Ill." do.
-fn is_part_of_place(passage: Passage, at: Int) -> Bool {
+fn is_part_of_place(passage: Passage, at: Int, start: Int) -> Bool {
+  if passage.text(start) is "Fed." | "U.S." | "U.S.C." | "Restatement" { return false }
   word = passage.text(at)
   if word == "," { return is_inside_name(passage, at) }
   is_jurisdiction(word)

@@ -1,6 +1,7 @@
 // Notices sources that aren't cases, so that an Id. after one isn't tied to an earlier case. It
 // only looks at the tokens `floor..ceiling`, which no other citation has taken.
 
+import ./codes { code_words, start_of_restatement }
 import ./full { after_date, link_before_docket }
 import ./mentions { Found, OtherSource }
 import ./names { full_name, party_words }
@@ -44,8 +45,11 @@ pub fn read_other(passage: Passage, floor: Int, at: Int, ceiling: Int) -> Found?
   locator_end = end_of_numbers(passage, at + 1, ceiling)
   date_end = after_date(passage, locator_end)
   is_dated = date_end is some(end) and end <= ceiling
-  from =
+  var from =
     min(start_of_source(passage, floor, at, is_dated), journal_volume(passage, floor, at) else at)
+  if passage.text(at + 1) == "§" {
+    from = start_of_restatement(passage, floor, from, at + 1) else from
+  }
 
   // Two pages of the record are one source, while two sections of a code aren't.
   is_paged = passage.text(at + 1) is "at" | "¶"
@@ -61,7 +65,8 @@ pub fn is_web_address(passage: Passage, at: Int) -> Bool {
 
 // Finds the volume of a journal whose name ends here, whatever abbreviations that name has.
 fn journal_volume(passage: Passage, floor: Int, last: Int) -> Int? {
-  if passage.text(last) is not "L." | "L.J." | "Reg." | "Rev." { return none }
+  ending = passage.text(last)
+  if ending is not "L." | "L.J." | "Reg." and not ending.ends_with("Rev.") { return none }
   for at in reverse max(floor, last - longest_code)..last {
     word = passage.text(at)
     if passage.starts_sentence(at + 1) { break }
@@ -126,8 +131,8 @@ fn is_before_locator(passage: Passage, at: Int) -> Bool {
 
   if is_before_division(passage, at) { return true }
   if word == "U.S.Const." { return true }
-  if is_rules_without_spaces(word) { return starts_with_digit(next) }
-  if not is_source_word(word) { return false }
+  if starts_with_digit(next) and ends_rules(passage, at) { return true }
+  if not is_source_word(word) and not word.ends_with("L.Rev.") { return false }
 
   // Those are journals.
   if word == "Const." { return next is not "L." | "L.J." | "L.Q." | "Comment." }
@@ -136,10 +141,12 @@ fn is_before_locator(passage: Passage, at: Int) -> Bool {
   is_abbreviated and (starts_with_digit(next) or next == "No.")
 }
 
-// Westlaw prints "Fed.R.Evid." and "Fed.R.Civ.P."
-fn is_rules_without_spaces(word: Str) -> Bool {
-  word.starts_with("Fed.R.")
-    or word is "R.Evid." | "R.Civ.P." | "R.Crim.P." | "Civ.P." | "Crim.P." | "App.P."
+// Whether the name of some rules ends here, however it's spaced and dotted, as "Fed.R.Evid." and
+// "Fed R Civ P" do.
+fn ends_rules(passage: Passage, at: Int) -> Bool {
+  last = passage.text(at).trim_suffix(".")
+  if not last.ends_with("Evid") and not last.ends_with("P") { return false }
+  code_words(passage.quote(max(at - 2, 0), at + 1)) is [.., "r", "evid"] | [.., "r", _, "p"]
 }
 
 // Whether the number before this position is an hour, as in "filed the Complaint at 5:30 p.m."

@@ -191,7 +191,7 @@ fn is_in_record(passage: Passage, start: Int, end: Int) -> Bool {
   last = passage.text(end - 1)
   is_record_word(last) and not (last == "Order" and passage.text(end - 2).starts_with("Exec"))
     or passage.tokens[start..end].any(
-      token => is_record_word(token.text) and token.text is not "R." | "App." | "Order"
+      token => is_record_word(token.text) and token.text is not "R" | "R." | "App." | "Order"
     )
 }
 

@@ -55,13 +55,16 @@ pub fn numbers_after_id(passage: Passage, from: Int) -> List<Numbered> {
   sign = read_sign(passage, at) else return []
   if sign.unit == :part or passage.starts_sentence(at) or sign.label == "no. " { return [] }
   numbers = read_numbers(passage, sign, passage.tokens.size)
+  last = numbers.last() else return []
+  if passage.text(at) == "§" or passage.text(last.to - 1).ends_with(".") { return numbers }
 
-  // "Id. Art. III says so" has two sentences.
-  is_prose = is_capitalized(sign.label)
-    and numbers.last() is some(last)
-    and is_lower_case(passage.text(last.to))
-    and not passage.text(last.to - 1).ends_with(".")
-  if is_prose { [] } else { numbers }
+  // "Id. Art. III says so" has two sentences, and a number before a capital is a volume.
+  next = passage.text(last.to)
+  if is_capitalized(next) or is_capitalized(sign.label) and is_lower_case(next) {
+    []
+  } else {
+    numbers
+  }
 }
 
 // Returns the end of those, and of any ", § 2, cl. 1" after them.

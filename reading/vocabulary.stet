@@ -69,7 +69,8 @@ const weak_record_words = words("""
 
 // The record's words, and those that name a code or another source that isn't a case.
 const source_words = record_words.union(words("""
-  c.f.r. cfr const. ct. evid. l. l.j. p. reg. rep. rev. stat. u.s.c. u.s.c.a. usc
+  c.f.r c.f.r. cfr const. ct. evid. l. l.j. p. reg. rep. rev. stat. u.s.c u.s.c. u.s.c.a. usc usca
+  uscs
   """))
 
 // Words that show a name to be that of a code, or of another series of laws.

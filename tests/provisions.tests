@@ -255,3 +255,26 @@ test "an act's own section before its place in the U.S.C. makes no second entry"
 }
 
 expect report("Sherman Act § 2; 15 U.S.C. § 18.") == ["15 U.S.C. § 18 [1]", "Sherman Act § 2 [1]"]
+
+test "rules and codes are noticed with any of their spaces and periods left out" {
+  (first, second) = each(
+    ("Fed. R. Evid. 403", "Fed R Evid 403"),
+    ("Fed. R. Evid. 403", "Fed. R. Evid 403"),
+    ("Fed. R. Civ. P. 12", "Fed.R.Civ.P. 12"),
+    ("Fed. R. Civ. P. 12", "Fed. R.Civ.P 12"),
+    ("18 U.S.C. § 2703", "18 U.S.C 2703"),
+    ("18 U.S.C. § 2703", "18 USCA 2703"),
+  )
+  expect report("{first}. ⏎ {each("", "See ", "It is under ")}{second}.") == ["{first} [1, 2]"]
+}
+
+test "a long name is kept whole, and takes nothing from the sentence before" {
+  entry = each(
+    "Restatement (Third) of Torts: Liability for Physical and Emotional Harm § 7",
+    "Restatement of the Law, Second, Torts § 402A",
+    "N.D. Cal. Civ. L.R. 7-3",
+  )
+  expect report("See {entry}{each("", " (2010)")}. ⏎ Id.") == ["{entry} [1, 2]"]
+}
+
+expect report("It was in Washington, D.C. ⏎ Fed. R. Evid. 404.") == ["Fed. R. Evid. 404 [2]"]

@@ -138,3 +138,5 @@ test "an Id. after a stranded section is flagged too" {
     "2: {Problem.id_follows_unresolved}",
   ]
 }
+
+expect report("Id. art. 1 U.S. 100.")[0] == "1 U.S. 100 [1]"

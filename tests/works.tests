@@ -134,7 +134,7 @@ test "a page picks among an author's articles in one volume" {
 }
 
 test "a journal of any name has short citations" {
-  journal = each("Harv. L. Rev.", "Yale L.J.", "J.L. & Econ.", "U. Pa. J. Const. L.")
+  journal = each("Harv. L. Rev.", "Mich.L.Rev.", "Yale L.J.", "J.L. & Econ.", "U. Pa. J. Const. L.")
   full = "Jo Doe & Al Roe, Costs, 3 {journal} 1 (1960)"
   short = each(
     "Doe & Roe, 3 {journal} at 6",
