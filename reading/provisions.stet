@@ -3,13 +3,13 @@
 import ./bare { starts_bare_rule }
 import ./codes { code_words, has_code_word, identify_code, is_initials, kind_of, start_of_code }
 import ./mentions { Found, OtherSource, ProvisionCitation }
-import ./others { ends_sentence, names_code, start_of_sentence }
+import ./others { ends_sentence, longest_code, names_code, start_of_sentence }
 import ./passages { Passage, is_capitalized, starts_with_digit }
 import ./pins { Pin, number }
 import ./sections { Number, Numbered, Sign, Unit, no_sign, read_numbers, read_sign }
 import ./shorthand { numbers_after_id }
 import ./vocabulary { is_jurisdiction, is_record_word }
-import ./works { find_printing }
+import ./works { find_printing, longest_title }
 
 // A code's name, which runs with any title or chapter from `start` up to its number's sign.
 type Heading { start: Int, sign: Sign, numbers: List<Numbered> } where not numbers.is_empty()
@@ -219,7 +219,8 @@ fn is_code(passage: Passage, from: Int, start: Int, end: Int, sign: Sign, to: In
     return true
   }
 
-  is_encyclopedia = passage.tokens[from..end].any(token => token.text is "Jur." | "C.J.S.")
+  is_encyclopedia =
+    passage.tokens[max(from, end - longest_code)..end].any(token => token.text is "Jur." | "C.J.S.")
   if is_encyclopedia or sign.label == "No. " or edition(passage, end, to) is not none {
     return false
   }
@@ -279,7 +280,7 @@ fn is_periodical(passage: Passage, end: Int) -> Bool {
 }
 
 fn has_author(passage: Passage, from: Int, start: Int) -> Bool {
-  for at in start_of_sentence(passage, from, start)..start {
+  for at in start_of_sentence(passage, max(from, start - longest_title), start)..start {
     if passage.text(at) == ","
         and passage.text(at - 1) != "Act"
         and not starts_with_digit(passage.text(at - 1)) {
@@ -290,9 +291,9 @@ fn has_author(passage: Passage, from: Int, start: Int) -> Bool {
   false
 }
 
-// Returns the 6 of a "(6th ed. 2020)" that lies within `from..to`. A code may have a "(2012 ed.)".
+// Returns the 6 of a "(6th ed. 2020)" that ends `from..to`. A code may have a "(2012 ed.)".
 pub fn edition(passage: Passage, from: Int, to: Int) -> Text? {
-  for at in from + 1..to {
+  for at in max(from, to - longest_code) + 1..to {
     ordinal = passage.text(at - 1)
     digits = ordinal.trim_end_chars(ordinal_letters)
     if passage.text(at) == "ed." and starts_with_digit(digits) and digits != ordinal {

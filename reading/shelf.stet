@@ -45,16 +45,20 @@ pub fn Shelf.fitting(self, short: ShortWork) -> List<Text> {
   title = short.title.filter(word => is_telling(word))
   if author.is_empty() and short.volume is none { return [] }
 
-  // A match has every word, so only the works with the rarest need to be tried.
-  rarest = (author + title).min_by(word => @by_word.get(word)?.size else 0)
-  candidates = if rarest is some(word) {
-    @by_word.get(word)
+  // A match has every word and the volume, so only the works with the rarest need to be tried.
+  var candidates = if short.volume is some(volume) {
+    @by_volume.get(volume) else return []
   } else {
-    @by_volume.get(short.volume else return [])
+    @by_word.get(author[0]) else return []
+  }
+
+  for word in author + title {
+    works = @by_word.get(word) else return []
+    if works.size < candidates.size { candidates = works }
   }
 
   var keys = List<Text>()
-  for key in candidates else return [] {
+  for key in candidates {
     work = @works[key]
     if author.all(word => work.author.has(word))
         and title.all(word => work.title.has(word))

@@ -46,3 +46,27 @@ fn ten_thousand_pages_are_indexed_exactly() {
     assert!(output.stdout == expected.as_bytes());
     assert_eq!(output.status.code(), Some(0));
 }
+
+#[test]
+fn ten_thousand_pages_of_other_authorities_are_indexed_under_their_headings() {
+    let mut brief = String::new();
+    let (mut statutes, mut rules, mut works) = (String::new(), String::new(), String::new());
+    for n in 1..=5_000 {
+        let article = format!("Jo Doe, Torts, {n} Mich. L. Rev. 5 (1990)");
+        brief += &format!("18 U.S.C. § {n}(a). Fed. R. Evid. {n}. {article}.\x0c");
+        brief += &format!("See § {n}. See Rule {n}. Doe, {n} Mich. L. Rev. at 6.\x0c");
+        let pages = format!("... {}, {}\n", 2 * n - 1, 2 * n);
+        statutes += &format!("18 U.S.C. § {n} {pages}");
+        rules += &format!("Fed. R. Evid. {n} {pages}");
+        works += &format!("{article} {pages}");
+    }
+    let path = concat!(env!("CARGO_TARGET_TMPDIR"), "/others.txt");
+    std::fs::write(path, brief + "U.S. Const. amend. IV.").unwrap();
+    let expected = format!(
+        "\nIndex of authorities\n\nConstitutions\nU.S. Const. amend. IV ... 10001\n\n\
+         Statutes\n{statutes}\nRules and regulations\n{rules}\nOther authorities\n{works}"
+    );
+    let output = check("reporters.txt", path);
+    assert!(output.stdout == expected.as_bytes());
+    assert_eq!(output.status.code(), Some(0));
+}

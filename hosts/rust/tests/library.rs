@@ -1,5 +1,5 @@
 //! Calls the library as an instructor's tool would.
-use stet_citations::{stet, Problem, Report, Reporter, Resolver, TableError, Target};
+use stet_citations::{stet, Group, Problem, Report, Reporter, Resolver, TableError, Target};
 
 fn resolver() -> Resolver {
     Resolver::new(&[Reporter {
@@ -75,4 +75,29 @@ fn each_second_first_page_gives_the_first_report() {
     });
     assert_eq!(warnings.len(), 19_999);
     assert!(warnings.iter().all(|warning| warning.problem == first));
+}
+
+#[test]
+fn a_citation_says_which_entry_it_means() {
+    let mut resolver = resolver();
+    let brief = "29 C.F.R. § 1604.11(a). 42 U.S.C. § 1983. See § 1604.11. It is so.";
+    let citations = resolver.push(brief).unwrap().citations;
+    let index = resolver.finish().unwrap().index;
+    let Target::Indexed(source) = &citations[2].target else {
+        panic!("the section wasn't resolved");
+    };
+    let entry = index
+        .iter()
+        .find(|entry| entry.source.as_ref() == Some(source))
+        .unwrap();
+    assert_eq!(entry.group, Group::RulesAndRegulations);
+    assert_eq!(entry.to_string(), "29 C.F.R. § 1604.11");
+}
+
+#[test]
+fn a_very_long_list_of_sections_or_title_is_read() {
+    let list = format!("18 U.S.C. §§ {}2. It is so.", "1, ".repeat(100_000));
+    assert_eq!(resolver().push(&list).unwrap().citations.len(), 100_001);
+    let title = "Xyz, Title 5, ".repeat(30_000) + "Torts 5 (1990). It is so.";
+    assert_eq!(resolver().push(&title).unwrap().citations.len(), 1);
 }
