@@ -13,6 +13,7 @@ import ./resolving/ledger {
   Ledger, flags_unresolved, follows_aside_rule, follows_id_rule, keeps_mentions, resolves_backward,
 }
 import ./resolving/parallels { full_citations, has_entry_per_case, indexes_full_citations }
+import ./resolving/section_rules { follows_bare_rule, follows_part_rule, invents_no_source }
 
 pub type Authority = findings.Authority
 pub type Citation = findings.Citation
@@ -52,6 +53,8 @@ export fn Resolver.push(edit self, text: Str) -> Findings {
   claim follows_aside_rule(@returned())
   claim keeps_mentions(@returned(), @mentions())
   claim follows_short_rule(@returned(), @mentions())
+  claim follows_part_rule(@returned(), @mentions()) and follows_bare_rule(@returned(), @mentions())
+  claim invents_no_source(@returned(), @mentions())
   claim flags_unresolved(result)
 
   @ledger.record_all(@reader.push(text))
@@ -78,6 +81,8 @@ fn Resolver.end(edit self) -> Ending {
   claim indexes_full_citations(result.index, @mentions(), @returned())
   claim keeps_mentions(@returned(), @mentions())
   claim follows_short_rule(@returned(), @mentions())
+  claim follows_part_rule(@returned(), @mentions()) and follows_bare_rule(@returned(), @mentions())
+  claim invents_no_source(@returned(), @mentions())
 
   last = @ledger.record_all(@reader.finish())
   Ending { findings: last, index: @ledger.index() }

@@ -261,10 +261,12 @@ fn is_sentence_break(before: [Token], next: Token) -> Bool {
 
 // Whether a numeral after these tokens is an article's or an amendment's, as in "amends. IV, V".
 fn ends_in_articles(tokens: [Token]) -> Bool {
-  sign = tokens.last_where(
-    token => token.text is not "," | "and" | "&" and roman_value(token.text) is none
-  )
-  sign?.text.lower_ascii() is some("amdt." | "amend." | "amends." | "art." | "arts.")
+  for token in reverse tokens {
+    if token.text is "," | "and" | "&" or roman_value(token.text) is not none { continue }
+    return token.text.lower_ascii() is "amdt." | "amend." | "amends." | "art." | "arts."
+  }
+
+  false
 }
 
 pub fn is_opening_mark(mark: Str) -> Bool { mark is "(" | "[" | "\"" | "“" | "'" | "‘" | "§" }

@@ -127,7 +127,9 @@ fn role_after(passage: Passage, from: Int, to: Int) -> Role {
   claim is_right_role(result, passage, from, false, to)
 
   if passage.text(from - 1).ends_with(".") and is_capitalized(passage.text(from)) { return :opens }
-  for at in from..=to {
+  for at in from..to + 1 {
+    invariant every done in from..at { not passage.starts_sentence(done) }
+
     if passage.starts_sentence(at) { return :opens }
   }
 

@@ -18,11 +18,17 @@ pub type Shelf {
   by_volume: Map<Volume, Set<Text>> = Map(),
 }
 
-pub fn Shelf.new() -> Shelf { Shelf {} }
+pub fn Shelf.new() -> Shelf {
+  claim every key: Text { not result.has(key) }
+
+  Shelf {}
+}
 
 pub fn Shelf.has(self, key: Str) -> Bool { @works.has(key) }
 
 pub fn Shelf.add(edit self, citation: WorkCitation) {
+  claim every key: Text { @has(key) == ((old self).has(key) or key == citation.key) }
+
   edit work = @works.get_or_insert(citation.key, Work {})
   work.author.extend(citation.author)
   work.title.extend(citation.title)
@@ -41,6 +47,8 @@ pub fn Shelf.add(edit self, citation: WorkCitation) {
 // Returns the keys of the works that shorthand could mean. Of several in one volume, a page picks
 // the last that begins at or before it.
 pub fn Shelf.fitting(self, short: ShortWork) -> List<Text> {
+  claim every key in result { @has(key) }
+
   author = short.author.filter(word => is_telling(word))
   title = short.title.filter(word => is_telling(word))
   if author.is_empty() and short.volume is none { return [] }

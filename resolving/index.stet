@@ -13,13 +13,49 @@ spec fn cites(citation: Citation, reports: [Report]) -> Bool {
   citation.target is :case(report) and reports.has(report)
 }
 
-// Each case that's cited is in the index once, with exactly the pages where its citations begin.
+// Each authority that's cited is in the index once, with exactly the pages where its citations
+// begin.
 pub spec fn is_index_of(index: [Authority], citations: [Citation]) -> Bool {
   lists_every_case(index, citations)
-    and lists_only_cited(index, citations)
     and lists_none_twice(index)
+    and lists_every_source_once(index, citations)
     and every authority in index {
-      has_exact_pages(authority.pages, authority.reports, citations)
+      is_case_entry(authority, citations) or is_other_entry(authority, citations)
+    }
+}
+
+spec fn is_case_entry(authority: Authority, citations: [Citation]) -> Bool {
+  authority.group == :cases
+    and authority.source is none
+    and (any citation in citations { cites(citation, authority.reports) })
+    and has_exact_pages(authority.pages, authority.reports, citations)
+}
+
+spec fn is_other_entry(authority: Authority, citations: [Citation]) -> Bool {
+  source = authority.source else return false
+  pages = authority.pages
+  authority.reports.is_empty()
+    and (any citation in citations { citation.target == :indexed(source) })
+    and (every at in 1..pages.size { pages[at - 1] < pages[at] })
+    and every page: Int { pages.has(page) == is_cited_on(source, page, citations) }
+}
+
+spec fn is_cited_on(source: Source, page: Int, citations: [Citation]) -> Bool {
+  any citation in citations {
+    citation.target == :indexed(source) and citation.span.start.page == page
+  }
+}
+
+spec fn lists_every_source_once(index: [Authority], citations: [Citation]) -> Bool {
+  (every citation in citations {
+    if citation.target is :indexed(source) {
+      any authority in index { authority.source == source }
+    }
+  })
+    and every i in 0..index.size {
+      every j in 0..index.size {
+        if i != j and index[i].source is not none { index[i].source != index[j].source }
+      }
     }
 }
 
@@ -71,6 +107,8 @@ pub fn authorities(cases: Cases, directory: Directory, citations: [Citation]) ->
     has_exact_pages(authority.pages, authority.reports, citations)
   }
 
+  claim every authority in result { authority.group == :cases and authority.source is none }
+
   // An entry has all the reports of one case, and no others.
   claim every authority in result {
     any main in authority.reports {
@@ -107,6 +145,7 @@ pub fn authorities(cases: Cases, directory: Directory, citations: [Citation]) ->
 
 fn to_authority(entry: Entry, directory: Directory) -> Authority {
   claim result.reports == entry.reports and result.pages == entry.pages
+  claim result.group == :cases and result.source is none
 
   (name, court_and_year) = directory.describe(entry.reports)
   Authority {
@@ -122,9 +161,13 @@ fn to_authority(entry: Entry, directory: Directory) -> Authority {
 // Returns the entries that follow the cases. Those that tie stay in the order of their first
 // citations.
 pub fn other_authorities(catalog: Catalog, citations: [Citation]) -> List<Authority> {
+  claim lists_every_source_once(result, citations)
+  claim every authority in result { is_other_entry(authority, citations) }
+
   pages = pages_by_source(citations)
   keys = pages.map((source, _) => catalog.sort_key(source))
-  sorted_positions(keys).map(at => {
+  order = sorted_positions(keys)
+  index = order.map(at => {
     description = catalog.describe(pages.key_at(at))
     Authority {
       group: description.group,
@@ -135,9 +178,29 @@ pub fn other_authorities(catalog: Catalog, citations: [Citation]) -> List<Author
       pages: ascending(pages.value_at(at)),
     }
   })
+
+  prove every source, _ in pages {
+    any listed in index { listed.source == source }
+  } by {
+    prove every at in 0..pages.size {
+      any place in 0..order.size {
+        order[place] == at and index[place].source == pages.key_at(at)
+      }
+    }
+  }
+
+  index
 }
 
 fn pages_by_source(citations: [Citation]) -> Map<Source, Set<Int>> {
+  claim every source: Source {
+    result.has(source) == any citation in citations { citation.target == :indexed(source) }
+  }
+
+  claim every source: Source, page: Int {
+    (result.has(source) and result[source].has(page)) == is_cited_on(source, page, citations)
+  }
+
   var pages = Map<Source, Set<Int>>()
   for citation in citations {
     if citation.target is :indexed(source) {

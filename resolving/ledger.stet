@@ -15,7 +15,11 @@ import ./directory { Directory }
 import ./fitting { could_mean, follows_short_rule, is_outside, is_right_short }
 import ./index { authorities, is_index_of, other_authorities }
 import ./parallels { Earlier, full_citations, has_entry_per_case, indexes_full_citations }
-import ./section_lookup { Sections, part_of }
+import ./section_lookup { Numbers, Sections, part_of }
+import ./section_rules {
+  follows_bare_rule, follows_part_rule, has_code, has_work, invents_no_source, is_right_bare,
+  is_written_out, numbers_given,
+}
 
 pub type Ledger {
   pub readonly citations: List<Citation>,
@@ -37,6 +41,16 @@ pub type Ledger {
   claim resolves_backward(@citations)
   claim follows_id_rule(@citations)
   claim follows_aside_rule(@citations)
+  claim follows_part_rule(@citations, @mentions)
+  claim follows_bare_rule(@citations, @mentions)
+  claim invents_no_source(@citations, @mentions)
+  claim @sections.summarizes(numbers_given(@citations, @mentions))
+  claim every given in numbers_given(@citations, @mentions) { has_code(given.code, @mentions) }
+  claim every key: Text {
+    if @shelf.has(key) { has_work(key, @mentions) }
+  }
+  claim every citation in @citations { is_written_out(citation.target, @mentions) }
+  claim if @antecedent is :one(target) { is_written_out(target, @mentions) }
   claim every citation in @citations {
     if citation.target is :case(report) { @cases.mains.has(report) }
   }
@@ -101,6 +115,14 @@ pub spec fn follows_id_rule(citations: [Citation]) -> Bool {
   }
 }
 
+// An Id. means its source. Only in a code can it go to another provision, or give one that the code
+// can't have, and `follows_part_rule` says when it does.
+spec fn keeps_to(source: Target, target: Target) -> Bool {
+  :indexed(:provision(cited)) = source else return target == source
+  target is :indexed(:provision(provision)) and provision.code == cited.code
+    or target is :unresolved(:no_earlier_citation(_))
+}
+
 spec fn is_right_id(id: Citation, sources: [Target]) -> Bool {
   // After several sources, an Id. is ambiguous.
   (if are_several(sources) { id.target == :unresolved(:ambiguous_id) })
@@ -109,11 +131,11 @@ spec fn is_right_id(id: Citation, sources: [Target]) -> Bool {
         and not are_several(sources)
         and sources[0] is not :unresolved(_)
         and id.role != :aside {
-          id.target == sources[0]
+          keeps_to(sources[0], id.target)
         })
     // Nobody is ever sent to one source when another was just cited.
     and if id.target is not :unresolved(_) {
-      sources.size > 0 and every source in sources { source == id.target }
+      sources.size > 0 and every source in sources { keeps_to(source, id.target) }
     }
 }
 
@@ -130,7 +152,7 @@ pub spec fn follows_aside_rule(citations: [Citation]) -> Bool {
 spec fn is_right_aside(target: Target, earlier: [Citation]) -> Bool {
   if are_several(just_cited_with_asides(earlier)) { return target == :unresolved(:ambiguous_id) }
   if just_cited(earlier).first() is some(source) and source is not :unresolved(_) {
-    target == source
+    keeps_to(source, target)
   } else {
     target is :unresolved(_)
   }
@@ -243,7 +265,7 @@ fn Ledger.record(edit self, mention: Mention) -> Citation {
       and number.key == provision.number {
     code_name = if mention.cited is :provision(cited) { some(cited.code_name[..]) } else { none }
     @catalog.add_provision(provision, code_name, number)
-    @sections.add(provision.code, number)
+    @sections.add(provision.code, number, proof_only(numbers_given(@citations, @mentions)))
   }
 
   citation = Citation { span: mention.span, form: mention.cited.form(), role: mention.role, target }
@@ -262,6 +284,7 @@ fn Ledger.record(edit self, mention: Mention) -> Citation {
 fn Ledger.meaning_of_short(self, short: ShortCitation) -> Target {
   claim if result is :case(report) { @cases.mains.get(report) == report }
   claim is_right_short(short, result, full_citations(@mentions))
+  claim is_written_out(result, @mentions)
 
   earlier: Earlier = proof_only(full_citations(@mentions))
   mains = @directory.matching(short, @cases, earlier).map(report => @cases.mains[report])
@@ -289,6 +312,11 @@ fn Ledger.meaning_of_short(self, short: ShortCitation) -> Target {
 
 // Returns none if no work fits.
 fn Ledger.meaning_of_work(self, short: ShortWork) -> Target? {
+  claim if result is some(target) {
+    target is :indexed(:work(_)) | :unresolved(:ambiguous_source(_, _))
+      and is_written_out(target, @mentions)
+  }
+
   match @shelf.fitting(short) {
     [] => none
     [key] => :indexed(:work(key))
@@ -299,7 +327,11 @@ fn Ledger.meaning_of_work(self, short: ShortWork) -> Target? {
 }
 
 fn Ledger.meaning_of_section(self, number: Number) -> Target {
-  match @sections.codes_for(number) {
+  claim is_right_bare(number, result, numbers_given(@citations, @mentions))
+  claim result is not :case(_) and is_written_out(result, @mentions)
+
+  earlier: Numbers = proof_only(numbers_given(@citations, @mentions))
+  match @sections.codes_for(number, earlier) {
     [] => :unresolved(:no_earlier_citation(number.text))
     [code] => :indexed(:provision(Provision { code, number: number.key }))
     [first, second, ..] => :unresolved(

@@ -2,10 +2,13 @@
 
 import ../findings { Code, Provision, Target }
 import ../reading/sections { Number }
+import ./section_rules { Given, could_give, has_entry, has_range, is_right_part }
 
 // What an Id. with this number means, given the source just cited. In anything but a code, a
 // section is only a pinpoint.
 pub fn part_of(source: Target, given: Number?) -> Target {
+  claim is_right_part(source, given, result)
+
   :indexed(:provision(provision)) = source else return source
   number = given else return source
   kind = provision.code.kind
@@ -30,10 +33,34 @@ pub type Sections {
   codes: Map<(Bool, Text), Set<Code>> = Map(),
   ranges: Set<Range> = Set(),
 }
+  claim every key, codes in @codes {
+    not codes.is_empty() and every code in codes { (code.kind == :rules) == key.0 }
+  }
 
-pub fn Sections.new() -> Sections { Sections {} }
+// The numbers given so far. Only proofs can read it.
+pub type Numbers = ProofOnly<List<Given>>
 
-pub fn Sections.add(edit self, code: Code, number: Number) {
+spec fn Sections.has(self, code: Code, key: Text) -> Bool {
+  @codes.has((code.kind == :rules, key)) and @codes[(code.kind == :rules, key)].has(code)
+}
+
+pub spec fn Sections.summarizes(self, earlier: [Given]) -> Bool {
+  (every code: Code, key: Text { @has(code, key) == has_entry(code, key, earlier) })
+    and every range: Range {
+      @ranges.has(range) == has_range(range.code, range.first, range.last, earlier)
+    }
+}
+
+pub fn Sections.new() -> Sections {
+  claim result.summarizes([])
+
+  Sections {}
+}
+
+pub fn Sections.add(edit self, code: Code, number: Number, earlier: Numbers) {
+  proved require @summarizes(earlier)
+  claim @summarizes(earlier + [Given { code, number }])
+
   @codes.get_or_insert((code.kind == :rules, number.key), Set()).add(code)
   if number.bounds is some((first, last)) and first < last {
     @ranges.add(Range { code, first, last })
@@ -41,7 +68,17 @@ pub fn Sections.add(edit self, code: Code, number: Number) {
 }
 
 // Returns the code that a bare section could be in, or two of them if there are several.
-pub fn Sections.codes_for(self, number: Number) -> List<Code> {
+pub fn Sections.codes_for(self, number: Number, earlier: Numbers) -> List<Code> {
+  proved require @summarizes(earlier)
+  claim every code in result { could_give(code, number, earlier) }
+  claim if result.size < 2 {
+    every code: Code {
+      if could_give(code, number, earlier) { result.has(code) }
+    }
+  }
+
+  claim if result.size >= 2 { result[0] != result[1] }
+
   is_rule = number.unit == :rule
   var found = List<Code>()
   if @codes.get((is_rule, number.key)) is some(codes) {
@@ -53,13 +90,28 @@ pub fn Sections.codes_for(self, number: Number) -> List<Code> {
     return found
   }
 
-  (first, last) = number.bounds else return found
+  prove every code: Code, first: Int, last: Int {
+    has_range(code, first, last, earlier) == @ranges.has(Range { code, first, last })
+  }
+
   for range in @ranges {
-    if range.first <= first and last <= range.last and (range.code.kind == :rules) == is_rule {
+    invariant found.size < 2 and every code in found { could_give(code, number, earlier) }
+    invariant every done in @ranges {
+      if not _rest.has(done) and takes_in(done, number) { found.has(done.code) }
+    }
+
+    if takes_in(range, number) {
       found.push_unique(range.code)
       if found.size == 2 { break }
     }
   }
 
   found
+}
+
+fn takes_in(range: Range, number: Number) -> Bool {
+  (first, last) = number.bounds else return false
+  range.first <= first
+    and last <= range.last
+    and (range.code.kind == :rules) == (number.unit == :rule)
 }
