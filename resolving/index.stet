@@ -181,12 +181,6 @@ pub fn other_authorities(catalog: Catalog, citations: [Citation]) -> List<Author
 
   prove every source, _ in pages {
     any listed in index { listed.source == source }
-  } by {
-    prove every at in 0..pages.size {
-      any place in 0..order.size {
-        order[place] == at and index[place].source == pages.key_at(at)
-      }
-    }
   }
 
   index
