@@ -76,6 +76,13 @@ pub fn is_initials(word: Str) -> Bool {
     and (word.count(".") > 1 or not word.has('.') and word is not "CODE" | "LAW" | "LAWS")
 }
 
+// Whether the word before `end` is one of several in capitals, as in "A VALID § 1983 THEORY".
+pub fn is_in_heading(passage: Passage, end: Int) -> Bool {
+  [passage.text(end - 2), passage.text(end - 1)].all(
+    word => is_capitalized(word) and not word.has('.') and word == word.upper_ascii()
+  )
+}
+
 // Whether a name goes on before a word that could begin it, as "W. Va.", "La. R.S." and "Chi.,
 // Ill." do.
 fn is_part_of_place(passage: Passage, at: Int, start: Int) -> Bool {

@@ -1,7 +1,9 @@
 // Says which provision of which code a source cites, once its place in the passage is known.
 
 import ./bare { starts_bare_rule }
-import ./codes { code_words, has_code_word, identify_code, is_initials, kind_of, start_of_code }
+import ./codes {
+  code_words, has_code_word, identify_code, is_in_heading, is_initials, kind_of, start_of_code,
+}
 import ./mentions { Found, OtherSource, ProvisionCitation }
 import ./others { ends_sentence, longest_code, names_code, start_of_sentence }
 import ./passages { Passage, is_capitalized, starts_with_digit }
@@ -236,7 +238,8 @@ fn is_code(passage: Passage, from: Int, start: Int, end: Int, sign: Sign, to: In
       )
   }
 
-  if is_initials(last) or has_code_word(words.filter(word => word is not "law" | "laws")) {
+  if is_initials(last) and not is_in_heading(passage, end)
+      or has_code_word(words.filter(word => word is not "law" | "laws")) {
     return true
   }
 

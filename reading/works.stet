@@ -2,7 +2,7 @@
 
 import unicode
 import ../findings { Group, Report }
-import ./codes { code_words, is_initials, kind_of }
+import ./codes { code_words, is_in_heading, is_initials, kind_of }
 import ./full { after_date, is_year }
 import ./mentions { Found, OtherSource, WorkCitation }
 import ./names { party_words, short_name }
@@ -155,6 +155,15 @@ fn read_book(passage: Passage, floor: Int, from: Int, end: Int, to: Int) -> Foun
   first = first_word(passage, start, title_end)
   if first == title_end { return none }
   notes = quote_notes(passage, end)
+
+  // No work is named in a heading's "VALID § 1983", or in "her Monell § 1983 theory".
+  is_in_prose = title_end == start + 1 and not starts_clause(passage, start)
+  if notes.is_empty()
+      and passage.text(title_end) == "§"
+      and (is_in_prose or is_in_heading(passage, title_end)) {
+    return none
+  }
+
   notes_end = after_notes(passage, end)
   (author, title) = author_and_title(passage, first, title_end)
   var text = passage.quote(first, title_end)

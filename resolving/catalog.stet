@@ -32,7 +32,10 @@ pub fn Catalog.add_provision(edit self, provision: Provision, written: Str?, num
   source: Source = :provision(provision)
   if not @descriptions.has(source) {
     code_name: Text = written else @code_name(code)
-    order = copy @orders.get_or_insert_by(code, () => natural_order(code_name.replace(".", "")))
+    order = copy @orders.get_or_insert_by(
+      code,
+      () => natural_order(code_words(code_name.replace(",", "")).join(" ")),
+    )
     @descriptions[source] = Description {
       group: code.kind.group,
       name: if written is none {

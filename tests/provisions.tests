@@ -278,3 +278,13 @@ test "a long name is kept whole, and takes nothing from the sentence before" {
 }
 
 expect report("It was in Washington, D.C. ⏎ Fed. R. Evid. 404.") == ["Fed. R. Evid. 404 [2]"]
+
+test "a code's spaces and commas don't change its place" {
+  expect report("Fed. R. Evid. 1. Fed.R.Crim.P. 2. Exec. Order No. 13,769. Exec. Order No. 9066.")
+    == [
+      "Exec. Order No. 9066 [1]",
+      "Exec. Order No. 13,769 [1]",
+      "Fed.R.Crim.P. 2 [1]",
+      "Fed. R. Evid. 1 [1]",
+    ]
+}

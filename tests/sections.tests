@@ -140,3 +140,12 @@ test "an Id. after a stranded section is flagged too" {
 }
 
 expect report("Id. art. 1 U.S. 100.")[0] == "1 U.S. 100 [1]"
+
+test "a word before a section in a heading or in prose makes no entry, and no second code" {
+  prose = each(
+    "I. SHE HAS A VALID § 1983 THEORY.",
+    "THE CITY VIOLATED § 1983.",
+    "She has her Monell § 1983 theory.",
+  )
+  expect report("{prose} ⏎ 42 U.S.C. § 1983. ⏎ See § 1983.") == ["42 U.S.C. § 1983 [2, 3]"]
+}
