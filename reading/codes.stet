@@ -1,6 +1,7 @@
 // Reads the name of a code, backward from the sign or the number that follows it.
 
 import ../findings { Code, CodeKind }
+import ./full { is_year }
 import ./others { continues_code, ends_sentence, is_determiner, is_in_title, longest_code }
 import ./passages { Passage, is_capitalized, starts_with_digit }
 import ./pins { number }
@@ -16,7 +17,7 @@ pub fn start_of_code(passage: Passage, floor: Int, end: Int) -> Int {
   while at > max(floor, end - longest_code) and (at == end or not passage.starts_sentence(at)) {
     at -= 1
     word = passage.text(at)
-    if start < end and start == at + 1 and is_title_number(passage, at) { return at }
+    if start < end and start == at + 1 and is_title_number(passage, at, end) { return at }
     if start < end
         and is_first_word(passage.text(start))
         and not is_part_of_place(passage, at, start) {
@@ -56,11 +57,24 @@ pub fn start_of_restatement(passage: Passage, floor: Int, start: Int, end: Int) 
   none
 }
 
-// A footnote's number touches the end of its sentence.
-fn is_title_number(passage: Passage, at: Int) -> Bool {
+// A footnote's number touches the end of its sentence, or comes before a code that has no titles.
+fn is_title_number(passage: Passage, at: Int, end: Int) -> Bool {
   if passage.text(at + 1) == "Cir." { return starts_with_digit(passage.text(at)) }
   number(passage.text(at).trim_end_chars(capitals)) is not none
     and not (touches(passage, at) and at > 0 and passage.has_period_before(at))
+    and has_titles(passage, at + 1, end)
+}
+
+// Few states put a title before their statutes, but their session laws have a year there.
+fn has_titles(passage: Passage, start: Int, end: Int) -> Bool {
+  first = passage.text(start)
+  match kind_of(code_words(passage.quote(start, end))) {
+    :constitution | :rules | :restatement => false
+    :regulations => true
+    :statutes => not is_jurisdiction(first)
+      or first is "Del." | "Ill." | "Me." | "Okla." | "Pa." | "Vt."
+      or is_year(passage.text(start - 1)) and passage.text(end - 1) is "Acts" | "Laws" | "Stat."
+  }
 }
 
 const capitals = ascii_set("ABCD")

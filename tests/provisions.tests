@@ -288,3 +288,9 @@ test "a code's spaces and commas don't change its place" {
       "Fed. R. Evid. 1 [1]",
     ]
 }
+
+test "a footnote's number isn't a title" {
+  entry =
+    each("Cal. Penal Code § 187", "U.S. Const. amend. IV", "Fed. R. Evid. 403", "18 U.S.C. § 2703")
+  expect report("{entry}. ⏎ 12 {entry}{each("", " (2020)")}.") == ["{entry} [1, 2]"]
+}
