@@ -52,6 +52,7 @@ fn read_parts(
   to: Int,
   cited: Cited,
 ) -> List<Found> {
+  if cited is :full(_) or is_plain_record(passage, from, to, cited) { return [] }
   parts: List<Found> = match cited {
     :other(source) if source.kind != :unreported_case =>
       read_source(passage, floor, from, to, source)
@@ -66,6 +67,12 @@ fn read_parts(
   }
 
   if short is some(found) { [found] } else { parts }
+}
+
+// Most citations of the record are as short as "R. at 4", and needn't be read again.
+fn is_plain_record(passage: Passage, from: Int, to: Int, cited: Cited) -> Bool {
+  cited is :other(OtherSource { kind: :record, .. })
+    and (to - from <= 2 or to - from <= 4 and passage.text(to - 2) is "at" | "¶")
 }
 
 fn read_source(
