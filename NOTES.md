@@ -26,7 +26,7 @@
 - A case's bare name after "Compare" is a citation only if ", with" follows it.
 - The record reads the same with no space after its abbreviation, as in `R.4` or `JA15`. `R4` is prose.
 - After a signal or a semicolon, a title that could be a case's name, as in `See Parents Involved (2007)`, is read as one unless its date gives an edition.
-- A title with only a comma between it and a web address or a statute isn't a second source.
+- A title with only a comma between it and a web address or a statute isn't a second source. Nor is a web address after a work or a provision, or an act's own section before its place in the U.S.C., as in `Sherman Act § 2, 15 U.S.C. § 2`.
 - Citations in one sentence are cited together if a semicolon lies between them, or if the first is followed directly by "and", "as well as", "or", "but", "with", a signal or the next citation. Outside a comparison, an Id. otherwise means the later one.
 - Where "Compare" or "compare" comes directly before a citation, with or without ", e.g.,", every later citation in that sentence is cited together with it, whatever prose lies between, except those in parentheticals or later history. Parentheses in that prose are a parenthetical only if they open with "quoting" or "citing", so `Compare A with the facts here (R. at 4).` has two sources.
 - Parallel reports of one case are one source, and so is a list that cites the same entry twice or two pages of one part of the record. Two exhibits are two sources. An unresolved citation counts as a source of its own.
@@ -40,7 +40,7 @@
 - A later decision in a case's history is its own authority, with the same name. The name alone means the decision that it was written on.
 - A short citation with a volume needs a case in that volume whose name shares a word with it, or that has no name. A case goes by the names of all its parallel reports. If its name appears word for word in the name of any of those cases, only those fit. If several fit, its page picks the last that begins at or before it.
 - A case also goes by a name that's all of a note in its full citation, as in `(Brown II)`. After the date, that takes "hereinafter" or quotation marks, since `(Title VII)` there is an explanation.
-- A name with no volume has to appear word for word in exactly one earlier case's name, with each party on its own side. If it's in none, it may mean an earlier book, article, code or unreported case that has its words before the first comma.
+- A name with no volume has to appear word for word in exactly one earlier case's name, with each party on its own side. If it's in none, it may mean an earlier unreported case, or else a book or an article, or else a code, that has its words before the first comma. A code's name adds no page.
 - A name alone never means the record or a filing, which is a source with one of the record's words before its first comma. `Brown Decl., supra` has such a word itself, and may.
 - A short name with a volume and a page but no date, as in `Terry, 392 U.S. 21`, is shorthand that left out its "at".
 - A full citation with no name takes the name that its sentence or the one before gave in prose, if there's just one.
@@ -61,8 +61,19 @@
 - A list, as in `§§ 2703(d), 2705`, cites each section, as if semicolons parted them. A range after `§§` is one entry of its own.
 - After a provision, an Id. with a section means that section of the same code, which gets an entry if it's new. After a constitution, it takes an article or an amendment to change the entry. After a book or an article, the section is only a pinpoint. The Id.'s place in the text takes in its subsections.
 - A bare section means the earlier entry with that section number. If there's none, an earlier range of whole numbers that takes it in gives its code. It's flagged as having no earlier citation if nothing fits, and as ambiguous if several codes do. A bare `Rule 403` does the same among rules.
+- A bare section never means a rule, or the section in a constitution's article or in a book. A bare rule never means a regulation's section. A range only takes in whole numbers, so not § 2707a.
+- An Id. with a section is ambiguous after a list, even of one code's sections. After a provision, an Id. is flagged as having no earlier citation if it gives a title or a chapter, or an amendment, an article or a rule where the entry just cited isn't of that kind.
+- Each later section in `Id. §§ 2703, 2705` is a short citation of its own, in the same source.
+- An entry that shorthand makes spells its code as that code's last cited entry does.
+- Capitals and the kind of dash don't make another entry, and `amend. XIV` is `Amdt. 14`. `§§ 2701–12` and `§§ 2701 to 2712` are `§§ 2701–2712`. `§ 2701 et seq.` is § 2701.
+- A list may follow one § or none, as in `Fed. R. Evid. 401, 403`, but a number that prose goes on from isn't in it, as in `§ 1983, 12 inmates sued`. With no sign, an en dash makes a range.
+- A chapter, a part, a public law or an executive order that's cited with no section is an entry of its own.
 
 ### Books and articles
 - An article is known by its volume, journal and first page, and a book by its author, title and edition. The entry is the first citation with its date, and without its pinpoint or a book's volume.
 - `Kerr, supra` means that author's earlier work, if no case has the name. With several works it's flagged as ambiguous, unless words of a title pick one, as in `Kerr, Mosaic Theory, supra`.
 - `Kerr, 111 Mich. L. Rev. at 325` means that author's earlier article in that volume, and is flagged if there's none.
+- A short citation with a volume may leave out its author. If several articles fit, its page picks the last that begins at or before it. If none fits and the journal could be a reporter, it's flagged as one that isn't in the table.
+- `Kerr, Katz, supra` means Kerr's work if its title has that word, and otherwise the case.
+- A work that's cited again with no date, as in `LaFave § 4.2` or `Kerr, 111 Mich. L. Rev. 325`, is shorthand for an earlier one that has its words.
+- If a work's first citation has no date, the first that has one names its entry. A book's year doesn't make another entry, but a date with a day does.

@@ -1,6 +1,6 @@
 # Running Citation Resolver
 
-A library for Rust programs that checks the citations in a legal brief. You give it a table of reporter abbreviations and push the text in pieces, with a form feed at each page break. It ties each short citation and each *Id.* to the case it means, warns about those that editing has stranded, and ends with an index of authorities.
+A library for Rust programs that checks the citations in a legal brief. You give it a table of reporter abbreviations and push the text in pieces, with a form feed at each page break. It ties each short citation, bare section and *Id.* to the authority it means, warns about those that editing has stranded, and ends with an index of authorities in five groups: cases, constitutions, statutes, rules and regulations, and other authorities.
 
 ## Try it
 Build the crate, and run the small caller in hosts/rust on the demo brief:
@@ -21,6 +21,9 @@ Cases
 Bethel Sch. Dist. No. 403 v. Fraser, 478 U.S. 675 (1986) ... 2
 …
 Tinker v. Des Moines Indep. Cmty. Sch. Dist., 393 U.S. 503 (1969) ... 1, 3
+
+Statutes
+42 U.S.C. § 1983 ... 1
 ```
 It exits with 1 if there were warnings, and with 2 if it couldn't check the brief.
 
@@ -51,7 +54,7 @@ fn main() -> Result<(), Box<dyn std::error::Error>> {
     Ok(())
 }
 ```
-Each call also returns the citations that it found, with what each means. A citation or a warning has its page, its line and its bytes in your text. findings.stet describes every field and warning.
+Each call also returns the citations that it found, with what each means. A citation or a warning has its page, its line and its bytes in your text. Each entry gives its `group`. A citation's target is `Case(report)` for the entry that has that report, `Indexed(source)` for the entry with that `source`, or `OtherSource` for something that the index leaves out, such as the record. findings.stet describes every field and warning.
 
 Push only the body of the brief. Leave out running headers and page numbers, and the student's own table of authorities, which would count as citing every case in full.
 
@@ -60,8 +63,12 @@ Push only the body of the brief. Leave out running headers and page numbers, and
 |-|-|
 | Full | `Brown v. Board, 347 U.S. 483, 495, 74 S. Ct. 686 (1954)`, `In re Gault, 387 U.S. 1` |
 | Short | `Brown, 347 U.S. at 495`, `347 U.S. at 495`, `Brown, supra`, `Brown at 495`, `Brown, slip op. at 5`, `See Brown.`, `Compare Brown, with Gault.` |
-| Id. | `Id.`, `id. at 495`, `Ibid.` |
-| Other sources, which an Id. can mean but the index leaves out | `42 U.S.C. § 1983`, `Del. Code Ann. tit. 8, § 102`, `§ 2703(d)` outside running prose, `R. at 12`, `J.A.15`, a book or an article |
+| Id. | `Id.`, `id. at 495`, `Ibid.`, `Id. § 2703(c)(1)`, `Id. amend. IX` |
+| Provisions | `42 U.S.C. § 1983`, `18 U.S.C. §§ 2703(d), 2705`, `18 U.S.C. §§ 2701–2712`, `Del. Code Ann. tit. 8, § 102`, `U.S. Const. amend. IV`, `Fed. R. Evid. 403`, `Restatement (Second) of Torts § 652B` |
+| Bare sections, outside running prose | `§ 2703(d)`, `Rule 403` |
+| Books and articles | `Orin S. Kerr, The Mosaic Theory, 111 Mich. L. Rev. 311, 320 (2012)`, `1 Wayne R. LaFave, Search and Seizure § 2.1(b) (6th ed. 2020)` |
+| Their short forms | `Kerr, supra`, `Kerr, Mosaic Theory, supra`, `Kerr, 111 Mich. L. Rev. at 325` |
+| Sources that an Id. can mean but the index leaves out | `R. at 12`, `J.A.15`, a filing, a case with only a docket number |
 
 A statute is noticed anywhere if its code's name is followed by `§`, or by an abbreviation such as `tit.`, `ch.` or `art.` and a number. Other forms, such as `MCL 750.316`, `Pen. Code, § 187` and `Penal Code section 187`, are noticed outside running prose, if the name has dotted initials or one of the code words in reading/vocabulary.stet. That misses any other initials with no periods, a bill with no section or date, and `tit. 8, § 102` with no code.
 
@@ -69,14 +76,14 @@ The record is noticed anywhere in its plain forms, such as `R. at 12`. Others, s
 
 A filing's own Westlaw number, as in `Brief for Petitioner at 12, A v. B, … (No. 35), 1967 WL 113605`, is read as another case, so an Id. after it is flagged.
 
-A witness's or a party's name is taken for an author's if none of the record's words comes before the source's first comma, as in `Brown Letter ¶ 4` or `Jo Brown, Decl. ¶ 4 (2020)`. So is a word of a code's name, as in `Brown Act § 5`. A stranded `Brown, supra` then gets no warning.
+A witness's or a party's name is taken for an author's if none of the record's words comes before the source's first comma, as in `Brown Letter ¶ 4` or `Jo Brown, Decl. ¶ 4 (2020)`. So is a word of a code's name, as in `Brown Act § 5`. A stranded `Brown, supra` then gets no warning, and the first two are indexed among the other authorities.
 
 A book or an article with no signal before it and no plain page is noticed by one rule. It stands as a citation, is capitalized as a title, has a year or a "No.", and ends with a parenthesis or with "at" and a page:
 - `Search, Black's Law Dictionary (11th ed. 2019).`
 - `Adam Liptak, Justices Rule, N.Y. Times, June 22, 2018, at A1.`
 - `The Federalist No. 78 (Alexander Hamilton).`
 
-A heading of that form is taken for a source too. The rule misses a title that ends at its date, as `…, June 22, 2018.` does, has a lower-case word other than a small one such as "of", is only one word, or follows a sentence that ends in an abbreviation such as "U.S." **An Id. after a source that goes unnoticed means the citation before that source, with no warning.** If that's a case, the Id.'s page is indexed for it.
+A heading of that form is taken for a source too. The rule misses a title that ends at its date, as `…, June 22, 2018.` does, has a lower-case word other than a small one such as "of", is only one word, has a footnote just before its date, or follows a sentence that ends in an abbreviation such as "U.S." **An Id. after a source that goes unnoticed means the citation before that source, with no warning.** If that's a case, the Id.'s page is indexed for it.
 
 Later history is known by the words in reading/vocabulary.stet. After another wording, an Id. means the later decision.
 
@@ -90,39 +97,61 @@ A case with only a docket number, as in `Doe v. Roe, No. 20-123 (D. Mass. 2020)`
 
 A second first page is flagged only under the same name. After Terry v. Ohio, 392 U.S. 1, `Terry, 392 U.S. 21 (1968)` is a second entry in the index, with no warning.
 
-Some prose is taken for a source, and so takes the next Id. from its case, with no warning: a number before a year, as in `rose to 12 (2019)`, a web address, `The Complaint, at 12 pages`, `Act 2.` as a sentence, and `See T.L.O. 12 students agreed.`
+Some prose is taken for a source, and so takes the next Id. from its case, with no warning: a number before a year, as in `rose to 12 (2019)`, a web address, `The Complaint, at 12 pages`, `Act 2.` as a sentence, and `See T.L.O. 12 students agreed.` Those with words may get an entry too, as a heading such as `Respondent Violated § 1983.` does if it isn't in capitals.
 
 Some typing slips go unnoticed too: an `Id` with neither a period nor a page, `so.Id.` with no space, and a period before a parenthetical that doesn't open with "quoting" or "citing", as in `A. (discussing B).`, after which an Id. means B.
 
 Plain text doesn't mark where a name or a sentence begins, so that's judged from capitals and the words in reading/vocabulary.stet. An unusual name may gain a word, as after a heading that isn't in capitals, or lose some, as `In City of Ontario, Cal. v. Quon` does in prose. A short citation by the lost words is then flagged. NOTES.md has the finer rules.
 
+### Where the text can't settle an entry
+**Its group** goes by the words of its name, which are in reading/vocabulary.stet.
+- A name before a section is a code's if it has a word such as "Code" or "Act", or ends in initials or an abbreviation. It's a book's if its date gives a numbered edition. So `Agreement § 4` is a book, and an undated `Tribe, American Constitutional Law § 12-1` is a statute.
+- A code is a constitution if it ends in "Const.", a regulation if it has a word such as "C.F.R.", "Regs.", "Admin." or "Order", a set of rules if it has "R." or "Rule", and otherwise a statute. So `N.Y.C. Admin. Code` is among the regulations, and the U.C.C. and the Model Penal Code are statutes.
+- `26 Stat. 209` is a statute and `85 Fed. Reg. 12,345` a regulation. Bills, reports and web pages are other authorities, but a title with one of the record's words, such as `The 9/11 Commission Report`, stays out.
+
+**A code's name** begins at its title's number, or else at a word such as "Cal.", "Fed." or "Restatement", or else where its run of capitals does. So `Americans with Disabilities Act § 102` is indexed as `Disabilities Act § 102`. Two names that differ in more than spaces, periods and capitals are two codes, as `Fed. R. Evid.` and `F.R.E.` are, and a bare section that both have is ambiguous.
+
+**A work's name** begins where its sentence's run of capitals and small words does. It may gain a word, such as "Professor" or the "U.S." that ended the sentence before. It loses its author if its title has a question mark before a capital, an unusual lower-case word or a statute's citation, and `Doe, supra` is then flagged. Only the authors before the first comma count.
+
+**A hyphen after `§§`** makes a range if the numbers go upward, unless two in the list begin alike, as in `§§ 2-207, 2-208`. So `§§ 2-207, 3-104` is read as two ranges.
+
+Some shorthand adds no page and gets no warning: a code's name, as in `Restatement, supra, § 652C`, `124 Stat. at 120`, and the `amend. V` of `U.S. Const. amend. IV; amend. V`. `Id. tit. 10, § 5` is flagged, even where it's right.
+
 ## What's proved
-These hold for any text, of the citations that `push` and `finish` return. They begin from what was read: each citation's form, name, volume, pages and parallel reports. They say nothing about a citation that goes unnoticed.
+These hold for any text, of the citations that `push` and `finish` return. They begin from what was read: each citation's form, name, volume, pages and parallel reports, or its code and number, or which work it is. They say nothing about a citation that goes unnoticed.
 
 **Shorthand and warnings**
-- Shorthand only ever resolves to a case that an earlier citation gave in full.
+- Shorthand that resolves to an entry only ever means a case, a book or an article that an earlier citation gave in full, or a provision of a code that an earlier citation wrote out.
 - Every citation that isn't resolved has a warning at the same place.
 
 **Id.**
-- An Id. after a citation of several sources is flagged as ambiguous. An Id. that resolves means the source just cited, so it never means a case if a statute or the like was just cited.
-- An Id. after one source always resolves if that source did. The exception is an Id. in a parenthetical, which is flagged as ambiguous if that citation's parentheticals or history have cited another source.
+- An Id. after a citation of several sources is flagged as ambiguous. An Id. that resolves means the source just cited or another provision of its code, so it never means a case if a statute or the like was just cited.
+- An Id. after one source always resolves if that source did, with two exceptions. An Id. in a parenthetical is flagged as ambiguous if that citation's parentheticals or history have cited another source. After a provision, an Id. may be flagged if it gives something other than a section, or than a constitution's article or amendment.
+- After a provision, a plain Id. means the same entry, and one with a section means that section of the same code. After a constitution, a section changes nothing, and an article or an amendment does. After any other source, a section never changes what it means.
 - Within a sentence, whether a citation stands alone, is cited together with the last or only describes it follows the rules in NOTES.md. That takes on trust where a sentence or a parenthetical ends, which words are signals or later history, and which case a filing was filed in.
 
-**Short citations**
+**Bare sections and rules**
+- One resolves if just one code could give it, and then to that number in that code. It's flagged as ambiguous if several could, and as having no earlier citation if none could.
+- A code could give it if it has an earlier entry with that number, or, where no code has, an earlier range that takes it in. A rule is only looked for among rules, and a section among the other codes.
+
+**Short citations of cases**
 - One that resolves to a case means a case that was cited in its volume, if it gives one. If it gives a name, the case has a like name or none. `A v. B` with no volume never means B v. A.
 - One that fits just one earlier case, by the rules in NOTES.md, resolves to it. One that fits several is flagged as ambiguous, unless its page picks one. One that fits none is flagged, unless it's a name alone that's taken for an author's.
 - If its name appears word for word in that of a case in its volume, it never means a case without that name, whatever its page.
 - One that gives a case's name, its volume and a page always means that case, if the page is at or after the case's first, and before that of the next case cited in the volume. It may be that next case's first page, if that case doesn't have the name too. The check of its page then finds nothing wrong. That it gets no warning at all is only tested.
 
 **The index**
-- Every case that a citation resolves to is in exactly one entry, and there are no other entries. An entry has exactly the pages on which its citations begin, in order.
+- Every authority that a citation resolves to, of any group, is in exactly one entry, and there are no other entries. An entry has exactly the pages on which its citations begin, in order, so a citation that isn't resolved adds no page.
+- Two citations that write out a provision or a work are in one entry exactly when they were read as the same code and number, or the same work.
 - Two reports are in one entry exactly when they were cited in parallel, directly or through other reports.
 
 ## What's only tested
 - Finding the citations, including those of sources that aren't cases, with their forms, names, numbers and places, and which reports are written in parallel.
 - Where sentences and parentheticals end, which words are later history, which citations are comparisons or filings in another case, and that prose isn't taken for a citation.
 - Which words are too common to make two names alike, and when a name is an author's and not a witness's.
-- The names and order in the index, which warning a stranded short citation gets, and the warnings on citations that do resolve, such as the one for a second first page.
+- Which spellings are one code, number or work, which codes are rules, and where a list or a range ends.
+- Which earlier book or article an author, a title or a volume picks, and when that's ambiguous.
+- The names, groups and order in the index, which warning a stranded short citation gets, and the warnings on citations that do resolve, such as the one for a second first page.
 - That the results don't depend on where the text is cut, and that no text makes a call abort. Positions and lookups are checked at run time.
 
 | Tests | What they try |
@@ -139,7 +168,11 @@ These hold for any text, of the citations that `push` and `finish` return. They 
 | tests/history.tests | 36 wordings of later history, in and out of parentheticals |
 | tests/naming.tests | Names with commas, numbers and declared short names, broken across a line at each word |
 | tests/statutes.tests | About 100 shapes of statute and rule, alone, in lists and in parentheticals |
+| tests/provisions.tests | The entries, groups and order of provisions, with their spellings, lists and ranges |
+| tests/sections.tests | An Id. with a section, and bare sections and rules |
+| tests/works.tests | The entries of books and articles, and their shorthand |
+| tests/authorities.tests | Generated briefs that mix every group and its shorthand, against a plain model of each citation's meaning and of the index |
 | tests/scrambled.tests | Scrambled text, cut anywhere |
-| test/hosts.sh | The Rust caller, with a brief of 10,000 pages, which a release checks in about half a second |
+| test/hosts.sh | The Rust caller, with two briefs of 10,000 pages, each of which a release checks in about half a second |
 
 All of their text was written for the tests. None is from a real brief.

@@ -35,11 +35,12 @@ pub type Source =
 pub type Form =
   // "Brown v. Board of Education, 347 U.S. 483 (1954)"
   | full
-  // "Brown, 347 U.S. at 495", "347 U.S. at 495", "Brown, supra", "Brown at 495" or "See Brown."
+  // "Brown, 347 U.S. at 495", "347 U.S. at 495", "Brown, supra", "Brown at 495" or "See Brown.",
+  // the like for a book or an article, and the later sections of "Id. §§ 2703, 2705"
   | short
   // "Id." or "Ibid."
   | id
-  // A statute, the record, an article or any other source that isn't a case.
+  // A statute, a bare section, the record, an article or any other source that isn't a case.
   | other
 
 // How a citation stands to the ones before it, which decides what a later Id. means.
