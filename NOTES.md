@@ -1,20 +1,20 @@
 # Notes
 
 ## Rules that must always hold
-1. Shorthand only ever resolves to a case, a book or an article that was cited in full earlier.
+1. Shorthand only ever resolves to a case, a book or an article that was cited in full earlier. A case may have been cited by a report or by a docket number.
 2. An Id. means the source just cited, or the section that it gives of that source's code. After a citation of several sources, it's flagged as ambiguous.
 3. Shorthand that can't be resolved always gets a warning, at the place where it stands.
 4. The index lists each authority of every group once, with exactly the pages on which its resolved citations begin.
 5. The results are the same however the text is cut into pieces.
 6. An Id. never passes over a citation of a source that isn't a case to mean an earlier case, unless that citation is in another's parenthetical. README.md says which sources are noticed.
-7. An Id. after a case and such a source, cited together in either order, is flagged as ambiguous.
+7. An Id. after a case and another source, cited together in either order, is flagged as ambiguous, whether the case has a report or only a docket number.
 8. Ordinary prose between a case and its Id. doesn't change what the Id. means.
 9. A short citation with its case's name, volume and one of its pages means that case, with no warning.
 10. A section given without its code only ever takes the code of an earlier citation. If none could give it, or several codes could, it's flagged and adds no page.
 
 ## Other rules
 - An Id. after `A (quoting B)` or `A, aff'd, B` means A. B is still indexed.
-- Where a brief, a petition or a transcript is cited with a page, and followed by only a comma and a case's full citation, the case describes the filing, as it would in a parenthetical. The case is still indexed if it can be, and may have only a docket number. Filings in different cases are different sources, which is judged by the first report given. An appendix to a petition isn't such a filing.
+- Where a brief, a petition or a transcript is cited with a page, and followed by only a comma and a case's full citation, the case describes the filing, as it would in a parenthetical. The case is still indexed if it can be, and may have only a docket number. Filings in different cases are different sources, which is judged by the first report given, or else by the docket number, court and date. An appendix to a petition isn't such a filing.
 - A note in brackets counts as a parenthetical. A sentence in parentheses, as in `Id. (R. at 4.)`, doesn't.
 - A parenthetical that opens with a lower-case "quoting" or "citing" describes the citation before it, even if a period lies between them, as in `A. (quoting B).` or `A. (emphasis added) (quoting B).`
 - A lower-case `id.` with no pinpoint is prose after any word but a signal or "in", as in "a photo id."
@@ -40,18 +40,26 @@
 - A later decision in a case's history is its own authority, with the same name. The name alone means the decision that it was written on.
 - A short citation with a volume needs a case in that volume whose name shares a word with it, or that has no name. A case goes by the names of all its parallel reports. If its name appears word for word in the name of any of those cases, only those fit. If several fit, its page picks the last that begins at or before it.
 - A case also goes by a name that's all of a note in its full citation, as in `(Brown II)`. After the date, that takes "hereinafter" or quotation marks, since `(Title VII)` there is an explanation.
-- A name with no volume has to appear word for word in exactly one earlier case's name, with each party on its own side. If it's in none, it may mean an earlier unreported case, or else a book or an article, or else a code, that has its words before the first comma. A code's name adds no page.
+- A name with no volume has to appear word for word in exactly one earlier case's name, with each party on its own side. If it's in none, it may mean an earlier book or an article, or else a code, that has its words before the first comma. A code's name adds no page.
 - A name alone never means the record or a filing, which is a source with one of the record's words before its first comma. `Brown Decl., supra` has such a word itself, and may.
 - A short name with a volume and a page but no date, as in `Terry, 392 U.S. 21`, is shorthand that left out its "at".
 - A full citation with no name takes the name that its sentence or the one before gave in prose, if there's just one.
-- A case whose only reporter isn't in the table, or whose volume or first page is blank, is flagged and isn't indexed. Such a report in a parallel citation is ignored, and so is a docket number. `2020-Ohio-1234` is read as volume 2020 of "Ohio".
+- A case whose only reporter isn't in the table, or whose volume or first page is blank, is flagged and isn't indexed. Such a report in a parallel citation is ignored, and the entry shows no docket number. `2020-Ohio-1234` is read as volume 2020 of "Ohio".
 - Reporters match without regard to spaces and periods, but capitals count. A table is refused if a spelling could never match or stands for two reporters.
 - A citation begins at its name, and not at a signal such as "See". Pages count from 1, and lines from 1 on each page.
 - A pinpoint may be blank or point to a footnote. One that follows "At", or follows Id. or supra with no "at", has to end its citation, since `Id. At 17, she left.` is prose.
 - Asterisks and underscores are ignored as italics, and so is a footnote's raised number. A word that's hyphenated across a line is joined.
 
+### Cases with only a docket number
+- Such a case is listed among the cases. Its entry is its name, docket number, court and date, as first cited and without the pinpoint.
+- It's known by its docket number, court and date, whatever their spaces and periods. Another court or another date makes another decision.
+- Within one name, such entries come last, in the order in which they were first cited.
+- An Id. adds its page, and so does a short citation with no volume. If several cases have that name, with reports or without, it's flagged as ambiguous, unless its docket number picks one.
+- With no court and date, `Doe v. Roe, No. 20-123` is a short citation.
+- Later history with only a docket number is its own entry, under the case's name.
+
 ### The index's groups
-- The groups are cases, constitutions, statutes, rules and regulations, and other authorities, in that order. The last takes books, articles, Restatements and any other noticed source. The record, filings and cases with only a docket number stay out.
+- The groups are cases, constitutions, statutes, rules and regulations, and other authorities, in that order. The last takes books, articles, Restatements and any other noticed source. The record and filings stay out.
 - Outside the cases, entries go by name and then by number, with a range at its first. Numbers compare as numbers, and come before letters. A constitution's articles come before its amendments, each in the order of their numerals.
 
 ### Provisions
