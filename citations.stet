@@ -19,6 +19,7 @@ pub type Authority = findings.Authority
 pub type Citation = findings.Citation
 pub type Code = findings.Code
 pub type CodeKind = findings.CodeKind
+pub type Docket = findings.Docket
 pub type Ending = findings.Ending
 pub type Findings = findings.Findings
 pub type Form = findings.Form

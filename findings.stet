@@ -9,6 +9,13 @@ Report is Shown {
   fn text(self) -> Text { "{@volume} {@reporter} {@first_page}" }
 }
 
+// A decision that's cited with no report, spelled as it first was. `number` has its "No.".
+pub data Docket { number: Text, court_and_date: Text }
+
+Docket is Shown {
+  fn text(self) -> Text { "{@number} ({@court_and_date})" }
+}
+
 // What a code holds, which decides the group of its entries.
 pub table CodeKind | group: Group {
   constitution     | :constitutions
@@ -56,6 +63,8 @@ pub type Role =
 pub type Target =
   // The case whose entry in the index has this report.
   | case(Report)
+  // The case whose entry in the index has this docket.
+  | docketed(Docket)
   // Any other authority, whose entry in the index has this source.
   | indexed(Source)
   // A source that isn't indexed, such as the record. A filing's text ends with the case that it
@@ -77,8 +86,8 @@ pub type Problem =
   | no_earlier_citation(Text)
   // A short citation fits more than one earlier case. These are two of them.
   | ambiguous_short(Report, Report)
-  // Shorthand fits more than one entry that isn't a case, or more than one code. These are two of
-  // the things that it could mean.
+  // Shorthand fits more than one code or work, or more than one case, of which one is known by its
+  // docket. These are two of the things that it could mean.
   | ambiguous_source(Text, Text)
   // A short citation has this earlier case's name, but another volume or reporter.
   | wrong_volume(Report)
@@ -90,8 +99,12 @@ pub type Problem =
   // That's the usual sign that another citation was put in front of an Id. A short citation with a
   // volume also gets it for a page past the first of a later, named case in that volume.
   | pin_outside_case(Report)
+  // The same, for a case that's known by its docket.
+  | pin_outside_docket(Docket)
   // A full citation resolves to this case, which was cited earlier under an unrelated name.
   | conflicting_name(Report)
+  // The same, for a case that's known by its docket.
+  | conflicting_docket(Docket)
   // A full citation gives a new report, with this earlier one's name, volume and reporter. It may
   // be another decision, or a slip, so the index has both.
   | second_first_page(Report)
@@ -110,7 +123,10 @@ Problem is Shown {
       :unknown_reporter(spelling) => "\"{spelling}\" isn't in the table of reporters"
       :pin_outside_case(report) =>
         "this refers to {report}, which doesn't have the page or section cited"
+      :pin_outside_docket(docket) =>
+        "this refers to {docket}, which doesn't have the page or section cited"
       :conflicting_name(report) => "{report} was cited earlier under a different name"
+      :conflicting_docket(docket) => "{docket} was cited earlier under a different name"
       :second_first_page(report) =>
         "the case of this name was cited as {report}, which has another first page"
       :missing_page => "this citation doesn't give the case's first page"
@@ -144,6 +160,8 @@ pub data Authority {
   name: Text?,
   // Every report of a case that the brief cites in full. Other entries have none.
   reports: List<Report>,
+  // Every docket by which the brief cites a case in full, with no report.
+  dockets: List<Docket>,
   // What an entry that isn't a case is known by.
   source: Source?,
   // A case's, such as "1954" or "9th Cir. 1990".
@@ -156,8 +174,14 @@ pub data Authority {
 Authority is Shown {
   fn text(self) -> Text {
     var text: Text = @name else ""
-    if @name is not none and not @reports.is_empty() { text.add(", ") }
-    text.add(@reports.map(report => "{report}").join(", "))
+    places: List<Text> = if @reports.is_empty() {
+      @dockets.map(docket => docket.number)
+    } else {
+      @reports.map(report => "{report}")
+    }
+
+    if @name is not none and not places.is_empty() { text.add(", ") }
+    text.add(places.join(", "))
     if @court_and_year is some(date) { text.add(" ({date})") }
     text
   }

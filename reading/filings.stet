@@ -40,7 +40,7 @@ fn is_paged_filing(passage: Passage, found: Found) -> Bool {
 // Returns none unless it's a case's full citation.
 fn identify_case(passage: Passage, found: Found) -> Text? {
   match found.cited {
-    :full(full) => "{full.reports[0]}"
+    :full(full) => "{full.keys[0]}"
     :defective_full(_) => passage.quote(found.from, found.to)
     :other(source) if source.kind == :unreported_case => source.label
     else => none

@@ -1,5 +1,6 @@
 // Reads a full citation of a case, outward from its first volume number.
 
+import ../case_keys { CaseKey }
 import ../findings { Report }
 import ./mentions { Found, FullCitation, ShortCitation, Volume }
 import ./names { FoundName, Name, declared_name, full_name, whole_name }
@@ -61,7 +62,7 @@ pub fn read_full(table: Table, passage: Passage, floor: Int, at: Int, first: Ref
   }
 
   citation = FullCitation {
-    reports,
+    keys: reports.map(report => CaseKey.report(report)),
     title: heading.names.first(),
     names: heading.names + declared_names(passage, to),
     court_and_year,

@@ -1,5 +1,6 @@
 // What a citation says by itself, before it's compared with the earlier ones.
 
+import ../case_keys { CaseKey }
 import ../findings { Code, Form, Group, Problem, Report, Role }
 import ../places { Span }
 import ./names { Name }
@@ -8,7 +9,7 @@ import ./sections { Number }
 
 pub data FullCitation {
   // There are several in a parallel citation.
-  reports: List<Report>,
+  keys: List<CaseKey>,
   // The name for the index.
   title: Name? = none,
   // The names that shorthand may use for the case.
@@ -16,7 +17,7 @@ pub data FullCitation {
   court_and_year: Text? = none,
   // Whether it's a step in the history of the citation before it.
   is_history: Bool = false,
-} where not reports.is_empty()
+} where not keys.is_empty()
 
 pub data Volume { number: Int, reporter: Text }
 

@@ -16,7 +16,7 @@ fn found(text: Str) -> Text {
 fn described(text: Str) -> Text {
   [mention] = mentions(text) else return "not one citation"
   match mention.cited {
-    :full(full) => "{full.names.map(name => name.text).join("/")} | {full.reports.map(report => "{report}").join(", ")} | {full.court_and_year else ""}"
+    :full(full) => "{full.names.map(name => name.text).join("/")} | {full.keys.map(key => "{key}").join(", ")} | {full.court_and_year else ""}"
     :defective_full(problem) => "{problem}"
     else => "not a full citation"
   }

@@ -1,5 +1,6 @@
-// Remembers what the brief has called each report, and finds the ones that a short citation fits.
+// Remembers what the brief has called each key, and finds the ones that a short citation fits.
 
+import ../case_keys { CaseKey }
 import ../findings { Report }
 import ../reading/mentions { FullCitation, OtherSource, ShortCitation, Volume }
 import ../reading/names { Name, has_words_of_part }
@@ -21,10 +22,10 @@ pub data Listing {
 }
 
 pub type Directory {
-  pub readonly listings: Map<Report, Listing>,
-  by_volume: Map<Volume, Set<Report>>,
-  // The reports whose names have each word.
-  by_word: Map<Text, Set<Report>>,
+  pub readonly listings: Map<CaseKey, Listing>,
+  by_volume: Map<Volume, Set<CaseKey>>,
+  // The keys whose names have each word.
+  by_word: Map<Text, Set<CaseKey>>,
   // The parties of every name so far, which spare a new name the search of its volume.
   known_parties: Set<List<List<Text>>> = Set(),
   // The words that name codes, unreported cases and other sources that aren't on the shelf of
@@ -36,39 +37,39 @@ pub type Directory {
   record_titles: Set<Text> = Set(),
   full_citations: Int = 0,
 }
-  claim every volume, reports in @by_volume {
-    every report in reports { @listings.has(report) and is_in(report, volume) }
+  claim every volume, keys in @by_volume {
+    every key in keys { @listings.has(key) and is_in(key, volume) }
   }
-  claim every _, reports in @by_word {
-    every report in reports { @listings.has(report) }
+  claim every _, keys in @by_word {
+    every key in keys { @listings.has(key) }
   }
-  claim every report, _ in @listings {
-    @by_volume.has(volume_of(report)) and @by_volume[volume_of(report)].has(report)
+  claim every key, _ in @listings {
+    if key is :report(report) {
+      @by_volume.has(volume_of(report)) and @by_volume[volume_of(report)].has(key)
+    }
   }
-  claim every report: Report, name: Name, word: Text {
-    if @has_own_name(report, name) and name.has_word(word) { is_filed(@by_word, word, report) }
+  claim every key: CaseKey, name: Name, word: Text {
+    if @has_own_name(key, name) and name.has_word(word) { is_filed(@by_word, word, key) }
   }
 
-spec fn is_filed(by_word: Map<Text, Set<Report>>, word: Text, report: Report) -> Bool {
-  by_word.has(word) and by_word[word].has(report)
+spec fn is_filed(by_word: Map<Text, Set<CaseKey>>, word: Text, key: CaseKey) -> Bool {
+  by_word.has(word) and by_word[word].has(key)
 }
 
-spec fn Directory.has_name(self, report: Report, name: Name) -> Bool {
-  @listings.has(report) and @listings[report].names.has(name)
+spec fn Directory.has_name(self, key: CaseKey, name: Name) -> Bool {
+  @listings.has(key) and @listings[key].names.has(name)
 }
 
-spec fn Directory.has_own_name(self, report: Report, name: Name) -> Bool {
-  @listings.has(report) and @listings[report].own_names.has(name)
+spec fn Directory.has_own_name(self, key: CaseKey, name: Name) -> Bool {
+  @listings.has(key) and @listings[key].own_names.has(name)
 }
 
-// Whether it has just the reports and the names that these citations gave.
+// Whether it has just the keys and the names that these citations gave.
 pub spec fn Directory.summarizes(self, earlier: [FullCitation]) -> Bool {
-  (every report: Report { @listings.has(report) == is_cited(report, earlier) })
-    and (every report: Report, name: Name {
-      @has_name(report, name) == was_given(report, name, earlier)
-    })
-    and every report: Report, name: Name {
-      @has_own_name(report, name) == was_written(report, name, earlier)
+  (every key: CaseKey { @listings.has(key) == is_cited(key, earlier) })
+    and (every key: CaseKey, name: Name { @has_name(key, name) == was_given(key, name, earlier) })
+    and every key: CaseKey, name: Name {
+      @has_own_name(key, name) == was_written(key, name, earlier)
     }
 }
 
@@ -76,7 +77,7 @@ pub spec fn Directory.summarizes(self, earlier: [FullCitation]) -> Bool {
 pub spec fn Directory.is_current(self, cases: Cases, earlier: [FullCitation]) -> Bool {
   @summarizes(earlier)
     and cases.summarizes(earlier)
-    and every report: Report { @listings.has(report) == cases.mains.has(report) }
+    and every key: CaseKey { @listings.has(key) == cases.mains.has(key) }
 }
 
 fn volume_of(report: Report) -> Volume {
@@ -92,66 +93,66 @@ pub fn Directory.new() -> Directory {
 pub fn Directory.add(edit self, citation: FullCitation, earlier: Earlier) {
   proved require @summarizes(earlier)
   claim @summarizes(earlier + [citation])
-  claim every report: Report {
-    @listings.has(report) == ((old @listings).has(report) or citation.reports.has(report))
+  claim every key: CaseKey {
+    @listings.has(key) == ((old @listings).has(key) or citation.keys.has(key))
   }
 
   @full_citations += 1
   for name in citation.names { @known_parties.add(name.parties) }
-  for at, report in citation.reports {
-    invariant @has_added(old self, citation.reports[..at], citation)
+  for at, key in citation.keys {
+    invariant @has_added(old self, citation.keys[..at], citation)
 
-    @add_report(report, citation)
+    @add_key(key, citation)
   }
 }
 
-// Whether it's as it was `before`, apart from these reports and the names that a citation gives
+// Whether it's as it was `before`, apart from these keys and the names that a citation gives
 // them.
 spec fn Directory.has_added(
   self,
   before: Directory,
-  reports: [Report],
+  keys: [CaseKey],
   citation: FullCitation,
 ) -> Bool {
-  (every report: Report {
-    @listings.has(report) == (before.listings.has(report) or reports.has(report))
+  (every key: CaseKey {
+    @listings.has(key) == (before.listings.has(key) or keys.has(key))
   })
-    and (every report: Report, name: Name {
-      @has_name(report, name)
-        == (before.has_name(report, name)
-          or reports.has(report) and (citation.title == name or citation.names.has(name)))
+    and (every key: CaseKey, name: Name {
+      @has_name(key, name)
+        == (before.has_name(key, name)
+          or keys.has(key) and (citation.title == name or citation.names.has(name)))
     })
-    and every report: Report, name: Name {
-      @has_own_name(report, name)
-        == (before.has_own_name(report, name) or reports.has(report) and citation.names.has(name))
+    and every key: CaseKey, name: Name {
+      @has_own_name(key, name)
+        == (before.has_own_name(key, name) or keys.has(key) and citation.names.has(name))
     }
 }
 
-fn Directory.add_report(edit self, report: Report, citation: FullCitation) {
-  claim @has_added(old self, [report], citation)
+fn Directory.add_key(edit self, key: CaseKey, citation: FullCitation) {
+  claim @has_added(old self, [key], citation)
 
-  @listings.get_or_insert(report, Listing {}).update(citation, @full_citations)
-  @by_volume.get_or_insert(volume_of(report), Set()).add(report)
-  file_by_words(edit @by_word, citation.names, report)
+  @listings.get_or_insert(key, Listing {}).update(citation, @full_citations)
+  if key is :report(report) { @by_volume.get_or_insert(volume_of(report), Set()).add(key) }
+  file_by_words(edit @by_word, citation.names, key)
 }
 
-fn file_by_words(edit by_word: Map<Text, Set<Report>>, names: [Name], report: Report) {
-  claim every word: Text, other: Report {
+fn file_by_words(edit by_word: Map<Text, Set<CaseKey>>, names: [Name], key: CaseKey) {
+  claim every word: Text, other: CaseKey {
     is_filed(by_word, word, other)
       == (is_filed(old by_word, word, other)
-        or other == report and any name in names { name.has_word(word) })
+        or other == key and any name in names { name.has_word(word) })
   }
 
-  for name in names { file_under(edit by_word, name.words(), report) }
+  for name in names { file_under(edit by_word, name.words(), key) }
 }
 
-fn file_under(edit by_word: Map<Text, Set<Report>>, words: [Text], report: Report) {
-  claim every word: Text, other: Report {
+fn file_under(edit by_word: Map<Text, Set<CaseKey>>, words: [Text], key: CaseKey) {
+  claim every word: Text, other: CaseKey {
     is_filed(by_word, word, other)
-      == (is_filed(old by_word, word, other) or other == report and words.has(word))
+      == (is_filed(old by_word, word, other) or other == key and words.has(word))
   }
 
-  for word in words { by_word.get_or_insert(word, Set()).add(report) }
+  for word in words { by_word.get_or_insert(word, Set()).add(key) }
 }
 
 fn Listing.update(edit self, citation: FullCitation, number: Int) {
@@ -199,11 +200,11 @@ pub fn Directory.names_author(self, short: ShortCitation) -> Bool {
     )
 }
 
-// Returns a report that this citation gives a name unlike every one that it has had.
-pub fn Directory.renamed(self, citation: FullCitation) -> Report? {
+// Returns a key that this citation gives a name unlike every one that it has had.
+pub fn Directory.renamed(self, citation: FullCitation) -> CaseKey? {
   name = try citation.names.first_where(name => name.is_caption())
-  citation.reports.first_where(report => {
-    @listings.get(report) is some(listing)
+  citation.keys.first_where(key => {
+    @listings.get(key) is some(listing)
       and listing.names.any(earlier => earlier.is_caption())
       and not listing.names.any(earlier => earlier.is_caption() and name.resembles(earlier))
   })
@@ -211,78 +212,75 @@ pub fn Directory.renamed(self, citation: FullCitation) -> Report? {
 
 // Returns the first report that has this citation's name, and the volume of one of its new reports.
 pub fn Directory.with_other_first_page(self, citation: FullCitation, cases: Cases) -> Report? {
-  proved require every report, _ in @listings { cases.mains.has(report) }
+  proved require every key, _ in @listings { cases.mains.has(key) }
 
   name = try citation.title
   if citation.is_history or not @known_parties.has(name.parties) { return none }
-  for report in citation.reports {
-    if @listings.has(report) { continue }
+  for key in citation.keys {
+    :report(report) = key else continue
+    if @listings.has(key) { continue }
     for earlier in @by_volume.get(volume_of(report)) else continue {
-      is_namesake = cases.reports_of(earlier)
+      is_namesake = cases.keys_of(earlier)
         .any(other => @listings[other].names.any(given => given.parties == name.parties))
-      if is_namesake { return earlier }
+      if is_namesake { return earlier.as_report() }
     }
   }
 
   none
 }
 
-// Returns the reports that a short citation could mean.
+// Returns the keys that a short citation could mean.
 pub fn Directory.matching(
   self,
   short: ShortCitation,
   cases: Cases,
   earlier: Earlier,
-) -> List<Report> {
+) -> List<CaseKey> {
   proved require @is_current(cases, earlier)
-  claim every report: Report { result.has(report) == could_mean(short, report, earlier) }
-  claim every report in result { @listings.has(report) }
+  claim every key: CaseKey { result.has(key) == could_mean(short, key, earlier) }
+  claim every key in result { @listings.has(key) }
 
   // The name never overrules the volume.
   claim if short.volume is some(volume) {
-    every report in result { is_in(report, volume) }
+    every key in result { is_in(key, volume) }
   }
 
-  // Its page only chooses among the reports that fit, and never rules them all out.
+  // Its page only chooses among the keys that fit, and never rules them all out.
   claim if result.is_empty() {
-    every report: Report { not fits(short, report, earlier) }
+    every key: CaseKey { not fits(short, key, earlier) }
   }
 
-  reports = @fitting(short, cases, earlier)
-  if short.volume is not none and short.pin is :page(page) {
-    nearest(reports, page)
-  } else {
-    reports
-  }
+  keys = @fitting(short, cases, earlier)
+  if short.volume is not none and short.pin is :page(page) { nearest(keys, page) } else { keys }
 }
 
-fn Directory.fitting(self, short: ShortCitation, cases: Cases, earlier: Earlier) -> List<Report> {
+fn Directory.fitting(self, short: ShortCitation, cases: Cases, earlier: Earlier) -> List<CaseKey> {
   proved require @is_current(cases, earlier)
-  claim every report: Report { result.has(report) == fits(short, report, earlier) }
+  claim every key: CaseKey { result.has(key) == fits(short, key, earlier) }
 
   volume = short.volume else return @named(short.name, earlier)
   in_volume = @in_volume(volume, earlier)
   name = short.name else return in_volume
-  var exact = List<Report>(), named = List<Report>(), nameless = List<Report>()
-  for at, report in in_volume {
-    invariant every other: Report {
+  var exact = List<CaseKey>(), named = List<CaseKey>(), nameless = List<CaseKey>()
+  for at, key in in_volume {
+    invariant every other: CaseKey {
       exact.has(other) == (named.has(other) and goes_by(other, name, earlier))
     }
 
-    invariant every other: Report {
+    invariant every other: CaseKey {
       named.has(other) == (in_volume[..at].has(other) and has_name_like(other, name, earlier))
     }
 
-    invariant every other: Report {
+    invariant every other: CaseKey {
       nameless.has(other) == (in_volume[..at].has(other) and is_nameless(other, earlier))
     }
 
-    if @resembles(report, name, cases, earlier) {
-      named.push(report)
-      if @answers_to(report, name, cases, earlier) { exact.push(report) }
+    if @resembles(key, name, cases, earlier) {
+      named.push(key)
+      if @answers_to(key, name, cases, earlier) { exact.push(key) }
     }
 
-    if @lacks_name(report, cases, earlier) { nameless.push(report) }
+    if @lacks_name(key, cases, earlier) { nameless.push(key) }
   }
 
   if named.is_empty() { return nameless }
@@ -292,50 +290,45 @@ fn Directory.fitting(self, short: ShortCitation, cases: Cases, earlier: Earlier)
   exact
 }
 
-fn Directory.in_volume(self, volume: Volume, earlier: Earlier) -> List<Report> {
+fn Directory.in_volume(self, volume: Volume, earlier: Earlier) -> List<CaseKey> {
   proved require @summarizes(earlier)
-  claim every report: Report { result.has(report) == is_cited_in(report, volume, earlier) }
+  claim every key: CaseKey { result.has(key) == is_cited_in(key, volume, earlier) }
 
   (@by_volume.get(volume) else return []).keys()
 }
 
-// A case goes by the names of all its reports.
-fn Directory.resembles(self, report: Report, name: Name, cases: Cases, earlier: Earlier) -> Bool {
-  proved require @is_current(cases, earlier) and @listings.has(report)
-  claim result == has_name_like(report, name, earlier)
+// A case goes by the names of all its keys.
+fn Directory.resembles(self, key: CaseKey, name: Name, cases: Cases, earlier: Earlier) -> Bool {
+  proved require @is_current(cases, earlier) and @listings.has(key)
+  claim result == has_name_like(key, name, earlier)
 
-  cases.reports_of(report).any(other => @listings[other].names.any(full => name.resembles(full)))
+  cases.keys_of(key).any(other => @listings[other].names.any(full => name.resembles(full)))
 }
 
-fn Directory.answers_to(self, report: Report, name: Name, cases: Cases, earlier: Earlier) -> Bool {
-  proved require @is_current(cases, earlier) and @listings.has(report)
-  claim result == goes_by(report, name, earlier)
+fn Directory.answers_to(self, key: CaseKey, name: Name, cases: Cases, earlier: Earlier) -> Bool {
+  proved require @is_current(cases, earlier) and @listings.has(key)
+  claim result == goes_by(key, name, earlier)
 
-  cases.reports_of(report).any(other => @listings[other].names.any(full => name.is_part_of(full)))
+  cases.keys_of(key).any(other => @listings[other].names.any(full => name.is_part_of(full)))
 }
 
 // A report with no name may be a slip for a page of the case before it, so it doesn't end that
 // case.
-pub fn Directory.lacks_page(
-  self,
-  report: Report,
-  page: Int,
-  cases: Cases,
-  earlier: Earlier,
-) -> Bool {
+pub fn Directory.lacks_page(self, key: CaseKey, page: Int, cases: Cases, earlier: Earlier) -> Bool {
   proved require @is_current(cases, earlier)
-  claim result == is_outside(page, report, earlier)
+  claim result == is_outside(page, key, earlier)
 
-  page < report.first_page
-    or @in_volume(volume_of(report), earlier).any(
-      later => report.first_page < later.first_page < page
-        and not @lacks_name(later, cases, earlier)
-    )
+  page < key.first_page()
+    or key is :report(report)
+      and @in_volume(volume_of(report), earlier).any(
+        later => key.first_page() < later.first_page() < page
+          and not @lacks_name(later, cases, earlier)
+      )
 }
 
-fn Directory.lacks_name(self, report: Report, cases: Cases, earlier: Earlier) -> Bool {
-  proved require @is_current(cases, earlier) and @listings.has(report)
-  claim result == is_nameless(report, earlier)
+fn Directory.lacks_name(self, key: CaseKey, cases: Cases, earlier: Earlier) -> Bool {
+  proved require @is_current(cases, earlier) and @listings.has(key)
+  claim result == is_nameless(key, earlier)
 
   prove every other, listing in @listings {
     if not listing.names.is_empty() {
@@ -343,19 +336,19 @@ fn Directory.lacks_name(self, report: Report, cases: Cases, earlier: Earlier) ->
     }
   }
 
-  cases.reports_of(report).all(other => @listings[other].names.is_empty())
+  cases.keys_of(key).all(other => @listings[other].names.is_empty())
 }
 
-pub fn Directory.named(self, short_name: Name?, earlier: Earlier) -> List<Report> {
+pub fn Directory.named(self, short_name: Name?, earlier: Earlier) -> List<CaseKey> {
   proved require @summarizes(earlier)
-  claim every report in result { @listings.has(report) }
-  claim every report: Report {
-    result.has(report) == (short_name is some(name) and is_cited_as(report, name, earlier))
+  claim every key in result { @listings.has(key) }
+  claim every key: CaseKey {
+    result.has(key) == (short_name is some(name) and is_cited_as(key, name, earlier))
   }
 
   name = short_name else return []
 
-  // A match has every word, so only the reports with the rarest need to be tried.
+  // A match has every word, so only the keys with the rarest need to be tried.
   words = name.words()
   word = words.min_by(candidate => @by_word.get(candidate)?.size else 0) else return []
   prove every full: Name {
@@ -364,35 +357,34 @@ pub fn Directory.named(self, short_name: Name?, earlier: Earlier) -> List<Report
     has_words_of_part(name, full, word)
   }
 
-  prove every report: Report {
-    if is_cited_as(report, name, earlier) { is_filed(@by_word, word, report) }
+  prove every key: CaseKey {
+    if is_cited_as(key, name, earlier) { is_filed(@by_word, word, key) }
   }
 
-  reports = (@by_word.get(word) else return []).keys()
-  reports.filter(report => @is_named(report, name, earlier))
+  keys = (@by_word.get(word) else return []).keys()
+  keys.filter(key => @is_named(key, name, earlier))
 }
 
-fn Directory.is_named(self, report: Report, name: Name, earlier: Earlier) -> Bool {
-  proved require @summarizes(earlier) and @listings.has(report) and name.has_words()
-  claim result == is_cited_as(report, name, earlier)
+fn Directory.is_named(self, key: CaseKey, name: Name, earlier: Earlier) -> Bool {
+  proved require @summarizes(earlier) and @listings.has(key) and name.has_words()
+  claim result == is_cited_as(key, name, earlier)
 
-  @listings[report].own_names.any(full => name.is_part_of(full))
+  @listings[key].own_names.any(full => name.is_part_of(full))
 }
 
 // Of the cases in one volume, a page belongs to the last that begins at or before it.
-fn nearest(take reports: List<Report>, page: Int) -> List<Report> {
-  claim every report in result { reports.has(report) }
+fn nearest(take keys: List<CaseKey>, page: Int) -> List<CaseKey> {
+  claim every key in result { keys.has(key) }
 
-  best = reports.filter(report => report.first_page <= page).max_by(report => report.first_page)
-    else return reports
+  best =
+    keys.filter(key => key.first_page() <= page).max_by(key => key.first_page()) else return keys
   [best]
 }
 
-// Returns the name and the date that the index gives to the case with these reports. A case keeps
+// Returns the name and the date that the index gives to the case with these keys. A case keeps
 // its first name, unless that was only a short one.
-pub fn Directory.describe(self, reports: [Report]) -> (Text?, Text?) {
-  listings =
-    reports.map(report => @listings.get(report) else panic("every report of a case is listed"))
+pub fn Directory.describe(self, keys: [CaseKey]) -> (Text?, Text?) {
+  listings = keys.map(key => @listings.get(key) else panic("every key of a case is listed"))
   names = listings
     .sorted_by(listing => listing.captioned_by else Int.max_value())
     .flat_map(listing => listing.names)

@@ -1,16 +1,17 @@
 // Builds the index of authorities.
 
 import unicode
-import ../findings { Authority, Citation, Report, Source }
+import ../case_keys { CaseKey, case_of, has_key }
+import ../findings { Authority, Citation, Docket, Report, Source }
 import ./cases { Cases }
 import ./catalog { Catalog }
 import ./directory { Directory }
 
-// One case, with its reports and the pages that cite it.
-data Entry { reports: List<Report>, pages: List<Int> }
+// One case, with its keys and the pages that cite it.
+data Entry { keys: List<CaseKey>, pages: List<Int> }
 
-spec fn cites(citation: Citation, reports: [Report]) -> Bool {
-  citation.target is :case(report) and reports.has(report)
+spec fn cites(citation: Citation, authority: Authority) -> Bool {
+  case_of(citation.target) is some(key) and has_key(authority, key)
 }
 
 // Each authority that's cited is in the index once, with exactly the pages where its citations
@@ -27,14 +28,15 @@ pub spec fn is_index_of(index: [Authority], citations: [Citation]) -> Bool {
 spec fn is_case_entry(authority: Authority, citations: [Citation]) -> Bool {
   authority.group == :cases
     and authority.source is none
-    and (any citation in citations { cites(citation, authority.reports) })
-    and has_exact_pages(authority.pages, authority.reports, citations)
+    and (any citation in citations { cites(citation, authority) })
+    and has_exact_pages(authority, citations)
 }
 
 spec fn is_other_entry(authority: Authority, citations: [Citation]) -> Bool {
   source = authority.source else return false
   pages = authority.pages
   authority.reports.is_empty()
+    and authority.dockets.is_empty()
     and (any citation in citations { citation.target == :indexed(source) })
     and (every at in 1..pages.size { pages[at - 1] < pages[at] })
     and every page: Int { pages.has(page) == is_cited_on(source, page, citations) }
@@ -61,15 +63,15 @@ spec fn lists_every_source_once(index: [Authority], citations: [Citation]) -> Bo
 
 spec fn lists_every_case(index: [Authority], citations: [Citation]) -> Bool {
   every citation in citations {
-    if citation.target is :case(_) {
-      any authority in index { cites(citation, authority.reports) }
+    if case_of(citation.target) is not none {
+      any authority in index { cites(citation, authority) }
     }
   }
 }
 
 spec fn lists_only_cited(index: [Authority], citations: [Citation]) -> Bool {
   every authority in index {
-    any citation in citations { cites(citation, authority.reports) }
+    any citation in citations { cites(citation, authority) }
   }
 }
 
@@ -77,81 +79,96 @@ spec fn lists_none_twice(index: [Authority]) -> Bool {
   every i in 0..index.size {
     every j in 0..index.size {
       if i != j {
-        every report in index[i].reports { not index[j].reports.has(report) }
+        every key: CaseKey { not (has_key(index[i], key) and has_key(index[j], key)) }
       }
     }
   }
 }
 
-spec fn has_exact_pages(pages: [Int], reports: [Report], citations: [Citation]) -> Bool {
+spec fn has_exact_pages(authority: Authority, citations: [Citation]) -> Bool {
+  pages = authority.pages
   (every at in 1..pages.size { pages[at - 1] < pages[at] }) and every page: Int {
     pages.has(page) == any citation in citations {
-      cites(citation, reports) and citation.span.start.page == page
+      cites(citation, authority) and citation.span.start.page == page
     }
   }
 }
 
 pub fn authorities(cases: Cases, directory: Directory, citations: [Citation]) -> List<Authority> {
   proved require every citation in citations {
-    if citation.target is :case(report) { cases.mains.has(report) }
+    if case_of(citation.target) is some(key) { cases.mains.has(key) }
   }
 
   proved require every _, main in cases.mains {
-    any citation in citations { citation.target == :case(main) }
+    any citation in citations { citation.target == main.target() }
   }
 
   claim lists_every_case(result, citations)
   claim lists_only_cited(result, citations)
   claim lists_none_twice(result)
-  claim every authority in result {
-    has_exact_pages(authority.pages, authority.reports, citations)
-  }
+  claim every authority in result { has_exact_pages(authority, citations) }
 
   claim every authority in result { authority.group == :cases and authority.source is none }
 
-  // An entry has all the reports of one case, and no others.
+  // An entry has all the keys of one case, and no others.
   claim every authority in result {
-    any main in authority.reports {
-      every report: Report {
-        authority.reports.has(report) == (cases.mains.get(report) == main)
-      }
+    any main: CaseKey {
+      has_key(authority, main)
+        and every key: CaseKey { has_key(authority, key) == (cases.mains.get(key) == main) }
     }
   }
 
   found = entries(cases, citations)
   prove every _, entry in found {
-    any citation in citations { cites(citation, entry.reports) }
+    any citation in citations {
+      case_of(citation.target) is some(key) and entry.keys.has(key)
+    }
   }
 
-  keys = found.map((_, entry) => sort_key(directory, entry.reports))
-  order = sorted_positions(keys)
+  order = sorted_positions(found.map((_, entry) => sort_key(directory, entry.keys)))
   index = order.map(at => to_authority(found.value_at(at), directory))
   prove every _, entry in found {
-    any listed in index { listed.reports == entry.reports }
+    any listed in index { is_entry(listed, entry) }
   } by {
     prove every at in 0..found.size {
       any place in 0..order.size {
-        order[place] == at and index[place].reports == found.value_at(at).reports
+        order[place] == at and is_entry(index[place], found.value_at(at))
       }
     }
   }
 
   prove every place in 0..index.size {
-    every report in index[place].reports { cases.mains.get(report) == found.key_at(order[place]) }
+    every key: CaseKey {
+      if has_key(index[place], key) { cases.mains.get(key) == found.key_at(order[place]) }
+    }
   }
 
   index
 }
 
+spec fn is_entry(authority: Authority, entry: Entry) -> Bool {
+  authority.pages == entry.pages
+    and every key: CaseKey { has_key(authority, key) == entry.keys.has(key) }
+}
+
 fn to_authority(entry: Entry, directory: Directory) -> Authority {
-  claim result.reports == entry.reports and result.pages == entry.pages
+  claim is_entry(result, entry)
   claim result.group == :cases and result.source is none
 
-  (name, court_and_year) = directory.describe(entry.reports)
+  var reports = List<Report>(), dockets = List<Docket>()
+  for key in entry.keys {
+    match key {
+      :report(report) => reports.push(report)
+      :docket(docket) => dockets.push(docket)
+    }
+  }
+
+  (name, court_and_year) = directory.describe(entry.keys)
   Authority {
     group: :cases,
     name,
-    reports: entry.reports,
+    reports,
+    dockets,
     source: none,
     court_and_year,
     pages: entry.pages,
@@ -173,6 +190,7 @@ pub fn other_authorities(catalog: Catalog, citations: [Citation]) -> List<Author
       group: description.group,
       name: description.name,
       reports: [],
+      dockets: [],
       source: pages.key_at(at),
       court_and_year: none,
       pages: ascending(pages.value_at(at)),
@@ -215,34 +233,38 @@ fn sorted_positions(keys: [Text]) -> List<Int> {
 }
 
 // Cases that tie stay in the order in which they were first cited. No text sorts after U+10FFFF.
-fn sort_key(directory: Directory, reports: [Report]) -> Text {
-  name = directory.describe(reports).0 else return "\u{10ffff}"
+fn sort_key(directory: Directory, keys: [CaseKey]) -> Text {
+  name = directory.describe(keys).0 else return "\u{10ffff}"
   unicode.nfd(unicode.name_key(name)).chars
     .filter(c => c == ' ' or c.is_digit() or unicode.is_letter(c))
     .map(c => "{c}")
     .join("")
 }
 
-// Returns each case's entry, under its main report.
-fn entries(cases: Cases, citations: [Citation]) -> Map<Report, Entry> {
+// Returns each case's entry, under its main key.
+fn entries(cases: Cases, citations: [Citation]) -> Map<CaseKey, Entry> {
   proved require every citation in citations {
-    if citation.target is :case(report) { cases.mains.has(report) }
+    if case_of(citation.target) is some(key) { cases.mains.has(key) }
   }
 
   claim every _, main in cases.mains { result.has(main) }
   claim every main, entry in result {
-    entry.reports.has(main) and every report: Report {
-      entry.reports.has(report) == (cases.mains.get(report) == main)
-    }
+    entry.keys.has(main)
+      and every key: CaseKey { entry.keys.has(key) == (cases.mains.get(key) == main) }
   }
 
-  claim every _, entry in result { has_exact_pages(entry.pages, entry.reports, citations) }
+  claim every main, entry in result {
+    (every at in 1..entry.pages.size { entry.pages[at - 1] < entry.pages[at] })
+      and every page: Int {
+        entry.pages.has(page) == any citation in citations { is_on(citation, cases, main, page) }
+      }
+  }
 
   pages = pages_by_case(cases, citations)
-  var found = Map<Report, Entry>()
-  for main, reports in reports_by_case(cases) {
+  var found = Map<CaseKey, Entry>()
+  for main, keys in keys_by_case(cases) {
     found[main] = Entry {
-      reports,
+      keys,
       pages: if pages.get(main) is some(set) { ascending(set) } else { [] },
     }
   }
@@ -250,37 +272,37 @@ fn entries(cases: Cases, citations: [Citation]) -> Map<Report, Entry> {
   found
 }
 
-fn reports_by_case(cases: Cases) -> Map<Report, List<Report>> {
-  claim every report, main in cases.mains { result.has(main) and result[main].has(report) }
-  claim every main, reports in result {
-    not reports.is_empty() and every report in reports { cases.mains.get(report) == main }
+fn keys_by_case(cases: Cases) -> Map<CaseKey, List<CaseKey>> {
+  claim every key, main in cases.mains { result.has(main) and result[main].has(key) }
+  claim every main, keys in result {
+    not keys.is_empty() and every key in keys { cases.mains.get(key) == main }
   }
 
-  var groups = Map<Report, List<Report>>()
-  for report, main in cases.mains { groups.get_or_insert(main, []).push(report) }
+  var groups = Map<CaseKey, List<CaseKey>>()
+  for key, main in cases.mains { groups.get_or_insert(main, []).push(key) }
   groups
 }
 
-spec fn is_on(citation: Citation, cases: Cases, main: Report, page: Int) -> Bool {
-  citation.target is :case(report)
-    and cases.mains.get(report) == main
+spec fn is_on(citation: Citation, cases: Cases, main: CaseKey, page: Int) -> Bool {
+  case_of(citation.target) is some(key)
+    and cases.mains.get(key) == main
     and citation.span.start.page == page
 }
 
-fn pages_by_case(cases: Cases, citations: [Citation]) -> Map<Report, Set<Int>> {
+fn pages_by_case(cases: Cases, citations: [Citation]) -> Map<CaseKey, Set<Int>> {
   proved require every citation in citations {
-    if citation.target is :case(report) { cases.mains.has(report) }
+    if case_of(citation.target) is some(key) { cases.mains.has(key) }
   }
 
-  claim every main: Report, page: Int {
+  claim every main: CaseKey, page: Int {
     (result.has(main) and result[main].has(page))
       == any citation in citations { is_on(citation, cases, main, page) }
   }
 
-  var pages = Map<Report, Set<Int>>()
+  var pages = Map<CaseKey, Set<Int>>()
   for citation in citations {
-    if citation.target is :case(report) {
-      pages.get_or_insert(cases.mains[report], Set()).add(citation.span.start.page)
+    if case_of(citation.target) is some(key) {
+      pages.get_or_insert(cases.mains[key], Set()).add(citation.span.start.page)
     }
   }
 

@@ -1,8 +1,7 @@
 // Resolves each citation against the ones before it, and keeps them all for the index.
 
-import ../findings {
-  Authority, Citation, Findings, Problem, Provision, Report, Role, Target, Warning,
-}
+import ../case_keys { CaseKey, case_of }
+import ../findings { Authority, Citation, Findings, Problem, Provision, Role, Target, Warning }
 import ../reading/mentions { Cited, FullCitation, Mention, ShortCitation, ShortWork }
 import ../reading/sections { Number }
 import ../reading/shelf { Shelf }
@@ -52,15 +51,15 @@ pub type Ledger {
   claim every citation in @citations { is_written_out(citation.target, @mentions) }
   claim if @antecedent is :one(target) { is_written_out(target, @mentions) }
   claim every citation in @citations {
-    if citation.target is :case(report) { @cases.mains.has(report) }
+    if case_of(citation.target) is some(key) { @cases.mains.has(key) }
   }
   claim every _, main in @cases.mains { is_cited_in_full(@citations, main) }
-  claim every report, _ in @directory.listings { @cases.mains.has(report) }
+  claim every key, _ in @directory.listings { @cases.mains.has(key) }
   claim @antecedent.summarizes(just_cited(@citations))
   claim @aside_antecedent.summarizes(just_cited_with_asides(@citations))
   claim if @antecedent == :several { @aside_antecedent == :several }
-  claim if @antecedent is :one(:case(report)) {
-    @cases.mains.has(report) and is_cited_in_full(@citations, report)
+  claim if @antecedent is :one(target) and case_of(target) is some(key) {
+    @cases.mains.has(key) and is_cited_in_full(@citations, key)
   }
 
 // No mention is dropped or moved, and each keeps the form and the role that it was read with.
@@ -71,16 +70,16 @@ pub spec fn keeps_mentions(citations: [Citation], mentions: [Mention]) -> Bool {
 
 spec fn is_made_from(citation: Citation, mention: Mention) -> Bool {
   citation.span == mention.span and citation.role == mention.role and match mention.cited {
-    :full(_) => citation.form == :full and citation.target is :case(_)
+    :full(_) => citation.form == :full and case_of(citation.target) is not none
     :short(_) => citation.form == :short
     :id(_, _) => citation.form == :id
     :next_section(_) => citation.form == :short
     :provision(cited) => citation.form == :other
       and citation.target
         == :indexed(:provision(Provision { code: cited.code, number: cited.number.key }))
-    :bare_section(_) => citation.form == :other and citation.target is not :case(_)
+    :bare_section(_) => citation.form == :other and case_of(citation.target) is none
     :work(work) => citation.form == :other and citation.target == :indexed(:work(work.key))
-    :short_work(_, _) => citation.form == :short and citation.target is not :case(_)
+    :short_work(_, _) => citation.form == :short and case_of(citation.target) is none
     :other(source) => citation.form == :other and citation.target == :other_source(source.label)
     :defective_full(problem) => citation.form == :full and citation.target == :unresolved(problem)
     :defective_short(problem) => citation.form == :short and citation.target == :unresolved(problem)
@@ -90,21 +89,21 @@ spec fn is_made_from(citation: Citation, mention: Mention) -> Bool {
 spec fn joins_parallels(cases: Cases, citations: [Citation], mentions: [Mention]) -> Bool {
   citations.size == mentions.size and every at in 0..mentions.size {
     if mentions[at].cited is :full(full) {
-      citations[at].target is :case(main)
-        and every report in full.reports { cases.joins(main, report) }
+      case_of(citations[at].target) is some(main)
+        and every key in full.keys { cases.joins(main, key) }
     }
   }
 }
 
-spec fn is_cited_in_full(citations: [Citation], report: Report) -> Bool {
-  any citation in citations { citation.form == :full and citation.target == :case(report) }
+spec fn is_cited_in_full(citations: [Citation], key: CaseKey) -> Bool {
+  any citation in citations { citation.form == :full and citation.target == key.target() }
 }
 
 // Shorthand only ever resolves to a case that an earlier citation gave in full.
 pub spec fn resolves_backward(citations: [Citation]) -> Bool {
   every at in 0..citations.size {
-    if citations[at].form != :full and citations[at].target is :case(report) {
-      is_cited_in_full(citations[..at], report)
+    if citations[at].form != :full and case_of(citations[at].target) is some(key) {
+      is_cited_in_full(citations[..at], key)
     }
   }
 }
@@ -170,7 +169,7 @@ pub proof fn never_skips_other_source(
   require citations[other].form == :other and citations[other].role != :aside
   require citations[id].form == :id
   require every between in other + 1..id { citations[between].role != :opens }
-  claim citations[id].target is not :case(_)
+  claim case_of(citations[id].target) is none
 
   // The other source is among those just cited, and an Id. that resolves means every one of them.
   stays_just_cited(citations[..id], other)
@@ -205,7 +204,7 @@ pub fn Ledger.record_all(edit self, mentions: [Mention]) -> Findings {
     var problems = if mention.cited is :full(full) { @conflicts(full) } else { List<Problem>() }
     citation = @record(mention)
     if citation.target is :unresolved(problem) { problems.push(problem) }
-    if citation.target is :case(report) and @pin_problem(mention.cited, report) is some(problem) {
+    if case_of(citation.target) is some(key) and @pin_problem(mention.cited, key) is some(problem) {
       problems.push(problem)
     }
 
@@ -233,7 +232,7 @@ fn Ledger.record(edit self, mention: Mention) -> Citation {
     :full(full) => {
       earlier: Earlier = proof_only(full_citations(@mentions))
       @directory.add(full, earlier)
-      :case(@cases.add_citation(full, earlier))
+      @cases.add_citation(full, earlier).target()
     }
     :short(short) => @meaning_of_short(short)
     :id(_, number) => part_of(@meaning_of_id(mention.role), number)
@@ -282,12 +281,12 @@ fn Ledger.record(edit self, mention: Mention) -> Citation {
 }
 
 fn Ledger.meaning_of_short(self, short: ShortCitation) -> Target {
-  claim if result is :case(report) { @cases.mains.get(report) == report }
+  claim if case_of(result) is some(key) { @cases.mains.get(key) == key }
   claim is_right_short(short, result, full_citations(@mentions))
   claim is_written_out(result, @mentions)
 
   earlier: Earlier = proof_only(full_citations(@mentions))
-  mains = @directory.matching(short, @cases, earlier).map(report => @cases.mains[report])
+  mains = @directory.matching(short, @cases, earlier).map(key => @cases.mains[key])
   first = mains.first() else {
     if short.volume is none
         and short.name is some(name)
@@ -298,16 +297,22 @@ fn Ledger.meaning_of_short(self, short: ShortCitation) -> Target {
     }
 
     if @directory.names_author(short) { return :other_source(short.text) }
-    namesake = @directory.named(short.name, earlier).first()
+    namesake = @directory.named(short.name, earlier)
+        .first_where(key => key is :report(_))
+        ?.as_report()
       else return :unresolved(:no_earlier_citation(short.text))
     return :unresolved(:wrong_volume(namesake))
   }
 
   if mains.first_where(main => main != first) is some(second) {
-    return :unresolved(:ambiguous_short(first, second))
+    if first is :report(one) and second is :report(other) {
+      return :unresolved(:ambiguous_short(one, other))
+    }
+
+    return :unresolved(:ambiguous_source("{first}", "{second}"))
   }
 
-  :case(first)
+  first.target()
 }
 
 // Returns none if no work fits.
@@ -328,7 +333,7 @@ fn Ledger.meaning_of_work(self, short: ShortWork) -> Target? {
 
 fn Ledger.meaning_of_section(self, number: Number) -> Target {
   claim is_right_bare(number, result, numbers_given(@citations, @mentions))
-  claim result is not :case(_) and is_written_out(result, @mentions)
+  claim case_of(result) is none and is_written_out(result, @mentions)
 
   earlier: Numbers = proof_only(numbers_given(@citations, @mentions))
   match @sections.codes_for(number, earlier) {
@@ -352,7 +357,12 @@ fn Ledger.meaning_of_id(self, role: Role) -> Target {
 // How a full citation disagrees with the earlier ones, before it's recorded.
 fn Ledger.conflicts(self, full: FullCitation) -> List<Problem> {
   var problems = List<Problem>()
-  if @directory.renamed(full) is some(report) { problems.push(:conflicting_name(report)) }
+  match @directory.renamed(full) {
+    some(:report(report)) => problems.push(:conflicting_name(report))
+    some(:docket(docket)) => problems.push(:conflicting_docket(docket))
+    none => {}
+  }
+
   if @directory.with_other_first_page(full, @cases) is some(report) {
     problems.push(:second_first_page(report))
   }
@@ -361,12 +371,12 @@ fn Ledger.conflicts(self, full: FullCitation) -> List<Problem> {
 }
 
 // An Id. doesn't say which of its case's reporters its page is in.
-fn Ledger.pin_problem(self, cited: Cited, main: Report) -> Problem? {
+fn Ledger.pin_problem(self, cited: Cited, main: CaseKey) -> Problem? {
   proved require @cases.mains.has(main)
   claim if cited is :short(short) and short.volume is not none and short.pin is :page(page) {
-    (result is none) == any report: Report {
-      could_mean(short, report, full_citations(@mentions))
-        and not is_outside(page, report, full_citations(@mentions))
+    (result is none) == any key: CaseKey {
+      could_mean(short, key, full_citations(@mentions))
+        and not is_outside(page, key, full_citations(@mentions))
     }
   }
 
@@ -374,12 +384,16 @@ fn Ledger.pin_problem(self, cited: Cited, main: Report) -> Problem? {
   is_flagged = match cited {
     :id(:section, _) | :short(ShortCitation { pin: :section, .. }) => true
     :id(:page(page), _) | :short(ShortCitation { pin: :page(page), volume: none, .. }) =>
-      @cases.reports_of(main).all(report => page < report.first_page)
+      @cases.keys_of(main).all(key => page < key.first_page())
     :short(short) => short.pin is :page(page)
       and @directory.matching(short, @cases, earlier)
-        .all(report => @directory.lacks_page(report, page, @cases, earlier))
+        .all(key => @directory.lacks_page(key, page, @cases, earlier))
     else => false
   }
 
-  if is_flagged { :pin_outside_case(main) } else { none }
+  if not is_flagged { return none }
+  match main {
+    :report(report) => :pin_outside_case(report)
+    :docket(docket) => :pin_outside_docket(docket)
+  }
 }

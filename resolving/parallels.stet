@@ -1,6 +1,7 @@
-// Says, for the claims, which reports are of one case. It goes by the brief's full citations alone.
+// Says, for the claims, which keys are of one case. It goes by the brief's full citations alone.
 
-import ../findings { Authority, Citation, Report }
+import ../case_keys { CaseKey, case_of, has_key }
+import ../findings { Authority, Citation }
 import ../reading/mentions { FullCitation, Mention }
 
 // The full citations so far. Only proofs can read it, so it costs nothing to pass.
@@ -12,9 +13,9 @@ pub spec fn full_citations(mentions: [Mention]) -> [FullCitation] {
   if last.cited is :full(full) { earlier + [full] } else { earlier }
 }
 
-// Whether a chain of parallel citations joins two reports. A report is joined to itself once it has
+// Whether a chain of parallel citations joins two keys. A key is joined to itself once it has
 // been cited.
-pub spec fn are_one_case(fulls: [FullCitation], first: Report, second: Report) -> Bool {
+pub spec fn are_one_case(fulls: [FullCitation], first: CaseKey, second: CaseKey) -> Bool {
   decreases (fulls.size, 0)
 
   last = fulls.last() else return false
@@ -23,23 +24,22 @@ pub spec fn are_one_case(fulls: [FullCitation], first: Report, second: Report) -
     or is_joined_by(last, earlier, first) and is_joined_by(last, earlier, second)
 }
 
-// Whether a citation gives this report, or one that's already known to be of the same case.
-pub spec fn is_joined_by(full: FullCitation, earlier: [FullCitation], report: Report) -> Bool {
+// Whether a citation gives this key, or one that's already known to be of the same case.
+pub spec fn is_joined_by(full: FullCitation, earlier: [FullCitation], key: CaseKey) -> Bool {
   decreases (earlier.size, 1)
 
-  any cited in full.reports { cited == report or are_one_case(earlier, cited, report) }
+  any cited in full.keys { cited == key or are_one_case(earlier, cited, key) }
 }
 
 // No case is split over two entries, and no entry has two cases.
 pub spec fn has_entry_per_case(index: [Authority], fulls: [FullCitation]) -> Bool {
-  every first: Report, second: Report {
-    are_one_case(fulls, first, second) == any authority in index {
-      authority.reports.has(first) and authority.reports.has(second)
-    }
+  every first: CaseKey, second: CaseKey {
+    are_one_case(fulls, first, second)
+      == any authority in index { has_key(authority, first) and has_key(authority, second) }
   }
 }
 
-// Each full citation resolves, to an entry that has all of its reports.
+// Each full citation resolves, to an entry that has all of its keys.
 pub spec fn indexes_full_citations(
   index: [Authority],
   mentions: [Mention],
@@ -47,9 +47,8 @@ pub spec fn indexes_full_citations(
 ) -> Bool {
   mentions.size == citations.size and every at in 0..mentions.size {
     if mentions[at].cited is :full(full) {
-      citations[at].target is :case(main) and any authority in index {
-        authority.reports.has(main)
-          and every report in full.reports { authority.reports.has(report) }
+      case_of(citations[at].target) is some(main) and any authority in index {
+        has_key(authority, main) and every key in full.keys { has_key(authority, key) }
       }
     }
   }

@@ -198,6 +198,7 @@ fn without_signs(name: Str) -> Text { name.replace("§§ ", "").replace("§ ", "
 fn describe_target(ending: Ending, target: Target) -> Text {
   match target {
     :case(_) => ames
+    :docketed(docket) => "{docket}"
     :indexed(_) => without_signs(entry_of(ending, target) else panic("a source has no entry"))
     :other_source(_) => "record"
     :unresolved(:ambiguous_id | :ambiguous_source(_, _)) => "ambiguous"

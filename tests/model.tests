@@ -345,6 +345,7 @@ fn meaning_of(ending: Ending, target: Target) -> Meaning {
     :case(report) => :case(
       Case.all.first_where(case => case.volume == report.volume) else panic("an unknown case")
     )
+    :docketed(_) => panic("no step cites a docket")
     :indexed(_) => other(entry_of(ending, target) else panic("a source has no entry"))
     :other_source(label) => :other(label)
     :unresolved(:ambiguous_id) => :ambiguous
