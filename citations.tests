@@ -767,9 +767,9 @@ test "one common word is enough to match a name in the same volume" {
   expect last_target(brief) == us(529, 277) and problems(brief).is_empty()
 }
 
-test "a case with only a docket number stays out of the index" {
+test "a case with only a docket number is in the index" {
   ending = check("Doe v. Roe, No. 20-123 (D. Mass. 2020). Id. Doe, supra.")
-  expect ending.index.is_empty() and ending.findings.warnings.is_empty()
+  expect pages(ending) == [[1]] and ending.findings.warnings.is_empty()
 }
 
 test "some names go unnoticed in a comparison, or are taken for an author's" {

@@ -71,7 +71,7 @@ pub fn read_full(table: Table, passage: Passage, floor: Int, at: Int, first: Ref
   Found { from: heading.start, to, cited: :full(citation) }
 }
 
-fn is_before_prose(passage: Passage, from: Int) -> Bool {
+pub fn is_before_prose(passage: Passage, from: Int) -> Bool {
   if passage.text(from - 1).ends_with(".") { return false }
   end = passage.after_parentheticals(from)
   next = passage.text(if passage.text(end) == "," { end + 1 } else { end })
@@ -79,7 +79,7 @@ fn is_before_prose(passage: Passage, from: Int) -> Bool {
 }
 
 // Returns the short names that the notes after a citation give its case.
-fn declared_names(passage: Passage, from: Int) -> List<Name> {
+pub fn declared_names(passage: Passage, from: Int) -> List<Name> {
   var names = List<Name>(), at = from
   end = passage.after_parentheticals(from)
   while at < end and passage.after_note(at) is some(next) {
@@ -185,17 +185,31 @@ fn read_parallels(table: Table, passage: Passage, first: Reference) -> (List<Rep
   }
 }
 
-// What comes before the volume number.
-type Heading { start: Int, names: List<Name> = [], year: Text? = none }
+// What comes before the volume number or the docket number.
+pub data Heading { start: Int, names: List<Name> = [], year: Text? = none }
 
 fn read_heading(passage: Passage, floor: Int, volume: Int, is_alone: Bool) -> Heading {
   has_comma = volume > floor and passage.text(volume - 1) == ","
-  var end = if has_comma { before_docket_number(passage, floor, volume - 1) } else { volume }
-  unnamed = Heading { start: if has_comma { end + 1 } else { volume } }
+  if not has_comma {
+    return heading_before(passage, floor, volume, false, is_alone)
+  }
+
+  heading_before(passage, floor, before_docket_number(passage, floor, volume - 1), true, is_alone)
+}
+
+// Reads the name that ends at `link`, where a comma or a word may link it to what follows.
+pub fn heading_before(
+  passage: Passage,
+  floor: Int,
+  link: Int,
+  is_linked: Bool,
+  is_alone: Bool,
+) -> Heading {
+  unnamed = Heading { start: if is_linked { link + 1 } else { link } }
 
   // "Brown v. Board (Brown II), 349 U.S. 294" gives a second name, and California puts the year
   // here.
-  var year: Text? = none, nickname: Name? = none
+  var end = link, year: Text? = none, nickname: Name? = none
   if start_of_note(passage, floor, end) is some(open) {
     if after_date(passage, open) is none {
       nickname = declared_name(passage, open, end)
@@ -208,7 +222,7 @@ fn read_heading(passage: Passage, floor: Int, volume: Int, is_alone: Bool) -> He
 
   found = (if is_alone { whole_name(passage, floor, end) } else { full_name(passage, floor, end) })
     else return unnamed
-  if not found.name.is_caption() and not has_comma { return unnamed }
+  if not found.name.is_caption() and not is_linked { return unnamed }
   if history_verbs.has(found.name.text.lower_ascii()) { return unnamed }  // "Aff'd, 2 U.S. 2"
   var names: List<Name> = [found.name]
   if nickname is some(second) { names.push(second) }
@@ -221,7 +235,7 @@ pub fn before_docket_number(passage: Passage, floor: Int, end: Int) -> Int {
   var has_number = false
   for at in reverse max(floor, end - longest_docket)..end {
     word = passage.text(at)
-    if word is "No." | "Nos." { return link_before_docket(passage, floor, at) else end }
+    if is_docket_sign(passage, at) { return link_before_docket(passage, floor, at) else end }
     if has_digit(word) {
       has_number = true
     } else if is_lower_case(word) or word == ";" or word == "," and not has_number {
@@ -245,8 +259,14 @@ pub fn link_before_docket(passage: Passage, floor: Int, from: Int) -> Int? {
   }
 }
 
+pub fn is_docket_sign(passage: Passage, at: Int) -> Bool {
+  word = passage.text(at)
+  word is "No." | "Nos." or word is "No" | "Nos" and has_digit(passage.text(at + 1))
+}
+
 fn is_docket_label(word: Str) -> Bool {
   word is "Case" | "Docket" | "Civ." | "Civil" | "Crim." | "Criminal" | "A." | "Action" | "C.A."
+    or word is "Adv." | "Bankr." | "Cause" | "Index" | "MDL" | "Misc."
 }
 
 // Finds the start of a parenthetical or a note of a few words that ends at `end`.

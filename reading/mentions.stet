@@ -15,6 +15,8 @@ pub data FullCitation {
   // The names that shorthand may use for the case.
   names: List<Name> = [],
   court_and_year: Text? = none,
+  // Its docket numbers in their plain form. Consolidated cases have several.
+  docket_numbers: List<Text> = [],
   // Whether it's a step in the history of the citation before it.
   is_history: Bool = false,
 } where not keys.is_empty()
@@ -29,7 +31,8 @@ pub fn ShortCitation.new(take name: Name?, take volume: Volume, pin: Pin) -> Sho
   ShortCitation { text: "{prefix}{volume.number} {volume.reporter}", name, volume, pin }
 }
 
-// The record includes filings, and publications include statutes and rules.
+// The record includes filings, and publications include statutes and rules. An unreported case is
+// one whose docket number can't be indexed.
 pub type SourceKind = record | unreported_case | publication
 
 // `author` is the words before its first comma, which a later "supra" may use.

@@ -77,8 +77,8 @@ fn journal_volume(passage: Passage, floor: Int, last: Int) -> Int? {
   none
 }
 
-// Reads "Doe v. Roe, No. 20-123, slip op. at 5 (D. Mass. 2020)" by its "No.". With no report, it
-// can't be indexed as a case.
+// Reads a case that dockets.stet has left, such as "Doe v. Roe, No. ___ (D. Mass. 2020)", by its
+// "No.". It can't be indexed.
 fn read_unreported(passage: Passage, floor: Int, at: Int, ceiling: Int) -> Found? {
   name = try full_name(passage, floor, try link_before_docket(passage, floor, at))
   if not name.name.is_caption() { return none }

@@ -2,6 +2,8 @@
 
 import ./bare { BareReader }
 import ./clauses { read_clause }
+import ./decisions { Decisions }
+import ./dockets { read_docketed }
 import ./filings { mark_filings }
 import ./full { read_full }
 import ./mentions { Found, Mention }
@@ -26,6 +28,7 @@ pub type Reader {
   // The cases that the last passage named, if it cited none.
   named: List<Name> = [],
   shelf: Shelf = Shelf(),
+  decisions: Decisions = Decisions(),
 }
 
 pub fn Reader.new(take table: Table) -> Reader {
@@ -70,6 +73,10 @@ fn Reader.read_passage(edit self, passage: Passage, edit mentions: List<Mention>
     }
   } else {
     @named = captions(passage, passage.tokens.size)
+  }
+
+  for edit found in citations {
+    if edit found.cited is :full(full) { @decisions.identify(edit full) }
   }
 
   mark_later_decisions(passage, edit citations)
@@ -165,6 +172,7 @@ fn read_citation(table: Table, passage: Passage, floor: Int, at: Int) -> Found? 
   }
 
   read_id(table, passage, at)
+    else read_docketed(table, passage, floor, at)
     else read_supra(table, passage, floor, at)
     else read_slip_opinion(passage, floor, at)
     else read_name_and_pin(passage, floor, at)

@@ -112,9 +112,10 @@ fn Tokenizer.read(edit self, c: Char, span: Span, edit tokens: List<Token>) {
 
 fn continues(word: Str, gap: Gap, c: Char) -> Bool {
   if gap == :touching {
-    // "R.4" has the same tokens as "R. 4", and "at5" as "at 5".
+    // "R.4" has the same tokens as "R. 4", "No.5" as "No. 5", and "at5" as "at 5".
     is_first_digit = c.is_digit() and not word.bytes.any(byte => byte.is_digit())
-    if is_first_digit and (is_record_abbreviation(word) or word is "at" | "Id.at" | "id.at") {
+    if is_first_digit
+        and (is_record_abbreviation(word) or word is "at" | "Id.at" | "id.at" | "No." | "Nos.") {
       return false
     }
 

@@ -232,9 +232,16 @@ fn sorted_positions(keys: [Text]) -> List<Int> {
   positions.sorted_by(at => keys[at][..])
 }
 
-// Cases that tie stay in the order in which they were first cited. No text sorts after U+10FFFF.
+// Cases that tie stay in the order in which they were first cited. One with no report follows those
+// of its name, since a line feed sorts before anything that a longer name could go on with.
 fn sort_key(directory: Directory, keys: [CaseKey]) -> Text {
-  name = directory.describe(keys).0 else return "\u{10ffff}"
+  order = name_order(directory.describe(keys).0)
+  if keys.any(key => key is :report(_)) { order } else { "{order}\n" }
+}
+
+// No text sorts after U+10FFFF.
+fn name_order(given: Text?) -> Text {
+  name = given else return "\u{10ffff}"
   unicode.nfd(unicode.name_key(name)).chars
     .filter(c => c == ' ' or c.is_digit() or unicode.is_letter(c))
     .map(c => "{c}")

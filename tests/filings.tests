@@ -38,7 +38,7 @@ table Case  | text: Str                                     | entries: Int      
   numbered  | "303 Creative LLC v. Orr, 9 U.S. 900 (2023)"  | 1                     | 0
   long_name | "Parents Involved in Community Schools v. Orr, 7 U.S. 700 (2007)" | 1 | 0
   affirmed  | "Doe v. Roe, 8 F.3d 800 (9th Cir. 1990), aff'd, 8 U.S. 800" | 2       | 0
-  pending   | "Doe v. Roe, No. 20-123 (U.S. Jan. 2, 2020)"  | 0                     | 0
+  pending   | "Doe v. Roe, No. 20-123 (U.S. Jan. 2, 2020)"  | 1                     | 0
   blank     | "Doe v. Roe, 600 U.S. ___ (2023)"             | 0                     | 1
 }
 

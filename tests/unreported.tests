@@ -78,8 +78,10 @@ test "a later decision with a blank report takes the case's name" {
 test "an Id. never passes over a case that has only a docket number" (docket: Docket, date: Date) {
   page = each("", ", slip op. at 5")
   earlier = "{ames}. Doe v. Roe, {docket.text}{page} ({date.text})."
-  expect last_target("{earlier} Id.") is some(:other_source(_))
-  expect last_target("{earlier} {bell}. Doe, slip op. at 6. Id.") is some(:other_source(_))
+  meant: Target = :docketed(citations.Docket { number: docket.text, court_and_date: date.text })
+  expect last_target("{earlier} Id.") == meant
+  expect last_target("{earlier} {bell}. Doe, slip op. at 6. Id.") == meant
+  expect "{check(earlier).index[1]}" == "Doe v. Roe, {docket.text} ({date.text})"
 }
 
 test "a short citation with no page in the reporter still means its case" {

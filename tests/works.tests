@@ -68,9 +68,9 @@ test "a law that's cited by its page is in its own kind's group" {
   expect check(brief).index.map(entry => entry.group) == [Group.statutes, :rules_and_regulations]
 }
 
-test "the record, filings, docket numbers and stray numbers stay out" {
+test "the record, filings and stray numbers stay out" {
   expect report("R. at 4. Id. at 5. Brown Decl. ¶ 4. Doe v. Roe, No. 20-123 (D. Mass. 2020).")
-    .is_empty()
+    == ["Doe v. Roe, No. 20-123 (D. Mass. 2020) [1]"]
   source = each(
     "J.A.4a",
     "2 Trial Tr. 55",
@@ -100,7 +100,7 @@ test "a case that has the name outweighs an author" {
   expect report("{kerr}. Kerr v. Orr, 1 U.S. 5. ⏎ Kerr, supra.")
     == ["Kerr v. Orr, 1 U.S. 5 [1, 2]", "{mosaic} [1]"]
   expect report("{kerr}. Kerr v. Orr, No. 20-123 (D. Mass. 2020). ⏎ Kerr, supra.")
-    == ["{mosaic} [1]"]
+    == ["Kerr v. Orr, No. 20-123 (D. Mass. 2020) [1, 2]", "{mosaic} [1]"]
 }
 
 test "with several works, it takes words of a title to pick one" {

@@ -1,0 +1,149 @@
+// Reads a case that's cited with a docket number and no report, outward from its "No.".
+
+import ../case_keys { CaseKey }
+import ../findings { Docket }
+import ./full {
+  Heading, after_date, declared_names, heading_before, is_before_prose, is_docket_sign,
+  link_before_docket, may_be_report,
+}
+import ./mentions { Found, FullCitation, ShortCitation }
+import ./passages { Passage, has_digit, is_capitalized }
+import ./pins { read_loose_pins, skip_labeled_pins }
+import ./record { names_record }
+import ./reporters { Table }
+
+// With no date it's shorthand. If it has a report after all, or a blank for its number, it's left
+// to the other readers.
+pub fn read_docketed(table: Table, passage: Passage, floor: Int, at: Int) -> Found? {
+  if not is_docket_sign(passage, at) { return none }
+  link = try link_before_docket(passage, floor, at)
+  (numbers, number_end) = try read_docket_numbers(table, passage, at)
+  pin_end = after_pinpoint(passage, number_end)
+  date_start = if passage.text(pin_end) == "," { pin_end + 1 } else { pin_end }
+  date_end = after_date(passage, date_start)
+  to = if date_end is some(after) { after_late_pinpoint(passage, after) } else { pin_end }
+  if is_before_report(table, passage, to) { return none }
+
+  heading = read_name(passage, floor, link, to)
+  name = try heading.names.first()
+  if not name.is_caption() { return none }
+  number = passage.quote(link + 1, number_end)
+  end = date_end else {
+    text = "{name.text}, {number.trim_suffix(".")}"
+    short = ShortCitation { text, name, volume: none, pin: :unchecked }
+    return Found { from: heading.start, to, cited: :short(short) }
+  }
+
+  date = passage.quote(date_start + 1, end - 1)
+  citation = FullCitation {
+    keys: [CaseKey.docket(Docket { number, court_and_date: date })],
+    title: heading.names.first(),
+    names: heading.names + declared_names(passage, to),
+    court_and_year: date,
+    docket_numbers: numbers,
+  }
+
+  Found { from: heading.start, to, cited: :full(citation) }
+}
+
+// A filing's title is no part of the name, as in "Indictment, United States v. Doe".
+fn read_name(passage: Passage, floor: Int, link: Int, to: Int) -> Heading {
+  heading = heading_before(passage, floor, link, true, not is_before_prose(passage, to))
+  if heading.names.first() is some(name) and names_record(name.text.cut(',').0) {
+    heading_before(passage, floor, link, true, false)
+  } else {
+    heading
+  }
+}
+
+// Reads "Nos. 1:20-cv-123 (JSR) & 20-124" from its sign. Returns the plain form of each number,
+// without any initials in parentheses, and where they end.
+fn read_docket_numbers(table: Table, passage: Passage, sign: Int) -> (List<Text>, Int)? {
+  var numbers = List<Text>(), start = sign + 1
+  loop {
+    var end = end_of_number(table, passage, start)
+    number = plain(passage.quote(start, end))
+    if not has_digit(number) or number.ends_with("-") { return none }  // "No. 20-___"
+    numbers.push(number)
+    while is_initials(passage, end) { end += 3 }
+    start = next_number(table, passage, sign, end) else return (numbers, end)
+  }
+}
+
+// A number may have several words, as "20 Civ. 123", "CV 20-123 ABC" and "141, Orig." do.
+fn end_of_number(table: Table, passage: Passage, from: Int) -> Int {
+  var end = from, has_number = false
+  loop {
+    word = passage.text(end)
+    next = passage.text(end + 1)
+    if word == "," and next == "Orig." { return end + 2 }
+    is_inside = has_digit(word)
+      or is_capitalized(word) and word != "Slip" and not is_docket_sign(passage, end)
+      or word is ":" | "-" | "–" and (has_digit(next) or is_capitalized(next))
+    if not is_inside or passage.starts_sentence(end) { return end }
+    if has_number and table.read_reference(passage, end)?.is_listed == true { return end }
+    if has_digit(word) { has_number = true }
+    end += 1
+
+    // The period of "20-cv-123-ABC." ends its sentence.
+    if has_number and word.ends_with(".") and not is_docket_kind(word) { return end }
+  }
+}
+
+fn is_docket_kind(word: Str) -> Bool { plain(word) is "civ" | "cr" | "crim" | "cv" | "misc" }
+
+// Such as the judge's "(JSR)".
+fn is_initials(passage: Passage, at: Int) -> Bool {
+  passage.after_parenthetical(at) == at + 3
+    and is_capitalized(passage.text(at + 1))
+    and after_date(passage, at) is none
+}
+
+// Returns where the next number of a list begins. After "No.", a plain number is a page or prose.
+fn next_number(table: Table, passage: Passage, sign: Int, end: Int) -> Int? {
+  var at = if passage.text(end) == "," { end + 1 } else { end }
+  if passage.text(at) is "&" | "and" { at += 1 }
+  if at == end { return none }
+  if is_docket_sign(passage, at) and has_digit(passage.text(at + 1)) { return at + 1 }
+  word = plain(passage.text(at))
+  if not has_digit(word) { return none }
+  if passage.text(at + 1) == ":" or is_docket_kind(passage.text(at + 1)) { return at }
+  if table.read_reference(passage, at) is not none { return none }
+  if word.has('-') or passage.text(sign).starts_with("Nos") { at } else { none }
+}
+
+// Reads ", slip op. at 4", ", slip op." or ", at *4", if there's one.
+fn after_pinpoint(passage: Passage, from: Int) -> Int {
+  if passage.text(from - 1).ends_with(".") and passage.text(from) != "," { return from }
+  end = after_slip_opinion(passage, from) else from
+  read_loose_pins(passage, end)?.end else end
+}
+
+// After the date, a pinpoint needs its "at" or its "slip op.".
+fn after_late_pinpoint(passage: Passage, from: Int) -> Int {
+  if after_slip_opinion(passage, from) is none {
+    skip_labeled_pins(passage, from)
+  } else {
+    after_pinpoint(passage, from)
+  }
+}
+
+fn after_slip_opinion(passage: Passage, from: Int) -> Int? {
+  at = if passage.text(from) == "," { from + 1 } else { from }
+  is_opinion = plain(passage.text(at)) is "slip" | "mem" and plain(passage.text(at + 1)) == "op"
+  if is_opinion { at + 2 } else { none }
+}
+
+// The report may have a blank, or be in a reporter that the table lacks.
+fn is_before_report(table: Table, passage: Passage, from: Int) -> Bool {
+  end = passage.after_parentheticals(from)
+  at = if passage.text(end) == "," { end + 1 } else { end }
+  (at > end or not passage.text(end - 1).ends_with("."))
+    and table.read_reference(passage, at) is some(reference)
+    and may_be_report(reference)
+}
+
+// Returns what a docket number, a court or a date is compared by.
+pub fn plain(text: Str) -> Text {
+  text.replace(" ", "").replace(".", "").replace(",", "").replace("–", "-").lower_ascii()
+}

@@ -1,0 +1,124 @@
+// A case with only a docket number is listed among the cases, and shorthand can mean it.
+
+import ../citations { Docket, Group, Problem, Target }
+import ../samples { check, last_target, report }
+
+const doe = "Doe v. Roe, No. 20-123 (D. Mass. Jan. 2, 2020)"
+const terry = "Terry v. Ohio, 392 U.S. 1 (1968)"
+const docket = Docket { number: "No. 20-123", court_and_date: "D. Mass. Jan. 2, 2020" }
+
+fn stranded(page: Int, text: Str) -> Text { "{page}: {Problem.no_earlier_citation(text)}" }
+
+test "it's indexed among the cases, with the pages of its shorthand" {
+  adams = "Adams v. Williams, 407 U.S. 143 (1972)"
+  brief = """
+    {terry}. Doe v. Roe, No. 20-123, slip op. at 4 (D. Mass. Jan. 2, 2020). ⏎ Id. at 5. ⏎ {adams}. ⏎
+    Doe, slip op. at 6. ⏎ See Doe. It is so. ⏎ Doe v. Roe, No. 20-123 (D.Mass. Jan. 2, 2020).
+    """
+  expect report(brief) == ["{adams} [3]", "{doe} [1, 2, 4, 5, 6]", "{terry} [1]"]
+
+  ending = check(brief)
+  expect ending.index.all(entry => entry.group == Group.cases)
+  expect ending.index.map(entry => entry.dockets) == [[], [docket], []]
+  expect ending.findings.citations.count(citation => citation.target == :docketed(docket)) == 5
+}
+
+test "another court or date makes another decision" {
+  may = "Doe v. Roe, No. 20-123 (D. Mass. May 4, 2020)"
+  ace = "Ace v. Bee, No. 20-123 (D. Me. Jan. 2, 2020)"
+  expect report("{may}. ⏎ {ace}. ⏎ {doe}.") == ["{ace} [2]", "{may} [1]", "{doe} [3]"]
+}
+
+test "another spelling or pinpoint doesn't" {
+  again = each(
+    "Doe v. Roe, No.20-123 (D Mass Jan 2, 2020)",
+    "Doe v. Roe, No 20 - 123 (D. Mass. Jan.2,2020)",
+    "Jane Doe v. Roe, Civ. A. No. 20–123 (JSR) (D. MASS. Jan. 2 2020)",
+    "Doe v. Roe, No. 20-123, Slip Op. at 4-5 & n.2 (D. Mass. Jan. 2, 2020)",
+    "Doe v. Roe, No. 20-123 slip op. ¶ 4, (D. Mass. Jan. 2, 2020)",
+    "Doe v. Roe, No. 20-123, slip op. (D. Mass. Jan. 2, 2020)",
+    "Doe v. Roe, No. 20-123, at *4 (D. Mass. Jan. 2, 2020) (mem.)",
+    "Doe v. Roe, No. 20-123, 4 (D. Mass. Jan. 2, 2020)",
+    "Doe v. Roe, No. 20-123 (D. Mass. Jan. 2, 2020), slip op. at 4",
+  )
+  expect report("{doe}. {terry}. ⏎ {again}. ⏎ Id.") == ["{doe} [1, 2, 3]", "{terry} [1]"]
+}
+
+test "its name and number are kept as they're written" {
+  heading = each(
+    "Merrill Lynch, Pierce, Fenner & Smith v. Dabit, No. 20-123",
+    "Doe v. School Dist. No. 5, No. 20-123",
+    "Texas v. New Mexico, No. 141, Orig.",
+    "In re Doe, Bankr. No. 20-123",
+    "Doe v. Roe, Index No. 12345/2020",
+    "Doe v. Roe, Nos. 20 Civ. 123 (JSR) (SN), 20 Civ. 124",
+    "Doe v. Roe, Nos. 1, 2, and 3",
+    "Doe v. Roe, No. 1:20-cv-123 & No. 1:20-cv-124",
+  )
+  expect report("See {heading}, slip op. at 4 (U.S. 2020). ⏎ Id.")
+    == ["{heading} (U.S. 2020) [1, 2]"]
+}
+
+test "within one name it comes last, and before any longer name" {
+  (first, second) = ("Doe v. Roe, 9 U.S. 9 (2021)", "Doe v. Roe, 1 F.3d 1 (2022)")
+  (later, longer) = ("DOE v. ROE, No. 1 (D. Me. 1999)", "Doe v. Roe Co., 1 U.S. 1 (1990)")
+  expect report("{longer}. {doe}. {first}. {later}. {second}.")
+    == [first, second, doe, later, longer].map(entry => "{entry} [1]")
+}
+
+test "shorthand is flagged before the full citation, or with a volume" {
+  expect report("Doe, slip op. at 5. ⏎ {doe}. ⏎ Doe, 392 U.S. at 5. ⏎ Doe v. Roe, No. 20-123.")
+    == ["{doe} [2, 4]", stranded(1, "Doe"), stranded(3, "Doe, 392 U.S.")]
+  expect report("Cat v. Dog, No. 22-5.") == [stranded(1, "Cat v. Dog, No. 22-5")]
+}
+
+test "a name that a reported case has too is ambiguous" {
+  bolton = "Doe v. Bolton, 410 U.S. 179 (1973)"
+  expect report("{doe}. {bolton}. ⏎ Doe, supra. ⏎ Doe, 410 U.S. at 190.")
+    == ["{bolton} [1, 3]", "{doe} [1]", "2: this could mean {docket} or 410 U.S. 179"]
+}
+
+test "a declared short name means it" {
+  full = each("Doe v. Roe (Roe II), {docket}", "{doe} [hereinafter Roe II]")
+  expect report("{full}. ⏎ Roe II, slip op. at 4.") == ["{doe} [1, 2]"]
+}
+
+test "an Id. after it and another source is ambiguous" {
+  other = each(terry, "42 U.S.C. § 1983", "R. at 4", "Doe v. Roe, No. 20-123 (D. Mass. 2021)")
+  list = each("{other}; {doe}", "{doe}; {other}", "{doe}, and {other}", "{doe}, {other}")
+  expect last_target("See {list}. Id.") == :unresolved(:ambiguous_id)
+  expect report("See {terry}; {doe}. ⏎ Id.")
+    == ["{doe} [1]", "{terry} [1]", "2: {Problem.ambiguous_id}"]
+}
+
+test "an Id. after a filing in it means the filing" {
+  brief = "Brief for Petitioner at 12, {doe}. ⏎ Id. at 13."
+  expect report(brief) == ["{doe} [1]"]
+  expect last_target(brief) == Target.other_source("Brief for Petitioner, {docket}")
+  expect report("{each("Complaint", "Indictment")}, {doe}.") == ["{doe} [1]"]
+}
+
+test "a report, even one with a blank, outweighs a docket number" {
+  expect report("Poe v. Moe, No. 21-9, 2021 WL 55, at *3 (D. Me. Mar. 1, 2021).")
+    == ["Poe v. Moe, 2021 WL 55 (D. Me. Mar. 1, 2021) [1]"]
+  expect report("Loe v. Moe, No. 23-5, 603 U.S. ___ (2024).") == ["1: {Problem.missing_page}"]
+  expect report("{doe}{each("", " (mem.)")}, 2020 WL 55.") == ["Doe v. Roe, 2020 WL 55 [1]"]
+}
+
+test "a blank number stays out, and takes the next Id." {
+  expect report("{terry}. ⏎ Doe v. Roe, No. {each("___", "20-___")} (U.S. 2020). Id.")
+    == ["{terry} [1]"]
+}
+
+test "a section or an unrelated name gets a warning, as with a report" {
+  expect report("{doe}. ⏎ Id. § 5. ⏎ Ace v. Bee, {docket}.") == [
+    "{doe} [1, 2, 3]",
+    "2: {Problem.pin_outside_docket(docket)}",
+    "3: {Problem.conflicting_docket(docket)}",
+  ]
+}
+
+test "a number takes no words of the prose after it" {
+  brief = each("Cat v. Dog, No. 22-AB. The Court agreed.", "In Cat v. Dog, No. 22-AB, 12 men sued.")
+  expect report(brief) == [stranded(1, "Cat v. Dog, No. 22-AB")]
+}
