@@ -7,16 +7,25 @@ import ./full {
   link_before_docket, may_be_report,
 }
 import ./mentions { Found, FullCitation, ShortCitation }
+import ./names { Name }
 import ./passages { Passage, has_digit, is_capitalized }
 import ./pins { read_loose_pins, skip_labeled_pins }
 import ./record { names_record }
 import ./reporters { Table }
+import ./roles { is_history }
+import ./shorthand { starts_clause }
+import ./vocabulary { is_code_word, is_court_word, is_history_word, is_source_word }
+
+// How many tokens a list is searched for another "No.". It keeps a long run of them from being
+// searched over and over.
+const longest_list = 60
 
 // With no date it's shorthand. If it has a report after all, or a blank for its number, it's left
 // to the other readers.
 pub fn read_docketed(table: Table, passage: Passage, floor: Int, at: Int) -> Found? {
   if not is_docket_sign(passage, at) { return none }
-  link = try link_before_docket(passage, floor, at)
+  link = link_before_docket(passage, floor, at)
+  start = if link is some(before) { before + 1 } else { at }
   (numbers, number_end) = try read_docket_numbers(table, passage, at)
   pin_end = after_pinpoint(passage, number_end)
   date_start = if passage.text(pin_end) == "," { pin_end + 1 } else { pin_end }
@@ -24,17 +33,23 @@ pub fn read_docketed(table: Table, passage: Passage, floor: Int, at: Int) -> Fou
   to = if date_end is some(after) { after_late_pinpoint(passage, after) } else { pin_end }
   if is_before_report(table, passage, to) { return none }
 
-  heading = read_name(passage, floor, link, to)
-  name = try heading.names.first()
-  if not name.is_caption() { return none }
-  number = passage.quote(link + 1, number_end)
+  heading = if link is some(before) {
+    read_name(passage, floor, before, to)
+  } else {
+    Heading { start }
+  }
+
+  number = passage.quote(start, number_end)
   end = date_end else {
+    name = try heading.names.first()
+    if not name.is_caption() { return none }
     text = "{name.text}, {number.trim_suffix(".")}"
     short = ShortCitation { text, name, volume: none, pin: :unchecked }
     return Found { from: heading.start, to, cited: :short(short) }
   }
 
   date = passage.quote(date_start + 1, end - 1)
+  if not is_case(passage, floor, heading, numbers[0], date) { return none }
   citation = FullCitation {
     keys: [CaseKey.docket(Docket { number, court_and_date: date })],
     title: heading.names.first(),
@@ -44,6 +59,37 @@ pub fn read_docketed(table: Table, passage: Passage, floor: Int, at: Int) -> Fou
   }
 
   Found { from: heading.start, to, cited: :full(citation) }
+}
+
+// Reports and orders have numbers and dates too, so without a name such as "A v. B", it takes more
+// to be a case.
+fn is_case(passage: Passage, floor: Int, heading: Heading, number: Str, date: Str) -> Bool {
+  is_docket_like = not number.bytes.all(c => c.is_digit())
+  has_court = date.words().any(word => is_court_word(word))
+  name = heading.names.first() else {
+    if follows_history(passage, floor, heading.start) { return is_docket_like or has_court }
+    return is_docket_like and has_court and opens_citation(passage, heading.start)
+  }
+
+  name.is_caption() or is_docket_like and has_court and is_short_name(passage, heading.start, name)
+}
+
+// The period in "Rev. Rul. No. 20-5" ends no sentence.
+fn opens_citation(passage: Passage, at: Int) -> Bool {
+  passage.starts_sentence(at) or starts_clause(passage, at) and not passage.has_period_before(at)
+}
+
+fn follows_history(passage: Passage, floor: Int, at: Int) -> Bool {
+  var start = at
+  while start > floor and is_history_word(passage.text(start - 1)) { start -= 1 }
+  is_history(passage.tokens[start..at])
+}
+
+// A title would follow its author's comma, and a filing or a code has a word of its own.
+fn is_short_name(passage: Passage, start: Int, name: Name) -> Bool {
+  (passage.text(start - 1) != "," or starts_clause(passage, start))
+    and not names_record(name.text)
+    and not name.text.words().any(word => is_source_word(word) or is_code_word(word))
 }
 
 // A filing's title is no part of the name, as in "Indictment, United States v. Doe".
@@ -104,7 +150,10 @@ fn next_number(table: Table, passage: Passage, sign: Int, end: Int) -> Int? {
   var at = if passage.text(end) == "," { end + 1 } else { end }
   if passage.text(at) is "&" | "and" { at += 1 }
   if at == end { return none }
-  if is_docket_sign(passage, at) and has_digit(passage.text(at + 1)) { return at + 1 }
+  if is_docket_sign(passage, at) and has_digit(passage.text(at + 1)) and at < sign + longest_list {
+    return at + 1
+  }
+
   word = plain(passage.text(at))
   if not has_digit(word) { return none }
   if passage.text(at + 1) == ":" or is_docket_kind(passage.text(at + 1)) { return at }

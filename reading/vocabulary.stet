@@ -174,6 +174,11 @@ pub fn is_jurisdiction(word: Str) -> Bool {
   is_capitalized(word) and jurisdictions.has(word.lower_ascii())
 }
 
+// Whether a word beside a date names a court, as "Cir.", "Mass." and "S.D.N.Y." do.
+pub fn is_court_word(word: Str) -> Bool {
+  is_jurisdiction(word) or word.split('.').any(part => part is "Cir" | "Ct" | "D") or word == "U.S."
+}
+
 pub fn is_regulation_word(word: Str) -> Bool { regulation_words.has(word) }
 
 pub fn is_code_abbreviation(word: Str) -> Bool {

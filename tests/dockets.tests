@@ -122,3 +122,34 @@ test "a number takes no words of the prose after it" {
   brief = each("Cat v. Dog, No. 22-AB. The Court agreed.", "In Cat v. Dog, No. 22-AB, 12 men sued.")
   expect report(brief) == [stranded(1, "Cat v. Dog, No. 22-AB")]
 }
+
+const ames = "Ames v. Orr, 1 F.3d 1 (1st Cir. 1990)"
+
+test "later history is its own entry, and shorthand means the first decision" {
+  expect report("{ames}, aff'd, No. 90-12 (U.S. Oct. 1, 1991). ⏎ Id. at 3. ⏎ Ames, supra.")
+    == ["{ames} [1, 2, 3]", "Ames v. Orr, No. 90-12 (U.S. Oct. 1, 1991) [1]"]
+  expect report("{doe}, aff'd, 2 F.3d 5 (2021), cert. denied, No. 21-5 (2022). ⏎ Id. Doe, supra.")
+    == ["Doe v. Roe, 2 F.3d 5 (2021) [1]", "{doe} [1, 2]", "Doe v. Roe, No. 21-5 (2022) [1]"]
+  expect report("{ames}, aff'd sub nom. {doe}. ⏎ Id.") == ["{ames} [1, 2]", "{doe} [1]"]
+}
+
+test "its name may be a short one, or be given in prose" {
+  full = "No. 20-123, slip op. at 4 (D. Mass. Jan. 2, 2020)"
+  expect report("In Doe v. Roe, the court held so. ⏎ {each("", "See ")}{full}.") == ["{doe} [2]"]
+  expect report("{doe}. {terry}. ⏎ Doe, {full}. ⏎ In Doe, {docket}, it held so.")
+    == ["{doe} [1, 2, 3]", "{terry} [1]"]
+}
+
+test "other sources with a number and a date aren't cases" {
+  source = each(
+    "Complaint, No. 20-123 (D. Mass. Jan. 2, 2020)",
+    "Op. Att'y Gen., No. 20-123 (Cal. Jan. 2, 2020)",
+    "Rev. Rul. No. 20-5 (U.S. 2020)",
+    "Pub. L. No. 20-123 (U.S. 2020)",
+    "Jo Doe, Working Paper, No. 20-5 (Mass. Inst. Tech. 2020)",
+    "The Federalist, No. 78, at 465 (Clinton Rossiter ed., 1961)",
+    "Ordinance No. 5 (2019), amended by No. 7 (2020)",
+    "Loe v. Moe, 603 U.S. ___, No. 23-5, slip op. at 4 (U.S. 2024)",
+  )
+  expect (source, check("{source}.").index.any(entry => entry.group == :cases)) == (source, false)
+}

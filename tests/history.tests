@@ -72,6 +72,21 @@ test "a later decision has its case's name, and an Id. passes over it" {
   }
 }
 
+test "so does one with only a docket number" {
+  place = each(Place.all)
+  later = each("No. 90-12 (1992)", "No. 35 (U.S. Oct. 1, 1992)")
+  for phrase in phrases.lines() {
+    brief = "{place.before}{ames}, {phrase} {later}{place.after}.\u{c}Id."
+    ending = check(brief)
+    meant = if place.is_cited { us(1, 100) } else { us(2, 200) }
+    expect (brief, ending.findings.citations.last()?.target) == (brief, some(meant))
+    expect ending.findings.warnings.is_empty()
+    entries = ending.index.filter(case => case.reports.is_empty())
+    expect (brief, entries.map(case => "{case} {case.pages}"))
+      == (brief, ["Ames v. Orr, {later} [1]"])
+  }
+}
+
 test "a later decision with a name of its own keeps it" {
   for phrase in phrases.lines() {
     ending = check("{ames}, {phrase} {bell}. Id.")
