@@ -12,7 +12,7 @@ pub fn Decisions.new() -> Decisions { Decisions {} }
 
 // Gives a citation the key that its decision already has.
 pub fn Decisions.identify(edit self, edit full: FullCitation) {
-  if full.docket_numbers.is_empty() { return }
+  if full.keys[0] is not :docket(_) { return }
   date = plain(full.court_and_year else return)
   full.keys = [@dockets.get_or_insert((full.docket_numbers, date), full.keys[0])]
 }

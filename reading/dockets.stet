@@ -7,13 +7,13 @@ import ./full {
   link_before_docket, may_be_report,
 }
 import ./mentions { Found, FullCitation, ShortCitation }
-import ./names { Name }
+import ./names { Name, short_name }
 import ./passages { Passage, has_digit, is_capitalized }
 import ./pins { read_loose_pins, skip_labeled_pins }
 import ./record { names_record }
 import ./reporters { Table }
 import ./roles { is_history }
-import ./shorthand { starts_clause }
+import ./shorthand { ends_clause, starts_clause }
 import ./vocabulary { is_code_word, is_court_word, is_history_word, is_source_word }
 
 // How many tokens a list is searched for another "No.". It keeps a long run of them from being
@@ -33,18 +33,20 @@ pub fn read_docketed(table: Table, passage: Passage, floor: Int, at: Int) -> Fou
   to = if date_end is some(after) { after_late_pinpoint(passage, after) } else { pin_end }
   if is_before_report(table, passage, to) { return none }
 
+  is_opinion = after_slip_opinion(passage, number_end) is not none
   heading = if link is some(before) {
-    read_name(passage, floor, before, to)
+    read_name(passage, floor, before, to, date_end is none and is_opinion)
   } else {
     Heading { start }
   }
 
   number = passage.quote(start, number_end)
   end = date_end else {
-    name = try heading.names.first()
-    if not name.is_caption() { return none }
-    text = "{name.text}, {number.trim_suffix(".")}"
-    short = ShortCitation { text, name, volume: none, pin: :unchecked }
+    if not is_shorthand(passage, heading, numbers[0], is_opinion, to) { return none }
+    name = heading.names.first()
+    prefix = if name is some(written) { "{written.text}, " } else { "" }
+    text = "{prefix}{number.trim_suffix(".")}"
+    short = ShortCitation { text, name, volume: none, pin: :unchecked, docket_number: numbers[0] }
     return Found { from: heading.start, to, cited: :short(short) }
   }
 
@@ -64,15 +66,35 @@ pub fn read_docketed(table: Table, passage: Passage, floor: Int, at: Int) -> Fou
 // Reports and orders have numbers and dates too, so without a name such as "A v. B", it takes more
 // to be a case.
 fn is_case(passage: Passage, floor: Int, heading: Heading, number: Str, date: Str) -> Bool {
-  is_docket_like = not number.bytes.all(c => c.is_digit())
   has_court = date.words().any(word => is_court_word(word))
   name = heading.names.first() else {
-    if follows_history(passage, floor, heading.start) { return is_docket_like or has_court }
-    return is_docket_like and has_court and opens_citation(passage, heading.start)
+    if follows_history(passage, floor, heading.start) { return is_docket_like(number) or has_court }
+    return is_docket_like(number) and has_court and opens_citation(passage, heading.start)
   }
 
-  name.is_caption() or is_docket_like and has_court and is_short_name(passage, heading.start, name)
+  name.is_caption()
+    or is_docket_like(number) and has_court and is_short_name(passage, heading.start, name)
 }
+
+// The same for a citation with no date, which ends at `to` and may say "slip op.". Prose has "Lot,
+// No. 5-A" too, so that has to be all of its clause.
+fn is_shorthand(
+  passage: Passage,
+  heading: Heading,
+  number: Str,
+  is_opinion: Bool,
+  to: Int,
+) -> Bool {
+  name = heading.names.first() else return is_opinion and opens_citation(passage, heading.start)
+  name.is_caption()
+    or is_opinion
+    or is_docket_like(number)
+      and is_short_name(passage, heading.start, name)
+      and starts_clause(passage, heading.start)
+      and ends_clause(passage, to)
+}
+
+fn is_docket_like(number: Str) -> Bool { not number.bytes.all(c => c.is_digit()) }
 
 // The period in "Rev. Rul. No. 20-5" ends no sentence.
 fn opens_citation(passage: Passage, at: Int) -> Bool {
@@ -92,14 +114,30 @@ fn is_short_name(passage: Passage, start: Int, name: Name) -> Bool {
     and not name.text.words().any(word => is_source_word(word) or is_code_word(word))
 }
 
-// A filing's title is no part of the name, as in "Indictment, United States v. Doe".
-fn read_name(passage: Passage, floor: Int, link: Int, to: Int) -> Heading {
+// Reads the name before `link`, in a citation that ends at `to`.
+fn read_name(passage: Passage, floor: Int, link: Int, to: Int, is_short: Bool) -> Heading {
+  if is_short and short_name(passage, floor, link) is some(found) {
+    return Heading { start: found.start, names: [found.name] }
+  }
+
+  // A filing's title is no part of the name, as in "Indictment, United States v. Doe".
   heading = heading_before(passage, floor, link, true, not is_before_prose(passage, to))
   if heading.names.first() is some(name) and names_record(name.text.cut(',').0) {
     heading_before(passage, floor, link, true, false)
   } else {
     heading
   }
+}
+
+// Returns the plain docket numbers that stand between a name and its report, within `from..to`.
+pub fn docket_numbers(table: Table, passage: Passage, from: Int, to: Int) -> List<Text> {
+  for at in from..to {
+    if is_docket_sign(passage, at) and link_before_docket(passage, 0, at) is not none {
+      return read_docket_numbers(table, passage, at)?.0 else []
+    }
+  }
+
+  []
 }
 
 // Reads "Nos. 1:20-cv-123 (JSR) & 20-124" from its sign. Returns the plain form of each number,

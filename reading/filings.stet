@@ -37,10 +37,11 @@ fn is_paged_filing(passage: Passage, found: Found) -> Bool {
   false
 }
 
-// Returns none unless it's a case's full citation.
+// Returns none unless it's a case's full citation, or gives its docket number.
 fn identify_case(passage: Passage, found: Found) -> Text? {
   match found.cited {
     :full(full) => "{full.keys[0]}"
+    :short(short) if short.docket_number is not none => short.text
     :defective_full(_) => passage.quote(found.from, found.to)
     :other(source) if source.kind == :unreported_case => source.label
     else => none

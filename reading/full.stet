@@ -2,6 +2,7 @@
 
 import ../case_keys { CaseKey }
 import ../findings { Report }
+import ./dockets { docket_numbers }
 import ./mentions { Found, FullCitation, ShortCitation, Volume }
 import ./names { FoundName, Name, declared_name, full_name, whole_name }
 import ./passages { Passage, has_digit, is_lower_case }
@@ -66,6 +67,7 @@ pub fn read_full(table: Table, passage: Passage, floor: Int, at: Int, first: Ref
     title: heading.names.first(),
     names: heading.names + declared_names(passage, to),
     court_and_year,
+    docket_numbers: docket_numbers(table, passage, heading.start, at),
   }
 
   Found { from: heading.start, to, cited: :full(citation) }

@@ -23,8 +23,16 @@ pub data FullCitation {
 
 pub data Volume { number: Int, reporter: Text }
 
-// It has a name, a volume or both. `text` is those parts as they're written.
-pub data ShortCitation { text: Text, name: Name?, volume: Volume?, pin: Pin }
+// It has a name, a volume or a docket number, or a name and one of those. `text` is those parts as
+// they're written.
+pub data ShortCitation {
+  text: Text,
+  name: Name?,
+  volume: Volume?,
+  pin: Pin,
+  // In its plain form. Of a list, it's the first.
+  docket_number: Text? = none,
+}
 
 pub fn ShortCitation.new(take name: Name?, take volume: Volume, pin: Pin) -> ShortCitation {
   prefix = if name is some(written) { "{written.text}, " } else { "" }

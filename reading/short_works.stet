@@ -21,7 +21,7 @@ pub fn read_short_work(
 ) -> Found? {
   match cited {
     // "Kerr, Mosaic Theory, supra" was read from its title on.
-    :short(short) if short.volume is none => {
+    :short(short) if short.volume is none and short.docket_number is none => {
       name = try short.name
       (start, work) =
         try with_author(passage, shelf, floor, from, ShortWork { author: name.words() })

@@ -166,7 +166,7 @@ pub fn starts_clause(passage: Passage, at: Int) -> Bool {
     or is_signal(before)
 }
 
-fn ends_clause(passage: Passage, end: Int) -> Bool {
+pub fn ends_clause(passage: Passage, end: Int) -> Bool {
   passage.text(end) is "" | "." | ";" | "(" | ")" | "["
     or passage.text(end - 1).ends_with(".")
     or passage.text(end) == "," and passage.text(end + 1) == "with"

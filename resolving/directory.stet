@@ -7,8 +7,8 @@ import ../reading/names { Name, has_words_of_part }
 import ../reading/record { names_record }
 import ./cases { Cases }
 import ./fitting {
-  could_mean, fits, goes_by, has_name_like, is_cited, is_cited_as, is_cited_in, is_in, is_nameless,
-  is_outside, was_given, was_written,
+  could_mean, fits, fits_without_volume, goes_by, has_name_like, has_number, is_called, is_picked,
+  is_cited, is_cited_as, is_cited_in, is_in, is_nameless, is_outside, was_given, was_written,
 }
 import ./parallels { Earlier }
 
@@ -26,6 +26,8 @@ pub type Directory {
   by_volume: Map<Volume, Set<CaseKey>>,
   // The keys whose names have each word.
   by_word: Map<Text, Set<CaseKey>>,
+  // The keys that have been cited with each docket number.
+  by_number: Map<Text, Set<CaseKey>> = Map(),
   // The parties of every name so far, which spare a new name the search of its volume.
   known_parties: Set<List<List<Text>>> = Set(),
   // The words that name codes, unreported cases and other sources that aren't on the shelf of
@@ -64,9 +66,12 @@ spec fn Directory.has_own_name(self, key: CaseKey, name: Name) -> Bool {
   @listings.has(key) and @listings[key].own_names.has(name)
 }
 
-// Whether it has just the keys and the names that these citations gave.
+// Whether it has just the keys, the names and the numbers that these citations gave.
 pub spec fn Directory.summarizes(self, earlier: [FullCitation]) -> Bool {
   (every key: CaseKey { @listings.has(key) == is_cited(key, earlier) })
+    and (every key: CaseKey, number: Text {
+      is_filed(@by_number, number, key) == has_number(key, number, earlier)
+    })
     and (every key: CaseKey, name: Name { @has_name(key, name) == was_given(key, name, earlier) })
     and every key: CaseKey, name: Name {
       @has_own_name(key, name) == was_written(key, name, earlier)
@@ -106,8 +111,8 @@ pub fn Directory.add(edit self, citation: FullCitation, earlier: Earlier) {
   }
 }
 
-// Whether it's as it was `before`, apart from these keys and the names that a citation gives
-// them.
+// Whether it's as it was `before`, apart from these keys and the names and numbers that a citation
+// gives them.
 spec fn Directory.has_added(
   self,
   before: Directory,
@@ -117,6 +122,11 @@ spec fn Directory.has_added(
   (every key: CaseKey {
     @listings.has(key) == (before.listings.has(key) or keys.has(key))
   })
+    and (every key: CaseKey, number: Text {
+      is_filed(@by_number, number, key)
+        == (is_filed(before.by_number, number, key)
+          or keys.has(key) and citation.docket_numbers.has(number))
+    })
     and (every key: CaseKey, name: Name {
       @has_name(key, name)
         == (before.has_name(key, name)
@@ -134,6 +144,7 @@ fn Directory.add_key(edit self, key: CaseKey, citation: FullCitation) {
   @listings.get_or_insert(key, Listing {}).update(citation, @full_citations)
   if key is :report(report) { @by_volume.get_or_insert(volume_of(report), Set()).add(key) }
   file_by_words(edit @by_word, citation.names, key)
+  file_under(edit @by_number, citation.docket_numbers, key)
 }
 
 fn file_by_words(edit by_word: Map<Text, Set<CaseKey>>, names: [Name], key: CaseKey) {
@@ -258,7 +269,7 @@ fn Directory.fitting(self, short: ShortCitation, cases: Cases, earlier: Earlier)
   proved require @is_current(cases, earlier)
   claim every key: CaseKey { result.has(key) == fits(short, key, earlier) }
 
-  volume = short.volume else return @named(short.name, earlier)
+  volume = short.volume else return @fitting_without_volume(short, cases, earlier)
   in_volume = @in_volume(volume, earlier)
   name = short.name else return in_volume
   var exact = List<CaseKey>(), named = List<CaseKey>(), nameless = List<CaseKey>()
@@ -288,6 +299,39 @@ fn Directory.fitting(self, short: ShortCitation, cases: Cases, earlier: Earlier)
   if exact.is_empty() { return named }
   prove is_cited_in(exact[0], volume, earlier) and goes_by(exact[0], name, earlier)
   exact
+}
+
+fn Directory.fitting_without_volume(
+  self,
+  short: ShortCitation,
+  cases: Cases,
+  earlier: Earlier,
+) -> List<CaseKey> {
+  proved require @is_current(cases, earlier)
+  claim every key: CaseKey { result.has(key) == fits_without_volume(short, key, earlier) }
+
+  if short.docket_number is none { return @named(short.name, earlier) }
+  picked = @picked(short, cases, earlier)
+  if picked.is_empty() {
+    named = @named(short.name, earlier)
+    return if named.all(key => key is :docket(_) and key == named[0]) { [] } else { named }
+  }
+
+  called = picked.filter(
+    key => short.name is some(name)
+      and not name.words().is_empty()
+      and @is_named(key, name, earlier)
+  )
+  if called.is_empty() { picked } else { called }
+}
+
+fn Directory.picked(self, short: ShortCitation, cases: Cases, earlier: Earlier) -> List<CaseKey> {
+  proved require @is_current(cases, earlier)
+  claim every key: CaseKey { result.has(key) == is_picked(short, key, earlier) }
+
+  keys = (@by_number.get(short.docket_number else return []) else return []).keys()
+  name = short.name else return keys
+  keys.filter(key => @answers_to(key, name, cases, earlier))
 }
 
 fn Directory.in_volume(self, volume: Volume, earlier: Earlier) -> List<CaseKey> {

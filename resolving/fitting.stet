@@ -165,7 +165,7 @@ pub spec fn is_outside(page: Int, key: CaseKey, earlier: [FullCitation]) -> Bool
 // Whether a key has the short citation's name and volume, as far as it gives them. In a volume,
 // the very name beats a like one, which beats no name.
 pub spec fn fits(short: ShortCitation, key: CaseKey, earlier: [FullCitation]) -> Bool {
-  volume = short.volume else return short.name is some(name) and is_cited_as(key, name, earlier)
+  volume = short.volume else return fits_without_volume(short, key, earlier)
   is_cited_in(key, volume, earlier)
     and if short.name is some(name) {
       has_name_like(key, name, earlier)
@@ -176,6 +176,41 @@ pub spec fn fits(short: ShortCitation, key: CaseKey, earlier: [FullCitation]) ->
           if is_cited_in(other, volume, earlier) { not has_name_like(other, name, earlier) }
         }
     }
+}
+
+// A docket number picks among the cases of a name, or else among their later decisions. If it picks
+// none, it's ignored, but then the only case of that name mustn't be known by another number.
+pub spec fn fits_without_volume(
+  short: ShortCitation,
+  key: CaseKey,
+  earlier: [FullCitation],
+) -> Bool {
+  if short.docket_number is none { return is_called(short, key, earlier) }
+  if any other: CaseKey { is_picked(short, other, earlier) } {
+    return is_picked(short, key, earlier)
+      and (is_called(short, key, earlier) or every other: CaseKey {
+        not (is_picked(short, other, earlier) and is_called(short, other, earlier))
+      })
+  }
+
+  is_called(short, key, earlier)
+    and (key is :report(_)
+      or any other: CaseKey { other != key and is_called(short, other, earlier) })
+}
+
+pub spec fn is_called(short: ShortCitation, key: CaseKey, earlier: [FullCitation]) -> Bool {
+  short.name is some(name) and is_cited_as(key, name, earlier)
+}
+
+// Whether a key has the short citation's docket number, and its name if it gives one.
+pub spec fn is_picked(short: ShortCitation, key: CaseKey, earlier: [FullCitation]) -> Bool {
+  short.docket_number is some(number)
+    and has_number(key, number, earlier)
+    and if short.name is some(name) { goes_by(key, name, earlier) }
+}
+
+pub spec fn has_number(key: CaseKey, number: Text, earlier: [FullCitation]) -> Bool {
+  any full in earlier { full.keys.has(key) and full.docket_numbers.has(number) }
 }
 
 pub spec fn is_in(key: CaseKey, volume: Volume) -> Bool {

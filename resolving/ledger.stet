@@ -288,6 +288,7 @@ fn Ledger.meaning_of_short(self, short: ShortCitation) -> Target {
   earlier: Earlier = proof_only(full_citations(@mentions))
   mains = @directory.matching(short, @cases, earlier).map(key => @cases.mains[key])
   first = mains.first() else {
+    if short.docket_number is not none { return :unresolved(:no_earlier_citation(short.text)) }
     if short.volume is none
         and short.name is some(name)
         and not name.is_caption()

@@ -153,3 +153,45 @@ test "other sources with a number and a date aren't cases" {
   )
   expect (source, check("{source}.").index.any(entry => entry.group == :cases)) == (source, false)
 }
+
+const poe = "Doe v. Poe, No. 19-7 (1st Cir. 2019)"
+
+test "a docket number picks one of the cases of a name" {
+  short = each(
+    "Doe, No. 19-7, slip op. at 2",
+    "It follows Terry v. Ohio. Doe, No. 19-7, slip op. at 2",
+    "See Doe, No.19-7, at 2",
+    "No. 19-7, slip op. at 2",
+  )
+  expect report("{doe}. {poe}. ⏎ Doe, slip op. at 5. ⏎ {short}.")
+    == ["{poe} [1, 3]", "{doe} [1]", "2: this could mean {docket} or No. 19-7 (1st Cir. 2019)"]
+}
+
+test "it may pick a reported case, a consolidated one or a later decision" {
+  expect report("{doe}. Doe v. Poe, No. 19-7, 2019 WL 5 (2019). ⏎ Doe, No. 19-7, slip op. at 2.")
+    == ["Doe v. Poe, 2019 WL 5 (2019) [1, 2]", "{doe} [1]"]
+  expect report("{doe}. Doe v. Poe, Nos. 19-6, 19-7 (2019). ⏎ Doe, No. 19-7, slip op. at 2.")
+    == ["Doe v. Poe, Nos. 19-6, 19-7 (2019) [1, 2]", "{doe} [1]"]
+  expect report("{ames}, aff'd, No. 90-12 (1991). ⏎ Ames, No. 90-12, slip op. at 2.")
+    == ["{ames} [1]", "Ames v. Orr, No. 90-12 (1991) [1, 2]"]
+  expect report("{doe}, amended, No. 20-123 (D. Mass. 2021). ⏎ Doe v. Roe, No. 20-123.")
+    == ["{doe} [1, 2]", "Doe v. Roe, No. 20-123 (D. Mass. 2021) [1]"]
+}
+
+test "a number that picks none of them, or two, leaves it ambiguous" {
+  brief = each(
+    "{doe}. {poe}. Doe, No. 5, slip op. at 2.",
+    "{doe}. Doe v. Roe, No. 20-123 (D. Mass. May 4, 2020). Doe v. Roe, No. 20-123.",
+  )
+  expect last_target(brief) is some(:unresolved(:ambiguous_source(_, _)))
+}
+
+test "another number or another name never means it" {
+  short = each("Doe v. Roe, No. 21-456", "Doe, No. 21-456", "Ace v. Bee, No. 20-123")
+  expect report("{doe}. ⏎ {short}, slip op. at 2.") == ["{doe} [1]", stranded(2, short)]
+}
+
+test "a filing's case may have no date" {
+  brief = "{doe}. {terry}. ⏎ Brief for Petitioner at 12, Doe v. Roe, No. 20-123. ⏎ Id. at 13."
+  expect report(brief) == ["{doe} [1, 2]", "{terry} [1]"]
+}
