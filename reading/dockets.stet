@@ -224,7 +224,8 @@ fn after_slip_opinion(passage: Passage, from: Int) -> Int? {
 // The report may have a blank, or be in a reporter that the table lacks.
 fn is_before_report(table: Table, passage: Passage, from: Int) -> Bool {
   end = passage.after_parentheticals(from)
-  at = if passage.text(end) == "," { end + 1 } else { end }
+  var at = if passage.text(end) == "," { end + 1 } else { end }
+  if passage.text(at) == "available" and passage.text(at + 1) == "at" { at += 2 }
   (at > end or not passage.text(end - 1).ends_with("."))
     and table.read_reference(passage, at) is some(reference)
     and may_be_report(reference)

@@ -102,7 +102,8 @@ test "a report, even one with a blank, outweighs a docket number" {
   expect report("Poe v. Moe, No. 21-9, 2021 WL 55, at *3 (D. Me. Mar. 1, 2021).")
     == ["Poe v. Moe, 2021 WL 55 (D. Me. Mar. 1, 2021) [1]"]
   expect report("Loe v. Moe, No. 23-5, 603 U.S. ___ (2024).") == ["1: {Problem.missing_page}"]
-  expect report("{doe}{each("", " (mem.)")}, 2020 WL 55.") == ["Doe v. Roe, 2020 WL 55 [1]"]
+  expect report("{doe}{each(",", " (mem.),", ", available at")} 2020 WL 55.")
+    == ["Doe v. Roe, 2020 WL 55 [1]"]
 }
 
 test "a blank number stays out, and takes the next Id." {
@@ -194,4 +195,21 @@ test "another number or another name never means it" {
 test "a filing's case may have no date" {
   brief = "{doe}. {terry}. ⏎ Brief for Petitioner at 12, Doe v. Roe, No. 20-123. ⏎ Id. at 13."
   expect report(brief) == ["{doe} [1, 2]", "{terry} [1]"]
+}
+
+test "a decision that's also cited with a report has one entry, which shows no docket number" {
+  reported = "Doe v. Roe, No. 20-123, 2020 WL 55, at *3 (D.Mass. Jan. 2, 2020)"
+  expect report("{reported}. ⏎ {doe}. ⏎ Id. at 4. ⏎ Doe, supra.")
+    == ["Doe v. Roe, 2020 WL 55 (D.Mass. Jan. 2, 2020) [1, 2, 3, 4]"]
+
+  brief = "{doe}. ⏎ {reported}. ⏎ Doe, supra. ⏎ Doe, 2020 WL 55, at *4."
+  expect report(brief) == ["Doe v. Roe, 2020 WL 55 (D. Mass. Jan. 2, 2020) [1, 2, 3, 4]"]
+  expect check(brief).index[0].dockets == [docket]
+}
+
+test "a docket number never makes two reports one case" {
+  (first, second) = ("Doe v. Roe, No. 5, 2020 WL 55 (2020)", "Doe v. Roe, No. 5, 1 F.3d 9 (2020)")
+  expect report("{first}. ⏎ Doe v. Roe, No. 5 (2020). ⏎ {second}.")
+    == ["Doe v. Roe, 2020 WL 55 (2020) [1, 2]", "Doe v. Roe, 1 F.3d 9 (2020) [3]"]
+  expect check("{first}. {second}.").index.map(entry => entry.dockets.size) == [0, 0]
 }
