@@ -14,7 +14,9 @@ import ./record { names_record }
 import ./reporters { Table }
 import ./roles { is_history }
 import ./shorthand { ends_clause, starts_clause }
-import ./vocabulary { is_code_word, is_court_word, is_history_word, is_source_word }
+import ./vocabulary {
+  is_code_word, is_court_word, is_history_word, is_id, is_signal, is_source_word,
+}
 
 // How many tokens a list is searched for another "No.". It keeps a long run of them from being
 // searched over and over.
@@ -162,7 +164,7 @@ fn end_of_number(table: Table, passage: Passage, from: Int) -> Int {
     next = passage.text(end + 1)
     if word == "," and next == "Orig." { return end + 2 }
     is_inside = has_digit(word)
-      or is_capitalized(word) and word != "Slip" and not is_docket_sign(passage, end)
+      or may_be_in_number(word) and not is_docket_sign(passage, end)
       or word is ":" | "-" | "–" and (has_digit(next) or is_capitalized(next))
     if not is_inside or passage.starts_sentence(end) { return end }
     if has_number and table.read_reference(passage, end)?.is_listed == true { return end }
@@ -174,12 +176,16 @@ fn end_of_number(table: Table, passage: Passage, from: Int) -> Int {
   }
 }
 
+fn may_be_in_number(word: Str) -> Bool {
+  is_capitalized(word) and word != "Slip" and not is_id(word) and not is_signal(word)
+}
+
 fn is_docket_kind(word: Str) -> Bool { plain(word) is "civ" | "cr" | "crim" | "cv" | "misc" }
 
 // Such as the judge's "(JSR)".
 fn is_initials(passage: Passage, at: Int) -> Bool {
   passage.after_parenthetical(at) == at + 3
-    and is_capitalized(passage.text(at + 1))
+    and may_be_in_number(passage.text(at + 1))
     and after_date(passage, at) is none
 }
 

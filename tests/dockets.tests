@@ -1,6 +1,6 @@
 // A case with only a docket number is listed among the cases, and shorthand can mean it.
 
-import ../citations { Docket, Group, Problem, Target }
+import ../citations { Docket, Form, Group, Problem, Target }
 import ../samples { check, last_target, report }
 
 const doe = "Doe v. Roe, No. 20-123 (D. Mass. Jan. 2, 2020)"
@@ -41,7 +41,8 @@ test "another spelling or pinpoint doesn't" {
     "Doe v. Roe, No. 20-123, 4 (D. Mass. Jan. 2, 2020)",
     "Doe v. Roe, No. 20-123 (D. Mass. Jan. 2, 2020), slip op. at 4",
   )
-  expect report("{doe}. {terry}. ⏎ {again}. ⏎ Id.") == ["{doe} [1, 2, 3]", "{terry} [1]"]
+  id = each("Id.", "Id., slip op. at 5.")
+  expect report("{doe}. {terry}. ⏎ {again}. ⏎ {id}") == ["{doe} [1, 2, 3]", "{terry} [1]"]
 }
 
 test "its name and number are kept as they're written" {
@@ -122,6 +123,11 @@ test "a section or an unrelated name gets a warning, as with a report" {
 test "a number takes no words of the prose after it" {
   brief = each("Cat v. Dog, No. 22-AB. The Court agreed.", "In Cat v. Dog, No. 22-AB, 12 men sued.")
   expect report(brief) == [stranded(1, "Cat v. Dog, No. 22-AB")]
+}
+
+test "nor an Id. that follows it with no period" {
+  brief = "{doe}. Doe v. Roe, No. 20-123 {each("Id. at 5.", "(Id.)")}"
+  expect check(brief).findings.citations.map(citation => citation.form) == [Form.full, :short, :id]
 }
 
 const ames = "Ames v. Orr, 1 F.3d 1 (1st Cir. 1990)"

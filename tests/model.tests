@@ -3,10 +3,12 @@
 import ../citations { Ending, Form, Role, Target }
 import ../samples { check, entry_of }
 
-table Case | party: Str | volume: Int {
+// One with no volume has only a docket number.
+table Case | party: Str | volume: Int? {
   ames     | "Ames"     | 1
   bell     | "Bell"     | 2
   cole     | "Cole"     | 3
+  dale     | "Dale"     | none
 }
 
 type Cite = full(Case) | short(Case) | supra(Case) | id(Pinpoint) | other(Source)
@@ -145,8 +147,16 @@ table form(cite: Cite) -> Form {
 
 fn written(cite: Cite) -> Text {
   match cite {
-    :full(case) => "{case.party} v. Orr, {case.volume} U.S. 100 (1990)"
-    :short(case) => "{case.party}, {case.volume} U.S. at 105"
+    :full(case) => if case.volume is some(volume) {
+      "{case.party} v. Orr, {volume} U.S. 100 (1990)"
+    } else {
+      "{case.party} v. Orr, No. 90-4, slip op. at 5 (D. Mass. Jan. 2, 1990)"
+    }
+    :short(case) => if case.volume is some(volume) {
+      "{case.party}, {volume} U.S. at 105"
+    } else {
+      "{case.party}, No. 90-4, slip op. at 5"
+    }
     :supra(case) => "{case.party}, supra, at 105"
     :id(pinpoint) => "id.{pinpoint.words}"
     :other(source) => source.written()
@@ -345,7 +355,7 @@ fn meaning_of(ending: Ending, target: Target) -> Meaning {
     :case(report) => :case(
       Case.all.first_where(case => case.volume == report.volume) else panic("an unknown case")
     )
-    :docketed(_) => panic("no step cites a docket")
+    :docketed(_) => :case(:dale)
     :indexed(_) => other(entry_of(ending, target) else panic("a source has no entry"))
     :other_source(label) => :other(label)
     :unresolved(:ambiguous_id) => :ambiguous
@@ -391,8 +401,8 @@ test "the library agrees with a plain model" (steps: List<Step>) {
   }
 
   cases = ending.index.filter(authority => authority.group == :cases)
-  named = cases.filter(authority => authority.reports[0].volume != 9)
-  later = cases.filter(authority => authority.reports[0].volume == 9)
+  named = cases.filter(authority => authority.reports.first()?.volume != 9)
+  later = cases.filter(authority => authority.reports.first()?.volume == 9)
   expect named.map(authority => (authority.name, authority.pages)) == index
   expect later.flat_map(authority => authority.pages) == model.pages(:later_decision)
   for entry in ending.index[cases.size..] { expect entry.pages == model.pages(other("{entry}")) }

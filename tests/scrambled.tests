@@ -15,6 +15,7 @@ const fragments: List<Text> = """
   ---|—|At|fn.|¹|, slip op.|2020-Ohio-12|Case No.|Ex.|Brief for|ER|vol.|4a|hereinafter|AT&T|section|by
   compare|as well as|well|citing|Act.|Jan.
   amend.|amends.|V.|Rule|Rules|Fed. R. Evid.|18 U.S.C.|to|–|5–9|3 Harv. L. Rev.|Doe, Torts 5 (1990)|Doe,
+  Nos.|No|20-123|Civ.|(JSR)|, Orig.|Ames v. Orr, No. 20-123|(D. Mass. 2020)|Slip Op.|available at
   """.replace("\n", "|")
   .split('|')
   .map(fragment => copy fragment)

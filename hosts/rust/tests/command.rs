@@ -70,3 +70,20 @@ fn ten_thousand_pages_of_other_authorities_are_indexed_under_their_headings() {
     assert!(output.stdout == expected.as_bytes());
     assert_eq!(output.status.code(), Some(0));
 }
+
+#[test]
+fn ten_thousand_pages_of_dockets_under_one_name_are_told_apart() {
+    let mut brief = String::new();
+    let mut expected = String::from("\nIndex of authorities\n\nCases\n");
+    for n in 1..=5_000 {
+        let case = format!("Doe v. Roe, No. 20-{n}");
+        brief += &format!("{case}, slip op. at 4 (D. Mass. 2020). Id. at 5.\x0c");
+        brief += &format!("Doe, No. 20-{n}, slip op. at 6.\x0c");
+        expected += &format!("{case} (D. Mass. 2020) ... {}, {}\n", 2 * n - 1, 2 * n);
+    }
+    let path = concat!(env!("CARGO_TARGET_TMPDIR"), "/dockets.txt");
+    std::fs::write(path, brief).unwrap();
+    let output = check("reporters.txt", path);
+    assert!(output.stdout == expected.as_bytes());
+    assert_eq!(output.status.code(), Some(0));
+}

@@ -101,3 +101,32 @@ fn a_very_long_list_of_sections_or_title_is_read() {
     let title = "Xyz, Title 5, ".repeat(30_000) + "Torts 5 (1990). It is so.";
     assert_eq!(resolver().push(&title).unwrap().citations.len(), 1);
 }
+
+#[test]
+fn a_citation_says_which_docket_it_means() {
+    let mut resolver = resolver();
+    let brief = "Doe v. Roe, No. 20-123 (D. Mass. 2020). Ace v. Bee, No. 5 (D. Me. 2020). \
+                 Doe, slip op. at 5. It is so.";
+    let citations = resolver.push(brief).unwrap().citations;
+    let index = resolver.finish().unwrap().index;
+    let Target::Docketed(docket) = &citations[2].target else {
+        panic!("the short citation wasn't resolved");
+    };
+    let entry = index
+        .iter()
+        .find(|entry| entry.dockets.contains(docket))
+        .unwrap();
+    assert_eq!(entry.group, Group::Cases);
+    assert_eq!(entry.to_string(), "Doe v. Roe, No. 20-123 (D. Mass. 2020)");
+}
+
+#[test]
+fn a_very_long_list_of_docket_numbers_is_read() {
+    let list = format!(
+        "Doe v. Roe, Nos. {}2 (2020). It is so.",
+        "1, ".repeat(100_000)
+    );
+    assert_eq!(resolver().push(&list).unwrap().citations.len(), 1);
+    let prose = format!("It lists {}and more. It is so.", "No. 1, ".repeat(30_000));
+    assert!(resolver().push(&prose).unwrap().citations.is_empty());
+}
