@@ -219,3 +219,9 @@ test "a docket number never makes two reports one case" {
     == ["Doe v. Roe, 2020 WL 55 (2020) [1, 2]", "Doe v. Roe, 1 F.3d 9 (2020) [3]"]
   expect check("{first}. {second}.").index.map(entry => entry.dockets.size) == [0, 0]
 }
+
+test "a party's own number is no docket number" {
+  name = each("Keyes v. School District, No. 1, Denver", "Doe v. Lodge, No. 5 of Erie")
+  full = "{name}, {each("413 U.S. 189 (1973)", "No. 20-123 (D. Colo. 2020)")}"
+  expect report("{full}. ⏎ Id.") == ["{full} [1, 2]"]
+}
