@@ -17,7 +17,7 @@ pub fn Decisions.new() -> Decisions { Decisions {} }
 pub fn Decisions.identify(edit self, edit full: FullCitation) {
   if full.docket_numbers.is_empty() { return }
   date = plain(full.court_and_year else return)
-  edit decision = @known.get_or_insert((full.docket_numbers, date), Decision {})
+  edit decision = @known.get_or_insert((copy full.docket_numbers, date), Decision {})
   if full.keys[0] is :docket(_) {
     docket = decision.docket else full.keys[0]
     decision.docket = docket

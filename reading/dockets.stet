@@ -46,7 +46,7 @@ pub fn read_docketed(table: Table, passage: Passage, floor: Int, at: Int) -> Fou
   number = passage.quote(start, number_end)
   end = date_end else {
     if not is_shorthand(passage, heading, numbers[0], is_opinion, to) { return none }
-    name = heading.names.first()
+    name: read Name? = heading.names.first()
     prefix = if name is some(written) { "{written.text}, " } else { "" }
     text = "{prefix}{number.trim_suffix(".")}"
     short = ShortCitation { text, name, volume: none, pin: :unchecked, docket_number: numbers[0] }

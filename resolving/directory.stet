@@ -8,7 +8,8 @@ import ../reading/record { names_record }
 import ./cases { Cases }
 import ./fitting {
   could_mean, fits, fits_without_volume, goes_by, has_name_like, has_number, is_called, is_picked,
-  is_cited, is_cited_as, is_cited_in, is_in, is_nameless, is_outside, was_given, was_written,
+  is_titled_as, is_cited, is_cited_as, is_cited_in, is_in, is_nameless, is_outside, was_given,
+  was_written,
 }
 import ./parallels { Earlier }
 
@@ -43,6 +44,9 @@ pub type Directory {
     every key in keys { @listings.has(key) and is_in(key, volume) }
   }
   claim every _, keys in @by_word {
+    every key in keys { @listings.has(key) }
+  }
+  claim every _, keys in @by_number {
     every key in keys { @listings.has(key) }
   }
   claim every key, _ in @listings {
@@ -269,7 +273,7 @@ fn Directory.fitting(self, short: ShortCitation, cases: Cases, earlier: Earlier)
   proved require @is_current(cases, earlier)
   claim every key: CaseKey { result.has(key) == fits(short, key, earlier) }
 
-  volume = short.volume else return @fitting_without_volume(short, cases, earlier)
+  volume = short.volume else return @fitting_without_volume(short, earlier)
   in_volume = @in_volume(volume, earlier)
   name = short.name else return in_volume
   var exact = List<CaseKey>(), named = List<CaseKey>(), nameless = List<CaseKey>()
@@ -301,37 +305,66 @@ fn Directory.fitting(self, short: ShortCitation, cases: Cases, earlier: Earlier)
   exact
 }
 
-fn Directory.fitting_without_volume(
-  self,
-  short: ShortCitation,
-  cases: Cases,
-  earlier: Earlier,
-) -> List<CaseKey> {
-  proved require @is_current(cases, earlier)
+fn Directory.fitting_without_volume(self, short: ShortCitation, earlier: Earlier) -> List<CaseKey> {
+  proved require @summarizes(earlier)
   claim every key: CaseKey { result.has(key) == fits_without_volume(short, key, earlier) }
 
   if short.docket_number is none { return @named(short.name, earlier) }
-  picked = @picked(short, cases, earlier)
+  picked = @picked(short, earlier)
   if picked.is_empty() {
     named = @named(short.name, earlier)
     return if named.all(key => key is :docket(_) and key == named[0]) { [] } else { named }
   }
 
-  called = picked.filter(
-    key => short.name is some(name)
-      and not name.words().is_empty()
-      and @is_named(key, name, earlier)
-  )
-  if called.is_empty() { picked } else { called }
+  prove is_picked(short, picked[0], earlier)
+  called = @called(picked, short, earlier)
+  if called.is_empty() { return picked }
+  prove is_picked(short, called[0], earlier) and is_called(short, called[0], earlier)
+  called
 }
 
-fn Directory.picked(self, short: ShortCitation, cases: Cases, earlier: Earlier) -> List<CaseKey> {
-  proved require @is_current(cases, earlier)
+fn Directory.picked(self, short: ShortCitation, earlier: Earlier) -> List<CaseKey> {
+  proved require @summarizes(earlier)
   claim every key: CaseKey { result.has(key) == is_picked(short, key, earlier) }
+  claim every key in result { @listings.has(key) }
 
-  keys = (@by_number.get(short.docket_number else return []) else return []).keys()
+  number = short.docket_number else return []
+  keys = (@by_number.get(number) else return []).keys()
   name = short.name else return keys
-  keys.filter(key => @answers_to(key, name, cases, earlier))
+  var picked = List<CaseKey>()
+  for at, key in keys {
+    invariant every other: CaseKey {
+      picked.has(other) == (keys[..at].has(other) and is_titled_as(other, name, earlier))
+    }
+
+    if @is_titled(key, name, earlier) { picked.push(key) }
+  }
+
+  picked
+}
+
+fn Directory.is_titled(self, key: CaseKey, name: Name, earlier: Earlier) -> Bool {
+  proved require @summarizes(earlier) and @listings.has(key)
+  claim result == is_titled_as(key, name, earlier)
+
+  @listings[key].names.any(full => name.is_part_of(full))
+}
+
+// Leaves out the later decisions that only took the name from their case.
+fn Directory.called(
+  self,
+  keys: [CaseKey],
+  short: ShortCitation,
+  earlier: Earlier,
+) -> List<CaseKey> {
+  proved require @summarizes(earlier) and every key in keys { @listings.has(key) }
+  claim every key: CaseKey {
+    result.has(key) == (keys.has(key) and is_called(short, key, earlier))
+  }
+
+  name = short.name else return []
+  if name.words().is_empty() { return [] }
+  keys.filter(key => @is_named(key, name, earlier))
 }
 
 fn Directory.in_volume(self, volume: Volume, earlier: Earlier) -> List<CaseKey> {

@@ -70,6 +70,18 @@ pub proof fn never_misdirects(short: ShortCitation, main: CaseKey, earlier: [Ful
           or is_nameless(key, earlier)
       }
   }
+
+  prove every key: CaseKey {
+    if is_cited(key, earlier) { are_one_case(earlier, key, key) }
+  } by {
+    is_own_case(earlier, key)
+  }
+
+  prove every key: CaseKey {
+    if is_picked(short, key, earlier) and short.name is some(name) {
+      has_name_like(key, name, earlier)
+    }
+  }
 }
 
 // "A v. B" with no volume only ever means a case that A brought against B.
@@ -82,11 +94,31 @@ pub proof fn keeps_parties_apart(
   require is_right_short(short, main.target(), earlier)
   require short.volume is none and short.name == name and name.parties.size == 2
   claim any key: CaseKey, given: Name {
-    was_written(key, given, earlier)
+    (was_written(key, given, earlier)
+        or short.docket_number is not none and was_given(key, given, earlier))
       and are_one_case(earlier, key, main)
       and given.parties.size == 2
       and (every word in name.parties[0] { given.parties[0].has(word) })
       and every word in name.parties[1] { given.parties[1].has(word) }
+  }
+}
+
+// A docket number never sends a reader to a case that's known only by other numbers, or past a case
+// that has both that number and the name.
+pub proof fn keeps_dockets_apart(
+  short: ShortCitation,
+  number: Text,
+  main: CaseKey,
+  earlier: [FullCitation],
+) {
+  require is_right_short(short, main.target(), earlier)
+  require short.volume is none and short.docket_number == number
+  claim any key: CaseKey {
+    are_one_case(earlier, key, main)
+      and (has_number(key, number, earlier)
+        or (every other: CaseKey { not is_picked(short, other, earlier) })
+          and (key is :report(_)
+            or any other: CaseKey { other != key and are_one_case(earlier, other, main) }))
   }
 }
 
@@ -206,7 +238,7 @@ pub spec fn is_called(short: ShortCitation, key: CaseKey, earlier: [FullCitation
 pub spec fn is_picked(short: ShortCitation, key: CaseKey, earlier: [FullCitation]) -> Bool {
   short.docket_number is some(number)
     and has_number(key, number, earlier)
-    and if short.name is some(name) { goes_by(key, name, earlier) }
+    and if short.name is some(name) { is_titled_as(key, name, earlier) }
 }
 
 pub spec fn has_number(key: CaseKey, number: Text, earlier: [FullCitation]) -> Bool {
@@ -229,6 +261,11 @@ pub spec fn is_cited_in(key: CaseKey, volume: Volume, earlier: [FullCitation]) -
 pub spec fn is_cited_as(key: CaseKey, name: Name, earlier: [FullCitation]) -> Bool {
   name.has_words()
     and any given: Name { was_written(key, given, earlier) and name.appears_in(given) }
+}
+
+// The same, counting a name that a later decision takes from the case that it follows.
+pub spec fn is_titled_as(key: CaseKey, name: Name, earlier: [FullCitation]) -> Bool {
+  any given: Name { was_given(key, given, earlier) and name.appears_in(given) }
 }
 
 // Whether a key's case has been given a name that has this one, word for word.
