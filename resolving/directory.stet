@@ -11,7 +11,7 @@ import ./fitting {
   is_titled_as, is_cited, is_cited_as, is_cited_in, is_in, is_nameless, is_outside, was_given,
   was_written,
 }
-import ./parallels { Earlier }
+import ./parallels { Earlier, are_one_case }
 
 pub data Listing {
   names: List<Name> = [],
@@ -379,14 +379,41 @@ fn Directory.resembles(self, key: CaseKey, name: Name, cases: Cases, earlier: Ea
   proved require @is_current(cases, earlier) and @listings.has(key)
   claim result == has_name_like(key, name, earlier)
 
-  cases.keys_of(key).any(other => @listings[other].names.any(full => name.resembles(full)))
+  keys = cases.keys_of(key)
+  prove every other: CaseKey { keys.has(other) == are_one_case(earlier, key, other) }
+  for at, other in keys {
+    invariant every done in keys[..at] {
+      every given: Name {
+        if was_given(done, given, earlier) { not name.is_like(given) }
+      }
+    }
+
+    if @has_title_like(other, name) { return true }
+  }
+
+  false
+}
+
+fn Directory.has_title_like(self, key: CaseKey, name: Name) -> Bool {
+  proved require @listings.has(key)
+  claim result == any given: Name { @has_name(key, given) and name.is_like(given) }
+
+  @listings[key].names.any(full => name.resembles(full))
 }
 
 fn Directory.answers_to(self, key: CaseKey, name: Name, cases: Cases, earlier: Earlier) -> Bool {
   proved require @is_current(cases, earlier) and @listings.has(key)
   claim result == goes_by(key, name, earlier)
 
-  cases.keys_of(key).any(other => @listings[other].names.any(full => name.is_part_of(full)))
+  keys = cases.keys_of(key)
+  prove every other: CaseKey { keys.has(other) == are_one_case(earlier, key, other) }
+  for at, other in keys {
+    invariant every done in keys[..at] { not is_titled_as(done, name, earlier) }
+
+    if @is_titled(other, name, earlier) { return true }
+  }
+
+  false
 }
 
 // A report with no name may be a slip for a page of the case before it, so it doesn't end that
