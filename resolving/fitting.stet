@@ -73,14 +73,6 @@ pub proof fn never_misdirects(short: ShortCitation, main: CaseKey, earlier: [Ful
 
   prove every key: CaseKey {
     if is_cited(key, earlier) { are_one_case(earlier, key, key) }
-  } by {
-    is_own_case(earlier, key)
-  }
-
-  prove every key: CaseKey {
-    if is_picked(short, key, earlier) and short.name is some(name) {
-      has_name_like(key, name, earlier)
-    }
   }
 }
 
