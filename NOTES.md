@@ -14,7 +14,7 @@
 
 ## Other rules
 - An Id. after `A (quoting B)` or `A, aff'd, B` means A. B is still indexed.
-- Where a brief, a petition or a transcript is cited with a page, and followed by only a comma and a case's full citation, the case describes the filing, as it would in a parenthetical. The case is still indexed if it can be, and may have only a docket number. Filings in different cases are different sources, which is judged by the first report given, or else by the docket number, court and date. An appendix to a petition isn't such a filing.
+- Where a brief, a petition or a transcript is cited with a page, and followed by only a comma and a case's full citation, the case describes the filing, as it would in a parenthetical. The case is still indexed if it can be, and may have only a docket number, with or without its date. Filings in different cases are different sources, which is judged by the first report given, or else by the docket number, court and date. An appendix to a petition isn't such a filing.
 - A note in brackets counts as a parenthetical. A sentence in parentheses, as in `Id. (R. at 4.)`, doesn't.
 - A parenthetical that opens with a lower-case "quoting" or "citing" describes the citation before it, even if a period lies between them, as in `A. (quoting B).` or `A. (emphasis added) (quoting B).`
 - A lower-case `id.` with no pinpoint is prose after any word but a signal or "in", as in "a photo id."
@@ -33,14 +33,14 @@
 - An Id. after an unresolved citation is flagged too, and neither adds a page to the index.
 - An Id. inside a parenthetical means the citation that the parenthetical describes. It's ambiguous if that citation's parentheticals or history have already cited a different source.
 - Shorthand that points to a section, or to a page before its case begins, still resolves and is indexed, and gets a warning. So does a short citation with a volume, if its page is past the first page of a later, named case already cited in that volume.
-- A case is known by its volume, reporter and first page. Reports become one case once they're cited in parallel, so citations of one case may name different reports, all of which its entry has. If that first happens partway through a list, the list may still count as several sources.
+- A reported case is known by its volume, reporter and first page. Reports become one case once they're cited in parallel, so citations of one case may name different reports, all of which its entry has. If that first happens partway through a list, the list may still count as several sources.
 - Parallel reports are parted by commas, or the later ones are in brackets. A semicolon or a date between two reports makes them two cases.
 - A report that's cited under two unrelated names is one case, with the first name, and the second gets a warning.
 - When a report is first cited, other than as later history, it gets a warning if an earlier case has the same name, volume and reporter and another first page. The index has both. The warning gives the first such report that was cited, and a parallel citation gets just one. Two names are the same if their parties have the same words, whatever their capitals and periods.
 - A later decision in a case's history is its own authority, with the same name. The name alone means the decision that it was written on.
 - A short citation with a volume needs a case in that volume whose name shares a word with it, or that has no name. A case goes by the names of all its parallel reports. If its name appears word for word in the name of any of those cases, only those fit. If several fit, its page picks the last that begins at or before it.
 - A case also goes by a name that's all of a note in its full citation, as in `(Brown II)`. After the date, that takes "hereinafter" or quotation marks, since `(Title VII)` there is an explanation.
-- A name with no volume has to appear word for word in exactly one earlier case's name, with each party on its own side. If it's in none, it may mean an earlier book or an article, or else a code, that has its words before the first comma. A code's name adds no page.
+- A name with no volume or docket number has to appear word for word in exactly one earlier case's name, with each party on its own side. If it's in none, it may mean an earlier book or an article, or else a code, that has its words before the first comma. A code's name adds no page.
 - A name alone never means the record or a filing, which is a source with one of the record's words before its first comma. `Brown Decl., supra` has such a word itself, and may.
 - A short name with a volume and a page but no date, as in `Terry, 392 U.S. 21`, is shorthand that left out its "at".
 - A full citation with no name takes the name that its sentence or the one before gave in prose, if there's just one.
@@ -57,6 +57,12 @@
 - An Id. adds its page, and so does a short citation with no volume. If several cases have that name, with reports or without, it's flagged as ambiguous, unless its docket number picks one.
 - With no court and date, `Doe v. Roe, No. 20-123` is a short citation.
 - Later history with only a docket number is its own entry, under the case's name.
+- A decision that's cited both by its docket alone and with a report beside the same number, court and date is one case, whose entry shows only the report. Two reports never become one case that way.
+- The entry keeps a label such as "Civ. A." and a judge's initials, but they don't make another decision, and nor do capitals, commas or the kind of dash.
+- A short citation's docket number may pick a reported case that was cited with it, one of several consolidated numbers, or a later decision in a case's history. Of a decision and its history under one number, it picks the decision.
+- If the number picks none, and the only case of that name has just another docket number, the citation is flagged as having no earlier one. If that case has a report, the number is ignored.
+- `Doe, No. 20-123` with no "slip op." is a short citation where it's all of its clause and its number isn't plain digits. `No. 20-123, slip op. at 4` needs no name.
+- An Id. with a section, and a second unrelated name, get a warning as they do for a report. A short citation with a volume never means such a case.
 
 ### The index's groups
 - The groups are cases, constitutions, statutes, rules and regulations, and other authorities, in that order. The last takes books, articles, Restatements and any other noticed source. The record and filings stay out.

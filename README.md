@@ -54,7 +54,7 @@ fn main() -> Result<(), Box<dyn std::error::Error>> {
     Ok(())
 }
 ```
-Each call also returns the citations that it found, with what each means. A citation or a warning has its page, its line and its bytes in your text. Each entry gives its `group`. A citation's target is `Case(report)` for the entry that has that report, `Indexed(source)` for the entry with that `source`, or `OtherSource` for something that the index leaves out, such as the record. findings.stet describes every field and warning.
+Each call also returns the citations that it found, with what each means. A citation or a warning has its page, its line and its bytes in your text. Each entry gives its `group`. A citation's target is `Case(report)` for the entry that has that report, `Docketed(docket)` for the entry whose `dockets` has that one, `Indexed(source)` for the entry with that `source`, or `OtherSource` for something that the index leaves out, such as the record. findings.stet describes every field and warning.
 
 Push only the body of the brief. Leave out running headers and page numbers, and the student's own table of authorities, which would count as citing every case in full.
 
@@ -62,13 +62,14 @@ Push only the body of the brief. Leave out running headers and page numbers, and
 | Form | Examples |
 |-|-|
 | Full | `Brown v. Board, 347 U.S. 483, 495, 74 S. Ct. 686 (1954)`, `In re Gault, 387 U.S. 1` |
-| Short | `Brown, 347 U.S. at 495`, `347 U.S. at 495`, `Brown, supra`, `Brown at 495`, `Brown, slip op. at 5`, `See Brown.`, `Compare Brown, with Gault.` |
+| Full, with only a docket number | `Doe v. Roe, No. 20-123, slip op. at 4 (D. Mass. Jan. 2, 2020)`, `aff'd, No. 90-12 (U.S. Oct. 1, 1991)` |
+| Short | `Brown, 347 U.S. at 495`, `347 U.S. at 495`, `Brown, supra`, `Brown at 495`, `Brown, slip op. at 5`, `Doe v. Roe, No. 20-123`, `Doe, No. 20-123, at 5`, `See Brown.`, `Compare Brown, with Gault.` |
 | Id. | `Id.`, `id. at 495`, `Ibid.`, `Id. § 2703(c)(1)`, `Id. amend. IX` |
 | Provisions | `42 U.S.C. § 1983`, `18 U.S.C. §§ 2703(d), 2705`, `18 U.S.C. §§ 2701–2712`, `Del. Code Ann. tit. 8, § 102`, `U.S. Const. amend. IV`, `Fed. R. Evid. 403`, `Restatement (Second) of Torts § 652B` |
 | Bare sections, outside running prose | `§ 2703(d)`, `Rule 403` |
 | Books and articles | `Orin S. Kerr, The Mosaic Theory, 111 Mich. L. Rev. 311, 320 (2012)`, `1 Wayne R. LaFave, Search and Seizure § 2.1(b) (6th ed. 2020)` |
 | Their short forms | `Kerr, supra`, `Kerr, Mosaic Theory, supra`, `Kerr, 111 Mich. L. Rev. at 325` |
-| Sources that an Id. can mean but the index leaves out | `R. at 12`, `J.A.15`, a filing, a case with only a docket number |
+| Sources that an Id. can mean but the index leaves out | `R. at 12`, `J.A.15`, a filing |
 
 A statute is noticed anywhere if its code's name is followed by `§`, or by an abbreviation such as `tit.`, `ch.` or `art.` and a number. Other forms, such as `MCL 750.316`, `Pen. Code, § 187` and `Penal Code section 187`, are noticed outside running prose, if the name has dotted initials or one of the code words in reading/vocabulary.stet. That misses any other initials with no periods, a bill with no section or date, and `tit. 8, § 102` with no code.
 
@@ -93,8 +94,6 @@ A comparison is cut short where its prose seems to end a sentence, as inside a q
 
 One common word is enough to match a name in the same volume, so a stranded `City of Chicago, 529 U.S. at 600` means City of Erie, 529 U.S. 277, with no warning.
 
-A case with only a docket number, as in `Doe v. Roe, No. 20-123 (D. Mass. 2020)`, counts as a source that isn't a case. An Id. can mean it, but it stays out of the index, with no warning.
-
 A second first page is flagged only under the same name. After Terry v. Ohio, 392 U.S. 1, `Terry, 392 U.S. 21 (1968)` is a second entry in the index, with no warning.
 
 Some prose is taken for a source, and so takes the next Id. from its case, with no warning: a number before a year, as in `rose to 12 (2019)`, a web address, `The Complaint, at 12 pages`, `Act 2.` as a sentence, and `See T.L.O. 12 students agreed.` Those with words may get an entry too, as a heading such as `Respondent Violated § 1983.` does if it isn't in capitals.
@@ -102,6 +101,16 @@ Some prose is taken for a source, and so takes the next Id. from its case, with 
 Some typing slips go unnoticed too: an `Id` with neither a period nor a page, `so.Id.` with no space, and a period before a parenthetical that doesn't open with "quoting" or "citing", as in `A. (discussing B).`, after which an Id. means B.
 
 Plain text doesn't mark where a name or a sentence begins, so that's judged from capitals and the words in reading/vocabulary.stet. An unusual name may gain a word, as after a heading that isn't in capitals, or lose some, as `In City of Ontario, Cal. v. Quon` does in prose. A short citation by the lost words is then flagged. NOTES.md has the finer rules.
+
+### A case with only a docket number
+It's known by its docket number, court and date, whatever their spaces, periods, commas and capitals. A label such as "Civ. A." and a judge's "(JSR)" don't count. The rule compares only what's written, so it has these limits:
+- **One decision gets two entries, with no warning,** if the three are written in other words: `D. Mass.` and `Mass. Dist. Ct.`, `Jan. 2, 2020` and `January 2, 2020` or just `2020`, `No. 1:20-cv-123` and `No. 20-123`, or `No. 20-123` and `Nos. 20-123, 20-124`. Its name alone is then flagged as ambiguous.
+- **Two decisions get one entry** if all three are the same, as with two orders of one day, or of one year where only the year is given. There's a warning only if their names are unrelated.
+- A decision that's also cited with a report has one entry only if that citation gives the same three, as `No. 20-123, 2020 WL 55 (D. Mass. Jan. 2, 2020)` does. If several reports do, the first is taken for it.
+
+Without a name such as `A v. B`, a citation is taken for a case's if its date names a court and its number isn't plain digits. In later history, either is enough.
+
+The number has to follow a comma and "No.", and the date has to follow the number or its pinpoint. So `Doe v. Roe No. 20-123 (D. Mass. 2020)` is listed among the other authorities, and `Doe v. Roe, No. 20-123, ECF No. 12 (D. Mass. 2020)` is read as a short citation and a filing. `Doe v. Roe, No. ___ (U.S. 2020)` and `Doe, slip op. at 5 (D. Mass. 2020)` add no page and get no warning.
 
 ### Where the text can't settle an entry
 **Its group** goes by the words of its name, which are in reading/vocabulary.stet.
@@ -118,14 +127,14 @@ Plain text doesn't mark where a name or a sentence begins, so that's judged from
 Some shorthand adds no page and gets no warning: a code's name, as in `Restatement, supra, § 652C`, `124 Stat. at 120`, and the `amend. V` of `U.S. Const. amend. IV; amend. V`. `Id. tit. 10, § 5` is flagged, even where it's right.
 
 ## What's proved
-These hold for any text, of the citations that `push` and `finish` return. They begin from what was read: each citation's form, name, volume, pages and parallel reports, or its code and number, or which work it is. They say nothing about a citation that goes unnoticed.
+These hold for any text, of the citations that `push` and `finish` return. They begin from what was read: each citation's form, name, volume, pages, docket number and parallel reports, or its code and number, or which work it is. They say nothing about a citation that goes unnoticed.
 
 **Shorthand and warnings**
-- Shorthand that resolves to an entry only ever means a case, a book or an article that an earlier citation gave in full, or a provision of a code that an earlier citation wrote out.
+- Shorthand that resolves to an entry only ever means a case, a book or an article that an earlier citation gave in full, or a provision of a code that an earlier citation wrote out. A case may have been given by a report or by a docket number.
 - Every citation that isn't resolved has a warning at the same place.
 
 **Id.**
-- An Id. after a citation of several sources is flagged as ambiguous. An Id. that resolves means the source just cited or another provision of its code, so it never means a case if a statute or the like was just cited.
+- An Id. after a citation of several sources is flagged as ambiguous, including where one is a case with only a docket number. An Id. that resolves means the source just cited or another provision of its code, so it never means a case if a statute or the like was just cited.
 - An Id. after one source always resolves if that source did, with two exceptions. An Id. in a parenthetical is flagged as ambiguous if that citation's parentheticals or history have cited another source. After a provision, an Id. may be flagged if it gives something other than a section, or than a constitution's article or amendment.
 - After a provision, a plain Id. means the same entry, and one with a section means that section of the same code. After a constitution, a section changes nothing, and an article or an amendment does. After any other source, a section never changes what it means.
 - Within a sentence, whether a citation stands alone, is cited together with the last or only describes it follows the rules in NOTES.md. That takes on trust where a sentence or a parenthetical ends, which words are signals or later history, and which case a filing was filed in.
@@ -137,18 +146,20 @@ These hold for any text, of the citations that `push` and `finish` return. They 
 **Short citations of cases**
 - One that resolves to a case means a case that was cited in its volume, if it gives one. If it gives a name, the case has a like name or none. `A v. B` with no volume never means B v. A.
 - One that fits just one earlier case, by the rules in NOTES.md, resolves to it. One that fits several is flagged as ambiguous, unless its page picks one. One that fits none is flagged, unless it's a name alone that's taken for an author's.
+- One that gives a docket number only means a case that was cited with that number, if any case has both the number and its name. It never means a case that's known by just one docket, with another number.
 - If its name appears word for word in that of a case in its volume, it never means a case without that name, whatever its page.
 - One that gives a case's name, its volume and a page always means that case, if the page is at or after the case's first, and before that of the next case cited in the volume. It may be that next case's first page, if that case doesn't have the name too. The check of its page then finds nothing wrong. That it gets no warning at all is only tested.
 
 **The index**
 - Every authority that a citation resolves to, of any group, is in exactly one entry, and there are no other entries. An entry has exactly the pages on which its citations begin, in order, so a citation that isn't resolved adds no page.
 - Two citations that write out a provision or a work are in one entry exactly when they were read as the same code and number, or the same work.
-- Two reports are in one entry exactly when they were cited in parallel, directly or through other reports.
+- Two reports or dockets are in one entry exactly when they were read as the same or as parallel, directly or through others.
 
 ## What's only tested
 - Finding the citations, including those of sources that aren't cases, with their forms, names, numbers and places, and which reports are written in parallel.
 - Where sentences and parentheticals end, which words are later history, which citations are comparisons or filings in another case, and that prose isn't taken for a citation.
 - Which words are too common to make two names alike, and when a name is an author's and not a witness's.
+- Which citations give the same docket number, court and date, which report goes with a docket, and that a docket never makes two reports one case.
 - Which spellings are one code, number or work, which codes are rules, and where a list or a range ends.
 - Which earlier book or article an author, a title or a volume picks, and when that's ambiguous.
 - The names, groups and order in the index, which warning a stranded short citation gets, and the warnings on citations that do resolve, such as the one for a second first page.
@@ -163,6 +174,8 @@ These hold for any text, of the citations that `push` and `finish` return. They 
 | tests/parentheticals.tests | Generated parentheticals after a stray period, against the same text without it |
 | tests/pinpoints.tests | Generated pinpoints, with ranges, footnotes and blanks, in each form of citation |
 | tests/unreported.tests | Generated citations with docket numbers, blank reports and courts' own numbers |
+| tests/dockets.tests | The entries, order, history and shorthand of cases with only a docket number, and the limits above |
+| tests/decisions.tests | Generated cases that share names and docket numbers, with reports and without, against a plain model of each citation's meaning and of the index |
 | tests/record.tests | Generated citations of the record and of filings, alone, in lists and in parentheticals, and names that they share with cases and authors |
 | tests/filings.tests | Generated filings in other cases, with each kind of title, page and case |
 | tests/history.tests | 36 wordings of later history, in and out of parentheticals |
@@ -173,6 +186,6 @@ These hold for any text, of the citations that `push` and `finish` return. They 
 | tests/works.tests | The entries of books and articles, and their shorthand |
 | tests/authorities.tests | Generated briefs that mix every group and its shorthand, against a plain model of each citation's meaning and of the index |
 | tests/scrambled.tests | Scrambled text, cut anywhere |
-| test/hosts.sh | The Rust caller, with two briefs of 10,000 pages, each of which a release checks in about half a second |
+| test/hosts.sh | The Rust caller, with three briefs of 10,000 pages, each of which a release checks in about half a second or less |
 
 All of their text was written for the tests. None is from a real brief.
