@@ -127,39 +127,42 @@ The number has to follow a comma and "No.", and the date has to follow the numbe
 Some shorthand adds no page and gets no warning: a code's name, as in `Restatement, supra, § 652C`, `124 Stat. at 120`, and the `amend. V` of `U.S. Const. amend. IV; amend. V`. `Id. tit. 10, § 5` is flagged, even where it's right.
 
 ## What's proved
-These hold for any text, of the citations that `push` and `finish` return. They begin from what was read: each citation's form, name, volume, pages, docket number and parallel reports, or its code and number, or which work it is. They say nothing about a citation that goes unnoticed.
+These rules hold for any text, but only of the citations **as they were read**, and reading is only tested. Reading finds each citation and its page in the brief. It decides whether that's a full citation or shorthand, what name and numbers it gives, and which others it's cited together with. So a citation that's missed or misread can still give a wrong index, with no warning. REVIEWS.md has examples.
 
 **Shorthand and warnings**
 - Shorthand that resolves to an entry only ever means a case, a book or an article that an earlier citation gave in full, or a provision of a code that an earlier citation wrote out. A case may have been given by a report or by a docket number.
-- Every citation that isn't resolved has a warning at the same place.
+- Every citation that isn't resolved has a warning at the same place. One that's taken for a source that the index leaves out, such as the record, counts as resolved.
 
 **Id.**
 - An Id. after a citation of several sources is flagged as ambiguous, including where one is a case with only a docket number. An Id. that resolves means the source just cited or another provision of its code, so it never means a case if a statute or the like was just cited.
-- An Id. after one source always resolves if that source did, with two exceptions. An Id. in a parenthetical is flagged as ambiguous if that citation's parentheticals or history have cited another source. After a provision, an Id. may be flagged if it gives something other than a section, or than a constitution's article or amendment.
+- An Id. after one source always resolves if that source did, with two exceptions:
+  - In a parenthetical, it's flagged as ambiguous if the same citation's parentheticals or history have already cited another source.
+  - After a provision, it may be flagged if it gives a rule, a title or another such part. A section is always accepted, and so is a constitution's article or amendment.
 - After a provision, a plain Id. means the same entry, and one with a section means that section of the same code. After a constitution, a section changes nothing, and an article or an amendment does. After any other source, a section never changes what it means.
-- Within a sentence, whether a citation stands alone, is cited together with the last or only describes it follows the rules in NOTES.md. That takes on trust where a sentence or a parenthetical ends, which words are signals or later history, and which case a filing was filed in.
+- NOTES.md says when citations are cited together, and when one only describes another. The step that applies those rules is proved, given where sentences and parentheticals end, which words are signals or history, and which case a filing is in. That its answers reach the Id. is only tested, since a later step splits lists of sections and joins an act to its code.
 
 **Bare sections and rules**
 - One resolves if just one code could give it, and then to that number in that code. It's flagged as ambiguous if several could, and as having no earlier citation if none could.
 - A code could give it if it has an earlier entry with that number, or, where no code has, an earlier range that takes it in. A rule is only looked for among rules, and a section among the other codes.
 
 **Short citations of cases**
-- One that resolves to a case means a case that was cited in its volume, if it gives one. If it gives a name, the case has a like name or none. `A v. B` with no volume never means B v. A.
-- One that fits just one earlier case, by the rules in NOTES.md, resolves to it. One that fits several is flagged as ambiguous, unless its page picks one. One that fits none is flagged, unless it's a name alone that's taken for an author's.
-- One that gives a docket number only means a case that was cited with that number, if any case has both the number and its name. It never means a case that's known by just one docket, with another number.
+- One with a volume only ever means a case that was cited in that volume. One with a name only means a case that shares a word of that name, or that has no name. `A v. B` with no volume never means B v. A.
+- One that fits just one earlier case, by the rules in NOTES.md, resolves to it. One that fits several is flagged as ambiguous, unless its page picks one.
+- One that fits no earlier case never means a case, and is flagged if it has a volume. With no volume, it's flagged unless its name is taken for an author's or a code's, but that's only tested.
+- If one gives a docket number and no volume, and an earlier case has both its name and that number, it never means a case without that number. If no case has both, it may still mean a reported case of its name, but never one that has only another docket number.
 - If its name appears word for word in that of a case in its volume, it never means a case without that name, whatever its page.
-- One that gives a case's name, its volume and a page always means that case, if the page is at or after the case's first, and before that of the next case cited in the volume. It may be that next case's first page, if that case doesn't have the name too. The check of its page then finds nothing wrong. That it gets no warning at all is only tested.
+- One that gives a case's name, its volume and one of its pages always means that case. A case's pages run from its first up to the first of the next case cited in that volume, which counts too unless both have the name. That it also gets no warning is only tested.
 
 **The index**
 - Every authority that a citation resolves to, of any group, is in exactly one entry, and there are no other entries. An entry has exactly the pages on which its citations begin, in order, so a citation that isn't resolved adds no page.
 - Two citations that write out a provision or a work are in one entry exactly when they were read as the same code and number, or the same work.
-- Two reports or dockets are in one entry exactly when they were read as the same or as parallel, directly or through others.
+- Two reports or dockets are in one entry exactly when they were read as the same or as parallel, directly or through others. Which docket numbers, courts and dates are the same is only tested.
 
 ## What's only tested
 - Finding the citations, including those of sources that aren't cases, with their forms, names, numbers and places, and which reports are written in parallel.
 - Where sentences and parentheticals end, which words are later history, which citations are comparisons or filings in another case, and that prose isn't taken for a citation.
 - Which words are too common to make two names alike, and when a name is an author's and not a witness's.
-- Which citations give the same docket number, court and date, which report goes with a docket, and that a docket never makes two reports one case.
+- Which report goes with a docket, and that a docket never makes two reports one case.
 - Which spellings are one code, number or work, which codes are rules, and where a list or a range ends.
 - Which earlier book or article an author, a title or a volume picks, and when that's ambiguous.
 - The names, groups and order in the index, which warning a stranded short citation gets, and the warnings on citations that do resolve, such as the one for a second first page.
