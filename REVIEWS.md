@@ -62,3 +62,73 @@ README.md or NOTES.md allows each of these. I saw each, and each could hurt an i
 - **Should `Jan. 2` and `January 2` be one date?** They make two entries, and so do `Nos. 20-123, 20-124` and `Nos. 20-124, 20-123`.
 - **Should citations that are left out get a warning?** `Doe, slip op. at 5 (D. Mass. 2020)`, `Restatement, supra, § 652C` and the `amend. V` of `U.S. Const. amend. IV; amend. V` add no page.
 - **Are these names good enough for the index?** `In re Search of a Residence in Oakland` is listed as `Oakland`, and Terry as `Acme Inc. Terry v. Ohio` after the sentence `He sued Acme Inc.`
+
+## 2027-01-08, a second look, away from docket numbers
+I called the release from Rust with about 400 short, hand-written briefs, of reported cases, lists, parentheticals, the record, statutes, rules, constitutions, books and articles. I also put seven kinds of whitespace at each space of five briefs, which changed only the name in the last question below. Ten repetitive briefs, of 8,000 repeats each, took under 3 s apiece. Nothing panicked. I had no real briefs, and I didn't check what README.md calls proved.
+
+KATZ is `Katz v. United States, 389 U.S. 347 (1967)`, and the rest is as above. The table has U.S., S. Ct., F.3d, F.4th and other usual reporters, but not Cranch or Idaho. Again, there was no warning unless one is named.
+
+### Bugs, worst first
+1. **A filing whose page has no "at" goes unnoticed, and its Id. goes to the case before it.**
+   - Input: `TERRY. ⏎ Brief for Petitioner 12. ⏎ Id. at 13.`
+   - Right: TERRY [1], as with "at 12" and with `Reply Br. 12`. This is the Supreme Court's own style, it has one of the record's words, and an Id. means the source just cited.
+   - Got: TERRY [1, 3]. So it is with `Tr. of Oral Arg. 12`, `Pet. for Cert. 12`, `App. to Pet. for Cert. 12a`, `Reply Brief 12`, `Def.'s Opp'n 12` and `Pl.'s Mot. Summ. J. 5`.
+2. **A short citation with a small slip goes unnoticed, even if it's stranded.**
+   - Input: `KATZ. TERRY. ⏎ Katz, 389 U.S. at page 350. ⏎ Id. at 351.`
+   - Right: KATZ [1, 2, 3] and TERRY [1], or at least a warning. It has its case's name, its volume and one of its pages (rule 9 of NOTES.md).
+   - Got: KATZ [1] and TERRY [1, 3]. So it is with `at. 350`, `at 350..`, `at 350.The Court said so`, `Katz, 389 at 350` and `Katz, Supra at 350`. A stranded one, as in `TERRY. ⏎ Katz, Supra at 350.`, isn't flagged. Nor is `Smith, 5 Idaho at 177` or `Marbury, 1 Cranch at 177`, although `Smith, 5 Wheat. at 177` is.
+3. **A missing ")" gives the Id. to the quoted case.**
+   - Input: `KATZ (quoting TERRY. ⏎ Id. at 351.`, which ends `(1968).` where it should end `(1968)).`
+   - Right: KATZ [1, 2] and TERRY [1], or a warning. An Id. after `A (quoting B)` means A, and README.md doesn't list this slip.
+   - Got: KATZ [1] and TERRY [1, 2]. A later stray ")" does the reverse: in `KATZ (holding so. It is so. ⏎ TERRY. There are two tests: a) time. ⏎ Id. at 400.`, the Id. passes over Terry to mean Katz.
+4. **A rule that's spelled with "Proc." goes unnoticed, or loses its number.**
+   - Input: `TERRY. ⏎ Fed. R. Civ. Proc. 56. ⏎ Id.`
+   - Right: TERRY [1] and Rule 56 [2, 3], as with `Fed. R. Civ. P. 56`.
+   - Got: TERRY [1, 3], and no rule. So it is with `Fed. R. Crim. Proc. 41(b)`, `Fed. Rule Civ. Proc. 56(a)` and `Sup. Ct. Rule 10`. `See Fed. R. Civ. Proc. 56. ⏎ See Fed. R. Civ. Proc. 12.` gives one entry for both rules, `Fed. R. Civ. Proc` [1, 2].
+5. **A list of sections loses its later members, and the Id. after it isn't flagged.**
+   - Input: `42 U.S.C. §§ 2000e-2(a), -3(a). ⏎ Id.`
+   - Right: § 2000e-2 [1] and § 2000e-3 [1], and an ambiguous Id. This is the Bluebook's form, and a list cites each section (NOTES.md).
+   - Got: § 2000e-2 [1, 2] alone. So it is with `Fla. Stat. §§ 776.012, .013`, `Va. Code Ann. §§ 18.2-32, -33` and `28 U.S.C. §§ 1331; 1343`.
+6. **Some names break a list, so an Id. after several sources isn't flagged.**
+   - Input: `See KATZ; Cmty. for Creative Non-Violence v. Reid, 490 U.S. 730 (1989). ⏎ Id. at 740.`
+   - Right: both cases [1], and an ambiguous Id., as SPEC.md requires. README.md only allows for a name's losing words.
+   - Got: `Creative Non-Violence v. Reid` [1, 2], and only a warning that no earlier citation matches "Cmty." So it is with `Ams. for Prosperity Found. v. Bonta` and `Defs. of Wildlife v. Lujan`. With `Yahoo! Inc. v. La Ligue`, or the article `Jo Doe, Is Privacy Dead? A Study, 12 Yale L.J. 100 (2020)`, there's no warning, and the words up to the "!" or "?" get an entry of their own.
+7. **Different provisions share one entry.**
+   - Input: `26 C.F.R. § 1.501(c)(3)-1. ⏎ 26 C.F.R. § 1.501(c)(4)-1.`
+   - Right: an entry for each, as `§ 1.401(k)-1` gets. They're two sections, and there's no § 1.501.
+   - Got: `26 C.F.R. § 1.501` [1, 2]. Likewise, `Title 18, U.S.C. § 1001. ⏎ Title 29, U.S.C. § 1001.` gives `U.S.C. § 1001` [1, 2], and `18 U.S.C. § 2703. ⏎ Id. Section 2705.` gives § 2703 [1, 2], although a lower-case "section" works.
+8. **An amendment is indexed as the whole Constitution.**
+   - Input: `U.S. Const. amend. IV. ⏎ U.S. Const. amend IV. ⏎ U.S. Const. amend XIV, § 1.`
+   - Right: amend. IV [1, 2] and amend. XIV [3], since periods don't make another entry (NOTES.md).
+   - Got: amend. IV [1] and `U.S. Const.` [2, 3]. `U.S. Const. amends. IV–VI` and `U.S. Const. arts. I–III` give only `U.S. Const.` too, and `U.S. Const., 14th Amend.` gives that name among the other authorities.
+9. **A phrase of prose becomes a case's name.**
+   - Input: `In Terry v. Ohio, the Court relied on the Fourth Amendment, 392 U.S. 1, 9 (1968). ⏎ Terry, 392 U.S. at 21.`
+   - Right: TERRY [1, 2], as with "relied on the text". A citation with no name takes the one that its sentence gave (NOTES.md).
+   - Got: `Fourth Amendment, 392 U.S. 1 (1968)` [1], and page 2 flagged as having no earlier citation.
+10. **One case's denial of certiorari is indexed under another case.**
+    - Input: `Smith v. Jones, 5 F.3d 100 (1st Cir.), cert. denied, 510 U.S. 900 (1993). ⏎ Ames v. Orr, 6 F.3d 1 (2d Cir.), cert. denied, 510 U.S. 900 (1993).` One page of orders has many denials.
+    - Right: an entry under Ames's name, or the warning that NOTES.md gives for a report with two unrelated names.
+    - Got: `Smith v. Jones, 510 U.S. 900 (1993)` [1, 2], although page 2 doesn't cite Smith. Both F.3d entries also lose their courts.
+11. **One authority gets two entries.**
+    - Input: `TERRY. ⏎ Terry, 392 U.S. at 21, 88 S. Ct. 1868. ⏎ Id. at 22.`, which is how West prints a parallel short citation.
+    - Right: Terry alone, [1, 2, 3], as with `88 S. Ct. at 1880`. Parallel reports are one source.
+    - Got: TERRY [1, 2], a nameless case `88 S. Ct. 1868` [2], and the Id. flagged as ambiguous.
+    - Input: `Exec. Order No. 13,769. ⏎ Exec. Order No. 13769.`
+    - Right: one entry, as `85 Fed. Reg. 12,345` and `85 Fed. Reg. 12345` get.
+    - Got: two.
+12. **An article with a case's name in its title is taken for a case.**
+    - Input: `Jo Roe, Rethinking Terry v. Ohio, 12 J. Crim. L. & Criminology 100 (1990).`
+    - Right: an entry among the other authorities, as it gets without "v. Ohio", or in `U. Pa. J. Const. L.`
+    - Got: no entry, and a warning that the journal isn't in the table of reporters. So it is with `Law & Contemp. Probs.`
+
+### For the owner to decide
+README.md or NOTES.md allows each of these, or doesn't rule it out. I saw each, and each could hurt an instructor.
+- **Should an author's first or middle name take a stranded case's shorthand?** After `Akhil Reed Amar, The Bill of Rights 12 (1998)`, a stranded `Reed, supra, at 75` and its Id. mean the book. So does `Oliver, supra` after a book by Oliver Wendell Holmes.
+- **Should an Id. be flagged if it names another case?** In `KATZ. TERRY. ⏎ Katz, id. at 350.`, page 2 goes to Terry.
+- **Should these be noticed?** An Id. after `4 William Blackstone, Commentaries *288.`, `Jo Doe, Privacy, 130 Yale L.J. (forthcoming 2027).`, `Katz, infra, at 350.` or `See supra note 4, at 350.` means the case before it.
+- **Should a pointer into the brief be flagged?** `See Part II.A, supra.` is reported as a stranded citation, and so is the Id. after it. `See supra Part II.A.` isn't.
+- **Should a nameless report always take the caption in the sentence before?** `Unlike Olmstead v. United States, Katz concerned a phone booth. 389 U.S. 347, 351 (1967).` is indexed as Olmstead, and a stranded `Olmstead, supra` then means it.
+- **Should a work get the warnings that a case does?** Two articles with different authors and titles at `12 Yale L.J. 100` make one entry. `Kerr, 111 Mich. L. Rev. at 20` resolves to an article that begins on page 311.
+- **Should these near repeats be joined or flagged?** Each pair makes two entries: TERRY and `Terry v. Ohio, 88 S. Ct. 1868 (1968)`; `Tex. Penal Code Ann. § 22.01` and `Tex. Penal Code § 22.01`; `42 U.S.C. § 1983` and `42 U.S. Code § 1983`; and one edition of a book by `Wayne R. LaFave` and by `LaFave`.
+- **Does the tool push footnote marks as plain digits?** If so, `42 U.S.C. § 1983.5` makes an entry beside § 1983.
+- **Are these names good enough?** `Doe 1 v. Apple Inc.` is listed as `Apple Inc.`, so `Doe, 96 F.4th at 410` is flagged. A blank line after `Bell Atlantic`, as double-spaced text may have, leaves `Corp. v. Twombly`, and `Bell Atlantic, 550 U.S. at 555` is flagged.
