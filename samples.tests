@@ -14,6 +14,11 @@ pub const bell = "Bell v. Orr, 2 U.S. 200 (1991)"
 
 pub const terry = "Terry v. Ohio, 392 U.S. 1, 21 (1968)"
 
+// These are spelled as their entries are.
+pub const terry_entry = "Terry v. Ohio, 392 U.S. 1 (1968)"
+pub const katz = "Katz v. United States, 389 U.S. 347 (1967)"
+pub const doe = "Doe v. Roe, No. 20-123 (D. Mass. Jan. 2, 2020)"
+
 pub const kerr = "Orin S. Kerr, The Mosaic Theory, 111 Mich. L. Rev. 311, 320 (2012)"
 
 // A ⏎ is a page break.
