@@ -48,6 +48,7 @@
 - Reporters match without regard to spaces and periods, but capitals count. A table is refused if a spelling could never match or stands for two reporters.
 - A citation begins at its name, and not at a signal such as "See". Pages count from 1, and lines from 1 on each page.
 - A pinpoint may be blank or point to a footnote. One that follows "At", or follows Id. or supra with no "at", has to end its citation, since `Id. At 17, she left.` is prose.
+- A short citation with one of the slips in README.md resolves, or is flagged, as it would without the slip. So does an Id. or the record. `Katz, 389 at 350` goes by its name alone, and `Slip Op. at 6` with no case's name is the record.
 - Asterisks and underscores are ignored as italics, and so is a footnote's raised number. A word that's hyphenated across a line is joined.
 
 ### Cases with only a docket number

@@ -98,7 +98,9 @@ A second first page is flagged only under the same name. After Terry v. Ohio, 39
 
 Some prose is taken for a source, and so takes the next Id. from its case, with no warning: a number before a year, as in `rose to 12 (2019)`, a web address, `The Complaint, at 12 pages`, `Act 2.` as a sentence, and `See T.L.O. 12 students agreed.` Those with words may get an entry too, as a heading such as `Respondent Violated § 1983.` does if it isn't in capitals.
 
-Some typing slips go unnoticed too: an `Id` with neither a period nor a page, `so.Id.` with no space, and a period before a parenthetical that doesn't open with "quoting" or "citing", as in `A. (discussing B).`, after which an Id. means B.
+A short citation may have a small slip: `at page 350`, `at. 350`, `at 350..`, `at 350.The`, `Supra`, a missing reporter, or `slip op.` with other capitals or without its comma or a period. Since prose has such words too, `Supra` and `slip op.` need a comma before them unless the name opens its clause, and a reporter that has no period and isn't in the table, as in `Marbury, 1 Cranch at 177`, needs a name that does. A sentence such as `Turn at page 5.` is flagged as a stranded case unless its verb is in reading/vocabulary.stet.
+
+Other typing slips go unnoticed: an `Id` with neither a period nor a page, `so.Id.`, `U.S.at 350` or `at 350.the` with no space, and a period before a parenthetical that doesn't open with "quoting" or "citing", as in `A. (discussing B).`, after which an Id. means B.
 
 Plain text doesn't mark where a name or a sentence begins, so that's judged from capitals and the words in reading/vocabulary.stet. An unusual name may gain a word, as after a heading that isn't in capitals, or lose some, as `In City of Ontario, Cal. v. Quon` does in prose. A short citation by the lost words is then flagged. NOTES.md has the finer rules.
 
@@ -176,6 +178,7 @@ These rules hold for any text, but only of the citations **as they were read**, 
 | tests/comparisons.tests | Generated comparisons with prose, parentheticals and history, and the ways in which their sentences end |
 | tests/parentheticals.tests | Generated parentheticals after a stray period, against the same text without it |
 | tests/pinpoints.tests | Generated pinpoints, with ranges, footnotes and blanks, in each form of citation |
+| tests/slips.tests | Generated slips in each form of short citation, against the same text without them |
 | tests/unreported.tests | Generated citations with docket numbers, blank reports and courts' own numbers |
 | tests/dockets.tests | The entries, order, history and shorthand of cases with only a docket number, and the limits above |
 | tests/decisions.tests | Generated cases that share names and docket numbers, with reports and without, against a plain model of each citation's meaning and of the index |

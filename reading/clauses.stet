@@ -9,8 +9,8 @@ import ./others { is_in_title, other_source }
 import ./passages { Passage, is_capitalized }
 import ./shorthand { by_name }
 import ./vocabulary {
-  is_abbreviation, is_and, is_attribution, is_code_abbreviation, is_code_word, is_signal,
-  is_source_word,
+  is_abbreviation, is_and, is_attribution, is_code_abbreviation, is_code_word, is_cross_reference,
+  is_signal, is_source_word,
 }
 
 // The number of tokens in ", but see also, e.g.,".
@@ -20,8 +20,7 @@ const longest_link = 7
 // the tokens `floor..ceiling`, which no other citation has taken.
 pub fn read_clause(passage: Passage, floor: Int, at: Int, ceiling: Int) -> Found? {
   word = passage.text(at)
-  is_cross_reference = word is "Part" | "Parts" | "Point" | "Section" | "Argument"
-  if not is_capitalized(word) or is_signal(word) or is_cross_reference { return none }
+  if not is_capitalized(word) or is_signal(word) or is_cross_reference(word) { return none }
   is_compared = passage.text(at - 1) == "Compare"
   if not is_compared
       and not follows_signal(passage, at)

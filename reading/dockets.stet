@@ -222,7 +222,8 @@ fn after_late_pinpoint(passage: Passage, from: Int) -> Int {
   }
 }
 
-fn after_slip_opinion(passage: Passage, from: Int) -> Int? {
+// Reads ", slip op." or ", mem. op.", whatever its comma, capitals and periods.
+pub fn after_slip_opinion(passage: Passage, from: Int) -> Int? {
   at = if passage.text(from) == "," { from + 1 } else { from }
   is_opinion = plain(passage.text(at)) is "slip" | "mem" and plain(passage.text(at + 1)) == "op"
   if is_opinion { at + 2 } else { none }

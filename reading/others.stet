@@ -9,13 +9,13 @@ import ./passages {
   Passage, has_digit, is_capitalized, is_citation_abbreviation, is_lower_case, starts_with_digit,
   without_final_period,
 }
-import ./pins { after_footnote, number, page_number, read_loose_pins, read_pins }
+import ./pins { after_footnote, number, page_number, read_loose_pins, read_pins, spells_out_page }
 import ./record { names_record, read_record }
 import ./sections { Sign, is_lettered, no_sign, read_numbers, read_sign }
 import ./vocabulary {
   connectors, is_abbreviation, is_code_abbreviation, is_code_word, is_conjunction, is_division,
-  is_function_word, is_jurisdiction, is_opener, is_prose_abbreviation, is_signal, is_source_word,
-  is_title_word,
+  is_function_word, is_jurisdiction, is_opener, is_page_label, is_prose_abbreviation, is_signal,
+  is_source_word, is_title_word,
 }
 
 // How many tokens are searched for a code's name. It keeps a long run of capitals from
@@ -136,8 +136,12 @@ fn is_before_locator(passage: Passage, at: Int) -> Bool {
 
   // Those are journals.
   if word == "Const." { return next is not "L." | "L.J." | "L.Q." | "Comment." }
-  if read_pins(passage, at + 1) is some(pins) { return not is_time_of_day(passage, pins.end) }
   is_abbreviated = word.ends_with(".") or word == word.upper_ascii()
+  if read_pins(passage, at + 1) is some(pins) {
+    is_spelled_out = spells_out_page(passage, at, pins.end)
+    return not is_time_of_day(passage, pins.end) and (is_abbreviated or not is_spelled_out)
+  }
+
   is_abbreviated and (starts_with_digit(next) or next == "No.")
 }
 
@@ -269,7 +273,11 @@ pub fn end_of_locator(passage: Passage, from: Int, ceiling: Int) -> Int {
 
 pub fn is_locator(passage: Passage, at: Int) -> Bool {
   word = passage.text(at)
-  if word == "at" { return starts_with_digit(passage.text(at + 1)) }
+  next = passage.text(at + 1)
+  if word == "at" or is_page_label(word) and passage.text(at - 1) == "at" {
+    return starts_with_digit(if is_page_label(next) { passage.text(at + 2) } else { next })
+  }
+
   if starts_with_digit(word) { return not is_next_volume(passage, at) }
   word is "§" | "¶" | "No." | "Stat."
     or is_citation_abbreviation(word) and word is not "cert." | "cf." | "e.g."

@@ -5,7 +5,7 @@ import unicode
 import ../places { Span }
 import ./sections { roman_value }
 import ./tokens { Token }
-import ./vocabulary { is_attribution, is_division, is_signal }
+import ./vocabulary { is_attribution, is_division, is_page_label, is_signal }
 
 pub type Passage {
   pub readonly tokens: List<Token>,
@@ -160,6 +160,8 @@ pub fn Splitter.new() -> Splitter { Splitter {} }
 
 // Returns a passage, if this token shows that one has ended.
 pub fn Splitter.push(edit self, take token: Token) -> Passage? {
+  if starts_with_digit(token.text) or is_page_label(token.text) { @mend_dotted_at() }
+
   // A parenthetical may hold several sentences, but one that's never closed ends with its
   // paragraph.
   may_split = @open_parentheses == 0 or token.gap == :blank_line
@@ -177,6 +179,14 @@ pub fn Splitter.push(edit self, take token: Token) -> Passage? {
   if token.text == ")" and @open_parentheses > 0 { @open_parentheses -= 1 }
   @hold(token)
   passage
+}
+
+// The last period of "389 U.S. at." is a slip if a page follows, but that of "looked at." isn't.
+fn Splitter.mend_dotted_at(edit self) {
+  [.., before, last] = @held else return
+  if last.text != "at." { return }
+  if is_lower_case(before.text) and before.text is not "id." | "op" | "op." | "supra" { return }
+  @held[@held.size - 1].text = "at"
 }
 
 // "as well as" becomes one token, so that it's read wherever "and" is.
@@ -217,8 +227,8 @@ pub fn has_digit(word: Str) -> Bool { word.bytes.any(c => c.is_digit()) }
 // The lower-case words whose period doesn't end a sentence.
 pub fn is_citation_abbreviation(word: Str) -> Bool {
   word is "v." | "vs." | "rel." | "al." | "nom." | "cert." | "cf." | "e.g." | "i.e." | "etc."
-    or word is "p." | "pp." | "n." | "nn." | "fn." | "no." | "ed." | "op." | "seq." | "app."
-      | "cmt."
+    or word is "p." | "pp." | "pg." | "pgs." | "n." | "nn." | "fn." | "no." | "ed." | "op." | "seq."
+      | "app." | "cmt."
     or word is "art." | "amend." | "cl." | "ch." | "pt." | "tit." | "sec." | "subd." | "para."
       | "vol."
 }
@@ -275,4 +285,4 @@ fn is_closing(token: Token) -> Bool {
   token.gap == :touching and token.text is ")" | "]" | "\"" | "”" | "'"
 }
 
-fn ends_in_digit(word: Str) -> Bool { word.bytes.last() is some(last) and last.is_digit() }
+pub fn ends_in_digit(word: Str) -> Bool { word.bytes.last() is some(last) and last.is_digit() }

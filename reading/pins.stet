@@ -1,7 +1,7 @@
 // Reads page numbers, and the pinpoints that say which part of a source is cited.
 
 import ./passages { Passage, is_capitalized, is_lower_case, starts_with_digit }
-import ./vocabulary { is_conjunction, is_id }
+import ./vocabulary { is_conjunction, is_id, is_page_label }
 
 // A pinpoint that can't be compared with a reporter's pages, such as "at *3", is unchecked.
 pub type Pin = page(Int) | section | unchecked
@@ -64,8 +64,9 @@ pub fn read_loose_pins(passage: Passage, from: Int) -> Pins? {
   Pins { first: :unchecked, end }
 }
 
-fn read_pages(passage: Passage, from: Int) -> Pins? {
-  at = if passage.text(from) is "p." | "pp." { from + 1 } else { from }
+// Reads "495" or "p. 495", and any pinpoints that follow it.
+pub fn read_pages(passage: Passage, from: Int) -> Pins? {
+  at = if is_page_label(passage.text(from)) { from + 1 } else { from }
   if page_number(passage.text(at)) is some(page) {
     is_starred = passage.tokens.get(at)?.follows_star == true
     return Pins {
@@ -76,6 +77,11 @@ fn read_pages(passage: Passage, from: Int) -> Pins? {
 
   end = try (after_blank(passage, at) else after_footnote(passage, at))
   Pins { first: :unchecked, end: skip_pins(passage, end) }
+}
+
+// Whether `from..to` says "page", as prose often does.
+pub fn spells_out_page(passage: Passage, from: Int, to: Int) -> Bool {
+  passage.tokens[from..to].any(token => token.text is "page" | "pages" | "Page" | "Pages")
 }
 
 // Returns the position after a number that's left blank, as "___", "___–___" or "----". Underscores
@@ -92,7 +98,10 @@ fn is_dash(word: Str) -> Bool {
 // Reads "n.3", "fn. 3" or "note 3".
 pub fn after_footnote(passage: Passage, at: Int) -> Int? {
   (label, mark) = passage.text(at).cut('.')
-  if not (if mark is none { label == "note" } else { label is "n" | "nn" | "fn" }) { return none }
+  if not (if mark is none { label is "note" | "Note" } else { label is "n" | "nn" | "fn" }) {
+    return none
+  }
+
   if page_number(mark else "") is not none { return at + 1 }
   if page_number(passage.text(at + 1)) is none { none } else { at + 2 }
 }

@@ -1,15 +1,17 @@
 // Reads a part of the record or a filing that stands as a citation, such as "Ex. A at 4a" or "Brief
 // for Petitioner, p. 12". others.stet reads the plain "R. at 4", even in running prose.
 
+import ./bare { is_link }
 import ./full { after_date }
 import ./mentions { Found }
 import ./names { is_suffix }
 import ./others { end_of_locator, other_source, start_of_source }
 import ./passages { Passage, has_digit, is_capitalized, is_lower_case, starts_with_digit }
-import ./pins { after_blank, page_number }
+import ./pins { after_blank, page_number, spells_out_page }
+import ./shorthand { ends_clause, starts_clause }
 import ./vocabulary {
-  is_code_abbreviation, is_conjunction, is_filing_word, is_record_initials, is_record_word,
-  is_signal, is_title_word, is_weak_record_word,
+  is_code_abbreviation, is_conjunction, is_filing_word, is_function_word, is_page_label,
+  is_record_initials, is_record_word, is_signal, is_title_word, is_weak_record_word,
 }
 
 // How many tokens are searched for the end of a filing's title.
@@ -26,7 +28,24 @@ pub fn read_record(passage: Passage, floor: Int, at: Int, ceiling: Int) -> Found
 
   // With a date, it's read as a publication.
   if end > ceiling or is_in_prose or after_date(passage, end) is not none { return none }
+  if spells_out_page(passage, title_end, end) and not stands_apart(passage, floor, from, end) {
+    return none
+  }
+
   other_source(passage, from, title_end, end)
+}
+
+// Whether `from..to` is a clause or a member of a list, and so isn't the subject of a sentence, as
+// in "The Order, at page 5, says so".
+fn stands_apart(passage: Passage, floor: Int, from: Int, to: Int) -> Bool {
+  before = passage.text(from - 1)
+  is_introduced = before is "," | "[" or is_signal(before) or is_conjunction(before) and floor > 0
+  if not is_introduced and not starts_clause(passage, from) { return false }
+  var next = to
+  while is_link(passage.text(next)) { next += 1 }
+  not is_function_word(passage.text(from))
+    and (ends_clause(passage, to)
+      or next > to and (is_introduced or not is_lower_case(passage.text(next))))
 }
 
 // Whether a title has one of the record's words. In "Wayne R. LaFave", the "R." is an initial.
@@ -101,11 +120,12 @@ fn continues_title(passage: Passage, at: Int) -> Bool {
 // The number after one of these says which document it is, and isn't a page.
 fn is_numbered(word: Str) -> Bool { word is "Ex." | "Exh." | "Dkt." | "Doc." | "ECF" }
 
-// Reads "at 4a", ", p. A-4", "at iv" or "at ___".
+// Reads "at 4a", ", p. A-4", "at page iv" or "at ___".
 fn after_page(passage: Passage, from: Int) -> Int? {
   label = if passage.text(from) == "," { from + 1 } else { from }
   if passage.text(label) is not "at" | "p." | "pp." { return none }
-  page = passage.text(label + 1).trim_suffix(".")
+  at = if is_page_label(passage.text(label + 1)) { label + 2 } else { label + 1 }
+  page = passage.text(at).trim_suffix(".")
   is_roman = not page.is_empty() and page.bytes.all(c => "ivx".has(c))
-  if has_digit(page) or is_roman { label + 2 } else { after_blank(passage, label + 1) }
+  if has_digit(page) or is_roman { at + 1 } else { after_blank(passage, at) }
 }

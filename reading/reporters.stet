@@ -1,10 +1,15 @@
 // Holds the caller's table of reporters, and reads references to their volumes.
 
 import ./full { after_date, is_year }
+import ./names { short_name }
 import ./passages { Passage, is_capitalized, starts_with_digit }
-import ./pins { Pin, after_blank, number, page_number, read_pins, skip_labeled_pins, skip_pins }
+import ./pins {
+  Pin, after_blank, number, page_number, read_pages, read_pins, skip_labeled_pins, skip_pins,
+}
+import ./record { names_record }
+import ./shorthand { ends_clause, starts_clause }
 import ./tokens { tokenize }
-import ./vocabulary { is_id }
+import ./vocabulary { is_id, is_month, is_page_label }
 
 // A series of volumes in which cases appear.
 pub data Reporter {
@@ -73,7 +78,7 @@ pub fn Table.read_reference(self, passage: Passage, from: Int) -> Reference? {
 
   // "No. 20 Civ. 123" is a docket number.
   if listed is none and (not has_capitals(spelling) or is_numbered(passage, from)) { return none }
-  (page, end) = try read_page(passage, reporter_end)
+  (page, end) = try read_page(passage, reporter_end, listed is not none)
 
   // Only its place tells "A v. B, 5 Cal App 4th 12 (1990)" from "on 22 January 1973".
   is_sure = listed is not none
@@ -84,8 +89,21 @@ pub fn Table.read_reference(self, passage: Passage, from: Int) -> Reference? {
       and (after_date(passage, end) is not none
         or has_paragraph(passage, from, end)
         or passage.text(end) == "," and number(passage.text(end + 1)) is not none)
+    or page is :within(_) and stands_as_short(passage, from, spelling, end)
   if not is_sure { return none }
   Reference { volume, reporter: listed else spelling, is_listed: listed is not none, page, end }
+}
+
+// Tells "Marbury, 1 Cranch at 177", whose reference is at `from..to`, from prose, from the record
+// and from a book with its date.
+fn stands_as_short(passage: Passage, from: Int, spelling: Str, to: Int) -> Bool {
+  if passage.text(from - 1) != "," or after_date(passage, to) is not none { return false }
+  if is_month(spelling) or names_record(spelling) { return false }
+  start = short_name(passage, 0, from - 1)?.start else return false
+  before = passage.text(start - 1)
+  opens =
+    starts_clause(passage, start) or before == "In" or before == "and" and passage.text(0) == "See"
+  opens and (ends_clause(passage, to) or passage.text(to) is "," | "and")
 }
 
 // Some courts number their own decisions as "2020-Ohio-1234".
@@ -118,6 +136,7 @@ fn end_of_reporter(passage: Passage, from: Int) -> Int? {
   var end = from
   while passage.is_word(end)
       and passage.text(end) is not "at" | "At"
+      and not (end > from and is_page_label(passage.text(end)))
       and not is_id(passage.text(end))
       and (end == from or after_blank(passage, end) is none)
       and page_number(passage.text(end)) is none {
@@ -127,7 +146,7 @@ fn end_of_reporter(passage: Passage, from: Int) -> Int? {
   if end > from { end } else { none }
 }
 
-fn read_page(passage: Passage, from: Int) -> (Page, Int)? {
+fn read_page(passage: Passage, from: Int, is_listed: Bool) -> (Page, Int)? {
   // An early volume also has its editor's name, as in "5 U.S. (1 Cranch) 137".
   at = passage.after_parenthetical(from) else from
   if page_number(passage.text(at)) is some(page) {
@@ -135,6 +154,11 @@ fn read_page(passage: Passage, from: Int) -> (Page, Int)? {
   }
 
   if read_pins(passage, at) is some(pins) and pins.first != :section {
+    return (:within(pins.first), pins.end)
+  }
+
+  // "389 U.S. p. 350" has left out its "at".
+  if is_listed and read_pages(passage, at) is some(pins) and is_page_label(passage.text(at)) {
     return (:within(pins.first), pins.end)
   }
 

@@ -29,7 +29,8 @@ pub fn read_short_work(
     }
     // "Doe, 3 J.L. & Econ. at 6" may be a case in a reporter that the table lacks.
     :defective_short(problem) => {
-      printing = try find_printing(passage, from, to)
+      printing = find_printing(passage, from, to)
+        else return read_undotted(passage, shelf, floor, from, to, problem)
       name_end =
         from + (passage.tokens[from..printing.from].find_where(token => token.text == ",") else 0)
       in_volume(passage, shelf, floor, from, name_end, to, printing, problem)
@@ -65,6 +66,27 @@ pub fn read_short_work(
     }
     else => none
   }
+}
+
+// With no period after its volume, it may be an article's "Doe, 9 Nature at 6" or a book's "Story,
+// 3 Commentaries at 12".
+fn read_undotted(
+  passage: Passage,
+  shelf: Shelf,
+  floor: Int,
+  from: Int,
+  to: Int,
+  problem: Problem,
+) -> Found? {
+  comma = from + try passage.tokens[from..to].find_where(token => token.text == ",")
+  printing = try find_printing(passage, comma + 1, to)
+  book = ShortWork {
+    author: party_words(passage, from, comma),
+    title: party_words(passage, printing.from + 1, printing.journal_end),
+  }
+
+  if shelf.fitting(book).size == 1 { return Found { from, to, cited: :short_work(book, problem) } }
+  in_volume(passage, shelf, floor, from, comma, to, printing, problem)
 }
 
 // Its name, which may be empty, is at `from..name_end`.

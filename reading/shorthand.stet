@@ -1,13 +1,18 @@
 // Reads the citations that depend on an earlier one.
 
+import ./dockets { after_slip_opinion }
 import ./full { after_date, before_docket_number, is_other_series, may_be_report }
 import ./mentions { Found, ShortCitation, Volume }
 import ./names { FoundName, short_name }
+import ./others { is_determiner }
 import ./passages { Passage, is_capitalized, is_lower_case }
-import ./pins { Pin, after_footnote, page_number, read_loose_pins, read_pins, skip_pins }
+import ./pins { Pin, after_footnote, number, page_number, read_loose_pins, read_pins, skip_pins }
 import ./reporters { Reference, Table }
 import ./sections { Numbered, read_numbers, read_sign }
-import ./vocabulary { is_and, is_record_initials, is_signal, is_source_word }
+import ./vocabulary {
+  is_and, is_command, is_cross_reference, is_page_label, is_record_initials, is_signal,
+  is_source_word,
+}
 
 pub fn read_id(table: Table, passage: Passage, at: Int) -> Found? {
   // No Id. is missed, and no other word is taken for one.
@@ -92,19 +97,23 @@ pub fn read_short(table: Table, passage: Passage, floor: Int, at: Int, first: Re
 
 // Reads "Brown, supra", with any note number, volume or pinpoint that follows it.
 pub fn read_supra(table: Table, passage: Passage, floor: Int, at: Int) -> Found? {
-  if passage.text(at) is not "supra" | "supra." { return none }
+  word = passage.text(at)
+  if word.trim_suffix(".") is not "supra" | "Supra" | "SUPRA" { return none }
   name = try name_before(passage, floor, at)
   end = after_footnote(passage, at + 1) else (at + 1)
+  pins = if word.ends_with(".") { read_pins(passage, end) } else { read_loose_pins(passage, end) }
+
+  // "Supra" is a name in "a Toyota Supra" and "Ohio, Supra Corp."
+  if is_capitalized(word) {
+    is_set_off = passage.text(at - 1) == "," or is_own_clause(passage, name, at)
+    runs_on = pins is none and end == at + 1 and passage.is_word(end) and not word.ends_with(".")
+    if not is_set_off or runs_on { return none }
+  }
+
   if passage.text(end) == ","
       and table.read_reference(passage, end + 1) is some(reference)
       and reference.page is not :blank {
     return with_volume(table, passage, name, name.start, reference)
-  }
-
-  pins = if passage.text(at) == "supra" {
-    read_loose_pins(passage, end)
-  } else {
-    read_pins(passage, end)
   }
 
   by_name(name, pins?.first else :unchecked, pins?.end else end)
@@ -112,17 +121,28 @@ pub fn read_supra(table: Table, passage: Passage, floor: Int, at: Int) -> Found?
 
 // Reads "Brown, slip op. at 5", whose page isn't a reporter's. With a date, it's not shorthand.
 pub fn read_slip_opinion(passage: Passage, floor: Int, at: Int) -> Found? {
-  if passage.text(at) != "slip" or passage.text(at + 1) != "op." or passage.text(at - 1) != "," {
-    return none
-  }
-
-  end = (try read_loose_pins(passage, at + 2)).end
+  word = passage.text(at)
+  if word.trim_suffix(".") is not "slip" | "Slip" | "SLIP" | "mem" { return none }
+  end = (try read_loose_pins(passage, try after_slip_opinion(passage, at))).end
   if after_date(passage, end) is not none { return none }
-  by_name(
-    try short_name(passage, floor, before_docket_number(passage, floor, at - 1)),
-    :unchecked,
-    end,
-  )
+  has_comma = passage.text(at - 1) == ","
+  name_end = if has_comma { before_docket_number(passage, floor, at - 1) } else { at }
+  found = try short_name(passage, floor, name_end)
+  if not has_comma and not is_own_clause(passage, found, at) { return none }
+
+  // "Trial Ct. Slip Op. at 5" is the record.
+  is_record = is_capitalized(passage.text(at + 1))
+    and not found.name.is_caption()
+    and found.name.text.words().any(part => is_source_word(part) or part == "Court")
+  if is_record { none } else { by_name(found, :unchecked, end) }
+}
+
+// Whether a name opens a citation that goes on at `at`, though no comma shows that.
+fn is_own_clause(passage: Passage, name: FoundName, at: Int) -> Bool {
+  last = passage.text(at - 1)
+  (starts_clause(passage, name.start) or passage.text(name.start - 1) == "In")
+    and not is_determiner(last)
+    and not (last.ends_with(".") and is_capitalized(passage.text(at)))
 }
 
 // Reads "Brown at 495". Prose says "Brown at 5" too, so it has to be all of its clause.
@@ -133,8 +153,17 @@ pub fn read_name_and_pin(passage: Passage, floor: Int, at: Int) -> Found? {
     is_list_word(passage.text(pins.end + if passage.text(pins.end) == "," { 1 } else { 0 }))
   is_last = ends_clause(passage, pins.end)
   if not is_last and not is_linked { return none }
-  name = try name_before(passage, floor, at)
+
+  // "Brown, 347 at 495" has left out its reporter.
+  has_volume = passage.text(at - 2) == "," and number(passage.text(at - 1)) is not none
+  name = try name_before(passage, floor, if has_volume { at - 1 } else { at })
   before = passage.text(name.start - 1)
+
+  // "Look at page 5" and "See Part II at page 5" name no case.
+  first = passage.text(name.start)
+  if is_page_label(passage.text(at + 1)) and (is_command(first) or is_cross_reference(first)) {
+    return none
+  }
 
   // "Ex. B at 4" and "Tr. Vol. II at 4" are the record.
   if before is "Ex." | "Exh." | "Vol." | "vol." or is_record_initials(name.name.text) {
@@ -196,12 +225,12 @@ pub fn with_volume(
     :blank => :unchecked
   }
 
-  number = reference.volume else {
+  cited_volume = reference.volume else {
     if name is some(found) { return by_name(found, pin, to) }
     return Found { from, to, cited: :defective_short(:missing_page) }
   }
 
-  volume = Volume { number, reporter: reference.reporter }
+  volume = Volume { number: cited_volume, reporter: reference.reporter }
   Found { from, to, cited: :short(ShortCitation(name?.name, volume, pin)) }
 }
 

@@ -3,7 +3,8 @@
 
 import unicode
 import ../places { Location, Span }
-import ./vocabulary { is_record_abbreviation }
+import ./passages { ends_in_digit, is_capitalized }
+import ./vocabulary { is_page_label, is_record_abbreviation }
 
 // The whitespace before a token.
 pub type Gap = touching | space | line_break | blank_line | page_break
@@ -28,6 +29,8 @@ pub type Tokenizer {
   follows_star: Bool = false,
   // How many have come since the last token's last character.
   underscores: Size = 0,
+  // Whether an "at" or a "supra" has come since the last capitalized word or "§".
+  is_in_pinpoint: Bool = false,
   // The last word, which the next character may continue.
   word: Token? = none,
 }
@@ -46,7 +49,8 @@ pub fn Tokenizer.push(edit self, text: Str) -> List<Token> {
       // They're italics, as in _Id._, or a blank, as in "at ___" or "at___".
       @underscores += 1
       if @gap == :touching and @word?.text == "at" { @gap = :space }
-    } else if not is_decoration(c) {
+    } else if not is_decoration(c) and not (c == '.' and @is_after_final_period()) {
+      if unicode.is_upper(c) and @lacks_space() { @gap = :space }
       @read(plain_form(c), span, edit tokens)
       @gap = :touching
       @underscores = 0
@@ -70,6 +74,18 @@ pub fn tokenize(text: Str) -> List<Token> {
 }
 
 pub fn Gap.starts_line(self) -> Bool { self is :line_break | :blank_line | :page_break }
+
+// Whether the last character is a period that can end a citation. A second one is only a slip.
+fn Tokenizer.is_after_final_period(self) -> Bool {
+  if @gap != :touching { return false }
+  stem = (@word else return false).text.strip_suffix(".") else return false
+  ends_in_digit(stem) or stem.lower_ascii() is "id" | "ibid" | "supra"
+}
+
+// Whether a capital here begins a sentence, as it does in "at 350.The" but not in "§ 13-1105.A".
+fn Tokenizer.lacks_space(self) -> Bool {
+  @is_after_final_period() and (@is_in_pinpoint or @word?.text is some("supra." | "Supra."))
+}
 
 fn Tokenizer.skip_space(edit self, c: Char) {
   if c == '\u{c}' {
@@ -97,7 +113,13 @@ fn Tokenizer.read(edit self, c: Char, span: Span, edit tokens: List<Token>) {
     return
   }
 
-  if @word.take() is some(word) { tokens.push(word) }
+  if @word.take() is some(word) {
+    if is_capitalized(word.text) and not is_page_label(word.text) { @is_in_pinpoint = false }
+    if word.text is "at" | "at." | "At" | "Id.at" | "supra" | "Supra" { @is_in_pinpoint = true }
+    tokens.push(word)
+  }
+
+  if c == '§' { @is_in_pinpoint = false }
   token = Token {
     text: "{c}",
     kind: if is_mark(c) or c == '.' { :mark } else { :word },
@@ -115,7 +137,8 @@ fn continues(word: Str, gap: Gap, c: Char) -> Bool {
     // "R.4" has the same tokens as "R. 4", "No.5" as "No. 5", and "at5" as "at 5".
     is_first_digit = c.is_digit() and not word.bytes.any(byte => byte.is_digit())
     if is_first_digit
-        and (is_record_abbreviation(word) or word is "at" | "Id.at" | "id.at" | "No." | "Nos.") {
+        and (is_record_abbreviation(word)
+          or word is "at" | "at." | "Id.at" | "id.at" | "No." | "Nos." | "p." | "pp.") {
       return false
     }
 

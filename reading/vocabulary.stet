@@ -22,6 +22,14 @@ const function_words = words("""
   other our should some such the their these those was were what why will would
   """)
 
+// Verbs that begin a sentence such as "Look at page 5."
+const commands = words("begin continue glance look open read resume start stop")
+
+// The names of the months.
+const months = words("""
+  january february march april may june july august september october november december
+  """)
+
 // Longer words that some writers leave in lower case in a title.
 const prepositions = words("""
   about across after among before behind between beyond but during into nor off over than through
@@ -139,6 +147,19 @@ pub fn is_signal(word: Str) -> Bool { signals.has(word.lower_ascii()) }
 pub fn is_attribution(word: Str) -> Bool { word is "citing" | "quoting" }
 
 pub fn is_function_word(word: Str) -> Bool { function_words.has(word.lower_ascii()) }
+
+pub fn is_command(word: Str) -> Bool { commands.has(word.lower_ascii()) }
+
+// Whether it begins the name of a part of the brief itself.
+pub fn is_cross_reference(word: Str) -> Bool {
+  word is "Part" | "Parts" | "Point" | "Section" | "Argument"
+}
+
+pub fn is_month(word: Str) -> Bool { months.has(word.lower_ascii()) }
+
+pub fn is_page_label(word: Str) -> Bool {
+  word.trim_suffix(".") is "p" | "pp" | "pg" | "pgs" or word is "page" | "pages" | "Page" | "Pages"
+}
 
 pub fn is_id(word: Str) -> Bool { word is "Id." | "Ibid." }
 

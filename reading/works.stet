@@ -13,7 +13,7 @@ import ./provisions { edition }
 import ./record { is_joined_to_page, names_record }
 import ./sections { touches }
 import ./shorthand { starts_clause }
-import ./vocabulary { is_preposition, is_record_word, is_title_word }
+import ./vocabulary { is_page_label, is_preposition, is_record_word, is_title_word }
 
 // How many tokens are searched for a journal's name, and for the rest of a title.
 const longest_journal = 12
@@ -73,7 +73,8 @@ pub fn find_printing(passage: Passage, from: Int, to: Int) -> Printing? {
     while end < min(to, at + longest_journal) and is_in_journal(passage.text(end)) { end += 1 }
     label = if passage.text(end) == "," { end + 1 } else { end }
     is_short = passage.text(label) == "at"
-    (page, page_end) = read_page(passage, if is_short { label + 1 } else { end }, to) else continue
+    pin = if is_page_label(passage.text(label + 1)) { label + 2 } else { label + 1 }
+    (page, page_end) = read_page(passage, if is_short { pin } else { end }, to) else continue
     journal = passage.quote(at + 1, end)
     is_journal = journal.has('.')
       or passage.text(at - 1) == "," and (at == from or count_commas(passage, from, at) > 1)
@@ -273,8 +274,8 @@ fn start_of_pinpoint(passage: Passage, from: Int, to: Int) -> Int {
   var end = to
   for at in from + 1..to {
     word = passage.text(at)
-    is_labeled =
-      word is "at" | "p." | "pp." | "ch." | "pt." | "vol." and has_digit(passage.text(at + 1))
+    next = passage.text(if is_page_label(passage.text(at + 1)) { at + 2 } else { at + 1 })
+    is_labeled = word is "at" | "p." | "pp." | "ch." | "pt." | "vol." and has_digit(next)
     if word is "§" | "¶" or is_labeled {
       end = at
       break
