@@ -1,6 +1,6 @@
 // Tries rules 6 to 8 of NOTES.md on the ways in which the record and filings are cited.
 
-import ../samples { ames, check, last_entry, last_target, report, us }
+import ../samples { ames, check, last_entry, last_target, report, terry, terry_entry, us }
 
 // Each is a source of its own.
 table Part   | text: Str {
@@ -146,4 +146,18 @@ test "prose about the record isn't a citation" {
     "Record 4 was sealed.",
   )
   expect check("{ames}. {prose}").findings.citations.size == 1
+}
+
+test "an Id. means a filing whose page has no \"at\"" {
+  filing = each(
+    "Brief for Petitioner 12.",
+    "Br. for Resp't 12.",
+    "Reply Brief 12.",
+    "Tr. of Oral Arg. 12.",
+    "Pet. for Cert. 12.",
+    "App. to Pet. for Cert. 12a.",
+    "Def.'s Opp'n 12.",
+  )
+  brief = "{terry}. ⏎ {filing} ⏎ Id. at 13."
+  expect report(brief) == ["{terry_entry} [1]"] and last_target(brief) is some(:other_source(_))
 }
