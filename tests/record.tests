@@ -161,3 +161,83 @@ test "an Id. means a filing whose page has no \"at\"" {
   brief = "{terry}. ⏎ {filing} ⏎ Id. at 13."
   expect report(brief) == ["{terry_entry} [1]"] and last_target(brief) is some(:other_source(_))
 }
+
+table Party | text: Str {
+  unnamed   | ""
+  defendant | "Def.'s "
+  several   | "Pls.' "
+  spelled   | "Petitioner's "
+}
+
+table Title | text: Str {
+  brief     | "Brief for Petitioner"
+  state     | "Brief for Ohio"
+  agency    | "Brief for N.L.R.B."
+  amici     | "Br. for Acme, Inc. et al. as Amici Curiae"
+  others    | "Brief for Professors of Law et al."
+  law       | "Mem. of Law"
+  opposing  | "Br. in Opp."
+  reply     | "Reply Brief"
+  argument  | "Tr. of Oral Arg."
+  petition  | "Pet. for Cert."
+  appendix  | "App. to Pet. for Cert."
+  joint     | "Joint Appendix"
+  motion    | "Mot. to Dismiss"
+  judgment  | "Mot. Summ. J."
+  support   | "Mem. in Supp. of Pl.'s Mot. for Prelim. Inj."
+  opposed   | "Opp'n"
+  complaint | "Complaint"
+}
+
+table BarePage | text: Str {
+  plain        | "12"
+  lettered     | "12a"
+  range        | "12–13, 15"
+  footnote     | "12 n.3"
+  lines        | "12:3-5"
+  roman        | "ii"
+}
+
+test "a page needs no \"at\", in any title" (party: Party, page: BarePage) {
+  for title in Title.all {
+    filing = "{party.text}{title.text}"
+    expect_means_record("{filing} {page.text}")
+    expect (
+      filing,
+      last_target("See {filing} {page.text}; {filing} 3. Id.") is some(:other_source(_)),
+    ) == (filing, true)
+    expect last_target("{filing} {page.text}; Reply Br. 3. Id.") == :unresolved(:ambiguous_id)
+  }
+}
+
+test "a filing is one source with its \"at\" and without" {
+  filing = each("Brief for Petitioner", "Tr. of Oral Arg.", "Def.'s Opp'n")
+  expect last_target("{filing} at 3; {filing} 12. Id.") == :other_source(filing)
+  expect last_target("{ames}. She agreed, {filing} 12, but lost. Id.") == :other_source(filing)
+}
+
+test "a number in prose or in a heading isn't a filing's page" {
+  prose = each(
+    "She filed her Reply Brief 12 days late.",
+    "The Brief for Petitioner cites 12 cases.",
+    "She read the Complaint and Reply Brief 2.",
+    "In Reply Brief 2, she lost.",
+    "Motion 12 and Motion 13 were denied.",
+    "The rule conflicts with Motion 12.",
+    "On Monday, Reply Brief 2, which came late, was filed.",
+    "Motion to Dismiss Counts 2 and 3.",
+    "He filed one motion, Motion 12.",
+    "Petitioner's Second Motion 12, however, failed.",
+    "Petition Denied May 5.",
+    "Brief Filed Jan. 2.",
+    "Motion Denied in 2020.",
+    "The Motion Was 12.",
+    "A. Plaintiff's Complaint Satisfies Rule 8.",
+    "Plaintiff's Complaint States a Claim Under Section 1983.",
+    "Reply Brief\n\n1. It is so.",
+    "BRIEF FOR PETITIONER\n1. It is so.",
+    "Exhibit 5.",
+    "Wayne R. Smith 12.",
+  )
+  expect report("{terry}. ⏎ {prose} ⏎ Id. at 13.") == ["{terry_entry} [1, 3]"]
+}
