@@ -24,6 +24,7 @@
 - A section after a capitalized name, as in `Restatement § 402A`, is a citation even in prose. "The", "Her" and the like, or a possessive, is no such name, and nor is a plain word before `§ 1983 claim`.
 - A code that's noticed only outside running prose, as `MCL 750.316` is, is a citation where a bare section would be.
 - A case's bare name after "Compare" is a citation only if ", with" follows it.
+- A filing is the same source whether its page has "at" or not. Its party is a part of its title, as in `Def.'s Opp'n 12`.
 - The record reads the same with no space after its abbreviation, as in `R.4` or `JA15`. `R4` is prose.
 - After a signal or a semicolon, a title that could be a case's name, as in `See Parents Involved (2007)`, is read as one unless its date gives an edition.
 - A title with only a comma between it and a web address or a statute isn't a second source. Nor is a web address after a work or a provision, or an act's own section before its place in the U.S.C., as in `Sherman Act § 2, 15 U.S.C. § 2`.

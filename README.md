@@ -75,6 +75,8 @@ A statute is noticed anywhere if its code's name is followed by `§`, or by an a
 
 The record is noticed anywhere in its plain forms, such as `R. at 12`. Others, such as `Pet. App. at 4a`, `Ex. A`, `2-ER-104` and `Brief for Petitioner at 12`, are noticed outside running prose, if they have one of the record's words in reading/vocabulary.stet. A title with an unusual abbreviation, as in `Mot. Summ. J. at 3`, is flagged as a stranded case.
 
+A filing's page needs no "at", as in `Brief for Petitioner 12`, if the filing is a clause of its own or a member of a list. A number isn't a page if the title opens with "The", or ends with a month or a word such as "Rule" or "Exhibit". Any other capitalized sentence with one of the record's words and a last number, such as `Record High 12.`, is taken for a filing.
+
 A filing's own Westlaw number, as in `Brief for Petitioner at 12, A v. B, … (No. 35), 1967 WL 113605`, is read as another case, so an Id. after it is flagged.
 
 A witness's or a party's name is taken for an author's if none of the record's words comes before the source's first comma, as in `Brown Letter ¶ 4` or `Jo Brown, Decl. ¶ 4 (2020)`. So is a word of a code's name, as in `Brown Act § 5`. A stranded `Brown, supra` then gets no warning, and the first two are indexed among the other authorities.

@@ -207,7 +207,7 @@ fn bare_source(passage: Passage, from: Int, label_end: Int, to: Int) -> Found {
 pub fn is_link(word: Str) -> Bool { word == "," or is_conjunction(word) or is_signal(word) }
 
 // Whether `from..to` has a signal that isn't prose, as "Generally," and "conflicts with" are.
-fn has_signal(passage: Passage, from: Int, to: Int) -> Bool {
+pub fn has_signal(passage: Passage, from: Int, to: Int) -> Bool {
   for at in from..to {
     before = passage.text(at - 1)
     is_sure = match passage.text(at) {

@@ -225,7 +225,7 @@ fn defendant_end(passage: Passage, from: Int, ceiling: Int) -> Int {
   end
 }
 
-fn is_versus(word: Str) -> Bool { word is "v." | "v" | "vs." | "vs" }
+pub fn is_versus(word: Str) -> Bool { word is "v." | "v" | "vs." | "vs" }
 
 fn defendant_start(passage: Passage, floor: Int, end: Int) -> Int {
   var start = end
@@ -343,7 +343,7 @@ fn is_boundary(passage: Passage, at: Int) -> Bool {
 }
 
 // Whether this word ends a line that's all in capitals. "AT&T" may only happen to end its line.
-fn ends_heading(passage: Passage, last: Int) -> Bool {
+pub fn ends_heading(passage: Passage, last: Int) -> Bool {
   if not is_all_capitals(passage.text(last)) { return false }
   for at in reverse max(0, last - longest_party)..=last {
     token = passage.tokens[at]

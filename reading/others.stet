@@ -115,7 +115,7 @@ pub fn other_source(passage: Passage, from: Int, label_end: Int, to: Int) -> Fou
 }
 
 // "Executive Order 9066" is prose, and a bare "§ 1983" is left to bare.stet.
-fn is_before_locator(passage: Passage, at: Int) -> Bool {
+pub fn is_before_locator(passage: Passage, at: Int) -> Bool {
   word = passage.text(at)
   next = passage.text(at + 1)
   if not is_capitalized(word) { return false }

@@ -148,6 +148,9 @@ fn read_heading(
   end = if written is not none and passage.text(at - 1) == "," { at - 1 } else { at }
   start = start_of_code(passage, floor, end)
   if start == end or is_in_record(passage, start, end) { return none }
+
+  // The initials are a party's in "Brief for N.L.R.B. 12".
+  if source.kind == :record and written is none and passage.text(start - 1) == "for" { return none }
   words = code_words(passage.quote(start, end))
   var sign = written else no_sign(if is_numbered_law(words) { :title } else { :section }, at)
   if not is_code(passage, from, start, end, sign, to) { return none }

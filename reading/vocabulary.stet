@@ -75,6 +75,15 @@ const weak_record_words = words("""
   statement stip. stipulation test. testimony
   """)
 
+// Other abbreviations in the title of a filing.
+const filing_abbreviations = words("arg. cert. defs. inj. opp. prelim. resp. summ. supp.")
+
+// Words whose number is their own, and so isn't a filing's page.
+const numbered_words = words("""
+  amendment article chapter claim count day exhibit factor issue paragraph part point question rule
+  section step title volume
+  """)
+
 // The record's words, and those that name a code or another source that isn't a case.
 const source_words = record_words.union(words("""
   c.f.r c.f.r. cfr const. ct. evid. l. l.j. p. reg. rep. rev. stat. u.s.c u.s.c. u.s.c.a. usc usca
@@ -183,6 +192,15 @@ pub fn is_record_word(word: Str) -> Bool {
 
 pub fn is_filing_word(word: Str) -> Bool {
   word.lower_ascii() is "br." | "brief" | "pet." | "petition" | "tr." | "transcript"
+}
+
+pub fn is_filing_abbreviation(word: Str) -> Bool { filing_abbreviations.has(word.lower_ascii()) }
+
+// Whether a number after this word is its own, as in "Rule 8" or "May 5".
+pub fn takes_number(word: Str) -> Bool {
+  numbered_words.has(word.lower_ascii().trim_suffix("s"))
+    or is_month(word)
+    or is_prose_abbreviation(word)
 }
 
 pub fn is_weak_record_word(word: Str) -> Bool { weak_record_words.has(word.lower_ascii()) }
