@@ -73,7 +73,7 @@
 ### Provisions
 - A statute, a regulation, a rule or a Restatement has an entry for each section or rule number, and a constitution for each article or amendment.
 - The entry is the code's name, with any title or chapter, and that number, spelled as first cited. It leaves out subsections, the date, an act's name before the code, and the sentence's period.
-- Spaces, periods and a missing § don't make another entry. U.S.C.A. and U.S.C.S. are U.S.C.
+- Spaces, periods and a missing § don't make another entry. U.S.C.A. and U.S.C.S. are U.S.C. In the name of a set of rules, but not of a statute, "Proc." is "P.", and "Rule" and "Rules" are "R."
 - A list, as in `§§ 2703(d), 2705`, cites each section, as if semicolons parted them. A range after `§§` is one entry of its own.
 - After a provision, an Id. with a section means that section of the same code, which gets an entry if it's new. After a constitution, it takes an article or an amendment to change the entry. After a book or an article, the section is only a pinpoint. The Id.'s place in the text takes in its subsections.
 - A bare section means the earlier entry with that section number. If there's none, an earlier range of whole numbers that takes it in gives its code. It's flagged as having no earlier citation if nothing fits, and as ambiguous if several codes do. A bare `Rule 403` does the same among rules.

@@ -73,6 +73,8 @@ Push only the body of the brief. Leave out running headers and page numbers, and
 
 A statute is noticed anywhere if its code's name is followed by `§`, or by an abbreviation such as `tit.`, `ch.` or `art.` and a number. Other forms, such as `MCL 750.316`, `Pen. Code, § 187` and `Penal Code section 187`, are noticed outside running prose, if the name has dotted initials or one of the code words in reading/vocabulary.stet. That misses any other initials with no periods, a bill with no section or date, and `tit. 8, § 102` with no code.
 
+A rule is noticed anywhere if its name is abbreviated, as in `Fed. R. Civ. Proc. 56` or `Sup. Ct. Rule 10`, but a sentence is taken to end in `the Sup. Ct. Rule 10`. `Local Rule 56` and `Minn. Rule 7050` are noticed outside running prose, and `Federal Rule of Civil Procedure 56` only after a signal or in a list.
+
 The record is noticed anywhere in its plain forms, such as `R. at 12`. Others, such as `Pet. App. at 4a`, `Ex. A`, `2-ER-104` and `Brief for Petitioner at 12`, are noticed outside running prose, if they have one of the record's words in reading/vocabulary.stet. A title with an unusual abbreviation, as in `Mot. Summ. J. at 3`, is flagged as a stranded case.
 
 A filing's page needs no "at", as in `Brief for Petitioner 12`, if the filing is a clause of its own or a member of a list. A number isn't a page if the title opens with "The", or ends with a month or a word such as "Rule" or "Exhibit". Any other capitalized sentence with one of the record's words and a last number, such as `Record High 12.`, is taken for a filing.
@@ -122,7 +124,7 @@ The number has to follow a comma and "No.", and the date has to follow the numbe
 - A code is a constitution if it ends in "Const.", a regulation if it has a word such as "C.F.R.", "Regs.", "Admin." or "Order", a set of rules if it has "R." or "Rule", and otherwise a statute. So `N.Y.C. Admin. Code` is among the regulations, and the U.C.C. and the Model Penal Code are statutes.
 - `26 Stat. 209` is a statute and `85 Fed. Reg. 12,345` a regulation. Bills, reports and web pages are other authorities, but a title with one of the record's words, such as `The 9/11 Commission Report`, stays out.
 
-**A code's name** begins at its title's number, or else at a word such as "Cal.", "Fed." or "Restatement", or else where its run of capitals does. So `Americans with Disabilities Act § 102` is indexed as `Disabilities Act § 102`. Two names that differ in more than spaces, periods and capitals are two codes, as `Fed. R. Evid.` and `F.R.E.` are, and a bare section that both have is ambiguous.
+**A code's name** begins at its title's number, or else at a word such as "Cal.", "Fed." or "Restatement", or else where its run of capitals does. So `Americans with Disabilities Act § 102` is indexed as `Disabilities Act § 102`. Two names that differ in more than spaces, periods and capitals are two codes, as `Fed. R. Evid.` and `F.R.E.` are, and a bare section that both have is ambiguous. In the name of a set of rules, though, "Proc." is "P.", and "Rule" and "Rules" are "R."
 
 **A work's name** begins where its sentence's run of capitals and small words does. It may gain a word, such as "Professor" or the "U.S." that ended the sentence before. It loses its author if its title has a question mark before a capital, an unusual lower-case word or a statute's citation, and `Doe, supra` is then flagged. Only the authors before the first comma count.
 
@@ -190,6 +192,7 @@ These rules hold for any text, but only of the citations **as they were read**, 
 | tests/naming.tests | Names with commas, numbers and declared short names, broken across a line at each word |
 | tests/statutes.tests | About 100 shapes of statute and rule, alone, in lists and in parentheticals |
 | tests/provisions.tests | The entries, groups and order of provisions, with their spellings, lists and ranges |
+| tests/rules.tests | Generated rules that are spelled with "Proc." or "Rule", against the Bluebook's spelling |
 | tests/sections.tests | An Id. with a section, and bare sections and rules |
 | tests/works.tests | The entries of books and articles, and their shorthand |
 | tests/authorities.tests | Generated briefs that mix every group and its shorthand, against a plain model of each citation's meaning and of the index |

@@ -11,9 +11,10 @@ import ./passages {
 }
 import ./pins { number }
 import ./roles { is_history }
+import ./sections { is_lettered }
 import ./vocabulary {
   connectors, is_abbreviation, is_conjunction, is_function_word, is_history_word, is_opener,
-  is_signal,
+  is_rules_word, is_signal,
 }
 
 // Reads one passage, from its start to its end.
@@ -119,7 +120,19 @@ fn end_of_section(passage: Passage, from: Int, ceiling: Int) -> Int {
 }
 
 fn read_named(passage: Passage, from: Int, ceiling: Int) -> Found? {
-  read_code(passage, from, ceiling) else read_title(passage, from, ceiling)
+  read_code(passage, from, ceiling)
+    else read_rule(passage, from, ceiling)
+    else read_title(passage, from, ceiling)
+}
+
+// Reads "Local Rule 56" or "Fed. Rules Civ. Proc., rule 56".
+fn read_rule(passage: Passage, from: Int, ceiling: Int) -> Found? {
+  var end = from
+  while end < min(ceiling, from + longest_code) and is_rules_word(passage.text(end)) { end += 1 }
+  sign = if passage.text(end) == "," { end + 1 } else { end }
+  if end == from or passage.text(sign) is not "Rule" | "rule" { return none }
+  if is_lettered(passage.text(end - 1)) { return none }  // "B. Rule 403" is a heading.
+  read_number(passage, from, sign + 1, ceiling)
 }
 
 // Reads "720 ILCS 5/9-1", "Pen. Code, § 187" or "Securities Act of 1933 § 5".

@@ -146,14 +146,30 @@ pub fn has_code_word(words: [Text]) -> Bool {
 // their signs.
 pub fn identify_code(name: Str, unit: Unit) -> Code {
   words = code_words(name)
+  kind = if unit == :rule { CodeKind.rules } else { kind_of(words) }
   var key = ""
-  for at, word in words {
+  for at, written in words {
+    word = if kind == :rules { rules_abbreviation(written) } else { written[..] }
     if word == "no" or word == "r" and at == words.size - 1 { continue }
     if key.bytes.last()?.is_digit() == true and word[0].is_digit() { key.add(".") }
     key.add(word)
   }
 
-  Code { kind: if unit == :rule { :rules } else { kind_of(words) }, key }
+  Code { kind, key }
+}
+
+// Whether a name has "R.", "Rule" or "Rules" in it.
+pub fn says_rules(name: Str) -> Bool {
+  code_words(name).any(word => rules_abbreviation(word) == "r")
+}
+
+// Returns the one spelling of a word in the name of a set of rules.
+pub fn rules_abbreviation(word: Str) -> Str {
+  match word {
+    "rule" | "rules" => "r"
+    "proc" => "p"
+    else => word
+  }
 }
 
 pub fn kind_of(words: [Text]) -> CodeKind {

@@ -138,8 +138,8 @@ pub fn is_year(word: Str) -> Bool { word.size == 4 and number(word) is not none 
 pub fn is_other_series(spelling: Str) -> Bool {
   spelling.contains("Rev.")
     or spelling.contains("L.J.")
-    or spelling.starts_with("Fed. R. ")
-      and (spelling.ends_with("Evid.") or spelling.ends_with("P."))
+    or (spelling.starts_with("Fed. R. ") or spelling.starts_with("Fed. Rule"))
+      and ["Evid.", "P.", "Proc."].any(ending => spelling.ends_with(ending))
     or is_source_word(spelling)
     or is_record_initials(spelling)
     or not spelling.contains("Rep.")

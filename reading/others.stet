@@ -1,7 +1,7 @@
 // Notices sources that aren't cases, so that an Id. after one isn't tied to an earlier case. It
 // only looks at the tokens `floor..ceiling`, which no other citation has taken.
 
-import ./codes { code_words, start_of_restatement }
+import ./codes { code_words, rules_abbreviation, says_rules, start_of_code, start_of_restatement }
 import ./full { after_date, link_before_docket }
 import ./mentions { Found, OtherSource }
 import ./names { full_name, party_words }
@@ -14,8 +14,8 @@ import ./record { names_record, read_record }
 import ./sections { Sign, is_lettered, no_sign, read_numbers, read_sign }
 import ./vocabulary {
   connectors, is_abbreviation, is_code_abbreviation, is_code_word, is_conjunction, is_division,
-  is_function_word, is_jurisdiction, is_opener, is_page_label, is_prose_abbreviation, is_signal,
-  is_source_word, is_title_word,
+  is_function_word, is_jurisdiction, is_opener, is_page_label, is_prose_abbreviation,
+  is_rules_abbreviation, is_signal, is_source_word, is_title_word,
 }
 
 // How many tokens are searched for a code's name. It keeps a long run of capitals from
@@ -126,7 +126,8 @@ pub fn is_before_locator(passage: Passage, at: Int) -> Bool {
         or not word.ends_with(".")
         or is_source_word(word)
         or is_code_word(word)
-        or continues_code(passage, at))
+        or continues_code(passage, at)
+        or ends_rules(passage, at))
   }
 
   if is_before_division(passage, at) { return true }
@@ -145,12 +146,27 @@ pub fn is_before_locator(passage: Passage, at: Int) -> Bool {
   is_abbreviated and (starts_with_digit(next) or next == "No.")
 }
 
-// Whether the name of some rules ends here, however it's spaced and dotted, as "Fed.R.Evid." and
-// "Fed R Civ P" do.
+// Whether the name of some rules ends here, however it's spaced and dotted, as "Fed.R.Evid.", "Fed
+// R Civ P" and "Sup. Ct. Rule" do.
 fn ends_rules(passage: Passage, at: Int) -> Bool {
   last = passage.text(at).trim_suffix(".")
+  if last is "Rule" | "Rules" {
+    // "She went to the Sup. Ct. Rule 10 applies" has two sentences.
+    start = start_of_code(passage, 0, at)
+    return passage.text(start - 1) != "the"
+      and (is_rules_abbreviation(passage.text(at - 1)) or says_rules(passage.quote(start, at)))
+  }
+
+  if last.ends_with("Proc") or last == "PROC" {
+    return says_rules(passage.quote(start_of_code(passage, 0, at + 1), at + 1))
+  }
+
   if not last.ends_with("Evid") and not last.ends_with("P") { return false }
-  code_words(passage.quote(max(at - 2, 0), at + 1)) is [.., "r", "evid"] | [.., "r", _, "p"]
+  code_words(passage.quote(max(at - 2, 0), at + 1)).map(word => copy rules_abbreviation(word)) is [
+    ..,
+    "r",
+    "evid",
+  ] | [.., "r", _, "p"]
 }
 
 // Whether the number before this position is an hour, as in "filed the Complaint at 5:30 p.m."
@@ -241,9 +257,8 @@ fn first_sign(passage: Passage, from: Int, to: Int) -> Sign? {
     return read_sign(passage, if passage.text(from) == "," { from + 1 } else { from })
   }
 
-  if name is "Evid." | "P." | "U.S.C." | "C.F.R." and starts_with_digit(passage.text(from)) {
-    return no_sign(:section, from)
-  }
+  needs_no_sign = name is "Evid." | "P." | "U.S.C." | "C.F.R." or ends_rules(passage, from - 1)
+  if needs_no_sign and starts_with_digit(passage.text(from)) { return no_sign(:section, from) }
 
   read_sign(passage, from + try passage.tokens[from..to].find_where(token => token.text == "§"))
 }
@@ -332,7 +347,8 @@ pub fn ends_sentence(passage: Passage, at: Int) -> Bool {
   }
 
   before = passage.text(at - 1)
-  not (is_jurisdiction(before) or is_jurisdiction(passage.text(at - 2)) and before.ends_with("."))
+  is_in_name = before.ends_with(".") or before is "Rule" | "Rules"
+  not (is_jurisdiction(before) or is_jurisdiction(passage.text(at - 2)) and is_in_name)
     or is_code_word(word.trim_suffix("."))
 }
 

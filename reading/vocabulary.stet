@@ -101,6 +101,9 @@ const code_abbreviations = words("""
   ann. bankr. cons. crim. jur. pen. prac. pro. proc. regs. rem. rul. stats. sup. treas. veh. welf.
   """)
 
+// The abbreviations that can come just before "Rule" in the name of a set of rules.
+const rules_abbreviations = words("bankr. cir. civ. crim. ct. evid.")
+
 // The parts that a code is divided into.
 const divisions = words("""
   amdt. amend. app. art. article c. ch. chapter div. part pt. r. sec. section sections subch. subpt.
@@ -219,6 +222,17 @@ pub fn is_court_word(word: Str) -> Bool {
 }
 
 pub fn is_regulation_word(word: Str) -> Bool { regulation_words.has(word) }
+
+pub fn is_rules_abbreviation(word: Str) -> Bool {
+  is_capitalized(word) and rules_abbreviations.has(word.lower_ascii())
+}
+
+// Whether it can stand in a name such as "D. Mass. Local Rule" or "Cal. Rules of Court".
+pub fn is_rules_word(word: Str) -> Bool {
+  is_jurisdiction(word)
+    or is_capitalized(word) and is_code_abbreviation(word)
+    or word is "Court" | "Federal" | "Local" | "Rules" | "Supreme" | "of"
+}
 
 pub fn is_code_abbreviation(word: Str) -> Bool {
   is_abbreviation(word) or is_source_word(word) or code_abbreviations.has(word.lower_ascii())
