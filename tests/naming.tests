@@ -1,6 +1,7 @@
 // A case is indexed under its whole name, and answers to its short one, wherever a line ends.
 
-import ../samples { ames, check, us }
+import ../citations { Problem }
+import ../samples { ames, check, katz, report, us }
 
 // `fits_prose` is false if only a citation sentence shows where the name begins.
 table Case | name: Str                                  | short: Str                  | fits_prose: Bool {
@@ -87,4 +88,17 @@ test "a case answers to the short name that its citation declares" {
 test "a judge, or a name in an explanation, isn't a short name" {
   note = each("(Doe)", "(Doe, J.)", "(Doe, J., dissenting)", "(following Doe)")
   expect check("{ames} {note}. Doe, supra.").findings.warnings.size == 1
+}
+
+test "a name with an abbreviation, a \"!\" or a \"?\" is one source of its list" {
+  (source, is_first) = each(
+    ("Cmty. for Creative Non-Violence v. Reid, 490 U.S. 730 (1989)", true),
+    ("Ams. for Prosperity Found. v. Bonta, 594 U.S. 595 (2021)", true),
+    ("Defs. of Wildlife v. Lujan, 911 F.2d 117 (8th Cir. 1990)", true),
+    ("Yahoo! Inc. v. La Ligue, 433 F.3d 1199 (9th Cir. 2006)", false),
+    ("Jo Doe, Is Privacy Dead? A Study, 12 Yale L.J. 100 (2020)", false),
+  )
+  (first, second) = if is_first { (source, katz) } else { (katz, source) }
+  expect report("See {katz}; {source}. ⏎ Id.")
+    == ["{first} [1]", "{second} [1]", "2: {Problem.ambiguous_id}"]
 }
