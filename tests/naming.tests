@@ -1,7 +1,7 @@
 // A case is indexed under its whole name, and answers to its short one, wherever a line ends.
 
 import ../citations { Problem }
-import ../samples { ames, check, katz, report, us }
+import ../samples { ames, bell, check, katz, report, us }
 
 // `fits_prose` is false if only a citation sentence shows where the name begins.
 table Case | name: Str                                  | short: Str                  | fits_prose: Bool {
@@ -102,3 +102,74 @@ test "a name with an abbreviation, a \"!\" or a \"?\" is one source of its list"
   expect report("See {katz}; {source}. ⏎ Id.")
     == ["{first} [1]", "{second} [1]", "2: {Problem.ambiguous_id}"]
 }
+
+// Each has a mark that could end a sentence. `needs_signal` is true if, at the start of a sentence,
+// nothing shows that it doesn't.
+table Marked | text: Str                                        | short: Str                        | needs_signal: Bool {
+  before_for | "Zyxo. for Peace v. Orr, 5 U.S. 500 (1995)"      | "Zyxo. for Peace, supra"          | false
+  before_of  | "Free Zyxo. of Ohio v. Orr, 5 U.S. 500 (1995)"   | "Free Zyxo. of Ohio at 505"       | false
+  before_and | "Zyxo. & Sons v. Orr, 5 U.S. 500 (1995)"         | "Zyxo. & Sons, 5 U.S. at 505"     | false
+  inner      | "Indep. Cmty. Bankers v. Orr, 5 U.S. 500 (1995)" | "Indep. Cmty. Bankers, supra"     | false
+  plural     | "Nat'l Fams. Coal. v. Orr, 5 U.S. 500 (1995)"    | "Nat'l Fams., supra"              | false
+  in_re      | "In re Yahoo! Mail Litig., 5 U.S. 500 (1995)"    | "In re Yahoo!, supra"             | false
+  company    | "Yahoo! Inc. v. Orr, 5 U.S. 500 (1995)"          | "Yahoo!, 5 U.S. at 505"           | false
+  comma      | "Guess?, Inc. v. Orr, 5 U.S. 500 (1995)"         | "Guess?, supra"                   | false
+  last       | "Yahoo! v. Orr, 5 U.S. 500 (1995)"               | "Yahoo! at 505"                   | false
+  defendant  | "Poe v. Yahoo! Inc., 5 U.S. 500 (1995)"          | "Yahoo! Inc., supra"              | false
+  docket     | "Yahoo! Inc. v. Orr, No. 20-5 (D. Mass. 2020)"   | "Yahoo!, slip op. at 5"           | false
+  band       | "Wham! Music Ltd. v. Orr, 5 U.S. 500 (1995)"     | "Wham! Music, supra"              | true
+  band_sued  | "Poe v. Wham! Music, 5 U.S. 500 (1995)"          | "Poe, supra"                      | false
+  article    | "Jo Poe, Is Privacy Dead? A Study, 12 Yale L.J. 100 (2020)" | "Poe, supra"           | false
+  twice      | "Jo Poe, Stop! Who Goes There? On Frisks, 12 Yale L.J. 100 (2020)" | "Poe, supra"    | false
+  of_case    | "Jo Poe, Is It Dead? Rethinking Roe v. Wade, 12 Yale L.J. 100 (2020)" | "Poe, supra" | false
+  quoting    | "Poe, Is It Dead? “Katz” Today, 12 Yale L.J. 100 (2020)" | "Poe, supra"              | false
+  no_comma   | "Jo Poe, Is Privacy Dead? 12 Yale L.J. 100 (2020)" | "Poe, supra"                    | false
+  book       | "Jo Poe, Is Privacy Dead? A Study (2d ed. 2020)" | "Poe, Is Privacy Dead?, supra"    | false
+}
+
+table Link  | text: Str {
+  semicolon | "; "
+  signal    | "; see also "
+  example   | "; but see, e.g., "
+  word      | ", and "
+}
+
+test "a mark in a name never parts it, or its list" (marked: Marked, link: Link) {
+  source = marked.text
+  ambiguous = "2: {Problem.ambiguous_id}"
+  for list in ["See {katz}{link.text}{source}", "See {source}{link.text}{katz}"] {
+    expect (list, Set.of(report("{list}. ⏎ Id.")))
+      == (list, Set.of([copy "{katz} [1]", "{source} [1]", ambiguous]))
+  }
+
+  expect Set.of(report("{katz} (quoting {source}). ⏎ Id."))
+    == Set.of([copy "{katz} [1, 2]", "{source} [1]"])
+  for before in ["See ", "It is so. ", "It violates the Act. "] {
+    if marked.needs_signal and before != "See " { continue }
+    brief = "{before}{source}. ⏎ Id. ⏎ See {marked.short}."
+    expect (brief, report(brief)) == (brief, ["{source} [1, 2, 3]"])
+  }
+}
+
+test "a question or an exclamation still ends its sentence" {
+  before = each(
+    "Why?",
+    "No!",
+    "Really, Your Honor?",
+    "Did the officer see Katz?",
+    "Does it conflict with Katz?",
+    "Does it survive Katz v. United States?",
+    "Is {bell} in Conflict with Katz?",
+    "She cried, “Stop, Police!”",
+    "Officer Smith, Was the Stop Lawful?",
+    "See Jo Poe, Is Privacy Dead?",
+  )
+  ending = check("{katz}; it is so. {before} ⏎ {ames}. ⏎ Id.")
+  expect ending.findings.warnings.is_empty()
+  expect "{ending.index[0]} {ending.index[0].pages}" == "{ames} [2, 3]"
+}
+
+expect report("She sued {each("Pacific Gas", "the Press")}. {ames}.") == ["{ames} [1]"]
+
+expect report("See {katz}; Jo Poe, Is It Dead? The Court said no. ⏎ Id.")
+  == ["{katz} [1]", "Jo Poe, Is It Dead? [1]", "2: {Problem.ambiguous_id}"]
