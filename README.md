@@ -106,7 +106,9 @@ A short citation may have a small slip: `at page 350`, `at. 350`, `at 350..`, `a
 
 Other typing slips go unnoticed: an `Id` with neither a period nor a page, `so.Id.`, `U.S.at 350` or `at 350.the` with no space, and a period before a parenthetical that doesn't open with "quoting" or "citing", as in `A. (discussing B).`, after which an Id. means B.
 
-Plain text doesn't mark where a name or a sentence begins, so that's judged from capitals and the words in reading/vocabulary.stet. An unusual name may gain a word, as after a heading that isn't in capitals, or lose some, as `In City of Ontario, Cal. v. Quon` does in prose. A short citation by the lost words is then flagged. NOTES.md has the finer rules.
+Plain text doesn't mark where a name or a sentence begins, so that's judged from capitals and the words in reading/vocabulary.stet. An unusual name may gain a word, as after a heading that isn't in capitals, or lose some, as `In City of Ontario, Cal. v. Quon` does in prose. A short citation by the lost words is then flagged. A word that isn't listed is still an abbreviation before "for", "of" or "&", or as the first word after a signal. Elsewhere it ends a sentence, so `See A; Texas Zyx. Project v. B` is reported to have a stranded "Texas Zyx.", and an Id. after it means B.
+
+A "?" or a "!" is inside a name if "Inc." or the like follows it, or if capitals and small words run on both sides of it, from a signal, a semicolon or an author to the rest of a citation. Otherwise it ends a sentence, so a sentence that opens with `Wham! Music v. Doe` cites `Music v. Doe`, and a title in lower case, as in `Is privacy dead? A study`, still breaks its list. NOTES.md has the finer rules.
 
 ### A case with only a docket number
 It's known by its docket number, court and date, whatever their spaces, periods, commas and capitals. A label such as "Civ. A." and a judge's "(JSR)" don't count. The rule compares only what's written, so it has these limits:
@@ -126,7 +128,7 @@ The number has to follow a comma and "No.", and the date has to follow the numbe
 
 **A code's name** begins at its title's number, or else at a word such as "Cal.", "Fed." or "Restatement", or else where its run of capitals does. So `Americans with Disabilities Act § 102` is indexed as `Disabilities Act § 102`. Two names that differ in more than spaces, periods and capitals are two codes, as `Fed. R. Evid.` and `F.R.E.` are, and a bare section that both have is ambiguous. In the name of a set of rules, though, "Proc." is "P.", and "Rule" and "Rules" are "R."
 
-**A work's name** begins where its sentence's run of capitals and small words does. It may gain a word, such as "Professor" or the "U.S." that ended the sentence before. It loses its author if its title has a question mark before a capital, an unusual lower-case word or a statute's citation, and `Doe, supra` is then flagged. Only the authors before the first comma count.
+**A work's name** begins where its sentence's run of capitals and small words does. It may gain a word, such as "Professor" or the "U.S." that ended the sentence before. It loses its author if its title has an unusual lower-case word or a statute's citation, and `Doe, supra` is then flagged. Only the authors before the first comma count.
 
 **A hyphen after `§§`** makes a range if the numbers go upward, unless two in the list begin alike, as in `§§ 2-207, 2-208`. So `§§ 2-207, 3-104` is read as two ranges.
 
@@ -189,7 +191,7 @@ These rules hold for any text, but only of the citations **as they were read**, 
 | tests/record.tests | Generated citations of the record and of filings, alone, in lists and in parentheticals, and names that they share with cases and authors |
 | tests/filings.tests | Generated filings in other cases, with each kind of title, page and case |
 | tests/history.tests | 36 wordings of later history, in and out of parentheticals |
-| tests/naming.tests | Names with commas, numbers and declared short names, broken across a line at each word |
+| tests/naming.tests | Names with commas, numbers and declared short names, broken across a line at each word, and names with marks that could end a sentence, in lists |
 | tests/statutes.tests | About 100 shapes of statute and rule, alone, in lists and in parentheticals |
 | tests/provisions.tests | The entries, groups and order of provisions, with their spellings, lists and ranges |
 | tests/rules.tests | Generated rules that are spelled with "Proc." or "Rule", against the Bluebook's spelling |

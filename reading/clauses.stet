@@ -9,8 +9,8 @@ import ./others { is_in_title, other_source }
 import ./passages { Passage, is_capitalized }
 import ./shorthand { by_name }
 import ./vocabulary {
-  is_abbreviation, is_and, is_attribution, is_code_abbreviation, is_code_word, is_cross_reference,
-  is_signal, is_source_word,
+  follows_abbreviation, is_abbreviation, is_and, is_attribution, is_code_abbreviation, is_code_word,
+  is_cross_reference, is_signal, is_source_word,
 }
 
 // The number of tokens in ", but see also, e.g.,".
@@ -101,7 +101,7 @@ fn end_of_title(passage: Passage, from: Int, ceiling: Int) -> Int? {
         and word != "v."
         and not is_abbreviation(word)
         and not (is_code_abbreviation(word) and is_code_word(passage.text(at + 1)))
-        and passage.text(at + 1) is not "," | "v." {
+        and not follows_abbreviation(passage.text(at + 1)) {
       return at + 1
     }
   }

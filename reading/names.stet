@@ -3,8 +3,10 @@
 import unicode
 import ./passages { Passage, is_capitalized, is_citation_abbreviation, is_lower_case }
 import ./pins { number }
+import ./sections { touches }
 import ./vocabulary {
-  connectors, is_abbreviation, is_opener, is_signal, is_source_word, weak_connectors,
+  connectors, follows_abbreviation, is_abbreviation, is_opener, is_signal, is_source_word,
+  weak_connectors,
 }
 
 // A name as it's written, with each party's words in lower case and without their periods.
@@ -232,6 +234,7 @@ fn defendant_start(passage: Passage, floor: Int, end: Int) -> Int {
   while start > max(floor, end - longest_party) and not passage.starts_sentence(start) {
     word = passage.text(start - 1)
     is_inside = word == ","
+      or is_mark_in_name(passage, start - 1)
       or weak_connectors.has(word)
       or connectors.has(word)
       or passage.is_word(start - 1) and not is_lower_case(word)
@@ -315,9 +318,17 @@ fn is_joining(passage: Passage, at: Int, end: Int) -> Bool {
       or passage.text(at + 1) == "," and is_suffix(passage.text(at + 2))
   }
 
-  if word.starts_with("#") { return true }
+  if word.starts_with("#") or is_mark_in_name(passage, at) { return true }
   if word == "," { return is_suffix(passage.text(at + 1)) }
   word is "al." or at + 1 < end and connectors.has(word)
+}
+
+// Whether this is the "!" of a name such as "Yahoo!", if no sentence ends there.
+fn is_mark_in_name(passage: Passage, at: Int) -> Bool {
+  passage.text(at) is "!" | "?"
+    and touches(passage, at)
+    and is_name_word(passage.text(at - 1))
+    and not (touches(passage, at + 1) and passage.is_word(at + 1))
 }
 
 // Whether the token at this position and the one before it can't be in the same name.
@@ -328,7 +339,7 @@ fn is_boundary(passage: Passage, at: Int) -> Bool {
   if before.ends_with(".")
       and not is_abbreviation(before)
       and not connectors.has(before)
-      and word != "," {
+      and not follows_abbreviation(word) {
     return true
   }
 

@@ -3,6 +3,7 @@
 
 import unicode
 import ../places { Span }
+import ./marks { follows_inner_mark, opening_before }
 import ./sections { roman_value }
 import ./tokens { Token }
 import ./vocabulary { is_attribution, is_division, is_page_label, is_signal }
@@ -110,7 +111,10 @@ fn Passage.is_own_sentence(self, from: Int, to: Int) -> Bool {
 }
 
 pub fn Passage.starts_sentence(self, at: Int) -> Bool {
-  at == 0 or 0 < at < @tokens.size and is_sentence_break(@tokens[..at], @tokens[at])
+  at == 0
+    or 0 < at < @tokens.size
+      and is_sentence_break(@tokens[..at], @tokens[at])
+      and not follows_inner_mark(@tokens, at)
 }
 
 // Unlike `starts_sentence`, this allows a period that may be an abbreviation's, as in "the Act."
@@ -165,7 +169,9 @@ pub fn Splitter.push(edit self, take token: Token) -> Passage? {
   // A parenthetical may hold several sentences, but one that's never closed ends with its
   // paragraph.
   may_split = @open_parentheses == 0 or token.gap == :blank_line
-  is_break = may_split and is_sentence_break(@held, token)
+
+  // Only later tokens can tell whether a sentence ends in "Jo Doe, Is It Dead? A".
+  is_break = may_split and is_sentence_break(@held, token) and opening_before(@held, token) is none
   var passage: Passage? = none
   if @is_at_opener and not opens_parenthetical(token.text) {
     opener = @held.split_off(@held.size - 1)
@@ -281,7 +287,7 @@ fn ends_in_articles(tokens: [Token]) -> Bool {
 
 pub fn is_opening_mark(mark: Str) -> Bool { mark is "(" | "[" | "\"" | "“" | "'" | "‘" | "§" }
 
-fn is_closing(token: Token) -> Bool {
+pub fn is_closing(token: Token) -> Bool {
   token.gap == :touching and token.text is ")" | "]" | "\"" | "”" | "'"
 }
 

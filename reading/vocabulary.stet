@@ -76,7 +76,7 @@ const weak_record_words = words("""
   """)
 
 // Other abbreviations in the title of a filing.
-const filing_abbreviations = words("arg. cert. defs. inj. opp. prelim. resp. summ. supp.")
+const filing_abbreviations = words("arg. cert. inj. opp. prelim. resp. summ. supp.")
 
 // Words whose number is their own, and so isn't a filing's page.
 const numbered_words = words("""
@@ -118,17 +118,17 @@ pub const weak_connectors = words("against and in on to")
 
 // Abbreviations in case names, apart from those that `is_abbreviation` knows by their shape.
 const abbreviations = states.union(words("""
-  acad. acct. admin. adver. advert. aff. agric. all. alt. am. app. assoc. assocs. assur. atl. auth.
-  auto. ave. ben. bhd. broad. bros. bur. bus. cas. cent. chem. cir. civ. co. coal. coll. com. comm.
-  comp. cond. cong. consol. constr. coop. corp. corr. cos. cnty. cty. def. dep. dept. det. dev. dir.
-  disc. dist. distrib. div. econ. educ. elec. emp. emps. ent. enter. enters. env. envtl. equal.
-  equip. est. exam. exch. exec. exp. fam. fed. fid. fin. found. gen. gov. guar. hosp. hous. hum.
-  imp. inc. indem. indep. indus. info. ins. inst. int. intl. inv. invs. jud. just. lab. labs. liab.
-  litig. loc. mach. maint. mar. mech. med. mem. merch. metro. mortg. mun. mut. nat. natl. no. op.
-  org. pac. par. pers. pharm. pharms. pres. prob. prod. prods. prof. prop. props. prot. pub. rec.
-  ref. reg. regul. rehab. reprod. res. rest. ret. ry. sav. sch. sci. se. sec. serv. servs. soc. sol.
-  sols. subcomm. sur. sys. tech. techs. tel. telecomm. telecomms. temp. transcon. transp. twp. univ.
-  util. utils. vill.
+  acad. acct. admin. adver. advert. advoc. aff. agric. all. alt. am. app. assoc. assocs. assur. atl.
+  auth. auto. ave. ben. bhd. broad. bros. bur. bus. cas. cent. chem. cir. civ. cmty. co. coal. coll.
+  com. comm. comp. cond. cong. consol. constr. coop. corp. corr. cos. cnty. cty. def. dep. dept.
+  det. dev. dir. disc. dist. distrib. div. econ. educ. elec. emp. emps. ent. enter. enters. env.
+  envtl. equal. equip. est. exam. exch. exec. exp. fam. fed. fid. fin. found. gen. gov. guar. hosp.
+  hous. hum. immigr. imp. inc. indem. indep. indus. info. ins. inst. int. intl. inv. invs. jud.
+  just. lab. labs. liab. litig. loc. mach. maint. mar. mech. med. mem. merch. metro. mortg. mun.
+  mut. nat. natl. no. op. org. pac. par. pers. pharm. pharms. pres. prob. prod. prods. prof. prop.
+  props. prot. pub. rec. ref. reg. regul. rehab. reprod. res. rest. ret. ry. sav. sch. sci. se. sec.
+  serv. servs. soc. sol. sols. subcomm. sur. sys. tech. techs. tel. telecomm. telecomms. temp.
+  transcon. transp. twp. univ. util. utils. vill.
   """))
 
 // The abbreviations of states, and of a few cities.
@@ -253,7 +253,12 @@ pub fn is_preposition(word: Str) -> Bool { prepositions.has(word) }
 
 pub fn is_opener(word: Str) -> Bool { openers.has(word.lower_ascii()) or is_signal(word) }
 
-// Initials and words with no vowel, such as "L.A." and "Mfg.", need no list.
+// No sentence begins with one of these, so a period before it is an abbreviation's.
+pub fn follows_abbreviation(next: Str) -> Bool {
+  next is "," | "&" | "et" | "ex" | "for" | "of" | "v."
+}
+
+// Initials and words with no vowel, such as "L.A." and "Mfg.", need no list, and nor do plurals.
 pub fn is_abbreviation(word: Str) -> Bool {
   lower = word.lower_ascii()
   stem = lower.strip_suffix(".") else return false
@@ -261,6 +266,13 @@ pub fn is_abbreviation(word: Str) -> Bool {
     or stem.has('.')
     or not stem.bytes.any(c => "aeiouy".has(c))
     or abbreviations.has(lower)
+    or is_plural_abbreviation(stem)
+}
+
+// "Press" and "Gas" aren't the plurals of "Pres." and "Ga."
+fn is_plural_abbreviation(stem: Str) -> Bool {
+  one = stem.strip_suffix("s") else return false
+  not one.ends_with("s") and abbreviations.has("{one}.") and not states.has("{one}.")
 }
 
 fn words(list: Str) -> Set<Text> { Set.of(list.words().map(word => copy word)) }

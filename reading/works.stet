@@ -127,7 +127,7 @@ fn read_article(
   to: Int,
   printing: Printing,
 ) -> Found {
-  has_title = passage.text(printing.from - 1) is "," | "”" | "\""
+  has_title = passage.text(printing.from - 1) is "," | "”" | "\"" | "?" | "!"
   start = if has_title {
     start_of_work(passage, floor, from, printing.from, 2)
   } else {
