@@ -294,3 +294,17 @@ test "a footnote's number isn't a title" {
     each("Cal. Penal Code § 187", "U.S. Const. amend. IV", "Fed. R. Evid. 403", "18 U.S.C. § 2703")
   expect report("{entry}. ⏎ 12 {entry}{each("", " (2020)")}.") == ["{entry} [1, 2]"]
 }
+
+test "a list keeps a section that's shortened, or that follows a semicolon" {
+  (list, entries) = each(
+    ("42 U.S.C. §§ 2000e-2(a), -3(a)", "42 U.S.C. § 2000e-2|42 U.S.C. § 2000e-3"),
+    ("Fla. Stat. §§ 776.012, .013", "Fla. Stat. § 776.012|Fla. Stat. § 776.013"),
+    ("Va. Code Ann. §§ 18.2-32, -33", "Va. Code Ann. § 18.2-32|Va. Code Ann. § 18.2-33"),
+    (
+      "28 U.S.C. §§ 1331; 1343; 42 U.S.C. § 1983",
+      "28 U.S.C. § 1331|28 U.S.C. § 1343|42 U.S.C. § 1983",
+    ),
+  )
+  expect report("{list}. ⏎ Id.")
+    == entries.split('|').map(entry => "{entry} [1]") + ["2: {Problem.ambiguous_id}"]
+}
