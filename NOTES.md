@@ -83,6 +83,8 @@
 - An entry that shorthand makes spells its code as that code's last cited entry does.
 - Capitals and the kind of dash don't make another entry, and `amend. XIV` is `Amdt. 14`. `§§ 2701–12` and `§§ 2701 to 2712` are `§§ 2701–2712`. `§ 2701 et seq.` is § 2701.
 - A list may follow one § or none, as in `Fed. R. Evid. 401, 403`, but a number that prose goes on from isn't in it, as in `§ 1983, 12 inmates sued`. With no sign, an en dash makes a range.
+- A member of a list that opens with a hyphen or a point repeats the section before it, up to its last such mark, so `§§ 2000e-2(a), -3(a)` cites § 2000e-3. If that section has no such mark, the list has ended.
+- After `§§`, semicolons may part the sections too. Another citation's title or volume is never one of them.
 - A chapter, a part, a public law or an executive order that's cited with no section is an entry of its own.
 
 ### Books and articles

@@ -132,6 +132,8 @@ The number has to follow a comma and "No.", and the date has to follow the numbe
 
 **A hyphen after `§§`** makes a range if the numbers go upward, unless two in the list begin alike, as in `§§ 2-207, 2-208`. So `§§ 2-207, 3-104` is read as two ranges.
 
+**A number after a semicolon** in such a list is a section unless a word follows it, as one follows a title or a volume. So the 1343 of `§§ 1331; 1343 give jurisdiction` is missed. A list also ends at a parenthetical or an "et seq.", so it's missed in `§§ 1331 (federal question), 1343` too, and an Id. after either means § 1331. In `§§ 1331, 1343; 12, however, lost`, the 12 is taken for a section.
+
 Some shorthand adds no page and gets no warning: a code's name, as in `Restatement, supra, § 652C`, `124 Stat. at 120`, and the `amend. V` of `U.S. Const. amend. IV; amend. V`. `Id. tit. 10, § 5` is flagged, even where it's right.
 
 ## What's proved
@@ -194,6 +196,7 @@ These rules hold for any text, but only of the citations **as they were read**, 
 | tests/naming.tests | Names with commas, numbers and declared short names, broken across a line at each word, and names with marks that could end a sentence, in lists |
 | tests/statutes.tests | About 100 shapes of statute and rule, alone, in lists and in parentheticals |
 | tests/provisions.tests | The entries, groups and order of provisions, with their spellings, lists and ranges |
+| tests/lists.tests | Generated lists of sections that are shortened or parted by semicolons, against the same sections written out |
 | tests/rules.tests | Generated rules that are spelled with "Proc." or "Rule", against the Bluebook's spelling |
 | tests/sections.tests | An Id. with a section, and bare sections and rules |
 | tests/works.tests | The entries of books and articles, and their shorthand |

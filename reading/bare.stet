@@ -11,7 +11,7 @@ import ./passages {
 }
 import ./pins { number }
 import ./roles { is_history }
-import ./sections { is_lettered }
+import ./sections { is_lettered, no_sign, read_numbers, read_sign }
 import ./vocabulary {
   connectors, is_abbreviation, is_conjunction, is_function_word, is_history_word, is_opener,
   is_rules_word, is_signal,
@@ -84,7 +84,9 @@ fn read_number(passage: Passage, from: Int, name_end: Int, ceiling: Int) -> Foun
   var first = name_end
   while first < name_end + 2 and is_number_sign(passage.text(first)) { first += 1 }
   if first >= ceiling or not starts_with_digit(passage.text(first)) { return none }
-  end = end_of_section(passage, first + 1, ceiling)
+  sign = read_sign(passage, name_end) else no_sign(:section, first)
+  list_end = read_numbers(passage, sign, ceiling).last()?.to else (first + 1)
+  end = end_of_section(passage, max(first + 1, list_end), ceiling)
   to = if after_date(passage, end) is some(date_end) and date_end <= ceiling {
     date_end
   } else {

@@ -2,7 +2,7 @@
 
 import ./passages { Passage, has_digit, is_capitalized, is_lower_case, starts_with_digit }
 import ./pins { number }
-import ./vocabulary { is_conjunction, is_division }
+import ./vocabulary { is_and, is_code_word, is_conjunction, is_division }
 
 pub data Number {
   unit: Unit,
@@ -72,21 +72,9 @@ type Member { first: Text, link: Text = "", last: Text = "", from: Int, to: Int 
 pub fn read_numbers(passage: Passage, sign: Sign, ceiling: Int) -> List<Numbered> {
   var members: List<Member> = [read_member(passage, sign, sign.to, ceiling) else return []]
   members[0].from = sign.from
-  while sign.unit is not :title | :part {
-    previous = members[members.size - 1]
-    var at = if passage.text(previous.to) == "," { previous.to + 1 } else { previous.to }
-    is_last = is_conjunction(passage.text(at)) and passage.text(at) != "but"
-    if is_last { at += 1 }
-    if at == previous.to
-        or sign.unit is :section | :rule and not starts_with_digit(passage.text(at)) {
-      break
-    }
-
-    member = read_member(passage, sign, at, ceiling) else break
-    is_expected = sign.plural is not none and (is_last or not previous.first.contains("–"))
-    if is_outside_list(passage, member, is_expected) { break }
-    members.push(member)
-    if is_last { break }
+  read_run(passage, sign, ceiling, edit members)
+  while sign.plural is some(plural) and plural.starts_with("§§") {
+    members.append(after_semicolon(passage, sign, members[members.size - 1], ceiling) else break)
   }
 
   // "§§ 2-207, 2-208" has two sections, but "§§ 1-7, 12-27" has two ranges.
@@ -107,6 +95,77 @@ pub fn read_numbers(passage: Passage, sign: Sign, ceiling: Int) -> List<Numbered
       to: member.to,
     }
   })
+}
+
+// Adds the members that commas or an "and" join to the last one.
+fn read_run(passage: Passage, sign: Sign, ceiling: Int, edit members: List<Member>) {
+  while sign.unit is not :title | :part {
+    previous = members[members.size - 1]
+    var at = if passage.text(previous.to) == "," { previous.to + 1 } else { previous.to }
+    is_last = is_conjunction(passage.text(at)) and passage.text(at) != "but"
+    if is_last { at += 1 }
+    if at == previous.to { break }
+    member = read_later_member(passage, sign, previous, at, ceiling) else break
+    is_expected = sign.plural is not none and (is_last or not previous.first.contains("–"))
+    if is_outside_list(passage, member, is_expected) { break }
+    members.push(member)
+    if is_last { break }
+  }
+}
+
+// Reads the members after a semicolon that follows `previous`. A semicolon also comes before prose
+// and other citations, so they have to end as a citation does.
+fn after_semicolon(passage: Passage, sign: Sign, previous: Member, ceiling: Int) -> List<Member>? {
+  if passage.text(previous.to) != ";" { return none }
+  at = if is_and(passage.text(previous.to + 1)) { previous.to + 2 } else { previous.to + 1 }
+  first = try read_later_member(passage, sign, previous, at, ceiling)
+
+  // "2-ER-104" and "7-Eleven" have a name in them.
+  if first.first.split('-').any(part => part.size > 1 and is_capitalized(part)) { return none }
+  var members: List<Member> = [first]
+  read_run(passage, sign, ceiling, edit members)
+  end = members[members.size - 1].to
+  next = passage.text(end)
+  runs_on = next == "§"
+    or next == "," and (touches(passage, end + 1) or is_code_word(passage.text(end + 1)))
+    or passage.is_word(end) and not is_conjunction(next) and next is not "et" | "with"
+  if runs_on and not passage.text(end - 1).ends_with(".") { none } else { members }
+}
+
+// One that opens with a hyphen or a point repeats the section before it, up to its last such mark.
+fn read_later_member(
+  passage: Passage,
+  sign: Sign,
+  previous: Member,
+  from: Int,
+  ceiling: Int,
+) -> Member? {
+  word = passage.text(from)
+  if sign.unit is not :section | :rule or starts_with_digit(word) {
+    return read_member(passage, sign, from, ceiling)
+  }
+
+  // The mark is a token of its own if it's a point, or if a line ends after it.
+  is_apart = word == "." and touches(passage, from + 1)
+    or word is "-" | "–" and passage.tokens.get(from + 1)?.gap.starts_line() == true
+  if not is_apart and word.chars.first() is not some('-' | '–') { return none }
+  member = try read_member(passage, sign, if is_apart { from + 1 } else { from }, ceiling)
+  digits = member.first.trim_prefix("-").trim_prefix("–")
+  if not starts_with_digit(digits) { return none }
+  mark = if word == "." { "." } else { "-" }
+  Member { ..member, first: "{try previous.stem(mark)}{mark}{digits}", from }
+}
+
+// Returns what comes before the last such mark in its number. Of a range, that's its last number,
+// unless that one is shortened too.
+fn Member.stem(self, mark: Str) -> Text? {
+  (low, high) = @first.replace("-.", "–.").cut_text("–")
+  for numeral in [@last[..], high else "", low] {
+    if numeral.bytes.find_last(mark[0]) is some(end) and end > 0 { return numeral[..end] }
+  }
+
+  // "2000e–2" may have a dash for its hyphen.
+  if mark == "-" and high is not none { low } else { none }
 }
 
 // The last number is a volume in "§ 1983, 28 U.S.C. § 1331", and prose in "§ 1983, 12 inmates
@@ -260,7 +319,7 @@ fn end_of_numeral(passage: Passage, from: Int, ceiling: Int, sign: Sign) -> Int 
           and next.size == 3
           and number(next) is not none {
       end += 2
-    } else if sign.plural is none
+    } else if (sign.plural is none or is_treasury_number(passage, from, end))
         and is_subsection(passage, end, ceiling - 1)
         and touches(passage, end + 3)
         and starts_with_digit(passage.text(end + 3).strip_prefix("-") else "") {
@@ -271,6 +330,12 @@ fn end_of_numeral(passage: Passage, from: Int, ceiling: Int, sign: Sign) -> Int 
   }
 
   end
+}
+
+// Tells "§§ 1.401(k)-1", whose subsection is at `at`, from the ranges "§§ 2703(d)-2705" and "§§
+// 1.1(a)-1.5".
+fn is_treasury_number(passage: Passage, from: Int, at: Int) -> Bool {
+  passage.text(from).has('.') and not passage.text(at + 3).trim_suffix(".").has('.')
 }
 
 // Returns the end of a run such as "(c)(1)" or "(a)–(b), (d)".
