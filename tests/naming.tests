@@ -173,3 +173,8 @@ expect report("She sued {each("Pacific Gas", "the Press")}. {ames}.") == ["{ames
 
 expect report("See {katz}; Jo Poe, Is It Dead? The Court said no. ⏎ Id.")
   == ["{katz} [1]", "Jo Poe, Is It Dead? [1]", "2: {Problem.ambiguous_id}"]
+
+test "a name begins at its \"In re\"" {
+  case = "In re Warrant to Search a Target Computer at Premises Unknown, 958 F. Supp. 2d 753 (S.D. Tex. 2013)"
+  expect report("{case}.") == ["{case} [1]"]
+}
