@@ -178,3 +178,56 @@ test "a name begins at its \"In re\"" {
   case = "In re Warrant to Search a Target Computer at Premises Unknown, 958 F. Supp. 2d 753 (S.D. Tex. 2013)"
   expect report("{case}.") == ["{case} [1]"]
 }
+
+table Phrase | text: Str {
+  article    | " to Search a Computer"
+  other      | " for an Order"
+  place      | " at Premises Unknown"
+  street     | " at 12 Main Street"
+  agent      | " by the United States"
+  source     | " from Acme, Inc."
+  company    | " with Google"
+  choice     | " or Seizure"
+  role       | " as Trustee"
+  long       | " under Seal"
+  city       | " in Oakland, California"
+  dated      | " Dated March 25, 2011"
+}
+
+type Phrases = List<Phrase> where it.size <= 4
+
+test "such a name keeps every small word of a title" (phrases: Phrases, setting: Setting) {
+  if setting.is_prose and phrases.has(:long) { return }
+  for opening in ["In re", "In Re", "Ex parte"] {
+    for place in ["5 U.S. 500 (1995)", "No. 20-5 (D. Mass. 2020)"] {
+      case = "{opening} Warrant{phrases.map(phrase => phrase.text).join("")}, {place}"
+      brief = "{setting.before}{case}{setting.after} ⏎ {opening} Warrant, supra."
+      expect (brief, report(brief).filter(line => not line.starts_with("Ames")))
+        == (brief, ["{case} [1, 2]"])
+    }
+  }
+}
+
+test "its short citation begins at \"In re\" too" {
+  name = "In re Warrant to Search a ⏎ Computer"
+  expect report("{name}, 5 U.S. 500. ⏎ {name}, {each("5 U.S. at 505", "supra")}.")
+    == ["In re Warrant to Search a Computer, 5 U.S. 500 [1, 3]"]
+}
+
+expect report("{ames}. ⏎ See In re Gault and Ames, supra.") == ["{ames} [1, 2]"]
+
+test "it takes no words from an earlier name in prose" {
+  before = each(
+    "Compare In re Gault with",
+    "It follows In re Gault, as in",
+    "It decided In re Gault before",
+    "In re Gault is older than",
+    "See In re Gault. As with",
+  )
+  expect report("{before} Winship, 5 U.S. 500 (1995).").has("Winship, 5 U.S. 500 (1995) [1]")
+}
+
+test "a date in a name isn't a report" {
+  case = "In re Warrant Dated March 25, 2011 Served May 2, 2011, 5 U.S. 500 (1995)"
+  expect report("{case}.") == ["{case} [1]"]
+}
