@@ -108,6 +108,8 @@ Other typing slips go unnoticed: an `Id` with neither a period nor a page, `so.I
 
 Plain text doesn't mark where a name or a sentence begins, so that's judged from capitals and the words in reading/vocabulary.stet. An unusual name may gain a word, as after a heading that isn't in capitals, or lose some, as `In City of Ontario, Cal. v. Quon` does in prose. A short citation by the lost words is then flagged. A word that isn't listed is still an abbreviation before "for", "of" or "&", or as the first word after a signal. Elsewhere it ends a sentence, so `See A; Texas Zyx. Project v. B` is reported to have a stranded "Texas Zyx.", and an Id. after it means B.
 
+A name begins at "In re" or "Ex parte" if only capitals, numbers, commas and a title's small words follow, so `In re Gault or Winship, 397 U.S. 358` has one name. One with anything else, such as `In re Order Under 18 U.S.C. § 2703(d)`, loses its first words or all of them.
+
 A "?" or a "!" is inside a name if "Inc." or the like follows it, or if capitals and small words run on both sides of it, from a signal, a semicolon or an author to the rest of a citation. Otherwise it ends a sentence, so a sentence that opens with `Wham! Music v. Doe` cites `Music v. Doe`, and a title in lower case, as in `Is privacy dead? A study`, still breaks its list. NOTES.md has the finer rules.
 
 ### A case with only a docket number

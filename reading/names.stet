@@ -1,12 +1,13 @@
 // Reads the name of a case, backward from the place where it ends.
 
 import unicode
+import ./bare { is_link }
 import ./passages { Passage, is_capitalized, is_citation_abbreviation, is_lower_case }
 import ./pins { number }
 import ./sections { touches }
 import ./vocabulary {
-  connectors, follows_abbreviation, is_abbreviation, is_opener, is_signal, is_source_word,
-  weak_connectors,
+  connectors, follows_abbreviation, is_abbreviation, is_opener, is_preposition, is_signal,
+  is_source_word, is_title_word, weak_connectors,
 }
 
 // A name as it's written, with each party's words in lower case and without their periods.
@@ -114,7 +115,38 @@ pub proof fn has_words_of_part(part: Name, whole: Name, word: Text) {
 pub fn full_name(passage: Passage, floor: Int, end: Int) -> FoundName? {
   // Once "v." is found, all that follows it is the defendant, however it's abbreviated.
   name_with(passage, floor, defendant_start(passage, floor, end), end)
+    else procedural_name(passage, floor, end)
     else short_name(passage, floor, end)
+}
+
+// After "In re", a name may have any of a title's small words. Prose has the longer ones too, as in
+// "It decided In re Gault before Winship", so those count only where a citation begins.
+fn procedural_name(passage: Passage, floor: Int, end: Int) -> FoundName? {
+  if not passage.is_word(end - 1) or is_title_word(passage.text(end - 1)) { return none }
+  var has_preposition = false, has_with = false
+  for at in reverse max(floor + 1, end - longest_party)..end {
+    word = passage.text(at)
+    if is_procedural(passage.text(at - 1), word) {
+      is_compared = has_with and passage.text(at - 2) == "Compare"
+      if is_compared or has_preposition and not opens_citation(passage, at - 1) { return none }
+      return name_with(passage, floor, at + 1, end)
+    }
+
+    if is_preposition(word) { has_preposition = true }
+    if word == "with" { has_with = true }
+    is_inside = if is_lower_case(word) and not is_brand(word) {
+      (is_title_word(word) or is_preposition(word)) and not is_versus(word)
+    } else {
+      passage.is_word(at)
+        or is_mark_in_name(passage, at)
+        or word == ","
+          and (not is_lower_case(passage.text(at + 1)) or is_suffix(passage.text(at + 1)))
+    }
+
+    if not is_inside or is_boundary(passage, at) { break }
+  }
+
+  none
 }
 
 // Reads the name in a citation that no prose follows. If its clause begins with capitalized words
@@ -181,6 +213,17 @@ pub fn short_name(passage: Passage, floor: Int, end: Int) -> FoundName? {
     name: Name { text: passage.quote(start, end), parties: [party_words(passage, start, end)] },
     start,
   }
+}
+
+// The same, but it may be all of a long "In re …" that begins its citation and can't be a list.
+pub fn shorthand_name(passage: Passage, floor: Int, end: Int) -> FoundName? {
+  if procedural_name(passage, floor, end) is some(found)
+      and opens_citation(passage, found.start)
+      and not passage.tokens[found.start..end].any(token => is_link(token.text)) {
+    return found
+  }
+
+  short_name(passage, floor, end)
 }
 
 // Completes a name if "v.", "In re" or "Ex parte" comes before the party at `from..end`.

@@ -76,8 +76,9 @@ pub fn Table.read_reference(self, passage: Passage, from: Int) -> Reference? {
   spelling = passage.quote(start, reporter_end)
   listed = @abbreviations.get(key(spelling))
 
-  // "No. 20 Civ. 123" is a docket number.
+  // "No. 20 Civ. 123" is a docket number, and "3 March at 10" is a date.
   if listed is none and (not has_capitals(spelling) or is_numbered(passage, from)) { return none }
+  if listed is none and is_month(passage.text(reporter_end - 1)) { return none }
   (page, end) = try read_page(passage, reporter_end, listed is not none)
 
   // Only its place tells "A v. B, 5 Cal App 4th 12 (1990)" from "on 22 January 1973".
@@ -98,7 +99,7 @@ pub fn Table.read_reference(self, passage: Passage, from: Int) -> Reference? {
 // and from a book with its date.
 fn stands_as_short(passage: Passage, from: Int, spelling: Str, to: Int) -> Bool {
   if passage.text(from - 1) != "," or after_date(passage, to) is not none { return false }
-  if is_month(spelling) or names_record(spelling) { return false }
+  if names_record(spelling) { return false }
   start = short_name(passage, 0, from - 1)?.start else return false
   before = passage.text(start - 1)
   opens =

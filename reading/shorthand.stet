@@ -3,7 +3,7 @@
 import ./dockets { after_slip_opinion }
 import ./full { after_date, before_docket_number, is_other_series, may_be_report }
 import ./mentions { Found, ShortCitation, Volume }
-import ./names { FoundName, short_name }
+import ./names { FoundName, shorthand_name }
 import ./others { is_determiner }
 import ./passages { Passage, is_capitalized, is_lower_case }
 import ./pins { Pin, after_footnote, number, page_number, read_loose_pins, read_pins, skip_pins }
@@ -127,7 +127,7 @@ pub fn read_slip_opinion(passage: Passage, floor: Int, at: Int) -> Found? {
   if after_date(passage, end) is not none { return none }
   has_comma = passage.text(at - 1) == ","
   name_end = if has_comma { before_docket_number(passage, floor, at - 1) } else { at }
-  found = try short_name(passage, floor, name_end)
+  found = try shorthand_name(passage, floor, name_end)
   if not has_comma and not is_own_clause(passage, found, at) { return none }
 
   // "Trial Ct. Slip Op. at 5" is the record.
@@ -203,7 +203,7 @@ pub fn ends_clause(passage: Passage, end: Int) -> Bool {
 
 // Reads the name that ends at `at`, or at a comma just before it.
 fn name_before(passage: Passage, floor: Int, at: Int) -> FoundName? {
-  short_name(passage, floor, if passage.text(at - 1) == "," { at - 1 } else { at })
+  shorthand_name(passage, floor, if passage.text(at - 1) == "," { at - 1 } else { at })
 }
 
 pub fn with_volume(
