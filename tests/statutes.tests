@@ -1,6 +1,6 @@
 // Tries rules 6 to 8 of NOTES.md on the ways in which statutes and rules are cited.
 
-import ../samples { ames, bell, check, last_entry, last_target, us }
+import ../samples { ames, bell, check, last_entry, last_target, report, us }
 
 // These are citations wherever they stand.
 const anywhere = """
@@ -238,4 +238,9 @@ expect found("§ 402A & {ames}.") == ["§ 402A", ames]
 test "an Id. after a law that goes unnoticed means the citation before it" {
   unnoticed = each("She sued under MCL 750.316.", "S. 516, 105th Cong.", "tit. 8, § 102.")
   expect last_target("{ames}. It is so. {unnoticed} Id.") == us(1, 100)
+}
+
+test "a statute keeps its title after \"et seq.\"" {
+  expect report("18 U.S.C. § 2701 et seq. ⏎ 18 U.S.C. § 2703(d).")
+    == ["18 U.S.C. § 2701 [1]", "18 U.S.C. § 2703 [2]"]
 }
