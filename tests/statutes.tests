@@ -244,3 +244,22 @@ test "a statute keeps its title after \"et seq.\"" {
   expect report("18 U.S.C. § 2701 et seq. ⏎ 18 U.S.C. § 2703(d).")
     == ["18 U.S.C. § 2701 [1]", "18 U.S.C. § 2703 [2]"]
 }
+
+test "a citation takes nothing from one that begins the next sentence" {
+  first = each(
+    "18 U.S.C. § 2701 et seq.",
+    "18 U.S.C. § 2701, et seq.",
+    "18 U.S.C. §§ 2701, 2702a.",
+    "18 U.S.C. § 2701. See § 2701 et seq.",
+    "18 U.S.C. § 2701. Id. § 2701 et seq.",
+    "Mass. Gen. Laws ch. 93A.",
+    "40 C.F.R. pt. 60, app. A.",
+    "RCW 9A.32.030 et seq.",
+    "R. at 4 et seq.",
+    "J.A. 4a.",
+  )
+  for statute in statutes() {
+    brief = "{first} ⏎ {sentence(statute)} ⏎ Id."
+    expect (brief, report(brief)) == (brief, report(brief.replace(first, "{first} It is so.")))
+  }
+}
