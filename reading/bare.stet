@@ -5,7 +5,7 @@
 import ./full { after_date, is_year }
 import ./mentions { Found }
 import ./names { full_name }
-import ./others { is_in_title, is_locator, longest_code, names_code, other_source }
+import ./others { is_in_title, is_locator, is_part_letter, longest_code, names_code, other_source }
 import ./passages {
   Passage, has_digit, is_capitalized, is_citation_abbreviation, is_lower_case, starts_with_digit,
 }
@@ -270,7 +270,8 @@ fn opens_sentence(passage: Passage, at: Int) -> Bool {
   if passage.starts_sentence(at) { return true }
   if not passage.follows_period(at) { return false }
   before = passage.text(at - 1)
-  is_in_name = before is "v." | "vs." or is_capitalized(before) and is_abbreviation(before)
+  is_in_name = before is "v." | "vs."
+    or is_capitalized(before) and is_abbreviation(before) and not is_part_letter(passage, at - 1)
   passage.text(at) == "§" or may_start_title(passage, at) and not is_in_name
 }
 

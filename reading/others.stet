@@ -289,6 +289,7 @@ pub fn end_of_locator(passage: Passage, from: Int, ceiling: Int) -> Int {
 pub fn is_locator(passage: Passage, at: Int) -> Bool {
   word = passage.text(at)
   next = passage.text(at + 1)
+  if follows_last_number(passage, at) { return false }
   if word == "at" or is_page_label(word) and passage.text(at - 1) == "at" {
     return starts_with_digit(if is_page_label(next) { passage.text(at + 2) } else { next })
   }
@@ -299,6 +300,20 @@ pub fn is_locator(passage: Passage, at: Int) -> Bool {
     or starts_division(passage, at)
     or starts_division(passage, at - 1)
     or passage.is_word(at) and passage.text(at - 1) is "§" | "art." | "amend." | "No."
+}
+
+// Whether a sentence begins here, after a period such as that of "et seq.", "§ 1981a." or "app. A."
+fn follows_last_number(passage: Passage, at: Int) -> Bool {
+  before = passage.text(at - 1)
+  if before == "seq." { return not is_lower_case(passage.text(at)) }
+  is_number = has_digit(before) or is_part_letter(passage, at - 1)
+  is_number and before.ends_with(".") and starts_with_digit(passage.text(at))
+}
+
+// Whether this is the "A." of "app. A.", and so is no initial.
+pub fn is_part_letter(passage: Passage, at: Int) -> Bool {
+  division = passage.text(at - 1)
+  is_lettered(passage.text(at)) and is_lower_case(division) and is_division(division)
 }
 
 // In "§ 1983, 28 U.S.C. § 1331", the 28 begins another source. "124 Stat." only says where the same
