@@ -231,3 +231,9 @@ test "a date in a name isn't a report" {
   case = "In re Warrant Dated March 25, 2011 Served May 2, 2011, 5 U.S. 500 (1995)"
   expect report("{case}.") == ["{case} [1]"]
 }
+
+test "a nameless report takes the name that a heading and its sentence both give" {
+  expect report(
+    "A. Katz v. United States Controls This Case\n\nIn Katz v. United States, the Court held so. 389 U.S. 347, 351 (1967)."
+  ) == ["{katz} [1]"]
+}
