@@ -237,3 +237,41 @@ test "a nameless report takes the name that a heading and its sentence both give
     "A. Katz v. United States Controls This Case\n\nIn Katz v. United States, the Court held so. 389 U.S. 347, 351 (1967)."
   ) == ["{katz} [1]"]
 }
+
+table Heading | text: Str {
+  absent      | ""
+  alone       | "NAME\n\n"
+  lettered    | "A. NAME Controls This Case\n\n"
+  numbered    | "II. The Search Violated NAME\n\n"
+  period      | "B. NAME Applies to This Search.\n\n"
+  wrapped     | "C. Under NAME, the Search\nWas Unlawful\n\n"
+  lower       | "A. NAME controls this case\n\n"
+}
+
+table Prose | text: Str {
+  once      | "In NAME, the Court held so. REPORT."
+  twice     | "NAME held so, and NAME is still law. REPORT."
+  apart     | "NAME is still law. In NAME, the Court held so, REPORT."
+}
+
+test "one name is one however often it's given, and two are still two" (
+  heading: Heading,
+  prose: Prose,
+) {
+  name = "Katz v. United States"
+  text = prose.text.replace("NAME", name).replace("REPORT", "389 U.S. 347 (1967)")
+  for spelled in [name, "KATZ v. UNITED STATES"] {
+    expect report("{heading.text.replace("NAME", spelled)}{text}") == ["{katz} [1]"]
+  }
+
+  for other in [
+    "Olmstead v. United States",
+    "United States v. Katz",
+    "Katz v. United States Steel",
+  ] {
+    expect report(text.replace("held so", "cited {other} too")) == ["389 U.S. 347 (1967) [1]"]
+  }
+}
+
+expect report("A. Terry v. Ohio Controls\n\nIn Katz v. United States, it held so. 389 U.S. 347.")
+  == ["389 U.S. 347 [1]"]
