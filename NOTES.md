@@ -44,7 +44,7 @@
 - A name with no volume or docket number has to appear word for word in exactly one earlier case's name, with each party on its own side. If it's in none, it may mean an earlier book or an article, or else a code, that has its words before the first comma. A code's name adds no page.
 - A name alone never means the record or a filing, which is a source with one of the record's words before its first comma. `Brown Decl., supra` has such a word itself, and may.
 - A short name with a volume and a page but no date, as in `Terry, 392 U.S. 21`, is shorthand that left out its "at".
-- A full citation with no name takes the name that its sentence or the one before gave in prose, if there's just one.
+- A full citation with no name takes the name that its sentence or the one before gave in prose, if there's just one. A name that's given twice is one, and a heading gives the same name if it has it word for word.
 - A case whose only reporter isn't in the table, or whose volume or first page is blank, is flagged and isn't indexed. Such a report in a parallel citation is ignored, and the entry shows no docket number. `2020-Ohio-1234` is read as volume 2020 of "Ohio".
 - Reporters match without regard to spaces and periods, but capitals count. A table is refused if a spelling could never match or stands for two reporters.
 - A citation begins at its name, and not at a signal such as "See". Pages count from 1, and lines from 1 on each page.

@@ -96,6 +96,8 @@ A case's bare name goes unnoticed where it could be prose or part of another nam
 
 A comparison is cut short where its prose seems to end a sentence, as inside a quotation of two sentences or after an unusual abbreviation. An Id. then means the last source, with no warning.
 
+A report with no name is left nameless if the heading before it spells the case's name another way than the sentence does, as `Katz v. U.S.` for `Katz v. United States`.
+
 One common word is enough to match a name in the same volume, so a stranded `City of Chicago, 529 U.S. at 600` means City of Erie, 529 U.S. 277, with no warning.
 
 A second first page is flagged only under the same name. After Terry v. Ohio, 392 U.S. 1, `Terry, 392 U.S. 21 (1968)` is a second entry in the index, with no warning.

@@ -4,7 +4,7 @@ import unicode
 import ./bare { is_link }
 import ./passages { Passage, is_capitalized, is_citation_abbreviation, is_lower_case }
 import ./pins { number }
-import ./sections { touches }
+import ./sections { is_lettered, touches }
 import ./vocabulary {
   connectors, follows_abbreviation, is_abbreviation, is_opener, is_preposition, is_signal,
   is_source_word, is_title_word, weak_connectors,
@@ -244,19 +244,49 @@ fn name_with(passage: Passage, floor: Int, from: Int, end: Int) -> FoundName? {
   FoundName { name: Name { text: passage.quote(from - 2, end), parties: [party] }, start: from - 2 }
 }
 
-// Returns the names of the form "A v. B" that the prose before `end` has.
-pub fn captions(passage: Passage, end: Int) -> List<Name> {
-  var names = List<Name>(), floor = 0
+// A name of the form "A v. B" in prose. In a heading, it may have gained the words around it.
+pub data Caption { name: Name, is_in_heading: Bool }
+
+// Returns none unless they all give one name.
+pub fn only_name(given: [Caption]) -> Name? {
+  name = (try (given.last_where(caption => not caption.is_in_heading) else given.last())).name
+  is_only = given.all(caption => {
+    caption.name.parties == name.parties or caption.is_in_heading and name.is_part_of(caption.name)
+  })
+
+  if is_only { name } else { none }
+}
+
+// Returns those that come before `end`.
+pub fn captions(passage: Passage, end: Int) -> List<Caption> {
+  var names = List<Caption>(), floor = 0
   for at in 0..end {
     if not is_versus(passage.text(at)) { continue }
     if name_with(passage, floor, at + 1, defendant_end(passage, at + 1, end)) is some(found) {
-      names.push(found.name)
+      names.push(Caption { name: found.name, is_in_heading: is_in_heading(passage, found.start) })
     }
 
     floor = at + 1
   }
 
   names
+}
+
+// Whether the name that begins here has taken a heading's letter, or its line is capitalized as a
+// title.
+fn is_in_heading(passage: Passage, start: Int) -> Bool {
+  if is_lettered(passage.text(start)) { return true }
+  before = passage.tokens[..=start].last_items(longest_party)
+  after = passage.tokens[start + 1..].first_items(longest_party)
+  from = before.find_last_where(token => token.gap.starts_line()) else 0
+  to = after.find_where(token => token.gap.starts_line()) else after.size
+  [before[from..], after[..to]].all(
+    part => part.all(
+      token => not is_lower_case(token.text)
+        or is_title_word(token.text)
+        or is_preposition(token.text)
+    )
+  )
 }
 
 fn defendant_end(passage: Passage, from: Int, ceiling: Int) -> Int {

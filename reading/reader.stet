@@ -7,7 +7,7 @@ import ./dockets { read_docketed }
 import ./filings { mark_filings }
 import ./full { read_full }
 import ./mentions { Found, Mention }
-import ./names { Name, captions }
+import ./names { Caption, Name, captions, only_name }
 import ./others { read_other }
 import ./passages { Passage, Splitter }
 import ./reporters { Table }
@@ -26,7 +26,7 @@ pub type Reader {
   tokenizer: Tokenizer,
   splitter: Splitter,
   // The cases that the last passage named, if it cited none.
-  named: List<Name> = [],
+  named: List<Caption> = [],
   shelf: Shelf = Shelf(),
   decisions: Decisions = Decisions(),
 }
@@ -67,7 +67,7 @@ fn Reader.read_passage(edit self, passage: Passage, edit mentions: List<Mention>
     // "In Brown v. Board, the Court held so. 347 U.S. 483." names a case before it cites it.
     if edit first.cited is :full(full)
         and full.title is none
-        and named_before + captions(passage, first.from) is [name] {
+        and only_name(named_before + captions(passage, first.from)) is some(name) {
       full.title = name
       full.names.insert(0, name)
     }
