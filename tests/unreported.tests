@@ -1,8 +1,8 @@
 // A case that isn't in the books yet is cited by a docket number, by a report with blanks, or by a
 // court's own number. None of those hides the case, or becomes a source or a name.
 
-import ../citations { Report, Target }
-import ../samples { ames, bell, check, last_target, us }
+import ../citations { Problem, Report, Target, Warning }
+import ../samples { ames, bell, check, last_target, report, us }
 
 table Docket | text: Str {
   plain      | "No. 20-123"
@@ -111,4 +111,12 @@ test "dashes, blanks and dates in prose aren't reports" {
     "In Doe v. Roe, 7 Justices, all men, held so.",
   )
   expect check("{ames}. {prose}").findings.citations.size == 1
+}
+
+test "two Westlaw decisions in one case get a warning only if they're of one day" {
+  first = "Smith v. Jones, 2020 WL 111 (D. Mass. Jan. 2, 2020)"
+  second = "Smith v. Jones, 2020 WL 222 (D. Mass. May 2, 2020)"
+  expect report("{first}. ⏎ {second}.") == ["{first} [1]", "{second} [2]"]
+  expect check("{first}. ⏎ {second.replace("May", "Jan.")}.").findings.warnings
+    is [Warning { problem: :second_first_page(_), .. }]
 }
