@@ -1,7 +1,7 @@
 // A case that isn't in the books yet is cited by a docket number, by a report with blanks, or by a
 // court's own number. None of those hides the case, or becomes a source or a name.
 
-import ../citations { Problem, Report, Target, Warning }
+import ../citations { Findings, Problem, Report, Reporter, Resolver, Target, Warning }
 import ../samples { ames, bell, check, last_target, report, us }
 
 table Docket | text: Str {
@@ -119,4 +119,47 @@ test "two Westlaw decisions in one case get a warning only if they're of one day
   expect report("{first}. ⏎ {second}.") == ["{first} [1]", "{second} [2]"]
   expect check("{first}. ⏎ {second.replace("May", "Jan.")}.").findings.warnings
     is [Warning { problem: :second_first_page(_), .. }]
+}
+
+// `day` is the same for the same day, and 0 if there's none.
+table Dated | text: Str                     | day: Int {
+  january   | "D. Mass. Jan. 2, 2020"       | 1
+  spelled   | "D. Mass. January 2, 2020"    | 1
+  tight     | "D.Mass. Jan.2, 2020"         | 1
+  reversed  | "D. Mass. 2 Jan. 2020"        | 1
+  appeal    | "1st Cir. Jan. 2, 2020"       | 1
+  next_day  | "D. Mass. Jan. 3, 2020"       | 2
+  may       | "D. Mass. May 2, 2020"        | 3
+  islands   | "D. N. Mar. I. Sept. 2, 2020" | 4
+  month     | "D. Mass. Jan. 2020"          | 0
+  year      | "D. Mass. 2020"               | 0
+}
+
+type Dates = List<Dated> where it.size <= 5
+
+test "the warning gives the first decision that may be of the same day" (dates: Dates) {
+  for reporter in ["WL", "F.3d"] {
+    var brief = "", expected = List<(Int, Problem)>()
+    for at, date in dates {
+      brief.add("Smith v. Jones, 2020 {reporter} {at + 1} ({date.text}). ⏎ ")
+      namesake = dates[..at].find_where(
+        earlier => reporter != "WL" or earlier.day == date.day or earlier.day == 0 or date.day == 0
+      ) else continue
+      expected.push(
+        (at + 1, :second_first_page(Report { volume: 2020, reporter, first_page: namesake + 1 }))
+      )
+    }
+
+    ending = check(brief)
+    expect ending.index.size == dates.size
+    expect ending.findings.warnings.map(warning => (warning.span.start.page, warning.problem))
+      == expected
+  }
+}
+
+test "the same holds of Lexis" {
+  var resolver = Resolver([Reporter { abbreviation: "U.S. Dist. LEXIS" }])
+  case = "Smith v. Jones, 2020 U.S. Dist. LEXIS"
+  expect resolver.push("{case} 1 (Jan. 2, 2020). {case} 2 (May 2, 2020). It is so.")
+    is Findings { citations: [_, _], warnings: [] }
 }
