@@ -37,7 +37,7 @@
 - A reported case is known by its volume, reporter and first page. Reports become one case once they're cited in parallel, so citations of one case may name different reports, all of which its entry has. If that first happens partway through a list, the list may still count as several sources.
 - Parallel reports are parted by commas, or the later ones are in brackets. A semicolon or a date between two reports makes them two cases.
 - A report that's cited under two unrelated names is one case, with the first name, and the second gets a warning.
-- When a report is first cited, other than as later history, it gets a warning if an earlier case has the same name, volume and reporter and another first page. The index has both. The warning gives the first such report that was cited, and a parallel citation gets just one. Two names are the same if their parties have the same words, whatever their capitals and periods.
+- When a report is first cited, other than as later history, it gets a warning if an earlier case has the same name, volume and reporter and another first page. The index has both. The warning gives the first such report that was cited, and a parallel citation gets just one. Two names are the same if their parties have the same words, whatever their capitals and periods. In WL or a LEXIS series, an earlier case doesn't count if both dates give a day and the days differ.
 - A later decision in a case's history is its own authority, with the same name. The name alone means the decision that it was written on.
 - A short citation with a volume needs a case in that volume whose name shares a word with it, or that has no name. A case goes by the names of all its parallel reports. If its name appears word for word in the name of any of those cases, only those fit. If several fit, its page picks the last that begins at or before it.
 - A case also goes by a name that's all of a note in its full citation, as in `(Brown II)`. After the date, that takes "hereinafter" or quotation marks, since `(Title VII)` there is an explanation.

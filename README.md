@@ -191,7 +191,7 @@ These rules hold for any text, but only of the citations **as they were read**, 
 | tests/parentheticals.tests | Generated parentheticals after a stray period, against the same text without it |
 | tests/pinpoints.tests | Generated pinpoints, with ranges, footnotes and blanks, in each form of citation |
 | tests/slips.tests | Generated slips in each form of short citation, against the same text without them |
-| tests/unreported.tests | Generated citations with docket numbers, blank reports and courts' own numbers |
+| tests/unreported.tests | Generated citations with docket numbers, blank reports and courts' own numbers, and Westlaw decisions of one day or of several |
 | tests/dockets.tests | The entries, order, history and shorthand of cases with only a docket number, and the limits above |
 | tests/decisions.tests | Generated cases that share names and docket numbers, with reports and without, against a plain model of each citation's meaning and of the index |
 | tests/record.tests | Generated citations of the record and of filings, alone, in lists and in parentheticals, and names that they share with cases and authors |

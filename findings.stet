@@ -106,7 +106,8 @@ pub type Problem =
   // The same, for a case that's known by its docket.
   | conflicting_docket(Docket)
   // A full citation gives a new report, with this earlier one's name, volume and reporter. It may
-  // be another decision, or a slip, so the index has both.
+  // be another decision, or a slip, so the index has both. Two Westlaw or Lexis decisions that are
+  // dated on different days don't get it.
   | second_first_page(Report)
 
 Problem is Shown {

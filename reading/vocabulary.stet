@@ -25,10 +25,11 @@ const function_words = words("""
 // Verbs that begin a sentence such as "Look at page 5."
 const commands = words("begin continue glance look open read resume start stop")
 
-// The names of the months.
+// The names of the months, in order.
 const months = words("""
   january february march april may june july august september october november december
   """)
+  .keys()
 
 // Longer words that some writers leave in lower case in a title.
 const prepositions = words("""
@@ -168,6 +169,12 @@ pub fn is_cross_reference(word: Str) -> Bool {
 }
 
 pub fn is_month(word: Str) -> Bool { months.has(word.lower_ascii()) }
+
+// Counts from 0. The name may be cut to three letters or more, as in "Sept".
+pub fn month_of(word: Str) -> Int? {
+  lower = word.lower_ascii()
+  months.find_where(month => lower.size >= 3 and month.starts_with(lower))
+}
 
 pub fn is_page_label(word: Str) -> Bool {
   word.trim_suffix(".") is "p" | "pp" | "pg" | "pgs" or word is "page" | "pages" | "Page" | "Pages"

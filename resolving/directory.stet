@@ -2,6 +2,7 @@
 
 import ../case_keys { CaseKey }
 import ../findings { Report }
+import ../reading/days { Day, day_in }
 import ../reading/mentions { FullCitation, OtherSource, ShortCitation, Volume }
 import ../reading/names { Name, has_words_of_part }
 import ../reading/record { names_record }
@@ -226,6 +227,7 @@ pub fn Directory.renamed(self, citation: FullCitation) -> CaseKey? {
 }
 
 // Returns the first report that has this citation's name, and the volume of one of its new reports.
+// In a database, one of another day is just another decision.
 pub fn Directory.with_other_first_page(self, citation: FullCitation, cases: Cases) -> Report? {
   proved require every key, _ in @listings { cases.mains.has(key) }
 
@@ -234,14 +236,22 @@ pub fn Directory.with_other_first_page(self, citation: FullCitation, cases: Case
   for key in citation.keys {
     :report(report) = key else continue
     if @listings.has(key) { continue }
+    day = if is_database(report.reporter) { day_in(citation.court_and_year else "") } else { none }
     for earlier in @by_volume.get(volume_of(report)) else continue {
       is_namesake = cases.keys_of(earlier)
         .any(other => @listings[other].names.any(given => given.parties == name.parties))
-      if is_namesake { return earlier.as_report() }
+      if is_namesake and not @is_of_other_day(earlier, day) { return earlier.as_report() }
     }
   }
 
   none
+}
+
+// Its volumes are years, and each decision in a case has a number of its own.
+fn is_database(reporter: Str) -> Bool { reporter == "WL" or reporter.contains("LEXIS") }
+
+fn Directory.is_of_other_day(self, key: CaseKey, day: Day?) -> Bool {
+  day is some(given) and day_in(@listings[key].court_and_year else "") is some(own) and own != given
 }
 
 // Returns the keys that a short citation could mean.
