@@ -1,7 +1,7 @@
 // A filing and the case that it was filed in are one source, which is the filing.
 
 import ../citations { Role }
-import ../samples { ames, check, last_target, us }
+import ../samples { ames, check, doe, last_target, report, us }
 
 table Filing | text: Str {
   brief      | "Brief for Petitioner"
@@ -93,4 +93,9 @@ test "any other source, link or citation makes a list" {
   citations = check("{ames}. {list}. Id.").findings.citations
   expect citations.map(citation => citation.role) == [Role.opens, :opens, :joins, :opens]
   expect citations.last()?.target == :unresolved(:ambiguous_id)
+}
+
+test "an Id. after a complaint in another case means the complaint" {
+  brief = "Complaint at 4, {doe}. ⏎ Id. at 5."
+  expect report(brief) == ["{doe} [1]"] and last_target(brief) is some(:other_source(_))
 }
