@@ -15,6 +15,9 @@ table Filing | text: Str {
   cert       | "Pet. for Cert."
   argument   | "Transcript of Oral Argument"
   trial      | "Trial Tr."
+  complaint  | "Complaint"
+  amended    | "First Am. Compl."
+  relief     | "Class Action Complaint for Injunctive Relief"
 }
 
 table Page | text: Str {
@@ -98,4 +101,12 @@ test "any other source, link or citation makes a list" {
 test "an Id. after a complaint in another case means the complaint" {
   brief = "Complaint at 4, {doe}. ⏎ Id. at 5."
   expect report(brief) == ["{doe} [1]"] and last_target(brief) is some(:other_source(_))
+}
+
+test "a complaint may be cited by its paragraphs" (case: Case) {
+  for filing in ["Complaint ¶ 4", "Compl. ¶¶ 4–5, 9", "Am. Compl. at ¶ 4"] {
+    citations = check("{filing}, {case.text}. Id. ¶ 5.").findings.citations
+    expect (filing, citations[1].role, citations.last()?.target)
+      == (filing, :aside, some(citations[0].target))
+  }
 }
