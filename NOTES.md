@@ -14,7 +14,7 @@
 
 ## Other rules
 - An Id. after `A (quoting B)` or `A, aff'd, B` means A. B is still indexed.
-- Where a brief, a petition or a transcript is cited with a page, and followed by only a comma and a case's full citation, the case describes the filing, as it would in a parenthetical. The case is still indexed if it can be, and may have only a docket number, with or without its date. Filings in different cases are different sources, which is judged by the first report given, or else by the docket number, court and date. An appendix to a petition isn't such a filing.
+- Where a brief, a complaint, a petition or a transcript is cited with a page, or a complaint with a paragraph, and followed by only a comma and a case's full citation, the case describes the filing, as it would in a parenthetical. The case is still indexed if it can be, and may have only a docket number, with or without its date. Filings in different cases are different sources, which is judged by the first report given, or else by the docket number, court and date. An appendix to a petition isn't such a filing.
 - A note in brackets counts as a parenthetical. A sentence in parentheses, as in `Id. (R. at 4.)`, doesn't.
 - A parenthetical that opens with a lower-case "quoting" or "citing" describes the citation before it, even if a period lies between them, as in `A. (quoting B).` or `A. (emphasis added) (quoting B).`
 - A lower-case `id.` with no pinpoint is prose after any word but a signal or "in", as in "a photo id."

@@ -3,7 +3,7 @@
 import ./mentions { Found, OtherSource }
 import ./names { widest_start }
 import ./passages { Passage, starts_with_digit }
-import ./vocabulary { is_filing_word, is_record_word }
+import ./vocabulary { is_complaint, is_filing_word, is_record_word }
 
 // Marks each such case, and adds it to its filing's label, so that filings in two cases are two
 // sources.
@@ -18,7 +18,8 @@ pub fn mark_filings(passage: Passage, edit citations: List<Found>) {
   }
 }
 
-// Whether it's a brief, a petition or a transcript, and ends with its page.
+// Whether it's a brief, a complaint, a petition or a transcript, and ends with its page. A
+// complaint's paragraph will do too.
 fn is_paged_filing(passage: Passage, found: Found) -> Bool {
   if found.cited is not :other(OtherSource { kind: :record, .. }) { return false }
 
@@ -29,7 +30,7 @@ fn is_paged_filing(passage: Passage, found: Found) -> Bool {
   if not is_filing_word(passage.text(noun)) or passage.text(found.to - 1) == ")" { return false }
   for at in noun + 1..found.to {
     word = passage.text(at)
-    if word is "¶" | "§" { return false }
+    if word is "¶" | "§" { return word == "¶" and is_complaint(passage.text(noun)) }
     is_page = starts_with_digit(word) and passage.text(at - 1) is not "vol." | "Vol." | "No."
     if is_page or word is "at" | "p." | "pp." { return true }
   }

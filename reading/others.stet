@@ -291,7 +291,8 @@ pub fn is_locator(passage: Passage, at: Int) -> Bool {
   next = passage.text(at + 1)
   if follows_last_number(passage, at) { return false }
   if word == "at" or is_page_label(word) and passage.text(at - 1) == "at" {
-    return starts_with_digit(if is_page_label(next) { passage.text(at + 2) } else { next })
+    return next == "¶"
+      or starts_with_digit(if is_page_label(next) { passage.text(at + 2) } else { next })
   }
 
   if starts_with_digit(word) { return not is_next_volume(passage, at) }

@@ -4,7 +4,7 @@
 import ./bare { has_signal, is_link }
 import ./full { after_date }
 import ./mentions { Found }
-import ./names { ends_heading, is_suffix, is_versus }
+import ./names { ends_heading, is_suffix, is_versus, widest_start }
 import ./others { end_of_locator, is_before_locator, other_source, start_of_source }
 import ./passages { Passage, has_digit, is_capitalized, is_lower_case, starts_with_digit }
 import ./pins { after_blank, page_number, spells_out_page }
@@ -80,7 +80,10 @@ fn stands_apart(
 
   // After one word, the number may be a name, as in "Motion 12 and Motion 13 failed".
   if title_end == from + 1 and has_digit(passage.text(title_end)) {
-    return opens and (ends_clause(passage, to) or passage.text(to) == "," and to + 1 == ceiling)
+    is_before_case = passage.text(to) == ","
+      and ceiling < passage.tokens.size
+      and widest_start(passage, to, ceiling) == to + 1
+    return opens and (ends_clause(passage, to) or is_before_case)
   }
 
   // "She agreed, Reply Brief 12, but lost."

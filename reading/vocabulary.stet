@@ -202,7 +202,10 @@ pub fn is_record_word(word: Str) -> Bool {
 
 pub fn is_filing_word(word: Str) -> Bool {
   word.lower_ascii() is "br." | "brief" | "pet." | "petition" | "tr." | "transcript"
+    or is_complaint(word)
 }
+
+pub fn is_complaint(word: Str) -> Bool { word.lower_ascii() is "compl." | "complaint" }
 
 pub fn is_filing_abbreviation(word: Str) -> Bool { filing_abbreviations.has(word.lower_ascii()) }
 
