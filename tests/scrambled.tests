@@ -16,6 +16,8 @@ const fragments: List<Text> = """
   compare|as well as|well|citing|Act.|Jan.
   amend.|amends.|V.|Rule|Rules|Fed. R. Evid.|18 U.S.C.|to|–|5–9|3 Harv. L. Rev.|Doe, Torts 5 (1990)|Doe,
   Nos.|No|20-123|Civ.|(JSR)|, Orig.|Ames v. Orr, No. 20-123|(D. Mass. 2020)|Slip Op.|available at
+  page|at.|Supra|slip op|5..|5.The|Cranch|Reply Brief|Def.'s|Complaint|Proc.|Ct.|Local|!|?|Yahoo!|for|a
+  -3|.013|§§ 1.5-2|seq.|app.|A.|May|Jo Doe, Is It Dead?|2020 WL 5 (Jan. 2, 2020)
   """.replace("\n", "|")
   .split('|')
   .map(fragment => copy fragment)

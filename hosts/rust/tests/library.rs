@@ -130,3 +130,15 @@ fn a_very_long_list_of_docket_numbers_is_read() {
     let prose = format!("It lists {}and more. It is so.", "No. 1, ".repeat(30_000));
     assert!(resolver().push(&prose).unwrap().citations.is_empty());
 }
+
+#[test]
+fn very_long_runs_of_shortened_sections_questions_and_filings_are_read() {
+    let count = |brief: String| {
+        let findings = resolver().push(&(brief + ". It is so.")).unwrap();
+        findings.citations.len()
+    };
+    let sections = "; 2-2, -3".repeat(50_000);
+    assert_eq!(count(format!("18 U.S.C. §§ 2-1{sections}")), 100_001);
+    assert_eq!(count("Jo Doe, Is It So? ".repeat(20_000) + "No"), 0);
+    assert_eq!(count("Reply Brief 12; ".repeat(30_000) + "R. 4"), 30_001);
+}
