@@ -11,6 +11,7 @@
 8. Ordinary prose between a case and its Id. doesn't change what the Id. means.
 9. A short citation with its case's name, volume and one of its pages means that case, with no warning.
 10. A section given without its code only ever takes the code of an earlier citation. If none could give it, or several codes could, it's flagged and adds no page.
+11. An Id. never passes over a short citation with a small slip, a filing whose page has no "at", or a rule that's spelled with "Proc." or "Rule". README.md gives the limits of each.
 
 ## Other rules
 - An Id. after `A (quoting B)` or `A, aff'd, B` means A. B is still indexed.

@@ -65,11 +65,11 @@ Push only the body of the brief. Leave out running headers and page numbers, and
 | Full, with only a docket number | `Doe v. Roe, No. 20-123, slip op. at 4 (D. Mass. Jan. 2, 2020)`, `aff'd, No. 90-12 (U.S. Oct. 1, 1991)` |
 | Short | `Brown, 347 U.S. at 495`, `347 U.S. at 495`, `Brown, supra`, `Brown at 495`, `Brown, slip op. at 5`, `Doe v. Roe, No. 20-123`, `Doe, No. 20-123, at 5`, `See Brown.`, `Compare Brown, with Gault.` |
 | Id. | `Id.`, `id. at 495`, `Ibid.`, `Id. § 2703(c)(1)`, `Id. amend. IX` |
-| Provisions | `42 U.S.C. § 1983`, `18 U.S.C. §§ 2703(d), 2705`, `18 U.S.C. §§ 2701–2712`, `Del. Code Ann. tit. 8, § 102`, `U.S. Const. amend. IV`, `Fed. R. Evid. 403`, `Restatement (Second) of Torts § 652B` |
+| Provisions | `42 U.S.C. § 1983`, `18 U.S.C. §§ 2703(d), 2705`, `42 U.S.C. §§ 2000e-2(a), -3(a)`, `18 U.S.C. §§ 2701–2712`, `Del. Code Ann. tit. 8, § 102`, `U.S. Const. amend. IV`, `Fed. R. Evid. 403`, `Restatement (Second) of Torts § 652B` |
 | Bare sections, outside running prose | `§ 2703(d)`, `Rule 403` |
 | Books and articles | `Orin S. Kerr, The Mosaic Theory, 111 Mich. L. Rev. 311, 320 (2012)`, `1 Wayne R. LaFave, Search and Seizure § 2.1(b) (6th ed. 2020)` |
 | Their short forms | `Kerr, supra`, `Kerr, Mosaic Theory, supra`, `Kerr, 111 Mich. L. Rev. at 325` |
-| Sources that an Id. can mean but the index leaves out | `R. at 12`, `J.A.15`, a filing |
+| Sources that an Id. can mean but the index leaves out | `R. at 12`, `J.A.15`, `Brief for Petitioner 12` |
 
 A statute is noticed anywhere if its code's name is followed by `§`, or by an abbreviation such as `tit.`, `ch.` or `art.` and a number. Other forms, such as `MCL 750.316`, `Pen. Code, § 187` and `Penal Code section 187`, are noticed outside running prose, if the name has dotted initials or one of the code words in reading/vocabulary.stet. That misses any other initials with no periods, a bill with no section or date, and `tit. 8, § 102` with no code.
 
@@ -106,7 +106,7 @@ Some prose is taken for a source, and so takes the next Id. from its case, with 
 
 A short citation may have a small slip: `at page 350`, `at. 350`, `at 350..`, `at 350.The`, `Supra`, a missing reporter, or `slip op.` with other capitals or without its comma or a period. Since prose has such words too, `Supra` and `slip op.` need a comma before them unless the name opens its clause, and a reporter that has no period and isn't in the table, as in `Marbury, 1 Cranch at 177`, needs a name that does. A sentence such as `Turn at page 5.` is flagged as a stranded case unless its verb is in reading/vocabulary.stet.
 
-Other typing slips go unnoticed: an `Id` with neither a period nor a page, `so.Id.`, `U.S.at 350` or `at 350.the` with no space, and a period before a parenthetical that doesn't open with "quoting" or "citing", as in `A. (discussing B).`, after which an Id. means B.
+Other typing slips go unnoticed: an `Id` with neither a period nor a page, a `Slip op. at 5` with no name, `so.Id.`, `U.S.at 350` or `at 350.the` with no space, and a period before a parenthetical that doesn't open with "quoting" or "citing", as in `A. (discussing B).`, after which an Id. means B.
 
 Plain text doesn't mark where a name or a sentence begins, so that's judged from capitals and the words in reading/vocabulary.stet. An unusual name may gain a word, as after a heading that isn't in capitals, or lose some, as `In City of Ontario, Cal. v. Quon` does in prose. A short citation by the lost words is then flagged. A word that isn't listed is still an abbreviation before "for", "of" or "&", or as the first word after a signal. Elsewhere it ends a sentence, so `See A; Texas Zyx. Project v. B` is reported to have a stranded "Texas Zyx.", and an Id. after it means B.
 

@@ -162,11 +162,8 @@ fn ends_rules(passage: Passage, at: Int) -> Bool {
   }
 
   if not last.ends_with("Evid") and not last.ends_with("P") { return false }
-  code_words(passage.quote(max(at - 2, 0), at + 1)).map(word => copy rules_abbreviation(word)) is [
-    ..,
-    "r",
-    "evid",
-  ] | [.., "r", _, "p"]
+  words = code_words(passage.quote(max(at - 2, 0), at + 1))
+  words.map(word => copy rules_abbreviation(word)) is [.., "r", "evid"] | [.., "r", _, "p"]
 }
 
 // Whether the number before this position is an hour, as in "filed the Complaint at 5:30 p.m."

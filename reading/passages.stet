@@ -164,7 +164,7 @@ pub fn Splitter.new() -> Splitter { Splitter {} }
 
 // Returns a passage, if this token shows that one has ended.
 pub fn Splitter.push(edit self, take token: Token) -> Passage? {
-  if starts_with_digit(token.text) or is_page_label(token.text) { @mend_dotted_at() }
+  @mend_dotted_at(token.text)
 
   // A parenthetical may hold several sentences, but one that's never closed ends with its
   // paragraph.
@@ -188,9 +188,9 @@ pub fn Splitter.push(edit self, take token: Token) -> Passage? {
 }
 
 // The last period of "389 U.S. at." is a slip if a page follows, but that of "looked at." isn't.
-fn Splitter.mend_dotted_at(edit self) {
+fn Splitter.mend_dotted_at(edit self, next: Str) {
   [.., before, last] = @held else return
-  if last.text != "at." { return }
+  if last.text != "at." or not starts_with_digit(next) and not is_page_label(next) { return }
   if is_lower_case(before.text) and before.text is not "id." | "op" | "op." | "supra" { return }
   @held[@held.size - 1].text = "at"
 }

@@ -50,7 +50,7 @@ pub fn Tokenizer.push(edit self, text: Str) -> List<Token> {
       @underscores += 1
       if @gap == :touching and @word?.text == "at" { @gap = :space }
     } else if not is_decoration(c) and not (c == '.' and @is_after_final_period()) {
-      if unicode.is_upper(c) and @lacks_space() { @gap = :space }
+      if @lacks_space() and unicode.is_upper(c) { @gap = :space }
       @read(plain_form(c), span, edit tokens)
       @gap = :touching
       @underscores = 0
@@ -84,7 +84,7 @@ fn Tokenizer.is_after_final_period(self) -> Bool {
 
 // Whether a capital here begins a sentence, as it does in "at 350.The" but not in "§ 13-1105.A".
 fn Tokenizer.lacks_space(self) -> Bool {
-  @is_after_final_period() and (@is_in_pinpoint or @word?.text is some("supra." | "Supra."))
+  (@is_in_pinpoint or @word?.text is some("supra." | "Supra.")) and @is_after_final_period()
 }
 
 fn Tokenizer.skip_space(edit self, c: Char) {
@@ -114,8 +114,8 @@ fn Tokenizer.read(edit self, c: Char, span: Span, edit tokens: List<Token>) {
   }
 
   if @word.take() is some(word) {
-    if is_capitalized(word.text) and not is_page_label(word.text) { @is_in_pinpoint = false }
-    if word.text is "at" | "at." | "At" | "Id.at" | "supra" | "Supra" { @is_in_pinpoint = true }
+    @is_in_pinpoint = word.text is "at" | "at." | "At" | "Id.at" | "supra" | "Supra"
+      or @is_in_pinpoint and (not is_capitalized(word.text) or is_page_label(word.text))
     tokens.push(word)
   }
 
