@@ -104,7 +104,7 @@ A second first page is flagged only under the same name. After Terry v. Ohio, 39
 
 Some prose is taken for a source, and so takes the next Id. from its case, with no warning: a number before a year, as in `rose to 12 (2019)`, a web address, `The Complaint, at 12 pages`, `Act 2.` as a sentence, and `See T.L.O. 12 students agreed.` Those with words may get an entry too, as a heading such as `Respondent Violated § 1983.` does if it isn't in capitals.
 
-A short citation may have a small slip: `at page 350`, `at. 350`, `at 350..`, `at 350.The`, `Supra`, a missing reporter, or `slip op.` with other capitals or without its comma or a period. Since prose has such words too, `Supra` and `slip op.` need a comma before them unless the name opens its clause, and a reporter that has no period and isn't in the table, as in `Marbury, 1 Cranch at 177`, needs a name that does. A sentence such as `Turn at page 5.` is flagged as a stranded case unless its verb is in reading/vocabulary.stet.
+A short citation may have a small slip: `at page 350`, `at. 350`, `at 350..`, `at 350.The`, `Supra`, a missing reporter, or `slip op.` with other capitals or without its comma or a period. Since prose has such words too, `Supra` and `slip op.` need a comma before them unless the name opens a clause or follows "in", a comma or another citation, and a reporter that has no period and isn't in the table, as in `Marbury, 1 Cranch at 177`, needs a name that does. A sentence such as `Turn at page 5.` is flagged as a stranded case unless its verb is in reading/vocabulary.stet.
 
 Other typing slips go unnoticed: an `Id` with neither a period nor a page, a `Slip op. at 5` with no name, `so.Id.`, `U.S.at 350` or `at 350.the` with no space, and a period before a parenthetical that doesn't open with "quoting" or "citing", as in `A. (discussing B).`, after which an Id. means B.
 

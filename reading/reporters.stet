@@ -7,7 +7,7 @@ import ./pins {
   Pin, after_blank, number, page_number, read_pages, read_pins, skip_labeled_pins, skip_pins,
 }
 import ./record { names_record }
-import ./shorthand { ends_clause, starts_clause }
+import ./shorthand { ends_clause, may_open_citation }
 import ./tokens { tokenize }
 import ./vocabulary { is_id, is_month, is_page_label }
 
@@ -101,10 +101,8 @@ fn stands_as_short(passage: Passage, from: Int, spelling: Str, to: Int) -> Bool 
   if passage.text(from - 1) != "," or after_date(passage, to) is not none { return false }
   if names_record(spelling) { return false }
   start = short_name(passage, 0, from - 1)?.start else return false
-  before = passage.text(start - 1)
-  opens =
-    starts_clause(passage, start) or before == "In" or before == "and" and passage.text(0) == "See"
-  opens and (ends_clause(passage, to) or passage.text(to) is "," | "and")
+  may_open_citation(passage, start)
+    and (ends_clause(passage, to) or passage.text(to) is "," | "and")
 }
 
 // Some courts number their own decisions as "2020-Ohio-1234".

@@ -5,7 +5,7 @@ import ./full { after_date, before_docket_number, is_other_series, may_be_report
 import ./mentions { Found, ShortCitation, Volume }
 import ./names { FoundName, shorthand_name }
 import ./others { is_determiner }
-import ./passages { Passage, is_capitalized, is_lower_case }
+import ./passages { Passage, has_digit, is_capitalized, is_lower_case }
 import ./pins { Pin, after_footnote, number, page_number, read_loose_pins, read_pins, skip_pins }
 import ./reporters { Reference, Table }
 import ./sections { Numbered, read_numbers, read_sign }
@@ -140,9 +140,17 @@ pub fn read_slip_opinion(passage: Passage, floor: Int, at: Int) -> Found? {
 // Whether a name opens a citation that goes on at `at`, though no comma shows that.
 fn is_own_clause(passage: Passage, name: FoundName, at: Int) -> Bool {
   last = passage.text(at - 1)
-  (starts_clause(passage, name.start) or passage.text(name.start - 1) == "In")
+  may_open_citation(passage, name.start)
     and not is_determiner(last)
     and not (last.ends_with(".") and is_capitalized(passage.text(at)))
+}
+
+// Unlike `starts_clause`, this allows "in", a comma, or an "and" after another citation.
+pub fn may_open_citation(passage: Passage, at: Int) -> Bool {
+  before = passage.text(at - 1)
+  starts_clause(passage, at)
+    or before is "In" | "in" | ","
+    or is_and(before) and (passage.text(at - 2) is "," | ")" or has_digit(passage.text(at - 2)))
 }
 
 // Reads "Brown at 495". Prose says "Brown at 5" too, so it has to be all of its clause.

@@ -102,6 +102,9 @@ test "nor does a slip in any other form" {
     ("Katz, supra.", "Katz, supra.."),
     ("Katz, supra. It is so.", "Katz, supra.It is so."),
     ("In Katz, supra, it held so.", "In Katz, Supra, it held so."),
+    ("See {terry}, and Katz, supra, at 350.", "See {terry}, and Katz Supra at 350."),
+    ("See {terry} and Doe, slip op. at 6.", "See {terry} and Doe slip op. at 6."),
+    ("It is so, Doe, slip op. at 6, but not here.", "It is so, Doe slip op. at 6, but not here."),
     ("Id.", "Id.."),
     ("Katz, 389 U.S. at 350.", "Katz, 389 U.S. p. 350."),
     ("Katz, 389 U.S. at 350.", "Katz, 389 at 350."),
@@ -120,7 +123,10 @@ test "a reporter that the table lacks is flagged with its period or without" {
     "It is so (CITE).",
     "See {katz}; CITE.",
     "Compare CITE, with {katz}.",
+    "{katz}, and CITE.",
     "In CITE, it held so.",
+    "It held so in CITE.",
+    "It is so, CITE, but not here.",
   )
   brief = "{terry}. ⏎ {sentence.replace("CITE", "Marbury, 1 {reporter} at 177")} ⏎ Id."
   expect check(brief).findings.warnings.first()?.problem == :unknown_reporter(reporter)
