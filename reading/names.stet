@@ -259,11 +259,18 @@ pub fn only_name(given: [Caption]) -> Name? {
 
 // Returns those that come before `end`.
 pub fn captions(passage: Passage, end: Int) -> List<Caption> {
-  var names = List<Caption>(), floor = 0
+  var names = List<Caption>(), floor = 0, heading_end: Int? = none
   for at in 0..end {
     if not is_versus(passage.text(at)) { continue }
+
+    // A heading's last words are no part of the name in the next line, and nor is its "In".
+    if heading_end is some(line) and floor < line < at {
+      floor = if is_opener(passage.text(line)) { line + 1 } else { line }
+    }
+
     if name_with(passage, floor, at + 1, defendant_end(passage, at + 1, end)) is some(found) {
-      names.push(Caption { name: found.name, is_in_heading: is_in_heading(passage, found.start) })
+      heading_end = end_of_heading(passage, found.start)
+      names.push(Caption { name: found.name, is_in_heading: heading_end is not none })
     }
 
     floor = at + 1
@@ -272,21 +279,19 @@ pub fn captions(passage: Passage, end: Int) -> List<Caption> {
   names
 }
 
-// Whether the name that begins here has taken a heading's letter, or its line is capitalized as a
-// title.
-fn is_in_heading(passage: Passage, start: Int) -> Bool {
-  if is_lettered(passage.text(start)) { return true }
+// Returns where a name's line ends, if that's capitalized as a title or the name has taken a
+// heading's letter.
+fn end_of_heading(passage: Passage, start: Int) -> Int? {
   before = passage.tokens[..=start].last_items(longest_party)
   after = passage.tokens[start + 1..].first_items(longest_party)
-  from = before.find_last_where(token => token.gap.starts_line()) else 0
-  to = after.find_where(token => token.gap.starts_line()) else after.size
-  [before[from..], after[..to]].all(
-    part => part.all(
-      token => not is_lower_case(token.text)
-        or is_title_word(token.text)
-        or is_preposition(token.text)
-    )
+  from = start + 1 - before.size + (before.find_last_where(token => token.gap.starts_line()) else 0)
+  to = start + 1 + (after.find_where(token => token.gap.starts_line()) else after.size)
+  is_title = passage.tokens[from..to].all(
+    token => not is_lower_case(token.text)
+      or is_title_word(token.text)
+      or is_preposition(token.text)
   )
+  if is_title or is_lettered(passage.text(start)) { to } else { none }
 }
 
 fn defendant_end(passage: Passage, from: Int, ceiling: Int) -> Int {

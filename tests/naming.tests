@@ -244,6 +244,8 @@ table Heading | text: Str {
   lettered    | "A. NAME Controls This Case\n\n"
   numbered    | "II. The Search Violated NAME\n\n"
   period      | "B. NAME Applies to This Search.\n\n"
+  tight       | "A. NAME Controls This Case\n"
+  last_line   | "NAME Controls This Case ⏎ "
   wrapped     | "C. Under NAME, the Search\nWas Unlawful\n\n"
   lower       | "A. NAME controls this case\n\n"
 }
@@ -261,7 +263,8 @@ test "one name is one however often it's given, and two are still two" (
   name = "Katz v. United States"
   text = prose.text.replace("NAME", name).replace("REPORT", "389 U.S. 347 (1967)")
   for spelled in [name, "KATZ v. UNITED STATES"] {
-    expect report("{heading.text.replace("NAME", spelled)}{text}") == ["{katz} [1]"]
+    page = heading.text.count("⏎") + 1
+    expect report("{heading.text.replace("NAME", spelled)}{text}") == ["{katz} [{page}]"]
   }
 
   for other in [
