@@ -1,4 +1,4 @@
-import ./samples { ames, bell, check, entry_of, last_entry, last_target, terry, us }
+import ./samples { ames, bell, check, entry_of, last_entry, last_target, report, terry, us }
 
 fn indexed(brief: Str) -> List<Text> { check(brief).index.map(case => "{case} {case.pages}") }
 
@@ -19,6 +19,13 @@ test "a case in an unknown reporter is flagged where it stands, and isn't indexe
   span = Span { start: Location { offset: 10, page: 2, line: 2 }, end_offset: 38 }
   expect ending.findings.warnings == [Warning { span, problem: :unknown_reporter("F.9th") }]
   expect ending.index.is_empty()
+}
+
+test "a reporter matches whatever its spaces and periods, but its capitals count" {
+  expect report("Ames v. Orr, 1 F 3d 1 (1st Cir. 1990). ⏎ Id.")
+    == ["Ames v. Orr, 1 F.3d 1 (1st Cir. 1990) [1, 2]"]
+  expect report("Ames v. Orr, 1 F.3D 1 (1st Cir. 1990). ⏎ Id.")
+    == ["1: {Problem.unknown_reporter("F.3D")}", "2: {Problem.id_follows_unresolved}"]
 }
 
 test "a citation is returned soon after its sentence ends" {

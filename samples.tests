@@ -21,9 +21,9 @@ pub const doe = "Doe v. Roe, No. 20-123 (D. Mass. Jan. 2, 2020)"
 
 pub const kerr = "Orin S. Kerr, The Mosaic Theory, 111 Mich. L. Rev. 311, 320 (2012)"
 
-// A ⏎ is a page break.
-pub fn check(brief: Str) -> Ending {
-  var resolver = Resolver(reporters())
+// A ⏎ is a page break. The table also gets any `more_reporters`.
+pub fn check(brief: Str, more_reporters: [Reporter] = []) -> Ending {
+  var resolver = Resolver(reporters() + more_reporters)
   first = resolver.push(brief.replace("⏎", "\u{c}"))
   last = resolver.finish()
   Ending {
@@ -50,8 +50,8 @@ pub fn last_entry(brief: Str) -> Text? {
 }
 
 // Returns each entry with its pages, and then each warning with its page.
-pub fn report(brief: Str) -> List<Text> {
-  ending = check(brief)
+pub fn report(brief: Str, more_reporters: [Reporter] = []) -> List<Text> {
+  ending = check(brief, more_reporters)
   ending.index.map(authority => "{authority} {authority.pages}")
     + ending.findings.warnings.map(warning => "{warning.span.start.page}: {warning.problem}")
 }

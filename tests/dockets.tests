@@ -73,6 +73,12 @@ test "shorthand is flagged before the full citation, or with a volume" {
   expect report("Cat v. Dog, No. 22-5.") == [stranded(1, "Cat v. Dog, No. 22-5")]
 }
 
+test "a memorandum opinion has short citations, as a slip opinion does" {
+  rest = "{terry}. ⏎ Doe, mem. op. at 6. ⏎ Id. at 7."
+  expect report("{doe}. {rest}") == ["{doe} [1, 2, 3]", "{terry} [1]"]
+  expect report(rest) == ["{terry} [1]", stranded(2, "Doe"), "3: {Problem.id_follows_unresolved}"]
+}
+
 test "a name that a reported case has too is ambiguous" {
   bolton = "Doe v. Bolton, 410 U.S. 179 (1973)"
   expect report("{doe}. {bolton}. ⏎ Doe, supra. ⏎ Doe, 410 U.S. at 190.")

@@ -91,6 +91,13 @@ test "entries go by group, by name and by number, with numbers before letters" {
     == ["{ames} [1]"] + sorted.map(entry => "{entry} [1]")
 }
 
+test "a code's group goes by the words of its name" {
+  brief = "N.Y.C. Admin. Code § 8-107. Model Penal Code § 2.02. U.C.C. § 2-207."
+  expect report(brief)
+    == ["Model Penal Code § 2.02 [1]", "U.C.C. § 2-207 [1]", "N.Y.C. Admin. Code § 8-107 [1]"]
+  expect groups(brief) == [:statutes, :statutes, :rules_and_regulations]
+}
+
 test "a title or a chapter is a part of the code's name, and a rule or a code may have no sign" {
   (written, entry, group) = each(
     ("Del. Code Ann. tit. 8, § 102(b)(7)", "Del. Code Ann. tit. 8, § 102", Group.statutes),

@@ -109,6 +109,11 @@ test "a range gives its code to a section that has no entry" {
     == ["9 U.S.C. § 2 [1, 2]", "15 U.S.C. §§ 1–7 [1]"]
 }
 
+test "a range only takes in whole numbers" {
+  expect report("18 U.S.C. §§ 2701–2712. ⏎ See § 2707. ⏎ See § 2707a.")
+    == ["18 U.S.C. §§ 2701–2712 [1]", "18 U.S.C. § 2707 [2]", stranded(3, "§ 2707a")]
+}
+
 test "a bare rule does the same among rules" {
   both = "Fed. R. Evid. 403. 18 U.S.C. § 403."
   expect report(

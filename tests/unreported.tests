@@ -102,6 +102,12 @@ test "a short citation by a court's own number is flagged if that isn't in the t
   expect last_target("{ames}. {short}. Id.") == :unresolved(:id_follows_unresolved)
 }
 
+test "a court's own number is a report if it's in the table" {
+  brief = "State v. Doe, 2020-Ohio-1234, ¶ 5. ⏎ Id. ¶ 6. ⏎ Doe, 2020-Ohio-1234, ¶ 7."
+  expect report(brief, [Reporter { abbreviation: "Ohio" }])
+    == ["State v. Doe, 2020 Ohio 1234 [1, 2, 3]"]
+}
+
 test "dashes, blanks and dates in prose aren't reports" {
   prose = each(
     "Doe v. Roe—U.S. law—held so.",

@@ -1,7 +1,7 @@
 // How books, articles and other works are indexed, and how their shorthand is resolved.
 
 import ../citations { Group, Problem }
-import ../samples { ames, check, kerr, report, terry }
+import ../samples { ames, check, katz, kerr, report, terry }
 
 const mosaic = "Orin S. Kerr, The Mosaic Theory, 111 Mich. L. Rev. 311 (2012)"
 
@@ -62,6 +62,13 @@ test "a book is known by its author, title and edition" {
   expect check("{book} § 2.1 (6th ed. 2020). {other}.").index.size == 2
 }
 
+test "a date with a day tells two works apart" {
+  first = "Adam Liptak, Justices Rule, N.Y. Times (June 22, 2018)"
+  second = "Adam Liptak, Justices Rule, N.Y. Times (June 23, 2018)"
+  expect report("{first}. ⏎ {second}. ⏎ Liptak, supra.")
+    == ["{first} [1]", "{second} [2]", "3: {Problem.ambiguous_source(first, second)}"]
+}
+
 test "a law that's cited by its page is in its own kind's group" {
   brief = "85 Fed. Reg. 12,345, 12,350 (Jan. 2, 2020). 26 Stat. 209. ⏎ Id. § 2."
   expect report(brief) == ["26 Stat. 209 [1, 2]", "85 Fed. Reg. 12,345 (Jan. 2, 2020) [1]"]
@@ -119,6 +126,12 @@ test "with several works, it takes words of a title to pick one" {
 test "an author before a case's name doesn't take its citation" {
   expect report("{kerr}. {terry}. ⏎ According to Kerr, Terry, supra, was wrong.")
     == ["Terry v. Ohio, 392 U.S. 1 (1968) [1, 2]", "{mosaic} [1]"]
+}
+
+test "an author before a case's name means the work, if its title has that name" {
+  article = "Orin S. Kerr, Living with Katz, 3 Yale L.J. 1 (2008)"
+  expect report("{katz}. {article}. ⏎ Kerr, Katz, supra, at 5. ⏎ Katz, supra, at 351.")
+    == ["{katz} [1, 3]", "{article} [1, 2]"]
 }
 
 test "a volume needs that author's article in it" {

@@ -30,6 +30,28 @@ fn a_brief_that_cant_be_read_is_named() {
 }
 
 #[test]
+fn with_no_arguments_it_prints_its_usage() {
+    let output = Command::new(env!("CARGO_BIN_EXE_check-brief"))
+        .output()
+        .unwrap();
+    assert_eq!(output.stderr, b"usage: check-brief REPORTERS BRIEF\n");
+    assert!(output.stdout.is_empty());
+    assert_eq!(output.status.code(), Some(2));
+}
+
+#[test]
+fn a_table_that_is_refused_is_named_with_the_reason() {
+    let path = concat!(env!("CARGO_TARGET_TMPDIR"), "/conflicting.txt");
+    std::fs::write(path, "S. Ct.|Sup. Ct.\nSup. Ct.\n").unwrap();
+    let output = check(path, "brief.txt");
+    assert_eq!(
+        String::from_utf8(output.stderr).unwrap(),
+        format!("check-brief: {path}: \"Sup. Ct.\" stands for two different reporters\n")
+    );
+    assert_eq!(output.status.code(), Some(2));
+}
+
+#[test]
 fn ten_thousand_pages_are_indexed_exactly() {
     let mut brief = String::new();
     let mut expected = String::from("\nIndex of authorities\n\nCases\n");
