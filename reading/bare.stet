@@ -2,19 +2,19 @@
 // "MCL 750.316", and the title of a book or an article that has no plain page. Prose has those too,
 // so only its place in the sentence makes one a citation.
 
-import ./full { after_date, is_year }
+import ./full { after_date }
 import ./mentions { Found }
 import ./names { full_name }
 import ./others { is_in_title, is_locator, is_part_letter, longest_code, names_code, other_source }
-import ./passages {
-  Passage, has_digit, is_capitalized, is_citation_abbreviation, is_lower_case, starts_with_digit,
-}
-import ./pins { number }
+import ./passages { Passage }
 import ./roles { is_history }
-import ./sections { is_lettered, no_sign, read_numbers, read_sign }
+import ./sections { no_sign, read_numbers, read_sign }
 import ./vocabulary {
-  connectors, is_abbreviation, is_conjunction, is_function_word, is_history_word, is_opener,
-  is_rules_word, is_signal,
+  connectors, is_abbreviation, is_citation_abbreviation, is_function_word, is_history_word, is_link,
+  is_opener, is_rules_word,
+}
+import ./words {
+  has_digit, is_capitalized, is_lettered, is_lower_case, is_year, number, starts_with_digit,
 }
 
 // Reads one passage, from its start to its end.
@@ -217,9 +217,6 @@ fn bare_source(passage: Passage, from: Int, label_end: Int, to: Int) -> Found {
 
   found
 }
-
-// Whether a token can stand between two citations of a list, as those of ", but see, e.g.," do.
-pub fn is_link(word: Str) -> Bool { word == "," or is_conjunction(word) or is_signal(word) }
 
 // Whether `from..to` has a signal that isn't prose, as "Generally," and "conflicts with" are.
 pub fn has_signal(passage: Passage, from: Int, to: Int) -> Bool {

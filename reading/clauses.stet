@@ -1,17 +1,18 @@
 // Reads what stands where a citation belongs, after "See" or in a list of citations, but has no
 // volume, page or section to know it by.
 
-import ./bare { is_link, read_code }
+import ./bare { read_code }
 import ./full { after_date }
 import ./mentions { Found }
 import ./names { short_name }
 import ./others { is_in_title, other_source }
-import ./passages { Passage, is_capitalized }
+import ./passages { Passage }
 import ./shorthand { by_name }
 import ./vocabulary {
   follows_abbreviation, is_abbreviation, is_and, is_attribution, is_code_abbreviation, is_code_word,
-  is_cross_reference, is_signal, is_source_word,
+  is_cross_reference, is_link, is_signal, is_source_word,
 }
+import ./words { is_capitalized }
 
 // The number of tokens in ", but see also, e.g.,".
 const longest_link = 7

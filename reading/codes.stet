@@ -1,14 +1,14 @@
 // Reads the name of a code, backward from the sign or the number that follows it.
 
 import ../findings { Code, CodeKind }
-import ./full { is_year }
-import ./others { continues_code, ends_sentence, is_determiner, is_in_title, longest_code }
-import ./passages { Passage, is_capitalized, starts_with_digit }
-import ./pins { number }
+import ./others { continues_code, ends_sentence, is_in_title, longest_code }
+import ./passages { Passage }
 import ./sections { Unit, touches }
 import ./vocabulary {
-  connectors, is_code_abbreviation, is_code_word, is_jurisdiction, is_opener, is_regulation_word,
+  connectors, is_code_abbreviation, is_code_word, is_determiner, is_jurisdiction, is_opener,
+  is_regulation_word,
 }
+import ./words { is_acronym, is_all_capitals, is_capitalized, is_year, number, starts_with_digit }
 
 // Returns where a name begins that lies within `floor..end`, or `end` if there's none. It begins at
 // its title's number, or else at a word such as "Cal.", or else where its capitals do.
@@ -80,21 +80,12 @@ fn has_titles(passage: Passage, start: Int, end: Int) -> Bool {
 const capitals = ascii_set("ABCD")
 
 fn is_first_word(word: Str) -> Bool {
-  is_jurisdiction(word) or word is "Restatement" | "Model" or is_initials(word) and word != "L.R."
-}
-
-// Such as "U.C.C." or "ERISA".
-pub fn is_initials(word: Str) -> Bool {
-  word.replace(".", "").size > 1
-    and word.bytes.all(c => c is 'A'..='Z' | '.')
-    and (word.count(".") > 1 or not word.has('.') and word is not "CODE" | "LAW" | "LAWS")
+  is_jurisdiction(word) or word is "Restatement" | "Model" or is_acronym(word) and word != "L.R."
 }
 
 // Whether the word before `end` is one of several in capitals, as in "A VALID § 1983 THEORY".
 pub fn is_in_heading(passage: Passage, end: Int) -> Bool {
-  [passage.text(end - 2), passage.text(end - 1)].all(
-    word => is_capitalized(word) and not word.has('.') and word == word.upper_ascii()
-  )
+  is_all_capitals(passage.text(end - 2)) and is_all_capitals(passage.text(end - 1))
 }
 
 // Whether a name goes on before a word that could begin it, as "W. Va.", "La. R.S." and "Chi.,
@@ -105,7 +96,7 @@ fn is_part_of_place(passage: Passage, at: Int, start: Int) -> Bool {
   if word == "," { return is_inside_name(passage, at) }
   is_jurisdiction(word)
     or is_capitalized(word) and word.size == 2 and word.ends_with(".")
-    or is_initials(word) and word.has('.') and word != "U.S."
+    or is_acronym(word) and word.has('.') and word != "U.S."
 }
 
 // Whether a token that has no capital can stand inside a name.

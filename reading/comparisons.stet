@@ -1,11 +1,13 @@
 // Reads the prose of a sentence that compares citations, as in "Compare A, which held so, with B."
 
 import ./names { widest_start }
-import ./passages { Passage, is_citation_abbreviation, is_lower_case, is_opening_mark }
-import ./pins { number }
+import ./passages { Passage }
+import ./tokens { is_opening_mark }
 import ./vocabulary {
-  is_code_abbreviation, is_division, is_function_word, is_opener, is_prose_abbreviation,
+  is_citation_abbreviation, is_code_abbreviation, is_division, is_function_word, is_opener,
+  is_prose_abbreviation,
 }
+import ./words { is_lower_case, number }
 
 // Whether the citation that begins here opens a comparison.
 pub fn follows_compare(passage: Passage, start: Int) -> Bool {

@@ -1,7 +1,7 @@
 // Reads the day on which a case was decided.
 
-import ./pins { number }
 import ./vocabulary { month_of }
+import ./words { number }
 
 pub data Day { year: Int, month: Int, day: Int }
 

@@ -8,15 +8,15 @@ import ./full {
 }
 import ./mentions { Found, FullCitation, ShortCitation }
 import ./names { Name, short_name }
-import ./passages { Passage, has_digit, is_capitalized }
+import ./passages { Passage }
 import ./pins { read_loose_pins, skip_labeled_pins }
-import ./record { names_record }
 import ./reporters { Table }
 import ./roles { is_history }
 import ./shorthand { ends_clause, starts_clause }
 import ./vocabulary {
-  is_code_word, is_court_word, is_history_word, is_id, is_signal, is_source_word,
+  is_code_word, is_court_word, is_history_word, is_id, is_signal, is_source_word, names_record,
 }
+import ./words { has_digit, is_capitalized }
 
 // How many tokens a list is searched for another "No.". It keeps a long run of them from being
 // searched over and over.
@@ -152,7 +152,7 @@ fn read_docket_numbers(table: Table, passage: Passage, sign: Int) -> (List<Text>
     number = plain(passage.quote(start, end))
     if not has_digit(number) or number.ends_with("-") { return none }  // "No. 20-___"
     numbers.push(number)
-    while is_initials(passage, end) { end += 3 }
+    while is_judge_note(passage, end) { end += 3 }
     start = next_number(table, passage, sign, end) else return (numbers, end)
   }
 }
@@ -184,7 +184,7 @@ fn may_be_in_number(word: Str) -> Bool {
 fn is_docket_kind(word: Str) -> Bool { plain(word) is "civ" | "cr" | "crim" | "cv" | "misc" }
 
 // Such as the judge's "(JSR)".
-fn is_initials(passage: Passage, at: Int) -> Bool {
+fn is_judge_note(passage: Passage, at: Int) -> Bool {
   passage.after_parenthetical(at) == at + 3
     and may_be_in_number(passage.text(at + 1))
     and after_date(passage, at) is none

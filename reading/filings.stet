@@ -2,8 +2,9 @@
 
 import ./mentions { Found, OtherSource }
 import ./names { widest_start }
-import ./passages { Passage, starts_with_digit }
+import ./passages { Passage }
 import ./vocabulary { is_complaint, is_filing_word, is_record_word }
+import ./words { starts_with_digit }
 
 // Marks each such case, and adds it to its filing's label, so that filings in two cases are two
 // sources.

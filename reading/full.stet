@@ -5,13 +5,14 @@ import ../findings { Report }
 import ./dockets { docket_numbers }
 import ./mentions { Found, FullCitation, ShortCitation, Volume }
 import ./names { FoundName, Name, declared_name, full_name, whole_name }
-import ./passages { Passage, has_digit, is_lower_case }
-import ./pins { number, skip_labeled_pins }
+import ./passages { Passage }
+import ./pins { skip_labeled_pins }
 import ./reporters { Reference, Table, has_paragraph }
 import ./shorthand { with_volume }
 import ./vocabulary {
   history_verbs, is_code_word, is_history_word, is_record_initials, is_source_word,
 }
+import ./words { has_digit, is_lower_case, is_year }
 
 // How many tokens are searched for the start of a docket number.
 const longest_docket = 12
@@ -130,8 +131,6 @@ pub fn after_date(passage: Passage, at: Int) -> Int? {
 
   none
 }
-
-pub fn is_year(word: Str) -> Bool { word.size == 4 and number(word) is not none }
 
 // Whether something that looks like a reporter is a journal, a code or a volume of the record.
 // "Ohio Law Abs." and "Trade Reg. Rep." are reporters.

@@ -1,14 +1,13 @@
 // Reads the name of a case, backward from the place where it ends.
 
 import unicode
-import ./bare { is_link }
-import ./passages { Passage, is_capitalized, is_citation_abbreviation, is_lower_case }
-import ./pins { number }
-import ./sections { is_lettered, touches }
+import ./passages { Passage }
+import ./sections { touches }
 import ./vocabulary {
-  connectors, follows_abbreviation, is_abbreviation, is_opener, is_preposition, is_signal,
-  is_source_word, is_title_word, weak_connectors,
+  connectors, follows_abbreviation, is_abbreviation, is_citation_abbreviation, is_link, is_opener,
+  is_preposition, is_signal, is_source_word, is_title_word, is_versus, weak_connectors,
 }
+import ./words { is_all_capitals, is_capitalized, is_lettered, is_lower_case, number }
 
 // A name as it's written, with each party's words in lower case and without their periods.
 pub data Name { text: Text, parties: List<List<Text>> }
@@ -305,8 +304,6 @@ fn defendant_end(passage: Passage, from: Int, ceiling: Int) -> Int {
   end
 }
 
-pub fn is_versus(word: Str) -> Bool { word is "v." | "v" | "vs." | "vs" }
-
 fn defendant_start(passage: Passage, floor: Int, end: Int) -> Int {
   var start = end
   while start > max(floor, end - longest_party) and not passage.starts_sentence(start) {
@@ -448,10 +445,6 @@ pub fn ends_heading(passage: Passage, last: Int) -> Bool {
   }
 
   true
-}
-
-fn is_all_capitals(word: Str) -> Bool {
-  is_capitalized(word) and not word.has('.') and word == word.upper_ascii()
 }
 
 fn is_name_word(word: Str) -> Bool { is_capitalized(word) or is_brand(word) }

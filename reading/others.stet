@@ -5,17 +5,19 @@ import ./codes { code_words, rules_abbreviation, says_rules, start_of_code, star
 import ./full { after_date, link_before_docket }
 import ./mentions { Found, OtherSource }
 import ./names { full_name, party_words }
-import ./passages {
-  Passage, has_digit, is_capitalized, is_citation_abbreviation, is_lower_case, starts_with_digit,
-  without_final_period,
-}
-import ./pins { after_footnote, number, page_number, read_loose_pins, read_pins, spells_out_page }
-import ./record { names_record, read_record }
-import ./sections { Sign, is_lettered, no_sign, read_numbers, read_sign }
+import ./passages { Passage }
+import ./pins { after_footnote, read_loose_pins, read_pins, spells_out_page }
+import ./record { read_record }
+import ./sections { Sign, no_sign, read_numbers, read_sign }
 import ./vocabulary {
-  connectors, is_abbreviation, is_code_abbreviation, is_code_word, is_conjunction, is_division,
-  is_function_word, is_jurisdiction, is_opener, is_page_label, is_prose_abbreviation,
-  is_rules_abbreviation, is_signal, is_source_word, is_title_word,
+  connectors, is_abbreviation, is_citation_abbreviation, is_code_abbreviation, is_code_word,
+  is_conjunction, is_determiner, is_division, is_jurisdiction, is_opener, is_page_label,
+  is_prose_abbreviation, is_rules_abbreviation, is_signal, is_source_word, is_title_word,
+  names_record,
+}
+import ./words {
+  has_digit, is_capitalized, is_lettered, is_lower_case, number, page_number, starts_with_digit,
+  without_final_period,
 }
 
 // How many tokens are searched for a code's name. It keeps a long run of capitals from
@@ -201,16 +203,14 @@ fn starts_division(passage: Passage, at: Int) -> Bool {
 // Whether a code's name could end here, as it does in "Penal Code Ann." or "N.J.S.A."
 pub fn names_code(passage: Passage, at: Int) -> Bool {
   word = passage.text(at)
-  is_initials = word.ends_with(".")
+  is_dotted_acronym = word.ends_with(".")
     and word.count(".") > 1
     and word == word.upper_ascii()
     and word is not "U.S." | "D.C."
   is_capitalized(word)
-    and (is_code_word(word) or is_initials or word.ends_with(".") and continues_code(passage, at))
-}
-
-pub fn is_determiner(word: Str) -> Bool {
-  is_function_word(word) or word.ends_with("'s") or word.ends_with("s'")
+    and (is_code_word(word)
+      or is_dotted_acronym
+      or word.ends_with(".") and continues_code(passage, at))
 }
 
 // No code is named in "The § 1983 issue", "Doe's § 1983 theory", "a Fourth Amendment § 1983 claim"

@@ -1,12 +1,16 @@
 // Gathers tokens into passages, which are the units that citations are read from. A passage is
 // usually one sentence. No citation is split between two of them, and nor are its parentheticals.
 
-import unicode
 import ../places { Span }
 import ./marks { follows_inner_mark, opening_before }
-import ./sections { roman_value }
-import ./tokens { Token }
-import ./vocabulary { is_attribution, is_division, is_page_label, is_signal }
+import ./tokens { Token, is_closing, is_opening_mark }
+import ./vocabulary {
+  is_attribution, is_citation_abbreviation, is_division, is_page_label, is_signal,
+}
+import ./words {
+  ends_in_digit, is_capitalized, is_lower_case, roman_value, starts_with_digit,
+  without_final_period,
+}
 
 pub type Passage {
   pub readonly tokens: List<Token>,
@@ -147,11 +151,6 @@ pub fn Passage.span(self, from: Int, to: Int) -> Span {
   Span { start: @tokens[from].span.start, end_offset: last.span.end_offset - period }
 }
 
-// A period after a number ends the sentence, and isn't part of the citation.
-pub fn without_final_period(text: Str) -> Str {
-  if text.strip_suffix(".") is some(stem) and ends_in_digit(stem) { stem } else { text }
-}
-
 pub type Splitter {
   held: List<Token> = [],
   open_parentheses: Size = 0,
@@ -216,29 +215,6 @@ pub fn Splitter.finish(edit self) -> Passage {
   Passage(replace(edit @held, []))
 }
 
-pub fn is_capitalized(word: Str) -> Bool {
-  var rest = word
-  rest.next_char() is some(first) and unicode.is_upper(first)
-}
-
-pub fn is_lower_case(word: Str) -> Bool {
-  var rest = word
-  rest.next_char() is some(first) and unicode.is_lower(first)
-}
-
-pub fn starts_with_digit(word: Str) -> Bool { word.get(0)?.is_digit() == true }
-
-pub fn has_digit(word: Str) -> Bool { word.bytes.any(c => c.is_digit()) }
-
-// The lower-case words whose period doesn't end a sentence.
-pub fn is_citation_abbreviation(word: Str) -> Bool {
-  word is "v." | "vs." | "rel." | "al." | "nom." | "cert." | "cf." | "e.g." | "i.e." | "etc."
-    or word is "p." | "pp." | "pg." | "pgs." | "n." | "nn." | "fn." | "no." | "ed." | "op." | "seq."
-      | "app." | "cmt."
-    or word is "art." | "amend." | "cl." | "ch." | "pt." | "tit." | "sec." | "subd." | "para."
-      | "vol."
-}
-
 // Finds only the breaks that are certain. A period after a capitalized word may be an
 // abbreviation's, and splitting there could hide that two cases are cited together.
 fn is_sentence_break(before: [Token], next: Token) -> Bool {
@@ -284,11 +260,3 @@ fn ends_in_articles(tokens: [Token]) -> Bool {
 
   false
 }
-
-pub fn is_opening_mark(mark: Str) -> Bool { mark is "(" | "[" | "\"" | "“" | "'" | "‘" | "§" }
-
-pub fn is_closing(token: Token) -> Bool {
-  token.gap == :touching and token.text is ")" | "]" | "\"" | "”" | "'"
-}
-
-pub fn ends_in_digit(word: Str) -> Bool { word.bytes.last() is some(last) and last.is_digit() }

@@ -1,31 +1,13 @@
 // Reads page numbers, and the pinpoints that say which part of a source is cited.
 
-import ./passages { Passage, is_capitalized, is_lower_case, starts_with_digit }
+import ./passages { Passage }
 import ./vocabulary { is_conjunction, is_id, is_page_label }
+import ./words { is_capitalized, is_lower_case, number, page_number, starts_with_digit }
 
 // A pinpoint that can't be compared with a reporter's pages, such as "at *3", is unchecked.
 pub type Pin = page(Int) | section | unchecked
 
 pub data Pins { first: Pin, end: Int }
-
-pub fn number(word: Str) -> Int? {
-  if word.get(0)?.is_digit() == true { word.to_int() } else { none }
-}
-
-// Returns the first page of "495", "495.", "495-96" or "495n.3". In "495.3", the 3 is a footnote's
-// mark.
-pub fn page_number(word: Str) -> Int? {
-  if not starts_with_digit(word) { return none }  // Most words end here.
-  (page, note) = word.cut_text("n.")
-  (pages, footnote) = (if starts_with_digit(note else "") { page } else { word }).cut('.')
-  if footnote is some(mark) and not mark.is_empty() and number(mark) is none { return none }
-  (first, last) = pages.cut_text(if word.contains("–") { "–" } else { "-" })
-  if last is some(digits) and number(digits.trim_prefix("-")) is none {
-    none
-  } else {
-    number(first)
-  }
-}
 
 // Reads "at 495", ", at p. 495", "§ 5" or "¶ 5", and any pinpoints that follow it.
 pub fn read_pins(passage: Passage, from: Int) -> Pins? {

@@ -1,16 +1,15 @@
 // Says which provision of which code a source cites, once its place in the passage is known.
 
 import ./bare { starts_bare_rule }
-import ./codes {
-  code_words, has_code_word, identify_code, is_in_heading, is_initials, kind_of, start_of_code,
-}
+import ./codes { code_words, has_code_word, identify_code, is_in_heading, kind_of, start_of_code }
 import ./mentions { Found, OtherSource, ProvisionCitation }
 import ./others { ends_sentence, longest_code, names_code, start_of_sentence }
-import ./passages { Passage, is_capitalized, starts_with_digit }
-import ./pins { Pin, number }
+import ./passages { Passage }
+import ./pins { Pin }
 import ./sections { Number, Numbered, Sign, Unit, no_sign, read_numbers, read_sign }
 import ./shorthand { numbers_after_id }
 import ./vocabulary { is_jurisdiction, is_record_word }
+import ./words { is_acronym, is_capitalized, number, starts_with_digit }
 import ./works { find_printing, longest_title }
 
 // A code's name, which runs with any title or chapter from `start` up to its number's sign.
@@ -241,7 +240,7 @@ fn is_code(passage: Passage, from: Int, start: Int, end: Int, sign: Sign, to: In
       )
   }
 
-  if is_initials(last) and not is_in_heading(passage, end)
+  if is_acronym(last) and not is_in_heading(passage, end)
       or has_code_word(words.filter(word => word is not "law" | "laws")) {
     return true
   }
@@ -267,7 +266,7 @@ fn is_code_before_number(passage: Passage, from: Int, start: Int, end: Int, word
     and not has_author(passage, from, start)
     and (is_placed
       or last is "Code" | "Rul."
-      or is_initials(last)
+      or is_acronym(last)
         and last.replace(".", "").size > 2
         and not is_record_word(last.replace(".", ""))
       or passage.text(end).trim_suffix(".").has('.'))

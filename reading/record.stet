@@ -1,19 +1,20 @@
 // Reads a part of the record or a filing that stands as a citation, such as "Ex. A at 4a" or "Brief
 // for Petitioner, p. 12". others.stet reads the plain "R. at 4", even in running prose.
 
-import ./bare { has_signal, is_link }
+import ./bare { has_signal }
 import ./full { after_date }
 import ./mentions { Found }
-import ./names { ends_heading, is_suffix, is_versus, widest_start }
+import ./names { ends_heading, is_suffix, widest_start }
 import ./others { end_of_locator, is_before_locator, other_source, start_of_source }
-import ./passages { Passage, has_digit, is_capitalized, is_lower_case, starts_with_digit }
-import ./pins { after_blank, page_number, spells_out_page }
+import ./passages { Passage }
+import ./pins { after_blank, spells_out_page }
 import ./shorthand { ends_clause, starts_clause }
 import ./vocabulary {
   is_code_abbreviation, is_code_word, is_conjunction, is_filing_abbreviation, is_filing_word,
-  is_function_word, is_page_label, is_record_initials, is_record_word, is_signal, is_title_word,
-  is_weak_record_word, takes_number,
+  is_function_word, is_link, is_page_label, is_record_initials, is_record_word, is_signal,
+  is_title_word, is_versus, takes_number,
 }
+import ./words { has_digit, is_capitalized, is_lower_case, page_number, starts_with_digit }
 
 // How many tokens are searched for the end of a filing's title.
 const longest_title = 40
@@ -92,20 +93,6 @@ fn stands_apart(
   }
 
   opens and (ends_clause(passage, to) or next > to and not is_lower_case(passage.text(next)))
-}
-
-// Whether a title has one of the record's words. In "Wayne R. LaFave", the "R." is an initial.
-pub fn names_record(title: Str) -> Bool {
-  words = title.words().list()
-  for at, word in words {
-    is_initial = word is "R" | "R." | "J.A." and is_capitalized(words.get(at + 1) else "")
-    forms = [word, word.trim_suffix(".")]  // It may end its sentence.
-    if not is_initial and forms.any(form => is_record_word(form) or is_weak_record_word(form)) {
-      return true
-    }
-  }
-
-  false
 }
 
 fn is_prose(word: Str) -> Bool {

@@ -1,15 +1,13 @@
 // Holds the caller's table of reporters, and reads references to their volumes.
 
-import ./full { after_date, is_year }
+import ./full { after_date }
 import ./names { short_name }
-import ./passages { Passage, is_capitalized, starts_with_digit }
-import ./pins {
-  Pin, after_blank, number, page_number, read_pages, read_pins, skip_labeled_pins, skip_pins,
-}
-import ./record { names_record }
+import ./passages { Passage }
+import ./pins { Pin, after_blank, read_pages, read_pins, skip_labeled_pins, skip_pins }
 import ./shorthand { ends_clause, may_open_citation }
 import ./tokens { tokenize }
-import ./vocabulary { is_id, is_month, is_page_label }
+import ./vocabulary { is_id, is_month, is_page_label, names_record }
+import ./words { is_capitalized, is_year, number, page_number, starts_with_digit }
 
 // A series of volumes in which cases appear.
 pub data Reporter {

@@ -3,11 +3,12 @@
 import ../findings { Role }
 import ./comparisons { are_in_one_sentence, follows_compare }
 import ./mentions { Found, Mention }
-import ./passages { Passage, is_capitalized }
+import ./passages { Passage }
 import ./tokens { Token }
 import ./vocabulary {
-  history_verbs, is_history_word, is_conjunction, is_signal, weak_history_verbs,
+  history_verbs, is_conjunction, is_history_word, is_signal, weak_history_verbs,
 }
+import ./words { is_capitalized }
 
 // Where the last citation that's outside any parenthetical ends, with its own parentheticals.
 spec fn outer_end(passage: Passage, citations: [Found]) -> Int? {

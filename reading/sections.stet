@@ -1,8 +1,10 @@
 // Reads the numbers of provisions, with their sign and subsections, as in "§§ 2703(d), 2705".
 
-import ./passages { Passage, has_digit, is_capitalized, is_lower_case, starts_with_digit }
-import ./pins { number }
+import ./passages { Passage }
 import ./vocabulary { is_and, is_code_word, is_conjunction, is_division }
+import ./words {
+  has_digit, is_capitalized, is_lettered, is_lower_case, number, roman_value, starts_with_digit,
+}
 
 pub data Number {
   unit: Unit,
@@ -282,30 +284,6 @@ fn identify_number(sign: Sign, numeral: Str) -> Number {
     order: if sign.unit == :amendment { key } else { plain },
     bounds: number(key).map(whole => (whole, whole)),
   }
-}
-
-pub fn roman_value(numeral: Str) -> Int? {
-  var total = 0, largest = 0
-  for letter in reverse numeral.bytes {
-    value = match letter {
-      'I' => 1
-      'V' => 5
-      'X' => 10
-      'L' => 50
-      else => return none
-    }
-
-    total += if value < largest { -value } else { value }
-    largest = max(largest, value)
-  }
-
-  if total > 0 { total } else { none }
-}
-
-// Such as the "A" of "app. A" or the "IV" of "art. IV".
-pub fn is_lettered(word: Str) -> Bool {
-  stem = word.trim_suffix(".")
-  is_capitalized(stem) and (stem.size == 1 or roman_value(stem) is not none)
 }
 
 // A number may have several tokens, as "14:30", "25-21,185" and "1.401(k)-1" do.

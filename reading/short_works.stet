@@ -5,9 +5,10 @@ import ../findings { Problem }
 import ./mentions { Cited, Found, ShortWork, Volume }
 import ./names { party_words, short_name }
 import ./others { is_in_title }
-import ./passages { Passage, is_capitalized }
+import ./passages { Passage }
 import ./shelf { Shelf }
 import ./vocabulary { is_preposition }
+import ./words { is_capitalized }
 import ./works { Printing, find_printing, longest_title }
 
 // Reads again what was found at `from..to`, after `floor`. Returns none unless it's such shorthand.

@@ -4,15 +4,15 @@ import ./dockets { after_slip_opinion }
 import ./full { after_date, before_docket_number, is_other_series, may_be_report }
 import ./mentions { Found, ShortCitation, Volume }
 import ./names { FoundName, shorthand_name }
-import ./others { is_determiner }
-import ./passages { Passage, has_digit, is_capitalized, is_lower_case }
-import ./pins { Pin, after_footnote, number, page_number, read_loose_pins, read_pins, skip_pins }
+import ./passages { Passage }
+import ./pins { Pin, after_footnote, read_loose_pins, read_pins, skip_pins }
 import ./reporters { Reference, Table }
 import ./sections { Numbered, read_numbers, read_sign }
 import ./vocabulary {
-  is_and, is_command, is_cross_reference, is_page_label, is_record_initials, is_signal,
-  is_source_word,
+  is_and, is_command, is_cross_reference, is_determiner, is_page_label, is_record_initials,
+  is_signal, is_source_word,
 }
+import ./words { has_digit, is_capitalized, is_lower_case, number, page_number }
 
 pub fn read_id(table: Table, passage: Passage, at: Int) -> Found? {
   // No Id. is missed, and no other word is taken for one.

@@ -1,13 +1,13 @@
 // Says which authorities the sources that aren't cases are. It comes after the roles are assigned,
 // so that it can't change what an Id. after a case means.
 
-import ./codes { is_initials }
 import ./mentions { Cited, Found, Mention, OtherSource }
 import ./others { is_web_address }
 import ./passages { Passage }
 import ./provisions { read_id_sections, read_provisions }
 import ./shelf { Shelf }
 import ./short_works { read_short_work }
+import ./words { is_acronym }
 import ./works { read_work }
 
 // `places` has the tokens that each mention takes up, and `shelf` the works that came before.
@@ -112,7 +112,7 @@ fn absorb_act(act: Mention, edit next: Mention) -> Bool {
   :provision(named) = act.cited else return false
   :provision(codified) = edit next.cited else return false
   is_act = named.code_name.words().has("Act")
-    or is_initials(named.code_name) and not named.code_name.has('.')
+    or is_acronym(named.code_name) and not named.code_name.has('.')
   if not is_act or not codified.code.key.ends_with("usc") { return false }
   codified.author.extend(named.author)
   next.span.start = act.span.start

@@ -3,8 +3,8 @@
 
 import unicode
 import ../places { Location, Span }
-import ./passages { ends_in_digit, is_capitalized }
 import ./vocabulary { is_page_label, is_record_abbreviation }
+import ./words { ends_in_digit, is_capitalized }
 
 // The whitespace before a token.
 pub type Gap = touching | space | line_break | blank_line | page_break
@@ -74,6 +74,12 @@ pub fn tokenize(text: Str) -> List<Token> {
 }
 
 pub fn Gap.starts_line(self) -> Bool { self is :line_break | :blank_line | :page_break }
+
+pub fn is_opening_mark(mark: Str) -> Bool { mark is "(" | "[" | "\"" | "“" | "'" | "‘" | "§" }
+
+pub fn is_closing(token: Token) -> Bool {
+  token.gap == :touching and token.text is ")" | "]" | "\"" | "”" | "'"
+}
 
 // Whether the last character is a period that can end a citation. A second one is only a slip.
 fn Tokenizer.is_after_final_period(self) -> Bool {

@@ -1,6 +1,6 @@
 // The English and legal words that tell a citation from the prose around it.
 
-import ./passages { is_capitalized }
+import ./words { is_capitalized }
 
 // Words that introduce a citation.
 const signals = words("see also generally cf. accord compare with contra e.g. citing quoting")
@@ -161,6 +161,10 @@ pub fn is_attribution(word: Str) -> Bool { word is "citing" | "quoting" }
 
 pub fn is_function_word(word: Str) -> Bool { function_words.has(word.lower_ascii()) }
 
+pub fn is_determiner(word: Str) -> Bool {
+  is_function_word(word) or word.ends_with("'s") or word.ends_with("s'")
+}
+
 pub fn is_command(word: Str) -> Bool { commands.has(word.lower_ascii()) }
 
 // Whether it begins the name of a part of the brief itself.
@@ -182,9 +186,14 @@ pub fn is_page_label(word: Str) -> Bool {
 
 pub fn is_id(word: Str) -> Bool { word is "Id." | "Ibid." }
 
+pub fn is_versus(word: Str) -> Bool { word is "v." | "v" | "vs." | "vs" }
+
 pub fn is_and(word: Str) -> Bool { word is "and" | "as well as" }
 
 pub fn is_conjunction(word: Str) -> Bool { is_and(word) or word is "or" | "but" | "&" }
+
+// Whether a token can stand between two citations of a list, as those of ", but see, e.g.," do.
+pub fn is_link(word: Str) -> Bool { word == "," or is_conjunction(word) or is_signal(word) }
 
 pub fn is_history_word(word: Str) -> Bool {
   lower = word.lower_ascii()
@@ -198,6 +207,20 @@ pub fn is_record_initials(word: Str) -> Bool { word is "CT" | "ER" | "ROA" | "RT
 
 pub fn is_record_word(word: Str) -> Bool {
   record_words.has(word.lower_ascii()) or is_record_initials(word)
+}
+
+// Whether a title has one of the record's words. In "Wayne R. LaFave", the "R." is an initial.
+pub fn names_record(title: Str) -> Bool {
+  words = title.words().list()
+  for at, word in words {
+    is_initial = word is "R" | "R." | "J.A." and is_capitalized(words.get(at + 1) else "")
+    forms = [word, word.trim_suffix(".")]  // It may end its sentence.
+    if not is_initial and forms.any(form => is_record_word(form) or is_weak_record_word(form)) {
+      return true
+    }
+  }
+
+  false
 }
 
 pub fn is_filing_word(word: Str) -> Bool {
@@ -249,6 +272,15 @@ pub fn is_code_abbreviation(word: Str) -> Bool {
 }
 
 pub fn is_prose_abbreviation(word: Str) -> Bool { prose_abbreviations.has(word.lower_ascii()) }
+
+// The lower-case words whose period doesn't end a sentence.
+pub fn is_citation_abbreviation(word: Str) -> Bool {
+  word is "v." | "vs." | "rel." | "al." | "nom." | "cert." | "cf." | "e.g." | "i.e." | "etc."
+    or word is "p." | "pp." | "pg." | "pgs." | "n." | "nn." | "fn." | "no." | "ed." | "op." | "seq."
+      | "app." | "cmt."
+    or word is "art." | "amend." | "cl." | "ch." | "pt." | "tit." | "sec." | "subd." | "para."
+      | "vol."
+}
 
 pub fn is_division(word: Str) -> Bool { divisions.has(word.lower_ascii()) }
 

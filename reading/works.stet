@@ -2,18 +2,21 @@
 
 import unicode
 import ../findings { Group, Report }
-import ./codes { code_words, is_in_heading, is_initials, kind_of }
-import ./full { after_date, is_year }
+import ./codes { code_words, is_in_heading, kind_of }
+import ./full { after_date }
 import ./mentions { Found, OtherSource, WorkCitation }
 import ./names { party_words, short_name }
 import ./others { is_in_title, is_web_address, start_of_sentence, start_of_source }
-import ./passages { Passage, has_digit, is_capitalized, starts_with_digit }
-import ./pins { after_footnote, number, page_number }
+import ./passages { Passage }
+import ./pins { after_footnote }
 import ./provisions { edition }
-import ./record { is_joined_to_page, names_record }
+import ./record { is_joined_to_page }
 import ./sections { touches }
 import ./shorthand { starts_clause }
-import ./vocabulary { is_page_label, is_preposition, is_record_word, is_title_word }
+import ./vocabulary { is_page_label, is_preposition, is_record_word, is_title_word, names_record }
+import ./words {
+  has_digit, is_acronym, is_capitalized, is_year, number, page_number, starts_with_digit,
+}
 
 // How many tokens are searched for a journal's name, and for the rest of a title.
 const longest_journal = 12
@@ -52,7 +55,7 @@ fn is_record_page(passage: Passage, from: Int) -> Bool {
     or starts_with_digit(passage.text(at + 1))
       and (is_record_word(word)
         or is_record_word(word.replace(".", ""))
-        or is_initials(word) and word.size == 4 and word.has('.') and word != "H.R.")
+        or is_acronym(word) and word.size == 4 and word.has('.') and word != "H.R.")
 }
 
 fn find_date(passage: Passage, from: Int, to: Int) -> Int? {
@@ -177,7 +180,7 @@ fn read_book(passage: Passage, floor: Int, from: Int, end: Int, to: Int) -> Foun
     text = "{passage.quote(first, first + comma + 1)} {passage.quote(first + comma + 2, title_end)}"
   }
 
-  if title_end == to and notes.is_empty() and not is_initials(passage.text(to - 1)) {
+  if title_end == to and notes.is_empty() and not is_acronym(passage.text(to - 1)) {
     text = text.trim_suffix(".")
   }
 

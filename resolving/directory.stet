@@ -5,11 +5,11 @@ import ../findings { Report }
 import ../reading/days { Day, day_in }
 import ../reading/mentions { FullCitation, OtherSource, ShortCitation, Volume }
 import ../reading/names { Name, has_words_of_part }
-import ../reading/record { names_record }
+import ../reading/vocabulary { names_record }
 import ./cases { Cases }
 import ./fitting {
-  could_mean, fits, fits_without_volume, goes_by, has_name_like, has_number, is_called, is_picked,
-  is_titled_as, is_cited, is_cited_as, is_cited_in, is_in, is_nameless, is_outside, was_given,
+  could_mean, fits, fits_without_volume, goes_by, has_name_like, has_number, is_called, is_cited,
+  is_cited_as, is_cited_in, is_in, is_nameless, is_outside, is_picked, is_titled_as, was_given,
   was_written,
 }
 import ./parallels { Earlier, are_one_case }
