@@ -104,8 +104,8 @@ fn end_of_section(passage: Passage, from: Int, ceiling: Int) -> Int {
   while at < ceiling and passage.text(at) != "§" and not passage.starts_sentence(at) {
     word = passage.text(at)
     is_attached = at > end or passage.tokens[at].gap == :touching or passage.text(at - 1) == "subd."
-    if is_attached and passage.after_parenthetical(at) == at + 3 and at + 3 <= ceiling {
-      at += 3
+    if is_attached and passage.after_one_word_parenthetical(at) is some(next) and next <= ceiling {
+      at = next
       end = at
     } else if word is "," | ":" | "&" | "and" | "or" | "et" | "to" | "through" | "-" | "–" | "—" {
       at += 1
@@ -131,7 +131,7 @@ fn read_named(passage: Passage, from: Int, ceiling: Int) -> Found? {
 fn read_rule(passage: Passage, from: Int, ceiling: Int) -> Found? {
   var end = from
   while end < min(ceiling, from + longest_code) and is_rules_word(passage.text(end)) { end += 1 }
-  sign = if passage.text(end) == "," { end + 1 } else { end }
+  sign = passage.skip_comma(end)
   if end == from or passage.text(sign) is not "Rule" | "rule" { return none }
   if is_lettered(passage.text(end - 1)) { return none }  // "B. Rule 403" is a heading.
   read_number(passage, from, sign + 1, ceiling)
@@ -170,7 +170,7 @@ fn read_title(passage: Passage, from: Int, ceiling: Int) -> Found? {
   is_case = end == from + 1
     or full_name(passage, from, end) is some(found)
       and found.name.is_caption()
-      and not passage.tokens[from..found.start].any(token => token.text == ",")
+      and passage.first_comma(from, found.start) is none
   if is_case { none } else { bare_source(passage, from, end, end) }
 }
 

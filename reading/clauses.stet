@@ -52,7 +52,7 @@ fn is_edition(passage: Passage, at: Int) -> Bool {
 fn follows_signal(passage: Passage, at: Int) -> Bool {
   var start = at
   while is_signal(passage.text(start - 1)) or passage.text(start - 1) is "but" | "," { start -= 1 }
-  if passage.text(start) == "," { start += 1 }
+  start = passage.skip_comma(start)
   passage.text(start) is "See" | "Cf." | "Accord"
     or passage.text(start) is "see" | "cf." | "accord" | "but" | "citing" | "quoting"
       and passage.text(start - 1) is ";" | "(" | "But"
@@ -61,7 +61,7 @@ fn follows_signal(passage: Passage, at: Int) -> Bool {
 fn continues_list(passage: Passage, floor: Int, at: Int) -> Bool {
   is_compared = is_before_with(passage, at - 2) and passage.text(0) == "Compare"
   is_added = is_and(passage.text(at - 1)) and passage.text(0) is "See" | "Cf."
-  link = if is_compared or is_added and passage.text(at - 2) == "," { at - 2 } else { at - 1 }
+  link = if is_compared or is_added { passage.trim_comma(at - 1) } else { at - 1 }
   floor > 0
     and (is_compared or is_added or passage.text(link) == ";")
     and (link == floor or passage.text(link - 1) == ")")
@@ -82,8 +82,7 @@ fn links_to_citation(passage: Passage, start: Int, end: Int, ceiling: Int) -> Bo
   if at != ceiling or next.is_empty() { return false }
 
   // "Health and Safety Code § 5" and "Food, Drug, and Cosmetic Act § 5" are each one citation.
-  not is_capitalized(next)
-    or passage.tokens[start..at].find_where(token => token.text == ",") == end - start
+  not is_capitalized(next) or passage.first_comma(start, at) == end
 }
 
 // Returns none if the clause turns out to be prose, or runs into another citation.

@@ -3,7 +3,7 @@
 import ../findings { Code, CodeKind }
 import ./others { continues_code, ends_sentence, is_in_title, longest_code }
 import ./passages { Passage }
-import ./sections { Unit, touches }
+import ./sections { Unit }
 import ./vocabulary {
   connectors, is_code_abbreviation, is_code_word, is_determiner, is_jurisdiction, is_opener,
   is_regulation_word,
@@ -61,7 +61,7 @@ pub fn start_of_restatement(passage: Passage, floor: Int, start: Int, end: Int) 
 fn is_title_number(passage: Passage, at: Int, end: Int) -> Bool {
   if passage.text(at + 1) == "Cir." { return starts_with_digit(passage.text(at)) }
   number(passage.text(at).trim_end_chars(capitals)) is not none
-    and not (touches(passage, at) and at > 0 and passage.has_period_before(at))
+    and not (passage.touches(at) and at > 0 and passage.has_period_before(at))
     and has_titles(passage, at + 1, end)
 }
 

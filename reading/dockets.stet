@@ -30,7 +30,7 @@ pub fn read_docketed(table: Table, passage: Passage, floor: Int, at: Int) -> Fou
   start = if link is some(before) { before + 1 } else { at }
   (numbers, number_end) = try read_docket_numbers(table, passage, at)
   pin_end = after_pinpoint(passage, number_end)
-  date_start = if passage.text(pin_end) == "," { pin_end + 1 } else { pin_end }
+  date_start = passage.skip_comma(pin_end)
   date_end = after_date(passage, date_start)
   to = if date_end is some(after) { after_late_pinpoint(passage, after) } else { pin_end }
   if is_before_report(table, passage, to) { return none }
@@ -192,7 +192,7 @@ fn is_judge_note(passage: Passage, at: Int) -> Bool {
 
 // Returns where the next number of a list begins. After "No.", a plain number is a page or prose.
 fn next_number(table: Table, passage: Passage, sign: Int, end: Int) -> Int? {
-  var at = if passage.text(end) == "," { end + 1 } else { end }
+  var at = passage.skip_comma(end)
   if passage.text(at) is "&" | "and" { at += 1 }
   if at == end { return none }
   if is_docket_sign(passage, at) and has_digit(passage.text(at + 1)) and at < sign + longest_list {
@@ -224,7 +224,7 @@ fn after_late_pinpoint(passage: Passage, from: Int) -> Int {
 
 // Reads ", slip op." or ", mem. op.", whatever its comma, capitals and periods.
 pub fn after_slip_opinion(passage: Passage, from: Int) -> Int? {
-  at = if passage.text(from) == "," { from + 1 } else { from }
+  at = passage.skip_comma(from)
   is_opinion = plain(passage.text(at)) is "slip" | "mem" and plain(passage.text(at + 1)) == "op"
   if is_opinion { at + 2 } else { none }
 }
@@ -239,7 +239,7 @@ fn is_in_name(passage: Passage, sign: Int, end: Int) -> Bool {
 // The report may have a blank, or be in a reporter that the table lacks.
 fn is_before_report(table: Table, passage: Passage, from: Int) -> Bool {
   end = passage.after_parentheticals(from)
-  var at = if passage.text(end) == "," { end + 1 } else { end }
+  var at = passage.skip_comma(end)
   if passage.text(at) == "available" and passage.text(at + 1) == "at" { at += 2 }
   (at > end or not passage.text(end - 1).ends_with("."))
     and table.read_reference(passage, at) is some(reference)

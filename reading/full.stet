@@ -22,7 +22,7 @@ pub fn read_full(table: Table, passage: Passage, floor: Int, at: Int, first: Ref
   (reports, end) = read_parallels(table, passage, first)
 
   // A blank pinpoint leaves a comma before the date.
-  date_start = if passage.text(end) == "," { end + 1 } else { end }
+  date_start = passage.skip_comma(end)
   date_end = after_date(passage, date_start)
   to = if date_end is some(after) { skip_labeled_pins(passage, after) } else { end }
   heading = read_heading(passage, floor, at, not is_before_prose(passage, to))
@@ -77,7 +77,7 @@ pub fn read_full(table: Table, passage: Passage, floor: Int, at: Int, first: Ref
 pub fn is_before_prose(passage: Passage, from: Int) -> Bool {
   if passage.text(from - 1).ends_with(".") { return false }
   end = passage.after_parentheticals(from)
-  next = passage.text(if passage.text(end) == "," { end + 1 } else { end })
+  next = passage.text(passage.skip_comma(end))
   next is not "" | "." | ";" | ")" and not history_verbs.has(next)
 }
 

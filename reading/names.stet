@@ -2,7 +2,6 @@
 
 import unicode
 import ./passages { Passage }
-import ./sections { touches }
 import ./vocabulary {
   connectors, follows_abbreviation, is_abbreviation, is_citation_abbreviation, is_link, is_opener,
   is_preposition, is_signal, is_source_word, is_title_word, is_versus, weak_connectors,
@@ -185,9 +184,8 @@ pub fn widest_start(passage: Passage, floor: Int, from: Int) -> Int {
 }
 
 fn opens_citation(passage: Passage, at: Int) -> Bool {
-  before = passage.text(at - 1)
-  introduces_citation(if before == "," { passage.text(at - 2) } else { before })
-    or is_boundary(passage, at) and not is_citation_abbreviation(before)
+  introduces_citation(passage.text(passage.trim_comma(at) - 1))
+    or is_boundary(passage, at) and not is_citation_abbreviation(passage.text(at - 1))
 }
 
 // Reads a name that's all of the note at `open..end`, as in "(Brown II)" or "[hereinafter “NFIB”]".
@@ -401,9 +399,9 @@ fn is_joining(passage: Passage, at: Int, end: Int) -> Bool {
 // Whether this is the "!" of a name such as "Yahoo!", if no sentence ends there.
 fn is_mark_in_name(passage: Passage, at: Int) -> Bool {
   passage.text(at) is "!" | "?"
-    and touches(passage, at)
+    and passage.touches(at)
     and is_name_word(passage.text(at - 1))
-    and not (touches(passage, at + 1) and passage.is_word(at + 1))
+    and not (passage.touches(at + 1) and passage.is_word(at + 1))
 }
 
 // Whether the token at this position and the one before it can't be in the same name.

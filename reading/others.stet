@@ -105,8 +105,7 @@ fn read_unreported(passage: Passage, floor: Int, at: Int, ceiling: Int) -> Found
 
 // The source takes up `from..to`, and `from..label_end` says which source it is.
 pub fn other_source(passage: Passage, from: Int, label_end: Int, to: Int) -> Found {
-  author_end = from
-    + (passage.tokens[from..label_end].find_where(token => token.text == ",") else label_end - from)
+  author_end = passage.first_comma(from, label_end) else label_end
   source = OtherSource {
     label: without_final_period(passage.quote(from, label_end)),
     author: party_words(passage, from, author_end),
@@ -250,9 +249,7 @@ fn end_of_numbers(passage: Passage, from: Int, ceiling: Int) -> Int {
 
 fn first_sign(passage: Passage, from: Int, to: Int) -> Sign? {
   name = passage.text(from - 1)
-  if name.lower_ascii() == "const." {
-    return read_sign(passage, if passage.text(from) == "," { from + 1 } else { from })
-  }
+  if name.lower_ascii() == "const." { return read_sign(passage, passage.skip_comma(from)) }
 
   needs_no_sign = name is "Evid." | "P." | "U.S.C." | "C.F.R." or ends_rules(passage, from - 1)
   if needs_no_sign and starts_with_digit(passage.text(from)) { return no_sign(:section, from) }
@@ -268,7 +265,8 @@ pub fn end_of_locator(passage: Passage, from: Int, ceiling: Int) -> Int {
     if passage.tokens[end].gap == :touching
         and passage.after_parenthetical(end) is some(next)
         and next <= ceiling
-        and (next == end + 3 or not passage.text(end - 1).ends_with(".")) {
+        and (passage.after_one_word_parenthetical(end) is not none
+          or not passage.text(end - 1).ends_with(".")) {
       end = next
     } else if is_locator(passage, end)
         or after_footnote(passage, end) == end + 1

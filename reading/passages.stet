@@ -55,8 +55,35 @@ pub fn Passage.is_word(self, at: Int) -> Bool { @tokens.get(at)?.kind == :word }
 
 pub fn Passage.follows_blank(self, at: Int) -> Bool { @tokens.get(at)?.follows_blank == true }
 
+// Whether no whitespace comes before this token.
+pub fn Passage.touches(self, at: Int) -> Bool { @tokens.get(at)?.gap == :touching }
+
+// Steps forward over a comma, if there's one here.
+pub fn Passage.skip_comma(self, at: Int) -> Int {
+  if @text(at) == "," { at + 1 } else { at }
+}
+
+// Steps back over a comma, if there's one just before this position.
+pub fn Passage.trim_comma(self, end: Int) -> Int {
+  if @text(end - 1) == "," { end - 1 } else { end }
+}
+
+// Returns the position of the first comma in `from..to`.
+pub fn Passage.first_comma(self, from: Int, to: Int) -> Int? {
+  from + try @tokens[from..to].find_where(token => token.text == ",")
+}
+
+pub fn Passage.count_commas(self, from: Int, to: Int) -> Int {
+  @tokens[from..to].count(token => token.text == ",")
+}
+
 // Returns the position after the ")" that closes a "(" at this position.
 pub fn Passage.after_parenthetical(self, at: Int) -> Int? { try @closers.get(try Size.of(at)) + 1 }
+
+// The same, if it holds just one token, as "(d)" and "(JSR)" do.
+pub fn Passage.after_one_word_parenthetical(self, at: Int) -> Int? {
+  if @after_parenthetical(at) == at + 3 { at + 3 } else { none }
+}
 
 // Returns the position after any parentheticals and notes in brackets that begin here and belong to
 // the same sentence.

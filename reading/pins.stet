@@ -11,7 +11,7 @@ pub data Pins { first: Pin, end: Int }
 
 // Reads "at 495", ", at p. 495", "§ 5" or "¶ 5", and any pinpoints that follow it.
 pub fn read_pins(passage: Passage, from: Int) -> Pins? {
-  var at = if passage.text(from) == "," { from + 1 } else { from }
+  var at = passage.skip_comma(from)
   label = passage.text(at)
   is_labeled = label is "at" | "At"
   if is_labeled { at += 1 }
@@ -36,7 +36,7 @@ pub fn read_pins(passage: Passage, from: Int) -> Pins? {
 // aren't checked, since the number could be a footnote's.
 pub fn read_loose_pins(passage: Passage, from: Int) -> Pins? {
   if read_pins(passage, from) is some(pins) { return pins }
-  at = if passage.text(from) == "," { from + 1 } else { from }
+  at = passage.skip_comma(from)
   end = (try read_pages(passage, at)).end
   begins_paragraph = passage.tokens.get(at)?.gap == :blank_line
   is_before_sentence = passage.after_parenthetical(end) is some(close)
@@ -115,7 +115,7 @@ pub fn skip_pins(passage: Passage, from: Int) -> Int {
 
 // Returns the position after a stray "at 495", which students put after a first page or a date.
 pub fn skip_labeled_pins(passage: Passage, from: Int) -> Int {
-  label = passage.text(if passage.text(from) == "," { from + 1 } else { from })
+  label = passage.text(passage.skip_comma(from))
   if label == "at" { read_pins(passage, from)?.end else from } else { from }
 }
 

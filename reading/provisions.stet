@@ -84,7 +84,7 @@ fn read_bare_sections(passage: Passage, from: Int, to: Int) -> List<Found> {
   }
 
   if at > from {
-    end = if passage.text(at - 1) == "," { at - 1 } else { at }
+    end = passage.trim_comma(at)
     has_name = end == at and start_of_code(passage, from, end) < end
     is_book = has_author(passage, from, end) or edition(passage, at, to) is not none
     if has_name or is_book or passage.text(to - 1) != ")" { return [] }
@@ -144,7 +144,7 @@ fn read_heading(
   written = read_sign(passage, at)
   is_signless = starts_with_digit(passage.text(at)) and read_sign(passage, at - 1) is none
   if written is none and not is_signless { return none }
-  end = if written is not none and passage.text(at - 1) == "," { at - 1 } else { at }
+  end = if written is none { at } else { passage.trim_comma(at) }
   start = start_of_code(passage, floor, end)
   if start == end or is_in_record(passage, start, end) { return none }
 
@@ -158,8 +158,7 @@ fn read_heading(
   // A title or a chapter belongs to the code's name if another sign follows it.
   loop {
     numbers = read_numbers(passage, sign, to)
-    var next = numbers.last()?.to else sign.to
-    if passage.text(next) == "," { next += 1 }
+    next = passage.skip_comma(numbers.last()?.to else sign.to)
     may_nest = sign.unit is not :section | :rule and kind_of(words) != :constitution
     if may_nest and next < to and read_sign(passage, next) is some(inner) {
       sign = inner

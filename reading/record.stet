@@ -184,7 +184,7 @@ fn is_numbered(word: Str) -> Bool { word is "Ex." | "Exh." | "Dkt." | "Doc." | "
 
 // Reads "at 4a", ", p. A-4", "at page iv" or "at ___".
 fn after_page(passage: Passage, from: Int) -> Int? {
-  label = if passage.text(from) == "," { from + 1 } else { from }
+  label = passage.skip_comma(from)
   if passage.text(label) is not "at" | "p." | "pp." { return none }
   at = if is_page_label(passage.text(label + 1)) { label + 2 } else { label + 1 }
   page = passage.text(at)

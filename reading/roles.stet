@@ -136,9 +136,9 @@ fn role_after(passage: Passage, from: Int, to: Int) -> Role {
 
   between = passage.tokens[from..to]
   if is_history(between) { return :aside }
-  has_comma = passage.text(from) == ","
-  link = passage.text(if has_comma { from + 1 } else { from })
-  is_linked = is_conjunction(link) or is_signal(link) or has_comma and between.size == 1
+  next = passage.skip_comma(from)
+  link = passage.text(next)
+  is_linked = is_conjunction(link) or is_signal(link) or from < next and next == to
   if is_linked or between.any(token => token.text == ";") { :joins } else { :opens }
 }
 

@@ -57,7 +57,7 @@ pub fn read_sign(passage: Passage, from: Int) -> Sign? {
   }
 
   to = if word == "§" and passage.text(from + 1) == "§" { from + 2 } else { from + 1 }
-  space = if touches(passage, to) { "" } else { " " }
+  space = if passage.touches(to) { "" } else { " " }
   is_plural = word != written or to > from + 1
   plural = if is_plural { some("{written.repeat(to - from)}{space}") } else { none }
   Sign { unit, label: "{word}{space}", plural, from, to }
@@ -103,7 +103,7 @@ pub fn read_numbers(passage: Passage, sign: Sign, ceiling: Int) -> List<Numbered
 fn read_run(passage: Passage, sign: Sign, ceiling: Int, edit members: List<Member>) {
   while sign.unit is not :title | :part {
     previous = members[members.size - 1]
-    var at = if passage.text(previous.to) == "," { previous.to + 1 } else { previous.to }
+    var at = passage.skip_comma(previous.to)
     is_last = is_conjunction(passage.text(at)) and passage.text(at) != "but"
     if is_last { at += 1 }
     if at == previous.to { break }
@@ -129,7 +129,7 @@ fn after_semicolon(passage: Passage, sign: Sign, previous: Member, ceiling: Int)
   end = members[members.size - 1].to
   next = passage.text(end)
   runs_on = next == "§"
-    or next == "," and (touches(passage, end + 1) or is_code_word(passage.text(end + 1)))
+    or next == "," and (passage.touches(end + 1) or is_code_word(passage.text(end + 1)))
     or passage.is_word(end) and not is_conjunction(next) and next is not "et" | "with"
   if runs_on and not passage.text(end - 1).ends_with(".") { none } else { members }
 }
@@ -148,7 +148,7 @@ fn read_later_member(
   }
 
   // The mark is a token of its own if it's a point, or if a line ends after it.
-  is_apart = word == "." and touches(passage, from + 1)
+  is_apart = word == "." and passage.touches(from + 1)
     or word is "-" | "–" and passage.tokens.get(from + 1)?.gap.starts_line() == true
   if not is_apart and word.chars.first() is not some('-' | '–') { return none }
   member = try read_member(passage, sign, if is_apart { from + 1 } else { from }, ceiling)
@@ -289,7 +289,7 @@ fn identify_number(sign: Sign, numeral: Str) -> Number {
 // A number may have several tokens, as "14:30", "25-21,185" and "1.401(k)-1" do.
 fn end_of_numeral(passage: Passage, from: Int, ceiling: Int, sign: Sign) -> Int {
   var end = from + 1
-  while end + 1 < ceiling and touches(passage, end) and touches(passage, end + 1) {
+  while end + 1 < ceiling and passage.touches(end) and passage.touches(end + 1) {
     next = passage.text(end + 1).trim_suffix(".")
     if passage.text(end) == ":" and starts_with_digit(next)
         or passage.text(end) == ","
@@ -297,11 +297,11 @@ fn end_of_numeral(passage: Passage, from: Int, ceiling: Int, sign: Sign) -> Int 
           and next.size == 3
           and number(next) is not none {
       end += 2
-    } else if (sign.plural is none or is_treasury_number(passage, from, end))
-        and is_subsection(passage, end, ceiling - 1)
-        and touches(passage, end + 3)
-        and starts_with_digit(passage.text(end + 3).strip_prefix("-") else "") {
-      end += 4
+    } else if after_subsection(passage, end, ceiling - 1) is some(rest)
+        and (sign.plural is none or is_treasury_number(passage.text(from), passage.text(rest)))
+        and passage.touches(rest)
+        and starts_with_digit(passage.text(rest).strip_prefix("-") else "") {
+      end = rest + 1
     } else {
       break
     }
@@ -310,31 +310,28 @@ fn end_of_numeral(passage: Passage, from: Int, ceiling: Int, sign: Sign) -> Int 
   end
 }
 
-// Tells "§§ 1.401(k)-1", whose subsection is at `at`, from the ranges "§§ 2703(d)-2705" and "§§
-// 1.1(a)-1.5".
-fn is_treasury_number(passage: Passage, from: Int, at: Int) -> Bool {
-  passage.text(from).has('.') and not passage.text(at + 3).trim_suffix(".").has('.')
+// Tells "§§ 1.401(k)-1" from the ranges "§§ 2703(d)-2705" and "§§ 1.1(a)-1.5", by what comes before
+// and after the subsection.
+fn is_treasury_number(before: Str, after: Str) -> Bool {
+  before.has('.') and not after.trim_suffix(".").has('.')
 }
 
 // Returns the end of a run such as "(c)(1)" or "(a)–(b), (d)".
 fn after_subsections(passage: Passage, from: Int, ceiling: Int) -> Int {
   var end = from
   loop {
-    var at = end
-    if end > from and passage.text(at) == "," { at += 1 }
+    var at = if end > from { passage.skip_comma(end) } else { end }
     if end > from and passage.text(at) is "and" | "or" | "&" | "to" | "-" | "–" { at += 1 }
-    if not is_subsection(passage, at, ceiling) or passage.starts_sentence(at) { return end }
-    end = at + 3
+    next = after_subsection(passage, at, ceiling) else return end
+    if passage.starts_sentence(at) { return end }
+    end = next
   }
 }
 
 // With a space before it, "(a)" is still a subsection, but "(2018)" and "(same)" aren't.
-fn is_subsection(passage: Passage, at: Int, ceiling: Int) -> Bool {
-  passage.after_parenthetical(at) == at + 3
-    and at + 3 <= ceiling
-    and not passage.text(at + 1).has('.')
-    and (passage.text(at + 1).size < 4
-      or touches(passage, at) and not has_digit(passage.text(at + 1)))
+fn after_subsection(passage: Passage, at: Int, ceiling: Int) -> Int? {
+  end = try passage.after_one_word_parenthetical(at)
+  label = passage.text(at + 1)
+  if end > ceiling or label.has('.') { return none }
+  if label.size < 4 or passage.touches(at) and not has_digit(label) { end } else { none }
 }
-
-pub fn touches(passage: Passage, at: Int) -> Bool { passage.tokens.get(at)?.gap == :touching }

@@ -32,8 +32,7 @@ pub fn read_short_work(
     :defective_short(problem) => {
       printing = find_printing(passage, from, to)
         else return read_undotted(passage, shelf, floor, from, to, problem)
-      name_end =
-        from + (passage.tokens[from..printing.from].find_where(token => token.text == ",") else 0)
+      name_end = passage.first_comma(from, printing.from) else from
       in_volume(passage, shelf, floor, from, name_end, to, printing, problem)
     }
     // "124 Stat. at 120" may be in a law that was cited by its number.
@@ -79,7 +78,7 @@ fn read_undotted(
   to: Int,
   problem: Problem,
 ) -> Found? {
-  comma = from + try passage.tokens[from..to].find_where(token => token.text == ",")
+  comma = try passage.first_comma(from, to)
   printing = try find_printing(passage, comma + 1, to)
   book = ShortWork {
     author: party_words(passage, from, comma),

@@ -55,7 +55,7 @@ pub fn read_id(table: Table, passage: Passage, at: Int) -> Found? {
 
 // Reads the "§ 2703(c)(1)" or the "art. III" that follows an Id. here.
 pub fn numbers_after_id(passage: Passage, from: Int) -> List<Numbered> {
-  var at = if passage.text(from) == "," { from + 1 } else { from }
+  var at = passage.skip_comma(from)
   if passage.text(at) == "at" { at += 1 }
   sign = read_sign(passage, at) else return []
   if sign.unit == :part or passage.starts_sentence(at) or sign.label == "no. " { return [] }
@@ -157,8 +157,7 @@ pub fn may_open_citation(passage: Passage, at: Int) -> Bool {
 pub fn read_name_and_pin(passage: Passage, floor: Int, at: Int) -> Found? {
   if passage.text(at) != "at" { return none }
   pins = try read_pins(passage, at)
-  is_linked =
-    is_list_word(passage.text(pins.end + if passage.text(pins.end) == "," { 1 } else { 0 }))
+  is_linked = is_list_word(passage.text(passage.skip_comma(pins.end)))
   is_last = ends_clause(passage, pins.end)
   if not is_last and not is_linked { return none }
 
@@ -211,7 +210,7 @@ pub fn ends_clause(passage: Passage, end: Int) -> Bool {
 
 // Reads the name that ends at `at`, or at a comma just before it.
 fn name_before(passage: Passage, floor: Int, at: Int) -> FoundName? {
-  shorthand_name(passage, floor, if passage.text(at - 1) == "," { at - 1 } else { at })
+  shorthand_name(passage, floor, passage.trim_comma(at))
 }
 
 pub fn with_volume(

@@ -11,7 +11,6 @@ import ./passages { Passage }
 import ./pins { after_footnote }
 import ./provisions { edition }
 import ./record { is_joined_to_page }
-import ./sections { touches }
 import ./shorthand { starts_clause }
 import ./vocabulary { is_page_label, is_preposition, is_record_word, is_title_word, names_record }
 import ./words {
@@ -74,13 +73,13 @@ pub fn find_printing(passage: Passage, from: Int, to: Int) -> Printing? {
     if not is_capitalized(passage.text(at + 1)) { continue }
     var end = at + 1
     while end < min(to, at + longest_journal) and is_in_journal(passage.text(end)) { end += 1 }
-    label = if passage.text(end) == "," { end + 1 } else { end }
+    label = passage.skip_comma(end)
     is_short = passage.text(label) == "at"
     pin = if is_page_label(passage.text(label + 1)) { label + 2 } else { label + 1 }
     (page, page_end) = read_page(passage, if is_short { pin } else { end }, to) else continue
     journal = passage.quote(at + 1, end)
     is_journal = journal.has('.')
-      or passage.text(at - 1) == "," and (at == from or count_commas(passage, from, at) > 1)
+      or passage.text(at - 1) == "," and (at == from or passage.count_commas(from, at) > 1)
     if not is_journal or names_record(journal) and not journal.starts_with("Cong.") { continue }
     reporter = code_words(journal).join("")
     group: Group = match reporter {
@@ -106,7 +105,7 @@ fn is_in_journal(word: Str) -> Bool {
 fn read_page(passage: Passage, at: Int, ceiling: Int) -> (Int, Int)? {
   if at >= ceiling { return none }
   if passage.text(at + 1) == ","
-      and touches(passage, at + 2)
+      and passage.touches(at + 2)
       and at + 2 < ceiling
       and passage.text(at).size < 3 {
     if page_number("{passage.text(at)}{passage.text(at + 2)}") is some(page) {
@@ -115,10 +114,6 @@ fn read_page(passage: Passage, at: Int, ceiling: Int) -> (Int, Int)? {
   }
 
   (try page_number(passage.text(at)), at + 1)
-}
-
-fn count_commas(passage: Passage, from: Int, to: Int) -> Int {
-  passage.tokens[from..to].count(token => token.text == ",")
 }
 
 // Its date, if it has one, is at `end`.
@@ -173,11 +168,11 @@ fn read_book(passage: Passage, floor: Int, from: Int, end: Int, to: Int) -> Foun
   var text = passage.quote(first, title_end)
 
   // The volume may follow the author, as in "Joseph Story, 3 Commentaries".
-  if passage.tokens[first..title_end].find_where(token => token.text == ",") is some(comma)
-      and number(passage.text(first + comma + 1)) is not none
-      and first + comma + 2 < title_end
-      and is_capitalized(passage.text(first + comma + 2)) {
-    text = "{passage.quote(first, first + comma + 1)} {passage.quote(first + comma + 2, title_end)}"
+  if passage.first_comma(first, title_end) is some(comma)
+      and number(passage.text(comma + 1)) is not none
+      and comma + 2 < title_end
+      and is_capitalized(passage.text(comma + 2)) {
+    text = "{passage.quote(first, comma + 1)} {passage.quote(comma + 2, title_end)}"
   }
 
   if title_end == to and notes.is_empty() and not is_acronym(passage.text(to - 1)) {
@@ -235,8 +230,8 @@ const after_address = ascii_set(".]")
 // be in the sentence before. With fewer than this many commas, it may have lost its author.
 fn start_of_work(passage: Passage, floor: Int, from: Int, end: Int, commas: Int) -> Int {
   start = start_of_sentence(passage, from, end)
-  if start > from or count_commas(passage, from, end) >= commas { return start }
-  var at = from, found = count_commas(passage, from, end)
+  if start > from or passage.count_commas(from, end) >= commas { return start }
+  var at = from, found = passage.count_commas(from, end)
   while at > max(floor, from - longest_title) and not passage.starts_sentence(at) {
     at -= 1
     word = passage.text(at)
@@ -268,7 +263,7 @@ fn first_word(passage: Passage, from: Int, to: Int) -> Int {
 }
 
 fn author_and_title(passage: Passage, from: Int, to: Int) -> (List<Text>, List<Text>) {
-  comma = from + (passage.tokens[from..to].find_where(token => token.text == ",") else to - from)
+  comma = passage.first_comma(from, to) else to
   (party_words(passage, from, comma), party_words(passage, comma, to))
 }
 
@@ -286,7 +281,7 @@ fn start_of_pinpoint(passage: Passage, from: Int, to: Int) -> Int {
   }
 
   if end == to { end = start_of_pages(passage, from, to) }
-  if end > from and passage.text(end - 1) == "," { end - 1 } else { end }
+  if end > from { passage.trim_comma(end) } else { end }
 }
 
 // The number is a part of the title in "No. 78", "Act of 1964", "H.R. 1234" and "June 22, 2018".
