@@ -2,12 +2,14 @@
 // "MCL 750.316", and the title of a book or an article that has no plain page. Prose has those too,
 // so only its place in the sentence makes one a citation.
 
-import ./full { after_date }
+import ./boundaries { has_signal }
+import ./dates { after_date }
+import ./history { is_history }
+import ./limits { longest_code }
 import ./mentions { Found }
 import ./names { full_name }
-import ./others { is_in_title, is_locator, is_part_letter, longest_code, names_code, other_source }
+import ./others { is_locator, is_part_letter, names_code, other_source }
 import ./passages { Passage }
-import ./roles { is_history }
 import ./sections { no_sign, read_numbers, read_sign }
 import ./vocabulary {
   connectors, is_abbreviation, is_citation_abbreviation, is_function_word, is_history_word, is_link,
@@ -187,7 +189,7 @@ fn end_of_title(passage: Passage, from: Int, ceiling: Int) -> Int? {
     word = passage.text(at)
     if opens_sentence(passage, at) { return none }
     if word == "(" and (has_year_or_number or after_date(passage, at) is not none) { return at }
-    if not is_in_title(passage, at) { return none }
+    if not passage.fits_title(at) { return none }
     if not has_digit(word) { continue }
     before = passage.text(at - 1)
     if before == "at" and has_year_or_number { return end_of_pages(passage, at + 1, ceiling) }
@@ -216,25 +218,6 @@ fn bare_source(passage: Passage, from: Int, label_end: Int, to: Int) -> Found {
   }
 
   found
-}
-
-// Whether `from..to` has a signal that isn't prose, as "Generally," and "conflicts with" are.
-pub fn has_signal(passage: Passage, from: Int, to: Int) -> Bool {
-  for at in from..to {
-    before = passage.text(at - 1)
-    is_sure = match passage.text(at) {
-      "See" | "Cf." | "cf." | "E.g." | "e.g." | "Accord" | "Compare" | "Contra" => true
-      "see" | "accord" | "compare" | "contra" =>
-        before is "But" | "but" or not passage.is_word(at - 1)
-      "citing" | "quoting" => before == "("
-      "with" => before == "," and passage.text(0) == "Compare"
-      else => false
-    }
-
-    if is_sure { return true }
-  }
-
-  false
 }
 
 // Whether a sentence or a parenthesis may begin here, after any footnote's or volume's number.

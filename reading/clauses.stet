@@ -2,10 +2,10 @@
 // volume, page or section to know it by.
 
 import ./bare { read_code }
-import ./full { after_date }
+import ./dates { after_date }
 import ./mentions { Found }
 import ./names { short_name }
-import ./others { is_in_title, other_source }
+import ./others { other_source }
 import ./passages { Passage }
 import ./shorthand { by_name }
 import ./vocabulary {
@@ -96,7 +96,7 @@ fn end_of_title(passage: Passage, from: Int, ceiling: Int) -> Int? {
       return at
     }
 
-    if not is_in_title(passage, at) { return none }
+    if not passage.fits_title(at) { return none }
     if word.ends_with(".")
         and word != "v."
         and not is_abbreviation(word)

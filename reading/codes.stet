@@ -1,7 +1,9 @@
 // Reads the name of a code, backward from the sign or the number that follows it.
 
 import ../findings { Code, CodeKind }
-import ./others { continues_code, ends_sentence, is_in_title, longest_code }
+import ./boundaries { ends_sentence }
+import ./limits { longest_code }
+import ./others { continues_code }
 import ./passages { Passage }
 import ./sections { Unit }
 import ./vocabulary {
@@ -51,7 +53,7 @@ pub fn start_of_restatement(passage: Passage, floor: Int, start: Int, end: Int) 
       return if passage.text(end - 1) is "Act" | "Code" { none } else { at }
     }
 
-    if word is not "(" | ")" and not is_in_title(passage, at) or number(word) is not none { break }
+    if word is not "(" | ")" and not passage.fits_title(at) or number(word) is not none { break }
   }
 
   none

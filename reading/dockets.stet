@@ -2,17 +2,18 @@
 
 import ../case_keys { CaseKey }
 import ../findings { Docket }
+import ./boundaries { ends_clause, starts_clause }
+import ./dates { after_date }
 import ./full {
-  Heading, after_date, declared_names, heading_before, is_before_prose, is_docket_sign,
-  link_before_docket, may_be_report,
+  Heading, declared_names, heading_before, is_before_prose, is_docket_sign, link_before_docket,
+  may_be_report,
 }
+import ./history { is_history }
 import ./mentions { Found, FullCitation, ShortCitation }
 import ./names { Name, short_name }
 import ./passages { Passage }
 import ./pins { read_loose_pins, skip_labeled_pins }
 import ./reporters { Table }
-import ./roles { is_history }
-import ./shorthand { ends_clause, starts_clause }
 import ./vocabulary {
   is_code_word, is_court_word, is_history_word, is_id, is_signal, is_source_word, names_record,
 }

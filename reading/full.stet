@@ -2,6 +2,7 @@
 
 import ../case_keys { CaseKey }
 import ../findings { Report }
+import ./dates { after_date }
 import ./dockets { docket_numbers }
 import ./mentions { Found, FullCitation, ShortCitation, Volume }
 import ./names { FoundName, Name, declared_name, full_name, whole_name }
@@ -12,7 +13,7 @@ import ./shorthand { with_volume }
 import ./vocabulary {
   history_verbs, is_code_word, is_history_word, is_record_initials, is_source_word,
 }
-import ./words { has_digit, is_lower_case, is_year }
+import ./words { has_digit, is_lower_case }
 
 // How many tokens are searched for the start of a docket number.
 const longest_docket = 12
@@ -113,23 +114,6 @@ fn looks_like_case(
 
   // An article would begin with its author, and has no numbered paragraphs.
   passage.starts_sentence(at) and is_dated or has_name and has_paragraph(passage, at, first.end)
-}
-
-// Returns the position after a parenthetical such as "(1954)" or "(9th Cir. 1990)".
-pub fn after_date(passage: Passage, at: Int) -> Int? {
-  end = try passage.after_parenthetical(at)
-  if not passage.is_word(at + 1) or is_lower_case(passage.text(at + 1)) { return none }
-  for inside in at + 1..end {
-    word = passage.text(inside)
-    if word is "(" | "v." { return none }
-
-    // Westlaw prints "(9th Cir.1990)".
-    if is_year(word.cut_last('.').1 else word) and passage.text(inside + 1) is ")" | "," {
-      return end
-    }
-  }
-
-  none
 }
 
 // Whether something that looks like a reporter is a journal, a code or a volume of the record.

@@ -1,13 +1,13 @@
 // Tells a "?" or a "!" that's inside a name or a title, as in "Yahoo! Inc.", from one that ends a
 // sentence.
 
+import ./limits { longest_title }
 import ./tokens { Token, is_closing }
 import ./vocabulary {
   is_code_abbreviation, is_function_word, is_id, is_link, is_opener, is_preposition, is_signal,
   is_title_word, is_versus,
 }
 import ./words { has_digit, is_capitalized, is_lower_case, starts_with_digit }
-import ./works { longest_title }
 
 // What the words before such a mark could begin.
 pub type Opening =

@@ -1,8 +1,11 @@
 // Notices sources that aren't cases, so that an Id. after one isn't tied to an earlier case. It
 // only looks at the tokens `floor..ceiling`, which no other citation has taken.
 
+import ./boundaries { ends_sentence }
 import ./codes { code_words, rules_abbreviation, says_rules, start_of_code, start_of_restatement }
-import ./full { after_date, link_before_docket }
+import ./dates { after_date }
+import ./full { link_before_docket }
+import ./limits { longest_code }
 import ./mentions { Found, OtherSource }
 import ./names { full_name, party_words }
 import ./passages { Passage }
@@ -10,19 +13,14 @@ import ./pins { after_footnote, read_loose_pins, read_pins, spells_out_page }
 import ./record { read_record }
 import ./sections { Sign, no_sign, read_numbers, read_sign }
 import ./vocabulary {
-  connectors, is_abbreviation, is_citation_abbreviation, is_code_abbreviation, is_code_word,
-  is_conjunction, is_determiner, is_division, is_jurisdiction, is_opener, is_page_label,
-  is_prose_abbreviation, is_rules_abbreviation, is_signal, is_source_word, is_title_word,
-  names_record,
+  connectors, is_abbreviation, is_citation_abbreviation, is_code_word, is_conjunction,
+  is_determiner, is_division, is_opener, is_page_label, is_rules_abbreviation, is_signal,
+  is_source_word, names_record,
 }
 import ./words {
   has_digit, is_capitalized, is_lettered, is_lower_case, number, page_number, starts_with_digit,
   without_final_period,
 }
-
-// How many tokens are searched for a code's name. It keeps a long run of capitals from
-// being searched over and over.
-pub const longest_code = 20
 
 // Reads a source by its most telling token, such as the "U.S.C." of "42 U.S.C. § 1983".
 pub fn read_other(passage: Passage, floor: Int, at: Int, ceiling: Int) -> Found? {
@@ -341,45 +339,10 @@ pub fn start_of_source(passage: Passage, floor: Int, anchor: Int, is_dated: Bool
       start = at
     } else if not connectors.has(word)
         and not (is_dated
-          and (is_in_title(passage, at) or word is "section" | "sections" | "through")) {
+          and (passage.fits_title(at) or word is "section" | "sections" | "through")) {
       break
     }
   }
 
   start
-}
-
-// Whether a capitalized word has a period that's no abbreviation's. One that isn't in the lists is
-// still an abbreviation after another, as in "N.Y. Gen. Oblig. Law".
-pub fn ends_sentence(passage: Passage, at: Int) -> Bool {
-  word = passage.text(at)
-  if not is_capitalized(word) or not word.ends_with(".") or is_code_abbreviation(word) {
-    return false
-  }
-
-  before = passage.text(at - 1)
-  is_in_name = before.ends_with(".") or before is "Rule" | "Rules"
-  not (is_jurisdiction(before) or is_jurisdiction(passage.text(at - 2)) and is_in_name)
-    or is_code_word(word.trim_suffix("."))
-}
-
-// Returns the start of the last sentence in `from..to`. A dated source may have been read with the
-// end of the one before.
-pub fn start_of_sentence(passage: Passage, from: Int, to: Int) -> Int {
-  for at in reverse from + 1..to {
-    if not passage.follows_period(at) or not passage.is_word(at) { continue }
-    if is_lower_case(passage.text(at)) or is_prose_abbreviation(passage.text(at - 1)) { continue }
-    if not passage.is_word(at - 1) or ends_sentence(passage, at - 1) { return at }
-  }
-
-  from
-}
-
-pub fn is_in_title(passage: Passage, at: Int) -> Bool {
-  word = passage.text(at)
-  if passage.is_word(at) {
-    not is_lower_case(word) or is_title_word(word)
-  } else {
-    word is not ";" | "(" | ")"
-  }
 }

@@ -5,7 +5,7 @@ import ../places { Span }
 import ./marks { follows_inner_mark, opening_before }
 import ./tokens { Token, is_closing, is_opening_mark }
 import ./vocabulary {
-  is_attribution, is_citation_abbreviation, is_division, is_page_label, is_signal,
+  is_attribution, is_citation_abbreviation, is_division, is_page_label, is_signal, is_title_word,
 }
 import ./words {
   ends_in_digit, is_capitalized, is_lower_case, roman_value, starts_with_digit,
@@ -52,6 +52,16 @@ pub fn Passage.text(self, at: Int) -> Str {
 }
 
 pub fn Passage.is_word(self, at: Int) -> Bool { @tokens.get(at)?.kind == :word }
+
+// Whether a title could have this token.
+pub fn Passage.fits_title(self, at: Int) -> Bool {
+  word = @text(at)
+  if @is_word(at) {
+    not is_lower_case(word) or is_title_word(word)
+  } else {
+    word is not ";" | "(" | ")"
+  }
+}
 
 pub fn Passage.follows_blank(self, at: Int) -> Bool { @tokens.get(at)?.follows_blank == true }
 

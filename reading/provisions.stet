@@ -1,16 +1,18 @@
 // Says which provision of which code a source cites, once its place in the passage is known.
 
 import ./bare { starts_bare_rule }
+import ./boundaries { ends_sentence, start_of_sentence }
 import ./codes { code_words, has_code_word, identify_code, is_in_heading, kind_of, start_of_code }
+import ./limits { longest_code, longest_title }
 import ./mentions { Found, OtherSource, ProvisionCitation }
-import ./others { ends_sentence, longest_code, names_code, start_of_sentence }
+import ./others { names_code }
 import ./passages { Passage }
 import ./pins { Pin }
 import ./sections { Number, Numbered, Sign, Unit, no_sign, read_numbers, read_sign }
 import ./shorthand { numbers_after_id }
 import ./vocabulary { is_jurisdiction, is_record_word }
 import ./words { is_acronym, is_capitalized, number, starts_with_digit }
-import ./works { find_printing, longest_title }
+import ./works { find_printing }
 
 // A code's name, which runs with any title or chapter from `start` up to its number's sign.
 type Heading { start: Int, sign: Sign, numbers: List<Numbered> } where not numbers.is_empty()

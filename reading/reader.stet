@@ -6,12 +6,13 @@ import ./decisions { Decisions }
 import ./dockets { read_docketed }
 import ./filings { mark_filings }
 import ./full { read_full }
+import ./history { is_history }
 import ./mentions { Found, Mention }
 import ./names { Caption, Name, captions, only_name }
 import ./others { read_other }
 import ./passages { Passage, Splitter }
 import ./reporters { Table }
-import ./roles { assign_roles, is_history }
+import ./roles { assign_roles }
 import ./shelf { Shelf }
 import ./shorthand { read_id, read_name_and_pin, read_short, read_slip_opinion, read_supra }
 import ./sources { identify_sources }

@@ -1,14 +1,13 @@
 // Reads a part of the record or a filing that stands as a citation, such as "Ex. A at 4a" or "Brief
 // for Petitioner, p. 12". others.stet reads the plain "R. at 4", even in running prose.
 
-import ./bare { has_signal }
-import ./full { after_date }
+import ./boundaries { ends_clause, has_signal, starts_clause }
+import ./dates { after_date }
 import ./mentions { Found }
 import ./names { ends_heading, is_suffix, widest_start }
 import ./others { end_of_locator, is_before_locator, other_source, start_of_source }
 import ./passages { Passage }
 import ./pins { after_blank, spells_out_page }
-import ./shorthand { ends_clause, starts_clause }
 import ./vocabulary {
   is_code_abbreviation, is_code_word, is_conjunction, is_filing_abbreviation, is_filing_word,
   is_function_word, is_link, is_page_label, is_record_initials, is_record_word, is_signal,
@@ -17,7 +16,7 @@ import ./vocabulary {
 import ./words { has_digit, is_capitalized, is_lower_case, page_number, starts_with_digit }
 
 // How many tokens are searched for the end of a filing's title.
-const longest_title = 40
+const longest_record_title = 40
 
 // It only looks at the tokens `floor..ceiling`, which no other citation has taken.
 pub fn read_record(passage: Passage, floor: Int, at: Int, ceiling: Int) -> Found? {
@@ -105,7 +104,7 @@ fn end_of_title(passage: Passage, at: Int, ceiling: Int) -> Int? {
   if is_joined_to_page(word) { return at + 1 }
   if not is_capitalized(word) or not is_record_word(word) { return none }
   var end = at + 1
-  while end < min(ceiling, at + longest_title) and continues_title(passage, end) { end += 1 }
+  while end < min(ceiling, at + longest_record_title) and continues_title(passage, end) { end += 1 }
   end
 }
 

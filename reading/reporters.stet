@@ -1,10 +1,10 @@
 // Holds the caller's table of reporters, and reads references to their volumes.
 
-import ./full { after_date }
+import ./boundaries { ends_clause, may_open_citation }
+import ./dates { after_date }
 import ./names { short_name }
 import ./passages { Passage }
 import ./pins { Pin, after_blank, read_pages, read_pins, skip_labeled_pins, skip_pins }
-import ./shorthand { ends_clause, may_open_citation }
 import ./tokens { tokenize }
 import ./vocabulary { is_id, is_month, is_page_label, names_record }
 import ./words { is_capitalized, is_year, number, page_number, starts_with_digit }

@@ -2,12 +2,10 @@
 
 import ../findings { Role }
 import ./comparisons { are_in_one_sentence, follows_compare }
+import ./history { is_history }
 import ./mentions { Found, Mention }
 import ./passages { Passage }
-import ./tokens { Token }
-import ./vocabulary {
-  history_verbs, is_conjunction, is_history_word, is_signal, weak_history_verbs,
-}
+import ./vocabulary { is_conjunction, is_signal }
 import ./words { is_capitalized }
 
 // Where the last citation that's outside any parenthetical ends, with its own parentheticals.
@@ -148,22 +146,5 @@ fn role_in_comparison(passage: Passage, from: Int, to: Int) -> Role {
     :aside
   } else {
     :joins
-  }
-}
-
-// Whether these words between two citations make the second a step in the first one's history.
-pub fn is_history(between: [Token]) -> Bool {
-  if not between.all(token => is_history_word(token.text)) { return false }
-  words = between.map(token => token.text.lower_ascii())
-  is_closed = words.last() is some("," | "by")
-  match words {
-    // "It followed A, and overruled B" is prose.
-    [",", "and", verb, ..] => history_verbs.has(verb) and is_closed
-    [",", "as", "recognized", ..] | [",", "petition", "for", ..] => true
-    [",", "as" | "summarily", verb, ..] | [",", verb, ..] =>
-      history_verbs.has(verb) or weak_history_verbs.has(verb) and is_closed
-    // So is "A overruled B", but not "A aff'd, B".
-    [verb, ..] => history_verbs.has(verb) and (verb.has('\'') or verb.has('.'))
-    [] => false
   }
 }

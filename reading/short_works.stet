@@ -2,14 +2,14 @@
 // some of it is only known by the works that came before.
 
 import ../findings { Problem }
+import ./limits { longest_title }
 import ./mentions { Cited, Found, ShortWork, Volume }
 import ./names { party_words, short_name }
-import ./others { is_in_title }
 import ./passages { Passage }
 import ./shelf { Shelf }
 import ./vocabulary { is_preposition }
 import ./words { is_capitalized }
-import ./works { Printing, find_printing, longest_title }
+import ./works { Printing, find_printing }
 
 // Reads again what was found at `from..to`, after `floor`. Returns none unless it's such shorthand.
 pub fn read_short_work(
@@ -123,7 +123,7 @@ fn with_author(
 ) -> (Int, ShortWork)? {
   var start = from
   while passage.text(start - 1) != "," {
-    is_inside = is_in_title(passage, start - 1) or is_preposition(passage.text(start - 1))
+    is_inside = passage.fits_title(start - 1) or is_preposition(passage.text(start - 1))
     if start <= max(floor, from - longest_title)
         or passage.starts_sentence(start)
         or not is_inside {

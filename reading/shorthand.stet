@@ -1,7 +1,9 @@
 // Reads the citations that depend on an earlier one.
 
+import ./boundaries { ends_clause, may_open_citation, starts_clause }
+import ./dates { after_date }
 import ./dockets { after_slip_opinion }
-import ./full { after_date, before_docket_number, is_other_series, may_be_report }
+import ./full { before_docket_number, is_other_series, may_be_report }
 import ./mentions { Found, ShortCitation, Volume }
 import ./names { FoundName, shorthand_name }
 import ./passages { Passage }
@@ -12,7 +14,7 @@ import ./vocabulary {
   is_and, is_command, is_cross_reference, is_determiner, is_page_label, is_record_initials,
   is_signal, is_source_word,
 }
-import ./words { has_digit, is_capitalized, is_lower_case, number, page_number }
+import ./words { is_capitalized, is_lower_case, number, page_number }
 
 pub fn read_id(table: Table, passage: Passage, at: Int) -> Found? {
   // No Id. is missed, and no other word is taken for one.
@@ -145,14 +147,6 @@ fn is_own_clause(passage: Passage, name: FoundName, at: Int) -> Bool {
     and not (last.ends_with(".") and is_capitalized(passage.text(at)))
 }
 
-// Unlike `starts_clause`, this allows "in", a comma, or an "and" after another citation.
-pub fn may_open_citation(passage: Passage, at: Int) -> Bool {
-  before = passage.text(at - 1)
-  starts_clause(passage, at)
-    or before is "In" | "in" | ","
-    or is_and(before) and (passage.text(at - 2) is "," | ")" or has_digit(passage.text(at - 2)))
-}
-
 // Reads "Brown at 495". Prose says "Brown at 5" too, so it has to be all of its clause.
 pub fn read_name_and_pin(passage: Passage, floor: Int, at: Int) -> Found? {
   if passage.text(at) != "at" { return none }
@@ -191,21 +185,6 @@ fn is_list_word(word: Str) -> Bool { is_and(word) or word == "with" }
 pub fn by_name(found: FoundName, pin: Pin, to: Int) -> Found {
   citation = ShortCitation { text: found.name.text, name: found.name, volume: none, pin }
   Found { from: found.start, to, cited: :short(citation) }
-}
-
-pub fn starts_clause(passage: Passage, at: Int) -> Bool {
-  before = passage.text(at - 1)
-  if before == "," { return is_signal(passage.text(at - 2)) }
-  passage.starts_sentence(at)
-    or before is ";" | "(" | "\"" | "”"
-    or before.ends_with(".")
-    or is_signal(before)
-}
-
-pub fn ends_clause(passage: Passage, end: Int) -> Bool {
-  passage.text(end) is "" | "." | ";" | "(" | ")" | "["
-    or passage.text(end - 1).ends_with(".")
-    or passage.text(end) == "," and passage.text(end + 1) == "with"
 }
 
 // Reads the name that ends at `at`, or at a comma just before it.

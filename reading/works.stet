@@ -2,24 +2,24 @@
 
 import unicode
 import ../findings { Group, Report }
+import ./boundaries { start_of_sentence, starts_clause }
 import ./codes { code_words, is_in_heading, kind_of }
-import ./full { after_date }
+import ./dates { after_date }
+import ./limits { longest_title }
 import ./mentions { Found, OtherSource, WorkCitation }
 import ./names { party_words, short_name }
-import ./others { is_in_title, is_web_address, start_of_sentence, start_of_source }
+import ./others { is_web_address, start_of_source }
 import ./passages { Passage }
 import ./pins { after_footnote }
 import ./provisions { edition }
 import ./record { is_joined_to_page }
-import ./shorthand { starts_clause }
 import ./vocabulary { is_page_label, is_preposition, is_record_word, is_title_word, names_record }
 import ./words {
   has_digit, is_acronym, is_capitalized, is_year, number, page_number, starts_with_digit,
 }
 
-// How many tokens are searched for a journal's name, and for the rest of a title.
+// How many tokens are searched for a journal's name.
 const longest_journal = 12
-pub const longest_title = 60
 
 // An article's volume at `from`, its journal up to `journal_end`, and its page up to `to`.
 // In a short citation, the page follows "at" and isn't its first.
@@ -235,7 +235,7 @@ fn start_of_work(passage: Passage, floor: Int, from: Int, end: Int, commas: Int)
   while at > max(floor, from - longest_title) and not passage.starts_sentence(at) {
     at -= 1
     word = passage.text(at)
-    if not is_in_title(passage, at) and not is_preposition(word) { break }
+    if not passage.fits_title(at) and not is_preposition(word) { break }
     if word != "," { continue }
     found += 1
     author = short_name(passage, floor, at) else continue

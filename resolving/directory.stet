@@ -2,7 +2,7 @@
 
 import ../case_keys { CaseKey }
 import ../findings { Report }
-import ../reading/days { Day, day_in }
+import ../reading/dates { Day, day_in }
 import ../reading/mentions { FullCitation, OtherSource, ShortCitation, Volume }
 import ../reading/names { Name, has_words_of_part }
 import ../reading/vocabulary { names_record }
