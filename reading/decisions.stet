@@ -1,7 +1,7 @@
 // Knows which citations give the same docket number, court and date, however they spell them.
 
 import ../case_keys { CaseKey }
-import ./dockets { plain }
+import ./docket_numbers { plain }
 import ./mentions { FullCitation }
 
 // The first report that a decision was cited with, and its docket as first cited with no report.

@@ -4,24 +4,17 @@ import ../case_keys { CaseKey }
 import ../findings { Docket }
 import ./boundaries { ends_clause, starts_clause }
 import ./dates { after_date }
-import ./full {
-  Heading, declared_names, heading_before, is_before_prose, is_docket_sign, link_before_docket,
-  may_be_report,
+import ./docket_numbers {
+  after_slip_opinion, is_docket_sign, link_before_docket, may_be_in_number, read_docket_numbers,
 }
 import ./history { is_history }
+import ./leads { Lead, declared_names, is_before_prose, lead_before }
 import ./mentions { Found, FullCitation, ShortCitation }
 import ./names { Name, short_name }
 import ./passages { Passage }
 import ./pins { read_loose_pins, skip_labeled_pins }
-import ./reporters { Table }
-import ./vocabulary {
-  is_code_word, is_court_word, is_history_word, is_id, is_signal, is_source_word, names_record,
-}
-import ./words { has_digit, is_capitalized }
-
-// How many tokens a list is searched for another "No.". It keeps a long run of them from being
-// searched over and over.
-const longest_list = 60
+import ./reporters { Table, may_be_report }
+import ./vocabulary { is_code_word, is_court_word, is_history_word, is_source_word, names_record }
 
 // With no date it's shorthand. If it has a report after all, or a blank for its number, it's left
 // to the other readers.
@@ -38,63 +31,57 @@ pub fn read_docketed(table: Table, passage: Passage, floor: Int, at: Int) -> Fou
   if to == number_end and is_in_name(passage, at, to) { return none }
 
   is_opinion = after_slip_opinion(passage, number_end) is not none
-  heading = if link is some(before) {
+  lead = if link is some(before) {
     read_name(passage, floor, before, to, date_end is none and is_opinion)
   } else {
-    Heading { start }
+    Lead { start }
   }
 
   number = passage.quote(start, number_end)
   end = date_end else {
-    if not is_shorthand(passage, heading, numbers[0], is_opinion, to) { return none }
-    name: read Name? = heading.names.first()
+    if not is_shorthand(passage, lead, numbers[0], is_opinion, to) { return none }
+    name: read Name? = lead.names.first()
     prefix = if name is some(written) { "{written.text}, " } else { "" }
     text = "{prefix}{number.trim_suffix(".")}"
     short = ShortCitation { text, name, volume: none, pin: :unchecked, docket_number: numbers[0] }
-    return Found { from: heading.start, to, cited: :short(short) }
+    return Found { from: lead.start, to, cited: :short(short) }
   }
 
   date = passage.quote(date_start + 1, end - 1)
-  if not is_case(passage, floor, heading, numbers[0], date) { return none }
+  if not is_case(passage, floor, lead, numbers[0], date) { return none }
   citation = FullCitation {
     keys: [CaseKey.docket(Docket { number, court_and_date: date })],
-    title: heading.names.first(),
-    names: heading.names + declared_names(passage, to),
+    title: lead.names.first(),
+    names: lead.names + declared_names(passage, to),
     court_and_year: date,
     docket_numbers: numbers,
   }
 
-  Found { from: heading.start, to, cited: :full(citation) }
+  Found { from: lead.start, to, cited: :full(citation) }
 }
 
 // Reports and orders have numbers and dates too, so without a name such as "A v. B", it takes more
 // to be a case.
-fn is_case(passage: Passage, floor: Int, heading: Heading, number: Str, date: Str) -> Bool {
+fn is_case(passage: Passage, floor: Int, lead: Lead, number: Str, date: Str) -> Bool {
   has_court = date.words().any(word => is_court_word(word))
-  name = heading.names.first() else {
-    if follows_history(passage, floor, heading.start) { return is_docket_like(number) or has_court }
-    return is_docket_like(number) and has_court and opens_citation(passage, heading.start)
+  name = lead.names.first() else {
+    if follows_history(passage, floor, lead.start) { return is_docket_like(number) or has_court }
+    return is_docket_like(number) and has_court and opens_citation(passage, lead.start)
   }
 
   name.is_caption()
-    or is_docket_like(number) and has_court and is_short_name(passage, heading.start, name)
+    or is_docket_like(number) and has_court and is_short_name(passage, lead.start, name)
 }
 
 // The same for a citation with no date, which ends at `to` and may say "slip op.". Prose has "Lot,
 // No. 5-A" too, so that has to be all of its clause.
-fn is_shorthand(
-  passage: Passage,
-  heading: Heading,
-  number: Str,
-  is_opinion: Bool,
-  to: Int,
-) -> Bool {
-  name = heading.names.first() else return is_opinion and opens_citation(passage, heading.start)
+fn is_shorthand(passage: Passage, lead: Lead, number: Str, is_opinion: Bool, to: Int) -> Bool {
+  name = lead.names.first() else return is_opinion and opens_citation(passage, lead.start)
   name.is_caption()
     or is_opinion
     or is_docket_like(number)
-      and is_short_name(passage, heading.start, name)
-      and starts_clause(passage, heading.start)
+      and is_short_name(passage, lead.start, name)
+      and starts_clause(passage, lead.start)
       and ends_clause(passage, to)
 }
 
@@ -119,92 +106,18 @@ fn is_short_name(passage: Passage, start: Int, name: Name) -> Bool {
 }
 
 // Reads the name before `link`, in a citation that ends at `to`.
-fn read_name(passage: Passage, floor: Int, link: Int, to: Int, is_short: Bool) -> Heading {
+fn read_name(passage: Passage, floor: Int, link: Int, to: Int, is_short: Bool) -> Lead {
   if is_short and short_name(passage, floor, link) is some(found) {
-    return Heading { start: found.start, names: [found.name] }
+    return Lead { start: found.start, names: [found.name] }
   }
 
   // A filing's title is no part of the name, as in "Indictment, United States v. Doe".
-  heading = heading_before(passage, floor, link, true, not is_before_prose(passage, to))
-  if heading.names.first() is some(name) and names_record(name.text.cut(',').0) {
-    heading_before(passage, floor, link, true, false)
+  lead = lead_before(passage, floor, link, true, not is_before_prose(passage, to))
+  if lead.names.first() is some(name) and names_record(name.text.cut(',').0) {
+    lead_before(passage, floor, link, true, false)
   } else {
-    heading
+    lead
   }
-}
-
-// Returns the plain docket numbers that stand between a name and its report, within `from..to`.
-pub fn docket_numbers(table: Table, passage: Passage, from: Int, to: Int) -> List<Text> {
-  for at in from..to {
-    if is_docket_sign(passage, at) and link_before_docket(passage, 0, at) is not none {
-      return read_docket_numbers(table, passage, at)?.0 else []
-    }
-  }
-
-  []
-}
-
-// Reads "Nos. 1:20-cv-123 (JSR) & 20-124" from its sign. Returns the plain form of each number,
-// without any initials in parentheses, and where they end.
-fn read_docket_numbers(table: Table, passage: Passage, sign: Int) -> (List<Text>, Int)? {
-  var numbers = List<Text>(), start = sign + 1
-  loop {
-    var end = end_of_number(table, passage, start)
-    number = plain(passage.quote(start, end))
-    if not has_digit(number) or number.ends_with("-") { return none }  // "No. 20-___"
-    numbers.push(number)
-    while is_judge_note(passage, end) { end += 3 }
-    start = next_number(table, passage, sign, end) else return (numbers, end)
-  }
-}
-
-// A number may have several words, as "20 Civ. 123", "CV 20-123 ABC" and "141, Orig." do.
-fn end_of_number(table: Table, passage: Passage, from: Int) -> Int {
-  var end = from, has_number = false
-  loop {
-    word = passage.text(end)
-    next = passage.text(end + 1)
-    if word == "," and next == "Orig." { return end + 2 }
-    is_inside = has_digit(word)
-      or may_be_in_number(word) and not is_docket_sign(passage, end)
-      or word is ":" | "-" | "–" and (has_digit(next) or is_capitalized(next))
-    if not is_inside or passage.starts_sentence(end) { return end }
-    if has_number and table.read_reference(passage, end)?.is_listed == true { return end }
-    if has_digit(word) { has_number = true }
-    end += 1
-
-    // The period of "20-cv-123-ABC." ends its sentence.
-    if has_number and word.ends_with(".") and not is_docket_kind(word) { return end }
-  }
-}
-
-fn may_be_in_number(word: Str) -> Bool {
-  is_capitalized(word) and word != "Slip" and not is_id(word) and not is_signal(word)
-}
-
-fn is_docket_kind(word: Str) -> Bool { plain(word) is "civ" | "cr" | "crim" | "cv" | "misc" }
-
-// Such as the judge's "(JSR)".
-fn is_judge_note(passage: Passage, at: Int) -> Bool {
-  passage.after_parenthetical(at) == at + 3
-    and may_be_in_number(passage.text(at + 1))
-    and after_date(passage, at) is none
-}
-
-// Returns where the next number of a list begins. After "No.", a plain number is a page or prose.
-fn next_number(table: Table, passage: Passage, sign: Int, end: Int) -> Int? {
-  var at = passage.skip_comma(end)
-  if passage.text(at) is "&" | "and" { at += 1 }
-  if at == end { return none }
-  if is_docket_sign(passage, at) and has_digit(passage.text(at + 1)) and at < sign + longest_list {
-    return at + 1
-  }
-
-  word = plain(passage.text(at))
-  if not has_digit(word) { return none }
-  if passage.text(at + 1) == ":" or is_docket_kind(passage.text(at + 1)) { return at }
-  if table.read_reference(passage, at) is not none { return none }
-  if word.has('-') or passage.text(sign).starts_with("Nos") { at } else { none }
 }
 
 // Reads ", slip op. at 4", ", slip op." or ", at *4", if there's one.
@@ -223,13 +136,6 @@ fn after_late_pinpoint(passage: Passage, from: Int) -> Int {
   }
 }
 
-// Reads ", slip op." or ", mem. op.", whatever its comma, capitals and periods.
-pub fn after_slip_opinion(passage: Passage, from: Int) -> Int? {
-  at = passage.skip_comma(from)
-  is_opinion = plain(passage.text(at)) is "slip" | "mem" and plain(passage.text(at + 1)) == "op"
-  if is_opinion { at + 2 } else { none }
-}
-
 // A party may have a number, as in "Keyes v. School District, No. 1, Denver".
 fn is_in_name(passage: Passage, sign: Int, end: Int) -> Bool {
   not is_docket_like(passage.text(sign + 1))
@@ -245,9 +151,4 @@ fn is_before_report(table: Table, passage: Passage, from: Int) -> Bool {
   (at > end or not passage.text(end - 1).ends_with("."))
     and table.read_reference(passage, at) is some(reference)
     and may_be_report(reference)
-}
-
-// Returns what a docket number, a court or a date is compared by.
-pub fn plain(text: Str) -> Text {
-  text.replace(" ", "").replace(".", "").replace(",", "").replace("–", "-").lower_ascii()
 }

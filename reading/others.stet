@@ -4,7 +4,7 @@
 import ./boundaries { ends_sentence }
 import ./codes { code_words, rules_abbreviation, says_rules, start_of_code, start_of_restatement }
 import ./dates { after_date }
-import ./full { link_before_docket }
+import ./docket_numbers { link_before_docket }
 import ./limits { longest_code }
 import ./mentions { Found, OtherSource }
 import ./names { full_name, party_words }

@@ -6,7 +6,9 @@ import ./names { short_name }
 import ./passages { Passage }
 import ./pins { Pin, after_blank, read_pages, read_pins, skip_labeled_pins, skip_pins }
 import ./tokens { tokenize }
-import ./vocabulary { is_id, is_month, is_page_label, names_record }
+import ./vocabulary {
+  is_code_word, is_id, is_month, is_page_label, is_record_initials, is_source_word, names_record,
+}
 import ./words { is_capitalized, is_year, number, page_number, starts_with_digit }
 
 // A series of volumes in which cases appear.
@@ -91,6 +93,23 @@ pub fn Table.read_reference(self, passage: Passage, from: Int) -> Reference? {
     or page is :within(_) and stands_as_short(passage, from, spelling, end)
   if not is_sure { return none }
   Reference { volume, reporter: listed else spelling, is_listed: listed is not none, page, end }
+}
+
+// Whether something that looks like a reporter is a journal, a code or a volume of the record.
+// "Ohio Law Abs." and "Trade Reg. Rep." are reporters.
+pub fn is_other_series(spelling: Str) -> Bool {
+  spelling.contains("Rev.")
+    or spelling.contains("L.J.")
+    or (spelling.starts_with("Fed. R. ") or spelling.starts_with("Fed. Rule"))
+      and ["Evid.", "P.", "Proc."].any(ending => spelling.ends_with(ending))
+    or is_source_word(spelling)
+    or is_record_initials(spelling)
+    or not spelling.contains("Rep.")
+      and spelling.words().any(word => word == "Cong." or word != "Law" and is_code_word(word))
+}
+
+pub fn may_be_report(reference: Reference) -> Bool {
+  reference.is_listed or not is_other_series(reference.reporter)
 }
 
 // Tells "Marbury, 1 Cranch at 177", whose reference is at `from..to`, from prose, from the record

@@ -2,13 +2,12 @@
 
 import ./boundaries { ends_clause, may_open_citation, starts_clause }
 import ./dates { after_date }
-import ./dockets { after_slip_opinion }
-import ./full { before_docket_number, is_other_series, may_be_report }
+import ./docket_numbers { after_slip_opinion, before_docket_number }
 import ./mentions { Found, ShortCitation, Volume }
 import ./names { FoundName, shorthand_name }
 import ./passages { Passage }
 import ./pins { Pin, after_footnote, read_loose_pins, read_pins, skip_pins }
-import ./reporters { Reference, Table }
+import ./reporters { Reference, Table, is_other_series, may_be_report }
 import ./sections { Numbered, read_numbers, read_sign }
 import ./vocabulary {
   is_and, is_command, is_cross_reference, is_determiner, is_page_label, is_record_initials,
