@@ -3,12 +3,14 @@
 // so only its place in the sentence makes one a citation.
 
 import ./boundaries { has_signal }
+import ./codes { names_code }
 import ./dates { after_date }
 import ./history { is_history }
 import ./limits { longest_code }
+import ./locators { is_locator, is_part_letter }
 import ./mentions { Found }
 import ./names { full_name }
-import ./others { is_locator, is_part_letter, names_code, other_source }
+import ./noticed { bare_source }
 import ./passages { Passage }
 import ./sections { no_sign, read_numbers, read_sign }
 import ./vocabulary {
@@ -207,17 +209,6 @@ fn end_of_pages(passage: Passage, from: Int, ceiling: Int) -> Int {
   }
 
   end
-}
-
-// "§ 2000e." is the same source as "§ 2000e", but "et seq." keeps its period.
-fn bare_source(passage: Passage, from: Int, label_end: Int, to: Int) -> Found {
-  var found = other_source(passage, from, label_end, to)
-  if edit found.cited is :other(source)
-      and not is_citation_abbreviation(passage.text(label_end - 1)) {
-    source.label = source.label.trim_suffix(".")
-  }
-
-  found
 }
 
 // Whether a sentence or a parenthesis may begin here, after any footnote's or volume's number.

@@ -5,7 +5,7 @@ import ./bare { read_code }
 import ./dates { after_date }
 import ./mentions { Found }
 import ./names { short_name }
-import ./others { other_source }
+import ./noticed { other_source }
 import ./passages { Passage }
 import ./shorthand { by_name }
 import ./vocabulary {

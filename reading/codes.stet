@@ -3,12 +3,11 @@
 import ../findings { Code, CodeKind }
 import ./boundaries { ends_sentence }
 import ./limits { longest_code }
-import ./others { continues_code }
 import ./passages { Passage }
 import ./sections { Unit }
 import ./vocabulary {
   connectors, is_code_abbreviation, is_code_word, is_determiner, is_jurisdiction, is_opener,
-  is_regulation_word,
+  is_regulation_word, is_rules_abbreviation,
 }
 import ./words { is_acronym, is_all_capitals, is_capitalized, is_year, number, starts_with_digit }
 
@@ -80,6 +79,50 @@ fn has_titles(passage: Passage, start: Int, end: Int) -> Bool {
 }
 
 const capitals = ascii_set("ABCD")
+
+// Whether a code's name could end here, as it does in "Penal Code Ann." or "N.J.S.A."
+pub fn names_code(passage: Passage, at: Int) -> Bool {
+  word = passage.text(at)
+  is_dotted_acronym = word.ends_with(".")
+    and word.count(".") > 1
+    and word == word.upper_ascii()
+    and word is not "U.S." | "D.C."
+  is_capitalized(word)
+    and (is_code_word(word)
+      or is_dotted_acronym
+      or word.ends_with(".") and continues_code(passage, at))
+}
+
+// The last period of "Code Civ. Proc. § 425.16" doesn't end a sentence, so the section isn't bare.
+pub fn continues_code(passage: Passage, at: Int) -> Bool {
+  for before in reverse max(0, at - longest_code)..at {
+    word = passage.text(before)
+    if word is "Code" | "Laws" | "Stat." { return true }
+    if word != "," and not word.ends_with(".") { break }
+  }
+
+  false
+}
+
+// Whether the name of some rules ends here, however it's spaced and dotted, as "Fed.R.Evid.", "Fed
+// R Civ P" and "Sup. Ct. Rule" do.
+pub fn ends_rules(passage: Passage, at: Int) -> Bool {
+  last = passage.text(at).trim_suffix(".")
+  if last is "Rule" | "Rules" {
+    // "She went to the Sup. Ct. Rule 10 applies" has two sentences.
+    start = start_of_code(passage, 0, at)
+    return passage.text(start - 1) != "the"
+      and (is_rules_abbreviation(passage.text(at - 1)) or says_rules(passage.quote(start, at)))
+  }
+
+  if last.ends_with("Proc") or last == "PROC" {
+    return says_rules(passage.quote(start_of_code(passage, 0, at + 1), at + 1))
+  }
+
+  if not last.ends_with("Evid") and not last.ends_with("P") { return false }
+  words = code_words(passage.quote(max(at - 2, 0), at + 1))
+  words.map(word => copy rules_abbreviation(word)) is [.., "r", "evid"] | [.., "r", _, "p"]
+}
 
 fn is_first_word(word: Str) -> Bool {
   is_jurisdiction(word) or word is "Restatement" | "Model" or is_acronym(word) and word != "L.R."

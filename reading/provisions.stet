@@ -2,10 +2,11 @@
 
 import ./bare { starts_bare_rule }
 import ./boundaries { ends_sentence, start_of_sentence }
-import ./codes { code_words, has_code_word, identify_code, is_in_heading, kind_of, start_of_code }
+import ./codes {
+  code_words, has_code_word, identify_code, is_in_heading, kind_of, names_code, start_of_code,
+}
 import ./limits { longest_code, longest_title }
 import ./mentions { Found, OtherSource, ProvisionCitation }
-import ./others { names_code }
 import ./passages { Passage }
 import ./pins { Pin }
 import ./sections { Number, Numbered, Sign, Unit, no_sign, read_numbers, read_sign }

@@ -3,9 +3,10 @@
 
 import ./boundaries { ends_clause, has_signal, starts_clause }
 import ./dates { after_date }
+import ./locators { end_of_locator, is_before_locator }
 import ./mentions { Found }
 import ./names { ends_heading, is_suffix, widest_start }
-import ./others { end_of_locator, is_before_locator, other_source, start_of_source }
+import ./noticed { other_source, start_of_source }
 import ./passages { Passage }
 import ./pins { after_blank, spells_out_page }
 import ./vocabulary {

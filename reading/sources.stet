@@ -2,7 +2,7 @@
 // so that it can't change what an Id. after a case means.
 
 import ./mentions { Cited, Found, Mention, OtherSource }
-import ./others { is_web_address }
+import ./noticed { is_web_address }
 import ./passages { Passage }
 import ./provisions { read_id_sections, read_provisions }
 import ./shelf { Shelf }

@@ -8,7 +8,7 @@ import ./dates { after_date }
 import ./limits { longest_title }
 import ./mentions { Found, OtherSource, WorkCitation }
 import ./names { party_words, short_name }
-import ./others { is_web_address, start_of_source }
+import ./noticed { is_web_address, start_of_source }
 import ./passages { Passage }
 import ./pins { after_footnote }
 import ./provisions { edition }
