@@ -12,7 +12,7 @@ import ./mentions { Found }
 import ./names { full_name }
 import ./noticed { bare_source }
 import ./passages { Passage }
-import ./sections { no_sign, read_numbers, read_sign }
+import ./sections { no_sign, read_numbers, read_sign, starts_bare_rule }
 import ./vocabulary {
   connectors, is_abbreviation, is_citation_abbreviation, is_function_word, is_history_word, is_link,
   is_opener, is_rules_word,
@@ -70,16 +70,6 @@ fn BareReader.is_part_of_other(self, passage: Passage, title: Found) -> Bool {
 fn read_section(passage: Passage, from: Int, ceiling: Int) -> Found? {
   if starts_bare_rule(passage, from) { return read_number(passage, from, from + 1, ceiling) }
   if passage.text(from) == "§" { read_number(passage, from, from, ceiling) } else { none }
-}
-
-// "Rule 11 Sanctions" is a title, and "Rule 11 of the Federal Rules" gives its code.
-pub fn starts_bare_rule(passage: Passage, at: Int) -> Bool {
-  if passage.text(at) is not "Rule" | "Rules" or not starts_with_digit(passage.text(at + 1)) {
-    return false
-  }
-
-  next = passage.text(passage.after_parentheticals(at + 2))
-  passage.text(at + 1).ends_with(".") or not is_capitalized(next) and next != "of"
 }
 
 // Reads the rest of a source that begins at `from`, and whose name, if any, ends at `name_end`. A

@@ -1,6 +1,5 @@
 // Says which provision of which code a source cites, once its place in the passage is known.
 
-import ./bare { starts_bare_rule }
 import ./boundaries { ends_sentence, start_of_sentence }
 import ./codes {
   code_words, has_code_word, identify_code, is_in_heading, kind_of, names_code, start_of_code,
@@ -9,11 +8,13 @@ import ./limits { longest_code, longest_title }
 import ./mentions { Found, OtherSource, ProvisionCitation }
 import ./passages { Passage }
 import ./pins { Pin }
-import ./sections { Number, Numbered, Sign, Unit, no_sign, read_numbers, read_sign }
-import ./shorthand { numbers_after_id }
+import ./printings { edition, find_printing }
+import ./sections {
+  Number, Numbered, Sign, Unit, no_sign, numbers_after_id, read_numbers, read_sign,
+  starts_bare_rule,
+}
 import ./vocabulary { is_jurisdiction, is_record_word }
 import ./words { is_acronym, is_capitalized, number, starts_with_digit }
-import ./works { find_printing }
 
 // A code's name, which runs with any title or chapter from `start` up to its number's sign.
 type Heading { start: Int, sign: Sign, numbers: List<Numbered> } where not numbers.is_empty()
@@ -297,18 +298,3 @@ fn has_author(passage: Passage, from: Int, start: Int) -> Bool {
 
   false
 }
-
-// Returns the 6 of a "(6th ed. 2020)" that ends `from..to`. A code may have a "(2012 ed.)".
-pub fn edition(passage: Passage, from: Int, to: Int) -> Text? {
-  for at in max(from, to - longest_code) + 1..to {
-    ordinal = passage.text(at - 1)
-    digits = ordinal.trim_end_chars(ordinal_letters)
-    if passage.text(at) == "ed." and starts_with_digit(digits) and digits != ordinal {
-      return digits
-    }
-  }
-
-  none
-}
-
-const ordinal_letters = ascii_set("dhnrst")

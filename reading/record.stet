@@ -11,8 +11,8 @@ import ./passages { Passage }
 import ./pins { after_blank, spells_out_page }
 import ./vocabulary {
   is_code_abbreviation, is_code_word, is_conjunction, is_filing_abbreviation, is_filing_word,
-  is_function_word, is_link, is_page_label, is_record_initials, is_record_word, is_signal,
-  is_title_word, is_versus, takes_number,
+  is_function_word, is_joined_to_page, is_link, is_page_label, is_record_initials, is_record_word,
+  is_signal, is_title_word, is_versus, takes_number,
 }
 import ./words { has_digit, is_capitalized, is_lower_case, page_number, starts_with_digit }
 
@@ -153,13 +153,6 @@ fn after_bare_page(passage: Passage, at: Int, end: Int) -> Int? {
   is_worded = is_title_word(last) and last != "al." or takes_number(last)
   if is_heading or is_worded { none } else { end + 1 }
 }
-
-// Such as "2-ER-104" or "ROA.104".
-pub fn is_joined_to_page(word: Str) -> Bool {
-  has_digit(word) and is_record_initials(word.trim_chars(page_characters))
-}
-
-const page_characters = ascii_set("0123456789-.")
 
 fn continues_title(passage: Passage, at: Int) -> Bool {
   word = passage.text(at)

@@ -66,6 +66,35 @@ pub fn read_sign(passage: Passage, from: Int) -> Sign? {
 // Stands for the sign that's left out before a number, as in "18 USC 2703".
 pub fn no_sign(unit: Unit, at: Int) -> Sign { Sign { unit, label: "", from: at, to: at } }
 
+// "Rule 11 Sanctions" is a title, and "Rule 11 of the Federal Rules" gives its code.
+pub fn starts_bare_rule(passage: Passage, at: Int) -> Bool {
+  if passage.text(at) is not "Rule" | "Rules" or not starts_with_digit(passage.text(at + 1)) {
+    return false
+  }
+
+  next = passage.text(passage.after_parentheticals(at + 2))
+  passage.text(at + 1).ends_with(".") or not is_capitalized(next) and next != "of"
+}
+
+// Reads the "§ 2703(c)(1)" or the "art. III" that follows an Id. here.
+pub fn numbers_after_id(passage: Passage, from: Int) -> List<Numbered> {
+  var at = passage.skip_comma(from)
+  if passage.text(at) == "at" { at += 1 }
+  sign = read_sign(passage, at) else return []
+  if sign.unit == :part or passage.starts_sentence(at) or sign.label == "no. " { return [] }
+  numbers = read_numbers(passage, sign, passage.tokens.size)
+  last = numbers.last() else return []
+  if passage.text(at) == "§" or passage.text(last.to - 1).ends_with(".") { return numbers }
+
+  // "Id. Art. III says so" has two sentences, and a number before a capital is a volume.
+  next = passage.text(last.to)
+  if is_capitalized(next) or is_capitalized(sign.label) and is_lower_case(next) {
+    []
+  } else {
+    numbers
+  }
+}
+
 // A number as it's written. A range that's spelled out, as "2701 to 2712" is, has a link and a
 // last.
 type Member { first: Text, link: Text = "", last: Text = "", from: Int, to: Int }

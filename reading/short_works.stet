@@ -6,10 +6,10 @@ import ./limits { longest_title }
 import ./mentions { Cited, Found, ShortWork, Volume }
 import ./names { party_words, short_name }
 import ./passages { Passage }
+import ./printings { Printing, find_printing }
 import ./shelf { Shelf }
 import ./vocabulary { is_preposition }
 import ./words { is_capitalized }
-import ./works { Printing, find_printing }
 
 // Reads again what was found at `from..to`, after `floor`. Returns none unless it's such shorthand.
 pub fn read_short_work(

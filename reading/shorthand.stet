@@ -8,12 +8,12 @@ import ./names { FoundName, shorthand_name }
 import ./passages { Passage }
 import ./pins { Pin, after_footnote, read_loose_pins, read_pins, skip_pins }
 import ./reporters { Reference, Table, is_other_series, may_be_report }
-import ./sections { Numbered, read_numbers, read_sign }
+import ./sections { numbers_after_id }
 import ./vocabulary {
   is_and, is_command, is_cross_reference, is_determiner, is_page_label, is_record_initials,
   is_signal, is_source_word,
 }
-import ./words { is_capitalized, is_lower_case, number, page_number }
+import ./words { is_capitalized, number, page_number }
 
 pub fn read_id(table: Table, passage: Passage, at: Int) -> Found? {
   // No Id. is missed, and no other word is taken for one.
@@ -52,25 +52,6 @@ pub fn read_id(table: Table, passage: Passage, at: Int) -> Found? {
   end = read_loose_pins(passage, at + 1)?.end else (at + 1)
   to = parallel_pins(table, passage, end).last()?.end else end
   Found { from: at, to: max(to, end_of_sections(passage, at + 1)), cited: :id(:unchecked, none) }
-}
-
-// Reads the "§ 2703(c)(1)" or the "art. III" that follows an Id. here.
-pub fn numbers_after_id(passage: Passage, from: Int) -> List<Numbered> {
-  var at = passage.skip_comma(from)
-  if passage.text(at) == "at" { at += 1 }
-  sign = read_sign(passage, at) else return []
-  if sign.unit == :part or passage.starts_sentence(at) or sign.label == "no. " { return [] }
-  numbers = read_numbers(passage, sign, passage.tokens.size)
-  last = numbers.last() else return []
-  if passage.text(at) == "§" or passage.text(last.to - 1).ends_with(".") { return numbers }
-
-  // "Id. Art. III says so" has two sentences, and a number before a capital is a volume.
-  next = passage.text(last.to)
-  if is_capitalized(next) or is_capitalized(sign.label) and is_lower_case(next) {
-    []
-  } else {
-    numbers
-  }
 }
 
 // Returns the end of those, and of any ", § 2, cl. 1" after them.

@@ -1,6 +1,6 @@
 // The English and legal words that tell a citation from the prose around it.
 
-import ./words { is_capitalized }
+import ./words { has_digit, is_capitalized }
 
 // Words that introduce a citation.
 const signals = words("see also generally cf. accord compare with contra e.g. citing quoting")
@@ -204,6 +204,13 @@ pub fn is_record_abbreviation(word: Str) -> Bool { record_abbreviations.has(word
 
 // What some courts call the record. Prose has these too, as in "went to the ER 4 times".
 pub fn is_record_initials(word: Str) -> Bool { word is "CT" | "ER" | "ROA" | "RT" | "SER" }
+
+// Such as "2-ER-104" or "ROA.104".
+pub fn is_joined_to_page(word: Str) -> Bool {
+  has_digit(word) and is_record_initials(word.trim_chars(page_characters))
+}
+
+const page_characters = ascii_set("0123456789-.")
 
 pub fn is_record_word(word: Str) -> Bool {
   record_words.has(word.lower_ascii()) or is_record_initials(word)

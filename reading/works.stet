@@ -1,7 +1,6 @@
 // Says which book, article or other work a source cites, once its place in the passage is known.
 
 import unicode
-import ../findings { Group, Report }
 import ./boundaries { start_of_sentence, starts_clause }
 import ./codes { code_words, is_in_heading, kind_of }
 import ./dates { after_date }
@@ -11,26 +10,11 @@ import ./names { party_words, short_name }
 import ./noticed { is_web_address, start_of_source }
 import ./passages { Passage }
 import ./pins { after_footnote }
-import ./provisions { edition }
-import ./record { is_joined_to_page }
-import ./vocabulary { is_page_label, is_preposition, is_record_word, is_title_word, names_record }
-import ./words {
-  has_digit, is_acronym, is_capitalized, is_year, number, page_number, starts_with_digit,
+import ./printings { Printing, edition, find_printing, longest_journal }
+import ./vocabulary {
+  is_joined_to_page, is_page_label, is_preposition, is_record_word, is_title_word,
 }
-
-// How many tokens are searched for a journal's name.
-const longest_journal = 12
-
-// An article's volume at `from`, its journal up to `journal_end`, and its page up to `to`.
-// In a short citation, the page follows "at" and isn't its first.
-pub data Printing {
-  report: Report,
-  group: Group,
-  is_short: Bool,
-  from: Int,
-  journal_end: Int,
-  to: Int,
-}
+import ./words { has_digit, is_acronym, is_capitalized, is_year, number, starts_with_digit }
 
 // Reads the source at `from..to`, whose author may begin as early as `floor`. Returns none for the
 // record, and for a number with no words.
@@ -63,57 +47,6 @@ fn find_date(passage: Passage, from: Int, to: Int) -> Int? {
   }
 
   none
-}
-
-// Finds the last "111 Mich. L. Rev. 311" in `from..to`. A journal with no abbreviation has to
-// follow an author and a title, since a book may have a volume too.
-pub fn find_printing(passage: Passage, from: Int, to: Int) -> Printing? {
-  for at in reverse from..to {
-    volume = number(passage.text(at)) else continue
-    if not is_capitalized(passage.text(at + 1)) { continue }
-    var end = at + 1
-    while end < min(to, at + longest_journal) and is_in_journal(passage.text(end)) { end += 1 }
-    label = passage.skip_comma(end)
-    is_short = passage.text(label) == "at"
-    pin = if is_page_label(passage.text(label + 1)) { label + 2 } else { label + 1 }
-    (page, page_end) = read_page(passage, if is_short { pin } else { end }, to) else continue
-    journal = passage.quote(at + 1, end)
-    is_journal = journal.has('.')
-      or passage.text(at - 1) == "," and (at == from or passage.count_commas(from, at) > 1)
-    if not is_journal or names_record(journal) and not journal.starts_with("Cong.") { continue }
-    reporter = code_words(journal).join("")
-    group: Group = match reporter {
-      "stat" => :statutes
-      "fedreg" => :rules_and_regulations
-      else => :other_authorities
-    }
-
-    report = Report { volume, reporter, first_page: page }
-    return Printing { report, group, is_short, from: at, journal_end: end, to: page_end }
-  }
-
-  none
-}
-
-fn is_in_journal(word: Str) -> Bool {
-  is_capitalized(word)
-    or is_title_word(word) and word != "at"
-    or word is "2d" | "3d" | "4th" | "5th" | "6th"
-}
-
-// Reads "311" or "12,345", and returns the position after it.
-fn read_page(passage: Passage, at: Int, ceiling: Int) -> (Int, Int)? {
-  if at >= ceiling { return none }
-  if passage.text(at + 1) == ","
-      and passage.touches(at + 2)
-      and at + 2 < ceiling
-      and passage.text(at).size < 3 {
-    if page_number("{passage.text(at)}{passage.text(at + 2)}") is some(page) {
-      return (page, at + 3)
-    }
-  }
-
-  (try page_number(passage.text(at)), at + 1)
 }
 
 // Its date, if it has one, is at `end`.
