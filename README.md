@@ -71,11 +71,11 @@ Push only the body of the brief. Leave out running headers and page numbers, and
 | Their short forms | `Kerr, supra`, `Kerr, Mosaic Theory, supra`, `Kerr, 111 Mich. L. Rev. at 325` |
 | Sources that an Id. can mean but the index leaves out | `R. at 12`, `J.A.15`, `Brief for Petitioner 12` |
 
-A statute is noticed anywhere if its code's name is followed by `§`, or by an abbreviation such as `tit.`, `ch.` or `art.` and a number. Other forms, such as `MCL 750.316`, `Pen. Code, § 187` and `Penal Code section 187`, are noticed outside running prose, if the name has dotted initials or one of the code words in reading/vocabulary.stet. That misses any other initials with no periods, a bill with no section or date, and `tit. 8, § 102` with no code.
+A statute is noticed anywhere if its code's name is followed by `§`, or by an abbreviation such as `tit.`, `ch.` or `art.` and a number. Other forms, such as `MCL 750.316`, `Pen. Code, § 187` and `Penal Code section 187`, are noticed outside running prose, if the name has dotted initials or one of the code words in reading/text/vocabulary.stet. That misses any other initials with no periods, a bill with no section or date, and `tit. 8, § 102` with no code.
 
 A rule is noticed anywhere if its name is abbreviated, as in `Fed. R. Civ. Proc. 56` or `Sup. Ct. Rule 10`, but a sentence is taken to end in `the Sup. Ct. Rule 10`. `Local Rule 56` and `Minn. Rule 7050` are noticed outside running prose, and `Federal Rule of Civil Procedure 56` only after a signal or in a list.
 
-The record is noticed anywhere in its plain forms, such as `R. at 12`. Others, such as `Pet. App. at 4a`, `Ex. A`, `2-ER-104` and `Brief for Petitioner at 12`, are noticed outside running prose, if they have one of the record's words in reading/vocabulary.stet. A title with an unusual abbreviation, as in `Mot. Summ. J. at 3`, is flagged as a stranded case.
+The record is noticed anywhere in its plain forms, such as `R. at 12`. Others, such as `Pet. App. at 4a`, `Ex. A`, `2-ER-104` and `Brief for Petitioner at 12`, are noticed outside running prose, if they have one of the record's words in reading/text/vocabulary.stet. A title with an unusual abbreviation, as in `Mot. Summ. J. at 3`, is flagged as a stranded case.
 
 A filing's page needs no "at", as in `Brief for Petitioner 12`, if the filing is a clause of its own or a member of a list. A number isn't a page if the title opens with "The", or ends with a month or a word such as "Rule" or "Exhibit". Any other capitalized sentence with one of the record's words and a last number, such as `Record High 12.`, is taken for a filing.
 
@@ -90,7 +90,7 @@ A book or an article with no signal before it and no plain page is noticed by on
 
 A heading of that form is taken for a source too. The rule misses a title that ends at its date, as `…, June 22, 2018.` does, has a lower-case word other than a small one such as "of", is only one word, has a footnote just before its date, or follows a sentence that ends in an abbreviation such as "U.S." **An Id. after a source that goes unnoticed means the citation before that source, with no warning.** If that's a case, the Id.'s page is indexed for it.
 
-Later history is known by the words in reading/vocabulary.stet. After another wording, an Id. means the later decision.
+Later history is known by the words in reading/text/vocabulary.stet. After another wording, an Id. means the later decision.
 
 A case's bare name goes unnoticed where it could be prose or part of another name, as in `Brown; B.` or `See Brown and B.` An Id. after those means B. So it does after `Compare Brown, which held so, with B.`, where `Brown at 5` would go unnoticed too, and after `Compare A, which held so, with Brown.` it means A.
 
@@ -104,11 +104,11 @@ A second first page is flagged only under the same name. After Terry v. Ohio, 39
 
 Some prose is taken for a source, and so takes the next Id. from its case, with no warning: a number before a year, as in `rose to 12 (2019)`, a web address, `The Complaint, at 12 pages`, `Act 2.` as a sentence, and `See T.L.O. 12 students agreed.` Those with words may get an entry too, as a heading such as `Respondent Violated § 1983.` does if it isn't in capitals.
 
-A short citation may have a small slip: `at page 350`, `at. 350`, `at 350..`, `at 350.The`, `Supra`, a missing reporter, or `slip op.` with other capitals or without its comma or a period. Since prose has such words too, `Supra` and `slip op.` need a comma before them unless the name opens a clause or follows "in", a comma or another citation, and a reporter that has no period and isn't in the table, as in `Marbury, 1 Cranch at 177`, needs a name that does. A sentence such as `Turn at page 5.` is flagged as a stranded case unless its verb is in reading/vocabulary.stet.
+A short citation may have a small slip: `at page 350`, `at. 350`, `at 350..`, `at 350.The`, `Supra`, a missing reporter, or `slip op.` with other capitals or without its comma or a period. Since prose has such words too, `Supra` and `slip op.` need a comma before them unless the name opens a clause or follows "in", a comma or another citation, and a reporter that has no period and isn't in the table, as in `Marbury, 1 Cranch at 177`, needs a name that does. A sentence such as `Turn at page 5.` is flagged as a stranded case unless its verb is in reading/text/vocabulary.stet.
 
 Other typing slips go unnoticed: an `Id` with neither a period nor a page, a `Slip op. at 5` with no name, `so.Id.`, `U.S.at 350` or `at 350.the` with no space, and a period before a parenthetical that doesn't open with "quoting" or "citing", as in `A. (discussing B).`, after which an Id. means B.
 
-Plain text doesn't mark where a name or a sentence begins, so that's judged from capitals and the words in reading/vocabulary.stet. An unusual name may gain a word, as after a heading that isn't in capitals, or lose some, as `In City of Ontario, Cal. v. Quon` does in prose. A short citation by the lost words is then flagged. A word that isn't listed is still an abbreviation before "for", "of" or "&", or as the first word after a signal. Elsewhere it ends a sentence, so `See A; Texas Zyx. Project v. B` is reported to have a stranded "Texas Zyx.", and an Id. after it means B.
+Plain text doesn't mark where a name or a sentence begins, so that's judged from capitals and the words in reading/text/vocabulary.stet. An unusual name may gain a word, as after a heading that isn't in capitals, or lose some, as `In City of Ontario, Cal. v. Quon` does in prose. A short citation by the lost words is then flagged. A word that isn't listed is still an abbreviation before "for", "of" or "&", or as the first word after a signal. Elsewhere it ends a sentence, so `See A; Texas Zyx. Project v. B` is reported to have a stranded "Texas Zyx.", and an Id. after it means B.
 
 A name begins at "In re" or "Ex parte" if only capitals, numbers, commas and a title's small words follow, so `In re Gault or Winship, 397 U.S. 358` has one name. One with anything else, such as `In re Order Under 18 U.S.C. § 2703(d)`, loses its first words or all of them.
 
@@ -125,7 +125,7 @@ Without a name such as `A v. B`, a citation is taken for a case's if its date na
 The number has to follow a comma and "No.", and the date has to follow the number or its pinpoint. So `Doe v. Roe No. 20-123 (D. Mass. 2020)` is listed among the other authorities, and `Doe v. Roe, No. 20-123, ECF No. 12 (D. Mass. 2020)` is read as a short citation and a filing. `Doe v. Roe, No. ___ (U.S. 2020)` and `Doe, slip op. at 5 (D. Mass. 2020)` add no page and get no warning.
 
 ### Where the text can't settle an entry
-**Its group** goes by the words of its name, which are in reading/vocabulary.stet.
+**Its group** goes by the words of its name, which are in reading/text/vocabulary.stet.
 - A name before a section is a code's if it has a word such as "Code" or "Act", or ends in initials or an abbreviation. It's a book's if its date gives a numbered edition. So `Agreement § 4` is a book, and an undated `Tribe, American Constitutional Law § 12-1` is a statute.
 - A code is a constitution if it ends in "Const.", a regulation if it has a word such as "C.F.R.", "Regs.", "Admin." or "Order", a set of rules if it has "R." or "Rule", and otherwise a statute. So `N.Y.C. Admin. Code` is among the regulations, and the U.C.C. and the Model Penal Code are statutes.
 - `26 Stat. 209` is a statute and `85 Fed. Reg. 12,345` a regulation. Bills, reports and web pages are other authorities, but a title with one of the record's words, such as `The 9/11 Commission Report`, stays out.

@@ -5,8 +5,8 @@ pub module
 import ./findings
 import ./places
 import ./reading/mentions { Mention }
+import ./reading/parts/reporters { Table }
 import ./reading/reader { Reader }
-import ./reading/reporters { Table }
 import ./resolving/fitting { follows_short_rule }
 import ./resolving/index { is_index_of }
 import ./resolving/ledger {

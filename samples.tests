@@ -1,7 +1,7 @@
 // What the tests of several modules share.
 
 import ./citations { Ending, Findings, Report, Resolver, Target }
-import ./reading/reporters { Reporter }
+import ./reading/parts/reporters { Reporter }
 
 pub fn reporters() -> List<Reporter> {
   abbreviations: List<Text> = ["U.S.", "L. Ed.", "F.2d", "F.3d", "F. Supp. 2d", "Cal. 3d", "WL"]

@@ -3,9 +3,9 @@
 import ../case_keys { CaseKey }
 import ../findings { Code, Form, Group, Problem, Report, Role }
 import ../places { Span }
-import ./names { Name }
-import ./pins { Pin }
-import ./sections { Number }
+import ./parts/names { Name }
+import ./parts/pins { Pin }
+import ./parts/sections { Number }
 
 pub data FullCitation {
   // There are several in a parallel citation.

@@ -1,23 +1,33 @@
 // Turns the text of a brief, in pieces of any size, into the citations that it mentions.
+//
+// reading/ is in layers. Each imports only from those listed before it, and no modules form a
+// circle, so it can be read in this order:
+// - text/ has words, tokens and passages, and says where sentences and clauses end.
+// - parts/ reads the pieces of a citation, such as a name, a pinpoint or a section's number.
+// - mentions.stet has the types that the rest produce.
+// - cases/ finds the citations of cases, and Id.
+// - noticing/ finds which of the remaining tokens cite some other source.
+// - relating/ decides which citations are cited together, and which only describe another.
+// - identifying/ says which provision or work each noticed source is.
 
-import ./bare { BareReader }
-import ./clauses { read_clause }
-import ./decisions { Decisions }
-import ./dockets { read_docketed }
-import ./filings { mark_filings }
-import ./full { read_full }
-import ./history { is_history }
+import ./cases/decisions { Decisions }
+import ./cases/dockets { read_docketed }
+import ./cases/full { read_full }
+import ./cases/shorthand { read_id, read_name_and_pin, read_short, read_slip_opinion, read_supra }
+import ./identifying/shelf { Shelf }
+import ./identifying/sources { identify_sources }
 import ./mentions { Found, Mention }
-import ./names { Caption, Name, captions, only_name }
-import ./others { read_other }
-import ./passages { Passage, Splitter }
-import ./reporters { Table }
-import ./roles { assign_roles }
-import ./shelf { Shelf }
-import ./shorthand { read_id, read_name_and_pin, read_short, read_slip_opinion, read_supra }
-import ./sources { identify_sources }
-import ./tokens { Token, Tokenizer }
-import ./vocabulary { is_history_word }
+import ./noticing/bare { BareReader }
+import ./noticing/clauses { read_clause }
+import ./noticing/others { read_other }
+import ./parts/names { Caption, Name, captions, only_name }
+import ./parts/reporters { Table }
+import ./relating/filings { mark_filings }
+import ./relating/roles { assign_roles }
+import ./text/history { is_history }
+import ./text/passages { Passage, Splitter }
+import ./text/tokens { Token, Tokenizer }
+import ./text/vocabulary { is_history_word }
 
 // A large piece is read this many bytes at a time, so that its tokens aren't all in memory at once.
 const batch_size = 16_384

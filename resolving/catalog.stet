@@ -2,9 +2,9 @@
 
 import unicode
 import ../findings { Code, Group, Provision, Source }
-import ../reading/codes { code_words, kind_of }
 import ../reading/mentions { WorkCitation }
-import ../reading/sections { Number }
+import ../reading/parts/codes { code_words, kind_of }
+import ../reading/parts/sections { Number }
 
 pub data Description {
   group: Group,

@@ -2,10 +2,10 @@
 
 import ../case_keys { CaseKey }
 import ../findings { Report }
-import ../reading/dates { Day, day_in }
 import ../reading/mentions { FullCitation, OtherSource, ShortCitation, Volume }
-import ../reading/names { Name, has_words_of_part }
-import ../reading/vocabulary { names_record }
+import ../reading/parts/names { Name, has_words_of_part }
+import ../reading/text/dates { Day, day_in }
+import ../reading/text/vocabulary { names_record }
 import ./cases { Cases }
 import ./fitting {
   could_mean, fits, fits_without_volume, goes_by, has_name_like, has_number, is_called, is_cited,

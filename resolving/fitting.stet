@@ -4,7 +4,7 @@
 import ../case_keys { CaseKey, case_of }
 import ../findings { Citation, Target }
 import ../reading/mentions { FullCitation, Mention, ShortCitation, Volume }
-import ../reading/names { Name }
+import ../reading/parts/names { Name }
 import ./parallels { are_one_case, full_citations }
 
 pub spec fn follows_short_rule(citations: [Citation], mentions: [Mention]) -> Bool {

@@ -2,9 +2,9 @@
 
 import ../case_keys { CaseKey, case_of }
 import ../findings { Authority, Citation, Findings, Problem, Provision, Role, Target, Warning }
+import ../reading/identifying/shelf { Shelf }
 import ../reading/mentions { Cited, FullCitation, Mention, ShortCitation, ShortWork }
-import ../reading/sections { Number }
-import ../reading/shelf { Shelf }
+import ../reading/parts/sections { Number }
 import ./antecedent {
   Antecedent, are_several, just_cited, just_cited_with_asides, stays_just_cited,
 }

@@ -1,7 +1,7 @@
 // Finds the code for a section that's given without one.
 
 import ../findings { Code, Provision, Target }
-import ../reading/sections { Number }
+import ../reading/parts/sections { Number }
 import ./section_rules { Given, could_give, has_entry, has_range, is_right_part }
 
 // What an Id. with this number means, given the source just cited. In anything but a code, a

@@ -3,7 +3,7 @@
 
 import ../findings { Citation, Code, Provision, Target }
 import ../reading/mentions { Mention }
-import ../reading/sections { Number }
+import ../reading/parts/sections { Number }
 import ./antecedent { just_cited }
 
 // A section, a rule or a range that a citation gave, with the code that it resolved to.

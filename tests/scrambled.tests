@@ -2,7 +2,7 @@
 
 import random
 import ../citations { Authority, Findings, Resolver }
-import ../reading/tokens { tokenize }
+import ../reading/text/tokens { tokenize }
 import ../samples
 
 const fragments: List<Text> = """

@@ -1,140 +1,0 @@
-// Reads docket numbers, such as "No. 1:20-cv-123 (JSR)", and the "slip op." that may follow them.
-
-import ./dates { after_date }
-import ./passages { Passage }
-import ./reporters { Table }
-import ./vocabulary { is_history_word, is_id, is_signal }
-import ./words { has_digit, is_capitalized, is_lower_case }
-
-// How many tokens are searched for the start of a docket number.
-const longest_docket = 12
-
-// How many tokens a list is searched for another "No.". It keeps a long run of them from being
-// searched over and over.
-const longest_list = 60
-
-pub fn is_docket_sign(passage: Passage, at: Int) -> Bool {
-  word = passage.text(at)
-  word is "No." | "Nos." or word is "No" | "Nos" and has_digit(passage.text(at + 1))
-}
-
-fn is_docket_label(word: Str) -> Bool {
-  word is "Case" | "Docket" | "Civ." | "Civil" | "Crim." | "Criminal" | "A." | "Action" | "C.A."
-    or word is "Adv." | "Bankr." | "Cause" | "Index" | "MDL" | "Misc."
-}
-
-// Looks back from a "No.", past any words such as "Civil Action", for a comma or the last word of a
-// phrase such as "adopted by".
-pub fn link_before_docket(passage: Passage, floor: Int, from: Int) -> Int? {
-  var at = from - 1
-  while at >= floor and is_docket_label(passage.text(at)) { at -= 1 }
-  word = passage.text(at)
-  if at >= floor and (word == "," or is_lower_case(word) and is_history_word(word)) {
-    at
-  } else {
-    none
-  }
-}
-
-// Returns the position of the comma before a ", No. 1:20-cv-123 (JSR)" that ends at `end`, or else
-// `end`.
-pub fn before_docket_number(passage: Passage, floor: Int, end: Int) -> Int {
-  var has_number = false
-  for at in reverse max(floor, end - longest_docket)..end {
-    word = passage.text(at)
-    if is_docket_sign(passage, at) { return link_before_docket(passage, floor, at) else end }
-    if has_digit(word) {
-      has_number = true
-    } else if is_lower_case(word) or word == ";" or word == "," and not has_number {
-      break
-    }
-  }
-
-  end
-}
-
-// Returns the plain docket numbers that stand between a name and its report, within `from..to`.
-pub fn docket_numbers_in(table: Table, passage: Passage, from: Int, to: Int) -> List<Text> {
-  for at in from..to {
-    if is_docket_sign(passage, at) and link_before_docket(passage, 0, at) is not none {
-      return read_docket_numbers(table, passage, at)?.0 else []
-    }
-  }
-
-  []
-}
-
-// Reads "Nos. 1:20-cv-123 (JSR) & 20-124" from its sign. Returns the plain form of each number,
-// without any initials in parentheses, and where they end.
-pub fn read_docket_numbers(table: Table, passage: Passage, sign: Int) -> (List<Text>, Int)? {
-  var numbers = List<Text>(), start = sign + 1
-  loop {
-    var end = end_of_number(table, passage, start)
-    number = plain(passage.quote(start, end))
-    if not has_digit(number) or number.ends_with("-") { return none }  // "No. 20-___"
-    numbers.push(number)
-    while is_judge_note(passage, end) { end += 3 }
-    start = next_number(table, passage, sign, end) else return (numbers, end)
-  }
-}
-
-// A number may have several words, as "20 Civ. 123", "CV 20-123 ABC" and "141, Orig." do.
-fn end_of_number(table: Table, passage: Passage, from: Int) -> Int {
-  var end = from, has_number = false
-  loop {
-    word = passage.text(end)
-    next = passage.text(end + 1)
-    if word == "," and next == "Orig." { return end + 2 }
-    is_inside = has_digit(word)
-      or may_be_in_number(word) and not is_docket_sign(passage, end)
-      or word is ":" | "-" | "–" and (has_digit(next) or is_capitalized(next))
-    if not is_inside or passage.starts_sentence(end) { return end }
-    if has_number and table.read_reference(passage, end)?.is_listed == true { return end }
-    if has_digit(word) { has_number = true }
-    end += 1
-
-    // The period of "20-cv-123-ABC." ends its sentence.
-    if has_number and word.ends_with(".") and not is_docket_kind(word) { return end }
-  }
-}
-
-pub fn may_be_in_number(word: Str) -> Bool {
-  is_capitalized(word) and word != "Slip" and not is_id(word) and not is_signal(word)
-}
-
-fn is_docket_kind(word: Str) -> Bool { plain(word) is "civ" | "cr" | "crim" | "cv" | "misc" }
-
-// Such as the judge's "(JSR)".
-fn is_judge_note(passage: Passage, at: Int) -> Bool {
-  passage.after_parenthetical(at) == at + 3
-    and may_be_in_number(passage.text(at + 1))
-    and after_date(passage, at) is none
-}
-
-// Returns where the next number of a list begins. After "No.", a plain number is a page or prose.
-fn next_number(table: Table, passage: Passage, sign: Int, end: Int) -> Int? {
-  var at = passage.skip_comma(end)
-  if passage.text(at) is "&" | "and" { at += 1 }
-  if at == end { return none }
-  if is_docket_sign(passage, at) and has_digit(passage.text(at + 1)) and at < sign + longest_list {
-    return at + 1
-  }
-
-  word = plain(passage.text(at))
-  if not has_digit(word) { return none }
-  if passage.text(at + 1) == ":" or is_docket_kind(passage.text(at + 1)) { return at }
-  if table.read_reference(passage, at) is not none { return none }
-  if word.has('-') or passage.text(sign).starts_with("Nos") { at } else { none }
-}
-
-// Reads ", slip op." or ", mem. op.", whatever its comma, capitals and periods.
-pub fn after_slip_opinion(passage: Passage, from: Int) -> Int? {
-  at = passage.skip_comma(from)
-  is_opinion = plain(passage.text(at)) is "slip" | "mem" and plain(passage.text(at + 1)) == "op"
-  if is_opinion { at + 2 } else { none }
-}
-
-// Returns what a docket number, a court or a date is compared by.
-pub fn plain(text: Str) -> Text {
-  text.replace(" ", "").replace(".", "").replace(",", "").replace("–", "-").lower_ascii()
-}

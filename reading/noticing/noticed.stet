@@ -1,0 +1,64 @@
+// What the readers that notice a source share: where it begins, and the `Found` that stands for it.
+
+import ../mentions { Found, OtherSource }
+import ../parts/names { party_words }
+import ../text/boundaries { ends_sentence }
+import ../text/passages { Passage }
+import ../text/vocabulary {
+  connectors, is_citation_abbreviation, is_opener, is_signal, names_record,
+}
+import ../text/words { is_capitalized, starts_with_digit, without_final_period }
+
+// The source takes up `from..to`, and `from..label_end` says which source it is.
+pub fn other_source(passage: Passage, from: Int, label_end: Int, to: Int) -> Found {
+  author_end = passage.first_comma(from, label_end) else label_end
+  source = OtherSource {
+    label: without_final_period(passage.quote(from, label_end)),
+    author: party_words(passage, from, author_end),
+    kind: if names_record(passage.quote(from, author_end)) { :record } else { :publication },
+  }
+
+  Found { from, to, cited: :other(source) }
+}
+
+// "§ 2000e." is the same source as "§ 2000e", but "et seq." keeps its period.
+pub fn bare_source(passage: Passage, from: Int, label_end: Int, to: Int) -> Found {
+  var found = other_source(passage, from, label_end, to)
+  if edit found.cited is :other(source)
+      and not is_citation_abbreviation(passage.text(label_end - 1)) {
+    source.label = source.label.trim_suffix(".")
+  }
+
+  found
+}
+
+// A dated source may be a publication, whose author and title are part of it.
+pub fn start_of_source(passage: Passage, floor: Int, anchor: Int, is_dated: Bool) -> Int {
+  var start = anchor, at = anchor
+  while at > floor and not passage.starts_sentence(at) {
+    at -= 1
+    word = passage.text(at)
+    if word == ")" and at - 2 >= floor and passage.text(at - 2) == "(" {
+      at -= 2  // "Restatement (Second) of Torts"
+    } else if word == ":" and passage.text(at - 3) == ")" and passage.text(at - 2) == "of" {
+      continue  // "Restatement (Third) of Torts: Prods. Liab."
+    } else if is_signal(word) or not is_dated and ends_sentence(passage, at) {
+      break
+    } else if is_capitalized(word) and not is_opener(word)
+        or starts_with_digit(word)
+        or word == "§" and is_dated {
+      start = at
+    } else if not connectors.has(word)
+        and not (is_dated
+          and (passage.fits_title(at) or word is "section" | "sections" | "through")) {
+      break
+    }
+  }
+
+  start
+}
+
+pub fn is_web_address(passage: Passage, at: Int) -> Bool {
+  word = passage.text(at)
+  word is "http" | "https" and passage.text(at + 1) == ":" or word.starts_with("www.")
+}

@@ -1,94 +1,0 @@
-// Notices sources that aren't cases, so that an Id. after one isn't tied to an earlier case. It
-// only looks at the tokens `floor..ceiling`, which no other citation has taken.
-
-import ./codes { start_of_restatement }
-import ./dates { after_date }
-import ./docket_numbers { link_before_docket }
-import ./limits { longest_code }
-import ./locators { end_of_numbers, is_before_locator }
-import ./mentions { Found }
-import ./names { full_name }
-import ./noticed { is_web_address, other_source, start_of_source }
-import ./passages { Passage }
-import ./pins { read_loose_pins }
-import ./record { read_record }
-import ./words { has_digit, is_capitalized, number, page_number, starts_with_digit }
-
-// Reads a source by its most telling token, such as the "U.S.C." of "42 U.S.C. § 1983".
-pub fn read_other(passage: Passage, floor: Int, at: Int, ceiling: Int) -> Found? {
-  word = passage.text(at)
-  if is_web_address(passage, at) {
-    var end = at + 1
-    while end < ceiling
-        and passage.tokens[end].gap == :touching
-        and passage.text(end) is not ";" | "," | ")" {
-      end += 1
-    }
-
-    return other_source(passage, at, end, end)
-  }
-
-  if word is "No." | "Nos." and read_unreported(passage, floor, at, ceiling) is some(found) {
-    return found
-  }
-
-  if read_record(passage, floor, at, ceiling) is some(found) { return found }
-  if not is_before_locator(passage, at) and not is_dated_page(passage, at) { return none }
-  locator_end = end_of_numbers(passage, at + 1, ceiling)
-  date_end = after_date(passage, locator_end)
-  is_dated = date_end is some(end) and end <= ceiling
-  var from =
-    min(start_of_source(passage, floor, at, is_dated), journal_volume(passage, floor, at) else at)
-  if passage.text(at + 1) == "§" {
-    from = start_of_restatement(passage, floor, from, at + 1) else from
-  }
-
-  // Two pages of the record are one source, while two sections of a code aren't.
-  is_paged = passage.text(at + 1) is "at" | "¶"
-    or from == at and page_number(passage.text(at + 1)) is not none
-  to = if is_dated { date_end else locator_end } else { locator_end }
-  other_source(passage, from, if is_paged { at + 1 } else { locator_end }, to)
-}
-
-// Finds the volume of a journal whose name ends here, whatever abbreviations that name has.
-fn journal_volume(passage: Passage, floor: Int, last: Int) -> Int? {
-  ending = passage.text(last)
-  if ending is not "L." | "L.J." | "Reg." and not ending.ends_with("Rev.") { return none }
-  for at in reverse max(floor, last - longest_code)..last {
-    word = passage.text(at)
-    if passage.starts_sentence(at + 1) { break }
-    if number(word) is not none { return at }
-    if not is_capitalized(word) and word is not "&" | "on" { break }
-  }
-
-  none
-}
-
-// Reads a case that dockets.stet has left, such as "Doe v. Roe, No. ___ (D. Mass. 2020)", by its
-// "No.". It can't be indexed.
-fn read_unreported(passage: Passage, floor: Int, at: Int, ceiling: Int) -> Found? {
-  name = try full_name(passage, floor, try link_before_docket(passage, floor, at))
-  if not name.name.is_caption() { return none }
-  var number_end = at + 1
-  while number_end < ceiling and not passage.starts_sentence(number_end) {
-    word = passage.text(number_end)
-    is_inside = word is "," | ":" and starts_with_digit(passage.text(number_end + 1))
-    if not is_inside and not has_digit(word) and not is_capitalized(word) { break }
-    number_end += 1
-  }
-
-  // A judge's initials may follow, as in "(JSR)".
-  var end = number_end
-  if passage.after_parenthetical(end) == end + 3 and after_date(passage, end) is none { end += 3 }
-  if passage.text(end + 1) == "slip" { end = read_loose_pins(passage, end + 3)?.end else end }
-  end = after_date(passage, end) else end
-  var found =
-    other_source(passage, name.start, number_end, if end <= ceiling { end } else { number_end })
-  if edit found.cited is :other(source) { source.kind = :unreported_case }
-  found
-}
-
-// The end of a book or an article, as in "Law of Torts 12 (5th ed. 1984)".
-fn is_dated_page(passage: Passage, at: Int) -> Bool {
-  page_number(passage.text(at)) is not none and after_date(passage, at + 1) is not none
-}
