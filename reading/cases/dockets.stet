@@ -10,7 +10,7 @@ import ../parts/leads { Lead, declared_names, is_before_prose, lead_before }
 import ../parts/names { Name, short_name }
 import ../parts/pins { read_loose_pins, skip_labeled_pins }
 import ../parts/reporters { Table, may_be_report }
-import ../text/boundaries { ends_clause, starts_clause }
+import ../text/boundaries { ends_clause, may_start_clause, surely_starts_clause }
 import ../text/dates { after_date }
 import ../text/history { is_history }
 import ../text/passages { Passage }
@@ -68,7 +68,7 @@ fn is_case(passage: Passage, floor: Int, lead: Lead, number: Str, date: Str) -> 
   has_court = date.words().any(word => is_court_word(word))
   name = lead.names.first() else {
     if follows_history(passage, floor, lead.start) { return is_docket_like(number) or has_court }
-    return is_docket_like(number) and has_court and opens_citation(passage, lead.start)
+    return is_docket_like(number) and has_court and surely_starts_clause(passage, lead.start)
   }
 
   name.is_caption()
@@ -78,21 +78,16 @@ fn is_case(passage: Passage, floor: Int, lead: Lead, number: Str, date: Str) -> 
 // The same for a citation with no date, which ends at `to` and may say "slip op.". Prose has "Lot,
 // No. 5-A" too, so that has to be all of its clause.
 fn is_shorthand(passage: Passage, lead: Lead, number: Str, is_opinion: Bool, to: Int) -> Bool {
-  name = lead.names.first() else return is_opinion and opens_citation(passage, lead.start)
+  name = lead.names.first() else return is_opinion and surely_starts_clause(passage, lead.start)
   name.is_caption()
     or is_opinion
     or is_docket_like(number)
       and is_short_name(passage, lead.start, name)
-      and starts_clause(passage, lead.start)
+      and may_start_clause(passage, lead.start)
       and ends_clause(passage, to)
 }
 
 fn is_docket_like(number: Str) -> Bool { not number.bytes.all(c => c.is_digit()) }
-
-// The period in "Rev. Rul. No. 20-5" ends no sentence.
-fn opens_citation(passage: Passage, at: Int) -> Bool {
-  passage.starts_sentence(at) or starts_clause(passage, at) and not passage.has_period_before(at)
-}
 
 fn follows_history(passage: Passage, floor: Int, at: Int) -> Bool {
   var start = at
@@ -102,7 +97,7 @@ fn follows_history(passage: Passage, floor: Int, at: Int) -> Bool {
 
 // A title would follow its author's comma, and a filing or a code has a word of its own.
 fn is_short_name(passage: Passage, start: Int, name: Name) -> Bool {
-  (passage.text(start - 1) != "," or starts_clause(passage, start))
+  (passage.text(start - 1) != "," or may_start_clause(passage, start))
     and not names_record(name.text)
     and not name.text.words().any(word => is_source_word(word) or is_code_word(word))
 }

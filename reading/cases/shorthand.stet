@@ -6,7 +6,7 @@ import ../parts/names { FoundName, shorthand_name }
 import ../parts/pins { Pin, after_footnote, read_loose_pins, read_pins, skip_pins }
 import ../parts/reporters { Reference, Table, is_other_series, may_be_report }
 import ../parts/sections { numbers_after_id }
-import ../text/boundaries { ends_clause, may_open_citation, starts_clause }
+import ../text/boundaries { ends_clause, may_start_phrase, may_start_clause }
 import ../text/dates { after_date }
 import ../text/passages { Passage }
 import ../text/vocabulary {
@@ -71,7 +71,7 @@ fn end_of_sections(passage: Passage, from: Int) -> Int {
 pub fn read_short(table: Table, passage: Passage, floor: Int, at: Int, first: Reference) -> Found? {
   name = if passage.text(at - 1) == "," { name_before(passage, floor, at) } else { none }
   could_be_case =
-    not is_other_series(first.reporter) and (name is not none or starts_clause(passage, at))
+    not is_other_series(first.reporter) and (name is not none or may_start_clause(passage, at))
   if not first.is_listed and not could_be_case { return none }
 
   with_volume(table, passage, name, name?.start else at, first)
@@ -122,7 +122,7 @@ pub fn read_slip_opinion(passage: Passage, floor: Int, at: Int) -> Found? {
 // Whether a name opens a citation that goes on at `at`, though no comma shows that.
 fn is_own_clause(passage: Passage, name: FoundName, at: Int) -> Bool {
   last = passage.text(at - 1)
-  may_open_citation(passage, name.start)
+  may_start_phrase(passage, name.start)
     and not is_determiner(last)
     and not (last.ends_with(".") and is_capitalized(passage.text(at)))
 }
@@ -156,7 +156,7 @@ pub fn read_name_and_pin(passage: Passage, floor: Int, at: Int) -> Found? {
   // A list takes a signal or an earlier citation, as "See Ames at 5 and Bell at 6" has.
   is_listed = before is "See" | "Cf." | "Compare"
     or is_list_word(before) and floor > 0 and name.start <= floor + 2
-  if not is_listed and not (is_last and starts_clause(passage, name.start)) { return none }
+  if not is_listed and not (is_last and may_start_clause(passage, name.start)) { return none }
   by_name(name, pins.first, pins.end)
 }
 

@@ -10,7 +10,7 @@ import ../parts/sections {
   Number, Numbered, Sign, Unit, no_sign, numbers_after_id, read_numbers, read_sign,
   starts_bare_rule,
 }
-import ../text/boundaries { ends_sentence, start_of_sentence }
+import ../text/boundaries { has_closing_period, start_of_last_sentence }
 import ../text/limits { longest_code, longest_title }
 import ../text/passages { Passage }
 import ../text/vocabulary { is_jurisdiction, is_record_word }
@@ -59,7 +59,7 @@ pub fn read_provisions(
   // An act's name is a part of the citation, but the end of the sentence before isn't.
   has_act = from < heading.start and passage.text(heading.start - 1) == ","
   numbers[0].from = if has_act {
-    start_of_sentence(passage, from, heading.start)
+    start_of_last_sentence(passage, from, heading.start)
   } else {
     heading.start
   }
@@ -252,7 +252,7 @@ fn is_code(passage: Passage, from: Int, start: Int, end: Int, sign: Sign, to: In
   not has_author(passage, from, start)
     and (has_code_word(words)
       or sign.unit == :rule and sign.from == end
-      or last.ends_with(".") and not ends_sentence(passage, end - 1) and last != "Cong.")
+      or last.ends_with(".") and not has_closing_period(passage, end - 1) and last != "Cong.")
 }
 
 // With no sign, the number could be a page, as it is in "The Common Law 1" and "A.R. 12".
@@ -288,7 +288,7 @@ fn is_periodical(passage: Passage, end: Int) -> Bool {
 }
 
 fn has_author(passage: Passage, from: Int, start: Int) -> Bool {
-  for at in start_of_sentence(passage, max(from, start - longest_title), start)..start {
+  for at in start_of_last_sentence(passage, max(from, start - longest_title), start)..start {
     if passage.text(at) == ","
         and passage.text(at - 1) != "Act"
         and not starts_with_digit(passage.text(at - 1)) {

@@ -7,7 +7,7 @@ import ../parts/codes { code_words, is_in_heading, kind_of }
 import ../parts/names { party_words, short_name }
 import ../parts/pins { after_footnote }
 import ../parts/printings { Printing, edition, find_printing, longest_journal }
-import ../text/boundaries { start_of_sentence, starts_clause }
+import ../text/boundaries { start_of_last_sentence, may_start_clause }
 import ../text/dates { after_date }
 import ../text/limits { longest_title }
 import ../text/passages { Passage }
@@ -89,7 +89,7 @@ fn read_book(passage: Passage, floor: Int, from: Int, end: Int, to: Int) -> Foun
   notes = quote_notes(passage, end)
 
   // No work is named in a heading's "VALID § 1983", or in "her Monell § 1983 theory".
-  is_in_prose = title_end == start + 1 and not starts_clause(passage, start)
+  is_in_prose = title_end == start + 1 and not may_start_clause(passage, start)
   if notes.is_empty()
       and passage.text(title_end) == "§"
       and (is_in_prose or is_in_heading(passage, title_end)) {
@@ -162,7 +162,7 @@ const after_address = ascii_set(".]")
 // Returns where a work begins whose title ends at `end`. It was noticed from `from` on, which may
 // be in the sentence before. With fewer than this many commas, it may have lost its author.
 fn start_of_work(passage: Passage, floor: Int, from: Int, end: Int, commas: Int) -> Int {
-  start = start_of_sentence(passage, from, end)
+  start = start_of_last_sentence(passage, from, end)
   if start > from or passage.count_commas(from, end) >= commas { return start }
   var at = from, found = passage.count_commas(from, end)
   while at > max(floor, from - longest_title) and not passage.starts_sentence(at) {
@@ -172,11 +172,11 @@ fn start_of_work(passage: Passage, floor: Int, from: Int, end: Int, commas: Int)
     if word != "," { continue }
     found += 1
     author = short_name(passage, floor, at) else continue
-    opens = starts_clause(passage, first_volume(passage, floor, author.start))
+    opens = may_start_clause(passage, first_volume(passage, floor, author.start))
     if opens
         and (found >= commas or from == end)
         and (is_capitalized(passage.text(at + 1)) or at + 1 == end) {
-      return start_of_sentence(passage, author.start, end)
+      return start_of_last_sentence(passage, author.start, end)
     }
   }
 

@@ -44,7 +44,7 @@ pub fn BareReader.read(edit self, passage: Passage, floor: Int, at: Int, ceiling
   while link > floor and is_link(passage.text(link - 1)) { link -= 1 }
   is_signaled = has_signal(passage, link, at)
   if not is_signaled
-      and not opens_clause(passage, at)
+      and not is_place_for_bare_source(passage, at)
       and not is_in_list(passage, floor, link, at, ceiling) {
     return none
   }
@@ -179,7 +179,7 @@ fn end_of_title(passage: Passage, from: Int, ceiling: Int) -> Int? {
   var has_year_or_number = false
   for at in from + 1..ceiling {
     word = passage.text(at)
-    if opens_sentence(passage, at) { return none }
+    if passage.starts_sentence(at) or is_source_after_period(passage, at) { return none }
     if word == "(" and (has_year_or_number or after_date(passage, at) is not none) { return at }
     if not passage.fits_title(at) { return none }
     if not has_digit(word) { continue }
@@ -202,8 +202,9 @@ fn end_of_pages(passage: Passage, from: Int, ceiling: Int) -> Int {
 }
 
 // Whether a sentence or a parenthesis may begin here, after any footnote's or volume's number.
-fn opens_clause(passage: Passage, at: Int) -> Bool {
-  opens_sentence(passage, at)
+fn is_place_for_bare_source(passage: Passage, at: Int) -> Bool {
+  passage.starts_sentence(at)
+    or is_source_after_period(passage, at)
     or passage.text(at - 1) == "("
     or passage.after_parenthetical(0) == at  // "He ran. (R. 4) § 5."
     or number(passage.text(at - 1)) is not none and passage.starts_sentence(at - 1)
@@ -225,10 +226,10 @@ fn follows_footnote_mark(passage: Passage, at: Int) -> Bool {
     and passage.tokens[at - 1].gap == :touching
 }
 
-// No sentence begins in "St. Louis" or "Jan. 2". One may begin in "no. § 5", since a section that
-// follows its code's abbreviation has been read with it already.
-fn opens_sentence(passage: Passage, at: Int) -> Bool {
-  if passage.starts_sentence(at) { return true }
+// Whether a section or a title begins here, after a period that may end a sentence. None ends in
+// "St. Louis" or "Jan. 2". One may end in "no. § 5", since a section that follows its code's
+// abbreviation has been read with it already.
+fn is_source_after_period(passage: Passage, at: Int) -> Bool {
   if not passage.follows_period(at) { return false }
   before = passage.text(at - 1)
   is_in_name = before is "v." | "vs."

@@ -2,7 +2,7 @@
 
 import ../mentions { Found, OtherSource }
 import ../parts/names { party_words }
-import ../text/boundaries { ends_sentence }
+import ../text/boundaries { has_closing_period }
 import ../text/passages { Passage }
 import ../text/vocabulary {
   connectors, is_citation_abbreviation, is_opener, is_signal, names_record,
@@ -42,7 +42,7 @@ pub fn start_of_source(passage: Passage, floor: Int, anchor: Int, is_dated: Bool
       at -= 2  // "Restatement (Second) of Torts"
     } else if word == ":" and passage.text(at - 3) == ")" and passage.text(at - 2) == "of" {
       continue  // "Restatement (Third) of Torts: Prods. Liab."
-    } else if is_signal(word) or not is_dated and ends_sentence(passage, at) {
+    } else if is_signal(word) or not is_dated and has_closing_period(passage, at) {
       break
     } else if is_capitalized(word) and not is_opener(word)
         or starts_with_digit(word)

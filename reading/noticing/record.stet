@@ -5,7 +5,7 @@ import ../mentions { Found }
 import ../parts/locators { end_of_locator, is_before_locator }
 import ../parts/names { ends_heading, is_suffix, widest_start }
 import ../parts/pins { after_blank, spells_out_page }
-import ../text/boundaries { ends_clause, has_signal, starts_clause }
+import ../text/boundaries { ends_clause, has_signal, may_start_clause }
 import ../text/dates { after_date }
 import ../text/passages { Passage }
 import ../text/vocabulary {
@@ -77,7 +77,7 @@ fn stands_apart(
   while is_link(passage.text(next)) { next += 1 }
   is_listed = link < from and floor > 0 and (link == floor or passage.text(link - 1) is ")" | ";")
   if is_listed or has_signal(passage, link, from) { return next > to or ends_clause(passage, to) }
-  opens = link == from and starts_clause(passage, from)
+  opens = link == from and may_start_clause(passage, from)
 
   // After one word, the number may be a name, as in "Motion 12 and Motion 13 failed".
   if title_end == from + 1 and has_digit(passage.text(title_end)) {

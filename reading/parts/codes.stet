@@ -1,7 +1,7 @@
 // Reads the name of a code, backward from the sign or the number that follows it.
 
 import ../../findings { Code, CodeKind }
-import ../text/boundaries { ends_sentence }
+import ../text/boundaries { has_closing_period }
 import ../text/limits { longest_code }
 import ../text/passages { Passage }
 import ../text/vocabulary {
@@ -31,7 +31,7 @@ pub fn start_of_code(passage: Passage, floor: Int, end: Int) -> Int {
       at -= 2
     } else if is_capitalized(word) {
       if is_opener(word) and word != "Court" or is_determiner(word) { break }
-      if ends_sentence(passage, at) and not continues_code(passage, at) { break }
+      if has_closing_period(passage, at) and not continues_code(passage, at) { break }
       start = at
     } else if not is_inside_name(passage, at) {
       break
@@ -49,7 +49,7 @@ pub fn start_of_restatement(passage: Passage, floor: Int, start: Int, end: Int) 
 
   for at in reverse max(floor, end - longest_code)..start {
     word = passage.text(at)
-    if passage.starts_sentence(at + 1) or ends_sentence(passage, at) { break }
+    if passage.starts_sentence(at + 1) or has_closing_period(passage, at) { break }
     if word == "Restatement" and passage.text(at + 1) is "(" | "of" | "2d" | "3d" {
       return if passage.text(end - 1) is "Act" | "Code" { none } else { at }
     }

@@ -126,7 +126,7 @@ fn procedural_name(passage: Passage, floor: Int, end: Int) -> FoundName? {
     word = passage.text(at)
     if is_procedural(passage.text(at - 1), word) {
       is_compared = has_with and passage.text(at - 2) == "Compare"
-      if is_compared or has_preposition and not opens_citation(passage, at - 1) { return none }
+      if is_compared or has_preposition and not leads_citation(passage, at - 1) { return none }
       return name_with(passage, floor, at + 1, end)
     }
 
@@ -141,7 +141,7 @@ fn procedural_name(passage: Passage, floor: Int, end: Int) -> FoundName? {
           and (not is_lower_case(passage.text(at + 1)) or is_suffix(passage.text(at + 1)))
     }
 
-    if not is_inside or is_boundary(passage, at) { break }
+    if not is_inside or is_name_break(passage, at) { break }
   }
 
   none
@@ -159,7 +159,7 @@ pub fn whole_name(passage: Passage, floor: Int, end: Int) -> FoundName? {
     start = wider
   }
 
-  if start == found.start or not opens_citation(passage, start) { return found }
+  if start == found.start or not leads_citation(passage, start) { return found }
   if passage.tokens[start..found.start].any(token => is_source_word(token.text)) { return found }
   parties: List<List<Text>> = [party_words(passage, start, found.start) + plaintiff, defendant]
   FoundName { name: Name { text: passage.quote(start, end), parties }, start }
@@ -171,7 +171,7 @@ pub fn widest_start(passage: Passage, floor: Int, from: Int) -> Int {
   var start = from
   for at in reverse max(floor, from - longest_party)..from {
     word = passage.text(at)
-    if is_boundary(passage, at + 1) { break }
+    if is_name_break(passage, at + 1) { break }
     is_number = number(word) is not none and passage.text(at - 1) == ","
     if is_number or is_name_word(word) and not is_opener(word) {
       start = at
@@ -183,9 +183,11 @@ pub fn widest_start(passage: Passage, floor: Int, from: Int) -> Int {
   start
 }
 
-fn opens_citation(passage: Passage, at: Int) -> Bool {
+// Whether a name that begins here is the first thing in its citation: it follows a signal or a
+// semicolon, or the word before it couldn't be in the same name.
+fn leads_citation(passage: Passage, at: Int) -> Bool {
   introduces_citation(passage.text(passage.trim_comma(at) - 1))
-    or is_boundary(passage, at) and not is_citation_abbreviation(passage.text(at - 1))
+    or is_name_break(passage, at) and not is_citation_abbreviation(passage.text(at - 1))
 }
 
 // Reads a name that's all of the note at `open..end`, as in "(Brown II)" or "[hereinafter “NFIB”]".
@@ -215,7 +217,7 @@ pub fn short_name(passage: Passage, floor: Int, end: Int) -> FoundName? {
 // The same, but it may be all of a long "In re …" that begins its citation and can't be a list.
 pub fn shorthand_name(passage: Passage, floor: Int, end: Int) -> FoundName? {
   if procedural_name(passage, floor, end) is some(found)
-      and opens_citation(passage, found.start)
+      and leads_citation(passage, found.start)
       and not passage.tokens[found.start..end].any(token => is_link(token.text)) {
     return found
   }
@@ -295,7 +297,7 @@ fn defendant_end(passage: Passage, from: Int, ceiling: Int) -> Int {
   var end = from
   for at in from..min(ceiling, from + longest_party) {
     word = passage.text(at)
-    if at > from and is_boundary(passage, at) { break }
+    if at > from and is_name_break(passage, at) { break }
     if is_name_word(word) { end = at + 1 } else if not is_joining(passage, at, ceiling) { break }
   }
 
@@ -336,8 +338,8 @@ fn plaintiff_start(passage: Passage, floor: Int, end: Int) -> Int {
   if wider == start - 1 or passage.text(wider) is "Chief" | "Justice" | "Judge" { return start }
   before = passage.text(wider - 1)
   if introduces_citation(before) { return wider }
-  opens_sentence = passage.starts_sentence(wider) or before == "In"
-  if opens_sentence and link != "and" and wider < start - 2 { wider } else { start }
+  is_first = passage.starts_sentence(wider) or before == "In"
+  if is_first and link != "and" and wider < start - 2 { wider } else { start }
 }
 
 fn introduces_citation(word: Str) -> Bool { word == ";" or is_signal(word) and word != "with" }
@@ -346,7 +348,7 @@ fn introduces_citation(word: Str) -> Bool { word == ";" or is_signal(word) and w
 fn party_start(passage: Passage, floor: Int, end: Int) -> Int {
   var start = end, at = end
   while at > max(floor, end - longest_party) {
-    if at < end and is_boundary(passage, at) { break }
+    if at < end and is_name_break(passage, at) { break }
     at -= 1
     word = passage.text(at)
     is_section = passage.text(at - 1) == "§"  // "§ 402A" has a capital, but is no brand.
@@ -380,7 +382,7 @@ fn is_party_word(passage: Passage, at: Int) -> Bool {
     or is_name_word(before)
       and not is_opener(before)
       and before != "The"
-      and not is_boundary(passage, at)
+      and not is_name_break(passage, at)
 }
 
 // Whether a token that can't begin a name can stand inside one.
@@ -405,7 +407,7 @@ fn is_mark_in_name(passage: Passage, at: Int) -> Bool {
 }
 
 // Whether the token at this position and the one before it can't be in the same name.
-fn is_boundary(passage: Passage, at: Int) -> Bool {
+fn is_name_break(passage: Passage, at: Int) -> Bool {
   before = passage.text(at - 1)
   word = passage.text(at)
   if passage.starts_sentence(at) { return true }

@@ -1,8 +1,9 @@
 // Reads page numbers, and the pinpoints that say which part of a source is cited.
 
+import ../text/boundaries { ends_pinpoint }
 import ../text/passages { Passage }
 import ../text/vocabulary { is_conjunction, is_id, is_page_label }
-import ../text/words { is_capitalized, is_lower_case, number, page_number, starts_with_digit }
+import ../text/words { is_capitalized, is_lower_case, number, page_number }
 
 // A pinpoint that can't be compared with a reporter's pages, such as "at *3", is unchecked.
 pub type Pin = page(Int) | section | unchecked
@@ -29,7 +30,7 @@ pub fn read_pins(passage: Passage, from: Int) -> Pins? {
   pins = try read_pages(passage, at)
 
   // "At 5" may begin the next sentence.
-  if label == "at" or ends_citation(passage, pins.end) { pins } else { none }
+  if label == "at" or ends_pinpoint(passage, pins.end) { pins } else { none }
 }
 
 // Also reads pinpoints that have left out their "at", as in "Id. 495" or "supra, p. 495". Those
@@ -42,7 +43,7 @@ pub fn read_loose_pins(passage: Passage, from: Int) -> Pins? {
   is_before_sentence = passage.after_parenthetical(end) is some(close)
     and passage.text(close - 2).ends_with(".")
     and passage.text(close) is not "." | ";"
-  if begins_paragraph or is_before_sentence or not ends_citation(passage, end) { return none }
+  if begins_paragraph or is_before_sentence or not ends_pinpoint(passage, end) { return none }
   Pins { first: :unchecked, end }
 }
 
@@ -86,14 +87,6 @@ pub fn after_footnote(passage: Passage, at: Int) -> Int? {
 
   if page_number(mark else "") is not none { return at + 1 }
   if page_number(passage.text(at + 1)) is none { none } else { at + 2 }
-}
-
-// Whether no prose goes on from the number before this position.
-fn ends_citation(passage: Passage, end: Int) -> Bool {
-  next = passage.text(end + 1)
-  passage.text(end - 1).ends_with(".")
-    or passage.text(end) is "" | "." | ";" | "(" | ")" | "["
-    or passage.text(end) == "," and (next == "(" or starts_with_digit(next))
 }
 
 // Returns the position after a run of further pinpoints, such as ", 497 & n.3".

@@ -1,6 +1,6 @@
 // Holds the caller's table of reporters, and reads references to their volumes.
 
-import ../text/boundaries { ends_clause, may_open_citation }
+import ../text/boundaries { ends_clause, may_start_phrase }
 import ../text/dates { after_date }
 import ../text/passages { Passage }
 import ../text/tokens { tokenize }
@@ -118,8 +118,7 @@ fn stands_as_short(passage: Passage, from: Int, spelling: Str, to: Int) -> Bool 
   if passage.text(from - 1) != "," or after_date(passage, to) is not none { return false }
   if names_record(spelling) { return false }
   start = short_name(passage, 0, from - 1)?.start else return false
-  may_open_citation(passage, start)
-    and (ends_clause(passage, to) or passage.text(to) is "," | "and")
+  may_start_phrase(passage, start) and (ends_clause(passage, to) or passage.text(to) is "," | "and")
 }
 
 // Some courts number their own decisions as "2020-Ohio-1234".

@@ -22,7 +22,7 @@ pub fn follows_compare(passage: Passage, start: Int) -> Bool {
 pub fn are_in_one_sentence(passage: Passage, from: Int, to: Int) -> Bool {
   var at = from
   while at <= to {
-    if seems_to_start_sentence(passage, at, at == from) { return false }
+    if is_past_comparison(passage, at, at == from) { return false }
     at = passage.after_note(at) else (at + 1)
   }
 
@@ -31,8 +31,9 @@ pub fn are_in_one_sentence(passage: Passage, from: Int, to: Int) -> Bool {
 
 const digits = ascii_set("0123456789")
 
-// A footnote's number may follow the period, as in `so.3` or `“so.”3`.
-fn seems_to_start_sentence(passage: Passage, at: Int, follows_citation: Bool) -> Bool {
+// Whether the comparison's sentence seems to have ended just before this token. A footnote's number
+// may follow the period, as in `so.3` or `“so.”3`.
+fn is_past_comparison(passage: Passage, at: Int, follows_citation: Bool) -> Bool {
   next = passage.text(at)
   if is_lower_case(if next is "(" | "[" { passage.text(at + 1) } else { next }) { return false }
   if passage.starts_sentence(at) { return true }
