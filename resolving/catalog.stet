@@ -3,7 +3,7 @@
 import unicode
 import ../findings { Code, Group, Provision, Source }
 import ../reading/mentions { WorkCitation }
-import ../reading/parts/codes { code_words, kind_of }
+import ../reading/parts/codes { plain_words, kind_of }
 import ../reading/parts/sections { Number }
 
 pub data Description {
@@ -34,7 +34,7 @@ pub fn Catalog.add_provision(edit self, provision: Provision, written: Str?, num
     code_name: Text = written else @code_name(code)
     order = copy @orders.get_or_insert_by(
       code,
-      () => natural_order(code_words(code_name.replace(",", "")).join(" ")),
+      () => natural_order(plain_words(code_name.replace(",", "")).join(" ")),
     )
     @descriptions[source] = Description {
       group: code.kind.group,
@@ -69,7 +69,7 @@ pub fn Catalog.add_work(edit self, work: WorkCitation) {
 // Returns the name for a number that was given without its code. "Fed. R. Evid." needs no "Rule".
 pub fn Catalog.name_in(self, code: Code, number: Number) -> Text {
   code_name = @code_name(code)
-  has_sign = kind_of(code_words(code_name)) == :rules
+  has_sign = kind_of(plain_words(code_name)) == :rules
   provision_name(code_name, if has_sign { number.text.trim_prefix("Rule ") } else { number.text })
 }
 

@@ -2,7 +2,7 @@
 
 import ../../case_keys { CaseKey }
 import ../mentions { FullCitation }
-import ../parts/docket_numbers { plain }
+import ../parts/docket_numbers { plain_spelling }
 
 // The first report that a decision was cited with, and its docket as first cited with no report.
 type Decision { report: CaseKey? = none, docket: CaseKey? = none }
@@ -16,7 +16,7 @@ pub fn Decisions.new() -> Decisions { Decisions {} }
 // the first report counts, since two reports of one docket and one year may be two decisions.
 pub fn Decisions.identify(edit self, edit full: FullCitation) {
   if full.docket_numbers.is_empty() { return }
-  date = plain(full.court_and_year else return)
+  date = plain_spelling(full.court_and_year else return)
   edit decision = @known.get_or_insert((copy full.docket_numbers, date), Decision {})
   if full.keys[0] is :docket(_) {
     docket = decision.docket else full.keys[0]

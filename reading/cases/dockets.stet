@@ -30,7 +30,7 @@ pub fn read_docketed(table: Table, passage: Passage, floor: Int, at: Int) -> Fou
   date_end = after_date(passage, date_start)
   to = if date_end is some(after) { after_late_pinpoint(passage, after) } else { pin_end }
   if is_before_report(table, passage, to) { return none }
-  if to == number_end and is_in_name(passage, at, to) { return none }
+  if to == number_end and is_party_number(passage, at, to) { return none }
 
   is_opinion = after_slip_opinion(passage, number_end) is not none
   lead = if link is some(before) {
@@ -134,7 +134,7 @@ fn after_late_pinpoint(passage: Passage, from: Int) -> Int {
 }
 
 // A party may have a number, as in "Keyes v. School District, No. 1, Denver".
-fn is_in_name(passage: Passage, sign: Int, end: Int) -> Bool {
+fn is_party_number(passage: Passage, sign: Int, end: Int) -> Bool {
   not is_docket_like(passage.text(sign + 1))
     and (passage.text(end) == "of"
       or passage.text(end) == "," and may_be_in_number(passage.text(end + 1)))

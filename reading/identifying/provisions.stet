@@ -2,7 +2,7 @@
 
 import ../mentions { Found, OtherSource, ProvisionCitation }
 import ../parts/codes {
-  code_words, has_code_word, identify_code, is_in_heading, kind_of, names_code, start_of_code,
+  has_code_word, identify_code, is_in_heading, kind_of, names_code, plain_words, start_of_code,
 }
 import ../parts/pins { Pin }
 import ../parts/printings { edition, find_printing }
@@ -17,9 +17,9 @@ import ../text/vocabulary { is_jurisdiction, is_record_word }
 import ../text/words { is_acronym, is_capitalized, number, starts_with_digit }
 
 // A code's name, which runs with any title or chapter from `start` up to its number's sign.
-type Heading { start: Int, sign: Sign, numbers: List<Numbered> } where not numbers.is_empty()
+type NumberedCode { start: Int, sign: Sign, numbers: List<Numbered> } where not numbers.is_empty()
 
-fn Heading.end(self) -> Int { @numbers[@numbers.size - 1].to }
+fn NumberedCode.end(self) -> Int { @numbers[@numbers.size - 1].to }
 
 // Reads the source at `from..to`, whose name may begin as early as `floor`. Returns a citation
 // for each section that it lists, and none if it's another kind of source.
@@ -31,9 +31,9 @@ pub fn read_provisions(
   source: OtherSource,
 ) -> List<Found> {
   // The last code counts, since "Sherman Act Section 2, 15 U.S.C. § 2" names its act first.
-  var last: Heading? = none, at = from + 1
+  var last: NumberedCode? = none, at = from + 1
   while at < to {
-    if read_heading(passage, last?.end() else floor, from, at, to, source) is some(found) {
+    if read_numbered_code(passage, last?.end() else floor, from, at, to, source) is some(found) {
       at = found.end()
       last = found
     } else {
@@ -42,30 +42,30 @@ pub fn read_provisions(
   }
 
   if last is none { last = read_whole_constitution(passage, floor, to) }
-  heading = last else return read_bare_sections(passage, from, to)
+  cited = last else return read_bare_sections(passage, from, to)
 
   // An article's title may name a provision.
-  if find_printing(passage, heading.end(), to)?.group == :other_authorities { return [] }
-  var code_name = passage.quote(heading.start, heading.sign.from), numbers = copy heading.numbers
+  if find_printing(passage, cited.end(), to)?.group == :other_authorities { return [] }
+  var code_name = passage.quote(cited.start, cited.sign.from), numbers = copy cited.numbers
 
   // An "Id. § 2" after "Mass. Gen. Laws ch. 93A" is a section of that chapter.
-  if heading.sign.unit == :title and not starts_with_digit(code_name) {
+  if cited.sign.unit == :title and not starts_with_digit(code_name) {
     code_name = "{code_name} {numbers[0].number.text},"
     numbers[0].number = Number { unit: :title, text: "", key: "", order: "" }
   }
 
-  numbers.append(repeated_signs(passage, heading.sign.unit, heading.end(), to))
+  numbers.append(repeated_signs(passage, cited.sign.unit, cited.end(), to))
 
   // An act's name is a part of the citation, but the end of the sentence before isn't.
-  has_act = from < heading.start and passage.text(heading.start - 1) == ","
+  has_act = from < cited.start and passage.text(cited.start - 1) == ","
   numbers[0].from = if has_act {
-    start_of_last_sentence(passage, from, heading.start)
+    start_of_last_sentence(passage, from, cited.start)
   } else {
-    heading.start
+    cited.start
   }
 
   numbers[numbers.size - 1].to = to
-  code = identify_code(code_name, heading.sign.unit)
+  code = identify_code(code_name, cited.sign.unit)
   var author = source.author
   numbers.map(numbered => {
     citation = ProvisionCitation {
@@ -137,14 +137,14 @@ fn repeated_signs(passage: Passage, unit: Unit, from: Int, to: Int) -> List<Numb
 
 // Reads the code whose name ends before `at`, if a sign or a number of the source at `from..to` is
 // there.
-fn read_heading(
+fn read_numbered_code(
   passage: Passage,
   floor: Int,
   from: Int,
   at: Int,
   to: Int,
   source: OtherSource,
-) -> Heading? {
+) -> NumberedCode? {
   written = read_sign(passage, at)
   is_signless = starts_with_digit(passage.text(at)) and read_sign(passage, at - 1) is none
   if written is none and not is_signless { return none }
@@ -154,7 +154,7 @@ fn read_heading(
 
   // The initials are a party's in "Brief for N.L.R.B. 12".
   if source.kind == :record and written is none and passage.text(start - 1) == "for" { return none }
-  words = code_words(passage.quote(start, end))
+  words = plain_words(passage.quote(start, end))
   var sign = written else no_sign(if is_numbered_law(words) { :title } else { :section }, at)
   if not is_code(passage, from, start, end, sign, to) { return none }
   if source.kind == :record and sign.unit == :part and not has_code_word(words) { return none }
@@ -172,19 +172,19 @@ fn read_heading(
         or passage.text(sign.to) == "P." {
       return none  // "Communications Act 18 U.S.C." and "Fed. R. App. P." go on.
     } else {
-      return Heading { start, sign, numbers }
+      return NumberedCode { start, sign, numbers }
     }
   }
 }
 
 // Reads a "U.S. Const." that ends at `end`, with no article or amendment.
-fn read_whole_constitution(passage: Passage, floor: Int, end: Int) -> Heading? {
+fn read_whole_constitution(passage: Passage, floor: Int, end: Int) -> NumberedCode? {
   if passage.text(end - 1).lower_ascii() != "const." { return none }
   start = start_of_code(passage, floor, end)
   if start == end { return none }
   is_preamble = passage.text(end) is "pmbl." | "preamble" | "preamble."
   text: Text = if is_preamble { "pmbl." } else { "" }
-  Heading {
+  NumberedCode {
     start,
     sign: no_sign(:part, end),
     numbers: [
@@ -209,7 +209,7 @@ fn is_numbered_law(words: [Text]) -> Bool {
 
 // Tells a code from a book, a journal or the record, by its name and the sign after it.
 fn is_code(passage: Passage, from: Int, start: Int, end: Int, sign: Sign, to: Int) -> Bool {
-  words = code_words(passage.quote(start, end))
+  words = plain_words(passage.quote(start, end))
   last = passage.text(end - 1)
   if kind_of(words) == :constitution {
     return not sign.label.is_empty()

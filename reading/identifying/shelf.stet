@@ -49,8 +49,8 @@ pub fn Shelf.add(edit self, citation: WorkCitation) {
 pub fn Shelf.fitting(self, short: ShortWork) -> List<Text> {
   claim every key in result { @has(key) }
 
-  author = short.author.filter(word => is_telling(word))
-  title = short.title.filter(word => is_telling(word))
+  author = short.author.filter(word => tells_works_apart(word))
+  title = short.title.filter(word => tells_works_apart(word))
   if author.is_empty() and short.volume is none { return [] }
 
   // A match has every word and the volume, so only the works with the rarest need to be tried.
@@ -83,4 +83,4 @@ pub fn Shelf.fitting(self, short: ShortWork) -> List<Text> {
 }
 
 // "Keeton et al." may stand for authors who were all named.
-fn is_telling(word: Str) -> Bool { not connectors.has(word) and word is not "al" | "and" }
+fn tells_works_apart(word: Str) -> Bool { not connectors.has(word) and word is not "al" | "and" }

@@ -3,11 +3,11 @@
 import unicode
 import ../mentions { Found, OtherSource, WorkCitation }
 import ../noticing/noticed { is_web_address, start_of_source }
-import ../parts/codes { code_words, is_in_heading, kind_of }
+import ../parts/codes { is_in_heading, kind_of, plain_words }
 import ../parts/names { party_words, short_name }
 import ../parts/pins { after_footnote }
 import ../parts/printings { Printing, edition, find_printing, longest_journal }
-import ../text/boundaries { start_of_last_sentence, may_start_clause }
+import ../text/boundaries { may_start_clause, start_of_last_sentence }
 import ../text/dates { after_date }
 import ../text/limits { longest_title }
 import ../text/passages { Passage }
@@ -117,8 +117,8 @@ fn read_book(passage: Passage, floor: Int, from: Int, end: Int, to: Int) -> Foun
     token => token.text.size < 3 and number(token.text) is not none
   )
   version = edition(passage, end, notes_end)
-    else if has_day { code_words(notes).join("") } else { "" }
-  words = code_words(text)
+    else if has_day { plain_words(notes).join("") } else { "" }
+  words = plain_words(text)
   is_law = notes.is_empty()
     and title.is_empty()
     and words.any(word => word is "cfr" | "code" | "r" | "rule" | "rules" | "usc")

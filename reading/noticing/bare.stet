@@ -158,7 +158,7 @@ pub fn read_code(passage: Passage, from: Int, ceiling: Int) -> Found? {
 
 fn read_title(passage: Passage, from: Int, ceiling: Int) -> Found? {
   if not may_start_title(passage, from) { return none }
-  end = try end_of_title(passage, from, ceiling)
+  end = try end_of_dated_title(passage, from, ceiling)
 
   // "Terry (1968)" and "Terry v. Ohio (1968)" name a case, unless an author comes first.
   is_case = end == from + 1
@@ -175,7 +175,7 @@ fn may_start_title(passage: Passage, at: Int) -> Bool {
 
 // Unlike a heading, a title has a year or a "No.", and ends at a parenthesis or with "at" and a
 // page.
-fn end_of_title(passage: Passage, from: Int, ceiling: Int) -> Int? {
+fn end_of_dated_title(passage: Passage, from: Int, ceiling: Int) -> Int? {
   var has_year_or_number = false
   for at in from + 1..ceiling {
     word = passage.text(at)

@@ -29,7 +29,7 @@ pub fn read_clause(passage: Passage, floor: Int, at: Int, ceiling: Int) -> Found
     return none
   }
 
-  end = try end_of_title(passage, at, ceiling)
+  end = try end_of_whole_clause(passage, at, ceiling)
 
   // "Compare Congress with the President" is prose, which has no comma.
   if is_compared and not is_before_with(passage, passage.after_parentheticals(end)) { return none }
@@ -85,8 +85,9 @@ fn links_to_citation(passage: Passage, start: Int, end: Int, ceiling: Int) -> Bo
   not is_capitalized(next) or passage.first_comma(start, at) == end
 }
 
-// Returns none if the clause turns out to be prose, or runs into another citation.
-fn end_of_title(passage: Passage, from: Int, ceiling: Int) -> Int? {
+// Returns where a name or a title ends that's all of its clause, or none if the clause turns out
+// to be prose, or runs into another citation.
+fn end_of_whole_clause(passage: Passage, from: Int, ceiling: Int) -> Int? {
   for at in from..ceiling {
     word = passage.text(at)
     if word is ";" | "(" | ")" | "." or at > from and passage.starts_sentence(at) { return at }

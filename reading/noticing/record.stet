@@ -21,12 +21,12 @@ const longest_record_title = 40
 
 // It only looks at the tokens `floor..ceiling`, which no other citation has taken.
 pub fn read_record(passage: Passage, floor: Int, at: Int, ceiling: Int) -> Found? {
-  title_end = try end_of_title(passage, at, ceiling)
+  title_end = try end_of_record_title(passage, at, ceiling)
   marked_end = after_marked_page(passage, at, title_end)
   page_end = try (marked_end else after_bare_page(passage, at, title_end))
   is_last = passage.text(page_end - 1).ends_with(".")
   end = if is_last { page_end } else { end_of_locator(passage, page_end, ceiling) }
-  from = start_of_title(passage, floor, at)
+  from = start_of_record_title(passage, floor, at)
   is_in_prose = is_prose(passage.text(from - 1)) and not passage.text(from - 1).ends_with(".")
     or is_prose(passage.text(end)) and not passage.text(end - 1).ends_with(".")
 
@@ -41,7 +41,7 @@ pub fn read_record(passage: Passage, floor: Int, at: Int, ceiling: Int) -> Found
 }
 
 // The party may come first, as in "Def.'s Opp'n".
-fn start_of_title(passage: Passage, floor: Int, anchor: Int) -> Int {
+fn start_of_record_title(passage: Passage, floor: Int, anchor: Int) -> Int {
   start = start_of_source(passage, floor, anchor, false)
   apostrophe = if passage.text(start - 1) == "s" { start - 2 } else { start - 1 }
   if apostrophe > floor and is_possessive(passage, apostrophe) {
@@ -100,12 +100,15 @@ fn is_prose(word: Str) -> Bool {
 }
 
 // Returns none unless one of the record's words is here.
-fn end_of_title(passage: Passage, at: Int, ceiling: Int) -> Int? {
+fn end_of_record_title(passage: Passage, at: Int, ceiling: Int) -> Int? {
   word = passage.text(at)
   if is_joined_to_page(word) { return at + 1 }
   if not is_capitalized(word) or not is_record_word(word) { return none }
   var end = at + 1
-  while end < min(ceiling, at + longest_record_title) and continues_title(passage, end) { end += 1 }
+  while end < min(ceiling, at + longest_record_title) and continues_record_title(passage, end) {
+    end += 1
+  }
+
   end
 }
 
@@ -130,7 +133,7 @@ fn after_marked_page(passage: Passage, at: Int, end: Int) -> Int? {
   }
 
   before_last = passage.text(end - 2)
-  if end > at + 1 and (is_numbered(before_last) or before_last is "vol." | "Vol.") {
+  if end > at + 1 and (is_document_label(before_last) or before_last is "vol." | "Vol.") {
     end
   } else {
     none
@@ -141,7 +144,10 @@ fn after_marked_page(passage: Passage, at: Int, end: Int) -> Int? {
 fn after_bare_page(passage: Passage, at: Int, end: Int) -> Int? {
   page = passage.text(end)
   last = passage.text(end - 1)
-  if not starts_with_digit(page) and not (is_roman(page) and not is_versus(page)) { return none }
+  if not starts_with_digit(page) and not (is_roman_page(page) and not is_versus(page)) {
+    return none
+  }
+
   if passage.text(at) is "R" | "R." | "J.A." or passage.starts_sentence(end) { return none }
 
   // The plain "Reply Br. 12" and the laws such as "Exec. Order 9066" have their own readers.
@@ -154,15 +160,20 @@ fn after_bare_page(passage: Passage, at: Int, end: Int) -> Int? {
   if is_heading or is_worded { none } else { end + 1 }
 }
 
-fn continues_title(passage: Passage, at: Int) -> Bool {
+fn continues_record_title(passage: Passage, at: Int) -> Bool {
   word = passage.text(at)
   before = passage.text(at - 1)
   is_volume = before is "vol." | "Vol." | "No."
   if passage.starts_sentence(at) { return false }
-  if is_volume or is_numbered(before) { return starts_with_digit(word) or is_capitalized(word) }
+  if is_volume or is_document_label(before) {
+    return starts_with_digit(word) or is_capitalized(word)
+  }
 
   // An exhibit's letter ends its title in "Ex. A and Ex. B", and in "Ex. A. It is so."
-  if is_numbered(passage.text(at - 2)) and (word == "and" or before.ends_with(".")) { return false }
+  if is_document_label(passage.text(at - 2)) and (word == "and" or before.ends_with(".")) {
+    return false
+  }
+
   if word == "," { return is_suffix(passage.text(at + 1)) }
   if is_possessive(passage, if word == "s" { at - 1 } else { at }) { return true }
   if before.ends_with(".") and not is_title_abbreviation(before) and before != "al." {
@@ -173,7 +184,7 @@ fn continues_title(passage: Passage, at: Int) -> Bool {
 }
 
 // The number after one of these says which document it is, and isn't a page.
-fn is_numbered(word: Str) -> Bool { word is "Ex." | "Exh." | "Dkt." | "Doc." | "ECF" }
+fn is_document_label(word: Str) -> Bool { word is "Ex." | "Exh." | "Dkt." | "Doc." | "ECF" }
 
 // Reads "at 4a", ", p. A-4", "at page iv" or "at ___".
 fn after_page(passage: Passage, from: Int) -> Int? {
@@ -181,10 +192,10 @@ fn after_page(passage: Passage, from: Int) -> Int? {
   if passage.text(label) is not "at" | "p." | "pp." { return none }
   at = if is_page_label(passage.text(label + 1)) { label + 2 } else { label + 1 }
   page = passage.text(at)
-  if has_digit(page) or is_roman(page) { at + 1 } else { after_blank(passage, at) }
+  if has_digit(page) or is_roman_page(page) { at + 1 } else { after_blank(passage, at) }
 }
 
-fn is_roman(word: Str) -> Bool {
+fn is_roman_page(word: Str) -> Bool {
   page = word.trim_suffix(".")
   not page.is_empty() and page.bytes.all(c => "ivx".has(c))
 }

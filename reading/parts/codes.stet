@@ -71,7 +71,7 @@ fn is_title_number(passage: Passage, at: Int, end: Int) -> Bool {
 // Few states put a title before their statutes, but their session laws have a year there.
 fn has_titles(passage: Passage, start: Int, end: Int) -> Bool {
   first = passage.text(start)
-  match kind_of(code_words(passage.quote(start, end))) {
+  match kind_of(plain_words(passage.quote(start, end))) {
     :constitution | :rules | :restatement => false
     :regulations => true
     :statutes => not is_jurisdiction(first)
@@ -122,7 +122,7 @@ pub fn ends_rules(passage: Passage, at: Int) -> Bool {
   }
 
   if not last.ends_with("Evid") and not last.ends_with("P") { return false }
-  words = code_words(passage.quote(max(at - 2, 0), at + 1))
+  words = plain_words(passage.quote(max(at - 2, 0), at + 1))
   words.map(word => copy rules_abbreviation(word)) is [.., "r", "evid"] | [.., "r", _, "p"]
 }
 
@@ -163,7 +163,7 @@ fn is_inside_name(passage: Passage, at: Int) -> Bool {
 const separators = ascii_set(" .,:()")
 
 // Returns a name's words in lower case, the same however it's spaced. Initials are one word.
-pub fn code_words(name: Str) -> List<Text> {
+pub fn plain_words(name: Str) -> List<Text> {
   var words = List<Text>(), follows_initial = false
   for part in name.lower_ascii().split_in(separators) {
     if part.is_empty() { continue }
@@ -183,7 +183,7 @@ pub fn has_code_word(words: [Text]) -> Bool {
 // `unit` is what the code's numbers count. "Sup. Ct. R." and "Pub. L. No." are the same without
 // their signs.
 pub fn identify_code(name: Str, unit: Unit) -> Code {
-  words = code_words(name)
+  words = plain_words(name)
   kind = if unit == :rule { CodeKind.rules } else { kind_of(words) }
   var key = ""
   for at, written in words {
@@ -198,7 +198,7 @@ pub fn identify_code(name: Str, unit: Unit) -> Code {
 
 // Whether a name has "R.", "Rule" or "Rules" in it.
 pub fn says_rules(name: Str) -> Bool {
-  code_words(name).any(word => rules_abbreviation(word) == "r")
+  plain_words(name).any(word => rules_abbreviation(word) == "r")
 }
 
 // Returns the one spelling of a word in the name of a set of rules.

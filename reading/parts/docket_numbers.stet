@@ -70,7 +70,7 @@ pub fn read_docket_numbers(table: Table, passage: Passage, sign: Int) -> (List<T
   var numbers = List<Text>(), start = sign + 1
   loop {
     var end = end_of_number(table, passage, start)
-    number = plain(passage.quote(start, end))
+    number = plain_spelling(passage.quote(start, end))
     if not has_digit(number) or number.ends_with("-") { return none }  // "No. 20-___"
     numbers.push(number)
     while is_judge_note(passage, end) { end += 3 }
@@ -102,7 +102,9 @@ pub fn may_be_in_number(word: Str) -> Bool {
   is_capitalized(word) and word != "Slip" and not is_id(word) and not is_signal(word)
 }
 
-fn is_docket_kind(word: Str) -> Bool { plain(word) is "civ" | "cr" | "crim" | "cv" | "misc" }
+fn is_docket_kind(word: Str) -> Bool {
+  plain_spelling(word) is "civ" | "cr" | "crim" | "cv" | "misc"
+}
 
 // Such as the judge's "(JSR)".
 fn is_judge_note(passage: Passage, at: Int) -> Bool {
@@ -120,7 +122,7 @@ fn next_number(table: Table, passage: Passage, sign: Int, end: Int) -> Int? {
     return at + 1
   }
 
-  word = plain(passage.text(at))
+  word = plain_spelling(passage.text(at))
   if not has_digit(word) { return none }
   if passage.text(at + 1) == ":" or is_docket_kind(passage.text(at + 1)) { return at }
   if table.read_reference(passage, at) is not none { return none }
@@ -130,11 +132,12 @@ fn next_number(table: Table, passage: Passage, sign: Int, end: Int) -> Int? {
 // Reads ", slip op." or ", mem. op.", whatever its comma, capitals and periods.
 pub fn after_slip_opinion(passage: Passage, from: Int) -> Int? {
   at = passage.skip_comma(from)
-  is_opinion = plain(passage.text(at)) is "slip" | "mem" and plain(passage.text(at + 1)) == "op"
+  is_opinion = plain_spelling(passage.text(at)) is "slip" | "mem"
+    and plain_spelling(passage.text(at + 1)) == "op"
   if is_opinion { at + 2 } else { none }
 }
 
 // Returns what a docket number, a court or a date is compared by.
-pub fn plain(text: Str) -> Text {
+pub fn plain_spelling(text: Str) -> Text {
   text.replace(" ", "").replace(".", "").replace(",", "").replace("–", "-").lower_ascii()
 }

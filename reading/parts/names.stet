@@ -57,7 +57,7 @@ spec fn is_run_of(run: [Text], party: [Text]) -> Bool {
 // Whether it appears in the other, or each of its parties shares a telling word with the other.
 pub spec fn Name.is_like(self, other: Name) -> Bool {
   @appears_in(other) or every part in @parties {
-    any word in part { is_telling(word) and other.has_word(word) }
+    any word in part { tells_cases_apart(word) and other.has_word(word) }
   }
 }
 
@@ -86,11 +86,13 @@ pub fn Name.resembles(self, other: Name) -> Bool {
 
   @is_part_of(other)
     or @parties.all(
-      part => part.any(word => is_telling(word) and other.parties.any(party => party.has(word)))
+      part => part.any(
+        word => tells_cases_apart(word) and other.parties.any(party => party.has(word))
+      )
     )
 }
 
-fn is_telling(word: Str) -> Bool {
+fn tells_cases_apart(word: Str) -> Bool {
   not connectors.has(word) and word is not "inc" | "corp" | "co" | "llc" | "ltd"
 }
 

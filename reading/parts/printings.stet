@@ -5,7 +5,7 @@ import ../text/limits { longest_code }
 import ../text/passages { Passage }
 import ../text/vocabulary { is_page_label, is_title_word, names_record }
 import ../text/words { is_capitalized, number, page_number, starts_with_digit }
-import ./codes { code_words }
+import ./codes { plain_words }
 
 // How many tokens are searched for a journal's name.
 pub const longest_journal = 12
@@ -38,7 +38,7 @@ pub fn find_printing(passage: Passage, from: Int, to: Int) -> Printing? {
     is_journal = journal.has('.')
       or passage.text(at - 1) == "," and (at == from or passage.count_commas(from, at) > 1)
     if not is_journal or names_record(journal) and not journal.starts_with("Cong.") { continue }
-    reporter = code_words(journal).join("")
+    reporter = plain_words(journal).join("")
     group: Group = match reporter {
       "stat" => :statutes
       "fedreg" => :rules_and_regulations

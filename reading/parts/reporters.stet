@@ -74,10 +74,13 @@ pub fn Table.read_reference(self, passage: Passage, from: Int) -> Reference? {
   reporter_end = try end_of_reporter(passage, start)
   if volume is none and not has_blank_page(passage, reporter_end) { return none }
   spelling = passage.quote(start, reporter_end)
-  listed = @abbreviations.get(key(spelling))
+  listed = @abbreviations.get(reporter_key(spelling))
 
   // "No. 20 Civ. 123" is a docket number, and "3 March at 10" is a date.
-  if listed is none and (not has_capitals(spelling) or is_numbered(passage, from)) { return none }
+  if listed is none and (not has_capitals(spelling) or follows_number_sign(passage, from)) {
+    return none
+  }
+
   if listed is none and is_month(passage.text(reporter_end - 1)) { return none }
   (page, end) = try read_page(passage, reporter_end, listed is not none)
 
@@ -124,8 +127,11 @@ fn stands_as_short(passage: Passage, from: Int, spelling: Str, to: Int) -> Bool 
 // Some courts number their own decisions as "2020-Ohio-1234".
 fn Table.read_hyphenated(self, passage: Passage, at: Int) -> Reference? {
   [year, spelling, serial] = passage.text(at).split('-').list() else return none
-  if not is_year(year) or not is_capitalized(spelling) or is_numbered(passage, at) { return none }
-  listed = @abbreviations.get(key(spelling))
+  if not is_year(year) or not is_capitalized(spelling) or follows_number_sign(passage, at) {
+    return none
+  }
+
+  listed = @abbreviations.get(reporter_key(spelling))
   Reference {
     volume: number(year),
     reporter: listed else spelling,
@@ -135,7 +141,7 @@ fn Table.read_hyphenated(self, passage: Passage, at: Int) -> Reference? {
   }
 }
 
-fn is_numbered(passage: Passage, at: Int) -> Bool { passage.text(at - 1) is "No." | "Nos." }
+fn follows_number_sign(passage: Passage, at: Int) -> Bool { passage.text(at - 1) is "No." | "Nos." }
 
 fn has_blank_page(passage: Passage, from: Int) -> Bool {
   after_blank(passage, from) is not none
@@ -192,13 +198,13 @@ fn has_capitals(spelling: Str) -> Bool {
       .all(word => is_capitalized(word) or word == "&" or word.get(0)?.is_digit() == true)
 }
 
-fn key(spelling: Str) -> Text { spelling.replace(".", "").replace(" ", "") }
+fn reporter_key(spelling: Str) -> Text { spelling.replace(".", "").replace(" ", "") }
 
 // Reads a spelling as a brief's would be read, so that the table holds nothing that can't match.
 fn spelling_key(spelling: Str) -> Text fails TableError {
   passage = Passage(tokenize(spelling))
   end = end_of_reporter(passage, 0) else fail :unreadable(spelling)
-  found = key(passage.quote(0, end))
+  found = reporter_key(passage.quote(0, end))
   is_whole = (passage.after_parenthetical(end) else end) == passage.tokens.size
   if found.is_empty() or not is_whole { fail :unreadable(spelling) }
   found
