@@ -2,8 +2,24 @@
 
 import ./words { has_digit, is_capitalized }
 
+fn words(list: Str) -> Set<Text> { Set.of(list.words().map(word => copy word)) }
+
+// ---- Signals, links and prose ----
+
 // Words that introduce a citation.
 const signals = words("see also generally cf. accord compare with contra e.g. citing quoting")
+
+pub fn is_signal(word: Str) -> Bool { signals.has(word.lower_ascii()) }
+
+// Whether a parenthetical that opens with this word gives the sources of what came before it.
+pub fn is_attribution(word: Str) -> Bool { word is "citing" | "quoting" }
+
+pub fn is_and(word: Str) -> Bool { word is "and" | "as well as" }
+
+pub fn is_conjunction(word: Str) -> Bool { is_and(word) or word is "or" | "but" | "&" }
+
+// Whether a token can stand between two citations of a list, as those of ", but see, e.g.," do.
+pub fn is_link(word: Str) -> Bool { word == "," or is_conjunction(word) or is_signal(word) }
 
 // Words that are capitalized in front of a case's name without being part of it.
 const openers = words("""
@@ -16,14 +32,131 @@ const openers = words("""
   whereas whether while within without yet id. ibid.
   """)
 
+pub fn is_opener(word: Str) -> Bool { openers.has(word.lower_ascii()) or is_signal(word) }
+
 // Other words that are only capitalized because they begin a sentence, and so can't name a code.
 const function_words = words("""
   all another any are can could did do does each every few has her his is its many may most must no
   other our should some such the their these those was were what why will would
   """)
 
+pub fn is_function_word(word: Str) -> Bool { function_words.has(word.lower_ascii()) }
+
+pub fn is_determiner(word: Str) -> Bool {
+  is_function_word(word) or word.ends_with("'s") or word.ends_with("s'")
+}
+
 // Verbs that begin a sentence such as "Look at page 5."
 const commands = words("begin continue glance look open read resume start stop")
+
+pub fn is_command(word: Str) -> Bool { commands.has(word.lower_ascii()) }
+
+// Whether it begins the name of a part of the brief itself.
+pub fn is_cross_reference(word: Str) -> Bool {
+  word is "Part" | "Parts" | "Point" | "Section" | "Argument"
+}
+
+// ---- Names and titles ----
+
+pub fn is_versus(word: Str) -> Bool { word is "v." | "v" | "vs." | "vs" }
+
+// The lower-case words that can stand inside a party's name.
+pub const connectors = words("& of the for ex rel. et al. de del der du la van von d/b/a")
+
+// These can too, but they more often join a name to the prose before it.
+pub const weak_connectors = words("against and in on to")
+
+// The words that stay in lower case in a title.
+pub fn is_title_word(word: Str) -> Bool {
+  connectors.has(word)
+    or weak_connectors.has(word)
+    or word is "a" | "an" | "as" | "at" | "by" | "from" | "or" | "v." | "with"
+}
+
+// Longer words that some writers leave in lower case in a title.
+const prepositions = words("""
+  about across after among before behind between beyond but during into nor off over than through
+  toward towards under up upon via within without
+  """)
+
+pub fn is_preposition(word: Str) -> Bool { prepositions.has(word) }
+
+// ---- Abbreviations ----
+
+// Abbreviations in case names, apart from those that `is_abbreviation` knows by their shape.
+const abbreviations = states.union(words("""
+  acad. acct. admin. adver. advert. advoc. aff. agric. all. alt. am. app. assoc. assocs. assur. atl.
+  auth. auto. ave. ben. bhd. broad. bros. bur. bus. cas. cent. chem. cir. civ. cmty. co. coal. coll.
+  com. comm. comp. cond. cong. consol. constr. coop. corp. corr. cos. cnty. cty. def. dep. dept.
+  det. dev. dir. disc. dist. distrib. div. econ. educ. elec. emp. emps. ent. enter. enters. env.
+  envtl. equal. equip. est. exam. exch. exec. exp. fam. fed. fid. fin. found. gen. gov. guar. hosp.
+  hous. hum. immigr. imp. inc. indem. indep. indus. info. ins. inst. int. intl. inv. invs. jud.
+  just. lab. labs. liab. litig. loc. mach. maint. mar. mech. med. mem. merch. metro. mortg. mun.
+  mut. nat. natl. no. op. org. pac. par. pers. pharm. pharms. pres. prob. prod. prods. prof. prop.
+  props. prot. pub. rec. ref. reg. regul. rehab. reprod. res. rest. ret. ry. sav. sch. sci. se. sec.
+  serv. servs. soc. sol. sols. subcomm. sur. sys. tech. techs. tel. telecomm. telecomms. temp.
+  transcon. transp. twp. univ. util. utils. vill.
+  """))
+
+// Initials and words with no vowel, such as "L.A." and "Mfg.", need no list, and nor do plurals.
+pub fn is_abbreviation(word: Str) -> Bool {
+  lower = word.lower_ascii()
+  stem = lower.strip_suffix(".") else return false
+  stem.size == 1
+    or stem.has('.')
+    or not stem.bytes.any(c => "aeiouy".has(c))
+    or abbreviations.has(lower)
+    or is_plural_abbreviation(stem)
+}
+
+// "Press" and "Gas" aren't the plurals of "Pres." and "Ga."
+fn is_plural_abbreviation(stem: Str) -> Bool {
+  one = stem.strip_suffix("s") else return false
+  not one.ends_with("s") and abbreviations.has("{one}.") and not states.has("{one}.")
+}
+
+// No sentence begins with one of these, so a period before it is an abbreviation's.
+pub fn follows_abbreviation(next: Str) -> Bool {
+  next is "," | "&" | "et" | "ex" | "for" | "of" | "v."
+}
+
+// The lower-case words whose period doesn't end a sentence.
+pub fn is_citation_abbreviation(word: Str) -> Bool {
+  word is "v." | "vs." | "rel." | "al." | "nom." | "cert." | "cf." | "e.g." | "i.e." | "etc."
+    or word is "p." | "pp." | "pg." | "pgs." | "n." | "nn." | "fn." | "no." | "ed." | "op." | "seq."
+      | "app." | "cmt."
+    or word is "art." | "amend." | "cl." | "ch." | "pt." | "tit." | "sec." | "subd." | "para."
+      | "vol."
+}
+
+// Abbreviations that only prose has.
+const prose_abbreviations = words("""
+  apr. aug. capt. dec. feb. hon. jan. maj. nov. oct. sen. sept. supt.
+  """)
+
+pub fn is_prose_abbreviation(word: Str) -> Bool { prose_abbreviations.has(word.lower_ascii()) }
+
+// ---- Places, courts and dates ----
+
+// The abbreviations of states, and of a few cities.
+const states = words("""
+  ala. ariz. ark. cal. colo. conn. del. fla. ga. haw. ill. ind. kan. ky. la. me. mass. mich. minn.
+  miss. mo. mont. neb. nev. okla. or. pa. tenn. tex. va. wash. wis. wyo. balt. bos. chi. phila.
+  """)
+
+// The words that say whose code it is.
+const jurisdictions = states.union(words("""
+  alaska d.c. fed. idaho iowa md. n.c. n.d. n.h. n.j. n.m. n.y. ohio p.r. r.i. s.c. s.d. utah vt.
+  """))
+
+pub fn is_jurisdiction(word: Str) -> Bool {
+  is_capitalized(word) and jurisdictions.has(word.lower_ascii())
+}
+
+// Whether a word beside a date names a court, as "Cir.", "Mass." and "S.D.N.Y." do.
+pub fn is_court_word(word: Str) -> Bool {
+  is_jurisdiction(word) or word.split('.').any(part => part is "Cir" | "Ct" | "D") or word == "U.S."
+}
 
 // The names of the months, in order.
 const months = words("""
@@ -31,11 +164,38 @@ const months = words("""
   """)
   .keys()
 
-// Longer words that some writers leave in lower case in a title.
-const prepositions = words("""
-  about across after among before behind between beyond but during into nor off over than through
-  toward towards under up upon via within without
+pub fn is_month(word: Str) -> Bool { months.has(word.lower_ascii()) }
+
+// Counts from 0. The name may be cut to three letters or more, as in "Sept".
+pub fn month_of(word: Str) -> Int? {
+  lower = word.lower_ascii()
+  months.find_where(month => lower.size >= 3 and month.starts_with(lower))
+}
+
+// ---- Id. and supra ----
+
+pub fn is_id(word: Str) -> Bool { word is "Id." | "Ibid." }
+
+// ---- Pinpoints and numbers ----
+
+pub fn is_page_label(word: Str) -> Bool {
+  word.trim_suffix(".") is "p" | "pp" | "pg" | "pgs" or word is "page" | "pages" | "Page" | "Pages"
+}
+
+// Words whose number is their own, and so isn't a filing's page.
+const numbered_words = words("""
+  amendment article chapter claim count day exhibit factor issue paragraph part point question rule
+  section step title volume
   """)
+
+// Whether a number after this word is its own, as in "Rule 8" or "May 5".
+pub fn takes_number(word: Str) -> Bool {
+  numbered_words.has(word.lower_ascii().trim_suffix("s"))
+    or is_month(word)
+    or is_prose_abbreviation(word)
+}
+
+// ---- Later history ----
 
 // Words that begin a step in a case's history, as in "cert. denied" or "rev'd on other grounds".
 pub const history_verbs = words("""
@@ -58,11 +218,20 @@ const history_words = words("""
   to without
   """)
 
+pub fn is_history_word(word: Str) -> Bool {
+  lower = word.lower_ascii()
+  history_verbs.has(lower) or weak_history_verbs.has(lower) or history_words.has(lower)
+}
+
+// ---- The record and filings ----
+
 // The abbreviations for a part of the record or a filing, whose page may follow with no space. "R"
 // isn't here, since "R4" may be a zone or a model.
 const record_abbreviations = words("""
   aff. app. br. compl. decl. dep. dkt. doc. ecf ex. exh. j.a. ja mem. mot. op. pet. r. rec. tr.
   """)
+
+pub fn is_record_abbreviation(word: Str) -> Bool { record_abbreviations.has(word.lower_ascii()) }
 
 // Words that name a part of the record or a filing.
 const record_words = record_abbreviations.union(words("""
@@ -70,137 +239,9 @@ const record_words = record_abbreviations.union(words("""
   order petition r record reply transcript
   """))
 
-// These do too, but are too common in prose to find a citation by.
-const weak_record_words = words("""
-  answer counterclaim indictment interrog. interrogatories memorandum opposition report resp. response
-  statement stip. stipulation test. testimony
-  """)
-
-// Other abbreviations in the title of a filing.
-const filing_abbreviations = words("arg. cert. inj. opp. prelim. resp. summ. supp.")
-
-// Words whose number is their own, and so isn't a filing's page.
-const numbered_words = words("""
-  amendment article chapter claim count day exhibit factor issue paragraph part point question rule
-  section step title volume
-  """)
-
-// The record's words, and those that name a code or another source that isn't a case.
-const source_words = record_words.union(words("""
-  c.f.r c.f.r. cfr const. ct. evid. l. l.j. p. reg. rep. rev. stat. u.s.c u.s.c. u.s.c.a. usc usca
-  uscs
-  """))
-
-// Words that show a name to be that of a code, or of another series of laws.
-const code_words = words("""
-  act c.f.r. cfr charter code codes const. convention cplr hrs ilcs krs law laws mcl nrs order ordinance
-  ors proclamation rcw reg. regs. res. restatement rsa rul. rules stat. stats. u.s.c. u.s.c.a. usc
-  """)
-
-// Abbreviations in the names of codes, apart from those that cases' names have too.
-const code_abbreviations = words("""
-  ann. bankr. cons. crim. jur. pen. prac. pro. proc. regs. rem. rul. stats. sup. treas. veh. welf.
-  """)
-
-// The abbreviations that can come just before "Rule" in the name of a set of rules.
-const rules_abbreviations = words("bankr. cir. civ. crim. ct. evid.")
-
-// The parts that a code is divided into.
-const divisions = words("""
-  amdt. amend. app. art. article c. ch. chapter div. part pt. r. sec. section sections subch. subpt.
-  subtit. tit. title
-  """)
-
-// The lower-case words that can stand inside a party's name.
-pub const connectors = words("& of the for ex rel. et al. de del der du la van von d/b/a")
-
-// These can too, but they more often join a name to the prose before it.
-pub const weak_connectors = words("against and in on to")
-
-// Abbreviations in case names, apart from those that `is_abbreviation` knows by their shape.
-const abbreviations = states.union(words("""
-  acad. acct. admin. adver. advert. advoc. aff. agric. all. alt. am. app. assoc. assocs. assur. atl.
-  auth. auto. ave. ben. bhd. broad. bros. bur. bus. cas. cent. chem. cir. civ. cmty. co. coal. coll.
-  com. comm. comp. cond. cong. consol. constr. coop. corp. corr. cos. cnty. cty. def. dep. dept.
-  det. dev. dir. disc. dist. distrib. div. econ. educ. elec. emp. emps. ent. enter. enters. env.
-  envtl. equal. equip. est. exam. exch. exec. exp. fam. fed. fid. fin. found. gen. gov. guar. hosp.
-  hous. hum. immigr. imp. inc. indem. indep. indus. info. ins. inst. int. intl. inv. invs. jud.
-  just. lab. labs. liab. litig. loc. mach. maint. mar. mech. med. mem. merch. metro. mortg. mun.
-  mut. nat. natl. no. op. org. pac. par. pers. pharm. pharms. pres. prob. prod. prods. prof. prop.
-  props. prot. pub. rec. ref. reg. regul. rehab. reprod. res. rest. ret. ry. sav. sch. sci. se. sec.
-  serv. servs. soc. sol. sols. subcomm. sur. sys. tech. techs. tel. telecomm. telecomms. temp.
-  transcon. transp. twp. univ. util. utils. vill.
-  """))
-
-// The abbreviations of states, and of a few cities.
-const states = words("""
-  ala. ariz. ark. cal. colo. conn. del. fla. ga. haw. ill. ind. kan. ky. la. me. mass. mich. minn.
-  miss. mo. mont. neb. nev. okla. or. pa. tenn. tex. va. wash. wis. wyo. balt. bos. chi. phila.
-  """)
-
-// The words that say whose code it is.
-const jurisdictions = states.union(words("""
-  alaska d.c. fed. idaho iowa md. n.c. n.d. n.h. n.j. n.m. n.y. ohio p.r. r.i. s.c. s.d. utah vt.
-  """))
-
-// Words, without their periods, that show a code to be one of regulations.
-const regulation_words = words("""
-  admin ccr cfr cmr comar dcmr guidelines nycrr order proclamation reg regs regulation regulations
-  rul ussg wac
-  """)
-
-// Abbreviations that only prose has.
-const prose_abbreviations = words("""
-  apr. aug. capt. dec. feb. hon. jan. maj. nov. oct. sen. sept. supt.
-  """)
-
-pub fn is_signal(word: Str) -> Bool { signals.has(word.lower_ascii()) }
-
-// Whether a parenthetical that opens with this word gives the sources of what came before it.
-pub fn is_attribution(word: Str) -> Bool { word is "citing" | "quoting" }
-
-pub fn is_function_word(word: Str) -> Bool { function_words.has(word.lower_ascii()) }
-
-pub fn is_determiner(word: Str) -> Bool {
-  is_function_word(word) or word.ends_with("'s") or word.ends_with("s'")
+pub fn is_record_word(word: Str) -> Bool {
+  record_words.has(word.lower_ascii()) or is_record_initials(word)
 }
-
-pub fn is_command(word: Str) -> Bool { commands.has(word.lower_ascii()) }
-
-// Whether it begins the name of a part of the brief itself.
-pub fn is_cross_reference(word: Str) -> Bool {
-  word is "Part" | "Parts" | "Point" | "Section" | "Argument"
-}
-
-pub fn is_month(word: Str) -> Bool { months.has(word.lower_ascii()) }
-
-// Counts from 0. The name may be cut to three letters or more, as in "Sept".
-pub fn month_of(word: Str) -> Int? {
-  lower = word.lower_ascii()
-  months.find_where(month => lower.size >= 3 and month.starts_with(lower))
-}
-
-pub fn is_page_label(word: Str) -> Bool {
-  word.trim_suffix(".") is "p" | "pp" | "pg" | "pgs" or word is "page" | "pages" | "Page" | "Pages"
-}
-
-pub fn is_id(word: Str) -> Bool { word is "Id." | "Ibid." }
-
-pub fn is_versus(word: Str) -> Bool { word is "v." | "v" | "vs." | "vs" }
-
-pub fn is_and(word: Str) -> Bool { word is "and" | "as well as" }
-
-pub fn is_conjunction(word: Str) -> Bool { is_and(word) or word is "or" | "but" | "&" }
-
-// Whether a token can stand between two citations of a list, as those of ", but see, e.g.," do.
-pub fn is_link(word: Str) -> Bool { word == "," or is_conjunction(word) or is_signal(word) }
-
-pub fn is_history_word(word: Str) -> Bool {
-  lower = word.lower_ascii()
-  history_verbs.has(lower) or weak_history_verbs.has(lower) or history_words.has(lower)
-}
-
-pub fn is_record_abbreviation(word: Str) -> Bool { record_abbreviations.has(word.lower_ascii()) }
 
 // What some courts call the record. Prose has these too, as in "went to the ER 4 times".
 pub fn is_record_initials(word: Str) -> Bool { word is "CT" | "ER" | "ROA" | "RT" | "SER" }
@@ -212,9 +253,13 @@ pub fn is_joined_to_page(word: Str) -> Bool {
 
 const page_characters = ascii_set("0123456789-.")
 
-pub fn is_record_word(word: Str) -> Bool {
-  record_words.has(word.lower_ascii()) or is_record_initials(word)
-}
+// These do too, but are too common in prose to find a citation by.
+const weak_record_words = words("""
+  answer counterclaim indictment interrog. interrogatories memorandum opposition report resp. response
+  statement stip. stipulation test. testimony
+  """)
+
+pub fn is_weak_record_word(word: Str) -> Bool { weak_record_words.has(word.lower_ascii()) }
 
 // Whether a title has one of the record's words. In "Wayne R. LaFave", the "R." is an initial.
 pub fn names_record(title: Str) -> Bool {
@@ -237,31 +282,48 @@ pub fn is_filing_word(word: Str) -> Bool {
 
 pub fn is_complaint(word: Str) -> Bool { word.lower_ascii() is "compl." | "complaint" }
 
+// Other abbreviations in the title of a filing.
+const filing_abbreviations = words("arg. cert. inj. opp. prelim. resp. summ. supp.")
+
 pub fn is_filing_abbreviation(word: Str) -> Bool { filing_abbreviations.has(word.lower_ascii()) }
 
-// Whether a number after this word is its own, as in "Rule 8" or "May 5".
-pub fn takes_number(word: Str) -> Bool {
-  numbered_words.has(word.lower_ascii().trim_suffix("s"))
-    or is_month(word)
-    or is_prose_abbreviation(word)
-}
+// ---- Codes, rules and journals ----
 
-pub fn is_weak_record_word(word: Str) -> Bool { weak_record_words.has(word.lower_ascii()) }
+// The record's words, and those that name a code or another source that isn't a case.
+const source_words = record_words.union(words("""
+  c.f.r c.f.r. cfr const. ct. evid. l. l.j. p. reg. rep. rev. stat. u.s.c u.s.c. u.s.c.a. usc usca
+  uscs
+  """))
 
 pub fn is_source_word(word: Str) -> Bool { source_words.has(word.lower_ascii()) }
 
+// Words that show a name to be that of a code, or of another series of laws.
+const code_words = words("""
+  act c.f.r. cfr charter code codes const. convention cplr hrs ilcs krs law laws mcl nrs order ordinance
+  ors proclamation rcw reg. regs. res. restatement rsa rul. rules stat. stats. u.s.c. u.s.c.a. usc
+  """)
+
 pub fn is_code_word(word: Str) -> Bool { code_words.has(word.lower_ascii()) }
 
-pub fn is_jurisdiction(word: Str) -> Bool {
-  is_capitalized(word) and jurisdictions.has(word.lower_ascii())
+// Abbreviations in the names of codes, apart from those that cases' names have too.
+const code_abbreviations = words("""
+  ann. bankr. cons. crim. jur. pen. prac. pro. proc. regs. rem. rul. stats. sup. treas. veh. welf.
+  """)
+
+pub fn is_code_abbreviation(word: Str) -> Bool {
+  is_abbreviation(word) or is_source_word(word) or code_abbreviations.has(word.lower_ascii())
 }
 
-// Whether a word beside a date names a court, as "Cir.", "Mass." and "S.D.N.Y." do.
-pub fn is_court_word(word: Str) -> Bool {
-  is_jurisdiction(word) or word.split('.').any(part => part is "Cir" | "Ct" | "D") or word == "U.S."
-}
+// Words, without their periods, that show a code to be one of regulations.
+const regulation_words = words("""
+  admin ccr cfr cmr comar dcmr guidelines nycrr order proclamation reg regs regulation regulations
+  rul ussg wac
+  """)
 
 pub fn is_regulation_word(word: Str) -> Bool { regulation_words.has(word) }
+
+// The abbreviations that can come just before "Rule" in the name of a set of rules.
+const rules_abbreviations = words("bankr. cir. civ. crim. ct. evid.")
 
 pub fn is_rules_abbreviation(word: Str) -> Bool {
   is_capitalized(word) and rules_abbreviations.has(word.lower_ascii())
@@ -274,54 +336,10 @@ pub fn is_rules_word(word: Str) -> Bool {
     or word is "Court" | "Federal" | "Local" | "Rules" | "Supreme" | "of"
 }
 
-pub fn is_code_abbreviation(word: Str) -> Bool {
-  is_abbreviation(word) or is_source_word(word) or code_abbreviations.has(word.lower_ascii())
-}
-
-pub fn is_prose_abbreviation(word: Str) -> Bool { prose_abbreviations.has(word.lower_ascii()) }
-
-// The lower-case words whose period doesn't end a sentence.
-pub fn is_citation_abbreviation(word: Str) -> Bool {
-  word is "v." | "vs." | "rel." | "al." | "nom." | "cert." | "cf." | "e.g." | "i.e." | "etc."
-    or word is "p." | "pp." | "pg." | "pgs." | "n." | "nn." | "fn." | "no." | "ed." | "op." | "seq."
-      | "app." | "cmt."
-    or word is "art." | "amend." | "cl." | "ch." | "pt." | "tit." | "sec." | "subd." | "para."
-      | "vol."
-}
+// The parts that a code is divided into.
+const divisions = words("""
+  amdt. amend. app. art. article c. ch. chapter div. part pt. r. sec. section sections subch. subpt.
+  subtit. tit. title
+  """)
 
 pub fn is_division(word: Str) -> Bool { divisions.has(word.lower_ascii()) }
-
-// The words that stay in lower case in a title.
-pub fn is_title_word(word: Str) -> Bool {
-  connectors.has(word)
-    or weak_connectors.has(word)
-    or word is "a" | "an" | "as" | "at" | "by" | "from" | "or" | "v." | "with"
-}
-
-pub fn is_preposition(word: Str) -> Bool { prepositions.has(word) }
-
-pub fn is_opener(word: Str) -> Bool { openers.has(word.lower_ascii()) or is_signal(word) }
-
-// No sentence begins with one of these, so a period before it is an abbreviation's.
-pub fn follows_abbreviation(next: Str) -> Bool {
-  next is "," | "&" | "et" | "ex" | "for" | "of" | "v."
-}
-
-// Initials and words with no vowel, such as "L.A." and "Mfg.", need no list, and nor do plurals.
-pub fn is_abbreviation(word: Str) -> Bool {
-  lower = word.lower_ascii()
-  stem = lower.strip_suffix(".") else return false
-  stem.size == 1
-    or stem.has('.')
-    or not stem.bytes.any(c => "aeiouy".has(c))
-    or abbreviations.has(lower)
-    or is_plural_abbreviation(stem)
-}
-
-// "Press" and "Gas" aren't the plurals of "Pres." and "Ga."
-fn is_plural_abbreviation(stem: Str) -> Bool {
-  one = stem.strip_suffix("s") else return false
-  not one.ends_with("s") and abbreviations.has("{one}.") and not states.has("{one}.")
-}
-
-fn words(list: Str) -> Set<Text> { Set.of(list.words().map(word => copy word)) }
