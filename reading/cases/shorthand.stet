@@ -6,17 +6,18 @@ import ../parts/names { FoundName, shorthand_name }
 import ../parts/pins { Pin, after_footnote, read_loose_pins, read_pins, skip_pins }
 import ../parts/reporters { Reference, Table, is_other_series, may_be_report }
 import ../parts/sections { numbers_after_id }
-import ../text/boundaries { ends_clause, may_start_phrase, may_start_clause }
+import ../text/boundaries { ends_clause, may_start_clause, may_start_phrase }
 import ../text/dates { after_date }
 import ../text/passages { Passage }
 import ../text/vocabulary {
-  is_and, is_command, is_cross_reference, is_determiner, is_page_label, is_record_initials,
-  is_signal, is_source_word,
+  is_and, is_command, is_cross_reference, is_determiner, is_id, is_id_joined_to_at, is_mistyped_id,
+  is_page_label, is_record_initials, is_signal, is_source_word, is_supra, is_volume_label,
 }
 import ../text/words { is_capitalized, number, page_number }
 
 pub fn read_id(table: Table, passage: Passage, at: Int) -> Found? {
-  // No Id. is missed, and no other word is taken for one.
+  // No Id. is missed, and no other word is taken for one. The claims spell the words out, so that
+  // they check the vocabulary too.
   claim if passage.text(at) is "Id." | "Ibid." | "ibid." { result is not none }
   claim if result is some(found) {
     found.from == at
@@ -26,11 +27,11 @@ pub fn read_id(table: Table, passage: Passage, at: Int) -> Found? {
   }
 
   word = passage.text(at)
-  if word is "Id.at" | "id.at" and page_number(passage.text(at + 1)) is some(page) {
+  if is_id_joined_to_at(word) and page_number(passage.text(at + 1)) is some(page) {
     return Found { from: at, to: skip_pins(passage, at + 2), cited: :id(:page(page), none) }
   }
 
-  if word is not "Id." | "id." | "Ibid." | "ibid." | "Id" | "id" | "Ibid" | "ID." { return none }
+  if not is_id(word) and not is_mistyped_id(word) { return none }
   if read_pins(passage, at + 1) is some(pins) {
     return Found {
       from: at,
@@ -48,7 +49,7 @@ pub fn read_id(table: Table, passage: Passage, at: Int) -> Found? {
     and not before.ends_with(".")
     and not is_signal(before)
     and before != "in"
-  if not word.ends_with(".") or word == "ID." or word == "id." and is_in_prose { return none }
+  if is_mistyped_id(word) or word == "id." and is_in_prose { return none }
   end = read_loose_pins(passage, at + 1)?.end else (at + 1)
   to = parallel_pins(table, passage, end).last()?.end else end
   Found { from: at, to: max(to, end_of_sections(passage, at + 1)), cited: :id(:unchecked, none) }
@@ -80,7 +81,7 @@ pub fn read_short(table: Table, passage: Passage, floor: Int, at: Int, first: Re
 // Reads "Brown, supra", with any note number, volume or pinpoint that follows it.
 pub fn read_supra(table: Table, passage: Passage, floor: Int, at: Int) -> Found? {
   word = passage.text(at)
-  if word.trim_suffix(".") is not "supra" | "Supra" | "SUPRA" { return none }
+  if not is_supra(word) { return none }
   name = try name_before(passage, floor, at)
   end = after_footnote(passage, at + 1) else (at + 1)
   pins = if word.ends_with(".") { read_pins(passage, end) } else { read_loose_pins(passage, end) }
@@ -147,7 +148,7 @@ pub fn read_name_and_pin(passage: Passage, floor: Int, at: Int) -> Found? {
   }
 
   // "Ex. B at 4" and "Tr. Vol. II at 4" are the record.
-  if before is "Ex." | "Exh." | "Vol." | "vol." or is_record_initials(name.name.text) {
+  if before is "Ex." | "Exh." or is_volume_label(before) or is_record_initials(name.name.text) {
     return none
   }
 

@@ -13,7 +13,7 @@ import ../parts/sections {
 import ../text/boundaries { has_closing_period, start_of_last_sentence }
 import ../text/limits { longest_code, longest_title }
 import ../text/passages { Passage }
-import ../text/vocabulary { is_jurisdiction, is_record_word }
+import ../text/vocabulary { is_jurisdiction, is_record_word, shows_rules }
 import ../text/words { is_acronym, is_capitalized, number, starts_with_digit }
 
 // A code's name, which runs with any title or chapter from `start` up to its number's sign.
@@ -237,10 +237,7 @@ fn is_code(passage: Passage, from: Int, start: Int, end: Int, sign: Sign, to: In
   }
 
   if sign.label == "R. " {
-    return is_jurisdiction(passage.text(start))
-      or words.any(
-        word => word is "cir" | "civ" | "code" | "crim" | "ct" | "evid" | "local" | "rules"
-      )
+    return is_jurisdiction(passage.text(start)) or words.any(word => shows_rules(word))
   }
 
   if is_acronym(last) and not is_in_heading(passage, end)

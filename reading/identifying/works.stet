@@ -12,7 +12,7 @@ import ../text/dates { after_date }
 import ../text/limits { longest_title }
 import ../text/passages { Passage }
 import ../text/vocabulary {
-  is_joined_to_page, is_page_label, is_preposition, is_record_word, is_title_word,
+  introduces_page, is_joined_to_page, is_page_label, is_preposition, is_record_word, is_title_word,
 }
 import ../text/words { has_digit, is_acronym, is_capitalized, is_year, number, starts_with_digit }
 
@@ -206,7 +206,7 @@ fn start_of_pinpoint(passage: Passage, from: Int, to: Int) -> Int {
   for at in from + 1..to {
     word = passage.text(at)
     next = passage.text(if is_page_label(passage.text(at + 1)) { at + 2 } else { at + 1 })
-    is_labeled = word is "at" | "p." | "pp." | "ch." | "pt." | "vol." and has_digit(next)
+    is_labeled = (introduces_page(word) or word is "ch." | "pt." | "vol.") and has_digit(next)
     if word is "§" | "¶" or is_labeled {
       end = at
       break

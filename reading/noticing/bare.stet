@@ -76,7 +76,7 @@ fn read_section(passage: Passage, from: Int, ceiling: Int) -> Found? {
 // number has to follow, since "§ II.A" is a part of the brief itself.
 fn read_number(passage: Passage, from: Int, name_end: Int, ceiling: Int) -> Found? {
   var first = name_end
-  while first < name_end + 2 and is_number_sign(passage.text(first)) { first += 1 }
+  while first < name_end + 2 and is_section_sign(passage.text(first)) { first += 1 }
   if first >= ceiling or not starts_with_digit(passage.text(first)) { return none }
   sign = read_sign(passage, name_end) else no_sign(:section, first)
   list_end = read_numbers(passage, sign, ceiling).last()?.to else (first + 1)
@@ -90,7 +90,7 @@ fn read_number(passage: Passage, from: Int, name_end: Int, ceiling: Int) -> Foun
   bare_source(passage, from, end, to)
 }
 
-fn is_number_sign(word: Str) -> Bool { word is "§" | "No." | "section" | "sections" }
+fn is_section_sign(word: Str) -> Bool { word is "§" | "No." | "section" | "sections" }
 
 // Returns the end of what follows a section's number, such as "(a)-(c), 2704 and 2705" or "cmt. b".
 fn end_of_section(passage: Passage, from: Int, ceiling: Int) -> Int {
@@ -142,7 +142,7 @@ pub fn read_code(passage: Passage, from: Int, ceiling: Int) -> Found? {
   for at in start..min(ceiling, start + longest_code) {
     if at > from and passage.starts_sentence(at) { return none }
     word = passage.text(at)
-    if is_code and is_number_sign(word)
+    if is_code and is_section_sign(word)
         or at > start and starts_with_digit(word) and names_code(passage, at - 1) {
       return read_number(passage, from, at, ceiling)
     }

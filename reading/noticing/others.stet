@@ -10,6 +10,7 @@ import ../parts/pins { read_loose_pins }
 import ../text/dates { after_date }
 import ../text/limits { longest_code }
 import ../text/passages { Passage }
+import ../text/vocabulary { is_number_sign }
 import ../text/words { has_digit, is_capitalized, number, page_number, starts_with_digit }
 import ./noticed { is_web_address, other_source, start_of_source }
 import ./record { read_record }
@@ -28,7 +29,7 @@ pub fn read_other(passage: Passage, floor: Int, at: Int, ceiling: Int) -> Found?
     return other_source(passage, at, end, end)
   }
 
-  if word is "No." | "Nos." and read_unreported(passage, floor, at, ceiling) is some(found) {
+  if is_number_sign(word) and read_unreported(passage, floor, at, ceiling) is some(found) {
     return found
   }
 

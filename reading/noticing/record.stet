@@ -3,15 +3,16 @@
 
 import ../mentions { Found }
 import ../parts/locators { end_of_locator, is_before_locator }
-import ../parts/names { ends_heading, is_suffix, widest_start }
+import ../parts/names { ends_heading, widest_start }
 import ../parts/pins { after_blank, spells_out_page }
 import ../text/boundaries { ends_clause, has_signal, may_start_clause }
 import ../text/dates { after_date }
 import ../text/passages { Passage }
 import ../text/vocabulary {
-  is_code_abbreviation, is_code_word, is_conjunction, is_filing_abbreviation, is_filing_word,
-  is_function_word, is_joined_to_page, is_link, is_page_label, is_record_initials, is_record_word,
-  is_signal, is_title_word, is_versus, takes_number,
+  introduces_page, is_code_abbreviation, is_code_word, is_conjunction, is_document_label,
+  is_filing_abbreviation, is_filing_word, is_function_word, is_joined_to_page, is_link,
+  is_page_label, is_record_initials, is_record_word, is_signal, is_suffix, is_title_word, is_versus,
+  is_volume_label, may_be_initials, takes_number,
 }
 import ../text/words { has_digit, is_capitalized, is_lower_case, page_number, starts_with_digit }
 import ./noticed { other_source, start_of_source }
@@ -133,7 +134,7 @@ fn after_marked_page(passage: Passage, at: Int, end: Int) -> Int? {
   }
 
   before_last = passage.text(end - 2)
-  if end > at + 1 and (is_document_label(before_last) or before_last is "vol." | "Vol.") {
+  if end > at + 1 and (is_document_label(before_last) or is_volume_label(before_last)) {
     end
   } else {
     none
@@ -148,7 +149,7 @@ fn after_bare_page(passage: Passage, at: Int, end: Int) -> Int? {
     return none
   }
 
-  if passage.text(at) is "R" | "R." | "J.A." or passage.starts_sentence(end) { return none }
+  if may_be_initials(passage.text(at)) or passage.starts_sentence(end) { return none }
 
   // The plain "Reply Br. 12" and the laws such as "Exec. Order 9066" have their own readers.
   if is_before_locator(passage, end - 1) or end == at + 1 and is_code_word(last) { return none }
@@ -163,7 +164,7 @@ fn after_bare_page(passage: Passage, at: Int, end: Int) -> Int? {
 fn continues_record_title(passage: Passage, at: Int) -> Bool {
   word = passage.text(at)
   before = passage.text(at - 1)
-  is_volume = before is "vol." | "Vol." | "No."
+  is_volume = is_volume_label(before) or before == "No."
   if passage.starts_sentence(at) { return false }
   if is_volume or is_document_label(before) {
     return starts_with_digit(word) or is_capitalized(word)
@@ -183,13 +184,10 @@ fn continues_record_title(passage: Passage, at: Int) -> Bool {
   is_capitalized(word) or word == "vol." or is_title_word(word) and word != "at"
 }
 
-// The number after one of these says which document it is, and isn't a page.
-fn is_document_label(word: Str) -> Bool { word is "Ex." | "Exh." | "Dkt." | "Doc." | "ECF" }
-
 // Reads "at 4a", ", p. A-4", "at page iv" or "at ___".
 fn after_page(passage: Passage, from: Int) -> Int? {
   label = passage.skip_comma(from)
-  if passage.text(label) is not "at" | "p." | "pp." { return none }
+  if not introduces_page(passage.text(label)) { return none }
   at = if is_page_label(passage.text(label + 1)) { label + 2 } else { label + 1 }
   page = passage.text(at)
   if has_digit(page) or is_roman_page(page) { at + 1 } else { after_blank(passage, at) }

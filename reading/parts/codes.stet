@@ -6,7 +6,7 @@ import ../text/limits { longest_code }
 import ../text/passages { Passage }
 import ../text/vocabulary {
   connectors, is_code_abbreviation, is_code_word, is_determiner, is_jurisdiction, is_opener,
-  is_regulation_word, is_rules_abbreviation,
+  is_regulation_word, is_rules_abbreviation, numbers_its_titles,
 }
 import ../text/words {
   is_acronym, is_all_capitals, is_capitalized, is_year, number, starts_with_digit,
@@ -75,7 +75,7 @@ fn has_titles(passage: Passage, start: Int, end: Int) -> Bool {
     :constitution | :rules | :restatement => false
     :regulations => true
     :statutes => not is_jurisdiction(first)
-      or first is "Del." | "Ill." | "Me." | "Okla." | "Pa." | "Vt."
+      or numbers_its_titles(first)
       or is_year(passage.text(start - 1)) and passage.text(end - 1) is "Acts" | "Laws" | "Stat."
   }
 }

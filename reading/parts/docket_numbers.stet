@@ -2,7 +2,9 @@
 
 import ../text/dates { after_date }
 import ../text/passages { Passage }
-import ../text/vocabulary { is_history_word, is_id, is_signal }
+import ../text/vocabulary {
+  is_capital_id, is_docket_kind, is_docket_label, is_history_word, is_number_sign, is_signal,
+}
 import ../text/words { has_digit, is_capitalized, is_lower_case }
 import ./reporters { Table }
 
@@ -15,12 +17,7 @@ const longest_list = 60
 
 pub fn is_docket_sign(passage: Passage, at: Int) -> Bool {
   word = passage.text(at)
-  word is "No." | "Nos." or word is "No" | "Nos" and has_digit(passage.text(at + 1))
-}
-
-fn is_docket_label(word: Str) -> Bool {
-  word is "Case" | "Docket" | "Civ." | "Civil" | "Crim." | "Criminal" | "A." | "Action" | "C.A."
-    or word is "Adv." | "Bankr." | "Cause" | "Index" | "MDL" | "Misc."
+  is_number_sign(word) or word is "No" | "Nos" and has_digit(passage.text(at + 1))
 }
 
 // Looks back from a "No.", past any words such as "Civil Action", for a comma or the last word of a
@@ -94,16 +91,14 @@ fn end_of_number(table: Table, passage: Passage, from: Int) -> Int {
     end += 1
 
     // The period of "20-cv-123-ABC." ends its sentence.
-    if has_number and word.ends_with(".") and not is_docket_kind(word) { return end }
+    if has_number and word.ends_with(".") and not is_docket_kind(plain_spelling(word)) {
+      return end
+    }
   }
 }
 
 pub fn may_be_in_number(word: Str) -> Bool {
-  is_capitalized(word) and word != "Slip" and not is_id(word) and not is_signal(word)
-}
-
-fn is_docket_kind(word: Str) -> Bool {
-  plain_spelling(word) is "civ" | "cr" | "crim" | "cv" | "misc"
+  is_capitalized(word) and word != "Slip" and not is_capital_id(word) and not is_signal(word)
 }
 
 // Such as the judge's "(JSR)".
@@ -124,7 +119,10 @@ fn next_number(table: Table, passage: Passage, sign: Int, end: Int) -> Int? {
 
   word = plain_spelling(passage.text(at))
   if not has_digit(word) { return none }
-  if passage.text(at + 1) == ":" or is_docket_kind(passage.text(at + 1)) { return at }
+  if passage.text(at + 1) == ":" or is_docket_kind(plain_spelling(passage.text(at + 1))) {
+    return at
+  }
+
   if table.read_reference(passage, at) is not none { return none }
   if word.has('-') or passage.text(sign).starts_with("Nos") { at } else { none }
 }

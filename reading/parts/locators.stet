@@ -3,8 +3,8 @@
 
 import ../text/passages { Passage }
 import ../text/vocabulary {
-  is_abbreviation, is_citation_abbreviation, is_code_word, is_conjunction, is_determiner,
-  is_division, is_opener, is_page_label, is_source_word,
+  is_abbreviation, is_citation_abbreviation, is_claim_noun, is_code_word, is_company_ending,
+  is_conjunction, is_determiner, is_division, is_opener, is_page_label, is_source_word,
 }
 import ../text/words {
   has_digit, is_capitalized, is_lettered, is_lower_case, number, starts_with_digit,
@@ -82,11 +82,10 @@ fn starts_division(passage: Passage, at: Int) -> Bool {
 // or "She sued Acme Inc. § 1983 gives a remedy."
 fn is_prose_before_section(passage: Passage, at: Int) -> Bool {
   word = passage.text(at)
-  if word is "Inc." | "Co." | "Ltd." { return not continues_code(passage, at) }
+  if is_company_ending(word) { return not continues_code(passage, at) }
   if word.ends_with(".") or word == word.upper_ascii() or word == "Code" { return false }
-  noun = passage.text(passage.after_parentheticals(at + 3)).trim_suffix(".").trim_suffix("s")
-  is_determiner(word)
-    or noun.lower_ascii() is "action" | "case" | "claim" | "liability" | "plaintiff" | "suit"
+  noun = passage.text(passage.after_parentheticals(at + 3))
+  is_determiner(word) or is_claim_noun(noun)
 }
 
 // Returns the end of a locator, with all of any list or range of provisions in it.

@@ -3,8 +3,9 @@
 import unicode
 import ../text/passages { Passage }
 import ../text/vocabulary {
-  connectors, follows_abbreviation, is_abbreviation, is_citation_abbreviation, is_link, is_opener,
-  is_preposition, is_signal, is_source_word, is_title_word, is_versus, weak_connectors,
+  connectors, follows_abbreviation, is_abbreviation, is_citation_abbreviation, is_judge_title,
+  is_link, is_opener, is_plain_company_word, is_preposition, is_procedural, is_signal,
+  is_source_word, is_suffix, is_title_word, is_versus, weak_connectors,
 }
 import ../text/words { is_all_capitals, is_capitalized, is_lettered, is_lower_case, number }
 
@@ -22,10 +23,6 @@ pub fn Name.is_caption(self) -> Bool {
   if @parties.size == 2 { return true }
   [first, second, _, ..] = @text.words().list() else return false
   is_procedural(first, second)
-}
-
-fn is_procedural(first: Str, second: Str) -> Bool {
-  first == "In" and second is "re" | "Re" or first == "Ex" and second is "parte" | "Parte"
 }
 
 pub spec fn Name.has_word(self, word: Text) -> Bool {
@@ -93,7 +90,7 @@ pub fn Name.resembles(self, other: Name) -> Bool {
 }
 
 fn tells_cases_apart(word: Str) -> Bool {
-  not connectors.has(word) and word is not "inc" | "corp" | "co" | "llc" | "ltd"
+  not connectors.has(word) and not is_plain_company_word(word)
 }
 
 fn has_run(party: [Text], run: [Text]) -> Bool {
@@ -337,7 +334,7 @@ fn plaintiff_start(passage: Passage, floor: Int, end: Int) -> Int {
 
   if not weak_connectors.has(link) { return start }
   wider = party_start(passage, floor, start - 1)
-  if wider == start - 1 or passage.text(wider) is "Chief" | "Justice" | "Judge" { return start }
+  if wider == start - 1 or is_judge_title(passage.text(wider)) { return start }
   before = passage.text(wider - 1)
   if introduces_citation(before) { return wider }
   is_first = passage.starts_sentence(wider) or before == "In"
@@ -453,11 +450,6 @@ fn is_name_word(word: Str) -> Bool { is_capitalized(word) or is_brand(word) }
 
 // Such as "eBay" or "3M".
 fn is_brand(word: Str) -> Bool { word.chars.any(c => unicode.is_upper(c)) }
-
-pub fn is_suffix(word: Str) -> Bool {
-  word.replace(".", "") is "Inc" | "Ltd" | "LLC" | "LLP" | "LP" | "NA" | "PC" | "SA" | "Jr" | "Sr"
-    | "FSB" | "PA" | "PLC" | "PLLC" | "USA" | "Local" | "et"
-}
 
 pub fn party_words(passage: Passage, from: Int, to: Int) -> List<Text> {
   passage.tokens[from..to].filter_map(token => {

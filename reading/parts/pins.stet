@@ -2,7 +2,7 @@
 
 import ../text/boundaries { ends_pinpoint }
 import ../text/passages { Passage }
-import ../text/vocabulary { is_conjunction, is_id, is_page_label }
+import ../text/vocabulary { is_capital_id, is_conjunction, is_page_label, is_page_word }
 import ../text/words { is_capitalized, is_lower_case, number, page_number }
 
 // A pinpoint that can't be compared with a reporter's pages, such as "at *3", is unchecked.
@@ -19,7 +19,7 @@ pub fn read_pins(passage: Passage, from: Int) -> Pins? {
   mark = passage.text(at)
   if mark is "§" | "¶" {
     while passage.text(at) == mark { at += 1 }
-    if not passage.is_word(at) or is_id(passage.text(at)) { return none }
+    if not passage.is_word(at) or is_capital_id(passage.text(at)) { return none }
     return Pins {
       first: if mark == "§" { :section } else { :unchecked },
       end: skip_pins(passage, at + 1),
@@ -64,7 +64,7 @@ pub fn read_pages(passage: Passage, from: Int) -> Pins? {
 
 // Whether `from..to` says "page", as prose often does.
 pub fn spells_out_page(passage: Passage, from: Int, to: Int) -> Bool {
-  passage.tokens[from..to].any(token => token.text is "page" | "pages" | "Page" | "Pages")
+  passage.tokens[from..to].any(token => is_page_word(token.text))
 }
 
 // Returns the position after a number that's left blank, as "___", "___–___" or "----". Underscores

@@ -5,7 +5,8 @@ import ../text/dates { after_date }
 import ../text/passages { Passage }
 import ../text/tokens { tokenize }
 import ../text/vocabulary {
-  is_code_word, is_id, is_month, is_page_label, is_record_initials, is_source_word, names_record,
+  is_capital_id, is_code_word, is_month, is_number_sign, is_page_label, is_record_initials,
+  is_source_word, names_record,
 }
 import ../text/words { is_capitalized, is_year, number, page_number, starts_with_digit }
 import ./names { short_name }
@@ -77,7 +78,7 @@ pub fn Table.read_reference(self, passage: Passage, from: Int) -> Reference? {
   listed = @abbreviations.get(reporter_key(spelling))
 
   // "No. 20 Civ. 123" is a docket number, and "3 March at 10" is a date.
-  if listed is none and (not has_capitals(spelling) or follows_number_sign(passage, from)) {
+  if listed is none and (not has_capitals(spelling) or is_number_sign(passage.text(from - 1))) {
     return none
   }
 
@@ -127,7 +128,7 @@ fn stands_as_short(passage: Passage, from: Int, spelling: Str, to: Int) -> Bool 
 // Some courts number their own decisions as "2020-Ohio-1234".
 fn Table.read_hyphenated(self, passage: Passage, at: Int) -> Reference? {
   [year, spelling, serial] = passage.text(at).split('-').list() else return none
-  if not is_year(year) or not is_capitalized(spelling) or follows_number_sign(passage, at) {
+  if not is_year(year) or not is_capitalized(spelling) or is_number_sign(passage.text(at - 1)) {
     return none
   }
 
@@ -140,8 +141,6 @@ fn Table.read_hyphenated(self, passage: Passage, at: Int) -> Reference? {
     end: skip_pins(passage, skip_labeled_pins(passage, at + 1)),
   }
 }
-
-fn follows_number_sign(passage: Passage, at: Int) -> Bool { passage.text(at - 1) is "No." | "Nos." }
 
 fn has_blank_page(passage: Passage, from: Int) -> Bool {
   after_blank(passage, from) is not none
@@ -158,7 +157,7 @@ fn end_of_reporter(passage: Passage, from: Int) -> Int? {
   while passage.is_word(end)
       and passage.text(end) is not "at" | "At"
       and not (end > from and is_page_label(passage.text(end)))
-      and not is_id(passage.text(end))
+      and not is_capital_id(passage.text(end))
       and (end == from or after_blank(passage, end) is none)
       and page_number(passage.text(end)) is none {
     end += 1

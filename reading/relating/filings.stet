@@ -3,7 +3,9 @@
 import ../mentions { Found, OtherSource }
 import ../parts/names { widest_start }
 import ../text/passages { Passage }
-import ../text/vocabulary { is_complaint, is_filing_word, is_record_word }
+import ../text/vocabulary {
+  introduces_page, is_complaint, is_filing_word, is_record_word, is_volume_label,
+}
 import ../text/words { starts_with_digit }
 
 // Marks each such case, and adds it to its filing's label, so that filings in two cases are two
@@ -32,8 +34,9 @@ fn is_paged_filing(passage: Passage, found: Found) -> Bool {
   for at in noun + 1..found.to {
     word = passage.text(at)
     if word is "¶" | "§" { return word == "¶" and is_complaint(passage.text(noun)) }
-    is_page = starts_with_digit(word) and passage.text(at - 1) is not "vol." | "Vol." | "No."
-    if is_page or word is "at" | "p." | "pp." { return true }
+    before = passage.text(at - 1)
+    is_page = starts_with_digit(word) and not is_volume_label(before) and before != "No."
+    if is_page or introduces_page(word) { return true }
   }
 
   false

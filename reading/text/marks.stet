@@ -4,8 +4,8 @@
 import ./limits { longest_title }
 import ./tokens { Token, is_closing }
 import ./vocabulary {
-  is_code_abbreviation, is_function_word, is_id, is_link, is_opener, is_preposition, is_signal,
-  is_title_word, is_versus,
+  is_capital_id, is_code_abbreviation, is_company_word, is_function_word, is_link, is_opener,
+  is_preposition, is_signal, is_title_word, is_versus,
 }
 import ./words { has_digit, is_capitalized, is_lower_case, starts_with_digit }
 
@@ -23,11 +23,11 @@ pub fn opening_before(before: [Token], next: Token) -> Opening? {
   mark = try before.find_last_where(token => not is_closing(token))
   if before[mark].text is not "?" | "!" or before[mark].gap != :touching { return none }
   if next.kind == :mark and next.text is not "“" | "\"" or next.gap == :blank_line { return none }
-  if is_signal(next.text) or is_id(next.text) { return none }
+  if is_signal(next.text) or is_capital_id(next.text) { return none }
 
   // Only its volume follows a title in quotation marks.
   if mark < before.size - 1 and not starts_with_digit(next.text) { return none }
-  if next.text.trim_suffix(".") is "Co" | "Corp" | "Inc" | "LLC" | "Ltd" { return :company }
+  if is_company_word(next.text) { return :company }
   var start = mark
   while start > max(0, mark - longest_title) and is_title_like(before[start - 1]) { start -= 1 }
   lead = before.get(start - 1)?.text else "."

@@ -5,7 +5,8 @@ import ../../places { Span }
 import ./marks { follows_inner_mark, opening_before }
 import ./tokens { Token, is_closing, is_opening_mark }
 import ./vocabulary {
-  is_attribution, is_citation_abbreviation, is_division, is_page_label, is_signal, is_title_word,
+  is_attribution, is_capital_id, is_citation_abbreviation, is_division, is_id, is_page_label,
+  is_title_word, opens_parenthetical, takes_articles, takes_pinpoint,
 }
 import ./words {
   ends_in_digit, is_capitalized, is_lower_case, roman_value, starts_with_digit,
@@ -123,11 +124,6 @@ fn Passage.after_attribution(self, from: Int) -> Int? {
   }
 }
 
-// Whether parentheses that open with this word are no sentence of their own, as "(see B)" may be.
-fn opens_parenthetical(word: Str) -> Bool {
-  is_attribution(word) or is_lower_case(word) and not is_signal(word) and word != "id."
-}
-
 pub fn Passage.after_note(self, at: Int) -> Int? {
   if @text(at) == "," { return @after_parenthetical(at + 1) }  // "A, (quoting B)"
   if @text(at) == "[" { try @bracket_closers.get(at) + 1 } else { @after_parenthetical(at) }
@@ -227,7 +223,7 @@ pub fn Splitter.push(edit self, take token: Token) -> Passage? {
 fn Splitter.mend_dotted_at(edit self, next: Str) {
   [.., before, last] = @held else return
   if last.text != "at." or not starts_with_digit(next) and not is_page_label(next) { return }
-  if is_lower_case(before.text) and before.text is not "id." | "op" | "op." | "supra" { return }
+  if is_lower_case(before.text) and not takes_pinpoint(before.text) { return }
   @held[@held.size - 1].text = "at"
 }
 
@@ -263,7 +259,7 @@ fn is_sentence_break(before: [Token], next: Token) -> Bool {
   // In `("It failed.") (citation omitted)`, the period belongs to the quotation.
   if next.text == "(" and before[end..].any(token => token.text == ")") { return false }
   word = before[end].text
-  if word is "Id." | "id." | "Ibid." | "ibid." {
+  if is_id(word) {
     // A word processor turns "Id. at 5" into "Id. At 5".
     return is_capitalized(next.text) and next.text is not "At" | "Amdt." | "Amend." | "Art."
   }
@@ -271,7 +267,7 @@ fn is_sentence_break(before: [Token], next: Token) -> Bool {
   if word is "." | "?" | "!" { return true }
   stem = word.strip_suffix(".") else return false
   marker = before.get(end - 1)?.text else ""
-  if word is "amends." | "arts." and marker is "Const." | "Id." | "id." { return false }
+  if word is "amends." | "arts." and takes_articles(marker) { return false }
   if is_lower_case(word) {
     // The sentence goes on in "G.L. c. 265", but not in "cmt. c. 42 U.S.C. § 1983".
     is_numbered = starts_with_digit(next.text) and marker != "cmt."
@@ -285,7 +281,8 @@ fn is_sentence_break(before: [Token], next: Token) -> Bool {
     return true
   }
 
-  ends_in_digit(stem) or next.text is "Id." | "Ibid." | "See" and word is not "Cf." | "E.g."
+  ends_in_digit(stem)
+    or (is_capital_id(next.text) or next.text == "See") and word is not "Cf." | "E.g."
 }
 
 // Whether a numeral after these tokens is an article's or an amendment's, as in "amends. IV, V".

@@ -3,7 +3,7 @@
 
 import unicode
 import ../../places { Location, Span }
-import ./vocabulary { is_page_label, is_record_abbreviation }
+import ./vocabulary { can_end_citation, is_page_label, is_parted_from_number, opens_pinpoint }
 import ./words { ends_in_digit, is_capitalized }
 
 // The whitespace before a token.
@@ -85,7 +85,7 @@ pub fn is_closing(token: Token) -> Bool {
 fn Tokenizer.is_after_final_period(self) -> Bool {
   if @gap != :touching { return false }
   stem = (@word else return false).text.strip_suffix(".") else return false
-  ends_in_digit(stem) or stem.lower_ascii() is "id" | "ibid" | "supra"
+  ends_in_digit(stem) or can_end_citation(stem)
 }
 
 // Whether a capital here begins a sentence, as it does in "at 350.The" but not in "§ 13-1105.A".
@@ -120,7 +120,7 @@ fn Tokenizer.read(edit self, c: Char, span: Span, edit tokens: List<Token>) {
   }
 
   if @word.take() is some(word) {
-    @is_in_pinpoint = word.text is "at" | "at." | "At" | "Id.at" | "supra" | "Supra"
+    @is_in_pinpoint = opens_pinpoint(word.text)
       or @is_in_pinpoint and (not is_capitalized(word.text) or is_page_label(word.text))
     tokens.push(word)
   }
@@ -142,12 +142,7 @@ fn continues(word: Str, gap: Gap, c: Char) -> Bool {
   if gap == :touching {
     // "R.4" has the same tokens as "R. 4", "No.5" as "No. 5", and "at5" as "at 5".
     is_first_digit = c.is_digit() and not word.bytes.any(byte => byte.is_digit())
-    if is_first_digit
-        and (is_record_abbreviation(word)
-          or word is "at" | "at." | "Id.at" | "id.at" | "No." | "Nos." | "p." | "pp.") {
-      return false
-    }
-
+    if is_first_digit and is_parted_from_number(word) { return false }
     return if c == '\'' { not word.ends_with(".") } else { not is_mark(c) }
   }
 

@@ -1,6 +1,9 @@
 // The English and legal words that tell a citation from the prose around it.
+//
+// Each list of a kind of word is here. A reader spells out only the few words that are part of one
+// form of citation, or an exception to it, such as the "hereinafter" of a short name.
 
-import ./words { has_digit, is_capitalized }
+import ./words { has_digit, is_capitalized, is_lower_case }
 
 fn words(list: Str) -> Set<Text> { Set.of(list.words().map(word => copy word)) }
 
@@ -13,6 +16,11 @@ pub fn is_signal(word: Str) -> Bool { signals.has(word.lower_ascii()) }
 
 // Whether a parenthetical that opens with this word gives the sources of what came before it.
 pub fn is_attribution(word: Str) -> Bool { word is "citing" | "quoting" }
+
+// Whether parentheses that open with this word are no sentence of their own, as "(see B)" may be.
+pub fn opens_parenthetical(word: Str) -> Bool {
+  is_attribution(word) or is_lower_case(word) and not is_signal(word) and word != "id."
+}
 
 pub fn is_and(word: Str) -> Bool { word is "and" | "as well as" }
 
@@ -56,9 +64,22 @@ pub fn is_cross_reference(word: Str) -> Bool {
   word is "Part" | "Parts" | "Point" | "Section" | "Argument"
 }
 
+// Whether a section just before this noun only describes it, as in "§ 1983 claims".
+pub fn is_claim_noun(word: Str) -> Bool {
+  word.trim_suffix(".").trim_suffix("s").lower_ascii() is "action" | "case" | "claim" | "liability"
+    | "plaintiff" | "suit"
+}
+
+pub fn is_judge_title(word: Str) -> Bool { word is "Chief" | "Justice" | "Judge" }
+
 // ---- Names and titles ----
 
 pub fn is_versus(word: Str) -> Bool { word is "v." | "v" | "vs." | "vs" }
+
+// Whether these are the two words of "In re" or "Ex parte".
+pub fn is_procedural(first: Str, second: Str) -> Bool {
+  first == "In" and second is "re" | "Re" or first == "Ex" and second is "parte" | "Parte"
+}
 
 // The lower-case words that can stand inside a party's name.
 pub const connectors = words("& of the for ex rel. et al. de del der du la van von d/b/a")
@@ -80,6 +101,26 @@ const prepositions = words("""
   """)
 
 pub fn is_preposition(word: Str) -> Bool { prepositions.has(word) }
+
+// The words for a kind of company. `is_company_ending` and `is_suffix` say why their lists differ.
+const company_words: List<Text> = ["Co", "Corp", "Inc", "LLC", "Ltd"]
+const plain_company_words = Set.of(company_words.map(word => word.lower_ascii()))
+
+pub fn is_company_word(word: Str) -> Bool { company_words.has(word.trim_suffix(".")) }
+
+// The same, for one of a party's words, which have no capitals or periods.
+pub fn is_plain_company_word(word: Str) -> Bool { plain_company_words.has(word) }
+
+// Whether it's a company word whose period ends a sentence before a "§". "LLC" has no period, and
+// "Corp." may end a code's name, as in "Cal. Corp. § 309".
+pub fn is_company_ending(word: Str) -> Bool { word is "Inc." | "Co." | "Ltd." }
+
+// Whether a name goes on through a comma to this word, as in "Acme, Inc." or "Doe, Jr." It isn't
+// only for companies, and it lacks "Co." and "Corp.", which take no comma.
+pub fn is_suffix(word: Str) -> Bool {
+  word.replace(".", "") is "Inc" | "Ltd" | "LLC" | "LLP" | "LP" | "NA" | "PC" | "SA" | "Jr" | "Sr"
+    | "FSB" | "PA" | "PLC" | "PLLC" | "USA" | "Local" | "et"
+}
 
 // ---- Abbreviations ----
 
@@ -153,6 +194,11 @@ pub fn is_jurisdiction(word: Str) -> Bool {
   is_capitalized(word) and jurisdictions.has(word.lower_ascii())
 }
 
+// The states that put a title's number before their statutes, as in "8 Del. C. § 102".
+pub fn numbers_its_titles(state: Str) -> Bool {
+  state is "Del." | "Ill." | "Me." | "Okla." | "Pa." | "Vt."
+}
+
 // Whether a word beside a date names a court, as "Cir.", "Mass." and "S.D.N.Y." do.
 pub fn is_court_word(word: Str) -> Bool {
   is_jurisdiction(word) or word.split('.').any(part => part is "Cir" | "Ct" | "D") or word == "U.S."
@@ -174,13 +220,68 @@ pub fn month_of(word: Str) -> Int? {
 
 // ---- Id. and supra ----
 
-pub fn is_id(word: Str) -> Bool { word is "Id." | "Ibid." }
+// These two are never anything else, so a name, a number or a sentence stops before them.
+pub fn is_capital_id(word: Str) -> Bool { word is "Id." | "Ibid." }
+
+// Whether it's spelled rightly, in either case. A lower-case "id." may also be a photo id.
+pub fn is_id(word: Str) -> Bool { is_capital_id(word) or word is "id." | "ibid." }
+
+// These are an Id. only if a pinpoint follows.
+pub fn is_mistyped_id(word: Str) -> Bool { word is "Id" | "id" | "Ibid" | "ID." }
+
+pub fn is_id_joined_to_at(word: Str) -> Bool { word is "Id.at" | "id.at" }
+
+pub fn is_supra(word: Str) -> Bool { word.trim_suffix(".") is "supra" | "Supra" | "SUPRA" }
+
+// The tokenizer and the splitter run before any citation is read. Each of their lists below has
+// just the spellings that its one decision has needed, so a missing one, such as the "id.at" of
+// `opens_pinpoint`, isn't meant as a rule. Adding it would still change some answers.
+
+// Whether a citation may end with this word and a period, so that a second period is a slip.
+pub fn can_end_citation(stem: Str) -> Bool { stem.lower_ascii() is "id" | "ibid" | "supra" }
+
+pub fn opens_pinpoint(word: Str) -> Bool {
+  word is "at" | "at." | "At" | "Id.at" | "supra" | "Supra"
+}
+
+// Whether a number that touches this word is a token of its own, as in "at5" or "No.5".
+pub fn is_parted_from_number(word: Str) -> Bool {
+  is_record_abbreviation(word)
+    or is_id_joined_to_at(word)
+    or is_number_sign(word)
+    or word is "at" | "at." | "p." | "pp."
+}
+
+// The lower-case words after which an "at." is a slip. After any other, it ends a sentence.
+pub fn takes_pinpoint(word: Str) -> Bool { word is "id." | "op" | "op." | "supra" }
+
+// The words after which "amends." and "arts." are abbreviations, and end no sentence.
+pub fn takes_articles(word: Str) -> Bool { word is "Const." | "Id." | "id." }
 
 // ---- Pinpoints and numbers ----
 
+pub fn is_page_word(word: Str) -> Bool { word is "page" | "pages" | "Page" | "Pages" }
+
+// The same, or its abbreviation, which prose doesn't use.
 pub fn is_page_label(word: Str) -> Bool {
-  word.trim_suffix(".") is "p" | "pp" | "pg" | "pgs" or word is "page" | "pages" | "Page" | "Pages"
+  word.trim_suffix(".") is "p" | "pp" | "pg" | "pgs" or is_page_word(word)
 }
+
+// Whether it marks the page after a title. The other page labels need an "at" before them there.
+pub fn introduces_page(word: Str) -> Bool { word is "at" | "p." | "pp." }
+
+pub fn is_volume_label(word: Str) -> Bool { word is "vol." | "Vol." }
+
+pub fn is_number_sign(word: Str) -> Bool { word is "No." | "Nos." }
+
+// Whether it can come before a docket number's "No.", as in "Civil Action No. 5".
+pub fn is_docket_label(word: Str) -> Bool {
+  word is "Case" | "Docket" | "Civ." | "Civil" | "Crim." | "Criminal" | "A." | "Action" | "C.A."
+    or word is "Adv." | "Bankr." | "Cause" | "Index" | "MDL" | "Misc."
+}
+
+// Whether it's a word inside a docket number, as in "20 Civ. 123". It has no capital or period.
+pub fn is_docket_kind(plain: Str) -> Bool { plain is "civ" | "cr" | "crim" | "cv" | "misc" }
 
 // Words whose number is their own, and so isn't a filing's page.
 const numbered_words = words("""
@@ -261,11 +362,14 @@ const weak_record_words = words("""
 
 pub fn is_weak_record_word(word: Str) -> Bool { weak_record_words.has(word.lower_ascii()) }
 
+// The record's abbreviations that may also be a person's initials.
+pub fn may_be_initials(word: Str) -> Bool { word is "R" | "R." | "J.A." }
+
 // Whether a title has one of the record's words. In "Wayne R. LaFave", the "R." is an initial.
 pub fn names_record(title: Str) -> Bool {
   words = title.words().list()
   for at, word in words {
-    is_initial = word is "R" | "R." | "J.A." and is_capitalized(words.get(at + 1) else "")
+    is_initial = may_be_initials(word) and is_capitalized(words.get(at + 1) else "")
     forms = [word, word.trim_suffix(".")]  // It may end its sentence.
     if not is_initial and forms.any(form => is_record_word(form) or is_weak_record_word(form)) {
       return true
@@ -281,6 +385,9 @@ pub fn is_filing_word(word: Str) -> Bool {
 }
 
 pub fn is_complaint(word: Str) -> Bool { word.lower_ascii() is "compl." | "complaint" }
+
+// The number after one of these says which document it is, and isn't a page.
+pub fn is_document_label(word: Str) -> Bool { word is "Ex." | "Exh." | "Dkt." | "Doc." | "ECF" }
 
 // Other abbreviations in the title of a filing.
 const filing_abbreviations = words("arg. cert. inj. opp. prelim. resp. summ. supp.")
@@ -334,6 +441,13 @@ pub fn is_rules_word(word: Str) -> Bool {
   is_jurisdiction(word)
     or is_capitalized(word) and is_code_abbreviation(word)
     or word is "Court" | "Federal" | "Local" | "Rules" | "Supreme" | "of"
+}
+
+// Whether this word of a name, with no capital or period, shows that the "R." after it means a rule
+// and not the record. It's for a source that has already been noticed, so unlike
+// `rules_abbreviations` it can have words that prose has.
+pub fn shows_rules(plain: Str) -> Bool {
+  plain is "cir" | "civ" | "code" | "crim" | "ct" | "evid" | "local" | "rules"
 }
 
 // The parts that a code is divided into.
