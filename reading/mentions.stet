@@ -39,9 +39,9 @@ pub fn ShortCitation.new(take name: Name?, take volume: Volume, pin: Pin) -> Sho
   ShortCitation { text: "{prefix}{volume.number} {volume.reporter}", name, volume, pin }
 }
 
-// The record includes filings, and publications include statutes and rules. An unreported case is
-// one whose docket number can't be indexed.
-pub type SourceKind = record | unreported_case | publication
+// The record includes filings, and publications include statutes and rules. An unindexed case is
+// one whose docket number can't be read.
+pub type SourceKind = record | unindexed_case | publication
 
 // `author` is the words before its first comma, which a later "supra" may use.
 pub data OtherSource { label: Text, author: List<Text>, kind: SourceKind }

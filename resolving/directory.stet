@@ -194,12 +194,12 @@ fn Listing.update(edit self, citation: FullCitation, number: Int) {
 pub fn Directory.add_other(edit self, source: OtherSource) {
   edit words = if source.kind == :record { @record_titles } else { @authors }
   words.extend(source.author)
-  if source.kind == :unreported_case { @unreported.extend(source.author) }
+  if source.kind == :unindexed_case { @unreported.extend(source.author) }
 }
 
 pub fn Directory.add_author(edit self, words: [Text]) { @authors.extend(words) }
 
-pub fn Directory.names_unreported_case(self, name: Name) -> Bool {
+pub fn Directory.names_unindexed_case(self, name: Name) -> Bool {
   name.parties.all(party => party.all(word => @unreported.has(word)))
 }
 

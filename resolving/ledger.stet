@@ -292,7 +292,7 @@ fn Ledger.meaning_of_short(self, short: ShortCitation) -> Target {
     if short.volume is none
         and short.name is some(name)
         and not name.is_caption()
-        and not @directory.names_unreported_case(name)
+        and not @directory.names_unindexed_case(name)
         and @meaning_of_work(ShortWork { author: name.words() }) is some(target) {
       return target
     }

@@ -18,8 +18,8 @@ import ../text/vocabulary {
   is_code_word, is_court_word, is_history_word, is_source_word, names_record,
 }
 
-// With no date it's shorthand. If it has a report after all, or a blank for its number, it's left
-// to the other readers.
+// With no date it's shorthand. If it has a report after all, it's left to full.stet, and if it
+// has a blank for its number, to noticing/unindexed_cases.stet.
 pub fn read_docketed(table: Table, passage: Passage, floor: Int, at: Int) -> Found? {
   if not is_docket_sign(passage, at) { return none }
   link = link_before_docket(passage, floor, at)

@@ -36,7 +36,7 @@ pub fn read_short_work(
       in_volume(passage, shelf, floor, from, name_end, to, printing, problem)
     }
     // "124 Stat. at 120" may be in a law that was cited by its number.
-    :other(source) if source.kind != :unreported_case => {
+    :other(source) if source.kind != :unindexed_case => {
       printing = try find_printing(passage, from, to)
       if not printing.is_short or printing.group == :statutes { return none }
       name = if passage.text(printing.from - 1) == "," {

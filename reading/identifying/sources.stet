@@ -54,7 +54,7 @@ fn read_parts(
 ) -> List<Found> {
   if cited is :full(_) or is_plain_record(passage, from, to, cited) { return [] }
   parts: List<Found> = match cited {
-    :other(source) if source.kind != :unreported_case =>
+    :other(source) if source.kind != :unindexed_case =>
       read_source(passage, floor, from, to, source)
     :id(pin, _) => read_id_sections(passage, from, to, pin)
     else => []

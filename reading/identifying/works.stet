@@ -2,7 +2,7 @@
 
 import unicode
 import ../mentions { Found, OtherSource, WorkCitation }
-import ../noticing/noticed { is_web_address, start_of_source }
+import ../noticing/noticed { end_of_author, is_web_address, start_of_source }
 import ../parts/codes { is_in_heading, kind_of, plain_words }
 import ../parts/names { party_words, short_name }
 import ../parts/pins { after_footnote }
@@ -196,7 +196,7 @@ fn first_word(passage: Passage, from: Int, to: Int) -> Int {
 }
 
 fn author_and_title(passage: Passage, from: Int, to: Int) -> (List<Text>, List<Text>) {
-  comma = passage.first_comma(from, to) else to
+  comma = end_of_author(passage, from, to)
   (party_words(passage, from, comma), party_words(passage, comma, to))
 }
 

@@ -1,6 +1,6 @@
 // What the readers that notice a source share: where it begins, and the `Found` that stands for it.
 
-import ../mentions { Found, OtherSource }
+import ../mentions { Found, OtherSource, SourceKind }
 import ../parts/names { party_words }
 import ../text/boundaries { has_closing_period }
 import ../text/passages { Passage }
@@ -11,25 +11,37 @@ import ../text/words { is_capitalized, starts_with_digit, without_final_period }
 
 // The source takes up `from..to`, and `from..label_end` says which source it is.
 pub fn other_source(passage: Passage, from: Int, label_end: Int, to: Int) -> Found {
-  author_end = passage.first_comma(from, label_end) else label_end
-  source = OtherSource {
-    label: without_final_period(passage.quote(from, label_end)),
-    author: party_words(passage, from, author_end),
-    kind: if names_record(passage.quote(from, author_end)) { :record } else { :publication },
-  }
-
-  Found { from, to, cited: :other(source) }
+  label: Text = without_final_period(passage.quote(from, label_end))
+  Found { from, to, cited: :other(record_or_publication(passage, from, label_end, label)) }
 }
 
-// "§ 2000e." is the same source as "§ 2000e", but "et seq." keeps its period.
+// The same, but its label loses a period after a letter too, so that "§ 2000e." is the same source
+// as "§ 2000e". "et seq." keeps its period.
 pub fn bare_source(passage: Passage, from: Int, label_end: Int, to: Int) -> Found {
-  var found = other_source(passage, from, label_end, to)
-  if edit found.cited is :other(source)
-      and not is_citation_abbreviation(passage.text(label_end - 1)) {
-    source.label = source.label.trim_suffix(".")
+  written = passage.quote(from, label_end)
+  is_abbreviated = is_citation_abbreviation(passage.text(label_end - 1))
+  label: Text = if is_abbreviated { written } else { written.trim_suffix(".") }
+  Found { from, to, cited: :other(record_or_publication(passage, from, label_end, label)) }
+}
+
+fn record_or_publication(
+  passage: Passage,
+  from: Int,
+  label_end: Int,
+  take label: Text,
+) -> OtherSource {
+  author_end = end_of_author(passage, from, label_end)
+  kind: SourceKind = if names_record(passage.quote(from, author_end)) {
+    :record
+  } else {
+    :publication
   }
 
-  found
+  OtherSource { label, author: party_words(passage, from, author_end), kind }
+}
+
+pub fn end_of_author(passage: Passage, from: Int, to: Int) -> Int {
+  passage.first_comma(from, to) else to
 }
 
 // A dated source may be a publication, whose author and title are part of it.

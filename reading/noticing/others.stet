@@ -3,17 +3,15 @@
 
 import ../mentions { Found }
 import ../parts/codes { start_of_restatement }
-import ../parts/docket_numbers { link_before_docket }
 import ../parts/locators { end_of_numbers, is_before_locator }
-import ../parts/names { full_name }
-import ../parts/pins { read_loose_pins }
 import ../text/dates { after_date }
 import ../text/limits { longest_code }
 import ../text/passages { Passage }
 import ../text/vocabulary { is_number_sign }
-import ../text/words { has_digit, is_capitalized, number, page_number, starts_with_digit }
+import ../text/words { is_capitalized, number, page_number }
 import ./noticed { is_web_address, other_source, start_of_source }
 import ./record { read_record }
+import ./unindexed_cases { read_unindexed_case }
 
 // Reads a source by its most telling token, such as the "U.S.C." of "42 U.S.C. § 1983".
 pub fn read_other(passage: Passage, floor: Int, at: Int, ceiling: Int) -> Found? {
@@ -29,7 +27,7 @@ pub fn read_other(passage: Passage, floor: Int, at: Int, ceiling: Int) -> Found?
     return other_source(passage, at, end, end)
   }
 
-  if is_number_sign(word) and read_unreported(passage, floor, at, ceiling) is some(found) {
+  if is_number_sign(word) and read_unindexed_case(passage, floor, at, ceiling) is some(found) {
     return found
   }
 
@@ -63,30 +61,6 @@ fn journal_volume(passage: Passage, floor: Int, last: Int) -> Int? {
   }
 
   none
-}
-
-// Reads a case that dockets.stet has left, such as "Doe v. Roe, No. ___ (D. Mass. 2020)", by its
-// "No.". It can't be indexed.
-fn read_unreported(passage: Passage, floor: Int, at: Int, ceiling: Int) -> Found? {
-  name = try full_name(passage, floor, try link_before_docket(passage, floor, at))
-  if not name.name.is_caption() { return none }
-  var number_end = at + 1
-  while number_end < ceiling and not passage.starts_sentence(number_end) {
-    word = passage.text(number_end)
-    is_inside = word is "," | ":" and starts_with_digit(passage.text(number_end + 1))
-    if not is_inside and not has_digit(word) and not is_capitalized(word) { break }
-    number_end += 1
-  }
-
-  // A judge's initials may follow, as in "(JSR)".
-  var end = number_end
-  if passage.after_parenthetical(end) == end + 3 and after_date(passage, end) is none { end += 3 }
-  if passage.text(end + 1) == "slip" { end = read_loose_pins(passage, end + 3)?.end else end }
-  end = after_date(passage, end) else end
-  var found =
-    other_source(passage, name.start, number_end, if end <= ceiling { end } else { number_end })
-  if edit found.cited is :other(source) { source.kind = :unreported_case }
-  found
 }
 
 // The end of a book or an article, as in "Law of Torts 12 (5th ed. 1984)".

@@ -5,7 +5,8 @@ import ../text/passages { Passage }
 import ../text/vocabulary {
   is_capital_id, is_docket_kind, is_docket_label, is_history_word, is_number_sign, is_signal,
 }
-import ../text/words { has_digit, is_capitalized, is_lower_case }
+import ../text/words { has_digit, is_capitalized, is_lower_case, starts_with_digit }
+import ./pins { read_loose_pins }
 import ./reporters { Table }
 
 // How many tokens are searched for the start of a docket number.
@@ -70,7 +71,11 @@ pub fn read_docket_numbers(table: Table, passage: Passage, sign: Int) -> (List<T
     number = plain_spelling(passage.quote(start, end))
     if not has_digit(number) or number.ends_with("-") { return none }  // "No. 20-___"
     numbers.push(number)
-    while is_judge_note(passage, end) { end += 3 }
+    while after_undated_note(passage, end) is some(next)
+        and may_be_in_number(passage.text(end + 1)) {
+      end = next
+    }
+
     start = next_number(table, passage, sign, end) else return (numbers, end)
   }
 }
@@ -101,11 +106,10 @@ pub fn may_be_in_number(word: Str) -> Bool {
   is_capitalized(word) and word != "Slip" and not is_capital_id(word) and not is_signal(word)
 }
 
-// Such as the judge's "(JSR)".
-fn is_judge_note(passage: Passage, at: Int) -> Bool {
-  passage.after_parenthetical(at) == at + 3
-    and may_be_in_number(passage.text(at + 1))
-    and after_date(passage, at) is none
+// Reads a note of one word that's no date, such as the judge's "(JSR)".
+fn after_undated_note(passage: Passage, at: Int) -> Int? {
+  end = try passage.after_one_word_parenthetical(at)
+  if after_date(passage, at) is none { end } else { none }
 }
 
 // Returns where the next number of a list begins. After "No.", a plain number is a page or prose.
@@ -127,12 +131,38 @@ fn next_number(table: Table, passage: Passage, sign: Int, end: Int) -> Int? {
   if word.has('-') or passage.text(sign).starts_with("Nos") { at } else { none }
 }
 
+// The number of tokens in "slip op."
+const opinion_words = 2
+
 // Reads ", slip op." or ", mem. op.", whatever its comma, capitals and periods.
 pub fn after_slip_opinion(passage: Passage, from: Int) -> Int? {
   at = passage.skip_comma(from)
   is_opinion = plain_spelling(passage.text(at)) is "slip" | "mem"
     and plain_spelling(passage.text(at + 1)) == "op"
-  if is_opinion { at + 2 } else { none }
+  if is_opinion { at + opinion_words } else { none }
+}
+
+// Returns the end of what stands for a number that `read_docket_numbers` couldn't read, which may
+// be nothing at all. Only its extent is needed, so any capitals and digits will do.
+pub fn end_of_unread_number(passage: Passage, sign: Int, ceiling: Int) -> Int {
+  var end = sign + 1
+  while end < ceiling and not passage.starts_sentence(end) {
+    word = passage.text(end)
+    is_inside = word is "," | ":" and starts_with_digit(passage.text(end + 1))
+    if not is_inside and not has_digit(word) and not is_capitalized(word) { break }
+    end += 1
+  }
+
+  end
+}
+
+// Returns the position after any "(JSR)" and ", slip op. at 4" that follow such a number. Unlike
+// `after_slip_opinion`, it goes by a lower-case "slip" alone, and needs the page.
+pub fn after_unread_number_notes(passage: Passage, from: Int) -> Int {
+  comma = after_undated_note(passage, from) else from
+  slip = comma + 1
+  if passage.text(slip) != "slip" { return comma }
+  read_loose_pins(passage, slip + opinion_words)?.end else comma
 }
 
 // Returns what a docket number, a court or a date is compared by.

@@ -48,7 +48,7 @@ fn identify_case(passage: Passage, found: Found) -> Text? {
     :full(full) => "{full.keys[0]}"
     :short(short) if short.docket_number is not none => short.text
     :defective_full(_) => passage.quote(found.from, found.to)
-    :other(source) if source.kind == :unreported_case => source.label
+    :other(source) if source.kind == :unindexed_case => source.label
     else => none
   }
 }
