@@ -108,8 +108,6 @@ pub fn Cited.number(self) -> Number? {
   }
 }
 
-pub data Mention { span: Span, role: Role, cited: Cited }
-
 // A citation that takes up the tokens `from..to` of its passage.
 pub data Found {
   from: Int,
@@ -118,3 +116,9 @@ pub data Found {
   // Whether it's the case in which the citation before it was filed.
   describes_filing: Bool = false,
 }
+
+// The same, once its role is known.
+pub data Related { found: Found, role: Role }
+
+// A citation as it leaves the reader, with its place in the brief and not in its passage.
+pub data Mention { span: Span, role: Role, cited: Cited }

@@ -38,6 +38,8 @@ pub type Reader {
   splitter: Splitter,
   // The cases that the last passage named, if it cited none.
   named: List<Caption> = [],
+  // The works read so far, which tell shorthand for one from a new work. The ledger's shelf can't
+  // serve, since the ledger sees none of a piece's citations until all of them have been read.
   shelf: Shelf = Shelf(),
   decisions: Decisions = Decisions(),
 }
@@ -71,11 +73,23 @@ fn Reader.read_token(edit self, take token: Token, edit mentions: List<Mention>)
   if @splitter.push(token) is some(passage) { @read_passage(passage, edit mentions) }
 }
 
+// Takes a passage through each step of reading.
 fn Reader.read_passage(edit self, passage: Passage, edit mentions: List<Mention>) {
   var citations = find_citations(@table, passage)
+  @name_from_prose(passage, edit citations)
+  for edit found in citations {
+    if edit found.cited is :full(full) { @decisions.identify(edit full) }
+  }
+
+  mark_later_decisions(passage, edit citations)
+  mark_filings(passage, edit citations)
+  mentions.append(identify_sources(passage, assign_roles(passage, citations), edit @shelf))
+}
+
+// "In Brown v. Board, the Court held so. 347 U.S. 483." names a case before it cites it.
+fn Reader.name_from_prose(edit self, passage: Passage, edit citations: List<Found>) {
   named_before = replace(edit @named, [])
   if edit citations.first_where(found => found.cited is not :other(_)) is some(first) {
-    // "In Brown v. Board, the Court held so. 347 U.S. 483." names a case before it cites it.
     if edit first.cited is :full(full)
         and full.title is none
         and only_name(named_before + captions(passage, first.from)) is some(name) {
@@ -85,15 +99,6 @@ fn Reader.read_passage(edit self, passage: Passage, edit mentions: List<Mention>
   } else {
     @named = captions(passage, passage.tokens.size)
   }
-
-  for edit found in citations {
-    if edit found.cited is :full(full) { @decisions.identify(edit full) }
-  }
-
-  mark_later_decisions(passage, edit citations)
-  mark_filings(passage, edit citations)
-  places = citations.map(found => (found.from, found.to))
-  mentions.append(identify_sources(passage, assign_roles(passage, citations), places, edit @shelf))
 }
 
 // In "A v. B, 1 F.2d 1, aff'd, 2 U.S. 2", the second decision is history, and has the first one's

@@ -28,6 +28,8 @@ pub type Ledger {
   directory: Directory,
   catalog: Catalog = Catalog(),
   sections: Sections = Sections(),
+  // The works recorded so far. The reader's shelf can't serve, since it may already have works that
+  // come later in the piece, and shorthand must only ever mean an earlier one.
   shelf: Shelf = Shelf(),
   antecedent: Antecedent,
   // The same for an Id. in a parenthetical, which could also mean what an earlier one has cited.

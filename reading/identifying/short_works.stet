@@ -2,7 +2,7 @@
 // some of it is only known by the works that came before.
 
 import ../../findings { Problem }
-import ../mentions { Cited, Found, ShortWork, Volume }
+import ../mentions { Found, ShortWork, Volume }
 import ../parts/names { party_words, short_name }
 import ../parts/printings { Printing, find_printing }
 import ../text/limits { longest_title }
@@ -11,16 +11,10 @@ import ../text/vocabulary { is_preposition }
 import ../text/words { is_capitalized }
 import ./shelf { Shelf }
 
-// Reads again what was found at `from..to`, after `floor`. Returns none unless it's such shorthand.
-pub fn read_short_work(
-  passage: Passage,
-  shelf: Shelf,
-  floor: Int,
-  from: Int,
-  to: Int,
-  cited: Cited,
-) -> Found? {
-  match cited {
+// Reads again what was found after `floor`. Returns none unless it's such shorthand.
+pub fn read_short_work(passage: Passage, shelf: Shelf, floor: Int, found: Found) -> Found? {
+  (from, to) = (found.from, found.to)
+  match found.cited {
     // "Kerr, Mosaic Theory, supra" was read from its title on.
     :short(short) if short.volume is none and short.docket_number is none => {
       name = try short.name

@@ -1,7 +1,13 @@
-// Says which authorities the sources that aren't cases are. It comes after the roles are assigned,
-// so that it can't change what an Id. after a case means.
+// Says which authorities the sources that aren't cases are.
+//
+// Such a source is read in two steps. noticing/ only finds its tokens, and makes it an `:other`.
+// That's enough to assign the roles, which decide whether an Id. means a case. Here it's read
+// again, and may become some provisions, some bare sections, a work or shorthand for one. The
+// record stays an `:other`. Since this step comes last, a mistake in it can't give a source's Id.
+// to a case.
 
-import ../mentions { Cited, Found, Mention, OtherSource }
+import ../../findings { Role }
+import ../mentions { Cited, Found, Mention, OtherSource, Related }
 import ../noticing/noticed { is_web_address }
 import ../text/passages { Passage }
 import ../text/words { is_acronym }
@@ -10,69 +16,63 @@ import ./shelf { Shelf }
 import ./short_works { read_short_work }
 import ./works { read_work }
 
-// `places` has the tokens that each mention takes up, and `shelf` the works that came before.
+// `shelf` has the works that came before, and gets those that are cited here.
 pub fn identify_sources(
   passage: Passage,
-  take mentions: List<Mention>,
-  places: [(Int, Int)],
+  take citations: List<Related>,
   edit shelf: Shelf,
 ) -> List<Mention> {
-  // The citations of the last source begin at `previous`, and its tokens end at `floor`.
-  var identified = List<Mention>(), previous = 0, floor = 0
-  for at, mention in take mentions {
-    (from, to) = places[at]
-    parts = read_parts(passage, shelf, floor, from, to, mention.cited)
-    var found = split(passage, mention, parts)
-    if edit identified.last() is some(last) and gives_address(passage, last.cited, floor, from) {
-      last.span.end_offset = found[0].span.end_offset
+  // The mentions of the last source begin at `previous`, and its tokens end at `floor`.
+  var mentions = List<Mention>(), previous = 0, floor = 0
+  for citation in take citations {
+    (from, to) = (citation.found.from, citation.found.to)
+    var parts =
+      to_mentions(passage, citation.role, identify(passage, shelf, floor, take citation.found))
+    if edit mentions.last() is some(last) and gives_address(passage, last.cited, floor, from) {
+      last.span.end_offset = parts[0].span.end_offset
     } else {
-      if identified.get(previous) is some(act)
-          and passage.text(floor) == ","
-          and from == floor + 1 {
-        if absorb_act(act, edit found[0]) { identified.truncate(previous) }
+      follows_comma = passage.text(floor) == "," and from == floor + 1
+      if follows_comma and mentions.get(previous) is some(act) {
+        if absorb_act(act, edit parts[0]) { mentions.truncate(previous) }
       }
 
-      if found[0].cited is :work(work) { shelf.add(work) }
-      previous = identified.size
-      identified.append(found)
+      if parts[0].cited is :work(work) { shelf.add(work) }
+      previous = mentions.size
+      mentions.append(parts)
     }
 
     floor = to
   }
 
-  identified
+  mentions
 }
 
-// Returns nothing if it stays as it was read.
-fn read_parts(
-  passage: Passage,
-  shelf: Shelf,
-  floor: Int,
-  from: Int,
-  to: Int,
-  cited: Cited,
-) -> List<Found> {
-  if cited is :full(_) or is_plain_record(passage, from, to, cited) { return [] }
-  parts: List<Found> = match cited {
+// Returns what a citation turns out to be, which is one for each section if it has a list of them.
+// It may reach back as far as `floor`, for an author or for the start of a code's name.
+fn identify(passage: Passage, shelf: Shelf, floor: Int, take found: Found) -> List<Found> {
+  if found.cited is :full(_) or is_plain_record(passage, found) { return [found] }
+  parts: List<Found> = match found.cited {
     :other(source) if source.kind != :unindexed_case =>
-      read_source(passage, floor, from, to, source)
-    :id(pin, _) => read_id_sections(passage, from, to, pin)
+      read_source(passage, floor, found.from, found.to, source)
+    :id(pin, _) => read_id_sections(passage, found.from, found.to, pin)
     else => []
   }
 
   short = if parts is [part] {
-    read_short_work(passage, shelf, floor, part.from, part.to, part.cited)
+    read_short_work(passage, shelf, floor, part)
   } else {
-    read_short_work(passage, shelf, floor, from, to, cited)
+    read_short_work(passage, shelf, floor, found)
   }
 
-  if short is some(found) { [found] } else { parts }
+  if short is some(work) { return [work] }
+  if parts.is_empty() { [found] } else { parts }
 }
 
 // Most citations of the record are as short as "R. at 4", and needn't be read again.
-fn is_plain_record(passage: Passage, from: Int, to: Int, cited: Cited) -> Bool {
-  cited is :other(OtherSource { kind: :record, .. })
-    and (to - from <= 2 or to - from <= 4 and passage.text(to - 2) is "at" | "¶")
+fn is_plain_record(passage: Passage, found: Found) -> Bool {
+  size = found.to - found.from
+  found.cited is :other(OtherSource { kind: :record, .. })
+    and (size <= 2 or size <= 4 and passage.text(found.to - 2) is "at" | "¶")
 }
 
 fn read_source(
@@ -88,9 +88,8 @@ fn read_source(
 }
 
 // The later sections of a list are cited together with its first.
-fn split(passage: Passage, take mention: Mention, take parts: List<Found>) -> List<Mention> {
-  if parts.is_empty() { return [mention] }
-  var mentions = List<Mention>(), role = mention.role
+fn to_mentions(passage: Passage, first_role: Role, take parts: List<Found>) -> List<Mention> {
+  var mentions = List<Mention>(), role = first_role
   for part in take parts {
     mentions.push(Mention { span: passage.span(part.from, part.to), role, cited: part.cited })
     if role == :opens { role = :joins }

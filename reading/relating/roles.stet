@@ -1,7 +1,7 @@
 // Decides which of a passage's citations are cited together, and which only describe another.
 
 import ../../findings { Role }
-import ../mentions { Found, Mention }
+import ../mentions { Found, Related }
 import ../text/history { is_history }
 import ../text/passages { Passage }
 import ../text/vocabulary { is_conjunction, is_signal }
@@ -65,10 +65,10 @@ spec fn is_linked(passage: Passage, end: Int, start: Int) -> Bool {
     or end < after_comma and after_comma == start
 }
 
-pub fn assign_roles(passage: Passage, take citations: List<Found>) -> List<Mention> {
+pub fn assign_roles(passage: Passage, take citations: List<Found>) -> List<Related> {
   claim result.size == (old citations).size
   claim every at in 0..result.size {
-    result[at].cited.form() == (old citations)[at].cited.form()
+    result[at].found == (old citations)[at]
       and if (old citations)[at].describes_filing {
         result[at].role == :aside
       } else {
@@ -82,27 +82,22 @@ pub fn assign_roles(passage: Passage, take citations: List<Found>) -> List<Menti
       }
   }
 
-  var mentions = List<Mention>()
+  var related = List<Related>()
 
   // Where the last citation outside any parenthetical ends, with its parentheticals.
   var previous_end: Int? = none, is_comparing = false
   for done, found in take citations {
-    invariant mentions.size == done
+    invariant related.size == done
     invariant previous_end == outer_end(passage, (old citations)[..done])
     invariant is_comparing == ends_in_comparison(passage, (old citations)[..done])
 
-    var mention = Mention {
-      span: passage.span(found.from, found.to),
-      role: :opens,
-      cited: found.cited,
-    }
-
+    var role: Role = :opens
     if previous_end is some(end) and found.from < end {
-      mention.role = :aside
+      role = :aside
     } else {
       if previous_end is some(end) {
         is_comparing = is_comparing and are_in_one_sentence(passage, end, found.from)
-        mention.role = if is_comparing {
+        role = if is_comparing {
           role_in_comparison(passage, end, found.from)
         } else {
           role_after(passage, end, found.from)
@@ -113,11 +108,11 @@ pub fn assign_roles(passage: Passage, take citations: List<Found>) -> List<Menti
       previous_end = passage.after_parentheticals(found.to)
     }
 
-    if found.describes_filing { mention.role = :aside }
-    mentions.push(mention)
+    if found.describes_filing { role = :aside }
+    related.push(Related { found, role })
   }
 
-  mentions
+  related
 }
 
 // Judges by the tokens `from..to`, which lie between a citation and the one before it.
