@@ -23,6 +23,10 @@ pub data FullCitation {
 
 pub data Volume { number: Int, reporter: Text }
 
+pub fn volume_of(report: Report) -> Volume {
+  Volume { number: report.volume, reporter: report.reporter }
+}
+
 // It has a name, a volume or a docket number, or a name and one of those. `text` is those parts as
 // they're written.
 pub data ShortCitation {

@@ -2,7 +2,7 @@
 
 import ../case_keys { CaseKey }
 import ../findings { Report }
-import ../reading/mentions { FullCitation, OtherSource, ShortCitation, Volume }
+import ../reading/mentions { FullCitation, OtherSource, ShortCitation, Volume, volume_of }
 import ../reading/parts/names { Name, has_words_of_part }
 import ../reading/text/dates { Day, day_in }
 import ../reading/text/vocabulary { names_record }
@@ -88,10 +88,6 @@ pub spec fn Directory.is_current(self, cases: Cases, earlier: [FullCitation]) ->
   @summarizes(earlier)
     and cases.summarizes(earlier)
     and every key: CaseKey { @listings.has(key) == cases.mains.has(key) }
-}
-
-fn volume_of(report: Report) -> Volume {
-  Volume { number: report.volume, reporter: report.reporter }
 }
 
 pub fn Directory.new() -> Directory {

@@ -1,6 +1,6 @@
 // Remembers the books and articles that have been cited, and finds those that shorthand fits.
 
-import ../mentions { ShortWork, Volume, WorkCitation }
+import ../mentions { ShortWork, Volume, WorkCitation, volume_of }
 import ../text/vocabulary { connectors }
 
 // What all the citations of one work have said.
@@ -37,7 +37,7 @@ pub fn Shelf.add(edit self, citation: WorkCitation) {
   }
 
   if citation.report is some(report) {
-    volume = Volume { number: report.volume, reporter: report.reporter }
+    volume = volume_of(report)
     work.volume = volume
     work.first_page = report.first_page
     @by_volume.get_or_insert(volume, Set()).add(citation.key)
