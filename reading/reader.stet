@@ -17,9 +17,9 @@ import ./cases/shorthand { read_id, read_name_and_pin, read_short, read_slip_opi
 import ./identifying/shelf { Shelf }
 import ./identifying/sources { identify_sources }
 import ./mentions { Found, Mention }
+import ./noticing/anchored { read_anchored }
 import ./noticing/bare { BareReader }
 import ./noticing/clauses { read_clause }
-import ./noticing/others { read_other }
 import ./parts/names { Caption, Name, captions, only_name }
 import ./parts/reporters { Table }
 import ./relating/filings { mark_filings }
@@ -125,11 +125,13 @@ fn mark_later_decisions(passage: Passage, edit citations: List<Found>) {
   }
 }
 
-// Cases are found first, so that a vaguer kind of source can't take any of their words.
+// Makes three passes, from the surest kind of citation to the vaguest, so that none can take the
+// words of a surer one. The first finds cases and Id., the second the sources that have an anchor,
+// and the third those that only their place in the sentence tells from prose.
 fn find_citations(table: Table, passage: Passage) -> List<Found> {
-  cases = fill_gaps(passage, [], (floor, at, _) => read_citation(table, passage, floor, at))
+  cases = fill_gaps(passage, [], (floor, at, _) => read_case_or_id(table, passage, floor, at))
   sources =
-    fill_gaps(passage, cases, (floor, at, ceiling) => read_other(passage, floor, at, ceiling))
+    fill_gaps(passage, cases, (floor, at, ceiling) => read_anchored(passage, floor, at, ceiling))
   var bare = BareReader(sources)
   fill_gaps(passage, sources, (floor, at, ceiling) => {
     // Most words are in lower case, and neither reader begins at one.
@@ -178,7 +180,7 @@ fn fill_gap(
   }
 }
 
-fn read_citation(table: Table, passage: Passage, floor: Int, at: Int) -> Found? {
+fn read_case_or_id(table: Table, passage: Passage, floor: Int, at: Int) -> Found? {
   if table.read_reference(passage, at) is some(reference) {
     return if reference.page is :within(_) {
       read_short(table, passage, floor, at, reference)

@@ -1,4 +1,7 @@
 // What the readers that notice a source share: where it begins, and the `Found` that stands for it.
+//
+// Sources that aren't cases are noticed so that an Id. after one isn't tied to an earlier case. The
+// readers here only find a source's tokens, and identifying/ then says which source it is.
 
 import ../mentions { Found, OtherSource, SourceKind }
 import ../parts/names { party_words }

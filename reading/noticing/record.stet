@@ -1,5 +1,5 @@
 // Reads a part of the record or a filing that stands as a citation, such as "Ex. A at 4a" or "Brief
-// for Petitioner, p. 12". others.stet reads the plain "R. at 4", even in running prose.
+// for Petitioner, p. 12". anchored.stet also reads the plain "R. at 4" in running prose.
 
 import ../mentions { Found }
 import ../parts/locators { end_of_locator, is_before_locator }

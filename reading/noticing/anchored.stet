@@ -1,5 +1,6 @@
-// Notices sources that aren't cases, so that an Id. after one isn't tied to an earlier case. It
-// only looks at the tokens `floor..ceiling`, which no other citation has taken.
+// Notices a source by its anchor, which is a token that shows it to be a citation even in prose:
+// the "U.S.C." of "42 U.S.C. § 1983", the "R." of "R. at 4", a web address, or a page before a
+// date.
 
 import ../mentions { Found }
 import ../parts/codes { start_of_restatement }
@@ -13,26 +14,30 @@ import ./noticed { is_web_address, other_source, start_of_source }
 import ./record { read_record }
 import ./unindexed_cases { read_unindexed_case }
 
-// Reads a source by its most telling token, such as the "U.S.C." of "42 U.S.C. § 1983".
-pub fn read_other(passage: Passage, floor: Int, at: Int, ceiling: Int) -> Found? {
-  word = passage.text(at)
-  if is_web_address(passage, at) {
-    var end = at + 1
-    while end < ceiling
-        and passage.tokens[end].gap == :touching
-        and passage.text(end) is not ";" | "," | ")" {
-      end += 1
-    }
-
-    return other_source(passage, at, end, end)
-  }
-
-  if is_number_sign(word) and read_unindexed_case(passage, floor, at, ceiling) is some(found) {
+// It only looks at the tokens `floor..ceiling`, which no other citation has taken.
+pub fn read_anchored(passage: Passage, floor: Int, at: Int, ceiling: Int) -> Found? {
+  if is_web_address(passage, at) { return read_web_address(passage, at, ceiling) }
+  if is_number_sign(passage.text(at))
+      and read_unindexed_case(passage, floor, at, ceiling) is some(found) {
     return found
   }
 
   if read_record(passage, floor, at, ceiling) is some(found) { return found }
   if not is_before_locator(passage, at) and not is_dated_page(passage, at) { return none }
+  read_located(passage, floor, at, ceiling)
+}
+
+fn read_web_address(passage: Passage, from: Int, ceiling: Int) -> Found {
+  var end = from + 1
+  while end < ceiling and passage.touches(end) and passage.text(end) is not ";" | "," | ")" {
+    end += 1
+  }
+
+  other_source(passage, from, end, end)
+}
+
+// Reads forward from the anchor through its locator and date, and back from it through its name.
+fn read_located(passage: Passage, floor: Int, at: Int, ceiling: Int) -> Found {
   locator_end = end_of_numbers(passage, at + 1, ceiling)
   date_end = after_date(passage, locator_end)
   is_dated = date_end is some(end) and end <= ceiling
