@@ -1,5 +1,6 @@
 // Says which provision of which code a source cites, once its place in the passage is known.
 
+import ../../findings { Code }
 import ../mentions { Found, OtherSource, ProvisionCitation }
 import ../parts/codes {
   has_code_word, identify_code, is_in_heading, kind_of, names_code, plain_words, start_of_code,
@@ -30,7 +31,26 @@ pub fn read_provisions(
   to: Int,
   source: OtherSource,
 ) -> List<Found> {
-  // The last code counts, since "Sherman Act Section 2, 15 U.S.C. § 2" names its act first.
+  cited =
+    last_code(passage, floor, from, to, source) else return read_bare_sections(passage, from, to)
+
+  // An article's title may name a provision.
+  if find_printing(passage, cited.end(), to)?.group == :other_authorities { return [] }
+  (code_name, own_numbers) = cited.name_and_numbers(passage)
+  var numbers = own_numbers + repeated_signs(passage, cited.sign.unit, cited.end(), to)
+  numbers[0].from = start_with_act(passage, from, cited.start)
+  numbers[numbers.size - 1].to = to
+  to_provisions(identify_code(code_name, cited.sign.unit), code_name, source.author, numbers)
+}
+
+// The last code counts, since "Sherman Act Section 2, 15 U.S.C. § 2" names its act first.
+fn last_code(
+  passage: Passage,
+  floor: Int,
+  from: Int,
+  to: Int,
+  source: OtherSource,
+) -> NumberedCode? {
   var last: NumberedCode? = none, at = from + 1
   while at < to {
     if read_numbered_code(passage, last?.end() else floor, from, at, to, source) is some(found) {
@@ -41,42 +61,46 @@ pub fn read_provisions(
     }
   }
 
-  if last is none { last = read_whole_constitution(passage, floor, to) }
-  cited = last else return read_bare_sections(passage, from, to)
+  if last is none { read_whole_constitution(passage, floor, to) } else { last }
+}
 
-  // An article's title may name a provision.
-  if find_printing(passage, cited.end(), to)?.group == :other_authorities { return [] }
-  var code_name = passage.quote(cited.start, cited.sign.from), numbers = copy cited.numbers
+// A chapter that's cited with no section goes in its code's name, so that an "Id. § 2" after "Mass.
+// Gen. Laws ch. 93A" is a section of that chapter.
+fn NumberedCode.name_and_numbers(self, passage: Passage) -> (Text, List<Numbered>) {
+  name = passage.quote(@start, @sign.from)
+  if @sign.unit != :title or starts_with_digit(name) { return (name, @numbers) }
+  var numbers = copy @numbers
+  numbers[0].number = Number { unit: :title, text: "", key: "", order: "" }
+  ("{name} {@numbers[0].number.text},", numbers)
+}
 
-  // An "Id. § 2" after "Mass. Gen. Laws ch. 93A" is a section of that chapter.
-  if cited.sign.unit == :title and not starts_with_digit(code_name) {
-    code_name = "{code_name} {numbers[0].number.text},"
-    numbers[0].number = Number { unit: :title, text: "", key: "", order: "" }
-  }
+// An act's name before the code is a part of the citation, but the end of the sentence before
+// isn't.
+fn start_with_act(passage: Passage, from: Int, code_start: Int) -> Int {
+  has_act = from < code_start and passage.text(code_start - 1) == ","
+  if has_act { start_of_last_sentence(passage, from, code_start) } else { code_start }
+}
 
-  numbers.append(repeated_signs(passage, cited.sign.unit, cited.end(), to))
-
-  // An act's name is a part of the citation, but the end of the sentence before isn't.
-  has_act = from < cited.start and passage.text(cited.start - 1) == ","
-  numbers[0].from = if has_act {
-    start_of_last_sentence(passage, from, cited.start)
-  } else {
-    cited.start
-  }
-
-  numbers[numbers.size - 1].to = to
-  code = identify_code(code_name, cited.sign.unit)
-  var author = source.author
-  numbers.map(numbered => {
+// Only the first has the words that a later "supra" may use, since once is enough.
+fn to_provisions(
+  code: Code,
+  code_name: Str,
+  author: [Text],
+  take numbers: List<Numbered>,
+) -> List<Found> {
+  var found = List<Found>()
+  for at, numbered in take numbers {
     citation = ProvisionCitation {
       code,
       code_name,
       number: numbered.number,
-      author: replace(edit author, []),
+      author: if at == 0 { copy author } else { [] },
     }
 
-    Found { from: numbered.from, to: numbered.to, cited: :provision(citation) }
-  })
+    found.push(Found { from: numbered.from, to: numbered.to, cited: :provision(citation) })
+  }
+
+  found
 }
 
 // With a date, a section may have been read with a word of prose, as in "Her § 2703 (2018) claim".

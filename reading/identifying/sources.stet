@@ -3,8 +3,8 @@
 // Such a source is read in two steps. noticing/ only finds its tokens, and makes it an `:other`.
 // That's enough to assign the roles, which decide whether an Id. means a case. Here it's read
 // again, and may become some provisions, some bare sections, a work or shorthand for one. The
-// record stays an `:other`. Since this step comes last, a mistake in it can't give a source's Id.
-// to a case.
+// record stays an `:other`. This step comes last so that it can't change what an Id. after a case
+// means.
 
 import ../../findings { Role }
 import ../mentions { Cited, Found, Mention, OtherSource, Related }

@@ -1,6 +1,7 @@
 // Says which book, article or other work a source cites, once its place in the passage is known.
 
 import unicode
+import ../../findings { Group }
 import ../mentions { Found, OtherSource, WorkCitation }
 import ../noticing/noticed { end_of_author, is_web_address, start_of_source }
 import ../parts/codes { is_in_heading, kind_of, plain_words }
@@ -66,7 +67,7 @@ fn read_article(
   }
 
   first = first_word(passage, start, printing.from)
-  date = quote_notes(passage, end)
+  date = quote_notes(passage, end, after_notes(passage, end))
   (author, title) = author_and_title(passage, first, printing.from)
   citation = WorkCitation {
     key: "{printing.report}",
@@ -81,57 +82,68 @@ fn read_article(
   Found { from: start, to, cited: :work(citation) }
 }
 
+// Reads any work that isn't in a journal. Its date, if it has one, is at `end`.
 fn read_book(passage: Passage, floor: Int, from: Int, end: Int, to: Int) -> Found? {
   title_end = start_of_pinpoint(passage, from, end)
   start = start_of_work(passage, floor, from, title_end, 1)
   first = first_word(passage, start, title_end)
   if first == title_end { return none }
-  notes = quote_notes(passage, end)
-
-  // No work is named in a heading's "VALID § 1983", or in "her Monell § 1983 theory".
-  is_in_prose = title_end == start + 1 and not may_start_clause(passage, start)
-  if notes.is_empty()
-      and passage.text(title_end) == "§"
-      and (is_in_prose or is_in_heading(passage, title_end)) {
-    return none
-  }
-
   notes_end = after_notes(passage, end)
+  has_notes = notes_end > end
+  if not has_notes and is_word_before_section(passage, start, title_end) { return none }
+
   (author, title) = author_and_title(passage, first, title_end)
-  var text = passage.quote(first, title_end)
-
-  // The volume may follow the author, as in "Joseph Story, 3 Commentaries".
-  if passage.first_comma(first, title_end) is some(comma)
-      and number(passage.text(comma + 1)) is not none
-      and comma + 2 < title_end
-      and is_capitalized(passage.text(comma + 2)) {
-    text = "{passage.quote(first, comma + 1)} {passage.quote(comma + 2, title_end)}"
-  }
-
-  if title_end == to and notes.is_empty() and not is_acronym(passage.text(to - 1)) {
-    text = text.trim_suffix(".")
-  }
-
-  // A day tells two letters or two editorials apart, but a year may only be a reprint's.
-  has_day = passage.tokens[end..notes_end].any(
-    token => token.text.size < 3 and number(token.text) is not none
-  )
-  version = edition(passage, end, notes_end)
-    else if has_day { plain_words(notes).join("") } else { "" }
+  var text = quote_without_volume(passage, first, title_end)
+  has_sentence_period = title_end == to and not has_notes and not is_acronym(passage.text(to - 1))
+  if has_sentence_period { text = text.trim_suffix(".") }
   words = plain_words(text)
-  is_law = notes.is_empty()
-    and title.is_empty()
-    and words.any(word => word is "cfr" | "code" | "r" | "rule" | "rules" | "usc")
   citation = WorkCitation {
-    key: "{unicode.name_key(words.join(""))} {version}",
-    group: if is_law { kind_of(words).group } else { :other_authorities },
-    name: "{text}{notes}",
+    key: "{unicode.name_key(words.join(""))} {version(passage, end, notes_end)}",
+    group: if has_notes or not title.is_empty() {
+      :other_authorities
+    } else {
+      group_of_name(words)
+    },
+    name: "{text}{quote_notes(passage, end, notes_end)}",
     is_dated: find_date(passage, end, notes_end) is not none,
     author,
     title,
   }
 
   Found { from: start, to, cited: :work(citation) }
+}
+
+// No work is named at `from..to` in a heading's "VALID § 1983", or in "her Monell § 1983 theory".
+fn is_word_before_section(passage: Passage, from: Int, to: Int) -> Bool {
+  passage.text(to) == "§"
+    and (to == from + 1 and not may_start_clause(passage, from) or is_in_heading(passage, to))
+}
+
+// A book's volume may follow its author, as in "Joseph Story, 3 Commentaries".
+fn quote_without_volume(passage: Passage, from: Int, to: Int) -> Text {
+  if passage.first_comma(from, to) is some(comma)
+      and number(passage.text(comma + 1)) is not none
+      and comma + 2 < to
+      and is_capitalized(passage.text(comma + 2)) {
+    return "{passage.quote(from, comma + 1)} {passage.quote(comma + 2, to)}"
+  }
+
+  passage.quote(from, to)
+}
+
+// Returns what tells a work from another of its name, given its notes at `from..to`. A day tells
+// two letters or two editorials apart, but a year may only be a reprint's.
+fn version(passage: Passage, from: Int, to: Int) -> Text {
+  if edition(passage, from, to) is some(ordinal) { return ordinal }
+  has_day =
+    passage.tokens[from..to].any(token => token.text.size < 3 and number(token.text) is not none)
+  if has_day { plain_words(passage.quote(from, to)).join("") } else { "" }
+}
+
+// A name with no author or date may be a law's whose number wasn't read.
+fn group_of_name(words: [Text]) -> Group {
+  is_law = words.any(word => word is "cfr" | "code" | "r" | "rule" | "rules" | "usc")
+  if is_law { kind_of(words).group } else { :other_authorities }
 }
 
 // It goes by the title and the date before its address, if it has those.
@@ -252,7 +264,6 @@ fn after_notes(passage: Passage, from: Int) -> Int {
   if is_name { after_date(passage, end) else end } else { from }
 }
 
-fn quote_notes(passage: Passage, from: Int) -> Text {
-  end = after_notes(passage, from)
-  if end == from { "" } else { " {passage.quote(from, end)}" }
+fn quote_notes(passage: Passage, from: Int, to: Int) -> Text {
+  if from == to { "" } else { " {passage.quote(from, to)}" }
 }
