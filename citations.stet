@@ -7,11 +7,11 @@ import ./places
 import ./reading/mentions { Mention }
 import ./reading/parts/reporters { Table }
 import ./reading/reader { Reader }
+import ./resolving/citation_rules { flags_unresolved, keeps_mentions, resolves_backward }
 import ./resolving/fitting { follows_short_rule }
+import ./resolving/id_rules { follows_aside_rule, follows_id_rule }
 import ./resolving/index { is_index_of }
-import ./resolving/ledger {
-  Ledger, flags_unresolved, follows_aside_rule, follows_id_rule, keeps_mentions, resolves_backward,
-}
+import ./resolving/ledger { Ledger }
 import ./resolving/parallels { full_citations, has_entry_per_case, indexes_full_citations }
 import ./resolving/section_rules { follows_bare_rule, follows_part_rule, invents_no_source }
 

@@ -1,8 +1,9 @@
 // Knows which keys are of the same case. A case that's printed in several reporters has one main
 // key, which stands for all of them.
 
-import ../case_keys { CaseKey }
-import ../reading/mentions { FullCitation }
+import ../case_keys { CaseKey, case_of }
+import ../findings { Citation }
+import ../reading/mentions { FullCitation, Mention }
 import ./parallels { Earlier, are_one_case, is_joined_by }
 
 // Each key that has been cited in full has its case's main key.
@@ -25,6 +26,16 @@ pub spec fn Cases.joins(self, first: CaseKey, second: CaseKey) -> Bool {
 pub spec fn Cases.summarizes(self, fulls: [FullCitation]) -> Bool {
   every first: CaseKey, second: CaseKey {
     are_one_case(fulls, first, second) == @joins(first, second)
+  }
+}
+
+// Whether each full citation resolved to a key that's joined to all of its own.
+pub spec fn joins_parallels(cases: Cases, citations: [Citation], mentions: [Mention]) -> Bool {
+  citations.size == mentions.size and every at in 0..mentions.size {
+    if mentions[at].cited is :full(full) {
+      case_of(citations[at].target) is some(main)
+        and every key in full.keys { cases.joins(main, key) }
+    }
   }
 }
 

@@ -5,13 +5,13 @@ import ../findings { Authority, Citation, Findings, Problem, Provision, Role, Ta
 import ../reading/identifying/shelf { Shelf }
 import ../reading/mentions { Cited, FullCitation, Mention, ShortCitation, ShortWork }
 import ../reading/parts/sections { Number }
-import ./antecedent {
-  Antecedent, are_several, just_cited, just_cited_with_asides, stays_just_cited,
-}
-import ./cases { Cases }
+import ./antecedent { Antecedent }
+import ./cases { Cases, joins_parallels }
 import ./catalog { Catalog }
+import ./citation_rules { flags_unresolved, is_cited_in_full, keeps_mentions, resolves_backward }
 import ./directory { Directory }
 import ./fitting { could_mean, follows_short_rule, is_outside, is_right_short }
+import ./id_rules { follows_aside_rule, follows_id_rule, just_cited, just_cited_with_asides }
 import ./index { authorities, is_index_of, other_authorities }
 import ./parallels { Earlier, full_citations, has_entry_per_case, indexes_full_citations }
 import ./section_lookup { Numbers, Sections, part_of }
@@ -63,128 +63,6 @@ pub type Ledger {
   claim if @antecedent is :one(target) and case_of(target) is some(key) {
     @cases.mains.has(key) and is_cited_in_full(@citations, key)
   }
-
-// No mention is dropped or moved, and each keeps the form and the role that it was read with.
-pub spec fn keeps_mentions(citations: [Citation], mentions: [Mention]) -> Bool {
-  citations.size == mentions.size
-    and every at in 0..mentions.size { is_made_from(citations[at], mentions[at]) }
-}
-
-spec fn is_made_from(citation: Citation, mention: Mention) -> Bool {
-  citation.span == mention.span and citation.role == mention.role and match mention.cited {
-    :full(_) => citation.form == :full and case_of(citation.target) is not none
-    :short(_) => citation.form == :short
-    :id(_, _) => citation.form == :id
-    :next_section(_) => citation.form == :short
-    :provision(cited) => citation.form == :other
-      and citation.target
-        == :indexed(:provision(Provision { code: cited.code, number: cited.number.key }))
-    :bare_section(_) => citation.form == :other and case_of(citation.target) is none
-    :work(work) => citation.form == :other and citation.target == :indexed(:work(work.key))
-    :short_work(_, _) => citation.form == :short and case_of(citation.target) is none
-    :other(source) => citation.form == :other and citation.target == :other_source(source.label)
-    :defective_full(problem) => citation.form == :full and citation.target == :unresolved(problem)
-    :defective_short(problem) => citation.form == :short and citation.target == :unresolved(problem)
-  }
-}
-
-spec fn joins_parallels(cases: Cases, citations: [Citation], mentions: [Mention]) -> Bool {
-  citations.size == mentions.size and every at in 0..mentions.size {
-    if mentions[at].cited is :full(full) {
-      case_of(citations[at].target) is some(main)
-        and every key in full.keys { cases.joins(main, key) }
-    }
-  }
-}
-
-spec fn is_cited_in_full(citations: [Citation], key: CaseKey) -> Bool {
-  any citation in citations { citation.form == :full and citation.target == key.target() }
-}
-
-// Shorthand only ever resolves to a case that an earlier citation gave in full.
-pub spec fn resolves_backward(citations: [Citation]) -> Bool {
-  every at in 0..citations.size {
-    if citations[at].form != :full and case_of(citations[at].target) is some(key) {
-      is_cited_in_full(citations[..at], key)
-    }
-  }
-}
-
-pub spec fn follows_id_rule(citations: [Citation]) -> Bool {
-  every at in 0..citations.size {
-    if citations[at].form == :id { is_right_id(citations[at], just_cited(citations[..at])) }
-  }
-}
-
-// An Id. means its source. Only in a code can it go to another provision, or give one that the code
-// can't have, and `follows_part_rule` says when it does.
-spec fn keeps_to(source: Target, target: Target) -> Bool {
-  :indexed(:provision(cited)) = source else return target == source
-  target is :indexed(:provision(provision)) and provision.code == cited.code
-    or target is :unresolved(:no_earlier_citation(_))
-}
-
-spec fn is_right_id(id: Citation, sources: [Target]) -> Bool {
-  // After several sources, an Id. is ambiguous.
-  (if are_several(sources) { id.target == :unresolved(:ambiguous_id) })
-    // After one, it means that one. An Id. in a parenthetical may be ambiguous even so.
-    and (if sources.size > 0
-        and not are_several(sources)
-        and sources[0] is not :unresolved(_)
-        and id.role != :aside {
-          keeps_to(sources[0], id.target)
-        })
-    // Nobody is ever sent to one source when another was just cited.
-    and if id.target is not :unresolved(_) {
-      sources.size > 0 and every source in sources { keeps_to(source, id.target) }
-    }
-}
-
-// An Id. in a parenthetical means the citation that it describes, unless another source has come
-// between them.
-pub spec fn follows_aside_rule(citations: [Citation]) -> Bool {
-  every at in 0..citations.size {
-    if citations[at].form == :id and citations[at].role == :aside {
-      is_right_aside(citations[at].target, citations[..at])
-    }
-  }
-}
-
-spec fn is_right_aside(target: Target, earlier: [Citation]) -> Bool {
-  if are_several(just_cited_with_asides(earlier)) { return target == :unresolved(:ambiguous_id) }
-  if just_cited(earlier).first() is some(source) and source is not :unresolved(_) {
-    keeps_to(source, target)
-  } else {
-    target is :unresolved(_)
-  }
-}
-
-// An Id. never means a case if a statute or the like was just cited, alone or anywhere in a list.
-pub proof fn never_skips_other_source(
-  citations: [Citation],
-  mentions: [Mention],
-  other: Int,
-  id: Int,
-) {
-  require follows_id_rule(citations) and keeps_mentions(citations, mentions)
-  require 0 <= other < id < citations.size
-  require citations[other].form == :other and citations[other].role != :aside
-  require citations[id].form == :id
-  require every between in other + 1..id { citations[between].role != :opens }
-  claim case_of(citations[id].target) is none
-
-  // The other source is among those just cited, and an Id. that resolves means every one of them.
-  stays_just_cited(citations[..id], other)
-}
-
-// Every citation that isn't resolved has a warning at the same place, which says why.
-pub spec fn flags_unresolved(findings: Findings) -> Bool {
-  every citation in findings.citations {
-    if citation.target is :unresolved(problem) {
-      findings.warnings.has(Warning { span: citation.span, problem })
-    }
-  }
-}
 
 pub fn Ledger.new() -> Ledger {
   claim result.citations.is_empty()

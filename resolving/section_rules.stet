@@ -4,7 +4,7 @@
 import ../findings { Citation, Code, Provision, Target }
 import ../reading/mentions { Mention }
 import ../reading/parts/sections { Number }
-import ./antecedent { just_cited }
+import ./id_rules { just_cited }
 
 // A section, a rule or a range that a citation gave, with the code that it resolved to.
 pub data Given { code: Code, number: Number }
