@@ -2,10 +2,9 @@
 
 import ../case_keys { CaseKey }
 import ../findings { Report }
-import ../reading/mentions { FullCitation, OtherSource, ShortCitation, Volume, volume_of }
+import ../reading/mentions { FullCitation, ShortCitation, Volume, volume_of }
 import ../reading/parts/names { Name, has_words_of_part }
 import ../reading/text/dates { Day, day_in }
-import ../reading/text/vocabulary { names_record }
 import ./cases { Cases }
 import ./fitting {
   could_mean, fits, fits_without_volume, goes_by, has_name_like, has_number, is_called, is_cited,
@@ -32,13 +31,6 @@ pub type Directory {
   by_number: Map<Text, Set<CaseKey>> = Map(),
   // The parties of every name so far, which spare a new name the search of its volume.
   known_parties: Set<List<List<Text>>> = Set(),
-  // The words that name codes, unreported cases and other sources that aren't on the shelf of
-  // works.
-  authors: Set<Text>,
-  // Those of them that name unreported cases.
-  unreported: Set<Text> = Set(),
-  // The same for the record and filings, which a name alone never means.
-  record_titles: Set<Text> = Set(),
   full_citations: Int = 0,
 }
   claim every volume, keys in @by_volume {
@@ -93,7 +85,7 @@ pub spec fn Directory.is_current(self, cases: Cases, earlier: [FullCitation]) ->
 pub fn Directory.new() -> Directory {
   claim result.listings.is_empty()
 
-  Directory { listings: Map(), by_volume: Map(), by_word: Map(), authors: Set() }
+  Directory { listings: Map(), by_volume: Map(), by_word: Map() }
 }
 
 pub fn Directory.add(edit self, citation: FullCitation, earlier: Earlier) {
@@ -185,31 +177,6 @@ fn Listing.update(edit self, citation: FullCitation, number: Int) {
 
   if @captioned_by is none and @names.any(name => name.is_caption()) { @captioned_by = number }
   if @court_and_year is none { @court_and_year = citation.court_and_year }
-}
-
-pub fn Directory.add_other(edit self, source: OtherSource) {
-  edit words = if source.kind == :record { @record_titles } else { @authors }
-  words.extend(source.author)
-  if source.kind == :unindexed_case { @unreported.extend(source.author) }
-}
-
-pub fn Directory.add_author(edit self, words: [Text]) { @authors.extend(words) }
-
-pub fn Directory.names_unindexed_case(self, name: Name) -> Bool {
-  name.parties.all(party => party.all(word => @unreported.has(word)))
-}
-
-// Whether it's like "Restatement, supra" after that code, or "Brown Decl., supra" after that
-// filing.
-pub fn Directory.names_author(self, short: ShortCitation) -> Bool {
-  short.volume is none
-    and short.name is some(name)
-    and not name.is_caption()
-    and name.parties.all(
-      party => party.all(
-        word => @authors.has(word) or @record_titles.has(word) and names_record(name.text)
-      )
-    )
 }
 
 // Returns a key that this citation gives a name unlike every one that it has had.

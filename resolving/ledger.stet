@@ -13,6 +13,7 @@ import ./directory { Directory }
 import ./fitting { could_mean, follows_short_rule, is_outside, is_right_short }
 import ./id_rules { follows_aside_rule, follows_id_rule, just_cited, just_cited_with_asides }
 import ./index { authorities, is_index_of, other_authorities }
+import ./other_names { OtherNames }
 import ./parallels { Earlier, full_citations, has_entry_per_case, indexes_full_citations }
 import ./section_lookup { Numbers, Sections, part_of }
 import ./section_rules {
@@ -26,6 +27,7 @@ pub type Ledger {
   pub readonly mentions: ProofOnly<List<Mention>> = proof_only([]),
   cases: Cases,
   directory: Directory,
+  other_names: OtherNames = OtherNames(),
   catalog: Catalog = Catalog(),
   sections: Sections = Sections(),
   // The works recorded so far. The reader's shelf can't serve, since it may already have works that
@@ -121,7 +123,7 @@ fn Ledger.record(edit self, mention: Mention) -> Citation {
       part_of(previous.target, number)
     }
     :provision(cited) => {
-      @directory.add_author(cited.author)
+      @other_names.add_provision(cited)
       :indexed(:provision(Provision { code: cited.code, number: cited.number.key }))
     }
     :bare_section(number) => @meaning_of_section(number)
@@ -132,7 +134,7 @@ fn Ledger.record(edit self, mention: Mention) -> Citation {
     }
     :short_work(short, problem) => @meaning_of_work(short) else :unresolved(problem)
     :other(source) => {
-      @directory.add_other(source)
+      @other_names.add(source)
       :other_source(source.label)
     }
     :defective_full(problem) | :defective_short(problem) => :unresolved(problem)
@@ -160,6 +162,7 @@ fn Ledger.record(edit self, mention: Mention) -> Citation {
   citation
 }
 
+// A case comes first, then any other source of that name, and otherwise it's stranded.
 fn Ledger.meaning_of_short(self, short: ShortCitation) -> Target {
   claim if case_of(result) is some(key) { @cases.mains.get(key) == key }
   claim is_right_short(short, result, full_citations(@mentions))
@@ -167,33 +170,48 @@ fn Ledger.meaning_of_short(self, short: ShortCitation) -> Target {
 
   earlier: Earlier = proof_only(full_citations(@mentions))
   mains = @directory.matching(short, @cases, earlier).map(key => @cases.mains[key])
-  first = mains.first() else {
-    if short.docket_number is not none { return :unresolved(:no_earlier_citation(short.text)) }
-    if short.volume is none
-        and short.name is some(name)
-        and not name.is_caption()
-        and not @directory.names_unindexed_case(name)
-        and @meaning_of_work(ShortWork { author: name.words() }) is some(target) {
-      return target
-    }
+  first = mains.first() else return @meaning_of_name(short) else :unresolved(@why_stranded(short))
+  second = mains.first_where(main => main != first) else return first.target()
+  if first is :report(one) and second is :report(other) {
+    :unresolved(:ambiguous_short(one, other))
+  } else {
+    :unresolved(:ambiguous_source("{first}", "{second}"))
+  }
+}
 
-    if @directory.names_author(short) { return :other_source(short.text) }
-    namesake = @directory.named(short.name, earlier)
-        .first_where(key => key is :report(_))
-        ?.as_report()
-      else return :unresolved(:no_earlier_citation(short.text))
-    return :unresolved(:wrong_volume(namesake))
+// What a name alone means if no case fits it: an author's work, or else a source that the index
+// leaves out. A case that can't be indexed outweighs an author, as any other case does.
+fn Ledger.meaning_of_name(self, short: ShortCitation) -> Target? {
+  claim if result is some(target) {
+    short.volume is none
+      and target is :indexed(:work(_)) | :other_source(_) | :unresolved(:ambiguous_source(_, _))
+      and is_written_out(target, @mentions)
   }
 
-  if mains.first_where(main => main != first) is some(second) {
-    if first is :report(one) and second is :report(other) {
-      return :unresolved(:ambiguous_short(one, other))
-    }
-
-    return :unresolved(:ambiguous_source("{first}", "{second}"))
+  name = try short.name
+  if short.volume is not none or short.docket_number is not none or name.is_caption() {
+    return none
   }
 
-  first.target()
+  if not @other_names.has_case(name)
+      and @meaning_of_work(ShortWork { author: name.words() }) is some(work) {
+    return work
+  }
+
+  if @other_names.has(name) { :other_source(short.text) } else { none }
+}
+
+// If a reported case has its name, only its volume is wrong.
+fn Ledger.why_stranded(self, short: ShortCitation) -> Problem {
+  claim result is :no_earlier_citation(_) | :wrong_volume(_)
+
+  if short.docket_number is not none { return :no_earlier_citation(short.text) }
+  earlier: Earlier = proof_only(full_citations(@mentions))
+  namesake = @directory.named(short.name, earlier)
+      .first_where(key => key is :report(_))
+      ?.as_report()
+    else return :no_earlier_citation(short.text)
+  :wrong_volume(namesake)
 }
 
 // Returns none if no work fits.
