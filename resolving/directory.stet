@@ -7,9 +7,9 @@ import ../reading/parts/names { Name, has_words_of_part }
 import ../reading/text/dates { Day, day_in }
 import ./cases { Cases }
 import ./fitting {
-  could_mean, fits, fits_without_volume, goes_by, has_name_like, has_number, is_called, is_cited,
-  is_cited_as, is_cited_in, is_in, is_nameless, is_outside, is_picked, is_titled_as, was_given,
-  was_written,
+  could_mean, fits, fits_without_volume, case_name_contains, case_name_resembles, has_number,
+  is_picked_by_name, is_cited, own_name_contains, is_cited_in, is_in, is_nameless, is_outside,
+  is_picked_by_number, any_name_contains, has_any_name, has_own_name,
 }
 import ./parallels { Earlier, are_one_case }
 
@@ -48,18 +48,18 @@ pub type Directory {
     }
   }
   claim every key: CaseKey, name: Name, word: Text {
-    if @has_own_name(key, name) and name.has_word(word) { is_filed(@by_word, word, key) }
+    if @lists_own_name(key, name) and name.has_word(word) { is_filed(@by_word, word, key) }
   }
 
 spec fn is_filed(by_word: Map<Text, Set<CaseKey>>, word: Text, key: CaseKey) -> Bool {
   by_word.has(word) and by_word[word].has(key)
 }
 
-spec fn Directory.has_name(self, key: CaseKey, name: Name) -> Bool {
+spec fn Directory.lists_name(self, key: CaseKey, name: Name) -> Bool {
   @listings.has(key) and @listings[key].names.has(name)
 }
 
-spec fn Directory.has_own_name(self, key: CaseKey, name: Name) -> Bool {
+spec fn Directory.lists_own_name(self, key: CaseKey, name: Name) -> Bool {
   @listings.has(key) and @listings[key].own_names.has(name)
 }
 
@@ -69,9 +69,11 @@ pub spec fn Directory.summarizes(self, earlier: [FullCitation]) -> Bool {
     and (every key: CaseKey, number: Text {
       is_filed(@by_number, number, key) == has_number(key, number, earlier)
     })
-    and (every key: CaseKey, name: Name { @has_name(key, name) == was_given(key, name, earlier) })
+    and (every key: CaseKey, name: Name {
+      @lists_name(key, name) == has_any_name(key, name, earlier)
+    })
     and every key: CaseKey, name: Name {
-      @has_own_name(key, name) == was_written(key, name, earlier)
+      @lists_own_name(key, name) == has_own_name(key, name, earlier)
     }
 }
 
@@ -121,13 +123,13 @@ spec fn Directory.has_added(
           or keys.has(key) and citation.docket_numbers.has(number))
     })
     and (every key: CaseKey, name: Name {
-      @has_name(key, name)
-        == (before.has_name(key, name)
+      @lists_name(key, name)
+        == (before.lists_name(key, name)
           or keys.has(key) and (citation.title == name or citation.names.has(name)))
     })
     and every key: CaseKey, name: Name {
-      @has_own_name(key, name)
-        == (before.has_own_name(key, name) or keys.has(key) and citation.names.has(name))
+      @lists_own_name(key, name)
+        == (before.lists_own_name(key, name) or keys.has(key) and citation.names.has(name))
     }
 }
 
@@ -252,29 +254,29 @@ fn Directory.fitting(self, short: ShortCitation, cases: Cases, earlier: Earlier)
   var exact = List<CaseKey>(), named = List<CaseKey>(), nameless = List<CaseKey>()
   for at, key in in_volume {
     invariant every other: CaseKey {
-      exact.has(other) == (named.has(other) and goes_by(other, name, earlier))
+      exact.has(other) == (named.has(other) and case_name_contains(other, name, earlier))
     }
 
     invariant every other: CaseKey {
-      named.has(other) == (in_volume[..at].has(other) and has_name_like(other, name, earlier))
+      named.has(other) == (in_volume[..at].has(other) and case_name_resembles(other, name, earlier))
     }
 
     invariant every other: CaseKey {
       nameless.has(other) == (in_volume[..at].has(other) and is_nameless(other, earlier))
     }
 
-    if @resembles(key, name, cases, earlier) {
+    if @case_name_resembles(key, name, cases, earlier) {
       named.push(key)
-      if @answers_to(key, name, cases, earlier) { exact.push(key) }
+      if @case_name_contains(key, name, cases, earlier) { exact.push(key) }
     }
 
-    if @lacks_name(key, cases, earlier) { nameless.push(key) }
+    if @is_nameless(key, cases, earlier) { nameless.push(key) }
   }
 
   if named.is_empty() { return nameless }
-  prove is_cited_in(named[0], volume, earlier) and has_name_like(named[0], name, earlier)
+  prove is_cited_in(named[0], volume, earlier) and case_name_resembles(named[0], name, earlier)
   if exact.is_empty() { return named }
-  prove is_cited_in(exact[0], volume, earlier) and goes_by(exact[0], name, earlier)
+  prove is_cited_in(exact[0], volume, earlier) and case_name_contains(exact[0], name, earlier)
   exact
 }
 
@@ -283,22 +285,23 @@ fn Directory.fitting_without_volume(self, short: ShortCitation, earlier: Earlier
   claim every key: CaseKey { result.has(key) == fits_without_volume(short, key, earlier) }
 
   if short.docket_number is none { return @named(short.name, earlier) }
-  picked = @picked(short, earlier)
+  picked = @picked_by_number(short, earlier)
   if picked.is_empty() {
     named = @named(short.name, earlier)
     return if named.all(key => key is :docket(_) and key == named[0]) { [] } else { named }
   }
 
-  prove is_picked(short, picked[0], earlier)
-  called = @called(picked, short, earlier)
+  prove is_picked_by_number(short, picked[0], earlier)
+  called = @picked_by_name(picked, short, earlier)
   if called.is_empty() { return picked }
-  prove is_picked(short, called[0], earlier) and is_called(short, called[0], earlier)
+  prove is_picked_by_number(short, called[0], earlier)
+    and is_picked_by_name(short, called[0], earlier)
   called
 }
 
-fn Directory.picked(self, short: ShortCitation, earlier: Earlier) -> List<CaseKey> {
+fn Directory.picked_by_number(self, short: ShortCitation, earlier: Earlier) -> List<CaseKey> {
   proved require @summarizes(earlier)
-  claim every key: CaseKey { result.has(key) == is_picked(short, key, earlier) }
+  claim every key: CaseKey { result.has(key) == is_picked_by_number(short, key, earlier) }
   claim every key in result { @listings.has(key) }
 
   number = short.docket_number else return []
@@ -307,24 +310,24 @@ fn Directory.picked(self, short: ShortCitation, earlier: Earlier) -> List<CaseKe
   var picked = List<CaseKey>()
   for at, key in keys {
     invariant every other: CaseKey {
-      picked.has(other) == (keys[..at].has(other) and is_titled_as(other, name, earlier))
+      picked.has(other) == (keys[..at].has(other) and any_name_contains(other, name, earlier))
     }
 
-    if @is_titled(key, name, earlier) { picked.push(key) }
+    if @any_name_contains(key, name, earlier) { picked.push(key) }
   }
 
   picked
 }
 
-fn Directory.is_titled(self, key: CaseKey, name: Name, earlier: Earlier) -> Bool {
+fn Directory.any_name_contains(self, key: CaseKey, name: Name, earlier: Earlier) -> Bool {
   proved require @summarizes(earlier) and @listings.has(key)
-  claim result == is_titled_as(key, name, earlier)
+  claim result == any_name_contains(key, name, earlier)
 
   @listings[key].names.any(full => name.is_part_of(full))
 }
 
 // Leaves out the later decisions that only took the name from their case.
-fn Directory.called(
+fn Directory.picked_by_name(
   self,
   keys: [CaseKey],
   short: ShortCitation,
@@ -332,12 +335,12 @@ fn Directory.called(
 ) -> List<CaseKey> {
   proved require @summarizes(earlier) and every key in keys { @listings.has(key) }
   claim every key: CaseKey {
-    result.has(key) == (keys.has(key) and is_called(short, key, earlier))
+    result.has(key) == (keys.has(key) and is_picked_by_name(short, key, earlier))
   }
 
   name = short.name else return []
   if name.words().is_empty() { return [] }
-  keys.filter(key => @is_named(key, name, earlier))
+  keys.filter(key => @own_name_contains(key, name, earlier))
 }
 
 fn Directory.in_volume(self, volume: Volume, earlier: Earlier) -> List<CaseKey> {
@@ -348,42 +351,54 @@ fn Directory.in_volume(self, volume: Volume, earlier: Earlier) -> List<CaseKey> 
 }
 
 // A case goes by the names of all its keys.
-fn Directory.resembles(self, key: CaseKey, name: Name, cases: Cases, earlier: Earlier) -> Bool {
+fn Directory.case_name_resembles(
+  self,
+  key: CaseKey,
+  name: Name,
+  cases: Cases,
+  earlier: Earlier,
+) -> Bool {
   proved require @is_current(cases, earlier) and @listings.has(key)
-  claim result == has_name_like(key, name, earlier)
+  claim result == case_name_resembles(key, name, earlier)
 
   keys = cases.keys_of(key)
   prove every other: CaseKey { keys.has(other) == are_one_case(earlier, key, other) }
   for at, other in keys {
     invariant every done in keys[..at] {
       every given: Name {
-        if was_given(done, given, earlier) { not name.is_like(given) }
+        if has_any_name(done, given, earlier) { not name.is_like(given) }
       }
     }
 
-    if @has_title_like(other, name) { return true }
+    if @any_name_resembles(other, name) { return true }
   }
 
   false
 }
 
-fn Directory.has_title_like(self, key: CaseKey, name: Name) -> Bool {
+fn Directory.any_name_resembles(self, key: CaseKey, name: Name) -> Bool {
   proved require @listings.has(key)
-  claim result == any given: Name { @has_name(key, given) and name.is_like(given) }
+  claim result == any given: Name { @lists_name(key, given) and name.is_like(given) }
 
   @listings[key].names.any(full => name.resembles(full))
 }
 
-fn Directory.answers_to(self, key: CaseKey, name: Name, cases: Cases, earlier: Earlier) -> Bool {
+fn Directory.case_name_contains(
+  self,
+  key: CaseKey,
+  name: Name,
+  cases: Cases,
+  earlier: Earlier,
+) -> Bool {
   proved require @is_current(cases, earlier) and @listings.has(key)
-  claim result == goes_by(key, name, earlier)
+  claim result == case_name_contains(key, name, earlier)
 
   keys = cases.keys_of(key)
   prove every other: CaseKey { keys.has(other) == are_one_case(earlier, key, other) }
   for at, other in keys {
-    invariant every done in keys[..at] { not is_titled_as(done, name, earlier) }
+    invariant every done in keys[..at] { not any_name_contains(done, name, earlier) }
 
-    if @is_titled(other, name, earlier) { return true }
+    if @any_name_contains(other, name, earlier) { return true }
   }
 
   false
@@ -391,7 +406,7 @@ fn Directory.answers_to(self, key: CaseKey, name: Name, cases: Cases, earlier: E
 
 // A report with no name may be a slip for a page of the case before it, so it doesn't end that
 // case.
-pub fn Directory.lacks_page(self, key: CaseKey, page: Int, cases: Cases, earlier: Earlier) -> Bool {
+pub fn Directory.is_outside(self, key: CaseKey, page: Int, cases: Cases, earlier: Earlier) -> Bool {
   proved require @is_current(cases, earlier)
   claim result == is_outside(page, key, earlier)
 
@@ -399,17 +414,17 @@ pub fn Directory.lacks_page(self, key: CaseKey, page: Int, cases: Cases, earlier
     or key is :report(report)
       and @in_volume(volume_of(report), earlier).any(
         later => key.first_page() < later.first_page() < page
-          and not @lacks_name(later, cases, earlier)
+          and not @is_nameless(later, cases, earlier)
       )
 }
 
-fn Directory.lacks_name(self, key: CaseKey, cases: Cases, earlier: Earlier) -> Bool {
+fn Directory.is_nameless(self, key: CaseKey, cases: Cases, earlier: Earlier) -> Bool {
   proved require @is_current(cases, earlier) and @listings.has(key)
   claim result == is_nameless(key, earlier)
 
   prove every other, listing in @listings {
     if not listing.names.is_empty() {
-      @has_name(other, listing.names[0]) and was_given(other, listing.names[0], earlier)
+      @lists_name(other, listing.names[0]) and has_any_name(other, listing.names[0], earlier)
     }
   }
 
@@ -420,7 +435,7 @@ pub fn Directory.named(self, short_name: Name?, earlier: Earlier) -> List<CaseKe
   proved require @summarizes(earlier)
   claim every key in result { @listings.has(key) }
   claim every key: CaseKey {
-    result.has(key) == (short_name is some(name) and is_cited_as(key, name, earlier))
+    result.has(key) == (short_name is some(name) and own_name_contains(key, name, earlier))
   }
 
   name = short_name else return []
@@ -435,16 +450,16 @@ pub fn Directory.named(self, short_name: Name?, earlier: Earlier) -> List<CaseKe
   }
 
   prove every key: CaseKey {
-    if is_cited_as(key, name, earlier) { is_filed(@by_word, word, key) }
+    if own_name_contains(key, name, earlier) { is_filed(@by_word, word, key) }
   }
 
   keys = (@by_word.get(word) else return []).keys()
-  keys.filter(key => @is_named(key, name, earlier))
+  keys.filter(key => @own_name_contains(key, name, earlier))
 }
 
-fn Directory.is_named(self, key: CaseKey, name: Name, earlier: Earlier) -> Bool {
+fn Directory.own_name_contains(self, key: CaseKey, name: Name, earlier: Earlier) -> Bool {
   proved require @summarizes(earlier) and @listings.has(key) and name.has_words()
-  claim result == is_cited_as(key, name, earlier)
+  claim result == own_name_contains(key, name, earlier)
 
   @listings[key].own_names.any(full => name.is_part_of(full))
 }

@@ -65,8 +65,8 @@ pub proof fn never_misdirects(short: ShortCitation, main: CaseKey, earlier: [Ful
       and are_one_case(earlier, key, main)
       and (if short.volume is some(volume) { is_in(key, volume) })
       and if short.name is some(name) {
-        is_cited_as(key, name, earlier)
-          or has_name_like(key, name, earlier)
+        own_name_contains(key, name, earlier)
+          or case_name_resembles(key, name, earlier)
           or is_nameless(key, earlier)
       }
   }
@@ -86,8 +86,8 @@ pub proof fn keeps_parties_apart(
   require is_right_short(short, main.target(), earlier)
   require short.volume is none and short.name == name and name.parties.size == 2
   claim any key: CaseKey, given: Name {
-    (was_written(key, given, earlier)
-        or short.docket_number is not none and was_given(key, given, earlier))
+    (has_own_name(key, given, earlier)
+        or short.docket_number is not none and has_any_name(key, given, earlier))
       and are_one_case(earlier, key, main)
       and given.parties.size == 2
       and (every word in name.parties[0] { given.parties[0].has(word) })
@@ -108,7 +108,7 @@ pub proof fn keeps_dockets_apart(
   claim any key: CaseKey {
     are_one_case(earlier, key, main)
       and (has_number(key, number, earlier)
-        or (every other: CaseKey { not is_picked(short, other, earlier) })
+        or (every other: CaseKey { not is_picked_by_number(short, other, earlier) })
           and (key is :report(_)
             or any other: CaseKey { other != key and are_one_case(earlier, other, main) }))
   }
@@ -124,9 +124,9 @@ pub proof fn prefers_name_to_page(
 ) {
   require is_right_short(short, main.target(), earlier) and short.name == name
   require short.volume is some(volume) and is_cited_in(namesake, volume, earlier)
-  require goes_by(namesake, name, earlier)
+  require case_name_contains(namesake, name, earlier)
   claim any key: CaseKey {
-    are_one_case(earlier, key, main) and goes_by(key, name, earlier)
+    are_one_case(earlier, key, main) and case_name_contains(key, name, earlier)
   }
 }
 
@@ -143,14 +143,14 @@ pub proof fn accepts_correct_citation(
   earlier: [FullCitation],
 ) {
   require is_right_short(short, target, earlier) and short.name == name and short.pin == :page(page)
-  require was_given(key, given, earlier) and name.appears_in(given)
+  require has_any_name(key, given, earlier) and name.appears_in(given)
   require short.volume is some(volume)
     and is_in(key, volume)
     and key.first_page() <= page
     and every other: CaseKey {
       if is_cited_in(other, volume, earlier) and key.first_page() < other.first_page() {
         page < other.first_page()
-          or page == other.first_page() and not goes_by(other, name, earlier)
+          or page == other.first_page() and not case_name_contains(other, name, earlier)
       }
     }
 
@@ -192,12 +192,12 @@ pub spec fn fits(short: ShortCitation, key: CaseKey, earlier: [FullCitation]) ->
   volume = short.volume else return fits_without_volume(short, key, earlier)
   is_cited_in(key, volume, earlier)
     and if short.name is some(name) {
-      has_name_like(key, name, earlier)
-          and (goes_by(key, name, earlier) or every other: CaseKey {
-            if is_cited_in(other, volume, earlier) { not goes_by(other, name, earlier) }
+      case_name_resembles(key, name, earlier)
+          and (case_name_contains(key, name, earlier) or every other: CaseKey {
+            if is_cited_in(other, volume, earlier) { not case_name_contains(other, name, earlier) }
           })
         or is_nameless(key, earlier) and every other: CaseKey {
-          if is_cited_in(other, volume, earlier) { not has_name_like(other, name, earlier) }
+          if is_cited_in(other, volume, earlier) { not case_name_resembles(other, name, earlier) }
         }
     }
 }
@@ -209,28 +209,34 @@ pub spec fn fits_without_volume(
   key: CaseKey,
   earlier: [FullCitation],
 ) -> Bool {
-  if short.docket_number is none { return is_called(short, key, earlier) }
-  if any other: CaseKey { is_picked(short, other, earlier) } {
-    return is_picked(short, key, earlier)
-      and (is_called(short, key, earlier) or every other: CaseKey {
-        not (is_picked(short, other, earlier) and is_called(short, other, earlier))
+  if short.docket_number is none { return is_picked_by_name(short, key, earlier) }
+  if any other: CaseKey { is_picked_by_number(short, other, earlier) } {
+    return is_picked_by_number(short, key, earlier)
+      and (is_picked_by_name(short, key, earlier) or every other: CaseKey {
+        not (is_picked_by_number(short, other, earlier)
+          and is_picked_by_name(short, other, earlier))
       })
   }
 
-  is_called(short, key, earlier)
+  is_picked_by_name(short, key, earlier)
     and (key is :report(_)
-      or any other: CaseKey { other != key and is_called(short, other, earlier) })
+      or any other: CaseKey { other != key and is_picked_by_name(short, other, earlier) })
 }
 
-pub spec fn is_called(short: ShortCitation, key: CaseKey, earlier: [FullCitation]) -> Bool {
-  short.name is some(name) and is_cited_as(key, name, earlier)
+// Whether one of a key's own names contains the short citation's.
+pub spec fn is_picked_by_name(short: ShortCitation, key: CaseKey, earlier: [FullCitation]) -> Bool {
+  short.name is some(name) and own_name_contains(key, name, earlier)
 }
 
 // Whether a key has the short citation's docket number, and its name if it gives one.
-pub spec fn is_picked(short: ShortCitation, key: CaseKey, earlier: [FullCitation]) -> Bool {
+pub spec fn is_picked_by_number(
+  short: ShortCitation,
+  key: CaseKey,
+  earlier: [FullCitation],
+) -> Bool {
   short.docket_number is some(number)
     and has_number(key, number, earlier)
-    and if short.name is some(name) { is_titled_as(key, name, earlier) }
+    and if short.name is some(name) { any_name_contains(key, name, earlier) }
 }
 
 pub spec fn has_number(key: CaseKey, number: Text, earlier: [FullCitation]) -> Bool {
@@ -249,48 +255,55 @@ pub spec fn is_cited_in(key: CaseKey, volume: Volume, earlier: [FullCitation]) -
   is_cited(key, earlier) and is_in(key, volume)
 }
 
-// Whether a key was cited under a name that has this one, word for word.
-pub spec fn is_cited_as(key: CaseKey, name: Name, earlier: [FullCitation]) -> Bool {
+// The rest are about names, and each says which names it looks at:
+// - A key's *own* names are those that were written in its citations.
+// - *Any* name of a key also counts one that a later decision takes from the case that it follows.
+// - A *case's* names are any names of all its parallel keys.
+//
+// A name *contains* another if it has it word for word. It *resembles* another if it contains it,
+// or shares a telling word with each of its parties.
+
+pub spec fn has_own_name(key: CaseKey, name: Name, earlier: [FullCitation]) -> Bool {
+  any full in earlier { full.keys.has(key) and full.names.has(name) }
+}
+
+pub spec fn has_any_name(key: CaseKey, name: Name, earlier: [FullCitation]) -> Bool {
+  any full in earlier {
+    full.keys.has(key) and (full.title == name or full.names.has(name))
+  }
+}
+
+pub spec fn own_name_contains(key: CaseKey, name: Name, earlier: [FullCitation]) -> Bool {
   name.has_words()
-    and any given: Name { was_written(key, given, earlier) and name.appears_in(given) }
+    and any given: Name { has_own_name(key, given, earlier) and name.appears_in(given) }
 }
 
-// The same, counting a name that a later decision takes from the case that it follows.
-pub spec fn is_titled_as(key: CaseKey, name: Name, earlier: [FullCitation]) -> Bool {
-  any given: Name { was_given(key, given, earlier) and name.appears_in(given) }
+pub spec fn any_name_contains(key: CaseKey, name: Name, earlier: [FullCitation]) -> Bool {
+  any given: Name { has_any_name(key, given, earlier) and name.appears_in(given) }
 }
 
-// Whether a key's case has been given a name that has this one, word for word.
-pub spec fn goes_by(key: CaseKey, name: Name, earlier: [FullCitation]) -> Bool {
+pub spec fn case_name_contains(key: CaseKey, name: Name, earlier: [FullCitation]) -> Bool {
   opaque
   any other: CaseKey, given: Name {
     are_one_case(earlier, key, other)
-      and was_given(other, given, earlier)
+      and has_any_name(other, given, earlier)
       and name.appears_in(given)
   }
 }
 
-pub spec fn has_name_like(key: CaseKey, name: Name, earlier: [FullCitation]) -> Bool {
+pub spec fn case_name_resembles(key: CaseKey, name: Name, earlier: [FullCitation]) -> Bool {
   opaque
   any other: CaseKey, given: Name {
-    are_one_case(earlier, key, other) and was_given(other, given, earlier) and name.is_like(given)
+    are_one_case(earlier, key, other)
+      and has_any_name(other, given, earlier)
+      and name.is_like(given)
   }
 }
 
+// Whether no key of its case has any name.
 pub spec fn is_nameless(key: CaseKey, earlier: [FullCitation]) -> Bool {
   opaque
   every other: CaseKey, given: Name {
-    if are_one_case(earlier, key, other) { not was_given(other, given, earlier) }
-  }
-}
-
-pub spec fn was_written(key: CaseKey, name: Name, earlier: [FullCitation]) -> Bool {
-  any full in earlier { full.keys.has(key) and full.names.has(name) }
-}
-
-// This also counts a name that a later decision takes from the case that it follows.
-pub spec fn was_given(key: CaseKey, name: Name, earlier: [FullCitation]) -> Bool {
-  any full in earlier {
-    full.keys.has(key) and (full.title == name or full.names.has(name))
+    if are_one_case(earlier, key, other) { not has_any_name(other, given, earlier) }
   }
 }

@@ -8,7 +8,7 @@ import ./catalog { Catalog }
 import ./directory { Directory }
 
 // One case, with its keys and the pages that cite it.
-data Entry { keys: List<CaseKey>, pages: List<Int> }
+data CaseEntry { keys: List<CaseKey>, pages: List<Int> }
 
 spec fn cites(citation: Citation, authority: Authority) -> Bool {
   case_of(citation.target) is some(key) and has_key(authority, key)
@@ -94,7 +94,12 @@ spec fn has_exact_pages(authority: Authority, citations: [Citation]) -> Bool {
   }
 }
 
-pub fn authorities(cases: Cases, directory: Directory, citations: [Citation]) -> List<Authority> {
+// Returns the entries of the cases, which come first in the index.
+pub fn case_authorities(
+  cases: Cases,
+  directory: Directory,
+  citations: [Citation],
+) -> List<Authority> {
   proved require every citation in citations {
     if case_of(citation.target) is some(key) { cases.mains.has(key) }
   }
@@ -118,7 +123,7 @@ pub fn authorities(cases: Cases, directory: Directory, citations: [Citation]) ->
     }
   }
 
-  found = entries(cases, citations)
+  found = case_entries(cases, citations)
   prove every _, entry in found {
     any citation in citations {
       case_of(citation.target) is some(key) and entry.keys.has(key)
@@ -146,12 +151,12 @@ pub fn authorities(cases: Cases, directory: Directory, citations: [Citation]) ->
   index
 }
 
-spec fn is_entry(authority: Authority, entry: Entry) -> Bool {
+spec fn is_entry(authority: Authority, entry: CaseEntry) -> Bool {
   authority.pages == entry.pages
     and every key: CaseKey { has_key(authority, key) == entry.keys.has(key) }
 }
 
-fn to_authority(entry: Entry, directory: Directory) -> Authority {
+fn to_authority(entry: CaseEntry, directory: Directory) -> Authority {
   claim is_entry(result, entry)
   claim result.group == :cases and result.source is none
 
@@ -249,7 +254,7 @@ fn name_order(given: Text?) -> Text {
 }
 
 // Returns each case's entry, under its main key.
-fn entries(cases: Cases, citations: [Citation]) -> Map<CaseKey, Entry> {
+fn case_entries(cases: Cases, citations: [Citation]) -> Map<CaseKey, CaseEntry> {
   proved require every citation in citations {
     if case_of(citation.target) is some(key) { cases.mains.has(key) }
   }
@@ -268,9 +273,9 @@ fn entries(cases: Cases, citations: [Citation]) -> Map<CaseKey, Entry> {
   }
 
   pages = pages_by_case(cases, citations)
-  var found = Map<CaseKey, Entry>()
+  var found = Map<CaseKey, CaseEntry>()
   for main, keys in keys_by_case(cases) {
-    found[main] = Entry {
+    found[main] = CaseEntry {
       keys,
       pages: if pages.get(main) is some(set) { ascending(set) } else { [] },
     }

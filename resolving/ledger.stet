@@ -12,7 +12,7 @@ import ./citation_rules { flags_unresolved, is_cited_in_full, keeps_mentions, re
 import ./directory { Directory }
 import ./fitting { could_mean, follows_short_rule, is_outside, is_right_short }
 import ./id_rules { follows_aside_rule, follows_id_rule, just_cited, just_cited_with_asides }
-import ./index { authorities, is_index_of, other_authorities }
+import ./index { case_authorities, is_index_of, other_authorities }
 import ./other_names { OtherNames }
 import ./parallels { Earlier, full_citations, has_entry_per_case, indexes_full_citations }
 import ./section_lookup { Numbers, Sections, part_of }
@@ -102,7 +102,7 @@ pub fn Ledger.index(self) -> List<Authority> {
   claim has_entry_per_case(result, full_citations(@mentions))
   claim indexes_full_citations(result, @mentions, @citations)
 
-  authorities(@cases, @directory, @citations) + other_authorities(@catalog, @citations)
+  case_authorities(@cases, @directory, @citations) + other_authorities(@catalog, @citations)
 }
 
 fn Ledger.record(edit self, mention: Mention) -> Citation {
@@ -286,7 +286,7 @@ fn Ledger.pin_problem(self, cited: Cited, main: CaseKey) -> Problem? {
       @cases.keys_of(main).all(key => page < key.first_page())
     :short(short) => short.pin is :page(page)
       and @directory.matching(short, @cases, earlier)
-        .all(key => @directory.lacks_page(key, page, @cases, earlier))
+        .all(key => @directory.is_outside(key, page, @cases, earlier))
     else => false
   }
 
