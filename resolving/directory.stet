@@ -1,15 +1,17 @@
-// Remembers what the brief has called each key, and finds the ones that a short citation fits.
+// Remembers what the brief has called each case, under each of its keys. Its parts search it.
+
+part conflicts, matching
 
 import ../case_keys { CaseKey }
-import ../findings { Report }
+import ../findings { Problem, Report }
 import ../reading/mentions { FullCitation, ShortCitation, Volume, volume_of }
 import ../reading/parts/names { Name, has_words_of_part }
 import ../reading/text/dates { Day, day_in }
 import ./cases { Cases }
 import ./fitting {
-  could_mean, fits, fits_without_volume, case_name_contains, case_name_resembles, has_number,
-  is_picked_by_name, is_cited, own_name_contains, is_cited_in, is_in, is_nameless, is_outside,
-  is_picked_by_number, any_name_contains, has_any_name, has_own_name,
+  any_name_contains, case_name_contains, case_name_resembles, could_mean, fits, fits_without_volume,
+  has_any_name, has_number, has_own_name, is_cited, is_cited_in, is_in, is_nameless, is_outside,
+  is_picked_by_name, is_picked_by_number, own_name_contains,
 }
 import ./parallels { Earlier, are_one_case }
 
@@ -179,298 +181,6 @@ fn Listing.update(edit self, citation: FullCitation, number: Int) {
 
   if @captioned_by is none and @names.any(name => name.is_caption()) { @captioned_by = number }
   if @court_and_year is none { @court_and_year = citation.court_and_year }
-}
-
-// Returns a key that this citation gives a name unlike every one that it has had.
-pub fn Directory.renamed(self, citation: FullCitation) -> CaseKey? {
-  name = try citation.names.first_where(name => name.is_caption())
-  citation.keys.first_where(key => {
-    @listings.get(key) is some(listing)
-      and listing.names.any(earlier => earlier.is_caption())
-      and not listing.names.any(earlier => earlier.is_caption() and name.resembles(earlier))
-  })
-}
-
-// Returns the first report that has this citation's name, and the volume of one of its new reports.
-// In a database, one of another day is just another decision.
-pub fn Directory.with_other_first_page(self, citation: FullCitation, cases: Cases) -> Report? {
-  proved require every key, _ in @listings { cases.mains.has(key) }
-
-  name = try citation.title
-  if citation.is_history or not @known_parties.has(name.parties) { return none }
-  for key in citation.keys {
-    :report(report) = key else continue
-    if @listings.has(key) { continue }
-    day = if is_database(report.reporter) { day_in(citation.court_and_year else "") } else { none }
-    for earlier in @by_volume.get(volume_of(report)) else continue {
-      is_namesake = cases.keys_of(earlier)
-        .any(other => @listings[other].names.any(given => given.parties == name.parties))
-      if is_namesake and not @is_of_other_day(earlier, day) { return earlier.as_report() }
-    }
-  }
-
-  none
-}
-
-// Its volumes are years, and each decision in a case has a number of its own.
-fn is_database(reporter: Str) -> Bool { reporter == "WL" or reporter.contains("LEXIS") }
-
-fn Directory.is_of_other_day(self, key: CaseKey, day: Day?) -> Bool {
-  day is some(given) and day_in(@listings[key].court_and_year else "") is some(own) and own != given
-}
-
-// Returns the keys that a short citation could mean.
-pub fn Directory.matching(
-  self,
-  short: ShortCitation,
-  cases: Cases,
-  earlier: Earlier,
-) -> List<CaseKey> {
-  proved require @is_current(cases, earlier)
-  claim every key: CaseKey { result.has(key) == could_mean(short, key, earlier) }
-  claim every key in result { @listings.has(key) }
-
-  // The name never overrules the volume.
-  claim if short.volume is some(volume) {
-    every key in result { is_in(key, volume) }
-  }
-
-  // Its page only chooses among the keys that fit, and never rules them all out.
-  claim if result.is_empty() {
-    every key: CaseKey { not fits(short, key, earlier) }
-  }
-
-  keys = @fitting(short, cases, earlier)
-  if short.volume is not none and short.pin is :page(page) { nearest(keys, page) } else { keys }
-}
-
-fn Directory.fitting(self, short: ShortCitation, cases: Cases, earlier: Earlier) -> List<CaseKey> {
-  proved require @is_current(cases, earlier)
-  claim every key: CaseKey { result.has(key) == fits(short, key, earlier) }
-
-  volume = short.volume else return @fitting_without_volume(short, earlier)
-  in_volume = @in_volume(volume, earlier)
-  name = short.name else return in_volume
-  var exact = List<CaseKey>(), named = List<CaseKey>(), nameless = List<CaseKey>()
-  for at, key in in_volume {
-    invariant every other: CaseKey {
-      exact.has(other) == (named.has(other) and case_name_contains(other, name, earlier))
-    }
-
-    invariant every other: CaseKey {
-      named.has(other) == (in_volume[..at].has(other) and case_name_resembles(other, name, earlier))
-    }
-
-    invariant every other: CaseKey {
-      nameless.has(other) == (in_volume[..at].has(other) and is_nameless(other, earlier))
-    }
-
-    if @case_name_resembles(key, name, cases, earlier) {
-      named.push(key)
-      if @case_name_contains(key, name, cases, earlier) { exact.push(key) }
-    }
-
-    if @is_nameless(key, cases, earlier) { nameless.push(key) }
-  }
-
-  if named.is_empty() { return nameless }
-  prove is_cited_in(named[0], volume, earlier) and case_name_resembles(named[0], name, earlier)
-  if exact.is_empty() { return named }
-  prove is_cited_in(exact[0], volume, earlier) and case_name_contains(exact[0], name, earlier)
-  exact
-}
-
-fn Directory.fitting_without_volume(self, short: ShortCitation, earlier: Earlier) -> List<CaseKey> {
-  proved require @summarizes(earlier)
-  claim every key: CaseKey { result.has(key) == fits_without_volume(short, key, earlier) }
-
-  if short.docket_number is none { return @named(short.name, earlier) }
-  picked = @picked_by_number(short, earlier)
-  if picked.is_empty() {
-    named = @named(short.name, earlier)
-    return if named.all(key => key is :docket(_) and key == named[0]) { [] } else { named }
-  }
-
-  prove is_picked_by_number(short, picked[0], earlier)
-  called = @picked_by_name(picked, short, earlier)
-  if called.is_empty() { return picked }
-  prove is_picked_by_number(short, called[0], earlier)
-    and is_picked_by_name(short, called[0], earlier)
-  called
-}
-
-fn Directory.picked_by_number(self, short: ShortCitation, earlier: Earlier) -> List<CaseKey> {
-  proved require @summarizes(earlier)
-  claim every key: CaseKey { result.has(key) == is_picked_by_number(short, key, earlier) }
-  claim every key in result { @listings.has(key) }
-
-  number = short.docket_number else return []
-  keys = (@by_number.get(number) else return []).keys()
-  name = short.name else return keys
-  var picked = List<CaseKey>()
-  for at, key in keys {
-    invariant every other: CaseKey {
-      picked.has(other) == (keys[..at].has(other) and any_name_contains(other, name, earlier))
-    }
-
-    if @any_name_contains(key, name, earlier) { picked.push(key) }
-  }
-
-  picked
-}
-
-fn Directory.any_name_contains(self, key: CaseKey, name: Name, earlier: Earlier) -> Bool {
-  proved require @summarizes(earlier) and @listings.has(key)
-  claim result == any_name_contains(key, name, earlier)
-
-  @listings[key].names.any(full => name.is_part_of(full))
-}
-
-// Leaves out the later decisions that only took the name from their case.
-fn Directory.picked_by_name(
-  self,
-  keys: [CaseKey],
-  short: ShortCitation,
-  earlier: Earlier,
-) -> List<CaseKey> {
-  proved require @summarizes(earlier) and every key in keys { @listings.has(key) }
-  claim every key: CaseKey {
-    result.has(key) == (keys.has(key) and is_picked_by_name(short, key, earlier))
-  }
-
-  name = short.name else return []
-  if name.words().is_empty() { return [] }
-  keys.filter(key => @own_name_contains(key, name, earlier))
-}
-
-fn Directory.in_volume(self, volume: Volume, earlier: Earlier) -> List<CaseKey> {
-  proved require @summarizes(earlier)
-  claim every key: CaseKey { result.has(key) == is_cited_in(key, volume, earlier) }
-
-  (@by_volume.get(volume) else return []).keys()
-}
-
-// A case goes by the names of all its keys.
-fn Directory.case_name_resembles(
-  self,
-  key: CaseKey,
-  name: Name,
-  cases: Cases,
-  earlier: Earlier,
-) -> Bool {
-  proved require @is_current(cases, earlier) and @listings.has(key)
-  claim result == case_name_resembles(key, name, earlier)
-
-  keys = cases.keys_of(key)
-  prove every other: CaseKey { keys.has(other) == are_one_case(earlier, key, other) }
-  for at, other in keys {
-    invariant every done in keys[..at] {
-      every given: Name {
-        if has_any_name(done, given, earlier) { not name.is_like(given) }
-      }
-    }
-
-    if @any_name_resembles(other, name) { return true }
-  }
-
-  false
-}
-
-fn Directory.any_name_resembles(self, key: CaseKey, name: Name) -> Bool {
-  proved require @listings.has(key)
-  claim result == any given: Name { @lists_name(key, given) and name.is_like(given) }
-
-  @listings[key].names.any(full => name.resembles(full))
-}
-
-fn Directory.case_name_contains(
-  self,
-  key: CaseKey,
-  name: Name,
-  cases: Cases,
-  earlier: Earlier,
-) -> Bool {
-  proved require @is_current(cases, earlier) and @listings.has(key)
-  claim result == case_name_contains(key, name, earlier)
-
-  keys = cases.keys_of(key)
-  prove every other: CaseKey { keys.has(other) == are_one_case(earlier, key, other) }
-  for at, other in keys {
-    invariant every done in keys[..at] { not any_name_contains(done, name, earlier) }
-
-    if @any_name_contains(other, name, earlier) { return true }
-  }
-
-  false
-}
-
-// A report with no name may be a slip for a page of the case before it, so it doesn't end that
-// case.
-pub fn Directory.is_outside(self, key: CaseKey, page: Int, cases: Cases, earlier: Earlier) -> Bool {
-  proved require @is_current(cases, earlier)
-  claim result == is_outside(page, key, earlier)
-
-  page < key.first_page()
-    or key is :report(report)
-      and @in_volume(volume_of(report), earlier).any(
-        later => key.first_page() < later.first_page() < page
-          and not @is_nameless(later, cases, earlier)
-      )
-}
-
-fn Directory.is_nameless(self, key: CaseKey, cases: Cases, earlier: Earlier) -> Bool {
-  proved require @is_current(cases, earlier) and @listings.has(key)
-  claim result == is_nameless(key, earlier)
-
-  prove every other, listing in @listings {
-    if not listing.names.is_empty() {
-      @lists_name(other, listing.names[0]) and has_any_name(other, listing.names[0], earlier)
-    }
-  }
-
-  cases.keys_of(key).all(other => @listings[other].names.is_empty())
-}
-
-pub fn Directory.named(self, short_name: Name?, earlier: Earlier) -> List<CaseKey> {
-  proved require @summarizes(earlier)
-  claim every key in result { @listings.has(key) }
-  claim every key: CaseKey {
-    result.has(key) == (short_name is some(name) and own_name_contains(key, name, earlier))
-  }
-
-  name = short_name else return []
-
-  // A match has every word, so only the keys with the rarest need to be tried.
-  words = name.words()
-  word = words.min_by(candidate => @by_word.get(candidate)?.size else 0) else return []
-  prove every full: Name {
-    if name.appears_in(full) { full.has_word(word) }
-  } by {
-    has_words_of_part(name, full, word)
-  }
-
-  prove every key: CaseKey {
-    if own_name_contains(key, name, earlier) { is_filed(@by_word, word, key) }
-  }
-
-  keys = (@by_word.get(word) else return []).keys()
-  keys.filter(key => @own_name_contains(key, name, earlier))
-}
-
-fn Directory.own_name_contains(self, key: CaseKey, name: Name, earlier: Earlier) -> Bool {
-  proved require @summarizes(earlier) and @listings.has(key) and name.has_words()
-  claim result == own_name_contains(key, name, earlier)
-
-  @listings[key].own_names.any(full => name.is_part_of(full))
-}
-
-// Of the cases in one volume, a page belongs to the last that begins at or before it.
-fn nearest(take keys: List<CaseKey>, page: Int) -> List<CaseKey> {
-  claim every key in result { keys.has(key) }
-
-  best =
-    keys.filter(key => key.first_page() <= page).max_by(key => key.first_page()) else return keys
-  [best]
 }
 
 // Returns the name and the date that the index gives to the case with these keys. A case keeps

@@ -3,7 +3,7 @@
 import ../case_keys { CaseKey, case_of }
 import ../findings { Authority, Citation, Findings, Problem, Provision, Role, Target, Warning }
 import ../reading/identifying/shelf { Shelf }
-import ../reading/mentions { Cited, FullCitation, Mention, ShortCitation, ShortWork }
+import ../reading/mentions { Cited, Mention, ShortCitation, ShortWork }
 import ../reading/parts/sections { Number }
 import ./antecedent { Antecedent }
 import ./cases { Cases, joins_parallels }
@@ -83,7 +83,12 @@ pub fn Ledger.record_all(edit self, mentions: [Mention]) -> Findings {
 
   var findings = Findings {}
   for mention in mentions {
-    var problems = if mention.cited is :full(full) { @conflicts(full) } else { List<Problem>() }
+    var problems = if mention.cited is :full(full) {
+      @directory.conflicts(full, @cases)
+    } else {
+      List<Problem>()
+    }
+
     citation = @record(mention)
     if citation.target is :unresolved(problem) { problems.push(problem) }
     if case_of(citation.target) is some(key) and @pin_problem(mention.cited, key) is some(problem) {
@@ -251,22 +256,6 @@ fn Ledger.meaning_of_id(self, role: Role) -> Target {
   } else {
     @antecedent.meaning()
   }
-}
-
-// How a full citation disagrees with the earlier ones, before it's recorded.
-fn Ledger.conflicts(self, full: FullCitation) -> List<Problem> {
-  var problems = List<Problem>()
-  match @directory.renamed(full) {
-    some(:report(report)) => problems.push(:conflicting_name(report))
-    some(:docket(docket)) => problems.push(:conflicting_docket(docket))
-    none => {}
-  }
-
-  if @directory.with_other_first_page(full, @cases) is some(report) {
-    problems.push(:second_first_page(report))
-  }
-
-  problems
 }
 
 // An Id. doesn't say which of its case's reporters its page is in.
