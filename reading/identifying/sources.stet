@@ -26,8 +26,8 @@ pub fn identify_sources(
   var mentions = List<Mention>(), previous = 0, floor = 0
   for citation in take citations {
     (from, to) = (citation.found.from, citation.found.to)
-    var parts =
-      to_mentions(passage, citation.role, identify(passage, shelf, floor, take citation.found))
+    identified = identify(passage, shelf, floor, citation.found)
+    var parts = to_mentions(passage, citation, identified)
     if edit mentions.last() is some(last) and gives_address(passage, last.cited, floor, from) {
       last.span.end_offset = parts[0].span.end_offset
     } else {
@@ -47,10 +47,11 @@ pub fn identify_sources(
   mentions
 }
 
-// Returns what a citation turns out to be, which is one for each section if it has a list of them.
-// It may reach back as far as `floor`, for an author or for the start of a code's name.
-fn identify(passage: Passage, shelf: Shelf, floor: Int, take found: Found) -> List<Found> {
-  if found.cited is :full(_) or is_plain_record(passage, found) { return [found] }
+// Returns what a citation turns out to be, which is one for each section if it has a list of them,
+// or nothing if it stays as it was read. It may reach back as far as `floor`, for an author or for
+// the start of a code's name.
+fn identify(passage: Passage, shelf: Shelf, floor: Int, found: Found) -> List<Found> {
+  if found.cited is :full(_) or is_plain_record(passage, found) { return [] }
   parts: List<Found> = match found.cited {
     :other(source) if source.kind != :unindexed_case =>
       read_source(passage, floor, found.from, found.to, source)
@@ -64,8 +65,7 @@ fn identify(passage: Passage, shelf: Shelf, floor: Int, take found: Found) -> Li
     read_short_work(passage, shelf, floor, found)
   }
 
-  if short is some(work) { return [work] }
-  if parts.is_empty() { [found] } else { parts }
+  if short is some(work) { [work] } else { parts }
 }
 
 // Most citations of the record are as short as "R. at 4", and needn't be read again.
@@ -88,14 +88,22 @@ fn read_source(
 }
 
 // The later sections of a list are cited together with its first.
-fn to_mentions(passage: Passage, first_role: Role, take parts: List<Found>) -> List<Mention> {
-  var mentions = List<Mention>(), role = first_role
+fn to_mentions(passage: Passage, take citation: Related, take parts: List<Found>) -> List<Mention> {
+  if parts.is_empty() {
+    return [to_mention(passage, take citation.found, citation.role)]
+  }
+
+  var mentions = List<Mention>(), role = citation.role
   for part in take parts {
-    mentions.push(Mention { span: passage.span(part.from, part.to), role, cited: part.cited })
+    mentions.push(to_mention(passage, part, role))
     if role == :opens { role = :joins }
   }
 
   mentions
+}
+
+fn to_mention(passage: Passage, take found: Found, role: Role) -> Mention {
+  Mention { span: passage.span(found.from, found.to), role, cited: found.cited }
 }
 
 // Whether a web address at `from` only says where to find the authority that ends at `floor`.
