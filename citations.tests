@@ -1,15 +1,16 @@
-import ./samples { ames, bell, check, entry_of, last_entry, last_target, report, terry, us }
-
-fn indexed(brief: Str) -> List<Text> { check(brief).index.map(case => "{case} {case.pages}") }
+import ./samples {
+  ames, bell, chapter, check, entry_of, katz_at_351, last_entry, last_target, pages, problems,
+  report, terry, us,
+}
 
 test "the index lists each case once, in order of name, with the pages where its citations begin" {
-  expect indexed(
+  expect report(
     "See 9 F.3d 9. Roe v. Wade, 410 U.S. 113 (1973). eBay v. Doe, 1 U.S. 1.\u{c}\u{c}Roe v.\u{c}Wade, 410 U. S. 113."
   ) == ["eBay v. Doe, 1 U.S. 1 [1]", "Roe v. Wade, 410 U.S. 113 (1973) [1, 3]", "9 F.3d 9 [1]"]
 }
 
 test "a case that's cited in two reporters is one authority once they're cited together" {
-  expect indexed(
+  expect report(
     "Brown, 74 S. Ct. 686 (1954).\u{c}See 347 U.S. 483 (1954).\u{c}Brown v. Board, 347 U.S. 483, 74 S. Ct. 686."
   ) == ["Brown v. Board, 74 S. Ct. 686, 347 U.S. 483 (1954) [1, 2, 3]"]
 }
@@ -37,7 +38,7 @@ test "a citation is returned soon after its sentence ends" {
 
 expect check("") == Ending { findings: Findings {}, index: [] }
 
-expect indexed("Doe v. Roe, 1 F.2d 1 (2d Cir. 1990), aff'd, 2 U.S. 2 (1991).")
+expect report("Doe v. Roe, 1 F.2d 1 (2d Cir. 1990), aff'd, 2 U.S. 2 (1991).")
   == ["Doe v. Roe, 1 F.2d 1 (2d Cir. 1990) [1]", "Doe v. Roe, 2 U.S. 2 (1991) [1]"]
 
 test "an Id. means the source just cited" {
@@ -85,7 +86,8 @@ expect last_target("{ames}. Doe v. Roe, 1 F.9th 1. Id.") == :unresolved(:id_foll
 expect last_target("He showed his ID. She had no photo id. The id is Freud's.") is none
 
 test "an Id. adds its page to the index only if it's resolved" {
-  expect indexed("{ames}.\u{c}Id.\u{c}Id.; {bell}.\u{c}Id.") == ["{ames} [1, 2, 3]", "{bell} [3]"]
+  expect report("{ames}.\u{c}Id.\u{c}Id.; {bell}.\u{c}Id.")
+    == ["{ames} [1, 2, 3]", "{bell} [3]", "4: {Problem.ambiguous_id}"]
 }
 
 test "a short citation resolves to the earlier case, and is stranded if it comes first" {
@@ -107,9 +109,9 @@ test "a short citation resolves to the earlier case, and is stranded if it comes
   expect last_target("{full}. {ames}. See {short}.") == us(347, 483)
   expect last_target("{full}. {ames}. {short}. Id.") == us(347, 483)
 
-  stranded = check("{ames}. {short}.\u{c}{full}.")
-  expect stranded.findings.warnings is [Warning { problem: :no_earlier_citation(_), .. }]
-  expect stranded.index.map(case => case.pages) == [[1], [2]]
+  early = check("{ames}. {short}.\u{c}{full}.")
+  expect early.findings.warnings is [Warning { problem: :no_earlier_citation(_), .. }]
+  expect early.index.map(case => case.pages) == [[1], [2]]
 }
 
 test "a name that two cases share needs a volume" {
@@ -229,10 +231,6 @@ test "a name in prose or a cross-reference isn't a citation" {
 expect last_target("{ames}. See Appendix A. Id.") == :other_source("Appendix A.")
 expect last_target("{ames}; Jo Doe, A Title with No Page. Id.") == :unresolved(:ambiguous_id)
 
-fn problems(brief: Str) -> List<Text> {
-  check(brief).findings.warnings.map(warning => "{warning.problem}")
-}
-
 test "shorthand that points outside its case still resolves, and is flagged" {
   brief = "{ames}. {bell}. {each("Id. at 199.", "Id. § 300.", "Bell, 2 U.S. at 199.", "Bell, supra, at 199.")}"
   expect last_target(brief) == us(2, 200)
@@ -255,10 +253,10 @@ test "two names for one report are flagged, since the index has only the first" 
 }
 
 test "a case may be named in one sentence and cited in the next" {
-  expect indexed(
+  expect report(
     "In Brown v. Board of Education, the Court held so. 347 U.S. 483 (1954).\u{c}Brown, supra."
   ) == ["Brown v. Board of Education, 347 U.S. 483 (1954) [1, 2]"]
-  expect indexed("Roe v. Wade held that it is so, 410 U.S. 113.")
+  expect report("Roe v. Wade held that it is so, 410 U.S. 113.")
     == ["Roe v. Wade, 410 U.S. 113 [1]"]
   expect problems("In Doe v. Roe, it held so. 12 F.9th 34 (1990).")
     == ["\"F.9th\" isn't in the table of reporters"]
@@ -266,13 +264,8 @@ test "a case may be named in one sentence and cited in the next" {
 
 test "a case gets no name from prose that leaves it in doubt" {
   prose = each("Doe v. Roe overruled Poe v. Moe by name.", "Doe v. Roe held so. It was new.")
-  expect indexed("{prose} 3 U.S. 3.") == ["3 U.S. 3 [1]"]
+  expect report("{prose} 3 U.S. 3.") == ["3 U.S. 3 [1]"]
 }
-
-fn pages(ending: Ending) -> List<List<Int>> { ending.index.map(case => case.pages) }
-
-// It gives a code to each bare section below.
-const chapter = "18 U.S.C. §§ 2701–2712"
 
 test "an Id. after a bare section means that section" {
   section = each("§ 2703(d).", "See § 2703(d).", "§2703(d).", "§§ 2703-2705.", "(§ 2703.)")
@@ -555,7 +548,7 @@ test "parallel reports are one authority, however they're punctuated" {
     "Ames v. Orr, 1 U.S. 100, 10 S. Ct. 5, 20 L. Ed. 9 (1990), at 105",
     "Ames v. Orr (1990) 1 U.S. 100, 105 [10 S. Ct. 5, 20 L. Ed. 9]",
   )
-  expect indexed("{full} (quoting {bell}).\u{c}Id.\u{c}Ames v. Orr, 20 L. Ed. 9.")
+  expect report("{full} (quoting {bell}).\u{c}Id.\u{c}Ames v. Orr, 20 L. Ed. 9.")
     == ["Ames v. Orr, 1 U.S. 100, 10 S. Ct. 5, 20 L. Ed. 9 (1990) [1, 2, 3]", "{bell} [1]"]
 }
 
@@ -583,8 +576,10 @@ test "a case goes by its name in a report that was cited without it" {
 }
 
 test "a case keeps its first name, whichever of its reports was cited first" {
-  expect indexed("10 S. Ct. 5. {ames}. Cole v. Orr, 1 U.S. 100, 10 S. Ct. 5.")
-    == ["Ames v. Orr, 10 S. Ct. 5, 1 U.S. 100 (1990) [1]"]
+  expect report("10 S. Ct. 5. {ames}. Cole v. Orr, 1 U.S. 100, 10 S. Ct. 5.") == [
+    "Ames v. Orr, 10 S. Ct. 5, 1 U.S. 100 (1990) [1]",
+    "1: 1 U.S. 100 was cited earlier under a different name",
+  ]
 }
 
 test "a name alone doesn't mean a later decision that only took that name" {
@@ -655,7 +650,7 @@ test "a case with no volume yet, or with a court's own number, is flagged and no
 test "a docket number or a blank report isn't a source, or a part of the case's name" {
   brief = "Doe v. Roe, {each("No. 20 Civ. 123 (JSR)", "___ F.3d ___")}, 2020 WL 5 (2020). Id."
   expect problems(brief).is_empty()
-  expect indexed(brief) == ["Doe v. Roe, 2020 WL 5 (2020) [1]"]
+  expect report(brief) == ["Doe v. Roe, 2020 WL 5 (2020) [1]"]
 }
 
 test "an Id. after a lettered page, an exhibit or a brief means that part of the record" {
@@ -671,7 +666,7 @@ test "an Id. passes over history that's worded as state and trial courts word it
   expect last_target("{ames}{history} {bell}. Id.") == us(1, 100)
 }
 
-expect indexed("{bell} (citing {ames}, aff'd, 3 U.S. 300).")
+expect report("{bell} (citing {ames}, aff'd, 3 U.S. 300).")
   == ["{ames} [1]", "Ames v. Orr, 3 U.S. 300 [1]", "{bell} [1]"]
 
 test "a name with its parties the other way round is another case's" {
@@ -692,13 +687,11 @@ test "a correct short citation isn't flagged because its case's name was cut sho
   expect problems("It is so. {full}. {short}.").is_empty()
 }
 
-const katz = "Katz v. United States, 389 U.S. 347, 351 (1967)"
-
 test "an Id. after a comparison with prose in it is ambiguous" {
   sentence = each(
-    "Compare {terry}, which upheld a frisk, with {katz}.",
-    "Compare {terry}, which upheld a frisk, with the rule of {katz}.",
-    "See {terry}, as well as {katz}.",
+    "Compare {terry}, which upheld a frisk, with {katz_at_351}.",
+    "Compare {terry}, which upheld a frisk, with the rule of {katz_at_351}.",
+    "See {terry}, as well as {katz_at_351}.",
   )
   ending = check("{sentence} \u{c} Id. at 352.")
   expect ending.findings.warnings.map(warning => warning.problem) == [:ambiguous_id]
@@ -706,19 +699,19 @@ test "an Id. after a comparison with prose in it is ambiguous" {
 }
 
 test "prose still parts two citations that aren't compared" {
-  ending = check("The Court decided {terry}, a year after {katz}. \u{c} Id. at 352.")
+  ending = check("The Court decided {terry}, a year after {katz_at_351}. \u{c} Id. at 352.")
   expect pages(ending) == [[1, 2], [1]] and ending.findings.warnings.is_empty()
 }
 
 test "an Id. passes over a parenthetical that a period parts from its citation" {
-  quoting = check("{terry}. (quoting {katz}). \u{c} Id. at 22.")
+  quoting = check("{terry}. (quoting {katz_at_351}). \u{c} Id. at 22.")
   expect pages(quoting) == [[1], [1, 2]] and quoting.findings.warnings.is_empty()
-  citing = check("{terry}. \u{c} Id. at 9. (citing {katz}). \u{c} Id. at 22.")
+  citing = check("{terry}. \u{c} Id. at 9. (citing {katz_at_351}). \u{c} Id. at 22.")
   expect pages(citing) == [[2], [1, 2, 3]] and citing.findings.warnings.is_empty()
 }
 
 test "a sentence in parentheses after a period still takes the Id." {
-  ending = check("{terry}. (See {katz}.) \u{c} Id. at 352.")
+  ending = check("{terry}. (See {katz_at_351}.) \u{c} Id. at 352.")
   expect pages(ending) == [[1, 2], [1]] and ending.findings.warnings.is_empty()
 }
 
@@ -760,9 +753,9 @@ test "an Id. after a filing in another case means the filing" {
 
 test "a case is still listed with a filing that it doesn't describe" {
   list = each(
-    "Brief for Petitioner at 12; {katz}",
-    "R. at 12, {katz}",
-    "See Brief for Petitioner at 12, {katz}; Brief for Petitioner at 3, {terry}",
+    "Brief for Petitioner at 12; {katz_at_351}",
+    "R. at 12, {katz_at_351}",
+    "See Brief for Petitioner at 12, {katz_at_351}; Brief for Petitioner at 3, {terry}",
   )
   expect last_target("{list}. Id.") == :unresolved(:ambiguous_id)
 }

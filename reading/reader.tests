@@ -1,15 +1,8 @@
-import ../samples
+import ../samples { texts }
 
 fn mentions(text: Str) -> List<Mention> {
   var reader = Reader(Table(samples.reporters()))
   reader.push(text) + reader.finish()
-}
-
-// Returns the text of each citation.
-fn found(text: Str) -> Text {
-  mentions(text)
-    .map(mention => text[mention.span.start.offset..mention.span.end_offset])
-    .join(" | ")
 }
 
 // Returns what the only citation says about its case.
@@ -31,8 +24,8 @@ test "a full citation runs from its name to its date" {
     "In re Gault,\n387 U.S.\u{c}1",
     "347 U.S. 483",
   )
-  expect found("It is so. See {citation}. And so on.") == citation
-  expect found("In {citation}, the Court agreed (in 1990).") == citation
+  expect texts("It is so. See {citation}. And so on.") == [citation]
+  expect texts("In {citation}, the Court agreed (in 1990).") == [citation]
 }
 
 expect described("Brown v. Board, 347 U.S. 483, 495, 74 Sup. Ct. 686, 98 Xyz. 873 (1954).")
@@ -52,8 +45,8 @@ expect described("Doe v. Roe, 12 F.9th 34 (1990).") == "\"F.9th\" isn't in the t
 expect described("Doe v. Roe, 600 U.S. ___ (2023).")
   == "this citation doesn't give the case's first page"
 
-expect found("See 1 U.S. 1, 2 U.S. 2.") == "1 U.S. 1 | 2 U.S. 2"
-expect found("On 5 Jan. 2020, 50 U.S. states (of the 50 U.S., that is) met.") == ""
+expect texts("See 1 U.S. 1, 2 U.S. 2.") == ["1 U.S. 1", "2 U.S. 2"]
+expect texts("On 5 Jan. 2020, 50 U.S. states (of the 50 U.S., that is) met.").is_empty()
 
 // A, B and C stand for full citations.
 fn roles(text: Str) -> Text {

@@ -1,21 +1,17 @@
 // A case with only a docket number is listed among the cases, and shorthand can mean it.
 
 import ../citations { Docket, Form, Group, Problem, Target }
-import ../samples { check, last_target, report }
+import ../samples { check, doe, last_target, report, stranded, terry_entry }
 
-const doe = "Doe v. Roe, No. 20-123 (D. Mass. Jan. 2, 2020)"
-const terry = "Terry v. Ohio, 392 U.S. 1 (1968)"
 const docket = Docket { number: "No. 20-123", court_and_date: "D. Mass. Jan. 2, 2020" }
-
-fn stranded(page: Int, text: Str) -> Text { "{page}: {Problem.no_earlier_citation(text)}" }
 
 test "it's indexed among the cases, with the pages of its shorthand" {
   adams = "Adams v. Williams, 407 U.S. 143 (1972)"
   brief = """
-    {terry}. Doe v. Roe, No. 20-123, slip op. at 4 (D. Mass. Jan. 2, 2020). ⏎ Id. at 5. ⏎ {adams}. ⏎
+    {terry_entry}. Doe v. Roe, No. 20-123, slip op. at 4 (D. Mass. Jan. 2, 2020). ⏎ Id. at 5. ⏎ {adams}. ⏎
     Doe, slip op. at 6. ⏎ See Doe. It is so. ⏎ Doe v. Roe, No. 20-123 (D.Mass. Jan. 2, 2020).
     """
-  expect report(brief) == ["{adams} [3]", "{doe} [1, 2, 4, 5, 6]", "{terry} [1]"]
+  expect report(brief) == ["{adams} [3]", "{doe} [1, 2, 4, 5, 6]", "{terry_entry} [1]"]
 
   ending = check(brief)
   expect ending.index.all(entry => entry.group == Group.cases)
@@ -42,7 +38,8 @@ test "another spelling or pinpoint doesn't" {
     "Doe v. Roe, No. 20-123 (D. Mass. Jan. 2, 2020), slip op. at 4",
   )
   id = each("Id.", "Id., slip op. at 5.")
-  expect report("{doe}. {terry}. ⏎ {again}. ⏎ {id}") == ["{doe} [1, 2, 3]", "{terry} [1]"]
+  expect report("{doe}. {terry_entry}. ⏎ {again}. ⏎ {id}")
+    == ["{doe} [1, 2, 3]", "{terry_entry} [1]"]
 }
 
 test "its name and number are kept as they're written" {
@@ -74,9 +71,10 @@ test "shorthand is flagged before the full citation, or with a volume" {
 }
 
 test "a memorandum opinion has short citations, as a slip opinion does" {
-  rest = "{terry}. ⏎ Doe, mem. op. at 6. ⏎ Id. at 7."
-  expect report("{doe}. {rest}") == ["{doe} [1, 2, 3]", "{terry} [1]"]
-  expect report(rest) == ["{terry} [1]", stranded(2, "Doe"), "3: {Problem.id_follows_unresolved}"]
+  rest = "{terry_entry}. ⏎ Doe, mem. op. at 6. ⏎ Id. at 7."
+  expect report("{doe}. {rest}") == ["{doe} [1, 2, 3]", "{terry_entry} [1]"]
+  expect report(rest)
+    == ["{terry_entry} [1]", stranded(2, "Doe"), "3: {Problem.id_follows_unresolved}"]
 }
 
 test "a name that a reported case has too is ambiguous" {
@@ -91,11 +89,11 @@ test "a declared short name means it" {
 }
 
 test "an Id. after it and another source is ambiguous" {
-  other = each(terry, "42 U.S.C. § 1983", "R. at 4", "Doe v. Roe, No. 20-123 (D. Mass. 2021)")
+  other = each(terry_entry, "42 U.S.C. § 1983", "R. at 4", "Doe v. Roe, No. 20-123 (D. Mass. 2021)")
   list = each("{other}; {doe}", "{doe}; {other}", "{doe}, and {other}", "{doe}, {other}")
   expect last_target("See {list}. Id.") == :unresolved(:ambiguous_id)
-  expect report("See {terry}; {doe}. ⏎ Id.")
-    == ["{doe} [1]", "{terry} [1]", "2: {Problem.ambiguous_id}"]
+  expect report("See {terry_entry}; {doe}. ⏎ Id.")
+    == ["{doe} [1]", "{terry_entry} [1]", "2: {Problem.ambiguous_id}"]
 }
 
 test "an Id. after a filing in it means the filing" {
@@ -114,8 +112,8 @@ test "a report, even one with a blank, outweighs a docket number" {
 }
 
 test "a blank number stays out, and takes the next Id." {
-  expect report("{terry}. ⏎ Doe v. Roe, No. {each("___", "20-___")} (U.S. 2020). Id.")
-    == ["{terry} [1]"]
+  expect report("{terry_entry}. ⏎ Doe v. Roe, No. {each("___", "20-___")} (U.S. 2020). Id.")
+    == ["{terry_entry} [1]"]
 }
 
 test "a section or an unrelated name gets a warning, as with a report" {
@@ -136,21 +134,22 @@ test "nor an Id. that follows it with no period" {
   expect check(brief).findings.citations.map(citation => citation.form) == [Form.full, :short, :id]
 }
 
-const ames = "Ames v. Orr, 1 F.3d 1 (1st Cir. 1990)"
+const first_circuit = "Ames v. Orr, 1 F.3d 1 (1st Cir. 1990)"
 
 test "later history is its own entry, and shorthand means the first decision" {
-  expect report("{ames}, aff'd, No. 90-12 (U.S. Oct. 1, 1991). ⏎ Id. at 3. ⏎ Ames, supra.")
-    == ["{ames} [1, 2, 3]", "Ames v. Orr, No. 90-12 (U.S. Oct. 1, 1991) [1]"]
+  expect report("{first_circuit}, aff'd, No. 90-12 (U.S. Oct. 1, 1991). ⏎ Id. at 3. ⏎ Ames, supra.")
+    == ["{first_circuit} [1, 2, 3]", "Ames v. Orr, No. 90-12 (U.S. Oct. 1, 1991) [1]"]
   expect report("{doe}, aff'd, 2 F.3d 5 (2021), cert. denied, No. 21-5 (2022). ⏎ Id. Doe, supra.")
     == ["Doe v. Roe, 2 F.3d 5 (2021) [1]", "{doe} [1, 2]", "Doe v. Roe, No. 21-5 (2022) [1]"]
-  expect report("{ames}, aff'd sub nom. {doe}. ⏎ Id.") == ["{ames} [1, 2]", "{doe} [1]"]
+  expect report("{first_circuit}, aff'd sub nom. {doe}. ⏎ Id.")
+    == ["{first_circuit} [1, 2]", "{doe} [1]"]
 }
 
 test "its name may be a short one, or be given in prose" {
   full = "No. 20-123, slip op. at 4 (D. Mass. Jan. 2, 2020)"
   expect report("In Doe v. Roe, the court held so. ⏎ {each("", "See ")}{full}.") == ["{doe} [2]"]
-  expect report("{doe}. {terry}. ⏎ Doe, {full}. ⏎ In Doe, {docket}, it held so.")
-    == ["{doe} [1, 2, 3]", "{terry} [1]"]
+  expect report("{doe}. {terry_entry}. ⏎ Doe, {full}. ⏎ In Doe, {docket}, it held so.")
+    == ["{doe} [1, 2, 3]", "{terry_entry} [1]"]
 }
 
 test "other sources with a number and a date aren't cases" {
@@ -185,8 +184,8 @@ test "it may pick a reported case, a consolidated one or a later decision" {
     == ["Doe v. Poe, 2019 WL 5 (2019) [1, 2]", "{doe} [1]"]
   expect report("{doe}. Doe v. Poe, Nos. 19-6, 19-7 (2019). ⏎ Doe, No. 19-7, slip op. at 2.")
     == ["Doe v. Poe, Nos. 19-6, 19-7 (2019) [1, 2]", "{doe} [1]"]
-  expect report("{ames}, aff'd, No. 90-12 (1991). ⏎ Ames, No. 90-12, slip op. at 2.")
-    == ["{ames} [1]", "Ames v. Orr, No. 90-12 (1991) [1, 2]"]
+  expect report("{first_circuit}, aff'd, No. 90-12 (1991). ⏎ Ames, No. 90-12, slip op. at 2.")
+    == ["{first_circuit} [1]", "Ames v. Orr, No. 90-12 (1991) [1, 2]"]
   expect report("{doe}, amended, No. 20-123 (D. Mass. 2021). ⏎ Doe v. Roe, No. 20-123.")
     == ["{doe} [1, 2]", "Doe v. Roe, No. 20-123 (D. Mass. 2021) [1]"]
 }
@@ -205,8 +204,8 @@ test "another number or another name never means it" {
 }
 
 test "a filing's case may have no date" {
-  brief = "{doe}. {terry}. ⏎ Brief for Petitioner at 12, Doe v. Roe, No. 20-123. ⏎ Id. at 13."
-  expect report(brief) == ["{doe} [1, 2]", "{terry} [1]"]
+  brief = "{doe}. {terry_entry}. ⏎ Brief for Petitioner at 12, Doe v. Roe, No. 20-123. ⏎ Id. at 13."
+  expect report(brief) == ["{doe} [1, 2]", "{terry_entry} [1]"]
 }
 
 test "a decision that's also cited with a report has one entry, which shows no docket number" {

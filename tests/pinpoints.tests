@@ -1,7 +1,7 @@
 // However a pinpoint is typed, it's part of its citation, and changes nothing that's cited.
 
 import ../citations { Target }
-import ../samples { ames, bell, check, us }
+import ../samples { ames, bell, check, pages, us }
 
 table Dash    | text: Str {
   hyphen      | "-"

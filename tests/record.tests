@@ -1,4 +1,5 @@
-// Tries rules 6 to 8 of NOTES.md on the ways in which the record and filings are cited.
+// However the record or a filing is cited, an Id. doesn't pass over it, an Id. after it and a case
+// is ambiguous, and prose that resembles it changes nothing.
 
 import ../samples { ames, check, last_entry, last_target, report, terry, terry_entry, us }
 

@@ -1,7 +1,7 @@
 // In the name of a set of rules, "Proc." is the same as "P.", and "Rule" as "R."
 
 import ../citations { Group }
-import ../samples { check, report, terry, terry_entry }
+import ../samples { Answers, answers, check, report, terry, terry_entry }
 
 test "a rule that's spelled with \"Proc.\" or \"Rule\" has its entry, as first spelled" {
   brief = "{terry}. ⏎ Fed. R. Civ. Proc. 56. ⏎ Id. ⏎ See Fed. R. Civ. Proc. 12(b)(6). ⏎ Fed. R. Civ. P. 56(a). ⏎ Fed. Rule Civ. Proc. 56(c). ⏎ Sup. Ct. Rule 10."
@@ -50,13 +50,11 @@ table Numbers | text: Str {
   list        | "56(a), 57"
 }
 
-// Returns the group and the pages of each entry, and the pages that have warnings.
-fn outline(brief: Str) -> (List<(Group, List<Int>)>, List<Int>) {
-  ending = check(brief)
-  (
-    ending.index.map(entry => (entry.group, copy entry.pages)),
-    ending.findings.warnings.map(warning => warning.span.start.page),
-  )
+// An entry is named as it's first spelled, so the names are left out.
+fn nameless_answers(brief: Str) -> Answers {
+  var found = answers(brief)
+  for edit entry in found.index { entry.name = none }
+  found
 }
 
 test "either spelling gives the same answers, and both give one entry" (
@@ -69,11 +67,13 @@ test "either spelling gives the same answers, and both give one entry" (
     for name in [with_rule, with_rule.replace("P.", "Proc."), rules.name.replace("P.", "Proc.")] {
       (plain, spelled) = ("{rules.name} {numbers.text}", "{name} {numbers.text}")
       brief = "{terry}. ⏎ {setting.text} ⏎ Id. ⏎ See OTHER."
-      expected = outline(brief.replace("RULE", plain).replace("OTHER", plain))
-      expect expected.0.any(entry => entry.0 == :rules_and_regulations and entry.1.has(2))
+      expected = nameless_answers(brief.replace("RULE", plain).replace("OTHER", plain))
+      expect expected.index.any(
+        entry => entry.group == :rules_and_regulations and entry.pages.has(2)
+      )
       for (first, second) in [(spelled, plain), (plain, spelled), (spelled, spelled)] {
         text = brief.replace("RULE", first).replace("OTHER", second)
-        expect (text, outline(text)) == (text, expected)
+        expect (text, nameless_answers(text)) == (text, expected)
       }
 
       expect report("{name} 56. ⏎ {rules.name} 56.") == ["{name} 56 [1, 2]"]

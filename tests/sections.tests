@@ -1,14 +1,7 @@
 // How a section that's given without its code is resolved.
 
 import ../citations { Problem }
-import ../samples { ames, check, report, terry }
-
-fn texts(brief: Str) -> List<Text> {
-  check(brief).findings.citations
-    .map(citation => copy brief[citation.span.start.offset..citation.span.end_offset])
-}
-
-fn stranded(page: Int, text: Str) -> Text { "{page}: {Problem.no_earlier_citation(text)}" }
+import ../samples { ames, report, stranded, terry, texts }
 
 test "an Id. with a section means that section of the same code" {
   expect report("18 U.S.C. § 2703(d). ⏎ Id. § 2703(c)(1). ⏎ Id. § 2708. ⏎ Id.")

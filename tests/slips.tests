@@ -1,7 +1,7 @@
 // A short citation with a small slip resolves, or is flagged, as it would be without the slip.
 
-import ../citations { Authority, Problem, Target }
-import ../samples { check, doe, katz, kerr, report, terry, terry_entry }
+import ../citations { Problem }
+import ../samples { answers, check, doe, katz, kerr, report, terry, terry_entry }
 
 test "a short citation with a slip keeps its page and its Id., and is flagged if it's stranded" {
   (case, short) = each(
@@ -17,9 +17,9 @@ test "a short citation with a slip keeps its page and its Id., and is flagged if
   )
   brief = "{terry}. ⏎ {short} ⏎ Id. at 351."
   expect report("{case}. {brief}") == ["{case} [1, 2, 3]", "{terry_entry} [1]"]
-  stranded = check(brief)
-  expect stranded.findings.warnings.map(warning => warning.span.start.page) == [2, 3]
-  expect stranded.index.map(entry => "{entry} {entry.pages}") == ["{terry_entry} [1]"]
+  alone = check(brief)
+  expect alone.findings.warnings.map(warning => warning.span.start.page) == [2, 3]
+  expect alone.index.map(entry => "{entry} {entry.pages}") == ["{terry_entry} [1]"]
 }
 
 test "a short citation is flagged if its reporter has no period and isn't in the table" {
@@ -71,23 +71,13 @@ table Ending | plain: Str             | slipped: Str {
   list       | "; see also 9 U.S. 9." | "; see also 9 U.S. 9."
 }
 
-// Returns what each citation means, the index, and the pages that have warnings.
-fn answers(brief: Str) -> (List<Target>, List<Authority>, List<Int>) {
-  ending = check(brief)
-  (
-    ending.findings.citations.map(citation => citation.target),
-    ending.index,
-    ending.findings.warnings.map(warning => warning.span.start.page),
-  )
-}
-
 test "no slip or run of slips changes an answer" (label: Label, ending: Ending, is_signaled: Bool) {
   for form in Form.all {
     spellings = form.before.split('|').list()
     for earlier in ["{katz}. {doe}. {kerr}. {terry}.", "{terry}."] {
       lead = "{earlier} ⏎ {if is_signaled { "See " } else { "" }}"
       plain = answers("{lead}{spellings[0]} at 350{ending.plain} ⏎ Id.")
-      expect plain.0.size >= check(earlier).findings.citations.size + 2
+      expect plain.targets.size >= check(earlier).findings.citations.size + 2
       for spelling in spellings {
         brief = "{lead}{spelling} {label.text}350{ending.slipped} ⏎ Id."
         expect (brief, answers(brief)) == (brief, plain)
@@ -130,7 +120,7 @@ test "a reporter that the table lacks is flagged with its period or without" {
   )
   brief = "{terry}. ⏎ {sentence.replace("CITE", "Marbury, 1 {reporter} at 177")} ⏎ Id."
   expect check(brief).findings.warnings.first()?.problem == :unknown_reporter(reporter)
-  expect answers(brief).1 == answers(brief.replace(reporter, "Wheat.")).1
+  expect answers(brief).index == answers(brief.replace(reporter, "Wheat.")).index
 }
 
 test "a work's short citation isn't taken for one in such a reporter" {

@@ -1,6 +1,7 @@
-// Tries rules 6 to 8 of NOTES.md on the ways in which statutes and rules are cited.
+// However a statute or a rule is cited, an Id. doesn't pass over it, an Id. after it and a case is
+// ambiguous, and prose that resembles it changes nothing.
 
-import ../samples { ames, bell, check, last_entry, last_target, report, us }
+import ../samples { ames, bell, check, last_entry, last_target, report, texts, us }
 
 // These are citations wherever they stand.
 const anywhere = """
@@ -113,19 +114,15 @@ fn statutes() -> List<Text> { "{anywhere}\n{outside_prose}".lines().map(line => 
 
 fn sentence(text: Str) -> Text { "{text.trim_suffix(".")}." }
 
-// Returns the text of each citation, without any final period.
-fn found(brief: Str) -> List<Text> {
-  check(brief).findings.citations.map(
-    citation => copy brief[citation.span.start.offset..citation.span.end_offset].trim_suffix(".")
-  )
-}
+// A citation that ends in a letter takes in its sentence's period, which these tests pass over.
+fn trimmed_texts(brief: Str) -> List<Text> { texts(brief).map(text => copy text.trim_suffix(".")) }
 
 test "an Id. after a statute means the statute, and adds no page to the case before it" {
   date = each("", " (2020)", " (West 2020 & Supp. 2021)")
   before = each("", "It is so. ", "See ", "But cf., e.g., ")
   for statute in statutes() {
     brief = "{ames}.\u{c}{before}{sentence(statute + date)} It is so. Id."
-    expect found(brief) == [ames, (statute + date).trim_suffix("."), "Id"]
+    expect trimmed_texts(brief) == [ames, (statute + date).trim_suffix("."), "Id"]
     ending = check(brief)
     [_, other, id] = ending.findings.citations else panic("expected three citations")
     expect other.form == :other and id.target == other.target
@@ -149,7 +146,7 @@ test "an Id. after a statute and another source, in either order, is ambiguous" 
 
 test "an Id. passes over a statute in a case's parenthetical, and a case in a statute's" {
   for statute in statutes() {
-    expect found("{ames} (citing {statute}).") == [ames, statute.trim_suffix(".")]
+    expect trimmed_texts("{ames} (citing {statute}).") == [ames, statute.trim_suffix(".")]
     expect last_target("{ames} (citing {statute}). Id.") == us(1, 100)
     expect last_target("{statute} (codifying {ames}). Id.") is some(:indexed(_))
   }
@@ -157,14 +154,14 @@ test "an Id. passes over a statute in a case's parenthetical, and a case in a st
 
 test "a code with its section is a citation in running prose" {
   for statute in anywhere.lines() {
-    expect found("She sued under {statute}, and lost.") == [statute.trim_suffix(".")]
+    expect trimmed_texts("She sued under {statute}, and lost.") == [statute.trim_suffix(".")]
   }
 }
 
 test "a statute doesn't take the volume of the next source for one of its sections" {
   first = each("42 U.S.C. § 1983", "R. at 4")
   brief = "{first}{each(", ", " & ")}28 U.S.C. § 1331. Id."
-  expect found(brief) == [first, "28 U.S.C. § 1331", "Id"]
+  expect trimmed_texts(brief) == [first, "28 U.S.C. § 1331", "Id"]
   expect last_target(brief) == :unresolved(:ambiguous_id)
 }
 
@@ -202,10 +199,10 @@ test "prose that resembles a statute doesn't change what an Id. means" {
     "It is a U.S. app. 12 users agreed.",
     "§ 1983, amended by Congress, gives a remedy.",
   )
-  expect found("{ames}. {prose} Id.") == [ames, "Id"]
+  expect trimmed_texts("{ames}. {prose} Id.") == [ames, "Id"]
 }
 
-expect found("§ 402A cmt. c. 42 U.S.C. § 1983.") == ["§ 402A cmt. c", "42 U.S.C. § 1983"]
+expect trimmed_texts("§ 402A cmt. c. 42 U.S.C. § 1983.") == ["§ 402A cmt. c", "42 U.S.C. § 1983"]
 
 test "a statute is noticed even if only a part of its name or its number is read" {
   statute = each(
@@ -233,7 +230,7 @@ test "a statute is noticed after a footnote's mark" {
   }
 }
 
-expect found("§ 402A & {ames}.") == ["§ 402A", ames]
+expect trimmed_texts("§ 402A & {ames}.") == ["§ 402A", ames]
 
 test "an Id. after a law that goes unnoticed means the citation before it" {
   unnoticed = each("She sued under MCL 750.316.", "S. 516, 105th Cong.", "tit. 8, § 102.")

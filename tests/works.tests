@@ -1,9 +1,7 @@
 // How books, articles and other works are indexed, and how their shorthand is resolved.
 
 import ../citations { Group, Problem }
-import ../samples { ames, check, katz, kerr, report, terry }
-
-const mosaic = "Orin S. Kerr, The Mosaic Theory, 111 Mich. L. Rev. 311 (2012)"
+import ../samples { ames, check, katz, kerr, kerr_entry, report, stranded, terry }
 
 // Each is a citation, with its volume and its pinpoint between bars.
 const works = """
@@ -43,8 +41,8 @@ test "an entry is its citation with its date, and without its pinpoint or a book
 test "an article is known by its volume, journal and first page" {
   again =
     each(kerr, "O. Kerr, Mosaic Theory, 111 Mich.L.Rev. 311 (2012)", "See 111 Mich. L. Rev. 311")
-  expect report("{kerr}. ⏎ {again}.") == ["{mosaic} [1, 2]"]
-  expect report("See 111 Mich. L. Rev. 311. ⏎ {kerr}.") == ["{mosaic} [1, 2]"]
+  expect report("{kerr}. ⏎ {again}.") == ["{kerr_entry} [1, 2]"]
+  expect report("See 111 Mich. L. Rev. 311. ⏎ {kerr}.") == ["{kerr_entry} [1, 2]"]
   other =
     each(kerr.replace("111", "112"), kerr.replace("Mich.", "Minn."), kerr.replace("311", "312"))
   expect check("{kerr}. {other}.").index.size == 2
@@ -90,8 +88,6 @@ test "the record, filings and stray numbers stay out" {
 const third_party =
   "Orin S. Kerr, The Case for the Third-Party Doctrine, 107 Mich. L. Rev. 561 (2009)"
 
-fn stranded(page: Int, text: Str) -> Text { "{page}: {Problem.no_earlier_citation(text)}" }
-
 test "an author's name means the earlier work, and is flagged before there's one" {
   (short, quoted) = each(
     ("Kerr, ⏎ supra, at 330", "Kerr"),
@@ -99,33 +95,36 @@ test "an author's name means the earlier work, and is flagged before there's one
     ("Kerr, ⏎ 111 Mich. L. Rev. at 325", "Kerr, 111 Mich. L. Rev."),
     ("See 111 ⏎ Mich. L. Rev. at 325", "111 Mich. L. Rev."),
   )
-  expect report("{kerr}. {ames}. ⏎ {short}. ⏎ Id.") == ["{ames} [1]", "{mosaic} [1, 2, 4]"]
-  expect report("{short}. {kerr}.") == ["{mosaic} [2]", stranded(1, quoted)]
+  expect report("{kerr}. {ames}. ⏎ {short}. ⏎ Id.") == ["{ames} [1]", "{kerr_entry} [1, 2, 4]"]
+  expect report("{short}. {kerr}.") == ["{kerr_entry} [2]", stranded(1, quoted)]
 }
 
 test "a case that has the name outweighs an author" {
   expect report("{kerr}. Kerr v. Orr, 1 U.S. 5. ⏎ Kerr, supra.")
-    == ["Kerr v. Orr, 1 U.S. 5 [1, 2]", "{mosaic} [1]"]
+    == ["Kerr v. Orr, 1 U.S. 5 [1, 2]", "{kerr_entry} [1]"]
   expect report("{kerr}. Kerr v. Orr, No. 20-123 (D. Mass. 2020). ⏎ Kerr, supra.")
-    == ["Kerr v. Orr, No. 20-123 (D. Mass. 2020) [1, 2]", "{mosaic} [1]"]
+    == ["Kerr v. Orr, No. 20-123 (D. Mass. 2020) [1, 2]", "{kerr_entry} [1]"]
 }
 
 test "with several works, it takes words of a title to pick one" {
   both = "{kerr}. {third_party}."
-  expect report("{both} ⏎ Kerr, supra, at 322. ⏎ Kerr, ⏎ Mosaic Theory, supra, at 330.")
-    == ["{third_party} [1]", "{mosaic} [1, 3]", "2: this could mean {mosaic} or {third_party}"]
+  expect report("{both} ⏎ Kerr, supra, at 322. ⏎ Kerr, ⏎ Mosaic Theory, supra, at 330.") == [
+    "{third_party} [1]",
+    "{kerr_entry} [1, 3]",
+    "2: this could mean {kerr_entry} or {third_party}",
+  ]
 
   short = each(
     "Kerr, The Case for the Third-Party Doctrine, supra",
     "Kerr, Doctrine, 107 Mich. L. Rev. at 565",
   )
-  expect report("{both} ⏎ See {short}.") == ["{third_party} [1, 2]", "{mosaic} [1]"]
+  expect report("{both} ⏎ See {short}.") == ["{third_party} [1, 2]", "{kerr_entry} [1]"]
   expect report("{both} ⏎ Kerr, Arrest, supra.").last() == stranded(2, "Arrest")
 }
 
 test "an author before a case's name doesn't take its citation" {
   expect report("{kerr}. {terry}. ⏎ According to Kerr, Terry, supra, was wrong.")
-    == ["Terry v. Ohio, 392 U.S. 1 (1968) [1, 2]", "{mosaic} [1]"]
+    == ["Terry v. Ohio, 392 U.S. 1 (1968) [1, 2]", "{kerr_entry} [1]"]
 }
 
 test "an author before a case's name means the work, if its title has that name" {
@@ -136,14 +135,14 @@ test "an author before a case's name means the work, if its title has that name"
 
 test "a volume needs that author's article in it" {
   short = each("Kerr, 107 Mich. L. Rev.", "Kerr, 111 Harv. L. Rev.", "Doe, 111 Mich. L. Rev.")
-  expect report("{kerr}. ⏎ {short} at 325.") == ["{mosaic} [1]", stranded(2, short)]
+  expect report("{kerr}. ⏎ {short} at 325.") == ["{kerr_entry} [1]", stranded(2, short)]
 }
 
 test "a page picks among an author's articles in one volume" {
   reply = "Orin S. Kerr, A Reply, 111 Mich. L. Rev. 900 (2013)"
   expect report(
     "{kerr}. {reply}. ⏎ Kerr, 111 Mich. L. Rev. at 325. ⏎ Kerr, 111 Mich. L. Rev. at 900."
-  ) == ["{reply} [1, 3]", "{mosaic} [1, 2]"]
+  ) == ["{reply} [1, 3]", "{kerr_entry} [1, 2]"]
 }
 
 test "a journal of any name has short citations" {
@@ -166,7 +165,7 @@ test "a work that's cited again with no date is the same work" {
     "LaFave, Search and Seizure, supra",
   )
   expect report("1 {book} § 2.1 (6th ed. 2020). ⏎ {short}.") == ["{book} (6th ed. 2020) [1, 2]"]
-  expect report("{kerr}. ⏎ Kerr, 111 Mich. L. Rev. 325.") == ["{mosaic} [1, 2]"]
+  expect report("{kerr}. ⏎ Kerr, 111 Mich. L. Rev. 325.") == ["{kerr_entry} [1, 2]"]
 }
 
 test "a web address after a work makes no second entry" {

@@ -1,11 +1,11 @@
-fn texts(text: Str) -> Text { tokenize(text).map(token => token.text).join("|") }
+fn split(text: Str) -> Text { tokenize(text).map(token => token.text).join("|") }
 
-expect texts("Roe, 410 U.S. at 153–54 (1973).") == "Roe|,|410|U.S.|at|153–54|(|1973|)|."
-expect texts("Nat’l Ass'n said ‘no.’") == "Nat'l|Ass'n|said|‘|no.|'"
-expect texts("*Id.* at\u{a0}5; _Bro\u{ad}wn_") == "Id.|at|5|;|Brown"
-expect texts("Educa-\ntion Slaughter-\n\u{c}House 495-\n96") == "Education|Slaughter-House|495-96"
-expect texts("pre- and post -\nwar") == "pre-|and|post|-|war"
-expect texts("R.4-5 J.A.15 P.2d R4") == "R.|4-5|J.A.|15|P.2d|R4"
+expect split("Roe, 410 U.S. at 153–54 (1973).") == "Roe|,|410|U.S.|at|153–54|(|1973|)|."
+expect split("Nat’l Ass'n said ‘no.’") == "Nat'l|Ass'n|said|‘|no.|'"
+expect split("*Id.* at\u{a0}5; _Bro\u{ad}wn_") == "Id.|at|5|;|Brown"
+expect split("Educa-\ntion Slaughter-\n\u{c}House 495-\n96") == "Education|Slaughter-House|495-96"
+expect split("pre- and post -\nwar") == "pre-|and|post|-|war"
+expect split("R.4-5 J.A.15 P.2d R4") == "R.|4-5|J.A.|15|P.2d|R4"
 
 test "a token knows its bytes, its page and its line on that page" {
   tokens = tokenize("§ 1\r\né\n\u{c}\u{c}\nend")
