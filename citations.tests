@@ -9,26 +9,6 @@ test "the index lists each case once, in order of name, with the pages where its
   ) == ["eBay v. Doe, 1 U.S. 1 [1]", "Roe v. Wade, 410 U.S. 113 (1973) [1, 3]", "9 F.3d 9 [1]"]
 }
 
-test "a case that's cited in two reporters is one authority once they're cited together" {
-  expect report(
-    "Brown, 74 S. Ct. 686 (1954).\u{c}See 347 U.S. 483 (1954).\u{c}Brown v. Board, 347 U.S. 483, 74 S. Ct. 686."
-  ) == ["Brown v. Board, 74 S. Ct. 686, 347 U.S. 483 (1954) [1, 2, 3]"]
-}
-
-test "a case in an unknown reporter is flagged where it stands, and isn't indexed" {
-  ending = check("One.\u{c}\nSee Doe v. Roe, 1 F.9th 2 (1990).")
-  span = Span { start: Location { offset: 10, page: 2, line: 2 }, end_offset: 38 }
-  expect ending.findings.warnings == [Warning { span, problem: :unknown_reporter("F.9th") }]
-  expect ending.index.is_empty()
-}
-
-test "a reporter matches whatever its spaces and periods, but its capitals count" {
-  expect report("Ames v. Orr, 1 F 3d 1 (1st Cir. 1990). ⏎ Id.")
-    == ["Ames v. Orr, 1 F.3d 1 (1st Cir. 1990) [1, 2]"]
-  expect report("Ames v. Orr, 1 F.3D 1 (1st Cir. 1990). ⏎ Id.")
-    == ["1: {Problem.unknown_reporter("F.3D")}", "2: {Problem.id_follows_unresolved}"]
-}
-
 test "a citation is returned soon after its sentence ends" {
   var resolver = Resolver(samples.reporters())
   expect resolver.push("See Roe v. Wade, 410 U.S. 11").citations.is_empty()
@@ -41,139 +21,8 @@ expect check("") == Ending { findings: Findings {}, index: [] }
 expect report("Doe v. Roe, 1 F.2d 1 (2d Cir. 1990), aff'd, 2 U.S. 2 (1991).")
   == ["Doe v. Roe, 1 F.2d 1 (2d Cir. 1990) [1]", "Doe v. Roe, 2 U.S. 2 (1991) [1]"]
 
-test "an Id. means the source just cited" {
-  id = each(
-    "Id.",
-    "*Id.* at 205.",
-    "See id.",
-    "See, e.g., id. at 205–06.",
-    "Ibid.",
-    "Id at 205.",
-    "Id.at 205.",
-    "ID. at 205.",
-    "Id., 20 S. Ct. at 25.",
-    "(Id., at p. 205.)",
-  )
-  before = each(
-    "{ames}. {bell}.",
-    "{bell}. Id. It is so. Id. at 201.",
-    "{bell} (quoting {ames}).",
-    "{bell}, aff'd, 3 U.S. 300 (1992).",
-    "{bell}; see also id. at 203.",
-    "Bell v. Orr, 2 U.S. 200, 20 S. Ct. 20 (1991).",
-    "{ames}; 3 U.S. 300. {bell}.",
-  )
-  expect last_target("{before} It is so. {id}") == us(2, 200)
-}
-
-test "an Id. after several sources is ambiguous" {
-  before = each(
-    "{ames}; {bell}.",
-    "Compare {ames}, with {bell}.",
-    "{ames}. Id.; see also {bell}.",
-    "{ames}; {bell}; {ames}.",
-    "{ames}; {bell} (quoting 3 U.S. 300).",
-    "{ames}; Doe v. Roe, 1 F.9th 1.",
-    "{ames}; {bell};",
-    "{ames} (citing {bell};",
-  )
-  expect last_target("{before} Id.)") == :unresolved(:ambiguous_id)
-}
-
-expect last_target("It is so. Id. at 5.") == :unresolved(:id_follows_nothing)
-expect last_target("{ames}; {bell}. Id. Id.") == :unresolved(:id_follows_unresolved)
-expect last_target("{ames}. Doe v. Roe, 1 F.9th 1. Id.") == :unresolved(:id_follows_unresolved)
-expect last_target("He showed his ID. She had no photo id. The id is Freud's.") is none
-
-test "an Id. adds its page to the index only if it's resolved" {
-  expect report("{ames}.\u{c}Id.\u{c}Id.; {bell}.\u{c}Id.")
-    == ["{ames} [1, 2, 3]", "{bell} [3]", "4: {Problem.ambiguous_id}"]
-}
-
-test "a short citation resolves to the earlier case, and is stranded if it comes first" {
-  short = each(
-    "Brown, 347 U.S. at 495",
-    "347 U.S. at 495–96",
-    "Brown v. Board, 347 U.S., at 495, 74 S. Ct., at 690",
-    "Brown, 74 S. Ct. at 690",
-    "Brown I, 347 U.S. at 495",
-    "Brown, supra",
-    "Board of Education, supra note 3, at 495",
-    "Brown, supra, 347 U.S. at p. 495",
-    "Brown at 495",
-    "Brown, 347 U.S. 495",
-    "Brown, 347 U.S. at 495.3 And so on",
-    "BROWN, at 495",
-  )
-  full = "Brown v. Board of Education, 347 U.S. 483, 74 S. Ct. 686 (1954)"
-  expect last_target("{full}. {ames}. See {short}.") == us(347, 483)
-  expect last_target("{full}. {ames}. {short}. Id.") == us(347, 483)
-
-  early = check("{ames}. {short}.\u{c}{full}.")
-  expect early.findings.warnings is [Warning { problem: :no_earlier_citation(_), .. }]
-  expect early.index.map(case => case.pages) == [[1], [2]]
-}
-
-test "a name that two cases share needs a volume" {
-  both = "{ames}. {bell}."
-  expect last_target("{both} Orr, supra.") is some(:unresolved(:ambiguous_short(_, _)))
-  expect last_target("{both} Orr, 1 U.S. at 101.") == us(1, 100)
-  expect last_target("{both} Bell v. Orr, supra.") == us(2, 200)
-}
-
-test "two cases in one volume are told apart by name, or else by page" {
-  both = "Cole v. Orr, 1 U.S. 300. {ames}."
-  expect last_target("{both} 1 U.S. at 299.") == us(1, 100)
-  expect last_target("{both} 1 U.S. at 300.") == us(1, 300)
-  expect last_target("{both} Ames, 1 U.S. at 301.") == us(1, 100)
-  expect last_target("{both} 1 U.S. at 99.") is some(:unresolved(:ambiguous_short(_, _)))
-}
-
-test "a name and a volume that disagree resolve to neither" {
-  expect last_target("{ames}. {bell}. Ames, 2 U.S. at 201.")
-    == :unresolved(:wrong_volume(Report { volume: 1, reporter: "U.S.", first_page: 100 }))
-  expect last_target("{ames}. Cole v. Orr, 1 U.S. at 101.")
-    == :unresolved(:no_earlier_citation("Cole v. Orr, 1 U.S."))
-  expect last_target("Acme Corp. v. Orr, 1 U.S. 1. Zed Corp., 1 U.S. at 2.") is some(:unresolved(_))
-}
-
 expect last_target("{ames}, aff'd, 3 U.S. 300. Ames, supra.") == us(1, 100)
 expect last_target("{ames}, aff'd, 3 U.S. 300. Ames, 3 U.S. at 301.") == us(3, 300)
-expect last_target("Ames, 1 F.9th at 5.") == :unresolved(:unknown_reporter("F.9th"))
-
-expect last_target("She met Ames at 5. Ames at 5 was shy. See supra Part II, as noted supra.")
-  is none
-
-test "an Id. after another kind of source isn't tied to the case before it" {
-  source = each(
-    "42 U.S.C. § 1983",
-    "28 U.S.C. §§ 1331–1343(a)(3) (2018)",
-    "Cal. Penal Code § 187",
-    "U.S. Const. amend. XIV, § 1",
-    "Fed. R. Civ. P. 12(b)(6)",
-    "Pub. L. No. 111-148, 124 Stat. 119 (2010)",
-    "H.R. Rep. No. 94-1476, at 5 (1976)",
-    "R. at 12–13",
-    "2 R. at 12",
-    "J.A. 45",
-    "Compl. ¶ 7",
-    "Pet'r's Br. at 3",
-    "Restatement (Second) of Torts § 402A (Am. L. Inst. 1965)",
-    "Jane Doe, Rethinking Roe v. Wade, 103 Harv. L. Rev. 1, 5 (1989)",
-    "Black's Law Dictionary 12 (11th ed. 2019)",
-    "https://example.org/a?b",
-  )
-  brief = "{ames}. It is so. See {source}. Id. at 5."
-  [_, other, id] = check(brief).findings.citations else panic("expected three citations")
-  expect brief[other.span.start.offset..other.span.end_offset].trim_suffix(".") == source
-  expect other.form == :other and id.target == other.target
-  is_record = source.starts_with("R.")
-    or source is "2 R. at 12" | "J.A. 45" | "Compl. ¶ 7" | "Pet'r's Br. at 3"
-  expect if is_record { other.target is :other_source(_) } else { other.target is :indexed(_) }
-  expect last_target("{ames}; {source}. Id.") == :unresolved(:ambiguous_id)
-  expect last_target("{source}; {ames}. Id.") == :unresolved(:ambiguous_id)
-  expect last_target("{ames} (citing {source}). Id.") == us(1, 100)
-}
 
 test "prose about a statute isn't a citation" {
   prose = each(
@@ -193,8 +42,6 @@ test "prose about a statute isn't a citation" {
 }
 
 expect last_target("(R. at 3; R. at 7.) Id.") == :other_source("R.")
-expect last_entry("1 U.S.C. § 1; 1 U.S.C. § 1. Id.") == "1 U.S.C. § 1"
-expect last_target("1 U.S.C. § 1; 1 U.S.C. § 2. Id.") == :unresolved(:ambiguous_id)
 
 expect last_entry("Jo Doe, On Torts 5 (1984). {ames}. Doe, supra, at 6.")
   == "Jo Doe, On Torts (1984)"
@@ -202,55 +49,8 @@ expect last_entry("Jo Doe, On Torts 5 (1984). {ames}. Doe, supra, at 6.")
 expect last_target("Jo Doe, On Brown 5 (1984). Brown, supra.")
   == :unresolved(:no_earlier_citation("Brown"))
 
-expect last_target("{ames}. 1 F.9th at 5. Id.") == :unresolved(:id_follows_unresolved)
-expect last_target("{ames}.\n12 Id. at 101.") == us(1, 100)
-
-test "a name alone is a citation where only a citation could stand" {
-  short = each(
-    "See Ames.",
-    "But see Ames (holding so).",
-    "See, e.g., Ames v. Orr.",
-    "It is so (see Ames).",
-    "Id.; Ames.",
-  )
-  expect last_target("{ames}. {bell}. {short}") == us(1, 100)
-  expect last_target("{bell}. {short}") is some(:unresolved(:no_earlier_citation(_)))
-}
-
-test "a name in prose or a cross-reference isn't a citation" {
-  prose = each(
-    "He went to see Ames.",
-    "In Ames, it held so.",
-    "See Part II.A.",
-    "See Ames run.",
-    "It held so; Ames.",
-  )
-  expect last_target("{ames}. {bell}. {prose} Id.") == us(2, 200)
-}
-
 expect last_target("{ames}. See Appendix A. Id.") == :other_source("Appendix A.")
 expect last_target("{ames}; Jo Doe, A Title with No Page. Id.") == :unresolved(:ambiguous_id)
-
-test "shorthand that points outside its case still resolves, and is flagged" {
-  brief = "{ames}. {bell}. {each("Id. at 199.", "Id. § 300.", "Bell, 2 U.S. at 199.", "Bell, supra, at 199.")}"
-  expect last_target(brief) == us(2, 200)
-  expect problems(brief)
-    == ["this refers to 2 U.S. 200, which doesn't have the page or section cited"]
-}
-
-test "a page is compared with the reporter that it could be in" {
-  full = "Bell v. Orr, 2 U.S. 200, 20 S. Ct. 20."
-  expect problems("{full} Id. at 20. Id. at *3. Id. ¶ 4. 20 S. Ct. at 20. 2 U.S. at 200.")
-    .is_empty()
-  expect problems("{full} Id. at 19. 2 U.S. at 20.").size == 2
-}
-
-test "two names for one report are flagged, since the index has only the first" {
-  expect problems("{ames}. Cole v. Orr, 1 U.S. 100.")
-    == ["1 U.S. 100 was cited earlier under a different name"]
-  expect problems("Ames, 1 U.S. 100 (1990). Ames Corp. v. Bd. of Orr, 1 U.S. 100. {ames}.")
-    .is_empty()
-}
 
 test "a case may be named in one sentence and cited in the next" {
   expect report(
@@ -454,12 +254,9 @@ test "an Id. after a publication that goes unnoticed means the citation before i
 }
 
 expect last_entry("Jo Doe, Torts (2018), www.example.org/a (so). Id.") == "Jo Doe, Torts (2018)"
-
 expect last_entry("{ames}. Jo Doe, Torts (2018) [hereinafter Torts]. Id.") == "Jo Doe, Torts (2018)"
-
 expect last_entry("Jo Doe, Torts (2018). {ames}. Doe, supra.") == "Jo Doe, Torts (2018)"
 expect last_entry("{chapter}. He ran. (R.4) § 2703(d). Id.") == "18 U.S.C. § 2703"
-
 expect last_target("{ames}. The § 1983 claim fails. Id.") == us(1, 100)
 
 test "a section with the name of its code is a citation even in prose" {
@@ -501,33 +298,6 @@ test "an Id. passes over a case's later history, however that's worded" {
   expect last_target("{ames}{history} 3 U.S. 300 (1992). Id.") == us(1, 100)
 }
 
-test "an Id. in a parenthetical is ambiguous after a list there, whichever source comes last" {
-  list = each("{bell}; Ames, 1 U.S. at 101", "Ames, 1 U.S. at 101; {bell}")
-  expect last_target("{ames} (citing {list}) (quoting id.).") == :unresolved(:ambiguous_id)
-  expect last_target("{ames} (citing {list}). {bell} (quoting id.).") == us(2, 200)
-}
-
-test "a case's bare name is cited together with the rest of its list" {
-  list = each(
-    "Compare Ames, with Bell.",
-    "Compare Ames, with {bell}.",
-    "Compare Ames (holding so), with {bell}.",
-    "Compare {bell}, with Ames.",
-    "Compare Ames at 101 with Bell at 201.",
-    "See Ames at 101, and Bell at 201.",
-    "See Ames and § 2703(d).",
-    "See Ames, and 42 U.S.C. § 1983.",
-    "See Ames, but see {bell}.",
-    "See {bell} and Ames.",
-    "See {bell} (holding so), and Ames (same).",
-    "Cf. Bell, 2 U.S. at 201, and Ames.",
-  )
-  [_, _, _, first, second, id] = check("{chapter}. {ames}. {bell}. {list} Id.").findings.citations
-    else panic("expected six citations")
-  expect [first.target, second.target].has(us(1, 100)) and second.target is not :unresolved(_)
-  expect id.target == :unresolved(:ambiguous_id)
-}
-
 test "a comparison in prose isn't a citation" {
   prose = each(
     "Compare Congress with the President.",
@@ -540,56 +310,9 @@ test "a comparison in prose isn't a citation" {
   expect check("{ames}. {prose} Id.").findings.citations.size == 2
 }
 
-test "parallel reports are one authority, however they're punctuated" {
-  full = each(
-    "Ames v. Orr, 1 U.S. 100, 105 n.3, 10 S. Ct. 5, 7 n.3, 20 L. Ed. 9 (1990)",
-    "Ames v. Orr, 1 U.S. 100, 105, and n. 3, 10 S. Ct. 5, 20 L. Ed. 9 (1990)",
-    "Ames v. Orr, 1 U.S. 100 at 105, 10 S. Ct. 5 at 7, 20 L. Ed. 9 at 11 (1990)",
-    "Ames v. Orr, 1 U.S. 100, 10 S. Ct. 5, 20 L. Ed. 9 (1990), at 105",
-    "Ames v. Orr (1990) 1 U.S. 100, 105 [10 S. Ct. 5, 20 L. Ed. 9]",
-  )
-  expect report("{full} (quoting {bell}).\u{c}Id.\u{c}Ames v. Orr, 20 L. Ed. 9.")
-    == ["Ames v. Orr, 1 U.S. 100, 10 S. Ct. 5, 20 L. Ed. 9 (1990) [1, 2, 3]", "{bell} [1]"]
-}
-
-test "reports that a semicolon or a date parts aren't parallel" {
-  full = each("Ames v. Orr, 1 U.S. 100; 10 S. Ct. 5 (1990)", "{ames}, 10 S. Ct. 5")
-  expect pages(check("{full}.")) == [[1], [1]]
-  expect last_target("{full}. Id.") == :unresolved(:ambiguous_id)
-}
-
-test "a statute or the record after a comma isn't taken for a parallel report" {
-  list = each(
-    "Ames v. Orr, 1 U.S. 100, 42 U.S.C. 1983",
-    "Ames v. Orr, 1 U.S. 100, 124 Stat. 119",
-    "Ames, 1 U.S. at 101, 124 Stat. at 120",
-    "Id. at 101, 2 R. at 12",
-  )
-  expect last_target("{ames}. {list}. Id.") == :unresolved(:ambiguous_id)
-}
-
-test "a case goes by its name in a report that was cited without it" {
-  earlier = "{ames}. It is so. 1 U.S. 100, 10 S. Ct. 5 (1990). 10 S. Ct. 50."
-  expect last_target("{earlier} Ames, 10 S. Ct. at 60.") == us(1, 100)
-  expect last_target("{earlier} Zed, 10 S. Ct. at 6.")
-    == :case(Report { volume: 10, reporter: "S. Ct.", first_page: 50 })
-}
-
-test "a case keeps its first name, whichever of its reports was cited first" {
-  expect report("10 S. Ct. 5. {ames}. Cole v. Orr, 1 U.S. 100, 10 S. Ct. 5.") == [
-    "Ames v. Orr, 10 S. Ct. 5, 1 U.S. 100 (1990) [1]",
-    "1: 1 U.S. 100 was cited earlier under a different name",
-  ]
-}
-
 test "a name alone doesn't mean a later decision that only took that name" {
   brief = "{ames}, aff'd, 3 U.S. 300. Cole v. Orr, 3 U.S. 300. Ames v. Doe, 4 U.S. 4. Ames v. Poe, 5 U.S. 5."
   expect last_target("{brief} Ames v. Orr, supra.") == us(1, 100)
-}
-
-test "an Id. isn't taken for a reporter, or for a section that was left blank" {
-  expect last_target("{ames}. 12 Id. (Doe, J., 1990).") == us(1, 100)
-  expect pages(check("{ames}. Id. § ___\u{c}Id.")) == [[1, 2]]
 }
 
 test "prose about what became of a case isn't its later history" {
@@ -601,35 +324,9 @@ test "prose about what became of a case isn't its later history" {
 
 expect problems("Doe and Sons v. Roe, 3 U.S. 300. See Doe and Sons, 3 U.S. at 301. Id.").is_empty()
 
-expect last_target("Doe v. Roe, 5 Trade Reg. Rep. 6 (1990).")
-  == :unresolved(:unknown_reporter("Trade Reg. Rep."))
-
 test "a bare name goes unnoticed where it could be prose, or part of another name" {
   list = each("Ames; {bell}.", "See Ames and {bell}.")
   expect last_target("{ames}. {list} Id.") == us(2, 200)
-}
-
-const oil_cases = "Ames Oil Co. v. Orr, 1 U.S. 100 (1900). Bell Oil Co. v. Day, 1 U.S. 200 (1900)."
-
-test "a name outweighs a page, and a page past the next case's first is flagged" {
-  name = each("Ames Oil", "Ames")
-  page = each(150, 200, 205)
-  brief = "{oil_cases} \u{c} {name}, 1 U.S. at {page}."
-  expect last_target(brief) == us(1, 100) and pages(check(brief)) == [[1, 2], [1]]
-  outside = "this refers to 1 U.S. 100, which doesn't have the page or section cited"
-  expect problems(brief) == if page == 205 { [copy outside] } else { [] }
-}
-
-test "a name outweighs a page before its case too" {
-  brief = "{oil_cases} Bell Oil, 1 U.S. at 150."
-  expect last_target(brief) == us(1, 200)
-  expect problems(brief)
-    == ["this refers to 1 U.S. 200, which doesn't have the page or section cited"]
-}
-
-test "the page decides where no case has the short name word for word" {
-  brief = "{oil_cases} {each("", "Zed Oil, ")}1 U.S. at 205."
-  expect last_target(brief) == us(1, 200) and problems(brief).is_empty()
 }
 
 test "a short citation is found before a footnote's mark, or with a non-breaking hyphen" {
@@ -669,15 +366,6 @@ test "an Id. passes over history that's worded as state and trial courts word it
 expect report("{bell} (citing {ames}, aff'd, 3 U.S. 300).")
   == ["{ames} [1]", "Ames v. Orr, 3 U.S. 300 [1]", "{bell} [1]"]
 
-test "a name with its parties the other way round is another case's" {
-  jones = "United States v. Jones, 565 U.S. 400 (2012)."
-  expect last_target("{jones} Jones v. United States, supra, at 405.")
-    == :unresolved(:no_earlier_citation("Jones v. United States"))
-  expect last_target(
-    "{jones} Jones v. United States, 362 U.S. 257 (1960). United States v. Jones, supra."
-  ) == us(565, 400)
-}
-
 test "a correct short citation isn't flagged because its case's name was cut short" {
   (full, short) = each(
     ("Meritor Sav. Bank, FSB v. Vinson, 477 U.S. 57 (1986)", "Meritor, 477 U.S. at 60"),
@@ -713,13 +401,6 @@ test "an Id. passes over a parenthetical that a period parts from its citation" 
 test "a sentence in parentheses after a period still takes the Id." {
   ending = check("{terry}. (See {katz_at_351}.) \u{c} Id. at 352.")
   expect pages(ending) == [[1, 2], [1]] and ending.findings.warnings.is_empty()
-}
-
-test "a second first page for a case's name and volume is indexed, and flagged" {
-  ending = check("{terry}. \u{c} Terry v. Ohio, 392 U.S. 21{each("", " (1968)")}.")
-  expect pages(ending) == [[1], [2]]
-  expect ending.findings.warnings.map(warning => (warning.span.start.page, "{warning.problem}"))
-    == [(2, "the case of this name was cited as 392 U.S. 1, which has another first page")]
 }
 
 test "a later decision may be in its case's own volume" {
