@@ -1,7 +1,75 @@
 // However the record or a filing is cited, an Id. doesn't pass over it, an Id. after it and a case
 // is ambiguous, and prose that resembles it changes nothing.
 
-import ../samples { ames, check, last_entry, last_target, report, terry, terry_entry, us }
+import ../citations { Reporter, Resolver, Role, Target }
+import ../samples { ames, check, last_entry, last_target, pages, report, terry, terry_entry, us }
+
+test "an Id. after a lettered page, an exhibit or a brief means that part of the record" {
+  record = each("Pet. App. at 4a", "R. p. 4", "Ex. A at 4", "Brief for Petitioner at 12", "ER 4")
+  expect last_target("{ames}. He ran. ({record}.) Id.") is some(:other_source(_))
+}
+
+expect last_target("{ames}. See Appendix A. Id.") == :other_source("Appendix A.")
+expect last_target("(R. at 3; R. at 7.) Id.") == :other_source("R.")
+expect last_target("Ex. 4; Ex. 5. Id.") == :unresolved(:ambiguous_id)
+
+test "an Id. after the record with no space means the record" {
+  ending = check("{terry}. \u{c} He ran. (R.4) He fell. Id. at 5.")
+  expect ending.findings.citations.last()?.target == :other_source("R.")
+  expect pages(ending) == [[1]] and ending.findings.warnings.is_empty()
+}
+
+test "the record is one source with and without its space" {
+  findings = check("He ran. R.4; R. at 9. He fell. Id.").findings
+  expect findings.citations.map(citation => citation.target)
+    == List.filled(3, Target.other_source("R."))
+  expect findings.warnings.is_empty()
+}
+
+// Returns each citation's text without its spaces, its role and what it means.
+fn readings(brief: Str) -> List<(Text, Role, Target)> {
+  check(brief).findings.citations.map(citation => {
+    text = brief[citation.span.start.offset..citation.span.end_offset]
+    target: Target = if citation.target is :other_source(label) {
+      :other_source(label.replace(" ", ""))
+    } else {
+      citation.target
+    }
+
+    (text.replace(" ", ""), citation.role, target)
+  })
+}
+
+test "the record reads the same with and without its space" {
+  part = each("R.", "J.A.", "JA", "Tr.", "Pet. App.", "2 R.")
+  page = each("4", "14-15, 19", "4a", "12:3–5")
+  brief = each(
+    "{ames}. RECORD. Id.",
+    "{ames}. He ran (RECORD), and fell. Id.",
+    "{ames}. (RECORD.) See Ames.",
+    "{ames}; RECORD. Id.",
+    "See RECORD, and {ames}. Id.",
+    "{ames} (citing RECORD). Id.",
+    "RECORD; {part} at 9. Id.",
+    "§ 2703(d) and RECORD. Id.",
+  )
+  spaced = readings(brief.replace("RECORD", "{part} {page}"))
+  expect spaced.any(reading => reading.2 is :other_source(_))
+  expect readings(brief.replace("RECORD", "{part}{page}")) == spaced
+}
+
+test "a reporter that ends like the record is still found" {
+  var resolver = Resolver([Reporter { abbreviation: each("Ohio App. 3d", "Ohio App.3d") }])
+  _ = resolver.push("Doe v. Roe, 1 {each("Ohio App. 3d", "Ohio App.3d")} 2 (1990).")
+  expect pages(resolver.finish()) == [[1]]
+}
+
+test "a witness's name doesn't hide a stranded case" {
+  ending = check("Brown Decl. ¶ 4. It is so. \u{c} Brown, supra, at 495.")
+  expect ending.findings.warnings.map(warning => warning.problem) == [:no_earlier_citation("Brown")]
+}
+
+expect last_target("{ames}. He filed the Complaint at 5 p.m. Id.") == us(1, 100)
 
 // Each is a source of its own.
 table Part   | text: Str {

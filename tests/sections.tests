@@ -1,7 +1,7 @@
 // How a section that's given without its code is resolved.
 
 import ../citations { Problem }
-import ../samples { ames, report, stranded, terry, texts }
+import ../samples { ames, check, report, stranded, terry, texts }
 
 test "an Id. with a section means that section of the same code" {
   expect report("18 U.S.C. § 2703(d). ⏎ Id. § 2703(c)(1). ⏎ Id. § 2708. ⏎ Id.")
@@ -147,3 +147,7 @@ test "a word before a section in a heading or in prose makes no entry, and no se
   )
   expect report("{prose} ⏎ 42 U.S.C. § 1983. ⏎ See § 1983.") == ["42 U.S.C. § 1983 [2, 3]"]
 }
+
+expect check("18 U.S.C. § 2703(d). Id. § 2703(c).").findings.citations
+    .map(citation => citation.form)
+  == [:other, :id]

@@ -1,7 +1,10 @@
 // How books, articles and other works are indexed, and how their shorthand is resolved.
 
 import ../citations { Group, Problem }
-import ../samples { ames, check, katz, kerr, kerr_entry, report, stranded, terry }
+import ../samples {
+  ames, check, entry_of, katz, kerr, kerr_entry, last_entry, last_target, pages, problems, report,
+  stranded, terry, us,
+}
 
 // Each is a citation, with its volume and its pinpoint between bars.
 const works = """
@@ -178,3 +181,70 @@ test "a web address after a work makes no second entry" {
 }
 
 expect report("See https://a.org, https://b.org.") == ["https://a.org [1]", "https://b.org [1]"]
+
+test "an Id. after a book or an article with no signal or plain page means that source" {
+  source = each(
+    "Search, Black's Law Dictionary (11th ed. 2019).",
+    "Adam Liptak, Justices Rule, N.Y. Times, June 22, 2018, at A1.",
+    "The Federalist No. 78 (Alexander Hamilton).",
+  )
+  ending = check("{terry}. \u{c} It is so. {source} It is plain. Id.")
+  expect pages(ending) == [[1], [2]] and ending.findings.warnings.is_empty()
+  [_, other, id] = ending.findings.citations else panic("expected three citations")
+  expect entry_of(ending, other.target) == source.trim_suffix(".").trim_suffix(", at A1")
+  expect id.target == other.target
+}
+
+test "a publication is noticed alone, and in a list with a case" {
+  source = each(
+    "Adam Liptak, Justices Rule, N.Y. Times, Sept. 22, 2018, at A1, A5",
+    "Adam Liptak, Justices Rule, N.Y. Times (June 22, 2018)",
+    "The Federalist No. 78, at 465 (Alexander Hamilton) (Clinton Rossiter ed., 1961)",
+    "Jo Doe, Rethinking Roe v. Wade (1989)",
+  )
+  expect last_entry("{ames}. {source}. Id.")
+    == source.replace(", at A1, A5", "").replace(", at 465", "")
+  link = each("; ", ", ", ", with ")
+  expect last_target("{ames}{link}{source}. Id.") == :unresolved(:ambiguous_id)
+  expect last_target("{source}{link}{ames}. Id.") == :unresolved(:ambiguous_id)
+}
+
+expect last_target("{ames}; Jo Doe, A Title with No Page. Id.") == :unresolved(:ambiguous_id)
+expect last_entry("Jo Doe, Torts (2018), www.example.org/a (so). Id.") == "Jo Doe, Torts (2018)"
+expect last_entry("{ames}. Jo Doe, Torts (2018) [hereinafter Torts]. Id.") == "Jo Doe, Torts (2018)"
+
+test "a date or a heading isn't a publication" {
+  ending = check(
+    "{terry}. \u{c} Officer McFadden testified on June 22, 1964, at noon. Congress Did Not Act. Id. at 22."
+  )
+  expect ending.findings.citations.map(citation => citation.target) == [us(392, 1), us(392, 1)]
+  expect pages(ending) == [[1, 2]] and ending.findings.warnings.is_empty()
+}
+
+test "a title in prose, or a case's name with its year, isn't a publication" {
+  prose = each(
+    "In The Federalist No. 78 (Alexander Hamilton), he said so.",
+    "Congress passed the Stored Communications Act (1986).",
+    "On June 22, 1964, at 5 p.m., he ran.",
+    "Congress Did Not Act (Again).",
+    "Ames v. Orr (1990).",
+    "Ames (1990).",
+    "See Ames (1990).",
+  )
+  expect last_target("{ames}. {prose} Id.") == us(1, 100)
+}
+
+test "a name alone still means an article's author" {
+  brief =
+    "Orin S. Kerr, The Mosaic Theory, 111 Mich. L. Rev. 311, 320 (2012). \u{c} Kerr, supra, at 322."
+  expect last_entry(brief) == "Orin S. Kerr, The Mosaic Theory, 111 Mich. L. Rev. 311 (2012)"
+    and problems(brief).is_empty()
+}
+
+expect last_entry("Jo Doe, On Torts 5 (1984). {ames}. Doe, supra, at 6.")
+  == "Jo Doe, On Torts (1984)"
+
+expect last_entry("Jo Doe, Torts (2018). {ames}. Doe, supra.") == "Jo Doe, Torts (2018)"
+
+expect last_target("Jo Doe, On Brown 5 (1984). Brown, supra.")
+  == :unresolved(:no_earlier_citation("Brown"))
