@@ -1,7 +1,35 @@
 // All that a comparison cites is cited together, up to the end of its sentence and no further.
 
 import ../citations { Role }
-import ../samples { ames, bell, check }
+import ../samples { ames, bell, check, katz_at_351, pages, terry }
+
+test "an Id. after a comparison with prose in it is ambiguous" {
+  sentence = each(
+    "Compare {terry}, which upheld a frisk, with {katz_at_351}.",
+    "Compare {terry}, which upheld a frisk, with the rule of {katz_at_351}.",
+    "See {terry}, as well as {katz_at_351}.",
+  )
+  ending = check("{sentence} \u{c} Id. at 352.")
+  expect ending.findings.warnings.map(warning => warning.problem) == [:ambiguous_id]
+  expect pages(ending) == [[1], [1]]
+}
+
+test "prose still parts two citations that aren't compared" {
+  ending = check("The Court decided {terry}, a year after {katz_at_351}. \u{c} Id. at 352.")
+  expect pages(ending) == [[1, 2], [1]] and ending.findings.warnings.is_empty()
+}
+
+test "a comparison in prose isn't a citation" {
+  prose = each(
+    "Compare Congress with the President.",
+    "Compare Congress.",
+    "She left, with Bell.",
+    "She sued Doe and Ames.",
+    "She met Ames at 5 and Bell at 6.",
+    "Ames at 5 and Bell at 6 were shy.",
+  )
+  expect check("{ames}. {prose} Id.").findings.citations.size == 2
+}
 
 // Each is a source of its own. The cases are cited in full before each test's text.
 table Cite | text: Str {

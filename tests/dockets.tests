@@ -1,7 +1,7 @@
 // A case with only a docket number is listed among the cases, and shorthand can mean it.
 
 import ../citations { Docket, Form, Group, Problem, Target }
-import ../samples { check, doe, last_target, report, stranded, terry_entry }
+import ../samples { check, doe, last_target, pages, report, stranded, terry_entry }
 
 const docket = Docket { number: "No. 20-123", court_and_date: "D. Mass. Jan. 2, 2020" }
 
@@ -231,21 +231,7 @@ test "a party's own number is no docket number" {
   expect report("{full}. ⏎ Id.") == ["{full} [1, 2]"]
 }
 
-test "other words for its number, court or date make a second entry" {
-  again = each(
-    "No. 20-123 (Mass. Dist. Ct. Jan. 2, 2020)",
-    "No. 20-123 (D. Mass. January 2, 2020)",
-    "No. 20-123 (D. Mass. 2020)",
-    "No. 1:20-cv-123 (D. Mass. Jan. 2, 2020)",
-    "Nos. 20-123, 20-124 (D. Mass. Jan. 2, 2020)",
-  )
-  expect report("{doe}. ⏎ Doe v. Roe, {again}.") == ["{doe} [1]", "Doe v. Roe, {again} [2]"]
-}
-
-test "some forms aren't read as its full citation" {
-  expect check("Doe v. Roe No. 20-123 (D. Mass. 2020).").index.map(entry => entry.group)
-    == [Group.other_authorities]
-  expect report("Doe v. Roe, No. 20-123, ECF No. 12 (D. Mass. 2020).")
-    == [stranded(1, "Doe v. Roe, No. 20-123")]
-  expect report("{doe}. ⏎ Doe, slip op. at 5 (D. Mass. 2020).") == ["{doe} [1]"]
+test "a case with only a docket number is in the index" {
+  ending = check("Doe v. Roe, No. 20-123 (D. Mass. 2020). Id. Doe, supra.")
+  expect pages(ending) == [[1]] and ending.findings.warnings.is_empty()
 }

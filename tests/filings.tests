@@ -1,7 +1,25 @@
 // A filing and the case that it was filed in are one source, which is the filing.
 
 import ../citations { Role }
-import ../samples { ames, check, doe, last_target, report, us }
+import ../samples { ames, check, doe, katz_at_351, last_target, pages, report, terry, us }
+
+test "an Id. after a filing in another case means the filing" {
+  filing = each("Brief for Petitioner", "Transcript of Oral Argument")
+  ending =
+    check("{filing} at 12, Katz v. United States, 389 U.S. 347 (1967) (No. 35). \u{c} Id. at 13.")
+  [first, _, id] = ending.findings.citations else panic("expected three citations")
+  expect first.target is :other_source(_) and id.target == first.target
+  expect pages(ending) == [[1]] and ending.findings.warnings.is_empty()
+}
+
+test "a case is still listed with a filing that it doesn't describe" {
+  list = each(
+    "Brief for Petitioner at 12; {katz_at_351}",
+    "R. at 12, {katz_at_351}",
+    "See Brief for Petitioner at 12, {katz_at_351}; Brief for Petitioner at 3, {terry}",
+  )
+  expect last_target("{list}. Id.") == :unresolved(:ambiguous_id)
+}
 
 table Filing | text: Str {
   brief      | "Brief for Petitioner"

@@ -1,7 +1,56 @@
 // A case's later history never takes its Id., and a later decision always has the case's name.
 
 import ../citations { Report, Warning }
-import ../samples { ames, bell, check, us }
+import ../samples { ames, bell, check, last_target, problems, report, us }
+
+expect report("Doe v. Roe, 1 F.2d 1 (2d Cir. 1990), aff'd, 2 U.S. 2 (1991).")
+  == ["Doe v. Roe, 1 F.2d 1 (2d Cir. 1990) [1]", "Doe v. Roe, 2 U.S. 2 (1991) [1]"]
+
+expect report("{bell} (citing {ames}, aff'd, 3 U.S. 300).")
+  == ["{ames} [1]", "Ames v. Orr, 3 U.S. 300 [1]", "{bell} [1]"]
+
+test "an Id. passes over a case's later history, however that's worded" {
+  history = each(
+    ", aff'd in relevant part,",
+    ", aff'd without opinion,",
+    ", aff'd by an equally divided court,",
+    ", summarily aff'd,",
+    ", certiorari denied,",
+    ", cert. den.,",
+    " aff'd,",
+    ", aff'd, 4 U.S. 400, and cert. denied,",
+    ", superseded by statute, 42 U.S.C. § 1981, as recognized in Cole v. Orr,",
+  )
+  expect last_target("{ames}{history} 3 U.S. 300 (1992). Id.") == us(1, 100)
+}
+
+test "an Id. passes over history that's worded as state and trial courts word it" {
+  history = each(", disapproved on another ground in", ", report and recommendation adopted,")
+  expect last_target("{ames}{history} {bell}. Id.") == us(1, 100)
+}
+
+test "prose about what became of a case isn't its later history" {
+  prose = each(" overruled", " overruled, in part,", ", recognized")
+  expect last_target("{ames}{prose} {bell}. Id.") == us(2, 200)
+  list = each(", and overruled", ", and on appeal,")
+  expect last_target("{ames}{list} {bell}. Id.") == :unresolved(:ambiguous_id)
+}
+
+expect last_target("{ames}, aff'd, 3 U.S. 300. Ames, supra.") == us(1, 100)
+expect last_target("{ames}, aff'd, 3 U.S. 300. Ames, 3 U.S. at 301.") == us(3, 300)
+
+test "a name alone doesn't mean a later decision that only took that name" {
+  brief = "{ames}, aff'd, 3 U.S. 300. Cole v. Orr, 3 U.S. 300. Ames v. Doe, 4 U.S. 4. Ames v. Poe, 5 U.S. 5."
+  expect last_target("{brief} Ames v. Orr, supra.") == us(1, 100)
+}
+
+test "a later decision may be in its case's own volume" {
+  later = "1 F.3d 300 (9th Cir. 1990)"
+  brief =
+    "Ames v. Orr, 1 F.3d 100, modified, {later}. \u{c} Ames v. Orr, {later}. Ames, 1 F.3d at 305."
+  expect problems(brief).is_empty()
+  expect last_target(brief) == :case(Report { volume: 1, reporter: "F.3d", first_page: 300 })
+}
 
 // model.tests has the commonest ones.
 const phrases = """

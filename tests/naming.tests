@@ -1,7 +1,7 @@
 // A case is indexed under its whole name, and answers to its short one, wherever a line ends.
 
 import ../citations { Problem }
-import ../samples { ames, bell, check, katz, report, us }
+import ../samples { ames, bell, check, katz, problems, report, us }
 
 // `fits_prose` is false if only a citation sentence shows where the name begins.
 table Case | name: Str                                  | short: Str                  | fits_prose: Bool {
@@ -278,3 +278,29 @@ test "one name is one however often it's given, and two are still two" (
 
 expect report("A. Terry v. Ohio Controls\n\nIn Katz v. United States, it held so. 389 U.S. 347.")
   == ["389 U.S. 347 [1]"]
+
+test "a case may be named in one sentence and cited in the next" {
+  expect report(
+    "In Brown v. Board of Education, the Court held so. 347 U.S. 483 (1954).\u{c}Brown, supra."
+  ) == ["Brown v. Board of Education, 347 U.S. 483 (1954) [1, 2]"]
+  expect report("Roe v. Wade held that it is so, 410 U.S. 113.")
+    == ["Roe v. Wade, 410 U.S. 113 [1]"]
+  expect problems("In Doe v. Roe, it held so. 12 F.9th 34 (1990).")
+    == ["\"F.9th\" isn't in the table of reporters"]
+}
+
+test "a case gets no name from prose that leaves it in doubt" {
+  prose = each("Doe v. Roe overruled Poe v. Moe by name.", "Doe v. Roe held so. It was new.")
+  expect report("{prose} 3 U.S. 3.") == ["3 U.S. 3 [1]"]
+}
+
+test "a correct short citation isn't flagged because its case's name was cut short" {
+  (full, short) = each(
+    ("Meritor Sav. Bank, FSB v. Vinson, 477 U.S. 57 (1986)", "Meritor, 477 U.S. at 60"),
+    ("AT&T\nMobility LLC v. Concepcion, 563 U.S. 333 (2011)", "AT&T, 563 U.S. at 340"),
+    ("Nat'l Fed'n v. Sebelius, 567 U.S. 519 (2012) [hereinafter NFIB]", "NFIB, 567 U.S. at 530"),
+  )
+  expect problems("It is so. {full}. {short}.").is_empty()
+}
+
+expect problems("Doe and Sons v. Roe, 3 U.S. 300. See Doe and Sons, 3 U.S. at 301. Id.").is_empty()

@@ -1,7 +1,38 @@
-// A stray period before "(quoting …)" or "(citing …)" changes nothing that a brief means.
+// Which parentheses describe the citation before them. A stray period before "(quoting …)" or
+// "(citing …)" changes nothing that a brief means.
 
 import ../citations { Role, Target }
-import ../samples { ames, bell, check, last_target, us }
+import ../samples { ames, bell, check, katz_at_351, last_target, pages, terry, us }
+
+test "an Id. passes over a parenthetical that a period parts from its citation" {
+  quoting = check("{terry}. (quoting {katz_at_351}). \u{c} Id. at 22.")
+  expect pages(quoting) == [[1], [1, 2]] and quoting.findings.warnings.is_empty()
+  citing = check("{terry}. \u{c} Id. at 9. (citing {katz_at_351}). \u{c} Id. at 22.")
+  expect pages(citing) == [[2], [1, 2, 3]] and citing.findings.warnings.is_empty()
+}
+
+test "a sentence in parentheses after a period still takes the Id." {
+  ending = check("{terry}. (See {katz_at_351}.) \u{c} Id. at 352.")
+  expect pages(ending) == [[1, 2], [1]] and ending.findings.warnings.is_empty()
+}
+
+test "a sentence in parentheses isn't a parenthetical of the citation before it" {
+  before = each("Id.", "See Ames.", "U.S. Const. amend. IV.")
+  expect last_target(
+    "{ames}. {before} {each("(R. at 4.)", "(R. 4) He ran.", "(See R. at 4.)")} Id."
+  ) == :other_source("R.")
+}
+
+test "a parenthetical may follow an abbreviation's period, or a note in brackets" {
+  citation = each(
+    "Id. (quoting {bell}).",
+    "Id. (Doe, J., dissenting) (quoting {bell}).",
+    "Id. (42 U.S.C. § 1983 applies).",
+    "Id. (“It follows {bell}.”)",
+    "{ames} [hereinafter Ames I] (quoting {bell}).",
+  )
+  expect last_target("{ames}. {citation} Id.") == us(1, 100)
+}
 
 // Ames is cited in full before each test's text.
 table Cite  | text: Str {

@@ -1,7 +1,17 @@
 // However a pinpoint is typed, it's part of its citation, and changes nothing that's cited.
 
 import ../citations { Target }
-import ../samples { ames, bell, check, pages, us }
+import ../samples { ames, bell, check, last_target, pages, us }
+
+test "a short citation is found before a footnote's mark, or with a non-breaking hyphen" {
+  pinpoint = each("105.¹", "105‑06.")
+  expect last_target("{ames}. {bell}. Ames, 1 U.S. at {pinpoint} Id.") == us(1, 100)
+}
+
+test "a citation keeps its parenthetical after a blank pinpoint, or one to a footnote" {
+  citation = each("Id. at ___", "Ames v. Orr, 1 U.S. 100, 105 fn. 3 (1990)")
+  expect last_target("{ames}. {citation} (quoting {bell}). Id.") == us(1, 100)
+}
 
 table Dash    | text: Str {
   hyphen      | "-"

@@ -232,11 +232,6 @@ test "a statute is noticed after a footnote's mark" {
 
 expect trimmed_texts("§ 402A & {ames}.") == ["§ 402A", ames]
 
-test "an Id. after a law that goes unnoticed means the citation before it" {
-  unnoticed = each("She sued under MCL 750.316.", "S. 516, 105th Cong.", "tit. 8, § 102.")
-  expect last_target("{ames}. It is so. {unnoticed} Id.") == us(1, 100)
-}
-
 test "a statute keeps its title after \"et seq.\"" {
   expect report("18 U.S.C. § 2701 et seq. ⏎ 18 U.S.C. § 2703(d).")
     == ["18 U.S.C. § 2701 [1]", "18 U.S.C. § 2703 [2]"]

@@ -2,7 +2,18 @@
 // court's own number. None of those hides the case, or becomes a source or a name.
 
 import ../citations { Findings, Problem, Report, Reporter, Resolver, Target, Warning }
-import ../samples { ames, bell, check, last_target, report, us }
+import ../samples { ames, bell, check, last_target, problems, report, us }
+
+test "a case with no volume yet, or with a court's own number, is flagged and not passed over" {
+  report = each("___ U.S. ___ (2023)", "2020-Ohio-1234, ¶ 5")
+  expect last_target("{ames}. Doe v. Roe, {report}. Id.") == :unresolved(:id_follows_unresolved)
+}
+
+test "a docket number or a blank report isn't a source, or a part of the case's name" {
+  brief = "Doe v. Roe, {each("No. 20 Civ. 123 (JSR)", "___ F.3d ___")}, 2020 WL 5 (2020). Id."
+  expect problems(brief).is_empty()
+  expect report(brief) == ["Doe v. Roe, 2020 WL 5 (2020) [1]"]
+}
 
 table Docket | text: Str {
   plain      | "No. 20-123"

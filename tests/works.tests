@@ -1,4 +1,4 @@
-// How books, articles and other works are indexed, and how their shorthand is resolved.
+// How books, articles and other works are noticed and indexed, and how their shorthand is resolved.
 
 import ../citations { Group, Problem }
 import ../samples {
