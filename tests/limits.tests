@@ -1,9 +1,19 @@
-// The limits that README.md lists. These answers are wrong or incomplete, and the tests keep that
-// list true. If a change mends one, take it out of both.
+// Some of the limits that README.md lists. These answers are wrong or incomplete, and the tests
+// keep that list true. If a change mends one, take it out of both.
 
 import ../citations { Group }
 import ../samples {
-  ames, bell, check, doe, last_entry, last_target, problems, report, stranded, us,
+  ames, bell, check, doe, katz, last_entry, last_target, problems, report, stranded, terry,
+  terry_entry, us,
+}
+
+test "a stranded short citation with no comma means another case in its volume" {
+  expect report("{terry}. ⏎ Sibron 392 U.S. at 60. ⏎ Id. at 61.") == ["{terry_entry} [1, 2, 3]"]
+}
+
+test "a stranded Westlaw short citation means another decision" {
+  case = "Doe v. Roe, 2020 WL 5555 (D. Mass. Jan. 2, 2020)"
+  expect report("{case}. ⏎ Doe, 2020 WL 7777, at *3. ⏎ Id. at *4.") == ["{case} [1, 2, 3]"]
 }
 
 test "one common word is enough to match a name in the same volume" {
@@ -56,4 +66,19 @@ test "some forms aren't read as a docket's full citation" {
   expect report("Doe v. Roe, No. 20-123, ECF No. 12 (D. Mass. 2020).")
     == [stranded(1, "Doe v. Roe, No. 20-123")]
   expect report("{doe}. ⏎ Doe, slip op. at 5 (D. Mass. 2020).") == ["{doe} [1]"]
+}
+
+test "a question mark parts a title after \"But see\" or \"But cf.\"" {
+  article = "Jo Doe, Is Privacy Dead? A Study, 12 Yale L.J. 100 (2020)"
+  expect report("{each("But see", "But cf.")} {article}.")
+    == ["Jo Doe, Is Privacy Dead? [1]", "Study, 12 Yale L.J. 100 (2020) [1]"]
+}
+
+test "a case's name can gain the last word of the sentence before" {
+  expect report("{katz}. See Katz. {terry}.") == ["Katz. {terry_entry} [1]", "{katz} [1]"]
+  expect report("He called the Feds. {terry}.") == ["Feds. {terry_entry} [1]"]
+}
+
+test "a code's name can lose its first word" {
+  expect report("Title VII § 703.") == ["VII § 703 [1]"]
 }
