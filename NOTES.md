@@ -20,7 +20,7 @@ These are the rules that neither SPEC.md nor README.md gives. The lists of words
 - Reporters match without regard to spaces and periods, but capitals count. A table is refused if a spelling could never match or stands for two reporters.
 - A pinpoint may be blank or point to a footnote. One that follows "At", or follows Id. or supra with no "at", has to end its citation, since `Id. At 17, she left.` is prose.
 - A word that isn't listed as an abbreviation is one before "for", "of" or "&", or as the first word after a signal. Elsewhere its period ends a sentence.
-- A "?" or a "!" is inside a name if "Inc." or the like follows it, or if capitals and small words run on both sides of it, from a semicolon, an author or a signal that opens its clause to the rest of a citation. Otherwise it ends a sentence.
+- A "?" or a "!" is inside a name if "Inc." or the like follows it, or if capitals and small words run on both sides of it, from a semicolon, an author or a signal to the rest of a citation. A signal doesn't count after "But" or in mid-sentence. Otherwise the mark ends a sentence.
 
 ### Citations that are cited together
 - Citations in one sentence are cited together if a semicolon lies between them, or if the first is followed directly by "and", "as well as", "or", "but", "with", a signal or the next citation. That includes `She relies on A and § 1983.` Otherwise, outside a comparison, an Id. means the later one.

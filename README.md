@@ -226,7 +226,7 @@ If a name has lost words, a short citation by those words is flagged as stranded
 - `Doe v. Roe No. 20-123 (D. Mass. 2020)`, with no comma, is among the other authorities.
 
 ### A sound citation or plain prose gets a warning
-- `Turn at page 5.`, `See Part II.A, supra.` and `Mot. Summ. J. at 3` are flagged as stranded cases, and so an Id. after them is flagged too.
+- `Turn at page 5.`, `See Part II.A, supra.` and `Mot. Summ. J. at 3` are flagged as stranded cases, and so an Id. after them is flagged too. A sentence with a listed verb, such as `Look at page 5.`, isn't.
 - An abbreviation that isn't listed may end a sentence. In `See A; Texas Zyx. Project v. Orr, …`, "Texas Zyx." is flagged as stranded, and an Id. after it means the second case.
 - `Doe v. Roe, No. 20-123, slip op. at 4, 2020 WL 55 (D. Mass. 2020)` is flagged as stranded, and its report has no name. `Doe v. Roe, No. 20-123, ECF No. 12 (D. Mass. 2020)` is read as a short citation and a filing.
 - A short citation is flagged as stranded if a line breaks after the `20-` of its `No. 20-cv-123`.

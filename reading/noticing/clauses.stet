@@ -48,7 +48,8 @@ fn is_edition(passage: Passage, at: Int) -> Bool {
   after_date(passage, at) is some(end) and passage.tokens[at..end].any(token => token.text == "ed.")
 }
 
-// The signal has to begin its clause, which it doesn't in "He went to see Brown."
+// The signal has to begin its clause, which it doesn't in "He went to see Brown." A bare name is
+// weaker evidence than a section, so this accepts fewer signals than `has_signal` does.
 fn follows_signal(passage: Passage, at: Int) -> Bool {
   var start = at
   while is_signal(passage.text(start - 1)) or passage.text(start - 1) is "but" | "," { start -= 1 }

@@ -9,7 +9,9 @@ fn words(list: Str) -> Set<Text> { Set.of(list.words().map(word => copy word)) }
 
 // ---- Signals, links and prose ----
 
-// Words that introduce a citation.
+// Words that introduce a citation. Prose has most of them too, so where a signal is all that shows
+// a citation, `has_signal` and `follows_signal` accept only some, by their capitals and their
+// place.
 const signals = words("see also generally cf. accord compare with contra e.g. citing quoting")
 
 pub fn is_signal(word: Str) -> Bool { signals.has(word.lower_ascii()) }
